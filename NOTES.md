@@ -1,0 +1,14 @@
+# Notes
+
+## Open questions about the spec
+- **Which place is "most central" when some can't be reached?** The usual rule, the place whose farthest destination is nearest, then has no answer. So the place that reaches the most places wins, and the usual rule decides among those. Costs are measured outward from the place.
+- **Can two links join the same places in the same direction?** They're taken as one link, at the cheaper cost. Changing or closing it affects the pair, and the dearer one doesn't come back.
+
+## Rules that must always hold
+1. Every cost equals what a plain search finds, after the build and after any series of changes.
+2. A route leads from my start to my destination by links that are open, and they add up to its cost.
+3. A pair with no route is reported as unreachable, and no other pair is.
+4. A loop with a negative total is refused, and I'm shown a real one. Nothing else is refused as one.
+5. A change that's refused leaves the table as it was.
+6. No place is more central than the one that I'm given.
+7. A closure recomputes only the starting places that it could affect.
