@@ -1,4 +1,4 @@
-fn link(from: Int, to: Int, cost: Int) -> Link { Link { from, to, cost } }
+import ./samples { link }
 
 test "links are one-way, and the cheapest of a pair's is kept" {
   network = Network(3, [link(2, 1, 4), link(0, 1, 9), link(0, 1, -2), link(0, 1, 5)])
