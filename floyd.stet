@@ -31,20 +31,20 @@ pub fn solve(network: Network) -> Matrix fails LoopThrough {
 }
 
 fn solve_in<N: Number + Cell, lanes>(network: Network, missing: Int, lowest: Int) -> Matrix {
-  if network.places() == 0 { return Matrix { places: 0, cells: [] } }
+  if network.place_count() == 0 { return Matrix { places: 0, cells: [] } }
 
-  var bands = List.filled(network.places().ceil_div(side), List<N>())
+  var bands = List.filled(network.place_count().ceil_div(side), List<N>())
   bands.parallel_each((number, edit band) => { band = direct_costs<N>(network, number, missing) })
   for round in 0..bands.size { try_stopovers<N, lanes>(edit bands, round) }
-  to_matrix(bands, network.places(), missing + lowest)
+  to_matrix(bands, network.place_count(), missing + lowest)
 }
 
 // Returns a band as it is before any stopover is tried. Its padding is places without links.
 fn direct_costs<N: Number + Cell>(network: Network, number: Int, missing: Int) -> List<N> {
-  var band = List.filled(network.places().ceil_div(side) * area, N.narrowed(missing))
+  var band = List.filled(network.place_count().ceil_div(side) * area, N.narrowed(missing))
   top = number * side
   for row in 0..side { band[cell_at(row, top + row)] = 0 }
-  for to in 0..network.places() {
+  for to in 0..network.place_count() {
     for inlet in network.inlets_between(to, top, top + side) {
       edit cell = band[cell_at(inlet.from - top, to)]
       cell = min(cell, N.narrowed(inlet.cost))

@@ -24,7 +24,7 @@ pub fn Network.new(places: Size, links: [Link]) -> Network {
   Network { inlets }
 }
 
-pub fn Network.places(self) -> Size { @inlets.size }
+pub fn Network.place_count(self) -> Size { @inlets.size }
 
 pub fn Network.link_cost(self, from: Int, to: Int) -> Int? {
   inlet = try @inlets[to].get(position(@inlets[to], from))
