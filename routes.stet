@@ -6,8 +6,10 @@ pub module
 import ./floyd
 import ./matrix { Matrix }
 import ./network { Network }
+import ./route
 
 pub type Link = network.Link
+pub type Route = route.Route
 
 // Any more would need more cells than a list can have. Memory runs out long before that, since a
 // table takes 8 bytes for each pair of places.
@@ -53,6 +55,13 @@ pub fn Table.place_count(self) -> Size { @network.place_count() }
 pub fn Table.cost(self, from: Int, to: Int) -> Int? fails Problem {
   check_places(@place_count(), from, to)
   @costs.cost(from, to)
+}
+
+// Returns the cheapest route, or none if `to` can't be reached from `from`. Of routes that cost the
+// same, it's one with the fewest links.
+pub fn Table.route(self, from: Int, to: Int) -> Route? fails Problem {
+  if @cost(from, to) is none { return none }
+  route.trace(@network, @costs.row(from), from, to)
 }
 
 // Returns the cost of the direct link, or none if there isn't one.

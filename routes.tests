@@ -1,4 +1,5 @@
-import ./samples { link }
+import ./plain
+import ./samples { Hills, SmallLink, few, link, small_links }
 
 // From 0 to 3 it's cheapest by way of 1 and 2. Nothing leads back, and 4 is cut off.
 fn sample() -> Table {
@@ -16,6 +17,7 @@ test "an unknown place is refused, and not called unreachable" {
   bad = each(-1, 5, Int.min_value(), Int.max_value())
   expect sample().cost(bad, 0) fails :no_such_place(bad)
   expect sample().cost(0, bad) fails :no_such_place(bad)
+  expect sample().route(bad, 0) fails :no_such_place(bad)
   expect sample().link_cost(0, bad) fails :no_such_place(bad)
   expect Table(5, [link(bad, 0, 1)]) fails :no_such_place(bad)
   expect Table(5, [link(0, bad, 1)]) fails :no_such_place(bad)
@@ -38,3 +40,74 @@ test "a cost is accepted up to the limit, and refused beyond it" {
 }
 
 expect max_link_cost(4000) > 500_000_000_000_000
+
+test "a route lists its links in order" {
+  found = sample().route(0, 3) else panic("no route")
+  expect found.links == [link(0, 1, 4), link(1, 2, -1), link(2, 3, 2)]
+  expect "{found}" == "0 -> 1 -> 2 -> 3, at a cost of 5"
+  expect sample().route(4, 4) == Route { start: 4, links: [], cost: 0 }
+  expect sample().route(3, 0) is none
+}
+
+test "a route doesn't wander among links that cost nothing" {
+  free = List.filled_by(16, at => link(at / 4, at % 4, 0))
+  routes = Table(5, free + [link(4, 3, 1)])
+  expect routes.route(4, 0)?.places() == [4, 3, 0]
+}
+
+// Compares every answer in the table with the plain search of these links.
+fn expect_right(routes: Table, links: [Link]) {
+  places = routes.place_count()
+  expected = plain.all_costs(places, links) else panic("a negative loop was accepted")
+  open = Set.of(links)
+  for from in 0..places {
+    for to in 0..places {
+      expect routes.cost(from, to) == expected[from][to]
+      found = routes.route(from, to)
+      expect found?.cost == expected[from][to]
+      if found is some(way) { expect_walk(way, from, to, open) }
+    }
+  }
+}
+
+fn expect_walk(way: Route, from: Int, to: Int, open: Set<Link>) {
+  var at = from, total = 0
+  for step in way.links {
+    expect step.from == at and open.has(step)
+    at = step.to
+    total += step.cost
+  }
+
+  expect way.start == from and at == to and total == way.cost
+}
+
+test "every route in a small network adds up to the plain cost" (small: List<SmallLink>) {
+  links = small_links(small)
+  routes = Table(few, links) catch _ {
+    expect plain.all_costs(few, links) is none
+    return
+  }
+
+  expect_right(routes, links)
+}
+
+test "so does every route in a network of two bands" (seed: u32, is_wide: Bool) {
+  set_time_limit(120s)
+  var hills = Hills(seed, 70, if is_wide { 1 << 40 } else { 1 })
+  links = hills.links(200)
+  expect_right(Table(70, links), links)
+}
+
+test "of the cheapest routes, it's one with the fewest links" (seed: u32) {
+  var hills = Hills(seed, 8, 1)
+  links = hills.links(24)
+  routes = Table(8, links)
+
+  // A route has fewer than 8 links, so its cost here tells both its real cost and their number.
+  counted = plain.all_costs(8, links.map(l => link(l.from, l.to, 8 * l.cost + 1)))
+  found = List.filled_by(8, from => List.filled_by(8, to => {
+    routes.route(from, to).map(way => 8 * way.cost + way.links.size)
+  }))
+
+  expect counted == found
+}

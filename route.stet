@@ -1,0 +1,61 @@
+// Reads a route out of the costs.
+//
+// The table doesn't store routes, which keeps the build's inner loop to an add and a minimum. A
+// link is on a cheapest route from some start just if it's tight, meaning that its cost is the
+// difference between the costs of reaching its two ends. So a route is found by following tight
+// links backward.
+
+import ./network { Link, Network }
+
+// The links are in the order that they're taken. A route from a place to itself needs none.
+pub data Route { start: Int, links: List<Link>, cost: Int }
+
+// Returns the places that the route visits, including both of its ends.
+pub fn Route.places(self) -> List<Int> { [@start] + @links.map(link => link.to) }
+
+Route is Shown {
+  fn text(self) -> Text {
+    "{@places().map(place => "{place}").join(" -> ")}, at a cost of {@cost}"
+  }
+}
+
+// A place on a cheapest route, whose next link costs `cost` and leads to the visit numbered `next`.
+type Visit { place: Int, cost: Int, next: Size }
+
+// Returns the cheapest route that has the fewest links. `row` has the costs from `start`, which
+// must be able to reach `end`.
+pub fn trace(network: Network, row: [Int], start: Int, end: Int) -> Route {
+  visits = search_back(network, row, start, end)
+
+  var links = List<Link>(), at = visits.size - 1
+  while at > 0 {
+    visit = visits[at]
+    links.push(Link { from: visit.place, to: visits[visit.next].place, cost: visit.cost })
+    at = visit.next
+  }
+
+  Route { start, links, cost: row[end] }
+}
+
+// Searches breadth first, so the first visit is to `end` and the last to `start`. Simply taking any
+// tight link could go around a loop that costs nothing, forever.
+fn search_back(network: Network, row: [Int], start: Int, end: Int) -> List<Visit> {
+  var visits: List<Visit> = [Visit { place: end, cost: 0, next: 0 }]
+  if start == end { return visits }
+
+  var is_visited = List.filled(row.size, false), next = 0
+  is_visited[end] = true
+  while next < visits.size {
+    place = visits[next].place
+    for inlet in network.inlets[place] {
+      if row[inlet.from] != row[place] - inlet.cost or is_visited[inlet.from] { continue }
+      visits.push(Visit { place: inlet.from, cost: inlet.cost, next })
+      if inlet.from == start { return visits }
+      is_visited[inlet.from] = true
+    }
+
+    next += 1
+  }
+
+  panic("the table has a cost that no route adds up to")
+}
