@@ -36,6 +36,13 @@ pub fn Network.inlets_between(self, to: Int, low: Int, high: Int) -> [Inlet] {
   @inlets[to][position(@inlets[to], low)..position(@inlets[to], high)]
 }
 
+// Returns the network of this place and the lower ones, without the links into this place.
+pub fn Network.before_links_into(self, place: Int) -> Network {
+  var inlets = List.filled_by(place, to => copy @inlets_between(to, 0, place + 1))
+  inlets.push([])
+  Network { inlets }
+}
+
 // Returns where the inlet from this place is, or else where it belongs.
 fn position(inlets: [Inlet], from: Int) -> Size {
   inlets.partition_point(inlet => inlet.from < from)

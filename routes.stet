@@ -19,7 +19,7 @@ pub type Problem =
   | bad_place_count(Int)
   | no_such_place(Int)
   | cost_out_of_range(Link)
-  | negative_loop
+  | negative_loop(Route)  // The route ends where it starts, and visits no other place twice.
 
 Problem is Shown {
   fn text(self) -> Text {
@@ -28,7 +28,7 @@ Problem is Shown {
       :no_such_place(place) => "there's no place {place}"
       :cost_out_of_range(link) =>
         "the link from {link.from} to {link.to} costs {link.cost}, which is beyond max_link_cost"
-      :negative_loop => "a loop has a negative cost"
+      :negative_loop(found) => "this loop has a negative total: {found}"
     }
   }
 }
@@ -45,8 +45,31 @@ pub fn Table.new(places: Int, links: [Link]) -> Table fails Problem {
   for link in links { check_link(places, link) }
 
   network = Network(places, links)
-  costs = floyd.solve(network) catch _ { fail :negative_loop }
+  costs = floyd.solve(network) catch e { fail :negative_loop(loop_through(network, e.place)) }
   Table { network, costs }
+}
+
+// Floyd-Warshall only says which place completes the first negative loop. Without the links into
+// that place there's no such loop so far, so a table can be built and asked which link closes one.
+fn loop_through(network: Network, place: Int) -> Route {
+  before = network.before_links_into(place)
+  costs = floyd.solve(before) catch _ { panic("there's an earlier negative loop") }
+  partial = Table { network: before, costs }
+  for inlet in network.inlets_between(place, 0, place + 1) {
+    link = Link { from: inlet.from, to: place, cost: inlet.cost }
+    if partial.negative_loop_with(link) is some(found) { return found }
+  }
+
+  panic("no link closes the negative loop")
+}
+
+// Returns the loop that takes this link and then the cheapest way back, if its total is negative.
+fn Table.negative_loop_with(self, link: Link) -> Route? {
+  cost = link.cost + try @costs.cost(link.to, link.from)
+  if cost >= 0 { return none }
+
+  way_back = route.trace(@network, @costs.row(link.to), link.to, link.from)
+  Route { start: link.from, links: [link] + way_back.links, cost }
 }
 
 pub fn Table.place_count(self) -> Size { @network.place_count() }

@@ -81,10 +81,20 @@ fn expect_walk(way: Route, from: Int, to: Int, open: Set<Link>) {
   expect way.start == from and at == to and total == way.cost
 }
 
-test "every route in a small network adds up to the plain cost" (small: List<SmallLink>) {
+fn expect_negative_loop(problem: Problem, links: [Link]) {
+  :negative_loop(found) = problem else panic("{problem}")
+  expect found.cost < 0
+  expect_walk(found, found.start, found.start, Set.of(links))
+  expect Set.of(found.places()).size == found.links.size
+}
+
+test "every route in a small network adds up, and every refusal shows a loop" (
+  small: List<SmallLink>,
+) {
   links = small_links(small)
-  routes = Table(few, links) catch _ {
+  routes = Table(few, links) catch problem {
     expect plain.all_costs(few, links) is none
+    expect_negative_loop(problem, links)
     return
   }
 
@@ -110,4 +120,34 @@ test "of the cheapest routes, it's one with the fewest links" (seed: u32) {
   }))
 
   expect counted == found
+}
+
+test "a negative loop is shown, even if nothing leads to it" {
+  links = [link(0, 4, 1), link(1, 2, 2), link(2, 3, 2), link(3, 1, -5)]
+  _ = Table(5, links) catch problem {
+    expect "{problem}" == "this loop has a negative total: 2 -> 3 -> 1 -> 2, at a cost of -1"
+    return
+  }
+
+  panic("the loop was accepted")
+}
+
+test "a link from a place to itself is a loop" {
+  expect Table(2, [link(1, 1, each(0, 3))]).cost(1, 1) == 0
+  shown = Route { start: 1, links: [link(1, 1, -1)], cost: -1 }
+  expect Table(2, [link(1, 1, -1)]) fails :negative_loop(shown)
+}
+
+test "a loop through every place is accepted at a cost of 0, and shown at -1" {
+  step = each(1, 1 << 40)
+  chain = List.filled_by(149, at => link(at * 7 % 150, (at + 1) * 7 % 150, step))
+  expect Table(150, chain + [link(143, 0, -149 * step)]).cost(7, 0) == -step
+
+  links = chain + [link(143, 0, -149 * step - 1)]
+  _ = Table(150, links) catch problem {
+    expect_negative_loop(problem, links)
+    return
+  }
+
+  panic("the loop was accepted")
 }
