@@ -3,6 +3,7 @@
 
 pub module
 
+import ./center
 import ./floyd
 import ./matrix { Matrix }
 import ./network { Network }
@@ -10,6 +11,7 @@ import ./route
 
 pub type Link = network.Link
 pub type Route = route.Route
+pub type Reach = center.Reach
 
 // Any more would need more cells than a list can have. Memory runs out long before that, since a
 // table takes 8 bytes for each pair of places.
@@ -86,6 +88,10 @@ pub fn Table.route(self, from: Int, to: Int) -> Route? fails Problem {
   if @cost(from, to) is none { return none }
   route.trace(@network, @costs.row(from), from, to)
 }
+
+// Returns the place that reaches the most places, and of those the one whose farthest is nearest. A
+// tie goes to the lowest number. This reads the whole table, and is none only if that's empty.
+pub fn Table.most_central(self) -> Reach? { center.most_central(@costs) }
 
 // Returns the cost of the direct link, or none if there isn't one.
 pub fn Table.link_cost(self, from: Int, to: Int) -> Int? fails Problem {

@@ -68,6 +68,24 @@ fn expect_right(routes: Table, links: [Link]) {
       if found is some(way) { expect_walk(way, from, to, open) }
     }
   }
+
+  expect routes.most_central() == plain_center(expected)
+}
+
+fn plain_center(rows: [List<Int?>]) -> Reach? {
+  var best: Reach? = none
+  for place, row in rows {
+    costs = row.filter_map(cost => cost)
+    farthest = costs.max() else panic("a place can't reach itself")
+    if best is some(other) {
+      if costs.size < other.count { continue }
+      if costs.size == other.count and farthest >= other.farthest { continue }
+    }
+
+    best = Reach { place, count: costs.size, farthest }
+  }
+
+  best
 }
 
 fn expect_walk(way: Route, from: Int, to: Int, open: Set<Link>) {
@@ -150,4 +168,20 @@ test "a loop through every place is accepted at a cost of 0, and shown at -1" {
   }
 
   panic("the loop was accepted")
+}
+
+fn both_ways(links: [Link]) -> List<Link> {
+  links.flat_map(l => [l, link(l.to, l.from, l.cost)].list())
+}
+
+test "the most central place is the one whose farthest place is nearest" {
+  street = both_ways([link(0, 1, 1), link(1, 2, 1), link(2, 3, 1), link(3, 4, 10)])
+  expect Table(5, street).most_central() == Reach { place: 3, count: 5, farthest: 10 }
+}
+
+test "a place isn't central for reaching little, and a tie goes to the lowest" {
+  expect Table(3, both_ways([link(1, 2, 7)])).most_central()
+    == Reach { place: 1, count: 2, farthest: 7 }
+  expect Table(2, []).most_central() == Reach { place: 0, count: 1, farthest: 0 }
+  expect Table(0, []).most_central() is none
 }
