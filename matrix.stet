@@ -1,5 +1,7 @@
 // The cost of the cheapest route between each pair of places.
 
+import parallel
+
 // What a cell holds if there's no route. It's above every real cost, and mustn't be added to.
 pub const unreachable = Int.max_value()
 
@@ -11,4 +13,12 @@ pub fn Matrix.row(self, from: Int) -> [Int] { @cells[from * @places..][..@places
 pub fn Matrix.cost(self, from: Int, to: Int) -> Int? {
   cell = @row(from)[to]
   if cell == unreachable { none } else { cell }
+}
+
+// Calls `change` with each of these starts and its row, on all cores. The starts must be in order.
+pub fn Matrix.edit_rows(edit self, starts: [Int], change: pure fn(Int, edit [Int])) {
+  width = @places
+  last = starts.last() else return
+  bounds = starts.map(start => start * width) + [(last + 1) * width]
+  parallel.parts(edit @cells, bounds, (k, edit part) => change(starts[k], edit part[..width]))
 }

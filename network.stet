@@ -31,6 +31,13 @@ pub fn Network.link_cost(self, from: Int, to: Int) -> Int? {
   if inlet.from == from { inlet.cost } else { none }
 }
 
+// Removes a link and returns its cost, or returns none if there isn't one.
+pub fn Network.remove(edit self, from: Int, to: Int) -> Int? {
+  cost = try @link_cost(from, to)
+  _ = @inlets[to].remove(position(@inlets[to], from))
+  cost
+}
+
 // Returns the links into `to` that come from the places in `low..high`.
 pub fn Network.inlets_between(self, to: Int, low: Int, high: Int) -> [Inlet] {
   @inlets[to][position(@inlets[to], low)..position(@inlets[to], high)]

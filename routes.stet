@@ -4,6 +4,7 @@
 pub module
 
 import ./center
+import ./dearer
 import ./floyd
 import ./matrix { Matrix }
 import ./network { Network }
@@ -97,6 +98,15 @@ pub fn Table.most_central(self) -> Reach? { center.most_central(@costs) }
 pub fn Table.link_cost(self, from: Int, to: Int) -> Int? fails Problem {
   check_places(@place_count(), from, to)
   @network.link_cost(from, to)
+}
+
+// Closes a link and returns what it cost, or returns none if there isn't one. Only the starts that
+// had a cheapest route over it are recomputed.
+pub fn Table.close_link(edit self, from: Int, to: Int) -> Int? fails Problem {
+  check_places(@place_count(), from, to)
+  cost = try @network.remove(from, to)
+  dearer.update(edit @costs, @network, Link { from, to, cost })
+  cost
 }
 
 fn check_places(places: Size, from: Int, to: Int) fails Problem {

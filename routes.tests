@@ -18,6 +18,8 @@ test "an unknown place is refused, and not called unreachable" {
   expect sample().cost(bad, 0) fails :no_such_place(bad)
   expect sample().cost(0, bad) fails :no_such_place(bad)
   expect sample().route(bad, 0) fails :no_such_place(bad)
+  var routes = sample()
+  expect routes.close_link(bad, 0) fails :no_such_place(bad)
   expect sample().link_cost(0, bad) fails :no_such_place(bad)
   expect Table(5, [link(bad, 0, 1)]) fails :no_such_place(bad)
   expect Table(5, [link(0, bad, 1)]) fails :no_such_place(bad)
@@ -184,4 +186,37 @@ test "a place isn't central for reaching little, and a tie goes to the lowest" {
     == Reach { place: 1, count: 2, farthest: 7 }
   expect Table(2, []).most_central() == Reach { place: 0, count: 1, farthest: 0 }
   expect Table(0, []).most_central() is none
+}
+
+test "closing links leads to detours, and then cuts a place off" {
+  var routes = sample()
+  expect routes.close_link(1, 2) == -1
+  expect routes.route(0, 3)?.places() == [0, 2, 3] and routes.cost(1, 3) is none
+  expect routes.close_link(1, 2) is none and routes.close_link(3, 2) is none
+  expect routes.close_link(2, 3) == 2 and routes.cost(0, 3) == 9
+  expect routes.close_link(0, 3) == 9 and routes.cost(0, 3) is none
+}
+
+test "a loop that costs nothing doesn't keep itself reachable" {
+  links = both_ways([link(0, 1, 0), link(1, 2, 0), link(2, 3, 0)])
+  var routes = Table(4, links)
+  closed = links[each(0..links.size)]
+  _ = routes.close_link(closed.from, closed.to)
+  expect_right(routes, without(links, closed.from, closed.to))
+}
+
+fn without(links: [Link], from: Int, to: Int) -> List<Link> {
+  links.filter(l => (l.from, l.to) != (from, to))
+}
+
+test "the table stays right as every link is closed in turn" (seed: u32) {
+  set_time_limit(120s)
+  var hills = Hills(seed, 9, 1)
+  var links = hills.links(50)
+  var routes = Table(9, links)
+  while links.last() is some(closed) {
+    expect routes.close_link(closed.from, closed.to) is not none
+    links = without(links, closed.from, closed.to)
+    expect_right(routes, links)
+  }
 }
