@@ -31,6 +31,16 @@ pub fn Network.link_cost(self, from: Int, to: Int) -> Int? {
   if inlet.from == from { inlet.cost } else { none }
 }
 
+// Adds a link or changes its cost, and returns the cost that it had.
+pub fn Network.put(edit self, link: Link) -> Int? {
+  was = @link_cost(link.from, link.to)
+  edit into_place = @inlets[link.to]
+  at = position(into_place, link.from)
+  inlet = Inlet { from: link.from, cost: link.cost }
+  if was is none { into_place.insert(at, inlet) } else { into_place[at] = inlet }
+  was
+}
+
 // Removes a link and returns its cost, or returns none if there isn't one.
 pub fn Network.remove(edit self, from: Int, to: Int) -> Int? {
   cost = try @link_cost(from, to)

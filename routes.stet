@@ -4,6 +4,7 @@
 pub module
 
 import ./center
+import ./cheaper
 import ./dearer
 import ./floyd
 import ./matrix { Matrix }
@@ -98,6 +99,19 @@ pub fn Table.most_central(self) -> Reach? { center.most_central(@costs) }
 pub fn Table.link_cost(self, from: Int, to: Int) -> Int? fails Problem {
   check_places(@place_count(), from, to)
   @network.link_cost(from, to)
+}
+
+// Adds a link, or changes the cost of the one between those places. If it's refused, nothing
+// changes.
+pub fn Table.set_link(edit self, link: Link) fails Problem {
+  check_link(@place_count(), link)
+  if @negative_loop_with(link) is some(found) { fail :negative_loop(found) }
+
+  if @network.put(link) is some(was) and was < link.cost {
+    dearer.update(edit @costs, @network, Link { ..link, cost: was })
+  } else {
+    cheaper.update(edit @costs, link)
+  }
 }
 
 // Closes a link and returns what it cost, or returns none if there isn't one. Only the starts that

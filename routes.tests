@@ -1,5 +1,6 @@
+import random
 import ./plain
-import ./samples { Hills, SmallLink, few, link, small_links }
+import ./samples { Hills, SmallLink, SmallPlace, few, link, small_links }
 
 // From 0 to 3 it's cheapest by way of 1 and 2. Nothing leads back, and 4 is cut off.
 fn sample() -> Table {
@@ -20,6 +21,7 @@ test "an unknown place is refused, and not called unreachable" {
   expect sample().route(bad, 0) fails :no_such_place(bad)
   var routes = sample()
   expect routes.close_link(bad, 0) fails :no_such_place(bad)
+  expect routes.set_link(link(0, bad, 1)) fails :no_such_place(bad)
   expect sample().link_cost(0, bad) fails :no_such_place(bad)
   expect Table(5, [link(bad, 0, 1)]) fails :no_such_place(bad)
   expect Table(5, [link(0, bad, 1)]) fails :no_such_place(bad)
@@ -39,6 +41,8 @@ test "a cost is accepted up to the limit, and refused beyond it" {
 
   bad = link(0, 1, each(sign * (limit + 1), Int.min_value(), Int.max_value()))
   expect Table(3, [bad]) fails :cost_out_of_range(bad)
+  var routes = Table(3, [])
+  expect routes.set_link(bad) fails :cost_out_of_range(bad)
 }
 
 expect max_link_cost(4000) > 500_000_000_000_000
@@ -219,4 +223,93 @@ test "the table stays right as every link is closed in turn" (seed: u32) {
     links = without(links, closed.from, closed.to)
     expect_right(routes, links)
   }
+}
+
+test "a link can be added, made cheaper and made dearer" {
+  var routes = sample()
+  routes.set_link(link(3, 4, 10))
+  expect routes.cost(0, 4) == 15
+  routes.set_link(link(0, 3, 1))
+  expect routes.cost(0, 4) == 11
+  routes.set_link(link(0, 3, 6))
+  expect routes.cost(0, 4) == 15 and routes.link_cost(0, 3) == 6
+}
+
+test "a link that would close a negative loop is refused, and changes nothing" {
+  var routes = sample()
+  links = [link(3, 1, -2), link(1, 2, -1), link(2, 3, 2)]
+  expect routes.set_link(links[0]) fails :negative_loop(Route { start: 3, links, cost: -1 })
+  expect routes == sample()
+  routes.set_link(link(3, 1, -1))
+  expect routes.cost(3, 2) == -2
+}
+
+// Makes one change in both the table and a plain list of links.
+fn set_in_both(edit routes: Table, edit links: List<Link>, changed: Link) {
+  before = copy routes
+  proposed = without(links, changed.from, changed.to) + [changed]
+  routes.set_link(changed) catch problem {
+    expect plain.all_costs(routes.place_count(), proposed) is none
+    expect_negative_loop(problem, proposed)
+    expect routes == before
+    return
+  }
+
+  links = proposed
+}
+
+fn close_in_both(edit routes: Table, edit links: List<Link>, from: Int, to: Int) {
+  costs = links.filter(l => (l.from, l.to) == (from, to)).map(l => l.cost)
+  expect routes.close_link(from, to) == costs.min()
+  links = without(links, from, to)
+}
+
+type Step = set(SmallLink) | close(SmallPlace, SmallPlace)
+
+test "the table is right after each of any series of changes" (steps: List<Step>) {
+  var routes = Table(few, []), links = List<Link>()
+  for step in steps {
+    match step {
+      :set(small) => set_in_both(edit routes, edit links, link(small.from, small.to, small.cost))
+      :close(from, to) => close_in_both(edit routes, edit links, from, to)
+    }
+
+    expect_right(routes, links)
+  }
+}
+
+table Scenario | places: Size | links: Size | scale: Int {
+  sparse       | 24           | 50          | 1
+  dense        | 10           | 150         | 1
+  huge_costs   | 12           | 40          | 1 << 52
+}
+
+test "it stays right through a long series, and equals a new build" (
+  seed: u32,
+  scenario: Scenario,
+) {
+  set_time_limit(120s)
+  var hills = Hills(seed, scenario.places, scenario.scale), rng = random.new(-1 - Int(seed))
+  var links = hills.links(scenario.links)
+  var routes = Table(scenario.places, links)
+  for _ in 0..30 {
+    chosen = rng.choice(links) else panic("fewer links are closed than there were")
+    shifted = Link { ..chosen, cost: chosen.cost + rng.between(-2, 5) * scenario.scale }
+    match rng.below(3) {
+      0 => set_in_both(edit routes, edit links, hills.any_link())
+      1 => set_in_both(edit routes, edit links, shifted)
+      else => close_in_both(edit routes, edit links, chosen.from, chosen.to)
+    }
+
+    expect_costs(routes, links)
+  }
+
+  expect_right(routes, links)
+  expect routes == Table(scenario.places, links)
+}
+
+fn expect_costs(routes: Table, links: [Link]) {
+  places = routes.place_count()
+  costs = List.filled_by(places, from => List.filled_by(places, to => routes.cost(from, to)))
+  expect plain.all_costs(places, links) == costs
 }
