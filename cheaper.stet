@@ -4,7 +4,7 @@
 // already has both of those legs. A pair can only gain if its start gains on the way to the link's
 // far end, and its destination gains on the way from the near end.
 
-import ./matrix { Matrix, unreachable }
+import ./matrix { Matrix, is_below }
 import ./network { Link }
 
 // The cost of taking the link and then going on to a place.
@@ -14,16 +14,11 @@ type Onward { place: Int, cost: Int }
 pub fn update(edit costs: Matrix, link: Link) {
   if link.cost >= costs.row(link.from)[link.to] { return }
 
-  var starts = List<Int>()
-  for start in 0..costs.places {
-    row = costs.row(start)
-    if is_gain(row[link.to], row[link.from], link.cost) { starts.push(start) }
-  }
-
+  starts = costs.starts_where(row => is_below(row[link.from], link.cost, row[link.to]))
   var destinations = List<Onward>()
   known = costs.row(link.from)
   for place, rest in costs.row(link.to) {
-    if is_gain(known[place], rest, link.cost) {
+    if is_below(rest, link.cost, known[place]) {
       destinations.push(Onward { place, cost: link.cost + rest })
     }
   }
@@ -35,5 +30,3 @@ pub fn update(edit costs: Matrix, link: Link) {
     }
   })
 }
-
-fn is_gain(known: Int, cell: Int, more: Int) -> Bool { cell != unreachable and cell + more < known }

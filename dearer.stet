@@ -3,7 +3,7 @@
 // Only a pair with a cheapest route over that link can change. So only the starts that have such a
 // route are recomputed, each by Dijkstra's search among just the destinations that it has one to.
 
-import ./matrix { Matrix, unreachable }
+import ./matrix { Matrix, is_below, is_sum, unreachable }
 import ./network { Inlet, Link, Network }
 
 // A destination whose cost may rise. `was` is its old cost from the place that the link leaves.
@@ -25,29 +25,44 @@ pub fn update(edit costs: Matrix, network: Network, link: Link) {
   // row is tried first, which rules out most of the destinations if routes often tie.
   before = costs.row(link.from)
   suspects = affected_destinations(costs, link)
-  var after = copy before
-  recompute(edit after, link.from, link.from, targets_at(suspects, network, before, (_, _) => true))
+  after = recomputed_row(before, link.from, suspects, network)
   risen = suspects.filter(place => after[place] != before[place])
   if risen.is_empty() { return }
 
+  // A link that some route is sure to undercut is left out of the searches, as most are in a dense
+  // network. The first test is the one that doesn't miss the cache.
+  to_fork = costs.column(link.from)
   targets = targets_at(risen, network, before, (inlet, to) => {
-    not is_undercut(inlet, to, costs, link.from, after)
+    (from, cost) = (inlet.from, inlet.cost)
+    if after[to] != unreachable and is_below(to_fork[from], after[to], cost) { return false }
+    direct = costs.row(from)[to]
+    direct == cost or is_sum(to_fork[from], before[to], direct)
   })
 
   costs.edit_rows(starts, (start, edit row) => recompute(edit row, start, link.from, targets))
 }
 
+// Returns the new row of `fork`, the place that the changed link leaves.
+fn recomputed_row(before: [Int], fork: Int, suspects: [Int], network: Network) -> List<Int> {
+  var row = copy before
+  for place in suspects { row[place] = unreachable }
+
+  // No cost falls, so a link isn't needed if another way in beats it even at the old costs.
+  var best = copy before
+  for place in suspects { best[place] = cheapest_entry(row, network.inlets[place]) }
+  targets = targets_at(suspects, network, before, (inlet, to) => {
+    before[inlet.from] != unreachable and before[inlet.from] + inlet.cost <= best[to]
+  })
+
+  row.copy_from(before)
+  recompute(edit row, fork, fork, targets)
+  row
+}
+
 // Returns the places that have a cheapest route over the link.
 fn affected_starts(costs: Matrix, link: Link) -> List<Int> {
-  var starts = List<Int>()
-  if link.from == link.to or costs.cost(link.from, link.to) != link.cost { return starts }
-
-  for start in 0..costs.places {
-    row = costs.row(start)
-    if is_sum(row[link.to], row[link.from], link.cost) { starts.push(start) }
-  }
-
-  starts
+  if link.from == link.to or costs.cost(link.from, link.to) != link.cost { return [] }
+  costs.starts_where(row => is_sum(row[link.from], link.cost, row[link.to]))
 }
 
 // Returns the places that a cheapest route from the link's own start reaches by that link.
@@ -55,22 +70,10 @@ fn affected_destinations(costs: Matrix, link: Link) -> List<Int> {
   var places = List<Int>()
   whole = costs.row(link.from)
   for place, rest in costs.row(link.to) {
-    if is_sum(whole[place], rest, link.cost) and place != link.from { places.push(place) }
+    if is_sum(rest, link.cost, whole[place]) and place != link.from { places.push(place) }
   }
 
   places
-}
-
-fn is_sum(whole: Int, cell: Int, more: Int) -> Bool { cell != unreachable and cell + more == whole }
-
-// Whether some route is sure to be cheaper than this link, so that no search needs it. That's so of
-// most links in a dense network. `costs` are still the old ones, and `after` is the new row of
-// `fork`, the place that the changed link leaves.
-fn is_undercut(inlet: Inlet, to: Int, costs: Matrix, fork: Int, after: [Int]) -> Bool {
-  row = costs.row(inlet.from)
-  if not is_sum(row[to], row[fork], costs.row(fork)[to]) { return row[to] < inlet.cost }
-
-  after[to] != unreachable and row[fork] + after[to] < inlet.cost
 }
 
 // Gathers the links that lead to these places, apart from those that `is_needed` rejects.
