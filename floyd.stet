@@ -24,19 +24,23 @@ pub fn max_link_cost(places: Size) -> Int { (missing_wide - 1) / (2 * max(places
 pub fn solve(network: Network) -> Matrix fails LoopThrough {
   (lowest, highest) = network.cost_bounds()
   if highest - lowest < missing_narrow {
-    solve_in<i32, 16>(network, missing_narrow, lowest)
+    solve_in<i32, 16>(network, missing_narrow, highest + 1)
   } else {
-    solve_in<Int, 8>(network, missing_wide, lowest)
+    solve_in<Int, 8>(network, missing_wide, highest + 1)
   }
 }
 
-fn solve_in<N: Number + Cell, lanes>(network: Network, missing: Int, lowest: Int) -> Matrix {
+// Every real route costs less than `ceiling`, and none with a made-up link does.
+fn solve_in<N: Number + Cell, lanes>(network: Network, missing: Int, ceiling: Int) -> Matrix {
   if network.place_count() == 0 { return Matrix { places: 0, cells: [] } }
 
   var bands = List.filled(network.place_count().ceil_div(side), List<N>())
   bands.parallel_each((number, edit band) => { band = direct_costs<N>(network, number, missing) })
-  for round in 0..bands.size { try_stopovers<N, lanes>(edit bands, round) }
-  to_matrix(bands, network.place_count(), missing + lowest)
+  for round in 0..bands.size {
+    try_stopovers<N, lanes>(edit bands, round, N.narrowed(ceiling))
+  }
+
+  to_matrix(bands, network.place_count(), ceiling)
 }
 
 // Returns a band as it is before any stopover is tried. Its padding is places without links.
@@ -56,7 +60,7 @@ fn direct_costs<N: Number + Cell>(network: Network, number: Int, missing: Int) -
 
 fn cell_at(row: Int, to: Int) -> Int { to / side * area + row * side + to % side }
 
-fn try_stopovers<N: Number + Cell, lanes>(edit bands: [List<N>], round: Int) {
+fn try_stopovers<N: Number + Cell, lanes>(edit bands: [List<N>], round: Int, ceiling: N) {
   // First come the routes among the stopovers themselves.
   var among_stops = copy bands[round][round * area..][..area]
   if tile.solve(edit among_stops) is some(stop) { fail LoopThrough { place: round * side + stop } }
@@ -64,26 +68,29 @@ fn try_stopovers<N: Number + Cell, lanes>(edit bands: [List<N>], round: Int) {
   // Those give the routes from the stopovers to everywhere.
   var from_stops = copy bands[round]
   from_stops.parallel_chunks(area, (start, edit costs) => {
-    tile.relax<N, lanes>(edit costs, among_stops, bands[round][start..][..area])
+    tile.relax<N, lanes>(edit costs, among_stops, bands[round][start..][..area], tile.all_stops)
   })
 
-  // Any other route through these stopovers goes to one of them, and carries on from there.
+  // Any other route through these stopovers goes to one of them, and carries on from there. Most
+  // are too far out of the way if nearby places have nearby numbers, and those are skipped.
+  least_from = from_stops.chunks(area).map(costs => tile.row_minimums(costs))
   bands.parallel_each((number, edit band) => {
-    if number != round { relax_band<N, lanes>(edit band, round, from_stops) }
+    if number == round { return }
+    to_stops = copy band[round * area..][..area]
+    least_to = tile.column_minimums(to_stops)
+    for column, least in least_from {
+      edit costs = band[column * area..][..area]
+      stops = tile.promising_stops(costs, least_to, least, ceiling)
+      if stops != 0 {
+        tile.relax<N, lanes>(edit costs, to_stops, from_stops[column * area..][..area], stops)
+      }
+    }
   })
 
   bands[round] = from_stops
 }
 
-fn relax_band<N: Number + Cell, lanes>(edit band: [N], round: Int, from_stops: [N]) {
-  to_stops = copy band[round * area..][..area]
-  for start in 0..band.size by area {
-    tile.relax<N, lanes>(edit band[start..][..area], to_stops, from_stops[start..][..area])
-  }
-}
-
-// A cost of `made_up` or more is that of a route which takes a made-up link.
-fn to_matrix<N: Number + Cell>(bands: [List<N>], places: Size, made_up: Int) -> Matrix {
+fn to_matrix<N: Number + Cell>(bands: [List<N>], places: Size, ceiling: Int) -> Matrix {
   require places > 0
 
   var cells = List.filled(places * places, 0)
@@ -92,18 +99,18 @@ fn to_matrix<N: Number + Cell>(bands: [List<N>], places: Size, made_up: Int) -> 
     for left in 0..places by side {
       width = min(side, places - left)
       costs = bands[from / side][cell_at(from % side, left)..][..width]
-      widen(edit row[left..][..width], costs, made_up)
+      widen(edit row[left..][..width], costs, ceiling)
     }
   })
 
   Matrix { places, cells }
 }
 
-simd fn widen<N: Number + Cell>(edit cells: [Int], costs: [N], made_up: Int) {
+simd fn widen<N: Number + Cell>(edit cells: [Int], costs: [N], ceiling: Int) {
   require cells.size == costs.size
 
   for at, edit cell in cells {
     cost = costs[at].widened()
-    cell = if cost < made_up { cost } else { unreachable }
+    cell = if cost < ceiling { cost } else { unreachable }
   }
 }

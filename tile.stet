@@ -3,6 +3,8 @@
 pub const side = 64
 pub const area = side * side
 
+pub const all_stops = ~u64(0)
+
 // The rows that `relax` holds in registers. Four vectors of 64 bytes also fit in AVX2's registers.
 const rows = 4
 
@@ -47,9 +49,65 @@ pub simd fn solve<N: Number + Cell>(edit tile: [N]) -> Int? {
   none
 }
 
-// Lowers each cost in `tile` to that of the cheapest way through one of 64 stopovers. `to_stops`
-// has a column for each of those, and `from_stops` a row. `lanes` cells should fill 64 bytes.
-pub simd fn relax<N: Number + Cell, lanes>(edit tile: [N], to_stops: [N], from_stops: [N]) {
+// Returns the cheapest cost in each column.
+pub simd fn column_minimums<N: Number>(tile: [N]) -> [N; side] {
+  require tile.size == area
+
+  var least = [tile[0]; side]
+  for to in 0..side { least[to] = tile[to] }
+  for from in 1..side {
+    for to in 0..side { least[to] = min(least[to], tile[from * side + to]) }
+  }
+
+  least
+}
+
+// Returns the cheapest cost in each row.
+pub simd fn row_minimums<N: Number>(tile: [N]) -> [N; side] {
+  require tile.size == area
+
+  var least = [tile[0]; side]
+  for from in 0..side {
+    var cheapest = tile[from * side]
+    for to in 0..side { cheapest = min(cheapest, tile[from * side + to]) }
+    least[from] = cheapest
+  }
+
+  least
+}
+
+// Returns a bit for each stopover that might lower a cost in the tile to below `ceiling`, judging
+// by the cheapest way to it from any of the tile's starts, and on from it to any of its
+// destinations.
+pub simd fn promising_stops<N: Number + Cell>(
+  tile: [N],
+  least_to: [N; side],
+  least_from: [N; side],
+  ceiling: N,
+) -> u64 {
+  require tile.size == area
+
+  var dearest = tile[0]
+  for cost in tile { dearest = max(dearest, cost) }
+  to_beat = min(dearest, ceiling)
+
+  var stops: u64 = 0
+  for stop in 0..side {
+    stops |= if least_to[stop].plus(least_from[stop]) < to_beat { u64(1) << stop } else { 0 }
+  }
+
+  stops
+}
+
+// Lowers each cost in `tile` to that of the cheapest way through a stopover whose bit is set.
+// `to_stops` has a column for each of those, and `from_stops` a row. `lanes` cells should fill 64
+// bytes.
+pub simd fn relax<N: Number + Cell, lanes>(
+  edit tile: [N],
+  to_stops: [N],
+  from_stops: [N],
+  stops: u64,
+) {
   require tile.size == area, to_stops.size == area, from_stops.size == area
 
   zero: N = 0
@@ -60,7 +118,11 @@ pub simd fn relax<N: Number + Cell, lanes>(edit tile: [N], to_stops: [N], from_s
         for k in 0..lanes { best[r][k] = tile[(top + r) * side + left + k] }
       }
 
-      for stop in 0..side {
+      var untried = stops
+      while untried != 0 {
+        stop = untried.trailing_zeros()
+        untried &= untried - 1
+
         var onward = [zero; lanes]
         for k in 0..lanes { onward[k] = from_stops[stop * side + left + k] }
         for r in 0..rows {
