@@ -3,14 +3,40 @@
 // Places are numbered from 0.
 pub data Link { from: Int, to: Int, cost: Int }
 
+pub spec fn Link.joins(self, from: Int, to: Int) -> Bool { @from == from and @to == to }
+
 // A link, as the place that it leads to keeps it.
 pub data Inlet { from: Int, cost: Int }
 
-// Each place's inlets are in order of where they come from, with at most one from each place.
 pub type Network { pub readonly inlets: List<List<Inlet>> }
+  claim every into_place in @inlets { is_in_order(into_place) }
+
+// The inlets are in order of where they come from, with at most one from each place.
+spec fn is_in_order(inlets: [Inlet]) -> Bool {
+  every j in 0..inlets.size {
+    every i in 0..j { inlets[i].from < inlets[j].from }
+  }
+}
+
+pub spec fn Network.has(self, link: Link) -> Bool {
+  0 <= link.to < @inlets.size and @inlets[link.to].has(Inlet { from: link.from, cost: link.cost })
+}
+
+// It has no other links, and each of these is there unless a cheaper one joins the same places.
+pub spec fn Network.is_made_of(self, links: [Link]) -> Bool {
+  (every link: Link {
+    if @has(link) { links.has(link) }
+  })
+    and every link in links {
+      0 <= link.to < @inlets.size
+        and any inlet in @inlets[link.to] { inlet.from == link.from and inlet.cost <= link.cost }
+    }
+}
 
 // Of several links from one place to another, this keeps the cheapest.
 pub fn Network.new(places: Size, links: [Link]) -> Network {
+  claim result.place_count() == places and result.is_made_of(links)
+
   var inlets = List.filled(places, List<Inlet>())
   for link in links {
     inlets[link.to].push(Inlet { from: link.from, cost: link.cost })
@@ -27,12 +53,20 @@ pub fn Network.new(places: Size, links: [Link]) -> Network {
 pub fn Network.place_count(self) -> Size { @inlets.size }
 
 pub fn Network.link_cost(self, from: Int, to: Int) -> Int? {
+  claim every cost: Int { (result == cost) == @has(Link { from, to, cost }) }
+
   inlet = try @inlets[to].get(position(@inlets[to], from))
   if inlet.from == from { inlet.cost } else { none }
 }
 
 // Adds a link or changes its cost, and returns the cost that it had.
 pub fn Network.put(edit self, link: Link) -> Int? {
+  claim result == (old self).link_cost(link.from, link.to)
+  claim every other: Link {
+    @has(other)
+      == if other.joins(link.from, link.to) { other == link } else { (old self).has(other) }
+  }
+
   was = @link_cost(link.from, link.to)
   edit into_place = @inlets[link.to]
   at = position(into_place, link.from)
@@ -43,6 +77,11 @@ pub fn Network.put(edit self, link: Link) -> Int? {
 
 // Removes a link and returns its cost, or returns none if there isn't one.
 pub fn Network.remove(edit self, from: Int, to: Int) -> Int? {
+  claim result == (old self).link_cost(from, to)
+  claim every other: Link {
+    @has(other) == ((old self).has(other) and not other.joins(from, to))
+  }
+
   cost = try @link_cost(from, to)
   _ = @inlets[to].remove(position(@inlets[to], from))
   cost
@@ -55,6 +94,10 @@ pub fn Network.inlets_between(self, to: Int, low: Int, high: Int) -> [Inlet] {
 
 // Returns the network of this place and the lower ones, without the links into this place.
 pub fn Network.before_links_into(self, place: Int) -> Network {
+  claim every link: Link {
+    if result.has(link) { @has(link) }
+  }
+
   var inlets = List.filled_by(place, to => copy @inlets_between(to, 0, place + 1))
   inlets.push([])
   Network { inlets }
@@ -62,6 +105,11 @@ pub fn Network.before_links_into(self, place: Int) -> Network {
 
 // Returns where the inlet from this place is, or else where it belongs.
 fn position(inlets: [Inlet], from: Int) -> Size {
+  claim result <= inlets.size
+  claim if is_in_order(inlets) {
+    every at, inlet in inlets { (at < result) == (inlet.from < from) }
+  }
+
   inlets.partition_point(inlet => inlet.from < from)
 }
 

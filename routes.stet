@@ -45,6 +45,14 @@ pub type Table { network: Network, costs: Matrix }
 
 // Builds the table, on all cores. Of several links from one place to another, the cheapest is kept.
 pub fn Table.new(places: Int, links: [Link]) -> Table fails Problem {
+  claim if fails :negative_loop(found) {
+    found.is_negative_loop() and every link in found.links { links.has(link) }
+  }
+
+  claim if succeeds {
+    result.place_count() == places and result.network.is_made_of(links)
+  }
+
   if not (0 <= places <= max_places) { fail :bad_place_count(places) }
   for link in links { check_link(places, link) }
 
@@ -56,6 +64,8 @@ pub fn Table.new(places: Int, links: [Link]) -> Table fails Problem {
 // Floyd-Warshall only says which place completes the first negative loop. Without the links into
 // that place there's no such loop so far, so a table can be built and asked which link closes one.
 fn loop_through(network: Network, place: Int) -> Route {
+  claim result.is_negative_loop() and every link in result.links { network.has(link) }
+
   before = network.before_links_into(place)
   costs = floyd.solve(before) catch _ { panic("there's an earlier negative loop") }
   partial = Table { network: before, costs }
@@ -69,6 +79,10 @@ fn loop_through(network: Network, place: Int) -> Route {
 
 // Returns the loop that takes this link and then the cheapest way back, if its total is negative.
 fn Table.negative_loop_with(self, link: Link) -> Route? {
+  claim if result is some(found) {
+    found.is_negative_loop() and every step in found.links { step == link or @has_link(step) }
+  }
+
   cost = link.cost + try @costs.cost(link.to, link.from)
   if cost >= 0 { return none }
 
@@ -87,16 +101,32 @@ pub fn Table.cost(self, from: Int, to: Int) -> Int? fails Problem {
 // Returns the cheapest route, or none if `to` can't be reached from `from`. Of routes that cost the
 // same, it's one with the fewest links.
 pub fn Table.route(self, from: Int, to: Int) -> Route? fails Problem {
+  claim succeeds == (0 <= from < @place_count() and 0 <= to < @place_count())
+  claim if succeeds { (result is none) == (@cost(from, to) is none) }
+  claim if succeeds and result is some(found) {
+    found.leads(from, to)
+      and found.cost == @cost(from, to)
+      and every link in found.links { @has_link(link) }
+  }
+
   if @cost(from, to) is none { return none }
   route.trace(@network, @costs.row(from), from, to)
 }
 
 // Returns the place that reaches the most places, and of those the one whose farthest is nearest. A
 // tie goes to the lowest number. This reads the whole table, and is none only if that's empty.
-pub fn Table.most_central(self) -> Reach? { center.most_central(@costs) }
+pub fn Table.most_central(self) -> Reach? {
+  claim center.is_center(result, @costs)
+
+  center.most_central(@costs)
+}
 
 // Returns the cost of the direct link, or none if there isn't one.
 pub fn Table.link_cost(self, from: Int, to: Int) -> Int? fails Problem {
+  claim if succeeds {
+    every cost: Int { (result == cost) == @has_link(Link { from, to, cost }) }
+  }
+
   check_places(@place_count(), from, to)
   @network.link_cost(from, to)
 }
@@ -104,6 +134,18 @@ pub fn Table.link_cost(self, from: Int, to: Int) -> Int? fails Problem {
 // Adds a link, or changes the cost of the one between those places. If it's refused, nothing
 // changes.
 pub fn Table.set_link(edit self, link: Link) fails Problem {
+  claim if fails { identical(self, old self) }
+  claim if fails :negative_loop(found) {
+    found.is_negative_loop() and every step in found.links { step == link or @has_link(step) }
+  }
+
+  claim if succeeds {
+    every other: Link {
+      @has_link(other)
+        == if other.joins(link.from, link.to) { other == link } else { (old self).has_link(other) }
+    }
+  }
+
   check_link(@place_count(), link)
   if @negative_loop_with(link) is some(found) { fail :negative_loop(found) }
 
@@ -117,6 +159,13 @@ pub fn Table.set_link(edit self, link: Link) fails Problem {
 // Closes a link and returns what it cost, or returns none if there isn't one. Only the starts that
 // had a cheapest route over it are recomputed.
 pub fn Table.close_link(edit self, from: Int, to: Int) -> Int? fails Problem {
+  claim if fails { identical(self, old self) }
+  claim if succeeds {
+    every other: Link {
+      @has_link(other) == ((old self).has_link(other) and not other.joins(from, to))
+    }
+  }
+
   check_places(@place_count(), from, to)
   cost = try @network.remove(from, to)
   dearer.update(edit @costs, @network, Link { from, to, cost })
@@ -133,3 +182,6 @@ fn check_link(places: Size, link: Link) fails Problem {
   limit = max_link_cost(places)
   if not (-limit <= link.cost <= limit) { fail :cost_out_of_range(link) }
 }
+
+// Whether this link is open, at this cost.
+pub spec fn Table.has_link(self, link: Link) -> Bool { @network.has(link) }
