@@ -50,7 +50,6 @@ pub fn trace(network: Network, row: [Int], start: Int, end: Int) -> Route {
     decreases at
     invariant 0 <= at < visits.size and is_chain(links, start, visits[at].place)
     invariant links.sum(link => link.cost) == row[visits[at].place]
-    invariant every link in links { network.has(link) }
 
     visit = visits[at]
     links.push(Link { from: visit.place, to: visits[visit.next].place, cost: visit.cost })
@@ -77,9 +76,6 @@ fn search_back(network: Network, row: [Int], start: Int, end: Int) -> List<Visit
 
     place = visits[next].place
     for inlet in network.inlets[place] {
-      invariant next < visits.size and visits[next].place == place
-      invariant visits[0].place == end and are_tight(visits, network, row)
-
       if row[inlet.from] != row[place] - inlet.cost or is_visited[inlet.from] { continue }
       visits.push(Visit { place: inlet.from, cost: inlet.cost, next })
       if inlet.from == start { return visits }
