@@ -2,9 +2,12 @@
 //
 // Only a pair with a cheapest route over that link can change. So only the starts that have such a
 // route are recomputed, each by Dijkstra's search among just the destinations that it has one to.
+// If those searches would take longer, the same starts' rows are worked out in tiles instead.
 
+import ./floyd
 import ./matrix { Matrix, is_below, is_sum, unreachable }
 import ./network { Inlet, Link, Network }
+import ./tile
 
 // A destination whose cost may rise. `was` is its old cost from the place that the link leaves.
 type Target { place: Int, was: Int, inlets: List<Inlet>, outlets: List<Outlet> }
@@ -39,7 +42,21 @@ pub fn update(edit costs: Matrix, network: Network, link: Link) {
     direct == cost or is_sum(to_fork[from], before[to], direct)
   })
 
-  costs.edit_rows(starts, (start, edit row) => recompute(edit row, start, link.from, targets))
+  links = targets.sum(target => target.inlets.size + target.outlets.size)
+  if are_tiles_faster(costs.places, starts.size, links) {
+    floyd.solve_rows(edit costs, network, starts) catch _ {
+      panic("a dearer link made a negative loop")
+    }
+  } else {
+    costs.edit_rows(starts, (start, edit row) => recompute(edit row, start, link.from, targets))
+  }
+}
+
+// Compares tiles with searching this many links from each start. A search takes about as
+// long over one link as the tiles do over 64 stopovers, and setting tiles up is worth some 256 more
+// starts.
+fn are_tiles_faster(places: Size, starts: Size, links: Int) -> Bool {
+  F64(starts + 256) * F64(places.round_up(tile.side)).powi(2) < 64.0 * F64(starts) * F64(links)
 }
 
 // Returns the new row of `fork`, the place that the changed link leaves.

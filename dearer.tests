@@ -22,3 +22,16 @@ test "a start is affected just if making the link any cheaper would help it" (se
     expect affected_starts(costs, chosen) == helped
   }
 }
+
+test "a bridge between two dense halves is worked out in tiles when it closes" {
+  // The even places are one half, and the odd ones the other.
+  pairs = List.filled_by(128 * 128, at => link(at / 128, at % 128, 1))
+  var network =
+    Network(128, pairs.filter(l => l.from % 2 == l.to % 2) + [link(0, 1, 1), link(2, 3, 9)])
+  var costs = floyd.solve(network)
+  expect are_tiles_faster(128, 64, 2 * 64 * 63) and not are_tiles_faster(4096, 2048, 16_384)
+
+  expect network.remove(0, 1) == 1
+  update(edit costs, network, link(0, 1, 1))
+  expect costs.cost(4, 5) == 11 and costs == floyd.solve(network)
+}

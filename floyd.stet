@@ -1,4 +1,4 @@
-// Builds the whole matrix by blocked Floyd-Warshall.
+// Works out the matrix, or some of its rows, by blocked Floyd-Warshall.
 //
 // The work is done in a grid of tiles, each of which is contiguous in memory. A band is one row of
 // tiles. Each round tries the 64 places of one band as stopovers between every pair.
@@ -14,44 +14,107 @@ import ./tile { Cell, area, side }
 const missing_narrow = (1 << 30) - 1
 const missing_wide = (1 << 62) - 1
 
-// A negative loop passes through this place and otherwise only lower ones, and there's no negative
-// loop among the lower ones alone.
+// In a full build, a negative loop passes through this place and otherwise only lower ones, and
+// there's no negative loop among the lower ones alone.
 pub data LoopThrough { place: Int }
 
 // Returns the largest cost, of either sign, that every link of this many places can have at once.
 pub fn max_link_cost(places: Size) -> Int { (missing_wide - 1) / (2 * max(places, 1)) }
 
 pub fn solve(network: Network) -> Matrix fails LoopThrough {
+  places = network.place_count()
+  var costs = Matrix { places, cells: List.filled(places * places, 0) }
+  solve_rows(edit costs, network, List.filled_by(places, place => place))
+  costs
+}
+
+// Works out the rows of these starts, which must be in order. The other rows must be right already.
+pub fn solve_rows(edit costs: Matrix, network: Network, starts: [Int]) fails LoopThrough {
   (lowest, highest) = network.cost_bounds()
   if highest - lowest < missing_narrow {
-    solve_in<i32, 16>(network, missing_narrow, highest + 1)
+    solve_in<i32, 16>(edit costs, network, starts, missing_narrow, highest + 1)
   } else {
-    solve_in<Int, 8>(network, missing_wide, highest + 1)
+    solve_in<Int, 8>(edit costs, network, starts, missing_wide, highest + 1)
   }
 }
 
 // Every real route costs less than `ceiling`, and none with a made-up link does.
-fn solve_in<N: Number + Cell, lanes>(network: Network, missing: Int, ceiling: Int) -> Matrix {
-  if network.place_count() == 0 { return Matrix { places: 0, cells: [] } }
+fn solve_in<N: Number + Cell, lanes>(
+  edit costs: Matrix,
+  network: Network,
+  starts: [Int],
+  missing: Int,
+  ceiling: Int,
+) {
+  layout = Layout(costs.places, starts)
+  var bands = List.filled(costs.places.ceil_div(side), List<N>())
+  bands.parallel_each((number, edit band) => {
+    band = first_costs<N>(costs, network, layout, number * side, missing)
+  })
 
-  var bands = List.filled(network.place_count().ceil_div(side), List<N>())
-  bands.parallel_each((number, edit band) => { band = direct_costs<N>(network, number, missing) })
   for round in 0..bands.size {
-    try_stopovers<N, lanes>(edit bands, round, N.narrowed(ceiling))
+    try_stopovers<N, lanes>(edit bands, starts.size.ceil_div(side), round, N.narrowed(ceiling))
   }
 
-  to_matrix(bands, network.place_count(), ceiling)
+  costs.edit_rows(starts, (start, edit row) => {
+    slot = layout.slots[start]
+    band = bands[slot / side]
+    for to, edit cell in row {
+      cost = band[cell_at(slot % side, layout.slots[to])].widened()
+      cell = if cost < ceiling { cost } else { unreachable }
+    }
+  })
 }
 
-// Returns a band as it is before any stopover is tried. Its padding is places without links.
-fn direct_costs<N: Number + Cell>(network: Network, number: Int, missing: Int) -> List<N> {
-  var band = List.filled(network.place_count().ceil_div(side) * area, N.narrowed(missing))
-  top = number * side
+// A place's slot is its row and its column in the grid. The starts whose rows are unknown get the
+// first slots, so that they fill whole bands. In a full build, each place's slot is its own number.
+type Layout { places: List<Int>, slots: List<Int>, unknown: Size }
+
+fn Layout.new(place_count: Size, starts: [Int]) -> Layout {
+  var places = copy starts, slots = List.filled(place_count, -1)
+  for slot, start in starts { slots[start] = slot }
+  for place, edit slot in slots {
+    if slot >= 0 { continue }
+    slot = places.size
+    places.push(place)
+  }
+
+  Layout { places, slots, unknown: starts.size }
+}
+
+// Returns the band that begins at slot `top`, before any stopover is tried. An unknown row has just
+// its direct links. The padding is places without links.
+fn first_costs<N: Number + Cell>(
+  costs: Matrix,
+  network: Network,
+  layout: Layout,
+  top: Int,
+  missing: Int,
+) -> List<N> {
+  var band = List.filled(costs.places.ceil_div(side) * area, N.narrowed(missing))
   for row in 0..side { band[cell_at(row, top + row)] = 0 }
-  for to in 0..network.place_count() {
-    for inlet in network.inlets_between(to, top, top + side) {
-      edit cell = band[cell_at(inlet.from - top, to)]
-      cell = min(cell, N.narrowed(inlet.cost))
+
+  known_from = layout.unknown.clamp(top, top + side)
+  if known_from > top {
+    for to, column in layout.slots {
+      for inlet in network.inlets_between(
+        to,
+        layout.places[top],
+        layout.places[known_from - 1] + 1,
+      ) {
+        slot = layout.slots[inlet.from]
+        if slot >= layout.unknown { continue }
+        edit cell = band[cell_at(slot - top, column)]
+        cell = min(cell, N.narrowed(inlet.cost))
+      }
+    }
+  }
+
+  for slot in known_from..min(top + side, costs.places) {
+    for to, cost in costs.row(layout.places[slot]) {
+      if cost != unreachable {
+        band[cell_at(slot - top, layout.slots[to])] = N.narrowed(cost)
+      }
     }
   }
 
@@ -60,7 +123,13 @@ fn direct_costs<N: Number + Cell>(network: Network, number: Int, missing: Int) -
 
 fn cell_at(row: Int, to: Int) -> Int { to / side * area + row * side + to % side }
 
-fn try_stopovers<N: Number + Cell, lanes>(edit bands: [List<N>], round: Int, ceiling: N) {
+// Tries the places of one band as stopovers, for the starts in the first `open` bands.
+fn try_stopovers<N: Number + Cell, lanes>(
+  edit bands: [List<N>],
+  open: Size,
+  round: Int,
+  ceiling: N,
+) {
   // First come the routes among the stopovers themselves.
   var among_stops = copy bands[round][round * area..][..area]
   if tile.solve(edit among_stops) is some(stop) { fail LoopThrough { place: round * side + stop } }
@@ -74,7 +143,7 @@ fn try_stopovers<N: Number + Cell, lanes>(edit bands: [List<N>], round: Int, cei
   // Any other route through these stopovers goes to one of them, and carries on from there. Most
   // are too far out of the way if nearby places have nearby numbers, and those are skipped.
   least_from = from_stops.chunks(area).map(costs => tile.row_minimums(costs))
-  bands.parallel_each((number, edit band) => {
+  bands[..open].parallel_each((number, edit band) => {
     if number == round { return }
     to_stops = copy band[round * area..][..area]
     least_to = tile.column_minimums(to_stops)
@@ -88,29 +157,4 @@ fn try_stopovers<N: Number + Cell, lanes>(edit bands: [List<N>], round: Int, cei
   })
 
   bands[round] = from_stops
-}
-
-fn to_matrix<N: Number + Cell>(bands: [List<N>], places: Size, ceiling: Int) -> Matrix {
-  require places > 0
-
-  var cells = List.filled(places * places, 0)
-  cells.parallel_chunks(places, (start, edit row) => {
-    from = start / places
-    for left in 0..places by side {
-      width = min(side, places - left)
-      costs = bands[from / side][cell_at(from % side, left)..][..width]
-      widen(edit row[left..][..width], costs, ceiling)
-    }
-  })
-
-  Matrix { places, cells }
-}
-
-simd fn widen<N: Number + Cell>(edit cells: [Int], costs: [N], ceiling: Int) {
-  require cells.size == costs.size
-
-  for at, edit cell in cells {
-    cost = costs[at].widened()
-    cell = if cost < ceiling { cost } else { unreachable }
-  }
 }

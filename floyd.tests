@@ -1,3 +1,4 @@
+import random
 import ./network { Link }
 import ./plain
 import ./samples { Hills, SmallLink, few, link, small_links }
@@ -52,4 +53,17 @@ test "a network full of negative loops is refused before anything overflows" {
   cost = each(-1, -max_link_cost(70))
   links = List.filled_by(70 * 70, at => link(at / 70, at % 70, cost)).filter(l => l.from != l.to)
   expect solve(Network(70, links)) fails LoopThrough { place: 1 }
+}
+
+test "any rows can be worked out again from the others" (seed: u32, is_wide: Bool, share: Density) {
+  set_time_limit(120s)
+  var hills = Hills(seed, 140, if is_wide { 1 << 40 } else { 1 }), rng = random.new(-1 - Int(seed))
+  network = Network(140, hills.links(280))
+  whole = solve(network)
+
+  starts = List.filled_by(140, place => place).filter(_ => rng.below(5) < share)
+  var costs = copy whole
+  costs.edit_rows(starts, (_, edit row) => row.fill(-999))
+  solve_rows(edit costs, network, starts)
+  expect costs == whole
 }

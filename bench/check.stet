@@ -13,7 +13,12 @@ fn main() {
   for shape in Shape.all {
     // A plain search of a dense network is slow, so those are smaller, and only some rows are
     // checked.
-    if shape is :complete | :islands { try_shape(shape, 45, 100) } else { try_shape(shape, 63, 1) }
+    if shape is :complete | :islands | :twins {
+      try_shape(shape, 45, 100)
+    } else {
+      try_shape(shape, 63, 1)
+    }
+
     Console.print("ok: {shape.title}")
   }
 }

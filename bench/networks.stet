@@ -12,6 +12,7 @@ pub table Shape | title: Str {
   huge          | "same, with 64-bit costs"
   complete      | "every pair linked"
   islands       | "2 such halves, 1 bridge"
+  twins         | "same, all costs 1, 2 bridges"
 }
 
 // Every shape has `side * side` places, and at most one link from any place to another.
@@ -37,6 +38,10 @@ pub fn links_of(shape: Shape, side: Size) -> List<Link> {
       half = places / 2
       bridge = Link { from: 0, to: half, cost: 1 }
       cluster(0, half, edit rng) + cluster(half, places, edit rng) + [bridge]
+    }
+    :twins => {
+      detour = Link { from: 1, to: places / 2 + 1, cost: 1000 }
+      links_of(:islands, side).map(l => Link { ..l, cost: 1 }) + [detour]
     }
   }
 }
