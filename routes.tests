@@ -266,11 +266,13 @@ fn close_in_both(edit routes: Table, edit links: List<Link>, from: Int, to: Int)
 
 type Step = set(SmallLink) | close(SmallPlace, SmallPlace)
 
-test "the table is right after each of any series of changes" (steps: List<Step>) {
+test "the table is right after each of any series of changes" (steps: List<Step>, is_huge: Bool) {
+  scale = if is_huge { max_link_cost(few) / 4 } else { 1 }
   var routes = Table(few, []), links = List<Link>()
   for step in steps {
     match step {
-      :set(small) => set_in_both(edit routes, edit links, link(small.from, small.to, small.cost))
+      :set(small) =>
+        set_in_both(edit routes, edit links, link(small.from, small.to, small.cost * scale))
       :close(from, to) => close_in_both(edit routes, edit links, from, to)
     }
 
@@ -312,4 +314,11 @@ fn expect_costs(routes: Table, links: [Link]) {
   places = routes.place_count()
   costs = List.filled_by(places, from => List.filled_by(places, to => routes.cost(from, to)))
   expect plain.all_costs(places, links) == costs
+}
+
+test "each refusal says what was wrong" {
+  expect "{Problem.bad_place_count(-1)}" == "a table has from 0 to 16777216 places, and not -1"
+  expect "{Problem.no_such_place(7)}" == "there's no place 7"
+  expect "{Problem.cost_out_of_range(link(1, 2, 3))}"
+    == "the link from 1 to 2 costs 3, which is beyond max_link_cost"
 }
