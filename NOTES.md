@@ -12,3 +12,10 @@
 5. A change that's refused leaves the table as it was.
 6. No place is more central than the one that I'm given.
 7. A closure recomputes only the starting places that it could affect.
+
+## Other rules that a user would notice
+- A place costs 0 from itself, by a route with no links. A link from a place to itself is kept, and is refused as a loop if it's negative.
+- A place counts itself among those that it reaches, so its farthest cost is never below 0.
+- The same links always give the same routes, whatever order they were given or changed in.
+- If there are several negative loops, one is shown, and it needn't be the most negative.
+- The number of places is fixed when the table is built.
