@@ -55,7 +55,7 @@ pub fn update(edit costs: Matrix, network: Network, link: Link) {
 // Compares tiles with searching this many links from each start. A search takes about as long over
 // one link as the tiles do over 64 stopovers, and setting tiles up is worth some 256 more starts.
 fn are_tiles_faster(places: Size, starts: Size, links: Int) -> Bool {
-  F64(starts + 256) * F64(places.round_up(tile.side)).powi(2) < 64.0 * F64(starts) * F64(links)
+  F64(starts + 256) * F64(places.round_up(tile.span)).powi(2) < 64.0 * F64(starts) * F64(links)
 }
 
 // Returns the new row of `fork`, the place that the changed link leaves.

@@ -1,25 +1,21 @@
 // Works out the matrix, or some of its rows, by blocked Floyd-Warshall.
 //
-// The work is done in a grid of tiles, each of which is contiguous in memory. A band is one row of
-// tiles. Each round tries the 64 places of one band as stopovers between every pair.
-//
-// So that the inner loop needs no tests, a pair without a link is given a made-up one that costs
-// `missing`. That's so dear that any route which takes it costs more than every real route, however
-// many negative links it takes too, and yet two of them can be added without overflow.
+// The blocks are nested. To try a block's places as stopovers, it's cut in two: the first half is
+// solved, and tried by the rows of the second; then the second is solved, and tried by the rows of
+// the first. So every start tries every stopover, as it would in rounds, but mostly in large blocks
+// that are already solved. There most stopovers can be seen to be of no use (`tile.choose_legs`).
 
+import ./cell { Cell, max_i32_cost }
 import ./matrix { Matrix, unreachable }
 import ./network { Network }
-import ./tile { Cell, area, side }
-
-const missing_narrow = (1 << 30) - 1
-const missing_wide = (1 << 62) - 1
+import ./tile { Leg, span }
 
 // In a full build, a negative loop passes through this place and otherwise only lower ones, and
 // there's no negative loop among the lower ones alone.
 pub data LoopThrough { place: Int }
 
 // Returns the largest cost, of either sign, that every link of this many places can have at once.
-pub fn max_link_cost(places: Size) -> Int { (missing_wide - 1) / (2 * max(places, 1)) }
+pub fn max_link_cost(places: Size) -> Int { ((1 << 61) - 1) / max(places, 1) }
 
 pub fn solve(network: Network) -> Matrix fails LoopThrough {
   places = network.place_count()
@@ -31,43 +27,36 @@ pub fn solve(network: Network) -> Matrix fails LoopThrough {
 // Works out the rows of these starts, which must be in order. The other rows must be right already.
 pub fn solve_rows(edit costs: Matrix, network: Network, starts: [Int]) fails LoopThrough {
   (lowest, highest) = network.cost_bounds()
-  if highest - lowest < missing_narrow {
-    solve_in<i32, 16>(edit costs, network, starts, missing_narrow, highest + 1)
+  if max(highest, -lowest) <= max_i32_cost {
+    solve_in<i32>(edit costs, network, starts)
   } else {
-    solve_in<Int, 8>(edit costs, network, starts, missing_wide, highest + 1)
+    solve_in<Int>(edit costs, network, starts)
   }
 }
 
-// Every real route costs less than `ceiling`, and none with a made-up link does.
-fn solve_in<N: Number + Cell, lanes>(
-  edit costs: Matrix,
-  network: Network,
-  starts: [Int],
-  missing: Int,
-  ceiling: Int,
-) {
+fn solve_in<N: Number + Cell>(edit costs: Matrix, network: Network, starts: [Int]) {
   layout = Layout(costs.places, starts)
-  var bands = List.filled(costs.places.ceil_div(side), List<N>())
-  bands.parallel_each((number, edit band) => {
-    band = first_costs<N>(costs, network, layout, number * side, missing)
-  })
+  stride = (costs.places.ceil_div(span) | 1) * span
+  var cells = first_costs<N>(costs, network, layout, stride)
 
-  for round in 0..bands.size {
-    try_stopovers<N, lanes>(edit bands, starts.size.ceil_div(side), round, N.narrowed(ceiling))
+  // A known row has tried every stopover already, so it does no harm to solve it again.
+  unknown = min(starts.size.round_up(span), costs.places) * stride
+  solve_block(edit cells[..unknown], stride, 0)
+  if unknown < cells.size {
+    try_block(edit cells[..unknown], cells[unknown..], stride, unknown / stride)
   }
 
   costs.edit_rows(starts, (start, edit row) => {
-    slot = layout.slots[start]
-    band = bands[slot / side]
+    solved = cells[layout.slots[start] * stride..][..stride]
     for to, edit cell in row {
-      cost = band[cell_at(slot % side, layout.slots[to])].widened()
-      cell = if cost < ceiling { cost } else { unreachable }
+      cost = solved[layout.slots[to]]
+      cell = if cost == N.unreachable() { unreachable } else { cost.widened() }
     }
   })
 }
 
 // A place's slot is its row and its column in the grid. The starts whose rows are unknown get the
-// first slots, so that they fill whole bands. In a full build, each place's slot is its own number.
+// first slots. In a full build, each place's slot is its own number.
 type Layout { places: List<Int>, slots: List<Int>, unknown: Size }
 
 fn Layout.new(place_count: Size, starts: [Int]) -> Layout {
@@ -82,79 +71,87 @@ fn Layout.new(place_count: Size, starts: [Int]) -> Layout {
   Layout { places, slots, unknown: starts.size }
 }
 
-// Returns the band that begins at slot `top`, before any stopover is tried. An unknown row has just
-// its direct links. The padding is places without links.
+// Returns the rows before any stopover is tried. An unknown row has just its direct links.
 fn first_costs<N: Number + Cell>(
   costs: Matrix,
   network: Network,
   layout: Layout,
-  top: Int,
-  missing: Int,
+  stride: Size,
 ) -> List<N> {
-  var band = List.filled(costs.places.ceil_div(side) * area, N.narrowed(missing))
-  for row in 0..side { band[cell_at(row, top + row)] = 0 }
-
-  known_from = layout.unknown.clamp(top, top + side)
-  if known_from > top {
-    for to, column in layout.slots {
-      for inlet in network.inlets_between(
-        to,
-        layout.places[top],
-        layout.places[known_from - 1] + 1,
-      ) {
-        slot = layout.slots[inlet.from]
-        if slot >= layout.unknown { continue }
-        edit cell = band[cell_at(slot - top, column)]
-        cell = min(cell, N.narrowed(inlet.cost))
-      }
-    }
-  }
-
-  for slot in known_from..min(top + side, costs.places) {
+  zero: N = 0
+  var cells = List.filled(costs.places * stride, zero)
+  cells.parallel_chunks(stride, (start, edit row) => {
+    row.fill(N.unreachable())
+    slot = start / stride
+    row[slot] = zero
+    if slot < layout.unknown { return }
     for to, cost in costs.row(layout.places[slot]) {
-      if cost != unreachable {
-        band[cell_at(slot - top, layout.slots[to])] = N.narrowed(cost)
-      }
+      if cost != unreachable { row[layout.slots[to]] = N.narrowed(cost) }
+    }
+  })
+
+  for to, column in layout.slots {
+    for inlet in network.inlets[to] {
+      slot = layout.slots[inlet.from]
+      if slot >= layout.unknown { continue }
+      edit cell = cells[slot * stride + column]
+      cell = min(cell, N.narrowed(inlet.cost))
     }
   }
 
-  band
+  cells
 }
 
-fn cell_at(row: Int, to: Int) -> Int { to / side * area + row * side + to % side }
+// Has these rows, the first of which is for slot `first`, try each other as stopovers.
+fn solve_block<N: Number + Cell>(edit rows: [N], stride: Size, first: Size) fails LoopThrough {
+  count = rows.size / stride
+  if count <= span { return solve_band(edit rows, stride, first) }
 
-// Tries the places of one band as stopovers, for the starts in the first `open` bands.
-fn try_stopovers<N: Number + Cell, lanes>(
-  edit bands: [List<N>],
-  open: Size,
-  round: Int,
-  ceiling: N,
-) {
+  half = count.ceil_div(span) / 2 * span
+  cut = half * stride
+  solve_block(edit rows[..cut], stride, first)
+  try_block(edit rows[cut..], rows[..cut], stride, first)
+  solve_block(edit rows[cut..], stride, first + half)
+  try_block(edit rows[..cut], rows[cut..], stride, first + half)
+}
+
+// Does the same for a block that's no higher than one of the smallest tiles.
+fn solve_band<N: Number + Cell>(edit rows: [N], stride: Size, first: Size) fails LoopThrough {
   // First come the routes among the stopovers themselves.
-  var among_stops = copy bands[round][round * area..][..area]
-  if tile.solve(edit among_stops) is some(stop) { fail LoopThrough { place: round * side + stop } }
+  var among = List<N>()
+  for row in rows.chunks(stride) { among.extend(row[first..][..span]) }
+  if tile.solve(edit among) is some(stop) { fail LoopThrough { place: first + stop } }
 
   // Those give the routes from the stopovers to everywhere.
-  var from_stops = copy bands[round]
-  from_stops.parallel_chunks(area, (start, edit costs) => {
-    tile.relax<N, lanes>(edit costs, among_stops, bands[round][start..][..area], tile.all_stops)
-  })
-
-  // Any other route through these stopovers goes to one of them, and carries on from there. Most
-  // are too far out of the way if nearby places have nearby numbers, and those are skipped.
-  least_from = from_stops.chunks(area).map(costs => tile.row_minimums(costs))
-  bands[..open].parallel_each((number, edit band) => {
-    if number == round { return }
-    to_stops = copy band[round * area..][..area]
-    least_to = tile.column_minimums(to_stops)
-    for column, least in least_from {
-      edit costs = band[column * area..][..area]
-      stops = tile.promising_stops(costs, least_to, least, ceiling)
-      if stops != 0 {
-        tile.relax<N, lanes>(edit costs, to_stops, from_stops[column * area..][..area], stops)
+  count = rows.size / stride
+  before = copy rows
+  rows.parallel_chunks(4 * stride, (start, edit batch) => {
+    var legs = List<Leg<N>>(), ends: List<Size> = [0]
+    for from in start / stride..(start + batch.size) / stride {
+      for stop, cost in among[from * span..][..count] {
+        if stop != from and cost != N.unreachable() { legs.push(Leg { at: stop * stride, cost }) }
       }
-    }
-  })
 
-  bands[round] = from_stops
+      ends.push(legs.size)
+    }
+
+    tile.relax(edit batch, before, stride, legs, ends)
+  })
+}
+
+// Has each of `rows` try a solved block's stopovers, the first of which is in slot `first`.
+fn try_block<N: Number + Cell>(edit rows: [N], stops: [N], stride: Size, first: Size) {
+  width = (stops.size / stride).round_up(span)
+  batch_rows = (rows.size / stride / 4).clamp(1, 128)
+  rows.parallel_chunks(batch_rows * stride, (_, edit batch) => {
+    var legs = List<Leg<N>>(), ends: List<Size> = [0], open = List<N>()
+    for row in batch.chunks(stride) {
+      open.clear()
+      open.extend(row[first..][..width])
+      tile.choose_legs(edit open, stops, stride, first, edit legs)
+      ends.push(legs.size)
+    }
+
+    tile.relax(edit batch, stops, stride, legs, ends)
+  })
 }

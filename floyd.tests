@@ -14,7 +14,7 @@ test "small networks get the plain search's costs, or its refusal" (small: List<
 }
 
 test "so do sizes around a tile's edge, at both widths" {
-  places = each(0, 1, 63, 64, 65, 130)
+  places = each(0, 1, 31, 32, 33, 63, 64, 65, 130)
   var hills = Hills(places, places, each(1, 1 << 40))
   links = hills.links(2 * places)
   expect solved(places, links) is some(rows) and rows == plain.all_costs(places, links)
@@ -22,7 +22,7 @@ test "so do sizes around a tile's edge, at both widths" {
 
 type Density = Int where 1 <= it <= 4
 
-test "so do random networks of three bands" (seed: u32, links_per_place: Density) {
+test "so do random networks of five bands" (seed: u32, links_per_place: Density) {
   set_time_limit(120s)
   var hills = Hills(seed, 140, 1)
   links = hills.links(140 * links_per_place)
@@ -30,9 +30,9 @@ test "so do random networks of three bands" (seed: u32, links_per_place: Density
 }
 
 test "costs at the limit of 32-bit cells aren't taken for missing links, nor the reverse" {
-  spread = missing_narrow + each(-2..=2)
-  downhill = each(0, 1, spread / 2, spread)
-  links = [link(0, 1, spread - downhill), link(2, 3, -downhill)]
+  limit = max_i32_cost + each(-2..=2)
+  costs = [0, 1, limit / 2, limit]
+  links = [link(0, 1, each(costs)), link(2, 3, -each(costs))]
   expect solved(5, links) == plain.all_costs(5, links)
 }
 

@@ -1,139 +1,158 @@
-// The inner loops of Floyd-Warshall, on square tiles that are small enough for the L1 cache.
+// The vector loops of Floyd-Warshall. They work on rows that are `stride` cells apart.
 
-pub const side = 64
-pub const area = side * side
+import ./cell { Cell }
 
-pub const all_stops = ~u64(0)
+// The side of the smallest tiles. A row has a whole number of these spans.
+pub const span = 32
 
-// The rows that `relax` holds in registers. Four vectors of 64 bytes also fit in AVX2's registers.
-const rows = 4
+// A tile's width, in lines of the cache. A row of one fits in AVX2's registers.
+const tile_lines = 4
 
-// A signed integer that a tile keeps its costs in. A narrower one puts more of them in a vector.
-pub trait Cell {
-  // Callers keep every cell within half of the type's range, so a sum never wraps. A plain `+`
-  // would test for that, and make `relax` four times slower.
-  plus(self, other: Self) -> Self
-  narrowed(cost: Int) -> Self
-  widened(self) -> Int
-}
-
-i32 is Cell {
-  fn plus(self, other: i32) -> i32 { self +% other }
-  fn narrowed(cost: Int) -> i32 { i32(cost) }
-  fn widened(self) -> Int { Int(self) }
-}
-
-Int is Cell {
-  fn plus(self, other: Int) -> Int { self +% other }
-  fn narrowed(cost: Int) -> Int { cost }
-  fn widened(self) -> Int { self }
-}
+// The way from a start to a stopover, whose own row begins at the cell numbered `at`.
+pub data Leg<N> { at: Size, cost: N }
 
 // Runs plain Floyd-Warshall on a tile of the diagonal. If a place turns out to be on a negative
 // loop, this returns it before trying it as a stopover, which would make costs fall without limit.
 pub simd fn solve<N: Number + Cell>(edit tile: [N]) -> Int? {
-  require tile.size == area
+  require tile.size % span == 0, tile.size <= span * span
 
   zero: N = 0
-  var onward = [zero; side]
-  for stop in 0..side {
-    if tile[stop * side + stop] < zero { return stop }
-    for to in 0..side { onward[to] = tile[stop * side + to] }
-    for from in 0..side {
-      edit row = tile[from * side..][..side]
+  var onward = [zero; span]
+  for stop in 0..tile.size / span {
+    if tile[stop * span + stop] < zero { return stop }
+    for to in 0..span { onward[to] = tile[stop * span + to] }
+    for from in 0..tile.size / span {
+      edit row = tile[from * span..][..span]
       first_leg = row[stop]
-      for to in 0..side { row[to] = min(row[to], first_leg.plus(onward[to])) }
+      if first_leg == N.unreachable() { continue }
+      for to in 0..span { row[to] = min(row[to], onward[to].plus(first_leg).settled()) }
     }
   }
 
   none
 }
 
-// Returns the cheapest cost in each column.
-pub simd fn column_minimums<N: Number>(tile: [N]) -> [N; side] {
-  require tile.size == area
-
-  var least = [tile[0]; side]
-  for to in 0..side { least[to] = tile[to] }
-  for from in 1..side {
-    for to in 0..side { least[to] = min(least[to], tile[from * side + to]) }
-  }
-
-  least
-}
-
-// Returns the cheapest cost in each row.
-pub simd fn row_minimums<N: Number>(tile: [N]) -> [N; side] {
-  require tile.size == area
-
-  var least = [tile[0]; side]
-  for from in 0..side {
-    var cheapest = tile[from * side]
-    for to in 0..side { cheapest = min(cheapest, tile[from * side + to]) }
-    least[from] = cheapest
-  }
-
-  least
-}
-
-// Returns a bit for each stopover that might lower a cost in the tile to below `ceiling`, judging
-// by the cheapest way to it from any of the tile's starts, and on from it to any of its
-// destinations.
-pub simd fn promising_stops<N: Number + Cell>(
-  tile: [N],
-  least_to: [N; side],
-  least_from: [N; side],
-  ceiling: N,
-) -> u64 {
-  require tile.size == area
-
-  var dearest = tile[0]
-  for cost in tile { dearest = max(dearest, cost) }
-  to_beat = min(dearest, ceiling)
-
-  var stops: u64 = 0
-  for stop in 0..side {
-    stops |= if least_to[stop].plus(least_from[stop]) < to_beat { u64(1) << stop } else { 0 }
-  }
-
-  stops
-}
-
-// Lowers each cost in `tile` to that of the cheapest way through a stopover whose bit is set.
-// `to_stops` has a column for each of those, and `from_stops` a row. `lanes` cells should fill 64
-// bytes.
-pub simd fn relax<N: Number + Cell, lanes>(
-  edit tile: [N],
-  to_stops: [N],
-  from_stops: [N],
-  stops: u64,
+// Adds a leg for each stopover in a block that's worth trying from one start. `open` has that
+// start's costs to them, and is used up. `stops` has their rows, which must have tried the whole
+// block themselves, and the block's own columns begin at `left`.
+//
+// A stopover isn't worth trying if it's no dearer to reach by way of one that's being tried, since
+// that one's row already has every route that it could offer. Taking the nearest first rules out
+// the most.
+pub simd fn choose_legs<N: Number + Cell>(
+  edit open: [N],
+  stops: [N],
+  stride: Size,
+  left: Size,
+  edit legs: List<Leg<N>>,
 ) {
-  require tile.size == area, to_stops.size == area, from_stops.size == area
+  require open.size % span == 0
 
-  zero: N = 0
-  for left in 0..side by lanes {
-    for top in 0..side by rows {
-      var best = [[zero; lanes]; rows]
-      for r in 0..rows {
-        for k in 0..lanes { best[r][k] = tile[(top + r) * side + left + k] }
-      }
+  var least = [N.unreachable(); span]
+  for at in 0..open.size by span {
+    for k in 0..span { least[k] = min(least[k], open[at + k]) }
+  }
 
-      var untried = stops
-      while untried != 0 {
-        stop = untried.trailing_zeros()
-        untried &= untried - 1
+  loop {
+    var cost = N.unreachable()
+    for k in 0..span { cost = min(cost, least[k]) }
+    if cost == N.unreachable() { return }
 
-        var onward = [zero; lanes]
-        for k in 0..lanes { onward[k] = from_stops[stop * side + left + k] }
-        for r in 0..rows {
-          first_leg = to_stops[(top + r) * side + stop]
-          for k in 0..lanes { best[r][k] = min(best[r][k], first_leg.plus(onward[k])) }
+    row = position_of(open, cost) * stride
+    legs.push(Leg { at: row, cost })
+    onward = stops[row + left..][..open.size]
+    least = [N.unreachable(); span]
+    for at in 0..open.size by span {
+      var kept = [cost; span]
+      for k in 0..span {
+        kept[k] = if onward[at + k].plus(cost) <= open[at + k] {
+          N.unreachable()
+        } else {
+          open[at + k]
         }
       }
 
-      for r in 0..rows {
-        for k in 0..lanes { tile[(top + r) * side + left + k] = best[r][k] }
+      for k in 0..span { open[at + k] = kept[k] }
+      for k in 0..span { least[k] = min(least[k], kept[k]) }
+    }
+  }
+}
+
+inline fn position_of<N: Number>(cells: [N], wanted: N) -> Size {
+  require cells.size % span == 0
+
+  for at in 0..cells.size by span {
+    var found: u32 = 0
+    for k in 0..span {
+      found |= if cells[at + k] == wanted { u32(1) << k } else { 0 }
+    }
+
+    if found != 0 { return at + found.trailing_zeros() }
+  }
+
+  panic("the least cost is in some cell")
+}
+
+// Lowers each cost in `rows` to that of the cheapest way through a stopover. Row r's legs are
+// `legs[ends[r]..ends[r + 1]]`, and lead to rows of `stops`.
+pub fn relax<N: Number + Cell>(
+  edit rows: [N],
+  stops: [N],
+  stride: Size,
+  legs: [Leg<N>],
+  ends: [Size],
+) {
+  match N.lanes() {
+    16 => relax_tiles<N, 16>(edit rows, stops, stride, legs, ends)
+    else => relax_tiles<N, 8>(edit rows, stops, stride, legs, ends)
+  }
+}
+
+// A tile is a few lines of every row, so that the same part of the stopovers' rows stays in the
+// cache.
+simd fn relax_tiles<N: Number + Cell, lanes>(
+  edit rows: [N],
+  stops: [N],
+  stride: Size,
+  legs: [Leg<N>],
+  ends: [Size],
+) {
+  var left = 0
+  while left < stride {
+    lines = if left + tile_lines * lanes <= stride { tile_lines } else { 1 }
+    for r in 1..ends.size {
+      own = legs[ends[r - 1]..ends[r]]
+      if own.is_empty() { continue }
+      edit cells = rows[(r - 1) * stride + left..]
+      if lines == tile_lines {
+        relax_lines<N, lanes, tile_lines>(edit cells, stops[left..], own)
+      } else {
+        relax_lines<N, lanes, 1>(edit cells, stops[left..], own)
       }
     }
+
+    left += lines * lanes
+  }
+}
+
+inline fn relax_lines<N: Number + Cell, lanes, lines>(edit cells: [N], stops: [N], legs: [Leg<N>]) {
+  require lines * lanes <= cells.size
+
+  var best = [[N.unreachable(); lanes]; lines]
+  for line in 0..lines {
+    for k in 0..lanes { best[line][k] = cells[line * lanes + k] }
+  }
+
+  for leg in legs {
+    onward = stops[leg.at..leg.at + lines * lanes]
+    for line in 0..lines {
+      for k in 0..lanes {
+        best[line][k] = min(best[line][k], onward[line * lanes + k].plus(leg.cost))
+      }
+    }
+  }
+
+  for line in 0..lines {
+    for k in 0..lanes { cells[line * lanes + k] = best[line][k].settled() }
   }
 }

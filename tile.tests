@@ -1,37 +1,44 @@
 import random
+import ./cell { Cell }
 
-fn random_tile(edit rng: random.Rng, low: Int, high: Int) -> List<Int> {
-  List.filled_by(area, _ => rng.between(low, high))
+// Returns costs of either sign, a quarter of which are unreachable.
+fn random_cells<N: Number + Cell>(edit rng: random.Rng, count: Size) -> List<N> {
+  List.filled_by(count, _ => {
+    if rng.below(4) == 0 { N.unreachable() } else { N.narrowed(rng.between(-500, 500)) }
+  })
 }
 
-fn narrow(tile: [Int]) -> List<i32> { tile.map(cost => i32(cost)) }
-
-test "relax tries the chosen stopovers for every pair, at both widths" {
-  stops = each(all_stops, 0, 0x8000_0f00_0000_0031)
+fn expect_relaxes<N: Number + Cell>(stride: Size) {
   var rng = random.new(1)
-  var tile = random_tile(edit rng, -900, 0)
-  to_stops = random_tile(edit rng, -500, 500)
-  from_stops = random_tile(edit rng, -500, 500)
+  var rows = random_cells<N>(edit rng, 3 * stride)
+  stops = random_cells<N>(edit rng, 5 * stride)
+  legs = [(0, -400), (4, 7), (2, 300), (4, -1)].map(((stop, cost)) => {
+    Leg { at: stop * stride, cost: N.narrowed(cost) }
+  })
 
-  var expected = copy tile
-  for at, edit cost in expected {
-    (from, to) = (at / side, at % side)
-    for stop in 0..side {
-      if (stops >> stop) & 1 == 0 { continue }
-      cost = min(cost, to_stops[from * side + stop] + from_stops[stop * side + to])
+  ends: List<Size> = [0, 3, 3, 4]
+  var expected = copy rows
+  for at, edit cell in expected {
+    for leg in legs[ends[at / stride]..ends[at / stride + 1]] {
+      onward = stops[leg.at + at % stride]
+      if onward != N.unreachable() { cell = min(cell, leg.cost + onward) }
     }
   }
 
-  var narrow_tile = narrow(tile)
-  relax<i32, 16>(edit narrow_tile, narrow(to_stops), narrow(from_stops), stops)
-  relax<Int, 8>(edit tile, to_stops, from_stops, stops)
-  expect tile == expected and narrow_tile == narrow(expected)
+  relax(edit rows, stops, stride, legs, ends)
+  expect rows == expected
+}
+
+test "relax tries each row's own stopovers for every destination, at each width" {
+  stride = each(1, 5, 9) * span
+  expect_relaxes<i32>(stride)
+  expect_relaxes<Int>(stride)
 }
 
 // Each place has a link that costs 1 to the next, and a dear one to every other.
 fn ring() -> List<Int> {
-  List.filled_by(area, at => {
-    ahead = (at % side - at / side).floor_mod(side)
+  List.filled_by(span * span, at => {
+    ahead = (at % span - at / span).floor_mod(span)
     if ahead <= 1 { ahead } else { 1000 }
   })
 }
@@ -39,26 +46,21 @@ fn ring() -> List<Int> {
 test "solve finds the way around a ring" {
   var tile = ring()
   expect solve(edit tile) is none
-  expect tile == List.filled_by(area, at => (at % side - at / side).floor_mod(side))
+  expect tile == List.filled_by(span * span, at => (at % span - at / span).floor_mod(span))
 }
 
 test "solve stops at the last place of the first negative loop" {
   var tile = ring()
-  tile[9 * side + 5] = -5
+  tile[9 * span + 5] = -5
   expect solve(edit tile) == 9
 }
 
-test "a stopover is passed over just if it can't beat the dearest cost or the ceiling" {
-  var tile = List.filled(area, 3)
-  var to_stops = List.filled(area, 50)
-  var from_stops = List.filled(area, 50)
-  tile[area - 1] = 10
-  for (stop, cost) in [(0, 4), (7, 5), (63, -1)] {
-    to_stops[63 * side + stop] = cost
-    from_stops[stop * side + 63] = 5
-  }
+test "a stopover is passed over just if a chosen one leads to it as cheaply" {
+  var stops = ring()
+  expect solve(edit stops) is none
 
-  (least_to, least_from) = (column_minimums(to_stops), row_minimums(from_stops))
-  expect promising_stops(tile, least_to, least_from, 100) == (u64(1) << 63) | 1
-  expect promising_stops(tile, least_to, least_from, 9) == u64(1) << 63
+  var open = List.filled(span, Int.unreachable()), legs = List<Leg<Int>>()
+  for (stop, cost) in [(3, 10), (5, 12), (6, 12), (7, 20), (31, 9)] { open[stop] = cost }
+  choose_legs(edit open, stops, span, 0, edit legs)
+  expect legs.map(leg => (leg.at / span, leg.cost)) == [(31, 9), (3, 10), (6, 12)]
 }
