@@ -6,6 +6,7 @@
 // that are already solved. There most stopovers can be seen to be of no use (`tile.choose_legs`).
 
 import ./cell { Cell, max_i32_cost }
+import ./layout { Layout }
 import ./matrix { Matrix, unreachable }
 import ./network { Network }
 import ./tile { Leg, span }
@@ -20,24 +21,36 @@ pub fn max_link_cost(places: Size) -> Int { ((1 << 61) - 1) / max(places, 1) }
 pub fn solve(network: Network) -> Matrix fails LoopThrough {
   places = network.place_count()
   var costs = Matrix { places, cells: List.filled(places * places, 0) }
-  solve_rows(edit costs, network, List.filled_by(places, place => place))
+  starts = List.filled_by(places, place => place)
+  solve_laid_out(edit costs, network, Layout.for_speed(network), starts) catch _ {
+    // Which loop is found mustn't depend on the layout.
+    solve_rows(edit costs, network, starts)
+  }
+
   costs
 }
 
 // Works out the rows of these starts, which must be in order. The other rows must be right already.
 pub fn solve_rows(edit costs: Matrix, network: Network, starts: [Int]) fails LoopThrough {
+  var places = List.filled_by(costs.places, place => u32(place))
+  unknown = Set.of(starts)
+  places.sort_by_int(place => Int(not unknown.has(place)))
+  solve_laid_out(edit costs, network, Layout.of(places), starts)
+}
+
+// The starts must have the first slots.
+fn solve_laid_out(edit costs: Matrix, network: Network, layout: Layout, starts: [Int]) {
   (lowest, highest) = network.cost_bounds()
   if max(highest, -lowest) <= max_i32_cost {
-    solve_in<i32>(edit costs, network, starts)
+    solve_in<i32>(edit costs, network, layout, starts)
   } else {
-    solve_in<Int>(edit costs, network, starts)
+    solve_in<Int>(edit costs, network, layout, starts)
   }
 }
 
-fn solve_in<N: Number + Cell>(edit costs: Matrix, network: Network, starts: [Int]) {
-  layout = Layout(costs.places, starts)
+fn solve_in<N: Number + Cell>(edit costs: Matrix, network: Network, layout: Layout, starts: [Int]) {
   stride = (costs.places.ceil_div(span) | 1) * span
-  var cells = first_costs<N>(costs, network, layout, stride)
+  var cells = first_costs<N>(costs, network, layout, starts.size, stride)
 
   // A known row has tried every stopover already, so it does no harm to solve it again.
   unknown = min(starts.size.round_up(span), costs.places) * stride
@@ -47,7 +60,7 @@ fn solve_in<N: Number + Cell>(edit costs: Matrix, network: Network, starts: [Int
   }
 
   costs.edit_rows(starts, (start, edit row) => {
-    solved = cells[layout.slots[start] * stride..][..stride]
+    solved = cells[Int(layout.slots[start]) * stride..][..stride]
     for to, edit cell in row {
       cost = solved[layout.slots[to]]
       cell = if cost == N.unreachable() { unreachable } else { cost.widened() }
@@ -55,27 +68,12 @@ fn solve_in<N: Number + Cell>(edit costs: Matrix, network: Network, starts: [Int
   })
 }
 
-// A place's slot is its row and its column in the grid. The starts whose rows are unknown get the
-// first slots. In a full build, each place's slot is its own number.
-type Layout { places: List<Int>, slots: List<Int>, unknown: Size }
-
-fn Layout.new(place_count: Size, starts: [Int]) -> Layout {
-  var places = copy starts, slots = List.filled(place_count, -1)
-  for slot, start in starts { slots[start] = slot }
-  for place, edit slot in slots {
-    if slot >= 0 { continue }
-    slot = places.size
-    places.push(place)
-  }
-
-  Layout { places, slots, unknown: starts.size }
-}
-
 // Returns the rows before any stopover is tried. An unknown row has just its direct links.
 fn first_costs<N: Number + Cell>(
   costs: Matrix,
   network: Network,
   layout: Layout,
+  unknown: Size,
   stride: Size,
 ) -> List<N> {
   zero: N = 0
@@ -84,7 +82,7 @@ fn first_costs<N: Number + Cell>(
     row.fill(N.unreachable())
     slot = start / stride
     row[slot] = zero
-    if slot < layout.unknown { return }
+    if slot < unknown { return }
     for to, cost in costs.row(layout.places[slot]) {
       if cost != unreachable { row[layout.slots[to]] = N.narrowed(cost) }
     }
@@ -93,7 +91,7 @@ fn first_costs<N: Number + Cell>(
   for to, column in layout.slots {
     for inlet in network.inlets[to] {
       slot = layout.slots[inlet.from]
-      if slot >= layout.unknown { continue }
+      if slot >= unknown { continue }
       edit cell = cells[slot * stride + column]
       cell = min(cell, N.narrowed(inlet.cost))
     }

@@ -1,0 +1,123 @@
+// Chooses the order of the matrix's rows and columns, which is also the order that places are tried
+// in as stopovers. Every order gives the same costs, but some need far less work.
+
+import ./network { Link, Network }
+
+// A place's slot is its row and its column. The two lists are each other's inverse.
+pub type Layout { pub readonly places: List<u32>, pub readonly slots: List<u32> }
+
+// `places` must have each place once.
+pub fn Layout.of(take places: List<u32>) -> Layout {
+  var slots = List.filled(places.size, u32(0))
+  for slot, place in places { slots[place] = u32(slot) }
+  Layout { places, slots }
+}
+
+pub fn Layout.by_number(count: Size) -> Layout {
+  Layout.of(List.filled_by(count, place => u32(place)))
+}
+
+// The quieter half of the places comes first, and the busiest quarter last. Few routes pass through
+// the early stopovers, so the rows stay sparse for longer. Within each of those three classes,
+// neighbors are together, so that one often stands in for the rest and they share a cache line.
+pub fn Layout.for_speed(network: Network) -> Layout {
+  count = network.place_count()
+  links = cheap_links(network)
+  traffic = guess_traffic(count, links)
+  var ranked = List.filled_by(count, place => u32(place))
+  ranked.sort_by_int(place => traffic[place])
+
+  var class = List.filled(count, 0)
+  for rank, place in ranked {
+    class[place] = Int(rank >= count / 2) + Int(rank >= count / 4 * 3)
+  }
+
+  var places = by_neighborhood(count, links)
+  places.sort_by_int(place => class[place])
+  Layout.of(places)
+}
+
+// Returns the four cheapest links into each place, cheapest first.
+fn cheap_links(network: Network) -> List<Link> {
+  var links = List<Link>()
+  for to, inlets in network.inlets {
+    first = links.size
+    for inlet in inlets {
+      if links.size == first + 4 {
+        if inlet.cost >= links[first + 3].cost { continue }
+        links.pop()
+      }
+
+      at = first + links[first..].count(link => link.cost <= inlet.cost)
+      links.insert(at, Link { from: inlet.from, to, cost: inlet.cost })
+    }
+  }
+
+  links.sort_by_int(link => link.cost)
+  links
+}
+
+// A place is likely to be busy if it has cheap links both in and out.
+fn guess_traffic(count: Size, links: [Link]) -> List<Int> {
+  var arriving = List.filled(count, 0), leaving = List.filled(count, 0)
+  typical = F64(max(1, links.get(links.size / 2)?.cost else 1))
+  for link in links {
+    appeal =
+      (1000.0 / (1.0 + (2.0 * F64(max(link.cost, 0)) / typical).powi(2))).to_int_clamped(1, 1000)
+    arriving[link.to] += appeal
+    leaving[link.from] += appeal
+  }
+
+  List.filled_by(count, place => arriving[place] * leaving[place])
+}
+
+// A run of places that will be together. `last` and `size` are only kept up for its first place.
+type Member { leader: u32, next: u32?, last: u32, size: u32 }
+
+// Joins runs along the cheapest links, while the limit on a run's size doubles.
+fn by_neighborhood(count: Size, links: [Link]) -> List<u32> {
+  var members = List.filled_by(count, place => {
+    Member { leader: u32(place), next: none, last: u32(place), size: 1 }
+  })
+
+  var pairs = links.map(link => (u32(link.from), u32(link.to))), limit = 2
+  while limit < 2 * count {
+    var kept = 0
+    for at in 0..pairs.size {
+      (a, b) = (leader_of(edit members, pairs[at].0), leader_of(edit members, pairs[at].1))
+      if a != b and members[a].size + members[b].size <= limit {
+        members[members[a].last].next = b
+        members[a].last = members[b].last
+        members[a].size += members[b].size
+        members[b].leader = a
+      } else {
+        pairs[kept] = (a, b)
+        kept += Int(a != b)
+      }
+    }
+
+    pairs.truncate(kept)
+    limit *= 2
+  }
+
+  var places = List<u32>()
+  for first, member in members {
+    var next: u32? = if member.leader == first { u32(first) } else { none }
+    while next is some(place) {
+      places.push(place)
+      next = members[place].next
+    }
+  }
+
+  places
+}
+
+inline fn leader_of(edit members: [Member], place: u32) -> u32 {
+  var at = members[place].leader
+  while members[at].leader != at {
+    members[at].leader = members[members[at].leader].leader
+    at = members[at].leader
+  }
+
+  at
+}
