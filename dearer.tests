@@ -31,7 +31,9 @@ test "a bridge between two dense halves is worked out in tiles when it closes" {
   var costs = floyd.solve(network)
   expect are_tiles_faster(128, 64, 2 * 64 * 63) and not are_tiles_faster(4096, 2048, 16_384)
 
+  var ways = Ways(network, costs)
   expect network.remove(0, 1) == 1
-  update(edit costs, network, link(0, 1, 1))
+  ways.remove(0, 1)
+  update(edit costs, edit ways, network, link(0, 1, 1))
   expect costs.cost(4, 5) == 11 and costs == floyd.solve(network)
 }

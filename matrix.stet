@@ -43,3 +43,10 @@ pub fn Matrix.edit_rows(edit self, starts: [Int], change: pure fn(Int, edit [Int
   bounds = starts.map(start => start * width) + [(last + 1) * width]
   parallel.parts(edit @cells, bounds, (k, edit part) => change(starts[k], edit part[..width]))
 }
+
+// It has this many places, and each costs nothing from itself.
+pub spec fn Matrix.has_free_stays(self, places: Size) -> Bool {
+  @places == places
+    and @cells.size == places * places
+    and every place in 0..places { @row(place)[place] == 0 }
+}

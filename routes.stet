@@ -10,6 +10,8 @@ import ./floyd
 import ./matrix { Matrix }
 import ./network { Network }
 import ./route
+import ./tracing
+import ./ways { Ways }
 
 pub type Link = network.Link
 pub type Route = route.Route
@@ -41,7 +43,8 @@ Problem is Shown {
 // It keeps every total within 64 bits, and is over 500 trillion for 4,000 places.
 pub fn max_link_cost(places: Size) -> Int { floyd.max_link_cost(places) }
 
-pub type Table { network: Network, costs: Matrix }
+pub type Table { network: Network, costs: Matrix, ways: Ways }
+  tested claim @ways.are_open_in(@network) and @costs.has_free_stays(@network.place_count())
 
 // Builds the table, on all cores. Of several links from one place to another, the cheapest is kept.
 pub fn Table.new(places: Int, links: [Link]) -> Table fails Problem {
@@ -58,7 +61,8 @@ pub fn Table.new(places: Int, links: [Link]) -> Table fails Problem {
 
   network = Network(places, links)
   costs = floyd.solve(network) catch e { fail :negative_loop(loop_through(network, e.place)) }
-  Table { network, costs }
+  ways = Ways(network, costs)
+  Table { network, costs, ways }
 }
 
 // Floyd-Warshall only says which place completes the first negative loop. Without the links into
@@ -68,7 +72,7 @@ fn loop_through(network: Network, place: Int) -> Route {
 
   before = network.before_links_into(place)
   costs = floyd.solve(before) catch _ { panic("there's an earlier negative loop") }
-  partial = Table { network: before, costs }
+  partial = Table { network: before, costs, ways: Ways(before, costs) }
   for inlet in network.inlets_between(place, 0, place + 1) {
     link = Link { from: inlet.from, to: place, cost: inlet.cost }
     if partial.negative_loop_with(link) is some(found) { return found }
@@ -103,14 +107,14 @@ pub fn Table.cost(self, from: Int, to: Int) -> Int? fails Problem {
 pub fn Table.route(self, from: Int, to: Int) -> Route? fails Problem {
   claim succeeds == (0 <= from < @place_count() and 0 <= to < @place_count())
   claim if succeeds { (result is none) == (@cost(from, to) is none) }
-  claim if succeeds and result is some(found) {
+  tested claim if succeeds and result is some(found) {
     found.leads(from, to)
       and found.cost == @cost(from, to)
       and every link in found.links { @has_link(link) }
   }
 
   if @cost(from, to) is none { return none }
-  route.trace(@network, @costs.row(from), from, to)
+  tracing.trace(@ways, @costs.row(from), from, to)
 }
 
 // Returns the place that reaches the most places, and of those the one whose farthest is nearest. A
@@ -149,11 +153,14 @@ pub fn Table.set_link(edit self, link: Link) fails Problem {
   check_link(@place_count(), link)
   if @negative_loop_with(link) is some(found) { fail :negative_loop(found) }
 
+  @ways.remove(link.from, link.to)
   if @network.put(link) is some(was) and was < link.cost {
-    dearer.update(edit @costs, @network, Link { ..link, cost: was })
+    dearer.update(edit @costs, edit @ways, @network, Link { ..link, cost: was })
   } else {
     cheaper.update(edit @costs, link)
   }
+
+  @ways.consider(link, @costs)
 }
 
 // Closes a link and returns what it cost, or returns none if there isn't one. Only the starts that
@@ -168,7 +175,8 @@ pub fn Table.close_link(edit self, from: Int, to: Int) -> Int? fails Problem {
 
   check_places(@place_count(), from, to)
   cost = try @network.remove(from, to)
-  dearer.update(edit @costs, @network, Link { from, to, cost })
+  @ways.remove(from, to)
+  dearer.update(edit @costs, edit @ways, @network, Link { from, to, cost })
   cost
 }
 

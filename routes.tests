@@ -71,7 +71,10 @@ fn expect_right(routes: Table, links: [Link]) {
       expect routes.cost(from, to) == expected[from][to]
       found = routes.route(from, to)
       expect found?.cost == expected[from][to]
-      if found is some(way) { expect_walk(way, from, to, open) }
+      if found is some(way) {
+        expect_walk(way, from, to, open)
+        expect way == route.trace(routes.network, routes.costs.row(from), from, to)
+      }
     }
   }
 
@@ -307,7 +310,8 @@ test "it stays right through a long series, and equals a new build" (
   }
 
   expect_right(routes, links)
-  expect routes == Table(scenario.places, links)
+  rebuilt = Table(scenario.places, links)
+  expect routes.network == rebuilt.network and routes.costs == rebuilt.costs
 }
 
 fn expect_costs(routes: Table, links: [Link]) {

@@ -1,0 +1,75 @@
+// Finds the same routes as route.stet, but faster.
+//
+// Most places on a route have just one tight link into them, so there's nothing to search for.
+// Where there are several, the search only lasts until the ways have met again.
+
+import ./network { Link }
+import ./route { Route }
+import ./ways { Way, Ways }
+
+// `row` has the costs from `start`, which must be able to reach `end`.
+pub fn trace(ways: Ways, row: [Int], start: Int, end: Int) -> Route {
+  var taken = List<Way>(), at = end
+  taken.reserve(128)
+  while at != start {
+    if taken.size >= row.size { panic("a route visits some place twice") }
+    var tight = 0, last = 0
+    into = ways.into[at]
+    cost = row[at]
+    for k, way in into {
+      is_tight = row[way.from] == cost - way.cost
+      tight += Int(is_tight)
+      last = if is_tight { k } else { last }
+    }
+
+    if tight == 1 {
+      taken.push(into[last])
+      at = into[last].from
+    } else {
+      at = search_back(ways, row, start, at, edit taken)
+    }
+  }
+
+  links = List.filled_by(taken.size, k => {
+    back = taken.size - 1 - k
+    to = if back == 0 { end } else { Int(taken[back - 1].from) }
+    Link { from: taken[back].from, to, cost: taken[back].cost }
+  })
+
+  Route { start, links, cost: row[end] }
+}
+
+// `way` leads from this visit's place to that of the visit numbered `next`.
+type Visit { way: Way, next: Size }
+
+// Searches breadth first from `end`, until it comes to `start` or to a place that every cheapest
+// route passes through. It returns that place, and adds the ways from there to `taken`, last first.
+fn search_back(ways: Ways, row: [Int], start: Int, end: Int, edit taken: List<Way>) -> Int {
+  var visits: List<Visit> = [Visit { way: Way { from: u32(end), cost: 0 }, next: 0 }]
+  var visited = List.filled(row.size.ceil_div(64), u64(0)), next = 0
+  visited[end / 64] |= u64(1) << (end % 64)
+  while next == 0 or (next < visits.size - 1 and visits[visits.size - 1].way.from != start) {
+    place = visits[next].way.from
+    for way in ways.into[place] {
+      if row[way.from] != row[place] - way.cost { continue }
+      bit = u64(1) << (way.from % 64)
+      if visited[way.from / 64] & bit != 0 { continue }
+      visited[way.from / 64] |= bit
+      visits.push(Visit { way, next })
+      if way.from == start { break }
+    }
+
+    next += 1
+  }
+
+  if next == visits.size { panic("the table has a cost that no route adds up to") }
+  first = taken.size
+  var at = visits.size - 1
+  while at > 0 {
+    taken.push(visits[at].way)
+    at = visits[at].next
+  }
+
+  taken[first..].reverse()
+  visits[visits.size - 1].way.from
+}
