@@ -1,35 +1,39 @@
 // Finds the most central place.
 
 import parallel
-import ./matrix { Matrix, unreachable }
+import ./cell { Cell }
+import ./layout { Layout }
+import ./matrix { Matrix }
+import ./route { unreachable }
 
 // How many places can be reached from a place, counting itself, and the highest of their costs.
 pub data Reach { place: Int, count: Size, farthest: Int }
 
-pub fn most_central(costs: Matrix) -> Reach? {
-  claim is_center(result, costs)
+pub fn most_central<N: Number + Cell>(costs: Matrix<N>, layout: Layout) -> Reach? {
+  reaches = parallel.filled_by(layout.slots.size, place => {
+    reach_of(place, costs.row(layout.slots[place]))
+  })
 
-  reaches = parallel.filled_by(costs.places, place => reach_of(place, costs.row(place)))
   reaches.min_by(reach => (-reach.count, reach.farthest))
 }
 
-simd fn reach_of(place: Int, row: [Int]) -> Reach {
-  claim result.place == place and describes(result, row)
-
-  var count = 0, farthest = 0
+simd fn reach_of<N: Number + Cell>(place: Int, row: [N]) -> Reach {
+  zero: N = 0
+  var count = 0, farthest = zero
   for cost in row {
-    count += Int(cost != unreachable)
-    farthest = max(farthest, if cost == unreachable { 0 } else { cost })
+    count += Int(cost != N.unreachable())
+    farthest = max(farthest, if cost == N.unreachable() { zero } else { cost })
   }
 
-  Reach { place, count, farthest }
+  Reach { place, count, farthest: farthest.widened() }
 }
 
-pub spec fn is_center(answer: Reach?, costs: Matrix) -> Bool {
-  best = answer else return costs.places == 0
-  0 <= best.place < costs.places
-    and describes(best, costs.row(best.place))
-    and every other in 0..costs.places { is_no_better(costs.row(other), best) }
+// `rows` has the costs from each place.
+pub spec fn is_center(answer: Reach?, rows: [List<Int>]) -> Bool {
+  best = answer else return rows.size == 0
+  0 <= best.place < rows.size
+    and describes(best, rows[best.place])
+    and every row in rows { is_no_better(row, best) }
 }
 
 // The farthest cost is never below 0, which is what a place costs from itself.

@@ -1,103 +1,35 @@
-// Works out the matrix, or some of its rows, by blocked Floyd-Warshall.
+// Works out the matrix by blocked Floyd-Warshall.
 //
 // The blocks are nested. To try a block's places as stopovers, it's cut in two: the first half is
 // solved, and tried by the rows of the second; then the second is solved, and tried by the rows of
 // the first. So every start tries every stopover, as it would in rounds, but mostly in large blocks
 // that are already solved. There most stopovers can be seen to be of no use (`tile.choose_legs`).
 
-import ./cell { Cell, max_i32_cost }
+import ./cell { Cell }
 import ./layout { Layout }
-import ./matrix { Matrix, unreachable }
+import ./matrix { Matrix, span }
 import ./network { Network }
-import ./tile { Leg, span }
+import ./tile { Leg }
 
-// In a full build, a negative loop passes through this place and otherwise only lower ones, and
-// there's no negative loop among the lower ones alone.
-pub data LoopThrough { place: Int }
+// A negative loop passes through this slot and otherwise only lower ones, and there's no negative
+// loop among the lower ones alone.
+pub data LoopThrough { slot: Int }
 
 // Returns the largest cost, of either sign, that every link of this many places can have at once.
 pub fn max_link_cost(places: Size) -> Int { ((1 << 61) - 1) / max(places, 1) }
 
-pub fn solve(network: Network) -> Matrix fails LoopThrough {
-  places = network.place_count()
-  var costs = Matrix { places, cells: List.filled(places * places, 0) }
-  starts = List.filled_by(places, place => place)
-  solve_laid_out(edit costs, network, Layout.for_speed(network), starts) catch _ {
-    // Which loop is found mustn't depend on the layout.
-    solve_rows(edit costs, network, starts)
-  }
-
-  costs
-}
-
-// Works out the rows of these starts, which must be in order. The other rows must be right already.
-pub fn solve_rows(edit costs: Matrix, network: Network, starts: [Int]) fails LoopThrough {
-  var places = List.filled_by(costs.places, place => u32(place))
-  unknown = Set.of(starts)
-  places.sort_by_int(place => Int(not unknown.has(place)))
-  solve_laid_out(edit costs, network, Layout.of(places), starts)
-}
-
-// The starts must have the first slots.
-fn solve_laid_out(edit costs: Matrix, network: Network, layout: Layout, starts: [Int]) {
-  (lowest, highest) = network.cost_bounds()
-  if max(highest, -lowest) <= max_i32_cost {
-    solve_in<i32>(edit costs, network, layout, starts)
-  } else {
-    solve_in<Int>(edit costs, network, layout, starts)
-  }
-}
-
-fn solve_in<N: Number + Cell>(edit costs: Matrix, network: Network, layout: Layout, starts: [Int]) {
-  stride = (costs.places.ceil_div(span) | 1) * span
-  var cells = first_costs<N>(costs, network, layout, starts.size, stride)
-
-  // A known row has tried every stopover already, so it does no harm to solve it again.
-  unknown = min(starts.size.round_up(span), costs.places) * stride
-  solve_block(edit cells[..unknown], stride, 0)
-  if unknown < cells.size {
-    try_block(edit cells[..unknown], cells[unknown..], stride, unknown / stride)
-  }
-
-  costs.edit_rows(starts, (start, edit row) => {
-    solved = cells[Int(layout.slots[start]) * stride..][..stride]
-    for to, edit cell in row {
-      cost = solved[layout.slots[to]]
-      cell = if cost == N.unreachable() { unreachable } else { cost.widened() }
-    }
-  })
-}
-
-// Returns the rows before any stopover is tried. An unknown row has just its direct links.
-fn first_costs<N: Number + Cell>(
-  costs: Matrix,
-  network: Network,
-  layout: Layout,
-  unknown: Size,
-  stride: Size,
-) -> List<N> {
-  zero: N = 0
-  var cells = List.filled(costs.places * stride, zero)
-  cells.parallel_chunks(stride, (start, edit row) => {
-    row.fill(N.unreachable())
-    slot = start / stride
-    row[slot] = zero
-    if slot < unknown { return }
-    for to, cost in costs.row(layout.places[slot]) {
-      if cost != unreachable { row[layout.slots[to]] = N.narrowed(cost) }
-    }
-  })
-
-  for to, column in layout.slots {
+pub fn solve<N: Number + Cell>(network: Network, layout: Layout) -> Matrix<N> fails LoopThrough {
+  var costs = Matrix.new<N>(network.place_count())
+  for to in layout.places {
     for inlet in network.inlets[to] {
-      slot = layout.slots[inlet.from]
-      if slot >= unknown { continue }
-      edit cell = cells[slot * stride + column]
-      cell = min(cell, N.narrowed(inlet.cost))
+      link = layout.hop(inlet.from, to, inlet.cost)
+      edit cell = costs.cell(link.from, link.to)
+      cell = min(cell, N.narrowed(link.cost))
     }
   }
 
-  cells
+  solve_block(edit costs.cells, costs.stride, 0)
+  costs
 }
 
 // Has these rows, the first of which is for slot `first`, try each other as stopovers.
@@ -118,7 +50,7 @@ fn solve_band<N: Number + Cell>(edit rows: [N], stride: Size, first: Size) fails
   // First come the routes among the stopovers themselves.
   var among = List<N>()
   for row in rows.chunks(stride) { among.extend(row[first..][..span]) }
-  if tile.solve(edit among) is some(stop) { fail LoopThrough { place: first + stop } }
+  if tile.solve(edit among) is some(stop) { fail LoopThrough { slot: first + stop } }
 
   // Those give the routes from the stopovers to everywhere.
   count = rows.size / stride

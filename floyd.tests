@@ -1,11 +1,13 @@
-import random
+import ./cell { max_i32_cost }
 import ./network { Link }
+import ./paths { Paths }
 import ./plain
 import ./samples { Hills, SmallLink, few, link, small_links }
 
 fn solved(places: Size, links: [Link]) -> List<List<Int?>>? {
-  costs = solve(Network(places, links)) catch _ { return none }
-  List.filled_by(places, from => List.filled_by(places, to => costs.cost(from, to)))
+  network = Network(places, links)
+  paths = Paths(network, Layout.for_speed(network)) catch _ { return none }
+  List.filled_by(places, from => List.filled_by(places, to => paths.cost(from, to)))
 }
 
 test "small networks get the plain search's costs, or its refusal" (small: List<SmallLink>) {
@@ -46,24 +48,11 @@ test "every link can have the largest cost, of either sign" {
 
 test "a negative loop across tiles is reported at its highest place" {
   links = [link(3, 129, 1), link(129, 70, 1), link(70, 3, -3), link(135, 135, -1)]
-  expect solve(Network(140, links)) fails LoopThrough { place: 129 }
+  expect solve<i32>(Network(140, links), Layout.by_number(140)) fails LoopThrough { slot: 129 }
 }
 
 test "a network full of negative loops is refused before anything overflows" {
   cost = each(-1, -max_link_cost(70))
   links = List.filled_by(70 * 70, at => link(at / 70, at % 70, cost)).filter(l => l.from != l.to)
-  expect solve(Network(70, links)) fails LoopThrough { place: 1 }
-}
-
-test "any rows can be worked out again from the others" (seed: u32, is_wide: Bool, share: Density) {
-  set_time_limit(120s)
-  var hills = Hills(seed, 140, if is_wide { 1 << 40 } else { 1 }), rng = random.new(-1 - Int(seed))
-  network = Network(140, hills.links(280))
-  whole = solve(network)
-
-  starts = List.filled_by(140, place => place).filter(_ => rng.below(5) < share)
-  var costs = copy whole
-  costs.edit_rows(starts, (_, edit row) => row.fill(-999))
-  solve_rows(edit costs, network, starts)
-  expect costs == whole
+  expect Paths(Network(70, links), Layout.by_number(70)) fails LoopThrough { slot: 1 }
 }

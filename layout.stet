@@ -6,6 +6,13 @@ import ./network { Link, Network }
 // A place's slot is its row and its column. The two lists are each other's inverse.
 pub type Layout { pub readonly places: List<u32>, pub readonly slots: List<u32> }
 
+// A link, as the matrix sees it.
+pub data Hop { from: u32, to: u32, cost: Int }
+
+pub inline fn Layout.hop(self, from: Int, to: Int, cost: Int) -> Hop {
+  Hop { from: @slots[from], to: @slots[to], cost }
+}
+
 // `places` must have each place once.
 pub fn Layout.of(take places: List<u32>) -> Layout {
   var slots = List.filled(places.size, u32(0))
@@ -120,4 +127,10 @@ inline fn leader_of(edit members: [Member], place: u32) -> u32 {
   }
 
   at
+}
+
+pub spec fn Layout.is_for(self, count: Size) -> Bool {
+  @places.size == count
+    and @slots.size == count
+    and every slot, place in @places { place < count and @slots[place] == slot }
 }

@@ -1,52 +1,81 @@
 // The cost of the cheapest route between each pair of places.
 
 import parallel
+import ./cell { Cell }
 
-// What a cell holds if there's no route. It's above every real cost, and mustn't be added to.
-pub const unreachable = Int.max_value()
+// The cells that a vector loop takes at once. A row has a whole number of these spans.
+pub const span = 32
 
-// These compare `cell + more` with a total, and are false if the cell is unreachable.
-pub fn is_sum(cell: Int, more: Int, total: Int) -> Bool {
-  cell != unreachable and cell + more == total
+// There's a row for each start and a column for each destination, both in order of slot. The
+// columns beyond `places` are padding, and are unreachable.
+pub data Matrix<N: Owned> { places: u32, stride: u32, cells: List<N> }
+
+// Returns the matrix in which no place can be reached from another.
+pub fn Matrix.new<N: Number + Cell>(places: Size) -> Matrix<N> {
+  // An odd number of spans keeps a column's cells from competing for a few sets of the cache.
+  stride = (places.ceil_div(span) | 1) * span
+  zero: N = 0
+  var cells = List.filled(places * stride, zero)
+  cells.parallel_chunks(stride, (at, edit row) => {
+    row.fill(N.unreachable())
+    row[at / stride] = zero
+  })
+
+  Matrix { places: u32(places), stride: u32(stride), cells }
 }
 
-pub fn is_below(cell: Int, more: Int, total: Int) -> Bool {
-  cell != unreachable and cell + more < total
+pub inline fn Matrix.row(self, from: u32) -> [N] { @cells[Int(from) * Int(@stride)..][..@stride] }
+
+pub inline fn Matrix.cell(self, from: u32, to: u32) -> edit N {
+  @cells[Int(from) * Int(@stride) + Int(to)]
 }
 
-// There's a row for each starting place, and a column for each destination.
-pub data Matrix { places: Size, cells: List<Int> }
-
-pub fn Matrix.row(self, from: Int) -> [Int] { @cells[from * @places..][..@places] }
-
-pub fn Matrix.column(self, to: Int) -> List<Int> { List.filled_by(@places, from => @row(from)[to]) }
-
-pub fn Matrix.cost(self, from: Int, to: Int) -> Int? {
-  cell = @row(from)[to]
-  if cell == unreachable { none } else { cell }
+pub inline fn Matrix.cost<N: Number + Cell>(self, from: u32, to: u32) -> Int? {
+  cell = @cell(from, to)
+  if cell == N.unreachable() { none } else { cell.widened() }
 }
 
-// Returns the starts whose rows pass a test, in order.
-pub fn Matrix.starts_where(self, is_wanted: fn([Int]) -> Bool) -> List<Int> {
-  var starts = List<Int>()
+// Returns the starts that can reach `fork`, and whose cells for it and for `end` pass a test, in
+// order.
+pub fn Matrix.starts_where<N: Number + Cell>(
+  self,
+  fork: u32,
+  end: u32,
+  is_wanted: fn(Int, N) -> Bool,
+) -> List<u32> {
+  var starts = List.filled(@places, u32(0)), count = 0
   for start in 0..@places {
-    if is_wanted(@row(start)) { starts.push(start) }
+    to_fork = @cell(u32(start), fork)
+    starts[count] = u32(start)
+    count += Int(
+      (to_fork != N.unreachable()) & is_wanted(to_fork.widened(), @cell(u32(start), end))
+    )
   }
 
+  starts.truncate(count)
   starts
 }
 
 // Calls `change` with each of these starts and its row, on all cores. The starts must be in order.
-pub fn Matrix.edit_rows(edit self, starts: [Int], change: pure fn(Int, edit [Int])) {
-  width = @places
+pub fn Matrix.edit_rows(edit self, starts: [u32], change: pure fn(u32, edit [N])) {
+  width = Int(@stride)
   last = starts.last() else return
-  bounds = starts.map(start => start * width) + [(last + 1) * width]
+  bounds = starts.map(start => Int(start) * width) + [(Int(last) + 1) * width]
   parallel.parts(edit @cells, bounds, (k, edit part) => change(starts[k], edit part[..width]))
 }
 
-// It has this many places, and each costs nothing from itself.
-pub spec fn Matrix.has_free_stays(self, places: Size) -> Bool {
-  @places == places
-    and @cells.size == places * places
-    and every place in 0..places { @row(place)[place] == 0 }
+pub fn Matrix.widened<N: Number + Cell, Wide: Number + Cell>(self) -> Matrix<Wide> {
+  zero: Wide = 0
+  var cells = List.filled(@cells.size, zero)
+  cells.parallel_chunks(@stride, (at, edit row) => {
+    for to, cell in @cells[at..][..row.size] {
+      row[to] = if cell == N.unreachable() {
+        Wide.unreachable()
+      } else {
+        Wide.narrowed(cell.widened())
+      }
+    }
+  })
+
+  Matrix { places: @places, stride: @stride, cells }
 }

@@ -114,18 +114,26 @@ fn position(inlets: [Inlet], from: Int) -> Size {
 }
 
 // Returns bounds on the cost of any route or loop that enters no place twice.
-pub fn Network.cost_bounds(self) -> (Int, Int) {
-  var lowest = 0, highest = 0
-  for into_place in @inlets {
-    var cheapest = 0, dearest = 0
-    for inlet in into_place {
-      cheapest = min(cheapest, inlet.cost)
-      dearest = max(dearest, inlet.cost)
-    }
+pub fn Network.cost_bounds(self) -> Bounds {
+  var bounds = Bounds { lowest: 0, highest: 0 }
+  for to in 0..@inlets.size { bounds.add(@bounds_into(to), 1) }
+  bounds
+}
 
-    lowest += cheapest
-    highest += dearest
+// Returns one place's share of those bounds.
+pub fn Network.bounds_into(self, to: Int) -> Bounds {
+  var lowest = 0, highest = 0
+  for inlet in @inlets[to] {
+    lowest = min(lowest, inlet.cost)
+    highest = max(highest, inlet.cost)
   }
 
-  (lowest, highest)
+  Bounds { lowest, highest }
+}
+
+pub data Bounds { lowest: Int, highest: Int }
+
+pub fn Bounds.add(edit self, share: Bounds, times: Int) {
+  @lowest += times * share.lowest
+  @highest += times * share.highest
 }

@@ -9,5 +9,5 @@ test "links are one-way, and the cheapest of a pair's is kept" {
 
 test "the bounds count one link into each place" {
   network = Network(3, [link(0, 1, 7), link(2, 1, 4), link(0, 2, -3), link(1, 2, 1)])
-  expect network.cost_bounds() == (-3, 8)
+  expect network.cost_bounds() == Bounds { lowest: -3, highest: 8 }
 }

@@ -7,6 +7,9 @@
 
 import ./network { Link, Network }
 
+// What a plain row of costs holds where there's no route.
+pub const unreachable = Int.max_value()
+
 // The links are in the order that they're taken. A route from a place to itself needs none.
 pub data Route { start: Int, links: List<Link>, cost: Int }
 

@@ -4,14 +4,11 @@
 pub module
 
 import ./center
-import ./cheaper
-import ./dearer
 import ./floyd
-import ./matrix { Matrix }
+import ./layout { Layout }
 import ./network { Network }
+import ./paths { Change, Paths }
 import ./route
-import ./tracing
-import ./ways { Ways }
 
 pub type Link = network.Link
 pub type Route = route.Route
@@ -43,8 +40,8 @@ Problem is Shown {
 // It keeps every total within 64 bits, and is over 500 trillion for 4,000 places.
 pub fn max_link_cost(places: Size) -> Int { floyd.max_link_cost(places) }
 
-pub type Table { network: Network, costs: Matrix, ways: Ways }
-  tested claim @ways.are_open_in(@network) and @costs.has_free_stays(@network.place_count())
+pub type Table { network: Network, paths: Paths }
+  tested claim @paths.is_sound(@network)
 
 // Builds the table, on all cores. Of several links from one place to another, the cheapest is kept.
 pub fn Table.new(places: Int, links: [Link]) -> Table fails Problem {
@@ -60,19 +57,25 @@ pub fn Table.new(places: Int, links: [Link]) -> Table fails Problem {
   for link in links { check_link(places, link) }
 
   network = Network(places, links)
-  costs = floyd.solve(network) catch e { fail :negative_loop(loop_through(network, e.place)) }
-  ways = Ways(network, costs)
-  Table { network, costs, ways }
+  paths = Paths(network, Layout.for_speed(network)) catch _ {
+    fail :negative_loop(first_loop(network))
+  }
+
+  Table { network, paths }
 }
 
 // Floyd-Warshall only says which place completes the first negative loop. Without the links into
 // that place there's no such loop so far, so a table can be built and asked which link closes one.
-fn loop_through(network: Network, place: Int) -> Route {
+fn first_loop(network: Network) -> Route {
   claim result.is_negative_loop() and every link in result.links { network.has(link) }
 
+  place = place_of_first_loop(network)
   before = network.before_links_into(place)
-  costs = floyd.solve(before) catch _ { panic("there's an earlier negative loop") }
-  partial = Table { network: before, costs, ways: Ways(before, costs) }
+  paths = Paths(before, Layout.for_speed(before)) catch _ {
+    panic("there's an earlier negative loop")
+  }
+
+  partial = Table { network: before, paths }
   for inlet in network.inlets_between(place, 0, place + 1) {
     link = Link { from: inlet.from, to: place, cost: inlet.cost }
     if partial.negative_loop_with(link) is some(found) { return found }
@@ -81,17 +84,29 @@ fn loop_through(network: Network, place: Int) -> Route {
   panic("no link closes the negative loop")
 }
 
+// The places are tried in order of number, so that which loop is shown doesn't depend on the
+// layout.
+fn place_of_first_loop(network: Network) -> Int {
+  _ = Paths(network, Layout.by_number(network.place_count())) catch e { return e.slot }
+  panic("a negative loop was only found in one layout")
+}
+
 // Returns the loop that takes this link and then the cheapest way back, if its total is negative.
 fn Table.negative_loop_with(self, link: Link) -> Route? {
   claim if result is some(found) {
     found.is_negative_loop() and every step in found.links { step == link or @has_link(step) }
   }
 
-  cost = link.cost + try @costs.cost(link.to, link.from)
+  cost = link.cost + try @paths.cost(link.to, link.from)
   if cost >= 0 { return none }
 
-  way_back = route.trace(@network, @costs.row(link.to), link.to, link.from)
+  way_back = route.trace(@network, @plain_row(link.to), link.to, link.from)
   Route { start: link.from, links: [link] + way_back.links, cost }
+}
+
+// Returns the costs from one place, in order of number.
+fn Table.plain_row(self, from: Int) -> List<Int> {
+  List.filled_by(@place_count(), to => @paths.cost(from, to) else route.unreachable)
 }
 
 pub fn Table.place_count(self) -> Size { @network.place_count() }
@@ -99,7 +114,7 @@ pub fn Table.place_count(self) -> Size { @network.place_count() }
 // Returns the cost of the cheapest route, or none if `to` can't be reached from `from`.
 pub fn Table.cost(self, from: Int, to: Int) -> Int? fails Problem {
   check_places(@place_count(), from, to)
-  @costs.cost(from, to)
+  @paths.cost(from, to)
 }
 
 // Returns the cheapest route, or none if `to` can't be reached from `from`. Of routes that cost the
@@ -114,15 +129,15 @@ pub fn Table.route(self, from: Int, to: Int) -> Route? fails Problem {
   }
 
   if @cost(from, to) is none { return none }
-  tracing.trace(@ways, @costs.row(from), from, to)
+  @paths.route(from, to)
 }
 
 // Returns the place that reaches the most places, and of those the one whose farthest is nearest. A
 // tie goes to the lowest number. This reads the whole table, and is none only if that's empty.
 pub fn Table.most_central(self) -> Reach? {
-  claim center.is_center(result, @costs)
+  tested claim center.is_center(result, List.filled_by(@place_count(), from => @plain_row(from)))
 
-  center.most_central(@costs)
+  @paths.most_central()
 }
 
 // Returns the cost of the direct link, or none if there isn't one.
@@ -153,14 +168,9 @@ pub fn Table.set_link(edit self, link: Link) fails Problem {
   check_link(@place_count(), link)
   if @negative_loop_with(link) is some(found) { fail :negative_loop(found) }
 
-  @ways.remove(link.from, link.to)
-  if @network.put(link) is some(was) and was < link.cost {
-    dearer.update(edit @costs, edit @ways, @network, Link { ..link, cost: was })
-  } else {
-    cheaper.update(edit @costs, link)
-  }
-
-  @ways.consider(link, @costs)
+  share = @network.bounds_into(link.to)
+  was = @network.put(link)
+  @paths.update(@network, Change { from: link.from, to: link.to, was, share })
 }
 
 // Closes a link and returns what it cost, or returns none if there isn't one. Only the starts that
@@ -174,9 +184,9 @@ pub fn Table.close_link(edit self, from: Int, to: Int) -> Int? fails Problem {
   }
 
   check_places(@place_count(), from, to)
+  share = @network.bounds_into(to)
   cost = try @network.remove(from, to)
-  @ways.remove(from, to)
-  dearer.update(edit @costs, edit @ways, @network, Link { from, to, cost })
+  @paths.update(@network, Change { from, to, was: cost, share })
   cost
 }
 

@@ -67,13 +67,14 @@ fn expect_right(routes: Table, links: [Link]) {
   expected = plain.all_costs(places, links) else panic("a negative loop was accepted")
   open = Set.of(links)
   for from in 0..places {
+    row = routes.plain_row(from)
     for to in 0..places {
       expect routes.cost(from, to) == expected[from][to]
       found = routes.route(from, to)
       expect found?.cost == expected[from][to]
       if found is some(way) {
         expect_walk(way, from, to, open)
-        expect way == route.trace(routes.network, routes.costs.row(from), from, to)
+        expect way == route.trace(routes.network, row, from, to)
       }
     }
   }
@@ -311,7 +312,8 @@ test "it stays right through a long series, and equals a new build" (
 
   expect_right(routes, links)
   rebuilt = Table(scenario.places, links)
-  expect routes.network == rebuilt.network and routes.costs == rebuilt.costs
+  expect routes.network == rebuilt.network
+  for from in 0..scenario.places { expect routes.plain_row(from) == rebuilt.plain_row(from) }
 }
 
 fn expect_costs(routes: Table, links: [Link]) {

@@ -1,40 +1,46 @@
 // Repairs one start's costs by a search, after a link has been closed or made dearer.
 
-import ./matrix { unreachable }
-import ./network { Link }
+import ./cell { Cell }
+import ./layout { Hop }
 import ./ways { Way, Ways }
 
 // A destination whose cost may rise. `was` is its old cost from the place that the link leaves.
-pub data Target { place: Int, was: Int }
+pub data Target { slot: u32, was: Int }
 
 // A link to another target, which is given by its position in the list of targets.
-type Outlet { target: u32, cost: Int }
+type Outlet<N> { target: u32, cost: N }
 
 // The targets, with the links into them. `fork` is the place that the changed link leaves. Target
 // t's inlets are `inlets[inlet_ends[t]..inlet_ends[t + 1]]`, and likewise its outlets.
-pub type Zone {
-  fork: Int,
+pub type Zone<N> {
+  fork: u32,
   targets: List<Target>,
-  inlets: List<Way>,
+  inlets: List<Way<N>>,
   inlet_ends: List<Size>,
-  outlets: List<Outlet>,
+  outlets: List<Outlet<N>>,
   outlet_ends: List<Size>,
 }
 
 // The targets may be in any order, but the search is fastest if the nearest are first.
-pub fn Zone.new(places: Size, fork: Int, targets: [Target], ways: Ways, spares: [Link]) -> Zone {
-  var position = List.filled(places, i32(-1)), first_spare = List.filled(targets.size, spares.size)
-  for at, target in targets { position[target.place] = i32(at) }
+pub fn Zone.new<N: Number + Cell>(
+  fork: u32,
+  targets: [Target],
+  ways: Ways<N>,
+  spares: [Hop],
+) -> Zone<N> {
+  var position = List.filled(ways.into.size, i32(-1))
+  var first_spare = List.filled(targets.size, spares.size)
+  for at, target in targets { position[target.slot] = i32(at) }
   for at, spare in reverse spares {
     if position[spare.to] >= 0 { first_spare[position[spare.to]] = at }
   }
 
-  var inlets = List<Way>(), inlet_ends: List<Size> = [0]
+  var inlets = List<Way<N>>(), inlet_ends: List<Size> = [0]
   for at, target in targets {
-    inlets.extend(ways.into[target.place])
+    inlets.extend(ways.into[target.slot])
     for spare in spares[first_spare[at]..] {
-      if spare.to != target.place { break }
-      inlets.push(Way { from: u32(spare.from), cost: spare.cost })
+      if spare.to != target.slot { break }
+      inlets.push(Way { from: spare.from, cost: N.narrowed(spare.cost) })
     }
 
     inlet_ends.push(inlets.size)
@@ -44,7 +50,7 @@ pub fn Zone.new(places: Size, fork: Int, targets: [Target], ways: Ways, spares: 
   var outlet_ends = List<Size>.filled(targets.size + 2, 0)
   for way in inlets { outlet_ends[position[way.from] + 2] += 1 }
   for at in 1..outlet_ends.size { outlet_ends[at] += outlet_ends[at - 1] }
-  var outlets = List.filled(inlets.size, Outlet { target: 0, cost: 0 })
+  var outlets = List.filled(inlets.size, Outlet { target: 0, cost: N.unreachable() })
   for target in 0..targets.size {
     for way in inlets[inlet_ends[target]..inlet_ends[target + 1]] {
       edit end = outlet_ends[position[way.from] + 1]
@@ -56,8 +62,6 @@ pub fn Zone.new(places: Size, fork: Int, targets: [Target], ways: Ways, spares: 
   Zone { fork, targets, inlets, inlet_ends, outlets, outlet_ends }
 }
 
-pub fn Zone.link_count(self) -> Size { @inlets.size }
-
 // A target that's waiting in the search. They're taken in order of how much their cost has risen,
 // and not of cost. The rise never shrinks along a route, so negative links do no harm.
 type Waiting { rise: Int, target: u32 }
@@ -65,25 +69,25 @@ type Waiting { rise: Int, target: u32 }
 fn is_sooner(a: Waiting, b: Waiting) -> Bool { a.rise < b.rise }
 
 // Recomputes the costs in this start's row that may have relied on the changed link.
-pub fn Zone.repair(self, edit row: [Int], start: Int) {
-  to_fork = row[@fork]
+pub fn Zone.repair<N: Number + Cell>(self, edit row: [N], start: u32) {
+  to_fork = row[@fork].widened()
   var stale = List.filled(@targets.size, u32(0)), count = 0
   for at, target in @targets {
     stale[count] = u32(at)
-    count += Int((row[target.place] >= to_fork + target.was) & (target.place != start))
+    count += Int((row[target.slot].widened() >= to_fork + target.was) & (target.slot != start))
   }
 
   stale.truncate(count)
-  for at in stale { row[@targets[at].place] = unreachable }
+  for at in stale { row[@targets[at].slot] = N.unreachable() }
 
   // One pass in order gets most costs right.
   for at in stale {
-    var best = unreachable
+    var best = N.unreachable()
     for way in @inlets[@inlet_ends[at]..@inlet_ends[at + 1]] {
-      if row[way.from] != unreachable { best = min(best, row[way.from] + way.cost) }
+      best = min(best, row[way.from].plus(way.cost))
     }
 
-    row[@targets[at].place] = best
+    row[@targets[at].slot] = best.settled()
   }
 
   // The rest are reached against that order, and Dijkstra's search carries on from those.
@@ -91,20 +95,20 @@ pub fn Zone.repair(self, edit row: [Int], start: Int) {
   for at in reverse stale { @spread(edit row, edit queue, at) }
   while queue.pop(is_sooner) is some(next) {
     target = @targets[next.target]
-    is_current = next.rise == row[target.place] - target.was
+    is_current = next.rise == row[target.slot].widened() - target.was
     if is_current { @spread(edit row, edit queue, next.target) }
   }
 }
 
-inline fn Zone.spread(self, edit row: [Int], edit queue: Heap<Waiting>, from: u32) {
-  so_far = row[@targets[from].place]
-  if so_far == unreachable { return }
+inline fn Zone.spread<N: Number + Cell>(self, edit row: [N], edit queue: Heap<Waiting>, from: u32) {
+  so_far = row[@targets[from].slot]
+  if so_far == N.unreachable() { return }
   for outlet in @outlets[@outlet_ends[from]..@outlet_ends[from + 1]] {
     target = @targets[outlet.target]
-    cost = so_far + outlet.cost
-    if cost < row[target.place] {
-      row[target.place] = cost
-      queue.push(Waiting { rise: cost - target.was, target: outlet.target }, is_sooner)
+    cost = so_far.plus(outlet.cost).settled()
+    if cost < row[target.slot] {
+      row[target.slot] = cost
+      queue.push(Waiting { rise: cost.widened() - target.was, target: outlet.target }, is_sooner)
     }
   }
 }

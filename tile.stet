@@ -1,9 +1,7 @@
 // The vector loops of Floyd-Warshall. They work on rows that are `stride` cells apart.
 
 import ./cell { Cell }
-
-// The side of the smallest tiles. A row has a whole number of these spans.
-pub const span = 32
+import ./matrix { span }
 
 // A tile's width, in lines of the cache. A row of one fits in AVX2's registers.
 const tile_lines = 4

@@ -3,13 +3,21 @@
 // Most places on a route have just one tight link into them, so there's nothing to search for.
 // Where there are several, the search only lasts until the ways have met again.
 
+import ./cell { Cell }
+import ./layout { Layout }
 import ./network { Link }
 import ./route { Route }
 import ./ways { Way, Ways }
 
 // `row` has the costs from `start`, which must be able to reach `end`.
-pub fn trace(ways: Ways, row: [Int], start: Int, end: Int) -> Route {
-  var taken = List<Way>(), at = end
+pub fn trace<N: Number + Cell>(
+  ways: Ways<N>,
+  row: [N],
+  layout: Layout,
+  start: u32,
+  end: u32,
+) -> Route {
+  var taken = List<Way<N>>(), at = end
   taken.reserve(128)
   while at != start {
     if taken.size >= row.size { panic("a route visits some place twice") }
@@ -17,7 +25,7 @@ pub fn trace(ways: Ways, row: [Int], start: Int, end: Int) -> Route {
     into = ways.into[at]
     cost = row[at]
     for k, way in into {
-      is_tight = row[way.from] == cost - way.cost
+      is_tight = row[way.from].plus(way.cost) == cost
       tight += Int(is_tight)
       last = if is_tight { k } else { last }
     }
@@ -32,26 +40,36 @@ pub fn trace(ways: Ways, row: [Int], start: Int, end: Int) -> Route {
 
   links = List.filled_by(taken.size, k => {
     back = taken.size - 1 - k
-    to = if back == 0 { end } else { Int(taken[back - 1].from) }
-    Link { from: taken[back].from, to, cost: taken[back].cost }
+    to = if back == 0 { end } else { taken[back - 1].from }
+    Link {
+      from: layout.places[taken[back].from],
+      to: layout.places[to],
+      cost: taken[back].cost.widened(),
+    }
   })
 
-  Route { start, links, cost: row[end] }
+  Route { start: layout.places[start], links, cost: row[end].widened() }
 }
 
 // `way` leads from this visit's place to that of the visit numbered `next`.
-type Visit { way: Way, next: Size }
+type Visit<N> { way: Way<N>, next: Size }
 
 // Searches breadth first from `end`, until it comes to `start` or to a place that every cheapest
 // route passes through. It returns that place, and adds the ways from there to `taken`, last first.
-fn search_back(ways: Ways, row: [Int], start: Int, end: Int, edit taken: List<Way>) -> Int {
-  var visits: List<Visit> = [Visit { way: Way { from: u32(end), cost: 0 }, next: 0 }]
+fn search_back<N: Number + Cell>(
+  ways: Ways<N>,
+  row: [N],
+  start: u32,
+  end: u32,
+  edit taken: List<Way<N>>,
+) -> u32 {
+  var visits: List<Visit<N>> = [Visit { way: Way { from: end, cost: N.narrowed(0) }, next: 0 }]
   var visited = List.filled(row.size.ceil_div(64), u64(0)), next = 0
   visited[end / 64] |= u64(1) << (end % 64)
   while next == 0 or (next < visits.size - 1 and visits[visits.size - 1].way.from != start) {
     place = visits[next].way.from
     for way in ways.into[place] {
-      if row[way.from] != row[place] - way.cost { continue }
+      if row[way.from].plus(way.cost) != row[place] { continue }
       bit = u64(1) << (way.from % 64)
       if visited[way.from / 64] & bit != 0 { continue }
       visited[way.from / 64] |= bit
