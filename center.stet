@@ -3,7 +3,7 @@
 import parallel
 import ./cell { Cell }
 import ./layout { Layout }
-import ./matrix { Matrix }
+import ./matrix { Line, Matrix }
 import ./route { unreachable }
 
 // How many places can be reached from a place, counting itself, and the highest of their costs.
@@ -17,12 +17,14 @@ pub fn most_central<N: Number + Cell>(costs: Matrix<N>, layout: Layout) -> Reach
   reaches.min_by(reach => (-reach.count, reach.farthest))
 }
 
-simd fn reach_of<N: Number + Cell>(place: Int, row: [N]) -> Reach {
+simd fn reach_of<N: Number + Cell>(place: Int, row: [Line<N>]) -> Reach {
   zero: N = 0
   var count = 0, farthest = zero
-  for cost in row {
-    count += Int(cost != N.unreachable())
-    farthest = max(farthest, if cost == N.unreachable() { zero } else { cost })
+  for line in row {
+    for cost in line {
+      count += Int(cost != N.unreachable())
+      farthest = max(farthest, if cost == N.unreachable() { zero } else { cost })
+    }
   }
 
   Reach { place, count, farthest: farthest.widened() }

@@ -6,48 +6,44 @@
 
 import ./cell { Cell }
 import ./layout { Hop }
-import ./matrix { Matrix, span }
+import ./matrix { Line, Matrix, columns_where, span }
+import ./tree { Tree }
+import ./ways { Ways }
 
 // The link mustn't close a negative loop.
-pub fn update<N: Number + Cell>(edit costs: Matrix<N>, link: Hop) {
+pub fn update<N: Number + Cell>(edit costs: Matrix<N>, ways: Ways<N>, link: Hop) {
   if costs.cost(link.from, link.to) is some(known) and known <= link.cost { return }
 
-  starts = costs.starts_where(link.from, link.to, (to_fork, to_end) => {
-    to_fork + link.cost < to_end.widened()
-  })
-
-  onward = copy costs.row(link.to)
-  spans = gaining_spans(costs.row(link.from), onward, N.narrowed(link.cost))
-  costs.edit_rows(starts, (_, edit row) => {
-    lower(edit row, onward, spans, N.narrowed(row[link.from].widened() + link.cost))
-  })
+  tree = Tree.new(costs, ways, link, (over_link, known) => over_link < known)
+  (strips, onward) = gaining_strips(costs, link)
+  _ = costs.edit_strips(strips, (number, edit strip) => lower(edit strip, tree, onward[number]))
 }
 
-// Returns where each span begins in which `row` would gain by a first leg at this cost.
-simd fn gaining_spans<N: Number + Cell>(row: [N], onward: [N], first_leg: N) -> List<u32> {
-  require row.size == onward.size, row.size % span == 0
+// Returns the strips in which the link's own start gains, and its costs by way of the link.
+simd fn gaining_strips<N: Number + Cell>(
+  costs: Matrix<N>,
+  link: Hop,
+) -> (List<u32>, List<Line<N>>) {
+  var strips = List<u32>(), onward = costs.row(link.to)
+  cost = N.narrowed(link.cost)
+  for number, known in costs.row(link.from) {
+    edit line = onward[number]
+    for k in 0..span { line[k] = line[k].plus(cost).settled() }
+    if columns_where(k => line[k] < known[k]) != 0 { strips.push(u32(number)) }
+  }
 
-  var spans = List<u32>()
-  for at in 0..row.size by span {
-    var gains: u32 = 0
-    for k in 0..span {
-      gains |= if onward[at + k].plus(first_leg).settled() < row[at + k] { u32(1) << k } else { 0 }
+  (strips, onward)
+}
+
+simd fn lower<N: Number + Cell>(edit strip: [Line<N>], tree: Tree<N>, onward: Line<N>) {
+  _ = tree.walk(edit strip, (edit line, to_fork) => {
+    var offered = copy onward
+    for k in 0..span { offered[k] = onward[k].plus(to_fork).settled() }
+    gains = columns_where(k => offered[k] < line[k]) != 0
+    if gains {
+      for k in 0..span { line[k] = min(line[k], offered[k]) }
     }
 
-    if gains != 0 { spans.push(u32(at)) }
-  }
-
-  spans
-}
-
-simd fn lower<N: Number + Cell>(edit row: [N], onward: [N], spans: [u32], first_leg: N) {
-  require row.size == onward.size
-
-  for at in spans {
-    edit cells = row[at..][..span]
-    rest = onward[at..][..span]
-    var best = [first_leg; span]
-    for k in 0..span { best[k] = min(cells[k], rest[k].plus(first_leg).settled()) }
-    for k in 0..span { cells[k] = best[k] }
-  }
+    gains
+  })
 }

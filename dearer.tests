@@ -6,8 +6,13 @@ import ./samples { Hills, link }
 
 fn starts_for(places: Size, links: [Link], chosen: Link) -> List<Int> {
   layout = Layout.by_number(places)
-  costs = floyd.solve<i32>(Network(places, links), layout)
-  affected_starts(costs, layout.hop(chosen.from, chosen.to, chosen.cost)).map(start => Int(start))
+  network = Network(places, links)
+  costs = floyd.solve<i32>(network, layout)
+  changed = layout.hop(chosen.from, chosen.to, chosen.cost)
+  var ways = Ways.new(network, layout, costs)
+  ways.remove(changed.from, changed.to)
+  tree = affected_starts(costs, ways, changed) else return []
+  tree.starts.map(start => Int(start.slot)).sorted()
 }
 
 test "only the starts with a cheapest route over the link are recomputed" {

@@ -5,11 +5,12 @@
 // the first. So every start tries every stopover, as it would in rounds, but mostly in large blocks
 // that are already solved. There most stopovers can be seen to be of no use (`tile.choose_legs`).
 
+import parallel
 import ./cell { Cell }
 import ./layout { Layout }
 import ./matrix { Matrix, span }
 import ./network { Network }
-import ./tile { Leg }
+import ./tile { Leg, Plan, strips_at_once }
 
 // A negative loop passes through this slot and otherwise only lower ones, and there's no negative
 // loop among the lower ones alone.
@@ -28,60 +29,58 @@ pub fn solve<N: Number + Cell>(network: Network, layout: Layout) -> Matrix<N> fa
     }
   }
 
-  solve_block(edit costs.cells, costs.stride, 0)
+  solve_block(edit costs, 0, costs.places)
   costs
 }
 
-// Has these rows, the first of which is for slot `first`, try each other as stopovers.
-fn solve_block<N: Number + Cell>(edit rows: [N], stride: Size, first: Size) fails LoopThrough {
-  count = rows.size / stride
-  if count <= span { return solve_band(edit rows, stride, first) }
+// Has the starts in `low..high` try each other as stopovers. `low` is where a strip begins.
+fn solve_block<N: Number + Cell>(edit costs: Matrix<N>, low: Int, high: Int) fails LoopThrough {
+  if high - low <= span { return solve_band(edit costs, low, high) }
 
-  half = count.ceil_div(span) / 2 * span
-  cut = half * stride
-  solve_block(edit rows[..cut], stride, first)
-  try_block(edit rows[cut..], rows[..cut], stride, first)
-  solve_block(edit rows[cut..], stride, first + half)
-  try_block(edit rows[..cut], rows[cut..], stride, first + half)
+  middle = low + (high - low).ceil_div(span) / 2 * span
+  solve_block(edit costs, low, middle)
+  try_block(edit costs, (middle, high), (low, middle))
+  solve_block(edit costs, middle, high)
+  try_block(edit costs, (low, middle), (middle, high))
 }
 
-// Does the same for a block that's no higher than one of the smallest tiles.
-fn solve_band<N: Number + Cell>(edit rows: [N], stride: Size, first: Size) fails LoopThrough {
+// Does the same for a block that's within one strip.
+fn solve_band<N: Number + Cell>(edit costs: Matrix<N>, low: Int, high: Int) fails LoopThrough {
   // First come the routes among the stopovers themselves.
-  var among = List<N>()
-  for row in rows.chunks(stride) { among.extend(row[first..][..span]) }
-  if tile.solve(edit among) is some(stop) { fail LoopThrough { slot: first + stop } }
+  var among = List.filled_by(high - low, at => costs.line(u32(low + at), u32(low / span)))
+  if tile.solve(edit among) is some(stop) { fail LoopThrough { slot: low + stop } }
 
   // Those give the routes from the stopovers to everywhere.
-  count = rows.size / stride
-  before = copy rows
-  rows.parallel_chunks(4 * stride, (start, edit batch) => {
-    var legs = List<Leg<N>>(), ends: List<Size> = [0]
-    for from in start / stride..(start + batch.size) / stride {
-      for stop, cost in among[from * span..][..count] {
-        if stop != from and cost != N.unreachable() { legs.push(Leg { at: stop * stride, cost }) }
+  var plan = Plan<N> {}
+  for from, line in among {
+    for stop, cost in line {
+      if stop != from and cost != N.unreachable() {
+        plan.legs.push(Leg { stop: u32(low + stop), cost })
       }
-
-      ends.push(legs.size)
     }
 
-    tile.relax(edit batch, before, stride, legs, ends)
-  })
+    plan.end_turn(low + from)
+  }
+
+  carry_out(edit costs, [plan])
 }
 
-// Has each of `rows` try a solved block's stopovers, the first of which is in slot `first`.
-fn try_block<N: Number + Cell>(edit rows: [N], stops: [N], stride: Size, first: Size) {
-  width = (stops.size / stride).round_up(span)
-  batch_rows = (rows.size / stride / 4).clamp(1, 128)
-  rows.parallel_chunks(batch_rows * stride, (_, edit batch) => {
-    var legs = List<Leg<N>>(), ends: List<Size> = [0], open = List<N>()
-    for row in batch.chunks(stride) {
-      open.clear()
-      open.extend(row[first..][..width])
-      tile.choose_legs(edit open, stops, stride, first, edit legs)
-      ends.push(legs.size)
-    }
+// Has one range of starts try another as stopovers, which must be a solved block.
+fn try_block<N: Number + Cell>(edit costs: Matrix<N>, starts: (Int, Int), stops: (Int, Int)) {
+  (low, high) = starts
+  (first_strip, strips) = (u32(stops.0 / span), u32((stops.1 - stops.0).ceil_div(span)))
+  batch = max(8, (high - low) / 32)
+  plans = parallel.filled_by((high - low).ceil_div(batch), k => {
+    tile.choose_legs(costs, low + k * batch, min(low + (k + 1) * batch, high), first_strip, strips)
+  })
 
-    tile.relax(edit batch, stops, stride, legs, ends)
+  carry_out(edit costs, plans)
+}
+
+fn carry_out<N: Number + Cell>(edit costs: Matrix<N>, plans: [Plan<N>]) {
+  if plans.all(plan => plan.turns.is_empty()) { return }
+  height = costs.height
+  costs.lines.parallel_chunks(strips_at_once * Int(height), (_, edit strips) => {
+    for plan in plans { tile.relax(edit strips, height, plan) }
   })
 }

@@ -1,81 +1,85 @@
 // The cost of the cheapest route between each pair of places.
+//
+// There's a row for each start and a column for each destination, both in order of slot. It's kept
+// as strips, each of which has a few columns of every row. Building and updating only ever combine
+// cells of the same column, so each core can take a strip and work in its own cache.
 
+import arrays
+import masks
 import parallel
 import ./cell { Cell }
 
-// The cells that a vector loop takes at once. A row has a whole number of these spans.
+// The number of columns in a strip.
 pub const span = 32
 
-// There's a row for each start and a column for each destination, both in order of slot. The
-// columns beyond `places` are padding, and are unreachable.
-pub data Matrix<N: Owned> { places: u32, stride: u32, cells: List<N> }
+// One row of one strip.
+pub type Line<N> = [N; span]
+
+// A strip is `height` lines long. The rows and columns beyond `places` are padding, and
+// unreachable.
+pub data Matrix<N> { places: u32, height: u32, lines: List<Line<N>> }
 
 // Returns the matrix in which no place can be reached from another.
 pub fn Matrix.new<N: Number + Cell>(places: Size) -> Matrix<N> {
-  // An odd number of spans keeps a column's cells from competing for a few sets of the cache.
-  stride = (places.ceil_div(span) | 1) * span
+  // An odd height keeps a row's lines from competing for a few sets of the cache.
+  height = places | 1
   zero: N = 0
-  var cells = List.filled(places * stride, zero)
-  cells.parallel_chunks(stride, (at, edit row) => {
-    row.fill(N.unreachable())
-    row[at / stride] = zero
+  var lines = List.filled(places.ceil_div(span) * height, [zero; span])
+  lines.parallel_chunks(height, (at, edit strip) => {
+    for edit line in strip { line = [N.unreachable(); span] }
+    free_stays(edit strip, at / height, places)
   })
 
-  Matrix { places: u32(places), stride: u32(stride), cells }
+  Matrix { places: u32(places), height: u32(height), lines }
 }
 
-pub inline fn Matrix.row(self, from: u32) -> [N] { @cells[Int(from) * Int(@stride)..][..@stride] }
-
-pub inline fn Matrix.cell(self, from: u32, to: u32) -> edit N {
-  @cells[Int(from) * Int(@stride) + Int(to)]
+// Has each of a strip's destinations cost nothing from itself.
+pub fn free_stays<N: Number>(edit strip: [Line<N>], number: Int, places: Size) {
+  for slot in number * span..min((number + 1) * span, places) { strip[slot][slot % span] = 0 }
 }
+
+pub inline fn Matrix.strip_count(self) -> Size { Int(@places).ceil_div(span) }
+
+pub inline fn Matrix.strip(self, number: u32) -> [Line<N>] {
+  @lines[Int(number) * Int(@height)..][..@height]
+}
+
+pub inline fn Matrix.line(self, from: u32, strip: u32) -> edit Line<N> {
+  @lines[Int(strip) * Int(@height) + Int(from)]
+}
+
+pub inline fn Matrix.cell(self, from: u32, to: u32) -> edit N { @line(from, to / span)[to % span] }
 
 pub inline fn Matrix.cost<N: Number + Cell>(self, from: u32, to: u32) -> Int? {
   cell = @cell(from, to)
   if cell == N.unreachable() { none } else { cell.widened() }
 }
 
-// Returns the starts that can reach `fork`, and whose cells for it and for `end` pass a test, in
-// order.
-pub fn Matrix.starts_where<N: Number + Cell>(
-  self,
-  fork: u32,
-  end: u32,
-  is_wanted: fn(Int, N) -> Bool,
-) -> List<u32> {
-  var starts = List.filled(@places, u32(0)), count = 0
-  for start in 0..@places {
-    to_fork = @cell(u32(start), fork)
-    starts[count] = u32(start)
-    count += Int(
-      (to_fork != N.unreachable()) & is_wanted(to_fork.widened(), @cell(u32(start), end))
-    )
-  }
-
-  starts.truncate(count)
-  starts
+pub fn Matrix.row<N: Number>(self, from: u32) -> List<Line<N>> {
+  List.filled_by(@strip_count(), strip => @line(from, u32(strip)))
 }
 
-// Calls `change` with each of these starts and its row, on all cores. The starts must be in order.
-pub fn Matrix.edit_rows(edit self, starts: [u32], change: pure fn(u32, edit [N])) {
-  width = Int(@stride)
-  last = starts.last() else return
-  bounds = starts.map(start => Int(start) * width) + [(Int(last) + 1) * width]
-  parallel.parts(edit @cells, bounds, (k, edit part) => change(starts[k], edit part[..width]))
+// Calls `change` with each of these strips and its number, on all cores. They must be in order.
+pub fn Matrix.edit_strips<N: Owned, R: Owned>(
+  edit self,
+  numbers: [u32],
+  change: pure fn(u32, edit [Line<N>]) -> R,
+) -> List<R> {
+  height = Int(@height)
+  last = numbers.last() else return []
+  bounds = numbers.map(number => Int(number) * height) + [(Int(last) + 1) * height]
+  parallel.map_parts(edit @lines, bounds, (k, edit part) => change(numbers[k], edit part[..height]))
 }
 
 pub fn Matrix.widened<N: Number + Cell, Wide: Number + Cell>(self) -> Matrix<Wide> {
-  zero: Wide = 0
-  var cells = List.filled(@cells.size, zero)
-  cells.parallel_chunks(@stride, (at, edit row) => {
-    for to, cell in @cells[at..][..row.size] {
-      row[to] = if cell == N.unreachable() {
-        Wide.unreachable()
-      } else {
-        Wide.narrowed(cell.widened())
-      }
-    }
-  })
+  lines = parallel.map(@lines, line => arrays.map(line, cell => {
+    if cell == N.unreachable() { Wide.unreachable() } else { Wide.narrowed(cell.widened()) }
+  }))
 
-  Matrix { places: @places, stride: @stride, cells }
+  Matrix { places: @places, height: @height, lines }
 }
+
+// Returns a bit for each column of a line that passes a test.
+pub inline fn columns_where(is_wanted: fn(Column) -> Bool) -> u32 { masks.bitmask_x32(is_wanted) }
+
+pub type Column = masks.Lane32

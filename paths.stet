@@ -49,8 +49,8 @@ pub inline fn Paths.cost(self, from: Int, to: Int) -> Int? {
 pub fn Paths.route(self, from: Int, to: Int) -> Route {
   (start, end) = (@layout.slots[from], @layout.slots[to])
   match @width {
-    :medium(solved) => tracing.trace(solved.ways, solved.costs.row(start), @layout, start, end)
-    :long(solved) => tracing.trace(solved.ways, solved.costs.row(start), @layout, start, end)
+    :medium(solved) => tracing.trace(solved.ways, solved.costs, @layout, start, end)
+    :long(solved) => tracing.trace(solved.ways, solved.costs, @layout, start, end)
   }
 }
 
@@ -83,10 +83,12 @@ fn Solved.update<N: Number + Cell>(edit self, network: Network, layout: Layout, 
   if change.was is some(was) and (now else Int.max_value()) > was {
     dearer.update(edit @costs, edit @ways, network, layout, layout.hop(from, to, was))
   } else if now is some(cost) {
-    cheaper.update(edit @costs, layout.hop(from, to, cost))
+    cheaper.update(edit @costs, @ways, layout.hop(from, to, cost))
   }
 
-  if now is some(cost) { @ways.consider(layout.hop(from, to, cost), @costs, layout) }
+  // An update may have added the link already.
+  @ways.remove(layout.slots[from], layout.slots[to])
+  if now is some(cost) { @ways.consider([layout.hop(from, to, cost)], @costs, layout) }
 }
 
 fn Solved.widened<N: Number + Cell, Wide: Number + Cell>(self) -> Solved<Wide> {

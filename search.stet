@@ -1,114 +1,107 @@
-// Repairs one start's costs by a search, after a link has been closed or made dearer.
+// Works out some starts' costs again from their neighbors', a whole line of destinations at a time.
+//
+// It's Bellman-Ford's search, since the destinations of a line don't agree on an order that
+// Dijkstra's could take the starts in. They nearly do, so few starts are looked at more than twice.
 
 import ./cell { Cell }
 import ./layout { Hop }
+import ./matrix { Line, columns_where, span }
 import ./ways { Way, Ways }
 
-// A destination whose cost may rise. `was` is its old cost from the place that the link leaves.
-pub data Target { slot: u32, was: Int }
+// A link from another start in the zone, which is given by its rank too.
+type Inlet<N> { rank: u32, slot: u32, cost: N }
 
-// A link to another target, which is given by its position in the list of targets.
-type Outlet<N> { target: u32, cost: N }
-
-// The targets, with the links into them. `fork` is the place that the changed link leaves. Target
-// t's inlets are `inlets[inlet_ends[t]..inlet_ends[t + 1]]`, and likewise its outlets.
+// Some starts, by rank, and the links that leave them. The outlets of rank r are
+// `outlets[outlet_ends[r]..outlet_ends[r + 1]]`, and likewise its inlets.
 pub type Zone<N> {
-  fork: u32,
-  targets: List<Target>,
-  inlets: List<Way<N>>,
-  inlet_ends: List<Size>,
-  outlets: List<Outlet<N>>,
-  outlet_ends: List<Size>,
+  slots: List<u32>,
+  rank: List<i32>,
+  outlets: List<Way<N>>,
+  outlet_ends: List<u32>,
+  inlets: List<Inlet<N>>,
+  inlet_ends: List<u32>,
 }
 
-// The targets may be in any order, but the search is fastest if the nearest are first.
+// `rank` has each slot's position in `slots`, or else -1. The spares must come from those slots.
 pub fn Zone.new<N: Number + Cell>(
-  fork: u32,
-  targets: [Target],
+  take slots: List<u32>,
+  take rank: List<i32>,
   ways: Ways<N>,
   spares: [Hop],
 ) -> Zone<N> {
-  var position = List.filled(ways.into.size, i32(-1))
-  var first_spare = List.filled(targets.size, spares.size)
-  for at, target in targets { position[target.slot] = i32(at) }
-  for at, spare in reverse spares {
-    if position[spare.to] >= 0 { first_spare[position[spare.to]] = at }
-  }
-
-  var inlets = List<Way<N>>(), inlet_ends: List<Size> = [0]
-  for at, target in targets {
-    inlets.extend(ways.into[target.slot])
-    for spare in spares[first_spare[at]..] {
-      if spare.to != target.slot { break }
-      inlets.push(Way { from: spare.from, cost: N.narrowed(spare.cost) })
+  var by_rank = copy spares
+  by_rank.sort_by_int(spare => rank[spare.from])
+  var outlets = List<Way<N>>(), outlet_ends: List<u32> = [0], next = 0
+  for slot in slots {
+    outlets.extend(ways.out_of[slot])
+    while by_rank.get(next) is some(spare) and spare.from == slot {
+      outlets.push(Way { slot: spare.to, cost: N.narrowed(spare.cost) })
+      next += 1
     }
 
-    inlet_ends.push(inlets.size)
+    outlet_ends.push(u32(outlets.size))
   }
 
-  // This is a counting sort. The links from outside the zone go at the front, where none looks.
-  var outlet_ends = List<Size>.filled(targets.size + 2, 0)
-  for way in inlets { outlet_ends[position[way.from] + 2] += 1 }
-  for at in 1..outlet_ends.size { outlet_ends[at] += outlet_ends[at - 1] }
-  var outlets = List.filled(inlets.size, Outlet { target: 0, cost: N.unreachable() })
-  for target in 0..targets.size {
-    for way in inlets[inlet_ends[target]..inlet_ends[target + 1]] {
-      edit end = outlet_ends[position[way.from] + 1]
-      outlets[end] = Outlet { target: u32(target), cost: way.cost }
+  // This is a counting sort. The links that leave the zone go at the front, where none looks.
+  var inlet_ends = List.filled(slots.size + 2, u32(0))
+  for way in outlets { inlet_ends[rank[way.slot] + 2] += 1 }
+  for at in 1..inlet_ends.size { inlet_ends[at] += inlet_ends[at - 1] }
+  var inlets = List.filled(outlets.size, Inlet { rank: 0, slot: 0, cost: N.narrowed(0) })
+  for from, slot in slots {
+    for way in outlets[outlet_ends[from]..outlet_ends[from + 1]] {
+      edit end = inlet_ends[rank[way.slot] + 1]
+      inlets[end] = Inlet { rank: u32(from), slot, cost: way.cost }
       end += 1
     }
   }
 
-  Zone { fork, targets, inlets, inlet_ends, outlets, outlet_ends }
+  Zone { slots, rank, outlets, outlet_ends, inlets, inlet_ends }
 }
 
-// A target that's waiting in the search. They're taken in order of how much their cost has risen,
-// and not of cost. The rise never shrinks along a route, so negative links do no harm.
-type Waiting { rise: Int, target: u32 }
+pub inline fn Zone.has(self, slot: u32) -> Bool { @rank[slot] >= 0 }
 
-fn is_sooner(a: Waiting, b: Waiting) -> Bool { a.rise < b.rise }
+pub inline fn Zone.outlets_of(self, rank: u32) -> [Way<N>] {
+  @outlets[@outlet_ends[rank]..@outlet_ends[Int(rank) + 1]]
+}
 
-// Recomputes the costs in this start's row that may have relied on the changed link.
-pub fn Zone.repair<N: Number + Cell>(self, edit row: [N], start: u32) {
-  to_fork = row[@fork].widened()
-  var stale = List.filled(@targets.size, u32(0)), count = 0
-  for at, target in @targets {
-    stale[count] = u32(at)
-    count += Int((row[target.slot].widened() >= to_fork + target.was) & (target.slot != start))
-  }
+type State = sure | waiting | spread
 
-  stale.truncate(count)
-  for at in stale { row[@targets[at].slot] = N.unreachable() }
-
-  // One pass in order gets most costs right.
-  for at in stale {
-    var best = N.unreachable()
-    for way in @inlets[@inlet_ends[at]..@inlet_ends[at + 1]] {
-      best = min(best, row[way.from].plus(way.cost))
+// Lowers the costs of the starts with these ranks until no link improves on them. No cost in the
+// strip may be too low, and those of the other starts must be right.
+pub simd fn Zone.search<N: Number + Cell>(self, edit strip: [Line<N>], stale: [u32]) {
+  var states = List.filled(@slots.size, State.sure)
+  for at, rank in stale {
+    if stale.get(at + 8) is some(ahead) {
+      for way in @outlets_of(ahead) { strip.prefetch(way.slot) }
     }
 
-    row[@targets[at].slot] = best.settled()
+    var best = copy strip[@slots[rank]]
+    for way in @outlets_of(rank) {
+      onward = strip[way.slot]
+      for k in 0..span { best[k] = min(best[k], onward[k].plus(way.cost)) }
+    }
+
+    edit line = strip[@slots[rank]]
+    for k in 0..span { line[k] = best[k].settled() }
+    states[rank] = :waiting
   }
 
-  // The rest are reached against that order, and Dijkstra's search carries on from those.
-  var queue = Heap<Waiting>()
-  for at in reverse stale { @spread(edit row, edit queue, at) }
-  while queue.pop(is_sooner) is some(next) {
-    target = @targets[next.target]
-    is_current = next.rise == row[target.slot].widened() - target.was
-    if is_current { @spread(edit row, edit queue, next.target) }
-  }
-}
-
-inline fn Zone.spread<N: Number + Cell>(self, edit row: [N], edit queue: Heap<Waiting>, from: u32) {
-  so_far = row[@targets[from].slot]
-  if so_far == N.unreachable() { return }
-  for outlet in @outlets[@outlet_ends[from]..@outlet_ends[from + 1]] {
-    target = @targets[outlet.target]
-    cost = so_far.plus(outlet.cost).settled()
-    if cost < row[target.slot] {
-      row[target.slot] = cost
-      queue.push(Waiting { rise: cost.widened() - target.was, target: outlet.target }, is_sooner)
+  var queue = Deque<u32>()
+  for rank in reverse stale { queue.push_back(rank) }
+  while queue.pop_front() is some(rank) {
+    states[rank] = :spread
+    onward = copy strip[@slots[rank]]
+    for inlet in @inlets[@inlet_ends[rank]..@inlet_ends[Int(rank) + 1]] {
+      if states[inlet.rank] is :sure { continue }
+      edit line = strip[inlet.slot]
+      var offered = copy onward
+      for k in 0..span { offered[k] = onward[k].plus(inlet.cost).settled() }
+      if columns_where(k => offered[k] < line[k]) == 0 { continue }
+      for k in 0..span { line[k] = min(line[k], offered[k]) }
+      if states[inlet.rank] is :spread {
+        states[inlet.rank] = :waiting
+        queue.push_back(inlet.rank)
+      }
     }
   }
 }

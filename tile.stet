@@ -1,156 +1,140 @@
-// The vector loops of Floyd-Warshall. They work on rows that are `stride` cells apart.
+// The vector loops of Floyd-Warshall. A tile is the part of a strip that some starts' rows cross.
 
 import ./cell { Cell }
-import ./matrix { span }
+import ./matrix { Line, Matrix, columns_where, span }
 
-// A tile's width, in lines of the cache. A row of one fits in AVX2's registers.
-const tile_lines = 4
+// The number of strips that `relax` takes at once.
+pub const strips_at_once = 4
 
-// The way from a start to a stopover, whose own row begins at the cell numbered `at`.
-pub data Leg<N> { at: Size, cost: N }
+// The way from a start to a stopover.
+pub data Leg<N> { stop: u32, cost: N }
+
+// One start's legs, which run from the end of the last start's up to `end`.
+pub data Turn { start: u32, end: u32 }
+
+// The stopovers that some starts are to try.
+pub data Plan<N> { turns: List<Turn> = [], legs: List<Leg<N>> = [] }
+
+// Gives this start the legs that have been added since the last one's turn.
+pub inline fn Plan.end_turn(edit self, start: Int) {
+  if @legs.size > (@turns.last()?.end else 0) {
+    @turns.push(Turn { start: u32(start), end: u32(@legs.size) })
+  }
+}
 
 // Runs plain Floyd-Warshall on a tile of the diagonal. If a place turns out to be on a negative
 // loop, this returns it before trying it as a stopover, which would make costs fall without limit.
-pub simd fn solve<N: Number + Cell>(edit tile: [N]) -> Int? {
-  require tile.size % span == 0, tile.size <= span * span
+pub simd fn solve<N: Number + Cell>(edit tile: [Line<N>]) -> Int? {
+  require tile.size <= span
 
   zero: N = 0
-  var onward = [zero; span]
-  for stop in 0..tile.size / span {
-    if tile[stop * span + stop] < zero { return stop }
-    for to in 0..span { onward[to] = tile[stop * span + to] }
-    for from in 0..tile.size / span {
-      edit row = tile[from * span..][..span]
-      first_leg = row[stop]
+  for stop in 0..tile.size {
+    onward = copy tile[stop]
+    if onward[stop] < zero { return stop }
+    for edit line in tile {
+      first_leg = line[stop]
       if first_leg == N.unreachable() { continue }
-      for to in 0..span { row[to] = min(row[to], onward[to].plus(first_leg).settled()) }
+      for k in 0..span { line[k] = min(line[k], onward[k].plus(first_leg).settled()) }
     }
   }
 
   none
 }
 
-// Adds a leg for each stopover in a block that's worth trying from one start. `open` has that
-// start's costs to them, and is used up. `stops` has their rows, which must have tried the whole
-// block themselves, and the block's own columns begin at `left`.
+// Plans for each of the starts in `low..high` to try the stopovers in a block of strips. Those must
+// have tried each other already.
 //
 // A stopover isn't worth trying if it's no dearer to reach by way of one that's being tried, since
 // that one's row already has every route that it could offer. Taking the nearest first rules out
 // the most.
 pub simd fn choose_legs<N: Number + Cell>(
-  edit open: [N],
-  stops: [N],
-  stride: Size,
-  left: Size,
-  edit legs: List<Leg<N>>,
-) {
-  require open.size % span == 0
-
-  var least = [N.unreachable(); span]
-  for at in 0..open.size by span {
-    for k in 0..span { least[k] = min(least[k], open[at + k]) }
-  }
-
-  loop {
-    var cost = N.unreachable()
-    for k in 0..span { cost = min(cost, least[k]) }
-    if cost == N.unreachable() { return }
-
-    row = position_of(open, cost) * stride
-    legs.push(Leg { at: row, cost })
-    onward = stops[row + left..][..open.size]
-    least = [N.unreachable(); span]
-    for at in 0..open.size by span {
-      var kept = [cost; span]
-      for k in 0..span {
-        kept[k] = if onward[at + k].plus(cost) <= open[at + k] {
-          N.unreachable()
-        } else {
-          open[at + k]
-        }
-      }
-
-      for k in 0..span { open[at + k] = kept[k] }
-      for k in 0..span { least[k] = min(least[k], kept[k]) }
+  costs: Matrix<N>,
+  low: Int,
+  high: Int,
+  first_strip: u32,
+  strips: u32,
+) -> Plan<N> {
+  var plan = Plan<N> {}, open = List.filled(strips, [N.unreachable(); span])
+  for start in low..high {
+    var least = [N.unreachable(); span]
+    for at, edit line in open {
+      line = costs.line(u32(start), first_strip + u32(at))
+      for k in 0..span { least[k] = min(least[k], line[k]) }
     }
+
+    loop {
+      var cost = N.unreachable()
+      for k in 0..span { cost = min(cost, least[k]) }
+      if cost == N.unreachable() { break }
+
+      stop = first_strip * span + position_of(open, cost)
+      plan.legs.push(Leg { stop, cost })
+      least = [N.unreachable(); span]
+      for at, edit line in open {
+        onward = costs.line(stop, first_strip + u32(at))
+        var kept = [cost; span]
+        for k in 0..span {
+          kept[k] = if onward[k].plus(cost) <= line[k] { N.unreachable() } else { line[k] }
+        }
+
+        line = kept
+        for k in 0..span { least[k] = min(least[k], kept[k]) }
+      }
+    }
+
+    plan.end_turn(start)
   }
+
+  plan
 }
 
-inline fn position_of<N: Number>(cells: [N], wanted: N) -> Size {
-  require cells.size % span == 0
-
-  for at in 0..cells.size by span {
-    var found: u32 = 0
-    for k in 0..span {
-      found |= if cells[at + k] == wanted { u32(1) << k } else { 0 }
-    }
-
-    if found != 0 { return at + found.trailing_zeros() }
+inline fn position_of<N: Number>(lines: [Line<N>], wanted: N) -> u32 {
+  for at, line in lines {
+    found = columns_where(k => line[k] == wanted)
+    if found != 0 { return u32(at * span + found.trailing_zeros()) }
   }
 
   panic("the least cost is in some cell")
 }
 
-// Lowers each cost in `rows` to that of the cheapest way through a stopover. Row r's legs are
-// `legs[ends[r]..ends[r + 1]]`, and lead to rows of `stops`.
-pub fn relax<N: Number + Cell>(
-  edit rows: [N],
-  stops: [N],
-  stride: Size,
-  legs: [Leg<N>],
-  ends: [Size],
-) {
-  match N.lanes() {
-    16 => relax_tiles<N, 16>(edit rows, stops, stride, legs, ends)
-    else => relax_tiles<N, 8>(edit rows, stops, stride, legs, ends)
+// Lowers each cost of the plan's starts to that of the cheapest way through one of their stopovers,
+// in up to `strips_at_once` whole strips.
+pub simd fn relax<N: Number + Cell>(edit strips: [Line<N>], height: u32, plan: Plan<N>) {
+  if strips.size == strips_at_once * Int(height) {
+    return relax_strips<N, strips_at_once>(edit strips, height, plan)
   }
+
+  for top in 0..strips.size by Int(height) { relax_strips<N, 1>(edit strips[top..], height, plan) }
 }
 
-// A tile is a few lines of every row, so that the same part of the stopovers' rows stays in the
-// cache.
-simd fn relax_tiles<N: Number + Cell, lanes>(
-  edit rows: [N],
-  stops: [N],
-  stride: Size,
-  legs: [Leg<N>],
-  ends: [Size],
+inline fn relax_strips<N: Number + Cell, count>(
+  edit strips: [Line<N>],
+  height: u32,
+  plan: Plan<N>,
 ) {
-  var left = 0
-  while left < stride {
-    lines = if left + tile_lines * lanes <= stride { tile_lines } else { 1 }
-    for r in 1..ends.size {
-      own = legs[ends[r - 1]..ends[r]]
-      if own.is_empty() { continue }
-      edit cells = rows[(r - 1) * stride + left..]
-      if lines == tile_lines {
-        relax_lines<N, lanes, tile_lines>(edit cells, stops[left..], own)
-      } else {
-        relax_lines<N, lanes, 1>(edit cells, stops[left..], own)
+  require count * Int(height) <= strips.size
+
+  var first: u32 = 0
+  for turn in plan.turns {
+    var best = [[N.unreachable(); span]; count]
+    for s in 0..count {
+      for k in 0..span {
+        best[s][k] = strips[s * Int(height)..][..height][turn.start][k]
       }
     }
 
-    left += lines * lanes
-  }
-}
-
-inline fn relax_lines<N: Number + Cell, lanes, lines>(edit cells: [N], stops: [N], legs: [Leg<N>]) {
-  require lines * lanes <= cells.size
-
-  var best = [[N.unreachable(); lanes]; lines]
-  for line in 0..lines {
-    for k in 0..lanes { best[line][k] = cells[line * lanes + k] }
-  }
-
-  for leg in legs {
-    onward = stops[leg.at..leg.at + lines * lanes]
-    for line in 0..lines {
-      for k in 0..lanes {
-        best[line][k] = min(best[line][k], onward[line * lanes + k].plus(leg.cost))
+    for leg in plan.legs[first..turn.end] {
+      for s in 0..count {
+        onward = strips[s * Int(height)..][..height][leg.stop]
+        for k in 0..span { best[s][k] = min(best[s][k], onward[k].plus(leg.cost)) }
       }
     }
-  }
 
-  for line in 0..lines {
-    for k in 0..lanes { cells[line * lanes + k] = best[line][k].settled() }
+    for s in 0..count {
+      edit line = strips[s * Int(height)..][..height][turn.start]
+      for k in 0..span { line[k] = best[s][k].settled() }
+    }
+
+    first = turn.end
   }
 }

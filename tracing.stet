@@ -5,14 +5,15 @@
 
 import ./cell { Cell }
 import ./layout { Layout }
+import ./matrix { Matrix }
 import ./network { Link }
 import ./route { Route }
 import ./ways { Way, Ways }
 
-// `row` has the costs from `start`, which must be able to reach `end`.
+// `start` must be able to reach `end`.
 pub fn trace<N: Number + Cell>(
   ways: Ways<N>,
-  row: [N],
+  costs: Matrix<N>,
   layout: Layout,
   start: u32,
   end: u32,
@@ -20,35 +21,35 @@ pub fn trace<N: Number + Cell>(
   var taken = List<Way<N>>(), at = end
   taken.reserve(128)
   while at != start {
-    if taken.size >= row.size { panic("a route visits some place twice") }
+    if taken.size >= costs.places { panic("a route visits some place twice") }
     var tight = 0, last = 0
     into = ways.into[at]
-    cost = row[at]
+    cost = costs.cell(start, at)
     for k, way in into {
-      is_tight = row[way.from].plus(way.cost) == cost
+      is_tight = costs.cell(start, way.slot).plus(way.cost) == cost
       tight += Int(is_tight)
       last = if is_tight { k } else { last }
     }
 
     if tight == 1 {
       taken.push(into[last])
-      at = into[last].from
+      at = into[last].slot
     } else {
-      at = search_back(ways, row, start, at, edit taken)
+      at = search_back(ways, costs, start, at, edit taken)
     }
   }
 
   links = List.filled_by(taken.size, k => {
     back = taken.size - 1 - k
-    to = if back == 0 { end } else { taken[back - 1].from }
+    to = if back == 0 { end } else { taken[back - 1].slot }
     Link {
-      from: layout.places[taken[back].from],
+      from: layout.places[taken[back].slot],
       to: layout.places[to],
       cost: taken[back].cost.widened(),
     }
   })
 
-  Route { start: layout.places[start], links, cost: row[end].widened() }
+  Route { start: layout.places[start], links, cost: costs.cell(start, end).widened() }
 }
 
 // `way` leads from this visit's place to that of the visit numbered `next`.
@@ -58,23 +59,23 @@ type Visit<N> { way: Way<N>, next: Size }
 // route passes through. It returns that place, and adds the ways from there to `taken`, last first.
 fn search_back<N: Number + Cell>(
   ways: Ways<N>,
-  row: [N],
+  costs: Matrix<N>,
   start: u32,
   end: u32,
   edit taken: List<Way<N>>,
 ) -> u32 {
-  var visits: List<Visit<N>> = [Visit { way: Way { from: end, cost: N.narrowed(0) }, next: 0 }]
-  var visited = List.filled(row.size.ceil_div(64), u64(0)), next = 0
+  var visits: List<Visit<N>> = [Visit { way: Way { slot: end, cost: N.narrowed(0) }, next: 0 }]
+  var visited = List.filled(Int(costs.places).ceil_div(64), u64(0)), next = 0
   visited[end / 64] |= u64(1) << (end % 64)
-  while next == 0 or (next < visits.size - 1 and visits[visits.size - 1].way.from != start) {
-    place = visits[next].way.from
+  while next == 0 or (next < visits.size - 1 and visits[visits.size - 1].way.slot != start) {
+    place = visits[next].way.slot
     for way in ways.into[place] {
-      if row[way.from].plus(way.cost) != row[place] { continue }
-      bit = u64(1) << (way.from % 64)
-      if visited[way.from / 64] & bit != 0 { continue }
-      visited[way.from / 64] |= bit
+      if costs.cell(start, way.slot).plus(way.cost) != costs.cell(start, place) { continue }
+      bit = u64(1) << (way.slot % 64)
+      if visited[way.slot / 64] & bit != 0 { continue }
+      visited[way.slot / 64] |= bit
       visits.push(Visit { way, next })
-      if way.from == start { break }
+      if way.slot == start { break }
     }
 
     next += 1
@@ -89,5 +90,5 @@ fn search_back<N: Number + Cell>(
   }
 
   taken[first..].reverse()
-  visits[visits.size - 1].way.from
+  visits[visits.size - 1].way.slot
 }

@@ -7,50 +7,72 @@ import ./layout { Hop, Layout }
 import ./matrix { Matrix }
 import ./network { Link, Network }
 
-// A link, as the slot that it leads to keeps it.
-pub data Way<N> { from: u32, cost: N }
+// A link, as one of its ends keeps it. `slot` is the other end.
+pub data Way<N> { slot: u32, cost: N }
 
-// These are all open links, at their present costs, and in the network's order. They include every
-// link that's a cheapest route between its own ends, and may include some that no longer are.
-pub type Ways<N> { pub readonly into: List<List<Way<N>>> }
+// These are all open links, at their present costs. They include every link that's a cheapest route
+// between its own ends, and may include some that no longer are. Each is listed at both of its
+// ends, and those into a place are in the network's order.
+pub type Ways<N> { pub readonly into: List<List<Way<N>>>, pub readonly out_of: List<List<Way<N>>> }
 
 pub fn Ways.new<N: Number + Cell>(network: Network, layout: Layout, costs: Matrix<N>) -> Ways<N> {
   into = parallel.map(layout.places, to => {
     network.inlets[to].filter_map(inlet => way_for(layout.hop(inlet.from, to, inlet.cost), costs))
   })
 
-  Ways { into }
+  var out_of = List.filled(into.size, List<Way<N>>())
+  for to, ways in into {
+    for way in ways { out_of[way.slot].push(Way { slot: u32(to), cost: way.cost }) }
+  }
+
+  Ways { into, out_of }
 }
 
 // Returns none unless the link is a cheapest route between its ends.
 inline fn way_for<N: Number + Cell>(link: Hop, costs: Matrix<N>) -> Way<N>? {
   if costs.cost(link.from, link.to) != link.cost { return none }
-  Way { from: link.from, cost: N.narrowed(link.cost) }
+  Way { slot: link.from, cost: N.narrowed(link.cost) }
 }
 
-// Adds an open link, if it's a cheapest route between its ends.
-pub fn Ways.consider<N: Number + Cell>(edit self, link: Hop, costs: Matrix<N>, layout: Layout) {
-  added = way_for(link, costs) else return
-  edit ways = @into[link.to]
-  at = ways.partition_point(way => layout.places[way.from] < layout.places[link.from])
-  if ways.get(at)?.from != link.from { ways.insert(at, added) }
+// Adds those of these open links that are cheapest routes between their ends. They mustn't be here
+// already, and those into one place should be together.
+pub fn Ways.consider<N: Number + Cell>(edit self, links: [Hop], costs: Matrix<N>, layout: Layout) {
+  for group in links.chunks_by(link => link.to) {
+    edit ways = @into[group[0].to]
+    before = ways.size
+    for link in group {
+      added = way_for(link, costs) else continue
+      ways.push(added)
+      @out_of[link.from].push(Way { slot: link.to, cost: added.cost })
+    }
+
+    if ways.size > before { ways.sort_by(way => layout.places[way.slot]) }
+  }
 }
 
-pub fn Ways.remove(edit self, from: u32, to: u32) { @into[to].retain(way => way.from != from) }
+pub fn Ways.remove(edit self, from: u32, to: u32) {
+  @into[to].retain(way => way.slot != from)
+  @out_of[from].retain(way => way.slot != to)
+}
 
 pub fn Ways.widened<N: Number + Cell, Wide: Number + Cell>(self) -> Ways<Wide> {
-  into = @into.map(ways => {
-    ways.map(way => Way { from: way.from, cost: Wide.narrowed(way.cost.widened()) })
-  })
+  Ways { into: widened_lists<N, Wide>(@into), out_of: widened_lists<N, Wide>(@out_of) }
+}
 
-  Ways { into }
+fn widened_lists<N: Number + Cell, Wide: Number + Cell>(
+  lists: [List<Way<N>>],
+) -> List<List<Way<Wide>>> {
+  lists.map(ways => ways.map(way => Way {
+    slot: way.slot,
+    cost: Wide.narrowed(way.cost.widened()),
+  }))
 }
 
 pub spec fn Ways.are_open_in<N: Number + Cell>(self, network: Network, layout: Layout) -> Bool {
   @into.size == network.place_count() and every to, ways in @into {
     every way in ways {
-      way.from < @into.size and network.has(Link {
-        from: layout.places[way.from],
+      way.slot < @into.size and network.has(Link {
+        from: layout.places[way.slot],
         to: layout.places[to],
         cost: way.cost.widened(),
       })
