@@ -1,11 +1,11 @@
 // The integers that costs are kept in. A narrower one puts more of them in a vector.
 
 pub trait Cell {
-  // How many fill a line of the cache, which is 64 bytes.
-  lanes() -> Size
-
-  // What a cell holds if there's no route. Real costs are within half of it, in either sign.
+  // What a cell holds if there's no route. It's above every real cost.
   unreachable() -> Self
+
+  // Whether a total may be too large for it, and come out as unreachable (short.stet).
+  may_overflow() -> Bool
 
   // Adds a real cost to a cell, which may be unreachable. That can't wrap, and a plain `+` would
   // test for it and make the vector loops four times slower. Pass the sum, or the least of several,
@@ -19,9 +19,20 @@ pub trait Cell {
   widened(self) -> Int
 }
 
+// These hold no negative costs.
+u16 is Cell {
+  fn unreachable() -> u16 { max_u16_cost + 1 }
+  fn may_overflow() -> Bool { true }
+  fn plus(self, cost: u16) -> u16 { @saturating_add(cost) }
+  fn settled(self) -> u16 { self }
+  fn narrowed(cost: Int) -> u16 { u16(min(cost, max_u16_cost + 1)) }
+  fn widened(self) -> Int { Int(self) }
+}
+
+// In the signed cells, real costs are within half of `unreachable`, in either sign.
 i32 is Cell {
-  fn lanes() -> Size { 16 }
   fn unreachable() -> i32 { 5 << 28 }
+  fn may_overflow() -> Bool { false }
   fn plus(self, cost: i32) -> i32 { self +% cost }
 
   fn settled(self) -> i32 {
@@ -33,8 +44,8 @@ i32 is Cell {
 }
 
 Int is Cell {
-  fn lanes() -> Size { 8 }
   fn unreachable() -> Int { 5 << 60 }
+  fn may_overflow() -> Bool { false }
   fn plus(self, cost: Int) -> Int { self +% cost }
 
   fn settled(self) -> Int {
@@ -45,5 +56,6 @@ Int is Cell {
   fn widened(self) -> Int { self }
 }
 
-// The largest real cost, of either sign, that an i32 cell can hold.
+// The largest real costs that the narrower cells can hold.
+pub const max_u16_cost = (1 << 16) - 2
 pub const max_i32_cost = (5 << 27) - 1

@@ -10,13 +10,28 @@ import ./matrix { Line, Matrix, columns_where, span }
 import ./tree { Tree }
 import ./ways { Ways }
 
-// The link mustn't close a negative loop.
-pub fn update<N: Number + Cell>(edit costs: Matrix<N>, ways: Ways<N>, link: Hop) {
-  if costs.cost(link.from, link.to) is some(known) and known <= link.cost { return }
+// The link mustn't close a negative loop. If a new route might be too dear for these cells, this
+// changes nothing and returns false.
+pub fn update<N: Number + Cell>(edit costs: Matrix<N>, ways: Ways<N>, link: Hop) -> Bool {
+  if costs.cost(link.from, link.to) is some(known) and known <= link.cost { return true }
 
   tree = Tree.new(costs, ways, link, (over_link, known) => over_link < known)
+  if N.may_overflow() and dearest_new_route(costs, tree, link) >= N.unreachable().widened() {
+    return false
+  }
+
   (strips, onward) = gaining_strips(costs, link)
   _ = costs.edit_strips(strips, (number, edit strip) => lower(edit strip, tree, onward[number]))
+  true
+}
+
+// Returns a bound on the cost of any pair that the link makes reachable.
+fn dearest_new_route<N: Number + Cell>(costs: Matrix<N>, tree: Tree<N>, link: Hop) -> Int {
+  if costs.cost(link.from, link.to) is not none { return 0 }
+  var to_fork = 0, onward = 0
+  for start in tree.starts { to_fork = max(to_fork, start.to_fork.widened()) }
+  for to in 0..costs.places { onward = max(onward, costs.cost(link.to, u32(to)) else 0) }
+  to_fork + link.cost + onward
 }
 
 // Returns the strips in which the link's own start gains, and its costs by way of the link.

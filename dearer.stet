@@ -13,28 +13,42 @@ import ./tree { Tree }
 import ./ways { Ways }
 
 // `link` is as it was before the change. The network already has the change, and `ways` no longer
-// has the link.
+// has the link. If a cost has become too large for these cells, this returns the affected starts,
+// which are to be passed to `finish`.
 pub fn update<N: Number + Cell>(
   edit costs: Matrix<N>,
   edit ways: Ways<N>,
   network: Network,
   layout: Layout,
   link: Hop,
-) {
-  tree = affected_starts(costs, ways, link) else return
+) -> List<u32>? {
+  tree = affected_starts(costs, ways, link) else return none
   was = costs_over_link(costs, link)
   spares = spare_links(costs, ways, network, layout, tree, was)
   zone = Zone.new(tree.starts.map(start => start.slot), tree.rank, ways, spares)
 
   places = costs.places
   strips = List.filled_by(was.size, strip => u32(strip)).filter(strip => has_cost(was[strip]))
-  _ = costs.edit_strips(strips, (number, edit strip) => {
+  overflows = costs.edit_strips(strips, (number, edit strip) => {
     stale = forget(edit strip, tree, without_ties(was[number], strip, zone))
     free_stays(edit strip, number, places)
     zone.search(edit strip, stale)
+    N.may_overflow() and zone.has_overflowed(strip, stale)
   })
 
+  if overflows.has(true) { return tree.starts.map(start => start.slot) }
   ways.consider(spares, costs, layout)
+  none
+}
+
+// Works out the costs that overflowed in these starts' rows, now that the cells are wider.
+pub fn finish<N: Number + Cell>(edit costs: Matrix<N>, ways: Ways<N>, starts: [u32]) {
+  var rank = List.filled(costs.places, i32(-1))
+  for at, slot in starts { rank[slot] = i32(at) }
+  zone = Zone.new(starts, rank, ways, [])
+  ranks = List.filled_by(starts.size, at => u32(at))
+  strips = List.filled_by(costs.strip_count(), strip => u32(strip))
+  _ = costs.edit_strips(strips, (_, edit strip) => zone.search(edit strip, ranks))
 }
 
 // Returns the places that have a cheapest route over the link, or none if there aren't any.

@@ -10,7 +10,7 @@ fn set(edit paths: Paths, edit network: Network, changed: Link) {
 test "the cells widen when a change could take a total beyond them" {
   sign = each(1, -1)
   var network = Network(4, [link(0, 1, sign * (max_i32_cost - 9)), link(1, 2, sign * 5)])
-  var paths = Paths(network, Layout.for_speed(network))
+  var paths = built(network)
   set(edit paths, edit network, link(1, 2, sign * 9))
   expect paths.width is :medium(_) and paths.cost(0, 2) == sign * max_i32_cost
 
@@ -18,4 +18,41 @@ test "the cells widen when a change could take a total beyond them" {
   expect paths.width is :long(_) and paths.bounds == network.cost_bounds()
   expect paths.cost(0, 3) == sign * (max_i32_cost + 1) and paths.cost(3, 0) is none
   expect paths.route(0, 3).places() == [0, 1, 2, 3]
+}
+
+fn built(network: Network) -> Paths { Paths(network, Layout.for_speed(network)) }
+
+fn close(edit paths: Paths, edit network: Network, from: Int, to: Int) {
+  share = network.bounds_into(to)
+  was = network.remove(from, to)
+  paths.update(network, Change { from, to, was, share })
+}
+
+test "a table has 16-bit cells just if its costs fit" {
+  total = max_u16_cost + each(-1..=2)
+
+  // The first link draws the trial searches away from the dear route, unless it's cheap.
+  paths =
+    built(Network(6, [link(4, 5, each(1, 50_000)), link(0, 1, 40_000), link(1, 2, total - 40_000)]))
+  expect (paths.width is :short(_)) == (total <= max_u16_cost)
+  expect paths.cost(0, 2) == total and paths.cost(2, 0) is none
+}
+
+test "a link that's too dear for 16 bits doesn't matter until it's needed" {
+  var network = Network(3, [link(0, 1, 1), link(1, 2, 1), link(0, 2, 1 << 20)])
+  var paths = built(network)
+  expect paths.width is :short(_)
+  close(edit paths, edit network, 0, 1)
+  expect paths.width is :medium(_) and paths.route(0, 2).links == [link(0, 2, 1 << 20)]
+}
+
+test "16-bit cells widen when a dearer link or a new one takes a cost beyond them" {
+  total = max_u16_cost + each(0, 1, 1 << 40)
+  is_new = each(true, false)
+  var network = Network(4, [link(0, 1, 30_000), link(2, 3, 30_000)])
+  if not is_new { _ = network.put(link(1, 2, 1)) }
+  var paths = built(network)
+  set(edit paths, edit network, link(1, 2, total - 60_000))
+  expect (paths.width is :short(_)) == (total <= max_u16_cost)
+  expect paths.route(0, 3).cost == total and paths.cost(3, 0) is none
 }

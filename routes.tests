@@ -288,14 +288,18 @@ table Scenario | places: Size | links: Size | scale: Int {
   sparse       | 24           | 50          | 1
   dense        | 10           | 150         | 1
   huge_costs   | 12           | 40          | 1 << 52
+  near_16_bits | 12           | 40          | 7000
+  three_strips | 70           | 200         | 3500
 }
 
 test "it stays right through a long series, and equals a new build" (
   seed: u32,
   scenario: Scenario,
+  is_flat: Bool,
 ) {
   set_time_limit(120s)
   var hills = Hills(seed, scenario.places, scenario.scale), rng = random.new(-1 - Int(seed))
+  if is_flat { hills.flatten() }
   var links = hills.links(scenario.links)
   var routes = Table(scenario.places, links)
   for _ in 0..30 {

@@ -25,6 +25,9 @@ pub fn Hills.new(seed: Int, places: Size, scale: Int) -> Hills {
   Hills { rng, heights, scale }
 }
 
+// Without heights, no link is negative.
+pub fn Hills.flatten(edit self) { @heights.fill(0) }
+
 pub fn Hills.link_between(edit self, from: Int, to: Int) -> Link {
   link(from, to, (@heights[to] - @heights[from] + @rng.below(4)) * @scale)
 }

@@ -105,3 +105,18 @@ pub simd fn Zone.search<N: Number + Cell>(self, edit strip: [Line<N>], stale: [u
     }
   }
 }
+
+// Whether one of the starts with these ranks seems unable to reach something that its neighbor can.
+pub simd fn Zone.has_overflowed<N: Number + Cell>(self, strip: [Line<N>], ranks: [u32]) -> Bool {
+  for rank in ranks {
+    line = strip[@slots[rank]]
+    lost = columns_where(k => line[k] == N.unreachable())
+    if lost == 0 { continue }
+    for way in @outlets_of(rank) {
+      onward = strip[way.slot]
+      if columns_where(k => onward[k] != N.unreachable()) & lost != 0 { return true }
+    }
+  }
+
+  false
+}

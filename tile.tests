@@ -1,23 +1,23 @@
 import random
 import ./cell { Cell }
 
-// Returns costs of either sign, a quarter of which are unreachable.
-fn random_lines<N: Number + Cell>(edit rng: random.Rng, count: Size) -> List<Line<N>> {
+// Returns costs from `lowest` up, a quarter of which are unreachable.
+fn random_lines<N: Number + Cell>(edit rng: random.Rng, count: Size, lowest: Int) -> List<Line<N>> {
   var lines = List.filled(count, [N.unreachable(); span])
   for edit line in lines {
     for edit cell in line {
-      if rng.below(4) != 0 { cell = N.narrowed(rng.between(-500, 500)) }
+      if rng.below(4) != 0 { cell = N.narrowed(rng.between(lowest, 500)) }
     }
   }
 
   lines
 }
 
-fn expect_relaxes<N: Number + Cell>(strips: Size) {
+fn expect_relaxes<N: Number + Cell>(strips: Size, lowest: Int) {
   var rng = random.new(1)
-  var lines = random_lines<N>(edit rng, strips * 9), plan = Plan<N> {}
+  var lines = random_lines<N>(edit rng, strips * 9, lowest), plan = Plan<N> {}
   var expected = copy lines
-  for (start, stop, cost) in [(0, 4, -400), (0, 8, 7), (0, 6, 300), (2, 8, -1)] {
+  for (start, stop, cost) in [(0, 4, lowest), (0, 8, 7), (0, 6, 300), (2, 8, lowest / 500)] {
     if start == 2 { plan.end_turn(0) }
     plan.legs.push(Leg { stop: u32(stop), cost: N.narrowed(cost) })
     for top in 0..lines.size by 9 {
@@ -35,8 +35,9 @@ fn expect_relaxes<N: Number + Cell>(strips: Size) {
 
 test "relax tries each start's own stopovers for every destination, at each width" {
   strips = each(1..=strips_at_once)
-  expect_relaxes<i32>(strips)
-  expect_relaxes<Int>(strips)
+  expect_relaxes<u16>(strips, 0)
+  expect_relaxes<i32>(strips, -500)
+  expect_relaxes<Int>(strips, -500)
 }
 
 // Each place has a link that costs 1 to the next, and a dear one to every other.

@@ -28,9 +28,9 @@ pub fn Ways.new<N: Number + Cell>(network: Network, layout: Layout, costs: Matri
   Ways { into, out_of }
 }
 
-// Returns none unless the link is a cheapest route between its ends.
+// Returns none if there's a cheaper route between the link's ends.
 inline fn way_for<N: Number + Cell>(link: Hop, costs: Matrix<N>) -> Way<N>? {
-  if costs.cost(link.from, link.to) != link.cost { return none }
+  if costs.cost(link.from, link.to) is some(known) and known < link.cost { return none }
   Way { slot: link.from, cost: N.narrowed(link.cost) }
 }
 
@@ -53,19 +53,6 @@ pub fn Ways.consider<N: Number + Cell>(edit self, links: [Hop], costs: Matrix<N>
 pub fn Ways.remove(edit self, from: u32, to: u32) {
   @into[to].retain(way => way.slot != from)
   @out_of[from].retain(way => way.slot != to)
-}
-
-pub fn Ways.widened<N: Number + Cell, Wide: Number + Cell>(self) -> Ways<Wide> {
-  Ways { into: widened_lists<N, Wide>(@into), out_of: widened_lists<N, Wide>(@out_of) }
-}
-
-fn widened_lists<N: Number + Cell, Wide: Number + Cell>(
-  lists: [List<Way<N>>],
-) -> List<List<Way<Wide>>> {
-  lists.map(ways => ways.map(way => Way {
-    slot: way.slot,
-    cost: Wide.narrowed(way.cost.widened()),
-  }))
 }
 
 pub spec fn Ways.are_open_in<N: Number + Cell>(self, network: Network, layout: Layout) -> Bool {
