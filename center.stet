@@ -1,33 +1,89 @@
-// Finds the most central place.
+// Finds the most central place, usually from just a few rows and columns.
 
 import parallel
 import ./cell { Cell }
 import ./layout { Layout }
-import ./matrix { Line, Matrix }
+import ./matrix { Matrix, columns_where, span }
 import ./route { unreachable }
 
 // How many places can be reached from a place, counting itself, and the highest of their costs.
 pub data Reach { place: Int, count: Size, farthest: Int }
 
-pub fn most_central<N: Number + Cell>(costs: Matrix<N>, layout: Layout) -> Reach? {
-  reaches = parallel.filled_by(layout.slots.size, place => {
-    reach_of(place, costs.row(layout.slots[place]))
-  })
+// A place that may be the most central. Its farthest cost is at least `farthest`.
+type Candidate { farthest: Int, place: u32, slot: u32 }
 
-  reaches.min_by(reach => (-reach.count, reach.farthest))
+fn Candidate.key(self) -> (Int, u32) { (@farthest, @place) }
+
+// After this many rounds, what's left is probably a ring, where each rules out only a few places.
+const max_rounds = 16
+
+pub fn most_central<N: Number + Cell>(costs: Matrix<N>, layout: Layout) -> Reach? {
+  (count, slots) = widest_reach(costs)
+  var candidates = slots.map(slot => Candidate { farthest: 0, place: layout.places[slot], slot })
+  var measured = List<Candidate>()
+
+  // What's far from one place is far from many, so each that's measured rules out others.
+  for _ in 0..max_rounds {
+    at = candidates.find_min_by(candidate => candidate.key()) else break
+    (exact, remote) = measure(costs, candidates.swap_remove(at))
+    measured.push(exact)
+    for edit candidate in candidates {
+      candidate.farthest = max(candidate.farthest, costs.cost(candidate.slot, remote) else 0)
+    }
+
+    to_beat = (measured.min_by(other => other.key()) else exact).key()
+    candidates.retain(candidate => candidate.key() < to_beat)
+  }
+
+  measured.append(parallel.map(candidates, candidate => measure(costs, candidate).0))
+  best = try measured.min_by(candidate => candidate.key())
+  Reach { place: best.place, count, farthest: best.farthest }
 }
 
-simd fn reach_of<N: Number + Cell>(place: Int, row: [Line<N>]) -> Reach {
-  zero: N = 0
-  var count = 0, farthest = zero
-  for line in row {
-    for cost in line {
-      count += Int(cost != N.unreachable())
-      farthest = max(farthest, if cost == N.unreachable() { zero } else { cost })
+// Returns the most places that any start reaches, and the starts that do.
+//
+// A place that this start reaches can reach just as much if it has a way back, and otherwise less.
+// So it needn't be counted itself.
+simd fn widest_reach<N: Number + Cell>(costs: Matrix<N>) -> (Size, List<u32>) {
+  var covered = List.filled(costs.strip_count(), u32(0)), most: Size = 0, starts = List<u32>()
+  var reached = copy covered
+  for start in reverse 0..costs.places {
+    if (covered[start / span] >> (start % span)) & 1 != 0 { continue }
+    var count = 0
+    for strip, edit columns in reached {
+      line = costs.line(u32(start), u32(strip))
+      columns = columns_where(k => line[k] != N.unreachable())
+      count += columns.count_ones()
+    }
+
+    if count > most { starts.clear() }
+    most = max(most, count)
+    for strip, columns in reached {
+      var fresh = if count == most { columns & ~covered[strip] } else { 0 }
+      covered[strip] |= columns
+      while fresh != 0 {
+        other = u32(strip * span + fresh.trailing_zeros())
+        fresh &= fresh - 1
+        if costs.cost(other, u32(start)) is not none { starts.push(other) }
+      }
     }
   }
 
-  Reach { place, count, farthest: farthest.widened() }
+  (most, starts)
+}
+
+// Returns the candidate with its true farthest cost, and the slot that it's to.
+fn measure<N: Number + Cell>(costs: Matrix<N>, candidate: Candidate) -> (Candidate, u32) {
+  var farthest = 0, remote = candidate.slot
+  for strip, line in costs.row(candidate.slot) {
+    for k, cell in line {
+      if cell != N.unreachable() and cell.widened() > farthest {
+        (farthest, remote) = (cell.widened(), u32(strip * span + k))
+      }
+    }
+  }
+
+  (Candidate { ..candidate, farthest }, remote)
 }
 
 // `rows` has the costs from each place.

@@ -133,7 +133,7 @@ pub fn Table.route(self, from: Int, to: Int) -> Route? fails Problem {
 }
 
 // Returns the place that reaches the most places, and of those the one whose farthest is nearest. A
-// tie goes to the lowest number. This reads the whole table, and is none only if that's empty.
+// tie goes to the lowest number. This is none only if the table is empty.
 pub fn Table.most_central(self) -> Reach? {
   tested claim center.is_center(result, List.filled_by(@place_count(), from => @plain_row(from)))
 

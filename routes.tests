@@ -196,6 +196,13 @@ test "a place isn't central for reaching little, and a tie goes to the lowest" {
   expect Table(0, []).most_central() is none
 }
 
+test "the center of a one-way ring is found, though no place rules out many others" {
+  dearest = each(0, 17, 49)
+  ring = List.filled_by(50, from => link(from, (from + 1) % 50, 10 + Int(from == dearest)))
+  expect Table(50, ring).most_central()
+    == Reach { place: (dearest + 1) % 50, count: 50, farthest: 490 }
+}
+
 test "closing links leads to detours, and then cuts a place off" {
   var routes = sample()
   expect routes.close_link(1, 2) == -1
