@@ -20,22 +20,24 @@ const max_rounds = 16
 pub fn most_central<N: Number + Cell>(costs: Matrix<N>, layout: Layout) -> Reach? {
   (count, slots) = widest_reach(costs)
   var candidates = slots.map(slot => Candidate { farthest: 0, place: layout.places[slot], slot })
+  heights = layout.heights_by_slot()
   var measured = List<Candidate>()
 
   // What's far from one place is far from many, so each that's measured rules out others.
   for _ in 0..max_rounds {
     at = candidates.find_min_by(candidate => candidate.key()) else break
-    (exact, remote) = measure(costs, candidates.swap_remove(at))
+    (exact, remote) = measure(costs, heights, candidates.swap_remove(at))
     measured.push(exact)
     for edit candidate in candidates {
-      candidate.farthest = max(candidate.farthest, costs.cost(candidate.slot, remote) else 0)
+      cost = costs.cost(candidate.slot, remote) else continue
+      candidate.farthest = max(candidate.farthest, cost + heights[remote] - heights[candidate.slot])
     }
 
     to_beat = (measured.min_by(other => other.key()) else exact).key()
     candidates.retain(candidate => candidate.key() < to_beat)
   }
 
-  measured.append(parallel.map(candidates, candidate => measure(costs, candidate).0))
+  measured.append(parallel.map(candidates, candidate => measure(costs, heights, candidate).0))
   best = try measured.min_by(candidate => candidate.key())
   Reach { place: best.place, count, farthest: best.farthest }
 }
@@ -73,13 +75,18 @@ simd fn widest_reach<N: Number + Cell>(costs: Matrix<N>) -> (Size, List<u32>) {
 }
 
 // Returns the candidate with its true farthest cost, and the slot that it's to.
-fn measure<N: Number + Cell>(costs: Matrix<N>, candidate: Candidate) -> (Candidate, u32) {
+fn measure<N: Number + Cell>(
+  costs: Matrix<N>,
+  heights: [i32],
+  candidate: Candidate,
+) -> (Candidate, u32) {
   var farthest = 0, remote = candidate.slot
   for strip, line in costs.row(candidate.slot) {
     for k, cell in line {
-      if cell != N.unreachable() and cell.widened() > farthest {
-        (farthest, remote) = (cell.widened(), u32(strip * span + k))
-      }
+      if cell == N.unreachable() { continue }
+      to = strip * span + k
+      cost = cell.widened() + heights[to] - heights[candidate.slot]
+      if cost > farthest { (farthest, remote) = (cost, u32(to)) }
     }
   }
 

@@ -3,21 +3,33 @@
 
 import ./network { Link, Network }
 
-// A place's slot is its row and its column. The two lists are each other's inverse.
-pub type Layout { pub readonly places: List<u32>, pub readonly slots: List<u32> }
+// A place's slot is its row and its column. `places` and `slots` are each other's inverse. The
+// heights are by place, and are all 0 unless the cells have 16 bits (heights.stet).
+pub type Layout {
+  pub readonly places: List<u32>,
+  pub readonly slots: List<u32>,
+  pub heights: List<i32>,
+}
 
 // A link, as the matrix sees it.
 pub data Hop { from: u32, to: u32, cost: Int }
 
 pub inline fn Layout.hop(self, from: Int, to: Int, cost: Int) -> Hop {
-  Hop { from: @slots[from], to: @slots[to], cost }
+  Hop { from: @slots[from], to: @slots[to], cost: cost - @climb(from, to) }
 }
+
+// Returns how much more a route between these places costs than the matrix says.
+pub inline fn Layout.climb(self, from: Int, to: Int) -> Int {
+  Int(@heights[to]) - Int(@heights[from])
+}
+
+pub fn Layout.heights_by_slot(self) -> List<i32> { @places.map(place => @heights[place]) }
 
 // `places` must have each place once.
 pub fn Layout.of(take places: List<u32>) -> Layout {
   var slots = List.filled(places.size, u32(0))
   for slot, place in places { slots[place] = u32(slot) }
-  Layout { places, slots }
+  Layout { heights: List.filled(places.size, 0), places, slots }
 }
 
 pub fn Layout.by_number(count: Size) -> Layout {
@@ -132,5 +144,6 @@ inline fn leader_of(edit members: [Member], place: u32) -> u32 {
 pub spec fn Layout.is_for(self, count: Size) -> Bool {
   @places.size == count
     and @slots.size == count
+    and @heights.size == count
     and every slot, place in @places { place < count and @slots[place] == slot }
 }

@@ -4,7 +4,6 @@
 // as strips, each of which has a few columns of every row. Building and updating only ever combine
 // cells of the same column, so each core can take a strip and work in its own cache.
 
-import arrays
 import masks
 import parallel
 import ./cell { Cell }
@@ -71,12 +70,20 @@ pub fn Matrix.edit_strips<N: Owned, R: Owned>(
   parallel.map_parts(edit @lines, bounds, (k, edit part) => change(numbers[k], edit part[..height]))
 }
 
-pub fn Matrix.widened<N: Number + Cell, Wide: Number + Cell>(self) -> Matrix<Wide> {
-  lines = parallel.map(@lines, line => arrays.map(line, cell => {
-    if cell == N.unreachable() { Wide.unreachable() } else { Wide.narrowed(cell.widened()) }
-  }))
+// Returns the same costs in wider cells, with each route's climb added. `heights` are by slot.
+pub fn Matrix.widened<N: Number + Cell, Wide: Number + Cell>(self, heights: [i32]) -> Matrix<Wide> {
+  var wide = Matrix.new<Wide>(@places)
+  wide.lines.parallel_chunks(@height, (at, edit strip) => {
+    left = at / @height * span
+    for from, line in @lines[at..][..@places] {
+      for k, cell in line {
+        if cell == N.unreachable() { continue }
+        strip[from][k] = Wide.narrowed(cell.widened() + heights[left + k] - heights[from])
+      }
+    }
+  })
 
-  Matrix { places: @places, height: @height, lines }
+  wide
 }
 
 // Returns a bit for each column of a line that passes a test.

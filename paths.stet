@@ -5,6 +5,7 @@ import ./center { Reach }
 import ./cheaper
 import ./dearer
 import ./floyd { LoopThrough }
+import ./heights
 import ./layout { Layout }
 import ./matrix { Matrix }
 import ./network { Bounds, Network }
@@ -19,9 +20,10 @@ pub type Paths { layout: Layout, bounds: Bounds, width: Width }
 type Width = short(Solved<u16>) | medium(Solved<i32>) | long(Solved<Int>)
 type Solved<N: Owned> { costs: Matrix<N>, ways: Ways<N> }
 
-pub fn Paths.new(network: Network, take layout: Layout) -> Paths fails LoopThrough {
+pub fn Paths.new(network: Network, take order: Layout) -> Paths fails LoopThrough {
+  var layout = order
   bounds = network.cost_bounds()
-  width: Width = if bounds.lowest == 0 and short_costs(network, layout, bounds) is some(costs) {
+  width: Width = if short_costs(network, edit layout, bounds) is some(costs) {
     :short(Solved.new(network, layout, costs))
   } else if fits_i32(bounds) {
     :medium(Solved.new(network, layout, floyd.solve<i32>(network, layout)))
@@ -32,12 +34,18 @@ pub fn Paths.new(network: Network, take layout: Layout) -> Paths fails LoopThrou
   Paths { layout, bounds, width }
 }
 
-// Returns the matrix in 16-bit cells, or none if it doesn't fit.
-fn short_costs(network: Network, layout: Layout, bounds: Bounds) -> Matrix<u16>? fails LoopThrough {
-  if bounds.highest <= max_u16_cost { return floyd.solve<u16>(network, layout) }
-  if not short.is_worth_trying(network, layout) { return none }
-  costs = floyd.solve<u16>(network, layout)
-  if short.has_overflowed(costs, network, layout) { none } else { costs }
+// Returns the matrix in 16-bit cells and gives the layout its heights, unless the costs don't fit.
+fn short_costs(network: Network, edit layout: Layout, bounds: Bounds) -> Matrix<u16>?
+    fails LoopThrough {
+  if bounds.lowest < 0 { layout.heights = try heights.for_network(network) }
+  if bounds.highest - bounds.lowest <= max_u16_cost { return floyd.solve<u16>(network, layout) }
+  if short.is_worth_trying(network, layout) {
+    costs = floyd.solve<u16>(network, layout)
+    if not short.has_overflowed(costs, network, layout) { return costs }
+  }
+
+  layout.heights.fill(0)
+  none
 }
 
 fn fits_i32(bounds: Bounds) -> Bool { max(-bounds.lowest, bounds.highest) <= max_i32_cost }
@@ -54,7 +62,7 @@ fn Solved.new<N: Number + Cell>(
 pub inline fn Paths.cost(self, from: Int, to: Int) -> Int? {
   (start, end) = (@layout.slots[from], @layout.slots[to])
   match @width {
-    :short(solved) => solved.costs.cost(start, end)
+    :short(solved) => (try solved.costs.cost(start, end)) + @layout.climb(from, to)
     :medium(solved) => solved.costs.cost(start, end)
     :long(solved) => solved.costs.cost(start, end)
   }
@@ -86,10 +94,7 @@ pub data Change { from: Int, to: Int, was: Int?, share: Bounds }
 pub fn Paths.update(edit self, network: Network, change: Change) {
   @bounds.add(change.share, -1)
   @bounds.add(network.bounds_into(change.to), 1)
-  is_negative = (network.link_cost(change.from, change.to) else 0) < 0
-  if (@width is :short(_) and is_negative) or (@width is :medium(_) and not fits_i32(@bounds)) {
-    @widen(network)
-  }
+  if not @make_room(network, change.from, change.to) { @widen(network) }
 
   match @apply(network, change) {
     :done => {}
@@ -105,6 +110,24 @@ pub fn Paths.update(edit self, network: Network, change: Change) {
         :long(solved) => dearer.finish(edit solved.costs, solved.ways, starts)
       }
     }
+  }
+}
+
+// Returns whether the cells can take this link's new cost, and lowers some places if that helps.
+fn Paths.make_room(edit self, network: Network, from: Int, to: Int) -> Bool {
+  match edit @width {
+    :short(solved) => {
+      link = @layout.hop(from, to, network.link_cost(from, to) else return true)
+      if link.cost >= 0 { return true }
+      drops = heights.drops_for(solved.costs, link, slot => @layout.heights[@layout.places[slot]])
+        else return false
+      heights.shift(edit solved.costs, drops)
+      for drop in drops { @layout.heights[@layout.places[drop.slot]] -= i32(drop.by) }
+      solved.ways.shift(drops)
+      true
+    }
+    :medium(_) => fits_i32(@bounds)
+    :long(_) => true
   }
 }
 
@@ -144,11 +167,13 @@ fn Solved.apply<N: Number + Cell>(
 
 // Moves to wider cells, which are wide enough for the network's bounds.
 fn Paths.widen(edit self, network: Network) {
+  levels = @layout.heights_by_slot()
+  @layout.heights.fill(0)
   @width = match @width {
     :short(solved) if fits_i32(@bounds) =>
-      :medium(Solved.new(network, @layout, solved.costs.widened<i32>()))
-    :short(solved) => :long(Solved.new(network, @layout, solved.costs.widened<Int>()))
-    :medium(solved) => :long(Solved.new(network, @layout, solved.costs.widened<Int>()))
+      :medium(Solved.new(network, @layout, solved.costs.widened<i32>(levels)))
+    :short(solved) => :long(Solved.new(network, @layout, solved.costs.widened<Int>(levels)))
+    :medium(solved) => :long(Solved.new(network, @layout, solved.costs.widened<Int>(levels)))
     :long(_) => panic("every total fits in 64 bits")
   }
 }

@@ -9,7 +9,9 @@ fn set(edit paths: Paths, edit network: Network, changed: Link) {
 
 test "the cells widen when a change could take a total beyond them" {
   sign = each(1, -1)
-  var network = Network(4, [link(0, 1, sign * (max_i32_cost - 9)), link(1, 2, sign * 5)])
+  too_dear_for_16 = link(4, 1, 100_000)
+  var network =
+    Network(5, [link(0, 1, sign * (max_i32_cost - 9)), link(1, 2, sign * 5), too_dear_for_16])
   var paths = built(network)
   set(edit paths, edit network, link(1, 2, sign * 9))
   expect paths.width is :medium(_) and paths.cost(0, 2) == sign * max_i32_cost
@@ -55,4 +57,33 @@ test "16-bit cells widen when a dearer link or a new one takes a cost beyond the
   set(edit paths, edit network, link(1, 2, total - 60_000))
   expect (paths.width is :short(_)) == (total <= max_u16_cost)
   expect paths.route(0, 3).cost == total and paths.cost(3, 0) is none
+}
+
+test "negative links keep their 16-bit cells for as long as there's room" {
+  var network = Network(4, [link(0, 1, -700), link(1, 2, 900), link(3, 2, 60_000)])
+  var paths = built(network)
+  expect paths.width is :short(_) and paths.cost(0, 2) == 200
+
+  // Place 2 is lowered by 700 more than the link's cost, and 3 to 2 counts for that much more.
+  cost = 60_000 + 700 - max_u16_cost - each(0, 1, 1 << 40)
+  set(edit paths, edit network, link(1, 2, cost))
+  expect (paths.width is :short(_)) == (60_000 + 700 - cost <= max_u16_cost)
+  expect paths.route(0, 2).links == [link(0, 1, -700), link(1, 2, cost)]
+  expect paths.cost(0, 2) == cost - 700 and paths.cost(3, 2) == 60_000 and paths.cost(2, 0) is none
+}
+
+test "heights that are slow to find are given up on" {
+  // Each pass of the search only gets one link further.
+  paths = built(Network(40, List.filled_by(39, to => link(to + 1, to, -1))))
+  expect paths.width is :medium(_) and paths.cost(39, 0) == -39
+}
+
+test "the deepest heights still widen into the right costs" {
+  depth = max_i32_cost - max_u16_cost + each(-1..=1)
+  var network = Network(3, [link(0, 1, -depth), link(1, 2, depth + 9)])
+  var paths = built(network)
+  close(edit paths, edit network, 0, 1)
+  set(edit paths, edit network, link(0, 2, 100_000))
+  set(edit paths, edit network, link(1, 2, 3))
+  expect paths.cost(1, 2) == 3 and paths.cost(0, 2) == 100_000 and paths.cost(0, 1) is none
 }

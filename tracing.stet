@@ -41,15 +41,13 @@ pub fn trace<N: Number + Cell>(
 
   links = List.filled_by(taken.size, k => {
     back = taken.size - 1 - k
-    to = if back == 0 { end } else { taken[back - 1].slot }
-    Link {
-      from: layout.places[taken[back].slot],
-      to: layout.places[to],
-      cost: taken[back].cost.widened(),
-    }
+    from = Int(layout.places[taken[back].slot])
+    to = Int(layout.places[if back == 0 { end } else { taken[back - 1].slot }])
+    Link { from, to, cost: taken[back].cost.widened() + layout.climb(from, to) }
   })
 
-  Route { start: layout.places[start], links, cost: costs.cell(start, end).widened() }
+  (from, to) = (layout.places[start], layout.places[end])
+  Route { start: from, links, cost: costs.cell(start, end).widened() + layout.climb(from, to) }
 }
 
 // `way` leads from this visit's place to that of the visit numbered `next`.

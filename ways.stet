@@ -3,6 +3,7 @@
 
 import parallel
 import ./cell { Cell }
+import ./heights { Drop }
 import ./layout { Hop, Layout }
 import ./matrix { Matrix }
 import ./network { Link, Network }
@@ -55,14 +56,33 @@ pub fn Ways.remove(edit self, from: u32, to: u32) {
   @out_of[from].retain(way => way.slot != to)
 }
 
+// Follows a change of heights. A link whose cost no longer fits is dearer than its ends' cell.
+pub fn Ways.shift<N: Number + Cell>(edit self, drops: [Drop]) {
+  var fall = List.filled(@into.size, 0)
+  for drop in drops { fall[drop.slot] = drop.by }
+  shift_lists(edit @into, fall, 1)
+  shift_lists(edit @out_of, fall, -1)
+}
+
+fn shift_lists<N: Number + Cell>(edit lists: [List<Way<N>>], fall: [Int], sign: Int) {
+  lists.parallel_each((slot, edit ways) => {
+    for edit way in ways {
+      way.cost = N.narrowed(way.cost.widened() + sign * (fall[slot] - fall[way.slot]))
+    }
+
+    ways.retain(way => way.cost != N.unreachable())
+  })
+}
+
 pub spec fn Ways.are_open_in<N: Number + Cell>(self, network: Network, layout: Layout) -> Bool {
-  @into.size == network.place_count() and every to, ways in @into {
+  @into.size == network.place_count() and every slot, ways in @into {
     every way in ways {
-      way.slot < @into.size and network.has(Link {
-        from: layout.places[way.slot],
-        to: layout.places[to],
-        cost: way.cost.widened(),
-      })
+      way.slot < @into.size and is_open(way, layout.places[slot], network, layout)
     }
   }
+}
+
+spec fn is_open<N: Number + Cell>(way: Way<N>, to: Int, network: Network, layout: Layout) -> Bool {
+  from = Int(layout.places[way.slot])
+  network.has(Link { from, to, cost: way.cost.widened() + layout.climb(from, to) })
 }
