@@ -58,6 +58,11 @@ pub fn Matrix.row<N: Number>(self, from: u32) -> List<Line<N>> {
   List.filled_by(@strip_count(), strip => @line(from, u32(strip)))
 }
 
+// A route would wait for its lines one after another, so it's faster to fetch them all at once.
+pub inline fn Matrix.prefetch_row(self, from: u32) {
+  for strip in 0..@strip_count() { @lines.prefetch(strip * @height + from) }
+}
+
 // Calls `change` with each of these strips and its number, on all cores. They must be in order.
 pub fn Matrix.edit_strips<N: Owned, R: Owned>(
   edit self,

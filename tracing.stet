@@ -18,6 +18,7 @@ pub fn trace<N: Number + Cell>(
   start: u32,
   end: u32,
 ) -> Route {
+  costs.prefetch_row(start)
   var taken = List<Way<N>>(), at = end
   taken.reserve(128)
   while at != start {
