@@ -3,7 +3,7 @@
 import parallel
 import ./cell { Cell }
 import ./layout { Layout }
-import ./matrix { Matrix, columns_where, span }
+import ./matrix { Matrix, reachable, span }
 import ./route { unreachable }
 
 // How many places can be reached from a place, counting itself, and the highest of their costs.
@@ -53,8 +53,7 @@ simd fn widest_reach<N: Number + Cell>(costs: Matrix<N>) -> (Size, List<u32>) {
     if (covered[start / span] >> (start % span)) & 1 != 0 { continue }
     var count = 0
     for strip, edit columns in reached {
-      line = costs.line(u32(start), u32(strip))
-      columns = columns_where(k => line[k] != N.unreachable())
+      columns = reachable(costs.line(u32(start), u32(strip)))
       count += columns.count_ones()
     }
 

@@ -6,11 +6,11 @@
 import parallel
 import ./cell { Cell }
 import ./layout { Hop, Layout }
-import ./matrix { Line, Matrix, columns_where, free_stays, span }
+import ./matrix { Line, Matrix, columns_where, free_stays, reachable, span }
 import ./network { Network }
-import ./search { Zone }
+import ./search
 import ./tree { Tree }
-import ./ways { Ways }
+import ./ways { Ways, is_cheapest }
 
 // `link` is as it was before the change. The network already has the change, and `ways` no longer
 // has the link. If a cost has become too large for these cells, this returns the affected starts,
@@ -25,30 +25,27 @@ pub fn update<N: Number + Cell>(
   tree = affected_starts(costs, ways, link) else return none
   was = costs_over_link(costs, link)
   spares = spare_links(costs, ways, network, layout, tree, was)
-  zone = Zone.new(tree.starts.map(start => start.slot), tree.rank, ways, spares)
+  ways.add(spares)
 
   places = costs.places
-  strips = List.filled_by(was.size, strip => u32(strip)).filter(strip => has_cost(was[strip]))
+  strips = List.filled_by(was.size, strip => u32(strip)).filter(strip => reachable(was[strip]) != 0)
   overflows = costs.edit_strips(strips, (number, edit strip) => {
-    stale = forget(edit strip, tree, without_ties(was[number], strip, zone))
+    risen = without_ties(was[number], strip, ways, tree)
+    stale = forget(edit strip, tree, risen)
     free_stays(edit strip, number, places)
-    zone.search(edit strip, stale)
-    N.may_overflow() and zone.has_overflowed(strip, stale)
+    search.repair(edit strip, ways, stale)
+    N.may_overflow() and search.has_overflowed(strip, ways, stale, reachable(risen))
   })
 
   if overflows.has(true) { return tree.starts.map(start => start.slot) }
-  ways.consider(spares, costs, layout)
+  ways.remove(spares.filter(spare => not is_cheapest(spare, costs)))
   none
 }
 
 // Works out the costs that overflowed in these starts' rows, now that the cells are wider.
 pub fn finish<N: Number + Cell>(edit costs: Matrix<N>, ways: Ways<N>, starts: [u32]) {
-  var rank = List.filled(costs.places, i32(-1))
-  for at, slot in starts { rank[slot] = i32(at) }
-  zone = Zone.new(starts, rank, ways, [])
-  ranks = List.filled_by(starts.size, at => u32(at))
   strips = List.filled_by(costs.strip_count(), strip => u32(strip))
-  _ = costs.edit_strips(strips, (_, edit strip) => zone.search(edit strip, ranks))
+  _ = costs.edit_strips(strips, (_, edit strip) => search.repair(edit strip, ways, starts))
 }
 
 // Returns the places that have a cheapest route over the link, or none if there aren't any.
@@ -72,17 +69,18 @@ simd fn costs_over_link<N: Number + Cell>(costs: Matrix<N>, link: Hop) -> List<L
   row
 }
 
-inline fn has_cost<N: Number + Cell>(line: Line<N>) -> Bool {
-  columns_where(k => line[k] != N.unreachable()) != 0
-}
-
 // A destination that costs no more from the link's own start costs no more from anywhere. So those
 // that it reaches as cheaply through an unaffected place are left out, as most are if routes often
 // tie.
-simd fn without_ties<N: Number + Cell>(was: Line<N>, strip: [Line<N>], zone: Zone<N>) -> Line<N> {
+simd fn without_ties<N: Number + Cell>(
+  was: Line<N>,
+  strip: [Line<N>],
+  ways: Ways<N>,
+  tree: Tree<N>,
+) -> Line<N> {
   var kept = was
-  for way in zone.outlets_of(0) {
-    if zone.has(way.slot) { continue }
+  for way in ways.out_of.at(tree.starts[0].slot) {
+    if tree.to_fork[way.slot] != N.unreachable() { continue }
     onward = strip[way.slot]
     for k in 0..span {
       kept[k] = if onward[k].plus(way.cost) == was[k] { N.unreachable() } else { kept[k] }
@@ -93,7 +91,7 @@ simd fn without_ties<N: Number + Cell>(was: Line<N>, strip: [Line<N>], zone: Zon
 }
 
 // Makes each cost unreachable that had a cheapest route over the link, and returns those starts'
-// ranks.
+// slots.
 simd fn forget<N: Number + Cell>(edit strip: [Line<N>], tree: Tree<N>, was: Line<N>) -> List<u32> {
   tree.walk(edit strip, (edit line, to_fork) => {
     var kept = line
@@ -112,7 +110,7 @@ simd fn forget<N: Number + Cell>(edit strip: [Line<N>], tree: Tree<N>, was: Line
 }
 
 // Returns the links that aren't in `ways` but may now be needed, since a cheapest route between
-// their ends took the changed link. Those into one place are together.
+// their ends took the changed link.
 fn spare_links<N: Number + Cell>(
   costs: Matrix<N>,
   ways: Ways<N>,
@@ -121,29 +119,28 @@ fn spare_links<N: Number + Cell>(
   tree: Tree<N>,
   was: [Line<N>],
 ) -> List<Hop> {
-  parallel
-    .filled_by(was.size, strip => {
-      var spares = List<Hop>()
-      for column, rest in was[strip] {
-        if rest == N.unreachable() { continue }
-        to = layout.places[strip * span + column]
-        (inlets, known) = (network.inlets[to], ways.into[strip * span + column])
-        if inlets.size == known.size { continue }
-
-        var at = 0
-        for inlet in inlets {
-          link = layout.hop(inlet.from, to, inlet.cost)
-          rank = tree.rank[link.from]
-          if rank < 0 or costs.cell(link.from, link.to) != rest.plus(tree.starts[rank].to_fork) {
-            continue
-          }
-
-          while at < known.size and layout.places[known[at].slot] < inlet.from { at += 1 }
-          if known.get(at)?.slot != link.from { spares.push(link) }
-        }
+  to_fork = layout.slots.map(slot => tree.to_fork[slot])
+  found = parallel.filled_by(was.size, strip => {
+    var spares = List<Hop>()
+    for column, rest in was[strip] {
+      if rest == N.unreachable() { continue }
+      slot = u32(strip * span + column)
+      to = layout.places[slot]
+      first = spares.size
+      for inlet in network.inlets[to] {
+        if to_fork[inlet.from] == N.unreachable() or inlet.from == to { continue }
+        link = layout.hop(inlet.from, to, inlet.cost)
+        if costs.cell(link.from, slot) == rest.plus(to_fork[inlet.from]) { spares.push(link) }
       }
 
-      spares
-    })
-    .flatten()
+      if spares.size == first { continue }
+      listed = Set.of(ways.into.at(slot).map(way => way.slot))
+      stale = spares.split_off(first)
+      spares.append(stale.filter(link => not listed.has(link.from)))
+    }
+
+    spares
+  })
+
+  found.flatten()
 }

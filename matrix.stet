@@ -94,4 +94,8 @@ pub fn Matrix.widened<N: Number + Cell, Wide: Number + Cell>(self, heights: [i32
 // Returns a bit for each column of a line that passes a test.
 pub inline fn columns_where(is_wanted: fn(Column) -> Bool) -> u32 { masks.bitmask_x32(is_wanted) }
 
+pub inline fn reachable<N: Number + Cell>(line: Line<N>) -> u32 {
+  columns_where(k => line[k] != N.unreachable())
+}
+
 pub type Column = masks.Lane32

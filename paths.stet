@@ -12,7 +12,7 @@ import ./network { Bounds, Network }
 import ./route { Route }
 import ./short
 import ./tracing
-import ./ways { Ways }
+import ./ways { Ways, is_cheapest }
 
 // Its methods take places, and what they call works in slots.
 pub type Paths { layout: Layout, bounds: Bounds, width: Width }
@@ -150,7 +150,8 @@ fn Solved.apply<N: Number + Cell>(
 ) -> Outcome {
   (from, to) = (change.from, change.to)
   now = network.link_cost(from, to)
-  @ways.remove(layout.slots[from], layout.slots[to])
+  (start, end) = (layout.slots[from], layout.slots[to])
+  @ways.remove_one(start, end)
   if change.was is some(was) and (now else Int.max_value()) > was {
     starts = dearer.update(edit @costs, edit @ways, network, layout, layout.hop(from, to, was))
     if starts is some(unfinished) { return :overflowed(unfinished) }
@@ -160,8 +161,11 @@ fn Solved.apply<N: Number + Cell>(
   }
 
   // An update may have added the link already.
-  @ways.remove(layout.slots[from], layout.slots[to])
-  if now is some(cost) { @ways.consider([layout.hop(from, to, cost)], @costs, layout) }
+  @ways.remove_one(start, end)
+  if now is some(cost) and is_cheapest(layout.hop(from, to, cost), @costs) {
+    @ways.add([layout.hop(from, to, cost)])
+  }
+
   :done
 }
 

@@ -4,9 +4,9 @@
 // they can simply be tried, and checked afterward.
 
 import parallel
-import ./cell { Cell, max_u16_cost }
+import ./cell { max_u16_cost }
 import ./layout { Layout }
-import ./matrix { Line, Matrix, columns_where }
+import ./matrix { Line, Matrix, reachable }
 import ./network { Network }
 
 // Returns false if a build is sure to overflow, going by the costs to two remote places. No link
@@ -63,9 +63,7 @@ pub fn has_overflowed(costs: Matrix<u16>, network: Network, layout: Layout) -> B
 
 simd fn reached_columns(strip: [Line<u16>]) -> List<u32> {
   var reached = List.filled(strip.size, u32(0))
-  for slot, line in strip {
-    reached[slot] = columns_where(k => line[k] != u16.unreachable())
-  }
+  for slot, line in strip { reached[slot] = reachable(line) }
 
   reached
 }

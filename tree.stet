@@ -9,71 +9,74 @@ import ./layout { Hop }
 import ./matrix { Line, Matrix, span }
 import ./ways { Ways }
 
-// Its children are the starts in `children..children_end`.
-pub data Start<N> { slot: u32, children: u32, children_end: u32, to_fork: N }
+// Its children are together in the list of starts.
+pub data Start<N> { slot: u32, first_child: u32, children: u32, to_fork: N }
 
-// The first start is the fork, which is the place that the link leaves. They're in breadth-first
-// order, and `rank` has each slot's position in it, or else -1.
-pub type Tree<N> { pub readonly starts: List<Start<N>>, pub readonly rank: List<i32> }
+// The first start is the fork, which is the place that the link leaves. `to_fork` is by slot, and
+// is unreachable for a place that isn't affected.
+pub type Tree<N> { pub readonly starts: List<Start<N>>, pub readonly to_fork: List<N> }
 
-// `is_affected` is given a start's cost by way of the link, and its cell for the link's far end.
+// `is_affected` is given a start's cost by way of the link, and its cost to the link's far end.
 pub fn Tree.new<N: Number + Cell>(
   costs: Matrix<N>,
   ways: Ways<N>,
   link: Hop,
-  is_affected: fn(Int, Int) -> Bool,
+  is_affected: pure fn(Int, Int) -> Bool,
 ) -> Tree<N> {
-  var rank = List.filled(costs.places, i32(-1))
-  var starts: List<Start<N>> = [
-    Start { slot: link.from, children: 0, children_end: 0, to_fork: N.narrowed(0) },
-  ]
-  rank[link.from] = 0
   (forks, ends) = (costs.strip(link.from / span), costs.strip(link.to / span))
+  var to_fork = List.filled(costs.places, N.unreachable())
+  to_fork.parallel_chunks(512, (first, edit part) => {
+    for at, edit cell in part {
+      (near, far) = (forks[first + at][link.from % span], ends[first + at][link.to % span])
+      known = if far == N.unreachable() { Int.max_value() } else { far.widened() }
+      cell = if is_affected(near.widened() + link.cost, known) { near } else { N.unreachable() }
+    }
+  })
 
-  var at = 0
-  while at < starts.size {
-    parent = starts[at]
-    starts[at].children = u32(starts.size)
-    for way in ways.into[parent.slot] {
-      to_fork = forks[way.slot][link.from % span]
-      if to_fork != parent.to_fork.plus(way.cost) or rank[way.slot] >= 0 { continue }
-      to_end = ends[way.slot][link.to % span]
-      known = if to_end == N.unreachable() { Int.max_value() } else { to_end.widened() }
-      if to_fork == N.unreachable() or not is_affected(to_fork.widened() + link.cost, known) {
-        continue
+  // This is breadth first, and strikes each start out as it's found.
+  fork = Start { slot: link.from, first_child: 0, children: 0, to_fork: N.narrowed(0) }
+  var starts = List.filled(Int(costs.places) + 1, fork), unseen = copy to_fork, next = 0, end = 1
+  unseen[link.from] = N.unreachable()
+  while next < end {
+    (parent, first_child) = (starts[next], end)
+    ways.into.each(parent.slot, quad => {
+      for k in 0..4 {
+        (slot, cost) = (quad.slots[k], unseen[quad.slots[k]])
+        is_child = (cost != N.unreachable()) & (cost == parent.to_fork.plus(quad.costs[k]))
+        unseen[slot] = if is_child { N.unreachable() } else { cost }
+        starts[end] = Start { slot, first_child: 0, children: 0, to_fork: cost }
+        end += Int(is_child)
       }
+    })
 
-      rank[way.slot] = i32(starts.size)
-      starts.push(Start { slot: way.slot, children: 0, children_end: 0, to_fork })
-      for next in ways.into[way.slot] {
-        forks.prefetch(next.slot)
-        ends.prefetch(next.slot)
-      }
+    starts[next] = Start {
+      ..parent,
+      first_child: u32(first_child),
+      children: u32(end - first_child),
     }
 
-    starts[at].children_end = u32(starts.size)
-    at += 1
+    next += 1
   }
 
-  Tree { starts, rank }
+  starts.truncate(end)
+  Tree { starts, to_fork }
 }
 
 // Calls `visit` with a start's line and its cost to the fork, for the fork and then for the
-// children of each start for which it returned true. Returns the ranks of those, in order.
+// children of each start for which it returned true. Returns the slots of those, in order.
 pub inline fn Tree.walk<N: Number>(
   self,
   edit strip: [Line<N>],
   visit: fn(edit Line<N>, N) -> Bool,
 ) -> List<u32> {
-  var queue = List.filled(@starts.size, u32(0)), next = 0, end = 1, kept = 0
+  var queue = List.filled(@starts.size + 4, u32(0)), next = 0, end = 1, kept = 0
   while next < end {
-    rank = queue[next]
+    start = @starts[queue[next]]
     next += 1
-    start = @starts[rank]
     if not visit(edit strip[start.slot], start.to_fork) { continue }
-    queue[kept] = rank
+    queue[kept] = start.slot
     kept += 1
-    for child in start.children..start.children_end {
+    for child in start.first_child..start.first_child + start.children {
       strip.prefetch(@starts[child].slot)
       queue[end] = child
       end += 1

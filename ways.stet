@@ -1,83 +1,131 @@
 // The links that cheapest routes may take. In a dense network most links are dearer than some
 // other way between their ends, so tracing routes and repairing costs can both pass them by.
 
-import parallel
 import ./cell { Cell }
 import ./heights { Drop }
 import ./layout { Hop, Layout }
 import ./matrix { Matrix }
 import ./network { Link, Network }
+import ./quads { Quads, Way }
 
-// A link, as one of its ends keeps it. `slot` is the other end.
-pub data Way<N> { slot: u32, cost: N }
-
-// These are all open links, at their present costs. They include every link that's a cheapest route
-// between its own ends, and may include some that no longer are. Each is listed at both of its
-// ends, and those into a place are in the network's order.
-pub type Ways<N> { pub readonly into: List<List<Way<N>>>, pub readonly out_of: List<List<Way<N>>> }
+// These are all open links between different places, at their present costs, and each is listed at
+// both of its ends. They include every link that's a cheapest route between its own ends, and may
+// include some that no longer are.
+pub type Ways<N> { pub readonly into: Quads<N>, pub readonly out_of: Quads<N> }
 
 pub fn Ways.new<N: Number + Cell>(network: Network, layout: Layout, costs: Matrix<N>) -> Ways<N> {
-  into = parallel.map(layout.places, to => {
-    network.inlets[to].filter_map(inlet => way_for(layout.hop(inlet.from, to, inlet.cost), costs))
+  into = Quads.new(costs.places, slot => {
+    to = layout.places[slot]
+    inlets = network.inlets[to]
+    var ways = List.filled(inlets.size, Way { slot, cost: N.unreachable() }), count = 0
+    for inlet in inlets {
+      link = layout.hop(inlet.from, to, inlet.cost)
+      ways[count] = Way { slot: link.from, cost: N.narrowed(link.cost) }
+      count += Int(is_cheapest(link, costs))
+    }
+
+    ways.truncate(count)
+    ways
   })
 
-  var out_of = List.filled(into.size, List<Way<N>>())
-  for to, ways in into {
-    for way in ways { out_of[way.slot].push(Way { slot: u32(to), cost: way.cost }) }
-  }
+  // This is a counting sort, by where the links come from.
+  var ends = List<Size>.filled(Int(costs.places) + 2, 0)
+  each_link(into, (from, _, _) => { ends[Int(from) + 2] += 1 })
+  for at in 1..ends.size { ends[at] += ends[at - 1] }
+  var outlets = List.filled(ends[ends.size - 1], Way { slot: 0, cost: N.unreachable() })
+  each_link(into, (from, to, cost) => {
+    edit end = ends[Int(from) + 1]
+    outlets[end] = Way { slot: to, cost }
+    end += 1
+  })
 
+  out_of = Quads.new(costs.places, slot => copy outlets[ends[slot]..ends[Int(slot) + 1]])
   Ways { into, out_of }
 }
 
-// Returns none if there's a cheaper route between the link's ends.
-inline fn way_for<N: Number + Cell>(link: Hop, costs: Matrix<N>) -> Way<N>? {
-  if costs.cost(link.from, link.to) is some(known) and known < link.cost { return none }
-  Way { slot: link.from, cost: N.narrowed(link.cost) }
-}
-
-// Adds those of these open links that are cheapest routes between their ends. They mustn't be here
-// already, and those into one place should be together.
-pub fn Ways.consider<N: Number + Cell>(edit self, links: [Hop], costs: Matrix<N>, layout: Layout) {
-  for group in links.chunks_by(link => link.to) {
-    edit ways = @into[group[0].to]
-    before = ways.size
-    for link in group {
-      added = way_for(link, costs) else continue
-      ways.push(added)
-      @out_of[link.from].push(Way { slot: link.to, cost: added.cost })
-    }
-
-    if ways.size > before { ways.sort_by(way => layout.places[way.slot]) }
+inline fn each_link<N: Number>(into: Quads<N>, visit: fn(u32, u32, N)) {
+  for to in 0..into.place_count() {
+    into.each(u32(to), quad => {
+      for k in 0..4 {
+        if quad.slots[k] != to { visit(quad.slots[k], u32(to), quad.costs[k]) }
+      }
+    })
   }
 }
 
-pub fn Ways.remove(edit self, from: u32, to: u32) {
-  @into[to].retain(way => way.slot != from)
-  @out_of[from].retain(way => way.slot != to)
+// Whether the matrix knows of no cheaper route between the link's ends, which are different places.
+pub inline fn is_cheapest<N: Number + Cell>(link: Hop, costs: Matrix<N>) -> Bool {
+  (link.from != link.to) & (N.narrowed(link.cost) <= costs.cell(link.from, link.to))
+}
+
+// The links mustn't be here already.
+pub fn Ways.add<N: Number + Cell>(edit self, links: [Hop]) {
+  @edit_ends(links, (edit ways, added) => ways.extend(added))
+}
+
+pub fn Ways.remove<N: Number + Cell>(edit self, links: [Hop]) {
+  @edit_ends(links, (edit ways, removed) => ways.retain(way => {
+    removed.get(removed.partition_point(other => other.slot < way.slot))?.slot != way.slot
+  }))
+}
+
+pub fn Ways.remove_one<N: Number + Cell>(edit self, from: u32, to: u32) {
+  @remove([Hop { from, to, cost: 0 }])
+}
+
+// Calls `change` for each end that these links have, with the links that it has now and with those
+// of these that belong there, in order of slot.
+fn Ways.edit_ends<N: Number + Cell>(
+  edit self,
+  links: [Hop],
+  change: fn(edit List<Way<N>>, [Way<N>]),
+) {
+  edit_end(edit @into, copy links, change)
+  edit_end(
+    edit @out_of,
+    links.map(link => Hop { from: link.to, to: link.from, cost: link.cost }),
+    change,
+  )
+}
+
+fn edit_end<N: Number + Cell>(
+  edit quads: Quads<N>,
+  take links: List<Hop>,
+  change: fn(edit List<Way<N>>, [Way<N>]),
+) {
+  var sorted = links
+  sorted.sort_by_int(link => Int(link.to) * quads.place_count() + link.from)
+  for group in sorted.chunks_by(link => link.to) {
+    chosen = group.map(link => Way { slot: link.from, cost: N.narrowed(link.cost) })
+    quads.edit_at(group[0].to, (edit ways) => change(edit ways, chosen))
+  }
 }
 
 // Follows a change of heights. A link whose cost no longer fits is dearer than its ends' cell.
 pub fn Ways.shift<N: Number + Cell>(edit self, drops: [Drop]) {
-  var fall = List.filled(@into.size, 0)
+  var fall = List.filled(@into.place_count(), 0), moved = List<Hop>()
   for drop in drops { fall[drop.slot] = drop.by }
-  shift_lists(edit @into, fall, 1)
-  shift_lists(edit @out_of, fall, -1)
-}
-
-fn shift_lists<N: Number + Cell>(edit lists: [List<Way<N>>], fall: [Int], sign: Int) {
-  lists.parallel_each((slot, edit ways) => {
-    for edit way in ways {
-      way.cost = N.narrowed(way.cost.widened() + sign * (fall[slot] - fall[way.slot]))
+  for drop in drops {
+    for way in @into.at(drop.slot) {
+      cost = way.cost.widened() + drop.by - fall[way.slot]
+      moved.push(Hop { from: way.slot, to: drop.slot, cost })
     }
 
-    ways.retain(way => way.cost != N.unreachable())
-  })
+    for way in @out_of.at(drop.slot) {
+      if fall[way.slot] > 0 { continue }
+      moved.push(Hop { from: drop.slot, to: way.slot, cost: way.cost.widened() - drop.by })
+    }
+  }
+
+  @remove(moved)
+  @add(moved.filter(link => link.cost < N.unreachable().widened()))
 }
 
 pub spec fn Ways.are_open_in<N: Number + Cell>(self, network: Network, layout: Layout) -> Bool {
-  @into.size == network.place_count() and every slot, ways in @into {
-    every way in ways {
-      way.slot < @into.size and is_open(way, layout.places[slot], network, layout)
+  count = network.place_count()
+  @into.place_count() == count and @into.is_whole() and every slot in 0..count {
+    every way in @into.at(u32(slot)) {
+      way.slot < count and is_open(way, layout.places[slot], network, layout)
     }
   }
 }

@@ -1,0 +1,9 @@
+test "a place keeps any number of links, in order, as they're added and removed" {
+  count = each(0..=9)
+  ways = List.filled_by(count, at => Way { slot: u32(at + 2), cost: u16(at) })
+  var quads = Quads.new<u16>(2, slot => ways.filter(_ => slot == 1))
+  expect quads.at(1) == ways and quads.at(0).is_empty()
+
+  quads.edit_at(1, (edit listed) => listed.retain(way => way.cost % 2 == 0))
+  expect quads.at(1) == ways.filter(way => way.cost % 2 == 0)
+}
