@@ -7,7 +7,7 @@ import ./dearer
 import ./floyd { LoopThrough }
 import ./heights
 import ./layout { Layout }
-import ./matrix { Matrix }
+import ./matrix { Matrix, span }
 import ./network { Bounds, Network }
 import ./route { Route }
 import ./short
@@ -37,6 +37,8 @@ pub fn Paths.new(network: Network, take order: Layout) -> Paths fails LoopThroug
 // Returns the matrix in 16-bit cells and gives the layout its heights, unless the costs don't fit.
 fn short_costs(network: Network, edit layout: Layout, bounds: Bounds) -> Matrix<u16>?
     fails LoopThrough {
+  // The build keeps strips' numbers in cells too.
+  if network.place_count() / span > max_u16_cost { return none }
   if bounds.lowest < 0 { layout.heights = try heights.for_network(network) }
   if bounds.highest - bounds.lowest <= max_u16_cost { return floyd.solve<u16>(network, layout) }
   if short.is_worth_trying(network, layout) {

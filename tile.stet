@@ -1,10 +1,13 @@
 // The vector loops of Floyd-Warshall. A tile is the part of a strip that some starts' rows cross.
 
 import ./cell { Cell }
-import ./matrix { Line, Matrix, columns_where, span }
+import ./matrix { Line, Matrix, columns_where, reachable, span }
 
 // The number of strips that `relax` takes at once.
 pub const strips_at_once = 4
+
+// The number of stopovers that `choose_legs` takes at once.
+const legs_at_once = 4
 
 // The way from a start to a stopover.
 pub data Leg<N> { stop: u32, cost: N }
@@ -54,31 +57,53 @@ pub simd fn choose_legs<N: Number + Cell>(
   first_strip: u32,
   strips: u32,
 ) -> Plan<N> {
+  // A stopover is open until it's been chosen or ruled out. The first `count` of these are the
+  // lines that still have one, and the numbers of their strips.
   var plan = Plan<N> {}, open = List.filled(strips, [N.unreachable(); span])
+  var numbers = List.filled(strips, u32(0))
   for start in low..high {
-    var least = [N.unreachable(); span]
-    for at, edit line in open {
-      line = costs.line(u32(start), first_strip + u32(at))
-      for k in 0..span { least[k] = min(least[k], line[k]) }
+    var count = 0
+
+    // For each column of a line, these are the least open cost and the strip that it's in.
+    var least = [N.unreachable(); span], found_in = [N.narrowed(0); span]
+    for number in first_strip..first_strip + strips {
+      line = costs.line(u32(start), u32(number))
+      (open[count], numbers[count]) = (line, u32(number))
+      note_least(edit least, edit found_in, line, number)
+      count += Int(reachable(line) != 0)
     }
 
-    loop {
-      var cost = N.unreachable()
-      for k in 0..span { cost = min(cost, least[k]) }
-      if cost == N.unreachable() { break }
-
-      stop = first_strip * span + position_of(open, cost)
-      plan.legs.push(Leg { stop, cost })
+    while reachable(least) != 0 {
+      nearest = take_nearest(edit least, found_in)
       least = [N.unreachable(); span]
-      for at, edit line in open {
-        onward = costs.line(stop, first_strip + u32(at))
-        var kept = [cost; span]
-        for k in 0..span {
-          kept[k] = if onward[k].plus(cost) <= line[k] { N.unreachable() } else { line[k] }
+      before_pass = count
+      count = 0
+      for at in 0..before_pass {
+        number = numbers[at]
+        var best = [N.unreachable(); span]
+        for leg in nearest {
+          onward = costs.line(leg.stop, number)
+          for k in 0..span { best[k] = min(best[k], onward[k].plus(leg.cost)) }
         }
 
-        line = kept
-        for k in 0..span { least[k] = min(least[k], kept[k]) }
+        var kept = copy open[at]
+        for k in 0..span {
+          kept[k] = if best[k] <= kept[k] { N.unreachable() } else { kept[k] }
+        }
+
+        (open[count], numbers[count]) = (kept, number)
+        count += Int(reachable(kept) != 0)
+        note_least(edit least, edit found_in, kept, number)
+      }
+
+      for at, leg in nearest {
+        var is_beaten = false
+        for before in 0..at {
+          other = nearest[before]
+          is_beaten = is_beaten | (costs.cell(other.stop, leg.stop).plus(other.cost) <= leg.cost)
+        }
+
+        if not is_beaten { plan.legs.push(leg) }
       }
     }
 
@@ -88,13 +113,40 @@ pub simd fn choose_legs<N: Number + Cell>(
   plan
 }
 
-inline fn position_of<N: Number>(lines: [Line<N>], wanted: N) -> u32 {
-  for at, line in lines {
-    found = columns_where(k => line[k] == wanted)
-    if found != 0 { return u32(at * span + found.trailing_zeros()) }
+inline fn note_least<N: Number + Cell>(
+  edit least: Line<N>,
+  edit found_in: Line<N>,
+  line: Line<N>,
+  strip: Int,
+) {
+  number = N.narrowed(strip)
+  for k in 0..span {
+    found_in[k] = if line[k] < least[k] { number } else { found_in[k] }
   }
 
-  panic("the least cost is in some cell")
+  for k in 0..span { least[k] = min(least[k], line[k]) }
+}
+
+// Returns legs for the cheapest few of these costs, cheapest first, so that their rows can be
+// fetched together. If there are too few, the last is repeated.
+inline fn take_nearest<N: Number + Cell>(
+  edit least: Line<N>,
+  found_in: Line<N>,
+) -> [Leg<N>; legs_at_once] {
+  var legs = [Leg { stop: 0, cost: N.unreachable() }; legs_at_once]
+  for at in 0..legs_at_once {
+    var cost = N.unreachable()
+    for k in 0..span { cost = min(cost, least[k]) }
+    column = columns_where(k => least[k] == cost).trailing_zeros()
+    for k in 0..span {
+      least[k] = if u8(k) == u8(column) { N.unreachable() } else { least[k] }
+    }
+
+    stop = u32(found_in[column].widened() * span + column)
+    legs[at] = if cost == N.unreachable() { legs[max(at - 1, 0)] } else { Leg { stop, cost } }
+  }
+
+  legs
 }
 
 // Lowers each cost of the plan's starts to that of the cheapest way through one of their stopovers,
