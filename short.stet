@@ -15,27 +15,33 @@ pub fn is_worth_trying(network: Network, layout: Layout) -> Bool {
   remote = network.inlets.find_max_by(inlets => inlets.min_by(inlet => inlet.cost)?.cost else 0)
     else return true
   (opposite, cost) = farthest_start(network, layout, remote)
-  cost <= max_u16_cost and farthest_start(network, layout, opposite).1 <= max_u16_cost
+  if cost > max_u16_cost { return false }
+  2 * cost <= max_u16_cost or farthest_start(network, layout, opposite).1 <= max_u16_cost
 }
 
 type Waiting { cost: Int, place: Int }
 
 fn is_sooner(a: Waiting, b: Waiting) -> Bool { a.cost < b.cost }
 
-// Returns the start with the dearest route to `end`, and its cost, by Dijkstra's search.
+// Returns the start with the dearest route to `end`, and what the matrix would count it as. It's
+// Dijkstra's search, in which the queue goes by those costs, and `costs` has the real ones.
 fn farthest_start(network: Network, layout: Layout, end: Int) -> (Int, Int) {
   var costs = List.filled(network.place_count(), Int.max_value()), queue = Heap<Waiting>()
   var farthest = (end, 0)
   costs[end] = 0
   queue.push(Waiting { cost: 0, place: end }, is_sooner)
   while queue.pop(is_sooner) is some(next) {
-    if next.cost > costs[next.place] { continue }
+    so_far = costs[next.place]
+    if next.cost > so_far - layout.climb(next.place, end) { continue }
     farthest = (next.place, next.cost)
     for inlet in network.inlets[next.place] {
-      cost = next.cost + layout.hop(inlet.from, next.place, inlet.cost).cost
+      cost = so_far + inlet.cost
       if cost >= costs[inlet.from] { continue }
       costs[inlet.from] = cost
-      queue.push(Waiting { cost, place: inlet.from }, is_sooner)
+      queue.push(
+        Waiting { cost: cost - layout.climb(inlet.from, end), place: inlet.from },
+        is_sooner,
+      )
     }
   }
 
