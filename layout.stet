@@ -9,7 +9,7 @@ pub type Layout {
   pub readonly places: List<u32>,
   pub readonly slots: List<u32>,
   pub heights: List<i32>,
-}
+} where heights.size == slots.size
 
 // A link, as the matrix sees it.
 pub data Hop { from: u32, to: u32, cost: Int }
@@ -20,6 +20,8 @@ pub inline fn Layout.hop(self, from: Int, to: Int, cost: Int) -> Hop {
 
 // Returns how much more a route between these places costs than the matrix says.
 pub inline fn Layout.climb(self, from: Int, to: Int) -> Int {
+  require 0 <= from < @slots.size, 0 <= to < @slots.size
+
   Int(@heights[to]) - Int(@heights[from])
 }
 

@@ -15,7 +15,7 @@ import ./tracing
 import ./ways { Ways, is_cheapest }
 
 // Its methods take places, and what they call works in slots.
-pub type Paths { layout: Layout, bounds: Bounds, width: Width }
+pub type Paths { pub readonly layout: Layout, bounds: Bounds, width: Width }
 
 type Width = short(Solved<u16>) | medium(Solved<i32>) | long(Solved<Int>)
 type Solved<N: Owned> { costs: Matrix<N>, ways: Ways<N> }
@@ -62,6 +62,8 @@ fn Solved.new<N: Number + Cell>(
 }
 
 pub inline fn Paths.cost(self, from: Int, to: Int) -> Int? {
+  require 0 <= from < @layout.slots.size, 0 <= to < @layout.slots.size
+
   (start, end) = (@layout.slots[from], @layout.slots[to])
   match @width {
     :short(solved) => (try solved.costs.cost(start, end)) + @layout.climb(from, to)

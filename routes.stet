@@ -40,7 +40,9 @@ Problem is Shown {
 // It keeps every total within 64 bits, and is over 500 trillion for 4,000 places.
 pub fn max_link_cost(places: Size) -> Int { floyd.max_link_cost(places) }
 
+// The `where` lets a lookup check its places just once.
 pub type Table { network: Network, paths: Paths }
+  where paths.layout.slots.size == network.inlets.size
   tested claim @paths.is_sound(@network)
 
 // Builds the table, on all cores. Of several links from one place to another, the cheapest is kept.
