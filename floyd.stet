@@ -20,14 +20,15 @@ pub data LoopThrough { slot: Int }
 pub fn max_link_cost(places: Size) -> Int { ((1 << 61) - 1) / max(places, 1) }
 
 pub fn solve<N: Number + Cell>(network: Network, layout: Layout) -> Matrix<N> fails LoopThrough {
-  var costs = Matrix.new<N>(network.place_count())
-  for to in layout.places {
-    for inlet in network.inlets[to] {
-      link = layout.hop(inlet.from, to, inlet.cost)
-      edit cell = costs.cell(link.from, link.to)
-      cell = min(cell, N.narrowed(link.cost))
+  var costs = Matrix.new<N>(network.place_count(), (number, edit strip) => {
+    for column, to in layout.places[Int(number) * span..].first_items(span) {
+      for inlet in network.inlets[to] {
+        link = layout.hop(inlet.from, to, inlet.cost)
+        edit cell = strip[link.from][column]
+        cell = min(cell, N.narrowed(link.cost))
+      }
     }
-  }
+  })
 
   solve_block(edit costs, 0, costs.places)
   costs

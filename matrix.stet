@@ -18,8 +18,9 @@ pub type Line<N> = [N; span]
 // unreachable.
 pub data Matrix<N> { places: u32, height: u32, lines: List<Line<N>> }
 
-// Returns the matrix in which no place can be reached from another.
-pub fn Matrix.new<N: Number + Cell>(places: Size) -> Matrix<N> {
+// Each strip begins with no place reachable from another, and is then passed to `fill` with its
+// number, while it's still in the cache.
+pub fn Matrix.new<N: Number + Cell>(places: Size, fill: pure fn(u32, edit [Line<N>])) -> Matrix<N> {
   // An odd height keeps a row's lines from competing for a few sets of the cache.
   height = places | 1
   zero: N = 0
@@ -27,6 +28,7 @@ pub fn Matrix.new<N: Number + Cell>(places: Size) -> Matrix<N> {
   lines.parallel_chunks(height, (at, edit strip) => {
     for edit line in strip { line = [N.unreachable(); span] }
     free_stays(edit strip, at / height, places)
+    fill(u32(at / height), edit strip)
   })
 
   Matrix { places: u32(places), height: u32(height), lines }
@@ -77,18 +79,15 @@ pub fn Matrix.edit_strips<N: Owned, R: Owned>(
 
 // Returns the same costs in wider cells, with each route's climb added. `heights` are by slot.
 pub fn Matrix.widened<N: Number + Cell, Wide: Number + Cell>(self, heights: [i32]) -> Matrix<Wide> {
-  var wide = Matrix.new<Wide>(@places)
-  wide.lines.parallel_chunks(@height, (at, edit strip) => {
-    left = at / @height * span
-    for from, line in @lines[at..][..@places] {
+  Matrix.new<Wide>(@places, (number, edit strip) => {
+    left = Int(number) * span
+    for from, line in @strip(number)[..@places] {
       for k, cell in line {
         if cell == N.unreachable() { continue }
         strip[from][k] = Wide.narrowed(cell.widened() + heights[left + k] - heights[from])
       }
     }
   })
-
-  wide
 }
 
 // Returns a bit for each column of a line that passes a test.

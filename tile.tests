@@ -66,7 +66,7 @@ test "solve stops at the last place of the first negative loop" {
 }
 
 test "a stopover is passed over just if a chosen one leads to it as cheaply" {
-  var costs = Matrix.new<Int>(span + 2), stops = ring()
+  var costs = Matrix.new<Int>(span + 2, (_, edit _) => {}), stops = ring()
   expect solve(edit stops) is none
   costs.lines[..span].copy_from(stops)
   for (stop, cost) in [(3, 10), (5, 12), (6, 12), (7, 20), (31, 9)] {

@@ -1,6 +1,7 @@
 // The links that cheapest routes may take. In a dense network most links are dearer than some
 // other way between their ends, so tracing routes and repairing costs can both pass them by.
 
+import parallel
 import ./cell { Cell }
 import ./heights { Drop }
 import ./layout { Hop, Layout }
@@ -28,23 +29,44 @@ pub fn Ways.new<N: Number + Cell>(network: Network, layout: Layout, costs: Matri
     ways
   })
 
-  // This is a counting sort, by where the links come from.
-  var ends = List<Size>.filled(Int(costs.places) + 2, 0)
-  each_link(into, (from, _, _) => { ends[Int(from) + 2] += 1 })
-  for at in 1..ends.size { ends[at] += ends[at - 1] }
-  var outlets = List.filled(ends[ends.size - 1], Way { slot: 0, cost: N.unreachable() })
-  each_link(into, (from, to, cost) => {
-    edit end = ends[Int(from) + 1]
-    outlets[end] = Way { slot: to, cost }
-    end += 1
+  size = Int(costs.places).ceil_div(batches)
+  sorted =
+    parallel.filled_by(batches, k => Outlets.new(into, k * size, min((k + 1) * size, costs.places)))
+  out_of = Quads.new(costs.places, slot => {
+    var ways = List<Way<N>>()
+    ways.reserve(sorted.sum(batch => batch.at(slot).size))
+    for batch in sorted { ways.extend(batch.at(slot)) }
+    ways
   })
 
-  out_of = Quads.new(costs.places, slot => copy outlets[ends[slot]..ends[Int(slot) + 1]])
   Ways { into, out_of }
 }
 
-inline fn each_link<N: Number>(into: Quads<N>, visit: fn(u32, u32, N)) {
-  for to in 0..into.place_count() {
+// The number of parts that the links are sorted in, so that several cores can share the work.
+const batches = 4
+
+// Some links, in order of where they come from.
+type Outlets<N> { ways: List<Way<N>>, firsts: List<Size> }
+
+// Does a counting sort of the links into the slots in `low..high`.
+fn Outlets.new<N: Number + Cell>(into: Quads<N>, low: Int, high: Int) -> Outlets<N> {
+  var firsts = List<Size>.filled(into.place_count() + 2, 0)
+  each_link(into, low, high, (from, _, _) => { firsts[Int(from) + 2] += 1 })
+  for at in 1..firsts.size { firsts[at] += firsts[at - 1] }
+  var ways = List.filled(firsts[firsts.size - 1], Way { slot: 0, cost: N.unreachable() })
+  each_link(into, low, high, (from, to, cost) => {
+    edit end = firsts[Int(from) + 1]
+    ways[end] = Way { slot: to, cost }
+    end += 1
+  })
+
+  Outlets { ways, firsts }
+}
+
+fn Outlets.at(self, slot: u32) -> [Way<N>] { @ways[@firsts[slot]..@firsts[Int(slot) + 1]] }
+
+inline fn each_link<N: Number>(into: Quads<N>, low: Int, high: Int, visit: fn(u32, u32, N)) {
+  for to in low..high {
     into.each(u32(to), quad => {
       for k in 0..4 {
         if quad.slots[k] != to { visit(quad.slots[k], u32(to), quad.costs[k]) }
