@@ -37,7 +37,7 @@ pub spec fn Network.is_made_of(self, links: [Link]) -> Bool {
 pub fn Network.new(places: Size, links: [Link]) -> Network {
   claim result.place_count() == places and result.is_made_of(links)
 
-  var inlets = List.filled(places, List<Inlet>())
+  var inlets = with_room_for(places, links)
   for link in links {
     inlets[link.to].push(Inlet { from: link.from, cost: link.cost })
   }
@@ -48,6 +48,19 @@ pub fn Network.new(places: Size, links: [Link]) -> Network {
   })
 
   Network { inlets }
+}
+
+// Returns an empty list for each place, with just enough room for the links into it.
+fn with_room_for(places: Size, links: [Link]) -> List<List<Inlet>> {
+  claim result.size == places and every into_place in result { into_place.is_empty() }
+
+  var counts = List.filled(places, 0)
+  for link in links { counts[link.to] += 1 }
+  counts.map(count => {
+    var into_place = List<Inlet>()
+    into_place.reserve_exact(count)
+    into_place
+  })
 }
 
 pub fn Network.place_count(self) -> Size { @inlets.size }
