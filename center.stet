@@ -3,7 +3,7 @@
 import parallel
 import ./cell { Cell }
 import ./layout { Layout }
-import ./matrix { Matrix, reachable, span }
+import ./matrix { Matrix, columns_where, reachable, span }
 import ./route { unreachable }
 
 // How many places can be reached from a place, counting itself, and the highest of their costs.
@@ -20,8 +20,8 @@ const max_rounds = 16
 pub fn most_central<N: Number + Cell>(costs: Matrix<N>, layout: Layout) -> Reach? {
   (count, slots) = widest_reach(costs)
   var candidates = slots.map(slot => Candidate { farthest: 0, place: layout.places[slot], slot })
-  heights = layout.heights_by_slot()
-  var measured = List<Candidate>()
+  var heights = layout.heights_by_slot(), measured = List<Candidate>()
+  heights.grow_to(costs.strip_count() * span, 0)
 
   // What's far from one place is far from many, so each that's measured rules out others.
   for _ in 0..max_rounds {
@@ -73,23 +73,31 @@ simd fn widest_reach<N: Number + Cell>(costs: Matrix<N>) -> (Size, List<u32>) {
   (most, starts)
 }
 
-// Returns the candidate with its true farthest cost, and the slot that it's to.
-fn measure<N: Number + Cell>(
+// Returns the candidate with its true farthest cost, and the slot that it's to. There must be a
+// height for each column, including the padding.
+simd fn measure<N: Number + Cell>(
   costs: Matrix<N>,
   heights: [i32],
   candidate: Candidate,
 ) -> (Candidate, u32) {
-  var farthest = 0, remote = candidate.slot
-  for strip, line in costs.row(candidate.slot) {
-    for k, cell in line {
-      if cell == N.unreachable() { continue }
-      to = strip * span + k
-      cost = cell.widened() + heights[to] - heights[candidate.slot]
-      if cost > farthest { (farthest, remote) = (cost, u32(to)) }
+  costs.prefetch_row(candidate.slot)
+
+  // This is the highest cell plus its destination's height, and begins with the start's own.
+  var highest = Int(heights[candidate.slot]), remote = candidate.slot
+  for strip in 0..costs.strip_count() {
+    (line, levels) = (costs.line(candidate.slot, u32(strip)), heights[strip * span..][..span])
+    var totals = [0; span], most = highest
+    for k in 0..span {
+      totals[k] = if line[k] == N.unreachable() { highest } else { line[k].widened() + levels[k] }
     }
+
+    for k in 0..span { most = max(most, totals[k]) }
+    if most == highest { continue }
+    highest = most
+    remote = u32(strip * span + columns_where(k => totals[k] == most).trailing_zeros())
   }
 
-  (Candidate { ..candidate, farthest }, remote)
+  (Candidate { ..candidate, farthest: highest - heights[candidate.slot] }, remote)
 }
 
 // `rows` has the costs from each place.

@@ -60,7 +60,7 @@ pub fn Matrix.row<N: Number>(self, from: u32) -> List<Line<N>> {
   List.filled_by(@strip_count(), strip => @line(from, u32(strip)))
 }
 
-// A route would wait for its lines one after another, so it's faster to fetch them all at once.
+// A reader would wait for a row's lines one after another, so this fetches them all at once.
 pub inline fn Matrix.prefetch_row(self, from: u32) {
   for strip in 0..@strip_count() { @lines.prefetch(strip * @height + from) }
 }
