@@ -5,6 +5,7 @@ import parallel
 import random
 import routes { Link, Table }
 import ./networks { Shape }
+import ./regions { Region }
 
 // The links that leave each place, as a cost for each destination.
 type Exits = List<Map<Int, Int>>
@@ -14,18 +15,21 @@ fn main() {
     // A plain search of a dense network is slow, so those are smaller, and only some rows are
     // checked.
     if shape is :complete | :islands | :twins {
-      try_shape(shape, 45, 100)
+      try_links(45 * 45, networks.links_of(shape, 45), 100)
     } else {
-      try_shape(shape, 63, 1)
+      try_links(63 * 63, networks.links_of(shape, 63), 1)
     }
 
     Console.print("ok: {shape.title}")
   }
+
+  for region in Region.all {
+    try_links(region.places, regions.roads_of(region).links, 1)
+    Console.print("ok: {region}")
+  }
 }
 
-fn try_shape(shape: Shape, side: Size, row_step: Size) {
-  places = side * side
-  links = networks.links_of(shape, side)
+fn try_links(places: Size, links: [Link], row_step: Size) {
   var exits: Exits = List.filled(places, Map<Int, Int>())
   for link in links { exits[link.from][link.to] = link.cost }
 
