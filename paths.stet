@@ -186,13 +186,17 @@ fn Paths.widen(edit self, network: Network) {
   }
 }
 
-// What tracing relies on, beside the costs being right.
+// What routes and the center rely on, beside the costs being right.
 pub spec fn Paths.is_sound(self, network: Network) -> Bool {
   @layout.is_for(network.place_count())
     and (every place in 0..network.place_count() { @cost(place, place) == 0 })
     and match @width {
-      :short(solved) => solved.ways.are_open_in(network, @layout)
-      :medium(solved) => solved.ways.are_open_in(network, @layout)
-      :long(solved) => solved.ways.are_open_in(network, @layout)
+      :short(solved) => solved.is_for(network, @layout)
+      :medium(solved) => solved.is_for(network, @layout)
+      :long(solved) => solved.is_for(network, @layout)
     }
+}
+
+spec fn Solved.is_for<N: Number + Cell>(self, network: Network, layout: Layout) -> Bool {
+  @costs.places == network.place_count() and @ways.are_open_in(network, layout)
 }

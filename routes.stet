@@ -15,7 +15,7 @@ pub type Route = route.Route
 pub type Reach = center.Reach
 
 // Any more would need more cells than a list can have. Memory runs out long before that, since a
-// table takes 8 bytes for each pair of places.
+// table takes from 2 to 8 bytes for each pair of places.
 pub const max_places = 1 << 24
 
 pub type Problem =
