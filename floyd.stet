@@ -36,10 +36,11 @@ pub fn solve<N: Number + Cell>(network: Network, layout: Layout) -> Matrix<N> fa
 
 // Has the starts in `low..high` try each other as stopovers. `low` is where a strip begins.
 fn solve_block<N: Number + Cell>(edit costs: Matrix<N>, low: Int, high: Int) fails LoopThrough {
-  // allow(may-not-terminate): each call has about half as many strips, so it goes 20 deep at most
   if high - low <= span { return solve_band(edit costs, low, high) }
 
   middle = low + (high - low).ceil_div(span) / 2 * span
+
+  // allow(may-not-terminate): each call has about half as many strips, so it goes 20 deep at most
   solve_block(edit costs, low, middle)
   try_block(edit costs, (middle, high), (low, middle))
   solve_block(edit costs, middle, high)
