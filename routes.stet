@@ -55,6 +55,10 @@ pub fn Table.new(places: Int, links: [Link]) -> Table fails Problem {
     result.place_count() == places and result.network.is_made_of(links)
   }
 
+  // Valid links are only ever refused for a negative loop, and others always are.
+  claim (succeeds or fails :negative_loop(_))
+    == (0 <= places <= 16_777_216 and every link in links { is_valid(link, places) })
+
   if not (0 <= places <= max_places) { fail :bad_place_count(places) }
   for link in links { check_link(places, link) }
 
@@ -115,6 +119,8 @@ pub fn Table.place_count(self) -> Size { @network.place_count() }
 
 // Returns the cost of the cheapest route, or none if `to` can't be reached from `from`.
 pub fn Table.cost(self, from: Int, to: Int) -> Int? fails Problem {
+  claim succeeds == (0 <= from < @place_count() and 0 <= to < @place_count())
+
   check_places(@place_count(), from, to)
   @paths.cost(from, to)
 }
@@ -144,6 +150,7 @@ pub fn Table.most_central(self) -> Reach? {
 
 // Returns the cost of the direct link, or none if there isn't one.
 pub fn Table.link_cost(self, from: Int, to: Int) -> Int? fails Problem {
+  claim succeeds == (0 <= from < @place_count() and 0 <= to < @place_count())
   claim if succeeds {
     every cost: Int { (result == cost) == @has_link(Link { from, to, cost }) }
   }
@@ -155,6 +162,8 @@ pub fn Table.link_cost(self, from: Int, to: Int) -> Int? fails Problem {
 // Adds a link, or changes the cost of the one between those places. If it's refused, nothing
 // changes.
 pub fn Table.set_link(edit self, link: Link) fails Problem {
+  claim (succeeds or fails :negative_loop(_)) == is_valid(link, @place_count())
+  claim @place_count() == (old self).place_count()
   claim if fails { identical(self, old self) }
   claim if fails :negative_loop(found) {
     found.is_negative_loop() and every step in found.links { step == link or @has_link(step) }
@@ -178,6 +187,14 @@ pub fn Table.set_link(edit self, link: Link) fails Problem {
 // Closes a link and returns what it cost, or returns none if there isn't one. Only the starts that
 // had a cheapest route over it are recomputed.
 pub fn Table.close_link(edit self, from: Int, to: Int) -> Int? fails Problem {
+  claim succeeds == (0 <= from < @place_count() and 0 <= to < @place_count())
+  claim @place_count() == (old self).place_count()
+  claim if succeeds {
+    every cost: Int {
+      (result == cost) == (old self).has_link(Link { from, to, cost })
+    }
+  }
+
   claim if fails { identical(self, old self) }
   claim if succeeds {
     every other: Link {
@@ -201,6 +218,11 @@ fn check_link(places: Size, link: Link) fails Problem {
   check_places(places, link.from, link.to)
   limit = max_link_cost(places)
   if not (-limit <= link.cost <= limit) { fail :cost_out_of_range(link) }
+}
+
+// Both ends are places, and a route that cost this much at every step would total under 2^61.
+spec fn is_valid(link: Link, places: Int) -> Bool {
+  0 <= link.from < places and 0 <= link.to < places and -(1 << 61) < link.cost * places < 1 << 61
 }
 
 // Whether this link is open, at this cost.
