@@ -59,3 +59,8 @@ Int is Cell {
 // The largest real costs that the narrower cells can hold.
 pub const max_u16_cost = (1 << 16) - 2
 pub const max_i32_cost = (5 << 27) - 1
+
+// Whether a link's cost was too large for this cell. No route in the table takes such a link.
+pub spec fn is_too_dear<N: Number + Cell>(cost: N) -> Bool {
+  N.may_overflow() and cost == N.unreachable()
+}

@@ -22,6 +22,9 @@ pub fn update<N: Number + Cell>(
   layout: Layout,
   link: Hop,
 ) -> List<u32>? {
+  proved require ways.are_open_in(network, layout)
+  claim ways.are_open_in(network, layout) and costs.places == old costs.places
+
   tree = affected_starts(costs, ways, link) else return none
   was = costs_over_link(costs, link)
   spares = spare_links(costs, ways, network, layout, tree, was)
@@ -119,28 +122,49 @@ fn spare_links<N: Number + Cell>(
   tree: Tree<N>,
   was: [Line<N>],
 ) -> List<Hop> {
-  to_fork = layout.slots.map(slot => tree.to_fork[slot])
-  found = parallel.filled_by(was.size, strip => {
-    var spares = List<Hop>()
-    for column, rest in was[strip] {
-      if rest == N.unreachable() { continue }
-      slot = u32(strip * span + column)
-      to = layout.places[slot]
-      first = spares.size
-      for inlet in network.inlets[to] {
-        if to_fork[inlet.from] == N.unreachable() or inlet.from == to { continue }
-        link = layout.hop(inlet.from, to, inlet.cost)
-        if costs.cell(link.from, slot) == rest.plus(to_fork[inlet.from]) { spares.push(link) }
-      }
+  claim every spare in result { layout.has_hop(network, spare.from, spare.to, spare.cost) }
 
-      if spares.size == first { continue }
-      listed = Set.of(ways.into.at(slot).map(way => way.slot))
-      stale = spares.split_off(first)
-      spares.append(stale.filter(link => not listed.has(link.from)))
+  to_fork = layout.slots.map(slot => tree.to_fork[slot])
+  parallel
+    .filled_by(
+      was.size,
+      strip => spares_into(u32(strip), was[strip], to_fork, costs, ways, network, layout),
+    )
+    .flatten()
+}
+
+// Does that for the links into one strip's places. Here `to_fork` is by place.
+fn spares_into<N: Number + Cell>(
+  strip: u32,
+  was: Line<N>,
+  to_fork: [N],
+  costs: Matrix<N>,
+  ways: Ways<N>,
+  network: Network,
+  layout: Layout,
+) -> List<Hop> {
+  claim every spare in result { layout.has_hop(network, spare.from, spare.to, spare.cost) }
+
+  var spares = List<Hop>()
+  for column, rest in was {
+    invariant every spare in spares { layout.has_hop(network, spare.from, spare.to, spare.cost) }
+
+    if rest == N.unreachable() { continue }
+    slot = strip * span + u32(column)
+    to = layout.places[slot]
+    var stale = List<Hop>()
+    for inlet in network.inlets[to] {
+      invariant every spare in stale { layout.has_hop(network, spare.from, spare.to, spare.cost) }
+
+      if to_fork[inlet.from] == N.unreachable() or inlet.from == to { continue }
+      link = layout.hop(inlet.from, to, inlet.cost)
+      if costs.cell(link.from, slot) == rest.plus(to_fork[inlet.from]) { stale.push(link) }
     }
 
-    spares
-  })
+    if stale.is_empty() { continue }
+    listed = Set.of(ways.into.at(slot).map(way => way.slot))
+    spares.append(stale.filter(link => not listed.has(link.from)))
+  }
 
-  found.flatten()
+  spares
 }

@@ -20,6 +20,8 @@ pub data LoopThrough { slot: Int }
 pub fn max_link_cost(places: Size) -> Int { ((1 << 61) - 1) / max(places, 1) }
 
 pub fn solve<N: Number + Cell>(network: Network, layout: Layout) -> Matrix<N> fails LoopThrough {
+  claim if succeeds { result.places == network.place_count() }
+
   var costs = Matrix.new<N>(network.place_count(), (number, edit strip) => {
     for column, to in layout.places[Int(number) * span..].first_items(span) {
       for inlet in network.inlets[to] {
@@ -36,6 +38,8 @@ pub fn solve<N: Number + Cell>(network: Network, layout: Layout) -> Matrix<N> fa
 
 // Has the starts in `low..high` try each other as stopovers. `low` is where a strip begins.
 fn solve_block<N: Number + Cell>(edit costs: Matrix<N>, low: Int, high: Int) fails LoopThrough {
+  claim costs.places == old costs.places
+
   if high - low <= span { return solve_band(edit costs, low, high) }
 
   middle = low + (high - low).ceil_div(span) / 2 * span

@@ -5,7 +5,7 @@
 
 import ./cell { Cell, max_i32_cost, max_u16_cost }
 import ./layout { Hop }
-import ./matrix { Matrix, span }
+import ./matrix { Line, Matrix, span }
 import ./network { Network }
 
 // Heights are from 0 down to this, so that any cost in 16-bit cells would fit in 32-bit ones too.
@@ -33,24 +33,21 @@ pub fn for_network(network: Network) -> List<i32>? {
   none
 }
 
-// A slot whose height is to be lowered.
-pub data Drop { slot: u32, by: Int }
-
-// Returns the drops that would bring a negative link's cost up to 0, and leave no route negative.
-// It's none if a cell or a height wouldn't fit. The link mustn't close a negative loop.
-pub fn drops_for(costs: Matrix<u16>, link: Hop, height_of: fn(u32) -> Int) -> List<Drop>? {
-  var drops = List<Drop>()
-  for slot in 0..costs.places {
+// Returns how far each slot has to fall to bring a negative link's cost up to 0, and leave no route
+// negative. It's none if a cell or a height wouldn't fit. The link mustn't close a negative loop.
+pub fn falls_for(costs: Matrix<u16>, link: Hop, heights: [i32]) -> List<Int>? {
+  var falls = List.filled(costs.places, 0)
+  for slot, edit fall in falls {
     by = -link.cost - (costs.cost(link.to, u32(slot)) else continue)
-    if by > 0 { drops.push(Drop { slot: u32(slot), by }) }
+    if by <= 0 { continue }
+    if heights[slot] - by < lowest or dearest_into(costs, u32(slot)) + by > max_u16_cost {
+      return none
+    }
+
+    fall = by
   }
 
-  fits = drops.all(drop => {
-    height_of(drop.slot) - drop.by >= lowest
-      and dearest_into(costs, drop.slot) + drop.by <= max_u16_cost
-  })
-
-  if fits { drops } else { none }
+  falls
 }
 
 fn dearest_into(costs: Matrix<u16>, to: u32) -> Int {
@@ -60,21 +57,23 @@ fn dearest_into(costs: Matrix<u16>, to: u32) -> Int {
 }
 
 // Lowering a place makes the routes into it count for more, and those out of it for less.
-pub fn shift(edit costs: Matrix<u16>, drops: [Drop]) {
-  places = costs.places
+pub fn shift(edit costs: Matrix<u16>, falls: [Int]) {
   strips = List.filled_by(costs.strip_count(), strip => u32(strip))
   _ = costs.edit_strips(strips, (number, edit strip) => {
-    for drop in drops {
-      if drop.slot / span != number { continue }
-      for edit line in strip[..places] { add_to(edit line[drop.slot % span], drop.by) }
-    }
-
-    for drop in drops {
-      for edit cell in strip[drop.slot] { add_to(edit cell, -drop.by) }
-    }
+    shift_strip(edit strip, falls, falls[Int(number) * span..].first_items(span))
   })
 }
 
-inline fn add_to(edit cell: u16, more: Int) {
-  if cell != u16.unreachable() { cell = u16(cell + more) }
+fn shift_strip(edit strip: [Line<u16>], rows: [Int], columns: [Int]) {
+  is_level = columns.all(fall => fall == 0)
+  for from, fall in rows {
+    if is_level and fall == 0 { continue }
+    for k, column in columns { strip[from][k] = moved(strip[from][k], column - fall) }
+  }
+}
+
+inline fn moved(cell: u16, more: Int) -> u16 {
+  if cell == u16.unreachable() { return cell }
+  if cell + more > max_u16_cost { panic("a shifted cost doesn't fit its cell") }
+  u16(cell + more)
 }

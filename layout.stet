@@ -10,9 +10,14 @@ pub type Layout {
   pub readonly slots: List<u32>,
   pub heights: List<i32>,
 } where heights.size == slots.size
+  claim @places.size == @slots.size
+  claim every slot, place in @places { place < @slots.size and @slots[place] == slot }
+  claim every place, slot in @slots { slot < @places.size and @places[slot] == place }
 
 // A link, as the matrix sees it.
 pub data Hop { from: u32, to: u32, cost: Int }
+
+pub fn Hop.reversed(self) -> Hop { Hop { from: @to, to: @from, cost: @cost } }
 
 pub inline fn Layout.hop(self, from: Int, to: Int, cost: Int) -> Hop {
   Hop { from: @slots[from], to: @slots[to], cost: cost - @climb(from, to) }
@@ -27,11 +32,29 @@ pub inline fn Layout.climb(self, from: Int, to: Int) -> Int {
 
 pub fn Layout.heights_by_slot(self) -> List<i32> { @places.map(place => @heights[place]) }
 
+// `falls` are by slot.
+pub fn Layout.lower(edit self, falls: [Int]) {
+  claim @slots == old @slots and @places == old @places
+  claim every place, slot in @slots {
+    slot < falls.size and @heights[place] == (old @heights)[place] - falls[slot]
+  }
+
+  @heights = List.filled_by(@slots.size, place => i32(@heights[place] - falls[@slots[place]]))
+}
+
 // `places` must have each place once.
 pub fn Layout.of(take places: List<u32>) -> Layout {
   var slots = List.filled(places.size, u32(0))
   for slot, place in places { slots[place] = u32(slot) }
+  if not (is_undone_by(places, slots) and is_undone_by(slots, places)) {
+    panic("a place has no slot")
+  }
+
   Layout { heights: List.filled(places.size, 0), places, slots }
+}
+
+fn is_undone_by(order: [u32], inverse: [u32]) -> Bool {
+  every at, item in order { item < inverse.size and inverse[item] == at }
 }
 
 pub fn Layout.by_number(count: Size) -> Layout {
@@ -143,9 +166,10 @@ inline fn leader_of(edit members: [Member], place: u32) -> u32 {
   at
 }
 
-pub spec fn Layout.is_for(self, count: Size) -> Bool {
-  @places.size == count
-    and @slots.size == count
-    and @heights.size == count
-    and every slot, place in @places { place < count and @slots[place] == slot }
+// Whether the network has a link between these slots' places, which the matrix counts at this cost.
+pub spec fn Layout.has_hop(self, network: Network, start: u32, end: u32, counted: Int) -> Bool {
+  if not (start < @places.size and end < @places.size) { return false }
+  (from, to) = (Int(@places[start]), Int(@places[end]))
+  cost = counted + @heights[to] - @heights[from]
+  Int.min_value() <= cost <= Int.max_value() and network.has(Link { from, to, cost })
 }

@@ -21,6 +21,9 @@ type Width = short(Solved<u16>) | medium(Solved<i32>) | long(Solved<Int>)
 type Solved<N: Owned> { costs: Matrix<N>, ways: Ways<N> }
 
 pub fn Paths.new(network: Network, take order: Layout) -> Paths fails LoopThrough {
+  require order.slots.size == network.place_count()
+  claim if succeeds { result.is_sound(network) }
+
   var layout = order
   bounds = network.cost_bounds()
   width: Width = if short_costs(network, edit layout, bounds) is some(costs) {
@@ -37,6 +40,9 @@ pub fn Paths.new(network: Network, take order: Layout) -> Paths fails LoopThroug
 // Returns the matrix in 16-bit cells and gives the layout its heights, unless the costs don't fit.
 fn short_costs(network: Network, edit layout: Layout, bounds: Bounds) -> Matrix<u16>?
     fails LoopThrough {
+  claim layout.slots == (old layout).slots
+  claim if succeeds and result is some(costs) { costs.places == network.place_count() }
+
   // The build keeps strips' numbers in cells too.
   if network.place_count() / span > max_u16_cost { return none }
   if bounds.lowest < 0 { layout.heights = try heights.for_network(network) }
@@ -57,8 +63,9 @@ fn Solved.new<N: Number + Cell>(
   layout: Layout,
   take costs: Matrix<N>,
 ) -> Solved<N> {
-  ways = Ways.new(network, layout, costs)
-  Solved { costs, ways }
+  claim result.costs == costs and result.ways.are_open_in(network, layout)
+
+  Solved { ways: Ways.new(network, layout, costs), costs }
 }
 
 pub inline fn Paths.cost(self, from: Int, to: Int) -> Int? {
@@ -96,6 +103,10 @@ pub data Change { from: Int, to: Int, was: Int?, share: Bounds }
 
 // Catches up with a change that the network already has, and that closes no negative loop.
 pub fn Paths.update(edit self, network: Network, change: Change) {
+  proved require @is_sound_but(network, change.from, change.to)
+  claim @is_sound(network)
+
+  @drop_way(network, change.from, change.to)
   @bounds.add(change.share, -1)
   @bounds.add(network.bounds_into(change.to), 1)
   if not @make_room(network, change.from, change.to) { @widen(network) }
@@ -117,17 +128,30 @@ pub fn Paths.update(edit self, network: Network, change: Change) {
   }
 }
 
+// The link is listed again once the costs have caught up with it.
+fn Paths.drop_way(edit self, network: Network, from: Int, to: Int) {
+  proved require @is_sound_but(network, from, to)
+  claim @is_sound(network)
+
+  (start, end) = (@layout.slots[from], @layout.slots[to])
+  match edit @width {
+    :short(solved) => solved.ways.remove_one(start, end)
+    :medium(solved) => solved.ways.remove_one(start, end)
+    :long(solved) => solved.ways.remove_one(start, end)
+  }
+}
+
 // Returns whether the cells can take this link's new cost, and lowers some places if that helps.
 fn Paths.make_room(edit self, network: Network, from: Int, to: Int) -> Bool {
+  proved require @is_sound(network)
+  claim @is_sound(network)
+
   match edit @width {
     :short(solved) => {
       link = @layout.hop(from, to, network.link_cost(from, to) else return true)
       if link.cost >= 0 { return true }
-      drops = heights.drops_for(solved.costs, link, slot => @layout.heights[@layout.places[slot]])
-        else return false
-      heights.shift(edit solved.costs, drops)
-      for drop in drops { @layout.heights[@layout.places[drop.slot]] -= i32(drop.by) }
-      solved.ways.shift(drops)
+      falls = heights.falls_for(solved.costs, link, @layout.heights_by_slot()) else return false
+      lower(edit solved, edit @layout, network, falls)
       true
     }
     :medium(_) => fits_i32(@bounds)
@@ -135,10 +159,23 @@ fn Paths.make_room(edit self, network: Network, from: Int, to: Int) -> Bool {
   }
 }
 
+// Lowers each slot's place by its fall.
+fn lower(edit solved: Solved<u16>, edit layout: Layout, network: Network, falls: [Int]) {
+  proved require solved.is_for(network, layout)
+  claim solved.is_for(network, layout)
+
+  heights.shift(edit solved.costs, falls)
+  ways.shift(edit solved.ways, falls)
+  layout.lower(falls)
+}
+
 // Only an update of 16-bit cells can be left undone.
 type Outcome = done | not_begun | overflowed(List<u32>)
 
 fn Paths.apply(edit self, network: Network, change: Change) -> Outcome {
+  proved require @is_sound(network)
+  claim @is_sound(network)
+
   match edit @width {
     :short(solved) => solved.apply(network, @layout, change)
     :medium(solved) => solved.apply(network, @layout, change)
@@ -152,10 +189,12 @@ fn Solved.apply<N: Number + Cell>(
   layout: Layout,
   change: Change,
 ) -> Outcome {
+  proved require @is_for(network, layout)
+  claim @is_for(network, layout)
+
   (from, to) = (change.from, change.to)
   now = network.link_cost(from, to)
   (start, end) = (layout.slots[from], layout.slots[to])
-  @ways.remove_one(start, end)
   if change.was is some(was) and (now else Int.max_value()) > was {
     starts = dearer.update(edit @costs, edit @ways, network, layout, layout.hop(from, to, was))
     if starts is some(unfinished) { return :overflowed(unfinished) }
@@ -175,6 +214,9 @@ fn Solved.apply<N: Number + Cell>(
 
 // Moves to wider cells, which are wide enough for the network's bounds.
 fn Paths.widen(edit self, network: Network) {
+  proved require @is_sound(network)
+  claim @is_sound(network)
+
   levels = @layout.heights_by_slot()
   @layout.heights.fill(0)
   @width = match @width {
@@ -186,17 +228,36 @@ fn Paths.widen(edit self, network: Network) {
   }
 }
 
-// What routes and the center rely on, beside the costs being right.
+// What routes and the center rely on: there's a slot for each place, and each link that a route may
+// be traced by is open, at its present cost.
 pub spec fn Paths.is_sound(self, network: Network) -> Bool {
-  @layout.is_for(network.place_count())
-    and (every place in 0..network.place_count() { @cost(place, place) == 0 })
-    and match @width {
-      :short(solved) => solved.is_for(network, @layout)
-      :medium(solved) => solved.is_for(network, @layout)
-      :long(solved) => solved.is_for(network, @layout)
-    }
+  match @width {
+    :short(solved) => solved.is_for(network, @layout)
+    :medium(solved) => solved.is_for(network, @layout)
+    :long(solved) => solved.is_for(network, @layout)
+  }
+}
+
+// The same, apart from one link, which has just changed.
+pub spec fn Paths.is_sound_but(self, network: Network, from: Int, to: Int) -> Bool {
+  0 <= from < @layout.slots.size and 0 <= to < @layout.slots.size and match @width {
+    :short(solved) => solved.is_for_but(network, @layout, @layout.slots[from], @layout.slots[to])
+    :medium(solved) => solved.is_for_but(network, @layout, @layout.slots[from], @layout.slots[to])
+    :long(solved) => solved.is_for_but(network, @layout, @layout.slots[from], @layout.slots[to])
+  }
 }
 
 spec fn Solved.is_for<N: Number + Cell>(self, network: Network, layout: Layout) -> Bool {
-  @costs.places == network.place_count() and @ways.are_open_in(network, layout)
+  @costs.places == network.place_count() == layout.slots.size and @ways.are_open_in(network, layout)
+}
+
+spec fn Solved.is_for_but<N: Number + Cell>(
+  self,
+  network: Network,
+  layout: Layout,
+  start: u32,
+  end: u32,
+) -> Bool {
+  @costs.places == network.place_count() == layout.slots.size
+    and @ways.are_open_but(network, layout, start, end)
 }

@@ -4,6 +4,6 @@ test "a place keeps any number of links, in order, as they're added and removed"
   var quads = Quads.new<u16>(2, slot => ways.filter(_ => slot == 1))
   expect quads.at(1) == ways and quads.at(0).is_empty()
 
-  quads.edit_at(1, (edit listed) => listed.retain(way => way.cost % 2 == 0))
+  quads.put(1, quads.at(1).filter(way => way.cost % 2 == 0))
   expect quads.at(1) == ways.filter(way => way.cost % 2 == 0)
 }

@@ -43,7 +43,7 @@ pub fn max_link_cost(places: Size) -> Int { floyd.max_link_cost(places) }
 // The `where` lets a lookup check its places just once.
 pub type Table { network: Network, paths: Paths }
   where paths.layout.slots.size == network.inlets.size
-  tested claim @paths.is_sound(@network)
+  claim @paths.is_sound(@network)
 
 // Builds the table, on all cores. Of several links from one place to another, the cheapest is kept.
 pub fn Table.new(places: Int, links: [Link]) -> Table fails Problem {

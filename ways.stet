@@ -2,11 +2,10 @@
 // other way between their ends, so tracing routes and repairing costs can both pass them by.
 
 import parallel
-import ./cell { Cell }
-import ./heights { Drop }
+import ./cell { Cell, is_too_dear, max_u16_cost }
 import ./layout { Hop, Layout }
 import ./matrix { Matrix }
-import ./network { Link, Network }
+import ./network { Network }
 import ./quads { Quads, Way }
 
 // These are all open links between different places, at their present costs, and each is listed at
@@ -15,20 +14,9 @@ import ./quads { Quads, Way }
 pub type Ways<N> { pub readonly into: Quads<N>, pub readonly out_of: Quads<N> }
 
 pub fn Ways.new<N: Number + Cell>(network: Network, layout: Layout, costs: Matrix<N>) -> Ways<N> {
-  into = Quads.new(costs.places, slot => {
-    to = layout.places[slot]
-    inlets = network.inlets[to]
-    var ways = List.filled(inlets.size, Way { slot, cost: N.unreachable() }), count = 0
-    for inlet in inlets {
-      link = layout.hop(inlet.from, to, inlet.cost)
-      ways[count] = Way { slot: link.from, cost: N.narrowed(link.cost) }
-      count += Int(is_cheapest(link, costs))
-    }
+  claim result.are_open_in(network, layout)
 
-    ways.truncate(count)
-    ways
-  })
-
+  into = Quads.new(costs.places, slot => cheapest_into(slot, network, layout, costs))
   size = Int(costs.places).ceil_div(batches)
   sorted =
     parallel.filled_by(batches, k => Outlets.new(into, k * size, min((k + 1) * size, costs.places)))
@@ -40,6 +28,30 @@ pub fn Ways.new<N: Number + Cell>(network: Network, layout: Layout, costs: Matri
   })
 
   Ways { into, out_of }
+}
+
+fn cheapest_into<N: Number + Cell>(
+  slot: u32,
+  network: Network,
+  layout: Layout,
+  costs: Matrix<N>,
+) -> List<Way<N>> {
+  claim every way in result { is_open(way, slot, network, layout) }
+
+  to = layout.places[slot]
+  inlets = network.inlets[to]
+  var ways = List.filled(inlets.size, Way { slot, cost: N.unreachable() }), count = 0
+  for inlet in inlets {
+    invariant 0 <= count <= ways.size
+      and every at in 0..count { is_open(ways[at], slot, network, layout) }
+
+    link = layout.hop(inlet.from, to, inlet.cost)
+    ways[count] = Way { slot: link.from, cost: N.narrowed(link.cost) }
+    count += Int(is_cheapest(link, costs))
+  }
+
+  ways.truncate(count)
+  ways
 }
 
 // The number of parts that the links are sorted in, so that several cores can share the work.
@@ -82,77 +94,226 @@ pub inline fn is_cheapest<N: Number + Cell>(link: Hop, costs: Matrix<N>) -> Bool
 
 // The links mustn't be here already.
 pub fn Ways.add<N: Number + Cell>(edit self, links: [Hop]) {
-  @edit_ends(links, (edit ways, added) => ways.extend(added))
+  claim every to: u32 {
+    every way: Way<N> {
+      if @has(to, way) {
+        (old self).has(to, way) or any link in links { is_way_of(link, to, way) }
+      }
+    }
+  }
+
+  add_at_far_ends(edit @into, copy links)
+  add_at_far_ends(edit @out_of, links.map(link => link.reversed()))
+}
+
+fn add_at_far_ends<N: Number + Cell>(edit quads: Quads<N>, take links: List<Hop>) {
+  claim every to: u32 {
+    every way: Way<N> {
+      if quads.holds(to, way) and not way.is_filler(to) {
+        (old quads).holds(to, way) or any link in links { is_way_of(link, to, way) }
+      }
+    }
+  }
+
+  sorted = by_far_end(links, quads.place_count())
+  for group in sorted.chunks_by(link => link.to) {
+    invariant every to: u32 {
+      every way: Way<N> {
+        if quads.holds(to, way) and not way.is_filler(to) {
+          (old quads).holds(to, way) or any link in sorted { is_way_of(link, to, way) }
+        }
+      }
+    }
+
+    var ways = quads.at(group[0].to)
+    ways.append(group.map(link => Way { slot: link.from, cost: N.narrowed(link.cost) }))
+    quads.put(group[0].to, ways)
+  }
 }
 
 pub fn Ways.remove<N: Number + Cell>(edit self, links: [Hop]) {
-  @edit_ends(links, (edit ways, removed) => ways.retain(way => {
-    removed.get(removed.partition_point(other => other.slot < way.slot))?.slot != way.slot
-  }))
+  claim every to: u32 {
+    every way: Way<N> {
+      if @has(to, way) { (old self).has(to, way) }
+    }
+  }
+
+  remove_at_far_ends(edit @into, copy links)
+  remove_at_far_ends(edit @out_of, links.map(link => link.reversed()))
+}
+
+fn remove_at_far_ends<N: Number + Cell>(edit quads: Quads<N>, take links: List<Hop>) {
+  claim every to: u32 {
+    every way: Way<N> {
+      if quads.holds(to, way) and not way.is_filler(to) { (old quads).holds(to, way) }
+    }
+  }
+
+  sorted = by_far_end(links, quads.place_count())
+  for group in sorted.chunks_by(link => link.to) {
+    invariant every to: u32 {
+      every way: Way<N> {
+        if quads.holds(to, way) and not way.is_filler(to) { (old quads).holds(to, way) }
+      }
+    }
+
+    var ways = quads.at(group[0].to)
+    ways.retain(
+      way => group.get(group.partition_point(link => link.from < way.slot))?.from != way.slot
+    )
+    quads.put(group[0].to, ways)
+  }
+}
+
+// Sorts links by where they lead, and then by where they come from.
+fn by_far_end(take links: List<Hop>, places: Size) -> List<Hop> {
+  claim every link in result { links.has(link) }
+
+  var sorted = links
+  sorted.sort_by_int(link => Int(link.to) * places + link.from)
+  sorted
 }
 
 pub fn Ways.remove_one<N: Number + Cell>(edit self, from: u32, to: u32) {
-  @remove([Hop { from, to, cost: 0 }])
-}
-
-// Calls `change` for each end that these links have, with the links that it has now and with those
-// of these that belong there, in order of slot.
-fn Ways.edit_ends<N: Number + Cell>(
-  edit self,
-  links: [Hop],
-  change: fn(edit List<Way<N>>, [Way<N>]),
-) {
-  edit_end(edit @into, copy links, change)
-  edit_end(
-    edit @out_of,
-    links.map(link => Hop { from: link.to, to: link.from, cost: link.cost }),
-    change,
-  )
-}
-
-fn edit_end<N: Number + Cell>(
-  edit quads: Quads<N>,
-  take links: List<Hop>,
-  change: fn(edit List<Way<N>>, [Way<N>]),
-) {
-  var sorted = links
-  sorted.sort_by_int(link => Int(link.to) * quads.place_count() + link.from)
-  for group in sorted.chunks_by(link => link.to) {
-    chosen = group.map(link => Way { slot: link.from, cost: N.narrowed(link.cost) })
-    quads.edit_at(group[0].to, (edit ways) => change(edit ways, chosen))
-  }
-}
-
-// Follows a change of heights. A link whose cost no longer fits is dearer than its ends' cell.
-pub fn Ways.shift<N: Number + Cell>(edit self, drops: [Drop]) {
-  var fall = List.filled(@into.place_count(), 0), moved = List<Hop>()
-  for drop in drops { fall[drop.slot] = drop.by }
-  for drop in drops {
-    for way in @into.at(drop.slot) {
-      cost = way.cost.widened() + drop.by - fall[way.slot]
-      moved.push(Hop { from: way.slot, to: drop.slot, cost })
-    }
-
-    for way in @out_of.at(drop.slot) {
-      if fall[way.slot] > 0 { continue }
-      moved.push(Hop { from: drop.slot, to: way.slot, cost: way.cost.widened() - drop.by })
+  claim every end: u32 {
+    every way: Way<N> {
+      if @has(end, way) {
+        (old self).has(end, way) and not (way.slot == from and end == to)
+      }
     }
   }
 
-  @remove(moved)
-  @add(moved.filter(link => link.cost < N.unreachable().widened()))
+  @into.put(to, @into.at(to).filter(way => way.slot != from))
+  @out_of.put(from, @out_of.at(from).filter(way => way.slot != to))
 }
 
+// Follows a change of heights, given how far each slot has fallen. A link whose cost doesn't fit
+// is dearer than its ends' cell, and is dropped.
+pub fn shift(edit ways: Ways<u16>, falls: [Int]) {
+  claim every to: u32 {
+    every way: Way<u16> {
+      if ways.has(to, way) { was_shifted(way, to, (old ways).into, falls, 1) }
+    }
+  }
+
+  shift_end(edit ways.into, falls, 1)
+  shift_end(edit ways.out_of, falls, -1)
+}
+
+// `sign` is 1 if these are the links into each slot, and -1 if they're the links out of it.
+fn shift_end(edit quads: Quads<u16>, falls: [Int], sign: Int) {
+  require falls.size == quads.place_count()
+  claim every end: u32 {
+    every way: Way<u16> {
+      if quads.holds(end, way) and not way.is_filler(end) {
+        was_shifted(way, end, old quads, falls, sign)
+      }
+    }
+  }
+
+  for slot in 0..falls.size {
+    invariant quads.place_count() == falls.size
+    invariant every end: u32 {
+      every way: Way<u16> {
+        if quads.holds(end, way) and not way.is_filler(end) {
+          if end < slot {
+            was_shifted(way, end, old quads, falls, sign)
+          } else {
+            (old quads).holds(end, way)
+          }
+        }
+      }
+    }
+
+    if is_level(quads, u32(slot), falls) { continue }
+    quads.put(u32(slot), shifted(quads, u32(slot), falls, sign))
+  }
+}
+
+// Whether this slot has fallen as far as the other end of each of its links.
+fn is_level(quads: Quads<u16>, slot: u32, falls: [Int]) -> Bool {
+  claim every way: Way<u16> {
+    if result and quads.holds(slot, way) {
+      way.slot < falls.size and falls[way.slot] == falls[slot]
+    }
+  }
+
+  quads.all(slot, way => falls[way.slot] == falls[slot])
+}
+
+fn shifted(quads: Quads<u16>, slot: u32, falls: [Int], sign: Int) -> List<Way<u16>> {
+  claim every way in result { was_shifted(way, slot, quads, falls, sign) }
+
+  var kept = List<Way<u16>>()
+  for way in quads.at(slot) {
+    invariant every done in kept { was_shifted(done, slot, quads, falls, sign) }
+
+    cost = way.cost + sign * (falls[slot] - falls[way.slot])
+    if way.cost <= max_u16_cost and cost <= max_u16_cost {
+      kept.push(Way { ..way, cost: u16(cost) })
+    }
+  }
+
+  kept
+}
+
+pub spec fn was_shifted(
+  way: Way<u16>,
+  end: u32,
+  before: Quads<u16>,
+  falls: [Int],
+  sign: Int,
+) -> Bool {
+  if not (end < falls.size and way.slot < falls.size) { return false }
+  was = way.cost - sign * (falls[end] - falls[way.slot])
+  is_too_dear(way.cost)
+    or (0 <= was <= max_u16_cost
+      and before.holds(end, Way { slot: way.slot, cost: u16(was) })
+      and not Way { slot: way.slot, cost: u16(was) }.is_filler(end))
+}
+
+// Whether this is listed as a link into `to`.
+pub spec fn Ways.has<N: Number + Cell>(self, to: u32, way: Way<N>) -> Bool {
+  @into.holds(to, way) and not way.is_filler(to)
+}
+
+pub spec fn is_way_of<N: Number + Cell>(link: Hop, to: u32, way: Way<N>) -> Bool {
+  link.to == to
+    and link.from == way.slot
+    and (way.cost.widened() == link.cost or is_too_dear(way.cost))
+}
+
+// Only the links into each slot are covered, since those are what routes are traced by.
 pub spec fn Ways.are_open_in<N: Number + Cell>(self, network: Network, layout: Layout) -> Bool {
-  count = network.place_count()
-  @into.place_count() == count and @into.is_whole() and every slot in 0..count {
-    every way in @into.at(u32(slot)) {
-      way.slot < count and is_open(way, layout.places[slot], network, layout)
+  every to: u32 {
+    every way: Way<N> {
+      if @has(to, way) { is_open(way, to, network, layout) }
     }
   }
 }
 
-spec fn is_open<N: Number + Cell>(way: Way<N>, to: Int, network: Network, layout: Layout) -> Bool {
-  from = Int(layout.places[way.slot])
-  network.has(Link { from, to, cost: way.cost.widened() + layout.climb(from, to) })
+pub spec fn is_open<N: Number + Cell>(
+  way: Way<N>,
+  to: u32,
+  network: Network,
+  layout: Layout,
+) -> Bool {
+  layout.has_hop(network, way.slot, to, way.cost.widened()) or is_too_dear(way.cost)
+}
+
+// The same, apart from the link between these slots.
+pub spec fn Ways.are_open_but<N: Number + Cell>(
+  self,
+  network: Network,
+  layout: Layout,
+  start: u32,
+  end: u32,
+) -> Bool {
+  every to: u32 {
+    every way: Way<N> {
+      if @has(to, way) and not (way.slot == start and to == end) {
+        is_open(way, to, network, layout)
+      }
+    }
+  }
 }
