@@ -42,8 +42,14 @@ pub fn Layout.lower(edit self, falls: [Int]) {
   @heights = List.filled_by(@slots.size, place => i32(@heights[place] - falls[@slots[place]]))
 }
 
+pub spec fn Layout.is_flat(self) -> Bool {
+  every height in @heights { height == 0 }
+}
+
 // `places` must have each place once.
 pub fn Layout.of(take places: List<u32>) -> Layout {
+  claim result.is_flat()
+
   var slots = List.filled(places.size, u32(0))
   for slot, place in places { slots[place] = u32(slot) }
   if not (is_undone_by(places, slots) and is_undone_by(slots, places)) {
@@ -65,6 +71,8 @@ pub fn Layout.by_number(count: Size) -> Layout {
 // the early stopovers, so the rows stay sparse for longer. Within each of those three classes,
 // neighbors are together, so that one often stands in for the rest and they share a cache line.
 pub fn Layout.for_speed(network: Network) -> Layout {
+  claim result.is_flat()
+
   count = network.place_count()
   links = cheap_links(network)
   traffic = guess_traffic(count, links)

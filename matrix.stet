@@ -17,10 +17,13 @@ pub type Line<N> = [N; span]
 // A strip is `height` lines long. The rows and columns beyond `places` are padding, and
 // unreachable.
 pub data Matrix<N> { places: u32, height: u32, lines: List<Line<N>> }
+  where places <= height and lines.size == (places + span - 1) / span * height
 
 // Each strip begins with no place reachable from another, and is then passed to `fill` with its
 // number, while it's still in the cache.
 pub fn Matrix.new<N: Number + Cell>(places: Size, fill: pure fn(u32, edit [Line<N>])) -> Matrix<N> {
+  claim result.places == places
+
   // An odd height keeps a row's lines from competing for a few sets of the cache.
   height = places | 1
   zero: N = 0
@@ -54,6 +57,12 @@ pub inline fn Matrix.cell(self, from: u32, to: u32) -> edit N { @line(from, to /
 pub inline fn Matrix.cost<N: Number + Cell>(self, from: u32, to: u32) -> Int? {
   cell = @cell(from, to)
   if cell == N.unreachable() { none } else { cell.widened() }
+}
+
+// What `cell` gives, for claims. It's unreachable outside the matrix.
+pub spec fn Matrix.at<N: Number + Cell>(self, from: Int, to: Int) -> N {
+  if not (0 <= from < @places and 0 <= to < @strip_count() * span) { return N.unreachable() }
+  @lines[to / span * @height + from][to % span]
 }
 
 pub fn Matrix.row<N: Number>(self, from: u32) -> List<Line<N>> {

@@ -22,6 +22,7 @@ type Solved<N: Owned> { costs: Matrix<N>, ways: Ways<N> }
 
 pub fn Paths.new(network: Network, take order: Layout) -> Paths fails LoopThrough {
   require order.slots.size == network.place_count()
+  proved require order.is_flat()
   claim if succeeds { result.is_sound(network) }
 
   var layout = order
@@ -40,7 +41,9 @@ pub fn Paths.new(network: Network, take order: Layout) -> Paths fails LoopThroug
 // Returns the matrix in 16-bit cells and gives the layout its heights, unless the costs don't fit.
 fn short_costs(network: Network, edit layout: Layout, bounds: Bounds) -> Matrix<u16>?
     fails LoopThrough {
+  proved require layout.is_flat()
   claim layout.slots == (old layout).slots
+  claim if succeeds and result is none { layout.is_flat() }
   claim if succeeds and result is some(costs) { costs.places == network.place_count() }
 
   // The build keeps strips' numbers in cells too.
@@ -79,13 +82,17 @@ pub inline fn Paths.cost(self, from: Int, to: Int) -> Int? {
   }
 }
 
-// `to` must be reachable from `from`.
-pub fn Paths.route(self, from: Int, to: Int) -> Route {
+pub fn Paths.route(self, network: Network, from: Int, to: Int) -> Route {
+  require 0 <= from < @layout.slots.size, 0 <= to < @layout.slots.size
+  proved require @is_sound(network) and @cost(from, to) is not none
+  claim result.leads(from, to) and result.cost == @cost(from, to)
+  claim every link in result.links { network.has(link) }
+
   (start, end) = (@layout.slots[from], @layout.slots[to])
   match @width {
-    :short(solved) => tracing.trace(solved.ways, solved.costs, @layout, start, end)
-    :medium(solved) => tracing.trace(solved.ways, solved.costs, @layout, start, end)
-    :long(solved) => tracing.trace(solved.ways, solved.costs, @layout, start, end)
+    :short(solved) => tracing.trace(solved.ways, solved.costs, network, @layout, start, end)
+    :medium(solved) => tracing.trace(solved.ways, solved.costs, network, @layout, start, end)
+    :long(solved) => tracing.trace(solved.ways, solved.costs, network, @layout, start, end)
   }
 }
 
@@ -248,7 +255,9 @@ pub spec fn Paths.is_sound_but(self, network: Network, from: Int, to: Int) -> Bo
 }
 
 spec fn Solved.is_for<N: Number + Cell>(self, network: Network, layout: Layout) -> Bool {
-  @costs.places == network.place_count() == layout.slots.size and @ways.are_open_in(network, layout)
+  @costs.places == network.place_count() == layout.slots.size
+    and (N.may_overflow() or layout.is_flat())
+    and @ways.are_open_in(network, layout)
 }
 
 spec fn Solved.is_for_but<N: Number + Cell>(
@@ -259,5 +268,6 @@ spec fn Solved.is_for_but<N: Number + Cell>(
   end: u32,
 ) -> Bool {
   @costs.places == network.place_count() == layout.slots.size
+    and (N.may_overflow() or layout.is_flat())
     and @ways.are_open_but(network, layout, start, end)
 }

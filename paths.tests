@@ -19,7 +19,7 @@ test "the cells widen when a change could take a total beyond them" {
   set(edit paths, edit network, link(2, 3, sign))
   expect paths.width is :long(_) and paths.bounds == network.cost_bounds()
   expect paths.cost(0, 3) == sign * (max_i32_cost + 1) and paths.cost(3, 0) is none
-  expect paths.route(0, 3).places() == [0, 1, 2, 3]
+  expect paths.route(network, 0, 3).places() == [0, 1, 2, 3]
 }
 
 fn built(network: Network) -> Paths { Paths(network, Layout.for_speed(network)) }
@@ -45,7 +45,7 @@ test "a link that's too dear for 16 bits doesn't matter until it's needed" {
   var paths = built(network)
   expect paths.width is :short(_)
   close(edit paths, edit network, 0, 1)
-  expect paths.width is :medium(_) and paths.route(0, 2).links == [link(0, 2, 1 << 20)]
+  expect paths.width is :medium(_) and paths.route(network, 0, 2).links == [link(0, 2, 1 << 20)]
 }
 
 test "16-bit cells widen when a dearer link or a new one takes a cost beyond them" {
@@ -56,7 +56,7 @@ test "16-bit cells widen when a dearer link or a new one takes a cost beyond the
   var paths = built(network)
   set(edit paths, edit network, link(1, 2, total - 60_000))
   expect (paths.width is :short(_)) == (total <= max_u16_cost)
-  expect paths.route(0, 3).cost == total and paths.cost(3, 0) is none
+  expect paths.route(network, 0, 3).cost == total and paths.cost(3, 0) is none
 }
 
 test "negative links keep their 16-bit cells for as long as there's room" {
@@ -68,7 +68,7 @@ test "negative links keep their 16-bit cells for as long as there's room" {
   cost = 60_000 + 700 - max_u16_cost - each(0, 1, 1 << 40)
   set(edit paths, edit network, link(1, 2, cost))
   expect (paths.width is :short(_)) == (60_000 + 700 - cost <= max_u16_cost)
-  expect paths.route(0, 2).links == [link(0, 1, -700), link(1, 2, cost)]
+  expect paths.route(network, 0, 2).links == [link(0, 1, -700), link(1, 2, cost)]
   expect paths.cost(0, 2) == cost - 700 and paths.cost(3, 2) == 60_000 and paths.cost(2, 0) is none
 }
 

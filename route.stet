@@ -23,7 +23,7 @@ pub spec fn Route.leads(self, from: Int, to: Int) -> Bool {
 
 pub spec fn Route.is_negative_loop(self) -> Bool { @leads(@start, @start) and @cost < 0 }
 
-spec fn is_chain(links: [Link], from: Int, to: Int) -> Bool {
+pub spec fn is_chain(links: [Link], from: Int, to: Int) -> Bool {
   if links.size == 0 { return from == to }
   links[0].from == from
     and links[links.size - 1].to == to

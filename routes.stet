@@ -130,14 +130,14 @@ pub fn Table.cost(self, from: Int, to: Int) -> Int? fails Problem {
 pub fn Table.route(self, from: Int, to: Int) -> Route? fails Problem {
   claim succeeds == (0 <= from < @place_count() and 0 <= to < @place_count())
   claim if succeeds { (result is none) == (@cost(from, to) is none) }
-  tested claim if succeeds and result is some(found) {
+  claim if succeeds and result is some(found) {
     found.leads(from, to)
       and found.cost == @cost(from, to)
       and every link in found.links { @has_link(link) }
   }
 
   if @cost(from, to) is none { return none }
-  @paths.route(from, to)
+  @paths.route(@network, from, to)
 }
 
 // Returns the place that reaches the most places, and of those the one whose farthest is nearest. A
