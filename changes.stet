@@ -1,0 +1,183 @@
+// How the right costs follow a change to the graph, and what bounds them. It's only for the proofs.
+
+import ./graph {
+  Graph, at_most, has_first_link, joined, lesser, link_is_a_route, no_detour_helps, no_link_helps,
+  route_unfolds, settled_is_lowest, staying_is_free, via_nothing, via_one_more,
+}
+
+// The graph before and after a change to the link between two places.
+pub spec data Edit { before: Graph, after: Graph, from: Int, to: Int }
+
+pub spec fn Edit.was(self) -> Int? { @before.link(@from, @to) }
+
+pub spec fn Edit.now(self) -> Int? { @after.link(@from, @to) }
+
+// Nothing else changed, and there's no negative loop before it or by way of the new link.
+pub spec fn Edit.is_valid(self) -> Bool {
+  @before.size() == @after.size()
+    and @before.has(@from)
+    and @before.has(@to)
+    and @before.is_calm()
+    and at_most(0, joined(@now(), @before.cost(@to, @from)))
+    and every a in 0..@before.size() {
+      every b in 0..@before.size() {
+        (a == @from and b == @to) or @after.link(a, b) == @before.link(a, b)
+      }
+    }
+}
+
+// The cost of going to the link, over it at this cost, and on, by the routes from before.
+pub spec fn Edit.over(self, link: Int?, start: Int, end: Int) -> Int? {
+  joined(@before.cost(start, @from), joined(link, @before.cost(@to, end)))
+}
+
+// What a route would cost if the link were there at both its old and its new cost.
+pub spec fn Edit.best(self, start: Int, end: Int) -> Int? {
+  lesser(@before.cost(start, end), @over(@now(), start, end))
+}
+
+proof fn best_is_settled(change: Edit, a: Int, b: Int, end: Int) {
+  require change.is_valid()
+  claim at_most(change.best(a, end), joined(change.after.link(a, b), change.best(b, end)))
+
+  if a == change.from and b == change.to {
+    staying_is_free(change.before, change.before.size(), a)
+  } else {
+    prove change.after.link(a, b) == change.before.link(a, b)
+    no_link_helps(change.before, a, b, end)
+    no_link_helps(change.before, a, b, change.from)
+  }
+}
+
+proof fn best_is_lowest(change: Edit, stops: Int, start: Int, end: Int) {
+  require change.is_valid(), 0 <= stops
+  claim at_most(change.best(start, end), change.after.via(stops, start, end))
+  claim if start == end { at_most(0, change.after.via(stops, start, end)) }
+
+  prove every a in 0..change.after.size() {
+    every b in 0..change.after.size() {
+      at_most(change.best(a, end), joined(change.after.link(a, b), change.best(b, end)))
+    }
+  } by {
+    best_is_settled(change, a, b, end)
+  }
+
+  settled_is_lowest(change.after, a => change.best(a, end), stops, start, end)
+  if change.before.has(end) {
+    staying_is_free(change.before, change.before.size(), end)
+    no_detour_helps(change.before, change.to, end, change.from)
+    prove change.best(end, end) == 0
+  }
+}
+
+pub proof fn stays_calm(change: Edit) {
+  require change.is_valid()
+  claim change.after.is_calm()
+
+  prove every stop in 0..change.after.size() { at_most(0, change.after.via(stop, stop, stop)) } by {
+    best_is_lowest(change, stop, stop, stop)
+  }
+}
+
+// A route gets no dearer, unless the link does and the route took it on the way to somewhere else.
+proof fn keeps_route(change: Edit, start: Int, end: Int) {
+  require change.is_valid(), change.after.is_calm()
+  require at_most(change.now(), change.was())
+    or end == change.from
+    or change.over(change.was(), start, end) != change.before.cost(start, end)
+  decreases change.before.steps(start, end)
+  claim at_most(change.after.cost(start, end), change.before.cost(start, end))
+
+  if change.before.cost(start, end) is not none {
+    staying_is_free(change.before, change.before.size(), start)
+    staying_is_free(change.after, change.after.size(), start)
+    if start != end {
+      next = change.before.next(start, end)
+      has_first_link(change.before, start, end)
+      if end == change.from or at_most(change.now(), change.was()) {} else {
+        no_link_helps(change.before, start, next, change.from)
+        no_link_helps(change.before, change.from, change.to, end)
+        no_detour_helps(change.before, start, change.from, end)
+      }
+
+      prove at_most(change.after.link(start, next), change.before.link(start, next))
+      keeps_route(change, next, end)
+      no_link_helps(change.after, start, next, end)
+    }
+  }
+}
+
+pub proof fn after_cheaper(change: Edit, start: Int, end: Int) {
+  require change.is_valid(), at_most(change.now(), change.was())
+  claim change.after.cost(start, end) == change.best(start, end)
+
+  stays_calm(change)
+  best_is_lowest(change, change.after.size(), start, end)
+  keeps_route(change, start, end)
+  keeps_route(change, start, change.from)
+  keeps_route(change, change.to, end)
+  no_link_helps(change.after, change.from, change.to, end)
+  no_detour_helps(change.after, start, change.from, end)
+}
+
+pub proof fn after_dearer(change: Edit, start: Int, end: Int) {
+  require change.is_valid(), at_most(change.was(), change.now())
+  claim at_most(change.before.cost(start, end), change.after.cost(start, end))
+  claim if end == change.from
+      or change.over(change.was(), start, end) != change.before.cost(start, end) {
+    change.after.cost(start, end) == change.before.cost(start, end)
+  }
+
+  stays_calm(change)
+  best_is_lowest(change, change.after.size(), start, end)
+  no_link_helps(change.before, change.from, change.to, end)
+  no_detour_helps(change.before, start, change.from, end)
+  if end == change.from or change.over(change.was(), start, end) != change.before.cost(start, end) {
+    keeps_route(change, start, end)
+  }
+}
+
+// Each place has fallen by some amount, so links into it count for more and those out of it less.
+pub spec fn is_lowered(before: Graph, after: Graph, falls: [Int]) -> Bool {
+  before.size() == after.size() == falls.size and every a in 0..falls.size {
+    every b in 0..falls.size {
+      after.link(a, b) == joined(before.link(a, b), falls[b] - falls[a])
+    }
+  }
+}
+
+pub proof fn after_lowering(
+  before: Graph,
+  after: Graph,
+  falls: [Int],
+  stops: Int,
+  from: Int,
+  to: Int,
+) {
+  require is_lowered(before, after, falls),
+    0 <= stops <= falls.size,
+    before.has(from),
+    before.has(to)
+  decreases stops
+  claim after.via(stops, from, to) == joined(before.via(stops, from, to), falls[to] - falls[from])
+
+  if stops == 0 {
+    via_nothing(before, from, to)
+    via_nothing(after, from, to)
+  } else {
+    via_one_more(before, stops - 1, from, to)
+    via_one_more(after, stops - 1, from, to)
+    after_lowering(before, after, falls, stops - 1, from, to)
+    after_lowering(before, after, falls, stops - 1, from, stops - 1)
+    after_lowering(before, after, falls, stops - 1, stops - 1, to)
+  }
+}
+
+pub proof fn lowering_stays_calm(before: Graph, after: Graph, falls: [Int]) {
+  require is_lowered(before, after, falls), before.is_calm()
+  claim after.is_calm()
+
+  prove every stop in 0..after.size() { at_most(0, after.via(stop, stop, stop)) } by {
+    after_lowering(before, after, falls, stop, stop, stop)
+  }
+}

@@ -1,0 +1,341 @@
+// What the right costs are, for the proofs. Nothing here is compiled.
+//
+// A cost is an `Int?` of any size, in which none means that there's no route. The costs are defined
+// by textbook Floyd-Warshall, and the lemmas give the facts that the tuned code relies on.
+
+// `links[from][to]` is the cost of the direct link, if there is one.
+pub spec data Graph { links: List<List<Int?>> }
+
+pub spec fn Graph.size(self) -> Int { @links.size }
+
+pub spec fn Graph.has(self, place: Int) -> Bool { 0 <= place < @links.size }
+
+pub spec fn Graph.link(self, from: Int, to: Int) -> Int? {
+  opaque
+
+  claim result is none or (@has(from) and @has(to))
+
+  if @has(from) and @has(to) and to < @links[from].size { @links[from][to] } else { none }
+}
+
+// The cost of one route and then another.
+pub spec fn joined(a: Int?, b: Int?) -> Int? {
+  if a is some(first) and b is some(second) { first + second } else { none }
+}
+
+pub spec fn at_most(a: Int?, b: Int?) -> Bool {
+  if b is some(limit) { a is some(cost) and cost <= limit } else { true }
+}
+
+pub spec fn lesser(a: Int?, b: Int?) -> Int? {
+  if at_most(a, b) { a } else { b }
+}
+
+// The cheapest route whose stopovers are all below `stops`.
+pub spec fn Graph.via(self, stops: Int, from: Int, to: Int) -> Int? {
+  opaque
+
+  decreases max(stops, 0)
+  claim result is none or (@has(from) and @has(to))
+
+  if stops <= 0 {
+    return if from == to and @has(from) { lesser(0, @link(from, to)) } else { @link(from, to) }
+  }
+
+  stop = stops - 1
+  lesser(@via(stop, from, to), joined(@via(stop, from, stop), @via(stop, stop, to)))
+}
+
+// There's no negative loop among the places below `stops`.
+pub spec fn Graph.is_calm_below(self, stops: Int) -> Bool {
+  every stop in 0..stops { at_most(0, @via(stop, stop, stop)) }
+}
+
+pub spec fn Graph.is_calm(self) -> Bool { @is_calm_below(@size()) }
+
+// The cheapest route of all, provided that the graph is calm.
+pub spec fn Graph.cost(self, from: Int, to: Int) -> Int? { @via(@size(), from, to) }
+
+pub proof fn via_nothing(graph: Graph, from: Int, to: Int) {
+  claim graph.via(0, from, to)
+    == if from == to and graph.has(from) {
+      lesser(0, graph.link(from, to))
+    } else {
+      graph.link(from, to)
+    }
+
+  unfold graph.via(0, from, to)
+}
+
+pub proof fn via_one_more(graph: Graph, stop: Int, from: Int, to: Int) {
+  require stop >= 0
+  claim graph.via(stop + 1, from, to) == lesser(
+    graph.via(stop, from, to),
+    joined(graph.via(stop, from, stop), graph.via(stop, stop, to)),
+  )
+
+  unfold graph.via(stop + 1, from, to)
+}
+
+pub proof fn more_stops_help(graph: Graph, fewer: Int, stops: Int, from: Int, to: Int) {
+  require 0 <= fewer <= stops
+  decreases stops
+  claim at_most(graph.via(stops, from, to), graph.via(fewer, from, to))
+
+  if fewer < stops {
+    more_stops_help(graph, fewer, stops - 1, from, to)
+    via_one_more(graph, stops - 1, from, to)
+  }
+}
+
+pub proof fn link_is_a_route(graph: Graph, stops: Int, from: Int, to: Int) {
+  require 0 <= stops
+  claim at_most(graph.via(stops, from, to), graph.link(from, to))
+
+  more_stops_help(graph, 0, stops, from, to)
+  via_nothing(graph, from, to)
+}
+
+// Nothing is gained by going through a place that has been tried.
+pub proof fn triangle(graph: Graph, stops: Int, from: Int, middle: Int, to: Int) {
+  require graph.is_calm_below(stops), middle < stops
+  decreases max(stops, 0)
+  claim at_most(
+    graph.via(stops, from, to),
+    joined(graph.via(stops, from, middle), graph.via(stops, middle, to)),
+  )
+
+  if middle >= 0 {
+    stop = stops - 1
+    via_one_more(graph, stop, from, to)
+    via_one_more(graph, stop, from, middle)
+    via_one_more(graph, stop, middle, to)
+    prove at_most(0, graph.via(stop, stop, stop))
+    if middle < stop {
+      triangle(graph, stop, from, middle, to)
+      triangle(graph, stop, from, middle, stop)
+      triangle(graph, stop, stop, middle, to)
+      triangle(graph, stop, stop, middle, stop)
+    }
+  }
+}
+
+pub proof fn staying_is_free(graph: Graph, stops: Int, place: Int) {
+  require graph.is_calm_below(stops), place < stops, graph.has(place)
+  claim graph.via(stops, place, place) == 0
+
+  triangle(graph, stops, place, place, place)
+  more_stops_help(graph, 0, stops, place, place)
+  via_nothing(graph, place, place)
+}
+
+// If the stopovers in `low..high` help, one of them is the route's first.
+pub proof fn has_first_stop(graph: Graph, low: Int, high: Int, from: Int, to: Int) {
+  require 0 <= low <= high
+  decreases high
+  claim graph.via(high, from, to) == graph.via(low, from, to) or any stop in low..high {
+    at_most(
+      joined(graph.via(low, from, stop), graph.via(high, stop, to)),
+      graph.via(high, from, to),
+    )
+  }
+
+  if low < high {
+    top = high - 1
+    via_one_more(graph, top, from, to)
+    has_first_stop(graph, low, top, from, to)
+    has_first_stop(graph, low, top, from, top)
+    via_one_more(graph, top, top, to)
+    prove every stop in low..top {
+      at_most(graph.via(high, stop, to), graph.via(top, stop, to))
+        and at_most(
+          graph.via(high, stop, to),
+          joined(graph.via(top, stop, top), graph.via(top, top, to)),
+        )
+    } by {
+      via_one_more(graph, top, stop, to)
+    }
+  }
+}
+
+// One of them is its last, too.
+pub proof fn has_last_stop(graph: Graph, low: Int, high: Int, from: Int, to: Int) {
+  require 0 <= low <= high
+  decreases high
+  claim graph.via(high, from, to) == graph.via(low, from, to) or any stop in low..high {
+    at_most(
+      joined(graph.via(high, from, stop), graph.via(low, stop, to)),
+      graph.via(high, from, to),
+    )
+  }
+
+  if low < high {
+    top = high - 1
+    via_one_more(graph, top, from, to)
+    has_last_stop(graph, low, top, from, to)
+    has_last_stop(graph, low, top, top, to)
+    via_one_more(graph, top, from, top)
+    prove every stop in low..top {
+      at_most(graph.via(high, from, stop), graph.via(top, from, stop))
+        and at_most(
+          graph.via(high, from, stop),
+          joined(graph.via(top, from, top), graph.via(top, top, stop)),
+        )
+    } by {
+      via_one_more(graph, top, from, stop)
+    }
+  }
+}
+
+spec fn Graph.gains_by(self, stop: Int, from: Int, to: Int) -> Bool {
+  not at_most(@via(stop, from, to), joined(@via(stop, from, stop), @via(stop, stop, to)))
+}
+
+// The number of links in the route that `via` finds.
+pub spec fn Graph.length(self, stops: Int, from: Int, to: Int) -> Int {
+  opaque
+
+  decreases max(stops, 0)
+  claim result >= 1
+
+  if stops <= 0 { return 1 }
+  stop = stops - 1
+  if @gains_by(stop, from, to) {
+    @length(stop, from, stop) + @length(stop, stop, to)
+  } else {
+    @length(stop, from, to)
+  }
+}
+
+// Where that route's first link leads.
+pub spec fn Graph.second(self, stops: Int, from: Int, to: Int) -> Int {
+  opaque
+
+  decreases max(stops, 0)
+
+  if stops <= 0 { return to }
+  stop = stops - 1
+  @second(stop, from, if @gains_by(stop, from, to) { stop } else { to })
+}
+
+proof fn route_via_one_more(graph: Graph, stop: Int, from: Int, to: Int) {
+  require stop >= 0
+  claim if graph.gains_by(stop, from, to) {
+    graph.via(stop + 1, from, to) == joined(graph.via(stop, from, stop), graph.via(stop, stop, to))
+      and graph.length(stop + 1, from, to)
+        == graph.length(stop, from, stop) + graph.length(stop, stop, to)
+      and graph.second(stop + 1, from, to) == graph.second(stop, from, stop)
+  } else {
+    graph.via(stop + 1, from, to) == graph.via(stop, from, to)
+      and graph.length(stop + 1, from, to) == graph.length(stop, from, to)
+      and graph.second(stop + 1, from, to) == graph.second(stop, from, to)
+  }
+
+  via_one_more(graph, stop, from, to)
+  unfold graph.length(stop + 1, from, to)
+  unfold graph.second(stop + 1, from, to)
+}
+
+// A route is one link, or else a link and then a shorter route.
+pub proof fn route_unfolds(graph: Graph, stops: Int, from: Int, to: Int) {
+  require 0 <= stops, graph.is_calm_below(stops), graph.via(stops, from, to) is not none
+  decreases stops
+
+  spec second = graph.second(stops, from, to)
+  claim if second == to {
+    graph.via(stops, from, to) == graph.via(0, from, to) and graph.length(stops, from, to) == 1
+  } else {
+    second < stops
+      and graph.via(stops, from, to)
+        == joined(graph.via(0, from, second), graph.via(stops, second, to))
+      and graph.length(stops, from, to) == graph.length(stops, second, to) + 1
+  }
+
+  if stops == 0 {
+    unfold graph.length(0, from, to)
+    unfold graph.second(0, from, to)
+  } else {
+    stop = stops - 1
+    prove at_most(0, graph.via(stop, stop, stop))
+    route_via_one_more(graph, stop, from, to)
+    route_via_one_more(graph, stop, second, to)
+    more_stops_help(graph, 0, stop, from, second)
+    if graph.gains_by(stop, from, to) {
+      route_unfolds(graph, stop, from, stop)
+      if second < stop {
+        triangle(graph, stop, from, second, to)
+        staying_is_free(graph, stops, second)
+      }
+    } else {
+      route_unfolds(graph, stop, from, to)
+      if second != to { triangle(graph, stop, from, second, stop) }
+    }
+  }
+}
+
+// The number of links in a cheapest route, which is what the proofs about routes count down.
+pub spec fn Graph.steps(self, from: Int, to: Int) -> Int {
+  claim result >= 0
+
+  if from == to { 0 } else { @length(@size(), from, to) }
+}
+
+pub spec fn Graph.next(self, from: Int, to: Int) -> Int { @second(@size(), from, to) }
+
+// A cheapest route begins with a link that's a cheapest route itself.
+pub proof fn has_first_link(graph: Graph, from: Int, to: Int) {
+  require graph.is_calm(), from != to, graph.cost(from, to) is not none
+
+  spec next = graph.next(from, to)
+  claim graph.has(next) and next != from and graph.link(from, next) == graph.cost(from, next)
+  claim graph.cost(from, to) == joined(graph.link(from, next), graph.cost(next, to))
+  claim graph.steps(next, to) < graph.steps(from, to)
+
+  route_unfolds(graph, graph.size(), from, to)
+  via_nothing(graph, from, next)
+  staying_is_free(graph, graph.size(), to)
+  link_is_a_route(graph, graph.size(), from, next)
+  triangle(graph, graph.size(), from, next, to)
+}
+
+// `triangle`, for the cheapest routes of all.
+pub proof fn no_detour_helps(graph: Graph, from: Int, middle: Int, to: Int) {
+  require graph.is_calm()
+  claim at_most(graph.cost(from, to), joined(graph.cost(from, middle), graph.cost(middle, to)))
+
+  if middle < graph.size() { triangle(graph, graph.size(), from, middle, to) }
+}
+
+pub proof fn no_link_helps(graph: Graph, from: Int, next: Int, to: Int) {
+  require graph.is_calm()
+  claim at_most(graph.cost(from, to), joined(graph.link(from, next), graph.cost(next, to)))
+
+  link_is_a_route(graph, graph.size(), from, next)
+  no_detour_helps(graph, from, next, to)
+}
+
+// Costs to some place that no link improves on aren't improved on by any route.
+pub proof fn settled_is_lowest(
+  graph: Graph,
+  known: fn(Int) -> Int?,
+  stops: Int,
+  from: Int,
+  to: Int,
+) {
+  require 0 <= stops
+  require every a in 0..graph.size() {
+    every b in 0..graph.size() { at_most(known(a), joined(graph.link(a, b), known(b))) }
+  }
+
+  decreases stops
+  claim at_most(known(from), joined(graph.via(stops, from, to), known(to)))
+
+  if stops == 0 {
+    via_nothing(graph, from, to)
+  } else {
+    via_one_more(graph, stops - 1, from, to)
+    settled_is_lowest(graph, known, stops - 1, from, to)
+    settled_is_lowest(graph, known, stops - 1, from, stops - 1)
+    settled_is_lowest(graph, known, stops - 1, stops - 1, to)
+  }
+}
