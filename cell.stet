@@ -1,8 +1,14 @@
 // The integers that costs are kept in. A narrower one puts more of them in a vector.
 
+import ./graph { Graph }
+
 pub trait Cell {
   // What a cell holds if there's no route. It's above every real cost.
   unreachable() -> Self
+
+  // The range of the real costs that it can hold.
+  min_cost() -> Int
+  max_cost() -> Int
 
   // Whether a total may be too large for it, and come out as unreachable (short.stet).
   may_overflow() -> Bool
@@ -22,6 +28,8 @@ pub trait Cell {
 // These hold no negative costs.
 u16 is Cell {
   fn unreachable() -> u16 { max_u16_cost + 1 }
+  fn min_cost() -> Int { 0 }
+  fn max_cost() -> Int { max_u16_cost }
   fn may_overflow() -> Bool { true }
   fn plus(self, cost: u16) -> u16 { @saturating_add(cost) }
   fn settled(self) -> u16 { self }
@@ -32,6 +40,8 @@ u16 is Cell {
 // In the signed cells, real costs are within half of `unreachable`, in either sign.
 i32 is Cell {
   fn unreachable() -> i32 { 5 << 28 }
+  fn min_cost() -> Int { -max_i32_cost }
+  fn max_cost() -> Int { max_i32_cost }
   fn may_overflow() -> Bool { false }
   fn plus(self, cost: i32) -> i32 { self +% cost }
 
@@ -45,6 +55,8 @@ i32 is Cell {
 
 Int is Cell {
   fn unreachable() -> Int { 5 << 60 }
+  fn min_cost() -> Int { -max_i64_cost }
+  fn max_cost() -> Int { max_i64_cost }
   fn may_overflow() -> Bool { false }
   fn plus(self, cost: Int) -> Int { self +% cost }
 
@@ -56,11 +68,28 @@ Int is Cell {
   fn widened(self) -> Int { self }
 }
 
-// The largest real costs that the narrower cells can hold.
+// The largest real costs that the cells can hold.
 pub const max_u16_cost = (1 << 16) - 2
 pub const max_i32_cost = (5 << 27) - 1
+pub const max_i64_cost = (5 << 59) - 1
 
 // Whether a link's cost was too large for this cell. No route in the table takes such a link.
 pub spec fn is_too_dear<N: Number + Cell>(cost: N) -> Bool {
   N.may_overflow() and cost == N.unreachable()
+}
+
+// What a cell says, for claims.
+pub spec fn cost_in<N: Number + Cell>(cell: N) -> Int? {
+  if cell == N.unreachable() { none } else { cell.widened() }
+}
+
+// Whether this is what `narrowed` makes of a link's cost.
+pub spec fn stands_for<N: Number + Cell>(cell: N, link: Int?) -> Bool {
+  link is some(cost)
+    and cell.widened() == if N.may_overflow() { min(cost, N.max_cost() + 1) } else { cost }
+}
+
+// No link or route is too low for these cells, nor too high unless they may overflow.
+pub spec fn suits<N: Number + Cell>(graph: Graph) -> Bool {
+  graph.is_within(N.min_cost(), if N.may_overflow() { none } else { N.max_cost() })
 }

@@ -14,16 +14,11 @@ pub spec fn Edit.now(self) -> Int? { @after.link(@from, @to) }
 
 // Nothing else changed, and there's no negative loop before it or by way of the new link.
 pub spec fn Edit.is_valid(self) -> Bool {
-  @before.size() == @after.size()
+  @before.differs_only_at(@after, @from, @to)
     and @before.has(@from)
     and @before.has(@to)
     and @before.is_calm()
     and at_most(0, joined(@now(), @before.cost(@to, @from)))
-    and every a in 0..@before.size() {
-      every b in 0..@before.size() {
-        (a == @from and b == @to) or @after.link(a, b) == @before.link(a, b)
-      }
-    }
 }
 
 // The cost of going to the link, over it at this cost, and on, by the routes from before.

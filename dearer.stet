@@ -22,13 +22,13 @@ pub fn update<N: Number + Cell>(
   layout: Layout,
   link: Hop,
 ) -> List<u32>? {
-  proved require ways.are_open_in(network, layout)
-  claim ways.are_open_in(network, layout) and costs.places == old costs.places
+  proved require ways.are_in(layout.graph(network))
+  claim ways.are_in(layout.graph(network)) and costs.places == old costs.places
 
   tree = affected_starts(costs, ways, link) else return none
   was = costs_over_link(costs, link)
   spares = spare_links(costs, ways, network, layout, tree, was)
-  ways.add(spares)
+  ways.add(spares, proof_only(layout.graph(network)))
 
   places = costs.places
   strips = List.filled_by(was.size, strip => u32(strip)).filter(strip => reachable(was[strip]) != 0)
@@ -41,7 +41,10 @@ pub fn update<N: Number + Cell>(
   })
 
   if overflows.has(true) { return tree.starts.map(start => start.slot) }
-  ways.remove(spares.filter(spare => not is_cheapest(spare, costs)))
+  ways.remove(
+    spares.filter(spare => not is_cheapest(spare, costs)),
+    proof_only(layout.graph(network)),
+  )
   none
 }
 
@@ -122,7 +125,9 @@ fn spare_links<N: Number + Cell>(
   tree: Tree<N>,
   was: [Line<N>],
 ) -> List<Hop> {
-  claim every spare in result { layout.has_hop(network, spare.from, spare.to, spare.cost) }
+  claim every spare in result {
+    layout.graph(network).link(spare.from, spare.to) == spare.cost
+  }
 
   to_fork = layout.slots.map(slot => tree.to_fork[slot])
   parallel
@@ -143,18 +148,24 @@ fn spares_into<N: Number + Cell>(
   network: Network,
   layout: Layout,
 ) -> List<Hop> {
-  claim every spare in result { layout.has_hop(network, spare.from, spare.to, spare.cost) }
+  claim every spare in result {
+    layout.graph(network).link(spare.from, spare.to) == spare.cost
+  }
 
   var spares = List<Hop>()
   for column, rest in was {
-    invariant every spare in spares { layout.has_hop(network, spare.from, spare.to, spare.cost) }
+    invariant every spare in spares {
+      layout.graph(network).link(spare.from, spare.to) == spare.cost
+    }
 
     if rest == N.unreachable() { continue }
     slot = strip * span + u32(column)
     to = layout.places[slot]
     var stale = List<Hop>()
     for inlet in network.inlets[to] {
-      invariant every spare in stale { layout.has_hop(network, spare.from, spare.to, spare.cost) }
+      invariant every spare in stale {
+        layout.graph(network).link(spare.from, spare.to) == spare.cost
+      }
 
       if to_fork[inlet.from] == N.unreachable() or inlet.from == to { continue }
       link = layout.hop(inlet.from, to, inlet.cost)

@@ -10,7 +10,7 @@ fn starts_for(places: Size, links: [Link], chosen: Link) -> List<Int> {
   costs = floyd.solve<i32>(network, layout)
   changed = layout.hop(chosen.from, chosen.to, chosen.cost)
   var ways = Ways.new(network, layout, costs)
-  ways.remove([changed])
+  ways.remove([changed], proof_only(layout.graph(network)))
   tree = affected_starts(costs, ways, changed) else return []
   tree.starts.map(start => Int(start.slot)).sorted()
 }

@@ -18,6 +18,13 @@ pub spec fn Graph.link(self, from: Int, to: Int) -> Int? {
   if @has(from) and @has(to) and to < @links[from].size { @links[from][to] } else { none }
 }
 
+// The two graphs have the same links, apart from the one between these places.
+pub spec fn Graph.differs_only_at(self, other: Graph, from: Int, to: Int) -> Bool {
+  @size() == other.size() and every a in 0..@size() {
+    every b in 0..@size() { (a == from and b == to) or other.link(a, b) == @link(a, b) }
+  }
+}
+
 // The cost of one route and then another.
 pub spec fn joined(a: Int?, b: Int?) -> Int? {
   if a is some(first) and b is some(second) { first + second } else { none }
@@ -55,6 +62,41 @@ pub spec fn Graph.is_calm(self) -> Bool { @is_calm_below(@size()) }
 
 // The cheapest route of all, provided that the graph is calm.
 pub spec fn Graph.cost(self, from: Int, to: Int) -> Int? { @via(@size(), from, to) }
+
+pub spec fn is_between(cost: Int?, low: Int, high: Int?) -> Bool {
+  cost is none or (at_most(low, cost) and at_most(cost, high))
+}
+
+// These bound each link, and each route that's found before a negative loop is.
+pub spec fn Graph.is_within(self, low: Int, high: Int?) -> Bool {
+  opaque
+
+  every from in 0..@size() {
+    every to in 0..@size() {
+      is_between(@link(from, to), low, high) and every stops in 0..@size() + 1 {
+        if @is_calm_below(stops) { is_between(@via(stops, from, to), low, high) }
+      }
+    }
+  }
+}
+
+pub proof fn link_is_within(graph: Graph, low: Int, high: Int?, from: Int, to: Int) {
+  require graph.is_within(low, high)
+
+  about graph.is_within(low, high), graph.link(from, to)
+  claim is_between(graph.link(from, to), low, high)
+
+  unfold graph.is_within(low, high)
+}
+
+pub proof fn route_is_within(graph: Graph, low: Int, high: Int?, stops: Int, from: Int, to: Int) {
+  require graph.is_within(low, high), 0 <= stops <= graph.size(), graph.is_calm_below(stops)
+
+  about graph.is_within(low, high), graph.via(stops, from, to)
+  claim is_between(graph.via(stops, from, to), low, high)
+
+  unfold graph.is_within(low, high)
+}
 
 pub proof fn via_nothing(graph: Graph, from: Int, to: Int) {
   claim graph.via(0, from, to)

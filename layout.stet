@@ -1,6 +1,7 @@
 // Chooses the order of the matrix's rows and columns, which is also the order that places are tried
 // in as stopovers. Every order gives the same costs, but some need far less work.
 
+import ./graph { Graph, joined }
 import ./network { Link, Network }
 
 // A place's slot is its row and its column. `places` and `slots` are each other's inverse. The
@@ -174,10 +175,21 @@ inline fn leader_of(edit members: [Member], place: u32) -> u32 {
   at
 }
 
-// Whether the network has a link between these slots' places, which the matrix counts at this cost.
-pub spec fn Layout.has_hop(self, network: Network, start: u32, end: u32, counted: Int) -> Bool {
-  if not (start < @places.size and end < @places.size) { return false }
-  (from, to) = (Int(@places[start]), Int(@places[end]))
-  cost = counted + @heights[to] - @heights[from]
-  Int.min_value() <= cost <= Int.max_value() and network.has(Link { from, to, cost })
+// The network as the matrix sees it: by slot, and with each link's climb taken off its cost.
+pub spec fn Layout.graph(self, network: Network) -> Graph {
+  opaque
+
+  claim result.size() == @places.size
+  claim every from in 0..@places.size {
+    every to in 0..@places.size {
+      result.link(from, to) == @counted(network, @places[from], @places[to])
+    }
+  }
+
+  Graph { links: @places.map(from => @places.map(to => @counted(network, from, to))) }
+}
+
+pub spec fn Layout.counted(self, network: Network, from: Int, to: Int) -> Int? {
+  if not (0 <= from < @heights.size and 0 <= to < @heights.size) { return none }
+  joined(network.cost_of(from, to), @heights[from] - @heights[to])
 }

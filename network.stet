@@ -22,6 +22,39 @@ pub spec fn Network.has(self, link: Link) -> Bool {
   0 <= link.to < @inlets.size and @inlets[link.to].has(Inlet { from: link.from, cost: link.cost })
 }
 
+// What `link_cost` returns, for any two numbers.
+pub spec fn Network.cost_of(self, from: Int, to: Int) -> Int? {
+  opaque
+
+  claim every cost: Int {
+    (result == cost)
+      == (0 <= from <= Int.max_value()
+        and 0 <= to <= Int.max_value()
+        and @has(Link { from, to, cost }))
+  }
+
+  claim result is none
+    or (0 <= from
+      and 0 <= to < @inlets.size
+      and any inlet in @inlets[to] { inlet.from == from and result == inlet.cost })
+  claim if 0 <= to < @inlets.size and 0 <= from {
+    every inlet in @inlets[to] {
+      if inlet.from == from { result == inlet.cost }
+    }
+  }
+
+  if not (0 <= from and 0 <= to < @inlets.size) { return none }
+  @inlets[to].first_where(inlet => inlet.from == from)?.cost
+}
+
+pub spec fn Network.differs_only_at(self, other: Network, start: Int, end: Int) -> Bool {
+  @place_count() == other.place_count() and every from in 0..@place_count() {
+    every to in 0..@place_count() {
+      (from == start and to == end) or @cost_of(from, to) == other.cost_of(from, to)
+    }
+  }
+}
+
 // It has no other links, and each of these is there unless a cheaper one joins the same places.
 pub spec fn Network.is_made_of(self, links: [Link]) -> Bool {
   (every link: Link {
@@ -80,6 +113,9 @@ pub fn Network.put(edit self, link: Link) -> Int? {
       == if other.joins(link.from, link.to) { other == link } else { (old self).has(other) }
   }
 
+  claim @differs_only_at(old self, link.from, link.to)
+    and (link.from < 0 or @cost_of(link.from, link.to) == link.cost)
+
   was = @link_cost(link.from, link.to)
   edit into_place = @inlets[link.to]
   at = position(into_place, link.from)
@@ -94,6 +130,9 @@ pub fn Network.remove(edit self, from: Int, to: Int) -> Int? {
   claim every other: Link {
     @has(other) == ((old self).has(other) and not other.joins(from, to))
   }
+
+  claim @differs_only_at(old self, from, to) and @cost_of(from, to) is none
+  claim if result is none { identical(self, old self) }
 
   cost = try @link_cost(from, to)
   _ = @inlets[to].remove(position(@inlets[to], from))

@@ -5,6 +5,7 @@ import ./center { Reach }
 import ./cheaper
 import ./dearer
 import ./floyd { LoopThrough }
+import ./graph { Graph }
 import ./heights
 import ./layout { Layout }
 import ./matrix { Matrix, span }
@@ -66,7 +67,8 @@ fn Solved.new<N: Number + Cell>(
   layout: Layout,
   take costs: Matrix<N>,
 ) -> Solved<N> {
-  claim result.costs == costs and result.ways.are_open_in(network, layout)
+  proved require costs.places == layout.places.size
+  claim result.costs == costs and result.ways.are_in(layout.graph(network))
 
   Solved { ways: Ways.new(network, layout, costs), costs }
 }
@@ -106,14 +108,15 @@ pub fn Paths.most_central(self) -> Reach? {
 
 // The link from one place to another used to cost `was`, or to be closed, and then the links into
 // its far end had this share of the network's bounds.
-pub data Change { from: Int, to: Int, was: Int?, share: Bounds }
+pub data Change { from: Int, to: Int, was: Int?, share: Bounds, before: ProofOnly<Network> }
 
 // Catches up with a change that the network already has, and that closes no negative loop.
 pub fn Paths.update(edit self, network: Network, change: Change) {
-  proved require @is_sound_but(network, change.from, change.to)
+  proved require @is_sound(change.before)
+    and network.differs_only_at(change.before, change.from, change.to)
   claim @is_sound(network)
 
-  @drop_way(network, change.from, change.to)
+  @drop_way(network, change)
   @bounds.add(change.share, -1)
   @bounds.add(network.bounds_into(change.to), 1)
   if not @make_room(network, change.from, change.to) { @widen(network) }
@@ -136,15 +139,18 @@ pub fn Paths.update(edit self, network: Network, change: Change) {
 }
 
 // The link is listed again once the costs have caught up with it.
-fn Paths.drop_way(edit self, network: Network, from: Int, to: Int) {
-  proved require @is_sound_but(network, from, to)
+fn Paths.drop_way(edit self, network: Network, change: Change) {
+  proved require @is_sound(change.before)
+    and network.differs_only_at(change.before, change.from, change.to)
   claim @is_sound(network)
 
-  (start, end) = (@layout.slots[from], @layout.slots[to])
+  (start, end) = (@layout.slots[change.from], @layout.slots[change.to])
+  spec (before, after) = (@layout.graph(change.before), @layout.graph(network))
+  prove before.differs_only_at(after, start, end)
   match edit @width {
-    :short(solved) => solved.ways.remove_one(start, end)
-    :medium(solved) => solved.ways.remove_one(start, end)
-    :long(solved) => solved.ways.remove_one(start, end)
+    :short(solved) => solved.ways.remove_one(start, end, proof_only(before), proof_only(after))
+    :medium(solved) => solved.ways.remove_one(start, end, proof_only(before), proof_only(after))
+    :long(solved) => solved.ways.remove_one(start, end, proof_only(before), proof_only(after))
   }
 }
 
@@ -168,12 +174,14 @@ fn Paths.make_room(edit self, network: Network, from: Int, to: Int) -> Bool {
 
 // Lowers each slot's place by its fall.
 fn lower(edit solved: Solved<u16>, edit layout: Layout, network: Network, falls: [Int]) {
+  require falls.size == layout.slots.size
   proved require solved.is_for(network, layout)
   claim solved.is_for(network, layout)
 
   heights.shift(edit solved.costs, falls)
-  ways.shift(edit solved.ways, falls)
+  spec before = layout.graph(network)
   layout.lower(falls)
+  ways.shift(edit solved.ways, falls, proof_only(before), proof_only(layout.graph(network)))
 }
 
 // Only an update of 16-bit cells can be left undone.
@@ -211,9 +219,10 @@ fn Solved.apply<N: Number + Cell>(
   }
 
   // An update may have added the link already.
-  @ways.remove_one(start, end)
+  graph: ProofOnly<Graph> = proof_only(layout.graph(network))
+  @ways.remove_one(start, end, graph, graph)
   if now is some(cost) and is_cheapest(layout.hop(from, to, cost), @costs) {
-    @ways.add([layout.hop(from, to, cost)])
+    @ways.add([layout.hop(from, to, cost)], graph)
   }
 
   :done
@@ -245,29 +254,8 @@ pub spec fn Paths.is_sound(self, network: Network) -> Bool {
   }
 }
 
-// The same, apart from one link, which has just changed.
-pub spec fn Paths.is_sound_but(self, network: Network, from: Int, to: Int) -> Bool {
-  0 <= from < @layout.slots.size and 0 <= to < @layout.slots.size and match @width {
-    :short(solved) => solved.is_for_but(network, @layout, @layout.slots[from], @layout.slots[to])
-    :medium(solved) => solved.is_for_but(network, @layout, @layout.slots[from], @layout.slots[to])
-    :long(solved) => solved.is_for_but(network, @layout, @layout.slots[from], @layout.slots[to])
-  }
-}
-
 spec fn Solved.is_for<N: Number + Cell>(self, network: Network, layout: Layout) -> Bool {
   @costs.places == network.place_count() == layout.slots.size
     and (N.may_overflow() or layout.is_flat())
-    and @ways.are_open_in(network, layout)
-}
-
-spec fn Solved.is_for_but<N: Number + Cell>(
-  self,
-  network: Network,
-  layout: Layout,
-  start: u32,
-  end: u32,
-) -> Bool {
-  @costs.places == network.place_count() == layout.slots.size
-    and (N.may_overflow() or layout.is_flat())
-    and @ways.are_open_but(network, layout, start, end)
+    and @ways.are_in(layout.graph(network))
 }

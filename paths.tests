@@ -2,9 +2,16 @@ import ./network { Link }
 import ./samples { link }
 
 fn set(edit paths: Paths, edit network: Network, changed: Link) {
+  spec before = network
   share = network.bounds_into(changed.to)
   was = network.put(changed)
-  paths.update(network, Change { from: changed.from, to: changed.to, was, share })
+  paths.update(network, Change {
+    from: changed.from,
+    to: changed.to,
+    was,
+    share,
+    before: proof_only(before),
+  })
 }
 
 test "the cells widen when a change could take a total beyond them" {
@@ -25,9 +32,10 @@ test "the cells widen when a change could take a total beyond them" {
 fn built(network: Network) -> Paths { Paths(network, Layout.for_speed(network)) }
 
 fn close(edit paths: Paths, edit network: Network, from: Int, to: Int) {
+  spec before = network
   share = network.bounds_into(to)
   was = network.remove(from, to)
-  paths.update(network, Change { from, to, was, share })
+  paths.update(network, Change { from, to, was, share, before: proof_only(before) })
 }
 
 test "a table has 16-bit cells just if its costs fit" {

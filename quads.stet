@@ -1,7 +1,6 @@
 // The links at each place, in groups of four. A street corner has one group, so a loop over its
 // links needs no branch that could be mispredicted.
 
-import parallel
 import ./cell { Cell }
 
 // A link, as one of its ends keeps it. `slot` is the other end.
@@ -14,21 +13,20 @@ pub data Quad<N> { slots: [u32; 4], costs: [N; 4], has_more: Bool }
 pub type Quads<N> { firsts: List<Quad<N>>, others: List<List<Quad<N>>> }
   claim @others.size == @firsts.size
 
-// `ways_at` returns the links at a slot, of which none may be to itself.
-pub fn Quads.new<N: Number + Cell>(
-  places: Size,
-  ways_at: pure fn(u32) -> List<Way<N>>,
-) -> Quads<N> {
-  claim result.place_count() == places
+// One slot's groups.
+pub type Groups<N> { first: Quad<N>, rest: List<Quad<N>> }
+
+pub fn Quads.of<N: Number>(take slots: List<Groups<N>>) -> Quads<N> {
+  claim result.place_count() == slots.size
   claim every slot: u32 {
     every way: Way<N> {
-      if result.holds(slot, way) { way.is_filler(slot) or ways_at(slot).has(way) }
+      result.holds(slot, way) == (slot < slots.size and slots[slot].has(way))
     }
   }
 
-  groups = parallel.filled_by(places, slot => grouped(u32(slot), ways_at(u32(slot))))
   var firsts = List<Quad<N>>(), others = List<List<Quad<N>>>()
-  for (first, rest) in take groups {
+  for groups in take slots {
+    Groups { first, rest } = take groups
     firsts.push(first)
     others.push(rest)
   }
@@ -36,13 +34,20 @@ pub fn Quads.new<N: Number + Cell>(
   Quads { firsts, others }
 }
 
-fn grouped<N: Number + Cell>(slot: u32, ways: [Way<N>]) -> (Quad<N>, List<Quad<N>>) {
+pub spec fn Groups.has<N: Number>(self, way: Way<N>) -> Bool { is_among(way, @first, @rest) }
+
+// None of the links may be to the slot itself.
+pub fn Groups.new<N: Number + Cell>(slot: u32, ways: [Way<N>]) -> Groups<N> {
   claim every way: Way<N> {
-    if is_among(way, result.0, result.1) { way.is_filler(slot) or ways.has(way) }
+    if result.has(way) { way.is_filler(slot) or ways.has(way) }
   }
 
+  claim every way in ways { result.has(way) }
+
   first = Quad { ..quad_of(slot, ways), has_more: ways.size > 4 }
-  (first, List.filled_by(max(ways.size - 1, 0) / 4, at => quad_of(slot, ways[4 * at + 4..])))
+  rest = List.filled_by(max(ways.size - 1, 0) / 4, at => quad_of(slot, ways[4 * at + 4..]))
+  prove every at in 4..ways.size { rest[at / 4 - 1].way(at % 4) == ways[at] }
+  Groups { first, rest }
 }
 
 inline fn quad_of<N: Number + Cell>(slot: u32, ways: [Way<N>]) -> Quad<N> {
@@ -60,55 +65,126 @@ inline fn quad_of<N: Number + Cell>(slot: u32, ways: [Way<N>]) -> Quad<N> {
 
 pub fn Quads.place_count(self) -> Size { @firsts.size }
 
-pub inline fn Quads.each(self, slot: u32, visit: fn(Quad<N>)) {
-  first = @firsts[slot]
-  visit(first)
-  if first.has_more {
-    for quad in @others[slot] { visit(quad) }
-  }
+// The number of groups at a slot.
+pub inline fn Quads.count(self, slot: u32) -> Int {
+  if @firsts[slot].has_more { 1 + @others[slot].size } else { 1 }
 }
 
-// Whether this is true at each of a slot's positions, including the unused ones.
-pub inline fn Quads.all<N: Number>(self, slot: u32, is_so: pure fn(Way<N>) -> Bool) -> Bool {
-  first = @firsts[slot]
-  first.all(is_so) and (not first.has_more or @others[slot].all(quad => quad.all(is_so)))
-}
-
-inline fn Quad.all<N: Number>(self, is_so: pure fn(Way<N>) -> Bool) -> Bool {
-  is_so(@way(0)) and is_so(@way(1)) and is_so(@way(2)) and is_so(@way(3))
+pub inline fn Quads.group(self, slot: u32, at: Int) -> read Quad<N> {
+  if at == 0 { @firsts[slot] } else { @others[slot][at - 1] }
 }
 
 pub fn Quads.at<N: Number>(self, slot: u32) -> List<Way<N>> {
   claim every way in result { way.slot != slot and @holds(slot, way) }
+  claim every way: Way<N> {
+    if @holds(slot, way) and way.slot != slot { result.has(way) }
+  }
 
   var ways = List<Way<N>>()
   ways.reserve(4 * @others[slot].size + 8)
-  @each(slot, quad => {
-    for k in 0..4 {
-      if quad.slots[k] != slot { ways.push(Way { slot: quad.slots[k], cost: quad.costs[k] }) }
+  for at in 0..@count(slot) {
+    invariant every way in ways { way.slot != slot and @holds(slot, way) }
+    invariant every way: Way<N> {
+      if @holds_before(slot, at, 0, way) and way.slot != slot { ways.has(way) }
     }
-  })
 
+    quad = @group(slot, at)
+    for k in 0..4 {
+      invariant every way in ways { way.slot != slot and @holds(slot, way) }
+      invariant every way: Way<N> {
+        if @holds_before(slot, at, k, way) and way.slot != slot { ways.has(way) }
+      }
+
+      proof visit(self, slot, at, k)
+      if quad.slots[k] != slot { ways.push(quad.way(k)) }
+    }
+
+    proof next_group(self, slot, at)
+  }
+
+  proof visited_all(self, slot)
   ways
 }
 
 // Replaces the links at a slot.
 pub fn Quads.put<N: Number + Cell>(edit self, slot: u32, ways: [Way<N>]) {
-  claim @place_count() == (old self).place_count()
-  claim every at: u32 {
+  claim @place_count() == (old self).place_count() and @lists(slot, ways)
+  claim every other: u32 {
     every way: Way<N> {
-      if @holds(at, way) {
-        if at == slot { way.is_filler(slot) or ways.has(way) } else { (old self).holds(at, way) }
-      }
+      other == slot or @holds(other, way) == (old self).holds(other, way)
     }
   }
 
-  (@firsts[slot], @others[slot]) = grouped(slot, ways)
+  Groups { first, rest } = take Groups.new(slot, ways)
+  (@firsts[slot], @others[slot]) = (first, rest)
 }
 
-// Whether `each` would come to this at some position, which may be an unused one.
+// These are the links at a slot.
+pub spec fn Quads.lists<N: Number + Cell>(self, slot: u32, ways: [Way<N>]) -> Bool {
+  (every way in ways { @holds(slot, way) }) and every way: Way<N> {
+    if @holds(slot, way) { way.is_filler(slot) or ways.has(way) }
+  }
+}
+
+// Whether this is at some position of a slot's groups, which may be an unused one.
 pub spec fn Quads.holds<N: Number>(self, slot: u32, way: Way<N>) -> Bool {
+  opaque
+
+  claim if result { slot < @place_count() }
+
   slot < @firsts.size and is_among(way, @firsts[slot], @others[slot])
+}
+
+// Whether a link at this slot has that other end.
+pub spec fn Quads.joins<N: Number>(self, slot: u32, other: u32) -> Bool {
+  any way: Way<N> { @holds(slot, way) and way.slot == other }
+}
+
+// Whether a loop over a slot's positions has passed this way, when it's at position `k` of group
+// `at`. The three lemmas below take such a loop from its start to its end.
+pub spec fn Quads.holds_before<N: Number>(self, slot: u32, at: Int, k: Int, way: Way<N>) -> Bool {
+  opaque
+
+  claim if at == 0 and k == 0 { not result }
+
+  slot < @firsts.size and any group in 0..@count(slot) {
+    any position in 0..4 {
+      (group < at or (group == at and position < k)) and @group(slot, group).way(position) == way
+    }
+  }
+}
+
+pub proof fn visit<N: Number>(quads: Quads<N>, slot: u32, at: Int, k: Int) {
+  require slot < quads.place_count(), 0 <= at < quads.count(slot), 0 <= k < 4
+  claim quads.holds(slot, quads.group(slot, at).way(k))
+  claim every way: Way<N> {
+    if quads.holds_before(slot, at, k + 1, way) {
+      quads.holds_before(slot, at, k, way) or way == quads.group(slot, at).way(k)
+    }
+  }
+}
+
+pub proof fn next_group<N: Number>(quads: Quads<N>, slot: u32, at: Int) {
+  claim every way: Way<N> {
+    if quads.holds_before(slot, at + 1, 0, way) { quads.holds_before(slot, at, 4, way) }
+  }
+}
+
+pub proof fn visited_all<N: Number>(quads: Quads<N>, slot: u32) {
+  require slot < quads.place_count()
+  claim every way: Way<N> {
+    if quads.holds(slot, way) { quads.holds_before(slot, quads.count(slot), 0, way) }
+  }
+
+  spec count = quads.count(slot)
+  prove every group in 0..count {
+    every k in 0..4 {
+      quads.holds_before(slot, count, 0, quads.group(slot, group).way(k))
+    }
+  }
+
+  prove quads.group(slot, 0) == quads.firsts[slot]
+  prove every at in 0..count - 1 { quads.group(slot, at + 1) == quads.others[slot][at] }
 }
 
 spec fn is_among<N: Number>(way: Way<N>, first: Quad<N>, rest: [Quad<N>]) -> Bool {
@@ -127,3 +203,6 @@ pub inline fn Quad.way<N: Number>(self, k: Int) -> Way<N> {
 pub spec fn Way.is_filler<N: Number + Cell>(self, slot: u32) -> Bool {
   @slot == slot and @cost.widened() == 1
 }
+
+// The same link, as its other end keeps it, given the slot that keeps it now.
+pub spec fn Way.seen_from<N: Number>(self, slot: u32) -> Way<N> { Way { slot, cost: @cost } }

@@ -179,9 +179,16 @@ pub fn Table.set_link(edit self, link: Link) fails Problem {
   check_link(@place_count(), link)
   if @negative_loop_with(link) is some(found) { fail :negative_loop(found) }
 
+  spec before = @network
   share = @network.bounds_into(link.to)
   was = @network.put(link)
-  @paths.update(@network, Change { from: link.from, to: link.to, was, share })
+  @paths.update(@network, Change {
+    from: link.from,
+    to: link.to,
+    was,
+    share,
+    before: proof_only(before),
+  })
 }
 
 // Closes a link and returns what it cost, or returns none if there isn't one. Only the starts that
@@ -203,9 +210,10 @@ pub fn Table.close_link(edit self, from: Int, to: Int) -> Int? fails Problem {
   }
 
   check_places(@place_count(), from, to)
+  spec before = @network
   share = @network.bounds_into(to)
   cost = try @network.remove(from, to)
-  @paths.update(@network, Change { from, to, was: cost, share })
+  @paths.update(@network, Change { from, to, was: cost, share, before: proof_only(before) })
   cost
 }
 

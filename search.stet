@@ -20,17 +20,19 @@ pub simd fn repair<N: Number + Cell>(edit strip: [Line<N>], ways: Ways<N>, stale
   var queue = List.filled(1 << stale.size.bit_width(), u32(0))
   mask = queue.size - 1
   for at, slot in stale {
-    ways.out_of.each(stale[min(at + 6, stale.size - 1)], quad => {
+    for group in 0..ways.out_of.count(stale[min(at + 6, stale.size - 1)]) {
+      quad = ways.out_of.group(stale[min(at + 6, stale.size - 1)], group)
       for k in 0..4 { strip.prefetch(quad.slots[k]) }
-    })
+    }
 
     var best = copy strip[slot]
-    ways.out_of.each(slot, quad => {
+    for group in 0..ways.out_of.count(slot) {
+      quad = ways.out_of.group(slot, group)
       for way in 0..4 {
         onward = strip[quad.slots[way]]
         for k in 0..span { best[k] = min(best[k], onward[k].plus(quad.costs[way])) }
       }
-    })
+    }
 
     edit line = strip[slot]
     for k in 0..span { line[k] = best[k].settled() }
@@ -44,7 +46,8 @@ pub simd fn repair<N: Number + Cell>(edit strip: [Line<N>], ways: Ways<N>, stale
     next += 1
     states[slot] = spread
     onward = copy strip[slot]
-    ways.into.each(slot, quad => {
+    for group in 0..ways.into.count(slot) {
+      quad = ways.into.group(slot, group)
       var gainers: u32 = 0
       for way in 0..4 {
         // A start that's sure may not be in the cache, and this one's own line can't gain either.
@@ -64,7 +67,7 @@ pub simd fn repair<N: Number + Cell>(edit strip: [Line<N>], ways: Ways<N>, stale
         end += Int(states[from] == spread)
         states[from] = waiting
       }
-    })
+    }
   }
 }
 
@@ -80,9 +83,10 @@ pub simd fn has_overflowed<N: Number + Cell>(
   for slot in starts {
     lost = ~reachable(strip[slot]) & columns
     if lost == 0 { continue }
-    ways.out_of.each(slot, quad => {
+    for group in 0..ways.out_of.count(slot) {
+      quad = ways.out_of.group(slot, group)
       for way in 0..4 { found |= reachable(strip[quad.slots[way]]) & lost }
-    })
+    }
   }
 
   found != 0

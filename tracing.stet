@@ -7,6 +7,7 @@ import ./cell { Cell, is_too_dear }
 import ./layout { Layout }
 import ./matrix { Matrix }
 import ./network { Link, Network }
+import ./quads { visit }
 import ./route { Route, is_chain }
 import ./ways { Ways }
 
@@ -19,7 +20,7 @@ pub fn trace<N: Number + Cell>(
   start: u32,
   end: u32,
 ) -> Route {
-  proved require ways.are_open_in(network, layout) and costs.places == layout.slots.size
+  proved require ways.are_in(layout.graph(network)) and costs.places == layout.slots.size
   proved require start < costs.places and end < costs.places
   proved require costs.at(start, end) != N.unreachable()
   claim result.leads(layout.places[start], layout.places[end])
@@ -45,19 +46,20 @@ pub fn trace<N: Number + Cell>(
     spec to = at
     cost = costs.cell(start, at).widened()
     var tight = 0, from = at
-    ways.into.each(at, quad => {
+    for group in 0..ways.into.count(at) {
       invariant tight >= 0 and (tight == 0 or is_tight(costs, network, layout, start, from, to))
 
+      quad = ways.into.group(at, group)
       for k in 0..4 {
         invariant tight >= 0 and (tight == 0 or is_tight(costs, network, layout, start, from, to))
 
         slot = quad.slots[k]
-        prove ways.into.holds(to, quad.way(k))
+        proof visit(ways.into, to, group, k)
         if costs.cell(start, slot).widened() != cost - quad.costs[k].widened() { continue }
         tight += 1
         from = slot
       }
-    })
+    }
 
     if tight == 1 {
       at = from
@@ -122,12 +124,8 @@ spec fn is_tight<N: Number + Cell>(
   to: u32,
 ) -> Bool {
   not is_too_dear(costs.at(start, from))
-    and layout.has_hop(
-      network,
-      from,
-      to,
-      costs.at(start, to).widened() - costs.at(start, from).widened(),
-    )
+    and layout.graph(network).link(from, to)
+      == costs.at(start, to).widened() - costs.at(start, from).widened()
 }
 
 // A tight link leads from this slot to that of the visit numbered `next`.
@@ -145,7 +143,7 @@ fn search_back<N: Number + Cell>(
   end: u32,
   edit taken: List<u32>,
 ) -> u32 {
-  proved require ways.are_open_in(network, layout) and costs.places == layout.slots.size
+  proved require ways.are_in(layout.graph(network)) and costs.places == layout.slots.size
   proved require start < costs.places
     and end < costs.places
     and not is_too_dear(costs.at(start, end))
@@ -169,12 +167,13 @@ fn search_back<N: Number + Cell>(
     place = visits[next].slot
     cost = costs.cell(start, place).widened()
     first = visits.size
-    ways.into.each(place, quad => {
+    for group in 0..ways.into.count(place) {
       invariant first <= visits.size
         and visits[next].slot == place
         and are_tight(visits, costs, network, layout, start, end)
       invariant every at in first..visits.size { visits[at].next == next }
 
+      quad = ways.into.group(place, group)
       for k in 0..4 {
         invariant first <= visits.size
           and visits[next].slot == place
@@ -182,23 +181,23 @@ fn search_back<N: Number + Cell>(
         invariant every at in first..visits.size { visits[at].next == next }
 
         slot = quad.slots[k]
-        prove ways.into.holds(place, quad.way(k))
+        proof visit(ways.into, place, group, k)
         if costs.cell(start, slot).widened() != cost - quad.costs[k].widened() { continue }
         prove is_tight(costs, network, layout, start, slot, place)
         bit = u64(1) << (slot % 64)
         if visited[slot / 64] & bit == 0 { visits.push(Visit { slot, next }) }
         visited[slot / 64] |= bit
       }
-    })
-
-    // Ties go by the places' numbers, but the search ends at the start.
-    prove every visit in visits[first..] {
-      visit.next == next and is_tight(costs, network, layout, start, visit.slot, place)
     }
 
-    visits[first..].sort_by(visit => (visit.slot == start, layout.places[visit.slot]))
-    prove every visit in visits[first..] {
-      visit.next == next and is_tight(costs, network, layout, start, visit.slot, place)
+    // Ties go by the places' numbers, but the search ends at the start.
+    prove every found in visits[first..] {
+      found.next == next and is_tight(costs, network, layout, start, found.slot, place)
+    }
+
+    visits[first..].sort_by(found => (found.slot == start, layout.places[found.slot]))
+    prove every found in visits[first..] {
+      found.next == next and is_tight(costs, network, layout, start, found.slot, place)
     }
 
     next += 1

@@ -39,7 +39,8 @@ pub fn Tree.new<N: Number + Cell>(
   unseen[link.from] = N.unreachable()
   while next < end {
     (parent, first_child) = (starts[next], end)
-    ways.into.each(parent.slot, quad => {
+    for group in 0..ways.into.count(parent.slot) {
+      quad = ways.into.group(parent.slot, group)
       for k in 0..4 {
         (slot, cost) = (quad.slots[k], unseen[quad.slots[k]])
         is_child = (cost != N.unreachable()) & (cost == parent.to_fork.plus(quad.costs[k]))
@@ -47,7 +48,7 @@ pub fn Tree.new<N: Number + Cell>(
         starts[end] = Start { slot, first_child: 0, children: 0, to_fork: cost }
         end += Int(is_child)
       }
-    })
+    }
 
     starts[next] = Start {
       ..parent,

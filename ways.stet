@@ -2,32 +2,116 @@
 // other way between their ends, so tracing routes and repairing costs can both pass them by.
 
 import parallel
-import ./cell { Cell, is_too_dear, max_u16_cost }
+import ./cell { Cell, cost_in, max_u16_cost, stands_for, suits }
+import ./graph { Graph, at_most }
 import ./layout { Hop, Layout }
 import ./matrix { Matrix }
 import ./network { Network }
-import ./quads { Quads, Way }
+import ./changes { is_lowered }
+import ./quads { Groups, Quads, Way, next_group, visit, visited_all }
 
 // These are all open links between different places, at their present costs, and each is listed at
 // both of its ends. They include every link that's a cheapest route between its own ends, and may
 // include some that no longer are.
 pub type Ways<N> { pub readonly into: Quads<N>, pub readonly out_of: Quads<N> }
 
-pub fn Ways.new<N: Number + Cell>(network: Network, layout: Layout, costs: Matrix<N>) -> Ways<N> {
-  claim result.are_open_in(network, layout)
+// Each that's listed is a link of this graph, at its cost there.
+pub spec fn Ways.are_in<N: Number + Cell>(self, graph: Graph) -> Bool {
+  @into.place_count() == graph.size()
+    and @out_of.place_count() == graph.size()
+    and every slot: u32 {
+      every way: Way<N> {
+        (if @into.holds(slot, way) {
+          way.is_filler(slot) or stands_for(way.cost, graph.link(way.slot, slot))
+        })
+          and if @out_of.holds(slot, way) {
+            way.is_filler(slot) or stands_for(way.cost, graph.link(slot, way.slot))
+          }
+      }
+    }
+}
 
-  into = Quads.new(costs.places, slot => cheapest_into(slot, network, layout, costs))
-  size = Int(costs.places).ceil_div(batches)
-  sorted =
-    parallel.filled_by(batches, k => Outlets.new(into, k * size, min((k + 1) * size, costs.places)))
-  out_of = Quads.new(costs.places, slot => {
-    var ways = List<Way<N>>()
-    ways.reserve(sorted.sum(batch => batch.at(slot).size))
-    for batch in sorted { ways.extend(batch.at(slot)) }
-    ways
-  })
+// The link between these slots is listed at both of its ends.
+pub spec fn Ways.has<N: Number + Cell>(self, from: u32, to: u32) -> Bool {
+  @into.joins(to, from) and @out_of.joins(from, to)
+}
+
+// Whether the link between these slots is a cheapest route between them.
+pub spec fn is_needed(graph: Graph, from: u32, to: u32) -> Bool {
+  from != to and graph.link(from, to) is not none and graph.link(from, to) == graph.cost(from, to)
+}
+
+// Every such link is listed.
+pub spec fn Ways.are_enough<N: Number + Cell>(self, graph: Graph) -> Bool {
+  every from: u32 {
+    every to: u32 {
+      if is_needed(graph, from, to) { @has(from, to) }
+    }
+  }
+}
+
+// The same, apart from the link between these slots.
+pub spec fn Ways.are_enough_but<N: Number + Cell>(
+  self,
+  graph: Graph,
+  start: Int,
+  end: Int,
+) -> Bool {
+  every from: u32 {
+    every to: u32 {
+      if is_needed(graph, from, to) and not (from == start and to == end) { @has(from, to) }
+    }
+  }
+}
+
+pub fn Ways.new<N: Number + Cell>(network: Network, layout: Layout, costs: Matrix<N>) -> Ways<N> {
+  spec graph = layout.graph(network)
+  proved require costs.places == layout.places.size
+  claim result.are_in(graph)
+  claim every from: u32 {
+    every to: u32 {
+      if is_unbeaten(graph, costs, from, to) { result.has(from, to) }
+    }
+  }
+
+  into = Quads.of(
+    parallel.filled_by(costs.places, slot => cheapest_into(u32(slot), network, layout, costs))
+  )
+  prove every to: u32 {
+    every way: Way<N> {
+      if into.holds(to, way) {
+        way.is_filler(to) or stands_for(way.cost, graph.link(way.slot, to))
+      }
+    }
+  }
+
+  prove every from: u32 {
+    every to: u32 {
+      if is_unbeaten(graph, costs, from, to) { into.joins(to, from) }
+    }
+  }
+
+  out_of = turned_around(into)
+  prove every to: u32 {
+    every way: Way<N> {
+      if into.holds(to, way) and way.slot != to { out_of.joins(way.slot, to) }
+    }
+  }
 
   Ways { into, out_of }
+}
+
+// There's a link between these different slots, and the matrix has nothing cheaper.
+pub spec fn is_unbeaten<N: Number + Cell>(
+  graph: Graph,
+  costs: Matrix<N>,
+  from: u32,
+  to: u32,
+) -> Bool {
+  from != to
+    and graph.link(from, to) is some(cost)
+    and cost <= N.max_cost()
+    and at_most(cost, cost_in(costs.at(from, to)))
 }
 
 fn cheapest_into<N: Number + Cell>(
@@ -35,56 +119,154 @@ fn cheapest_into<N: Number + Cell>(
   network: Network,
   layout: Layout,
   costs: Matrix<N>,
-) -> List<Way<N>> {
-  claim every way in result { is_open(way, slot, network, layout) }
+) -> Groups<N> {
+  spec graph = layout.graph(network)
+  proved require costs.places == layout.places.size
+  claim every way: Way<N> {
+    if result.has(way) {
+      way.is_filler(slot) or stands_for(way.cost, graph.link(way.slot, slot))
+    }
+  }
+
+  claim every from: u32 {
+    if is_unbeaten(graph, costs, from, slot) {
+      any way: Way<N> { result.has(way) and way.slot == from }
+    }
+  }
 
   to = layout.places[slot]
   inlets = network.inlets[to]
   var ways = List.filled(inlets.size, Way { slot, cost: N.unreachable() }), count = 0
-  for inlet in inlets {
+  for done, inlet in inlets {
     invariant 0 <= count <= ways.size
-      and every at in 0..count { is_open(ways[at], slot, network, layout) }
+      and every at in 0..count { stands_for(ways[at].cost, graph.link(ways[at].slot, slot)) }
+    invariant every i in 0..done {
+      0 <= inlets[i].from < layout.slots.size
+        and if is_unbeaten(graph, costs, layout.slots[inlets[i].from], slot) {
+          any at in 0..count { ways[at].slot == layout.slots[inlets[i].from] }
+        }
+    }
 
     link = layout.hop(inlet.from, to, inlet.cost)
+    prove graph.link(link.from, slot) == link.cost and link.to == slot
     ways[count] = Way { slot: link.from, cost: N.narrowed(link.cost) }
     count += Int(is_cheapest(link, costs))
   }
 
   ways.truncate(count)
-  ways
+  Groups.new(slot, ways)
 }
 
 // The number of parts that the links are sorted in, so that several cores can share the work.
 const batches = 4
 
-// Some links, in order of where they come from.
-type Outlets<N> { ways: List<Way<N>>, firsts: List<Size> }
+// Returns the same links, listed at their other ends.
+fn turned_around<N: Number + Cell>(into: Quads<N>) -> Quads<N> {
+  claim result.place_count() == into.place_count()
+  claim every from: u32 {
+    every way: Way<N> {
+      if result.holds(from, way) {
+        way.is_filler(from) or (way.slot != from and into.holds(way.slot, way.seen_from(from)))
+      }
+    }
+  }
 
-// Does a counting sort of the links into the slots in `low..high`.
-fn Outlets.new<N: Number + Cell>(into: Quads<N>, low: Int, high: Int) -> Outlets<N> {
-  var firsts = List<Size>.filled(into.place_count() + 2, 0)
-  each_link(into, low, high, (from, _, _) => { firsts[Int(from) + 2] += 1 })
-  for at in 1..firsts.size { firsts[at] += firsts[at - 1] }
-  var ways = List.filled(firsts[firsts.size - 1], Way { slot: 0, cost: N.unreachable() })
-  each_link(into, low, high, (from, to, cost) => {
-    edit end = firsts[Int(from) + 1]
-    ways[end] = Way { slot: to, cost }
-    end += 1
-  })
+  claim every to: u32 {
+    every way: Way<N> {
+      if into.holds(to, way) and way.slot != to and way.slot < into.place_count() {
+        result.holds(way.slot, way.seen_from(to))
+      }
+    }
+  }
 
-  Outlets { ways, firsts }
+  places = into.place_count()
+  size = places.ceil_div(batches)
+  sorted = parallel.filled_by(batches, k => outlets(into, k * size, min((k + 1) * size, places)))
+  prove every k in 0..batches {
+    are_outlets(sorted[k], into, k * size, min((k + 1) * size, places))
+  }
+
+  prove are_outlets(sorted[0], into, 0, min(size, places))
+    and are_outlets(sorted[1], into, size, min(2 * size, places))
+    and are_outlets(sorted[2], into, 2 * size, min(3 * size, places))
+    and are_outlets(sorted[3], into, 3 * size, places)
+  Quads.of(parallel.filled_by(places, slot => gathered(sorted, u32(slot))))
 }
 
-fn Outlets.at(self, slot: u32) -> [Way<N>] { @ways[@firsts[slot]..@firsts[Int(slot) + 1]] }
-
-inline fn each_link<N: Number>(into: Quads<N>, low: Int, high: Int, visit: fn(u32, u32, N)) {
-  for to in low..high {
-    into.each(u32(to), quad => {
-      for k in 0..4 {
-        if quad.slots[k] != to { visit(quad.slots[k], u32(to), quad.costs[k]) }
-      }
-    })
+fn gathered<N: Number + Cell>(sorted: [List<List<Way<N>>>], slot: u32) -> Groups<N> {
+  claim every way: Way<N> {
+    way.is_filler(slot)
+      or result.has(way) == any batch in sorted { slot < batch.size and batch[slot].has(way) }
   }
+
+  var ways = List<Way<N>>()
+  ways.reserve(sorted.sum(batch => batch[slot].size))
+  for done, batch in sorted {
+    invariant every way: Way<N> {
+      ways.has(way) == any k in 0..done { slot < sorted[k].size and sorted[k][slot].has(way) }
+    }
+
+    ways.extend(batch[slot])
+  }
+
+  Groups.new(slot, ways)
+}
+
+// Returns each slot's links into those in `low..high`.
+fn outlets<N: Number>(into: Quads<N>, low: Int, high: Int) -> List<List<Way<N>>> {
+  claim are_outlets(result, into, low, high)
+
+  var lists = with_room_for(into, low, high)
+  for to in low..high {
+    invariant are_outlets(lists, into, low, to)
+
+    ways = into.at(u32(to))
+    spec before = lists
+    for done, way in ways {
+      invariant lists.size == before.size and every from: u32 {
+        every outlet: Way<N> {
+          if from < lists.size {
+            lists[from].has(outlet)
+              == (before[from].has(outlet)
+                or (outlet.slot == to and ways[..done].has(outlet.seen_from(from))))
+          }
+        }
+      }
+
+      lists[way.slot].push(Way { slot: u32(to), cost: way.cost })
+    }
+  }
+
+  lists
+}
+
+spec fn are_outlets<N: Number>(lists: [List<Way<N>>], into: Quads<N>, low: Int, high: Int) -> Bool {
+  lists.size == into.place_count() and every from: u32 {
+    every way: Way<N> {
+      if from < lists.size {
+        lists[from].has(way)
+          == (low <= way.slot < high
+            and way.slot != from
+            and into.holds(way.slot, way.seen_from(from)))
+      }
+    }
+  }
+}
+
+// Returns an empty list for each slot, with just enough room for its outlets.
+fn with_room_for<N: Number>(into: Quads<N>, low: Int, high: Int) -> List<List<Way<N>>> {
+  claim result.size == into.place_count() and every list in result { list.is_empty() }
+
+  var counts = List.filled(into.place_count(), 0)
+  for to in low..high {
+    for way in into.at(u32(to)) { counts[way.slot] += 1 }
+  }
+
+  counts.map(count => {
+    var list = List<Way<N>>()
+    list.reserve_exact(count)
+    list
+  })
 }
 
 // Whether the matrix knows of no cheaper route between the link's ends, which are different places.
@@ -92,163 +274,286 @@ pub inline fn is_cheapest<N: Number + Cell>(link: Hop, costs: Matrix<N>) -> Bool
   (link.from != link.to) & (N.narrowed(link.cost) <= costs.cell(link.from, link.to))
 }
 
-// The links mustn't be here already.
-pub fn Ways.add<N: Number + Cell>(edit self, links: [Hop]) {
-  claim every to: u32 {
-    every way: Way<N> {
-      if @has(to, way) {
-        (old self).has(to, way) or any link in links { is_way_of(link, to, way) }
-      }
+// The links shouldn't be here already.
+pub fn Ways.add<N: Number + Cell>(edit self, links: [Hop], graph: ProofOnly<Graph>) {
+  proved require @are_in(graph)
+    and every link in links { graph.link(link.from, link.to) == link.cost }
+  claim @are_in(graph) and every link in links { link.from == link.to or @has(link.from, link.to) }
+  claim every from: u32 {
+    every to: u32 {
+      if from != to and (old self).has(from, to) { @has(from, to) }
     }
   }
 
-  add_at_far_ends(edit @into, copy links)
-  add_at_far_ends(edit @out_of, links.map(link => link.reversed()))
+  turned = links.map(link => link.reversed())
+  prove every link in links { turned.has(link.reversed()) }
+  add_at_far_ends(edit @into, links)
+  add_at_far_ends(edit @out_of, turned)
 }
 
-fn add_at_far_ends<N: Number + Cell>(edit quads: Quads<N>, take links: List<Hop>) {
-  claim every to: u32 {
-    every way: Way<N> {
-      if quads.holds(to, way) and not way.is_filler(to) {
-        (old quads).holds(to, way) or any link in links { is_way_of(link, to, way) }
-      }
-    }
-  }
+fn add_at_far_ends<N: Number + Cell>(edit quads: Quads<N>, links: [Hop]) {
+  claim has_added(quads, old quads, links)
 
   sorted = by_far_end(links, quads.place_count())
-  for group in sorted.chunks_by(link => link.to) {
-    invariant every to: u32 {
-      every way: Way<N> {
-        if quads.holds(to, way) and not way.is_filler(to) {
-          (old quads).holds(to, way) or any link in sorted { is_way_of(link, to, way) }
-        }
-      }
-    }
+  var first = 0
+  while first < sorted.size {
+    invariant 0 <= first <= sorted.size and has_added(quads, old quads, sorted[..first])
 
-    var ways = quads.at(group[0].to)
-    ways.append(group.map(link => Way { slot: link.from, cost: N.narrowed(link.cost) }))
-    quads.put(group[0].to, ways)
+    end = end_of_run(sorted, first)
+    spec before = quads
+    add_at(edit quads, sorted[first].to, sorted[first..end])
+    proof added_both(old quads, before, quads, sorted[..first], sorted[first..end], sorted[..end])
+    first = end
   }
+
+  proof added_both(old quads, quads, quads, sorted, [], links)
 }
 
-pub fn Ways.remove<N: Number + Cell>(edit self, links: [Hop]) {
-  claim every to: u32 {
-    every way: Way<N> {
-      if @has(to, way) { (old self).has(to, way) }
+fn add_at<N: Number + Cell>(edit quads: Quads<N>, to: u32, links: [Hop]) {
+  proved require every link in links { link.to == to }
+  claim has_added(quads, old quads, links)
+
+  added = links.map(link => Way { slot: link.from, cost: N.narrowed(link.cost) })
+  var ways = quads.at(to)
+  ways.extend(added)
+  quads.put(to, ways)
+  prove every at in 0..links.size { quads.holds(to, added[at]) }
+}
+
+spec fn has_added<N: Number + Cell>(quads: Quads<N>, before: Quads<N>, links: [Hop]) -> Bool {
+  quads.place_count() == before.place_count()
+    and (every link in links { link.from == link.to or quads.joins(link.to, link.from) })
+    and every to: u32 {
+      every way: Way<N> {
+        (if before.holds(to, way) and way.slot != to { quads.holds(to, way) })
+          and if quads.holds(to, way) and not way.is_filler(to) {
+            before.holds(to, way) or any link in links {
+              link.to == to and link.from == way.slot and stands_for(way.cost, link.cost)
+            }
+          }
+      }
+    }
+}
+
+proof fn added_both<N: Number + Cell>(
+  a: Quads<N>,
+  b: Quads<N>,
+  c: Quads<N>,
+  some_links: [Hop],
+  others: [Hop],
+  all: [Hop],
+) {
+  require has_added(b, a, some_links), has_added(c, b, others)
+  require every link: Hop { all.has(link) == (some_links.has(link) or others.has(link)) }
+  claim has_added(c, a, all)
+}
+
+// Of the links that are listed, only these are lost.
+pub fn Ways.remove<N: Number + Cell>(edit self, links: [Hop], graph: ProofOnly<Graph>) {
+  proved require @are_in(graph)
+  claim @are_in(graph)
+  claim every from: u32 {
+    every to: u32 {
+      if from != to and (old self).has(from, to) {
+        @has(from, to) or any link in links { link.from == from and link.to == to }
+      }
     }
   }
 
-  remove_at_far_ends(edit @into, copy links)
+  remove_at_far_ends(edit @into, links)
   remove_at_far_ends(edit @out_of, links.map(link => link.reversed()))
 }
 
-fn remove_at_far_ends<N: Number + Cell>(edit quads: Quads<N>, take links: List<Hop>) {
-  claim every to: u32 {
-    every way: Way<N> {
-      if quads.holds(to, way) and not way.is_filler(to) { (old quads).holds(to, way) }
-    }
-  }
+fn remove_at_far_ends<N: Number + Cell>(edit quads: Quads<N>, links: [Hop]) {
+  claim has_removed(quads, old quads, links)
 
   sorted = by_far_end(links, quads.place_count())
-  for group in sorted.chunks_by(link => link.to) {
-    invariant every to: u32 {
-      every way: Way<N> {
-        if quads.holds(to, way) and not way.is_filler(to) { (old quads).holds(to, way) }
-      }
-    }
+  var first = 0
+  while first < sorted.size {
+    invariant 0 <= first <= sorted.size and has_removed(quads, old quads, links)
 
-    var ways = quads.at(group[0].to)
-    ways.retain(
-      way => group.get(group.partition_point(link => link.from < way.slot))?.from != way.slot
-    )
-    quads.put(group[0].to, ways)
+    end = end_of_run(sorted, first)
+    (to, run) = (sorted[first].to, sorted[first..end])
+    prove every link in run { link.to == to and links.has(link) }
+    quads.put(to, quads.at(to).filter(way => not has_from(run, way.slot)))
+    first = end
+  }
+}
+
+// The links must be in order of where they come from.
+fn has_from(links: [Hop], slot: u32) -> Bool {
+  claim if result {
+    any link in links { link.from == slot }
+  }
+
+  links.get(links.partition_point(link => link.from < slot))?.from == slot
+}
+
+spec fn has_removed<N: Number + Cell>(quads: Quads<N>, before: Quads<N>, links: [Hop]) -> Bool {
+  quads.place_count() == before.place_count() and every to: u32 {
+    every way: Way<N> {
+      (if quads.holds(to, way) { way.is_filler(to) or before.holds(to, way) })
+        and if before.holds(to, way) and way.slot != to {
+          quads.holds(to, way) or any link in links { link.to == to and link.from == way.slot }
+        }
+    }
   }
 }
 
 // Sorts links by where they lead, and then by where they come from.
-fn by_far_end(take links: List<Hop>, places: Size) -> List<Hop> {
-  claim every link in result { links.has(link) }
+fn by_far_end(links: [Hop], places: Size) -> List<Hop> {
+  claim every link: Hop { result.has(link) == links.has(link) }
 
-  var sorted = links
+  var sorted = copy links
   sorted.sort_by_int(link => Int(link.to) * places + link.from)
   sorted
 }
 
-pub fn Ways.remove_one<N: Number + Cell>(edit self, from: u32, to: u32) {
-  claim every end: u32 {
-    every way: Way<N> {
-      if @has(end, way) {
-        (old self).has(end, way) and not (way.slot == from and end == to)
-      }
+// Returns where the links stop leading to the same slot as the one at `first`.
+fn end_of_run(links: [Hop], first: Int) -> Int {
+  require 0 <= first < links.size
+  claim first < result <= links.size
+    and every at in first..result { links[at].to == links[first].to }
+
+  var end = first + 1
+  while end < links.size and links[end].to == links[first].to { end += 1 }
+  end
+}
+
+// Drops the one link that may differ between two graphs.
+pub fn Ways.remove_one<N: Number + Cell>(
+  edit self,
+  start: u32,
+  end: u32,
+  before: ProofOnly<Graph>,
+  after: ProofOnly<Graph>,
+) {
+  proved require @are_in(before) and before.differs_only_at(after, start, end)
+  claim @are_in(after)
+  claim every from: u32 {
+    every to: u32 {
+      if from != to and (old self).has(from, to) { @has(from, to) or (from == start and to == end) }
     }
   }
 
-  @into.put(to, @into.at(to).filter(way => way.slot != from))
-  @out_of.put(from, @out_of.at(from).filter(way => way.slot != to))
+  @into.put(end, @into.at(end).filter(way => way.slot != start))
+  @out_of.put(start, @out_of.at(start).filter(way => way.slot != end))
 }
 
 // Follows a change of heights, given how far each slot has fallen. A link whose cost doesn't fit
 // is dearer than its ends' cell, and is dropped.
-pub fn shift(edit ways: Ways<u16>, falls: [Int]) {
-  claim every to: u32 {
-    every way: Way<u16> {
-      if ways.has(to, way) { was_shifted(way, to, (old ways).into, falls, 1) }
+pub fn shift(
+  edit ways: Ways<u16>,
+  falls: [Int],
+  before: ProofOnly<Graph>,
+  after: ProofOnly<Graph>,
+) {
+  proved require ways.are_in(before) and is_lowered(before, after, falls)
+  claim ways.are_in(after)
+  claim every from: u32 {
+    every to: u32 {
+      if from != to
+          and (old ways).has(from, to)
+          and at_most(before.link(from, to), max_u16_cost)
+          and at_most(after.link(from, to), max_u16_cost) {
+        ways.has(from, to)
+      }
     }
   }
 
-  shift_end(edit ways.into, falls, 1)
-  shift_end(edit ways.out_of, falls, -1)
+  shift_end(edit ways.into, falls, true)
+  shift_end(edit ways.out_of, falls, false)
 }
 
-// `sign` is 1 if these are the links into each slot, and -1 if they're the links out of it.
-fn shift_end(edit quads: Quads<u16>, falls: [Int], sign: Int) {
+fn shift_end(edit quads: Quads<u16>, falls: [Int], is_into: Bool) {
   require falls.size == quads.place_count()
-  claim every end: u32 {
-    every way: Way<u16> {
-      if quads.holds(end, way) and not way.is_filler(end) {
-        was_shifted(way, end, old quads, falls, sign)
-      }
-    }
+  claim quads.place_count() == falls.size and every slot: u32 {
+    if slot < falls.size { is_shifted(quads, old quads, slot, falls, is_into) }
   }
 
   for slot in 0..falls.size {
     invariant quads.place_count() == falls.size
-    invariant every end: u32 {
-      every way: Way<u16> {
-        if quads.holds(end, way) and not way.is_filler(end) {
-          if end < slot {
-            was_shifted(way, end, old quads, falls, sign)
-          } else {
-            (old quads).holds(end, way)
-          }
-        }
+    invariant every other: u32 {
+      if other < slot {
+        is_shifted(quads, old quads, other, falls, is_into)
+      } else {
+        every way: Way<u16> { quads.holds(other, way) == (old quads).holds(other, way) }
       }
     }
 
     if is_level(quads, u32(slot), falls) { continue }
-    quads.put(u32(slot), shifted(quads, u32(slot), falls, sign))
+    quads.put(u32(slot), shifted(quads.at(u32(slot)), u32(slot), falls, is_into))
   }
 }
 
 // Whether this slot has fallen as far as the other end of each of its links.
 fn is_level(quads: Quads<u16>, slot: u32, falls: [Int]) -> Bool {
+  require slot < quads.place_count() and slot < falls.size
   claim every way: Way<u16> {
     if result and quads.holds(slot, way) {
       way.slot < falls.size and falls[way.slot] == falls[slot]
     }
   }
 
-  quads.all(slot, way => falls[way.slot] == falls[slot])
+  for at in 0..quads.count(slot) {
+    invariant every way: Way<u16> {
+      if quads.holds_before(slot, at, 0, way) {
+        way.slot < falls.size and falls[way.slot] == falls[slot]
+      }
+    }
+
+    quad = quads.group(slot, at)
+    for k in 0..4 {
+      invariant every way: Way<u16> {
+        if quads.holds_before(slot, at, k, way) {
+          way.slot < falls.size and falls[way.slot] == falls[slot]
+        }
+      }
+
+      proof visit(quads, slot, at, k)
+      if falls[quad.slots[k]] != falls[slot] { return false }
+    }
+
+    proof next_group(quads, slot, at)
+  }
+
+  proof visited_all(quads, slot)
+  true
 }
 
-fn shifted(quads: Quads<u16>, slot: u32, falls: [Int], sign: Int) -> List<Way<u16>> {
-  claim every way in result { was_shifted(way, slot, quads, falls, sign) }
+fn shifted(ways: [Way<u16>], slot: u32, falls: [Int], is_into: Bool) -> List<Way<u16>> {
+  claim every now in result {
+    any was in ways {
+      is_moved(now, was, slot, falls, is_into)
+        and now.cost <= max_u16_cost
+        and was.cost <= max_u16_cost
+    }
+  }
+
+  claim every was in ways {
+    if fits(was, slot, falls, is_into) {
+      any now in result { now.slot == was.slot }
+    }
+  }
 
   var kept = List<Way<u16>>()
-  for way in quads.at(slot) {
-    invariant every done in kept { was_shifted(done, slot, quads, falls, sign) }
+  for done, way in ways {
+    invariant every now in kept {
+      any was in ways {
+        is_moved(now, was, slot, falls, is_into)
+          and now.cost <= max_u16_cost
+          and was.cost <= max_u16_cost
+      }
+    }
 
-    cost = way.cost + sign * (falls[slot] - falls[way.slot])
+    invariant every at in 0..done {
+      if fits(ways[at], slot, falls, is_into) {
+        any now in kept { now.slot == ways[at].slot }
+      }
+    }
+
+    rise = falls[slot] - falls[way.slot]
+    cost = way.cost + if is_into { rise } else { -rise }
     if way.cost <= max_u16_cost and cost <= max_u16_cost {
       kept.push(Way { ..way, cost: u16(cost) })
     }
@@ -257,63 +562,38 @@ fn shifted(quads: Quads<u16>, slot: u32, falls: [Int], sign: Int) -> List<Way<u1
   kept
 }
 
-pub spec fn was_shifted(
-  way: Way<u16>,
-  end: u32,
+// How much more a link at this slot counts for once the slots have fallen.
+spec fn rise_of(way: Way<u16>, slot: u32, falls: [Int], is_into: Bool) -> Int {
+  if not (slot < falls.size and way.slot < falls.size) { return 0 }
+  if is_into { falls[slot] - falls[way.slot] } else { falls[way.slot] - falls[slot] }
+}
+
+spec fn fits(way: Way<u16>, slot: u32, falls: [Int], is_into: Bool) -> Bool {
+  way.cost <= max_u16_cost and way.cost + rise_of(way, slot, falls, is_into) <= max_u16_cost
+}
+
+spec fn is_moved(now: Way<u16>, was: Way<u16>, slot: u32, falls: [Int], is_into: Bool) -> Bool {
+  rise = rise_of(was, slot, falls, is_into)
+  now.slot == was.slot
+    and now.cost == was.cost + rise
+    and (rise == 0 or fits(was, slot, falls, is_into))
+}
+
+spec fn is_shifted(
+  quads: Quads<u16>,
   before: Quads<u16>,
+  slot: u32,
   falls: [Int],
-  sign: Int,
+  is_into: Bool,
 ) -> Bool {
-  if not (end < falls.size and way.slot < falls.size) { return false }
-  was = way.cost - sign * (falls[end] - falls[way.slot])
-  is_too_dear(way.cost)
-    or (0 <= was <= max_u16_cost
-      and before.holds(end, Way { slot: way.slot, cost: u16(was) })
-      and not Way { slot: way.slot, cost: u16(was) }.is_filler(end))
-}
-
-// Whether this is listed as a link into `to`.
-pub spec fn Ways.has<N: Number + Cell>(self, to: u32, way: Way<N>) -> Bool {
-  @into.holds(to, way) and not way.is_filler(to)
-}
-
-pub spec fn is_way_of<N: Number + Cell>(link: Hop, to: u32, way: Way<N>) -> Bool {
-  link.to == to
-    and link.from == way.slot
-    and (way.cost.widened() == link.cost or is_too_dear(way.cost))
-}
-
-// Only the links into each slot are covered, since those are what routes are traced by.
-pub spec fn Ways.are_open_in<N: Number + Cell>(self, network: Network, layout: Layout) -> Bool {
-  every to: u32 {
-    every way: Way<N> {
-      if @has(to, way) { is_open(way, to, network, layout) }
-    }
-  }
-}
-
-pub spec fn is_open<N: Number + Cell>(
-  way: Way<N>,
-  to: u32,
-  network: Network,
-  layout: Layout,
-) -> Bool {
-  layout.has_hop(network, way.slot, to, way.cost.widened()) or is_too_dear(way.cost)
-}
-
-// The same, apart from the link between these slots.
-pub spec fn Ways.are_open_but<N: Number + Cell>(
-  self,
-  network: Network,
-  layout: Layout,
-  start: u32,
-  end: u32,
-) -> Bool {
-  every to: u32 {
-    every way: Way<N> {
-      if @has(to, way) and not (way.slot == start and to == end) {
-        is_open(way, to, network, layout)
+  every way: Way<u16> {
+    (if quads.holds(slot, way) and not way.is_filler(slot) {
+      any was: Way<u16> {
+        before.holds(slot, was) and is_moved(way, was, slot, falls, is_into)
       }
-    }
+    })
+      and if before.holds(slot, way) and way.slot != slot and fits(way, slot, falls, is_into) {
+        quads.joins(slot, way.slot)
+      }
   }
 }
