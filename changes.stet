@@ -26,6 +26,16 @@ pub spec fn Edit.over(self, link: Int?, start: Int, end: Int) -> Int? {
   joined(@before.cost(start, @from), joined(link, @before.cost(@to, end)))
 }
 
+// Whether a cheapest route between these places took the link, as it was.
+pub spec fn Edit.is_taken(self, start: Int, end: Int) -> Bool {
+  @before.cost(start, end) is not none and @over(@was(), start, end) == @before.cost(start, end)
+}
+
+// A route that only took it as part of a loop didn't need it.
+pub spec fn Edit.matters(self, start: Int, end: Int) -> Bool {
+  @is_taken(start, end) and end != @from and @to != @from
+}
+
 // What a route would cost if the link were there at both its old and its new cost.
 pub spec fn Edit.best(self, start: Int, end: Int) -> Int? {
   lesser(@before.cost(start, end), @over(@now(), start, end))
@@ -74,12 +84,10 @@ pub proof fn stays_calm(change: Edit) {
   }
 }
 
-// A route gets no dearer, unless the link does and the route took it on the way to somewhere else.
+// A route gets no dearer, unless the link does and the route relied on it.
 proof fn keeps_route(change: Edit, start: Int, end: Int) {
   require change.is_valid(), change.after.is_calm()
-  require at_most(change.now(), change.was())
-    or end == change.from
-    or change.over(change.was(), start, end) != change.before.cost(start, end)
+  require at_most(change.now(), change.was()) or not change.matters(start, end)
   decreases change.before.steps(start, end)
   claim at_most(change.after.cost(start, end), change.before.cost(start, end))
 
@@ -89,12 +97,9 @@ proof fn keeps_route(change: Edit, start: Int, end: Int) {
     if start != end {
       next = change.before.next(start, end)
       has_first_link(change.before, start, end)
-      if end == change.from or at_most(change.now(), change.was()) {} else {
-        no_link_helps(change.before, start, next, change.from)
-        no_link_helps(change.before, change.from, change.to, end)
-        no_detour_helps(change.before, start, change.from, end)
-      }
-
+      no_link_helps(change.before, start, next, change.from)
+      no_link_helps(change.before, change.from, change.to, end)
+      no_detour_helps(change.before, start, change.from, end)
       prove at_most(change.after.link(start, next), change.before.link(start, next))
       keeps_route(change, next, end)
       no_link_helps(change.after, start, next, end)
@@ -118,18 +123,14 @@ pub proof fn after_cheaper(change: Edit, start: Int, end: Int) {
 pub proof fn after_dearer(change: Edit, start: Int, end: Int) {
   require change.is_valid(), at_most(change.was(), change.now())
   claim at_most(change.before.cost(start, end), change.after.cost(start, end))
-  claim if end == change.from
-      or change.over(change.was(), start, end) != change.before.cost(start, end) {
-    change.after.cost(start, end) == change.before.cost(start, end)
-  }
+  claim change.matters(start, end)
+    or change.after.cost(start, end) == change.before.cost(start, end)
 
   stays_calm(change)
   best_is_lowest(change, change.after.size(), start, end)
   no_link_helps(change.before, change.from, change.to, end)
   no_detour_helps(change.before, start, change.from, end)
-  if end == change.from or change.over(change.was(), start, end) != change.before.cost(start, end) {
-    keeps_route(change, start, end)
-  }
+  if not change.matters(start, end) { keeps_route(change, start, end) }
 }
 
 // Each place has fallen by some amount, so links into it count for more and those out of it less.

@@ -4,33 +4,145 @@
 // already has both of those legs. A pair can only gain if its start gains on the way to the link's
 // far end, and its destination gains on the way from the near end.
 
-import ./cell { Cell }
+import ./cell { Cell, capped, cost_in, extended, is_exactly, stands_for, suits }
+import ./changes { Edit, after_cheaper, stays_calm }
+import ./graph { at_most, joined, no_detour_helps, no_link_helps, route_is_within, staying_is_free }
 import ./layout { Hop }
-import ./matrix { Line, Matrix, columns_where, span }
-import ./tree { Tree }
+import ./matrix {
+  Line, Matrix, StripJob, are_in_order, columns_where, exact_at, is_exact_strip, span,
+}
+import ./tree { Tree, is_affected, passes }
 import ./ways { Ways }
 
 // The link mustn't close a negative loop. If a new route might be too dear for these cells, this
 // changes nothing and returns false.
-pub fn update<N: Number + Cell>(edit costs: Matrix<N>, ways: Ways<N>, link: Hop) -> Bool {
-  if costs.cost(link.from, link.to) is some(known) and known <= link.cost { return true }
+pub fn update<N: Number + Cell>(
+  edit costs: Matrix<N>,
+  ways: Ways<N>,
+  link: Hop,
+  change: ProofOnly<Edit>,
+) -> Bool {
+  proved require ways.are_ready(costs, change) and is_cheaper(change, link)
+  claim if result { costs.is_exact(change.after) } else { N.may_overflow() and costs == old costs }
 
-  tree = Tree.new(costs, ways, link, (over_link, known) => over_link < known)
-  if N.may_overflow() and dearest_new_route(costs, tree, link) >= N.unreachable().widened() {
+  proof {
+    stays_calm(change)
+    exact_at(costs, change.before, link.from, link.to)
+  }
+
+  if costs.cost(link.from, link.to) is some(known) and known <= link.cost {
+    prove every number in 0..costs.strip_count() {
+      is_exact_strip(costs.strip_at(number), number, change.after)
+    } by {
+      prove every k in 0..span { not gains(change, link.from, number * span + k) } by {
+        needs_link(change, link, link.from, number * span + k)
+        staying_is_free(change.before, change.before.size(), link.from)
+      }
+
+      keeps_strip(costs.strip_at(number), number, change, link)
+    }
+
+    return true
+  }
+
+  // A start gains if it would tie over a link that cost 1 more.
+  tree = Tree.new(costs, ways, Hop { ..link, cost: link.cost + 1 }, change)
+  is_new = costs.cost(link.from, link.to) is none
+  if N.may_overflow() and is_new and dearest_new_route(costs, tree, link) > N.max_cost() {
     return false
   }
 
-  (strips, onward) = gaining_strips(costs, link)
-  _ = costs.edit_strips(strips, (number, edit strip) => lower(edit strip, tree, onward[number]))
+  prove every start in 0..change.before.size() {
+    every end in 0..change.before.size() {
+      at_most(change.after.cost(start, end), N.max_cost()) or change.after.cost(start, end) is none
+    }
+  } by {
+    exact_at(costs, change.before, start, end)
+    exact_at(costs, change.before, link.to, end)
+    after_cheaper(change, start, end)
+    needs_link(change, link, start, end)
+    no_detour_helps(change.before, start, link.from, link.to)
+    no_detour_helps(change.before, start, link.to, end)
+  }
+
+  (strips, onward) = gaining_strips(costs, link, change)
+  lower_strips(edit costs, strips, onward, tree, link, change)
   true
+}
+
+fn lower_strips<N: Number + Cell>(
+  edit costs: Matrix<N>,
+  strips: [u32],
+  onward: [Line<N>],
+  tree: Tree<N>,
+  link: Hop,
+  change: ProofOnly<Edit>,
+) {
+  proved require costs.is_exact(change.before)
+    and is_set_for(tree, link, change)
+    and are_gaining(strips, onward, costs.strip_count(), change)
+  claim costs.is_exact(change.after)
+
+  proof stays_calm(change)
+  prove every number in 0..costs.strip_count() {
+    (any listed in strips { listed == number })
+      or is_exact_strip(costs.strip_at(number), number, change.after)
+  } by {
+    keeps_strip(costs.strip_at(number), number, change, link)
+  }
+
+  _ = costs.edit_strips(strips, Lowering { tree, onward, link, change })
+  prove every j in 0..strips.size {
+    is_exact_strip(costs.strip_at(strips[j]), strips[j], change.after)
+  }
+}
+
+type Lowering<N> { tree: read Tree<N>, onward: [Line<N>], link: Hop, change: ProofOnly<Edit> }
+
+Lowering<N: Number + Cell> is StripJob<N> {
+  fn run(self, number: u32, edit strip: [Line<N>]) -> Bool {
+    lower(edit strip, number, @tree, @onward[number], @link, @change)
+    true
+  }
+
+  spec fn can_run(self, number: Int, strip: [Line<N>]) -> Bool {
+    opaque
+
+    is_set_for(@tree, @link, @change)
+      and is_exact_strip(strip, number, @change.before)
+      and 0 <= number < @onward.size
+      and every k in 0..span { is_onward(@onward[number][k], @change, number * span + k) }
+  }
+
+  spec fn has_run(self, number: Int, _before: [Line<N>], after: [Line<N>], _answer: Bool) -> Bool {
+    opaque
+
+    is_exact_strip(after, number, @change.after)
+  }
 }
 
 // Returns a bound on the cost of any pair that the link makes reachable.
 fn dearest_new_route<N: Number + Cell>(costs: Matrix<N>, tree: Tree<N>, link: Hop) -> Int {
-  if costs.cost(link.from, link.to) is not none { return 0 }
+  proved require tree.is_whole() and link.to < costs.places
+  claim every start in 0..tree.to_fork.size {
+    every end in 0..costs.places {
+      if tree.has(start) and cost_in(costs.at(link.to, end)) is some(rest) {
+        tree.to_fork[start].widened() + link.cost + rest <= result
+      }
+    }
+  }
+
   var to_fork = 0, onward = 0
   for start in tree.starts { to_fork = max(to_fork, start.to_fork.widened()) }
-  for to in 0..costs.places { onward = max(onward, costs.cost(link.to, u32(to)) else 0) }
+  prove every start in tree.starts { start.to_fork.widened() <= to_fork }
+  for to in 0..costs.places {
+    invariant every end in 0..to {
+      cost_in(costs.at(link.to, end)) is none or at_most(cost_in(costs.at(link.to, end)), onward)
+    }
+
+    onward = max(onward, costs.cost(link.to, u32(to)) else 0)
+  }
+
   to_fork + link.cost + onward
 }
 
@@ -38,27 +150,208 @@ fn dearest_new_route<N: Number + Cell>(costs: Matrix<N>, tree: Tree<N>, link: Ho
 simd fn gaining_strips<N: Number + Cell>(
   costs: Matrix<N>,
   link: Hop,
+  change: ProofOnly<Edit>,
 ) -> (List<u32>, List<Line<N>>) {
-  var strips = List<u32>(), onward = costs.row(link.to)
+  proved require costs.is_exact(change.before) and is_cheaper(change, link) and fits<N>(change)
+  claim are_gaining(result.0, result.1, costs.strip_count(), change)
+
+  var strips = List<u32>(), onward = List<Line<N>>()
+  (row, rests) = (costs.row(link.from), costs.row(link.to))
   cost = N.narrowed(link.cost)
-  for number, known in costs.row(link.from) {
-    edit line = onward[number]
-    for k in 0..span { line[k] = line[k].plus(cost).settled() }
+  for number, known in row {
+    invariant are_gaining(strips, onward, number, change)
+
+    var line = copy rests[number]
+    for k in 0..span { line[k] = extended(rests[number][k], cost) }
+    prove is_exact_strip(costs.strip_at(number), number, change.before)
+    prove every k in 0..span {
+      is_onward(line[k], change, number * span + k)
+        and if gains(change, link.from, number * span + k) { line[k] < known[k] }
+    } by {
+      onward_cell(known[k], rests[number][k], cost, link, change, number * span + k)
+    }
+
     if columns_where(k => line[k] < known[k]) != 0 { strips.push(u32(number)) }
+    onward.push(line)
   }
 
   (strips, onward)
 }
 
-simd fn lower<N: Number + Cell>(edit strip: [Line<N>], tree: Tree<N>, onward: Line<N>) {
-  _ = tree.walk(edit strip, (edit line, to_fork) => {
-    var offered = copy onward
-    for k in 0..span { offered[k] = onward[k].plus(to_fork).settled() }
-    gains = columns_where(k => offered[k] < line[k]) != 0
-    if gains {
-      for k in 0..span { line[k] = min(line[k], offered[k]) }
-    }
+simd fn lower<N: Number + Cell>(
+  edit strip: [Line<N>],
+  number: u32,
+  tree: Tree<N>,
+  onward: Line<N>,
+  link: Hop,
+  change: ProofOnly<Edit>,
+) {
+  spec graph = change.before
+  proved require is_set_for(tree, link, change) and is_exact_strip(strip, number, graph)
+  proved require every k in 0..span { is_onward(onward[k], change, number * span + k) }
+  claim is_exact_strip(strip, number, change.after)
 
-    gains
-  })
+  prove every start in 0..graph.size() {
+    every k in 0..span {
+      end = number * span + k
+      now = if tree.has(start) {
+        min(strip[start][k], extended(onward[k], tree.to_fork[start]))
+      } else {
+        strip[start][k]
+      }
+
+      is_exactly(now, change.after.cost(start, end))
+        and (now != strip[start][k]) == gains(change, start, end)
+    }
+  } by {
+    needs_link(change, link, start, number * span + k)
+    after_cheaper(change, start, number * span + k)
+    if tree.has(start) {
+      lowered_cell(
+        strip[start][k],
+        onward[k],
+        tree.to_fork[start],
+        link,
+        change,
+        start,
+        number * span + k,
+      )
+    }
+  }
+
+  prove every start in 0..graph.size() {
+    every k in 0..span {
+      if tree.has(start) and start != link.from and gains(change, start, number * span + k) {
+        gains(change, tree.parent(start), number * span + k)
+      }
+    }
+  } by {
+    no_detour_helps(graph, start, tree.parent(start), number * span + k)
+  }
+
+  _ = tree.walk(edit strip, (k, cell, to_fork) => min(cell, extended(onward[k], to_fork)))
+}
+
+spec fn is_cheaper(change: Edit, link: Hop) -> Bool {
+  change.is_valid()
+    and link.from == change.from
+    and link.to == change.to
+    and change.now() == link.cost
+    and at_most(link.cost, change.was())
+}
+
+// The cells can hold every cost after the change.
+spec fn fits<N: Number + Cell>(change: Edit) -> Bool {
+  suits<N>(change.after) and every start in 0..change.after.size() {
+    every end in 0..change.after.size() {
+      change.after.cost(start, end) is none or at_most(change.after.cost(start, end), N.max_cost())
+    }
+  }
+}
+
+spec fn is_set_for<N: Number + Cell>(tree: Tree<N>, link: Hop, change: Edit) -> Bool {
+  is_cheaper(change, link)
+    and fits<N>(change)
+    and link.cost < Int.max_value()
+    and tree.is_for(change.before, Hop { ..link, cost: link.cost + 1 })
+}
+
+spec fn gains(change: Edit, start: Int, end: Int) -> Bool {
+  not at_most(change.before.cost(start, end), change.over(change.now(), start, end))
+}
+
+// The cell has the cost from the link's start, over it, to `end`.
+spec fn is_onward<N: Number + Cell>(cell: N, change: Edit, end: Int) -> Bool {
+  is_exactly(cell, capped<N>(joined(change.now(), change.before.cost(change.to, end))))
+}
+
+// What `gaining_strips` returns, for the first `count` strips.
+spec fn are_gaining<N: Number + Cell>(
+  strips: [u32],
+  onward: [Line<N>],
+  count: Int,
+  change: Edit,
+) -> Bool {
+  onward.size == count
+    and are_in_order(strips, count)
+    and (every number in 0..count {
+      every k in 0..span { is_onward(onward[number][k], change, number * span + k) }
+    })
+    and every number in 0..count {
+      (any listed in strips { listed == number })
+        or every k in 0..span { not gains(change, change.from, number * span + k) }
+    }
+}
+
+// If a pair gains, its start does on the way to the link's far end, and so does the link's start.
+proof fn needs_link(change: Edit, link: Hop, start: Int, end: Int) {
+  require is_cheaper(change, link)
+  claim if gains(change, start, end) {
+    gains(change, link.from, end)
+      and not at_most(
+        change.before.cost(start, link.to),
+        joined(change.before.cost(start, link.from), link.cost),
+      )
+  }
+
+  staying_is_free(change.before, change.before.size(), link.from)
+  no_detour_helps(change.before, start, link.from, end)
+  no_detour_helps(change.before, start, link.to, end)
+}
+
+proof fn keeps_strip<N: Number + Cell>(strip: [Line<N>], number: Int, change: Edit, link: Hop) {
+  require is_cheaper(change, link), is_exact_strip(strip, number, change.before)
+  require every k in 0..span { not gains(change, link.from, number * span + k) }
+  claim is_exact_strip(strip, number, change.after)
+
+  prove every start in 0..change.after.size() {
+    every k in 0..span {
+      is_exactly(strip[start][k], change.after.cost(start, number * span + k))
+    }
+  } by {
+    needs_link(change, link, start, number * span + k)
+    after_cheaper(change, start, number * span + k)
+  }
+}
+
+proof fn onward_cell<N: Number + Cell>(
+  known: N,
+  rest: N,
+  cost: N,
+  link: Hop,
+  change: Edit,
+  end: Int,
+) {
+  require is_cheaper(change, link), fits<N>(change), stands_for(cost, link.cost)
+  require is_exactly(known, change.before.cost(link.from, end)),
+    is_exactly(rest, change.before.cost(link.to, end))
+  claim is_onward(extended(rest, cost), change, end)
+  claim if gains(change, link.from, end) { extended(rest, cost) < known }
+
+  stays_calm(change)
+  staying_is_free(change.before, change.before.size(), link.from)
+  after_cheaper(change, link.from, end)
+}
+
+proof fn lowered_cell<N: Number + Cell>(
+  cell: N,
+  onward: N,
+  to_fork: N,
+  link: Hop,
+  change: Edit,
+  start: Int,
+  end: Int,
+) {
+  require is_cheaper(change, link), fits<N>(change), is_onward(onward, change, end)
+  require is_exactly(cell, change.before.cost(start, end)),
+    is_exactly(to_fork, change.before.cost(start, link.from)),
+    to_fork != N.unreachable()
+  claim is_exactly(min(cell, extended(onward, to_fork)), change.after.cost(start, end))
+  claim (min(cell, extended(onward, to_fork)) != cell) == gains(change, start, end)
+
+  stays_calm(change)
+  staying_is_free(change.before, change.before.size(), link.from)
+  needs_link(change, link, start, end)
+  after_cheaper(change, start, end)
+  after_cheaper(change, link.from, end)
 }

@@ -4,13 +4,22 @@
 // route are recomputed, and only in the strips where they have one.
 
 import parallel
-import ./cell { Cell }
+import ./cell { Cell, adds_up, can_add, capped, cost_in, is_exactly, stands_for, suits }
+import ./changes { Edit, after_dearer, stays_calm }
+import ./graph {
+  Graph, at_most, has_first_link, joined, link_is_a_route, no_detour_helps, no_link_helps,
+  staying_is_free,
+}
 import ./layout { Hop, Layout }
-import ./matrix { Line, Matrix, columns_where, free_stays, reachable, span }
+import ./matrix {
+  Line, Matrix, StripJob, are_in_order, exact_at, free_stays, is_exact_strip, reachable, span,
+}
 import ./network { Network }
-import ./search
-import ./tree { Tree }
-import ./ways { Ways, is_cheapest }
+import ./search {
+  can_search, has_only_gaps, is_among, is_capped_strip, loses_nothing, offers_nothing,
+}
+import ./tree { Tree, is_affected, passes }
+import ./ways { Ways, is_cheapest, is_needed }
 
 // `link` is as it was before the change. The network already has the change, and `ways` no longer
 // has the link. If a cost has become too large for these cells, this returns the affected starts,
@@ -21,58 +30,279 @@ pub fn update<N: Number + Cell>(
   network: Network,
   layout: Layout,
   link: Hop,
+  change: ProofOnly<Edit>,
 ) -> List<u32>? {
-  proved require ways.are_in(layout.graph(network))
-  claim ways.are_in(layout.graph(network)) and costs.places == old costs.places
+  spec graph = change.after
+  proved require ways.are_ready(costs, change)
+    and is_dearer(change, link)
+    and graph == layout.graph(network)
+  claim ways.are_in(graph)
+  claim if result is some(starts) {
+    N.may_overflow() and is_unfinished(costs, starts, change)
+  } else {
+    costs.is_exact(graph) and ways.are_enough(graph)
+  }
 
-  tree = affected_starts(costs, ways, link) else return none
-  was = costs_over_link(costs, link)
-  spares = spare_links(costs, ways, network, layout, tree, was)
-  ways.add(spares, proof_only(layout.graph(network)))
+  proof stays_calm(change)
+  tree = affected_starts(costs, ways, link, change) else {
+    proof nothing_changes(costs, ways, link, change)
+    return none
+  }
 
-  places = costs.places
-  strips = List.filled_by(was.size, strip => u32(strip)).filter(strip => reachable(was[strip]) != 0)
-  overflows = costs.edit_strips(strips, (number, edit strip) => {
-    risen = without_ties(was[number], strip, ways, tree)
-    stale = forget(edit strip, tree, risen)
-    free_stays(edit strip, number, places)
-    search.repair(edit strip, ways, stale)
-    N.may_overflow() and search.has_overflowed(strip, ways, stale, reachable(risen))
-  })
+  was = costs_over_link(costs, link, change)
+  spares = spare_links(costs, network, layout, tree, was, link, change)
+  ways.add(spares, proof_only(graph))
+  prove every from: u32 {
+    every to: u32 {
+      if is_needed(graph, from, to) { ways.has(from, to) }
+    }
+  } by {
+    needed_or_spare(change, link, from, to)
+  }
 
-  if overflows.has(true) { return tree.starts.map(start => start.slot) }
-  ways.remove(
-    spares.filter(spare => not is_cheapest(spare, costs)),
-    proof_only(layout.graph(network)),
-  )
+  if recompute(edit costs, ways, tree, was, link, change) {
+    starts = tree.starts.map(start => start.slot)
+    proof lists_affected(tree, starts, link, change)
+    return starts
+  }
+
+  needless = spares.filter(spare => not is_cheapest(spare, costs))
+  prove every spare in needless { not is_needed(graph, spare.from, spare.to) } by {
+    exact_at(costs, graph, spare.from, spare.to)
+  }
+
+  ways.remove(needless, proof_only(graph))
   none
 }
 
 // Works out the costs that overflowed in these starts' rows, now that the cells are wider.
-pub fn finish<N: Number + Cell>(edit costs: Matrix<N>, ways: Ways<N>, starts: [u32]) {
-  strips = List.filled_by(costs.strip_count(), strip => u32(strip))
-  _ = costs.edit_strips(strips, (_, edit strip) => search.repair(edit strip, ways, starts))
+pub fn finish<N: Number + Cell>(
+  edit costs: Matrix<N>,
+  ways: Ways<N>,
+  starts: [u32],
+  change: ProofOnly<Edit>,
+) {
+  proved require not N.may_overflow()
+    and change.is_valid()
+    and can_search(ways, change.after)
+    and is_unfinished(costs, starts, change)
+  claim costs.is_exact(change.after)
+
+  strips = costs.all_strips()
+  _ = costs.edit_strips(strips, Finishing { ways, starts, change })
+  prove every number in 0..costs.strip_count() {
+    is_exact_strip(costs.strip_at(strips[number]), number, change.after)
+  }
+}
+
+type Finishing<N> { ways: read Ways<N>, starts: [u32], change: ProofOnly<Edit> }
+
+Finishing<N: Number + Cell> is StripJob<N> {
+  fn run(self, number: u32, edit strip: [Line<N>]) -> Bool {
+    search.repair(edit strip, @ways, @starts, number, @change)
+    false
+  }
+
+  spec fn can_run(self, number: Int, strip: [Line<N>]) -> Bool {
+    opaque
+
+    not N.may_overflow()
+      and @change.is_valid()
+      and can_search(@ways, @change.after)
+      and has_only_gaps(strip, number, @starts, @change.after)
+      and every slot in @starts { @change.is_taken(slot, @change.to) }
+  }
+
+  spec fn has_run(self, number: Int, _before: [Line<N>], after: [Line<N>], _answer: Bool) -> Bool {
+    opaque
+
+    is_exact_strip(after, number, @change.after)
+  }
 }
 
 // Returns the places that have a cheapest route over the link, or none if there aren't any.
-fn affected_starts<N: Number + Cell>(costs: Matrix<N>, ways: Ways<N>, link: Hop) -> Tree<N>? {
+fn affected_starts<N: Number + Cell>(
+  costs: Matrix<N>,
+  ways: Ways<N>,
+  link: Hop,
+  change: ProofOnly<Edit>,
+) -> Tree<N>? {
+  proved require ways.are_ready(costs, change) and is_dearer(change, link)
+  claim (result is none)
+    == (link.from == link.to or change.before.cost(link.from, link.to) != link.cost)
+  claim if result is some(tree) { tree.is_for(change.before, link) }
+
+  proof exact_at(costs, change.before, link.from, link.to)
   if link.from == link.to or costs.cost(link.from, link.to) != link.cost { return none }
-  Tree.new(costs, ways, link, (over_link, known) => over_link == known)
+  Tree.new(costs, ways, link, change)
 }
 
 // Returns the row of the link's own start, in which the only destinations that are reachable are
 // those that have a cheapest route over the link.
-simd fn costs_over_link<N: Number + Cell>(costs: Matrix<N>, link: Hop) -> List<Line<N>> {
-  var row = costs.row(link.from)
+simd fn costs_over_link<N: Number + Cell>(
+  costs: Matrix<N>,
+  link: Hop,
+  change: ProofOnly<Edit>,
+) -> List<Line<N>> {
+  proved require costs.is_exact(change.before)
+    and is_dearer(change, link)
+    and change.before.cost(link.from, link.to) == link.cost
+  claim result.size == costs.strip_count()
+    and every number, line in result { is_over_link(line, number, change) }
+
+  proof exact_at(costs, change.before, link.from, link.to)
+  proof staying_is_free(change.before, change.before.size(), link.from)
+  var lines = List<Line<N>>()
+  (row, rests) = (costs.row(link.from), costs.row(link.to))
   cost = N.narrowed(link.cost)
-  for strip, rest in costs.row(link.to) {
-    edit line = row[strip]
+  for number, known in row {
+    invariant lines.size == number
+      and every done, line in lines { is_over_link(line, done, change) }
+
+    var line = copy known
     for k in 0..span {
-      line[k] = if rest[k].plus(cost) == line[k] { line[k] } else { N.unreachable() }
+      line[k] = if adds_up(rests[number][k], cost, known[k]) { known[k] } else { N.unreachable() }
+    }
+
+    prove is_exact_strip(costs.strip_at(number), number, change.before)
+    prove every k in 0..span {
+      is_exactly(known[k], change.before.cost(link.from, number * span + k))
+        and is_exactly(rests[number][k], change.before.cost(link.to, number * span + k))
+    }
+
+    prove is_over_link(line, number, change)
+    lines.push(line)
+  }
+
+  lines
+}
+
+// Returns whether a cost has become too large for the cells.
+fn recompute<N: Number + Cell>(
+  edit costs: Matrix<N>,
+  ways: Ways<N>,
+  tree: Tree<N>,
+  was: [Line<N>],
+  link: Hop,
+  change: ProofOnly<Edit>,
+) -> Bool {
+  spec graph = change.after
+  proved require costs.is_exact(change.before) and is_set_for(ways, tree, link, change)
+  proved require was.size == costs.strip_count()
+    and every number, line in was { is_over_link(line, number, change) }
+  claim if result {
+    N.may_overflow() and costs.places == graph.size() and every number in 0..costs.strip_count() {
+      is_nearly_exact(costs.strip_at(number), number, change)
+    }
+  } else {
+    costs.is_exact(graph)
+  }
+
+  var strips = List<u32>()
+  for number, line in was {
+    invariant are_in_order(strips, number)
+    invariant every done in 0..number {
+      is_among(done, strips) or is_exact_strip(costs.strip_at(done), done, graph)
+    }
+
+    proof if reachable(line) == 0 {
+      keeps_strip(costs.strip_at(number), number, line, link, change)
+    }
+
+    if reachable(line) != 0 { strips.push(u32(number)) }
+  }
+
+  overflows = costs.edit_strips(strips, Recomputing { ways, tree, was, link, change })
+  prove every j, number in strips {
+    if overflows[j] {
+      N.may_overflow() and is_nearly_exact(costs.strip_at(number), number, change)
+    } else {
+      is_exact_strip(costs.strip_at(number), number, graph)
     }
   }
 
-  row
+  overflows.has(true)
+}
+
+type Recomputing<N> {
+  ways: read Ways<N>,
+  tree: read Tree<N>,
+  was: [Line<N>],
+  link: Hop,
+  change: ProofOnly<Edit>,
+}
+
+Recomputing<N: Number + Cell> is StripJob<N> {
+  fn run(self, number: u32, edit strip: [Line<N>]) -> Bool {
+    recompute_strip(edit strip, number, @ways, @tree, @was[number], @link, @change)
+  }
+
+  spec fn can_run(self, number: Int, strip: [Line<N>]) -> Bool {
+    opaque
+
+    is_set_for(@ways, @tree, @link, @change)
+      and is_exact_strip(strip, number, @change.before)
+      and 0 <= number < @was.size
+      and is_over_link(@was[number], number, @change)
+  }
+
+  spec fn has_run(
+    self,
+    number: Int,
+    _before: [Line<N>],
+    after: [Line<N>],
+    has_overflowed: Bool,
+  ) -> Bool {
+    opaque
+
+    if has_overflowed {
+      N.may_overflow() and is_nearly_exact(after, number, @change)
+    } else {
+      is_exact_strip(after, number, @change.after)
+    }
+  }
+}
+
+fn recompute_strip<N: Number + Cell>(
+  edit strip: [Line<N>],
+  number: u32,
+  ways: Ways<N>,
+  tree: Tree<N>,
+  was: Line<N>,
+  link: Hop,
+  change: ProofOnly<Edit>,
+) -> Bool {
+  spec graph = change.after
+  proved require is_set_for(ways, tree, link, change)
+    and is_exact_strip(strip, number, change.before)
+    and is_over_link(was, number, change)
+  claim if result {
+    N.may_overflow() and is_nearly_exact(strip, number, change)
+  } else {
+    is_exact_strip(strip, number, graph)
+  }
+
+  spec before = strip
+  risen = without_ties(was, strip, number, ways, tree, link, change)
+  stale = forget(edit strip, number, tree, risen, link, change)
+  spec gaps = strip
+  search.repair(edit strip, ways, stale, number, change)
+  if N.may_overflow() and search.has_overflowed(strip, ways, stale, risen) {
+    proof only_affected_overflow(strip, before, number, link, change)
+    return true
+  }
+
+  prove every from in 0..graph.size() {
+    every k in 0..span {
+      is_exactly(strip[from][k], graph.cost(from, number * span + k))
+    }
+  } by {
+    if N.may_overflow() {
+      nothing_overflowed(strip, gaps, number, ways, stale, risen, graph, from, k)
+    }
+  }
+
+  false
 }
 
 // A destination that costs no more from the link's own start costs no more from anywhere. So those
@@ -81,15 +311,49 @@ simd fn costs_over_link<N: Number + Cell>(costs: Matrix<N>, link: Hop) -> List<L
 simd fn without_ties<N: Number + Cell>(
   was: Line<N>,
   strip: [Line<N>],
+  number: u32,
   ways: Ways<N>,
   tree: Tree<N>,
+  link: Hop,
+  change: ProofOnly<Edit>,
 ) -> Line<N> {
+  proved require is_set_for(ways, tree, link, change)
+    and is_exact_strip(strip, number, change.before)
+    and is_over_link(was, number, change)
+  claim every k in 0..span { may_have_risen(result[k], number * span + k, change) }
+
+  prove every k in 0..span { may_have_risen(was[k], number * span + k, change) } by {
+    after_dearer(change, link.from, number * span + k)
+  }
+
   var kept = was
-  for way in ways.out_of.at(tree.starts[0].slot) {
+  for way in ways.out_of.at(link.from) {
+    invariant every k in 0..span { may_have_risen(kept[k], number * span + k, change) }
+
     if tree.to_fork[way.slot] != N.unreachable() { continue }
     onward = strip[way.slot]
+    prove stands_for(way.cost, change.after.link(link.from, way.slot))
+      and not is_affected(change.before, link, way.slot)
+    prove every k in 0..span {
+      if adds_up(onward[k], way.cost, was[k]) {
+        may_have_risen(N.unreachable(), number * span + k, change)
+      }
+    } by {
+      has_detour(onward[k], way.cost, was[k], way.slot, number * span + k, link, change)
+    }
+
+    spec earlier = kept
     for k in 0..span {
-      kept[k] = if onward[k].plus(way.cost) == was[k] { N.unreachable() } else { kept[k] }
+      invariant every j in 0..span {
+        kept[j]
+          == if j < k and adds_up(onward[j], way.cost, was[j]) {
+            N.unreachable()
+          } else {
+            earlier[j]
+          }
+      }
+
+      kept[k] = if adds_up(onward[k], way.cost, was[k]) { N.unreachable() } else { kept[k] }
     }
   }
 
@@ -98,84 +362,561 @@ simd fn without_ties<N: Number + Cell>(
 
 // Makes each cost unreachable that had a cheapest route over the link, and returns those starts'
 // slots.
-simd fn forget<N: Number + Cell>(edit strip: [Line<N>], tree: Tree<N>, was: Line<N>) -> List<u32> {
-  tree.walk(edit strip, (edit line, to_fork) => {
-    var kept = line
-    for k in 0..span {
-      kept[k] = if (was[k] != N.unreachable()) & (was[k].plus(to_fork) == line[k]) {
-        N.unreachable()
-      } else {
-        line[k]
+simd fn forget<N: Number + Cell>(
+  edit strip: [Line<N>],
+  number: u32,
+  tree: Tree<N>,
+  risen: Line<N>,
+  link: Hop,
+  change: ProofOnly<Edit>,
+) -> List<u32> {
+  spec graph = change.before
+  proved require is_dearer(change, link)
+    and tree.is_for(graph, link)
+    and is_exact_strip(strip, number, graph)
+  proved require every k in 0..span { may_have_risen(risen[k], number * span + k, change) }
+  claim has_only_gaps(strip, number, result, change.after)
+    and has_gaps_in(strip, number, risen, change.after)
+  claim every slot in result { change.is_taken(slot, change.to) }
+
+  spec before = strip
+  prove every start in 0..graph.size() {
+    every k in 0..span {
+      end = number * span + k
+      is_lost = tree.has(start)
+        and forgotten(before[start][k], risen[k], tree.to_fork[start]) != before[start][k]
+      is_lost
+          == (tree.has(start)
+            and risen[k] != N.unreachable()
+            and passes(graph, start, link.from, end))
+        and (is_lost or change.after.cost(start, end) == graph.cost(start, end))
+    }
+  } by {
+    forgets_enough(
+      before[start][k],
+      risen[k],
+      tree.to_fork[start],
+      start,
+      number * span + k,
+      link,
+      change,
+    )
+  }
+
+  prove every start in 0..graph.size() {
+    every k in 0..span {
+      if tree.has(start)
+          and start != link.from
+          and passes(graph, start, link.from, number * span + k) {
+        passes(graph, tree.parent(start), link.from, number * span + k)
       }
     }
+  } by {
+    no_detour_helps(graph, start, tree.parent(start), number * span + k)
+    no_detour_helps(graph, tree.parent(start), link.from, number * span + k)
+  }
 
-    is_stale = columns_where(k => kept[k] != line[k]) != 0
-    if is_stale { line = kept }
-    is_stale
-  })
+  stale = tree.walk(edit strip, (k, cell, to_fork) => forgotten(cell, risen[k], to_fork))
+  prove every start in 0..graph.size() {
+    every k in 0..span {
+      is_exactly(strip[start][k], change.after.cost(start, number * span + k))
+        or (strip[start][k] == N.unreachable()
+          and risen[k] != N.unreachable()
+          and is_among(start, stale))
+    }
+  }
+
+  free_stays(edit strip, number, tree.to_fork.size)
+  proof stays_calm(change)
+  prove every start in 0..graph.size() { change.after.cost(start, start) == 0 } by {
+    staying_is_free(change.after, graph.size(), start)
+  }
+
+  prove every slot in stale { change.is_taken(slot, change.to) } by {
+    affected_takes_link(slot, link, change)
+  }
+
+  stale
 }
 
-// Returns the links that aren't in `ways` but may now be needed, since a cheapest route between
-// their ends took the changed link.
+inline fn forgotten<N: Number + Cell>(cell: N, risen: N, to_fork: N) -> N {
+  if (risen != N.unreachable()) & adds_up(risen, to_fork, cell) { N.unreachable() } else { cell }
+}
+
+// Returns the links that may now be needed, since a cheaper route between their ends took the
+// changed link.
 fn spare_links<N: Number + Cell>(
   costs: Matrix<N>,
-  ways: Ways<N>,
   network: Network,
   layout: Layout,
   tree: Tree<N>,
   was: [Line<N>],
+  link: Hop,
+  change: ProofOnly<Edit>,
 ) -> List<Hop> {
-  claim every spare in result {
-    layout.graph(network).link(spare.from, spare.to) == spare.cost
-  }
+  spec graph = change.after
+  proved require costs.is_exact(change.before)
+    and is_dearer(change, link)
+    and tree.is_for(change.before, link)
+    and graph == layout.graph(network)
+  proved require was.size == costs.strip_count()
+    and every number, line in was { is_over_link(line, number, change) }
+  claim every spare in result { graph.link(spare.from, spare.to) == spare.cost }
+  claim every to in 0..graph.size() { has_spares(result, to, change) }
 
   to_fork = layout.slots.map(slot => tree.to_fork[slot])
-  parallel
-    .filled_by(
-      was.size,
-      strip => spares_into(u32(strip), was[strip], to_fork, costs, ways, network, layout),
-    )
-    .flatten()
+  prove are_by_place(to_fork, layout, link, change)
+  found = parallel.filled_by(
+    was.size,
+    number => spares_of_strip(
+      u32(number),
+      was[number],
+      to_fork,
+      costs,
+      network,
+      layout,
+      link,
+      change,
+    ),
+  )
+  prove every to in 0..graph.size() {
+    has_spares(found[to / span], to / span * span + to % span, change)
+  }
+
+  found.flatten()
 }
 
 // Does that for the links into one strip's places. Here `to_fork` is by place.
-fn spares_into<N: Number + Cell>(
-  strip: u32,
+fn spares_of_strip<N: Number + Cell>(
+  number: u32,
   was: Line<N>,
   to_fork: [N],
   costs: Matrix<N>,
-  ways: Ways<N>,
   network: Network,
   layout: Layout,
+  link: Hop,
+  change: ProofOnly<Edit>,
 ) -> List<Hop> {
-  claim every spare in result {
-    layout.graph(network).link(spare.from, spare.to) == spare.cost
-  }
+  spec graph = change.after
+  proved require costs.is_exact(change.before)
+    and is_dearer(change, link)
+    and graph == layout.graph(network)
+  proved require are_by_place(to_fork, layout, link, change) and is_over_link(was, number, change)
+  claim every spare in result { graph.link(spare.from, spare.to) == spare.cost }
+  claim every k in 0..span { has_spares(result, number * span + k, change) }
 
   var spares = List<Hop>()
-  for column, rest in was {
-    invariant every spare in spares {
-      layout.graph(network).link(spare.from, spare.to) == spare.cost
-    }
+  for k, rest in was {
+    invariant every spare in spares { graph.link(spare.from, spare.to) == spare.cost }
+    invariant every done in 0..k { has_spares(spares, number * span + done, change) }
 
-    if rest == N.unreachable() { continue }
-    slot = strip * span + u32(column)
-    to = layout.places[slot]
-    var stale = List<Hop>()
-    for inlet in network.inlets[to] {
-      invariant every spare in stale {
-        layout.graph(network).link(spare.from, spare.to) == spare.cost
+    if rest == N.unreachable() {
+      prove every from in 0..graph.size() { not change.is_taken(from, number * span + k) } by {
+        taken_by_parts(from, number * span + k, link, change)
       }
 
-      if to_fork[inlet.from] == N.unreachable() or inlet.from == to { continue }
-      link = layout.hop(inlet.from, to, inlet.cost)
-      if costs.cell(link.from, slot) == rest.plus(to_fork[inlet.from]) { stale.push(link) }
+      continue
     }
 
-    if stale.is_empty() { continue }
-    listed = Set.of(ways.into.at(slot).map(way => way.slot))
-    spares.append(stale.filter(link => not listed.has(link.from)))
+    spares.append(
+      spares_into(number * span + u32(k), rest, to_fork, costs, network, layout, link, change)
+    )
   }
 
   spares
+}
+
+// `rest` is this slot's cost from the link's own start.
+inline fn spares_into<N: Number + Cell>(
+  slot: u32,
+  rest: N,
+  to_fork: [N],
+  costs: Matrix<N>,
+  network: Network,
+  layout: Layout,
+  link: Hop,
+  change: ProofOnly<Edit>,
+) -> List<Hop> {
+  spec graph = change.after
+  proved require costs.is_exact(change.before)
+    and is_dearer(change, link)
+    and graph == layout.graph(network)
+  proved require are_by_place(to_fork, layout, link, change)
+    and is_exactly(rest, change.before.cost(link.from, slot))
+  claim every spare in result { graph.link(spare.from, spare.to) == spare.cost }
+  claim has_spares(result, slot, change)
+
+  var spares = List<Hop>()
+  to = layout.places[slot]
+  inlets = network.inlets[to]
+  for done, inlet in inlets {
+    invariant every spare in spares { graph.link(spare.from, spare.to) == spare.cost }
+    invariant every i in 0..done {
+      0 <= inlets[i].from < layout.slots.size
+        and if is_spare(layout.slots[inlets[i].from], slot, change) {
+          any spare in spares {
+            spare.from == layout.slots[inlets[i].from] and spare.to == slot
+          }
+        }
+    }
+
+    proof taken_by_parts(layout.slots.get(inlet.from) else 0, slot, link, change)
+    if to_fork[inlet.from] == N.unreachable() or inlet.from == to { continue }
+    other = layout.hop(inlet.from, to, inlet.cost)
+    cell = costs.cell(other.from, slot)
+    proof exact_at(costs, change.before, other.from, slot)
+    prove cell == costs.at(other.from, slot)
+      and graph.link(other.from, slot) == other.cost
+      and other.to == slot
+    if adds_up(rest, to_fork[inlet.from], cell) and other.cost > cell.widened() {
+      spares.push(other)
+    }
+  }
+
+  spares
+}
+
+pub spec fn is_dearer(change: Edit, link: Hop) -> Bool {
+  change.is_valid()
+    and link.from == change.from
+    and link.to == change.to
+    and change.was() == link.cost
+    and not at_most(change.now(), link.cost)
+}
+
+// The only costs that aren't right yet are missing from the rows of these affected starts.
+pub spec fn is_unfinished<N: Number + Cell>(costs: Matrix<N>, starts: [u32], change: Edit) -> Bool {
+  costs.places == change.after.size()
+    and (every slot in starts { change.is_taken(slot, change.to) })
+    and every number in 0..costs.strip_count() {
+      has_only_gaps(costs.strip_at(number), number, starts, change.after)
+    }
+}
+
+spec fn is_nearly_exact<N: Number + Cell>(strip: [Line<N>], number: Int, change: Edit) -> Bool {
+  change.after.size() <= strip.size and every from in 0..change.after.size() {
+    every k in 0..span {
+      is_exactly(strip[from][k], change.after.cost(from, number * span + k))
+        or (strip[from][k] == N.unreachable()
+          and from != number * span + k
+          and change.is_taken(from, change.to))
+    }
+  }
+}
+
+spec fn is_set_for<N: Number + Cell>(
+  ways: Ways<N>,
+  tree: Tree<N>,
+  link: Hop,
+  change: Edit,
+) -> Bool {
+  is_dearer(change, link) and can_search(ways, change.after) and tree.is_for(change.before, link)
+}
+
+// One line of what `costs_over_link` returns.
+spec fn is_over_link<N: Number + Cell>(line: Line<N>, number: Int, change: Edit) -> Bool {
+  every k in 0..span {
+    end = number * span + k
+    is_exactly(
+      line[k],
+      if change.is_taken(change.from, end) { change.before.cost(change.from, end) } else { none },
+    )
+  }
+}
+
+// The cell has the old cost to `end` from the link's own start, unless that cost stays the same.
+spec fn may_have_risen<N: Number + Cell>(cell: N, end: Int, change: Edit) -> Bool {
+  if cell == N.unreachable() {
+    return change.after.cost(change.from, end) == change.before.cost(change.from, end)
+  }
+
+  is_exactly(cell, change.before.cost(change.from, end))
+}
+
+// The columns that are unreachable in `risen` are right.
+spec fn has_gaps_in<N: Number + Cell>(
+  strip: [Line<N>],
+  number: Int,
+  risen: Line<N>,
+  graph: Graph,
+) -> Bool {
+  graph.size() <= strip.size and every from in 0..graph.size() {
+    every k in 0..span {
+      risen[k] != N.unreachable() or is_exactly(strip[from][k], graph.cost(from, number * span + k))
+    }
+  }
+}
+
+spec fn are_by_place<N: Number + Cell>(
+  to_fork: [N],
+  layout: Layout,
+  link: Hop,
+  change: Edit,
+) -> Bool {
+  to_fork.size == layout.slots.size and every place, slot in layout.slots {
+    is_exactly(
+      to_fork[place],
+      if is_affected(change.before, link, slot) {
+        change.before.cost(slot, link.from)
+      } else {
+        none
+      },
+    )
+  }
+}
+
+// There's a link between these slots, which was dearer than a route that took the changed one.
+spec fn is_spare(from: Int, to: Int, change: Edit) -> Bool {
+  from != to
+    and change.is_taken(from, to)
+    and change.after.link(from, to) is some(cost)
+    and not at_most(cost, change.before.cost(from, to))
+}
+
+spec fn has_spares(spares: [Hop], to: Int, change: Edit) -> Bool {
+  every from in 0..change.after.size() {
+    if is_spare(from, to, change) {
+      any spare in spares { spare.from == from and spare.to == to }
+    }
+  }
+}
+
+// A route over the link is one to its near end, and then one from there that takes it.
+proof fn taken_by_parts(start: Int, end: Int, link: Hop, change: Edit) {
+  require is_dearer(change, link)
+  claim if change.is_taken(start, end) {
+    is_affected(change.before, link, start)
+      and change.is_taken(link.from, end)
+      and passes(change.before, start, link.from, end)
+      and change.before.cost(link.from, link.to) == link.cost
+  }
+
+  staying_is_free(change.before, change.before.size(), link.from)
+  link_is_a_route(change.before, change.before.size(), link.from, link.to)
+  no_detour_helps(change.before, link.from, link.to, end)
+  no_detour_helps(change.before, start, link.from, end)
+  no_detour_helps(change.before, start, link.to, end)
+}
+
+proof fn affected_takes_link(start: Int, link: Hop, change: Edit) {
+  require is_dearer(change, link)
+  claim is_affected(change.before, link, start) == change.is_taken(start, link.to)
+
+  staying_is_free(change.before, change.before.size(), link.to)
+  link_is_a_route(change.before, change.before.size(), link.from, link.to)
+  no_detour_helps(change.before, start, link.from, link.to)
+}
+
+proof fn needed_or_spare(change: Edit, link: Hop, from: u32, to: u32) {
+  require is_dearer(change, link)
+  claim if is_needed(change.after, from, to) {
+    is_spare(from, to, change)
+      or (is_needed(change.before, from, to) and not (from == link.from and to == link.to))
+  }
+
+  after_dearer(change, from, to)
+  link_is_a_route(change.before, change.before.size(), from, to)
+  prove (from == link.from and to == link.to)
+    or change.after.link(from, to) == change.before.link(from, to)
+}
+
+proof fn nothing_changes<N: Number + Cell>(
+  costs: Matrix<N>,
+  ways: Ways<N>,
+  link: Hop,
+  change: Edit,
+) {
+  require ways.are_ready(costs, change), is_dearer(change, link)
+  require link.from == link.to or change.before.cost(link.from, link.to) != link.cost
+  claim costs.is_exact(change.after) and ways.are_enough(change.after)
+
+  stays_calm(change)
+  prove every start in 0..costs.places {
+    every end in 0..costs.strip_count() * span {
+      change.after.cost(start, end) == change.before.cost(start, end)
+    }
+  } by {
+    after_dearer(change, start, end)
+    taken_by_parts(start, end, link, change)
+  }
+
+  prove every from: u32 {
+    every to: u32 {
+      if is_needed(change.after, from, to) { ways.has(from, to) }
+    }
+  } by {
+    needed_or_spare(change, link, from, to)
+  }
+}
+
+proof fn keeps_strip<N: Number + Cell>(
+  strip: [Line<N>],
+  number: Int,
+  was: Line<N>,
+  link: Hop,
+  change: Edit,
+) {
+  require is_dearer(change, link),
+    is_exact_strip(strip, number, change.before),
+    is_over_link(was, number, change)
+  require every k in 0..span { was[k] == N.unreachable() }
+  claim is_exact_strip(strip, number, change.after)
+
+  prove every start in 0..change.after.size() {
+    every k in 0..span {
+      is_exactly(strip[start][k], change.after.cost(start, number * span + k))
+    }
+  } by {
+    taken_by_parts(start, number * span + k, link, change)
+    after_dearer(change, start, number * span + k)
+  }
+}
+
+proof fn has_detour<N: Number + Cell>(
+  onward: N,
+  cost: N,
+  was: N,
+  next: Int,
+  end: Int,
+  link: Hop,
+  change: Edit,
+) {
+  require is_dearer(change, link),
+    suits<N>(change.after),
+    not is_affected(change.before, link, next)
+  require stands_for(cost, change.after.link(link.from, next)),
+    is_exactly(onward, change.before.cost(next, end))
+  require is_exactly(
+    was,
+    if change.is_taken(link.from, end) { change.before.cost(link.from, end) } else { none },
+  )
+  claim if adds_up(onward, cost, was) {
+    change.after.cost(link.from, end) == change.before.cost(link.from, end)
+  }
+
+  stays_calm(change)
+  after_dearer(change, link.from, end)
+  after_dearer(change, next, end)
+  taken_by_parts(next, end, link, change)
+  no_link_helps(change.after, link.from, next, end)
+  prove can_add(onward, cost)
+}
+
+proof fn forgets_enough<N: Number + Cell>(
+  cell: N,
+  risen: N,
+  to_fork: N,
+  start: Int,
+  end: Int,
+  link: Hop,
+  change: Edit,
+) {
+  spec graph = change.before
+  spec is_lost = to_fork != N.unreachable() and forgotten(cell, risen, to_fork) != cell
+
+  require is_dearer(change, link),
+    is_exactly(cell, graph.cost(start, end)),
+    may_have_risen(risen, end, change)
+  require is_exactly(
+    to_fork,
+    if is_affected(graph, link, start) { graph.cost(start, link.from) } else { none },
+  )
+
+  claim is_lost
+    == (to_fork != N.unreachable()
+      and risen != N.unreachable()
+      and passes(graph, start, link.from, end))
+  claim is_lost or change.after.cost(start, end) == graph.cost(start, end)
+
+  stays_calm(change)
+  taken_by_parts(start, end, link, change)
+  after_dearer(change, start, end)
+  after_dearer(change, start, link.from)
+  no_detour_helps(change.after, start, link.from, end)
+}
+
+proof fn only_affected_overflow<N: Number + Cell>(
+  strip: [Line<N>],
+  before: [Line<N>],
+  number: Int,
+  link: Hop,
+  change: Edit,
+) {
+  require is_dearer(change, link),
+    is_exact_strip(before, number, change.before),
+    is_capped_strip(strip, number, change.after)
+  claim is_nearly_exact(strip, number, change)
+
+  stays_calm(change)
+  prove every from in 0..change.after.size() {
+    every k in 0..span {
+      is_exactly(strip[from][k], change.after.cost(from, number * span + k))
+        or (strip[from][k] == N.unreachable()
+          and from != number * span + k
+          and change.is_taken(from, change.to))
+    }
+  } by {
+    prove is_exactly(before[from][k], change.before.cost(from, number * span + k))
+    after_dearer(change, from, number * span + k)
+    taken_by_parts(from, number * span + k, link, change)
+    affected_takes_link(from, link, change)
+    staying_is_free(change.after, change.after.size(), from)
+  }
+}
+
+// If some cost were too high, one that's too high would be a link away from one that isn't.
+proof fn nothing_overflowed<N: Number + Cell>(
+  strip: [Line<N>],
+  gaps: [Line<N>],
+  number: Int,
+  ways: Ways<N>,
+  stale: [u32],
+  risen: Line<N>,
+  graph: Graph,
+  from: Int,
+  k: Int,
+) {
+  spec to = number * span + k
+
+  require can_search(ways, graph),
+    is_capped_strip(strip, number, graph),
+    graph.has(from),
+    0 <= k < span
+  require has_only_gaps(gaps, number, stale, graph), has_gaps_in(gaps, number, risen, graph)
+  require every slot in stale { loses_nothing(strip, ways, slot, risen) }
+  decreases graph.steps(from, to)
+
+  claim is_exactly(strip[from][k], graph.cost(from, to))
+
+  prove is_exactly(strip[from][k], capped<N>(graph.cost(from, to)))
+  if not is_exactly(gaps[from][k], graph.cost(from, to)) {
+    next = graph.next(from, to)
+    has_first_link(graph, from, to)
+    nothing_overflowed(strip, gaps, number, ways, stale, risen, graph, next, k)
+    prove is_needed(graph, u32(from), u32(next)) and ways.has(u32(from), u32(next))
+    prove loses_nothing(strip, ways, u32(from), risen)
+    prove offers_nothing(strip, u32(from), u32(next), risen)
+  }
+}
+
+proof fn lists_affected<N: Number + Cell>(tree: Tree<N>, starts: [u32], link: Hop, change: Edit) {
+  require is_dearer(change, link),
+    tree.is_for(change.before, link),
+    starts == tree.starts.map(start => start.slot)
+  claim every slot in starts { change.is_taken(slot, change.to) }
+  claim every slot in 0..change.after.size() {
+    if change.is_taken(slot, change.to) { is_among(slot, starts) }
+  }
+
+  prove every slot in 0..change.after.size() {
+    tree.has(slot) == change.is_taken(slot, change.to)
+  } by {
+    affected_takes_link(slot, link, change)
+  }
+
+  prove every slot in 0..change.after.size() {
+    if tree.has(slot) {
+      any start in tree.starts { start.slot == slot }
+    }
+  }
 }

@@ -9,9 +9,15 @@ fn starts_for(places: Size, links: [Link], chosen: Link) -> List<Int> {
   network = Network(places, links)
   costs = floyd.solve<i32>(network, layout)
   changed = layout.hop(chosen.from, chosen.to, chosen.cost)
+  spec graph = layout.graph(network)
   var ways = Ways.new(network, layout, costs)
-  ways.remove([changed], proof_only(layout.graph(network)))
-  tree = affected_starts(costs, ways, changed) else return []
+  ways.remove([changed], proof_only(graph))
+  tree = affected_starts(
+    costs,
+    ways,
+    changed,
+    proof_only(Edit { before: graph, after: graph, from: changed.from, to: changed.to }),
+  ) else return []
   tree.starts.map(start => Int(start.slot)).sorted()
 }
 

@@ -6,11 +6,17 @@
 // that are already solved. There most stopovers can be seen to be of no use (`tile.choose_legs`).
 
 import parallel
-import ./cell { Cell }
+import ./cell { Cell, capped, cost_in, is_exactly }
+import ./graph { Graph, lesser, via_nothing }
 import ./layout { Layout }
-import ./matrix { Matrix, span }
+import ./matrix { Line, Matrix, StripJob, clear, free_stays, span, strip_of, top }
 import ./network { Network }
-import ./tile { Leg, Plan, strips_at_once }
+import ./rounds {
+  Round, band_serves, can_solve, has_rows, is_block, is_row, keeps_other_rows, row_cell,
+  turn_begins, turn_ends,
+}
+import ./search { is_capped_strip }
+import ./tile { Leg, Plan, can_choose, has_carried_out, strips_at_once }
 
 // A negative loop passes through this slot and otherwise only lower ones, and there's no negative
 // loop among the lower ones alone.
@@ -20,74 +26,580 @@ pub data LoopThrough { slot: Int }
 pub fn max_link_cost(places: Size) -> Int { ((1 << 61) - 1) / max(places, 1) }
 
 pub fn solve<N: Number + Cell>(network: Network, layout: Layout) -> Matrix<N> fails LoopThrough {
-  claim if succeeds { result.places == network.place_count() }
+  spec graph = layout.graph(network)
+  proved require layout.slots.size == network.place_count() and can_solve<N>(graph)
+  claim if succeeds {
+    result.places == graph.size() and graph.is_calm() and every number in 0..result.strip_count() {
+      is_capped_strip(result.strip_at(number), number, graph)
+    }
+  }
 
-  var costs = Matrix.new<N>(network.place_count(), (number, edit strip) => {
-    for column, to in layout.places[Int(number) * span..].first_items(span) {
-      for inlet in network.inlets[to] {
-        link = layout.hop(inlet.from, to, inlet.cost)
-        edit cell = strip[link.from][column]
-        cell = min(cell, N.narrowed(link.cost))
+  var costs = Matrix.new<N>(network.place_count())
+  strips = costs.all_strips()
+  _ = costs.edit_strips(strips, Entering<N> { network, layout })
+  prove every number in 0..costs.strip_count() {
+    has_links(costs.strip_at(strips[number]), number, graph)
+  }
+
+  solve_block(edit costs, 0, costs.places, proof_only(graph))
+  prove every number in 0..costs.strip_count() {
+    every from in 0..costs.places {
+      every k in 0..span {
+        is_exactly(costs.strip_at(number)[from][k], capped<N>(graph.cost(from, number * span + k)))
       }
     }
-  })
+  } by {
+    row_cell(costs.strip_at(number)[from], from, number, graph, graph.size(), k)
+  }
 
-  solve_block(edit costs, 0, costs.places)
   costs
 }
 
-// Has the starts in `low..high` try each other as stopovers. `low` is where a strip begins.
-fn solve_block<N: Number + Cell>(edit costs: Matrix<N>, low: Int, high: Int) fails LoopThrough {
-  claim costs.places == old costs.places
+// Fills a strip with the direct links.
+type Entering<N> { network: read Network, layout: read Layout }
 
-  if high - low <= span { return solve_band(edit costs, low, high) }
+Entering<N: Number + Cell> is StripJob<N> {
+  fn run(self, number: u32, edit strip: [Line<N>]) -> Bool {
+    enter_links(edit strip, number, @network, @layout)
+    true
+  }
+
+  spec fn can_run(self, number: Int, strip: [Line<N>]) -> Bool {
+    @layout.slots.size == @network.place_count() <= strip.size
+      and can_solve<N>(@layout.graph(@network))
+  }
+
+  spec fn has_run(self, number: Int, _before: [Line<N>], after: [Line<N>], _answer: Bool) -> Bool {
+    opaque
+
+    has_links(after, number, @layout.graph(@network))
+  }
+}
+
+spec fn has_links<N: Number + Cell>(strip: [Line<N>], number: Int, graph: Graph) -> Bool {
+  graph.size() <= strip.size
+    and every from in 0..graph.size() { is_row(strip[from], from, number, graph, 0) }
+}
+
+fn enter_links<N: Number + Cell>(
+  edit strip: [Line<N>],
+  number: u32,
+  network: Network,
+  layout: Layout,
+) {
+  spec graph = layout.graph(network)
+  proved require layout.slots.size == network.place_count() <= strip.size and can_solve<N>(graph)
+  claim has_links(strip, number, graph)
+
+  clear(edit strip)
+  free_stays(edit strip, number, network.place_count())
+  left = Int(number) * span
+  for column in 0..min(span, network.place_count() - left) {
+    invariant strip.size == old strip.size and every from in 0..graph.size() {
+      every k in 0..span {
+        has_link(
+          strip[from][k],
+          from,
+          left + k,
+          if k < column { graph.link(from, left + k) } else { none },
+        )
+      }
+    }
+
+    enter_column(edit strip, column, left + column, network, layout)
+  }
+
+  prove every from in 0..graph.size() { is_row(strip[from], from, number, graph, 0) } by {
+    prove every k in 0..span {
+      is_exactly(strip[from][k], capped<N>(graph.via(0, from, number * span + k)))
+    } by {
+      via_nothing(graph, from, number * span + k)
+    }
+
+    unfold is_row(strip[from], from, number, graph, 0)
+  }
+}
+
+inline fn enter_column<N: Number + Cell>(
+  edit strip: [Line<N>],
+  column: Int,
+  slot: Int,
+  network: Network,
+  layout: Layout,
+) {
+  spec graph = layout.graph(network)
+  proved require layout.slots.size == network.place_count() <= strip.size
+    and can_solve<N>(graph)
+    and 0 <= column < span
+    and graph.has(slot)
+  proved require every from in 0..graph.size() { has_link(strip[from][column], from, slot, none) }
+  claim strip.size == old strip.size and every from in 0..graph.size() {
+    has_link(strip[from][column], from, slot, graph.link(from, slot))
+      and every k in 0..span { k == column or strip[from][k] == (old strip)[from][k] }
+  }
+
+  to = layout.places[slot]
+  inlets = network.inlets[to]
+  for done, inlet in inlets {
+    invariant strip.size == old strip.size and every from in 0..graph.size() {
+      every k in 0..span { k == column or strip[from][k] == (old strip)[from][k] }
+    }
+
+    invariant every from in 0..graph.size() {
+      has_link(strip[from][column], from, slot, graph.link(from, slot))
+        or (has_link(strip[from][column], from, slot, none)
+          and every i in 0..done { inlets[i].from != layout.places[from] })
+    }
+
+    link = layout.hop(inlet.from, to, inlet.cost)
+    prove graph.link(link.from, slot) == link.cost
+    edit cell = strip[link.from][column]
+    cell = min(cell, N.narrowed(link.cost))
+  }
+}
+
+// The cell has this link's cost, or that of staying put if that's less.
+spec fn has_link<N: Number + Cell>(cell: N, from: Int, to: Int, link: Int?) -> Bool {
+  is_exactly(cell, capped<N>(if from == to { lesser(0, link) } else { link }))
+}
+
+// Has the starts in `low..high` try each other as stopovers. `low` is where a strip begins.
+fn solve_block<N: Number + Cell>(
+  edit costs: Matrix<N>,
+  low: Int,
+  high: Int,
+  graph: ProofOnly<Graph>,
+) fails LoopThrough {
+  proved require can_solve<N>(graph)
+    and is_block(graph, low, high)
+    and graph.is_calm_below(low)
+    and has_rows(costs, low, high, graph, low)
+  claim if succeeds {
+    graph.is_calm_below(high)
+      and has_rows(costs, low, high, graph, high)
+      and keeps_other_rows(costs, old costs, low, high)
+  }
+
+  if high - low <= span { return solve_band(edit costs, low, high, graph) }
 
   middle = low + (high - low).ceil_div(span) / 2 * span
 
   // allow(may-not-terminate): each call has about half as many strips, so it goes 20 deep at most
-  solve_block(edit costs, low, middle)
-  try_block(edit costs, (middle, high), (low, middle))
-  solve_block(edit costs, middle, high)
-  try_block(edit costs, (low, middle), (middle, high))
+  solve_block(edit costs, low, middle, graph)
+  try_block(edit costs, (middle, high), (low, middle), graph)
+  solve_block(edit costs, middle, high, graph)
+  try_block(edit costs, (low, middle), (middle, high), graph)
 }
 
 // Does the same for a block that's within one strip.
-fn solve_band<N: Number + Cell>(edit costs: Matrix<N>, low: Int, high: Int) fails LoopThrough {
-  // First come the routes among the stopovers themselves.
-  var among = List.filled_by(high - low, at => costs.line(u32(low + at), u32(low / span)))
-  if tile.solve(edit among) is some(stop) { fail LoopThrough { slot: low + stop } }
-
-  // Those give the routes from the stopovers to everywhere.
-  var plan = Plan<N> {}
-  for from, line in among {
-    for stop, cost in line {
-      if stop != from and cost != N.unreachable() {
-        plan.legs.push(Leg { stop: u32(low + stop), cost })
-      }
-    }
-
-    plan.end_turn(low + from)
+fn solve_band<N: Number + Cell>(edit costs: Matrix<N>, low: Int, high: Int, graph: ProofOnly<Graph>)
+    fails LoopThrough {
+  proved require can_solve<N>(graph) and is_block(graph, low, high) and high - low <= span
+  proved require graph.is_calm_below(low) and has_rows(costs, low, high, graph, low)
+  claim if succeeds {
+    graph.is_calm_below(high)
+      and has_rows(costs, low, high, graph, high)
+      and keeps_other_rows(costs, old costs, low, high)
   }
 
-  carry_out(edit costs, [plan])
+  if low == high { return }
+
+  // First come the routes among the stopovers themselves.
+  number = u32(low / span)
+  var among = copy costs.strip(number)[low..high]
+  if tile.solve(edit among, number, graph) is some(stop) { fail LoopThrough { slot: low + stop } }
+
+  // Those give the routes from the stopovers to everywhere.
+  round: ProofOnly<Round> = proof_only(Round { graph, low, high, first: low, end: high })
+  var plan = Plan<N> {}
+  for from, line in among {
+    invariant plan.serves(round, low, low + from)
+
+    plan.add_turn(low + from, legs_within(line, low + from, low, round), round, low)
+  }
+
+  plans = [plan]
+  prove is_planned(plans, round) by { prove plans[0].serves(round, low, high) }
+  carry_out(edit costs, plans, round)
+}
+
+// Returns a leg to each other place of the band that a start can reach, given its line of the tile.
+fn legs_within<N: Number + Cell>(
+  line: Line<N>,
+  start: Int,
+  low: Int,
+  round: ProofOnly<Round>,
+) -> List<Leg<N>> {
+  proved require round.is_valid<N>()
+    and round.first == low
+    and round.low == low
+    and low <= start < round.high <= low + span
+  proved require is_row(line, start, low / span, round.graph, round.high)
+  claim round.is_served_by(start, result)
+
+  var legs = List<Leg<N>>()
+  legs.reserve(span)
+  for k, cost in line {
+    invariant every leg in legs { round.allows(start, leg) }
+    invariant every stop in low..low + k {
+      known = capped<N>(round.graph.via(round.high, start, stop))
+      stop == start
+        or known is none
+        or any leg in legs { leg.stop == stop and known == leg.cost.widened() }
+    }
+
+    proof row_cell(line, start, low / span, round.graph, round.high, k)
+    prove is_exactly(cost, capped<N>(round.graph.via(round.high, start, low + k)))
+    if low + k != start and cost != N.unreachable() { legs.push(Leg { stop: u32(low + k), cost }) }
+  }
+
+  proof band_serves(round, start, legs)
+  legs
 }
 
 // Has one range of starts try another as stopovers, which must be a solved block.
-fn try_block<N: Number + Cell>(edit costs: Matrix<N>, starts: (Int, Int), stops: (Int, Int)) {
+fn try_block<N: Number + Cell>(
+  edit costs: Matrix<N>,
+  starts: (Int, Int),
+  stops: (Int, Int),
+  graph: ProofOnly<Graph>,
+) {
+  spec planned = Round { graph, low: stops.0, high: stops.1, first: starts.0, end: starts.1 }
+  proved require can_choose(costs, planned)
+  claim has_rows(costs, starts.0, starts.1, graph, stops.1)
+    and keeps_other_rows(costs, old costs, starts.0, starts.1)
+
   (low, high) = starts
   (first_strip, strips) = (u32(stops.0 / span), u32((stops.1 - stops.0).ceil_div(span)))
-  batch = max(8, (high - low) / 32)
-  plans = parallel.filled_by((high - low).ceil_div(batch), k => {
-    tile.choose_legs(costs, low + k * batch, min(low + (k + 1) * batch, high), first_strip, strips)
-  })
-
-  carry_out(edit costs, plans)
+  round: ProofOnly<Round> = proof_only(planned)
+  ends = batch_ends(low, high)
+  plans = parallel.filled_by(
+    ends.size - 1,
+    k => tile.choose_legs(costs, ends[k], ends[k + 1], first_strip, strips, round),
+  )
+  prove every k in 0..plans.size { plans[k].serves(round, ends[k], ends[k + 1]) }
+  carry_out(edit costs, plans, round)
 }
 
-fn carry_out<N: Number + Cell>(edit costs: Matrix<N>, plans: [Plan<N>]) {
-  if plans.all(plan => plan.turns.is_empty()) { return }
-  height = costs.height
-  costs.lines.parallel_chunks(strips_at_once * Int(height), (_, edit strips) => {
-    for plan in plans { tile.relax(edit strips, height, plan) }
+// Cuts some starts into batches for the cores, and returns where those begin and end.
+fn batch_ends(low: Int, high: Int) -> List<Int> {
+  proved require low <= high
+  claim result.size > 0 and every end in result { low <= end <= high }
+  claim every start in low..high {
+    any k in 0..result.size - 1 { result[k] <= start < result[k + 1] }
+  }
+
+  size = max(8, (high - low) / 32)
+  var ends: List<Int> = [low], last = low
+  while last < high {
+    invariant ends.size > 0
+      and ends[ends.size - 1] == last
+      and every end in ends { low <= end <= high }
+    invariant every start in low..last {
+      any k in 0..ends.size - 1 { ends[k] <= start < ends[k + 1] }
+    }
+
+    last = min(last + size, high)
+    ends.push(last)
+  }
+
+  ends
+}
+
+// Between them, these plans take each start through the round.
+spec fn is_planned<N: Number + Cell>(plans: [Plan<N>], round: Round) -> Bool {
+  (every plan in plans { plan.serves(round, 0, 0) }) and every start in round.first..round.end {
+    round.is_served_by(start, List<Leg<N>>()) or any plan in plans {
+      any turn in plan.turns { turn.start == start }
+    }
+  }
+}
+
+fn carry_out<N: Number + Cell>(edit costs: Matrix<N>, plans: [Plan<N>], round: ProofOnly<Round>) {
+  proved require round.is_valid<N>()
+    and is_planned(plans, round)
+    and has_rows(costs, round.first, round.end, round.graph, round.low)
+  proved require has_rows(costs, round.low, round.high, round.graph, round.known())
+  claim has_rows(costs, round.first, round.end, round.graph, round.high)
+    and keeps_other_rows(costs, old costs, round.first, round.end)
+
+  spec before = costs
+  if plans.any(plan => not plan.turns.is_empty()) {
+    prove every number in 0..costs.strip_count() { round.can_relax(costs.strip_at(number), number) }
+    relax_all(edit costs.lines, costs.strip_count(), costs.height, plans, round)
+  }
+
+  prove every number in 0..costs.strip_count() {
+    has_followed(costs.strip_at(number), before.strip_at(number), plans, number, round)
+  }
+
+  prove every number in 0..costs.strip_count() {
+    every start in round.first..round.end {
+      is_row(costs.strip_at(number)[start], start, number, round.graph, round.high)
+    }
+  } by {
+    has_finished(costs.strip_at(number), before.strip_at(number), plans, number, round, start)
+  }
+}
+
+// Each core takes `strips_at_once` strips at a time, and any that are left over go singly.
+fn relax_all<N: Number + Cell>(
+  edit lines: [Line<N>],
+  count: Size,
+  height: u32,
+  plans: [Plan<N>],
+  round: ProofOnly<Round>,
+) {
+  proved require lines.size == count * height and round.is_valid<N>() and is_planned(plans, round)
+  proved require can_follow(lines, height, 0, count, round)
+  claim lines.size == old lines.size
+    and have_followed(lines, old lines, height, 0, count, plans, round)
+
+  firsts = group_ends(count)
+  bounds = firsts.map(first => first * Int(height))
+  prove lines.size == top(count, height)
+    and top(0, height) == 0
+    and every j, first in firsts { bounds[j] == top(first, height) }
+  prove every j in 0..bounds.size {
+    0 <= bounds[j] <= lines.size and every i in 0..j { bounds[i] <= bounds[j] }
+  }
+
+  prove every j in 0..bounds.size - 1 {
+    can_relax_group(
+      lines[bounds[j]..bounds[j + 1]],
+      height,
+      firsts[j],
+      firsts[j + 1] - firsts[j],
+      plans,
+      round,
+    )
+  } by {
+    group_has_strips(lines, height, firsts[j], firsts[j + 1])
+  }
+
+  relax_groups(edit lines, bounds, firsts, height, plans, round)
+  prove every j in 0..bounds.size - 1 {
+    every number in firsts[j]..firsts[j + 1] {
+      has_followed(
+        strip_of(lines, height, number),
+        strip_of(old lines, height, number),
+        plans,
+        number,
+        round,
+      )
+    }
+  } by {
+    group_has_strips(lines, height, firsts[j], firsts[j + 1])
+    group_has_strips(old lines, height, firsts[j], firsts[j + 1])
+    prove has_followed(
+      strip_of(lines[bounds[j]..bounds[j + 1]], height, number - firsts[j]),
+      strip_of((old lines)[bounds[j]..bounds[j + 1]], height, number - firsts[j]),
+      plans,
+      firsts[j] + (number - firsts[j]),
+      round,
+    )
+  }
+}
+
+// Returns where the groups of strips begin and end.
+fn group_ends(count: Size) -> List<Int> {
+  claim result.size > 0 and every j, end in result {
+    0 <= end <= count and every i in 0..j { result[i] < end }
+  }
+
+  claim every j in 0..result.size - 1 {
+    result[j + 1] - result[j] == 1 or result[j + 1] - result[j] == strips_at_once
+  }
+
+  claim every number in 0..count {
+    any j in 0..result.size - 1 { result[j] <= number < result[j + 1] }
+  }
+
+  var ends: List<Int> = [0], last = 0
+  while last < count {
+    invariant ends.size > 0 and ends[ends.size - 1] == last and every j, end in ends {
+      0 <= end <= count and every i in 0..j { ends[i] < end }
+    }
+
+    invariant every j in 0..ends.size - 1 {
+      ends[j + 1] - ends[j] == 1 or ends[j + 1] - ends[j] == strips_at_once
+    }
+
+    invariant every number in 0..last {
+      any j in 0..ends.size - 1 { ends[j] <= number < ends[j + 1] }
+    }
+
+    last += if count - last >= strips_at_once { strips_at_once } else { 1 }
+    ends.push(last)
+  }
+
+  ends
+}
+
+fn relax_groups<N: Number + Cell>(
+  edit lines: [Line<N>],
+  bounds: [Int],
+  firsts: [Int],
+  height: u32,
+  plans: [Plan<N>],
+  round: ProofOnly<Round>,
+) {
+  proved require firsts.size == bounds.size > 0 and every j in 0..bounds.size {
+    0 <= bounds[j] <= lines.size and every i in 0..j { bounds[i] <= bounds[j] }
+  }
+
+  proved require every j in 0..bounds.size - 1 {
+    can_relax_group(
+      lines[bounds[j]..bounds[j + 1]],
+      height,
+      firsts[j],
+      firsts[j + 1] - firsts[j],
+      plans,
+      round,
+    )
+  }
+
+  claim lines.size == old lines.size and every j in 0..bounds.size - 1 {
+    have_followed(
+      lines[bounds[j]..bounds[j + 1]],
+      (old lines)[bounds[j]..bounds[j + 1]],
+      height,
+      firsts[j],
+      firsts[j + 1] - firsts[j],
+      plans,
+      round,
+    )
+  }
+
+  parallel.parts(edit lines, bounds, (j, edit group) => {
+    relax_group(edit group, height, firsts[j], firsts[j + 1] - firsts[j], plans, round)
   })
+}
+
+fn relax_group<N: Number + Cell>(
+  edit strips: [Line<N>],
+  height: u32,
+  first: Int,
+  count: Int,
+  plans: [Plan<N>],
+  round: ProofOnly<Round>,
+) {
+  proved require can_relax_group(strips, height, first, count, plans, round)
+  claim strips.size == old strips.size
+    and have_followed(strips, old strips, height, first, count, plans, round)
+
+  for done, plan in plans {
+    invariant strips.size == old strips.size
+    invariant every s in 0..count {
+      has_followed(
+        strip_of(strips, height, s),
+        strip_of(old strips, height, s),
+        plans[..done],
+        first + s,
+        round,
+      )
+    }
+
+    prove every s in 0..count { round.can_relax(strip_of(strips, height, s), first + s) }
+    if count == 1 {
+      tile.relax<N, 1>(edit strips, height, plan, first, round)
+    } else {
+      tile.relax<N, strips_at_once>(edit strips, height, plan, first, round)
+    }
+  }
+}
+
+spec fn can_follow<N: Number + Cell>(
+  strips: [Line<N>],
+  height: Int,
+  first: Int,
+  count: Int,
+  round: Round,
+) -> Bool {
+  every s in 0..count { round.can_relax(strip_of(strips, height, s), first + s) }
+}
+
+spec fn can_relax_group<N: Number + Cell>(
+  strips: [Line<N>],
+  height: Int,
+  first: Int,
+  count: Int,
+  plans: [Plan<N>],
+  round: Round,
+) -> Bool {
+  opaque
+
+  (count == 1 or count == strips_at_once)
+    and round.is_valid<N>()
+    and is_planned(plans, round)
+    and can_follow(strips, height, first, count, round)
+}
+
+spec fn has_followed<N: Number + Cell>(
+  strip: [Line<N>],
+  before: [Line<N>],
+  plans: [Plan<N>],
+  number: Int,
+  round: Round,
+) -> Bool {
+  round.has_advanced(strip, before, number) and every plan in plans {
+    every turn in plan.turns {
+      turn.start < strip.size
+        and is_row(strip[turn.start], turn.start, number, round.graph, round.high)
+    }
+  }
+}
+
+spec fn have_followed<N: Number + Cell>(
+  strips: [Line<N>],
+  before: [Line<N>],
+  height: Int,
+  first: Int,
+  count: Int,
+  plans: [Plan<N>],
+  round: Round,
+) -> Bool {
+  opaque
+
+  every s in 0..count {
+    has_followed(strip_of(strips, height, s), strip_of(before, height, s), plans, first + s, round)
+  }
+}
+
+proof fn group_has_strips<T: Exact>(lines: [T], height: Int, first: Int, end: Int) {
+  require 0 <= height, 0 <= first <= end, 0 <= top(first, height) <= top(end, height) <= lines.size
+  claim every s in 0..end - first {
+    strip_of(lines[top(first, height)..top(end, height)], height, s)
+      == strip_of(lines, height, first + s)
+  }
+
+  prove every s in 0..end - first {
+    strip_of(lines[top(first, height)..top(end, height)], height, s)
+      == strip_of(lines, height, first + s)
+  } by {
+    prove top(first + s, height) == top(first, height) + top(s, height) and top(s, height) >= 0
+    prove top(first + s, height) + height <= top(end, height)
+  }
+}
+
+// A start that had no turn needed none.
+proof fn has_finished<N: Number + Cell>(
+  strip: [Line<N>],
+  before: [Line<N>],
+  plans: [Plan<N>],
+  number: Int,
+  round: Round,
+  start: Int,
+) {
+  require round.is_valid<N>(),
+    is_planned(plans, round),
+    has_followed(strip, before, plans, number, round)
+  require round.first <= start < round.end <= before.size,
+    is_row(before[start], start, number, round.graph, round.low)
+  claim is_row(strip[start], start, number, round.graph, round.high)
+
+  if round.is_served_by(start, List<Leg<N>>()) {
+    turn_begins(round, before[start], start, number)
+    turn_ends(round, before[start], start, List<Leg<N>>(), number)
+  }
 }

@@ -3,25 +3,47 @@
 // As in Johnson's algorithm, each place has a height, and the matrix counts a link's cost less the
 // height that it climbs. That changes every route between two places by the same amount.
 
-import ./cell { Cell, max_i32_cost, max_u16_cost }
+import ./cell { Cell, cost_in, is_exactly, max_i32_cost, max_u16_cost }
+import ./changes { after_lowering, is_lowered, lowering_stays_calm }
+import ./graph { Graph, joined }
 import ./layout { Hop }
-import ./matrix { Line, Matrix, span }
+import ./matrix { Line, Matrix, StripJob, is_exact_strip, span }
 import ./network { Network }
 
 // Heights are from 0 down to this, so that any cost in 16-bit cells would fit in 32-bit ones too.
-const lowest = max_u16_cost - max_i32_cost
+pub const lowest = max_u16_cost - max_i32_cost
 
 // Returns heights that leave no link negative, by Bellman-Ford's search. It gives up with none once
 // that has cost a fair part of a build, as it will if there's a negative loop.
 pub fn for_network(network: Network) -> List<i32>? {
+  claim if result is some(heights) {
+    heights.size == network.place_count()
+      and are_in_range(heights)
+      and every to in 0..heights.size { is_level_enough(network, heights, to) }
+  }
+
   places = network.place_count()
   links = network.inlets.sum(inlets => inlets.size)
   var heights = List.filled(places, i32(0))
   for _ in 0..4 + places * places / (4 * (links + places) + 1) {
+    invariant heights.size == places and are_in_range(heights)
+
     var has_changed = false
+    spec before = heights
     for to, inlets in network.inlets {
+      invariant heights.size == places and are_in_range(heights)
+      invariant has_changed
+        or (heights == before and every done in 0..to { is_level_enough(network, before, done) })
+
       var height = Int(heights[to])
-      for inlet in inlets { height = min(height, heights[inlet.from] + inlet.cost) }
+      for done, inlet in inlets {
+        invariant height <= heights[to] and every i in 0..done {
+          0 <= inlets[i].from < places and height <= heights[inlets[i].from] + inlets[i].cost
+        }
+
+        height = min(height, heights[inlet.from] + inlet.cost)
+      }
+
       if height < lowest { return none }
       has_changed = has_changed or height < heights[to]
       heights[to] = i32(height)
@@ -33,21 +55,49 @@ pub fn for_network(network: Network) -> List<i32>? {
   none
 }
 
+pub spec fn are_in_range(heights: [i32]) -> Bool {
+  every height in heights { lowest <= height <= 0 }
+}
+
+// No link into this place climbs more than it costs.
+pub spec fn is_level_enough(network: Network, heights: [i32], to: Int) -> Bool {
+  0 <= to < min(network.place_count(), heights.size) and every inlet in network.inlets[to] {
+    0 <= inlet.from < heights.size and heights[to] <= heights[inlet.from] + inlet.cost
+  }
+}
+
 // Returns how far each slot has to fall to bring a negative link's cost up to 0, and leave no route
 // negative. It's none if a cell or a height wouldn't fit. The link mustn't close a negative loop.
 pub fn falls_for(costs: Matrix<u16>, link: Hop, heights: [i32]) -> List<Int>? {
+  proved require link.to < costs.places and heights.size == costs.places and are_in_range(heights)
+  claim if result is some(falls) {
+    falls.size == costs.places and every slot, fall in falls {
+      fall == fall_of(cost_in(costs.at(link.to, slot)), link) and heights[slot] - fall >= lowest
+    }
+  }
+
   var falls = List.filled(costs.places, 0)
-  for slot, edit fall in falls {
+  for slot in 0..falls.size {
+    invariant falls.size == costs.places and every at, fall in falls {
+      fall == (if at < slot { fall_of(cost_in(costs.at(link.to, at)), link) } else { 0 })
+        and heights[at] - fall >= lowest
+    }
+
     by = -link.cost - (costs.cost(link.to, u32(slot)) else continue)
     if by <= 0 { continue }
     if heights[slot] - by < lowest or dearest_into(costs, u32(slot)) + by > max_u16_cost {
       return none
     }
 
-    fall = by
+    falls[slot] = by
   }
 
   falls
+}
+
+// How far a slot falls, given its cost from the link's far end.
+pub spec fn fall_of(onward: Int?, link: Hop) -> Int {
+  if onward is some(cost) { max(-link.cost - cost, 0) } else { 0 }
 }
 
 fn dearest_into(costs: Matrix<u16>, to: u32) -> Int {
@@ -57,23 +107,134 @@ fn dearest_into(costs: Matrix<u16>, to: u32) -> Int {
 }
 
 // Lowering a place makes the routes into it count for more, and those out of it for less.
-pub fn shift(edit costs: Matrix<u16>, falls: [Int]) {
-  strips = List.filled_by(costs.strip_count(), strip => u32(strip))
-  _ = costs.edit_strips(strips, (number, edit strip) => {
-    shift_strip(edit strip, falls, falls[Int(number) * span..].first_items(span))
-  })
-}
+pub fn shift(
+  edit costs: Matrix<u16>,
+  falls: [Int],
+  before: ProofOnly<Graph>,
+  after: ProofOnly<Graph>,
+) {
+  proved require costs.is_exact(before) and is_lowered(before, after, falls)
+  claim costs.is_exact(after)
 
-fn shift_strip(edit strip: [Line<u16>], rows: [Int], columns: [Int]) {
-  is_level = columns.all(fall => fall == 0)
-  for from, fall in rows {
-    if is_level and fall == 0 { continue }
-    for k, column in columns { strip[from][k] = moved(strip[from][k], column - fall) }
+  proof lowering_stays_calm(before, after, falls)
+  strips = costs.all_strips()
+  _ = costs.edit_strips(strips, Shifting { falls })
+  prove every number in 0..costs.strip_count() {
+    is_exact_strip(costs.strip_at(number), number, after)
+  } by {
+    prove is_shifted(
+      (old costs).strip_at(strips[number]),
+      costs.strip_at(strips[number]),
+      falls,
+      columns_of(falls, number),
+    )
+    stays_exact((old costs).strip_at(number), costs.strip_at(number), number, falls, before, after)
   }
 }
 
-inline fn moved(cell: u16, more: Int) -> u16 {
-  if cell == u16.unreachable() { return cell }
-  if cell + more > max_u16_cost { panic("a shifted cost doesn't fit its cell") }
-  u16(cell + more)
+proof fn stays_exact(
+  was: [Line<u16>],
+  strip: [Line<u16>],
+  number: Int,
+  falls: [Int],
+  before: Graph,
+  after: Graph,
+) {
+  require 0 <= number,
+    is_exact_strip(was, number, before),
+    is_lowered(before, after, falls),
+    is_shifted(was, strip, falls, columns_of(falls, number))
+  claim is_exact_strip(strip, number, after)
+
+  prove every from in 0..after.size() {
+    every k in 0..span {
+      is_exactly(strip[from][k], after.cost(from, number * span + k))
+    }
+  } by {
+    prove is_exactly(was[from][k], before.cost(from, number * span + k))
+    if number * span + k < falls.size {
+      after_lowering(before, after, falls, falls.size, from, number * span + k)
+    }
+  }
+}
+
+spec fn columns_of(falls: [Int], number: Int) -> [Int] {
+  falls[min(max(number * span, 0), falls.size)..min(max(number * span + span, 0), falls.size)]
+}
+
+type Shifting { falls: [Int] }
+
+Shifting is StripJob<u16> {
+  fn run(self, number: u32, edit strip: [Line<u16>]) -> Bool {
+    shift_strip(edit strip, @falls, @falls[Int(number) * span..].first_items(span))
+    true
+  }
+
+  spec fn can_run(self, _number: Int, _strip: [Line<u16>]) -> Bool { true }
+
+  spec fn has_run(
+    self,
+    number: Int,
+    before: [Line<u16>],
+    after: [Line<u16>],
+    _answer: Bool,
+  ) -> Bool {
+    opaque
+
+    is_shifted(before, after, @falls, columns_of(@falls, number))
+  }
+}
+
+// Each cost has risen by its column's fall, less its row's.
+spec fn is_shifted(before: [Line<u16>], after: [Line<u16>], rows: [Int], columns: [Int]) -> Bool {
+  after.size == before.size and every from in 0..min(rows.size, after.size) {
+    every k in 0..span {
+      if k < columns.size {
+        cost_in(after[from][k]) == joined(cost_in(before[from][k]), columns[k] - rows[from])
+      } else {
+        after[from][k] == before[from][k]
+      }
+    }
+  }
+}
+
+fn shift_strip(edit strip: [Line<u16>], rows: [Int], columns: [Int]) {
+  claim is_shifted(old strip, strip, rows, columns)
+
+  is_level = columns.all(fall => fall == 0)
+  for from, fall in rows {
+    invariant is_shifted(old strip, strip, rows[..from], columns)
+    invariant every later in from..strip.size { strip[later] == (old strip)[later] }
+
+    if is_level and fall == 0 { continue }
+    strip[from] = moved(strip[from], columns, fall)
+  }
+}
+
+inline fn moved(line: Line<u16>, columns: [Int], fall: Int) -> Line<u16> {
+  claim every k in 0..span {
+    if k < columns.size {
+      cost_in(result[k]) == joined(cost_in(line[k]), columns[k] - fall)
+    } else {
+      result[k] == line[k]
+    }
+  }
+
+  var now = line
+  for k, column in columns {
+    invariant every done in 0..span {
+      if done < k {
+        cost_in(now[done]) == joined(cost_in(line[done]), columns[done] - fall)
+      } else {
+        now[done] == line[done]
+      }
+    }
+
+    if line[k] == u16.unreachable() { continue }
+    cost = line[k] + column - fall
+    if cost > max_u16_cost { panic("a shifted cost doesn't fit its cell") }
+    now[k] = u16(cost)
+  }
+
+  now
 }

@@ -1,6 +1,7 @@
 // Chooses the order of the matrix's rows and columns, which is also the order that places are tried
 // in as stopovers. Every order gives the same costs, but some need far less work.
 
+import ./changes { is_lowered }
 import ./graph { Graph, joined }
 import ./network { Link, Network }
 
@@ -31,7 +32,22 @@ pub inline fn Layout.climb(self, from: Int, to: Int) -> Int {
   Int(@heights[to]) - Int(@heights[from])
 }
 
-pub fn Layout.heights_by_slot(self) -> List<i32> { @places.map(place => @heights[place]) }
+pub fn Layout.heights_by_slot(self) -> List<i32> {
+  claim result.size == @places.size
+    and every slot, place in @places { result[slot] == @heights[place] }
+
+  @places.map(place => @heights[place])
+}
+
+// How far each slot has fallen since an earlier layout.
+pub spec fn Layout.falls_since(self, earlier: Layout) -> [Int] {
+  @places.map(place => (earlier.heights.get(place) else 0) - @heights[place])
+}
+
+pub proof fn heights_lower(earlier: Layout, layout: Layout, network: Network) {
+  require earlier.places == layout.places
+  claim is_lowered(earlier.graph(network), layout.graph(network), layout.falls_since(earlier))
+}
 
 // `falls` are by slot.
 pub fn Layout.lower(edit self, falls: [Int]) {

@@ -6,7 +6,8 @@
 
 import masks
 import parallel
-import ./cell { Cell }
+import ./cell { Cell, cost_in, is_exactly, stands_for }
+import ./graph { Graph }
 
 // The number of columns in a strip.
 pub const span = 32
@@ -19,32 +20,60 @@ pub type Line<N> = [N; span]
 pub data Matrix<N> { places: u32, height: u32, lines: List<Line<N>> }
   where places <= height and lines.size == (places + span - 1) / span * height
 
-// Each strip begins with no place reachable from another, and is then passed to `fill` with its
-// number, while it's still in the cache.
-pub fn Matrix.new<N: Number + Cell>(places: Size, fill: pure fn(u32, edit [Line<N>])) -> Matrix<N> {
+// Each strip has yet to be passed to `clear`, which a job can do just before it fills the strip.
+pub fn Matrix.new<N: Number + Cell>(places: Size) -> Matrix<N> {
   claim result.places == places
 
   // An odd height keeps a row's lines from competing for a few sets of the cache.
   height = places | 1
   zero: N = 0
-  var lines = List.filled(places.ceil_div(span) * height, [zero; span])
-  lines.parallel_chunks(height, (at, edit strip) => {
-    for edit line in strip { line = [N.unreachable(); span] }
-    free_stays(edit strip, at / height, places)
-    fill(u32(at / height), edit strip)
-  })
+  Matrix {
+    places: u32(places),
+    height: u32(height),
+    lines: List.filled(places.ceil_div(span) * height, [zero; span]),
+  }
+}
 
-  Matrix { places: u32(places), height: u32(height), lines }
+pub fn clear<N: Number + Cell>(edit strip: [Line<N>]) {
+  claim strip.size == old strip.size and every line in strip {
+    every cell in line { cell == N.unreachable() }
+  }
+
+  for edit line in strip { line = [N.unreachable(); span] }
 }
 
 // Has each of a strip's destinations cost nothing from itself.
-pub fn free_stays<N: Number>(edit strip: [Line<N>], number: Int, places: Size) {
-  for slot in number * span..min((number + 1) * span, places) { strip[slot][slot % span] = 0 }
+pub fn free_stays<N: Number + Cell>(edit strip: [Line<N>], number: Int, places: Size) {
+  claim strip.size == old strip.size and every from in 0..strip.size {
+    every k in 0..span {
+      if from == number * span + k and from < places {
+        strip[from][k].widened() == 0
+      } else {
+        strip[from][k] == (old strip)[from][k]
+      }
+    }
+  }
+
+  for slot in number * span..min((number + 1) * span, places) {
+    invariant strip.size == old strip.size and every from in 0..strip.size {
+      every k in 0..span {
+        if from == number * span + k and from < slot {
+          strip[from][k].widened() == 0
+        } else {
+          strip[from][k] == (old strip)[from][k]
+        }
+      }
+    }
+
+    strip[slot][slot % span] = 0
+  }
 }
 
 pub inline fn Matrix.strip_count(self) -> Size { Int(@places).ceil_div(span) }
 
 pub inline fn Matrix.strip(self, number: u32) -> [Line<N>] {
+  claim if number < @strip_count() { result == @strip_at(number) }
+
   @lines[Int(number) * Int(@height)..][..@height]
 }
 
@@ -55,17 +84,17 @@ pub inline fn Matrix.line(self, from: u32, strip: u32) -> edit Line<N> {
 pub inline fn Matrix.cell(self, from: u32, to: u32) -> edit N { @line(from, to / span)[to % span] }
 
 pub inline fn Matrix.cost<N: Number + Cell>(self, from: u32, to: u32) -> Int? {
+  claim if from < @places and to < @places { result == cost_in(@at(from, to)) }
+
   cell = @cell(from, to)
   if cell == N.unreachable() { none } else { cell.widened() }
 }
 
-// What `cell` gives, for claims. It's unreachable outside the matrix.
-pub spec fn Matrix.at<N: Number + Cell>(self, from: Int, to: Int) -> N {
-  if not (0 <= from < @places and 0 <= to < @strip_count() * span) { return N.unreachable() }
-  @lines[to / span * @height + from][to % span]
-}
-
 pub fn Matrix.row<N: Number>(self, from: u32) -> List<Line<N>> {
+  proved require from < @places
+  claim result.size == @strip_count()
+    and every number, line in result { line == @strip_at(number)[from] }
+
   List.filled_by(@strip_count(), strip => @line(from, u32(strip)))
 }
 
@@ -74,36 +103,290 @@ pub inline fn Matrix.prefetch_row(self, from: u32) {
   for strip in 0..@strip_count() { @lines.prefetch(strip * @height + from) }
 }
 
-// Calls `change` with each of these strips and its number, on all cores. They must be in order.
-pub fn Matrix.edit_strips<N: Owned, R: Owned>(
+// Work that's done on one strip at a time.
+pub trait StripJob<N> {
+  run(self, number: u32, edit strip: [Line<N>]) -> Bool uses nothing
+    proved require @can_run(number, strip)
+    claim @has_run(number, old strip, strip, result)
+
+  spec can_run(self, number: Int, strip: [Line<N>]) -> Bool
+  spec has_run(self, number: Int, before: [Line<N>], after: [Line<N>], answer: Bool) -> Bool
+}
+
+// Runs a job on each of these strips, on all cores, and returns what it did for each.
+pub fn Matrix.edit_strips<N: Owned, J: StripJob<N>>(
   edit self,
   numbers: [u32],
-  change: pure fn(u32, edit [Line<N>]) -> R,
-) -> List<R> {
+  job: J,
+) -> List<Bool> {
+  proved require are_in_order(numbers, @strip_count())
+  proved require every number in numbers { job.can_run(number, @strip_at(number)) }
+  claim @places == old @places and @height == old @height and result.size == numbers.size
+  claim every j, number in numbers {
+    job.has_run(number, (old self).strip_at(number), @strip_at(number), result[j])
+  }
+
+  claim every number in 0..@strip_count() {
+    (any listed in numbers { listed == number }) or @strip_at(number) == (old self).strip_at(number)
+  }
+
+  spec before = self
   height = Int(@height)
-  last = numbers.last() else return []
-  bounds = numbers.map(number => Int(number) * height) + [(Int(last) + 1) * height]
-  parallel.map_parts(edit @lines, bounds, (k, edit part) => change(numbers[k], edit part[..height]))
+  bounds = tops_of(numbers, height, @strip_count())
+  prove every j, number in numbers {
+    before.strip_at(number) == @lines[bounds[j]..bounds[j] + height]
+  }
+
+  answers = run_parts(edit @lines, bounds, height, numbers, job)
+  prove every j, number in numbers { @strip_at(number) == @lines[bounds[j]..bounds[j] + height] }
+  prove every number in 0..@strip_count() {
+    (any listed in numbers { listed == number })
+      or every at in top(number, height)..top(number, height) + height {
+        @lines[at] == before.lines[at]
+      }
+  }
+
+  answers
+}
+
+// Returns where each of these strips begins, and then where the last of all ends.
+fn tops_of(numbers: [u32], height: Size, count: Size) -> List<Int> {
+  proved require are_in_order(numbers, count)
+  claim result.size == numbers.size + 1 and result[numbers.size] == count * height
+  claim every j, number in numbers { result[j] == top(number, height) }
+  claim are_apart(result, height)
+
+  tops = numbers.map(number => Int(number) * height) + [count * height]
+  prove tops[numbers.size] == top(count, height)
+    and every j, number in numbers { tops[j] == top(number, height) }
+  tops
+}
+
+spec fn are_apart(bounds: [Int], height: Int) -> Bool {
+  every j in 0..bounds.size {
+    0 <= bounds[j] and every i in 0..j { bounds[i] + height <= bounds[j] }
+  }
+}
+
+fn run_parts<N: Owned, J: StripJob<N>>(
+  edit lines: [Line<N>],
+  bounds: [Int],
+  height: Size,
+  numbers: [u32],
+  job: J,
+) -> List<Bool> {
+  proved require bounds.size == numbers.size + 1
+    and are_apart(bounds, height)
+    and bounds[numbers.size] == lines.size
+  proved require every j, number in numbers {
+    job.can_run(number, lines[bounds[j]..bounds[j] + height])
+  }
+
+  claim result.size == numbers.size and lines.size == old lines.size
+  claim every j, number in numbers {
+    job.has_run(
+      number,
+      (old lines)[bounds[j]..bounds[j] + height],
+      lines[bounds[j]..bounds[j] + height],
+      result[j],
+    )
+  }
+
+  claim every at in 0..lines.size {
+    lines[at] == (old lines)[at]
+      or any j in 0..numbers.size { bounds[j] <= at < bounds[j] + height }
+  }
+
+  parallel.map_parts(edit lines, bounds, (j, edit part) => job.run(numbers[j], edit part[..height]))
+}
+
+pub spec fn are_in_order(numbers: [u32], count: Int) -> Bool {
+  every j in 0..numbers.size {
+    numbers[j] < count and every i in 0..j { numbers[i] < numbers[j] }
+  }
+}
+
+// Where a strip begins.
+pub spec fn top(number: Int, height: Int) -> Int {
+  opaque
+
+  number * height
+}
+
+pub proof fn strips_are_apart(a: Int, b: Int, height: Int) {
+  about top(a, height), top(b, height)
+  claim if a < b and height >= 0 { top(a, height) + height <= top(b, height) }
 }
 
 // Returns the same costs in wider cells, with each route's climb added. `heights` are by slot.
 pub fn Matrix.widened<N: Number + Cell, Wide: Number + Cell>(self, heights: [i32]) -> Matrix<Wide> {
-  Matrix.new<Wide>(@places, (number, edit strip) => {
-    left = Int(number) * span
-    for from, line in @strip(number)[..@places] {
-      for k, cell in line {
-        if cell == N.unreachable() { continue }
-        strip[from][k] = Wide.narrowed(cell.widened() + heights[left + k] - heights[from])
+  claim result.places == @places and every number in 0..@strip_count() {
+    is_widened(result.strip_at(number), @strip_at(number), number, @places, heights)
+  }
+
+  var wide = Matrix.new<Wide>(@places)
+  strips = @all_strips()
+  _ = wide.edit_strips(strips, Widening<N, Wide> { narrow: self, heights })
+  prove every number in 0..@strip_count() {
+    is_widened(wide.strip_at(strips[number]), @strip_at(number), number, @places, heights)
+  }
+
+  wide
+}
+
+type Widening<N, Wide> { narrow: read Matrix<N>, heights: [i32] }
+
+Widening<N: Number + Cell, Wide: Number + Cell> is StripJob<Wide> {
+  fn run(self, number: u32, edit strip: [Line<Wide>]) -> Bool {
+    clear(edit strip)
+    for from, line in @narrow.strip(number)[..@narrow.places] {
+      invariant is_widened(strip, @narrow.strip_at(number), number, from, @heights)
+
+      strip[from] = widened_line<N, Wide>(line, from, number, @heights)
+    }
+
+    true
+  }
+
+  spec fn can_run(self, number: Int, _strip: [Line<Wide>]) -> Bool {
+    number < @narrow.strip_count()
+  }
+
+  spec fn has_run(
+    self,
+    number: Int,
+    _before: [Line<Wide>],
+    after: [Line<Wide>],
+    _answer: Bool,
+  ) -> Bool {
+    opaque
+
+    is_widened(after, @narrow.strip_at(number), number, @narrow.places, @heights)
+  }
+}
+
+inline fn widened_line<N: Number + Cell, Wide: Number + Cell>(
+  line: Line<N>,
+  from: Int,
+  number: u32,
+  heights: [i32],
+) -> Line<Wide> {
+  claim every k in 0..span {
+    is_widened_cell(result[k], line[k], from, number * span + k, heights)
+  }
+
+  var wide = [Wide.unreachable(); span]
+  for k, cell in line {
+    invariant every j in 0..span {
+      if j < k {
+        is_widened_cell(wide[j], line[j], from, number * span + j, heights)
+      } else {
+        wide[j] == Wide.unreachable()
       }
     }
-  })
+
+    if cell == N.unreachable() { continue }
+    wide[k] = Wide.narrowed(cell.widened() + heights[Int(number) * span + k] - heights[from])
+  }
+
+  wide
+}
+
+pub spec fn is_widened<N: Number + Cell, Wide: Number + Cell>(
+  strip: [Line<Wide>],
+  narrow: [Line<N>],
+  number: Int,
+  places: Int,
+  heights: [i32],
+) -> Bool {
+  places <= min(strip.size, narrow.size) and every from in 0..places {
+    every k in 0..span {
+      is_widened_cell(strip[from][k], narrow[from][k], from, number * span + k, heights)
+    }
+  }
+}
+
+pub spec fn is_widened_cell<N: Number + Cell, Wide: Number + Cell>(
+  cell: Wide,
+  narrow: N,
+  from: Int,
+  to: Int,
+  heights: [i32],
+) -> Bool {
+  if narrow == N.unreachable() { return cell == Wide.unreachable() }
+  0 <= from < heights.size
+    and 0 <= to < heights.size
+    and stands_for(cell, narrow.widened() + heights[to] - heights[from])
 }
 
 // Returns a bit for each column of a line that passes a test.
 pub inline fn columns_where(is_wanted: fn(Column) -> Bool) -> u32 { masks.bitmask_x32(is_wanted) }
 
+pub spec fn has_column(columns: u32, k: Int) -> Bool {
+  0 <= k < span and (u64(columns) >> k) & 1 == 1
+}
+
 pub inline fn reachable<N: Number + Cell>(line: Line<N>) -> u32 {
+  claim every k in 0..span { has_column(result, k) == (line[k] != N.unreachable()) }
+  claim (result == 0) == every k in 0..span { line[k] == N.unreachable() }
+
   columns_where(k => line[k] != N.unreachable())
 }
 
 pub type Column = masks.Lane32
+
+pub fn Matrix.all_strips(self) -> List<u32> {
+  claim result.size == @strip_count() and every at, number in result { number == at }
+
+  List.filled_by(@strip_count(), number => u32(number))
+}
+
+// What `strip` gives, for claims.
+pub spec fn Matrix.strip_at(self, number: Int) -> [Line<N>] {
+  claim result.size == if 0 <= number < @strip_count() { @height } else { 0 }
+  claim if 0 <= number < @strip_count() {
+    0 <= top(number, @height) and top(number, @height) + @height <= @lines.size
+  }
+
+  if 0 <= number < @strip_count() { strip_of(@lines, @height, number) } else { [] }
+}
+
+// One of the strips in a run of them.
+pub spec fn strip_of<N: Exact>(lines: [N], height: Int, number: Int) -> [N] {
+  first = top(number, height)
+  if 0 <= first <= first + height <= lines.size { lines[first..first + height] } else { [] }
+}
+
+// What `cell` gives. It's unreachable outside the matrix.
+pub spec fn Matrix.at<N: Number + Cell>(self, from: Int, to: Int) -> N {
+  if not (0 <= from < @places and 0 <= to < @strip_count() * span) { return N.unreachable() }
+  @strip_at(to / span)[from][to % span]
+}
+
+// The graph has no negative loop, and each cell has the right cost for it.
+pub spec fn Matrix.is_exact<N: Number + Cell>(self, graph: Graph) -> Bool {
+  @places == graph.size()
+    and graph.is_calm()
+    and every number in 0..@strip_count() { is_exact_strip(@strip_at(number), number, graph) }
+}
+
+pub spec fn is_exact_strip<N: Number + Cell>(strip: [Line<N>], number: Int, graph: Graph) -> Bool {
+  graph.size() <= strip.size and every from in 0..graph.size() {
+    every k in 0..span {
+      is_exactly(strip[from][k], graph.cost(from, number * span + k))
+    }
+  }
+}
+
+pub proof fn exact_at<N: Number + Cell>(costs: Matrix<N>, graph: Graph, from: Int, to: Int) {
+  require costs.is_exact(graph)
+  claim is_exactly(costs.at(from, to), graph.cost(from, to))
+
+  if graph.has(from) and 0 <= to < costs.strip_count() * span {
+    prove is_exact_strip(costs.strip_at(to / span), to / span, graph)
+    prove is_exactly(
+      costs.strip_at(to / span)[from][to % span],
+      graph.cost(from, to / span * span + to % span),
+    )
+  }
+}

@@ -48,11 +48,14 @@ pub spec fn Network.cost_of(self, from: Int, to: Int) -> Int? {
 }
 
 pub spec fn Network.differs_only_at(self, other: Network, start: Int, end: Int) -> Bool {
-  @place_count() == other.place_count() and every from in 0..@place_count() {
-    every to in 0..@place_count() {
-      (from == start and to == end) or @cost_of(from, to) == other.cost_of(from, to)
+  @place_count() == other.place_count()
+    and 0 <= end < @place_count()
+    and @inlets == other.inlets.with_item_at(end, @inlets[end])
+    and every from in 0..@place_count() {
+      every to in 0..@place_count() {
+        (from == start and to == end) or @cost_of(from, to) == other.cost_of(from, to)
+      }
     }
-  }
 }
 
 // It has no other links, and each of these is there unless a cheaper one joins the same places.
@@ -167,15 +170,27 @@ fn position(inlets: [Inlet], from: Int) -> Size {
 
 // Returns bounds on the cost of any route or loop that enters no place twice.
 pub fn Network.cost_bounds(self) -> Bounds {
+  claim result.is_of(self)
+
   var bounds = Bounds { lowest: 0, highest: 0 }
-  for to in 0..@inlets.size { bounds.add(@bounds_into(to), 1) }
+  for to in 0..@inlets.size {
+    invariant bounds.lowest == -@inlets[..to].sum(inlets => depth_of(inlets))
+    invariant bounds.highest == @inlets[..to].sum(inlets => height_of(inlets))
+
+    bounds.add(@bounds_into(to), 1)
+  }
+
   bounds
 }
 
 // Returns one place's share of those bounds.
 pub fn Network.bounds_into(self, to: Int) -> Bounds {
+  claim result.is_share_of(self, to)
+
   var lowest = 0, highest = 0
-  for inlet in @inlets[to] {
+  for done, inlet in @inlets[to] {
+    invariant lowest == -depth_of(@inlets[to][..done]) and highest == height_of(@inlets[to][..done])
+
     lowest = min(lowest, inlet.cost)
     highest = max(highest, inlet.cost)
   }
@@ -184,6 +199,33 @@ pub fn Network.bounds_into(self, to: Int) -> Bounds {
 }
 
 pub data Bounds { lowest: Int, highest: Int }
+
+pub spec fn Bounds.is_of(self, network: Network) -> Bool {
+  @lowest == -network.inlets.sum(inlets => depth_of(inlets))
+    and @highest == network.inlets.sum(inlets => height_of(inlets))
+}
+
+pub spec fn Bounds.is_share_of(self, network: Network, to: Int) -> Bool {
+  0 <= to < network.inlets.size
+    and @lowest == -depth_of(network.inlets[to])
+    and @highest == height_of(network.inlets[to])
+}
+
+// How far the cheapest of these links is below 0.
+pub spec fn depth_of(inlets: [Inlet]) -> Int {
+  claim result >= 0 and every inlet in inlets { -inlet.cost <= result }
+
+  last = inlets.last() else return 0
+  max(depth_of(inlets[..inlets.size - 1]), -last.cost)
+}
+
+// How far the dearest is above it.
+pub spec fn height_of(inlets: [Inlet]) -> Int {
+  claim result >= 0 and every inlet in inlets { inlet.cost <= result }
+
+  last = inlets.last() else return 0
+  max(height_of(inlets[..inlets.size - 1]), last.cost)
+}
 
 pub fn Bounds.add(edit self, share: Bounds, times: Int) {
   @lowest += times * share.lowest

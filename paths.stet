@@ -1,19 +1,24 @@
 // Everything that's worked out from the links, in the narrowest cells that will hold it.
 
-import ./cell { Cell, max_i32_cost, max_u16_cost }
+import ./bounds { bounds_hold, has_no_negative_link, nothing_is_negative }
+import ./cell { Cell, capped, cost_in, is_exactly, max_i32_cost, max_i64_cost, max_u16_cost, suits }
 import ./center { Reach }
+import ./changes {
+  Edit, after_cheaper, after_lowering, is_lowered, lowering_stays_calm, stays_calm,
+}
 import ./cheaper
-import ./dearer
+import ./dearer { is_unfinished }
 import ./floyd { LoopThrough }
-import ./graph { Graph }
-import ./heights
-import ./layout { Layout }
-import ./matrix { Matrix, span }
+import ./graph { Graph, at_most, joined, link_is_a_route, no_detour_helps, staying_is_free }
+import ./heights { are_in_range, fall_of }
+import ./layout { Hop, Layout, heights_lower }
+import ./matrix { Line, Matrix, exact_at, is_exact_strip, is_widened, is_widened_cell, span }
 import ./network { Bounds, Network }
 import ./route { Route }
+import ./search { can_search, has_only_gaps, is_among, is_capped_strip }
 import ./short
 import ./tracing
-import ./ways { Ways, is_cheapest }
+import ./ways { Ways, is_cheapest, is_needed, is_unbeaten }
 
 // Its methods take places, and what they call works in slots.
 pub type Paths { pub readonly layout: Layout, bounds: Bounds, width: Width }
@@ -22,7 +27,7 @@ type Width = short(Solved<u16>) | medium(Solved<i32>) | long(Solved<Int>)
 type Solved<N: Owned> { costs: Matrix<N>, ways: Ways<N> }
 
 pub fn Paths.new(network: Network, take order: Layout) -> Paths fails LoopThrough {
-  require order.slots.size == network.place_count()
+  require order.slots.size == network.place_count() < 1 << 32
   proved require order.is_flat()
   claim if succeeds { result.is_sound(network) }
 
@@ -30,10 +35,10 @@ pub fn Paths.new(network: Network, take order: Layout) -> Paths fails LoopThroug
   bounds = network.cost_bounds()
   width: Width = if short_costs(network, edit layout, bounds) is some(costs) {
     :short(Solved.new(network, layout, costs))
-  } else if fits_i32(bounds) {
-    :medium(Solved.new(network, layout, floyd.solve<i32>(network, layout)))
+  } else if fits<i32>(bounds) {
+    :medium(Solved.new(network, layout, wide_costs<i32>(network, layout, bounds)))
   } else {
-    :long(Solved.new(network, layout, floyd.solve<Int>(network, layout)))
+    :long(Solved.new(network, layout, wide_costs<Int>(network, layout, bounds)))
   }
 
   Paths { layout, bounds, width }
@@ -43,14 +48,33 @@ pub fn Paths.new(network: Network, take order: Layout) -> Paths fails LoopThroug
 fn short_costs(network: Network, edit layout: Layout, bounds: Bounds) -> Matrix<u16>?
     fails LoopThrough {
   proved require layout.is_flat()
+    and layout.slots.size == network.place_count()
+    and bounds.is_of(network)
   claim layout.slots == (old layout).slots
-  claim if succeeds and result is none { layout.is_flat() }
-  claim if succeeds and result is some(costs) { costs.places == network.place_count() }
+  claim if succeeds {
+    if result is some(costs) {
+      costs.is_exact(layout.graph(network)) and are_in_range(layout.heights)
+    } else {
+      layout.is_flat()
+    }
+  }
 
   // The build keeps strips' numbers in cells too.
   if network.place_count() / span > max_u16_cost { return none }
+  spec flat = layout
+  proof bounds_hold(network, flat, bounds, bounds.lowest, bounds.highest)
   if bounds.lowest < 0 { layout.heights = try heights.for_network(network) }
-  if bounds.highest - bounds.lowest <= max_u16_cost { return floyd.solve<u16>(network, layout) }
+  spec graph = layout.graph(network)
+  prove has_no_negative_link(graph) by { cases bounds.lowest < 0 }
+  proof nothing_is_negative(graph)
+
+  depth = -Int(layout.heights.min() else 0)
+  if bounds.highest <= max_u16_cost - depth {
+    costs = floyd.solve<u16>(network, layout)
+    proof nothing_is_too_high(costs, network, flat, layout, bounds, depth)
+    return costs
+  }
+
   if short.is_worth_trying(network, layout) {
     costs = floyd.solve<u16>(network, layout)
     if not short.has_overflowed(costs, network, layout) { return costs }
@@ -60,15 +84,73 @@ fn short_costs(network: Network, edit layout: Layout, bounds: Bounds) -> Matrix<
   none
 }
 
-fn fits_i32(bounds: Bounds) -> Bool { max(-bounds.lowest, bounds.highest) <= max_i32_cost }
+proof fn nothing_is_too_high(
+  costs: Matrix<u16>,
+  network: Network,
+  flat: Layout,
+  layout: Layout,
+  bounds: Bounds,
+  depth: Int,
+) {
+  spec graph = layout.graph(network)
+
+  require flat.places == layout.places,
+    flat.is_flat(),
+    flat.graph(network).is_within(bounds.lowest, bounds.highest)
+  require bounds.highest + depth <= max_u16_cost,
+    every height in layout.heights { -depth <= height <= 0 }
+  require costs.places == graph.size(),
+    graph.is_calm(),
+    every number in 0..costs.strip_count() {
+      is_capped_strip(costs.strip_at(number), number, graph)
+    }
+
+  claim costs.is_exact(graph)
+
+  heights_lower(layout, flat, network)
+  lowering_stays_calm(graph, flat.graph(network), flat.falls_since(layout))
+  prove every from in 0..graph.size() {
+    every to in 0..graph.size() { capped<u16>(graph.cost(from, to)) == graph.cost(from, to) }
+  } by {
+    after_lowering(graph, flat.graph(network), flat.falls_since(layout), graph.size(), from, to)
+  }
+}
+
+fn wide_costs<N: Number + Cell>(network: Network, layout: Layout, bounds: Bounds) -> Matrix<N>
+    fails LoopThrough {
+  require fits<N>(bounds)
+  proved require not N.may_overflow()
+    and layout.is_flat()
+    and layout.slots.size == network.place_count() < 1 << 32
+    and bounds.is_of(network)
+  claim if succeeds { result.is_exact(layout.graph(network)) }
+
+  proof bounds_hold(network, layout, bounds, N.min_cost(), N.max_cost())
+  floyd.solve<N>(network, layout)
+}
+
+// Whether these cells can hold every cost within the bounds. `max_link_cost` sees to it that the
+// widest always can.
+fn fits<N: Cell>(bounds: Bounds) -> Bool {
+  N.min_cost() <= bounds.lowest and bounds.highest <= N.max_cost()
+}
 
 fn Solved.new<N: Number + Cell>(
   network: Network,
   layout: Layout,
   take costs: Matrix<N>,
 ) -> Solved<N> {
-  proved require costs.places == layout.places.size
-  claim result.costs == costs and result.ways.are_in(layout.graph(network))
+  spec graph = layout.graph(network)
+  proved require costs.is_exact(graph)
+  claim result.costs == costs and result.ways.are_in(graph) and result.ways.are_enough(graph)
+
+  prove every from: u32 {
+    every to: u32 {
+      if is_needed(graph, from, to) { is_unbeaten(graph, costs, from, to) }
+    }
+  } by {
+    exact_at(costs, graph, from, to)
+  }
 
   Solved { ways: Ways.new(network, layout, costs), costs }
 }
@@ -112,41 +194,40 @@ pub data Change { from: Int, to: Int, was: Int?, share: Bounds, before: ProofOnl
 
 // Catches up with a change that the network already has, and that closes no negative loop.
 pub fn Paths.update(edit self, network: Network, change: Change) {
-  proved require @is_sound(change.before)
-    and network.differs_only_at(change.before, change.from, change.to)
+  proved require @is_sound(change.before) and change.leads_to(network)
+  proved require at_most(
+    0,
+    joined(network.cost_of(change.from, change.to), @cost(change.to, change.from)),
+  )
   claim @is_sound(network)
 
+  proof cost_is_right(self, change.before, change.to, change.from)
+  prove change.seen_in(@layout, network).is_valid()
   @drop_way(network, change)
   @bounds.add(change.share, -1)
   @bounds.add(network.bounds_into(change.to), 1)
-  if not @make_room(network, change.from, change.to) { @widen(network) }
+  prove @bounds.is_of(network)
+  if not @make_room(network, change) { @widen_before(network, change) }
 
   match @apply(network, change) {
     :done => {}
     :not_begun => {
-      @widen(network)
+      @widen_before(network, change)
       _ = @apply(network, change)
     }
-    :overflowed(starts) => {
-      @widen(network)
-      match edit @width {
-        :short(_) => panic("the cells were widened")
-        :medium(solved) => dearer.finish(edit solved.costs, solved.ways, starts)
-        :long(solved) => dearer.finish(edit solved.costs, solved.ways, starts)
-      }
-    }
+    :overflowed(starts) => @finish(network, change, starts)
   }
 }
 
 // The link is listed again once the costs have caught up with it.
 fn Paths.drop_way(edit self, network: Network, change: Change) {
   proved require @is_sound(change.before)
-    and network.differs_only_at(change.before, change.from, change.to)
-  claim @is_sound(network)
+    and change.leads_to(network)
+    and change.seen_in(@layout, network).is_valid()
+  claim @is_behind(network, change) and @bounds == old @bounds
 
   (start, end) = (@layout.slots[change.from], @layout.slots[change.to])
   spec (before, after) = (@layout.graph(change.before), @layout.graph(network))
-  prove before.differs_only_at(after, start, end)
   match edit @width {
     :short(solved) => solved.ways.remove_one(start, end, proof_only(before), proof_only(after))
     :medium(solved) => solved.ways.remove_one(start, end, proof_only(before), proof_only(after))
@@ -155,41 +236,161 @@ fn Paths.drop_way(edit self, network: Network, change: Change) {
 }
 
 // Returns whether the cells can take this link's new cost, and lowers some places if that helps.
-fn Paths.make_room(edit self, network: Network, from: Int, to: Int) -> Bool {
-  proved require @is_sound(network)
-  claim @is_sound(network)
+fn Paths.make_room(edit self, network: Network, change: Change) -> Bool {
+  proved require @is_behind(network, change) and change.leads_to(network) and @bounds.is_of(network)
+  claim @is_behind(network, change) and @bounds == old @bounds and (not result or @suits(network))
 
   match edit @width {
-    :short(solved) => {
-      link = @layout.hop(from, to, network.link_cost(from, to) else return true)
-      if link.cost >= 0 { return true }
-      falls = heights.falls_for(solved.costs, link, @layout.heights_by_slot()) else return false
-      lower(edit solved, edit @layout, network, falls)
-      true
+    :short(solved) => make_short_room(edit solved, edit @layout, network, change)
+    :medium(_) => {
+      proof if fits<i32>(@bounds) {
+        bounds_hold(network, @layout, @bounds, -max_i32_cost, max_i32_cost)
+      }
+
+      fits<i32>(@bounds)
     }
-    :medium(_) => fits_i32(@bounds)
-    :long(_) => true
+    :long(_) => {
+      proof if fits<Int>(@bounds) {
+        bounds_hold(network, @layout, @bounds, -max_i64_cost, max_i64_cost)
+      }
+
+      fits<Int>(@bounds)
+    }
   }
 }
 
-// Lowers each slot's place by its fall.
-fn lower(edit solved: Solved<u16>, edit layout: Layout, network: Network, falls: [Int]) {
-  require falls.size == layout.slots.size
-  proved require solved.is_for(network, layout)
-  claim solved.is_for(network, layout)
+fn make_short_room(
+  edit solved: Solved<u16>,
+  edit layout: Layout,
+  network: Network,
+  change: Change,
+) -> Bool {
+  proved require solved.is_behind(layout, network, change) and change.leads_to(network)
+  claim solved.is_behind(layout, network, change)
+    and (not result or suits<u16>(layout.graph(network)))
 
-  heights.shift(edit solved.costs, falls)
-  spec before = layout.graph(network)
+  spec (earlier, edited) = (layout, change.seen_in(layout, network))
+  if network.link_cost(change.from, change.to) is some(cost) {
+    link = layout.hop(change.from, change.to, cost)
+    prove edited.now() == link.cost
+    if link.cost < 0 {
+      falls = heights.falls_for(solved.costs, link, layout.heights_by_slot()) else return false
+      prove every slot, fall in falls {
+        fall == fall_of(edited.before.cost(link.to, slot), link)
+      } by {
+        exact_at(solved.costs, edited.before, link.to, slot)
+      }
+
+      lower(edit solved, edit layout, network, change, falls)
+      proof staying_is_free(edited.before, edited.before.size(), link.to)
+      prove at_most(0, change.seen_in(layout, network).now())
+    }
+  }
+
+  proof stays_above_zero(solved.costs, change.seen_in(layout, network))
+  true
+}
+
+proof fn stays_above_zero(costs: Matrix<u16>, change: Edit) {
+  require change.is_valid(), costs.is_exact(change.before), at_most(0, change.now())
+  claim suits<u16>(change.after)
+
+  prove every from in 0..change.after.size() {
+    every to in 0..change.after.size() { at_most(0, change.after.link(from, to)) }
+  } by {
+    exact_at(costs, change.before, from, to)
+    link_is_a_route(change.before, change.before.size(), from, to)
+  }
+
+  nothing_is_negative(change.after)
+}
+
+// Lowers each slot's place by its fall.
+fn lower(
+  edit solved: Solved<u16>,
+  edit layout: Layout,
+  network: Network,
+  change: Change,
+  falls: [Int],
+) {
+  proved require solved.is_behind(layout, network, change)
+    and change.leads_to(network)
+    and falls.size == layout.slots.size
+  proved require every slot, fall in falls {
+    0 <= fall <= layout.heights[layout.places[slot]] - heights.lowest
+  }
+
+  claim solved.is_behind(layout, network, change) and layout.slots == old layout.slots
+  claim is_lowered((old layout).graph(network), layout.graph(network), falls)
+
+  spec (earlier, before, costs) = (layout, change.seen_in(layout, network), solved.costs)
   layout.lower(falls)
-  ways.shift(edit solved.ways, falls, proof_only(before), proof_only(layout.graph(network)))
+  spec after = change.seen_in(layout, network)
+  prove layout.falls_since(earlier) == falls
+  proof {
+    heights_lower(earlier, layout, network)
+    heights_lower(earlier, layout, change.before)
+    edit_is_the_same(earlier, layout, network, change)
+  }
+
+  heights.shift(edit solved.costs, falls, proof_only(before.before), proof_only(after.before))
+  ways.shift(edit solved.ways, falls, proof_only(before.after), proof_only(after.after))
+  prove every from: u32 {
+    every to: u32 {
+      if is_needed(after.before, from, to) and not (from == after.from and to == after.to) {
+        solved.ways.has(from, to)
+      }
+    }
+  } by {
+    after_lowering(before.before, after.before, falls, falls.size, from, to)
+    exact_at(costs, before.before, from, to)
+    exact_at(solved.costs, after.before, from, to)
+    prove is_needed(before.before, from, to)
+    prove before.after.link(from, to) == before.before.link(from, to)
+      and after.after.link(from, to) == after.before.link(from, to)
+  }
+}
+
+// A change of heights has no effect on whether a change is valid, or on whom it affects.
+proof fn edit_is_the_same(earlier: Layout, layout: Layout, network: Network, change: Change) {
+  spec (was, now) = (change.seen_in(earlier, network), change.seen_in(layout, network))
+
+  require earlier.places == layout.places, earlier.slots == layout.slots, was.is_valid()
+
+  claim now.is_valid()
+  claim every start in 0..layout.places.size {
+    now.is_taken(start, now.to) == was.is_taken(start, was.to)
+  }
+
+  falls = layout.falls_since(earlier)
+  heights_lower(earlier, layout, network)
+  heights_lower(earlier, layout, change.before)
+  lowering_stays_calm(was.before, now.before, falls)
+  after_lowering(was.before, now.before, falls, falls.size, was.to, was.from)
+  after_lowering(was.before, now.before, falls, falls.size, was.to, was.to)
+  prove every start in 0..layout.places.size {
+    now.is_taken(start, now.to) == was.is_taken(start, was.to)
+  } by {
+    after_lowering(was.before, now.before, falls, falls.size, start, was.from)
+    after_lowering(was.before, now.before, falls, falls.size, start, was.to)
+  }
 }
 
 // Only an update of 16-bit cells can be left undone.
 type Outcome = done | not_begun | overflowed(List<u32>)
 
 fn Paths.apply(edit self, network: Network, change: Change) -> Outcome {
-  proved require @is_sound(network)
-  claim @is_sound(network)
+  proved require @is_behind(network, change)
+    and change.leads_to(network)
+    and @suits(network)
+    and @bounds.is_of(network)
+  claim @bounds == old @bounds and match result {
+    :done => @is_sound(network)
+    :not_begun => (old @width) is :short(_) and @is_behind(network, change)
+    :overflowed(starts) => (old @width) is :short(_)
+      and @width is :short(solved)
+      and solved.is_unfinished(@layout, network, change, starts)
+  }
 
   match edit @width {
     :short(solved) => solved.apply(network, @layout, change)
@@ -204,50 +405,218 @@ fn Solved.apply<N: Number + Cell>(
   layout: Layout,
   change: Change,
 ) -> Outcome {
-  proved require @is_for(network, layout)
-  claim @is_for(network, layout)
-
-  (from, to) = (change.from, change.to)
-  now = network.link_cost(from, to)
-  (start, end) = (layout.slots[from], layout.slots[to])
-  if change.was is some(was) and (now else Int.max_value()) > was {
-    starts = dearer.update(edit @costs, edit @ways, network, layout, layout.hop(from, to, was))
-    if starts is some(unfinished) { return :overflowed(unfinished) }
-  } else if now is some(cost)
-      and not cheaper.update(edit @costs, @ways, layout.hop(from, to, cost)) {
-    return :not_begun
+  proved require @is_behind(layout, network, change)
+    and change.leads_to(network)
+    and suits<N>(layout.graph(network))
+  claim match result {
+    :done => @is_for(network, layout)
+    :not_begun => N.may_overflow() and @is_behind(layout, network, change)
+    :overflowed(starts) => N.may_overflow() and @is_unfinished(layout, network, change, starts)
   }
 
-  // An update may have added the link already.
-  graph: ProofOnly<Graph> = proof_only(layout.graph(network))
-  @ways.remove_one(start, end, graph, graph)
-  if now is some(cost) and is_cheapest(layout.hop(from, to, cost), @costs) {
-    @ways.add([layout.hop(from, to, cost)], graph)
+  (from, to) = (change.from, change.to)
+  edited: ProofOnly<Edit> = proof_only(change.seen_in(layout, network))
+  now = network.link_cost(from, to)
+  prove now == network.cost_of(from, to)
+  prove edited.was() == layout.counted(change.before, from, to)
+    and edited.now() == layout.counted(network, from, to)
+  if change.was is some(was) and (now is none or (now else was) > was) {
+    starts =
+      dearer.update(edit @costs, edit @ways, network, layout, layout.hop(from, to, was), edited)
+    return if starts is some(unfinished) { :overflowed(unfinished) } else { :done }
+  }
+
+  link = layout.hop(from, to, now else panic("a change leaves a link or closes one"))
+  if not cheaper.update(edit @costs, @ways, link, edited) { return :not_begun }
+  proof exact_at(@costs, edited.after, link.from, link.to)
+  if is_cheapest(link, @costs) { @ways.add([link], proof_only(edited.after)) }
+  prove every start: u32 {
+    every end: u32 {
+      if is_needed(edited.after, start, end) { @ways.has(start, end) }
+    }
+  } by {
+    after_cheaper(edited, start, end)
+    link_is_a_route(edited.before, edited.before.size(), start, end)
+    prove (start == link.from and end == link.to) or is_needed(edited.before, start, end)
   }
 
   :done
 }
 
-// Moves to wider cells, which are wide enough for the network's bounds.
-fn Paths.widen(edit self, network: Network) {
-  proved require @is_sound(network)
+// Widens the cells before an update has begun.
+fn Paths.widen_before(edit self, network: Network, change: Change) {
+  proved require @is_behind(network, change) and change.leads_to(network) and @bounds.is_of(network)
+  claim @is_behind(network, change)
+    and @suits(network)
+    and @bounds == old @bounds
+    and @width is not :short(_)
+
+  spec earlier = @layout
+  @widen(network, change.before, proof_only([]))
+  proof edit_is_the_same(earlier, @layout, network, change)
+}
+
+// Widens them after a dearer link has made some overflow, and works those costs out again.
+fn Paths.finish(edit self, network: Network, change: Change, starts: [u32]) {
+  proved require change.leads_to(network) and @bounds.is_of(network)
+  proved require @width is :short(solved) and solved.is_unfinished(@layout, network, change, starts)
   claim @is_sound(network)
 
-  levels = @layout.heights_by_slot()
+  spec earlier = @layout
+  proof stays_calm(change.seen_in(earlier, network))
+  @widen(network, proof_only(network), proof_only(starts))
+  proof edit_is_the_same(earlier, @layout, network, change)
+  edited: ProofOnly<Edit> = proof_only(change.seen_in(@layout, network))
+  match edit @width {
+    :short(_) => panic("the cells were widened")
+    :medium(solved) => dearer.finish(edit solved.costs, solved.ways, starts, edited)
+    :long(solved) => dearer.finish(edit solved.costs, solved.ways, starts, edited)
+  }
+}
+
+// Moves to wider cells, which are wide enough for the network's bounds. The costs are those of the
+// network `known`, apart from any gaps in the rows of `starts`.
+fn Paths.widen(
+  edit self,
+  network: Network,
+  known: ProofOnly<Network>,
+  starts: ProofOnly<List<u32>>,
+) {
+  proved require @bounds.is_of(network)
+    and @layout.slots.size == network.place_count()
+    and match @width {
+      :short(solved) => solved.knows(@layout, known, starts)
+      :medium(solved) => solved.knows(@layout, known, starts)
+      :long(_) => true
+    }
+
+  claim @bounds == old @bounds
+    and @layout.places == old @layout.places
+    and @layout.slots == old @layout.slots
+  claim match @width {
+    :short(_) => false
+    :medium(solved) => solved.is_widened(@layout, network, known, starts)
+    :long(solved) => solved.is_widened(@layout, network, known, starts)
+  }
+
+  earlier = copy @layout
   @layout.heights.fill(0)
   @width = match @width {
-    :short(solved) if fits_i32(@bounds) =>
-      :medium(Solved.new(network, @layout, solved.costs.widened<i32>(levels)))
-    :short(solved) => :long(Solved.new(network, @layout, solved.costs.widened<Int>(levels)))
-    :medium(solved) => :long(Solved.new(network, @layout, solved.costs.widened<Int>(levels)))
+    :short(solved) if fits<i32>(@bounds) =>
+      :medium(solved.widened<i32>(earlier, @layout, network, @bounds, known, starts))
+    :short(solved) => :long(solved.widened<Int>(earlier, @layout, network, @bounds, known, starts))
+    :medium(solved) => :long(solved.widened<Int>(earlier, @layout, network, @bounds, known, starts))
     :long(_) => panic("every total fits in 64 bits")
   }
 }
 
-// What routes and the center rely on: there's a slot for each place, and each link that a route may
-// be traced by is open, at its present cost.
+fn Solved.widened<N: Number + Cell, Wide: Number + Cell>(
+  self,
+  earlier: Layout,
+  layout: Layout,
+  network: Network,
+  bounds: Bounds,
+  known: ProofOnly<Network>,
+  starts: ProofOnly<List<u32>>,
+) -> Solved<Wide> {
+  require fits<Wide>(bounds)
+  proved require N.max_cost() < Wide.max_cost()
+    and not Wide.may_overflow()
+    and @knows(earlier, known, starts)
+    and bounds.is_of(network)
+  proved require layout.places == earlier.places
+    and layout.is_flat()
+    and layout.slots.size == network.place_count()
+  claim result.is_widened(layout, network, known, starts)
+
+  spec (before, after, graph) = (earlier.graph(known), layout.graph(known), layout.graph(network))
+  spec falls = layout.falls_since(earlier)
+  proof {
+    bounds_hold(network, layout, bounds, Wide.min_cost(), Wide.max_cost())
+    heights_lower(earlier, layout, known)
+    lowering_stays_calm(before, after, falls)
+  }
+
+  levels = earlier.heights_by_slot()
+  prove every slot, level in levels {
+    falls[slot] == level and heights.lowest <= level <= 0 and (N.may_overflow() or level == 0)
+  }
+
+  costs = @costs.widened<Wide>(levels)
+  prove every number in 0..costs.strip_count() {
+    has_only_gaps(costs.strip_at(number), number, starts, after)
+  } by {
+    widening_keeps(
+      costs.strip_at(number),
+      @costs.strip_at(number),
+      number,
+      levels,
+      starts,
+      before,
+      after,
+      falls,
+    )
+  }
+
+  prove every from: u32 {
+    every to: u32 {
+      if is_needed(after, from, to) and graph.link(from, to) == after.link(from, to) {
+        is_unbeaten(graph, costs, from, to)
+      }
+    }
+  } by {
+    prove has_only_gaps(costs.strip_at(to / span), to / span, starts, after)
+    prove at_most(
+      after.cost(from, to / span * span + to % span),
+      cost_in(costs.strip_at(to / span)[from][to % span]),
+    )
+  }
+
+  Solved { ways: Ways.new(network, layout, costs), costs }
+}
+
+proof fn widening_keeps<N: Number + Cell, Wide: Number + Cell>(
+  strip: [Line<Wide>],
+  narrow: [Line<N>],
+  number: Int,
+  levels: [i32],
+  starts: [u32],
+  before: Graph,
+  after: Graph,
+  falls: [Int],
+) {
+  require N.max_cost() < Wide.max_cost(),
+    not Wide.may_overflow(),
+    0 <= number,
+    is_lowered(before, after, falls),
+    levels.size == falls.size
+  require every slot, level in levels {
+    falls[slot] == level and heights.lowest <= level <= 0 and (N.may_overflow() or level == 0)
+  }
+
+  require has_only_gaps(narrow, number, starts, before),
+    is_widened(strip, narrow, number, before.size(), levels)
+  claim has_only_gaps(strip, number, starts, after)
+
+  prove every from in 0..after.size() {
+    every k in 0..span {
+      is_exactly(strip[from][k], after.cost(from, number * span + k))
+        or (strip[from][k] == Wide.unreachable()
+          and from != number * span + k
+          and is_among(from, starts))
+    }
+  } by {
+    prove is_widened_cell(strip[from][k], narrow[from][k], from, number * span + k, levels)
+    if number * span + k < falls.size {
+      after_lowering(before, after, falls, falls.size, from, number * span + k)
+    }
+  }
+}
+
+// Every cost is right, and the ways have each link that a cheapest route may take, and only links
+// that are open, at their present costs.
 pub spec fn Paths.is_sound(self, network: Network) -> Bool {
-  match @width {
+  @bounds.is_of(network) and @layout.slots.size == network.place_count() and match @width {
     :short(solved) => solved.is_for(network, @layout)
     :medium(solved) => solved.is_for(network, @layout)
     :long(solved) => solved.is_for(network, @layout)
@@ -255,7 +624,135 @@ pub spec fn Paths.is_sound(self, network: Network) -> Bool {
 }
 
 spec fn Solved.is_for<N: Number + Cell>(self, network: Network, layout: Layout) -> Bool {
-  @costs.places == network.place_count() == layout.slots.size
-    and (N.may_overflow() or layout.is_flat())
-    and @ways.are_in(layout.graph(network))
+  graph = layout.graph(network)
+  has_heights_for<N>(layout)
+    and @costs.is_exact(graph)
+    and @ways.are_in(graph)
+    and @ways.are_enough(graph)
+}
+
+spec fn has_heights_for<N: Number + Cell>(layout: Layout) -> Bool {
+  if N.may_overflow() { are_in_range(layout.heights) } else { layout.is_flat() }
+}
+
+// The right cost between two places.
+pub spec fn Paths.right_cost(self, network: Network, from: Int, to: Int) -> Int? {
+  if not (0 <= from < @layout.slots.size and 0 <= to < @layout.slots.size) { return none }
+  joined(
+    @layout.graph(network).cost(@layout.slots[from], @layout.slots[to]),
+    @layout.heights[to] - @layout.heights[from],
+  )
+}
+
+pub proof fn cost_is_right(paths: Paths, network: Network, from: Int, to: Int) {
+  spec graph = paths.layout.graph(network)
+
+  require paths.is_sound(network),
+    0 <= from < network.place_count(),
+    0 <= to < network.place_count()
+
+  claim graph.is_calm() and paths.cost(from, to) == paths.right_cost(network, from, to)
+
+  (start, end) = (paths.layout.slots[from], paths.layout.slots[to])
+  if paths.width is :short(solved) { exact_at(solved.costs, graph, start, end) }
+  if paths.width is :medium(solved) { exact_at(solved.costs, graph, start, end) }
+  if paths.width is :long(solved) { exact_at(solved.costs, graph, start, end) }
+}
+
+// That's the only difference between the network from before and this one.
+pub spec fn Change.leads_to(self, network: Network) -> Bool {
+  0 <= @from < network.place_count()
+    and network.differs_only_at(@before, @from, @to)
+    and @was == @before.cost_of(@from, @to)
+    and @share.is_share_of(@before, @to)
+}
+
+// The change, as the matrix sees it.
+spec fn Change.seen_in(self, layout: Layout, network: Network) -> Edit {
+  Edit {
+    before: layout.graph(@before),
+    after: layout.graph(network),
+    from: layout.slots.get(@from) else -1,
+    to: layout.slots.get(@to) else -1,
+  }
+}
+
+// The ways have caught up with a change, and the costs have yet to.
+spec fn Paths.is_behind(self, network: Network, change: Change) -> Bool {
+  match @width {
+    :short(solved) => solved.is_behind(@layout, network, change)
+    :medium(solved) => solved.is_behind(@layout, network, change)
+    :long(solved) => solved.is_behind(@layout, network, change)
+  }
+}
+
+spec fn Solved.is_behind<N: Number + Cell>(
+  self,
+  layout: Layout,
+  network: Network,
+  change: Change,
+) -> Bool {
+  edited = change.seen_in(layout, network)
+  layout.slots.size == network.place_count()
+    and has_heights_for<N>(layout)
+    and edited.is_valid()
+    and @costs.is_exact(edited.before)
+    and @ways.are_in(edited.after)
+    and @ways.are_enough_but(edited.before, edited.from, edited.to)
+}
+
+spec fn Paths.suits(self, network: Network) -> Bool {
+  match @width {
+    :short(_) => suits<u16>(@layout.graph(network))
+    :medium(_) => suits<i32>(@layout.graph(network))
+    :long(_) => suits<Int>(@layout.graph(network))
+  }
+}
+
+spec fn Solved.is_unfinished<N: Number + Cell>(
+  self,
+  layout: Layout,
+  network: Network,
+  change: Change,
+  starts: [u32],
+) -> Bool {
+  edited = change.seen_in(layout, network)
+  layout.slots.size == network.place_count()
+    and has_heights_for<N>(layout)
+    and edited.is_valid()
+    and is_unfinished(@costs, starts, edited)
+}
+
+spec fn Solved.knows<N: Number + Cell>(
+  self,
+  layout: Layout,
+  known: Network,
+  starts: [u32],
+) -> Bool {
+  graph = layout.graph(known)
+  has_heights_for<N>(layout)
+    and graph.is_calm()
+    and @costs.places == graph.size()
+    and every number in 0..@costs.strip_count() {
+      has_only_gaps(@costs.strip_at(number), number, starts, graph)
+    }
+}
+
+// The ways have each link that the costs need, if the network still has it at the same cost.
+spec fn Solved.is_widened<N: Number + Cell>(
+  self,
+  layout: Layout,
+  network: Network,
+  known: Network,
+  starts: [u32],
+) -> Bool {
+  graph = layout.graph(network)
+  @knows(layout, known, starts) and suits<N>(graph) and @ways.are_in(graph) and every from: u32 {
+    every to: u32 {
+      if is_needed(layout.graph(known), from, to)
+          and graph.link(from, to) == layout.graph(known).link(from, to) {
+        @ways.has(from, to)
+      }
+    }
+  }
 }

@@ -5,6 +5,7 @@ pub module
 
 import ./center
 import ./floyd
+import ./graph { at_most, joined }
 import ./layout { Layout }
 import ./network { Network }
 import ./paths { Change, Paths }
@@ -99,6 +100,8 @@ fn place_of_first_loop(network: Network) -> Int {
 
 // Returns the loop that takes this link and then the cheapest way back, if its total is negative.
 fn Table.negative_loop_with(self, link: Link) -> Route? {
+  require 0 <= link.from < @place_count(), 0 <= link.to < @place_count()
+  claim result is not none or at_most(0, joined(link.cost, @paths.cost(link.to, link.from)))
   claim if result is some(found) {
     found.is_negative_loop() and every step in found.links { step == link or @has_link(step) }
   }

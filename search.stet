@@ -3,91 +3,636 @@
 // It's Bellman-Ford's search, since the destinations of a line don't agree on an order that
 // Dijkstra's could take the starts in. They nearly do, so few starts are looked at more than twice.
 
-import ./cell { Cell }
-import ./matrix { Line, columns_where, reachable, span }
-import ./ways { Ways }
+import ./cell { Cell, can_add, capped, cost_in, extended, is_cell, is_exactly, stands_for, suits }
+import ./changes { Edit }
+import ./graph { Graph, at_most, has_first_link, joined, no_link_helps, staying_is_free }
+import ./lines { has_tried, is_below, is_lowered_by, lowered, overlap, take_lowest, without }
+import ./matrix { Line, columns_where, has_column, reachable, span }
+import ./quads { Quad, Way, next_group, visit, visited_all }
+import ./ways { Ways, is_needed }
 
 // What's known about a start. These are numbers so that testing them needs no branch.
 const sure: u8 = 0
 const waiting: u8 = 1
 const spread: u8 = 2
 
-// Lowers the costs of the stale starts until no link improves on them. No cost in the strip may be
-// too low, and those of the other starts must be right.
-pub simd fn repair<N: Number + Cell>(edit strip: [Line<N>], ways: Ways<N>, stale: [u32]) {
-  // The queue is a ring, in which a start is at most once.
-  var states = List.filled(strip.size, sure)
-  var queue = List.filled(1 << stale.size.bit_width(), u32(0))
-  mask = queue.size - 1
-  for at, slot in stale {
-    for group in 0..ways.out_of.count(stale[min(at + 6, stale.size - 1)]) {
-      quad = ways.out_of.group(stale[min(at + 6, stale.size - 1)], group)
-      for k in 0..4 { strip.prefetch(quad.slots[k]) }
-    }
+// The first `count` slots of `later` are waiting for the next round.
+type Search { states: List<u8>, later: List<u32>, count: Int }
 
-    var best = copy strip[slot]
-    for group in 0..ways.out_of.count(slot) {
-      quad = ways.out_of.group(slot, group)
-      for way in 0..4 {
-        onward = strip[quad.slots[way]]
-        for k in 0..span { best[k] = min(best[k], onward[k].plus(quad.costs[way])) }
-      }
-    }
+// The ways are all that a search of this graph needs.
+pub spec fn can_search<N: Number + Cell>(ways: Ways<N>, graph: Graph) -> Bool {
+  graph.is_calm()
+    and suits<N>(graph)
+    and graph.size() < 1 << 32
+    and ways.are_in(graph)
+    and ways.are_enough(graph)
+}
 
-    edit line = strip[slot]
-    for k in 0..span { line[k] = best[k].settled() }
-    states[slot] = waiting
-    queue[stale.size - 1 - at] = slot
-  }
+pub spec fn is_among(slot: Int, slots: [u32]) -> Bool {
+  any other in slots { other == slot }
+}
 
-  var next = 0, end = stale.size
-  while next < end {
-    slot = queue[next & mask]
-    next += 1
-    states[slot] = spread
-    onward = copy strip[slot]
-    for group in 0..ways.into.count(slot) {
-      quad = ways.into.group(slot, group)
-      var gainers: u32 = 0
-      for way in 0..4 {
-        // A start that's sure may not be in the cache, and this one's own line can't gain either.
-        is_sure = states[quad.slots[way]] == sure
-        line = strip[if is_sure { slot } else { quad.slots[way] }]
-        gains = columns_where(k => onward[k].plus(quad.costs[way]).settled() < line[k]) != 0
-        gainers |= u32(gains & (not is_sure)) << way
-      }
-
-      while gainers != 0 {
-        way = gainers.trailing_zeros()
-        gainers &= gainers - 1
-        (from, cost) = (quad.slots[way], quad.costs[way])
-        edit line = strip[from]
-        for k in 0..span { line[k] = min(line[k], onward[k].plus(cost).settled()) }
-        queue[end & mask] = from
-        end += Int(states[from] == spread)
-        states[from] = waiting
-      }
+// Each cell has its right cost, or else is unreachable, in a stale row, and not a place's own.
+pub spec fn has_only_gaps<N: Number + Cell>(
+  strip: [Line<N>],
+  number: Int,
+  stale: [u32],
+  graph: Graph,
+) -> Bool {
+  graph.size() <= strip.size and every from in 0..graph.size() {
+    every k in 0..span {
+      is_exactly(strip[from][k], graph.cost(from, number * span + k))
+        or (strip[from][k] == N.unreachable()
+          and from != number * span + k
+          and is_among(from, stale))
     }
   }
 }
 
+// Each cell has its right cost, unless that's too high for it.
+pub spec fn is_capped_strip<N: Number + Cell>(strip: [Line<N>], number: Int, graph: Graph) -> Bool {
+  graph.size() <= strip.size and every from in 0..graph.size() {
+    every k in 0..span {
+      is_exactly(strip[from][k], capped<N>(graph.cost(from, number * span + k)))
+    }
+  }
+}
+
+// Works out the stale starts' costs, in the strip with this number.
+pub simd fn repair<N: Number + Cell>(
+  edit strip: [Line<N>],
+  ways: Ways<N>,
+  stale: [u32],
+  number: u32,
+  change: ProofOnly<Edit>,
+) {
+  spec graph = change.after
+
+  // Only a start that had a cheapest route over the changed link is ever recomputed.
+  proved require every slot in stale { change.is_taken(slot, change.to) }
+  proved require can_search(ways, graph)
+    and change.is_valid()
+    and has_only_gaps(strip, number, stale, graph)
+  claim is_capped_strip(strip, number, graph)
+
+  spec before = strip
+  prove every from in 0..graph.size() { is_high_enough(strip[from], from, number, graph) }
+  var states = List.filled(strip.size, sure)
+  for at, slot in stale {
+    invariant is_searching(strip, before, states, number, graph)
+    invariant every from, state in states {
+      state == if is_among(from, stale[..at]) { waiting } else { sure }
+    }
+
+    invariant every from, state in states {
+      state == sure or has_tried_sure(strip[from], before, stale, ways, from)
+    }
+
+    ahead = stale[min(at + 6, stale.size - 1)]
+    for group in 0..ways.out_of.count(ahead) {
+      for k in 0..4 { strip.prefetch(ways.out_of.group(ahead, group).slots[k]) }
+    }
+
+    line = best_line(strip, ways, slot, number, proof_only(graph))
+    prove has_tried_sure(line, before, stale, ways, slot)
+    strip[slot] = line
+    states[slot] = waiting
+  }
+
+  spec (tried, first_states) = (strip, states)
+  var search = Search { states, later: List.filled(stale.size + 1, u32(0)), count: 0 }
+  var round = stale.reversed()
+  while not round.is_empty() {
+    invariant search.count == 0
+      and is_spreading(strip, tried, search, first_states, ways, number, graph)
+    invariant every slot in round { graph.has(slot) and first_states[slot] != sure }
+    invariant every slot, state in search.states { state != waiting or is_among(slot, round) }
+
+    for at, slot in round {
+      invariant is_spreading(strip, tried, search, first_states, ways, number, graph)
+      invariant every other, state in search.states {
+        state != waiting or search.is_queued(other) or any j in at..round.size { round[j] == other }
+      }
+
+      search.states[slot] = spread
+      spec (lines, marked) = (strip, search)
+      search.spread_from(edit strip, ways, slot, number, proof_only(graph))
+      prove every other, state in search.states {
+        if state == spread and other != slot { is_spread(strip, search.states, ways, other) }
+      } by {
+        stays_spread(strip, search, lines, marked, ways, other, graph)
+      }
+    }
+
+    round.clear()
+    round.extend(search.later[..search.count])
+    search.count = 0
+  }
+
+  prove every from in 0..graph.size() {
+    every k in 0..span {
+      is_exactly(strip[from][k], capped<N>(graph.cost(from, number * span + k)))
+    }
+  } by {
+    is_found(strip, before, search.states, stale, ways, number, graph, from, k)
+  }
+}
+
+// Returns a start's line, lowered by each link out of it.
+inline fn best_line<N: Number + Cell>(
+  strip: [Line<N>],
+  ways: Ways<N>,
+  slot: u32,
+  number: u32,
+  graph: ProofOnly<Graph>,
+) -> Line<N> {
+  proved require can_search(ways, graph)
+    and graph.has(slot)
+    and are_high_enough(strip, number, graph)
+  claim is_high_enough(result, slot, number, graph) and is_below(result, strip[slot])
+  claim every way: Way<N> {
+    if ways.out_of.holds(slot, way) {
+      way.slot < strip.size and has_tried(result, strip[way.slot], way.cost)
+    }
+  }
+
+  var best = copy strip[slot]
+  for group in 0..ways.out_of.count(slot) {
+    invariant is_high_enough(best, slot, number, graph) and is_below(best, strip[slot])
+    invariant every way: Way<N> {
+      if ways.out_of.holds_before(slot, group, 0, way) {
+        way.slot < strip.size and has_tried(best, strip[way.slot], way.cost)
+      }
+    }
+
+    quad = ways.out_of.group(slot, group)
+    for k in 0..4 {
+      invariant is_high_enough(best, slot, number, graph) and is_below(best, strip[slot])
+      invariant every way: Way<N> {
+        if ways.out_of.holds_before(slot, group, k, way) {
+          way.slot < strip.size and has_tried(best, strip[way.slot], way.cost)
+        }
+      }
+
+      proof visit(ways.out_of, slot, group, k)
+      spec earlier = best
+      best = lowered(best, strip[quad.slots[k]], quad.costs[k])
+      proof stays_high_enough(
+        best,
+        earlier,
+        strip[quad.slots[k]],
+        quad.costs[k],
+        slot,
+        quad.slots[k],
+        number,
+        graph,
+      )
+    }
+
+    proof next_group(ways.out_of, slot, group)
+  }
+
+  proof visited_all(ways.out_of, slot)
+  best
+}
+
+// Offers a start's line to each stale start that has a link to it, and queues those that gain.
+inline fn Search.spread_from<N: Number + Cell>(
+  edit self,
+  edit strip: [Line<N>],
+  ways: Ways<N>,
+  slot: u32,
+  number: u32,
+  graph: ProofOnly<Graph>,
+) {
+  proved require can_search(ways, graph)
+    and graph.has(slot)
+    and are_high_enough(strip, number, graph)
+  proved require @states.size == strip.size and 0 <= @count <= @later.size
+  claim are_high_enough(strip, number, graph) and follows(strip, self, old strip, old self, graph)
+  claim strip[slot] == (old strip)[slot] or @states[slot] == waiting
+  claim is_offered(strip, @states, ways, slot, (old strip)[slot])
+
+  onward = copy strip[slot]
+  for group in 0..ways.into.count(slot) {
+    invariant are_high_enough(strip, number, graph)
+      and follows(strip, self, old strip, old self, graph)
+    invariant every way: Way<N> {
+      if ways.into.holds_before(slot, group, 0, way) { has_taken(strip, @states, way, onward) }
+    }
+
+    quad = ways.into.group(slot, group)
+    prove every k in 0..4 { is_link(quad.costs[k], quad.slots[k], slot, graph) } by {
+      visit(ways.into, slot, group, k)
+    }
+
+    spec (lines, earlier) = (strip, self)
+    @offer(edit strip, quad, slot, onward, number, graph)
+    proof {
+      follows_on(strip, self, lines, earlier, old strip, old self, graph)
+      visit(ways.into, slot, group, 0)
+      visit(ways.into, slot, group, 1)
+      visit(ways.into, slot, group, 2)
+      visit(ways.into, slot, group, 3)
+      next_group(ways.into, slot, group)
+    }
+  }
+
+  proof visited_all(ways.into, slot)
+}
+
+// Does that for one group of links.
+inline fn Search.offer<N: Number + Cell>(
+  edit self,
+  edit strip: [Line<N>],
+  quad: Quad<N>,
+  slot: u32,
+  onward: Line<N>,
+  number: u32,
+  graph: ProofOnly<Graph>,
+) {
+  proved require graph.is_calm() and suits<N>(graph) and are_high_enough(strip, number, graph)
+  proved require @states.size == strip.size
+    and 0 <= @count <= @later.size
+    and is_high_enough(onward, slot, number, graph)
+  proved require every k in 0..4 { is_link(quad.costs[k], quad.slots[k], slot, graph) }
+  claim are_high_enough(strip, number, graph) and follows(strip, self, old strip, old self, graph)
+  claim every k in 0..4 { has_taken(strip, @states, quad.way(k), onward) }
+
+  var gainers: u32 = 0
+  for way in 0..4 {
+    invariant gainers < 1 << way
+    invariant every k in 0..way {
+      has_column(gainers, k) != has_taken(strip, @states, quad.way(k), onward)
+    }
+
+    // A start that's sure may not be in the cache, so this one's own line is read in its place.
+    is_sure = @states[quad.slots[way]] == sure
+    gains = would_gain(strip[if is_sure { slot } else { quad.slots[way] }], onward, quad.costs[way])
+    gainers |= u32(gains & (not is_sure)) << way
+  }
+
+  while gainers != 0 {
+    invariant gainers < 16
+      and are_high_enough(strip, number, graph)
+      and follows(strip, self, old strip, old self, graph)
+    invariant every k in 0..4 {
+      if has_column(gainers, k) {
+        @states[quad.slots[k]] != sure
+      } else {
+        has_taken(strip, @states, quad.way(k), onward)
+      }
+    }
+
+    way = take_lowest(edit gainers)
+    (from, cost) = (quad.slots[way], quad.costs[way])
+    spec (lines, earlier) = (strip, self)
+    strip[from] = lowered(strip[from], onward, cost)
+    proof stays_high_enough(strip[from], lines[from], onward, cost, from, slot, number, graph)
+    @later[@count] = from
+    @count += Int(@states[from] != waiting)
+    @states[from] = waiting
+    prove follows(strip, self, lines, earlier, graph)
+    proof follows_on(strip, self, lines, earlier, old strip, old self, graph)
+  }
+}
+
+inline fn would_gain<N: Number + Cell>(line: Line<N>, onward: Line<N>, cost: N) -> Bool {
+  claim result != has_tried(line, onward, cost)
+
+  columns_where(k => extended(onward[k], cost) < line[k]) != 0
+}
+
 // Whether one of these starts seems unable to reach something that its neighbor can, in the
-// columns whose bits are set.
+// columns that are reachable in `wanted`.
 pub simd fn has_overflowed<N: Number + Cell>(
   strip: [Line<N>],
   ways: Ways<N>,
   starts: [u32],
-  columns: u32,
+  wanted: Line<N>,
 ) -> Bool {
-  var found: u32 = 0
-  for slot in starts {
-    lost = ~reachable(strip[slot]) & columns
+  proved require every slot in starts { slot < ways.out_of.place_count() }
+  claim result or every slot in starts { loses_nothing(strip, ways, slot, wanted) }
+
+  columns = reachable(wanted)
+  for done, slot in starts {
+    invariant every at in 0..done { loses_nothing(strip, ways, starts[at], wanted) }
+
+    lost = without(columns, reachable(strip[slot]))
     if lost == 0 { continue }
     for group in 0..ways.out_of.count(slot) {
+      invariant every way: Way<N> {
+        if ways.out_of.holds_before(slot, group, 0, way) {
+          offers_nothing(strip, slot, way.slot, wanted)
+        }
+      }
+
       quad = ways.out_of.group(slot, group)
-      for way in 0..4 { found |= reachable(strip[quad.slots[way]]) & lost }
+      for k in 0..4 {
+        invariant every way: Way<N> {
+          if ways.out_of.holds_before(slot, group, k, way) {
+            offers_nothing(strip, slot, way.slot, wanted)
+          }
+        }
+
+        proof visit(ways.out_of, slot, group, k)
+        if overlap(reachable(strip[quad.slots[k]]), lost) { return true }
+      }
+
+      proof next_group(ways.out_of, slot, group)
+    }
+
+    proof visited_all(ways.out_of, slot)
+  }
+
+  false
+}
+
+// In the wanted columns, this start reaches all that each of its neighbors does.
+pub spec fn loses_nothing<N: Number + Cell>(
+  strip: [Line<N>],
+  ways: Ways<N>,
+  slot: u32,
+  wanted: Line<N>,
+) -> Bool {
+  every way: Way<N> {
+    if ways.out_of.holds(slot, way) { offers_nothing(strip, slot, way.slot, wanted) }
+  }
+}
+
+pub spec fn offers_nothing<N: Number + Cell>(
+  strip: [Line<N>],
+  slot: u32,
+  next: u32,
+  wanted: Line<N>,
+) -> Bool {
+  slot >= strip.size or next >= strip.size or every k in 0..span {
+    wanted[k] == N.unreachable()
+      or strip[slot][k] != N.unreachable()
+      or strip[next][k] == N.unreachable()
+  }
+}
+
+// A link from one slot to another has this cost, or else it's what an unused position holds.
+spec fn is_link<N: Number + Cell>(cost: N, from: Int, to: Int, graph: Graph) -> Bool {
+  graph.has(from)
+    and graph.has(to)
+    and ((from == to and cost.widened() == 1) or stands_for(cost, graph.link(from, to)))
+}
+
+spec fn are_high_enough<N: Number + Cell>(strip: [Line<N>], number: Int, graph: Graph) -> Bool {
+  graph.size() <= strip.size
+    and every from in 0..graph.size() { is_high_enough(strip[from], from, number, graph) }
+}
+
+// No cost in this line is lower than it should be.
+spec fn is_high_enough<N: Number + Cell>(
+  line: Line<N>,
+  from: Int,
+  number: Int,
+  graph: Graph,
+) -> Bool {
+  opaque
+
+  every k in 0..span {
+    is_cell(line[k]) and at_most(graph.cost(from, number * span + k), cost_in(line[k]))
+  }
+}
+
+spec fn is_searching<N: Number + Cell>(
+  strip: [Line<N>],
+  before: [Line<N>],
+  states: [u8],
+  number: Int,
+  graph: Graph,
+) -> Bool {
+  strip.size == before.size
+    and states.size == strip.size
+    and are_high_enough(strip, number, graph)
+    and every from, state in states {
+      if state == sure {
+        strip[from] == before[from]
+      } else {
+        graph.has(from) and is_below(strip[from], before[from])
+      }
+    }
+}
+
+// The line has tried each link from this start to one that isn't stale.
+spec fn has_tried_sure<N: Number + Cell>(
+  line: Line<N>,
+  strip: [Line<N>],
+  stale: [u32],
+  ways: Ways<N>,
+  from: Int,
+) -> Bool {
+  0 <= from < 1 << 32 and every way: Way<N> {
+    if ways.out_of.holds(u32(from), way)
+        and way.slot < strip.size
+        and not is_among(way.slot, stale) {
+      has_tried(line, strip[way.slot], way.cost)
+    }
+  }
+}
+
+spec fn is_spreading<N: Number + Cell>(
+  strip: [Line<N>],
+  before: [Line<N>],
+  search: Search,
+  first_states: [u8],
+  ways: Ways<N>,
+  number: Int,
+  graph: Graph,
+) -> Bool {
+  is_searching(strip, before, search.states, number, graph)
+    and first_states.size == strip.size
+    and 0 <= search.count <= search.later.size
+    and (every j in 0..search.count {
+      graph.has(search.later[j]) and first_states[search.later[j]] != sure
+    })
+    and every slot, state in search.states {
+      state <= spread
+        and (state == sure) == (first_states[slot] == sure)
+        and (state != spread or is_spread(strip, search.states, ways, slot))
+    }
+}
+
+spec fn Search.is_queued(self, slot: Int) -> Bool {
+  any j in 0..min(@count, @later.size) { @later[j] == slot }
+}
+
+// The start at the other end of this link is sure, or has tried this line.
+spec fn has_taken<N: Number + Cell>(
+  strip: [Line<N>],
+  states: [u8],
+  way: Way<N>,
+  onward: Line<N>,
+) -> Bool {
+  way.slot < min(strip.size, states.size)
+    and (states[way.slot] == sure or has_tried(strip[way.slot], onward, way.cost))
+}
+
+spec fn is_offered<N: Number + Cell>(
+  strip: [Line<N>],
+  states: [u8],
+  ways: Ways<N>,
+  slot: u32,
+  onward: Line<N>,
+) -> Bool {
+  every way: Way<N> {
+    if ways.into.holds(slot, way) { has_taken(strip, states, way, onward) }
+  }
+}
+
+// Each stale start with a link to this one has tried its line, as it is now.
+spec fn is_spread<N: Number + Cell>(
+  strip: [Line<N>],
+  states: [u8],
+  ways: Ways<N>,
+  slot: Int,
+) -> Bool {
+  0 <= slot < min(strip.size, 1 << 32) and is_offered(strip, states, ways, u32(slot), strip[slot])
+}
+
+// The only change is that some stale starts' lines have been lowered, and those are now waiting.
+spec fn follows<N: Number + Cell>(
+  strip: [Line<N>],
+  search: Search,
+  lines: [Line<N>],
+  earlier: Search,
+  graph: Graph,
+) -> Bool {
+  strip.size == lines.size == search.states.size == earlier.states.size
+    and 0 <= earlier.count <= search.count <= search.later.size == earlier.later.size
+    and (every j in 0..earlier.count { search.later[j] == earlier.later[j] })
+    and (every j in earlier.count..search.count {
+      graph.has(search.later[j])
+        and search.later[j] < strip.size
+        and earlier.states[search.later[j]] != sure
+    })
+    and every from, was in earlier.states {
+      (strip[from] == lines[from] and search.states[from] == was)
+        or (was != sure
+          and search.states[from] == waiting
+          and is_below(strip[from], lines[from])
+          and (was == waiting or search.is_queued(from)))
+    }
+}
+
+proof fn follows_on<N: Number + Cell>(
+  c: [Line<N>],
+  third: Search,
+  b: [Line<N>],
+  second: Search,
+  a: [Line<N>],
+  first: Search,
+  graph: Graph,
+) {
+  require follows(c, third, b, second, graph), follows(b, second, a, first, graph)
+  claim follows(c, third, a, first, graph)
+}
+
+proof fn stays_spread<N: Number + Cell>(
+  strip: [Line<N>],
+  search: Search,
+  lines: [Line<N>],
+  earlier: Search,
+  ways: Ways<N>,
+  slot: Int,
+  graph: Graph,
+) {
+  claim if follows(strip, search, lines, earlier, graph)
+      and is_spread(lines, earlier.states, ways, slot)
+      and search.states[slot] == spread {
+    is_spread(strip, search.states, ways, slot)
+  }
+}
+
+proof fn stays_high_enough<N: Number + Cell>(
+  now: Line<N>,
+  line: Line<N>,
+  onward: Line<N>,
+  cost: N,
+  from: Int,
+  next: Int,
+  number: Int,
+  graph: Graph,
+) {
+  require graph.is_calm(), suits<N>(graph), is_link(cost, from, next, graph)
+  require is_high_enough(line, from, number, graph), is_high_enough(onward, next, number, graph)
+  require is_lowered_by(now, line, onward, cost)
+  claim is_high_enough(now, from, number, graph)
+
+  unfold is_high_enough(line, from, number, graph)
+  unfold is_high_enough(onward, next, number, graph)
+  prove can_add(cost, cost)
+  prove every k in 0..span {
+    is_cell(now[k]) and at_most(graph.cost(from, number * span + k), cost_in(now[k]))
+  } by {
+    no_link_helps(graph, from, next, number * span + k)
+    prove is_cell(onward[k]) and at_most(graph.cost(next, number * span + k), cost_in(onward[k]))
+    prove at_most(graph.cost(from, number * span + k), joined(cost_in(cost), cost_in(onward[k])))
+    prove is_exactly(
+      extended(onward[k], cost),
+      capped<N>(joined(cost_in(cost), cost_in(onward[k]))),
+    )
+  }
+}
+
+// Once nothing is waiting, a cheapest route has been found link by link, back from its end.
+proof fn is_found<N: Number + Cell>(
+  strip: [Line<N>],
+  before: [Line<N>],
+  states: [u8],
+  stale: [u32],
+  ways: Ways<N>,
+  number: Int,
+  graph: Graph,
+  from: Int,
+  k: Int,
+) {
+  spec to = number * span + k
+
+  require can_search(ways, graph),
+    has_only_gaps(before, number, stale, graph),
+    graph.has(from),
+    0 <= k < span
+  require is_searching(strip, before, states, number, graph)
+  require every slot, state in states {
+    if is_among(slot, stale) {
+      state != sure
+        and is_spread(strip, states, ways, slot)
+        and has_tried_sure(strip[slot], before, stale, ways, slot)
+    } else {
+      state == sure
     }
   }
 
-  found != 0
+  decreases graph.steps(from, to)
+
+  claim is_exactly(strip[from][k], capped<N>(graph.cost(from, to)))
+
+  prove is_high_enough(strip[from], from, number, graph)
+  unfold is_high_enough(strip[from], from, number, graph)
+  prove is_cell(strip[from][k])
+    and at_most(graph.cost(from, to), cost_in(strip[from][k]))
+    and strip[from][k] <= before[from][k]
+  if not is_exactly(before[from][k], graph.cost(from, to))
+      and capped<N>(graph.cost(from, to)) is not none {
+    next = graph.next(from, to)
+    has_first_link(graph, from, to)
+    is_found(strip, before, states, stale, ways, number, graph, next, k)
+    prove is_needed(graph, u32(from), u32(next)) and ways.has(u32(from), u32(next))
+    prove any cost: N {
+      stands_for(cost, graph.link(from, next)) and has_tried(strip[from], strip[next], cost)
+    } by {
+      cases states[next] == sure
+    }
+
+    prove every cost: N {
+      if stands_for(cost, graph.link(from, next)) {
+        is_exactly(extended(strip[next][k], cost), graph.cost(from, to))
+      }
+    }
+  }
 }

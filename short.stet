@@ -4,10 +4,13 @@
 // they can simply be tried, and checked afterward.
 
 import parallel
-import ./cell { max_u16_cost }
+import ./cell { Cell, capped, is_exactly, max_u16_cost }
+import ./graph { Graph, has_first_link, staying_is_free }
 import ./layout { Layout }
-import ./matrix { Line, Matrix, reachable }
+import ./lines { without }
+import ./matrix { Line, Matrix, reachable, span }
 import ./network { Network }
+import ./search { is_capped_strip }
 
 // Returns false if a build is sure to overflow, going by the costs to two remote places. No link
 // may be negative.
@@ -50,26 +53,109 @@ fn farthest_start(network: Network, layout: Layout, end: Int) -> (Int, Int) {
 
 // Whether a link's near end seems unable to reach something that its far end can.
 pub fn has_overflowed(costs: Matrix<u16>, network: Network, layout: Layout) -> Bool {
-  parallel
-    .filled_by(costs.strip_count(), strip => {
-      reached = reached_columns(costs.strip(u32(strip))[..costs.places])
-      if reached.all(columns => columns == reached[0]) { return false }
+  spec graph = layout.graph(network)
+  proved require costs.places == layout.slots.size == network.place_count() and graph.is_calm()
+  proved require every number in 0..costs.strip_count() {
+    is_capped_strip(costs.strip_at(number), number, graph)
+  }
 
-      by_place = layout.slots.map(slot => reached[slot])
-      for to, inlets in network.inlets {
-        if by_place[to] != 0 and inlets.any(inlet => by_place[to] & ~by_place[inlet.from] != 0) {
-          return true
-        }
+  claim result or costs.is_exact(graph)
+
+  found = parallel.filled_by(
+    costs.strip_count(),
+    number => loses_reach(costs.strip(u32(number)), network, layout),
+  )
+  prove every number in 0..costs.strip_count() {
+    found[number] or keeps_reach(costs.strip_at(number), graph)
+  }
+
+  prove every number in 0..costs.strip_count() {
+    every from in 0..graph.size() {
+      every k in 0..span {
+        found[number]
+          or is_exactly(costs.strip_at(number)[from][k], graph.cost(from, number * span + k))
       }
+    }
+  } by {
+    if not found[number] {
+      nothing_overflowed(costs.strip_at(number), number, graph, from, k)
+    }
+  }
 
-      false
-    })
-    .has(true)
+  found.has(true)
+}
+
+fn loses_reach(strip: [Line<u16>], network: Network, layout: Layout) -> Bool {
+  proved require layout.slots.size == network.place_count() <= strip.size
+  claim result or keeps_reach(strip, layout.graph(network))
+
+  reached = reached_columns(strip[..network.place_count()])
+  if reached.all(columns => columns == reached[0]) { return false }
+
+  by_place = layout.slots.map(slot => reached[slot])
+  for to, inlets in network.inlets {
+    invariant every done in 0..to {
+      every inlet in network.inlets[done] {
+        0 <= inlet.from < by_place.size
+            and by_place[done] != 0
+            and without(by_place[done], by_place[inlet.from]) == 0
+          or by_place[done] == 0
+      }
+    }
+
+    if by_place[to] != 0 and inlets.any(inlet => without(by_place[to], by_place[inlet.from]) != 0) {
+      return true
+    }
+  }
+
+  prove every from in 0..reached.size {
+    every to in 0..reached.size {
+      layout.graph(network).link(from, to) is none
+        or reached[to] == 0
+        or without(reached[to], reached[from]) == 0
+    }
+  }
+
+  false
 }
 
 simd fn reached_columns(strip: [Line<u16>]) -> List<u32> {
+  claim result.size == strip.size and every slot, line in strip { result[slot] == reachable(line) }
+
   var reached = List.filled(strip.size, u32(0))
   for slot, line in strip { reached[slot] = reachable(line) }
 
   reached
+}
+
+// Each link's near end reaches all that its far end does.
+spec fn keeps_reach(strip: [Line<u16>], graph: Graph) -> Bool {
+  graph.size() <= strip.size and every from in 0..graph.size() {
+    every to in 0..graph.size() {
+      graph.link(from, to) is none or every k in 0..span {
+        strip[to][k] == u16.unreachable() or strip[from][k] != u16.unreachable()
+      }
+    }
+  }
+}
+
+// If some cost were too high, one that's too high would be a link away from one that isn't.
+proof fn nothing_overflowed(strip: [Line<u16>], number: Int, graph: Graph, from: Int, k: Int) {
+  spec to = number * span + k
+
+  require graph.is_calm(),
+    is_capped_strip(strip, number, graph),
+    keeps_reach(strip, graph),
+    graph.has(from),
+    0 <= k < span
+  decreases graph.steps(from, to)
+
+  claim is_exactly(strip[from][k], graph.cost(from, to))
+
+  prove is_exactly(strip[from][k], capped<u16>(graph.cost(from, to)))
+  staying_is_free(graph, graph.size(), from)
+  if from != to and graph.cost(from, to) is not none {
+    has_first_link(graph, from, to)
+    nothing_overflowed(strip, number, graph, graph.next(from, to), k)
+  }
 }

@@ -1,7 +1,13 @@
 // The vector loops of Floyd-Warshall. A tile is the part of a strip that some starts' rows cross.
 
-import ./cell { Cell }
-import ./matrix { Line, Matrix, columns_where, reachable, span }
+import ./cell { Cell, capped, cost_in, is_cell, is_exactly }
+import ./graph { Graph, at_most, more_stops_help, staying_is_free }
+import ./lines { is_lowered_by, lowered }
+import ./matrix { Line, Matrix, columns_where, reachable, span, strip_of, top }
+import ./rounds {
+  Round, can_solve, covering_serves, covers_onward, has_rows, is_row, row_cell, tries_stop,
+  turn_begins, turn_ends, turn_goes_on,
+}
 
 // The number of strips that `relax` takes at once.
 pub const strips_at_once = 4
@@ -18,31 +24,100 @@ pub data Turn { start: u32, end: u32 }
 // The stopovers that some starts are to try.
 pub data Plan<N> { turns: List<Turn> = [], legs: List<Leg<N>> = [] }
 
-// Gives this start the legs that have been added since the last one's turn.
-pub inline fn Plan.end_turn(edit self, start: Int) {
-  if @legs.size > (@turns.last()?.end else 0) {
-    @turns.push(Turn { start: u32(start), end: u32(@legs.size) })
-  }
+pub spec fn Plan.legs_of(self, turn: Int) -> [Leg<N>] {
+  if not (0 <= turn < @turns.size) { return [] }
+  (first, end) = (if turn == 0 { 0 } else { @turns[turn - 1].end }, @turns[turn].end)
+  if first <= end <= @legs.size { @legs[first..end] } else { [] }
 }
 
-// Runs plain Floyd-Warshall on a tile of the diagonal. If a place turns out to be on a negative
-// loop, this returns it before trying it as a stopover, which would make costs fall without limit.
-pub simd fn solve<N: Number + Cell>(edit tile: [Line<N>]) -> Int? {
+// Each turn takes one of the round's starts through it, and those in `low..high` that have no turn
+// need none.
+pub spec fn Plan.serves<N: Number + Cell>(self, round: Round, low: Int, high: Int) -> Bool {
+  (if @turns.size == 0 { @legs.size == 0 } else { @turns[@turns.size - 1].end == @legs.size })
+    and (every at, turn in @turns {
+      turn.end <= @legs.size
+        and round.first <= turn.start < round.end
+        and round.is_served_by(turn.start, @legs_of(at))
+    })
+    and every start in low..high {
+      round.is_served_by(start, List<Leg<N>>()) or any turn in @turns { turn.start == start }
+    }
+}
+
+// Gives the next start its legs.
+pub inline fn Plan.add_turn<N: Number + Cell>(
+  edit self,
+  start: Int,
+  legs: [Leg<N>],
+  round: ProofOnly<Round>,
+  low: Int,
+) {
+  proved require @serves(round, low, start)
+    and round.first <= start < round.end
+    and round.is_served_by(start, legs)
+  claim @serves(round, low, start + 1)
+
+  if legs.is_empty() { return }
+  spec before = self
+  @legs.extend(legs)
+  @turns.push(Turn { start: u32(start), end: u32(@legs.size) })
+  prove @legs_of(before.turns.size) == legs
+    and every at in 0..before.turns.size { @legs_of(at) == before.legs_of(at) }
+}
+
+// Runs plain Floyd-Warshall on the tile of the diagonal that's in this strip. If a place turns out
+// to be on a negative loop, this returns it before trying it as a stopover, which would make costs
+// fall without limit.
+pub simd fn solve<N: Number + Cell>(
+  edit tile: [Line<N>],
+  number: u32,
+  graph: ProofOnly<Graph>,
+) -> Int? {
+  spec low = number * span
   require tile.size <= span
+  proved require can_solve<N>(graph)
+    and low + tile.size <= graph.size()
+    and graph.is_calm_below(low)
+  proved require every at, line in tile { is_row(line, low + at, number, graph, low) }
+  claim if result is none {
+    graph.is_calm_below(low + tile.size)
+      and every at, line in tile { is_row(line, low + at, number, graph, low + tile.size) }
+  }
 
   zero: N = 0
   for stop in 0..tile.size {
+    invariant graph.is_calm_below(low + stop)
+      and every at, line in tile { is_row(line, low + at, number, graph, low + stop) }
+
     onward = copy tile[stop]
     if onward[stop] < zero { return stop }
-    for edit line in tile {
-      first_leg = line[stop]
-      if first_leg == N.unreachable() { continue }
-      for k in 0..span { line[k] = min(line[k], onward[k].plus(first_leg).settled()) }
+    proof row_cell(onward, low + stop, number, graph, low + stop, stop)
+    prove graph.is_calm_below(low + stop + 1)
+    for from in 0..tile.size {
+      invariant every at, line in tile {
+        if at < from {
+          is_row(line, low + at, number, graph, low + stop + 1)
+        } else {
+          is_row(line, low + at, number, graph, low + stop)
+        }
+      }
+
+      spec line = tile[from]
+      first_leg = tile[from][stop]
+      if first_leg != N.unreachable() { tile[from] = lowered(tile[from], onward, first_leg) }
+      proof tries_stop(tile[from], line, onward, low + from, number, stop, graph)
     }
   }
 
   none
 }
+
+// The lines in which a start has a stopover that's open, meaning that it hasn't been chosen or
+// ruled out. The first `count` are in use, and `numbers` has their strips.
+type Open<N> { lines: List<Line<N>>, numbers: List<u32>, count: Int }
+
+// For each column of a line, these are the least open cost and the strip that it's in.
+type Least<N> { costs: Line<N>, strips: Line<N> }
 
 // Plans for each of the starts in `low..high` to try the stopovers in a block of strips. Those must
 // have tried each other already.
@@ -56,137 +131,548 @@ pub simd fn choose_legs<N: Number + Cell>(
   high: Int,
   first_strip: u32,
   strips: u32,
+  round: ProofOnly<Round>,
 ) -> Plan<N> {
-  // A stopover is open until it's been chosen or ruled out. The first `count` of these are the
-  // lines that still have one, and the numbers of their strips.
-  var plan = Plan<N> {}, open = List.filled(strips, [N.unreachable(); span])
-  var numbers = List.filled(strips, u32(0))
+  proved require can_choose(costs, round) and round.first <= low and high <= round.end
+  proved require first_strip == round.first_strip() and first_strip + strips == round.end_strip()
+  claim result.serves(round, low, high)
+
+  var plan = Plan<N> {}, legs = List<Leg<N>>()
+  var open = Open {
+    lines: List.filled(strips, [N.unreachable(); span]),
+    numbers: List.filled(strips, u32(0)),
+    count: 0,
+  }
+
   for start in low..high {
-    var count = 0
+    invariant plan.serves(round, low, start)
 
-    // For each column of a line, these are the least open cost and the strip that it's in.
-    var least = [N.unreachable(); span], found_in = [N.narrowed(0); span]
-    for number in first_strip..first_strip + strips {
-      line = costs.line(u32(start), u32(number))
-      (open[count], numbers[count]) = (line, u32(number))
-      note_least(edit least, edit found_in, line, number)
-      count += Int(reachable(line) != 0)
-    }
+    legs.clear()
+    var least = open.begin(costs, u32(start), first_strip, strips, round)
+    while open.count > 0 {
+      invariant open.has_the_rest(start, legs, round)
+          and least.is_for(start, round)
+          and least.has_any()
+        or (open.count == 0 and open.has_the_rest(start, legs, round))
+      invariant every leg in legs { round.allows(start, leg) }
 
-    while reachable(least) != 0 {
-      nearest = take_nearest(edit least, found_in)
-      least = [N.unreachable(); span]
-      before_pass = count
-      count = 0
-      for at in 0..before_pass {
-        number = numbers[at]
-        var best = [N.unreachable(); span]
-        for leg in nearest {
-          onward = costs.line(leg.stop, number)
-          for k in 0..span { best[k] = min(best[k], onward[k].plus(leg.cost)) }
-        }
-
-        var kept = copy open[at]
-        for k in 0..span {
-          kept[k] = if best[k] <= kept[k] { N.unreachable() } else { kept[k] }
-        }
-
-        (open[count], numbers[count]) = (kept, number)
-        count += Int(reachable(kept) != 0)
-        note_least(edit least, edit found_in, kept, number)
+      nearest = take_nearest(edit least, start, round)
+      spec earlier = legs
+      add_unbeaten(edit legs, nearest, costs, start, round)
+      prove every stop in round.first_strip() * span..round.end_strip() * span {
+        if round.is_covered(start, earlier, stop) { round.is_covered(start, legs, stop) }
       }
 
-      for at, leg in nearest {
-        var is_beaten = false
-        for before in 0..at {
-          other = nearest[before]
-          is_beaten = is_beaten | (costs.cell(other.stop, leg.stop).plus(other.cost) <= leg.cost)
-        }
-
-        if not is_beaten { plan.legs.push(leg) }
-      }
+      least = open.rule_out(nearest, costs, start, proof_only(legs), round)
     }
 
-    plan.end_turn(start)
+    prove every stop in round.low..round.high { round.is_covered(start, legs, stop) } by {
+      prove is_closed(stop / span, start, legs, round)
+      prove round.is_covered(start, legs, stop / span * span + stop % span)
+    }
+
+    proof covering_serves(round, start, legs)
+    plan.add_turn(start, legs, round, low)
   }
 
   plan
 }
 
-inline fn note_least<N: Number + Cell>(
-  edit least: Line<N>,
-  edit found_in: Line<N>,
-  line: Line<N>,
-  strip: Int,
-) {
-  number = N.narrowed(strip)
-  for k in 0..span {
-    found_in[k] = if line[k] < least[k] { number } else { found_in[k] }
+// Opens every stopover that a start can reach.
+inline fn Open.begin<N: Number + Cell>(
+  edit self,
+  costs: Matrix<N>,
+  start: u32,
+  first_strip: u32,
+  strips: u32,
+  round: ProofOnly<Round>,
+) -> Least<N> {
+  spec no_legs = List<Leg<N>>()
+  proved require can_choose(costs, round) and round.first <= start < round.end
+  proved require first_strip == round.first_strip() and first_strip + strips == round.end_strip()
+  claim @has_the_rest(start, no_legs, round)
+    and result.is_for(start, round)
+    and (@count == 0 or result.has_any())
+
+  var least = Least.new<N>()
+  @count = 0
+  for number in first_strip..first_strip + strips {
+    invariant @are_open(0, @count, start, no_legs, round)
+      and least.is_for(start, round)
+      and (@count == 0 or least.has_any())
+    invariant every done in first_strip..number {
+      is_closed(done, start, no_legs, round) or @lists(done, 0, @count)
+    }
+
+    line = costs.line(start, number)
+    prove is_row(line, start, number, round.graph, round.low)
+    prove is_open_line(line, number, start, no_legs, round) by {
+      unfold is_row(line, start, number, round.graph, round.low)
+    }
+
+    @keep(line, number, edit least, start, proof_only(no_legs), round)
   }
 
-  for k in 0..span { least[k] = min(least[k], line[k]) }
+  least
+}
+
+// Closes each stopover that's as cheap to reach by way of one of these.
+inline fn Open.rule_out<N: Number + Cell>(
+  edit self,
+  nearest: [Leg<N>; legs_at_once],
+  costs: Matrix<N>,
+  start: Int,
+  legs: ProofOnly<List<Leg<N>>>,
+  round: ProofOnly<Round>,
+) -> Least<N> {
+  proved require can_choose(costs, round) and @has_the_rest(start, legs, round)
+  proved require every leg in nearest {
+    round.is_straight(start, leg) and round.is_covered(start, legs, leg.stop)
+  }
+
+  claim @has_the_rest(start, legs, round)
+    and result.is_for(start, round)
+    and (@count == 0 or result.has_any())
+
+  var least = Least.new<N>()
+  before_pass = @count
+  @count = 0
+  for at in 0..before_pass {
+    invariant @count <= at
+      and @are_open(0, @count, start, legs, round)
+      and @are_open(at, before_pass, start, legs, round)
+    invariant least.is_for(start, round) and (@count == 0 or least.has_any())
+    invariant every number in round.first_strip()..round.end_strip() {
+      is_closed(number, start, legs, round)
+        or @lists(number, 0, @count)
+        or @lists(number, at, before_pass)
+    }
+
+    number = @numbers[at]
+    @keep(
+      still_open(@lines[at], number, nearest, costs, start, legs, round),
+      number,
+      edit least,
+      start,
+      legs,
+      round,
+    )
+  }
+
+  least
+}
+
+inline fn still_open<N: Number + Cell>(
+  line: Line<N>,
+  number: u32,
+  nearest: [Leg<N>; legs_at_once],
+  costs: Matrix<N>,
+  start: Int,
+  legs: ProofOnly<List<Leg<N>>>,
+  round: ProofOnly<Round>,
+) -> Line<N> {
+  proved require can_choose(costs, round) and is_open_line(line, number, start, legs, round)
+  proved require every leg in nearest {
+    round.is_straight(start, leg) and round.is_covered(start, legs, leg.stop)
+  }
+
+  claim is_open_line(result, number, start, legs, round)
+
+  proof unfold is_open_line(line, number, start, legs, round)
+  var best = [N.unreachable(); span]
+  for leg in nearest {
+    invariant every k in 0..span {
+      line[k] == N.unreachable()
+        or best[k] > line[k]
+        or round.is_covered(start, legs, number * span + k)
+    }
+
+    onward = costs.line(leg.stop, number)
+    prove is_row(onward, leg.stop, number, round.graph, round.high)
+    prove every k in 0..span {
+      line[k] == N.unreachable()
+        or onward[k].plus(leg.cost) > line[k]
+        or round.is_covered(start, legs, number * span + k)
+    } by {
+      row_cell(onward, leg.stop, number, round.graph, round.high, k)
+      covers_onward(round, start, legs, leg, onward[k], line[k], number * span + k)
+    }
+
+    best = unsettled_min(best, onward, leg.cost)
+  }
+
+  var kept = line
+  for k in 0..span {
+    kept[k] = if best[k] <= line[k] { N.unreachable() } else { line[k] }
+  }
+
+  proof unfold is_open_line(kept, number, start, legs, round)
+  kept
+}
+
+// Adds a line to those in use, unless nothing in it is open.
+inline fn Open.keep<N: Number + Cell>(
+  edit self,
+  take line: Line<N>,
+  number: u32,
+  edit least: Least<N>,
+  start: Int,
+  legs: ProofOnly<List<Leg<N>>>,
+  round: ProofOnly<Round>,
+) {
+  proved require round.is_valid<N>()
+    and is_open_line(line, number, start, legs, round)
+    and least.is_for(start, round)
+  claim 0 <= old @count < min(old @lines.size, old @numbers.size)
+  claim @lines == (old @lines).with_item_at(old @count, line)
+    and @numbers == (old @numbers).with_item_at(old @count, number)
+  claim least.is_for(start, round) and (least.has_any() or not (old least).has_any())
+  claim (@count == old @count and is_closed(number, start, legs, round))
+    or (@count == old @count + 1 and least.has_any())
+
+  proof unfold is_open_line(line, number, start, legs, round)
+  strip = N.narrowed(number)
+  prove strip.widened() == number
+  spec before = least
+  for k in 0..span {
+    least.strips[k] = if line[k] < least.costs[k] { strip } else { least.strips[k] }
+  }
+
+  for k in 0..span { least.costs[k] = min(least.costs[k], line[k]) }
+  prove every k in 0..span {
+    if line[k] < before.costs[k] {
+      least.costs[k] == line[k] and least.strips[k] == strip
+    } else {
+      least.costs[k] == before.costs[k] and least.strips[k] == before.strips[k]
+    }
+  }
+
+  (@lines[@count], @numbers[@count]) = (line, number)
+  @count += Int(reachable(line) != 0)
+}
+
+inline fn Least.new<N: Number + Cell>() -> Least<N> {
+  Least { costs: [N.unreachable(); span], strips: [N.narrowed(0); span] }
 }
 
 // Returns legs for the cheapest few of these costs, cheapest first, so that their rows can be
 // fetched together. If there are too few, the last is repeated.
 inline fn take_nearest<N: Number + Cell>(
-  edit least: Line<N>,
-  found_in: Line<N>,
+  edit least: Least<N>,
+  start: Int,
+  round: ProofOnly<Round>,
 ) -> [Leg<N>; legs_at_once] {
+  proved require round.is_valid<N>() and least.is_for(start, round) and least.has_any()
+  claim every leg in result { round.is_straight(start, leg) }
+
   var legs = [Leg { stop: 0, cost: N.unreachable() }; legs_at_once]
   for at in 0..legs_at_once {
-    var cost = N.unreachable()
-    for k in 0..span { cost = min(cost, least[k]) }
-    column = columns_where(k => least[k] == cost).trailing_zeros()
+    invariant least.is_for(start, round) and (at > 0 or least.has_any())
+    invariant every done in 0..at { round.is_straight(start, legs[done]) }
+
+    (cost, column) = least_of(least.costs)
+    stop = u32(least.strips[column].widened() * span + column)
+    spec before = least.costs
     for k in 0..span {
-      least[k] = if u8(k) == u8(column) { N.unreachable() } else { least[k] }
+      least.costs[k] = if u8(k) == u8(column) { N.unreachable() } else { least.costs[k] }
     }
 
-    stop = u32(found_in[column].widened() * span + column)
+    prove every k in 0..span {
+      least.costs[k] == N.unreachable() or least.costs[k] == before[k]
+    }
+
     legs[at] = if cost == N.unreachable() { legs[max(at - 1, 0)] } else { Leg { stop, cost } }
   }
 
   legs
 }
 
-// Lowers each cost of the plan's starts to that of the cheapest way through one of their stopovers,
-// in up to `strips_at_once` whole strips.
-pub simd fn relax<N: Number + Cell>(edit strips: [Line<N>], height: u32, plan: Plan<N>) {
-  if strips.size == strips_at_once * Int(height) {
-    return relax_strips<N, strips_at_once>(edit strips, height, plan)
-  }
+// Returns a line's least cost, and the first column that has it.
+inline fn least_of<N: Number + Cell>(line: Line<N>) -> (N, Int) {
+  claim 0 <= result.1 <= span and (result.1 == span or line[result.1] == result.0)
+  claim every k in 0..span { result.0 <= line[k] }
 
-  for top in 0..strips.size by Int(height) { relax_strips<N, 1>(edit strips[top..], height, plan) }
+  var cost = N.unreachable()
+  for k in 0..span { cost = min(cost, line[k]) }
+  (cost, columns_where(k => line[k] == cost).trailing_zeros())
 }
 
-inline fn relax_strips<N: Number + Cell, count>(
+// Adds each of these legs, unless an earlier one of them leads to its stopover as cheaply.
+inline fn add_unbeaten<N: Number + Cell>(
+  edit legs: List<Leg<N>>,
+  nearest: [Leg<N>; legs_at_once],
+  costs: Matrix<N>,
+  start: Int,
+  round: ProofOnly<Round>,
+) {
+  proved require can_choose(costs, round) and every leg in nearest { round.is_straight(start, leg) }
+  proved require every leg in legs { round.allows(start, leg) }
+  claim (every leg in old legs { legs.has(leg) }) and every leg in legs { round.allows(start, leg) }
+  claim every leg in nearest { round.is_covered(start, legs, leg.stop) }
+
+  for at, leg in nearest {
+    invariant (every earlier in old legs { legs.has(earlier) })
+      and every earlier in legs { round.allows(start, earlier) }
+    invariant every done in 0..at { round.is_covered(start, legs, nearest[done].stop) }
+
+    var is_beaten = false
+    for before in 0..at {
+      invariant not is_beaten or round.is_covered(start, legs, leg.stop)
+
+      other = nearest[before]
+      onward = costs.cell(other.stop, leg.stop)
+      proof {
+        line = costs.strip_at(leg.stop / span)[other.stop]
+        prove onward == line[leg.stop % span]
+        row_cell(line, other.stop, leg.stop / span, round.graph, round.high, leg.stop % span)
+        covers_onward(round, start, legs, other, onward, leg.cost, leg.stop)
+      }
+
+      is_beaten = is_beaten | (onward.plus(other.cost) <= leg.cost)
+    }
+
+    proof {
+      staying_is_free(round.graph, round.high, leg.stop)
+      more_stops_help(round.graph, round.low, round.high, start, leg.stop)
+    }
+
+    if not is_beaten { legs.push(leg) }
+  }
+}
+
+pub spec fn can_choose<N: Number + Cell>(costs: Matrix<N>, round: Round) -> Bool {
+  round.is_valid<N>()
+    and round.first != round.low
+    and has_rows(costs, round.first, round.end, round.graph, round.low)
+    and has_rows(costs, round.low, round.high, round.graph, round.high)
+}
+
+// Each cell has the start's cost to a stopover, unless that's been covered and struck out.
+spec fn is_open_line<N: Number + Cell>(
+  line: Line<N>,
+  number: Int,
+  start: Int,
+  legs: [Leg<N>],
+  round: Round,
+) -> Bool {
+  round.first_strip() <= number < round.end_strip() and every k in 0..span {
+    stop = number * span + k
+    if line[k] == N.unreachable() {
+      round.is_covered(start, legs, stop)
+    } else {
+      is_exactly(line[k], round.graph.via(round.low, start, stop))
+    }
+  }
+}
+
+spec fn is_closed<N: Number + Cell>(number: Int, start: Int, legs: [Leg<N>], round: Round) -> Bool {
+  every k in 0..span { round.is_covered(start, legs, number * span + k) }
+}
+
+spec fn Open.are_open<N: Number + Cell>(
+  self,
+  first: Int,
+  end: Int,
+  start: Int,
+  legs: [Leg<N>],
+  round: Round,
+) -> Bool {
+  0 <= first <= end <= min(@lines.size, @numbers.size)
+    and every at in first..end { is_open_line(@lines[at], @numbers[at], start, legs, round) }
+}
+
+spec fn Open.lists(self, number: Int, first: Int, end: Int) -> Bool {
+  any at in max(first, 0)..min(end, @numbers.size) { @numbers[at] == number }
+}
+
+// The lines in use have each stopover that these legs don't cover.
+spec fn Open.has_the_rest<N: Number + Cell>(
+  self,
+  start: Int,
+  legs: [Leg<N>],
+  round: Round,
+) -> Bool {
+  @are_open(0, @count, start, legs, round)
+    and every number in round.first_strip()..round.end_strip() {
+      is_closed(number, start, legs, round) or @lists(number, 0, @count)
+    }
+}
+
+spec fn Least.is_for<N: Number + Cell>(self, start: Int, round: Round) -> Bool {
+  every k in 0..span {
+    number = @strips[k].widened()
+    @costs[k] == N.unreachable()
+      or (round.first_strip() <= number < round.end_strip()
+        and is_exactly(@costs[k], round.graph.via(round.low, start, number * span + k)))
+  }
+}
+
+spec fn Least.has_any<N: Number + Cell>(self) -> Bool {
+  any k in 0..span { @costs[k] != N.unreachable() }
+}
+
+// Like `lowered`, but the line has yet to be passed through `settle`.
+inline fn unsettled_min<N: Number + Cell>(line: Line<N>, onward: Line<N>, cost: N) -> Line<N> {
+  claim every k in 0..span { result[k] == min(line[k], onward[k].plus(cost)) }
+  claim is_lowered_by(settle(result), settle(line), onward, cost)
+
+  var now = line
+  for k in 0..span { now[k] = min(line[k], onward[k].plus(cost)) }
+  now
+}
+
+inline fn settle<N: Number + Cell>(line: Line<N>) -> Line<N> {
+  claim every k in 0..span { result[k] == line[k].settled() }
+
+  var now = line
+  for k in 0..span { now[k] = line[k].settled() }
+  now
+}
+
+// Lowers each cost of the plan's starts to that of the cheapest way through one of their stopovers,
+// in `count` whole strips, the first of which has this number.
+pub simd fn relax<N: Number + Cell, count>(
   edit strips: [Line<N>],
   height: u32,
   plan: Plan<N>,
+  number: Int,
+  round: ProofOnly<Round>,
 ) {
-  require count * Int(height) <= strips.size
+  require count * Int(height) == strips.size
+  proved require round.is_valid<N>() and plan.serves(round, 0, 0)
+  proved require every s in 0..count { round.can_relax(strip_of(strips, height, s), number + s) }
+  claim strips.size == old strips.size
+  claim every s in 0..count {
+    has_carried_out(
+      strip_of(strips, height, s),
+      strip_of(old strips, height, s),
+      plan.turns,
+      number + s,
+      round,
+    )
+  }
 
   var first: u32 = 0
-  for turn in plan.turns {
-    var best = [[N.unreachable(); span]; count]
-    for s in 0..count {
-      for k in 0..span {
-        best[s][k] = strips[s * Int(height)..][..height][turn.start][k]
-      }
+  for at, turn in plan.turns {
+    invariant strips.size == old strips.size
+      and first == if at == 0 { 0 } else { plan.turns[at - 1].end }
+    invariant every s in 0..count {
+      has_carried_out(
+        strip_of(strips, height, s),
+        strip_of(old strips, height, s),
+        plan.turns[..at],
+        number + s,
+        round,
+      )
     }
 
-    for leg in plan.legs[first..turn.end] {
-      for s in 0..count {
-        onward = strips[s * Int(height)..][..height][leg.stop]
-        for k in 0..span { best[s][k] = min(best[s][k], onward[k].plus(leg.cost)) }
-      }
-    }
-
-    for s in 0..count {
-      edit line = strips[s * Int(height)..][..height][turn.start]
-      for k in 0..span { line[k] = best[s][k].settled() }
-    }
-
+    legs = plan.legs[first..turn.end]
+    prove legs == plan.legs_of(at)
+    best = best_lines<N, count>(strips, height, turn.start, legs, number, round)
+    write_lines(edit strips, height, turn.start, best)
     first = turn.end
   }
+}
+
+// The starts of these turns have finished the round in this strip.
+pub spec fn has_carried_out<N: Number + Cell>(
+  strip: [Line<N>],
+  before: [Line<N>],
+  turns: [Turn],
+  number: Int,
+  round: Round,
+) -> Bool {
+  round.has_advanced(strip, before, number) and every turn in turns {
+    turn.start < strip.size
+      and is_row(strip[turn.start], turn.start, number, round.graph, round.high)
+  }
+}
+
+// Returns a start's line in each strip, once it has tried these legs.
+inline fn best_lines<N: Number + Cell, count>(
+  strips: [Line<N>],
+  height: u32,
+  start: u32,
+  legs: [Leg<N>],
+  number: Int,
+  round: ProofOnly<Round>,
+) -> [Line<N>; count] {
+  proved require count * Int(height) == strips.size
+    and round.is_valid<N>()
+    and round.first <= start < round.end
+    and round.is_served_by(start, legs)
+  proved require every s in 0..count { round.can_relax(strip_of(strips, height, s), number + s) }
+  claim every s in 0..count {
+    is_row(result[s], start, number + s, round.graph, round.high)
+  }
+
+  var best = [[N.unreachable(); span]; count]
+  for s in 0..count {
+    invariant every done in 0..s {
+      round.is_best_of(settle(best[done]), start, legs[..0], number + done)
+    }
+
+    best[s] = line_of(strips, height, s, start)
+    proof turn_begins(round, best[s], start, number + s)
+    prove settle(best[s]) == best[s] and legs[..0] == List<Leg<N>>()
+  }
+
+  for at, leg in legs {
+    invariant every s in 0..count {
+      round.is_best_of(settle(best[s]), start, legs[..at], number + s)
+    }
+
+    for s in 0..count {
+      invariant every other in 0..count {
+        if other < s {
+          round.is_best_of(settle(best[other]), start, legs[..at + 1], number + other)
+        } else {
+          round.is_best_of(settle(best[other]), start, legs[..at], number + other)
+        }
+      }
+
+      spec line = best[s]
+      onward = line_of(strips, height, s, leg.stop)
+      best[s] = unsettled_min(best[s], onward, leg.cost)
+      proof turn_goes_on(round, settle(best[s]), settle(line), onward, start, legs, at, number + s)
+    }
+  }
+
+  spec found = best
+  for s in 0..count {
+    invariant every other in 0..count {
+      best[other] == if other < s { settle(found[other]) } else { found[other] }
+    }
+
+    best[s] = settle(best[s])
+  }
+
+  prove every s in 0..count { is_row(best[s], start, number + s, round.graph, round.high) } by {
+    turn_ends(round, best[s], start, legs, number + s)
+  }
+
+  best
+}
+
+inline fn line_of<N: Number>(strips: [Line<N>], height: u32, s: Int, from: u32) -> Line<N> {
+  claim if s >= 0 {
+    from < strip_of(strips, height, s).size and result == strip_of(strips, height, s)[from]
+  }
+
+  strips[s * Int(height)..][..height][from]
+}
+
+inline fn write_lines<N: Number, count>(
+  edit strips: [Line<N>],
+  height: u32,
+  start: u32,
+  lines: [Line<N>; count],
+) {
+  proved require count * Int(height) == strips.size and start < height
+  claim strips.size == old strips.size
+  claim every s in 0..count {
+    strip_of(strips, height, s) == strip_of(old strips, height, s).with_item_at(start, lines[s])
+  }
+
+  for s in 0..count { strips[s * Int(height)..][..height][start] = lines[s] }
 }

@@ -107,7 +107,11 @@ inline fn route_of<N: Number + Cell>(
     prove is_tight(costs, network, layout, start, taken[at + 1], taken[at])
     to = Int(layout.places[taken[at]])
     total = costs.cell(start, taken[at]).widened() + layout.climb(origin, to)
-    links.push(Link { from, to, cost: total - so_far })
+    prove layout.graph(network).link(taken[at + 1], taken[at]) == layout.counted(network, from, to)
+    prove network.cost_of(from, to) == total - so_far
+    link = Link { from, to, cost: total - so_far }
+    prove network.has(link)
+    links.push(link)
     (from, so_far) = (to, total)
   }
 

@@ -4,50 +4,240 @@
 // way to the link. So an update can work outward from the link, and leave a branch alone as soon as
 // it comes to a start that doesn't change.
 
-import ./cell { Cell }
+import ./cell { Cell, cost_in, is_exactly, stands_for, suits }
+import ./changes { Edit }
+import ./graph {
+  Graph, at_most, has_first_link, joined, link_is_a_route, no_detour_helps, no_link_helps,
+  staying_is_free,
+}
 import ./layout { Hop }
-import ./matrix { Line, Matrix, span }
-import ./ways { Ways }
+import ./matrix { Column, Line, Matrix, columns_where, exact_at, span }
+import ./quads { Way, next_group, visit, visited_all }
+import ./ways { Ways, is_needed }
 
 // Its children are together in the list of starts.
 pub data Start<N> { slot: u32, first_child: u32, children: u32, to_fork: N }
 
 // The first start is the fork, which is the place that the link leaves. `to_fork` is by slot, and
 // is unreachable for a place that isn't affected.
-pub type Tree<N> { pub readonly starts: List<Start<N>>, pub readonly to_fork: List<N> }
+pub type Tree<N> {
+  pub readonly starts: List<Start<N>>,
+  pub readonly to_fork: List<N>,
+  family: ProofOnly<Family>,
+}
 
-// `is_affected` is given a start's cost by way of the link, and its cost to the link's far end.
+// For each slot, its position in the list of starts, or -1, and the slot of its parent.
+pub spec data Family { positions: List<Int>, parents: List<Int> }
+
+pub spec fn Tree.has<N: Number + Cell>(self, slot: Int) -> Bool {
+  0 <= slot < @to_fork.size and @to_fork[slot] != N.unreachable()
+}
+
+pub spec fn Tree.fork(self) -> Int {
+  if @starts.size > 0 { @starts[0].slot } else { -1 }
+}
+
+pub spec fn Tree.parent(self, slot: Int) -> Int { @family.parents.get(slot) else -1 }
+
+// It has each of its slots once, and each but the fork is a child of an earlier one.
+pub spec fn Tree.is_whole<N: Number + Cell>(self) -> Bool {
+  is_listed(@starts, @starts.size, @to_fork, @family)
+    and (every slot in 0..@to_fork.size { @has(slot) == (@family.positions[slot] >= 0) })
+    and are_adopted(@starts, @starts.size, @starts.size, @family)
+}
+
+// The first `end` starts are the slots that have a position.
+spec fn is_listed<N: Number + Cell>(
+  starts: [Start<N>],
+  end: Int,
+  to_fork: [N],
+  family: Family,
+) -> Bool {
+  0 < end <= starts.size
+    and family.positions.size == to_fork.size
+    and family.parents.size == to_fork.size
+    and (every at in 0..end {
+      slot = starts[at].slot
+      slot < to_fork.size
+        and family.positions[slot] == at
+        and starts[at].to_fork == to_fork[slot]
+        and to_fork[slot] != N.unreachable()
+    })
+    and every slot, at in family.positions { at < 0 or (at < end and starts[at].slot == slot) }
+}
+
+// Each of the starts in `1..end` is among its parent's children, and that's one of the first
+// `next`.
+spec fn are_adopted<N: Number>(starts: [Start<N>], next: Int, end: Int, family: Family) -> Bool {
+  next <= starts.size and end <= starts.size and every at in 1..end {
+    above = family.above(starts[at].slot)
+    0 <= above < min(at, next)
+      and starts[above].first_child <= at < starts[above].first_child + starts[above].children
+  }
+}
+
+// The position of a slot's parent.
+spec fn Family.above(self, slot: Int) -> Int { @positions.get(@parents.get(slot) else -1) else -1 }
+
+// Whether the way over the link to its far end is as cheap from this start as any other.
+pub spec fn is_affected(graph: Graph, link: Hop, start: Int) -> Bool {
+  graph.cost(start, link.from) is some(near)
+    and at_most(near + link.cost, graph.cost(start, link.to))
+}
+
+// A cheapest route from `start` to `end` passes through `middle`.
+pub spec fn passes(graph: Graph, start: Int, middle: Int, end: Int) -> Bool {
+  graph.cost(start, end) is not none
+    and graph.cost(start, end) == joined(graph.cost(start, middle), graph.cost(middle, end))
+}
+
+spec fn are_costs_to_fork<N: Number + Cell>(to_fork: [N], graph: Graph, link: Hop) -> Bool {
+  to_fork.size == graph.size() and every slot, cell in to_fork {
+    is_exactly(
+      cell,
+      if is_affected(graph, link, slot) { graph.cost(slot, link.from) } else { none },
+    )
+  }
+}
+
+// It has the starts that the link affects, and each one's route to the fork passes its parent.
+pub spec fn Tree.is_for<N: Number + Cell>(self, graph: Graph, link: Hop) -> Bool {
+  @is_whole()
+    and @fork() == link.from
+    and are_costs_to_fork(@to_fork, graph, link)
+    and every slot in 0..graph.size() {
+      if @has(slot) and slot != link.from {
+        @has(@parent(slot)) and passes(graph, slot, @parent(slot), link.from)
+      }
+    }
+}
+
+// Returns the starts that reach the link's far end as cheaply over it as in any other way. The
+// link's own start must be one.
 pub fn Tree.new<N: Number + Cell>(
   costs: Matrix<N>,
   ways: Ways<N>,
   link: Hop,
-  is_affected: pure fn(Int, Int) -> Bool,
+  change: ProofOnly<Edit>,
 ) -> Tree<N> {
+  proved require ways.are_ready(costs, change) and link.from == change.from and link.to == change.to
+  proved require at_most(link.cost, change.before.cost(link.from, link.to))
+  claim result.is_for(change.before, link)
+
+  proof staying_is_free(change.before, change.before.size(), link.from)
+  grown(costs_to_fork(costs, link, proof_only(change.before)), ways, link, change)
+}
+
+fn costs_to_fork<N: Number + Cell>(
+  costs: Matrix<N>,
+  link: Hop,
+  graph: ProofOnly<Graph>,
+) -> List<N> {
+  proved require costs.is_exact(graph) and graph.has(link.from) and graph.has(link.to)
+  claim are_costs_to_fork(result, graph, link)
+
   (forks, ends) = (costs.strip(link.from / span), costs.strip(link.to / span))
+  prove every start in 0..graph.size() {
+    is_exactly(forks[start][link.from % span], graph.cost(start, link.from))
+      and is_exactly(ends[start][link.to % span], graph.cost(start, link.to))
+  } by {
+    exact_at(costs, graph, start, link.from)
+    exact_at(costs, graph, start, link.to)
+  }
+
   var to_fork = List.filled(costs.places, N.unreachable())
   to_fork.parallel_chunks(512, (first, edit part) => {
     for at, edit cell in part {
       (near, far) = (forks[first + at][link.from % span], ends[first + at][link.to % span])
       known = if far == N.unreachable() { Int.max_value() } else { far.widened() }
-      cell = if is_affected(near.widened() + link.cost, known) { near } else { N.unreachable() }
+      cell = if near.widened() + link.cost <= known { near } else { N.unreachable() }
     }
   })
 
-  // This is breadth first, and strikes each start out as it's found.
+  to_fork
+}
+
+// This is breadth first, and strikes each start out as it's found.
+fn grown<N: Number + Cell>(
+  take to_fork: List<N>,
+  ways: Ways<N>,
+  link: Hop,
+  change: ProofOnly<Edit>,
+) -> Tree<N> {
+  spec graph = change.before
+  proved require change.is_valid()
+    and link.from == change.from
+    and link.to == change.to
+    and suits<N>(change.after)
+  proved require ways.are_in(change.after) and ways.are_enough_but(graph, link.from, link.to)
+  proved require graph.size() < 1 << 32
+  proved require are_costs_to_fork(to_fork, graph, link) and cost_in(to_fork[link.from]) == 0
+  claim result.is_for(graph, link)
+
   fork = Start { slot: link.from, first_child: 0, children: 0, to_fork: N.narrowed(0) }
-  var starts = List.filled(Int(costs.places) + 1, fork), unseen = copy to_fork, next = 0, end = 1
+  var starts = List.filled(to_fork.size + 1, fork), unseen = copy to_fork, next = 0, end = 1
   unseen[link.from] = N.unreachable()
+  spec nobody = to_fork.map(_ => -1)
+  spec var family = Family { positions: nobody.with_item_at(link.from, 0), parents: nobody }
   while next < end {
+    invariant 0 <= next <= end and is_growing(starts, end, unseen, to_fork, family, graph, link)
+    invariant are_adopted(starts, next, end, family)
+    invariant every slot, at in family.positions {
+      if 0 <= at < next { has_all_children(slot, family, graph, link) }
+    }
+
     (parent, first_child) = (starts[next], end)
+    spec earlier = family
     for group in 0..ways.into.count(parent.slot) {
+      invariant first_child <= end
+        and is_growing(starts, end, unseen, to_fork, family, graph, link)
+        and starts[next] == parent
+      invariant are_adopted(starts, next, first_child, family) and keeps(family, earlier)
+      invariant every at in first_child..end { family.parents[starts[at].slot] == parent.slot }
+      invariant every way: Way<N> {
+        if ways.into.holds_before(parent.slot, group, 0, way) { not is_child(way, parent, unseen) }
+      }
+
       quad = ways.into.group(parent.slot, group)
       for k in 0..4 {
+        invariant first_child <= end
+          and is_growing(starts, end, unseen, to_fork, family, graph, link)
+          and starts[next] == parent
+        invariant are_adopted(starts, next, first_child, family) and keeps(family, earlier)
+        invariant every at in first_child..end { family.parents[starts[at].slot] == parent.slot }
+        invariant every way: Way<N> {
+          if ways.into.holds_before(parent.slot, group, k, way) {
+            not is_child(way, parent, unseen)
+          }
+        }
+
         (slot, cost) = (quad.slots[k], unseen[quad.slots[k]])
-        is_child = (cost != N.unreachable()) & (cost == parent.to_fork.plus(quad.costs[k]))
-        unseen[slot] = if is_child { N.unreachable() } else { cost }
+        is_new = (cost != N.unreachable()) & (cost == parent.to_fork.plus(quad.costs[k]))
+        proof {
+          visit(ways.into, parent.slot, group, k)
+          if is_new { child_passes_parent(quad.way(k), parent, cost, change) }
+        }
+
+        spec family = if is_new {
+          Family {
+            positions: family.positions.with_item_at(slot, end),
+            parents: family.parents.with_item_at(slot, parent.slot),
+          }
+        } else {
+          family
+        }
+
+        unseen[slot] = if is_new { N.unreachable() } else { cost }
         starts[end] = Start { slot, first_child: 0, children: 0, to_fork: cost }
-        end += Int(is_child)
+        end += Int(is_new)
       }
+
+      proof next_group(ways.into, parent.slot, group)
+    }
+
+    proof {
+      visited_all(ways.into, parent.slot)
+      found_all_children(ways, parent, unseen, to_fork, family, link, change)
     }
 
     starts[next] = Start {
@@ -59,31 +249,260 @@ pub fn Tree.new<N: Number + Cell>(
     next += 1
   }
 
+  prove every slot in 0..graph.size() {
+    if is_affected(graph, link, slot) { family.positions[slot] >= 0 }
+  } by {
+    is_reached(slot, family, graph, link)
+  }
+
   starts.truncate(end)
-  Tree { starts, to_fork }
+  Tree { starts, to_fork, family: proof_only(family) }
 }
 
-// Calls `visit` with a start's line and its cost to the fork, for the fork and then for the
-// children of each start for which it returned true. Returns the slots of those, in order.
-pub inline fn Tree.walk<N: Number>(
+spec fn is_growing<N: Number + Cell>(
+  starts: [Start<N>],
+  end: Int,
+  unseen: [N],
+  to_fork: [N],
+  family: Family,
+  graph: Graph,
+  link: Hop,
+) -> Bool {
+  is_listed(starts, end, to_fork, family)
+    and starts[0].slot == link.from
+    and unseen.size == to_fork.size
+    and (every slot, at in family.positions {
+      unseen[slot] == if at < 0 { to_fork[slot] } else { N.unreachable() }
+    })
+    and every slot, at in family.positions {
+      if at > 0 { passes(graph, slot, family.parents[slot], link.from) }
+    }
+}
+
+// Each slot that had a position still has it.
+spec fn keeps(family: Family, earlier: Family) -> Bool {
+  family.positions.size == earlier.positions.size
+    and every slot, at in earlier.positions { at < 0 or family.positions[slot] == at }
+}
+
+spec fn is_child<N: Number + Cell>(way: Way<N>, parent: Start<N>, unseen: [N]) -> Bool {
+  way.slot < unseen.size
+    and unseen[way.slot] != N.unreachable()
+    and unseen[way.slot] == parent.to_fork.plus(way.cost)
+}
+
+// Each affected start whose route to the fork goes straight to this slot has a position.
+spec fn has_all_children(slot: Int, family: Family, graph: Graph, link: Hop) -> Bool {
+  every child, at in family.positions {
+    if is_affected(graph, link, child)
+        and child != link.from
+        and graph.next(child, link.from) == slot {
+      at >= 0
+    }
+  }
+}
+
+proof fn child_passes_parent<N: Number + Cell>(
+  way: Way<N>,
+  parent: Start<N>,
+  cost: N,
+  change: Edit,
+) {
+  spec graph = change.before
+
+  require change.is_valid(), suits<N>(change.after), way.slot != change.from
+  require stands_for(way.cost, change.after.link(way.slot, parent.slot))
+  require is_exactly(parent.to_fork, graph.cost(parent.slot, change.from)),
+    parent.to_fork != N.unreachable()
+  require is_exactly(cost, graph.cost(way.slot, change.from)),
+    cost != N.unreachable(),
+    cost == parent.to_fork.plus(way.cost)
+
+  claim passes(graph, way.slot, parent.slot, change.from)
+
+  prove graph.link(way.slot, parent.slot) == change.after.link(way.slot, parent.slot)
+  link_is_a_route(graph, graph.size(), way.slot, parent.slot)
+  no_detour_helps(graph, way.slot, parent.slot, change.from)
+}
+
+proof fn found_all_children<N: Number + Cell>(
+  ways: Ways<N>,
+  parent: Start<N>,
+  unseen: [N],
+  to_fork: [N],
+  family: Family,
+  link: Hop,
+  change: Edit,
+) {
+  spec graph = change.before
+
+  require change.is_valid(), link.from == change.from, link.to == change.to, suits<N>(change.after)
+  require ways.are_in(change.after),
+    ways.are_enough_but(graph, link.from, link.to),
+    are_costs_to_fork(to_fork, graph, link)
+  require is_exactly(parent.to_fork, graph.cost(parent.slot, link.from)), graph.size() <= 1 << 32
+  require unseen.size == to_fork.size, family.positions.size == to_fork.size
+  require every slot, at in family.positions { at >= 0 or unseen[slot] == to_fork[slot] }
+  require every way: Way<N> {
+    if ways.into.holds(parent.slot, way) { not is_child(way, parent, unseen) }
+  }
+
+  claim has_all_children(parent.slot, family, graph, link)
+
+  prove every child in 0..graph.size() {
+    if is_affected(graph, link, child)
+        and child != link.from
+        and graph.next(child, link.from) == parent.slot {
+      family.positions[child] >= 0
+    }
+  } by {
+    has_first_link(graph, child, link.from)
+    prove is_needed(graph, u32(child), parent.slot)
+    prove ways.into.joins(parent.slot, u32(child))
+    prove graph.link(child, parent.slot) == change.after.link(child, parent.slot)
+    prove is_exactly(to_fork[child], graph.cost(child, link.from))
+  }
+}
+
+proof fn is_reached(start: Int, family: Family, graph: Graph, link: Hop) {
+  require graph.is_calm(),
+    family.positions.size == graph.size(),
+    graph.has(link.from),
+    family.positions[link.from] >= 0
+  require every slot, at in family.positions {
+    if at >= 0 { has_all_children(slot, family, graph, link) }
+  }
+
+  decreases graph.steps(start, link.from)
+  claim if is_affected(graph, link, start) { family.positions[start] >= 0 }
+
+  if is_affected(graph, link, start) and start != link.from {
+    next = graph.next(start, link.from)
+    has_first_link(graph, start, link.from)
+    no_link_helps(graph, start, next, link.to)
+    is_reached(next, family, graph, link)
+    prove has_all_children(next, family, graph, link)
+  }
+}
+
+// Passes each cell of the starts' lines through `changed`, with its column and its start's cost to
+// the fork, and returns the slots whose lines changed. It skips the children of a start that
+// doesn't change, so those mustn't either.
+pub inline fn Tree.walk<N: Number + Cell>(
   self,
   edit strip: [Line<N>],
-  visit: fn(edit Line<N>, N) -> Bool,
+  changed: pure fn(Column, N, N) -> N,
 ) -> List<u32> {
+  spec before = old strip
+  proved require @is_whole() and @to_fork.size <= before.size
+  proved require every slot in 0..@to_fork.size {
+    every k in 0..span {
+      now = changed(k, before[slot][k], @to_fork[slot])
+      above = @parent(slot)
+      if @has(slot) and now != before[slot][k] {
+        changed(k, now, @to_fork[slot]) == now
+          and (slot == @fork()
+            or (@has(above) and changed(k, before[above][k], @to_fork[above]) != before[above][k]))
+      }
+    }
+  }
+
+  claim strip.size == before.size and every slot in 0..strip.size {
+    every k in 0..span {
+      strip[slot][k]
+        == if @has(slot) { changed(k, before[slot][k], @to_fork[slot]) } else { before[slot][k] }
+    }
+  }
+
+  claim every slot in result { @has(slot) }
+  claim every slot in 0..strip.size {
+    strip[slot] == before[slot] or any listed in result { listed == slot }
+  }
+
+  prove every slot in 0..@to_fork.size {
+    if @has(slot) {
+      changed_line(changed_line(before[slot], @to_fork[slot], changed), @to_fork[slot], changed)
+        == changed_line(before[slot], @to_fork[slot], changed)
+    }
+  }
+
+  prove every at in 1..@starts.size {
+    slot = @starts[at].slot
+    @has(@parent(slot))
+      and (changed_line(before[slot], @to_fork[slot], changed) == before[slot]
+        or changed_line(before[@parent(slot)], @to_fork[@parent(slot)], changed)
+          != before[@parent(slot)])
+  }
+
   var queue = List.filled(@starts.size + 4, u32(0)), next = 0, end = 1, kept = 0
   while next < end {
+    invariant 0 <= kept <= next <= end <= queue.size and strip.size == before.size
+    invariant every j in 0..kept { @has(queue[j]) }
+    invariant every slot in 0..strip.size {
+      strip[slot] == before[slot]
+        or (@has(slot)
+          and strip[slot] == changed_line(before[slot], @to_fork[slot], changed)
+          and any j in 0..kept { queue[j] == slot })
+    }
+
+    invariant every at in 0..@starts.size {
+      slot = @starts[at].slot
+      strip[slot] == changed_line(before[slot], @to_fork[slot], changed)
+        or (at > 0
+          and strip[@parent(slot)]
+            != changed_line(before[@parent(slot)], @to_fork[@parent(slot)], changed))
+        or any j in next..end { queue[j] == at }
+    }
+
     start = @starts[queue[next]]
     next += 1
-    if not visit(edit strip[start.slot], start.to_fork) { continue }
+    line = changed_line(strip[start.slot], start.to_fork, changed)
+    prove line == changed_line(before[start.slot], @to_fork[start.slot], changed)
+    if columns_where(k => line[k] != strip[start.slot][k]) == 0 {
+      prove line == strip[start.slot]
+      continue
+    }
+
+    strip[start.slot] = line
     queue[kept] = start.slot
     kept += 1
+    spec (waiting, first) = (queue, end)
     for child in start.first_child..start.first_child + start.children {
+      invariant end == first + child - start.first_child
+        and end <= queue.size
+        and queue.size == waiting.size
+      invariant every j in 0..end {
+        queue[j] == if j < first { waiting[j] } else { start.first_child + j - first }
+      }
+
       strip.prefetch(@starts[child].slot)
       queue[end] = child
       end += 1
     }
+
+    prove every j in 0..first { queue[j] == waiting[j] }
+    prove every child in start.first_child..start.first_child + start.children {
+      queue[first + child - start.first_child] == child
+    }
+  }
+
+  prove every at in 0..@starts.size {
+    strip[@starts[at].slot]
+      == changed_line(before[@starts[at].slot], @to_fork[@starts[at].slot], changed)
   }
 
   queue.truncate(kept)
   queue
+}
+
+inline fn changed_line<N: Number>(
+  line: Line<N>,
+  to_fork: N,
+  changed: pure fn(Column, N, N) -> N,
+) -> Line<N> {
+  claim every k in 0..span { result[k] == changed(k, line[k], to_fork) }
+
+  var now = line
+  for k in 0..span { now[k] = changed(k, line[k], to_fork) }
+  now
 }

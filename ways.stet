@@ -7,7 +7,7 @@ import ./graph { Graph, at_most }
 import ./layout { Hop, Layout }
 import ./matrix { Matrix }
 import ./network { Network }
-import ./changes { is_lowered }
+import ./changes { Edit, is_lowered }
 import ./quads { Groups, Quads, Way, next_group, visit, visited_all }
 
 // These are all open links between different places, at their present costs, and each is listed at
@@ -62,6 +62,15 @@ pub spec fn Ways.are_enough_but<N: Number + Cell>(
       if is_needed(graph, from, to) and not (from == start and to == end) { @has(from, to) }
     }
   }
+}
+
+// The matrix is right for the graph before a change, and the ways have all that an update needs.
+pub spec fn Ways.are_ready<N: Number + Cell>(self, costs: Matrix<N>, change: Edit) -> Bool {
+  change.is_valid()
+    and costs.is_exact(change.before)
+    and suits<N>(change.after)
+    and @are_in(change.after)
+    and @are_enough_but(change.before, change.from, change.to)
 }
 
 pub fn Ways.new<N: Number + Cell>(network: Network, layout: Layout, costs: Matrix<N>) -> Ways<N> {
@@ -274,7 +283,6 @@ pub inline fn is_cheapest<N: Number + Cell>(link: Hop, costs: Matrix<N>) -> Bool
   (link.from != link.to) & (N.narrowed(link.cost) <= costs.cell(link.from, link.to))
 }
 
-// The links shouldn't be here already.
 pub fn Ways.add<N: Number + Cell>(edit self, links: [Hop], graph: ProofOnly<Graph>) {
   proved require @are_in(graph)
     and every link in links { graph.link(link.from, link.to) == link.cost }
@@ -309,12 +317,13 @@ fn add_at_far_ends<N: Number + Cell>(edit quads: Quads<N>, links: [Hop]) {
   proof added_both(old quads, quads, quads, sorted, [], links)
 }
 
+// A link that was there already is replaced.
 fn add_at<N: Number + Cell>(edit quads: Quads<N>, to: u32, links: [Hop]) {
   proved require every link in links { link.to == to }
   claim has_added(quads, old quads, links)
 
   added = links.map(link => Way { slot: link.from, cost: N.narrowed(link.cost) })
-  var ways = quads.at(to)
+  var ways = quads.at(to).filter(way => not has_from(links, way.slot))
   ways.extend(added)
   quads.put(to, ways)
   prove every at in 0..links.size { quads.holds(to, added[at]) }
@@ -325,7 +334,7 @@ spec fn has_added<N: Number + Cell>(quads: Quads<N>, before: Quads<N>, links: [H
     and (every link in links { link.from == link.to or quads.joins(link.to, link.from) })
     and every to: u32 {
       every way: Way<N> {
-        (if before.holds(to, way) and way.slot != to { quads.holds(to, way) })
+        (if before.holds(to, way) and way.slot != to { quads.joins(to, way.slot) })
           and if quads.holds(to, way) and not way.is_filler(to) {
             before.holds(to, way) or any link in links {
               link.to == to and link.from == way.slot and stands_for(way.cost, link.cost)

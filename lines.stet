@@ -1,0 +1,62 @@
+// Small steps on a line of cells, or on a set of its columns.
+
+import ./cell { Cell, extended }
+import ./matrix { Line, has_column, span }
+
+// Returns a start's line, with each cost lowered to that of going on from a place with this line.
+pub inline fn lowered<N: Number + Cell>(line: Line<N>, onward: Line<N>, cost: N) -> Line<N> {
+  claim is_lowered_by(result, line, onward, cost)
+    and is_below(result, line)
+    and has_tried(result, onward, cost)
+
+  var now = line
+  for k in 0..span { now[k] = min(line[k], extended(onward[k], cost)) }
+  now
+}
+
+pub spec fn is_lowered_by<N: Number + Cell>(
+  now: Line<N>,
+  line: Line<N>,
+  onward: Line<N>,
+  cost: N,
+) -> Bool {
+  opaque
+
+  every k in 0..span { now[k] == min(line[k], extended(onward[k], cost)) }
+}
+
+pub spec fn is_below<N: Number>(line: Line<N>, other: Line<N>) -> Bool {
+  every k in 0..span { line[k] <= other[k] }
+}
+
+// Going on from a place with the line `onward`, at this cost, would lower nothing.
+pub spec fn has_tried<N: Number + Cell>(line: Line<N>, onward: Line<N>, cost: N) -> Bool {
+  every k in 0..span { line[k] <= extended(onward[k], cost) }
+}
+
+// Removes the first of some columns, and returns it.
+pub inline fn take_lowest(edit columns: u32) -> Int {
+  proved require columns != 0
+  claim has_column(old columns, result) and columns < old columns
+  claim every k in 0..span {
+    has_column(columns, k) == (has_column(old columns, k) and k != result)
+  }
+
+  lowest = columns.trailing_zeros()
+  columns &= columns - 1
+  lowest
+}
+
+pub inline fn without(columns: u32, others: u32) -> u32 {
+  claim every k in 0..span {
+    has_column(result, k) == (has_column(columns, k) and not has_column(others, k))
+  }
+
+  columns & ~others
+}
+
+pub inline fn overlap(columns: u32, others: u32) -> Bool {
+  claim result or every k in 0..span { not (has_column(columns, k) and has_column(others, k)) }
+
+  columns & others != 0
+}
