@@ -1,10 +1,13 @@
 // Finds the most central place, usually from just a few rows and columns.
 
 import parallel
-import ./cell { Cell }
+import ./cell { Cell, cost_in, is_exactly }
+import ./graph { Graph, at_most, joined, no_detour_helps, staying_is_free }
 import ./layout { Layout }
-import ./matrix { Matrix, columns_where, reachable, span }
-import ./route { unreachable }
+import ./lines { columns_below, count_of, take_lowest, without }
+import ./matrix {
+  Line, Matrix, columns_where, exact_at, has_column, is_exact_strip, reachable, span,
+}
 
 // How many places can be reached from a place, counting itself, and the highest of their costs.
 pub data Reach { place: Int, count: Size, farthest: Int }
@@ -17,60 +20,259 @@ fn Candidate.key(self) -> (Int, u32) { (@farthest, @place) }
 // After this many rounds, what's left is probably a ring, where each rules out only a few places.
 const max_rounds = 16
 
-pub fn most_central<N: Number + Cell>(costs: Matrix<N>, layout: Layout) -> Reach? {
-  (count, slots) = widest_reach(costs)
+pub fn most_central<N: Number + Cell>(
+  costs: Matrix<N>,
+  layout: Layout,
+  graph: ProofOnly<Graph>,
+) -> Reach? {
+  proved require costs.is_exact(graph) and layout.slots.size == graph.size()
+  claim is_center(result, layout.real_costs(graph))
+
+  (count, slots) = widest_reach(costs, graph)
   var candidates = slots.map(slot => Candidate { farthest: 0, place: layout.places[slot], slot })
   var heights = layout.heights_by_slot(), measured = List<Candidate>()
   heights.grow_to(costs.strip_count() * span, 0)
+  contest: ProofOnly<Contest> = proof_only(Contest { graph, layout, heights, count })
+  prove contest.is_valid()
+  prove every slot in 0..graph.size() { contest.farthest(slot) >= 0 } by {
+    staying_is_free(graph, graph.size(), slot)
+  }
 
   // What's far from one place is far from many, so each that's measured rules out others.
   for _ in 0..max_rounds {
-    at = candidates.find_min_by(candidate => candidate.key()) else break
-    (exact, remote) = measure(costs, heights, candidates.swap_remove(at))
-    measured.push(exact)
-    for edit candidate in candidates {
-      cost = costs.cost(candidate.slot, remote) else continue
-      candidate.farthest = max(candidate.farthest, cost + heights[remote] - heights[candidate.slot])
-    }
+    invariant contest.is_down_to(candidates, measured)
 
-    to_beat = (measured.min_by(other => other.key()) else exact).key()
-    candidates.retain(candidate => candidate.key() < to_beat)
+    at = candidates.find_min_by(candidate => candidate.key()) else break
+    spec (earlier, known) = (candidates, measured)
+    (exact, remote) = measure(costs, heights, candidates.swap_remove(at), contest)
+    measured.push(exact)
+    prove every candidate in earlier { candidate == earlier[at] or candidates.has(candidate) }
+    prove contest.is_down_to(candidates, measured)
+    to_beat = measured.min_by(other => other.key()) else exact
+    candidates = still_in(candidates, to_beat, remote, costs, heights, contest)
   }
 
-  measured.append(parallel.map(candidates, candidate => measure(costs, heights, candidate).0))
+  rest = parallel.map(candidates, candidate => measure(costs, heights, candidate, contest).0)
+  prove every at, candidate in candidates {
+    rest[at].slot == candidate.slot and contest.is_measured(rest[at])
+  }
+
+  measured.extend(rest)
+  prove contest.is_down_to(List<Candidate>(), measured)
   best = try measured.min_by(candidate => candidate.key())
+  proof wins(contest, best, Reach { place: best.place, count, farthest: best.farthest })
   Reach { place: best.place, count, farthest: best.farthest }
+}
+
+// Counts each candidate's cost to a remote slot, and returns those that may still beat the best.
+fn still_in<N: Number + Cell>(
+  candidates: [Candidate],
+  best: Candidate,
+  remote: u32,
+  costs: Matrix<N>,
+  heights: [i32],
+  contest: ProofOnly<Contest>,
+) -> List<Candidate> {
+  proved require costs.is_exact(contest.graph) and contest.is_valid() and contest.heights == heights
+  proved require every candidate in candidates { contest.admits(candidate) }
+  claim every candidate in result { contest.admits(candidate) }
+  claim every candidate in candidates {
+    contest.is_beaten(candidate.slot, best) or any kept in result { kept.slot == candidate.slot }
+  }
+
+  var kept = List<Candidate>()
+  kept.reserve(candidates.size)
+  for done, candidate in candidates {
+    invariant every other in kept { contest.admits(other) }
+    invariant every at in 0..done {
+      contest.is_beaten(candidates[at].slot, best)
+        or any other in kept { other.slot == candidates[at].slot }
+    }
+
+    var farthest = candidate.farthest
+    if costs.cost(candidate.slot, remote) is some(cost) {
+      proof exact_at(costs, contest.graph, candidate.slot, remote)
+      prove contest.cost(candidate.slot, remote) == cost + heights[remote] - heights[candidate.slot]
+      farthest = max(farthest, cost + heights[remote] - heights[candidate.slot])
+    }
+
+    if (farthest, candidate.place) < best.key() { kept.push(Candidate { ..candidate, farthest }) }
+  }
+
+  kept
 }
 
 // Returns the most places that any start reaches, and the starts that do.
 //
 // A place that this start reaches can reach just as much if it has a way back, and otherwise less.
 // So it needn't be counted itself.
-simd fn widest_reach<N: Number + Cell>(costs: Matrix<N>) -> (Size, List<u32>) {
+simd fn widest_reach<N: Number + Cell>(
+  costs: Matrix<N>,
+  graph: ProofOnly<Graph>,
+) -> (Size, List<u32>) {
+  proved require costs.is_exact(graph)
+  claim are_widest(result.1, result.0, graph)
+    and every slot in 0..graph.size() { is_ranked(slot, result.1, result.0, graph) }
+  claim graph.size() == 0 or result.1.size > 0
+
   var covered = List.filled(costs.strip_count(), u32(0)), most: Size = 0, starts = List<u32>()
   var reached = copy covered
   for start in reverse 0..costs.places {
-    if (covered[start / span] >> (start % span)) & 1 != 0 { continue }
-    var count = 0
-    for strip, edit columns in reached {
-      columns = reachable(costs.line(u32(start), u32(strip)))
-      count += columns.count_ones()
-    }
-
-    if count > most { starts.clear() }
-    most = max(most, count)
-    for strip, columns in reached {
-      var fresh = if count == most { columns & ~covered[strip] } else { 0 }
-      covered[strip] |= columns
-      while fresh != 0 {
-        other = u32(strip * span + fresh.trailing_zeros())
-        fresh &= fresh - 1
-        if costs.cost(other, u32(start)) is not none { starts.push(other) }
+    invariant covered.size == costs.strip_count()
+      and reached.size == covered.size
+      and are_widest(starts, most, graph)
+    invariant every slot in 0..graph.size() {
+      if slot >= start or is_in(slot, covered) {
+        is_ranked(slot, starts, most, graph) and starts.size > 0
       }
     }
+
+    invariant most == 0 or starts.size > 0
+
+    if (covered[start / span] >> (start % span)) & 1 != 0 {
+      prove is_in(start, covered)
+      continue
+    }
+
+    count = read_reach(costs, u32(start), edit reached, graph)
+    if count > most { starts.clear() }
+    most = max(most, count)
+    prove every slot in 0..graph.size() {
+      if is_in(slot, covered) { is_ranked(slot, starts, most, graph) }
+    }
+
+    prove every slot in 0..graph.size() {
+      if is_in(slot, reached) {
+        reach_of(graph, slot) <= count
+          and (reach_of(graph, slot) == count) == (graph.cost(slot, start) is not none)
+      }
+    } by {
+      reaches_no_more(graph, start, slot)
+    }
+
+    proof staying_is_free(graph, graph.size(), start)
+    prove is_in(start, reached) and count > 0
+    if count == most {
+      add_peers(edit starts, costs, u32(start), reached, covered, graph)
+    }
+
+    cover(edit covered, reached)
+    prove is_ranked(start, starts, most, graph)
   }
 
   (most, starts)
+}
+
+// Notes the slots that a start reaches, a bit for each, and returns their number.
+inline fn read_reach<N: Number + Cell>(
+  costs: Matrix<N>,
+  start: u32,
+  edit reached: [u32],
+  graph: ProofOnly<Graph>,
+) -> Size {
+  proved require costs.is_exact(graph) and graph.has(start) and reached.size == costs.strip_count()
+  claim result == reach_of(graph, start) and reached.size == old reached.size
+  claim every slot in 0..reached.size * span {
+    is_in(slot, reached) == (graph.cost(start, slot) is not none)
+  }
+
+  var count: Size = 0
+  for number in 0..reached.size {
+    invariant reached.size == old reached.size and count == reach_below(graph, start, number * span)
+    invariant every done in 0..number {
+      every k in 0..span {
+        has_column(reached[done], k) == (graph.cost(start, done * span + k) is not none)
+      }
+    }
+
+    line = costs.line(start, u32(number))
+    prove line == costs.strip_at(number)[start]
+      and is_exact_strip(costs.strip_at(number), number, graph)
+    reached[number] = reachable(line)
+    proof counts_strip(graph, start, number, reached[number], span)
+    count += count_of(reached[number])
+  }
+
+  proof padding_adds_nothing(graph, start, reached.size * span)
+  count
+}
+
+// Adds each slot that's reached, isn't covered, and has a way back to the start.
+inline fn add_peers<N: Number + Cell>(
+  edit peers: List<u32>,
+  costs: Matrix<N>,
+  start: u32,
+  reached: [u32],
+  covered: [u32],
+  graph: ProofOnly<Graph>,
+) {
+  proved require costs.is_exact(graph) and reached.size == covered.size
+  proved require every slot in 0..reached.size * span {
+    if is_in(slot, reached) { graph.has(slot) }
+  }
+
+  claim every slot: u32 {
+    peers.has(slot)
+      == ((old peers).has(slot)
+        or (is_in(slot, reached)
+          and not is_in(slot, covered)
+          and graph.cost(slot, start) is not none))
+  }
+
+  for number, columns in reached {
+    invariant every slot: u32 {
+      peers.has(slot)
+        == ((old peers).has(slot)
+          or (slot / span < number
+            and is_in(slot, reached)
+            and not is_in(slot, covered)
+            and graph.cost(slot, start) is not none))
+    }
+
+    var fresh = without(columns, covered[number])
+    while fresh != 0 {
+      invariant every k in 0..span {
+        if has_column(fresh, k) {
+          has_column(columns, k) and not has_column(covered[number], k)
+        }
+      }
+
+      invariant every slot: u32 {
+        is_done =
+          slot / span < number or (slot / span == number and not has_column(fresh, slot % span))
+        peers.has(slot)
+          == ((old peers).has(slot)
+            or (is_done
+              and is_in(slot, reached)
+              and not is_in(slot, covered)
+              and graph.cost(slot, start) is not none))
+      }
+
+      other = u32(number * span + take_lowest(edit fresh))
+      prove is_in(other, reached)
+      proof exact_at(costs, graph, other, start)
+      if costs.cost(other, start) is not none { peers.push(other) }
+    }
+
+    prove every k in 0..span { not has_column(fresh, k) }
+  }
+}
+
+inline fn cover(edit covered: [u32], reached: [u32]) {
+  proved require covered.size == reached.size
+  claim covered.size == reached.size and every slot in 0..covered.size * span {
+    is_in(slot, covered) == (is_in(slot, old covered) or is_in(slot, reached))
+  }
+
+  for number, columns in reached { covered[number] |= columns }
+  prove every number in 0..covered.size {
+    every k in 0..span {
+      has_column(covered[number], k)
+        == (has_column((old covered)[number], k) or has_column(reached[number], k))
+    }
+  } by {
+    prove covered[number] == (old covered)[number] | reached[number]
+  }
 }
 
 // Returns the candidate with its true farthest cost, and the slot that it's to. There must be a
@@ -79,47 +281,307 @@ simd fn measure<N: Number + Cell>(
   costs: Matrix<N>,
   heights: [i32],
   candidate: Candidate,
+  contest: ProofOnly<Contest>,
 ) -> (Candidate, u32) {
+  spec graph = contest.graph
+  spec start = candidate.slot
+  proved require costs.is_exact(graph)
+    and contest.is_valid()
+    and contest.heights == heights
+    and contest.admits(candidate)
+  claim result.0.slot == start and contest.is_measured(result.0)
+
   costs.prefetch_row(candidate.slot)
+  proof staying_is_free(graph, graph.size(), start)
+  prove contest.cost(start, start) == 0
 
   // This is the highest cell plus its destination's height, and begins with the start's own.
   var highest = Int(heights[candidate.slot]), remote = candidate.slot
-  for strip in 0..costs.strip_count() {
-    (line, levels) = (costs.line(candidate.slot, u32(strip)), heights[strip * span..][..span])
-    var totals = [0; span], most = highest
-    for k in 0..span {
-      totals[k] = if line[k] == N.unreachable() { highest } else { line[k].widened() + levels[k] }
+  for number in 0..costs.strip_count() {
+    invariant highest - heights[start] <= contest.farthest(start)
+    invariant every to in 0..number * span {
+      contest.cost(start, to) is none or at_most(contest.cost(start, to), highest - heights[start])
     }
 
-    for k in 0..span { most = max(most, totals[k]) }
+    (line, levels) = (costs.line(candidate.slot, u32(number)), heights[number * span..][..span])
+    prove line == costs.strip_at(number)[start]
+      and is_exact_strip(costs.strip_at(number), number, graph)
+    prove every k in 0..span {
+      contest.cost(start, number * span + k) == joined(cost_in(line[k]), levels[k] - heights[start])
+    }
+
+    (most, totals) = highest_of(line, levels, highest)
+    prove every to in number * span..number * span + span {
+      contest.cost(start, to) is none or at_most(contest.cost(start, to), most - heights[start])
+    } by {
+      prove contest.cost(start, number * span + (to - number * span))
+        == joined(cost_in(line[to - number * span]), levels[to - number * span] - heights[start])
+    }
+
     if most == highest { continue }
     highest = most
-    remote = u32(strip * span + columns_where(k => totals[k] == most).trailing_zeros())
+    remote = u32(number * span + columns_where(k => totals[k] == most).trailing_zeros())
   }
 
   (Candidate { ..candidate, farthest: highest - heights[candidate.slot] }, remote)
 }
 
+// Returns the highest of `floor` and each reachable cell plus its level, along with those totals.
+inline fn highest_of<N: Number + Cell>(
+  line: Line<N>,
+  levels: [i32],
+  floor: Int,
+) -> (Int, [Int; span]) {
+  require levels.size == span
+  claim result.0 >= floor and every k in 0..span {
+    line[k] == N.unreachable() or line[k].widened() + levels[k] <= result.0
+  }
+
+  claim result.0 == floor or any k in 0..span {
+    line[k] != N.unreachable() and line[k].widened() + levels[k] == result.0
+  }
+
+  var totals = [0; span], most = floor
+  for k in 0..span {
+    totals[k] = if line[k] == N.unreachable() { floor } else { line[k].widened() + levels[k] }
+  }
+
+  for k in 0..span {
+    invariant most >= floor
+      and (every j in 0..k { totals[j] <= most })
+      and (most == floor or any j in 0..k { totals[j] == most })
+
+    most = max(most, totals[k])
+  }
+
+  (most, totals)
+}
+
 // `rows` has the costs from each place.
-pub spec fn is_center(answer: Reach?, rows: [List<Int>]) -> Bool {
+pub spec fn is_center(answer: Reach?, rows: [List<Int?>]) -> Bool {
   best = answer else return rows.size == 0
   0 <= best.place < rows.size
     and describes(best, rows[best.place])
-    and every row in rows { is_no_better(row, best) }
+    and every place, row in rows { is_no_better(place, row, best) }
 }
 
-// The farthest cost is never below 0, which is what a place costs from itself.
-spec fn describes(reach: Reach, row: [Int]) -> Bool {
-  reach.count == row.count(cost => cost != unreachable)
-    and 0 <= reach.farthest < unreachable
-    and (every cost in row { cost == unreachable or cost <= reach.farthest })
-    and (reach.farthest == 0 or row.has(reach.farthest))
+spec fn describes(reach: Reach, row: [Int?]) -> Bool {
+  reach.count == row.count(cost => cost is not none)
+    and (every cost in row { cost is none or at_most(cost, reach.farthest) })
+    and any cost in row { cost == reach.farthest }
 }
 
-// The place with this row reaches fewer places than `best`, or as many with one at least as far.
-spec fn is_no_better(row: [Int], best: Reach) -> Bool {
-  count = row.count(cost => cost != unreachable)
+// This place reaches fewer places than `best`, or as many with one that's farther, or as far if it
+// doesn't have a lower number.
+spec fn is_no_better(place: Int, row: [Int?], best: Reach) -> Bool {
+  count = row.count(cost => cost is not none)
   count < best.count
-    or (count == best.count
-      and (best.farthest == 0 or any cost in row { best.farthest <= cost < unreachable }))
+    or (count == best.count and any cost in row {
+      cost is some(far) and (far > best.farthest or (far == best.farthest and place >= best.place))
+    })
+}
+
+// What a search for the center works with. The heights are by slot, and `count` is the widest
+// reach.
+spec data Contest { graph: Graph, layout: Layout, heights: List<i32>, count: Int }
+
+spec fn Contest.is_valid(self) -> Bool {
+  @graph.is_calm()
+    and @graph.size() == @layout.places.size <= @heights.size
+    and every slot, place in @layout.places {
+      @heights[slot] == @layout.heights[place] and reach_of(@graph, slot) <= @count
+    }
+}
+
+// The real cost between two slots.
+spec fn Contest.cost(self, from: Int, to: Int) -> Int? {
+  joined(@graph.cost(from, to), (@heights.get(to) else 0) - (@heights.get(from) else 0))
+}
+
+spec fn Contest.farthest(self, from: Int) -> Int {
+  opaque
+
+  claim every to in 0..@graph.size() { @cost(from, to) is none or at_most(@cost(from, to), result) }
+  claim result == 0 or any to in 0..@graph.size() { @cost(from, to) == result }
+  claim result >= 0
+
+  @farthest_below(from, @graph.size())
+}
+
+spec fn Contest.farthest_below(self, from: Int, end: Int) -> Int {
+  decreases max(end, 0)
+  claim result >= 0
+    and every to in 0..end { @cost(from, to) is none or at_most(@cost(from, to), result) }
+  claim result == 0 or any to in 0..end { @cost(from, to) == result }
+
+  if end <= 0 {
+    0
+  } else {
+    max(@farthest_below(from, end - 1), @cost(from, end - 1) else 0)
+  }
+}
+
+spec fn Contest.admits(self, candidate: Candidate) -> Bool {
+  candidate.slot < @layout.places.size
+    and candidate.place == @layout.places[candidate.slot]
+    and reach_of(@graph, candidate.slot) == @count
+    and 0 <= candidate.farthest <= @farthest(candidate.slot)
+}
+
+spec fn Contest.is_measured(self, candidate: Candidate) -> Bool {
+  @admits(candidate) and candidate.farthest == @farthest(candidate.slot)
+}
+
+spec fn Contest.is_beaten(self, slot: Int, best: Candidate) -> Bool {
+  0 <= slot < @layout.places.size
+    and (best.farthest < @farthest(slot)
+      or (best.farthest == @farthest(slot) and best.place <= @layout.places[slot]))
+}
+
+// Each slot with the widest reach is still a candidate, or no better than one that's been measured.
+spec fn Contest.is_down_to(self, candidates: [Candidate], measured: [Candidate]) -> Bool {
+  (every candidate in candidates { @admits(candidate) })
+    and (every candidate in measured { @is_measured(candidate) })
+    and every slot in 0..@graph.size() {
+      reach_of(@graph, slot) != @count
+        or (any candidate in candidates { candidate.slot == slot })
+        or any best in measured { @is_beaten(slot, best) }
+    }
+}
+
+proof fn wins(contest: Contest, best: Candidate, reach: Reach) {
+  spec rows = contest.layout.real_costs(contest.graph)
+
+  require contest.is_valid(),
+    contest.is_measured(best),
+    reach.place == best.place,
+    reach.count == contest.count,
+    reach.farthest == best.farthest
+  require every slot in 0..contest.graph.size() {
+    reach_of(contest.graph, slot) != contest.count or contest.is_beaten(slot, best)
+  }
+
+  claim is_center(reach, rows)
+
+  row_agrees(contest, best.place)
+  prove every place in 0..rows.size { is_no_better(place, rows[place], reach) } by {
+    row_agrees(contest, place)
+  }
+}
+
+// A row by place has the same reach, and the same farthest cost, as the row by slot.
+proof fn row_agrees(contest: Contest, place: Int) {
+  require contest.is_valid(), contest.graph.has(place)
+
+  spec (row, slot) = (contest.layout.real_costs(contest.graph)[place], contest.layout.slots[place])
+  claim row.count(cost => cost is not none) == reach_of(contest.graph, slot)
+  claim (every cost in row { cost is none or at_most(cost, contest.farthest(slot)) })
+    and any cost in row { cost == contest.farthest(slot) }
+
+  staying_is_free(contest.graph, contest.graph.size(), slot)
+  prove every to, end in contest.layout.slots { row[to] == contest.cost(slot, end) }
+  prove every end, to in contest.layout.places { row[to] == contest.cost(slot, end) }
+  prove row[place] == 0
+  counts_in_any_order(contest.graph, contest.layout, slot, contest.graph.size())
+  prove row == contest.layout.slots.map(end => contest.cost(slot, end))
+  count_same(
+    contest.layout.slots,
+    end => end < contest.graph.size() and contest.graph.cost(slot, end) is not none,
+    end => contest.cost(slot, end) is not none,
+  )
+}
+
+proof fn counts_in_any_order(graph: Graph, layout: Layout, from: Int, end: Int) {
+  require 0 <= end <= layout.slots.size
+  decreases end
+  claim layout.slots.count(to => to < end and graph.cost(from, to) is not none)
+    == reach_below(graph, from, end)
+
+  if end > 0 {
+    counts_in_any_order(graph, layout, from, end - 1)
+    count_differs_at(
+      layout.slots,
+      layout.places[end - 1],
+      to => to < end and graph.cost(from, to) is not none,
+      to => to < end - 1 and graph.cost(from, to) is not none,
+    )
+  }
+}
+
+// The number of slots below `end` that this one reaches.
+spec fn reach_below(graph: Graph, from: Int, end: Int) -> Int {
+  decreases max(end, 0)
+  claim result >= 0
+
+  if end <= 0 {
+    0
+  } else {
+    reach_below(graph, from, end - 1) + Int(graph.cost(from, end - 1) is not none)
+  }
+}
+
+spec fn reach_of(graph: Graph, from: Int) -> Int { reach_below(graph, from, graph.size()) }
+
+spec fn is_in(slot: Int, bits: [u32]) -> Bool {
+  0 <= slot < bits.size * span and has_column(bits[slot / span], slot % span)
+}
+
+spec fn are_widest(starts: [u32], most: Int, graph: Graph) -> Bool {
+  every slot in starts { graph.has(slot) and reach_of(graph, slot) == most }
+}
+
+// The slot reaches fewer than `most`, or else it's one of these starts.
+spec fn is_ranked(slot: Int, starts: [u32], most: Int, graph: Graph) -> Bool {
+  reach_of(graph, slot) < most or any start in starts { start == slot }
+}
+
+proof fn counts_strip(graph: Graph, from: Int, number: Int, columns: u32, end: Int) {
+  require 0 <= number,
+    0 <= end <= span,
+    every k in 0..span {
+      has_column(columns, k) == (graph.cost(from, number * span + k) is not none)
+    }
+
+  decreases end
+  claim reach_below(graph, from, number * span + end)
+    == reach_below(graph, from, number * span) + columns_below(columns, end)
+
+  if end > 0 { counts_strip(graph, from, number, columns, end - 1) }
+}
+
+proof fn padding_adds_nothing(graph: Graph, from: Int, end: Int) {
+  require graph.size() <= end
+  decreases end
+  claim reach_below(graph, from, end) == reach_of(graph, from)
+
+  if graph.size() < end { padding_adds_nothing(graph, from, end - 1) }
+}
+
+proof fn reaches_no_more(graph: Graph, start: Int, slot: Int) {
+  require graph.is_calm(), graph.cost(start, slot) is not none
+  claim reach_of(graph, slot) <= reach_of(graph, start) and reach_of(graph, start) > 0
+  claim (reach_of(graph, slot) == reach_of(graph, start)) == (graph.cost(slot, start) is not none)
+
+  staying_is_free(graph, graph.size(), start)
+  reach_is_within(graph, start, slot, graph.size())
+  if graph.cost(slot, start) is not none {
+    staying_is_free(graph, graph.size(), slot)
+    reach_is_within(graph, slot, start, graph.size())
+  }
+}
+
+proof fn reach_is_within(graph: Graph, start: Int, slot: Int, end: Int) {
+  require graph.is_calm(),
+    graph.cost(start, slot) is not none,
+    graph.cost(start, start) == 0,
+    0 <= end
+  decreases end
+  claim reach_below(graph, slot, end) + Int(start < end and graph.cost(slot, start) is none)
+    <= reach_below(graph, start, end)
+  claim start >= end or reach_below(graph, start, end) > 0
+
+  if end > 0 {
+    reach_is_within(graph, start, slot, end - 1)
+    no_detour_helps(graph, start, slot, end - 1)
+  }
 }

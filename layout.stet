@@ -209,3 +209,20 @@ pub spec fn Layout.counted(self, network: Network, from: Int, to: Int) -> Int? {
   if not (0 <= from < @heights.size and 0 <= to < @heights.size) { return none }
   joined(network.cost_of(from, to), @heights[from] - @heights[to])
 }
+
+// The right costs for a graph that this layout gave, as a row for each place and with the climbs
+// put back.
+pub spec fn Layout.real_costs(self, graph: Graph) -> [List<Int?>] {
+  opaque
+
+  claim result.size == @slots.size and every from, row in result {
+    row.size == @slots.size and every to, cost in row {
+      cost == joined(graph.cost(@slots[from], @slots[to]), @heights[to] - @heights[from])
+    }
+  }
+
+  range_list(0, @slots.size).map(
+    from => range_list(0, @slots.size)
+      .map(to => joined(graph.cost(@slots[from], @slots[to]), @heights[to] - @heights[from]))
+  )
+}

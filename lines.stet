@@ -60,3 +60,36 @@ pub inline fn overlap(columns: u32, others: u32) -> Bool {
 
   columns & others != 0
 }
+
+pub inline fn count_of(columns: u32) -> Size {
+  claim result == columns_below(columns, span)
+
+  proof counts_bits(columns, span)
+  columns.count_ones()
+}
+
+// How many of these columns are below `end`.
+pub spec fn columns_below(columns: u32, end: Int) -> Int {
+  decreases max(end, 0)
+
+  if end <= 0 {
+    0
+  } else {
+    columns_below(columns, end - 1) + Int(has_column(columns, end - 1))
+  }
+}
+
+proof fn counts_bits(columns: u32, end: Int) {
+  require 0 <= end <= span
+  decreases end
+  claim columns_below(columns, end) == (u64(columns) & ((u64(1) << end) - 1)).count_ones()
+
+  if end > 0 {
+    counts_bits(columns, end - 1)
+    prove (u64(columns) & ((u64(1) << end) - 1)).count_ones()
+        == (u64(columns) & ((u64(1) << (end - 1)) - 1)).count_ones()
+          + Int(has_column(columns, end - 1)) by {
+      cases end
+    }
+  }
+}

@@ -84,7 +84,7 @@ pub inline fn Matrix.line(self, from: u32, strip: u32) -> edit Line<N> {
 pub inline fn Matrix.cell(self, from: u32, to: u32) -> edit N { @line(from, to / span)[to % span] }
 
 pub inline fn Matrix.cost<N: Number + Cell>(self, from: u32, to: u32) -> Int? {
-  claim if from < @places and to < @places { result == cost_in(@at(from, to)) }
+  claim if from < @places { result == cost_in(@at(from, to)) }
 
   cell = @cell(from, to)
   if cell == N.unreachable() { none } else { cell.widened() }

@@ -180,11 +180,15 @@ pub fn Paths.route(self, network: Network, from: Int, to: Int) -> Route {
   }
 }
 
-pub fn Paths.most_central(self) -> Reach? {
+pub fn Paths.most_central(self, network: ProofOnly<Network>) -> Reach? {
+  proved require @is_sound(network)
+  claim center.is_center(result, @right_costs(network))
+
+  graph: ProofOnly<Graph> = proof_only(@layout.graph(network))
   match @width {
-    :short(solved) => center.most_central(solved.costs, @layout)
-    :medium(solved) => center.most_central(solved.costs, @layout)
-    :long(solved) => center.most_central(solved.costs, @layout)
+    :short(solved) => center.most_central(solved.costs, @layout, graph)
+    :medium(solved) => center.most_central(solved.costs, @layout, graph)
+    :long(solved) => center.most_central(solved.costs, @layout, graph)
   }
 }
 
@@ -635,13 +639,9 @@ spec fn has_heights_for<N: Number + Cell>(layout: Layout) -> Bool {
   if N.may_overflow() { are_in_range(layout.heights) } else { layout.is_flat() }
 }
 
-// The right cost between two places.
-pub spec fn Paths.right_cost(self, network: Network, from: Int, to: Int) -> Int? {
-  if not (0 <= from < @layout.slots.size and 0 <= to < @layout.slots.size) { return none }
-  joined(
-    @layout.graph(network).cost(@layout.slots[from], @layout.slots[to]),
-    @layout.heights[to] - @layout.heights[from],
-  )
+// The right costs from each place.
+pub spec fn Paths.right_costs(self, network: Network) -> [List<Int?>] {
+  @layout.real_costs(@layout.graph(network))
 }
 
 pub proof fn cost_is_right(paths: Paths, network: Network, from: Int, to: Int) {
@@ -651,7 +651,7 @@ pub proof fn cost_is_right(paths: Paths, network: Network, from: Int, to: Int) {
     0 <= from < network.place_count(),
     0 <= to < network.place_count()
 
-  claim graph.is_calm() and paths.cost(from, to) == paths.right_cost(network, from, to)
+  claim graph.is_calm() and paths.cost(from, to) == paths.right_costs(network)[from][to]
 
   (start, end) = (paths.layout.slots[from], paths.layout.slots[to])
   if paths.width is :short(solved) { exact_at(solved.costs, graph, start, end) }

@@ -8,7 +8,7 @@ import ./floyd
 import ./graph { at_most, joined }
 import ./layout { Layout }
 import ./network { Network }
-import ./paths { Change, Paths }
+import ./paths { Change, Paths, cost_is_right }
 import ./route
 
 pub type Link = network.Link
@@ -123,8 +123,10 @@ pub fn Table.place_count(self) -> Size { @network.place_count() }
 // Returns the cost of the cheapest route, or none if `to` can't be reached from `from`.
 pub fn Table.cost(self, from: Int, to: Int) -> Int? fails Problem {
   claim succeeds == (0 <= from < @place_count() and 0 <= to < @place_count())
+  claim if succeeds { result == @costs()[from][to] }
 
   check_places(@place_count(), from, to)
+  proof cost_is_right(@paths, @network, from, to)
   @paths.cost(from, to)
 }
 
@@ -146,9 +148,9 @@ pub fn Table.route(self, from: Int, to: Int) -> Route? fails Problem {
 // Returns the place that reaches the most places, and of those the one whose farthest is nearest. A
 // tie goes to the lowest number. This is none only if the table is empty.
 pub fn Table.most_central(self) -> Reach? {
-  tested claim center.is_center(result, List.filled_by(@place_count(), from => @plain_row(from)))
+  claim center.is_center(result, @costs())
 
-  @paths.most_central()
+  @paths.most_central(proof_only(@network))
 }
 
 // Returns the cost of the direct link, or none if there isn't one.
@@ -238,3 +240,6 @@ spec fn is_valid(link: Link, places: Int) -> Bool {
 
 // Whether this link is open, at this cost.
 pub spec fn Table.has_link(self, link: Link) -> Bool { @network.has(link) }
+
+// What `cost` returns, as a row for each start.
+pub spec fn Table.costs(self) -> [List<Int?>] { @paths.right_costs(@network) }
