@@ -10,6 +10,7 @@ import ./layout { Layout }
 import ./network { Network }
 import ./paths { Change, Paths, cost_is_right }
 import ./route
+import ./trip { Trip, no_loop_is_negative, none_is_cheaper, one_is_as_cheap }
 
 pub type Link = network.Link
 pub type Route = route.Route
@@ -56,6 +57,13 @@ pub fn Table.new(places: Int, links: [Link]) -> Table fails Problem {
     result.place_count() == places and result.network.is_made_of(links)
   }
 
+  // No negative loop goes unnoticed.
+  claim if succeeds {
+    every trip: Trip {
+      not (trip.is_negative_loop() and every link in trip.links { links.has(link) })
+    }
+  }
+
   // Valid links are only ever refused for a negative loop, and others always are.
   claim (succeeds or fails :negative_loop(_))
     == (0 <= places <= 16_777_216 and every link in links { is_valid(link, places) })
@@ -66,6 +74,12 @@ pub fn Table.new(places: Int, links: [Link]) -> Table fails Problem {
   network = Network(places, links)
   paths = Paths(network, Layout.for_speed(network)) catch _ {
     fail :negative_loop(first_loop(network))
+  }
+
+  prove every trip: Trip {
+    not (trip.is_negative_loop() and every link in trip.links { links.has(link) })
+  } by {
+    no_loop_is_negative(network, paths.layout, trip)
   }
 
   Table { network, paths }
@@ -125,8 +139,29 @@ pub fn Table.cost(self, from: Int, to: Int) -> Int? fails Problem {
   claim succeeds == (0 <= from < @place_count() and 0 <= to < @place_count())
   claim if succeeds { result == @costs()[from][to] }
 
+  // No way to get there costs less, and if there's any way at all, this isn't none.
+  claim if succeeds {
+    every trip: Trip {
+      if @is_open(trip) and trip.leads(from, to) { result is some(cost) and cost <= trip.cost() }
+    }
+  }
+
+  // Some way to get there costs just this much.
+  claim if succeeds and result is some(cost) {
+    any trip: Trip {
+      @is_open(trip) and trip.leads(from, to) and trip.cost() == cost
+    }
+  }
+
   check_places(@place_count(), from, to)
   proof cost_is_right(@paths, @network, from, to)
+  prove every trip: Trip {
+    if @is_open(trip) and trip.leads(from, to) { at_most(@costs()[from][to], trip.cost()) }
+  } by {
+    none_is_cheaper(@network, @paths.layout, trip, from, to)
+  }
+
+  proof if @costs()[from][to] is not none { one_is_as_cheap(@network, @paths.layout, from, to) }
   @paths.cost(from, to)
 }
 
@@ -243,3 +278,15 @@ pub spec fn Table.has_link(self, link: Link) -> Bool { @network.has(link) }
 
 // What `cost` returns, as a row for each start.
 pub spec fn Table.costs(self) -> [List<Int?>] { @paths.right_costs(@network) }
+
+// Whether each of these links is open, at its cost.
+spec fn Table.is_open(self, trip: Trip) -> Bool {
+  every link in trip.links { @has_link(link) }
+}
+
+// No table has a negative loop, so no change that would close one is accepted.
+pub proof fn has_no_negative_loop(routes: Table) {
+  claim every trip: Trip { not (trip.is_negative_loop() and routes.is_open(trip)) } by {
+    no_loop_is_negative(routes.network, routes.paths.layout, trip)
+  }
+}
