@@ -1,5 +1,6 @@
 import ./network { Link }
-import ./samples { link }
+import ./plain
+import ./samples { Hills, link }
 
 fn set(edit paths: Paths, edit network: Network, changed: Link) {
   spec before = network
@@ -94,4 +95,47 @@ test "the deepest heights still widen into the right costs" {
   set(edit paths, edit network, link(0, 2, 100_000))
   set(edit paths, edit network, link(1, 2, 3))
   expect paths.cost(1, 2) == 3 and paths.cost(0, 2) == 100_000 and paths.cost(0, 1) is none
+}
+
+// Makes one cost too high by 1, which recomputing it would put right.
+fn spoil(edit paths: Paths, from: Int, to: Int) {
+  (start, end) = (paths.layout.slots[from], paths.layout.slots[to])
+  match edit paths.width {
+    :short(solved) => solved.costs.cell(start, end) += 1
+    :medium(solved) => solved.costs.cell(start, end) += 1
+    :long(solved) => solved.costs.cell(start, end) += 1
+  }
+}
+
+table Scale | factor: Int {
+  short     | 1
+  medium    | 100_000
+  long      | 1 << 40
+}
+
+test "a closure leaves alone each start that had no cheapest route over the link" (
+  seed: u32,
+  scale: Scale,
+) {
+  places = 40
+  var hills = Hills(seed, places, scale.factor)
+  links = hills.links(100)
+  costs = plain.all_costs(places, links) else panic("a negative loop")
+  var network = Network(places, links), paths = built(network)
+  (from, to) = (links[0].from, links[0].to)
+  cost = network.link_cost(from, to) else panic("the link is there")
+
+  // The costs to the link's ends say who's affected, so those aren't spoiled.
+  var spoiled = List<Link>()
+  for start, row in costs {
+    if row[from] is some(near) and row[to] == near + cost { continue }
+    for end, known in row {
+      if end == start or end == from or end == to { continue }
+      spoiled.push(link(start, end, (known else continue) + 1))
+      spoil(edit paths, start, end)
+    }
+  }
+
+  close(edit paths, edit network, from, to)
+  for pair in spoiled { expect paths.cost(pair.from, pair.to) == pair.cost }
 }

@@ -202,6 +202,7 @@ pub fn Table.link_cost(self, from: Int, to: Int) -> Int? fails Problem {
 // Adds a link, or changes the cost of the one between those places. If it's refused, nothing
 // changes.
 pub fn Table.set_link(edit self, link: Link) fails Problem {
+  claim never uses floyd.solve
   claim (succeeds or fails :negative_loop(_)) == is_valid(link, @place_count())
   claim @place_count() == (old self).place_count()
   claim if fails { identical(self, old self) }
@@ -234,6 +235,8 @@ pub fn Table.set_link(edit self, link: Link) fails Problem {
 // Closes a link and returns what it cost, or returns none if there isn't one. Only the starts that
 // had a cheapest route over it are recomputed.
 pub fn Table.close_link(edit self, from: Int, to: Int) -> Int? fails Problem {
+  // It never rebuilds. `search.repair` recomputes in its place, and only accepts affected starts.
+  claim never uses floyd.solve
   claim succeeds == (0 <= from < @place_count() and 0 <= to < @place_count())
   claim @place_count() == (old self).place_count()
   claim if succeeds {

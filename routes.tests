@@ -212,6 +212,24 @@ test "closing links leads to detours, and then cuts a place off" {
   expect routes.close_link(0, 3) == 9 and routes.cost(0, 3) is none
 }
 
+test "a closure or a dearer link doesn't look at the links of a start that it can't affect" {
+  // Only 0 has a route over the link from 0 to 1.
+  scale = each(1, 100_000, 1 << 40)
+  var routes =
+    Table(4, [link(0, 1, scale), link(0, 2, scale), link(2, 1, scale), link(3, 2, scale)])
+
+  // This goes in behind the table's back, so it's only found by working out 3's costs again.
+  _ = routes.network.put(link(3, 1, 0))
+  if each(true, false) {
+    _ = routes.close_link(0, 1)
+  } else {
+    routes.set_link(link(0, 1, 3 * scale))
+  }
+
+  expect routes.cost(0, 1) == 2 * scale
+  expect routes.cost(3, 1) == 2 * scale
+}
+
 test "a loop that costs nothing doesn't keep itself reachable" {
   links = both_ways([link(0, 1, 0), link(1, 2, 0), link(2, 3, 0)])
   var routes = Table(4, links)
