@@ -1,9 +1,10 @@
 // Builds tables of thousands of places, on real vector instructions and threads, which the other
-// tests don't use. It compares them with a plain search, both as built and after many changes.
+// tests don't use. It compares them with a plain search, both as built and after many changes, some
+// of which close a negative loop or need wider cells.
 
 import parallel
 import random
-import routes { Link, Table }
+import routes { Link, Problem, Reach, Route, Table }
 import ./networks { Shape }
 import ./regions { Region }
 
@@ -27,16 +28,29 @@ fn main() {
     try_links(region.places, regions.roads_of(region).links, 1)
     Console.print("ok: {region}")
   }
+
+  for series in widening_series() { try_widening(series) }
+  Console.print("ok: wider cells")
 }
 
 fn try_links(places: Size, links: [Link], row_step: Size) {
+  var exits = exits_of(places, links), paths = Table(places, links)
+  compare(paths, exits, row_step)
+  change_at_random(edit paths, edit exits, 90)
+  try_negative_loop(edit paths, exits)
+  compare(paths, exits, row_step)
+}
+
+fn exits_of(places: Size, links: [Link]) -> Exits {
   var exits: Exits = List.filled(places, Map<Int, Int>())
   for link in links { exits[link.from][link.to] = link.cost }
+  exits
+}
 
-  var paths = Table(places, links), rng = random.new(3)
-  compare(paths, exits, row_step)
-
-  for turn in 0..90 {
+fn change_at_random(edit paths: Table, edit exits: Exits, turns: Size) {
+  places = exits.size
+  var rng = random.new(3)
+  for turn in 0..turns {
     way = paths.route(rng.below(places), rng.below(places)) else continue
     link = rng.choice(way.links) else continue
     if turn % 3 == 0 {
@@ -55,8 +69,99 @@ fn try_links(places: Size, links: [Link], row_step: Size) {
     paths.set_link(changed)
     exits[changed.from][changed.to] = changed.cost
   }
+}
 
-  compare(paths, exits, row_step)
+// A link that closes a loop at a total of -1 has to be refused, both as a change and in a build.
+fn try_negative_loop(edit paths: Table, exits: Exits) {
+  from = paths.most_central()?.place else panic("there are places")
+  costs = plain_costs(exits, from)
+  to = costs.find_max_by(cost => cost else Int.min_value()) else panic("there are places")
+  back = Link { from: to, to: from, cost: -1 - (costs[to] else panic("a place reaches itself")) }
+
+  var proposed = copy exits, links = List<Link>()
+  proposed[back.from][back.to] = back.cost
+  for start, exit in proposed {
+    for end, cost in exit { links.push(Link { from: start, to: end, cost }) }
+  }
+
+  check_refusal(proposed, () => paths.set_link(back))
+  check_refusal(proposed, () => { _ = Table(exits.size, links) })
+}
+
+fn check_refusal(exits: Exits, attempt: fn() fails Problem) {
+  attempt() catch problem {
+    :negative_loop(found) = problem else panic("{problem}")
+    if found.cost >= 0 or walked(found, exits, found.start, found.start) != found.cost {
+      panic("the loop that's shown isn't a negative one")
+    }
+
+    return
+  }
+
+  panic("a negative loop was accepted")
+}
+
+// A street grid has two more places. The port has a cheap link from the grid and a dear one, and
+// nothing leads to the island.
+const side = 56
+const port = side * side
+const island = port + 1
+
+type Step = set(Link) | close(Int, Int)
+
+// Each series begins in 16-bit cells, and leaves them in its own way.
+fn widening_series() -> List<List<Step>> {
+  (for_32_bits, for_64_bits) = (1 << 20, 1 << 40)
+  to_port = Link { from: 0, to: port, cost: 0 }
+  to_island = Link { from: 9, to: island, cost: 0 }
+  [
+    [:close(0, port), :set(Link { from: 5, to: port, cost: for_64_bits })],
+    [
+      :set(Link { ..to_port, cost: for_32_bits / 2 }),
+      :set(Link { ..to_island, cost: -for_64_bits }),
+    ],
+    [:set(Link { from: 5, to: port, cost: for_64_bits }), :close(0, port)],
+    [:set(Link { ..to_island, cost: 60_000 })],
+    [:set(Link { ..to_island, cost: for_64_bits })],
+    [:set(Link { ..to_port, cost: -500 }), :set(Link { ..to_island, cost: -for_32_bits })],
+    [:set(Link { ..to_port, cost: -500 }), :close(0, port)],
+  ]
+}
+
+fn try_widening(series: [Step]) {
+  links = networks.links_of(:streets, side) + [
+    Link { from: 0, to: port, cost: 1 },
+    Link { from: 5, to: port, cost: 1 << 20 },
+    Link { from: port, to: 0, cost: 500 },
+  ]
+
+  var exits = exits_of(island + 1, links), paths = Table(island + 1, links)
+  if not fits_16_bits(paths) { panic("the cells were wide to begin with") }
+  for step in series {
+    match step {
+      :set(link) => {
+        paths.set_link(link)
+        exits[link.from][link.to] = link.cost
+      }
+      :close(from, to) => {
+        _ = paths.close_link(from, to)
+        _ = exits[from].swap_remove(to)
+      }
+    }
+
+    compare(paths, exits, 9)
+  }
+
+  if fits_16_bits(paths) { panic("the cells had no need to widen") }
+  change_at_random(edit paths, edit exits, 30)
+  compare(paths, exits, 9)
+}
+
+fn fits_16_bits(paths: Table) -> Bool {
+  places = paths.place_count()
+  every from in 0..places {
+    every to in 0..places { (paths.cost(from, to) else 0).abs() < 65_535 }
+  }
 }
 
 fn compare(paths: Table, exits: Exits, row_step: Size) {
@@ -64,15 +169,17 @@ fn compare(paths: Table, exits: Exits, row_step: Size) {
     from = k * row_step
     for to, cost in plain_costs(exits, from) {
       if paths.cost(from, to) != cost { panic("the cost from {from} to {to} is wrong") }
-      if (from + to) % 500 == 0 and walked(paths, exits, from, to) != cost {
+      if (from + to) % 500 != 0 { continue }
+      if paths.route(from, to).map(way => walked(way, exits, from, to)) != cost {
         panic("the route from {from} to {to} doesn't add up")
       }
     }
   })
+
+  if paths.most_central() != plain_center(paths) { panic("the most central place is wrong") }
 }
 
-fn walked(paths: Table, exits: Exits, from: Int, to: Int) -> Int? {
-  way = try paths.route(from, to)
+fn walked(way: Route, exits: Exits, from: Int, to: Int) -> Int {
   var at = from, total = 0
   for link in way.links {
     total += exits[at].get(link.to) else panic("a route takes a link that isn't open")
@@ -81,6 +188,21 @@ fn walked(paths: Table, exits: Exits, from: Int, to: Int) -> Int? {
 
   if at != to { panic("a route ends at the wrong place") }
   total
+}
+
+// Reads every cost in the table.
+fn plain_center(paths: Table) -> Reach? {
+  reaches = parallel.filled_by(paths.place_count(), place => {
+    var count = 0, farthest = 0
+    for to in 0..paths.place_count() {
+      farthest = max(farthest, paths.cost(place, to) else continue)
+      count += 1
+    }
+
+    Reach { place, count, farthest }
+  })
+
+  reaches.min_by(reach => (-reach.count, reach.farthest, reach.place))
 }
 
 // Bellman-Ford, with a queue of the places whose costs have fallen.

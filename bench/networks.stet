@@ -34,14 +34,10 @@ pub fn links_of(shape: Shape, side: Size) -> List<Link> {
     :scattered => scattered(places, 1000, edit rng)
     :huge => scattered(places, 1 << 40, edit rng)
     :complete => cluster(0, places, edit rng)
-    :islands => {
-      half = places / 2
-      bridge = Link { from: 0, to: half, cost: 1 }
-      cluster(0, half, edit rng) + cluster(half, places, edit rng) + [bridge]
-    }
+    :islands => islands(places, edit rng)
     :twins => {
       detour = Link { from: 1, to: places / 2 + 1, cost: 1000 }
-      links_of(:islands, side).map(l => Link { ..l, cost: 1 }) + [detour]
+      islands(places, edit rng).map(l => Link { ..l, cost: 1 }) + [detour]
     }
   }
 }
@@ -69,6 +65,13 @@ fn scattered(places: Size, max_cost: Int, edit rng: random.Rng) -> List<Link> {
   }
 
   links
+}
+
+fn islands(places: Size, edit rng: random.Rng) -> List<Link> {
+  half = places / 2
+  cluster(0, half, edit rng)
+    + cluster(half, places, edit rng)
+    + [Link { from: 0, to: half, cost: 1 }]
 }
 
 fn cluster(low: Int, high: Int, edit rng: random.Rng) -> List<Link> {
