@@ -342,7 +342,7 @@ fn carry_out<N: Number + Cell>(edit costs: Matrix<N>, plans: [Plan<N>], round: P
   }
 }
 
-// Each core takes `strips_at_once` strips at a time, and any that are left over go singly.
+// Each core takes `strips_at_once` strips at a time.
 fn relax_all<N: Number + Cell>(
   edit lines: [Line<N>],
   count: Size,
@@ -350,13 +350,20 @@ fn relax_all<N: Number + Cell>(
   plans: [Plan<N>],
   round: ProofOnly<Round>,
 ) {
-  proved require lines.size == count * height and round.is_valid<N>() and is_planned(plans, round)
+  proved require height > 0
+    and lines.size == count * height
+    and round.is_valid<N>()
+    and is_planned(plans, round)
   proved require can_follow(lines, height, 0, count, round)
   claim lines.size == old lines.size
     and have_followed(lines, old lines, height, 0, count, plans, round)
 
-  firsts = group_ends(count)
-  bounds = firsts.map(first => first * Int(height))
+  firsts = List.filled_by(count.ceil_div(strips_at_once) + 1, j => min(j * strips_at_once, count))
+  prove every number in 0..count {
+    firsts[number / strips_at_once] <= number < firsts[number / strips_at_once + 1]
+  }
+
+  spec bounds = firsts.map(first => first * Int(height))
   prove lines.size == top(count, height)
     and top(0, height) == 0
     and every j, first in firsts { bounds[j] == top(first, height) }
@@ -377,7 +384,15 @@ fn relax_all<N: Number + Cell>(
     group_has_strips(lines, height, firsts[j], firsts[j + 1])
   }
 
-  relax_groups(edit lines, bounds, firsts, height, plans, round)
+  relax_groups(
+    edit lines,
+    strips_at_once * Int(height),
+    proof_only(bounds),
+    firsts,
+    height,
+    plans,
+    round,
+  )
   prove every j in 0..bounds.size - 1 {
     every number in firsts[j]..firsts[j + 1] {
       has_followed(
@@ -401,49 +416,17 @@ fn relax_all<N: Number + Cell>(
   }
 }
 
-// Returns where the groups of strips begin and end.
-fn group_ends(count: Size) -> List<Int> {
-  claim result.size > 0 and every j, end in result {
-    0 <= end <= count and every i in 0..j { result[i] < end }
-  }
-
-  claim every j in 0..result.size - 1 {
-    result[j + 1] - result[j] == 1 or result[j + 1] - result[j] == strips_at_once
-  }
-
-  claim every number in 0..count {
-    any j in 0..result.size - 1 { result[j] <= number < result[j + 1] }
-  }
-
-  var ends: List<Int> = [0], last = 0
-  while last < count {
-    invariant ends.size > 0 and ends[ends.size - 1] == last and every j, end in ends {
-      0 <= end <= count and every i in 0..j { ends[i] < end }
-    }
-
-    invariant every j in 0..ends.size - 1 {
-      ends[j + 1] - ends[j] == 1 or ends[j + 1] - ends[j] == strips_at_once
-    }
-
-    invariant every number in 0..last {
-      any j in 0..ends.size - 1 { ends[j] <= number < ends[j + 1] }
-    }
-
-    last += if count - last >= strips_at_once { strips_at_once } else { 1 }
-    ends.push(last)
-  }
-
-  ends
-}
-
 fn relax_groups<N: Number + Cell>(
   edit lines: [Line<N>],
-  bounds: [Int],
+  size: Int,
+  bounds: ProofOnly<List<Int>>,
   firsts: [Int],
   height: u32,
   plans: [Plan<N>],
   round: ProofOnly<Round>,
 ) {
+  proved require size > 0 and bounds.size == lines.size.ceil_div(size) + 1
+  proved require every j, bound in bounds { bound == min(j * size, lines.size) }
   proved require firsts.size == bounds.size > 0 and every j in 0..bounds.size {
     0 <= bounds[j] <= lines.size and every i in 0..j { bounds[i] <= bounds[j] }
   }
@@ -471,7 +454,14 @@ fn relax_groups<N: Number + Cell>(
     )
   }
 
-  parallel.parts(edit lines, bounds, (j, edit group) => {
+  lines.parallel_chunks(size, (at, edit group) => {
+    invariant lines.size == old lines.size
+      and every i in at..lines.size { lines[i] == (old lines)[i] }
+
+    j = at / size
+    prove at == j * size and j + 1 < bounds.size
+    prove bounds[j] == at and bounds[j + 1] == at + group.size
+    prove group == (old lines)[bounds[j]..bounds[j + 1]]
     relax_group(edit group, height, firsts[j], firsts[j + 1] - firsts[j], plans, round)
   })
 }
@@ -501,10 +491,11 @@ fn relax_group<N: Number + Cell>(
     }
 
     prove every s in 0..count { round.can_relax(strip_of(strips, height, s), first + s) }
-    if count == 1 {
-      tile.relax<N, 1>(edit strips, height, plan, first, round)
-    } else {
-      tile.relax<N, strips_at_once>(edit strips, height, plan, first, round)
+    match count {
+      1 => tile.relax<N, 1>(edit strips, height, plan, first, round)
+      2 => tile.relax<N, 2>(edit strips, height, plan, first, round)
+      3 => tile.relax<N, 3>(edit strips, height, plan, first, round)
+      else => tile.relax<N, strips_at_once>(edit strips, height, plan, first, round)
     }
   }
 }
@@ -529,7 +520,7 @@ spec fn can_relax_group<N: Number + Cell>(
 ) -> Bool {
   opaque
 
-  (count == 1 or count == strips_at_once)
+  1 <= count <= strips_at_once
     and round.is_valid<N>()
     and is_planned(plans, round)
     and can_follow(strips, height, first, count, round)

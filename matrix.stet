@@ -18,7 +18,7 @@ pub type Line<N> = [N; span]
 // A strip is `height` lines long. The rows and columns beyond `places` are padding, and
 // unreachable.
 pub data Matrix<N> { places: u32, height: u32, lines: List<Line<N>> }
-  where places <= height and lines.size == (places + span - 1) / span * height
+  where 0 < height and places <= height and lines.size == (places + span - 1) / span * height
 
 // Each strip has yet to be passed to `clear`, which a job can do just before it fills the strip.
 pub fn Matrix.new<N: Number + Cell>(places: Size) -> Matrix<N> {

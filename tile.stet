@@ -298,7 +298,7 @@ inline fn still_open<N: Number + Cell>(
       covers_onward(round, start, legs, leg, onward[k], line[k], number * span + k)
     }
 
-    best = unsettled_min(best, onward, leg.cost)
+    lower_unsettled(edit best, onward, leg.cost)
   }
 
   var kept = line
@@ -511,17 +511,16 @@ spec fn Least.has_any<N: Number + Cell>(self) -> Bool {
   any k in 0..span { @costs[k] != N.unreachable() }
 }
 
-// Like `lowered`, but the line has yet to be passed through `settle`.
-inline fn unsettled_min<N: Number + Cell>(line: Line<N>, onward: Line<N>, cost: N) -> Line<N> {
-  claim every k in 0..span { result[k] == min(line[k], onward[k].plus(cost)) }
-  claim is_lowered_by(settle(result), settle(line), onward, cost)
+// Like `lowered`, but the line has yet to be settled.
+inline fn lower_unsettled<N: Number + Cell>(edit line: Line<N>, onward: Line<N>, cost: N) {
+  claim every k in 0..span { line[k] == min((old line)[k], onward[k].plus(cost)) }
+  claim is_lowered_by(settle(line), settle(old line), onward, cost)
 
-  var now = line
-  for k in 0..span { now[k] = min(line[k], onward[k].plus(cost)) }
-  now
+  for k in 0..span { line[k] = min(line[k], onward[k].plus(cost)) }
 }
 
-inline fn settle<N: Number + Cell>(line: Line<N>) -> Line<N> {
+// The line as it would be stored, for claims.
+fn settle<N: Number + Cell>(line: Line<N>) -> Line<N> {
   claim every k in 0..span { result[k] == line[k].settled() }
 
   var now = line
@@ -568,7 +567,8 @@ pub simd fn relax<N: Number + Cell, count>(
 
     legs = plan.legs[first..turn.end]
     prove legs == plan.legs_of(at)
-    best = best_lines<N, count>(strips, height, turn.start, legs, number, round)
+    var best = [[N.unreachable(); span]; count]
+    find_best(edit best, strips, height, turn.start, legs, number, round)
     write_lines(edit strips, height, turn.start, best)
     first = turn.end
   }
@@ -588,31 +588,31 @@ pub spec fn has_carried_out<N: Number + Cell>(
   }
 }
 
-// Returns a start's line in each strip, once it has tried these legs.
-inline fn best_lines<N: Number + Cell, count>(
+// Works out a start's line in each strip, as it is after these legs and before it's settled.
+inline fn find_best<N: Number + Cell, count>(
+  edit best: [Line<N>; count],
   strips: [Line<N>],
   height: u32,
   start: u32,
   legs: [Leg<N>],
   number: Int,
   round: ProofOnly<Round>,
-) -> [Line<N>; count] {
+) {
   proved require count * Int(height) == strips.size
     and round.is_valid<N>()
     and round.first <= start < round.end
     and round.is_served_by(start, legs)
   proved require every s in 0..count { round.can_relax(strip_of(strips, height, s), number + s) }
   claim every s in 0..count {
-    is_row(result[s], start, number + s, round.graph, round.high)
+    is_row(settle(best[s]), start, number + s, round.graph, round.high)
   }
 
-  var best = [[N.unreachable(); span]; count]
   for s in 0..count {
     invariant every done in 0..s {
       round.is_best_of(settle(best[done]), start, legs[..0], number + done)
     }
 
-    best[s] = line_of(strips, height, s, start)
+    load(edit best[s], line_of(strips, height, s, start))
     proof turn_begins(round, best[s], start, number + s)
     prove settle(best[s]) == best[s] and legs[..0] == List<Leg<N>>()
   }
@@ -633,28 +633,33 @@ inline fn best_lines<N: Number + Cell, count>(
 
       spec line = best[s]
       onward = line_of(strips, height, s, leg.stop)
-      best[s] = unsettled_min(best[s], onward, leg.cost)
+      lower_unsettled(edit best[s], onward, leg.cost)
       proof turn_goes_on(round, settle(best[s]), settle(line), onward, start, legs, at, number + s)
     }
   }
 
-  spec found = best
-  for s in 0..count {
-    invariant every other in 0..count {
-      best[other] == if other < s { settle(found[other]) } else { found[other] }
-    }
-
-    best[s] = settle(best[s])
+  prove every s in 0..count {
+    is_row(settle(best[s]), start, number + s, round.graph, round.high)
+  } by {
+    turn_ends(round, settle(best[s]), start, legs, number + s)
   }
-
-  prove every s in 0..count { is_row(best[s], start, number + s, round.graph, round.high) } by {
-    turn_ends(round, best[s], start, legs, number + s)
-  }
-
-  best
 }
 
-inline fn line_of<N: Number>(strips: [Line<N>], height: u32, s: Int, from: u32) -> Line<N> {
+// This and `store_settled` go cell by cell, since copying a whole line would keep it out of the
+// registers.
+inline fn load<N: Number>(edit line: Line<N>, source: Line<N>) {
+  claim line == source
+
+  for k in 0..span { line[k] = source[k] }
+}
+
+inline fn store_settled<N: Number + Cell>(edit line: Line<N>, source: Line<N>) {
+  claim line == settle(source)
+
+  for k in 0..span { line[k] = source[k].settled() }
+}
+
+inline fn line_of<N: Number>(strips: [Line<N>], height: u32, s: Int, from: u32) -> read Line<N> {
   claim if s >= 0 {
     from < strip_of(strips, height, s).size and result == strip_of(strips, height, s)[from]
   }
@@ -662,7 +667,7 @@ inline fn line_of<N: Number>(strips: [Line<N>], height: u32, s: Int, from: u32) 
   strips[s * Int(height)..][..height][from]
 }
 
-inline fn write_lines<N: Number, count>(
+inline fn write_lines<N: Number + Cell, count>(
   edit strips: [Line<N>],
   height: u32,
   start: u32,
@@ -671,8 +676,11 @@ inline fn write_lines<N: Number, count>(
   proved require count * Int(height) == strips.size and start < height
   claim strips.size == old strips.size
   claim every s in 0..count {
-    strip_of(strips, height, s) == strip_of(old strips, height, s).with_item_at(start, lines[s])
+    strip_of(strips, height, s)
+      == strip_of(old strips, height, s).with_item_at(start, settle(lines[s]))
   }
 
-  for s in 0..count { strips[s * Int(height)..][..height][start] = lines[s] }
+  for s in 0..count {
+    store_settled(edit strips[s * Int(height)..][..height][start], lines[s])
+  }
 }
