@@ -1,6 +1,6 @@
 // The integers that costs are kept in. A narrower one puts more of them in a vector.
 
-import ./graph { Graph, at_most, is_between, joined }
+import ./proofs/graph { Graph, at_most, is_between, joined }
 
 pub trait Cell {
   // What a cell holds if there's no route. It's above every real cost.

@@ -5,13 +5,15 @@
 // the first. So every start tries every stopover, as it would in rounds, but mostly in large blocks
 // that are already solved. There most stopovers can be seen to be of no use (`tile.choose_legs`).
 
+part proofs/floyd
+
 import parallel
 import ./cell { Cell, capped, cost_in, is_exactly }
-import ./graph { Graph, lesser, via_nothing }
+import ./proofs/graph { Graph, lesser, via_nothing }
 import ./layout { Layout }
 import ./matrix { Line, Matrix, StripJob, clear, free_stays, span, strip_of, top }
 import ./network { Network }
-import ./rounds {
+import ./proofs/rounds {
   Round, band_serves, can_solve, has_rows, is_block, is_row, keeps_other_rows, row_cell,
   turn_begins, turn_ends,
 }
@@ -74,11 +76,6 @@ Entering<N: Number + Cell> is StripJob<N> {
 
     has_links(after, number, @layout.graph(@network))
   }
-}
-
-spec fn has_links<N: Number + Cell>(strip: [Line<N>], number: Int, graph: Graph) -> Bool {
-  graph.size() <= strip.size
-    and every from in 0..graph.size() { is_row(strip[from], from, number, graph, 0) }
 }
 
 fn enter_links<N: Number + Cell>(
@@ -156,11 +153,6 @@ inline fn enter_column<N: Number + Cell>(
     edit cell = strip[link.from][column]
     cell = min(cell, N.narrowed(link.cost))
   }
-}
-
-// The cell has this link's cost, or that of staying put if that's less.
-spec fn has_link<N: Number + Cell>(cell: N, from: Int, to: Int, link: Int?) -> Bool {
-  is_exactly(cell, capped<N>(if from == to { lesser(0, link) } else { link }))
 }
 
 // Has the starts in `low..high` try each other as stopovers. `low` is where a strip begins.
@@ -304,15 +296,6 @@ fn batch_ends(low: Int, high: Int) -> List<Int> {
   }
 
   ends
-}
-
-// Between them, these plans take each start through the round.
-spec fn is_planned<N: Number + Cell>(plans: [Plan<N>], round: Round) -> Bool {
-  (every plan in plans { plan.serves(round, 0, 0) }) and every start in round.first..round.end {
-    round.is_served_by(start, List<Leg<N>>()) or any plan in plans {
-      any turn in plan.turns { turn.start == start }
-    }
-  }
 }
 
 fn carry_out<N: Number + Cell>(edit costs: Matrix<N>, plans: [Plan<N>], round: ProofOnly<Round>) {
@@ -497,100 +480,5 @@ fn relax_group<N: Number + Cell>(
       3 => tile.relax<N, 3>(edit strips, height, plan, first, round)
       else => tile.relax<N, strips_at_once>(edit strips, height, plan, first, round)
     }
-  }
-}
-
-spec fn can_follow<N: Number + Cell>(
-  strips: [Line<N>],
-  height: Int,
-  first: Int,
-  count: Int,
-  round: Round,
-) -> Bool {
-  every s in 0..count { round.can_relax(strip_of(strips, height, s), first + s) }
-}
-
-spec fn can_relax_group<N: Number + Cell>(
-  strips: [Line<N>],
-  height: Int,
-  first: Int,
-  count: Int,
-  plans: [Plan<N>],
-  round: Round,
-) -> Bool {
-  opaque
-
-  1 <= count <= strips_at_once
-    and round.is_valid<N>()
-    and is_planned(plans, round)
-    and can_follow(strips, height, first, count, round)
-}
-
-spec fn has_followed<N: Number + Cell>(
-  strip: [Line<N>],
-  before: [Line<N>],
-  plans: [Plan<N>],
-  number: Int,
-  round: Round,
-) -> Bool {
-  round.has_advanced(strip, before, number) and every plan in plans {
-    every turn in plan.turns {
-      turn.start < strip.size
-        and is_row(strip[turn.start], turn.start, number, round.graph, round.high)
-    }
-  }
-}
-
-spec fn have_followed<N: Number + Cell>(
-  strips: [Line<N>],
-  before: [Line<N>],
-  height: Int,
-  first: Int,
-  count: Int,
-  plans: [Plan<N>],
-  round: Round,
-) -> Bool {
-  opaque
-
-  every s in 0..count {
-    has_followed(strip_of(strips, height, s), strip_of(before, height, s), plans, first + s, round)
-  }
-}
-
-proof fn group_has_strips<T: Exact>(lines: [T], height: Int, first: Int, end: Int) {
-  require 0 <= height, 0 <= first <= end, 0 <= top(first, height) <= top(end, height) <= lines.size
-  claim every s in 0..end - first {
-    strip_of(lines[top(first, height)..top(end, height)], height, s)
-      == strip_of(lines, height, first + s)
-  }
-
-  prove every s in 0..end - first {
-    strip_of(lines[top(first, height)..top(end, height)], height, s)
-      == strip_of(lines, height, first + s)
-  } by {
-    prove top(first + s, height) == top(first, height) + top(s, height) and top(s, height) >= 0
-    prove top(first + s, height) + height <= top(end, height)
-  }
-}
-
-// A start that had no turn needed none.
-proof fn has_finished<N: Number + Cell>(
-  strip: [Line<N>],
-  before: [Line<N>],
-  plans: [Plan<N>],
-  number: Int,
-  round: Round,
-  start: Int,
-) {
-  require round.is_valid<N>(),
-    is_planned(plans, round),
-    has_followed(strip, before, plans, number, round)
-  require round.first <= start < round.end <= before.size,
-    is_row(before[start], start, number, round.graph, round.low)
-  claim is_row(strip[start], start, number, round.graph, round.high)
-
-  if round.is_served_by(start, List<Leg<N>>()) {
-    turn_begins(round, before[start], start, number)
-    turn_ends(round, before[start], start, List<Leg<N>>(), number)
   }
 }

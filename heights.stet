@@ -3,9 +3,11 @@
 // As in Johnson's algorithm, each place has a height, and the matrix counts a link's cost less the
 // height that it climbs. That changes every route between two places by the same amount.
 
+part proofs/heights
+
 import ./cell { Cell, cost_in, is_exactly, max_i32_cost, max_u16_cost }
-import ./changes { after_lowering, is_lowered, lowering_stays_calm }
-import ./graph { Graph, joined }
+import ./proofs/changes { after_lowering, is_lowered, lowering_stays_calm }
+import ./proofs/graph { Graph, joined }
 import ./layout { Hop }
 import ./matrix { Line, Matrix, StripJob, is_exact_strip, span }
 import ./network { Network }
@@ -55,17 +57,6 @@ pub fn for_network(network: Network) -> List<i32>? {
   none
 }
 
-pub spec fn are_in_range(heights: [i32]) -> Bool {
-  every height in heights { lowest <= height <= 0 }
-}
-
-// No link into this place climbs more than it costs.
-pub spec fn is_level_enough(network: Network, heights: [i32], to: Int) -> Bool {
-  0 <= to < min(network.place_count(), heights.size) and every inlet in network.inlets[to] {
-    0 <= inlet.from < heights.size and heights[to] <= heights[inlet.from] + inlet.cost
-  }
-}
-
 // Returns how far each slot has to fall to bring a negative link's cost up to 0, and leave no route
 // negative. It's none if a cell or a height wouldn't fit. The link mustn't close a negative loop.
 pub fn falls_for(costs: Matrix<u16>, link: Hop, heights: [i32]) -> List<Int>? {
@@ -93,11 +84,6 @@ pub fn falls_for(costs: Matrix<u16>, link: Hop, heights: [i32]) -> List<Int>? {
   }
 
   falls
-}
-
-// How far a slot falls, given its cost from the link's far end.
-pub spec fn fall_of(onward: Int?, link: Hop) -> Int {
-  if onward is some(cost) { max(-link.cost - cost, 0) } else { 0 }
 }
 
 fn dearest_into(costs: Matrix<u16>, to: u32) -> Int {
@@ -132,36 +118,6 @@ pub fn shift(
   }
 }
 
-proof fn stays_exact(
-  was: [Line<u16>],
-  strip: [Line<u16>],
-  number: Int,
-  falls: [Int],
-  before: Graph,
-  after: Graph,
-) {
-  require 0 <= number,
-    is_exact_strip(was, number, before),
-    is_lowered(before, after, falls),
-    is_shifted(was, strip, falls, columns_of(falls, number))
-  claim is_exact_strip(strip, number, after)
-
-  prove every from in 0..after.size() {
-    every k in 0..span {
-      is_exactly(strip[from][k], after.cost(from, number * span + k))
-    }
-  } by {
-    prove is_exactly(was[from][k], before.cost(from, number * span + k))
-    if number * span + k < falls.size {
-      after_lowering(before, after, falls, falls.size, from, number * span + k)
-    }
-  }
-}
-
-spec fn columns_of(falls: [Int], number: Int) -> [Int] {
-  falls[min(max(number * span, 0), falls.size)..min(max(number * span + span, 0), falls.size)]
-}
-
 type Shifting { falls: [Int] }
 
 Shifting is StripJob<u16> {
@@ -182,19 +138,6 @@ Shifting is StripJob<u16> {
     opaque
 
     is_shifted(before, after, @falls, columns_of(@falls, number))
-  }
-}
-
-// Each cost has risen by its column's fall, less its row's.
-spec fn is_shifted(before: [Line<u16>], after: [Line<u16>], rows: [Int], columns: [Int]) -> Bool {
-  after.size == before.size and every from in 0..min(rows.size, after.size) {
-    every k in 0..span {
-      if k < columns.size {
-        cost_in(after[from][k]) == joined(cost_in(before[from][k]), columns[k] - rows[from])
-      } else {
-        after[from][k] == before[from][k]
-      }
-    }
   }
 }
 

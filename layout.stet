@@ -1,8 +1,8 @@
 // Chooses the order of the matrix's rows and columns, which is also the order that places are tried
 // in as stopovers. Every order gives the same costs, but some need far less work.
 
-import ./changes { is_lowered }
-import ./graph { Graph, joined }
+import ./proofs/changes { is_lowered }
+import ./proofs/graph { Graph, joined }
 import ./network { Link, Network }
 
 // A place's slot is its row and its column. `places` and `slots` are each other's inverse. The

@@ -4,10 +4,12 @@
 // as strips, each of which has a few columns of every row. Building and updating only ever combine
 // cells of the same column, so each core can take a strip and work in its own cache.
 
+part proofs/matrix
+
 import masks
 import parallel
 import ./cell { Cell, cost_in, is_exactly, stands_for }
-import ./graph { Graph }
+import ./proofs/graph { Graph }
 
 // The number of columns in a strip.
 pub const span = 32
@@ -162,12 +164,6 @@ fn tops_of(numbers: [u32], height: Size, count: Size) -> List<Int> {
   tops
 }
 
-spec fn are_apart(bounds: [Int], height: Int) -> Bool {
-  every j in 0..bounds.size {
-    0 <= bounds[j] and every i in 0..j { bounds[i] + height <= bounds[j] }
-  }
-}
-
 fn run_parts<N: Owned, J: StripJob<N>>(
   edit lines: [Line<N>],
   bounds: [Int],
@@ -198,24 +194,6 @@ fn run_parts<N: Owned, J: StripJob<N>>(
   }
 
   parallel.map_parts(edit lines, bounds, (j, edit part) => job.run(numbers[j], edit part[..height]))
-}
-
-pub spec fn are_in_order(numbers: [u32], count: Int) -> Bool {
-  every j in 0..numbers.size {
-    numbers[j] < count and every i in 0..j { numbers[i] < numbers[j] }
-  }
-}
-
-// Where a strip begins.
-pub spec fn top(number: Int, height: Int) -> Int {
-  opaque
-
-  number * height
-}
-
-pub proof fn strips_are_apart(a: Int, b: Int, height: Int) {
-  about top(a, height), top(b, height)
-  claim if a < b and height >= 0 { top(a, height) + height <= top(b, height) }
 }
 
 // Returns the same costs in wider cells, with each route's climb added. `heights` are by slot.
@@ -292,33 +270,6 @@ inline fn widened_line<N: Number + Cell, Wide: Number + Cell>(
   wide
 }
 
-pub spec fn is_widened<N: Number + Cell, Wide: Number + Cell>(
-  strip: [Line<Wide>],
-  narrow: [Line<N>],
-  number: Int,
-  places: Int,
-  heights: [i32],
-) -> Bool {
-  places <= min(strip.size, narrow.size) and every from in 0..places {
-    every k in 0..span {
-      is_widened_cell(strip[from][k], narrow[from][k], from, number * span + k, heights)
-    }
-  }
-}
-
-pub spec fn is_widened_cell<N: Number + Cell, Wide: Number + Cell>(
-  cell: Wide,
-  narrow: N,
-  from: Int,
-  to: Int,
-  heights: [i32],
-) -> Bool {
-  if narrow == N.unreachable() { return cell == Wide.unreachable() }
-  0 <= from < heights.size
-    and 0 <= to < heights.size
-    and stands_for(cell, narrow.widened() + heights[to] - heights[from])
-}
-
 // Returns a bit for each column of a line that passes a test.
 pub inline fn columns_where(is_wanted: fn(Column) -> Bool) -> u32 { masks.bitmask_x32(is_wanted) }
 
@@ -375,18 +326,5 @@ pub spec fn is_exact_strip<N: Number + Cell>(strip: [Line<N>], number: Int, grap
     every k in 0..span {
       is_exactly(strip[from][k], graph.cost(from, number * span + k))
     }
-  }
-}
-
-pub proof fn exact_at<N: Number + Cell>(costs: Matrix<N>, graph: Graph, from: Int, to: Int) {
-  require costs.is_exact(graph)
-  claim is_exactly(costs.at(from, to), graph.cost(from, to))
-
-  if graph.has(from) and 0 <= to < costs.strip_count() * span {
-    prove is_exact_strip(costs.strip_at(to / span), to / span, graph)
-    prove is_exactly(
-      costs.strip_at(to / span)[from][to % span],
-      graph.cost(from, to / span * span + to % span),
-    )
   }
 }

@@ -1,15 +1,17 @@
 // Everything that's worked out from the links, in the narrowest cells that will hold it.
 
-import ./bounds { bounds_hold, has_no_negative_link, nothing_is_negative }
+part proofs/paths
+
+import ./proofs/bounds { bounds_hold, has_no_negative_link, nothing_is_negative }
 import ./cell { Cell, capped, cost_in, is_exactly, max_i32_cost, max_i64_cost, max_u16_cost, suits }
 import ./center { Reach }
-import ./changes {
+import ./proofs/changes {
   Edit, after_cheaper, after_lowering, is_lowered, lowering_stays_calm, stays_calm,
 }
 import ./cheaper
 import ./dearer { is_unfinished }
 import ./floyd { LoopThrough }
-import ./graph { Graph, at_most, joined, link_is_a_route, no_detour_helps, staying_is_free }
+import ./proofs/graph { Graph, at_most, joined, link_is_a_route, no_detour_helps, staying_is_free }
 import ./heights { are_in_range, fall_of }
 import ./layout { Hop, Layout, heights_lower }
 import ./matrix { Line, Matrix, exact_at, is_exact_strip, is_widened, is_widened_cell, span }
@@ -82,38 +84,6 @@ fn short_costs(network: Network, edit layout: Layout, bounds: Bounds) -> Matrix<
 
   layout.heights.fill(0)
   none
-}
-
-proof fn nothing_is_too_high(
-  costs: Matrix<u16>,
-  network: Network,
-  flat: Layout,
-  layout: Layout,
-  bounds: Bounds,
-  depth: Int,
-) {
-  spec graph = layout.graph(network)
-
-  require flat.places == layout.places,
-    flat.is_flat(),
-    flat.graph(network).is_within(bounds.lowest, bounds.highest)
-  require bounds.highest + depth <= max_u16_cost,
-    every height in layout.heights { -depth <= height <= 0 }
-  require costs.places == graph.size(),
-    graph.is_calm(),
-    every number in 0..costs.strip_count() {
-      is_capped_strip(costs.strip_at(number), number, graph)
-    }
-
-  claim costs.is_exact(graph)
-
-  heights_lower(layout, flat, network)
-  lowering_stays_calm(graph, flat.graph(network), flat.falls_since(layout))
-  prove every from in 0..graph.size() {
-    every to in 0..graph.size() { capped<u16>(graph.cost(from, to)) == graph.cost(from, to) }
-  } by {
-    after_lowering(graph, flat.graph(network), flat.falls_since(layout), graph.size(), from, to)
-  }
 }
 
 fn wide_costs<N: Number + Cell>(network: Network, layout: Layout, bounds: Bounds) -> Matrix<N>
@@ -295,20 +265,6 @@ fn make_short_room(
   true
 }
 
-proof fn stays_above_zero(costs: Matrix<u16>, change: Edit) {
-  require change.is_valid(), costs.is_exact(change.before), at_most(0, change.now())
-  claim suits<u16>(change.after)
-
-  prove every from in 0..change.after.size() {
-    every to in 0..change.after.size() { at_most(0, change.after.link(from, to)) }
-  } by {
-    exact_at(costs, change.before, from, to)
-    link_is_a_route(change.before, change.before.size(), from, to)
-  }
-
-  nothing_is_negative(change.after)
-}
-
 // Lowers each slot's place by its fall.
 fn lower(
   edit solved: Solved<u16>,
@@ -352,31 +308,6 @@ fn lower(
     prove is_needed(before.before, from, to)
     prove before.after.link(from, to) == before.before.link(from, to)
       and after.after.link(from, to) == after.before.link(from, to)
-  }
-}
-
-// A change of heights has no effect on whether a change is valid, or on whom it affects.
-proof fn edit_is_the_same(earlier: Layout, layout: Layout, network: Network, change: Change) {
-  spec (was, now) = (change.seen_in(earlier, network), change.seen_in(layout, network))
-
-  require earlier.places == layout.places, earlier.slots == layout.slots, was.is_valid()
-
-  claim now.is_valid()
-  claim every start in 0..layout.places.size {
-    now.is_taken(start, now.to) == was.is_taken(start, was.to)
-  }
-
-  falls = layout.falls_since(earlier)
-  heights_lower(earlier, layout, network)
-  heights_lower(earlier, layout, change.before)
-  lowering_stays_calm(was.before, now.before, falls)
-  after_lowering(was.before, now.before, falls, falls.size, was.to, was.from)
-  after_lowering(was.before, now.before, falls, falls.size, was.to, was.to)
-  prove every start in 0..layout.places.size {
-    now.is_taken(start, now.to) == was.is_taken(start, was.to)
-  } by {
-    after_lowering(was.before, now.before, falls, falls.size, start, was.from)
-    after_lowering(was.before, now.before, falls, falls.size, start, was.to)
   }
 }
 
@@ -579,44 +510,6 @@ fn Solved.widened<N: Number + Cell, Wide: Number + Cell>(
   Solved { ways: Ways.new(network, layout, costs), costs }
 }
 
-proof fn widening_keeps<N: Number + Cell, Wide: Number + Cell>(
-  strip: [Line<Wide>],
-  narrow: [Line<N>],
-  number: Int,
-  levels: [i32],
-  starts: [u32],
-  before: Graph,
-  after: Graph,
-  falls: [Int],
-) {
-  require N.max_cost() < Wide.max_cost(),
-    not Wide.may_overflow(),
-    0 <= number,
-    is_lowered(before, after, falls),
-    levels.size == falls.size
-  require every slot, level in levels {
-    falls[slot] == level and heights.lowest <= level <= 0 and (N.may_overflow() or level == 0)
-  }
-
-  require has_only_gaps(narrow, number, starts, before),
-    is_widened(strip, narrow, number, before.size(), levels)
-  claim has_only_gaps(strip, number, starts, after)
-
-  prove every from in 0..after.size() {
-    every k in 0..span {
-      is_exactly(strip[from][k], after.cost(from, number * span + k))
-        or (strip[from][k] == Wide.unreachable()
-          and from != number * span + k
-          and is_among(from, starts))
-    }
-  } by {
-    prove is_widened_cell(strip[from][k], narrow[from][k], from, number * span + k, levels)
-    if number * span + k < falls.size {
-      after_lowering(before, after, falls, falls.size, from, number * span + k)
-    }
-  }
-}
-
 // Every cost is right, and the ways have each link that a cheapest route may take, and only links
 // that are open, at their present costs.
 pub spec fn Paths.is_sound(self, network: Network) -> Bool {
@@ -642,117 +535,4 @@ spec fn has_heights_for<N: Number + Cell>(layout: Layout) -> Bool {
 // The right costs from each place.
 pub spec fn Paths.right_costs(self, network: Network) -> [List<Int?>] {
   @layout.real_costs(@layout.graph(network))
-}
-
-pub proof fn cost_is_right(paths: Paths, network: Network, from: Int, to: Int) {
-  spec graph = paths.layout.graph(network)
-
-  require paths.is_sound(network),
-    0 <= from < network.place_count(),
-    0 <= to < network.place_count()
-
-  claim graph.is_calm() and paths.cost(from, to) == paths.right_costs(network)[from][to]
-
-  (start, end) = (paths.layout.slots[from], paths.layout.slots[to])
-  if paths.width is :short(solved) { exact_at(solved.costs, graph, start, end) }
-  if paths.width is :medium(solved) { exact_at(solved.costs, graph, start, end) }
-  if paths.width is :long(solved) { exact_at(solved.costs, graph, start, end) }
-}
-
-// That's the only difference between the network from before and this one.
-pub spec fn Change.leads_to(self, network: Network) -> Bool {
-  0 <= @from < network.place_count()
-    and network.differs_only_at(@before, @from, @to)
-    and @was == @before.cost_of(@from, @to)
-    and @share.is_share_of(@before, @to)
-}
-
-// The change, as the matrix sees it.
-spec fn Change.seen_in(self, layout: Layout, network: Network) -> Edit {
-  Edit {
-    before: layout.graph(@before),
-    after: layout.graph(network),
-    from: layout.slots.get(@from) else -1,
-    to: layout.slots.get(@to) else -1,
-  }
-}
-
-// The ways have caught up with a change, and the costs have yet to.
-spec fn Paths.is_behind(self, network: Network, change: Change) -> Bool {
-  match @width {
-    :short(solved) => solved.is_behind(@layout, network, change)
-    :medium(solved) => solved.is_behind(@layout, network, change)
-    :long(solved) => solved.is_behind(@layout, network, change)
-  }
-}
-
-spec fn Solved.is_behind<N: Number + Cell>(
-  self,
-  layout: Layout,
-  network: Network,
-  change: Change,
-) -> Bool {
-  edited = change.seen_in(layout, network)
-  layout.slots.size == network.place_count()
-    and has_heights_for<N>(layout)
-    and edited.is_valid()
-    and @costs.is_exact(edited.before)
-    and @ways.are_in(edited.after)
-    and @ways.are_enough_but(edited.before, edited.from, edited.to)
-}
-
-spec fn Paths.suits(self, network: Network) -> Bool {
-  match @width {
-    :short(_) => suits<u16>(@layout.graph(network))
-    :medium(_) => suits<i32>(@layout.graph(network))
-    :long(_) => suits<Int>(@layout.graph(network))
-  }
-}
-
-spec fn Solved.is_unfinished<N: Number + Cell>(
-  self,
-  layout: Layout,
-  network: Network,
-  change: Change,
-  starts: [u32],
-) -> Bool {
-  edited = change.seen_in(layout, network)
-  layout.slots.size == network.place_count()
-    and has_heights_for<N>(layout)
-    and edited.is_valid()
-    and is_unfinished(@costs, starts, edited)
-}
-
-spec fn Solved.knows<N: Number + Cell>(
-  self,
-  layout: Layout,
-  known: Network,
-  starts: [u32],
-) -> Bool {
-  graph = layout.graph(known)
-  has_heights_for<N>(layout)
-    and graph.is_calm()
-    and @costs.places == graph.size()
-    and every number in 0..@costs.strip_count() {
-      has_only_gaps(@costs.strip_at(number), number, starts, graph)
-    }
-}
-
-// The ways have each link that the costs need, if the network still has it at the same cost.
-spec fn Solved.is_widened<N: Number + Cell>(
-  self,
-  layout: Layout,
-  network: Network,
-  known: Network,
-  starts: [u32],
-) -> Bool {
-  graph = layout.graph(network)
-  @knows(layout, known, starts) and suits<N>(graph) and @ways.are_in(graph) and every from: u32 {
-    every to: u32 {
-      if is_needed(layout.graph(known), from, to)
-          and graph.link(from, to) == layout.graph(known).link(from, to) {
-        @ways.has(from, to)
-      }
-    }
-  }
 }

@@ -1,6 +1,8 @@
 // The links at each place, in groups of four. A street corner has one group, so a loop over its
 // links needs no branch that could be mispredicted.
 
+part proofs/quads
+
 import ./cell { Cell }
 
 // A link, as one of its ends keeps it. `slot` is the other end.
@@ -140,53 +142,6 @@ pub spec fn Quads.joins<N: Number>(self, slot: u32, other: u32) -> Bool {
   any way: Way<N> { @holds(slot, way) and way.slot == other }
 }
 
-// Whether a loop over a slot's positions has passed this way, when it's at position `k` of group
-// `at`. The three lemmas below take such a loop from its start to its end.
-pub spec fn Quads.holds_before<N: Number>(self, slot: u32, at: Int, k: Int, way: Way<N>) -> Bool {
-  opaque
-
-  claim if at == 0 and k == 0 { not result }
-
-  slot < @firsts.size and any group in 0..@count(slot) {
-    any position in 0..4 {
-      (group < at or (group == at and position < k)) and @group(slot, group).way(position) == way
-    }
-  }
-}
-
-pub proof fn visit<N: Number>(quads: Quads<N>, slot: u32, at: Int, k: Int) {
-  require slot < quads.place_count(), 0 <= at < quads.count(slot), 0 <= k < 4
-  claim quads.holds(slot, quads.group(slot, at).way(k))
-  claim every way: Way<N> {
-    if quads.holds_before(slot, at, k + 1, way) {
-      quads.holds_before(slot, at, k, way) or way == quads.group(slot, at).way(k)
-    }
-  }
-}
-
-pub proof fn next_group<N: Number>(quads: Quads<N>, slot: u32, at: Int) {
-  claim every way: Way<N> {
-    if quads.holds_before(slot, at + 1, 0, way) { quads.holds_before(slot, at, 4, way) }
-  }
-}
-
-pub proof fn visited_all<N: Number>(quads: Quads<N>, slot: u32) {
-  require slot < quads.place_count()
-  claim every way: Way<N> {
-    if quads.holds(slot, way) { quads.holds_before(slot, quads.count(slot), 0, way) }
-  }
-
-  spec count = quads.count(slot)
-  prove every group in 0..count {
-    every k in 0..4 {
-      quads.holds_before(slot, count, 0, quads.group(slot, group).way(k))
-    }
-  }
-
-  prove quads.group(slot, 0) == quads.firsts[slot]
-  prove every at in 0..count - 1 { quads.group(slot, at + 1) == quads.others[slot][at] }
-}
-
 spec fn is_among<N: Number>(way: Way<N>, first: Quad<N>, rest: [Quad<N>]) -> Bool {
   first.has(way) or (first.has_more and any quad in rest { quad.has(way) })
 }
@@ -203,6 +158,3 @@ pub inline fn Quad.way<N: Number>(self, k: Int) -> Way<N> {
 pub spec fn Way.is_filler<N: Number + Cell>(self, slot: u32) -> Bool {
   @slot == slot and @cost.widened() == 1
 }
-
-// The same link, as its other end keeps it, given the slot that keeps it now.
-pub spec fn Way.seen_from<N: Number>(self, slot: u32) -> Way<N> { Way { slot, cost: @cost } }

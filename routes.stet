@@ -5,7 +5,7 @@ pub module
 
 import ./center
 import ./floyd
-import ./graph { at_most, joined }
+import ./proofs/graph { at_most, joined }
 import ./layout { Layout }
 import ./network { Network }
 import ./paths { Change, Paths, cost_is_right }

@@ -1,6 +1,6 @@
 // Ties the right costs to the routes that a caller could take. It's only for the proofs.
 
-import ./graph { at_most, has_first_link, no_link_helps, staying_is_free }
+import ./proofs/graph { at_most, has_first_link, no_link_helps, staying_is_free }
 import ./layout { Layout }
 import ./network { Link, Network }
 import ./route { is_chain }

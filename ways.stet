@@ -1,13 +1,15 @@
 // The links that cheapest routes may take. In a dense network most links are dearer than some
 // other way between their ends, so tracing routes and repairing costs can both pass them by.
 
+part proofs/ways
+
 import parallel
 import ./cell { Cell, cost_in, max_u16_cost, stands_for, suits }
-import ./graph { Graph, at_most }
+import ./proofs/graph { Graph, at_most }
 import ./layout { Hop, Layout }
 import ./matrix { Matrix }
 import ./network { Network }
-import ./changes { Edit, is_lowered }
+import ./proofs/changes { Edit, is_lowered }
 import ./quads { Groups, Quads, Way, next_group, visit, visited_all }
 
 // These are all open links between different places, at their present costs, and each is listed at
@@ -50,29 +52,6 @@ pub spec fn Ways.are_enough<N: Number + Cell>(self, graph: Graph) -> Bool {
   }
 }
 
-// The same, apart from the link between these slots.
-pub spec fn Ways.are_enough_but<N: Number + Cell>(
-  self,
-  graph: Graph,
-  start: Int,
-  end: Int,
-) -> Bool {
-  every from: u32 {
-    every to: u32 {
-      if is_needed(graph, from, to) and not (from == start and to == end) { @has(from, to) }
-    }
-  }
-}
-
-// The matrix is right for the graph before a change, and the ways have all that an update needs.
-pub spec fn Ways.are_ready<N: Number + Cell>(self, costs: Matrix<N>, change: Edit) -> Bool {
-  change.is_valid()
-    and costs.is_exact(change.before)
-    and suits<N>(change.after)
-    and @are_in(change.after)
-    and @are_enough_but(change.before, change.from, change.to)
-}
-
 pub fn Ways.new<N: Number + Cell>(network: Network, layout: Layout, costs: Matrix<N>) -> Ways<N> {
   spec graph = layout.graph(network)
   proved require costs.places == layout.places.size
@@ -108,19 +87,6 @@ pub fn Ways.new<N: Number + Cell>(network: Network, layout: Layout, costs: Matri
   }
 
   Ways { into, out_of }
-}
-
-// There's a link between these different slots, and the matrix has nothing cheaper.
-pub spec fn is_unbeaten<N: Number + Cell>(
-  graph: Graph,
-  costs: Matrix<N>,
-  from: u32,
-  to: u32,
-) -> Bool {
-  from != to
-    and graph.link(from, to) is some(cost)
-    and cost <= N.max_cost()
-    and at_most(cost, cost_in(costs.at(from, to)))
 }
 
 fn cheapest_into<N: Number + Cell>(
@@ -249,19 +215,6 @@ fn outlets<N: Number>(into: Quads<N>, low: Int, high: Int) -> List<List<Way<N>>>
   lists
 }
 
-spec fn are_outlets<N: Number>(lists: [List<Way<N>>], into: Quads<N>, low: Int, high: Int) -> Bool {
-  lists.size == into.place_count() and every from: u32 {
-    every way: Way<N> {
-      if from < lists.size {
-        lists[from].has(way)
-          == (low <= way.slot < high
-            and way.slot != from
-            and into.holds(way.slot, way.seen_from(from)))
-      }
-    }
-  }
-}
-
 // Returns an empty list for each slot, with just enough room for its outlets.
 fn with_room_for<N: Number>(into: Quads<N>, low: Int, high: Int) -> List<List<Way<N>>> {
   claim result.size == into.place_count() and every list in result { list.is_empty() }
@@ -329,34 +282,6 @@ fn add_at<N: Number + Cell>(edit quads: Quads<N>, to: u32, links: [Hop]) {
   prove every at in 0..links.size { quads.holds(to, added[at]) }
 }
 
-spec fn has_added<N: Number + Cell>(quads: Quads<N>, before: Quads<N>, links: [Hop]) -> Bool {
-  quads.place_count() == before.place_count()
-    and (every link in links { link.from == link.to or quads.joins(link.to, link.from) })
-    and every to: u32 {
-      every way: Way<N> {
-        (if before.holds(to, way) and way.slot != to { quads.joins(to, way.slot) })
-          and if quads.holds(to, way) and not way.is_filler(to) {
-            before.holds(to, way) or any link in links {
-              link.to == to and link.from == way.slot and stands_for(way.cost, link.cost)
-            }
-          }
-      }
-    }
-}
-
-proof fn added_both<N: Number + Cell>(
-  a: Quads<N>,
-  b: Quads<N>,
-  c: Quads<N>,
-  some_links: [Hop],
-  others: [Hop],
-  all: [Hop],
-) {
-  require has_added(b, a, some_links), has_added(c, b, others)
-  require every link: Hop { all.has(link) == (some_links.has(link) or others.has(link)) }
-  claim has_added(c, a, all)
-}
-
 // Of the links that are listed, only these are lost.
 pub fn Ways.remove<N: Number + Cell>(edit self, links: [Hop], graph: ProofOnly<Graph>) {
   proved require @are_in(graph)
@@ -396,17 +321,6 @@ fn has_from(links: [Hop], slot: u32) -> Bool {
   }
 
   links.get(links.partition_point(link => link.from < slot))?.from == slot
-}
-
-spec fn has_removed<N: Number + Cell>(quads: Quads<N>, before: Quads<N>, links: [Hop]) -> Bool {
-  quads.place_count() == before.place_count() and every to: u32 {
-    every way: Way<N> {
-      (if quads.holds(to, way) { way.is_filler(to) or before.holds(to, way) })
-        and if before.holds(to, way) and way.slot != to {
-          quads.holds(to, way) or any link in links { link.to == to and link.from == way.slot }
-        }
-    }
-  }
 }
 
 // Sorts links by where they lead, and then by where they come from.
@@ -569,40 +483,4 @@ fn shifted(ways: [Way<u16>], slot: u32, falls: [Int], is_into: Bool) -> List<Way
   }
 
   kept
-}
-
-// How much more a link at this slot counts for once the slots have fallen.
-spec fn rise_of(way: Way<u16>, slot: u32, falls: [Int], is_into: Bool) -> Int {
-  if not (slot < falls.size and way.slot < falls.size) { return 0 }
-  if is_into { falls[slot] - falls[way.slot] } else { falls[way.slot] - falls[slot] }
-}
-
-spec fn fits(way: Way<u16>, slot: u32, falls: [Int], is_into: Bool) -> Bool {
-  way.cost <= max_u16_cost and way.cost + rise_of(way, slot, falls, is_into) <= max_u16_cost
-}
-
-spec fn is_moved(now: Way<u16>, was: Way<u16>, slot: u32, falls: [Int], is_into: Bool) -> Bool {
-  rise = rise_of(was, slot, falls, is_into)
-  now.slot == was.slot
-    and now.cost == was.cost + rise
-    and (rise == 0 or fits(was, slot, falls, is_into))
-}
-
-spec fn is_shifted(
-  quads: Quads<u16>,
-  before: Quads<u16>,
-  slot: u32,
-  falls: [Int],
-  is_into: Bool,
-) -> Bool {
-  every way: Way<u16> {
-    (if quads.holds(slot, way) and not way.is_filler(slot) {
-      any was: Way<u16> {
-        before.holds(slot, was) and is_moved(way, was, slot, falls, is_into)
-      }
-    })
-      and if before.holds(slot, way) and way.slot != slot and fits(way, slot, falls, is_into) {
-        quads.joins(slot, way.slot)
-      }
-  }
 }

@@ -4,8 +4,8 @@
 // costs no more than the dearest links into all the places together, and no less than the cheapest.
 
 import ./graph { Graph, at_most, is_between, route_unfolds, via_nothing, via_one_more }
-import ./layout { Layout }
-import ./network { Bounds, Network, depth_of, height_of }
+import ../layout { Layout }
+import ../network { Bounds, Network, depth_of, height_of }
 
 pub proof fn bounds_hold(network: Network, layout: Layout, bounds: Bounds, low: Int, high: Int) {
   spec graph = layout.graph(network)

@@ -1,13 +1,13 @@
 // What each part of the build has to achieve, and why that's enough. It's only for the proofs.
 
-import ./cell { Cell, can_add, capped, cost_in, extended, is_cell, is_exactly, suits }
+import ../cell { Cell, can_add, capped, cost_in, extended, is_cell, is_exactly, suits }
 import ./graph {
   Graph, at_most, has_first_stop, has_last_stop, joined, more_stops_help, staying_is_free, triangle,
   via_one_more,
 }
-import ./lines { has_tried, is_below, is_lowered_by }
-import ./matrix { Line, Matrix, span }
-import ./tile { Leg }
+import ../lines { has_tried, is_below, is_lowered_by }
+import ../matrix { Line, Matrix, span }
+import ../tile { Leg }
 
 // The starts in `first..end` have tried the stopovers below `low`, and are to try those up to
 // `high`. Either the starts are those same stopovers, or the stopovers have tried each other.
