@@ -153,7 +153,8 @@ simd fn widest_reach<N: Number + Cell>(
     }
 
     proof staying_is_free(graph, graph.size(), start)
-    prove is_in(start, reached) and count > 0
+    proof reaches_no_more(graph, start, start)
+    prove is_in(start, reached)
     if count == most {
       add_peers(edit starts, costs, u32(start), reached, covered, graph)
     }
