@@ -60,7 +60,7 @@ that change are picked from routes, so they're busier than most. To measure your
 | Every pair linked (17 million links) | 0.9 s | 2 µs | 22 ms | 0.6 ms |
 
 bench/day.stet times a dispatcher's day of 3 builds, 600 changes, 3 million costs, 120,000 routes
-and 30 centers. That takes 0.9 s and 60 MB in a city of 5,000 places, and 0.6 s and 34 MB on a
+and 30 centers. That takes 0.9 s and 60 MB in a city of 5,000 places, and 0.6 s and 37 MB on a
 freight network of 3,000.
 
 - A cost is one lookup. The most central place usually takes 0.2 ms, and a few ms in a ring, where every row has to be read.
@@ -74,31 +74,41 @@ freight network of 3,000.
 |-|-|
 | routes.stet, network.stet | The calls, their checks and the links |
 | paths.stet, cell.stet, short.stet, heights.stet | Choosing the narrowest cells, and widening them |
-| matrix.stet, layout.stet | The costs, in strips of 32 columns, and the order of the places |
+| matrix.stet, lines.stet, layout.stet | The costs, in strips of 32 columns, and the order of the places |
 | floyd.stet, tile.stet | Blocked Floyd-Warshall |
 | ways.stet, quads.stet | The links that cheapest routes may take |
 | cheaper.stet, dearer.stet, tree.stet, search.stet | Updates, which work outward from the changed link |
 | tracing.stet, route.stet, center.stet | Routes, the plain way to find the same ones, and the center |
+| trip.stet, proofs/ | The proofs' terms and lemmas, which aren't compiled |
+
+proofs/graph.stet defines the right costs by textbook Floyd-Warshall. Every table is claimed to hold
+just those, and trip.stet shows that they're the least that any series of links costs. To read the
+code without its proofs, run `stet doc FILE --code`.
 
 ## What's proved
-These hold for every call that returns.
-- There's a route just when the table has a cost for that pair.
-- A loop that's shown as negative is a real loop, made of the caller's links, with a total below 0.
-- A change that's refused leaves the table as it was.
-- The table has the links that it was given, and the cheapest for each pair. Setting or closing one leaves the other links alone. That's about what `link_cost` reports, and not the costs and routes that follow from it.
+The claims are on the calls in routes.stet. They hold for every call that returns, after the build
+and after any series of changes, at all three widths of cell.
+- **A cost is the least possible.** Some series of open links costs just that much, and none costs less. So no sum that wraps, 16-bit cell that overflows, shift of heights or widening can give a wrong cost.
+- **A pair is unreachable just if no series of open links joins it.** There's a route just when there's a cost.
+- **A route leads from its start to its end by open links, and they add up to the pair's cost.**
+- **Every negative loop is refused,** in a build or a change. The loop that's shown is a real one, made of the caller's links, with a total below 0.
+- **No place is more central than the one that's returned,** its `count` and `farthest` are right, and a tie goes to the lowest number. There's none only in an empty table.
+- **A change never runs Floyd-Warshall again.** A closure or a dearer link only passes a start to the search that recomputes costs if it had a cheapest route over that link.
+- A call is refused only for a place, a number of places or a cost that's out of range, or for a negative loop. A change that's refused leaves the table as it was, and no change alters the number of places.
+- The table has the links that it was given, and the cheapest for each pair. Setting or closing one leaves the other links alone, and a closure returns what the link cost.
+
+## What's checked at run time
+**No proof says that a call won't panic, or that it ends.** The proofs above rely on these checks, and
+if one failed, the call would panic and not give a wrong answer.
+- Indexes, conversions and sums, apart from the wrapping sums of cells.
+- That the order chosen for the places has each of them once.
+- That the network's bounds fit in 64-bit cells, and that a cost still fits its 16-bit cell when the heights shift.
+- That tracing finds a route for a pair that has a cost, and a loop to show when the build has met a negative one.
 
 ## What's only tested
-**That the costs themselves are right is tested, and not proved.** That covers Floyd-Warshall, both
-kinds of update and the widening of cells, and so which pairs are unreachable and whether every
-negative loop is noticed. They're compared with Bellman-Ford on generated networks and series of
-changes. test/full_size.sh does the same on the built code, for every pair of 3,000 to 5,000 places
-in sparse networks, and for a sample of 2,025 in dense ones.
-
-Two rules are written as claims in routes.stet, but are only tested:
-- **A route leads from its start to its end by open links, and they add up to the table's cost.** The tests also compare each route with the one from route.stet, for which that's proved.
-- **No place is more central than the one that's returned.** The tests also compare it with a plain reading of every row.
-
-Also only tested are which starts a closure recomputes, and how ties between routes or central
-places are broken. Tracing a route or a loop checks as it runs that there is one, and panics if
-there isn't. Indexes and sums are checked as they run too, apart from the sums of cells by `plus`,
-which rely on the bounds that cell.stet explains.
+- That none of those checks fails on valid input. Generated networks and series of changes are compared with Bellman-Ford, with costs near the limits of each width.
+- That of the cheapest routes, the one returned has the fewest links, and is the one that route.stet finds, however the links were given or changed.
+- That a loop that's shown visits no place twice.
+- That a closure does no other recomputing. The tests spoil the costs of the starts that it can't affect, and see that they stay spoiled. It still reads two costs of every start, to find those that it does affect, and copies the whole table if the cells have to widen.
+- That the narrowest cells are used. Speed and memory are only measured, by bench/.
+- The built code, on real vectors and threads. test/full_size.sh compares it with a plain search, for every pair of 3,000 to 5,000 places in sparse networks, and for a sample of rows in dense ones. It also asks for the center, closes a negative loop in each network, and makes the cells widen in each way that they can.
