@@ -3,7 +3,7 @@
 part proofs/center
 
 import parallel
-import ./cell { Cell, cost_in, is_exactly }
+import ./cell { Cell, cost_in }
 import ./proofs/graph { Graph, at_most, joined, no_detour_helps, staying_is_free }
 import ./layout { Layout }
 import ./lines { columns_below, count_of, take_lowest, without }
@@ -36,31 +36,22 @@ pub fn most_central<N: Number + Cell>(
   heights.grow_to(costs.strip_count() * span, 0)
   contest: ProofOnly<Contest> = proof_only(Contest { graph, layout, heights, count })
   prove contest.is_valid()
-  prove every slot in 0..graph.size() { contest.farthest(slot) >= 0 } by {
-    staying_is_free(graph, graph.size(), slot)
-  }
 
   // What's far from one place is far from many, so each that's measured rules out others.
   for _ in 0..max_rounds {
     invariant contest.is_down_to(candidates, measured)
 
     at = candidates.find_min_by(candidate => candidate.key()) else break
-    spec (earlier, known) = (candidates, measured)
     (exact, remote) = measure(costs, heights, candidates.swap_remove(at), contest)
     measured.push(exact)
-    prove every candidate in earlier { candidate == earlier[at] or candidates.has(candidate) }
     prove contest.is_down_to(candidates, measured)
     to_beat = measured.min_by(other => other.key()) else exact
     candidates = still_in(candidates, to_beat, remote, costs, heights, contest)
   }
 
   rest = parallel.map(candidates, candidate => measure(costs, heights, candidate, contest).0)
-  prove every at, candidate in candidates {
-    rest[at].slot == candidate.slot and contest.is_measured(rest[at])
-  }
 
   measured.extend(rest)
-  prove contest.is_down_to(List<Candidate>(), measured)
   best = try measured.min_by(candidate => candidate.key())
   proof wins(contest, best, Reach { place: best.place, count, farthest: best.farthest })
   Reach { place: best.place, count, farthest: best.farthest }
@@ -85,7 +76,6 @@ fn still_in<N: Number + Cell>(
   var kept = List<Candidate>()
   kept.reserve(candidates.size)
   for done, candidate in candidates {
-    invariant every other in kept { contest.admits(other) }
     invariant every at in 0..done {
       contest.is_beaten(candidates[at].slot, best)
         or any other in kept { other.slot == candidates[at].slot }
@@ -94,7 +84,6 @@ fn still_in<N: Number + Cell>(
     var farthest = candidate.farthest
     if costs.cost(candidate.slot, remote) is some(cost) {
       proof exact_at(costs, contest.graph, candidate.slot, remote)
-      prove contest.cost(candidate.slot, remote) == cost + heights[remote] - heights[candidate.slot]
       farthest = max(farthest, cost + heights[remote] - heights[candidate.slot])
     }
 
@@ -131,17 +120,11 @@ simd fn widest_reach<N: Number + Cell>(
 
     invariant most == 0 or starts.size > 0
 
-    if (covered[start / span] >> (start % span)) & 1 != 0 {
-      prove is_in(start, covered)
-      continue
-    }
+    if (covered[start / span] >> (start % span)) & 1 != 0 { continue }
 
     count = read_reach(costs, u32(start), edit reached, graph)
     if count > most { starts.clear() }
     most = max(most, count)
-    prove every slot in 0..graph.size() {
-      if is_in(slot, covered) { is_ranked(slot, starts, most, graph) }
-    }
 
     prove every slot in 0..graph.size() {
       if is_in(slot, reached) {
@@ -153,14 +136,11 @@ simd fn widest_reach<N: Number + Cell>(
     }
 
     proof staying_is_free(graph, graph.size(), start)
-    proof reaches_no_more(graph, start, start)
-    prove is_in(start, reached)
     if count == most {
       add_peers(edit starts, costs, u32(start), reached, covered, graph)
     }
 
     cover(edit covered, reached)
-    prove is_ranked(start, starts, most, graph)
   }
 
   (most, starts)
@@ -182,11 +162,6 @@ inline fn read_reach<N: Number + Cell>(
   var count: Size = 0
   for number in 0..reached.size {
     invariant reached.size == old reached.size and count == reach_below(graph, start, number * span)
-    invariant every done in 0..number {
-      every k in 0..span {
-        has_column(reached[done], k) == (graph.cost(start, done * span + k) is not none)
-      }
-    }
 
     line = costs.line(start, u32(number))
     prove line == costs.strip_at(number)[start]
@@ -196,7 +171,6 @@ inline fn read_reach<N: Number + Cell>(
     count += count_of(reached[number])
   }
 
-  proof padding_adds_nothing(graph, start, reached.size * span)
   count
 }
 
@@ -252,12 +226,8 @@ inline fn add_peers<N: Number + Cell>(
       }
 
       other = u32(number * span + take_lowest(edit fresh))
-      prove is_in(other, reached)
-      proof exact_at(costs, graph, other, start)
       if costs.cost(other, start) is not none { peers.push(other) }
     }
-
-    prove every k in 0..span { not has_column(fresh, k) }
   }
 }
 
@@ -268,14 +238,6 @@ inline fn cover(edit covered: [u32], reached: [u32]) {
   }
 
   for number, columns in reached { covered[number] |= columns }
-  prove every number in 0..covered.size {
-    every k in 0..span {
-      has_column(covered[number], k)
-        == (has_column((old covered)[number], k) or has_column(reached[number], k))
-    }
-  } by {
-    prove covered[number] == (old covered)[number] | reached[number]
-  }
 }
 
 // Returns the candidate with its true farthest cost, and the slot that it's to. There must be a
@@ -296,7 +258,6 @@ simd fn measure<N: Number + Cell>(
 
   costs.prefetch_row(candidate.slot)
   proof staying_is_free(graph, graph.size(), start)
-  prove contest.cost(start, start) == 0
 
   // This is the highest cell plus its destination's height, and begins with the start's own.
   var highest = Int(heights[candidate.slot]), remote = candidate.slot
@@ -314,12 +275,6 @@ simd fn measure<N: Number + Cell>(
     }
 
     (most, totals) = highest_of(line, levels, highest)
-    prove every to in number * span..number * span + span {
-      contest.cost(start, to) is none or at_most(contest.cost(start, to), most - heights[start])
-    } by {
-      prove contest.cost(start, number * span + (to - number * span))
-        == joined(cost_in(line[to - number * span]), levels[to - number * span] - heights[start])
-    }
 
     if most == highest { continue }
     highest = most
@@ -349,13 +304,7 @@ inline fn highest_of<N: Number + Cell>(
     totals[k] = if line[k] == N.unreachable() { floor } else { line[k].widened() + levels[k] }
   }
 
-  for k in 0..span {
-    invariant most >= floor
-      and (every j in 0..k { totals[j] <= most })
-      and (most == floor or any j in 0..k { totals[j] == most })
-
-    most = max(most, totals[k])
-  }
+  for k in 0..span { most = max(most, totals[k]) }
 
   (most, totals)
 }

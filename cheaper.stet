@@ -8,14 +8,12 @@ part proofs/cheaper
 
 import ./cell { Cell, capped, cost_in, extended, is_exactly, stands_for, suits }
 import ./proofs/changes { Edit, after_cheaper, stays_calm }
-import ./proofs/graph {
-  at_most, joined, no_detour_helps, no_link_helps, route_is_within, staying_is_free,
-}
+import ./proofs/graph { at_most, joined, no_detour_helps, staying_is_free }
 import ./layout { Hop }
 import ./matrix {
   Line, Matrix, StripJob, are_in_order, columns_where, exact_at, is_exact_strip, span,
 }
-import ./tree { Tree, is_affected, passes }
+import ./tree { Tree }
 import ./ways { Ways }
 
 // The link mustn't close a negative loop. If a new route might be too dear for these cells, this
@@ -64,7 +62,6 @@ pub fn update<N: Number + Cell>(
     exact_at(costs, change.before, start, end)
     exact_at(costs, change.before, link.to, end)
     after_cheaper(change, start, end)
-    needs_link(change, link, start, end)
     no_detour_helps(change.before, start, link.from, link.to)
     no_detour_helps(change.before, start, link.to, end)
   }
@@ -167,7 +164,6 @@ simd fn gaining_strips<N: Number + Cell>(
 
     var line = copy rests[number]
     for k in 0..span { line[k] = extended(rests[number][k], cost) }
-    prove is_exact_strip(costs.strip_at(number), number, change.before)
     prove every k in 0..span {
       is_onward(line[k], change, number * span + k)
         and if gains(change, link.from, number * span + k) { line[k] < known[k] }

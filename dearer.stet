@@ -6,20 +6,17 @@
 part proofs/dearer
 
 import parallel
-import ./cell { Cell, adds_up, can_add, capped, cost_in, is_exactly, stands_for, suits }
+import ./cell { Cell, adds_up, is_exactly, stands_for, suits }
 import ./proofs/changes { Edit, after_dearer, stays_calm }
 import ./proofs/graph {
-  Graph, at_most, has_first_link, joined, link_is_a_route, no_detour_helps, no_link_helps,
-  staying_is_free,
+  Graph, at_most, has_first_link, link_is_a_route, no_detour_helps, no_link_helps, staying_is_free,
 }
 import ./layout { Hop, Layout }
 import ./matrix {
   Line, Matrix, StripJob, are_in_order, exact_at, free_stays, is_exact_strip, reachable, span,
 }
 import ./network { Network }
-import ./search {
-  can_search, has_only_gaps, is_among, is_capped_strip, loses_nothing, offers_nothing,
-}
+import ./search { can_search, has_only_gaps, is_among, is_capped_strip, loses_nothing }
 import ./tree { Tree, is_affected, passes }
 import ./ways { Ways, is_cheapest, is_needed }
 
@@ -134,7 +131,6 @@ fn affected_starts<N: Number + Cell>(
     == (link.from == link.to or change.before.cost(link.from, link.to) != link.cost)
   claim if result is some(tree) { tree.is_for(change.before, link) }
 
-  proof exact_at(costs, change.before, link.from, link.to)
   if link.from == link.to or costs.cost(link.from, link.to) != link.cost { return none }
   Tree.new(costs, ways, link, change)
 }
@@ -172,7 +168,6 @@ simd fn costs_over_link<N: Number + Cell>(
         and is_exactly(rests[number][k], change.before.cost(link.to, number * span + k))
     }
 
-    prove is_over_link(line, number, change)
     lines.push(line)
   }
 
@@ -284,15 +279,11 @@ fn recompute_strip<N: Number + Cell>(
     is_exact_strip(strip, number, graph)
   }
 
-  spec before = strip
   risen = without_ties(was, strip, number, ways, tree, link, change)
   stale = forget(edit strip, number, tree, risen, link, change)
   spec gaps = strip
   search.repair(edit strip, ways, stale, number, change)
-  if N.may_overflow() and search.has_overflowed(strip, ways, stale, risen) {
-    proof only_affected_overflow(strip, before, number, link, change)
-    return true
-  }
+  if N.may_overflow() and search.has_overflowed(strip, ways, stale, risen) { return true }
 
   prove every from in 0..graph.size() {
     every k in 0..span {
@@ -330,8 +321,6 @@ simd fn without_ties<N: Number + Cell>(
 
   var kept = was
   for way in ways.out_of.at(link.from) {
-    invariant every k in 0..span { may_have_risen(kept[k], number * span + k, change) }
-
     if tree.to_fork[way.slot] != N.unreachable() { continue }
     onward = strip[way.slot]
     prove stands_for(way.cost, change.after.link(link.from, way.slot))
@@ -344,17 +333,7 @@ simd fn without_ties<N: Number + Cell>(
       has_detour(onward[k], way.cost, was[k], way.slot, number * span + k, link, change)
     }
 
-    spec earlier = kept
     for k in 0..span {
-      invariant every j in 0..span {
-        kept[j]
-          == if j < k and adds_up(onward[j], way.cost, was[j]) {
-            N.unreachable()
-          } else {
-            earlier[j]
-          }
-      }
-
       kept[k] = if adds_up(onward[k], way.cost, was[k]) { N.unreachable() } else { kept[k] }
     }
   }
@@ -419,14 +398,6 @@ simd fn forget<N: Number + Cell>(
   }
 
   stale = tree.walk(edit strip, (k, cell, to_fork) => forgotten(cell, risen[k], to_fork))
-  prove every start in 0..graph.size() {
-    every k in 0..span {
-      is_exactly(strip[start][k], change.after.cost(start, number * span + k))
-        or (strip[start][k] == N.unreachable()
-          and risen[k] != N.unreachable()
-          and is_among(start, stale))
-    }
-  }
 
   free_stays(edit strip, number, tree.to_fork.size)
   proof stays_calm(change)
@@ -467,7 +438,6 @@ fn spare_links<N: Number + Cell>(
   claim every to in 0..graph.size() { has_spares(result, to, change) }
 
   to_fork = layout.slots.map(slot => tree.to_fork[slot])
-  prove are_by_place(to_fork, layout, link, change)
   found = parallel.filled_by(
     was.size,
     number => spares_of_strip(
@@ -510,7 +480,6 @@ fn spares_of_strip<N: Number + Cell>(
   var spares = List<Hop>()
   for k, rest in was {
     invariant every spare in spares { graph.link(spare.from, spare.to) == spare.cost }
-    invariant every done in 0..k { has_spares(spares, number * span + done, change) }
 
     if rest == N.unreachable() {
       prove every from in 0..graph.size() { not change.is_taken(from, number * span + k) } by {

@@ -8,17 +8,17 @@
 part proofs/floyd
 
 import parallel
-import ./cell { Cell, capped, cost_in, is_exactly }
+import ./cell { Cell, capped, is_exactly }
 import ./proofs/graph { Graph, lesser, via_nothing }
 import ./layout { Layout }
 import ./matrix { Line, Matrix, StripJob, clear, free_stays, span, strip_of, top }
 import ./network { Network }
 import ./proofs/rounds {
   Round, band_serves, can_solve, has_rows, is_block, is_row, keeps_other_rows, row_cell,
-  turn_begins, turn_ends,
+  turn_begins,
 }
 import ./search { is_capped_strip }
-import ./tile { Leg, Plan, can_choose, has_carried_out, strips_at_once }
+import ./tile { Leg, Plan, can_choose, strips_at_once }
 
 // A negative loop passes through this slot and otherwise only lower ones, and there's no negative
 // loop among the lower ones alone.
@@ -112,8 +112,6 @@ fn enter_links<N: Number + Cell>(
     } by {
       via_nothing(graph, from, number * span + k)
     }
-
-    unfold is_row(strip[from], from, number, graph, 0)
   }
 }
 
@@ -138,10 +136,6 @@ inline fn enter_column<N: Number + Cell>(
   to = layout.places[slot]
   inlets = network.inlets[to]
   for done, inlet in inlets {
-    invariant strip.size == old strip.size and every from in 0..graph.size() {
-      every k in 0..span { k == column or strip[from][k] == (old strip)[from][k] }
-    }
-
     invariant every from in 0..graph.size() {
       has_link(strip[from][column], from, slot, graph.link(from, slot))
         or (has_link(strip[from][column], from, slot, none)
@@ -149,7 +143,6 @@ inline fn enter_column<N: Number + Cell>(
     }
 
     link = layout.hop(inlet.from, to, inlet.cost)
-    prove graph.link(link.from, slot) == link.cost
     edit cell = strip[link.from][column]
     cell = min(cell, N.narrowed(link.cost))
   }
@@ -205,13 +198,10 @@ fn solve_band<N: Number + Cell>(edit costs: Matrix<N>, low: Int, high: Int, grap
   round: ProofOnly<Round> = proof_only(Round { graph, low, high, first: low, end: high })
   var plan = Plan<N> {}
   for from, line in among {
-    invariant plan.serves(round, low, low + from)
-
     plan.add_turn(low + from, legs_within(line, low + from, low, round), round, low)
   }
 
   plans = [plan]
-  prove is_planned(plans, round) by { prove plans[0].serves(round, low, high) }
   carry_out(edit costs, plans, round)
 }
 
@@ -232,7 +222,6 @@ fn legs_within<N: Number + Cell>(
   var legs = List<Leg<N>>()
   legs.reserve(span)
   for k, cost in line {
-    invariant every leg in legs { round.allows(start, leg) }
     invariant every stop in low..low + k {
       known = capped<N>(round.graph.via(round.high, start, stop))
       stop == start
@@ -240,8 +229,6 @@ fn legs_within<N: Number + Cell>(
         or any leg in legs { leg.stop == stop and known == leg.cost.widened() }
     }
 
-    proof row_cell(line, start, low / span, round.graph, round.high, k)
-    prove is_exactly(cost, capped<N>(round.graph.via(round.high, start, low + k)))
     if low + k != start and cost != N.unreachable() { legs.push(Leg { stop: u32(low + k), cost }) }
   }
 
@@ -269,7 +256,6 @@ fn try_block<N: Number + Cell>(
     ends.size - 1,
     k => tile.choose_legs(costs, ends[k], ends[k + 1], first_strip, strips, round),
   )
-  prove every k in 0..plans.size { plans[k].serves(round, ends[k], ends[k + 1]) }
   carry_out(edit costs, plans, round)
 }
 
@@ -284,13 +270,6 @@ fn batch_ends(low: Int, high: Int) -> List<Int> {
   size = max(8, (high - low) / 32)
   var ends: List<Int> = [low], last = low
   while last < high {
-    invariant ends.size > 0
-      and ends[ends.size - 1] == last
-      and every end in ends { low <= end <= high }
-    invariant every start in low..last {
-      any k in 0..ends.size - 1 { ends[k] <= start < ends[k + 1] }
-    }
-
     last = min(last + size, high)
     ends.push(last)
   }
@@ -308,12 +287,7 @@ fn carry_out<N: Number + Cell>(edit costs: Matrix<N>, plans: [Plan<N>], round: P
 
   spec before = costs
   if plans.any(plan => not plan.turns.is_empty()) {
-    prove every number in 0..costs.strip_count() { round.can_relax(costs.strip_at(number), number) }
     relax_all(edit costs.lines, costs.strip_count(), costs.height, plans, round)
-  }
-
-  prove every number in 0..costs.strip_count() {
-    has_followed(costs.strip_at(number), before.strip_at(number), plans, number, round)
   }
 
   prove every number in 0..costs.strip_count() {
@@ -387,8 +361,6 @@ fn relax_all<N: Number + Cell>(
       )
     }
   } by {
-    group_has_strips(lines, height, firsts[j], firsts[j + 1])
-    group_has_strips(old lines, height, firsts[j], firsts[j + 1])
     prove has_followed(
       strip_of(lines[bounds[j]..bounds[j + 1]], height, number - firsts[j]),
       strip_of((old lines)[bounds[j]..bounds[j + 1]], height, number - firsts[j]),
@@ -442,8 +414,6 @@ fn relax_groups<N: Number + Cell>(
       and every i in at..lines.size { lines[i] == (old lines)[i] }
 
     j = at / size
-    prove at == j * size and j + 1 < bounds.size
-    prove bounds[j] == at and bounds[j + 1] == at + group.size
     prove group == (old lines)[bounds[j]..bounds[j + 1]]
     relax_group(edit group, height, firsts[j], firsts[j + 1] - firsts[j], plans, round)
   })
@@ -462,7 +432,6 @@ fn relax_group<N: Number + Cell>(
     and have_followed(strips, old strips, height, first, count, plans, round)
 
   for done, plan in plans {
-    invariant strips.size == old strips.size
     invariant every s in 0..count {
       has_followed(
         strip_of(strips, height, s),
@@ -473,7 +442,6 @@ fn relax_group<N: Number + Cell>(
       )
     }
 
-    prove every s in 0..count { round.can_relax(strip_of(strips, height, s), first + s) }
     match count {
       1 => tile.relax<N, 1>(edit strips, height, plan, first, round)
       2 => tile.relax<N, 2>(edit strips, height, plan, first, round)

@@ -28,12 +28,9 @@ pub fn for_network(network: Network) -> List<i32>? {
   links = network.inlets.sum(inlets => inlets.size)
   var heights = List.filled(places, i32(0))
   for _ in 0..4 + places * places / (4 * (links + places) + 1) {
-    invariant heights.size == places and are_in_range(heights)
-
     var has_changed = false
     spec before = heights
     for to, inlets in network.inlets {
-      invariant heights.size == places and are_in_range(heights)
       invariant has_changed
         or (heights == before and every done in 0..to { is_level_enough(network, before, done) })
 
@@ -69,11 +66,6 @@ pub fn falls_for(costs: Matrix<u16>, link: Hop, heights: [i32]) -> List<Int>? {
 
   var falls = List.filled(costs.places, 0)
   for slot in 0..falls.size {
-    invariant falls.size == costs.places and every at, fall in falls {
-      fall == (if at < slot { fall_of(cost_in(costs.at(link.to, at)), link) } else { 0 })
-        and heights[at] - fall >= lowest
-    }
-
     by = -link.cost - (costs.cost(link.to, u32(slot)) else continue)
     if by <= 0 { continue }
     if heights[slot] - by < lowest or dearest_into(costs, u32(slot)) + by > max_u16_cost {
@@ -108,12 +100,6 @@ pub fn shift(
   prove every number in 0..costs.strip_count() {
     is_exact_strip(costs.strip_at(number), number, after)
   } by {
-    prove is_shifted(
-      (old costs).strip_at(strips[number]),
-      costs.strip_at(strips[number]),
-      falls,
-      columns_of(falls, number),
-    )
     stays_exact((old costs).strip_at(number), costs.strip_at(number), number, falls, before, after)
   }
 }
@@ -146,7 +132,6 @@ fn shift_strip(edit strip: [Line<u16>], rows: [Int], columns: [Int]) {
 
   is_level = columns.all(fall => fall == 0)
   for from, fall in rows {
-    invariant is_shifted(old strip, strip, rows[..from], columns)
     invariant every later in from..strip.size { strip[later] == (old strip)[later] }
 
     if is_level and fall == 0 { continue }
@@ -165,14 +150,6 @@ inline fn moved(line: Line<u16>, columns: [Int], fall: Int) -> Line<u16> {
 
   var now = line
   for k, column in columns {
-    invariant every done in 0..span {
-      if done < k {
-        cost_in(now[done]) == joined(cost_in(line[done]), columns[done] - fall)
-      } else {
-        now[done] == line[done]
-      }
-    }
-
     if line[k] == u16.unreachable() { continue }
     cost = line[k] + column - fall
     if cost > max_u16_cost { panic("a shifted cost doesn't fit its cell") }

@@ -64,7 +64,6 @@ pub inline fn overlap(columns: u32, others: u32) -> Bool {
 pub inline fn count_of(columns: u32) -> Size {
   claim result == columns_below(columns, span)
 
-  proof counts_bits(columns, span)
   columns.count_ones()
 }
 
@@ -76,20 +75,5 @@ pub spec fn columns_below(columns: u32, end: Int) -> Int {
     0
   } else {
     columns_below(columns, end - 1) + Int(has_column(columns, end - 1))
-  }
-}
-
-proof fn counts_bits(columns: u32, end: Int) {
-  require 0 <= end <= span
-  decreases end
-  claim columns_below(columns, end) == (u64(columns) & ((u64(1) << end) - 1)).count_ones()
-
-  if end > 0 {
-    counts_bits(columns, end - 1)
-    prove (u64(columns) & ((u64(1) << end) - 1)).count_ones()
-        == (u64(columns) & ((u64(1) << (end - 1)) - 1)).count_ones()
-          + Int(has_column(columns, end - 1)) by {
-      cases end
-    }
   }
 }

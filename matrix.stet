@@ -56,19 +56,7 @@ pub fn free_stays<N: Number + Cell>(edit strip: [Line<N>], number: Int, places: 
     }
   }
 
-  for slot in number * span..min((number + 1) * span, places) {
-    invariant strip.size == old strip.size and every from in 0..strip.size {
-      every k in 0..span {
-        if from == number * span + k and from < slot {
-          strip[from][k].widened() == 0
-        } else {
-          strip[from][k] == (old strip)[from][k]
-        }
-      }
-    }
-
-    strip[slot][slot % span] = 0
-  }
+  for slot in number * span..min((number + 1) * span, places) { strip[slot][slot % span] = 0 }
 }
 
 pub inline fn Matrix.strip_count(self) -> Size { Int(@places).ceil_div(span) }
@@ -135,12 +123,8 @@ pub fn Matrix.edit_strips<N: Owned, J: StripJob<N>>(
   spec before = self
   height = Int(@height)
   bounds = tops_of(numbers, height, @strip_count())
-  prove every j, number in numbers {
-    before.strip_at(number) == @lines[bounds[j]..bounds[j] + height]
-  }
 
   answers = run_parts(edit @lines, bounds, height, numbers, job)
-  prove every j, number in numbers { @strip_at(number) == @lines[bounds[j]..bounds[j] + height] }
   prove every number in 0..@strip_count() {
     (any listed in numbers { listed == number })
       or every at in top(number, height)..top(number, height) + height {
@@ -159,8 +143,6 @@ fn tops_of(numbers: [u32], height: Size, count: Size) -> List<Int> {
   claim are_apart(result, height)
 
   tops = numbers.map(number => Int(number) * height) + [count * height]
-  prove tops[numbers.size] == top(count, height)
-    and every j, number in numbers { tops[j] == top(number, height) }
   tops
 }
 
@@ -205,9 +187,6 @@ pub fn Matrix.widened<N: Number + Cell, Wide: Number + Cell>(self, heights: [i32
   var wide = Matrix.new<Wide>(@places)
   strips = @all_strips()
   _ = wide.edit_strips(strips, Widening<N, Wide> { narrow: self, heights })
-  prove every number in 0..@strip_count() {
-    is_widened(wide.strip_at(strips[number]), @strip_at(number), number, @places, heights)
-  }
 
   wide
 }
@@ -218,8 +197,6 @@ Widening<N: Number + Cell, Wide: Number + Cell> is StripJob<Wide> {
   fn run(self, number: u32, edit strip: [Line<Wide>]) -> Bool {
     clear(edit strip)
     for from, line in @narrow.strip(number)[..@narrow.places] {
-      invariant is_widened(strip, @narrow.strip_at(number), number, from, @heights)
-
       strip[from] = widened_line<N, Wide>(line, from, number, @heights)
     }
 
@@ -255,14 +232,6 @@ inline fn widened_line<N: Number + Cell, Wide: Number + Cell>(
 
   var wide = [Wide.unreachable(); span]
   for k, cell in line {
-    invariant every j in 0..span {
-      if j < k {
-        is_widened_cell(wide[j], line[j], from, number * span + j, heights)
-      } else {
-        wide[j] == Wide.unreachable()
-      }
-    }
-
     if cell == N.unreachable() { continue }
     wide[k] = Wide.narrowed(cell.widened() + heights[Int(number) * span + k] - heights[from])
   }

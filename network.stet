@@ -175,7 +175,6 @@ pub fn Network.cost_bounds(self) -> Bounds {
   var bounds = Bounds { lowest: 0, highest: 0 }
   for to in 0..@inlets.size {
     invariant bounds.lowest == -@inlets[..to].sum(inlets => depth_of(inlets))
-    invariant bounds.highest == @inlets[..to].sum(inlets => height_of(inlets))
 
     bounds.add(@bounds_into(to), 1)
   }
@@ -188,9 +187,7 @@ pub fn Network.bounds_into(self, to: Int) -> Bounds {
   claim result.is_share_of(self, to)
 
   var lowest = 0, highest = 0
-  for done, inlet in @inlets[to] {
-    invariant lowest == -depth_of(@inlets[to][..done]) and highest == height_of(@inlets[to][..done])
-
+  for inlet in @inlets[to] {
     lowest = min(lowest, inlet.cost)
     highest = max(highest, inlet.cost)
   }

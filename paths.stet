@@ -2,8 +2,8 @@
 
 part proofs/paths
 
-import ./proofs/bounds { bounds_hold, has_no_negative_link, nothing_is_negative }
-import ./cell { Cell, capped, cost_in, is_exactly, max_i32_cost, max_i64_cost, max_u16_cost, suits }
+import ./proofs/bounds { bounds_hold, nothing_is_negative }
+import ./cell { Cell, capped, is_exactly, max_i32_cost, max_i64_cost, max_u16_cost, suits }
 import ./center { Reach }
 import ./proofs/changes {
   Edit, after_cheaper, after_lowering, is_lowered, lowering_stays_calm, stays_calm,
@@ -11,13 +11,13 @@ import ./proofs/changes {
 import ./cheaper
 import ./dearer { is_unfinished }
 import ./floyd { LoopThrough }
-import ./proofs/graph { Graph, at_most, joined, link_is_a_route, no_detour_helps, staying_is_free }
+import ./proofs/graph { Graph, at_most, joined, link_is_a_route, staying_is_free }
 import ./heights { are_in_range, fall_of }
-import ./layout { Hop, Layout, heights_lower }
-import ./matrix { Line, Matrix, exact_at, is_exact_strip, is_widened, is_widened_cell, span }
+import ./layout { Layout, heights_lower }
+import ./matrix { Line, Matrix, exact_at, is_widened, span }
 import ./network { Bounds, Network }
 import ./route { Route }
-import ./search { can_search, has_only_gaps, is_among, is_capped_strip }
+import ./search { has_only_gaps, is_among, is_capped_strip }
 import ./short
 import ./tracing
 import ./ways { Ways, is_cheapest, is_needed, is_unbeaten }
@@ -67,7 +67,6 @@ fn short_costs(network: Network, edit layout: Layout, bounds: Bounds) -> Matrix<
   proof bounds_hold(network, flat, bounds, bounds.lowest, bounds.highest)
   if bounds.lowest < 0 { layout.heights = try heights.for_network(network) }
   spec graph = layout.graph(network)
-  prove has_no_negative_link(graph) by { cases bounds.lowest < 0 }
   proof nothing_is_negative(graph)
 
   depth = -Int(layout.heights.min() else 0)
@@ -176,10 +175,11 @@ pub fn Paths.update(edit self, network: Network, change: Change) {
   claim @is_sound(network)
 
   proof cost_is_right(self, change.before, change.to, change.from)
-  prove change.seen_in(@layout, network).is_valid()
   @drop_way(network, change)
   @bounds.add(change.share, -1)
   @bounds.add(network.bounds_into(change.to), 1)
+
+  // Only the far end's share of the bounds has changed.
   prove @bounds.is_of(network)
   if not @make_room(network, change) { @widen_before(network, change) }
 
@@ -224,6 +224,7 @@ fn Paths.make_room(edit self, network: Network, change: Change) -> Bool {
       fits<i32>(@bounds)
     }
     :long(_) => {
+      // No route leaves the bounds, so no sum of cells can wrap.
       proof if fits<Int>(@bounds) {
         bounds_hold(network, @layout, @bounds, -max_i64_cost, max_i64_cost)
       }
@@ -257,7 +258,6 @@ fn make_short_room(
 
       lower(edit solved, edit layout, network, change, falls)
       proof staying_is_free(edited.before, edited.before.size(), link.to)
-      prove at_most(0, change.seen_in(layout, network).now())
     }
   }
 
@@ -468,14 +468,10 @@ fn Solved.widened<N: Number + Cell, Wide: Number + Cell>(
   spec falls = layout.falls_since(earlier)
   proof {
     bounds_hold(network, layout, bounds, Wide.min_cost(), Wide.max_cost())
-    heights_lower(earlier, layout, known)
     lowering_stays_calm(before, after, falls)
   }
 
   levels = earlier.heights_by_slot()
-  prove every slot, level in levels {
-    falls[slot] == level and heights.lowest <= level <= 0 and (N.may_overflow() or level == 0)
-  }
 
   costs = @costs.widened<Wide>(levels)
   prove every number in 0..costs.strip_count() {
@@ -501,10 +497,6 @@ fn Solved.widened<N: Number + Cell, Wide: Number + Cell>(
     }
   } by {
     prove has_only_gaps(costs.strip_at(to / span), to / span, starts, after)
-    prove at_most(
-      after.cost(from, to / span * span + to % span),
-      cost_in(costs.strip_at(to / span)[from][to % span]),
-    )
   }
 
   Solved { ways: Ways.new(network, layout, costs), costs }

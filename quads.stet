@@ -85,23 +85,14 @@ pub fn Quads.at<N: Number>(self, slot: u32) -> List<Way<N>> {
   var ways = List<Way<N>>()
   ways.reserve(4 * @others[slot].size + 8)
   for at in 0..@count(slot) {
-    invariant every way in ways { way.slot != slot and @holds(slot, way) }
-    invariant every way: Way<N> {
-      if @holds_before(slot, at, 0, way) and way.slot != slot { ways.has(way) }
-    }
-
     quad = @group(slot, at)
     for k in 0..4 {
-      invariant every way in ways { way.slot != slot and @holds(slot, way) }
       invariant every way: Way<N> {
         if @holds_before(slot, at, k, way) and way.slot != slot { ways.has(way) }
       }
 
-      proof visit(self, slot, at, k)
       if quad.slots[k] != slot { ways.push(quad.way(k)) }
     }
-
-    proof next_group(self, slot, at)
   }
 
   proof visited_all(self, slot)

@@ -5,12 +5,12 @@
 
 part proofs/search
 
-import ./cell { Cell, can_add, capped, cost_in, extended, is_cell, is_exactly, stands_for, suits }
+import ./cell { Cell, capped, cost_in, extended, is_cell, is_exactly, stands_for, suits }
 import ./proofs/changes { Edit }
-import ./proofs/graph { Graph, at_most, has_first_link, joined, no_link_helps, staying_is_free }
+import ./proofs/graph { Graph, at_most, has_first_link, no_link_helps }
 import ./lines { has_tried, is_below, is_lowered_by, lowered, overlap, take_lowest, without }
 import ./matrix { Line, columns_where, has_column, reachable, span }
-import ./quads { Quad, Way, next_group, visit, visited_all }
+import ./quads { Quad, Way, visit, visited_all }
 import ./ways { Ways, is_needed }
 
 // What's known about a start. These are numbers so that testing them needs no branch.
@@ -74,7 +74,6 @@ pub simd fn repair<N: Number + Cell>(
   claim is_capped_strip(strip, number, graph)
 
   spec before = strip
-  prove every from in 0..graph.size() { is_high_enough(strip[from], from, number, graph) }
   var states = List.filled(strip.size, sure)
   for at, slot in stale {
     invariant is_searching(strip, before, states, number, graph)
@@ -92,7 +91,6 @@ pub simd fn repair<N: Number + Cell>(
     }
 
     line = best_line(strip, ways, slot, number, proof_only(graph))
-    prove has_tried_sure(line, before, stale, ways, slot)
     strip[slot] = line
     states[slot] = waiting
   }
@@ -156,16 +154,8 @@ inline fn best_line<N: Number + Cell>(
 
   var best = copy strip[slot]
   for group in 0..ways.out_of.count(slot) {
-    invariant is_high_enough(best, slot, number, graph) and is_below(best, strip[slot])
-    invariant every way: Way<N> {
-      if ways.out_of.holds_before(slot, group, 0, way) {
-        way.slot < strip.size and has_tried(best, strip[way.slot], way.cost)
-      }
-    }
-
     quad = ways.out_of.group(slot, group)
     for k in 0..4 {
-      invariant is_high_enough(best, slot, number, graph) and is_below(best, strip[slot])
       invariant every way: Way<N> {
         if ways.out_of.holds_before(slot, group, k, way) {
           way.slot < strip.size and has_tried(best, strip[way.slot], way.cost)
@@ -186,8 +176,6 @@ inline fn best_line<N: Number + Cell>(
         graph,
       )
     }
-
-    proof next_group(ways.out_of, slot, group)
   }
 
   proof visited_all(ways.out_of, slot)
@@ -213,8 +201,6 @@ inline fn Search.spread_from<N: Number + Cell>(
 
   onward = copy strip[slot]
   for group in 0..ways.into.count(slot) {
-    invariant are_high_enough(strip, number, graph)
-      and follows(strip, self, old strip, old self, graph)
     invariant every way: Way<N> {
       if ways.into.holds_before(slot, group, 0, way) { has_taken(strip, @states, way, onward) }
     }
@@ -224,16 +210,7 @@ inline fn Search.spread_from<N: Number + Cell>(
       visit(ways.into, slot, group, k)
     }
 
-    spec (lines, earlier) = (strip, self)
     @offer(edit strip, quad, slot, onward, number, graph)
-    proof {
-      follows_on(strip, self, lines, earlier, old strip, old self, graph)
-      visit(ways.into, slot, group, 0)
-      visit(ways.into, slot, group, 1)
-      visit(ways.into, slot, group, 2)
-      visit(ways.into, slot, group, 3)
-      next_group(ways.into, slot, group)
-    }
   }
 
   proof visited_all(ways.into, slot)
@@ -290,8 +267,6 @@ inline fn Search.offer<N: Number + Cell>(
     @later[@count] = from
     @count += Int(@states[from] != waiting)
     @states[from] = waiting
-    prove follows(strip, self, lines, earlier, graph)
-    proof follows_on(strip, self, lines, earlier, old strip, old self, graph)
   }
 }
 
@@ -313,9 +288,7 @@ pub simd fn has_overflowed<N: Number + Cell>(
   claim result or every slot in starts { loses_nothing(strip, ways, slot, wanted) }
 
   columns = reachable(wanted)
-  for done, slot in starts {
-    invariant every at in 0..done { loses_nothing(strip, ways, starts[at], wanted) }
-
+  for slot in starts {
     lost = without(columns, reachable(strip[slot]))
     if lost == 0 { continue }
     for group in 0..ways.out_of.count(slot) {
@@ -336,8 +309,6 @@ pub simd fn has_overflowed<N: Number + Cell>(
         proof visit(ways.out_of, slot, group, k)
         if overlap(reachable(strip[quad.slots[k]]), lost) { return true }
       }
-
-      proof next_group(ways.out_of, slot, group)
     }
 
     proof visited_all(ways.out_of, slot)

@@ -6,7 +6,7 @@
 part proofs/short
 
 import parallel
-import ./cell { Cell, capped, is_exactly, max_u16_cost }
+import ./cell { Cell, is_exactly, max_u16_cost }
 import ./proofs/graph { Graph, has_first_link, staying_is_free }
 import ./layout { Layout }
 import ./lines { without }
@@ -67,9 +67,6 @@ pub fn has_overflowed(costs: Matrix<u16>, network: Network, layout: Layout) -> B
     costs.strip_count(),
     number => loses_reach(costs.strip(u32(number)), network, layout),
   )
-  prove every number in 0..costs.strip_count() {
-    found[number] or keeps_reach(costs.strip_at(number), graph)
-  }
 
   prove every number in 0..costs.strip_count() {
     every from in 0..graph.size() {

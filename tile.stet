@@ -2,8 +2,8 @@
 
 part proofs/tile
 
-import ./cell { Cell, capped, cost_in, is_cell, is_exactly }
-import ./proofs/graph { Graph, at_most, more_stops_help, staying_is_free }
+import ./cell { Cell, is_exactly }
+import ./proofs/graph { Graph, more_stops_help, staying_is_free }
 import ./lines { is_lowered_by, lowered }
 import ./matrix { Line, Matrix, columns_where, reachable, span, strip_of, top }
 import ./proofs/rounds {
@@ -40,11 +40,8 @@ pub inline fn Plan.add_turn<N: Number + Cell>(
   claim @serves(round, low, start + 1)
 
   if legs.is_empty() { return }
-  spec before = self
   @legs.extend(legs)
   @turns.push(Turn { start: u32(start), end: u32(@legs.size) })
-  prove @legs_of(before.turns.size) == legs
-    and every at in 0..before.turns.size { @legs_of(at) == before.legs_of(at) }
 }
 
 // Runs plain Floyd-Warshall on the tile of the diagonal that's in this strip. If a place turns out
@@ -127,8 +124,6 @@ pub simd fn choose_legs<N: Number + Cell>(
   }
 
   for start in low..high {
-    invariant plan.serves(round, low, start)
-
     legs.clear()
     var least = open.begin(costs, u32(start), first_strip, strips, round)
     while open.count > 0 {
@@ -136,21 +131,15 @@ pub simd fn choose_legs<N: Number + Cell>(
           and least.is_for(start, round)
           and least.has_any()
         or (open.count == 0 and open.has_the_rest(start, legs, round))
-      invariant every leg in legs { round.allows(start, leg) }
 
       nearest = take_nearest(edit least, start, round)
-      spec earlier = legs
       add_unbeaten(edit legs, nearest, costs, start, round)
-      prove every stop in round.first_strip() * span..round.end_strip() * span {
-        if round.is_covered(start, earlier, stop) { round.is_covered(start, legs, stop) }
-      }
 
       least = open.rule_out(nearest, costs, start, proof_only(legs), round)
     }
 
     prove every stop in round.low..round.high { round.is_covered(start, legs, stop) } by {
       prove is_closed(stop / span, start, legs, round)
-      prove round.is_covered(start, legs, stop / span * span + stop % span)
     }
 
     proof covering_serves(round, start, legs)
@@ -223,7 +212,6 @@ inline fn Open.rule_out<N: Number + Cell>(
     invariant @count <= at
       and @are_open(0, @count, start, legs, round)
       and @are_open(at, before_pass, start, legs, round)
-    invariant least.is_for(start, round) and (@count == 0 or least.has_any())
     invariant every number in round.first_strip()..round.end_strip() {
       is_closed(number, start, legs, round)
         or @lists(number, 0, @count)
@@ -312,9 +300,7 @@ inline fn Open.keep<N: Number + Cell>(
   claim (@count == old @count and is_closed(number, start, legs, round))
     or (@count == old @count + 1 and least.has_any())
 
-  proof unfold is_open_line(line, number, start, legs, round)
   strip = N.narrowed(number)
-  prove strip.widened() == number
   spec before = least
   for k in 0..span {
     least.strips[k] = if line[k] < least.costs[k] { strip } else { least.strips[k] }
@@ -350,17 +336,11 @@ inline fn take_nearest<N: Number + Cell>(
   var legs = [Leg { stop: 0, cost: N.unreachable() }; legs_at_once]
   for at in 0..legs_at_once {
     invariant least.is_for(start, round) and (at > 0 or least.has_any())
-    invariant every done in 0..at { round.is_straight(start, legs[done]) }
 
     (cost, column) = least_of(least.costs)
     stop = u32(least.strips[column].widened() * span + column)
-    spec before = least.costs
     for k in 0..span {
       least.costs[k] = if u8(k) == u8(column) { N.unreachable() } else { least.costs[k] }
-    }
-
-    prove every k in 0..span {
-      least.costs[k] == N.unreachable() or least.costs[k] == before[k]
     }
 
     legs[at] = if cost == N.unreachable() { legs[max(at - 1, 0)] } else { Leg { stop, cost } }
@@ -393,8 +373,6 @@ inline fn add_unbeaten<N: Number + Cell>(
   claim every leg in nearest { round.is_covered(start, legs, leg.stop) }
 
   for at, leg in nearest {
-    invariant (every earlier in old legs { legs.has(earlier) })
-      and every earlier in legs { round.allows(start, earlier) }
     invariant every done in 0..at { round.is_covered(start, legs, nearest[done].stop) }
 
     var is_beaten = false
@@ -405,7 +383,6 @@ inline fn add_unbeaten<N: Number + Cell>(
       onward = costs.cell(other.stop, leg.stop)
       proof {
         line = costs.strip_at(leg.stop / span)[other.stop]
-        prove onward == line[leg.stop % span]
         row_cell(line, other.stop, leg.stop / span, round.graph, round.high, leg.stop % span)
         covers_onward(round, start, legs, other, onward, leg.cost, leg.stop)
       }
@@ -477,7 +454,6 @@ pub simd fn relax<N: Number + Cell, count>(
     }
 
     legs = plan.legs[first..turn.end]
-    prove legs == plan.legs_of(at)
     var best = [[N.unreachable(); span]; count]
     find_best(edit best, strips, height, turn.start, legs, number, round)
     write_lines(edit strips, height, turn.start, best)
@@ -505,20 +481,11 @@ inline fn find_best<N: Number + Cell, count>(
   }
 
   for s in 0..count {
-    invariant every done in 0..s {
-      round.is_best_of(settle(best[done]), start, legs[..0], number + done)
-    }
-
     load(edit best[s], line_of(strips, height, s, start))
     proof turn_begins(round, best[s], start, number + s)
-    prove settle(best[s]) == best[s] and legs[..0] == List<Leg<N>>()
   }
 
   for at, leg in legs {
-    invariant every s in 0..count {
-      round.is_best_of(settle(best[s]), start, legs[..at], number + s)
-    }
-
     for s in 0..count {
       invariant every other in 0..count {
         if other < s {

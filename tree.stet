@@ -13,9 +13,9 @@ import ./proofs/graph {
   staying_is_free,
 }
 import ./layout { Hop }
-import ./matrix { Column, Line, Matrix, columns_where, exact_at, span }
+import ./matrix { Column, Line, Matrix, columns_where, span }
 import ./quads { Way, next_group, visit, visited_all }
-import ./ways { Ways, is_needed }
+import ./ways { Ways }
 
 // Its children are together in the list of starts.
 pub data Start<N> { slot: u32, first_child: u32, children: u32, to_fork: N }
@@ -87,9 +87,6 @@ fn costs_to_fork<N: Number + Cell>(
   prove every start in 0..graph.size() {
     is_exactly(forks[start][link.from % span], graph.cost(start, link.from))
       and is_exactly(ends[start][link.to % span], graph.cost(start, link.to))
-  } by {
-    exact_at(costs, graph, start, link.from)
-    exact_at(costs, graph, start, link.to)
   }
 
   var to_fork = List.filled(costs.places, N.unreachable())
@@ -240,13 +237,6 @@ pub inline fn Tree.walk<N: Number + Cell>(
     strip[slot] == before[slot] or any listed in result { listed == slot }
   }
 
-  prove every slot in 0..@to_fork.size {
-    if @has(slot) {
-      changed_line(changed_line(before[slot], @to_fork[slot], changed), @to_fork[slot], changed)
-        == changed_line(before[slot], @to_fork[slot], changed)
-    }
-  }
-
   prove every at in 1..@starts.size {
     slot = @starts[at].slot
     @has(@parent(slot))
@@ -258,7 +248,6 @@ pub inline fn Tree.walk<N: Number + Cell>(
   var queue = List.filled(@starts.size + 4, u32(0)), next = 0, end = 1, kept = 0
   while next < end {
     invariant 0 <= kept <= next <= end <= queue.size and strip.size == before.size
-    invariant every j in 0..kept { @has(queue[j]) }
     invariant every slot in 0..strip.size {
       strip[slot] == before[slot]
         or (@has(slot)
@@ -292,9 +281,6 @@ pub inline fn Tree.walk<N: Number + Cell>(
       invariant end == first + child - start.first_child
         and end <= queue.size
         and queue.size == waiting.size
-      invariant every j in 0..end {
-        queue[j] == if j < first { waiting[j] } else { start.first_child + j - first }
-      }
 
       strip.prefetch(@starts[child].slot)
       queue[end] = child

@@ -38,8 +38,6 @@ pub proof fn none_is_cheaper(network: Network, layout: Layout, trip: Trip, from:
   } else {
     first = trip.links[0]
     none_is_cheaper(network, layout, Trip { links: trip.links[1..] }, first.to, to)
-    prove graph.link(layout.slots[from], layout.slots[first.to])
-      == layout.counted(network, from, first.to)
     no_link_helps(graph, layout.slots[from], layout.slots[first.to], layout.slots[to])
   }
 }
@@ -53,10 +51,6 @@ pub proof fn no_loop_is_negative(network: Network, layout: Layout, trip: Trip) {
 
   if trip.is_negative_loop() {
     start = trip.links[0].from
-    prove at_most(
-      network.cost_of(trip.links[trip.links.size - 1].from, start),
-      trip.links[trip.links.size - 1].cost,
-    )
     none_is_cheaper(network, layout, trip, start, start)
     staying_is_free(graph, graph.size(), layout.slots[start])
   }
@@ -86,13 +80,9 @@ pub proof fn one_is_as_cheap(network: Network, layout: Layout, from: Int, to: In
   (start, end) = (layout.slots[from], layout.slots[to])
   if from == to {
     staying_is_free(graph, graph.size(), start)
-    prove Trip { links: [] }.leads(from, to)
-      and Trip { links: [] }.is_in(network)
-      and Trip { links: [] }.cost() == 0
   } else {
     has_first_link(graph, start, end)
     next = Int(layout.places[graph.next(start, end)])
-    prove graph.link(start, graph.next(start, end)) == layout.counted(network, from, next)
     first = Link { from, to: next, cost: network.cost_of(from, next) else 0 }
     one_is_as_cheap(network, layout, next, to)
     prove every rest: Trip {

@@ -10,7 +10,7 @@ import ./layout { Hop, Layout }
 import ./matrix { Matrix }
 import ./network { Network }
 import ./proofs/changes { Edit, is_lowered }
-import ./quads { Groups, Quads, Way, next_group, visit, visited_all }
+import ./quads { Groups, Quads, Way, visited_all }
 
 // These are all open links between different places, at their present costs, and each is listed at
 // both of its ends. They include every link that's a cheapest route between its own ends, and may
@@ -65,26 +65,8 @@ pub fn Ways.new<N: Number + Cell>(network: Network, layout: Layout, costs: Matri
   into = Quads.of(
     parallel.filled_by(costs.places, slot => cheapest_into(u32(slot), network, layout, costs))
   )
-  prove every to: u32 {
-    every way: Way<N> {
-      if into.holds(to, way) {
-        way.is_filler(to) or stands_for(way.cost, graph.link(way.slot, to))
-      }
-    }
-  }
-
-  prove every from: u32 {
-    every to: u32 {
-      if is_unbeaten(graph, costs, from, to) { into.joins(to, from) }
-    }
-  }
 
   out_of = turned_around(into)
-  prove every to: u32 {
-    every way: Way<N> {
-      if into.holds(to, way) and way.slot != to { out_of.joins(way.slot, to) }
-    }
-  }
 
   Ways { into, out_of }
 }
@@ -157,14 +139,7 @@ fn turned_around<N: Number + Cell>(into: Quads<N>) -> Quads<N> {
   places = into.place_count()
   size = places.ceil_div(batches)
   sorted = parallel.filled_by(batches, k => outlets(into, k * size, min((k + 1) * size, places)))
-  prove every k in 0..batches {
-    are_outlets(sorted[k], into, k * size, min((k + 1) * size, places))
-  }
 
-  prove are_outlets(sorted[0], into, 0, min(size, places))
-    and are_outlets(sorted[1], into, size, min(2 * size, places))
-    and are_outlets(sorted[2], into, 2 * size, min(3 * size, places))
-    and are_outlets(sorted[3], into, 3 * size, places)
   Quads.of(parallel.filled_by(places, slot => gathered(sorted, u32(slot))))
 }
 
@@ -247,7 +222,6 @@ pub fn Ways.add<N: Number + Cell>(edit self, links: [Hop], graph: ProofOnly<Grap
   }
 
   turned = links.map(link => link.reversed())
-  prove every link in links { turned.has(link.reversed()) }
   add_at_far_ends(edit @into, links)
   add_at_far_ends(edit @out_of, turned)
 }
@@ -261,13 +235,9 @@ fn add_at_far_ends<N: Number + Cell>(edit quads: Quads<N>, links: [Hop]) {
     invariant 0 <= first <= sorted.size and has_added(quads, old quads, sorted[..first])
 
     end = end_of_run(sorted, first)
-    spec before = quads
     add_at(edit quads, sorted[first].to, sorted[first..end])
-    proof added_both(old quads, before, quads, sorted[..first], sorted[first..end], sorted[..end])
     first = end
   }
-
-  proof added_both(old quads, quads, quads, sorted, [], links)
 }
 
 // A link that was there already is replaced.
@@ -279,7 +249,6 @@ fn add_at<N: Number + Cell>(edit quads: Quads<N>, to: u32, links: [Hop]) {
   var ways = quads.at(to).filter(way => not has_from(links, way.slot))
   ways.extend(added)
   quads.put(to, ways)
-  prove every at in 0..links.size { quads.holds(to, added[at]) }
 }
 
 // Of the links that are listed, only these are lost.
@@ -304,8 +273,6 @@ fn remove_at_far_ends<N: Number + Cell>(edit quads: Quads<N>, links: [Hop]) {
   sorted = by_far_end(links, quads.place_count())
   var first = 0
   while first < sorted.size {
-    invariant 0 <= first <= sorted.size and has_removed(quads, old quads, links)
-
     end = end_of_run(sorted, first)
     (to, run) = (sorted[first].to, sorted[first..end])
     prove every link in run { link.to == to and links.has(link) }
@@ -395,7 +362,6 @@ fn shift_end(edit quads: Quads<u16>, falls: [Int], is_into: Bool) {
   }
 
   for slot in 0..falls.size {
-    invariant quads.place_count() == falls.size
     invariant every other: u32 {
       if other < slot {
         is_shifted(quads, old quads, other, falls, is_into)
@@ -419,25 +385,10 @@ fn is_level(quads: Quads<u16>, slot: u32, falls: [Int]) -> Bool {
   }
 
   for at in 0..quads.count(slot) {
-    invariant every way: Way<u16> {
-      if quads.holds_before(slot, at, 0, way) {
-        way.slot < falls.size and falls[way.slot] == falls[slot]
-      }
-    }
-
     quad = quads.group(slot, at)
     for k in 0..4 {
-      invariant every way: Way<u16> {
-        if quads.holds_before(slot, at, k, way) {
-          way.slot < falls.size and falls[way.slot] == falls[slot]
-        }
-      }
-
-      proof visit(quads, slot, at, k)
       if falls[quad.slots[k]] != falls[slot] { return false }
     }
-
-    proof next_group(quads, slot, at)
   }
 
   proof visited_all(quads, slot)
@@ -460,21 +411,7 @@ fn shifted(ways: [Way<u16>], slot: u32, falls: [Int], is_into: Bool) -> List<Way
   }
 
   var kept = List<Way<u16>>()
-  for done, way in ways {
-    invariant every now in kept {
-      any was in ways {
-        is_moved(now, was, slot, falls, is_into)
-          and now.cost <= max_u16_cost
-          and was.cost <= max_u16_cost
-      }
-    }
-
-    invariant every at in 0..done {
-      if fits(ways[at], slot, falls, is_into) {
-        any now in kept { now.slot == ways[at].slot }
-      }
-    }
-
+  for way in ways {
     rise = falls[slot] - falls[way.slot]
     cost = way.cost + if is_into { rise } else { -rise }
     if way.cost <= max_u16_cost and cost <= max_u16_cost {

@@ -3,7 +3,7 @@
 // A cheapest route enters no place twice, since what's left of it gets shorter at each step. So it
 // costs no more than the dearest links into all the places together, and no less than the cheapest.
 
-import ./graph { Graph, at_most, is_between, route_unfolds, via_nothing, via_one_more }
+import ./graph { Graph, at_most, is_between, route_unfolds }
 import ../layout { Layout }
 import ../network { Bounds, Network, depth_of, height_of }
 
@@ -17,8 +17,6 @@ pub proof fn bounds_hold(network: Network, layout: Layout, bounds: Bounds, low: 
 
   depths = network.inlets.map(inlets => depth_of(inlets))
   heights = network.inlets.map(inlets => height_of(inlets))
-  prove depths.sum() == -bounds.lowest and heights.sum() == bounds.highest
-  prove are_limits(depths, false, graph, layout) and are_limits(heights, true, graph, layout)
   prove every from in 0..graph.size() {
     every to in 0..graph.size() {
       is_between(graph.link(from, to), low, high) and every stops in 0..graph.size() + 1 {
@@ -29,8 +27,6 @@ pub proof fn bounds_hold(network: Network, layout: Layout, bounds: Bounds, low: 
     totals_hold(depths, false, graph, layout, from, to)
     totals_hold(heights, true, graph, layout, from, to)
   }
-
-  unfold graph.is_within(low, high)
 }
 
 // How far a cost is from 0, in one direction.
@@ -101,9 +97,6 @@ proof fn enters_each_once(
 
   second = graph.second(stops, from, to)
   route_unfolds(graph, stops, from, to)
-  via_nothing(graph, from, second)
-  prove graph.has(second)
-    and extent(graph.via(0, from, second), is_up) <= limits[layout.places[second]]
   total_grows(limits, ranks, graph.length(stops, from, to) - 1, limits.size, layout.places[second])
   if second != to {
     enters_each_once(limits, is_up, graph, layout, stops, second, to)
@@ -117,7 +110,6 @@ proof fn totals_hold(limits: [Int], is_up: Bool, graph: Graph, layout: Layout, f
     if graph.is_calm_below(stops) { extent(graph.via(stops, from, to), is_up) <= limits.sum() }
   }
 
-  total_grows(limits, limits.map(_ => 0), 0, limits.size, layout.places[to])
   prove every stops in 0..graph.size() + 1 {
     if graph.is_calm_below(stops) { extent(graph.via(stops, from, to), is_up) <= limits.sum() }
   } by {
@@ -144,8 +136,6 @@ pub proof fn nothing_is_negative(graph: Graph) {
   } by {
     route_is_not_negative(graph, stops, from, to)
   }
-
-  unfold graph.is_within(0, none)
 }
 
 proof fn route_is_not_negative(graph: Graph, stops: Int, from: Int, to: Int) {
@@ -153,10 +143,7 @@ proof fn route_is_not_negative(graph: Graph, stops: Int, from: Int, to: Int) {
   decreases stops
   claim at_most(0, graph.via(stops, from, to))
 
-  if stops == 0 {
-    via_nothing(graph, from, to)
-  } else {
-    via_one_more(graph, stops - 1, from, to)
+  if stops > 0 {
     route_is_not_negative(graph, stops - 1, from, to)
     route_is_not_negative(graph, stops - 1, from, stops - 1)
     route_is_not_negative(graph, stops - 1, stops - 1, to)

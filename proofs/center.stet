@@ -101,10 +101,7 @@ proof fn row_agrees(contest: Contest, place: Int) {
 
   staying_is_free(contest.graph, contest.graph.size(), slot)
   prove every to, end in contest.layout.slots { row[to] == contest.cost(slot, end) }
-  prove every end, to in contest.layout.places { row[to] == contest.cost(slot, end) }
-  prove row[place] == 0
   counts_in_any_order(contest.graph, contest.layout, slot, contest.graph.size())
-  prove row == contest.layout.slots.map(end => contest.cost(slot, end))
   count_same(
     contest.layout.slots,
     end => end < contest.graph.size() and contest.graph.cost(slot, end) is not none,
@@ -170,14 +167,6 @@ proof fn counts_strip(graph: Graph, from: Int, number: Int, columns: u32, end: I
   if end > 0 { counts_strip(graph, from, number, columns, end - 1) }
 }
 
-proof fn padding_adds_nothing(graph: Graph, from: Int, end: Int) {
-  require graph.size() <= end
-  decreases end
-  claim reach_below(graph, from, end) == reach_of(graph, from)
-
-  if graph.size() < end { padding_adds_nothing(graph, from, end - 1) }
-}
-
 proof fn reaches_no_more(graph: Graph, start: Int, slot: Int) {
   require graph.is_calm(), graph.cost(start, slot) is not none
   claim reach_of(graph, slot) <= reach_of(graph, start) and reach_of(graph, start) > 0
@@ -185,10 +174,7 @@ proof fn reaches_no_more(graph: Graph, start: Int, slot: Int) {
 
   staying_is_free(graph, graph.size(), start)
   reach_is_within(graph, start, slot, graph.size())
-  if graph.cost(slot, start) is not none {
-    staying_is_free(graph, graph.size(), slot)
-    reach_is_within(graph, slot, start, graph.size())
-  }
+  if graph.cost(slot, start) is not none { reach_is_within(graph, slot, start, graph.size()) }
 }
 
 proof fn reach_is_within(graph: Graph, start: Int, slot: Int, end: Int) {

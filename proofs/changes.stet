@@ -1,8 +1,8 @@
 // How the right costs follow a change to the graph, and what bounds them. It's only for the proofs.
 
 import ./graph {
-  Graph, at_most, has_first_link, joined, lesser, link_is_a_route, no_detour_helps, no_link_helps,
-  route_unfolds, settled_is_lowest, staying_is_free, via_nothing, via_one_more,
+  Graph, at_most, has_first_link, joined, lesser, no_detour_helps, no_link_helps, settled_is_lowest,
+  staying_is_free,
 }
 
 // The graph before and after a change to the link between two places.
@@ -48,7 +48,6 @@ proof fn best_is_settled(change: Edit, a: Int, b: Int, end: Int) {
   if a == change.from and b == change.to {
     staying_is_free(change.before, change.before.size(), a)
   } else {
-    prove change.after.link(a, b) == change.before.link(a, b)
     no_link_helps(change.before, a, b, end)
     no_link_helps(change.before, a, b, change.from)
   }
@@ -68,11 +67,7 @@ proof fn best_is_lowest(change: Edit, stops: Int, start: Int, end: Int) {
   }
 
   settled_is_lowest(change.after, a => change.best(a, end), stops, start, end)
-  if change.before.has(end) {
-    staying_is_free(change.before, change.before.size(), end)
-    no_detour_helps(change.before, change.to, end, change.from)
-    prove change.best(end, end) == 0
-  }
+  if change.before.has(end) { staying_is_free(change.before, change.before.size(), end) }
 }
 
 pub proof fn stays_calm(change: Edit) {
@@ -100,7 +95,6 @@ proof fn keeps_route(change: Edit, start: Int, end: Int) {
       no_link_helps(change.before, start, next, change.from)
       no_link_helps(change.before, change.from, change.to, end)
       no_detour_helps(change.before, start, change.from, end)
-      prove at_most(change.after.link(start, next), change.before.link(start, next))
       keeps_route(change, next, end)
       no_link_helps(change.after, start, next, end)
     }
@@ -115,7 +109,6 @@ pub proof fn after_cheaper(change: Edit, start: Int, end: Int) {
   best_is_lowest(change, change.after.size(), start, end)
   keeps_route(change, start, end)
   keeps_route(change, start, change.from)
-  keeps_route(change, change.to, end)
   no_link_helps(change.after, change.from, change.to, end)
   no_detour_helps(change.after, start, change.from, end)
 }
@@ -157,12 +150,7 @@ pub proof fn after_lowering(
   decreases stops
   claim after.via(stops, from, to) == joined(before.via(stops, from, to), falls[to] - falls[from])
 
-  if stops == 0 {
-    via_nothing(before, from, to)
-    via_nothing(after, from, to)
-  } else {
-    via_one_more(before, stops - 1, from, to)
-    via_one_more(after, stops - 1, from, to)
+  if stops > 0 {
     after_lowering(before, after, falls, stops - 1, from, to)
     after_lowering(before, after, falls, stops - 1, from, stops - 1)
     after_lowering(before, after, falls, stops - 1, stops - 1, to)

@@ -142,8 +142,6 @@ proof fn needed_or_spare(change: Edit, link: Hop, from: u32, to: u32) {
 
   after_dearer(change, from, to)
   link_is_a_route(change.before, change.before.size(), from, to)
-  prove (from == link.from and to == link.to)
-    or change.after.link(from, to) == change.before.link(from, to)
 }
 
 proof fn nothing_changes<N: Number + Cell>(
@@ -225,7 +223,6 @@ proof fn has_detour<N: Number + Cell>(
   after_dearer(change, next, end)
   taken_by_parts(next, end, link, change)
   no_link_helps(change.after, link.from, next, end)
-  prove can_add(onward, cost)
 }
 
 proof fn forgets_enough<N: Number + Cell>(
@@ -261,35 +258,6 @@ proof fn forgets_enough<N: Number + Cell>(
   no_detour_helps(change.after, start, link.from, end)
 }
 
-proof fn only_affected_overflow<N: Number + Cell>(
-  strip: [Line<N>],
-  before: [Line<N>],
-  number: Int,
-  link: Hop,
-  change: Edit,
-) {
-  require is_dearer(change, link),
-    is_exact_strip(before, number, change.before),
-    is_capped_strip(strip, number, change.after)
-  claim is_nearly_exact(strip, number, change)
-
-  stays_calm(change)
-  prove every from in 0..change.after.size() {
-    every k in 0..span {
-      is_exactly(strip[from][k], change.after.cost(from, number * span + k))
-        or (strip[from][k] == N.unreachable()
-          and from != number * span + k
-          and change.is_taken(from, change.to))
-    }
-  } by {
-    prove is_exactly(before[from][k], change.before.cost(from, number * span + k))
-    after_dearer(change, from, number * span + k)
-    taken_by_parts(from, number * span + k, link, change)
-    affected_takes_link(from, link, change)
-    staying_is_free(change.after, change.after.size(), from)
-  }
-}
-
 // If some cost were too high, one that's too high would be a link away from one that isn't.
 proof fn nothing_overflowed<N: Number + Cell>(
   strip: [Line<N>],
@@ -314,14 +282,11 @@ proof fn nothing_overflowed<N: Number + Cell>(
 
   claim is_exactly(strip[from][k], graph.cost(from, to))
 
-  prove is_exactly(strip[from][k], capped<N>(graph.cost(from, to)))
   if not is_exactly(gaps[from][k], graph.cost(from, to)) {
     next = graph.next(from, to)
     has_first_link(graph, from, to)
     nothing_overflowed(strip, gaps, number, ways, stale, risen, graph, next, k)
     prove is_needed(graph, u32(from), u32(next)) and ways.has(u32(from), u32(next))
-    prove loses_nothing(strip, ways, u32(from), risen)
-    prove offers_nothing(strip, u32(from), u32(next), risen)
   }
 }
 
@@ -338,11 +303,5 @@ proof fn lists_affected<N: Number + Cell>(tree: Tree<N>, starts: [u32], link: Ho
     tree.has(slot) == change.is_taken(slot, change.to)
   } by {
     affected_takes_link(slot, link, change)
-  }
-
-  prove every slot in 0..change.after.size() {
-    if tree.has(slot) {
-      any start in tree.starts { start.slot == slot }
-    }
   }
 }

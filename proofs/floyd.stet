@@ -84,14 +84,6 @@ proof fn group_has_strips<T: Exact>(lines: [T], height: Int, first: Int, end: In
     strip_of(lines[top(first, height)..top(end, height)], height, s)
       == strip_of(lines, height, first + s)
   }
-
-  prove every s in 0..end - first {
-    strip_of(lines[top(first, height)..top(end, height)], height, s)
-      == strip_of(lines, height, first + s)
-  } by {
-    prove top(first + s, height) == top(first, height) + top(s, height) and top(s, height) >= 0
-    prove top(first + s, height) + height <= top(end, height)
-  }
 }
 
 // A start that had no turn needed none.
@@ -110,8 +102,5 @@ proof fn has_finished<N: Number + Cell>(
     is_row(before[start], start, number, round.graph, round.low)
   claim is_row(strip[start], start, number, round.graph, round.high)
 
-  if round.is_served_by(start, List<Leg<N>>()) {
-    turn_begins(round, before[start], start, number)
-    turn_ends(round, before[start], start, List<Leg<N>>(), number)
-  }
+  if round.is_served_by(start, List<Leg<N>>()) { turn_begins(round, before[start], start, number) }
 }

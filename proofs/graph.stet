@@ -85,8 +85,6 @@ pub proof fn link_is_within(graph: Graph, low: Int, high: Int?, from: Int, to: I
 
   about graph.is_within(low, high), graph.link(from, to)
   claim is_between(graph.link(from, to), low, high)
-
-  unfold graph.is_within(low, high)
 }
 
 pub proof fn route_is_within(graph: Graph, low: Int, high: Int?, stops: Int, from: Int, to: Int) {
@@ -94,8 +92,6 @@ pub proof fn route_is_within(graph: Graph, low: Int, high: Int?, stops: Int, fro
 
   about graph.is_within(low, high), graph.via(stops, from, to)
   claim is_between(graph.via(stops, from, to), low, high)
-
-  unfold graph.is_within(low, high)
 }
 
 pub proof fn via_nothing(graph: Graph, from: Int, to: Int) {
@@ -105,18 +101,6 @@ pub proof fn via_nothing(graph: Graph, from: Int, to: Int) {
     } else {
       graph.link(from, to)
     }
-
-  unfold graph.via(0, from, to)
-}
-
-pub proof fn via_one_more(graph: Graph, stop: Int, from: Int, to: Int) {
-  require stop >= 0
-  claim graph.via(stop + 1, from, to) == lesser(
-    graph.via(stop, from, to),
-    joined(graph.via(stop, from, stop), graph.via(stop, stop, to)),
-  )
-
-  unfold graph.via(stop + 1, from, to)
 }
 
 pub proof fn more_stops_help(graph: Graph, fewer: Int, stops: Int, from: Int, to: Int) {
@@ -124,18 +108,12 @@ pub proof fn more_stops_help(graph: Graph, fewer: Int, stops: Int, from: Int, to
   decreases stops
   claim at_most(graph.via(stops, from, to), graph.via(fewer, from, to))
 
-  if fewer < stops {
-    more_stops_help(graph, fewer, stops - 1, from, to)
-    via_one_more(graph, stops - 1, from, to)
-  }
+  if fewer < stops { more_stops_help(graph, fewer, stops - 1, from, to) }
 }
 
 pub proof fn link_is_a_route(graph: Graph, stops: Int, from: Int, to: Int) {
   require 0 <= stops
   claim at_most(graph.via(stops, from, to), graph.link(from, to))
-
-  more_stops_help(graph, 0, stops, from, to)
-  via_nothing(graph, from, to)
 }
 
 // Nothing is gained by going through a place that has been tried.
@@ -149,10 +127,6 @@ pub proof fn triangle(graph: Graph, stops: Int, from: Int, middle: Int, to: Int)
 
   if middle >= 0 {
     stop = stops - 1
-    via_one_more(graph, stop, from, to)
-    via_one_more(graph, stop, from, middle)
-    via_one_more(graph, stop, middle, to)
-    prove at_most(0, graph.via(stop, stop, stop))
     if middle < stop {
       triangle(graph, stop, from, middle, to)
       triangle(graph, stop, from, middle, stop)
@@ -168,7 +142,6 @@ pub proof fn staying_is_free(graph: Graph, stops: Int, place: Int) {
 
   triangle(graph, stops, place, place, place)
   more_stops_help(graph, 0, stops, place, place)
-  via_nothing(graph, place, place)
 }
 
 // If the stopovers in `low..high` help, one of them is the route's first.
@@ -184,19 +157,8 @@ pub proof fn has_first_stop(graph: Graph, low: Int, high: Int, from: Int, to: In
 
   if low < high {
     top = high - 1
-    via_one_more(graph, top, from, to)
     has_first_stop(graph, low, top, from, to)
     has_first_stop(graph, low, top, from, top)
-    via_one_more(graph, top, top, to)
-    prove every stop in low..top {
-      at_most(graph.via(high, stop, to), graph.via(top, stop, to))
-        and at_most(
-          graph.via(high, stop, to),
-          joined(graph.via(top, stop, top), graph.via(top, top, to)),
-        )
-    } by {
-      via_one_more(graph, top, stop, to)
-    }
   }
 }
 
@@ -213,19 +175,8 @@ pub proof fn has_last_stop(graph: Graph, low: Int, high: Int, from: Int, to: Int
 
   if low < high {
     top = high - 1
-    via_one_more(graph, top, from, to)
     has_last_stop(graph, low, top, from, to)
     has_last_stop(graph, low, top, top, to)
-    via_one_more(graph, top, from, top)
-    prove every stop in low..top {
-      at_most(graph.via(high, from, stop), graph.via(top, from, stop))
-        and at_most(
-          graph.via(high, from, stop),
-          joined(graph.via(top, from, top), graph.via(top, top, stop)),
-        )
-    } by {
-      via_one_more(graph, top, from, stop)
-    }
   }
 }
 
@@ -260,24 +211,6 @@ pub spec fn Graph.second(self, stops: Int, from: Int, to: Int) -> Int {
   @second(stop, from, if @gains_by(stop, from, to) { stop } else { to })
 }
 
-proof fn route_via_one_more(graph: Graph, stop: Int, from: Int, to: Int) {
-  require stop >= 0
-  claim if graph.gains_by(stop, from, to) {
-    graph.via(stop + 1, from, to) == joined(graph.via(stop, from, stop), graph.via(stop, stop, to))
-      and graph.length(stop + 1, from, to)
-        == graph.length(stop, from, stop) + graph.length(stop, stop, to)
-      and graph.second(stop + 1, from, to) == graph.second(stop, from, stop)
-  } else {
-    graph.via(stop + 1, from, to) == graph.via(stop, from, to)
-      and graph.length(stop + 1, from, to) == graph.length(stop, from, to)
-      and graph.second(stop + 1, from, to) == graph.second(stop, from, to)
-  }
-
-  via_one_more(graph, stop, from, to)
-  unfold graph.length(stop + 1, from, to)
-  unfold graph.second(stop + 1, from, to)
-}
-
 // A route is one link, or else a link and then a shorter route.
 pub proof fn route_unfolds(graph: Graph, stops: Int, from: Int, to: Int) {
   require 0 <= stops, graph.is_calm_below(stops), graph.via(stops, from, to) is not none
@@ -293,14 +226,8 @@ pub proof fn route_unfolds(graph: Graph, stops: Int, from: Int, to: Int) {
       and graph.length(stops, from, to) == graph.length(stops, second, to) + 1
   }
 
-  if stops == 0 {
-    unfold graph.length(0, from, to)
-    unfold graph.second(0, from, to)
-  } else {
+  if stops > 0 {
     stop = stops - 1
-    prove at_most(0, graph.via(stop, stop, stop))
-    route_via_one_more(graph, stop, from, to)
-    route_via_one_more(graph, stop, second, to)
     more_stops_help(graph, 0, stop, from, second)
     if graph.gains_by(stop, from, to) {
       route_unfolds(graph, stop, from, stop)
@@ -334,7 +261,6 @@ pub proof fn has_first_link(graph: Graph, from: Int, to: Int) {
   claim graph.steps(next, to) < graph.steps(from, to)
 
   route_unfolds(graph, graph.size(), from, to)
-  via_nothing(graph, from, next)
   staying_is_free(graph, graph.size(), to)
   link_is_a_route(graph, graph.size(), from, next)
   triangle(graph, graph.size(), from, next, to)
@@ -372,10 +298,7 @@ pub proof fn settled_is_lowest(
   decreases stops
   claim at_most(known(from), joined(graph.via(stops, from, to), known(to)))
 
-  if stops == 0 {
-    via_nothing(graph, from, to)
-  } else {
-    via_one_more(graph, stops - 1, from, to)
+  if stops > 0 {
     settled_is_lowest(graph, known, stops - 1, from, to)
     settled_is_lowest(graph, known, stops - 1, from, stops - 1)
     settled_is_lowest(graph, known, stops - 1, stops - 1, to)

@@ -37,7 +37,6 @@ proof fn stays_exact(
       is_exactly(strip[from][k], after.cost(from, number * span + k))
     }
   } by {
-    prove is_exactly(was[from][k], before.cost(from, number * span + k))
     if number * span + k < falls.size {
       after_lowering(before, after, falls, falls.size, from, number * span + k)
     }

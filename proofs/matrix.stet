@@ -56,12 +56,4 @@ pub spec fn is_widened_cell<N: Number + Cell, Wide: Number + Cell>(
 pub proof fn exact_at<N: Number + Cell>(costs: Matrix<N>, graph: Graph, from: Int, to: Int) {
   require costs.is_exact(graph)
   claim is_exactly(costs.at(from, to), graph.cost(from, to))
-
-  if graph.has(from) and 0 <= to < costs.strip_count() * span {
-    prove is_exact_strip(costs.strip_at(to / span), to / span, graph)
-    prove is_exactly(
-      costs.strip_at(to / span)[from][to % span],
-      graph.cost(from, to / span * span + to % span),
-    )
-  }
 }

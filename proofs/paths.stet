@@ -25,7 +25,6 @@ proof fn nothing_is_too_high(
 
   claim costs.is_exact(graph)
 
-  heights_lower(layout, flat, network)
   lowering_stays_calm(graph, flat.graph(network), flat.falls_since(layout))
   prove every from in 0..graph.size() {
     every to in 0..graph.size() { capped<u16>(graph.cost(from, to)) == graph.cost(from, to) }
@@ -104,7 +103,6 @@ proof fn widening_keeps<N: Number + Cell, Wide: Number + Cell>(
           and is_among(from, starts))
     }
   } by {
-    prove is_widened_cell(strip[from][k], narrow[from][k], from, number * span + k, levels)
     if number * span + k < falls.size {
       after_lowering(before, after, falls, falls.size, from, number * span + k)
     }

@@ -44,9 +44,6 @@ pub proof fn visited_all<N: Number>(quads: Quads<N>, slot: u32) {
       quads.holds_before(slot, count, 0, quads.group(slot, group).way(k))
     }
   }
-
-  prove quads.group(slot, 0) == quads.firsts[slot]
-  prove every at in 0..count - 1 { quads.group(slot, at + 1) == quads.others[slot][at] }
 }
 
 // The same link, as its other end keeps it, given the slot that keeps it now.

@@ -1,11 +1,10 @@
 // What each part of the build has to achieve, and why that's enough. It's only for the proofs.
 
-import ../cell { Cell, can_add, capped, cost_in, extended, is_cell, is_exactly, suits }
+import ../cell { Cell, capped, cost_in, extended, is_cell, is_exactly, suits }
 import ./graph {
   Graph, at_most, has_first_stop, has_last_stop, joined, more_stops_help, staying_is_free, triangle,
-  via_one_more,
 }
-import ../lines { has_tried, is_below, is_lowered_by }
+import ../lines { is_lowered_by }
 import ../matrix { Line, Matrix, span }
 import ../tile { Leg }
 
@@ -66,8 +65,6 @@ pub proof fn row_cell<N: Number + Cell>(
 ) {
   require is_row(line, from, number, graph, stops), 0 <= k < span
   claim is_exactly(line[k], capped<N>(graph.via(stops, from, number * span + k)))
-
-  unfold is_row(line, from, number, graph, stops)
 }
 
 // The starts in `first..end` have such rows.
@@ -182,18 +179,14 @@ pub proof fn turn_begins<N: Number + Cell>(round: Round, line: Line<N>, start: I
   claim round.is_best_of(line, start, List<Leg<N>>(), number)
     and every k in 0..span { line[k].settled() == line[k] }
 
-  stops = if is_row(line, start, number, round.graph, round.low) { round.low } else { round.high }
   prove every k in 0..span {
     to = number * span + k
     is_cell(line[k])
       and at_most(round.graph.via(round.high, start, to), cost_in(line[k]))
       and at_most(cost_in(line[k]), capped<N>(round.graph.via(round.low, start, to)))
   } by {
-    row_cell(line, start, number, round.graph, stops, k)
     more_stops_help(round.graph, round.low, round.high, start, number * span + k)
   }
-
-  unfold round.is_best_of(line, start, List<Leg<N>>(), number)
 }
 
 pub proof fn turn_goes_on<N: Number + Cell>(
@@ -232,19 +225,8 @@ pub proof fn turn_goes_on<N: Number + Cell>(
         capped<N>(joined(leg.cost.widened(), round.graph.via(round.known(), leg.stop, to))),
       )
   } by {
-    row_cell(onward, leg.stop, number, round.graph, stops, k)
     leg_offers(round, onward[k], start, leg, stops, number * span + k)
   }
-
-  unfold is_lowered_by(now, line, onward, leg.cost)
-  unfold round.is_best_of(line, start, legs[..at], number)
-  prove every k in 0..span {
-    is_cell(now[k])
-      and at_most(cost_in(now[k]), cost_in(line[k]))
-      and at_most(cost_in(now[k]), cost_in(extended(onward[k], leg.cost)))
-  }
-
-  unfold round.is_best_of(now, start, legs[..at + 1], number)
 }
 
 proof fn leg_offers<N: Number + Cell>(
@@ -268,7 +250,6 @@ proof fn leg_offers<N: Number + Cell>(
     capped<N>(joined(leg.cost.widened(), round.graph.via(round.known(), leg.stop, to))),
   )
 
-  prove round.graph.is_calm_below(stops) and round.graph.is_calm_below(round.known())
   more_stops_help(round.graph, round.known(), round.high, leg.stop, to)
   triangle(round.graph, round.high, start, leg.stop, to)
 }
@@ -284,16 +265,6 @@ pub proof fn turn_ends<N: Number + Cell>(
     round.is_best_of(line, start, legs, number),
     round.is_served_by(start, legs)
   claim is_row(line, start, number, round.graph, round.high)
-
-  unfold round.is_best_of(line, start, legs, number)
-  unfold round.is_served_by(start, legs)
-  prove every k in 0..span {
-    is_exactly(line[k], capped<N>(round.graph.via(round.high, start, number * span + k)))
-  } by {
-    prove round.has_leg_for(start, legs, number * span + k)
-  }
-
-  unfold is_row(line, start, number, round.graph, round.high)
 }
 
 // A start needn't try this stopover, as it can't reach it, or reaches it as cheaply by these legs.
@@ -316,7 +287,6 @@ pub proof fn covering_serves<N: Number + Cell>(round: Round, start: Int, legs: [
   require every stop in round.low..round.high { round.is_covered(start, legs, stop) }
   claim round.is_served_by(start, legs)
 
-  prove round.graph.is_calm_below(round.low)
   prove every to in 0..round.graph.size() { round.has_leg_for(start, legs, to) } by {
     has_first_stop(round.graph, round.low, round.high, start, to)
     prove every stop in round.low..round.high {
@@ -333,8 +303,6 @@ pub proof fn covering_serves<N: Number + Cell>(round: Round, start: Int, legs: [
       triangle(round.graph, round.high, leg.stop, stop, to)
     }
   }
-
-  unfold round.is_served_by(start, legs)
 }
 
 // What a covered stopover leads to as cheaply is covered too.
@@ -389,15 +357,11 @@ pub proof fn band_serves<N: Number + Cell>(round: Round, start: Int, legs: [Leg<
 
   claim round.is_served_by(start, legs)
 
-  prove round.graph.is_calm_below(round.low)
-
   staying_is_free(round.graph, round.high, start)
   prove every to in 0..round.graph.size() { round.has_leg_for(start, legs, to) } by {
     has_last_stop(round.graph, round.low, round.high, start, to)
     more_stops_help(round.graph, round.low, round.high, start, to)
   }
-
-  unfold round.is_served_by(start, legs)
 }
 
 // One step of plain Floyd-Warshall, for one line of a tile on the diagonal.
@@ -425,17 +389,4 @@ pub proof fn tries_stop<N: Number + Cell>(
   }
 
   claim is_row(now, from, number, graph, stop + 1)
-
-  prove graph.is_calm_below(stop)
-  row_cell(line, from, number, graph, stop, column)
-  unfold is_lowered_by(now, line, onward, line[column])
-  prove every k in 0..span {
-    is_exactly(now[k], capped<N>(graph.via(stop + 1, from, number * span + k)))
-  } by {
-    row_cell(line, from, number, graph, stop, k)
-    row_cell(onward, stop, number, graph, stop, k)
-    via_one_more(graph, stop, from, number * span + k)
-  }
-
-  unfold is_row(now, from, number, graph, stop + 1)
 }

@@ -177,19 +177,6 @@ spec fn follows<N: Number + Cell>(
     }
 }
 
-proof fn follows_on<N: Number + Cell>(
-  c: [Line<N>],
-  third: Search,
-  b: [Line<N>],
-  second: Search,
-  a: [Line<N>],
-  first: Search,
-  graph: Graph,
-) {
-  require follows(c, third, b, second, graph), follows(b, second, a, first, graph)
-  claim follows(c, third, a, first, graph)
-}
-
 proof fn stays_spread<N: Number + Cell>(
   strip: [Line<N>],
   search: Search,
@@ -221,19 +208,10 @@ proof fn stays_high_enough<N: Number + Cell>(
   require is_lowered_by(now, line, onward, cost)
   claim is_high_enough(now, from, number, graph)
 
-  unfold is_high_enough(line, from, number, graph)
-  unfold is_high_enough(onward, next, number, graph)
-  prove can_add(cost, cost)
   prove every k in 0..span {
     is_cell(now[k]) and at_most(graph.cost(from, number * span + k), cost_in(now[k]))
   } by {
     no_link_helps(graph, from, next, number * span + k)
-    prove is_cell(onward[k]) and at_most(graph.cost(next, number * span + k), cost_in(onward[k]))
-    prove at_most(graph.cost(from, number * span + k), joined(cost_in(cost), cost_in(onward[k])))
-    prove is_exactly(
-      extended(onward[k], cost),
-      capped<N>(joined(cost_in(cost), cost_in(onward[k]))),
-    )
   }
 }
 
@@ -271,10 +249,6 @@ proof fn is_found<N: Number + Cell>(
   claim is_exactly(strip[from][k], capped<N>(graph.cost(from, to)))
 
   prove is_high_enough(strip[from], from, number, graph)
-  unfold is_high_enough(strip[from], from, number, graph)
-  prove is_cell(strip[from][k])
-    and at_most(graph.cost(from, to), cost_in(strip[from][k]))
-    and strip[from][k] <= before[from][k]
   if not is_exactly(before[from][k], graph.cost(from, to))
       and capped<N>(graph.cost(from, to)) is not none {
     next = graph.next(from, to)
@@ -283,8 +257,6 @@ proof fn is_found<N: Number + Cell>(
     prove is_needed(graph, u32(from), u32(next)) and ways.has(u32(from), u32(next))
     prove any cost: N {
       stands_for(cost, graph.link(from, next)) and has_tried(strip[from], strip[next], cost)
-    } by {
-      cases states[next] == sure
     }
 
     prove every cost: N {

@@ -26,7 +26,6 @@ proof fn nothing_overflowed(strip: [Line<u16>], number: Int, graph: Graph, from:
 
   claim is_exactly(strip[from][k], graph.cost(from, to))
 
-  prove is_exactly(strip[from][k], capped<u16>(graph.cost(from, to)))
   staying_is_free(graph, graph.size(), from)
   if from != to and graph.cost(from, to) is not none {
     has_first_link(graph, from, to)

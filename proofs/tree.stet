@@ -118,7 +118,6 @@ proof fn child_passes_parent<N: Number + Cell>(
 
   claim passes(graph, way.slot, parent.slot, change.from)
 
-  prove graph.link(way.slot, parent.slot) == change.after.link(way.slot, parent.slot)
   link_is_a_route(graph, graph.size(), way.slot, parent.slot)
   no_detour_helps(graph, way.slot, parent.slot, change.from)
 }
@@ -155,10 +154,7 @@ proof fn found_all_children<N: Number + Cell>(
     }
   } by {
     has_first_link(graph, child, link.from)
-    prove is_needed(graph, u32(child), parent.slot)
     prove ways.into.joins(parent.slot, u32(child))
-    prove graph.link(child, parent.slot) == change.after.link(child, parent.slot)
-    prove is_exactly(to_fork[child], graph.cost(child, link.from))
   }
 }
 
@@ -179,6 +175,5 @@ proof fn is_reached(start: Int, family: Family, graph: Graph, link: Hop) {
     has_first_link(graph, start, link.from)
     no_link_helps(graph, start, next, link.to)
     is_reached(next, family, graph, link)
-    prove has_all_children(next, family, graph, link)
   }
 }

@@ -66,19 +66,6 @@ spec fn has_added<N: Number + Cell>(quads: Quads<N>, before: Quads<N>, links: [H
     }
 }
 
-proof fn added_both<N: Number + Cell>(
-  a: Quads<N>,
-  b: Quads<N>,
-  c: Quads<N>,
-  some_links: [Hop],
-  others: [Hop],
-  all: [Hop],
-) {
-  require has_added(b, a, some_links), has_added(c, b, others)
-  require every link: Hop { all.has(link) == (some_links.has(link) or others.has(link)) }
-  claim has_added(c, a, all)
-}
-
 spec fn has_removed<N: Number + Cell>(quads: Quads<N>, before: Quads<N>, links: [Hop]) -> Bool {
   quads.place_count() == before.place_count() and every to: u32 {
     every way: Way<N> {
