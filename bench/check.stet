@@ -74,7 +74,7 @@ fn change_at_random(edit paths: Table, edit exits: Exits, turns: Size) {
 // A link that closes a loop at a total of -1 has to be refused, both as a change and in a build.
 fn try_negative_loop(edit paths: Table, exits: Exits) {
   from = paths.most_central()?.place else panic("there are places")
-  costs = plain_costs(exits, from)
+  costs = plain_costs(as_lists(exits), from)
   to = costs.find_max_by(cost => cost else Int.min_value()) else panic("there are places")
   back = Link { from: to, to: from, cost: -1 - (costs[to] else panic("a place reaches itself")) }
 
@@ -165,9 +165,10 @@ fn fits_16_bits(paths: Table) -> Bool {
 }
 
 fn compare(paths: Table, exits: Exits, row_step: Size) {
+  lists = as_lists(exits)
   parallel.each_index(exits.size.ceil_div(row_step), k => {
     from = k * row_step
-    for to, cost in plain_costs(exits, from) {
+    for to, cost in plain_costs(lists, from) {
       if paths.cost(from, to) != cost { panic("the cost from {from} to {to} is wrong") }
       if (from + to) % 500 != 0 { continue }
       if paths.route(from, to).map(way => walked(way, exits, from, to)) != cost {
@@ -205,22 +206,29 @@ fn plain_center(paths: Table) -> Reach? {
   reaches.min_by(reach => (-reach.count, reach.farthest, reach.place))
 }
 
-// Bellman-Ford, with a queue of the places whose costs have fallen.
-fn plain_costs(exits: Exits, start: Int) -> List<Int?> {
-  var costs = List<Int?>.filled(exits.size, none), queue = Deque<Int>()
-  var is_queued = List.filled(exits.size, false)
+// The searches take most of the time, and read lists faster than maps.
+fn as_lists(exits: Exits) -> List<List<(u32, Int)>> {
+  exits.map(exit => exit.map((to, cost) => (u32(to), cost)))
+}
+
+// Bellman-Ford, in which a round only looks at the places whose costs have fallen.
+fn plain_costs(exits: [List<(u32, Int)>], start: Int) -> List<Int?> {
+  unreached = Int.max_value()
+  var costs = List.filled(exits.size, unreached), fallen: List<Int> = [start]
+  var is_waiting = List.filled(exits.size, false)
   costs[start] = 0
-  queue.push_back(start)
-  while queue.pop_front() is some(from) {
-    is_queued[from] = false
-    so_far = costs[from] else panic("a queued place has a cost")
-    for to, cost in exits[from] {
-      if costs[to] is some(known) and known <= so_far + cost { continue }
-      costs[to] = so_far + cost
-      if not is_queued[to] { queue.push_back(to) }
-      is_queued[to] = true
+  while not fallen.is_empty() {
+    for from in replace(edit fallen, []) {
+      is_waiting[from] = false
+      so_far = costs[from]
+      for (to, cost) in exits[from] {
+        if costs[to] <= so_far + cost { continue }
+        costs[to] = so_far + cost
+        if not is_waiting[to] { fallen.push(to) }
+        is_waiting[to] = true
+      }
     }
   }
 
-  costs
+  costs.map(cost => if cost == unreached { none } else { cost })
 }
