@@ -88,7 +88,7 @@ code without its proofs, run `stet doc FILE --code`.
 ## What's proved
 The claims are on the calls in routes.stet. They hold for every call that returns, after the build
 and after any series of changes, at all three widths of cell.
-- **A cost is the least possible.** Some series of open links costs just that much, and none costs less. So no sum that wraps, 16-bit cell that overflows, shift of heights or widening can give a wrong cost.
+- **A cost is the least possible.** Some series of open links costs just that much, and none costs less. So no sum that wraps, 16-bit cell that overflows, shift of heights or widening can give a wrong cost. The heights only shift if that makes no cost too high for its cell.
 - **A pair is unreachable just if no series of open links joins it.** There's a route just when there's a cost.
 - **A route leads from its start to its end by open links, and they add up to the pair's cost.**
 - **Every negative loop is refused,** in a build or a change. The loop that's shown is a real one, made of the caller's links, with a total below 0.
@@ -102,7 +102,7 @@ and after any series of changes, at all three widths of cell.
 if one failed, the call would panic and not give a wrong answer.
 - Indexes, conversions and sums, apart from the wrapping sums of cells.
 - That the order chosen for the places has each of them once.
-- That the network's bounds fit in 64-bit cells, and that a cost still fits its 16-bit cell when the heights shift.
+- That the network's bounds fit in 64-bit cells.
 - That tracing finds a route for a pair that has a cost, and a loop to show when the build has met a negative one.
 
 ## What's only tested

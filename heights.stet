@@ -64,6 +64,8 @@ pub fn falls_for(costs: Matrix<u16>, link: Hop, heights: [i32]) -> List<Int>? {
     }
   }
 
+  claim if result is some(falls) { has_room(costs, falls) }
+
   var falls = List.filled(costs.places, 0)
   for slot in 0..falls.size {
     by = -link.cost - (costs.cost(link.to, u32(slot)) else continue)
@@ -79,6 +81,8 @@ pub fn falls_for(costs: Matrix<u16>, link: Hop, heights: [i32]) -> List<Int>? {
 }
 
 fn dearest_into(costs: Matrix<u16>, to: u32) -> Int {
+  claim every from in 0..costs.places { can_rise(costs.at(from, to), max_u16_cost - result) }
+
   var dearest = 0
   for from in 0..costs.places { dearest = max(dearest, costs.cost(u32(from), to) else 0) }
   dearest
@@ -91,11 +95,19 @@ pub fn shift(
   before: ProofOnly<Graph>,
   after: ProofOnly<Graph>,
 ) {
-  proved require costs.is_exact(before) and is_lowered(before, after, falls)
+  proved require costs.is_exact(before)
+    and is_lowered(before, after, falls)
+    and has_room(costs, falls)
   claim costs.is_exact(after)
 
   proof lowering_stays_calm(before, after, falls)
   strips = costs.all_strips()
+  prove every number in 0..costs.strip_count() {
+    can_shift(costs.strip_at(number), falls, columns_of(falls, number))
+  } by {
+    strip_has_room(costs, falls, number)
+  }
+
   _ = costs.edit_strips(strips, Shifting { falls })
   prove every number in 0..costs.strip_count() {
     is_exact_strip(costs.strip_at(number), number, after)
@@ -112,7 +124,9 @@ Shifting is StripJob<u16> {
     true
   }
 
-  spec fn can_run(self, _number: Int, _strip: [Line<u16>]) -> Bool { true }
+  spec fn can_run(self, number: Int, strip: [Line<u16>]) -> Bool {
+    can_shift(strip, @falls, columns_of(@falls, number))
+  }
 
   spec fn has_run(
     self,
@@ -128,6 +142,7 @@ Shifting is StripJob<u16> {
 }
 
 fn shift_strip(edit strip: [Line<u16>], rows: [Int], columns: [Int]) {
+  proved require can_shift(strip, rows, columns)
   claim is_shifted(old strip, strip, rows, columns)
 
   is_level = columns.all(fall => fall == 0)
@@ -140,6 +155,7 @@ fn shift_strip(edit strip: [Line<u16>], rows: [Int], columns: [Int]) {
 }
 
 inline fn moved(line: Line<u16>, columns: [Int], fall: Int) -> Line<u16> {
+  proved require can_move(line, columns, fall)
   claim every k in 0..span {
     if k < columns.size {
       cost_in(result[k]) == joined(cost_in(line[k]), columns[k] - fall)
@@ -151,9 +167,7 @@ inline fn moved(line: Line<u16>, columns: [Int], fall: Int) -> Line<u16> {
   var now = line
   for k, column in columns {
     if line[k] == u16.unreachable() { continue }
-    cost = line[k] + column - fall
-    if cost > max_u16_cost { panic("a shifted cost doesn't fit its cell") }
-    now[k] = u16(cost)
+    now[k] = u16(line[k] + column - fall)
   }
 
   now

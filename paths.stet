@@ -276,6 +276,7 @@ fn lower(
   proved require solved.is_behind(layout, network, change)
     and change.leads_to(network)
     and falls.size == layout.slots.size
+    and heights.has_room(solved.costs, falls)
   proved require every slot, fall in falls {
     0 <= fall <= layout.heights[layout.places[slot]] - heights.lowest
   }

@@ -81,6 +81,17 @@ test "negative links keep their 16-bit cells for as long as there's room" {
   expect paths.cost(0, 2) == cost - 700 and paths.cost(3, 2) == 60_000 and paths.cost(2, 0) is none
 }
 
+test "a place is only lowered if there's room for its dearest cost, from any slot" {
+  far = each(0..4)
+  (near, end) = ((far + 1) % 4, (far + 2) % 4)
+  var network = Network(4, [link(far, end, max_u16_cost - 5)])
+  var paths = Paths(network, Layout.by_number(4))
+  fall = each(5, 6)
+  set(edit paths, edit network, link(near, end, -fall))
+  expect (paths.width is :short(_)) == (fall == 5)
+  expect paths.cost(far, end) == max_u16_cost - 5 and paths.cost(near, end) == -fall
+}
+
 test "heights that are slow to find are given up on" {
   // Each pass of the search only gets one link further.
   paths = built(Network(40, List.filled_by(39, to => link(to + 1, to, -1))))

@@ -18,6 +18,37 @@ pub spec fn fall_of(onward: Int?, link: Hop) -> Int {
   if onward is some(cost) { max(-link.cost - cost, 0) } else { 0 }
 }
 
+// This cell would still hold its cost if that were this much higher.
+spec fn can_rise(cell: u16, by: Int) -> Bool {
+  cell == u16.unreachable() or cell + by <= max_u16_cost
+}
+
+// Every cost into a slot can rise by that slot's fall.
+pub spec fn has_room(costs: Matrix<u16>, falls: [Int]) -> Bool {
+  every slot, fall in falls {
+    fall >= 0 and every from in 0..costs.places { can_rise(costs.at(from, slot), fall) }
+  }
+}
+
+spec fn can_move(line: Line<u16>, columns: [Int], fall: Int) -> Bool {
+  every k in 0..min(span, columns.size) { can_rise(line[k], columns[k] - fall) }
+}
+
+spec fn can_shift(strip: [Line<u16>], rows: [Int], columns: [Int]) -> Bool {
+  every from in 0..min(rows.size, strip.size) { can_move(strip[from], columns, rows[from]) }
+}
+
+proof fn strip_has_room(costs: Matrix<u16>, falls: [Int], number: Int) {
+  require has_room(costs, falls), falls.size == costs.places, 0 <= number < costs.strip_count()
+  claim can_shift(costs.strip_at(number), falls, columns_of(falls, number))
+
+  prove every from in 0..costs.places {
+    every k in 0..span {
+      costs.strip_at(number)[from][k] == costs.at(from, number * span + k)
+    }
+  }
+}
+
 proof fn stays_exact(
   was: [Line<u16>],
   strip: [Line<u16>],
