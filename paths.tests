@@ -42,11 +42,22 @@ fn close(edit paths: Paths, edit network: Network, from: Int, to: Int) {
 test "a table has 16-bit cells just if its costs fit" {
   total = max_u16_cost + each(-1..=2)
 
-  // The first link draws the trial searches away from the dear route, unless it's cheap.
+  // The trial searches begin at the dearest link, so they only see the whole route if that's its
+  // last.
+  first = each(40_000, 25_000)
   paths =
-    built(Network(6, [link(4, 5, each(1, 50_000)), link(0, 1, 40_000), link(1, 2, total - 40_000)]))
+    built(Network(6, [link(4, 5, each(1, 50_000)), link(0, 1, first), link(1, 2, total - first)]))
   expect (paths.width is :short(_)) == (total <= max_u16_cost)
   expect paths.cost(0, 2) == total and paths.cost(2, 0) is none
+}
+
+test "that holds too if only the second trial search meets the dearest route" {
+  // The first goes back from 1 to 0, and the second from 0 to 3.
+  total = max_u16_cost + each(0, 1)
+  into_1 = [link(0, 1, 45_000), link(2, 1, 40_000), link(3, 1, 40_000)]
+  paths = built(Network(4, into_1 + [link(3, 2, 30_000), link(2, 0, total - 30_000)]))
+  expect (paths.width is :short(_)) == (total <= max_u16_cost)
+  expect paths.cost(3, 0) == total
 }
 
 test "a link that's too dear for 16 bits doesn't matter until it's needed" {
@@ -66,6 +77,19 @@ test "16-bit cells widen when a dearer link or a new one takes a cost beyond the
   set(edit paths, edit network, link(1, 2, total - 60_000))
   expect (paths.width is :short(_)) == (total <= max_u16_cost)
   expect paths.route(network, 0, 3).cost == total and paths.cost(3, 0) is none
+}
+
+test "16-bit cells widen no further than the bounds call for, in either sign" {
+  cost = each(1, -1) * (max_i32_cost + each(0, 1))
+  var network = Network(2, []), paths = built(network)
+  set(edit paths, edit network, link(0, 1, cost))
+  expect if cost.abs() <= max_i32_cost {
+    paths.width is :medium(_)
+  } else {
+    paths.width is :long(_)
+  }
+
+  expect paths.cost(0, 1) == cost and paths.cost(1, 0) is none
 }
 
 test "negative links keep their 16-bit cells for as long as there's room" {
