@@ -87,7 +87,8 @@ code without its proofs, run `stet doc FILE --code`.
 
 ## What's proved
 The claims are on the calls in routes.stet. They hold for every call that returns, after the build
-and after any series of changes, at all three widths of cell.
+and after any series of changes, at all three widths of cell. They assume that work on several cores
+gives the result of a plain loop.
 - **A cost is the least possible.** Some series of open links costs just that much, and none costs less. So no sum that wraps, 16-bit cell that overflows, shift of heights or widening can give a wrong cost. The heights only shift if that makes no cost too high for its cell.
 - **A pair is unreachable just if no series of open links joins it.** There's a route just when there's a cost.
 - **A route leads from its start to its end by open links, and they add up to the pair's cost.**
