@@ -163,10 +163,6 @@ simd fn costs_over_link<N: Number + Cell>(
     }
 
     prove is_exact_strip(costs.strip_at(number), number, change.before)
-    prove every k in 0..span {
-      is_exactly(known[k], change.before.cost(link.from, number * span + k))
-        and is_exactly(rests[number][k], change.before.cost(link.to, number * span + k))
-    }
 
     lines.push(line)
   }
@@ -479,8 +475,6 @@ fn spares_of_strip<N: Number + Cell>(
 
   var spares = List<Hop>()
   for k, rest in was {
-    invariant every spare in spares { graph.link(spare.from, spare.to) == spare.cost }
-
     if rest == N.unreachable() {
       prove every from in 0..graph.size() { not change.is_taken(from, number * span + k) } by {
         taken_by_parts(from, number * span + k, link, change)

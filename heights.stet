@@ -102,12 +102,6 @@ pub fn shift(
 
   proof lowering_stays_calm(before, after, falls)
   strips = costs.all_strips()
-  prove every number in 0..costs.strip_count() {
-    can_shift(costs.strip_at(number), falls, columns_of(falls, number))
-  } by {
-    strip_has_room(costs, falls, number)
-  }
-
   _ = costs.edit_strips(strips, Shifting { falls })
   prove every number in 0..costs.strip_count() {
     is_exact_strip(costs.strip_at(number), number, after)

@@ -305,7 +305,6 @@ fn lower(
   } by {
     after_lowering(before.before, after.before, falls, falls.size, from, to)
     exact_at(costs, before.before, from, to)
-    exact_at(solved.costs, after.before, from, to)
     prove is_needed(before.before, from, to)
     prove before.after.link(from, to) == before.before.link(from, to)
       and after.after.link(from, to) == after.before.link(from, to)

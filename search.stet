@@ -292,6 +292,7 @@ pub simd fn has_overflowed<N: Number + Cell>(
     lost = without(columns, reachable(strip[slot]))
     if lost == 0 { continue }
     for group in 0..ways.out_of.count(slot) {
+      // No neighbor so far reaches a destination that this start has lost.
       invariant every way: Way<N> {
         if ways.out_of.holds_before(slot, group, 0, way) {
           offers_nothing(strip, slot, way.slot, wanted)

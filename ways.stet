@@ -275,7 +275,6 @@ fn remove_at_far_ends<N: Number + Cell>(edit quads: Quads<N>, links: [Hop]) {
   while first < sorted.size {
     end = end_of_run(sorted, first)
     (to, run) = (sorted[first].to, sorted[first..end])
-    prove every link in run { link.to == to and links.has(link) }
     quads.put(to, quads.at(to).filter(way => not has_from(run, way.slot)))
     first = end
   }

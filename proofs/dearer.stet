@@ -163,14 +163,6 @@ proof fn nothing_changes<N: Number + Cell>(
     after_dearer(change, start, end)
     taken_by_parts(start, end, link, change)
   }
-
-  prove every from: u32 {
-    every to: u32 {
-      if is_needed(change.after, from, to) { ways.has(from, to) }
-    }
-  } by {
-    needed_or_spare(change, link, from, to)
-  }
 }
 
 proof fn keeps_strip<N: Number + Cell>(

@@ -38,17 +38,6 @@ spec fn can_shift(strip: [Line<u16>], rows: [Int], columns: [Int]) -> Bool {
   every from in 0..min(rows.size, strip.size) { can_move(strip[from], columns, rows[from]) }
 }
 
-proof fn strip_has_room(costs: Matrix<u16>, falls: [Int], number: Int) {
-  require has_room(costs, falls), falls.size == costs.places, 0 <= number < costs.strip_count()
-  claim can_shift(costs.strip_at(number), falls, columns_of(falls, number))
-
-  prove every from in 0..costs.places {
-    every k in 0..span {
-      costs.strip_at(number)[from][k] == costs.at(from, number * span + k)
-    }
-  }
-}
-
 proof fn stays_exact(
   was: [Line<u16>],
   strip: [Line<u16>],
