@@ -1,65 +1,116 @@
-// Checks that the table keeps pace with a plain search, even when one closure changes every cost.
+// Checks that the table keeps pace with a plain search, even when one change alters every cost. It
+// tries each kind of network at each width of cell, with and without negative links.
 
 import parallel
 import random
-import routes { Link, Table }
+import routes { Link, Problem, Table }
 
-// A call may take this many times as long as Dijkstra's search from every place does.
-const max_ratio = 2
-
-const towns = 3000
-
-// Every town has a cheap link to the entry of an express service, and one from its exit.
-const entry = towns
-const exit = towns + 1
-const places = towns + 2
-
-fn main() {
-  express = Link { from: entry, to: exit, cost: 0 }
-  var links = coast_road()
-  for town in 0..towns {
-    links.push(Link { from: town, to: entry, cost: 1 })
-    links.push(Link { from: exit, to: town, cost: 1 })
-  }
-
-  start = Clock.monotonic()
-  expected = plain_costs(links)
-  limit = (Clock.monotonic() - start) * max_ratio
-
-  var paths = Table(places, links + [express])
-  keep_pace("closing the express", limit, edit paths, (edit it) => {
-    _ = it.close_link(entry, exit)
-  })
-
-  compare(paths, expected)
-  Console.print("ok")
+// The towns are in no order of number. In each of these, cheapest routes take many short links,
+// though there are long ones that come close.
+table Country | towns: Size {
+  // A road, with about 30 dearer links from each town that skip some others.
+  coast       | 3000
+  // The same, but the road is a one-way ring.
+  ring        | 2500
+  // Each town has links to the 40 nearest along a line, which cost the square of their length.
+  relays      | 2500
+  // The same, but on a map.
+  map         | 2000
+  // A road, with a dearer link between every other pair.
+  all_pairs   | 700
 }
 
-// The towns are along a road, in no order of number. Each has about 30 dearer links that skip some.
-fn coast_road() -> List<Link> {
-  var rng = random.new(1), order = List.filled_by(towns, town => town), links = List<Link>()
+// The tolls are multiplied by `scale`. A call may take `max_ratio` times as long as Dijkstra's
+// search from every place does, which is more in 64-bit cells, since a vector holds few of those.
+table Width | scale: Int | max_ratio: Int {
+  short     | 1          | 2
+  // These begin in 16-bit cells, and the closure makes most of them overflow.
+  medium    | 8          | 2
+  long      | 1 << 30    | 4
+}
+
+// The plain search's costs, and how long it took.
+type Plain { costs: List<List<Int?>>, time: Duration }
+
+fn main() {
+  var rng = random.new(1)
+  for country in Country.all {
+    // Every town has a cheap link to the entry of an express service, and one from its exit.
+    var tolls = roads_of(country, edit rng)
+    for town in 0..country.towns {
+      tolls.push(Link { from: town, to: country.towns, cost: 1 })
+      tolls.push(Link { from: country.towns + 1, to: town, cost: 1 })
+    }
+
+    start = Clock.monotonic()
+    costs = plain_costs(country.towns + 2, tolls)
+    plain = Plain { costs, time: Clock.monotonic() - start }
+
+    for width in Width.all {
+      for hills in [1, 10_000] {
+        heights = List.filled_by(country.towns + 2, _ => rng.below(hills))
+        try_express("{country}, {width}, hills of {hills}", tolls, heights, width, plain)
+      }
+    }
+
+    Console.print("ok: {country}")
+  }
+}
+
+fn roads_of(country: Country, edit rng: random.Rng) -> List<Link> {
+  towns = country.towns
+  sites = List.filled_by(towns, _ => (rng.below(1000), rng.below(1000)))
+  var order = List.filled_by(towns, town => town), links = List<Link>()
   rng.shuffle(edit order)
   for a, from in order {
     for b, to in order {
-      gap = (a - b).abs()
-      if gap == 1 {
-        links.push(Link { from, to, cost: 3 })
-      } else if gap > 1 and rng.below(towns) < 30 {
-        links.push(Link { from, to, cost: 4 * gap + rng.below(gap) })
+      if a == b { continue }
+      gap = if country is :ring { (b - a).floor_mod(towns) } else { (b - a).abs() }
+      squared = (sites[a].0 - sites[b].0).pow(2) + (sites[a].1 - sites[b].1).pow(2)
+      cost = match country {
+        :coast | :ring | :all_pairs if gap == 1 => 3
+        :coast | :ring if rng.below(towns) < 30 => 4 * gap + rng.below(gap)
+        :all_pairs => 4 * gap + rng.below(gap)
+        :relays if gap <= 20 => 3 * gap * gap
+        :map if squared < 80 * 80 => 3 + squared
+        else => continue
       }
+
+      links.push(Link { from, to, cost })
     }
   }
 
   links
 }
 
+// Closes the express, which joins the last two places, reopens it and makes it too dear to take. A
+// link costs its toll plus the height that it climbs, so hills make many links negative.
+fn try_express(name: Str, tolls: [Link], heights: [Int], width: Width, plain: Plain) {
+  places = heights.size
+  (entry, exit) = (places - 2, places - 1)
+  express = Link { from: entry, to: exit, cost: heights[exit] - heights[entry] }
+  links = [express] + tolls.map(toll => {
+    Link { ..toll, cost: toll.cost * width.scale + heights[toll.to] - heights[toll.from] }
+  })
+
+  limit = plain.time * width.max_ratio
+  var paths = Table(0, [])
+  keep_pace("{name}: the build", limit, edit paths, (edit it) => { it = Table(places, links) })
+  keep_pace("{name}: closing", limit, edit paths, (edit it) => { _ = it.close_link(entry, exit) })
+  for from, row in plain.costs {
+    for to, cost in row {
+      expected = cost.map(total => total * width.scale + heights[to] - heights[from])
+      if paths.cost(from, to) != expected { panic("a cost is wrong") }
+    }
+  }
+
+  keep_pace("{name}: reopening", limit, edit paths, (edit it) => it.set_link(express))
+  dear = Link { ..express, cost: routes.max_link_cost(places) }
+  keep_pace("{name}: a dearer link", limit, edit paths, (edit it) => it.set_link(dear))
+}
+
 // The machine may be busy, so a call that's too slow gets two more tries.
-fn keep_pace(
-  name: Str,
-  limit: Duration,
-  edit paths: Table,
-  call: fn(edit Table) fails routes.Problem,
-) {
+fn keep_pace(name: Str, limit: Duration, edit paths: Table, call: fn(edit Table) fails Problem) {
   before = copy paths
   var times = List<Duration>()
   for _ in 0..3 {
@@ -75,16 +126,8 @@ fn keep_pace(
   panic("a call is too slow")
 }
 
-fn compare(paths: Table, expected: [List<Int?>]) {
-  for from, row in expected {
-    for to, cost in row {
-      if paths.cost(from, to) != cost { panic("the cost from {from} to {to} is wrong") }
-    }
-  }
-}
-
 // Runs Dijkstra's search from every place, on all cores. No link may be negative.
-fn plain_costs(links: [Link]) -> List<List<Int?>> {
+fn plain_costs(places: Size, links: [Link]) -> List<List<Int?>> {
   var exits = List.filled(places, List<Link>())
   for link in links { exits[link.from].push(link) }
 
