@@ -67,7 +67,7 @@ freight network of 3,000.
 - A table takes 2 bytes for each pair (34 MB here) if no cheapest route costs more than 65,534. Negative links can use up some of that range. Otherwise it takes 4, or 8 if the largest costs into each place add up to over 670 million, in either sign.
 - A change that needs wider cells copies the table into them, so for a moment there are two. They never get narrower again.
 - A link takes 16 bytes, and from 14 to 28 more if it's a cheapest route between its own ends.
-- The slowest case is millions of links that are all cheapest routes. With 8 million that each cost 1, a build takes 1 s, and a closure can take nearly as long.
+- The slowest closure is of a link that every route takes. It can take about as long as a plain search from every place, which is longer than a new build. For 4,000 places that's 0.7 s with 136,000 links, and from 10 to 75 s and 2 GB with every pair linked.
 
 ## How it works
 | Files | Job |
@@ -77,7 +77,7 @@ freight network of 3,000.
 | matrix.stet, lines.stet, layout.stet | The costs, in strips of 32 columns, and the order of the places |
 | floyd.stet, tile.stet | Blocked Floyd-Warshall |
 | ways.stet, quads.stet | The links that cheapest routes may take |
-| cheaper.stet, dearer.stet, tree.stet, search.stet | Updates, which work outward from the changed link |
+| cheaper.stet, dearer.stet, tree.stet, search.stet, queue.stet | Updates, which work outward from the changed link |
 | tracing.stet, route.stet, center.stet | Routes, the plain way to find the same ones, and the center |
 | trip.stet, proofs/ | The proofs' terms and lemmas, which aren't compiled |
 
@@ -104,6 +104,7 @@ if one failed, the call would panic and not give a wrong answer.
 - Indexes, conversions and sums, apart from the wrapping sums of cells.
 - That the order chosen for the places has each of them once.
 - That the network's bounds fit in 64-bit cells.
+- That a closure's search, if it has to fall back on Dijkstra's order, settles a destination in each round.
 - That tracing finds a route for a pair that has a cost, and a loop to show when the build has met a negative one.
 
 ## What's only tested
@@ -111,5 +112,6 @@ if one failed, the call would panic and not give a wrong answer.
 - That of the cheapest routes, the one returned has the fewest links, and is the one that route.stet finds, however the links were given or changed.
 - That a loop that's shown visits no place twice.
 - That a closure does no other recomputing. The tests spoil the costs of the starts that it can't affect, and see that they stay spoiled. It still reads two costs of every start, to find those that it does affect, and copies the whole table if the cells have to widen.
-- That the narrowest cells are used. Speed and memory are only measured, by bench/.
+- That the narrowest cells are used. Memory and ordinary speeds are only measured, by bench/.
+- That builds and changes keep pace with a plain search, even when every cost changes. test/pace.sh allows them twice its time, or four times with 64-bit costs.
 - The built code, on real vectors and threads. test/full_size.sh compares it with a plain search, for every pair of 3,000 to 5,000 places in sparse networks, and for a sample of rows in dense ones. It also asks for the center, closes a negative loop in each network, and makes the cells widen in each way that they can.

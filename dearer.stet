@@ -74,11 +74,13 @@ pub fn update<N: Number + Cell>(
   none
 }
 
-// Works out the costs that overflowed in these starts' rows, now that the cells are wider.
+// Works out the costs that overflowed in these starts' rows, now that the cells are wider. `fork`
+// is the slot that the changed link leaves.
 pub fn finish<N: Number + Cell>(
   edit costs: Matrix<N>,
   ways: Ways<N>,
   starts: [u32],
+  fork: u32,
   change: ProofOnly<Edit>,
 ) {
   proved require not N.may_overflow()
@@ -87,18 +89,19 @@ pub fn finish<N: Number + Cell>(
     and is_unfinished(costs, starts, change)
   claim costs.is_exact(change.after)
 
+  to_fork = List.filled_by(costs.places, slot => costs.cell(u32(slot), fork))
   strips = costs.all_strips()
-  _ = costs.edit_strips(strips, Finishing { ways, starts, change })
+  _ = costs.edit_strips(strips, Finishing { ways, starts, to_fork, change })
   prove every number in 0..costs.strip_count() {
     is_exact_strip(costs.strip_at(strips[number]), number, change.after)
   }
 }
 
-type Finishing<N> { ways: read Ways<N>, starts: [u32], change: ProofOnly<Edit> }
+type Finishing<N> { ways: read Ways<N>, starts: [u32], to_fork: [N], change: ProofOnly<Edit> }
 
 Finishing<N: Number + Cell> is StripJob<N> {
   fn run(self, number: u32, edit strip: [Line<N>]) -> Bool {
-    search.repair(edit strip, @ways, @starts, number, @change)
+    search.repair(edit strip, @ways, @starts, @to_fork, number, @change)
     false
   }
 
@@ -278,7 +281,7 @@ fn recompute_strip<N: Number + Cell>(
   risen = without_ties(was, strip, number, ways, tree, link, change)
   stale = forget(edit strip, number, tree, risen, link, change)
   spec gaps = strip
-  search.repair(edit strip, ways, stale, number, change)
+  search.repair(edit strip, ways, stale, tree.to_fork, number, change)
   if N.may_overflow() and search.has_overflowed(strip, ways, stale, risen) { return true }
 
   prove every from in 0..graph.size() {

@@ -402,10 +402,11 @@ fn Paths.finish(edit self, network: Network, change: Change, starts: [u32]) {
   @widen(network, proof_only(network), proof_only(starts))
   proof edit_is_the_same(earlier, @layout, network, change)
   edited: ProofOnly<Edit> = proof_only(change.seen_in(@layout, network))
+  fork = @layout.slots[change.from]
   match edit @width {
     :short(_) => panic("the cells were widened")
-    :medium(solved) => dearer.finish(edit solved.costs, solved.ways, starts, edited)
-    :long(solved) => dearer.finish(edit solved.costs, solved.ways, starts, edited)
+    :medium(solved) => dearer.finish(edit solved.costs, solved.ways, starts, fork, edited)
+    :long(solved) => dearer.finish(edit solved.costs, solved.ways, starts, fork, edited)
   }
 }
 

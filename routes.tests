@@ -254,6 +254,39 @@ test "the table stays right as every link is closed in turn" (seed: u32) {
   }
 }
 
+// A road through the towns in no order of number, with dearer links that skip up to 11 of them.
+fn long_road(towns: Size, seed: Int) -> List<Link> {
+  var rng = random.new(seed), order = List.filled_by(towns, town => town), links = List<Link>()
+  rng.shuffle(edit order)
+  for a, from in order {
+    for b, to in order {
+      gap = (a - b).abs()
+      if 0 < gap <= 12 {
+        links.push(link(from, to, if gap == 1 { 3 } else { 4 * gap + rng.below(gap) }))
+      }
+    }
+  }
+
+  links
+}
+
+test "closing an express leaves routes of many short links, at their right costs" (seed: u32) {
+  set_time_limit(120s)
+  (towns, entry, exit) = (100, 100, 101)
+  var tolls = long_road(towns, seed) + [link(entry, exit, 0)]
+  for town in 0..towns { tolls.extend([link(town, entry, 1), link(exit, town, 1)]) }
+
+  // At the second scale, the closure makes 16-bit cells overflow. The hills make links negative.
+  scale = [1, 5000, 100_000, 1 << 40][seed % 4]
+  var rng = random.new(-1 - Int(seed))
+  heights = List.filled_by(towns + 2, _ => rng.below(8 * scale))
+  links = tolls.map(l => link(l.from, l.to, l.cost * scale + heights[l.to] - heights[l.from]))
+
+  var routes = Table(towns + 2, links)
+  _ = routes.close_link(entry, exit)
+  expect_costs(routes, without(links, entry, exit))
+}
+
 test "a link can be added, made cheaper and made dearer" {
   var routes = sample()
   routes.set_link(link(3, 4, 10))

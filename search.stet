@@ -1,7 +1,10 @@
 // Works out some starts' costs again from their neighbors', a whole line of destinations at a time.
 //
-// It's Bellman-Ford's search, since the destinations of a line don't agree on an order that
-// Dijkstra's could take the starts in. They nearly do, so few starts are looked at more than twice.
+// It begins as Bellman-Ford's search, since the destinations of a line don't agree on an order that
+// Dijkstra's could take the starts in. They usually nearly do, so few starts are looked at more
+// than twice. But if the new routes take many short links, that could need a round for each link.
+// So after a while, each round goes in Dijkstra's order for one destination, and settles that one
+// for good.
 
 part proofs/search
 
@@ -11,12 +14,17 @@ import ./proofs/graph { Graph, at_most, has_first_link, no_link_helps }
 import ./lines { has_tried, is_below, is_lowered_by, lowered, overlap, take_lowest, without }
 import ./matrix { Line, columns_where, has_column, reachable, span }
 import ./quads { Quad, Way, visit, visited_all }
+import ./queue { Queue }
 import ./ways { Ways, is_needed }
 
 // What's known about a start. These are numbers so that testing them needs no branch.
 const sure: u8 = 0
 const waiting: u8 = 1
 const spread: u8 = 2
+
+// Bellman-Ford's rounds give way once they've read the stale starts' links this many times over.
+// With fewer, ordinary closures in a street grid would be slower.
+const max_quick_passes = 8
 
 // The first `count` slots of `later` are waiting for the next round.
 type Search { states: List<u8>, later: List<u32>, count: Int }
@@ -56,11 +64,13 @@ pub spec fn is_capped_strip<N: Number + Cell>(strip: [Line<N>], number: Int, gra
   }
 }
 
-// Works out the stale starts' costs, in the strip with this number.
+// Works out the stale starts' costs, in the strip with this number. `to_fork` is by slot, and has
+// each one's cost to the place that the changed link leaves.
 pub simd fn repair<N: Number + Cell>(
   edit strip: [Line<N>],
   ways: Ways<N>,
   stale: [u32],
+  to_fork: [N],
   number: u32,
   change: ProofOnly<Edit>,
 ) {
@@ -98,7 +108,8 @@ pub simd fn repair<N: Number + Cell>(
   spec (tried, first_states) = (strip, states)
   var search = Search { states, later: List.filled(stale.size + 1, u32(0)), count: 0 }
   var round = stale.reversed()
-  while not round.is_empty() {
+  var allowance = max_quick_passes * stale.sum(slot => ways.into.count(slot))
+  while allowance > 0 and not round.is_empty() {
     invariant search.count == 0
       and is_spreading(strip, tried, search, first_states, ways, number, graph)
     invariant every slot in round { graph.has(slot) and first_states[slot] != sure }
@@ -110,6 +121,7 @@ pub simd fn repair<N: Number + Cell>(
         state != waiting or search.is_queued(other) or any j in at..round.size { round[j] == other }
       }
 
+      allowance -= ways.into.count(slot)
       search.states[slot] = spread
       spec (lines, marked) = (strip, search)
       search.spread_from(edit strip, ways, slot, number, proof_only(graph))
@@ -124,6 +136,29 @@ pub simd fn repair<N: Number + Cell>(
     round.extend(search.later[..search.count])
     search.count = 0
   }
+
+  for column in 0..span {
+    invariant search.count == 0
+      and is_spreading(strip, tried, search, first_states, ways, number, graph)
+    invariant every slot in round { graph.has(slot) and first_states[slot] != sure }
+    invariant every slot, state in search.states { state != waiting or is_among(slot, round) }
+
+    if round.is_empty() { break }
+    search.spread_in_order(
+      edit strip,
+      ways,
+      round,
+      column,
+      to_fork,
+      number,
+      proof_only(graph),
+      proof_only(tried),
+      proof_only(first_states),
+    )
+    round = stale.filter(slot => search.states[slot] == waiting)
+  }
+
+  if not round.is_empty() { panic("nothing gains once every column is settled") }
 
   prove every from in 0..graph.size() {
     every k in 0..span {
@@ -180,6 +215,74 @@ inline fn best_line<N: Number + Cell>(
 
   proof visited_all(ways.out_of, slot)
   best
+}
+
+// Spreads the round's starts, and any that gain meanwhile, nearest first by their costs in one
+// column. It takes each just once, so one that then gains in another column is left waiting.
+simd fn Search.spread_in_order<N: Number + Cell>(
+  edit self,
+  edit strip: [Line<N>],
+  ways: Ways<N>,
+  round: [u32],
+  column: Int,
+  to_fork: [N],
+  number: u32,
+  graph: ProofOnly<Graph>,
+  tried: ProofOnly<List<Line<N>>>,
+  first_states: ProofOnly<List<u8>>,
+) {
+  require 0 <= column < span
+  proved require can_search(ways, graph)
+    and @count == 0
+    and is_spreading(strip, tried, self, first_states, ways, number, graph)
+  proved require every slot in round { graph.has(slot) and first_states[slot] != sure }
+  claim @count == 0 and is_spreading(strip, tried, self, first_states, ways, number, graph)
+
+  var queue = Queue(strip.size), settled = List<N?>.filled(strip.size, none)
+  for slot in round {
+    invariant has_only_stale(queue, first_states, graph)
+
+    queue.offer(slot, key_of(strip[slot][column], to_fork[slot]))
+  }
+
+  while queue.pop() is some(next) {
+    invariant @count == 0 and is_spreading(strip, tried, self, first_states, ways, number, graph)
+    invariant has_only_stale(queue, first_states, graph)
+
+    slot = u32(next)
+    settled[slot] = strip[slot][column]
+    @states[slot] = spread
+    spec (lines, marked) = (strip, self)
+    @spread_from(edit strip, ways, slot, number, graph)
+    prove every other, state in @states {
+      if state == spread and other != slot { is_spread(strip, @states, ways, other) }
+    } by {
+      stays_spread(strip, self, lines, marked, ways, other, graph)
+    }
+
+    // `later` lacks the starts that were waiting already, and their keys may have fallen too.
+    @count = 0
+    for group in 0..ways.into.count(slot) {
+      invariant has_only_stale(queue, first_states, graph)
+
+      for from in ways.into.group(slot, group).slots {
+        invariant has_only_stale(queue, first_states, graph)
+
+        if @states[from] != waiting { continue }
+        cell = strip[from][column]
+        match settled[from] {
+          none => queue.offer(from, key_of(cell, to_fork[from]))
+          some(known) => if cell != known { panic("a start is taken at its least cost") }
+        }
+      }
+    }
+  }
+}
+
+// Dijkstra's order can't allow for a negative link. So as with heights, a start's cost to the fork
+// is taken off, which no link can beat. A start that has no route yet goes last.
+inline fn key_of<N: Number + Cell>(cell: N, to_fork: N) -> Int {
+  if cell == N.unreachable() { Int.max_value() - 1 } else { cell.widened() - to_fork.widened() }
 }
 
 // Offers a start's line to each stale start that has a link to it, and queues those that gain.

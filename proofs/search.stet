@@ -115,6 +115,14 @@ spec fn is_spreading<N: Number + Cell>(
     }
 }
 
+spec fn has_only_stale(queue: Queue, first_states: [u8], graph: Graph) -> Bool {
+  every slot: Int {
+    if queue.has(slot) {
+      graph.has(slot) and slot < first_states.size and first_states[slot] != sure
+    }
+  }
+}
+
 spec fn Search.is_queued(self, slot: Int) -> Bool {
   any j in 0..min(@count, @later.size) { @later[j] == slot }
 }
