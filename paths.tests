@@ -79,6 +79,14 @@ test "16-bit cells widen when a dearer link or a new one takes a cost beyond the
   expect paths.route(network, 0, 3).cost == total and paths.cost(3, 0) is none
 }
 
+test "closing and reopening the way into a dead end keeps 16-bit cells" {
+  var network = Network(3, [link(0, 1, 40_000), link(1, 0, 40_000), link(1, 2, 1), link(2, 1, 1)])
+  var paths = built(network)
+  close(edit paths, edit network, 1, 2)
+  set(edit paths, edit network, link(1, 2, 1))
+  expect paths.width is :short(_) and paths.cost(0, 2) == 40_001
+}
+
 test "16-bit cells widen no further than the bounds call for, in either sign" {
   cost = each(1, -1) * (max_i32_cost + each(0, 1))
   var network = Network(2, []), paths = built(network)
