@@ -1,6 +1,6 @@
 import ./network { Link }
 import ./plain
-import ./samples { Hills, link }
+import ./samples { Hills, SmallPlace, few, link }
 
 fn set(edit paths: Paths, edit network: Network, changed: Link) {
   spec before = network
@@ -85,6 +85,51 @@ test "closing and reopening the way into a dead end keeps 16-bit cells" {
   close(edit paths, edit network, 1, 2)
   set(edit paths, edit network, link(1, 2, 1))
   expect paths.width is :short(_) and paths.cost(0, 2) == 40_001
+}
+
+// Sums of a few of these come to just what 16 bits hold, and to just under and over it.
+table Toll | cost: Int {
+  slight   | 1
+  third    | max_u16_cost / 3
+  half     | max_u16_cost / 2
+  most     | max_u16_cost - 1
+}
+
+data Road { from: SmallPlace, to: SmallPlace, toll: Toll }
+type Step = set(Road) | close(SmallPlace, SmallPlace)
+
+fn fits_16_bits(links: [Link]) -> Bool {
+  rows = plain.all_costs(few, links) else panic("no link is negative")
+  rows.all(row => row.all(cost => (cost else 0) <= max_u16_cost))
+}
+
+test "with no negative links, the cells have 16 bits until some cost is too high for them" (
+  roads: List<Road>,
+  steps: List<Step>,
+) {
+  var links = roads.map(road => link(road.from, road.to, road.toll.cost))
+  var network = Network(few, links), paths = built(network)
+  var has_always_fit = fits_16_bits(links)
+  expect (paths.width is :short(_)) == has_always_fit
+
+  for step in steps {
+    match step {
+      :set(road) => {
+        changed = link(road.from, road.to, road.toll.cost)
+        set(edit paths, edit network, changed)
+        links.retain(l => (l.from, l.to) != (road.from, road.to))
+        links.push(changed)
+      }
+      :close(from, to) => {
+        if network.link_cost(from, to) is none { continue }
+        close(edit paths, edit network, from, to)
+        links.retain(l => (l.from, l.to) != (from, to))
+      }
+    }
+
+    has_always_fit = has_always_fit and fits_16_bits(links)
+    expect (paths.width is :short(_)) == has_always_fit
+  }
 }
 
 test "16-bit cells widen no further than the bounds call for, in either sign" {
