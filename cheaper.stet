@@ -13,10 +13,10 @@ import ./layout { Hop }
 import ./matrix {
   Line, Matrix, StripJob, are_in_order, columns_where, exact_at, is_exact_strip, span,
 }
-import ./tree { Tree }
+import ./tree { Start, Tree }
 import ./ways { Ways }
 
-// The link mustn't close a negative loop. If a new route might be too dear for these cells, this
+// The link mustn't close a negative loop. If a new route would be too dear for these cells, this
 // changes nothing and returns false.
 pub fn update<N: Number + Cell>(
   edit costs: Matrix<N>,
@@ -26,6 +26,7 @@ pub fn update<N: Number + Cell>(
 ) -> Bool {
   proved require ways.are_ready(costs, change) and is_cheaper(change, link)
   claim if result { costs.is_exact(change.after) } else { N.may_overflow() and costs == old costs }
+  claim result or not fits<N>(change)
 
   proof {
     stays_calm(change)
@@ -50,7 +51,15 @@ pub fn update<N: Number + Cell>(
   // A start gains if it would tie over a link that cost 1 more.
   tree = Tree.new(costs, ways, Hop { ..link, cost: link.cost + 1 }, change)
   is_new = costs.cost(link.from, link.to) is none
-  if N.may_overflow() and is_new and dearest_new_route(costs, tree, link) > N.max_cost() {
+  if N.may_overflow() and is_new and would_overflow(costs, tree, link) {
+    prove every end in 0..costs.places {
+      every start in tree.starts { not (overflows(costs, link, start, end) and fits<N>(change)) }
+    } by {
+      exact_at(costs, change.before, start.slot, end)
+      exact_at(costs, change.before, link.to, end)
+      after_cheaper(change, start.slot, end)
+    }
+
     return false
   }
 
@@ -64,6 +73,8 @@ pub fn update<N: Number + Cell>(
     after_cheaper(change, start, end)
     no_detour_helps(change.before, start, link.from, link.to)
     no_detour_helps(change.before, start, link.to, end)
+    exact_at(costs, change.before, link.from, end)
+    no_detour_helps(change.before, start, link.from, end)
   }
 
   (strips, onward) = gaining_strips(costs, link, change)
@@ -122,29 +133,31 @@ Lowering<N: Number + Cell> is StripJob<N> {
   }
 }
 
-// Returns a bound on the cost of any pair that the link makes reachable.
-fn dearest_new_route<N: Number + Cell>(costs: Matrix<N>, tree: Tree<N>, link: Hop) -> Int {
-  proved require tree.is_whole() and link.to < costs.places
-  claim every start in 0..tree.to_fork.size {
-    every end in 0..costs.places {
-      if tree.has(start) and cost_in(costs.at(link.to, end)) is some(rest) {
-        tree.to_fork[start].widened() + link.cost + rest <= result
-      }
+// Whether the link makes some pair reachable at a cost that's too high for these cells.
+fn would_overflow<N: Number + Cell>(costs: Matrix<N>, tree: Tree<N>, link: Hop) -> Bool {
+  proved require tree.is_whole() and tree.to_fork.size == costs.places
+  proved require link.from < costs.places and link.to < costs.places
+  claim result == any end in 0..costs.places {
+    any start in tree.starts { overflows(costs, link, start, end) }
+  }
+
+  var farthest = 0
+  for start in tree.starts { farthest = max(farthest, start.to_fork.widened()) }
+  prove every start in tree.starts { start.to_fork.widened() <= farthest }
+  for end in 0..costs.places {
+    invariant every done in 0..end {
+      every start in tree.starts { not overflows(costs, link, start, done) }
+    }
+
+    // Every start already reaches whatever the fork does.
+    room = N.max_cost() - link.cost - (costs.cost(link.to, u32(end)) else continue)
+    if farthest <= room or costs.cost(link.from, u32(end)) is not none { continue }
+    for start in tree.starts {
+      if start.to_fork.widened() > room and costs.cost(start.slot, u32(end)) is none { return true }
     }
   }
 
-  var to_fork = 0, onward = 0
-  for start in tree.starts { to_fork = max(to_fork, start.to_fork.widened()) }
-  prove every start in tree.starts { start.to_fork.widened() <= to_fork }
-  for to in 0..costs.places {
-    invariant every end in 0..to {
-      cost_in(costs.at(link.to, end)) is none or at_most(cost_in(costs.at(link.to, end)), onward)
-    }
-
-    onward = max(onward, costs.cost(link.to, u32(to)) else 0)
-  }
-
-  to_fork + link.cost + onward
+  false
 }
 
 // Returns the strips in which the link's own start gains, and its costs by way of the link.

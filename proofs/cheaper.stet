@@ -30,6 +30,20 @@ spec fn gains(change: Edit, start: Int, end: Int) -> Bool {
   not at_most(change.before.cost(start, end), change.over(change.now(), start, end))
 }
 
+// Neither this start nor the fork reaches `end` yet, and the way over the link is too dear for a
+// cell.
+spec fn overflows<N: Number + Cell>(
+  costs: Matrix<N>,
+  link: Hop,
+  start: Start<N>,
+  end: Int,
+) -> Bool {
+  cost_in(costs.at(start.slot, end)) is none
+    and cost_in(costs.at(link.from, end)) is none
+    and cost_in(costs.at(link.to, end)) is some(rest)
+    and start.to_fork.widened() + link.cost + rest > N.max_cost()
+}
+
 // The cell has the cost from the link's start, over it, to `end`.
 spec fn is_onward<N: Number + Cell>(cell: N, change: Edit, end: Int) -> Bool {
   is_exactly(cell, capped<N>(joined(change.now(), change.before.cost(change.to, end))))
