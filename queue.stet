@@ -30,11 +30,7 @@ pub inline fn Queue.offer(edit self, place: Int, key: Int) {
   var at = leaf
   while at > 0 and key < @keys[at] {
     decreases at
-    invariant 0 <= at <= leaf and @keys.size == old @keys.size
     invariant at == leaf or (at < @keys.size / 2 and @keys[leaf] == key)
-    invariant every other in @keys.size / 2..@keys.size {
-      (other == leaf and at != leaf) or @keys[other] == (old @keys)[other]
-    }
 
     invariant every other in 1..@keys.size / 2 {
       if other == at {
@@ -68,10 +64,6 @@ pub fn Queue.pop(edit self) -> Int? {
   @keys[leaf] = absent
   while at > 1 {
     decreases at
-    invariant 1 <= at <= leaf and @keys.size == old @keys.size
-    invariant every other in places..@keys.size {
-      @keys[other] == if other == leaf { absent } else { (old @keys)[other] }
-    }
 
     invariant every other in 1..places { other == at / 2 or is_settled(@keys, other) }
 

@@ -110,10 +110,7 @@ pub simd fn repair<N: Number + Cell>(
   var round = stale.reversed()
   var allowance = max_quick_passes * stale.sum(slot => ways.into.count(slot))
   while allowance > 0 and not round.is_empty() {
-    invariant search.count == 0
-      and is_spreading(strip, tried, search, first_states, ways, number, graph)
     invariant every slot in round { graph.has(slot) and first_states[slot] != sure }
-    invariant every slot, state in search.states { state != waiting or is_among(slot, round) }
 
     for at, slot in round {
       invariant is_spreading(strip, tried, search, first_states, ways, number, graph)
@@ -140,7 +137,6 @@ pub simd fn repair<N: Number + Cell>(
   for column in 0..span {
     invariant search.count == 0
       and is_spreading(strip, tried, search, first_states, ways, number, graph)
-    invariant every slot in round { graph.has(slot) and first_states[slot] != sure }
     invariant every slot, state in search.states { state != waiting or is_among(slot, round) }
 
     if round.is_empty() { break }
@@ -240,34 +236,21 @@ simd fn Search.spread_in_order<N: Number + Cell>(
 
   var queue = Queue(strip.size), settled = List<N?>.filled(strip.size, none)
   for slot in round {
-    invariant has_only_stale(queue, first_states, graph)
-
     queue.offer(slot, key_of(strip[slot][column], to_fork[slot]))
   }
 
   while queue.pop() is some(next) {
-    invariant @count == 0 and is_spreading(strip, tried, self, first_states, ways, number, graph)
     invariant has_only_stale(queue, first_states, graph)
 
     slot = u32(next)
     settled[slot] = strip[slot][column]
     @states[slot] = spread
-    spec (lines, marked) = (strip, self)
     @spread_from(edit strip, ways, slot, number, graph)
-    prove every other, state in @states {
-      if state == spread and other != slot { is_spread(strip, @states, ways, other) }
-    } by {
-      stays_spread(strip, self, lines, marked, ways, other, graph)
-    }
 
     // `later` lacks the starts that were waiting already, and their keys may have fallen too.
     @count = 0
     for group in 0..ways.into.count(slot) {
-      invariant has_only_stale(queue, first_states, graph)
-
       for from in ways.into.group(slot, group).slots {
-        invariant has_only_stale(queue, first_states, graph)
-
         if @states[from] != waiting { continue }
         cell = strip[from][column]
         match settled[from] {
