@@ -64,9 +64,12 @@ and 30 centers. That takes 0.9 s and 60 MB in a city of 5,000 places, and 0.6 s 
 freight network of 3,000.
 
 - A cost is one lookup. The most central place usually takes 0.2 ms, and a few ms in a ring, where every row has to be read.
-- A table takes 2 bytes for each pair (34 MB here) if no cheapest route costs more than 65,534. Negative links can use up some of that range. Otherwise it takes 4, or 8 if the largest costs into each place add up to over 670 million, in either sign.
+- A table takes 2 bytes for each pair (34 MB here) if no cheapest route costs more than 65,534. Otherwise it takes 4, or 8 if the largest costs into each place add up to over 670 million, in either sign.
+- Negative links may need wider cells even if every cost is small, as when they form long chains or keep being added.
+- Running out of memory ends the program, and isn't a `Problem`. It happens far below `max_places`, since 100,000 places need at least 20 GB.
 - A change that needs wider cells copies the table into them, so for a moment there are two. They never get narrower again.
 - A link takes 16 bytes, and from 14 to 28 more if it's a cheapest route between its own ends.
+- With every pair linked, some costs make a build take 5 s. Refusing one for a negative loop can take three builds, or 8 s.
 - The slowest closure is of a link that every route takes. It can take about as long as a plain search from every place, which is longer than a new build. For 4,000 places that's 0.7 s with 136,000 links, and from 10 to 75 s and 2 GB with every pair linked.
 
 ## How it works
@@ -112,6 +115,6 @@ if one failed, the call would panic and not give a wrong answer.
 - That of the cheapest routes, the one returned has the fewest links, and is the one that route.stet finds, however the links were given or changed.
 - That a loop that's shown visits no place twice.
 - That a closure does no other recomputing. The tests spoil the costs of the starts that it can't affect, and see that they stay spoiled. It still reads two costs of every start, to find those that it does affect, and copies the whole table if the cells have to widen.
-- That the narrowest cells are used. Memory and ordinary speeds are only measured, by bench/.
+- That the cells are no wider than is said above. Memory and ordinary speeds are only measured, by bench/.
 - That builds and changes keep pace with a plain search, even when every cost changes. test/pace.sh allows them twice its time, or four times with 64-bit costs.
 - The built code, on real vectors and threads. test/full_size.sh compares it with a plain search, for every pair of 3,000 to 5,000 places in sparse networks, and for a sample of rows in dense ones. It also asks for the center, closes a negative loop in each network, and makes the cells widen in each way that they can.
