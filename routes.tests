@@ -185,8 +185,8 @@ fn both_ways(links: [Link]) -> List<Link> {
 }
 
 test "the most central place is the one whose farthest place is nearest" {
-  street = both_ways([link(0, 1, 1), link(1, 2, 1), link(2, 3, 1), link(3, 4, 10)])
-  expect Table(5, street).most_central() == Reach { place: 3, count: 5, farthest: 10 }
+  links = both_ways([link(0, 1, 1), link(1, 2, 1), link(2, 3, 1), link(3, 4, 10)])
+  expect Table(5, links).most_central() == Reach { place: 3, count: 5, farthest: 10 }
 }
 
 test "a place isn't central for reaching little, and a tie goes to the lowest" {
@@ -201,6 +201,56 @@ test "the center of a one-way ring is found, though no place rules out many othe
   ring = List.filled_by(50, from => link(from, (from + 1) % 50, 10 + Int(from == dearest)))
   expect Table(50, ring).most_central()
     == Reach { place: (dearest + 1) % 50, count: 50, farthest: 490 }
+}
+
+// Five places along a street.
+fn street() -> List<Link> { both_ways(List.filled_by(4, at => link(at, at + 1, 10))) }
+
+fn reach(place: Int, count: Size, farthest: Int) -> Reach { Reach { place, count, farthest } }
+
+test "the end of a street doesn't become central when the way to it closes" {
+  var routes = Table(5, street())
+  expect routes.most_central() == reach(2, 5, 20)
+  _ = routes.close_link(1, 0)
+  expect routes.most_central() == reach(2, 4, 20)
+  routes.set_link(link(1, 0, 10))
+  expect routes.most_central() == reach(2, 5, 20)
+}
+
+test "a remote place with a link into town isn't central until there's a way back" {
+  var routes = Table(6, street() + [link(5, 0, 100)])
+  expect routes.most_central() == reach(2, 5, 20)
+  routes.set_link(link(0, 5, 100))
+  expect routes.most_central() == reach(0, 6, 100)
+}
+
+test "a place outside the group still counts as a destination" {
+  expect Table(6, street() + [link(4, 5, 30)]).most_central() == reach(3, 6, 40)
+}
+
+test "where no route has a way back, the place that reaches the most is central" {
+  expect Table(3, [link(2, 0, 5), link(2, 1, 7), link(0, 1, 1)]).most_central() == reach(2, 3, 6)
+}
+
+test "between groups of one size, the count decides, and then the farthest cost" {
+  var routes = Table(4, both_ways([link(0, 1, 1), link(2, 3, 5)]))
+  expect routes.most_central() == reach(0, 2, 1)
+  routes.set_link(link(3, 0, 2))
+  expect routes.most_central() == reach(3, 4, 5)
+}
+
+test "one small loop wins over a place that reaches more" {
+  links = [link(0, 1, 1), link(0, 2, 1), link(0, 3, 1)] + both_ways([link(3, 4, 1)])
+  expect Table(5, links).most_central() == reach(3, 2, 1)
+}
+
+test "negative links don't make a place central that has no way back" {
+  links = [link(0, 1, -4), link(1, 2, 3), link(2, 0, 1), link(3, 0, -9)]
+  expect Table(4, links).most_central() == reach(0, 3, 0)
+}
+
+test "a link from a place to itself doesn't make its group larger" {
+  expect Table(2, [link(1, 1, 0)]).most_central() == reach(0, 1, 0)
 }
 
 test "closing links leads to detours, and then cuts a place off" {
