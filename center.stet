@@ -312,9 +312,19 @@ inline fn highest_of<N: Number + Cell>(
 // `rows` has the costs from each place.
 pub spec fn is_center(answer: Reach?, rows: [List<Int?>]) -> Bool {
   best = answer else return rows.size == 0
-  0 <= best.place < rows.size
-    and describes(best, rows[best.place])
-    and every place, row in rows { is_no_better(place, row, best) }
+  0 <= best.place < rows.size and describes(best, rows[best.place]) and every place, row in rows {
+    (size, most) = (group_size(rows, place), group_size(rows, best.place))
+    size < most or (size == most and is_no_better(place, row, best))
+  }
+}
+
+// The number of places that this one can both reach and be reached from.
+pub spec fn group_size(rows: [List<Int?>], place: Int) -> Int {
+  range_list(0, rows.size).count(other => leads(rows, place, other) and leads(rows, other, place))
+}
+
+pub spec fn leads(rows: [List<Int?>], from: Int, to: Int) -> Bool {
+  0 <= from < rows.size and 0 <= to < rows[from].size and rows[from][to] is not none
 }
 
 spec fn describes(reach: Reach, row: [Int?]) -> Bool {

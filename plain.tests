@@ -27,3 +27,10 @@ pub fn all_costs(places: Size, links: [Link]) -> List<List<Int?>>? {
   for start in 0..places { rows.push(try costs_from(places, links, start)) }
   rows
 }
+
+// Returns the places that this one can both reach and be reached from.
+pub fn group_of(rows: [List<Int?>], place: Int) -> List<Int> {
+  List
+    .filled_by(rows.size, other => other)
+    .filter(other => rows[place][other] is not none and rows[other][place] is not none)
+}

@@ -3,9 +3,9 @@
 
 pub module
 
-import ./center
+import ./center { group_size, leads }
 import ./floyd
-import ./proofs/graph { at_most, joined }
+import ./proofs/graph { at_most, joined, no_detour_helps }
 import ./layout { Layout }
 import ./network { Network }
 import ./paths { Change, Paths, cost_is_right }
@@ -291,5 +291,43 @@ spec fn Table.is_open(self, trip: Trip) -> Bool {
 pub proof fn has_no_negative_loop(routes: Table) {
   claim every trip: Trip { not (trip.is_negative_loop() and routes.is_open(trip)) } by {
     no_loop_is_negative(routes.network, routes.paths.layout, trip)
+  }
+}
+
+// If most of the places form a town, in which each can reach every other, then a vehicle anywhere
+// in that town can drive to the most central place and back.
+pub proof fn town_reaches_center(routes: Table, best: Reach, town: Set<Int>) {
+  spec (rows, places) = (routes.costs(), range_list(0, routes.place_count()))
+
+  require center.is_center(best, rows), 2 * places.count(place => town.has(place)) > places.size
+  require every a in places {
+    every b in places {
+      if town.has(a) and town.has(b) { leads(rows, a, b) }
+    }
+  }
+
+  claim every place in places {
+    if town.has(place) {
+      leads(rows, place, best.place) and leads(rows, best.place, place)
+    }
+  } by {
+    prove rows.size == places.size
+    prove places.count(other => town.has(other)) <= group_size(rows, place)
+    prove group_size(rows, place) <= group_size(rows, best.place)
+    counts_overlap(
+      places,
+      other => town.has(other),
+      other => leads(rows, best.place, other) and leads(rows, other, best.place),
+    )
+
+    spec (graph, slots) = (routes.paths.layout.graph(routes.network), routes.paths.layout.slots)
+    prove every other in places {
+      if town.has(other) and leads(rows, best.place, other) and leads(rows, other, best.place) {
+        leads(rows, place, best.place) and leads(rows, best.place, place)
+      }
+    } by {
+      no_detour_helps(graph, slots[place], slots[other], slots[best.place])
+      no_detour_helps(graph, slots[best.place], slots[other], slots[place])
+    }
   }
 }

@@ -83,19 +83,12 @@ fn expect_right(routes: Table, links: [Link]) {
 }
 
 fn plain_center(rows: [List<Int?>]) -> Reach? {
-  var best: Reach? = none
-  for place, row in rows {
-    costs = row.filter_map(cost => cost)
-    farthest = costs.max() else panic("a place can't reach itself")
-    if best is some(other) {
-      if costs.size < other.count { continue }
-      if costs.size == other.count and farthest >= other.farthest { continue }
-    }
+  reaches = List.filled_by(rows.size, place => {
+    costs = rows[place].filter_map(cost => cost)
+    Reach { place, count: costs.size, farthest: costs.max() else panic("a place reaches itself") }
+  })
 
-    best = Reach { place, count: costs.size, farthest }
-  }
-
-  best
+  reaches.min_by(it => (-plain.group_of(rows, it.place).size, -it.count, it.farthest, it.place))
 }
 
 fn expect_walk(way: Route, from: Int, to: Int, open: Set<Link>) {
@@ -251,6 +244,56 @@ test "negative links don't make a place central that has no way back" {
 
 test "a link from a place to itself doesn't make its group larger" {
   expect Table(2, [link(1, 1, 0)]).most_central() == reach(0, 1, 0)
+}
+
+// The places are dealt into districts, most of which are one-way rings. The other links only lead
+// from a district to a later one, so there are many groups, and they often tie in size.
+fn districts(places: Size, size: Size, edit hills: Hills, edit rng: random.Rng) -> List<Link> {
+  var order = List.filled_by(places, place => place), links = List<Link>()
+  rng.shuffle(edit order)
+  for district in order.chunks(size) {
+    for at, from in district {
+      if rng.below(4 * size) == 0 { continue }
+      links.push(hills.link_between(from, district[(at + 1) % district.size]))
+    }
+  }
+
+  for _ in 0..rng.below(places) {
+    (a, b) = (rng.below(places), rng.below(places))
+    links.push(hills.link_between(order[min(a, b)], order[max(a, b)]))
+  }
+
+  links
+}
+
+test "the center is right among many groups, as changes split and join them" (seed: u32) {
+  set_time_limit(120s)
+  var rng = random.new(-1 - Int(seed))
+  (places, size) = (rng.between(1, 70), [1, 2, 3, 8, 20][rng.below(5)])
+  var hills = Hills(seed, places, [1, 100_000, 1 << 40][rng.below(3)])
+  var links = districts(places, size, edit hills, edit rng)
+  var routes = Table(places, links)
+  for _ in 0..8 {
+    rows = plain.all_costs(places, links) else panic("a negative loop")
+    expect routes.most_central() == plain_center(rows)
+
+    chosen = rng.choice(links) else hills.any_link()
+    if rng.below(2) == 0 {
+      close_in_both(edit routes, edit links, chosen.from, chosen.to)
+    } else {
+      set_in_both(edit routes, edit links, hills.link_between(chosen.to, chosen.from))
+    }
+  }
+}
+
+test "a town can drive to its center, whatever joins it to a few other places" (
+  small: List<SmallLink>,
+) {
+  // The town is a ring of the places from 2 on, which is more than half of them.
+  ring = [link(2, 3, 9), link(3, 4, 9), link(4, 2, 9)]
+  routes = Table(few, ring + small_links(small).map(l => Link { ..l, cost: l.cost.abs() }))
+  place = routes.most_central()?.place else panic("there are places")
+  expect routes.route(each(2, 3, 4), place) is not none
 }
 
 test "closing links leads to detours, and then cuts a place off" {

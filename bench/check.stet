@@ -194,16 +194,17 @@ fn walked(way: Route, exits: Exits, from: Int, to: Int) -> Int {
 // Reads every cost in the table.
 fn plain_center(paths: Table) -> Reach? {
   reaches = parallel.filled_by(paths.place_count(), place => {
-    var count = 0, farthest = 0
+    var group = 0, count = 0, farthest = 0
     for to in 0..paths.place_count() {
       farthest = max(farthest, paths.cost(place, to) else continue)
       count += 1
+      if paths.cost(to, place) is not none { group += 1 }
     }
 
-    Reach { place, count, farthest }
+    (group, Reach { place, count, farthest })
   })
 
-  reaches.min_by(reach => (-reach.count, reach.farthest, reach.place))
+  reaches.min_by(((group, reach)) => (-group, -reach.count, reach.farthest, reach.place))?.1
 }
 
 // The searches take most of the time, and read lists faster than maps.
