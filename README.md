@@ -36,7 +36,7 @@ demo/main.stet is a longer program, with named places. Build and run it with
 | `Table(places, links)` | Builds the table. Places are numbered from 0. Of several links from one place to another, the cheapest is kept. |
 | `cost(from, to)` | Returns the cheapest route's cost, or none if there's no route. |
 | `route(from, to)` | Returns that route, with its `links`, `cost` and `places()`, or none. Of routes that tie, it's one with the fewest links. |
-| `most_central()` | Returns the `place` that reaches the most places (`count`), and of those the one with the lowest `farthest` cost. A tie goes to the lowest number. |
+| `most_central()` | Returns the most central `place`, with the `count` of places that it reaches and its `farthest` cost, or none if the table is empty. |
 | `set_link(link)` | Adds a link or changes its cost. A cheaper one updates the table directly, and a dearer one is handled like a closure. |
 | `close_link(from, to)` | Removes a link and returns its cost, or none if there wasn't one. It recomputes only the starts that had a cheapest route over it. |
 | `link_cost(from, to)`, `place_count()` | Return a direct link's cost, if there is one, and the number of places. |
@@ -45,6 +45,24 @@ A call fails with a `Problem` if it's given a place or a number of places that's
 links that form a loop with a negative total, which the failure shows. It also refuses a cost beyond
 `max_link_cost(places)` in either sign, since totals have to fit in 64 bits. For 4,000 places
 that's over 500 trillion.
+
+Two links between the same places in the same direction are one link, at the cheaper cost, so one
+closure closes both. To keep a road and a ferry apart, give one of them a place of its own to pass
+through.
+
+## The most central place
+A place's *group* is the places that it can both reach and be reached from, by open links, counting
+itself. The most central place is:
+1. one whose group has the most places;
+2. of those, one that reaches the most places;
+3. of those, one whose farthest cost is lowest;
+4. of those, the one with the lowest number.
+
+The count and the farthest cost are measured outward from the place, over all that it reaches, in
+its group or not.
+
+The rule has a limit. In a network where almost no route has a way back, one small loop wins over a
+place that reaches more.
 
 ## Speed and memory
 These are for 4,096 places, on four cores with AVX-512. Routes and changes are medians, and the links

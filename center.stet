@@ -5,14 +5,19 @@ part proofs/center
 import parallel
 import ./cell { Cell, cost_in }
 import ./proofs/graph { Graph, at_most, joined, no_detour_helps, staying_is_free }
+import ./groups
 import ./layout { Layout }
-import ./lines { columns_below, count_of, take_lowest, without }
+import ./lines { columns_below, count_of }
 import ./matrix {
   Line, Matrix, columns_where, exact_at, has_column, is_exact_strip, reachable, span,
 }
+import ./ways { Ways }
 
 // How many places can be reached from a place, counting itself, and the highest of their costs.
 pub data Reach { place: Int, count: Size, farthest: Int }
+
+// A group, and the number of places that it reaches, which is the same from each of its slots.
+type Extent { group: [u32], count: Size }
 
 // A place that may be the most central. Its farthest cost is at least `farthest`.
 type Candidate { farthest: Int, place: u32, slot: u32 }
@@ -24,18 +29,40 @@ const max_rounds = 16
 
 pub fn most_central<N: Number + Cell>(
   costs: Matrix<N>,
+  ways: Ways<N>,
   layout: Layout,
   graph: ProofOnly<Graph>,
 ) -> Reach? {
   proved require costs.is_exact(graph) and layout.slots.size == graph.size()
   claim is_center(result, layout.real_costs(graph))
 
-  (count, slots) = widest_reach(costs, graph)
-  var candidates = slots.map(slot => Candidate { farthest: 0, place: layout.places[slot], slot })
-  var heights = layout.heights_by_slot(), measured = List<Candidate>()
+  largest = groups.largest(costs, ways)
+  var extents = parallel.map(largest, group => read_extent(group, costs, graph))
+  count = try extents.map(extent => extent.count).max()
+  extents.retain(extent => extent.count == count)
+
+  var heights = layout.heights_by_slot()
   heights.grow_to(costs.strip_count() * span, 0)
   contest: ProofOnly<Contest> = proof_only(Contest { graph, layout, heights, count })
   prove contest.is_valid()
+
+  centers = parallel.map(extents, extent => center_of(extent, costs, layout, heights, contest))
+  best = try centers.min_by(candidate => candidate.key())
+  proof wins(contest, best, Reach { place: best.place, count, farthest: best.farthest })
+  Reach { place: best.place, count, farthest: best.farthest }
+}
+
+// Returns the place in one group whose farthest cost is lowest.
+fn center_of<N: Number + Cell>(
+  extent: Extent,
+  costs: Matrix<N>,
+  layout: Layout,
+  heights: [i32],
+  contest: ProofOnly<Contest>,
+) -> Candidate {
+  var candidates =
+    extent.group.map(slot => Candidate { farthest: 0, place: layout.places[slot], slot })
+  var measured = List<Candidate>()
 
   // What's far from one place is far from many, so each that's measured rules out others.
   for _ in 0..max_rounds {
@@ -52,9 +79,7 @@ pub fn most_central<N: Number + Cell>(
   rest = parallel.map(candidates, candidate => measure(costs, heights, candidate, contest).0)
 
   measured.extend(rest)
-  best = try measured.min_by(candidate => candidate.key())
-  proof wins(contest, best, Reach { place: best.place, count, farthest: best.farthest })
-  Reach { place: best.place, count, farthest: best.farthest }
+  measured.min_by(candidate => candidate.key()) else panic("a group is empty")
 }
 
 // Counts each candidate's cost to a remote slot, and returns those that may still beat the best.
@@ -93,151 +118,28 @@ fn still_in<N: Number + Cell>(
   kept
 }
 
-// Returns the most places that any start reaches, and the starts that do.
-//
-// A place that this start reaches can reach just as much if it has a way back, and otherwise less.
-// So it needn't be counted itself.
-simd fn widest_reach<N: Number + Cell>(
+// Finds what a group reaches from one of its rows.
+simd fn read_extent<N: Number + Cell>(
+  group: [u32],
   costs: Matrix<N>,
   graph: ProofOnly<Graph>,
-) -> (Size, List<u32>) {
-  proved require costs.is_exact(graph)
-  claim are_widest(result.1, result.0, graph)
-    and every slot in 0..graph.size() { is_ranked(slot, result.1, result.0, graph) }
-  claim graph.size() == 0 or result.1.size > 0
-
-  var covered = List.filled(costs.strip_count(), u32(0)), most: Size = 0, starts = List<u32>()
-  var reached = copy covered
-  for start in reverse 0..costs.places {
-    invariant covered.size == costs.strip_count()
-      and reached.size == covered.size
-      and are_widest(starts, most, graph)
-    invariant every slot in 0..graph.size() {
-      if slot >= start or is_in(slot, covered) {
-        is_ranked(slot, starts, most, graph) and starts.size > 0
-      }
-    }
-
-    invariant most == 0 or starts.size > 0
-
-    if (covered[start / span] >> (start % span)) & 1 != 0 { continue }
-
-    count = read_reach(costs, u32(start), edit reached, graph)
-    if count > most { starts.clear() }
-    most = max(most, count)
-
-    prove every slot in 0..graph.size() {
-      if is_in(slot, reached) {
-        reach_of(graph, slot) <= count
-          and (reach_of(graph, slot) == count) == (graph.cost(slot, start) is not none)
-      }
-    } by {
-      reaches_no_more(graph, start, slot)
-    }
-
-    proof staying_is_free(graph, graph.size(), start)
-    if count == most {
-      add_peers(edit starts, costs, u32(start), reached, covered, graph)
-    }
-
-    cover(edit covered, reached)
-  }
-
-  (most, starts)
-}
-
-// Notes the slots that a start reaches, a bit for each, and returns their number.
-inline fn read_reach<N: Number + Cell>(
-  costs: Matrix<N>,
-  start: u32,
-  edit reached: [u32],
-  graph: ProofOnly<Graph>,
-) -> Size {
-  proved require costs.is_exact(graph) and graph.has(start) and reached.size == costs.strip_count()
-  claim result == reach_of(graph, start) and reached.size == old reached.size
-  claim every slot in 0..reached.size * span {
-    is_in(slot, reached) == (graph.cost(start, slot) is not none)
-  }
+) -> Extent {
+  start = group[0]
+  costs.prefetch_row(start)
 
   var count: Size = 0
-  for number in 0..reached.size {
-    invariant reached.size == old reached.size and count == reach_below(graph, start, number * span)
+  for number in 0..costs.strip_count() {
+    invariant count == reach_below(graph, start, number * span)
 
     line = costs.line(start, u32(number))
     prove line == costs.strip_at(number)[start]
       and is_exact_strip(costs.strip_at(number), number, graph)
-    reached[number] = reachable(line)
-    proof counts_strip(graph, start, number, reached[number], span)
-    count += count_of(reached[number])
+    columns = reachable(line)
+    proof counts_strip(graph, start, number, columns, span)
+    count += count_of(columns)
   }
 
-  count
-}
-
-// Adds each slot that's reached, isn't covered, and has a way back to the start.
-inline fn add_peers<N: Number + Cell>(
-  edit peers: List<u32>,
-  costs: Matrix<N>,
-  start: u32,
-  reached: [u32],
-  covered: [u32],
-  graph: ProofOnly<Graph>,
-) {
-  proved require costs.is_exact(graph) and reached.size == covered.size
-  proved require every slot in 0..reached.size * span {
-    if is_in(slot, reached) { graph.has(slot) }
-  }
-
-  claim every slot: u32 {
-    peers.has(slot)
-      == ((old peers).has(slot)
-        or (is_in(slot, reached)
-          and not is_in(slot, covered)
-          and graph.cost(slot, start) is not none))
-  }
-
-  for number, columns in reached {
-    invariant every slot: u32 {
-      peers.has(slot)
-        == ((old peers).has(slot)
-          or (slot / span < number
-            and is_in(slot, reached)
-            and not is_in(slot, covered)
-            and graph.cost(slot, start) is not none))
-    }
-
-    var fresh = without(columns, covered[number])
-    while fresh != 0 {
-      invariant every k in 0..span {
-        if has_column(fresh, k) {
-          has_column(columns, k) and not has_column(covered[number], k)
-        }
-      }
-
-      invariant every slot: u32 {
-        is_done =
-          slot / span < number or (slot / span == number and not has_column(fresh, slot % span))
-        peers.has(slot)
-          == ((old peers).has(slot)
-            or (is_done
-              and is_in(slot, reached)
-              and not is_in(slot, covered)
-              and graph.cost(slot, start) is not none))
-      }
-
-      other = u32(number * span + take_lowest(edit fresh))
-      if costs.cost(other, start) is not none { peers.push(other) }
-    }
-  }
-}
-
-inline fn cover(edit covered: [u32], reached: [u32]) {
-  proved require covered.size == reached.size
-  claim covered.size == reached.size and every slot in 0..covered.size * span {
-    is_in(slot, covered) == (is_in(slot, old covered) or is_in(slot, reached))
-  }
-
-  for number, columns in reached { covered[number] |= columns }
+  Extent { group, count }
 }
 
 // Returns the candidate with its true farthest cost, and the slot that it's to. There must be a

@@ -155,9 +155,9 @@ pub fn Paths.most_central(self, network: ProofOnly<Network>) -> Reach? {
 
   graph: ProofOnly<Graph> = proof_only(@layout.graph(network))
   match @width {
-    :short(solved) => center.most_central(solved.costs, @layout, graph)
-    :medium(solved) => center.most_central(solved.costs, @layout, graph)
-    :long(solved) => center.most_central(solved.costs, @layout, graph)
+    :short(solved) => center.most_central(solved.costs, solved.ways, @layout, graph)
+    :medium(solved) => center.most_central(solved.costs, solved.ways, @layout, graph)
+    :long(solved) => center.most_central(solved.costs, solved.ways, @layout, graph)
   }
 }
 

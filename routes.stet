@@ -180,8 +180,9 @@ pub fn Table.route(self, from: Int, to: Int) -> Route? fails Problem {
   @paths.route(@network, from, to)
 }
 
-// Returns the place that reaches the most places, and of those the one whose farthest is nearest. A
-// tie goes to the lowest number. This is none only if the table is empty.
+// Returns a place in a largest group of places that all reach each other. Of those, it's one that
+// reaches the most places, and then one whose farthest is nearest. A tie goes to the lowest number.
+// This is none only if the table is empty.
 pub fn Table.most_central(self) -> Reach? {
   claim center.is_center(result, @costs())
 

@@ -140,19 +140,6 @@ spec fn reach_below(graph: Graph, from: Int, end: Int) -> Int {
 
 spec fn reach_of(graph: Graph, from: Int) -> Int { reach_below(graph, from, graph.size()) }
 
-spec fn is_in(slot: Int, bits: [u32]) -> Bool {
-  0 <= slot < bits.size * span and has_column(bits[slot / span], slot % span)
-}
-
-spec fn are_widest(starts: [u32], most: Int, graph: Graph) -> Bool {
-  every slot in starts { graph.has(slot) and reach_of(graph, slot) == most }
-}
-
-// The slot reaches fewer than `most`, or else it's one of these starts.
-spec fn is_ranked(slot: Int, starts: [u32], most: Int, graph: Graph) -> Bool {
-  reach_of(graph, slot) < most or any start in starts { start == slot }
-}
-
 proof fn counts_strip(graph: Graph, from: Int, number: Int, columns: u32, end: Int) {
   require 0 <= number,
     0 <= end <= span,
