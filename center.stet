@@ -16,8 +16,9 @@ import ./ways { Ways }
 // How many places can be reached from a place, counting itself, and the highest of their costs.
 pub data Reach { place: Int, count: Size, farthest: Int }
 
-// A group, and the number of places that it reaches, which is the same from each of its slots.
-type Extent { group: [u32], count: Size }
+// What a group reaches, which is the same from each of its slots: how many places, and the strips
+// that they're in.
+type Extent { group: [u32], count: Size, strips: List<u32> }
 
 // A place that may be the most central. Its farthest cost is at least `farthest`.
 type Candidate { farthest: Int, place: u32, slot: u32 }
@@ -26,6 +27,9 @@ fn Candidate.key(self) -> (Int, u32) { (@farthest, @place) }
 
 // After this many rounds, what's left is probably a ring, where each rules out only a few places.
 const max_rounds = 16
+
+// Following the links to this many places is quicker than reading a row.
+const max_followed = 16
 
 pub fn most_central<N: Number + Cell>(
   costs: Matrix<N>,
@@ -36,8 +40,14 @@ pub fn most_central<N: Number + Cell>(
   proved require costs.is_exact(graph) and layout.slots.size == graph.size()
   claim is_center(result, layout.real_costs(graph))
 
-  largest = groups.largest(costs, ways)
-  var extents = parallel.map(largest, group => read_extent(group, costs, graph))
+  // A lone place reaches less than one that has a link to it.
+  var largest = groups.largest(costs, ways)
+  largest.retain(group => group.size > 1 or not ways.into.has_any(group[0]))
+
+  var extents = parallel.map(largest, group => {
+    small_extent(group, ways) else read_extent(group, costs, graph)
+  })
+
   count = try extents.map(extent => extent.count).max()
   extents.retain(extent => extent.count == count)
 
@@ -69,14 +79,17 @@ fn center_of<N: Number + Cell>(
     invariant contest.is_down_to(candidates, measured)
 
     at = candidates.find_min_by(candidate => candidate.key()) else break
-    (exact, remote) = measure(costs, heights, candidates.swap_remove(at), contest)
+    (exact, remote) = measure(costs, extent.strips, heights, candidates.swap_remove(at), contest)
     measured.push(exact)
     prove contest.is_down_to(candidates, measured)
     to_beat = measured.min_by(other => other.key()) else exact
     candidates = still_in(candidates, to_beat, remote, costs, heights, contest)
   }
 
-  rest = parallel.map(candidates, candidate => measure(costs, heights, candidate, contest).0)
+  rest = parallel.map(
+    candidates,
+    candidate => measure(costs, extent.strips, heights, candidate, contest).0,
+  )
 
   measured.extend(rest)
   measured.min_by(candidate => candidate.key()) else panic("a group is empty")
@@ -118,6 +131,22 @@ fn still_in<N: Number + Cell>(
   kept
 }
 
+// Finds what a group reaches by following the links, or returns none if that's too many places.
+fn small_extent<N: Number + Cell>(group: [u32], ways: Ways<N>) -> Extent? {
+  var reached: List<u32> = [group[0]], strips = List<u32>(), done = 0
+  while done < reached.size {
+    for way in ways.out_of.at(reached[done]) {
+      reached.push_unique(way.slot)
+      if reached.size > max_followed { return none }
+    }
+
+    strips.push_unique(reached[done] / span)
+    done += 1
+  }
+
+  Extent { group, count: reached.size, strips }
+}
+
 // Finds what a group reaches from one of its rows.
 simd fn read_extent<N: Number + Cell>(
   group: [u32],
@@ -127,7 +156,7 @@ simd fn read_extent<N: Number + Cell>(
   start = group[0]
   costs.prefetch_row(start)
 
-  var count: Size = 0
+  var count: Size = 0, strips = List<u32>()
   for number in 0..costs.strip_count() {
     invariant count == reach_below(graph, start, number * span)
 
@@ -137,15 +166,17 @@ simd fn read_extent<N: Number + Cell>(
     columns = reachable(line)
     proof counts_strip(graph, start, number, columns, span)
     count += count_of(columns)
+    if columns != 0 { strips.push(u32(number)) }
   }
 
-  Extent { group, count }
+  Extent { group, count, strips }
 }
 
 // Returns the candidate with its true farthest cost, and the slot that it's to. There must be a
 // height for each column, including the padding.
 simd fn measure<N: Number + Cell>(
   costs: Matrix<N>,
+  strips: [u32],
   heights: [i32],
   candidate: Candidate,
   contest: ProofOnly<Contest>,
@@ -158,57 +189,26 @@ simd fn measure<N: Number + Cell>(
     and contest.admits(candidate)
   claim result.0.slot == start and contest.is_measured(result.0)
 
-  costs.prefetch_row(candidate.slot)
-  proof staying_is_free(graph, graph.size(), start)
+  for number in strips { costs.prefetch_line(candidate.slot, number) }
 
-  // This is the highest cell plus its destination's height, and begins with the start's own.
-  var highest = Int(heights[candidate.slot]), remote = candidate.slot
-  for number in 0..costs.strip_count() {
-    invariant highest - heights[start] <= contest.farthest(start)
-    invariant every to in 0..number * span {
-      contest.cost(start, to) is none or at_most(contest.cost(start, to), highest - heights[start])
+  // For each column of a line, this is the highest cell plus its destination's height, and the
+  // strip that it's in. It begins with the start's own.
+  floor = Int(heights[candidate.slot])
+  var highest = [floor; span], found_in = [0; span]
+  for number in strips {
+    (line, levels) = (costs.line(candidate.slot, number), heights[Int(number) * span..][..span])
+    for k in 0..span {
+      // As in `Cell.plus`, the sum can't wrap, and a test for that would slow the loop.
+      total = if line[k] == N.unreachable() { floor } else { line[k].widened() +% Int(levels[k]) }
+      found_in[k] = if total > highest[k] { Int(number) } else { found_in[k] }
+      highest[k] = max(highest[k], total)
     }
-
-    (line, levels) = (costs.line(candidate.slot, u32(number)), heights[number * span..][..span])
-    prove line == costs.strip_at(number)[start]
-      and is_exact_strip(costs.strip_at(number), number, graph)
-    prove every k in 0..span {
-      contest.cost(start, number * span + k) == joined(cost_in(line[k]), levels[k] - heights[start])
-    }
-
-    (most, totals) = highest_of(line, levels, highest)
-
-    if most == highest { continue }
-    highest = most
-    remote = u32(number * span + columns_where(k => totals[k] == most).trailing_zeros())
   }
 
-  (Candidate { ..candidate, farthest: highest - heights[candidate.slot] }, remote)
-}
-
-// Returns the highest of `floor` and each reachable cell plus its level, along with those totals.
-inline fn highest_of<N: Number + Cell>(
-  line: Line<N>,
-  levels: [i32],
-  floor: Int,
-) -> (Int, [Int; span]) {
-  require levels.size == span
-  claim result.0 >= floor and every k in 0..span {
-    line[k] == N.unreachable() or line[k].widened() + levels[k] <= result.0
-  }
-
-  claim result.0 == floor or any k in 0..span {
-    line[k] != N.unreachable() and line[k].widened() + levels[k] == result.0
-  }
-
-  var totals = [0; span], most = floor
-  for k in 0..span {
-    totals[k] = if line[k] == N.unreachable() { floor } else { line[k].widened() + levels[k] }
-  }
-
-  for k in 0..span { most = max(most, totals[k]) }
-
-  (most, totals)
+  var most = floor
+  for k in 0..span { most = max(most, highest[k]) }
+  column = columns_where(k => highest[k] == most).trailing_zeros()
+  (Candidate { ..candidate, farthest: most - floor }, u32(found_in[column] * span + column))
 }
 
 // `rows` has the costs from each place.

@@ -93,6 +93,10 @@ pub inline fn Matrix.prefetch_row(self, from: u32) {
   for strip in 0..@strip_count() { @lines.prefetch(strip * @height + from) }
 }
 
+pub inline fn Matrix.prefetch_line(self, from: u32, strip: u32) {
+  @lines.prefetch(Int(strip) * Int(@height) + Int(from))
+}
+
 // Work that's done on one strip at a time.
 pub trait StripJob<N> {
   run(self, number: u32, edit strip: [Line<N>]) -> Bool uses nothing

@@ -67,6 +67,9 @@ inline fn quad_of<N: Number + Cell>(slot: u32, ways: [Way<N>]) -> Quad<N> {
 
 pub fn Quads.place_count(self) -> Size { @firsts.size }
 
+// Whether there are links at a slot.
+pub fn Quads.has_any(self, slot: u32) -> Bool { @firsts[slot].slots[0] != slot }
+
 // The number of groups at a slot.
 pub inline fn Quads.count(self, slot: u32) -> Int {
   if @firsts[slot].has_more { 1 + @others[slot].size } else { 1 }

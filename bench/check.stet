@@ -5,6 +5,7 @@
 import parallel
 import random
 import routes { Link, Problem, Reach, Route, Table }
+import ./groupings { Grouping }
 import ./networks { Shape }
 import ./regions { Region }
 
@@ -27,6 +28,11 @@ fn main() {
   for region in Region.all {
     try_links(region.places, regions.roads_of(region).links, 1)
     Console.print("ok: {region}")
+  }
+
+  for grouping in Grouping.all {
+    try_links(groupings.places, groupings.links_of(grouping, 3), 100)
+    Console.print("ok: {grouping}")
   }
 
   for series in widening_series() { try_widening(series) }

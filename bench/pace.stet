@@ -1,9 +1,11 @@
 // Checks that the table keeps pace with a plain search, even when one change alters every cost. It
-// tries each kind of network at each width of cell, with and without negative links.
+// tries each kind of network at each width of cell, with and without negative links. It also
+// checks that finding the most central place takes a small part of a build's time.
 
 import parallel
 import random
 import routes { Link, Problem, Table }
+import ./groupings { Grouping }
 
 // The towns are in no order of number. In each of these, cheapest routes take many short links,
 // though there are long ones that come close.
@@ -55,6 +57,29 @@ fn main() {
 
     Console.print("ok: {country}")
   }
+
+  for grouping in Grouping.all {
+    for cost in [3, 100_000, 1 << 40] { try_center(grouping, cost) }
+    Console.print("ok: {grouping}")
+  }
+}
+
+// These calls are so short that a busy machine often upsets them, so there are many tries.
+fn try_center(grouping: Grouping, cost: Int) {
+  links = groupings.links_of(grouping, cost)
+  var times = List<(Duration, Duration)>()
+  for _ in 0..20 {
+    start = Clock.monotonic()
+    paths = Table(groupings.places, links)
+    built = Clock.monotonic()
+    if paths.most_central() is none { panic("there are places") }
+    (build, center) = (built - start, Clock.monotonic() - built)
+    if center * 100 <= build * grouping.max_percent { return }
+    times.push((build, center))
+  }
+
+  Log.line("{grouping}, with links of {cost}: the builds and centers took {times}")
+  panic("finding the center is too slow")
 }
 
 fn roads_of(country: Country, edit rng: random.Rng) -> List<Link> {
