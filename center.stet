@@ -4,21 +4,27 @@ part proofs/center
 
 import parallel
 import ./cell { Cell, cost_in }
-import ./proofs/graph { Graph, at_most, joined, no_detour_helps, staying_is_free }
-import ./groups
+import ./proofs/graph {
+  Graph, at_most, has_first_link, joined, link_is_a_route, no_detour_helps, no_link_helps,
+  staying_is_free,
+}
+import ./groups {
+  are_together, counts_in_any_order, is_group, is_in_own_group, size_is_counted, size_of,
+}
 import ./layout { Layout }
 import ./lines { columns_below, count_of }
 import ./matrix {
   Line, Matrix, columns_where, exact_at, has_column, is_exact_strip, reachable, span,
 }
-import ./ways { Ways }
+import ./quads { Way }
+import ./ways { Ways, is_needed }
 
 // How many places can be reached from a place, counting itself, and the highest of their costs.
 pub data Reach { place: Int, count: Size, farthest: Int }
 
 // What a group reaches, which is the same from each of its slots: how many places, and the strips
 // that they're in.
-type Extent { group: [u32], count: Size, strips: List<u32> }
+type Extent { group: List<u32>, count: Size, strips: List<u32> }
 
 // A place that may be the most central. Its farthest cost is at least `farthest`.
 type Candidate { farthest: Int, place: u32, slot: u32 }
@@ -38,28 +44,79 @@ pub fn most_central<N: Number + Cell>(
   graph: ProofOnly<Graph>,
 ) -> Reach? {
   proved require costs.is_exact(graph) and layout.slots.size == graph.size()
+  proved require ways.are_in(graph) and ways.are_enough(graph)
   claim is_center(result, layout.real_costs(graph))
 
-  // A lone place reaches less than one that has a link to it.
-  var largest = groups.largest(costs, ways)
-  largest.retain(group => group.size > 1 or not ways.into.has_any(group[0]))
-
-  var extents = parallel.map(largest, group => {
-    small_extent(group, ways) else read_extent(group, costs, graph)
-  })
-
-  count = try extents.map(extent => extent.count).max()
-  extents.retain(extent => extent.count == count)
+  rivals = rival_groups(costs, ways, graph)
+  extents = widest_extents(rivals, costs, ways, graph)
+  count = try extents.first()?.count
 
   var heights = layout.heights_by_slot()
   heights.grow_to(costs.strip_count() * span, 0)
-  contest: ProofOnly<Contest> = proof_only(Contest { graph, layout, heights, count })
+  contest: ProofOnly<Contest> = proof_only(Contest { graph, layout, heights })
   prove contest.is_valid()
 
   centers = parallel.map(extents, extent => center_of(extent, costs, layout, heights, contest))
+  prove every at, extent in extents { contest.is_won(extent.group, centers[at]) }
   best = try centers.min_by(candidate => candidate.key())
-  proof wins(contest, best, Reach { place: best.place, count, farthest: best.farthest })
+  proof wins(contest, extents, centers, best, Reach {
+    place: best.place,
+    count,
+    farthest: best.farthest,
+  })
+
   Reach { place: best.place, count, farthest: best.farthest }
+}
+
+// Returns the largest groups. It leaves out a lone place that another has a link to, since that one
+// reaches more.
+fn rival_groups<N: Number + Cell>(
+  costs: Matrix<N>,
+  ways: Ways<N>,
+  graph: ProofOnly<Graph>,
+) -> List<List<u32>> {
+  proved require costs.is_exact(graph) and ways.are_in(graph) and ways.are_enough(graph)
+  claim if result.size == 0 { graph.size() == 0 } else { are_rivals(result, result[0].size, graph) }
+
+  var rivals = groups.largest(costs, ways, graph)
+  spec largest = rivals
+  rivals.retain(group => group.size > 1 or not ways.into.has_any(group[0]))
+  prove every group in largest {
+    rivals.has(group) or (group.size == 1 and is_outdone(graph, group[0]))
+  } by {
+    if not rivals.has(group) { lone_is_outdone(graph, ways, group) }
+  }
+
+  proof if largest.size > 0 {
+    prove are_rivals(rivals, largest[0].size, graph)
+    has_a_rival(graph, rivals, largest[0].size, largest[0][0])
+  }
+
+  rivals
+}
+
+// Returns the extents of the rivals that reach the most places.
+fn widest_extents<N: Number + Cell>(
+  rivals: [List<u32>],
+  costs: Matrix<N>,
+  ways: Ways<N>,
+  graph: ProofOnly<Graph>,
+) -> List<Extent> {
+  proved require costs.is_exact(graph) and ways.are_in(graph) and ways.are_enough(graph)
+  proved require rivals.size == 0 or are_rivals(rivals, rivals[0].size, graph)
+  claim if result.size == 0 {
+    rivals.size == 0
+  } else {
+    are_widest(result, rivals[0].size, result[0].count, graph)
+  }
+
+  var extents = parallel.map(rivals, group => extent_of(group, costs, ways, graph))
+  prove every at, group in rivals { extents[at].group == group and extents[at].is_right(graph) }
+  most = extents.map(extent => extent.count).max() else return []
+  spec all = extents
+  extents.retain(extent => extent.count == most)
+  proof keeps_widest(graph, rivals, all, extents, most)
+  extents
 }
 
 // Returns the place in one group whose farthest cost is lowest.
@@ -70,18 +127,22 @@ fn center_of<N: Number + Cell>(
   heights: [i32],
   contest: ProofOnly<Contest>,
 ) -> Candidate {
+  proved require costs.is_exact(contest.graph) and extent.is_right(contest.graph)
+  proved require contest.is_valid() and contest.heights == heights and contest.layout == layout
+  claim contest.is_won(extent.group, result)
+
   var candidates =
     extent.group.map(slot => Candidate { farthest: 0, place: layout.places[slot], slot })
   var measured = List<Candidate>()
 
   // What's far from one place is far from many, so each that's measured rules out others.
   for _ in 0..max_rounds {
-    invariant contest.is_down_to(candidates, measured)
+    invariant contest.is_down_to(extent.group, candidates, measured)
 
     at = candidates.find_min_by(candidate => candidate.key()) else break
     (exact, remote) = measure(costs, extent.strips, heights, candidates.swap_remove(at), contest)
     measured.push(exact)
-    prove contest.is_down_to(candidates, measured)
+    prove contest.is_down_to(extent.group, candidates, measured)
     to_beat = measured.min_by(other => other.key()) else exact
     candidates = still_in(candidates, to_beat, remote, costs, heights, contest)
   }
@@ -106,7 +167,10 @@ fn still_in<N: Number + Cell>(
 ) -> List<Candidate> {
   proved require costs.is_exact(contest.graph) and contest.is_valid() and contest.heights == heights
   proved require every candidate in candidates { contest.admits(candidate) }
-  claim every candidate in result { contest.admits(candidate) }
+  claim every kept in result {
+    contest.admits(kept) and any candidate in candidates { candidate.slot == kept.slot }
+  }
+
   claim every candidate in candidates {
     contest.is_beaten(candidate.slot, best) or any kept in result { kept.slot == candidate.slot }
   }
@@ -131,19 +195,60 @@ fn still_in<N: Number + Cell>(
   kept
 }
 
+fn extent_of<N: Number + Cell>(
+  group: [u32],
+  costs: Matrix<N>,
+  ways: Ways<N>,
+  graph: ProofOnly<Graph>,
+) -> Extent {
+  proved require costs.is_exact(graph) and ways.are_in(graph) and ways.are_enough(graph)
+  proved require is_group(group, graph)
+  claim result.group == group and result.is_right(graph)
+
+  small_extent(group, ways, graph) else read_extent(group, costs, graph)
+}
+
 // Finds what a group reaches by following the links, or returns none if that's too many places.
-fn small_extent<N: Number + Cell>(group: [u32], ways: Ways<N>) -> Extent? {
+fn small_extent<N: Number + Cell>(group: [u32], ways: Ways<N>, graph: ProofOnly<Graph>) -> Extent? {
+  proved require graph.is_calm() and graph.size() <= 1 << 32 and is_group(group, graph)
+  proved require ways.are_in(graph) and ways.are_enough(graph)
+  claim if result is some(extent) { extent.group == group and extent.is_right(graph) }
+
   var reached: List<u32> = [group[0]], strips = List<u32>(), done = 0
   while done < reached.size {
-    for way in ways.out_of.at(reached[done]) {
+    invariant 0 <= done <= reached.size and is_begun(reached, group[0], graph)
+    invariant every number in strips { number * span < graph.size() }
+    invariant every at in 0..done {
+      is_followed(reached[at], reached, graph) and strips.has(reached[at] / span)
+    }
+
+    from = reached[done]
+    onward = ways.out_of.at(from)
+    for at, way in onward {
+      invariant done < reached.size and reached[done] == from and is_begun(reached, group[0], graph)
+      invariant every earlier in 0..done {
+        is_followed(reached[earlier], reached, graph) and strips.has(reached[earlier] / span)
+      }
+
+      invariant every earlier in 0..at { reached.has(onward[earlier].slot) }
+
+      proof link_is_a_route(graph, graph.size(), from, way.slot)
+      proof no_detour_helps(graph, group[0], from, way.slot)
       reached.push_unique(way.slot)
       if reached.size > max_followed { return none }
     }
 
-    strips.push_unique(reached[done] / span)
+    prove every to: u32 {
+      if is_needed(graph, from, to) { ways.out_of.joins(from, to) }
+    }
+
+    prove is_followed(from, reached, graph)
+    strips.push_unique(from / span)
     done += 1
   }
 
+  proof is_all_reached(reached, group[0], graph)
+  proof shares_extent(graph, group, reached.size, strips)
   Extent { group, count: reached.size, strips }
 }
 
@@ -153,12 +258,19 @@ simd fn read_extent<N: Number + Cell>(
   costs: Matrix<N>,
   graph: ProofOnly<Graph>,
 ) -> Extent {
+  proved require costs.is_exact(graph) and is_group(group, graph)
+  claim result.group == group and result.is_right(graph)
+
   start = group[0]
   costs.prefetch_row(start)
 
   var count: Size = 0, strips = List<u32>()
   for number in 0..costs.strip_count() {
     invariant count == reach_below(graph, start, number * span)
+    invariant every listed in strips { listed * span < graph.size() }
+    invariant every to: u32 {
+      if to / span < number and graph.cost(start, to) is not none { strips.has(to / span) }
+    }
 
     line = costs.line(start, u32(number))
     prove line == costs.strip_at(number)[start]
@@ -169,6 +281,7 @@ simd fn read_extent<N: Number + Cell>(
     if columns != 0 { strips.push(u32(number)) }
   }
 
+  proof shares_extent(graph, group, count, strips)
   Extent { group, count, strips }
 }
 
@@ -187,6 +300,7 @@ simd fn measure<N: Number + Cell>(
     and contest.is_valid()
     and contest.heights == heights
     and contest.admits(candidate)
+    and covers(strips, graph, start)
   claim result.0.slot == start and contest.is_measured(result.0)
 
   for number in strips { costs.prefetch_line(candidate.slot, number) }
@@ -195,8 +309,21 @@ simd fn measure<N: Number + Cell>(
   // strip that it's in. It begins with the start's own.
   floor = Int(heights[candidate.slot])
   var highest = [floor; span], found_in = [0; span]
-  for number in strips {
+  for done, number in strips {
+    invariant every k in 0..span { floor <= highest[k] <= floor + contest.farthest(start) }
+    invariant every at in 0..done {
+      every k in 0..span {
+        is_within(contest.cost(start, strips[at] * span + k), highest[k] - floor)
+      }
+    }
+
     (line, levels) = (costs.line(candidate.slot, number), heights[Int(number) * span..][..span])
+    prove line == costs.strip_at(number)[start]
+      and is_exact_strip(costs.strip_at(number), number, graph)
+    prove every k in 0..span {
+      contest.cost(start, number * span + k) == joined(cost_in(line[k]), levels[k] - floor)
+    }
+
     for k in 0..span {
       // As in `Cell.plus`, the sum can't wrap, and a test for that would slow the loop.
       total = if line[k] == N.unreachable() { floor } else { line[k].widened() +% Int(levels[k]) }
@@ -207,6 +334,7 @@ simd fn measure<N: Number + Cell>(
 
   var most = floor
   for k in 0..span { most = max(most, highest[k]) }
+  prove every to: u32 { is_within(contest.cost(start, to), most - floor) }
   column = columns_where(k => highest[k] == most).trailing_zeros()
   (Candidate { ..candidate, farthest: most - floor }, u32(found_in[column] * span + column))
 }

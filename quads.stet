@@ -68,7 +68,14 @@ inline fn quad_of<N: Number + Cell>(slot: u32, ways: [Way<N>]) -> Quad<N> {
 pub fn Quads.place_count(self) -> Size { @firsts.size }
 
 // Whether there are links at a slot.
-pub fn Quads.has_any(self, slot: u32) -> Bool { @firsts[slot].slots[0] != slot }
+pub fn Quads.has_any<N: Number>(self, slot: u32) -> Bool {
+  claim if result {
+    any way: Way<N> { @holds(slot, way) and way.slot != slot }
+  }
+
+  proof if slot < @place_count() { visit(self, slot, 0, 0) }
+  @firsts[slot].slots[0] != slot
+}
 
 // The number of groups at a slot.
 pub inline fn Quads.count(self, slot: u32) -> Int {
