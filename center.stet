@@ -3,19 +3,16 @@
 part proofs/center
 
 import parallel
-import ./cell { Cell, cost_in }
+import ./cell { Cell }
 import ./proofs/graph {
-  Graph, at_most, has_first_link, joined, link_is_a_route, no_detour_helps, no_link_helps,
-  staying_is_free,
+  Graph, at_most, has_first_link, joined, link_is_a_route, no_detour_helps, staying_is_free,
 }
 import ./groups {
   are_together, counts_in_any_order, is_group, is_in_own_group, size_is_counted, size_of,
 }
 import ./layout { Layout }
 import ./lines { columns_below, count_of }
-import ./matrix {
-  Line, Matrix, columns_where, exact_at, has_column, is_exact_strip, reachable, span,
-}
+import ./matrix { Matrix, columns_where, exact_at, has_column, is_exact_strip, reachable, span }
 import ./quads { Way }
 import ./ways { Ways, is_needed }
 
@@ -54,10 +51,8 @@ pub fn most_central<N: Number + Cell>(
   var heights = layout.heights_by_slot()
   heights.grow_to(costs.strip_count() * span, 0)
   contest: ProofOnly<Contest> = proof_only(Contest { graph, layout, heights })
-  prove contest.is_valid()
 
   centers = parallel.map(extents, extent => center_of(extent, costs, layout, heights, contest))
-  prove every at, extent in extents { contest.is_won(extent.group, centers[at]) }
   best = try centers.min_by(candidate => candidate.key())
   proof wins(contest, extents, centers, best, Reach {
     place: best.place,
@@ -87,10 +82,7 @@ fn rival_groups<N: Number + Cell>(
     if not rivals.has(group) { lone_is_outdone(graph, ways, group) }
   }
 
-  proof if largest.size > 0 {
-    prove are_rivals(rivals, largest[0].size, graph)
-    has_a_rival(graph, rivals, largest[0].size, largest[0][0])
-  }
+  proof if largest.size > 0 { has_a_rival(graph, rivals, largest[0].size, largest[0][0]) }
 
   rivals
 }
@@ -111,7 +103,6 @@ fn widest_extents<N: Number + Cell>(
   }
 
   var extents = parallel.map(rivals, group => extent_of(group, costs, ways, graph))
-  prove every at, group in rivals { extents[at].group == group and extents[at].is_right(graph) }
   most = extents.map(extent => extent.count).max() else return []
   spec all = extents
   extents.retain(extent => extent.count == most)
@@ -142,7 +133,6 @@ fn center_of<N: Number + Cell>(
     at = candidates.find_min_by(candidate => candidate.key()) else break
     (exact, remote) = measure(costs, extent.strips, heights, candidates.swap_remove(at), contest)
     measured.push(exact)
-    prove contest.is_down_to(extent.group, candidates, measured)
     to_beat = measured.min_by(other => other.key()) else exact
     candidates = still_in(candidates, to_beat, remote, costs, heights, contest)
   }
@@ -217,7 +207,6 @@ fn small_extent<N: Number + Cell>(group: [u32], ways: Ways<N>, graph: ProofOnly<
   var reached: List<u32> = [group[0]], strips = List<u32>(), done = 0
   while done < reached.size {
     invariant 0 <= done <= reached.size and is_begun(reached, group[0], graph)
-    invariant every number in strips { number * span < graph.size() }
     invariant every at in 0..done {
       is_followed(reached[at], reached, graph) and strips.has(reached[at] / span)
     }
@@ -225,11 +214,6 @@ fn small_extent<N: Number + Cell>(group: [u32], ways: Ways<N>, graph: ProofOnly<
     from = reached[done]
     onward = ways.out_of.at(from)
     for at, way in onward {
-      invariant done < reached.size and reached[done] == from and is_begun(reached, group[0], graph)
-      invariant every earlier in 0..done {
-        is_followed(reached[earlier], reached, graph) and strips.has(reached[earlier] / span)
-      }
-
       invariant every earlier in 0..at { reached.has(onward[earlier].slot) }
 
       proof link_is_a_route(graph, graph.size(), from, way.slot)
@@ -238,11 +222,6 @@ fn small_extent<N: Number + Cell>(group: [u32], ways: Ways<N>, graph: ProofOnly<
       if reached.size > max_followed { return none }
     }
 
-    prove every to: u32 {
-      if is_needed(graph, from, to) { ways.out_of.joins(from, to) }
-    }
-
-    prove is_followed(from, reached, graph)
     strips.push_unique(from / span)
     done += 1
   }
@@ -320,9 +299,6 @@ simd fn measure<N: Number + Cell>(
     (line, levels) = (costs.line(candidate.slot, number), heights[Int(number) * span..][..span])
     prove line == costs.strip_at(number)[start]
       and is_exact_strip(costs.strip_at(number), number, graph)
-    prove every k in 0..span {
-      contest.cost(start, number * span + k) == joined(cost_in(line[k]), levels[k] - floor)
-    }
 
     for k in 0..span {
       // As in `Cell.plus`, the sum can't wrap, and a test for that would slow the loop.

@@ -6,8 +6,8 @@ part proofs/groups
 import ./cell { Cell }
 import ./proofs/graph { Graph, has_first_link, no_detour_helps, no_link_helps, staying_is_free }
 import ./matrix { Matrix, exact_at }
-import ./quads { Way, next_group, visit, visited_all }
-import ./ways { Ways, is_needed }
+import ./quads { Way, visit, visited_all }
+import ./ways { Ways }
 
 // Returns the slots of each group that no other is larger than.
 pub fn largest<N: Number + Cell>(
@@ -59,6 +59,7 @@ fn take_group<N: Number + Cell>(
   var group: List<u32> = [start], done = 0
   is_taken[start] = true
   while done < group.size {
+    // Each member is found once, and the links into the first `done` of them have been followed.
     invariant 0 <= done <= group.size and is_begun(group, start, is_taken, old is_taken, graph)
     invariant every at in 0..done { is_searched(group[at], start, is_taken, ways, graph) }
 
@@ -87,8 +88,6 @@ fn take_group<N: Number + Cell>(
         is_taken[from] = true
         group.push(from)
       }
-
-      proof next_group(ways.into, to, at)
     }
 
     proof visited_all(ways.into, to)

@@ -315,6 +315,8 @@ pub proof fn town_reaches_center(routes: Table, best: Reach, town: Set<Int>) {
     prove rows.size == places.size
     prove places.count(other => town.has(other)) <= group_size(rows, place)
     prove group_size(rows, place) <= group_size(rows, best.place)
+
+    // The town and the center's group each have most of the places, so they share one.
     counts_overlap(
       places,
       other => town.has(other),

@@ -233,11 +233,6 @@ proof fn is_all_reached(reached: [u32], start: u32, graph: Graph) {
     stays_among(reached, graph, start, to)
   }
 
-  prove graph.size() <= 1 << 32
-  prove every to in 0..graph.size() {
-    if graph.cost(start, to) is not none { reached.has(u32(to)) }
-  }
-
   reach_is_counted(graph, reached, start)
 }
 
@@ -272,9 +267,6 @@ proof fn wins(
 
   claim is_center(reach, rows)
 
-  prove contest.is_measured(best)
-    and size_of(graph, best.slot) == size
-    and reach_of(graph, best.slot) == reach.count
   prove every slot in contest.layout.slots {
     size_of(graph, slot) < size
       or (size_of(graph, slot) == size
@@ -283,7 +275,6 @@ proof fn wins(
   }
 
   row_agrees(contest, best.place)
-  group_agrees(contest, best.place)
   prove every place in 0..rows.size {
     group_size(rows, place) < size
       or (group_size(rows, place) == size and is_no_better(place, rows[place], reach))

@@ -108,8 +108,6 @@ proof fn is_found<N: Number + Cell>(
     next = u32(graph.next(slot, start))
     no_detour_helps(graph, start, slot, next)
     is_found(group, start, is_taken, ways, graph, next)
-    prove is_needed(graph, slot, next)
-    prove ways.into.joins(next, slot)
   }
 }
 
@@ -164,11 +162,6 @@ pub proof fn size_is_counted(graph: Graph, slots: [u32], start: Int) {
   claim size_of(graph, start) == slots.count(slot => are_together(graph, start, slot))
 
   counts_in_any_order(slots, other => are_together(graph, start, other), graph.size())
-  count_same(
-    slots,
-    slot => slot < graph.size() and are_together(graph, start, slot),
-    slot => are_together(graph, start, slot),
-  )
 }
 
 pub proof fn is_in_own_group(graph: Graph, slot: Int) {
