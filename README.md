@@ -81,14 +81,15 @@ bench/day.stet times a dispatcher's day of 3 builds, 600 changes, 3 million cost
 and 30 centers. That takes 0.9 s and 60 MB in a city of 5,000 places, and 0.6 s and 37 MB on a
 freight network of 3,000.
 
-- A cost is one lookup. The most central place usually takes 0.2 ms, and a few ms in a ring, where every row has to be read.
+- A cost is one lookup.
+- The most central place usually takes under 1 ms, in one group or thousands, and 10 ms or more with millions of links that tie. The worst cases read every row, which takes 3 ms, or 10 ms with wider cells. That's a quarter of a build for a ring, and up to 40% if there's no loop at all and thousands of places lead to one short road.
 - A table takes 2 bytes for each pair (34 MB here) if no cheapest route costs more than 65,534. Otherwise it takes 4, or 8 if the largest costs into each place add up to over 670 million, in either sign.
 - Negative links may need wider cells even if every cost is small, as when they form long chains or keep being added.
 - Running out of memory ends the program, and isn't a `Problem`. It happens far below `max_places`, since 100,000 places need at least 20 GB.
 - A change that needs wider cells copies the table into them, so for a moment there are two. They never get narrower again.
 - A link takes 16 bytes, and from 14 to 28 more if it's a cheapest route between its own ends.
 - With every pair linked, some costs make a build take 5 s. Refusing one for a negative loop can take three builds, or 8 s.
-- The slowest closure is of a link that every route takes. It can take about as long as a plain search from every place, which is longer than a new build. For 4,000 places that's 0.7 s with 136,000 links, and from 10 to 75 s and 2 GB with every pair linked.
+- A closure never rebuilds the table. The slowest is of a link that every route takes. It can take about as long as a plain search from every place, which is longer than a new build. For 4,000 places that's 0.7 s with 136,000 links, and from 10 to 75 s and 2 GB with every pair linked.
 
 ## How it works
 | Files | Job |
@@ -99,7 +100,8 @@ freight network of 3,000.
 | floyd.stet, tile.stet | Blocked Floyd-Warshall |
 | ways.stet, quads.stet | The links that cheapest routes may take |
 | cheaper.stet, dearer.stet, tree.stet, search.stet, queue.stet | Updates, which work outward from the changed link |
-| tracing.stet, route.stet, center.stet | Routes, the plain way to find the same ones, and the center |
+| tracing.stet, route.stet | Routes, and the plain way to find the same ones |
+| groups.stet, center.stet | The largest groups, and the most central place |
 | trip.stet, proofs/ | The proofs' terms and lemmas, which aren't compiled |
 
 proofs/graph.stet defines the right costs by textbook Floyd-Warshall. Every table is claimed to hold
@@ -114,7 +116,8 @@ gives the result of a plain loop.
 - **A pair is unreachable just if no series of open links joins it.** There's a route just when there's a cost.
 - **A route leads from its start to its end by open links, and they add up to the pair's cost.**
 - **Every negative loop is refused,** in a build or a change. The loop that's shown is a real one, made of the caller's links, with a total below 0.
-- **No place is more central than the one that's returned,** its `count` and `farthest` are right, and a tie goes to the lowest number. There's none only in an empty table.
+- **The most central place is in a largest group, and no place is more central** by the four steps above. Its `count` and `farthest` are right, and there's none only in an empty table.
+- If more than half of the places all reach each other, each of them has a route to the most central place and back.
 - **A change never runs Floyd-Warshall again.** A closure or a dearer link only passes a start to the search that recomputes costs if it had a cheapest route over that link.
 - A call is refused only for a place, a number of places or a cost that's out of range, or for a negative loop. A change that's refused leaves the table as it was, and no change alters the number of places.
 - The table has the links that it was given, and the cheapest for each pair. Setting or closing one leaves the other links alone, and a closure returns what the link cost.
@@ -122,7 +125,7 @@ gives the result of a plain loop.
 ## What's checked at run time
 **No proof says that a call won't panic, or that it ends.** The proofs above rely on these checks, and
 if one failed, the call would panic and not give a wrong answer.
-- Indexes, conversions and sums, apart from the wrapping sums of cells.
+- Indexes, conversions and sums, apart from the wrapping sums of a cell and a cost or a height.
 - That the order chosen for the places has each of them once.
 - That the network's bounds fit in 64-bit cells.
 - That a closure's search, if it has to fall back on Dijkstra's order, settles a destination in each round.
@@ -135,4 +138,5 @@ if one failed, the call would panic and not give a wrong answer.
 - That a closure does no other recomputing. The tests spoil the costs of the starts that it can't affect, and see that they stay spoiled. It still reads two costs of every start, to find those that it does affect, and copies the whole table if the cells have to widen.
 - That the cells are no wider than is said above. Memory and ordinary speeds are only measured, by bench/.
 - That builds and changes keep pace with a plain search, even when every cost changes. test/pace.sh allows them twice its time, or four times with 64-bit costs.
-- The built code, on real vectors and threads. test/full_size.sh compares it with a plain search, for every pair of 3,000 to 5,000 places in sparse networks, and for a sample of rows in dense ones. It also asks for the center, closes a negative loop in each network, and makes the cells widen in each way that they can.
+- That the most central place is quick to find. For ten networks of from one group to 4,000, test/pace.sh allows it a quarter of a build's time, or up to 60% in the two worst cases above.
+- The built code, on real vectors and threads. test/full_size.sh compares it with a plain search, for every pair of 3,000 to 5,000 places in sparse networks, and for a sample of rows in dense ones and in those ten. It also asks for the center, closes a negative loop in each network, and makes the cells widen in each way that they can.
