@@ -11,7 +11,12 @@ None.
 5. A change that's refused leaves the table as it was.
 6. The most central place is in a largest group of places that all reach each other, after the build and after any series of changes.
 7. No place is more central, by the four steps in README.md, than the one that I'm given, and its count and farthest cost are right.
-8. A closure recomputes only the starting places that it could affect. It never rebuilds the table, however many those are.
+8. A closure recomputes only the starting places that it could affect. It never rebuilds the table, however many those are. A plan that only closes links or places is a closure, however long it is.
+9. After an accepted plan, every cost, route and most central place is as in a new table built from the resulting links.
+10. A plan is refused for its first change that's out of range, even if a later one overrides it. Otherwise it's refused just if the links that it ends with have a negative loop, and I'm shown a real one, at those links' costs.
+11. After a refused plan, or any trial, every link and answer is as before.
+12. Applying a plan's undo straight after it is always accepted, and brings back every link and every answer.
+13. What a trial tells me is exactly what applying that plan then does. It's refused just when applying it would be, and for the same reason.
 
 ## Other rules that a user would notice
 - A place costs 0 from itself, by a route with no links. A link from a place to itself is kept, and is refused as a loop if it's negative.
