@@ -1,6 +1,7 @@
 // The plain search that the package is tested against. It calls none of the package's code.
 
 import ./network { Link }
+import ./plan { Change }
 
 // Runs Bellman-Ford from one place. Returns none if a negative loop can be reached from there.
 pub fn costs_from(places: Size, links: [Link], start: Int) -> List<Int?>? {
@@ -33,4 +34,47 @@ pub fn group_of(rows: [List<Int?>], place: Int) -> List<Int> {
   List
     .filled_by(rows.size, other => other)
     .filter(other => rows[place][other] is not none and rows[other][place] is not none)
+}
+
+// Makes each change in turn, whether or not there's a negative loop.
+pub fn links_after(links: [Link], plan: [Change]) -> List<Link> {
+  var open = copy links
+  for change in plan {
+    match change {
+      :set_link(link) => {
+        open.retain(l => (l.from, l.to) != (link.from, link.to))
+        open.push(link)
+      }
+      :close_link(from, to) => open.retain(l => (l.from, l.to) != (from, to))
+      :close_place(place) => open.retain(l => l.from != place and l.to != place)
+    }
+  }
+
+  open
+}
+
+// Returns a change for each link that's different in `after`, in order of start and then of end.
+pub fn plan_between(places: Size, before: [Link], after: [Link]) -> List<Change> {
+  var plan = List<Change>()
+  now = direct_costs(places, after)
+  for from, row in direct_costs(places, before) {
+    for to, was in row {
+      if now[from][to] == was { continue }
+      plan.push(match now[from][to] {
+        some(cost) => :set_link(Link { from, to, cost })
+        none => :close_link(from, to)
+      })
+    }
+  }
+
+  plan
+}
+
+fn direct_costs(places: Size, links: [Link]) -> List<List<Int?>> {
+  var rows = List.filled(places, List<Int?>.filled(places, none))
+  for link in links {
+    rows[link.from][link.to] = min(link.cost, rows[link.from][link.to] else link.cost)
+  }
+
+  rows
 }

@@ -2,6 +2,7 @@
 
 import random
 import ./network { Link }
+import ./plan { Change }
 
 pub fn link(from: Int, to: Int, cost: Int) -> Link { Link { from, to, cost } }
 
@@ -13,6 +14,19 @@ pub data SmallLink { from: SmallPlace, to: SmallPlace, cost: SmallCost }
 
 pub fn small_links(links: [SmallLink]) -> List<Link> {
   links.map(small => link(small.from, small.to, small.cost))
+}
+
+pub type SmallChange =
+  | set_link(SmallLink)
+  | close_link(SmallPlace, SmallPlace)
+  | close_place(SmallPlace)
+
+pub fn small_plan(changes: [SmallChange]) -> List<Change> {
+  changes.map(change => match change {
+    :set_link(small) => Change.set_link(link(small.from, small.to, small.cost))
+    :close_link(from, to) => Change.close_link(from, to)
+    :close_place(place) => Change.close_place(place)
+  })
 }
 
 // Makes random links, many of them negative, that can't form a negative loop. Each costs what it
