@@ -8,13 +8,15 @@ import ./floyd
 import ./proofs/graph { at_most, joined, no_detour_helps }
 import ./layout { Layout }
 import ./network { Network }
-import ./paths { Change, Paths, cost_is_right }
+import ./paths { Paths, cost_is_right }
+import ./plan { Effect, effects_of }
 import ./route
 import ./trip { Trip, no_loop_is_negative, none_is_cheaper, one_is_as_cheap }
 
 pub type Link = network.Link
 pub type Route = route.Route
 pub type Reach = center.Reach
+pub type Change = plan.Change
 
 // Any more would need more cells than a list can have. Memory runs out long before that, since a
 // table takes from 2 to 8 bytes for each pair of places.
@@ -224,7 +226,7 @@ pub fn Table.set_link(edit self, link: Link) fails Problem {
   spec before = @network
   share = @network.bounds_into(link.to)
   was = @network.put(link)
-  @paths.update(@network, Change {
+  @paths.update(@network, paths.Change {
     from: link.from,
     to: link.to,
     was,
@@ -257,8 +259,64 @@ pub fn Table.close_link(edit self, from: Int, to: Int) -> Int? fails Problem {
   spec before = @network
   share = @network.bounds_into(to)
   cost = try @network.remove(from, to)
-  @paths.update(@network, Change { from, to, was: cost, share, before: proof_only(before) })
+  @paths.update(@network, paths.Change { from, to, was: cost, share, before: proof_only(before) })
   cost
+}
+
+// Makes all of a plan's changes or none, and returns the plan that undoes it. A later change
+// overrides an earlier one, and only the links that it ends with have to be free of negative loops.
+pub fn Table.apply_plan(edit self, plan: [Change]) -> List<Change> fails Problem {
+  check_plan(@place_count(), plan)
+  effects = effects_of(plan, @network)
+  reversals = effects.map(effect => effect.reversed())
+  @make_each(effects) catch problem {
+    @make_each(reversals) catch _ { panic("the links from before have no negative loop") }
+    fail problem
+  }
+
+  reversals.map(reversal => reversal.change())
+}
+
+// Changes the links one at a time. If they'd end with a negative loop, it stops partway.
+fn Table.make_each(edit self, effects: [Effect]) fails Problem {
+  // The plan's own order is kept, since opening a detour and then closing a road is far less work
+  // than the reverse. A place's dearest links close first, so that no route moves onto them.
+  in_order = effects.sorted_by(effect => (effect.at, -(effect.was else 0)))
+
+  // A link that would close a negative loop waits, since a later change may break that loop.
+  var waiting = List<Link>()
+  for effect in in_order {
+    if effect.now is some(cost) {
+      link = Link { from: effect.from, to: effect.to, cost }
+      @set_link(link) catch :negative_loop(_) { waiting.push(link) }
+    } else {
+      _ = @close_link(effect.from, effect.to)
+    }
+  }
+
+  // From here on links only get cheaper, so a negative loop is there to stay.
+  for link in waiting {
+    @set_link(link) catch :negative_loop(found) { fail :negative_loop(repriced(found, waiting)) }
+  }
+}
+
+// Returns the same route, at these links' costs where it goes their way.
+fn repriced(found: Route, cheaper: [Link]) -> Route {
+  links = found.links.map(step => {
+    cheaper.first_where(link => link.from == step.from and link.to == step.to) else step
+  })
+
+  Route { start: found.start, cost: links.sum(link => link.cost), links }
+}
+
+fn check_plan(places: Size, plan: [Change]) fails Problem {
+  for change in plan {
+    match change {
+      :set_link(link) => check_link(places, link)
+      :close_link(from, to) => check_places(places, from, to)
+      :close_place(place) => check_places(places, place, place)
+    }
+  }
 }
 
 fn check_places(places: Size, from: Int, to: Int) fails Problem {

@@ -1,6 +1,6 @@
 import random
 import ./plain
-import ./samples { Hills, SmallLink, SmallPlace, few, link, small_links }
+import ./samples { Hills, SmallChange, SmallLink, SmallPlace, few, link, small_links, small_plan }
 
 // From 0 to 3 it's cheapest by way of 1 and 2. Nothing leads back, and 4 is cut off.
 fn sample() -> Table {
@@ -482,4 +482,166 @@ test "each refusal says what was wrong" {
   expect "{Problem.no_such_place(7)}" == "there's no place 7"
   expect "{Problem.cost_out_of_range(link(1, 2, 3))}"
     == "the link from 1 to 2 costs 3, which is beyond max_link_cost"
+}
+
+fn set(from: Int, to: Int, cost: Int) -> Change { :set_link(link(from, to, cost)) }
+
+fn close(from: Int, to: Int) -> Change { :close_link(from, to) }
+
+fn hill() -> List<Link> { [link(0, 1, 5), link(1, 0, -3)] }
+
+// The table has just these links, and every answer is right for them.
+fn expect_made_of(routes: Table, links: [Link]) {
+  expect routes.network == Network(routes.place_count(), links)
+  expect_right(routes, links)
+}
+
+// Returns why a plan is refused, having seen that it leaves the table's links as they were.
+fn refusal_of(edit routes: Table, links: [Link], plan: [Change]) -> Problem {
+  _ = routes.apply_plan(plan) catch problem {
+    expect_made_of(routes, links)
+    return problem
+  }
+
+  panic("the plan was accepted")
+}
+
+test "a plan's undo has just the links that ended up different" {
+  var routes = Table(5, street())
+  plan = [set(1, 2, 25), set(0, 4, 15), set(3, 4, 10), close(4, 0)]
+  expect routes.apply_plan(plan) == [close(0, 4), set(1, 2, 10)]
+  expect routes.cost(0, 2) == 35
+  expect routes.cost(0, 3) == 25 and routes.route(0, 3)?.places() == [0, 4, 3]
+}
+
+test "closing a place closes its links, and the undo brings them back" {
+  var routes = Table(5, street())
+  undo = routes.apply_plan([:close_place(1)])
+  expect routes.most_central() == reach(3, 3, 10)
+  expect undo == [set(0, 1, 10), set(1, 0, 10), set(1, 2, 10), set(2, 1, 10)]
+  expect routes.apply_plan(undo) == [close(0, 1), close(1, 0), close(1, 2), close(2, 1)]
+  expect_made_of(routes, street())
+}
+
+test "a place that's closed can be linked again in the same plan" {
+  var routes = Table(5, street())
+  plan = [set(0, 2, 5), set(2, 2, 0), :close_place(2), set(1, 2, 10), set(2, 3, 7), set(2, 3, 12)]
+  expect routes.apply_plan(plan) == [set(2, 1, 10), set(2, 3, 10), set(3, 2, 10)]
+  elsewhere = street().filter(l => l.from != 2 and l.to != 2)
+  expect_made_of(routes, elsewhere + [link(1, 2, 10), link(2, 3, 12)])
+}
+
+test "a plan is accepted though its first change alone would be refused" {
+  var routes = Table(2, hill())
+  plan = [set(0, 1, -3), set(1, 0, 5)]
+  expect routes.set_link(link(0, 1, -3)) fails :negative_loop(_)
+  expect routes.apply_plan(plan) == [set(0, 1, 5), set(1, 0, -3)]
+  expect_made_of(routes, [link(0, 1, -3), link(1, 0, 5)])
+}
+
+test "a plan that ends with a negative loop is refused whole" {
+  var routes = Table(5, street())
+  plan = [close(3, 4), set(0, 2, -15), set(1, 0, 4)]
+  links = [link(1, 0, 4), link(0, 2, -15), link(2, 1, 10)]
+  expect refusal_of(edit routes, street(), plan)
+    == :negative_loop(Route { start: 1, links, cost: -1 })
+}
+
+test "a plan's loop is shown at the costs that the plan ends with" {
+  // Each change closes the loop by itself, so neither is ever made.
+  var routes = Table(2, hill())
+  expect refusal_of(edit routes, hill(), [set(0, 1, 2), set(1, 0, -7)])
+    == :negative_loop(Route { start: 0, links: [link(0, 1, 2), link(1, 0, -7)], cost: -5 })
+}
+
+test "a plan is refused for its first change that's out of range, even if that's overridden" {
+  var routes = Table(5, street())
+  bad = link(0, 1, max_link_cost(5) + 1)
+  plan = [set(0, 0, -1), :set_link(bad), close(0, 1), :close_place(5)]
+  expect refusal_of(edit routes, street(), plan) == :cost_out_of_range(bad)
+  expect refusal_of(edit routes, street(), plan[..1] + plan[2..]) == :no_such_place(5)
+}
+
+test "each kind of change is refused for an unknown place" {
+  var routes = Table(5, street())
+  bad = each(-1, 5, Int.min_value(), Int.max_value())
+  change = each(set(bad, 9, 1), set(0, bad, 1), close(bad, 9), close(0, bad), :close_place(bad))
+  expect refusal_of(edit routes, street(), [close(0, 1), change]) == :no_such_place(bad)
+}
+
+test "an undo may be refused after other changes" {
+  var routes = Table(2, hill())
+  undo = routes.apply_plan([close(1, 0)])
+  expect undo == [set(1, 0, -3)]
+  routes.set_link(link(0, 1, 1))
+  expect refusal_of(edit routes, [link(0, 1, 1)], undo)
+    == :negative_loop(Route { start: 1, links: [link(1, 0, -3), link(0, 1, 1)], cost: -2 })
+}
+
+test "a plan may be empty, or come to nothing" {
+  var empty = Table(0, []), routes = Table(5, street())
+  plan = [set(0, 0, -1), close(0, 0)][..each(0, 2)]
+  expect empty.apply_plan([]).is_empty() and routes.apply_plan(plan).is_empty()
+  expect_made_of(routes, street())
+}
+
+test "closing a place doesn't widen the cells for a dear link that's about to close too" {
+  (cheap, dear) = each((1, 2), (2, 1))
+  var routes = Table(3, [link(1, 2, 1), link(2, 1, 1), link(cheap, 0, 1), link(dear, 0, 1 << 20)])
+  var expected = copy routes
+  _ = expected.close_link(dear, 0)
+  _ = expected.close_link(cheap, 0)
+  _ = routes.apply_plan([:close_place(0)])
+  expect routes == expected
+}
+
+// Applies a plan to both the table and a plain list of links, and tries its undo on a copy.
+fn apply_to_both(edit routes: Table, edit links: List<Link>, plan: [Change]) {
+  places = routes.place_count()
+  proposed = plain.links_after(links, plan)
+  if plain.all_costs(places, proposed) is none {
+    network = Network(places, proposed)
+    open = proposed.filter(l => network.link_cost(l.from, l.to) == l.cost)
+    expect_negative_loop(refusal_of(edit routes, links, plan), open)
+    return
+  }
+
+  undo = routes.apply_plan(plan)
+  expect undo == plain.plan_between(places, proposed, links)
+  expect_made_of(routes, proposed)
+
+  var undone = copy routes
+  expect undone.apply_plan(undo) == plain.plan_between(places, links, proposed)
+  expect_made_of(undone, links)
+  links = proposed
+}
+
+test "the table is right after each of any series of plans" (
+  plans: List<List<SmallChange>>,
+  is_huge: Bool,
+) {
+  set_time_limit(120s)
+  scale = if is_huge { max_link_cost(few) / 4 } else { 1 }
+  var routes = Table(few, []), links = List<Link>()
+  for small in plans {
+    plan = small_plan(small).map(change => {
+      if change is :set_link(l) { set(l.from, l.to, l.cost * scale) } else { change }
+    })
+
+    apply_to_both(edit routes, edit links, plan)
+  }
+}
+
+test "a plan may turn every slope around, though most steps toward that have a negative loop" (
+  seed: u32,
+) {
+  scale = [1, 7000, 1 << 52][seed % 3]
+  var hills = Hills(seed, 7, scale), other_hills = Hills(-1 - Int(seed), 7, scale)
+  var links = hills.links(25)
+  var routes = Table(7, links)
+  var plan = links.map(l => Change.set_link(other_hills.link_between(l.from, l.to)))
+
+  // With one link left as it was, there may still be a loop at the end.
+  if seed % 2 == 0 { plan.pop() }
+  apply_to_both(edit routes, edit links, plan)
 }
