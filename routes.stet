@@ -73,15 +73,19 @@ pub fn Table.new(places: Int, links: [Link]) -> Table fails Problem {
   if not (0 <= places <= max_places) { fail :bad_place_count(places) }
   for link in links { check_link(places, link) }
 
-  network = Network(places, links)
-  paths = Paths(network, Layout.for_speed(network)) catch _ {
-    fail :negative_loop(first_loop(network))
-  }
-
+  built = Table.of(Network(places, links))
   prove every trip: Trip {
     not (trip.is_negative_loop() and every link in trip.links { links.has(link) })
   } by {
-    no_loop_is_negative(network, paths.layout, trip)
+    no_loop_is_negative(built.network, built.paths.layout, trip)
+  }
+
+  built
+}
+
+fn Table.of(take network: Network) -> Table fails Problem {
+  paths = Paths(network, Layout.for_speed(network)) catch _ {
+    fail :negative_loop(first_loop(network))
   }
 
   Table { network, paths }
@@ -269,12 +273,37 @@ pub fn Table.apply_plan(edit self, plan: [Change]) -> List<Change> fails Problem
   check_plan(@place_count(), plan)
   effects = effects_of(plan, @network)
   reversals = effects.map(effect => effect.reversed())
-  @make_each(effects) catch problem {
-    @make_each(reversals) catch _ { panic("the links from before have no negative loop") }
-    fail problem
+  if calls_for_rebuild(plan, effects) {
+    self = @rebuilt(effects)
+  } else {
+    @make_each(effects) catch problem {
+      @make_each(reversals) catch _ { panic("the links from before have no negative loop") }
+      fail problem
+    }
   }
 
   reversals.map(reversal => reversal.change())
+}
+
+// On a street map, a build takes about as long as this many changes to busy links.
+const max_one_at_a_time = 64
+
+// A closure never rebuilds, however large it is. Nor do a few changes, whatever links they close.
+fn calls_for_rebuild(plan: [Change], effects: [Effect]) -> Bool {
+  min(plan.size, effects.size) > max_one_at_a_time and effects.any(effect => effect.now is not none)
+}
+
+// Returns a new table of the links as these effects leave them.
+fn Table.rebuilt(self, effects: [Effect]) -> Table fails Problem {
+  var network = copy @network
+  for effect in effects {
+    _ = match effect.now {
+      some(cost) => network.put(Link { from: effect.from, to: effect.to, cost })
+      none => network.remove(effect.from, effect.to)
+    }
+  }
+
+  Table.of(network)
 }
 
 // Changes the links one at a time. If they'd end with a negative loop, it stops partway.

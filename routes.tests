@@ -645,3 +645,47 @@ test "a plan may turn every slope around, though most steps toward that have a n
   if seed % 2 == 0 { plan.pop() }
   apply_to_both(edit routes, edit links, plan)
 }
+
+// Most of these changes fit the hills, so that only some plans end with a negative loop.
+fn long_plan(places: Size, size: Size, edit hills: Hills, edit rng: random.Rng) -> List<Change> {
+  List.filled_by(size, _ => {
+    chosen = hills.any_link()
+    match rng.below(100) {
+      0 => Change.close_place(rng.below(places))
+      1 => set(chosen.from, chosen.to, -chosen.cost)
+      2..=19 => close(chosen.from, chosen.to)
+      else => Change.set_link(chosen)
+    }
+  })
+}
+
+test "it's right after long plans too, whether or not they rebuild it" (seed: u32) {
+  set_time_limit(120s)
+  var hills = Hills(seed, 16, [1, 7000, 1 << 52][seed % 3]), rng = random.new(-1 - Int(seed))
+  var links = hills.links(60)
+  var routes = Table(16, links)
+  for size in [2 * max_one_at_a_time, rng.below(2 * max_one_at_a_time)] {
+    apply_to_both(edit routes, edit links, long_plan(16, size, edit hills, edit rng))
+  }
+}
+
+test "a plan only rebuilds if it's long, changes many links and does more than close them" {
+  // Place 4 leads to many dead ends. Only 0 has a route over the link from 0 to 1.
+  ends = List.filled_by(max_one_at_a_time, at => link(4, 5 + at, 1))
+  var routes =
+    Table(5 + ends.size, ends + [link(0, 1, 1), link(0, 2, 1), link(2, 1, 1), link(3, 2, 1)])
+
+  // This goes in behind the table's back, so it's only found by working out 3's costs again.
+  _ = routes.network.put(link(3, 1, 0))
+  (plan, is_rebuilt) = each(
+    (ends.map(l => close(l.from, l.to)), false),
+    (ends.map(l => set(l.from, l.to, 1)), false),
+    (ends[1..].map(l => set(l.from, l.to, 2)), false),
+    ([Change.close_place(4), set(4, 5, 2)].list(), false),
+    (ends.map(l => set(l.from, l.to, 2)), true),
+  )
+
+  _ = routes.apply_plan(plan + [close(0, 1)])
+  expect routes.cost(0, 1) == 2
+  expect routes.cost(3, 1) == if is_rebuilt { 0 } else { 2 }
+}
