@@ -25,9 +25,8 @@ pub fn for_network(network: Network) -> List<i32>? {
   }
 
   places = network.place_count()
-  links = network.inlets.sum(inlets => inlets.size)
   var heights = List.filled(places, i32(0))
-  for _ in 0..4 + places * places / (4 * (links + places) + 1) {
+  for _ in 0..max_passes(network) {
     var has_changed = false
     spec before = heights
     for to, inlets in network.inlets {
@@ -52,6 +51,13 @@ pub fn for_network(network: Network) -> List<i32>? {
   }
 
   none
+}
+
+// Returns how many passes over the links cost a fair part of a build.
+pub fn max_passes(network: Network) -> Int {
+  places = network.place_count()
+  links = network.inlets.sum(inlets => inlets.size)
+  4 + places * places / (4 * (links + places) + 1)
 }
 
 // Returns how far each slot has to fall to bring a negative link's cost up to 0, and leave no route

@@ -7,6 +7,7 @@ import ./center { group_size, leads }
 import ./floyd
 import ./proofs/graph { at_most, joined, no_detour_helps }
 import ./layout { Layout }
+import ./loops
 import ./network { Network }
 import ./paths { Paths, cost_is_right }
 import ./plan { Effect, effects_of }
@@ -303,6 +304,7 @@ fn Table.rebuilt(self, effects: [Effect]) -> Table fails Problem {
     }
   }
 
+  if loops.look_for(network) is some(found) { fail :negative_loop(found) }
   Table.of(network)
 }
 

@@ -689,3 +689,14 @@ test "a plan only rebuilds if it's long, changes many links and does more than c
   expect routes.cost(0, 1) == 2
   expect routes.cost(3, 1) == if is_rebuilt { 0 } else { 2 }
 }
+
+test "a long plan is refused for a loop that's too long for a quick look to find" {
+  // Each pass of that search only gets one link further.
+  places = 2 * max_one_at_a_time
+  chain = List.filled_by(places - 1, to => link(to + 1, to, -1))
+  ring = chain + [link(0, places - 1, places - 2)]
+  expect loops.look_for(Network(places, ring)) is none
+
+  var routes = Table(places, [])
+  expect_negative_loop(refusal_of(edit routes, [], ring.map(l => Change.set_link(l))), ring)
+}
