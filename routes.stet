@@ -12,12 +12,15 @@ import ./network { Network }
 import ./paths { Paths, cost_is_right }
 import ./plan { Effect, effects_of }
 import ./route
+import ./trial
 import ./trip { Trip, no_loop_is_negative, none_is_cheaper, one_is_as_cheap }
 
 pub type Link = network.Link
 pub type Route = route.Route
 pub type Reach = center.Reach
 pub type Change = plan.Change
+pub type Trial = trial.Trial
+pub type Rise = trial.Rise
 
 // Any more would need more cells than a list can have. Memory runs out long before that, since a
 // table takes from 2 to 8 bytes for each pair of places.
@@ -286,6 +289,14 @@ pub fn Table.apply_plan(edit self, plan: [Change]) -> List<Change> fails Problem
   reversals.map(reversal => reversal.change())
 }
 
+// Says what applying a plan would do, or fails as that would. It takes room for a second table.
+pub fn Table.try_plan(self, plan: [Change]) -> Trial fails Problem {
+  check_plan(@place_count(), plan)
+  effects = effects_of(plan, @network)
+  after = if calls_for_rebuild(plan, effects) { @rebuilt(effects) } else { @updated(effects) }
+  trial.compare(@paths, after.paths, (@most_central(), after.most_central()))
+}
+
 // On a street map, a build takes about as long as this many changes to busy links.
 const max_one_at_a_time = 64
 
@@ -306,6 +317,13 @@ fn Table.rebuilt(self, effects: [Effect]) -> Table fails Problem {
 
   if loops.look_for(network) is some(found) { fail :negative_loop(found) }
   Table.of(network)
+}
+
+// Returns a copy of the table that has had these effects.
+fn Table.updated(self, effects: [Effect]) -> Table fails Problem {
+  var after = copy self
+  after.make_each(effects)
+  after
 }
 
 // Changes the links one at a time. If they'd end with a negative loop, it stops partway.

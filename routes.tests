@@ -496,19 +496,31 @@ fn expect_made_of(routes: Table, links: [Link]) {
   expect_right(routes, links)
 }
 
-// Returns why a plan is refused, having seen that it leaves the table's links as they were.
+// Returns why a plan is refused, having seen that a trial says the same and that nothing changes.
 fn refusal_of(edit routes: Table, links: [Link], plan: [Change]) -> Problem {
+  untouched = copy routes
   _ = routes.apply_plan(plan) catch problem {
     expect_made_of(routes, links)
+    expect untouched.try_plan(plan) fails problem
     return problem
   }
 
   panic("the plan was accepted")
 }
 
+// The counts are cheaper, dearer, lost and gained.
+fn told(counts: [Size; 4], worst_rise: Rise? = none, stranded: [Int] = []) -> Trial {
+  [cheaper, dearer, lost, gained] = counts
+  Trial { cheaper, dearer, lost, gained, worst_rise, stranded }
+}
+
+fn rise(from: Int, to: Int, before: Int, after: Int) -> Rise { Rise { from, to, before, after } }
+
 test "a plan's undo has just the links that ended up different" {
   var routes = Table(5, street())
   plan = [set(1, 2, 25), set(0, 4, 15), set(3, 4, 10), close(4, 0)]
+  expect routes.try_plan(plan) == told([3, 3, 0, 0], rise(0, 2, 20, 35))
+  expect routes.cost(0, 2) == 20
   expect routes.apply_plan(plan) == [close(0, 4), set(1, 2, 10)]
   expect routes.cost(0, 2) == 35
   expect routes.cost(0, 3) == 25 and routes.route(0, 3)?.places() == [0, 4, 3]
@@ -516,9 +528,11 @@ test "a plan's undo has just the links that ended up different" {
 
 test "closing a place closes its links, and the undo brings them back" {
   var routes = Table(5, street())
+  expect routes.try_plan([:close_place(1)]) == told([0, 0, 14, 0], stranded: [0, 1])
   undo = routes.apply_plan([:close_place(1)])
   expect routes.most_central() == reach(3, 3, 10)
   expect undo == [set(0, 1, 10), set(1, 0, 10), set(1, 2, 10), set(2, 1, 10)]
+  expect routes.try_plan(undo) == told([0, 0, 0, 14])
   expect routes.apply_plan(undo) == [close(0, 1), close(1, 0), close(1, 2), close(2, 1)]
   expect_made_of(routes, street())
 }
@@ -526,6 +540,7 @@ test "closing a place closes its links, and the undo brings them back" {
 test "a place that's closed can be linked again in the same plan" {
   var routes = Table(5, street())
   plan = [set(0, 2, 5), set(2, 2, 0), :close_place(2), set(1, 2, 10), set(2, 3, 7), set(2, 3, 12)]
+  expect routes.try_plan(plan) == told([0, 6, 8, 0], rise(0, 3, 30, 32), [2, 3, 4])
   expect routes.apply_plan(plan) == [set(2, 1, 10), set(2, 3, 10), set(3, 2, 10)]
   elsewhere = street().filter(l => l.from != 2 and l.to != 2)
   expect_made_of(routes, elsewhere + [link(1, 2, 10), link(2, 3, 12)])
@@ -535,6 +550,7 @@ test "a plan is accepted though its first change alone would be refused" {
   var routes = Table(2, hill())
   plan = [set(0, 1, -3), set(1, 0, 5)]
   expect routes.set_link(link(0, 1, -3)) fails :negative_loop(_)
+  expect routes.try_plan(plan) == told([1, 1, 0, 0], rise(1, 0, -3, 5))
   expect routes.apply_plan(plan) == [set(0, 1, 5), set(1, 0, -3)]
   expect_made_of(routes, [link(0, 1, -3), link(1, 0, 5)])
 }
@@ -545,6 +561,7 @@ test "a plan that ends with a negative loop is refused whole" {
   links = [link(1, 0, 4), link(0, 2, -15), link(2, 1, 10)]
   expect refusal_of(edit routes, street(), plan)
     == :negative_loop(Route { start: 1, links, cost: -1 })
+  expect routes.try_plan(plan[..2]) == told([5, 0, 4, 0], stranded: [4])
 }
 
 test "a plan's loop is shown at the costs that the plan ends with" {
@@ -581,6 +598,7 @@ test "an undo may be refused after other changes" {
 test "a plan may be empty, or come to nothing" {
   var empty = Table(0, []), routes = Table(5, street())
   plan = [set(0, 0, -1), close(0, 0)][..each(0, 2)]
+  expect empty.try_plan([]) == told([0, 0, 0, 0]) and routes.try_plan(plan) == told([0, 0, 0, 0])
   expect empty.apply_plan([]).is_empty() and routes.apply_plan(plan).is_empty()
   expect_made_of(routes, street())
 }
@@ -595,17 +613,55 @@ test "closing a place doesn't widen the cells for a dear link that's about to cl
   expect routes == expected
 }
 
-// Applies a plan to both the table and a plain list of links, and tries its undo on a copy.
+test "the worst rise may go from the lowest cost to the highest" {
+  most = max_link_cost(3)
+  routes = Table(3, [link(0, 1, -most), link(1, 2, -most)])
+  expect routes.try_plan([set(0, 1, most), set(1, 2, most)])
+    == told([0, 3, 0, 0], rise(0, 2, -2 * most, 2 * most))
+}
+
+test "the old center's whole group is stranded if a plan moves the center to another" {
+  routes = Table(5, both_ways([link(0, 1, 1), link(2, 3, 5)]))
+  expect routes.try_plan([set(2, 3, 0), set(3, 2, 0)]) == told([2, 0, 0, 0], stranded: [0, 1])
+}
+
+fn plain_trial(before: [List<Int?>], after: [List<Int?>]) -> Trial {
+  var counts: [Size; 4] = [0; 4], rises = List<Rise>()
+  for from, row in before {
+    for to, cost in row {
+      match (cost, after[from][to]) {
+        (some(was), some(now)) if now < was => counts[0] += 1
+        (some(was), some(now)) if now > was => rises.push(rise(from, to, was, now))
+        (some(_), none) => counts[2] += 1
+        (none, some(_)) => counts[3] += 1
+        else => {}
+      }
+    }
+  }
+
+  counts[1] = rises.size
+  worst = rises.min_by(it => (it.before - it.after, it.from, it.to))
+  kept = central_group(after)
+  told(counts, worst, central_group(before).filter(place => not kept.has(place)))
+}
+
+fn central_group(rows: [List<Int?>]) -> List<Int> {
+  plain.group_of(rows, plain_center(rows)?.place else panic("there are places"))
+}
+
+// Tries a plan, applies it to both the table and a plain list of links, and undoes it on a copy.
 fn apply_to_both(edit routes: Table, edit links: List<Link>, plan: [Change]) {
   places = routes.place_count()
   proposed = plain.links_after(links, plan)
-  if plain.all_costs(places, proposed) is none {
+  before = plain.all_costs(places, links) else panic("a negative loop was accepted")
+  after = plain.all_costs(places, proposed) else {
     network = Network(places, proposed)
     open = proposed.filter(l => network.link_cost(l.from, l.to) == l.cost)
     expect_negative_loop(refusal_of(edit routes, links, plan), open)
     return
   }
 
+  expect routes.try_plan(plan) == plain_trial(before, after)
   undo = routes.apply_plan(plan)
   expect undo == plain.plan_between(places, proposed, links)
   expect_made_of(routes, proposed)

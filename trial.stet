@@ -1,0 +1,71 @@
+// Compares the costs before a plan with those after it. The two tables may have different layouts
+// and widths of cell.
+
+import parallel
+import ./center { Reach }
+import ./paths { Paths }
+
+// What a plan would do. The counts are of pairs of a start and a destination.
+pub data Trial {
+  // These two only count pairs that have a route both before and after.
+  cheaper: Size,
+  dearer: Size,
+  lost: Size,
+  gained: Size,
+  // Of pairs that rise as much, it's the one with the lowest start, and then destination.
+  worst_rise: Rise?,
+  // The places that were in the most central place's group and no longer are, in order of number.
+  stranded: List<Int>,
+}
+
+// A pair that gets dearer, with its two costs.
+pub data Rise { from: Int, to: Int, before: Int, after: Int }
+
+pub fn Rise.amount(self) -> Int { @after - @before }
+
+// What becomes of one start's pairs.
+type Tally { cheaper: Size, dearer: Size, lost: Size, gained: Size, worst_rise: Rise? }
+
+// The centers are the two tables' most central places.
+pub fn compare(before: Paths, after: Paths, centers: (Reach?, Reach?)) -> Trial {
+  places = before.layout.slots.size
+  rows = parallel.filled_by(places, from => tally_of(before, after, from))
+  Trial {
+    cheaper: rows.sum(row => row.cheaper),
+    dearer: rows.sum(row => row.dearer),
+    lost: rows.sum(row => row.lost),
+    gained: rows.sum(row => row.gained),
+    worst_rise: rows.filter_map(row => row.worst_rise).min_by(rise => (-rise.amount(), rise.from)),
+    stranded: List
+      .filled_by(places, place => place)
+      .filter(place => is_with(before, centers.0, place) and not is_with(after, centers.1, place)),
+  }
+}
+
+fn tally_of(before: Paths, after: Paths, from: Int) -> Tally {
+  var tally = Tally { cheaper: 0, dearer: 0, lost: 0, gained: 0, worst_rise: none }, most = 0
+  for to in 0..before.layout.slots.size {
+    match (before.cost(from, to), after.cost(from, to)) {
+      (some(was), some(now)) => {
+        tally.cheaper += Int(now < was)
+        tally.dearer += Int(now > was)
+        if now - was > most {
+          most = now - was
+          tally.worst_rise = Rise { from, to, before: was, after: now }
+        }
+      }
+      (some(_), none) => tally.lost += 1
+      (none, some(_)) => tally.gained += 1
+      (none, none) => {}
+    }
+  }
+
+  tally
+}
+
+// Whether a place is in the center's group.
+fn is_with(paths: Paths, center: Reach?, place: Int) -> Bool {
+  center is some(best)
+    and paths.cost(best.place, place) is not none
+    and paths.cost(place, best.place) is not none
+}
