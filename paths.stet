@@ -16,7 +16,7 @@ import ./heights { are_in_range, fall_of }
 import ./layout { Layout, heights_lower }
 import ./matrix { Line, Matrix, exact_at, is_widened, span }
 import ./network { Bounds, Network }
-import ./route { Route }
+import ./route { Route, unreachable }
 import ./search { has_only_gaps, is_among, is_capped_strip }
 import ./short
 import ./tracing
@@ -133,6 +133,23 @@ pub inline fn Paths.cost(self, from: Int, to: Int) -> Int? {
     :medium(solved) => solved.costs.cost(start, end)
     :long(solved) => solved.costs.cost(start, end)
   }
+}
+
+// Returns the costs from one place, in order of number.
+pub fn Paths.plain_row(self, from: Int) -> List<Int> {
+  match @width {
+    :short(solved) => solved.plain_row(@layout, from)
+    :medium(solved) => solved.plain_row(@layout, from)
+    :long(solved) => solved.plain_row(@layout, from)
+  }
+}
+
+fn Solved.plain_row<N: Number + Cell>(self, layout: Layout, from: Int) -> List<Int> {
+  lines = @costs.row(layout.slots[from])
+  List.filled_by(layout.slots.size, to => {
+    cell = lines[layout.slots[to] / span][layout.slots[to] % span]
+    if cell == N.unreachable() { unreachable } else { cell.widened() + layout.climb(from, to) }
+  })
 }
 
 pub fn Paths.route(self, network: Network, from: Int, to: Int) -> Route {

@@ -133,13 +133,8 @@ fn Table.negative_loop_with(self, link: Link) -> Route? {
   cost = link.cost + try @paths.cost(link.to, link.from)
   if cost >= 0 { return none }
 
-  way_back = route.trace(@network, @plain_row(link.to), link.to, link.from)
+  way_back = route.trace(@network, @paths.plain_row(link.to), link.to, link.from)
   Route { start: link.from, links: [link] + way_back.links, cost }
-}
-
-// Returns the costs from one place, in order of number.
-fn Table.plain_row(self, from: Int) -> List<Int> {
-  List.filled_by(@place_count(), to => @paths.cost(from, to) else route.unreachable)
 }
 
 pub fn Table.place_count(self) -> Size { @network.place_count() }

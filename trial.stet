@@ -4,6 +4,7 @@
 import parallel
 import ./center { Reach }
 import ./paths { Paths }
+import ./route { unreachable }
 
 // What a plan would do. The counts are of pairs of a start and a destination.
 pub data Trial {
@@ -29,7 +30,10 @@ type Tally { cheaper: Size, dearer: Size, lost: Size, gained: Size, worst_rise: 
 // The centers are the two tables' most central places.
 pub fn compare(before: Paths, after: Paths, centers: (Reach?, Reach?)) -> Trial {
   places = before.layout.slots.size
-  rows = parallel.filled_by(places, from => tally_of(before, after, from))
+  rows = parallel.filled_by(
+    places,
+    from => tally_of(from, before.plain_row(from), after.plain_row(from)),
+  )
   Trial {
     cheaper: rows.sum(row => row.cheaper),
     dearer: rows.sum(row => row.dearer),
@@ -42,21 +46,24 @@ pub fn compare(before: Paths, after: Paths, centers: (Reach?, Reach?)) -> Trial 
   }
 }
 
-fn tally_of(before: Paths, after: Paths, from: Int) -> Tally {
+fn tally_of(from: Int, before: [Int], after: [Int]) -> Tally {
+  require before.size == after.size
+
   var tally = Tally { cheaper: 0, dearer: 0, lost: 0, gained: 0, worst_rise: none }, most = 0
-  for to in 0..before.layout.slots.size {
-    match (before.cost(from, to), after.cost(from, to)) {
-      (some(was), some(now)) => {
-        tally.cheaper += Int(now < was)
-        tally.dearer += Int(now > was)
-        if now - was > most {
-          most = now - was
-          tally.worst_rise = Rise { from, to, before: was, after: now }
-        }
+  for to, was in before {
+    now = after[to]
+    if now == was { continue }
+    if now == unreachable {
+      tally.lost += 1
+    } else if was == unreachable {
+      tally.gained += 1
+    } else {
+      tally.cheaper += Int(now < was)
+      tally.dearer += Int(now > was)
+      if now - was > most {
+        most = now - was
+        tally.worst_rise = Rise { from, to, before: was, after: now }
       }
-      (some(_), none) => tally.lost += 1
-      (none, some(_)) => tally.gained += 1
-      (none, none) => {}
     }
   }
 
