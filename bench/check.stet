@@ -1,10 +1,10 @@
 // Builds tables of thousands of places, on real vector instructions and threads, which the other
 // tests don't use. It compares them with a plain search, both as built and after many changes, some
-// of which close a negative loop or need wider cells.
+// of which close a negative loop, need wider cells or come in plans.
 
 import parallel
 import random
-import routes { Link, Problem, Reach, Route, Table }
+import routes { Change, Link, Problem, Reach, Rise, Route, Table, Trial }
 import ./groupings { Grouping }
 import ./networks { Shape }
 import ./regions { Region }
@@ -12,7 +12,19 @@ import ./regions { Region }
 // The links that leave each place, as a cost for each destination.
 type Exits = List<Map<Int, Int>>
 
+// Plans have a script of their own, which passes the argument "plans".
 fn main() {
+  if Env.args().any(arg => arg.text() == "plans") { check_plans() } else { check_changes() }
+}
+
+fn check_plans() {
+  try_plans(Region.city.places, regions.roads_of(:city).links)
+  try_plans(45 * 45, networks.links_of(:negative, 45))
+  try_plans(45 * 45, networks.links_of(:huge, 45))
+  Console.print("ok: plans")
+}
+
+fn check_changes() {
   for shape in Shape.all {
     // A plain search of a dense network is slow, so those are smaller, and only some rows are
     // checked.
@@ -168,6 +180,75 @@ fn fits_16_bits(paths: Table) -> Bool {
   every from in 0..places {
     every to in 0..places { (paths.cost(from, to) else 0).abs() < 65_535 }
   }
+}
+
+// Tries, applies and undoes a closure, a few changes, and a new cost for every link.
+fn try_plans(places: Size, links: [Link]) {
+  var rng = random.new(4), paths = Table(places, links)
+  (before, exits) = (Table(places, links), exits_of(places, links))
+  center = paths.most_central()?.place else panic("there are places")
+  closures =
+    [Change.close_place(center)] + rng.sample(links, 100).map(l => Change.close_link(l.from, l.to))
+  delays = links.map(link => Change.set_link(Link { ..link, cost: link.cost + rng.below(300) }))
+  for plan in [closures, closures[..10] + rng.sample(delays, 10), delays + closures] {
+    trial = paths.try_plan(plan)
+    undo = paths.apply_plan(plan)
+    compare(paths, exits_after(copy exits, plan), 9)
+    if trial != plain_trial(before, paths) { panic("a trial isn't what the plan did") }
+
+    _ = paths.apply_plan(undo)
+    compare(paths, exits, 9)
+  }
+}
+
+fn exits_after(take exits: Exits, plan: [Change]) -> Exits {
+  for change in plan {
+    match change {
+      :set_link(link) => exits[link.from][link.to] = link.cost
+      :close_link(from, to) => { _ = exits[from].swap_remove(to) }
+      :close_place(place) => {
+        exits[place].clear()
+        for edit exit in exits { _ = exit.swap_remove(place) }
+      }
+    }
+  }
+
+  exits
+}
+
+// Reads every cost in both tables.
+fn plain_trial(before: Table, after: Table) -> Trial {
+  var trial = Trial { cheaper: 0, dearer: 0, lost: 0, gained: 0, worst_rise: none, stranded: [] }
+  for from in 0..before.place_count() {
+    for to in 0..before.place_count() {
+      match (before.cost(from, to), after.cost(from, to)) {
+        (some(was), some(now)) if now < was => trial.cheaper += 1
+        (some(was), some(now)) if now > was => {
+          trial.dearer += 1
+          if trial.worst_rise is some(worst) and worst.after - worst.before >= now - was {
+            continue
+          }
+
+          trial.worst_rise = Rise { from, to, before: was, after: now }
+        }
+        (some(_), none) => trial.lost += 1
+        (none, some(_)) => trial.gained += 1
+        else => {}
+      }
+    }
+  }
+
+  kept = Set.of(central_group(after))
+  Trial { ..trial, stranded: central_group(before).filter(place => not kept.has(place)) }
+}
+
+fn central_group(paths: Table) -> List<Int> {
+  center = paths.most_central()?.place else panic("there are places")
+  List
+    .filled_by(paths.place_count(), place => place)
+    .filter(
+      place => paths.cost(center, place) is not none and paths.cost(place, center) is not none
+    )
 }
 
 fn compare(paths: Table, exits: Exits, row_step: Size) {

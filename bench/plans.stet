@@ -1,0 +1,100 @@
+// Times plans on street maps of about 4,900 places, and checks that each keeps to its limit.
+
+import random
+import routes { Change, Link, Problem, Table }
+import ./networks { Shape }
+import ./regions { Region }
+
+// How long a plan took, and what that's measured against. A long plan isn't made one at a time.
+data Times { build: Duration, apply: Duration, trial: Duration, one_at_a_time: Duration? }
+
+fn Times.are_in_limits(self) -> Bool {
+  limit = @one_at_a_time.map(time => time * 3 / 2) else (@build * 3)
+  @apply <= limit and @trial <= @apply + @build * 3
+}
+
+fn main() {
+  time_map("city", Region.city.places, regions.roads_of(:city).links)
+  time_map("street grid", 70 * 70, networks.links_of(:shuffled, 70))
+  time_map("hilly grid", 70 * 70, networks.links_of(:negative, 70))
+}
+
+fn time_map(name: Str, places: Size, links: [Link]) {
+  Console.print("{name}: {links.size.with_commas()} links")
+  town = Table(places, links)
+  var rng = random.new(1)
+
+  traffic = links.map(link => Change.set_link(Link { ..link, cost: link.cost + rng.below(30) }))
+  time_plan("new costs", town, links, traffic)
+
+  typo = Change.set_link(Link { ..links[links.size - 1], cost: -100_000 })
+  time_plan("new costs and a negative loop", town, links, traffic + [typo], is_refused: true)
+
+  // These links are on a route across town, so they're busier than most.
+  busy = rng.sample(town.route(0, places - 1)?.links else panic("there's a way across"), 10)
+  closures = busy.map(link => Change.close_link(link.from, link.to))
+  time_plan("10 closures", town, links, closures, closures)
+
+  delays = busy[5..].map(link => Change.set_link(Link { ..link, cost: link.cost + 100 }))
+  time_plan("5 closures and 5 delays", town, links, closures[..5] + delays, closures[..5] + delays)
+
+  // The first change has to wait for the second.
+  down = busy[0]
+  back = town.cost(down.to, down.from) else panic("there's a way back")
+  ways_in = links.filter(link => link.to == down.from)
+  steeper = Change.set_link(Link { ..down, cost: -back - 1 })
+  climbs = ways_in.map(link => Change.set_link(Link { ..link, cost: link.cost + 1 }))
+  time_plan("a steeper hill", town, links, [steeper] + climbs, climbs + [steeper])
+}
+
+// `series` has the same changes, in an order that can be made one at a time. The machine may be
+// busy, so there are many tries.
+fn time_plan(
+  name: Str,
+  town: Table,
+  links: [Link],
+  plan: [Change],
+  series: [Change]? = none,
+  is_refused: Bool = false,
+) {
+  var tries = List<Times>()
+  for _ in 0..20 {
+    times = Times {
+      build: time_of(town, (edit it) => { it = Table(town.place_count(), links) }),
+      apply: time_of(town, (edit it) => { _ = it.apply_plan(plan) }, is_refused),
+      trial: time_of(town, (edit it) => { _ = it.try_plan(plan) }, is_refused),
+      one_at_a_time: series.map(changes => time_of(town, (edit it) => make_each(edit it, changes))),
+    }
+
+    if times.are_in_limits() {
+      Console.print(
+        "  {name.pad_end(30)} build {times.build}, apply {times.apply}, try {times.trial}"
+      )
+      return
+    }
+
+    tries.push(times)
+  }
+
+  for times in tries { Log.line("{name}: {times}") }
+  panic("a plan is too slow")
+}
+
+fn time_of(town: Table, call: fn(edit Table) fails Problem, is_refused: Bool = false) -> Duration {
+  var paths = copy town, was_refused = false
+  start = Clock.monotonic()
+  call(edit paths) catch :negative_loop(_) { was_refused = true }
+  time = Clock.monotonic() - start
+  if was_refused != is_refused { panic("a plan is refused just if it has a negative loop") }
+  time
+}
+
+fn make_each(edit paths: Table, changes: [Change]) {
+  for change in changes {
+    match change {
+      :set_link(link) => paths.set_link(link)
+      :close_link(from, to) => { _ = paths.close_link(from, to) }
+      :close_place(_) => panic("only a plan can close a place")
+    }
+  }
+}
