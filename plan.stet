@@ -1,10 +1,35 @@
 // A plan is a list of changes. This works out what they come to, once later ones have overridden
 // earlier ones.
 
+part proofs/plan
+
 import ./network { Link, Network }
 
 // Closing a place closes every link into or out of it.
 pub type Change = set_link(Link) | close_link(Int, Int) | close_place(Int)
+
+pub spec fn Change.is_within(self, places: Int) -> Bool {
+  match self {
+    :set_link(link) => 0 <= link.from < places and 0 <= link.to < places
+    :close_link(from, to) => 0 <= from < places and 0 <= to < places
+    :close_place(place) => 0 <= place < places
+  }
+}
+
+// What the link between two places costs once each change has been made in turn, if it's open then.
+pub spec fn cost_after(plan: [Change], network: Network, from: Int, to: Int) -> Int? {
+  claim result is none or result == network.cost_of(from, to) or any change in plan {
+    change is :set_link(link) and link.joins(from, to) and result == link.cost
+  }
+
+  last = plan.last() else return network.cost_of(from, to)
+  match last {
+    :set_link(link) if link.joins(from, to) => link.cost
+    :close_link(start, end) if start == from and end == to => none
+    :close_place(place) if place == from or place == to => none
+    else => cost_after(plan[..plan.size - 1], network, from, to)
+  }
+}
 
 // A link that ends up different. A cost of none means that it's closed. `at` is the position of the
 // change that has the last word on it.
@@ -36,9 +61,14 @@ fn LastWords.on(self, from: Int, to: Int) -> Word? {
   last
 }
 
-fn last_words(plan: [Change]) -> LastWords {
+fn last_words(plan: [Change], network: ProofOnly<Network>) -> LastWords {
+  proved require every change in plan { change.is_within(network.place_count()) }
+  claim result.are_of(plan, network)
+
   var words = LastWords {}
   for at, change in plan {
+    invariant words.are_of(plan[..at], network)
+
     match change {
       :set_link(link) => words.links[(link.from, link.to)] = Word { at, cost: link.cost }
       :close_link(from, to) => words.links[(from, to)] = Word { at, cost: none }
@@ -49,15 +79,32 @@ fn last_words(plan: [Change]) -> LastWords {
   words
 }
 
-// Returns the effects in order of start and then of end. Each place must be in the network.
+// Returns the effects in order of start and then of end.
 pub fn effects_of(plan: [Change], network: Network) -> List<Effect> {
-  words = last_words(plan)
+  proved require every change in plan { change.is_within(network.place_count()) }
+  claim are_effects_of(result, plan, network)
+
+  words = last_words(plan, proof_only(network))
+  pairs = touched_pairs(words, network)
   var effects = List<Effect>()
-  for (from, to) in touched_pairs(words, network) {
+  for done, (from, to) in pairs {
+    invariant every effect in effects {
+      effect.is_of(plan, network) and any at in 0..done { pairs[at] == (effect.from, effect.to) }
+    }
+
+    invariant are_in_order(effects)
+    invariant every at in 0..done { is_listed(pairs[at].0, pairs[at].1, effects, plan, network) }
+
     word = words.on(from, to) else panic("the plan touches this link")
     was = network.link_cost(from, to)
     if word.cost != was {
       effects.push(Effect { from, to, was, now: word.cost, at: word.at })
+    }
+  }
+
+  prove every from: Int {
+    every to: Int {
+      pairs.has((from, to)) or cost_after(plan, network, from, to) == network.cost_of(from, to)
     }
   }
 
@@ -66,17 +113,55 @@ pub fn effects_of(plan: [Change], network: Network) -> List<Effect> {
 
 // Returns the ends of each link that's named, or that's open at a place that closes, in order.
 fn touched_pairs(words: LastWords, network: Network) -> List<(Int, Int)> {
-  var pairs = words.links.keys()
-  if not words.places.is_empty() {
-    is_closed = List.filled_by(network.place_count(), place => words.places.has(place))
-    for to, inlets in network.inlets {
-      for inlet in inlets {
-        if is_closed[inlet.from] or is_closed[to] { pairs.push((inlet.from, to)) }
-      }
+  claim every j in 0..result.size {
+    every i in 0..j { result[i] < result[j] }
+  }
+
+  claim every pair in result { words.links.has(pair) or are_places(pair, network) }
+  claim every pair, _ in words.links { result.has(pair) }
+  claim every link: Link {
+    if network.has(link) and (words.places.has(link.from) or words.places.has(link.to)) {
+      result.has((link.from, link.to))
     }
   }
 
+  var pairs = words.links.keys()
+  if not words.places.is_empty() { pairs.append(pairs_at(words.places, network)) }
   pairs.sort()
   pairs.dedup()
+  pairs
+}
+
+// Returns the ends of each open link into or out of these places.
+fn pairs_at(places: Map<Int, Int>, network: Network) -> List<(Int, Int)> {
+  claim every pair in result { are_places(pair, network) }
+  claim every link: Link {
+    if network.has(link) and (places.has(link.from) or places.has(link.to)) {
+      result.has((link.from, link.to))
+    }
+  }
+
+  is_wanted = List.filled_by(network.place_count(), place => places.has(place))
+  var pairs = List<(Int, Int)>()
+  for to, inlets in network.inlets {
+    invariant every pair in pairs { are_places(pair, network) }
+    invariant every end in 0..to {
+      every inlet in network.inlets[end] {
+        if places.has(inlet.from) or places.has(end) { pairs.has((inlet.from, end)) }
+      }
+    }
+
+    spec earlier = pairs
+    for done, inlet in inlets {
+      invariant every pair in pairs { are_places(pair, network) }
+      invariant every pair in earlier { pairs.has(pair) }
+      invariant every at in 0..done {
+        if places.has(inlets[at].from) or places.has(to) { pairs.has((inlets[at].from, to)) }
+      }
+
+      if is_wanted[inlet.from] or is_wanted[to] { pairs.push((inlet.from, to)) }
+    }
+  }
+
   pairs
 }
