@@ -3,16 +3,22 @@
 
 import ./heights
 import ./network { Link, Network }
-import ./route { Route }
+import ./route { Route, is_chain }
 
 // Runs Bellman-Ford's search until the last links of its routes form a loop, which is then a
 // negative one. It gives up with none once that has cost a fair part of a build.
 pub fn look_for(network: Network) -> Route? {
+  claim if result is some(found) { is_loop_in(found, network) }
+
   places = network.place_count()
   var costs = List.filled(places, 0), last_links = List<Link?>.filled(places, none)
   for _ in 0..heights.max_passes(network) {
+    invariant are_links_into(last_links, network)
+
     if not lower_costs(edit costs, edit last_links, network) { break }
-    if place_on_loop(last_links) is some(place) { return loop_through(place, last_links) }
+    if place_on_loop(last_links) is some(place) {
+      return loop_through(place, last_links, proof_only(network))
+    }
   }
 
   none
@@ -20,6 +26,9 @@ pub fn look_for(network: Network) -> Route? {
 
 // Tries each link once, and returns whether any cost fell.
 fn lower_costs(edit costs: [Int], edit last_links: [Link?], network: Network) -> Bool {
+  proved require are_links_into(last_links, network)
+  claim are_links_into(last_links, network)
+
   var has_changed = false
   for to, inlets in network.inlets {
     for inlet in inlets {
@@ -51,9 +60,14 @@ fn place_on_loop(last_links: [Link?]) -> Int? {
   none
 }
 
-fn loop_through(start: Int, last_links: [Link?]) -> Route {
+fn loop_through(start: Int, last_links: [Link?], network: ProofOnly<Network>) -> Route {
+  proved require are_links_into(last_links, network)
+  claim is_loop_in(result, network)
+
   var links = List<Link>(), at = start
   while links.is_empty() or at != start {
+    invariant is_chain(links.reversed(), at, start) and every link in links { network.has(link) }
+
     link = last_links[at] else panic("a place on a loop has a link into it")
     links.push(link)
     at = link.from
@@ -63,4 +77,15 @@ fn loop_through(start: Int, last_links: [Link?]) -> Route {
   cost = links.sum(link => link.cost)
   if cost >= 0 { panic("only a negative loop lowers its own costs") }
   Route { start, links, cost }
+}
+
+spec fn is_loop_in(found: Route, network: Network) -> Bool {
+  found.is_negative_loop() and every link in found.links { network.has(link) }
+}
+
+// Each is an open link into its own place.
+spec fn are_links_into(last_links: [Link?], network: Network) -> Bool {
+  every place, last in last_links {
+    if last is some(link) { link.to == place and network.has(link) }
+  }
 }

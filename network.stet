@@ -149,8 +149,9 @@ pub fn Network.inlets_between(self, to: Int, low: Int, high: Int) -> [Inlet] {
 
 // Returns the network of this place and the lower ones, without the links into this place.
 pub fn Network.before_links_into(self, place: Int) -> Network {
+  claim result.place_count() == place + 1
   claim every link: Link {
-    if result.has(link) { @has(link) }
+    if result.has(link) { @has(link) and link.from <= place }
   }
 
   var inlets = List.filled_by(place, to => copy @inlets_between(to, 0, place + 1))

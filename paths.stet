@@ -3,7 +3,7 @@
 part proofs/paths
 
 import ./proofs/bounds { bounds_hold, nothing_is_negative }
-import ./cell { Cell, capped, is_exactly, max_i32_cost, max_i64_cost, max_u16_cost, suits }
+import ./cell { Cell, capped, cost_in, is_exactly, max_i32_cost, max_i64_cost, max_u16_cost, suits }
 import ./center { Reach }
 import ./proofs/changes {
   Edit, after_cheaper, after_lowering, is_lowered, lowering_stays_calm, stays_calm,
@@ -16,7 +16,7 @@ import ./heights { are_in_range, fall_of }
 import ./layout { Layout, heights_lower }
 import ./matrix { Line, Matrix, exact_at, is_widened, span }
 import ./network { Bounds, Network }
-import ./route { Route, unreachable }
+import ./route { Route, is_plain_row, unreachable }
 import ./search { has_only_gaps, is_among, is_capped_strip }
 import ./short
 import ./tracing
@@ -136,7 +136,17 @@ pub inline fn Paths.cost(self, from: Int, to: Int) -> Int? {
 }
 
 // Returns the costs from one place, in order of number.
-pub fn Paths.plain_row(self, from: Int) -> List<Int> {
+pub fn Paths.plain_row(self, from: Int, network: ProofOnly<Network>) -> List<Int> {
+  require 0 <= from < @layout.slots.size
+  proved require @is_sound(network)
+  claim is_plain_row(result, @right_costs(network)[from])
+
+  prove every to in 0..@layout.slots.size {
+    @cost(from, to) == @right_costs(network)[from][to] and @cost(from, to) != unreachable
+  } by {
+    cost_is_right(self, network, from, to)
+  }
+
   match @width {
     :short(solved) => solved.plain_row(@layout, from)
     :medium(solved) => solved.plain_row(@layout, from)
@@ -145,6 +155,12 @@ pub fn Paths.plain_row(self, from: Int) -> List<Int> {
 }
 
 fn Solved.plain_row<N: Number + Cell>(self, layout: Layout, from: Int) -> List<Int> {
+  require 0 <= from < layout.slots.size == @costs.places
+  claim result.size == layout.slots.size and every to, cost in result {
+    cell = @costs.at(layout.slots[from], layout.slots[to])
+    cost == (joined(cost_in(cell), layout.climb(from, to)) else unreachable)
+  }
+
   lines = @costs.row(layout.slots[from])
   List.filled_by(layout.slots.size, to => {
     cell = lines[layout.slots[to] / span][layout.slots[to] % span]

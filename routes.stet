@@ -3,6 +3,8 @@
 
 pub module
 
+part proofs/routes
+
 import ./center { group_size, leads }
 import ./floyd
 import ./proofs/graph { at_most, joined, no_detour_helps }
@@ -10,7 +12,7 @@ import ./layout { Layout }
 import ./loops
 import ./network { Network }
 import ./paths { Paths, cost_is_right }
-import ./plan { Effect, effects_of }
+import ./plan { Effect, are_effects_of, cost_after, effects_of }
 import ./route
 import ./trial
 import ./trip { Trip, no_loop_is_negative, none_is_cheaper, one_is_as_cheap }
@@ -52,6 +54,7 @@ pub fn max_link_cost(places: Size) -> Int { floyd.max_link_cost(places) }
 pub type Table { network: Network, paths: Paths }
   where paths.layout.slots.size == network.inlets.size
   claim @paths.is_sound(@network)
+  claim are_all_valid(@network)
 
 // Builds the table, on all cores. Of several links from one place to another, the cheapest is kept.
 pub fn Table.new(places: Int, links: [Link]) -> Table fails Problem {
@@ -88,6 +91,15 @@ pub fn Table.new(places: Int, links: [Link]) -> Table fails Problem {
 }
 
 fn Table.of(take network: Network) -> Table fails Problem {
+  proved require are_all_valid(network)
+  claim if succeeds {
+    result.network == network
+  } else {
+    fails :negative_loop(found)
+      and found.is_negative_loop()
+      and every link in found.links { network.has(link) }
+  }
+
   paths = Paths(network, Layout.for_speed(network)) catch _ {
     fail :negative_loop(first_loop(network))
   }
@@ -98,6 +110,7 @@ fn Table.of(take network: Network) -> Table fails Problem {
 // Floyd-Warshall only says which place completes the first negative loop. Without the links into
 // that place there's no such loop so far, so a table can be built and asked which link closes one.
 fn first_loop(network: Network) -> Route {
+  proved require are_all_valid(network)
   claim result.is_negative_loop() and every link in result.links { network.has(link) }
 
   place = place_of_first_loop(network)
@@ -133,9 +146,12 @@ fn Table.negative_loop_with(self, link: Link) -> Route? {
   cost = link.cost + try @paths.cost(link.to, link.from)
   if cost >= 0 { return none }
 
-  way_back = route.trace(@network, @paths.plain_row(link.to), link.to, link.from)
+  proof cost_is_right(@paths, @network, link.to, link.from)
+  way_back = route.trace(@network, @plain_row(link.to), link.to, link.from)
   Route { start: link.from, links: [link] + way_back.links, cost }
 }
+
+fn Table.plain_row(self, from: Int) -> List<Int> { @paths.plain_row(from, proof_only(@network)) }
 
 pub fn Table.place_count(self) -> Size { @network.place_count() }
 
@@ -269,27 +285,59 @@ pub fn Table.close_link(edit self, from: Int, to: Int) -> Int? fails Problem {
 // Makes all of a plan's changes or none, and returns the plan that undoes it. A later change
 // overrides an earlier one, and only the links that it ends with have to be free of negative loops.
 pub fn Table.apply_plan(edit self, plan: [Change]) -> List<Change> fails Problem {
+  spec before = old self
+
+  claim succeeds == before.accepts(plan)
+  claim if fails problem { before.is_refusal(problem, plan) and @has_same_links(before) }
+  claim if succeeds { @follows(before, plan) }
+
+  // The undo has just the links that are different, and applying it now would bring them back.
+  claim if succeeds { lists_differences(result, self, before) }
+  claim if succeeds { @accepts(result) and before.follows(self, result) }
+
+  // A closure never rebuilds.
+  claim if every change in plan { change is not :set_link(_) } { floyd.solve never called }
+
   check_plan(@place_count(), plan)
   effects = effects_of(plan, @network)
+  goal: ProofOnly<Goal> = proof_only(Goal { network: @network, plan })
+  proof effects_reach_goal(effects, goal)
   reversals = effects.map(effect => effect.reversed())
   if calls_for_rebuild(plan, effects) {
-    self = @rebuilt(effects)
+    self = @rebuilt(effects, goal)
   } else {
-    @make_each(effects) catch problem {
-      @make_each(reversals) catch _ { panic("the links from before have no negative loop") }
+    @make_each(effects, goal) catch problem {
+      @make_each(reversals, proof_only(Goal { network: before.network, plan: [] })) catch _ {
+        panic("the links from before have no negative loop")
+      }
+
+      proof refusal_is_right(before, plan, problem)
       fail problem
     }
   }
 
-  reversals.map(reversal => reversal.change())
+  undo = reversals.map(reversal => reversal.change())
+  proof {
+    is_accepted(self, before, plan)
+    undo_is_right(undo, effects, self, before, plan)
+  }
+
+  undo
 }
 
 // Says what applying a plan would do, or fails as that would. It takes room for a second table.
 pub fn Table.try_plan(self, plan: [Change]) -> Trial fails Problem {
   check_plan(@place_count(), plan)
   effects = effects_of(plan, @network)
-  after = if calls_for_rebuild(plan, effects) { @rebuilt(effects) } else { @updated(effects) }
-  trial.compare(@paths, after.paths, (@most_central(), after.most_central()))
+  goal: ProofOnly<Goal> = proof_only(Goal { network: @network, plan })
+  proof effects_reach_goal(effects, goal)
+  after = if calls_for_rebuild(plan, effects) {
+    @rebuilt(effects, goal)
+  } else {
+    @updated(effects, goal)
+  }
+
+  trial.compare(@paths, after.paths, proof_only(@network), proof_only(after.network))
 }
 
 // On a street map, a build takes about as long as this many changes to busy links.
@@ -301,9 +349,15 @@ fn calls_for_rebuild(plan: [Change], effects: [Effect]) -> Bool {
 }
 
 // Returns a new table of the links as these effects leave them.
-fn Table.rebuilt(self, effects: [Effect]) -> Table fails Problem {
+fn Table.rebuilt(self, effects: [Effect], goal: ProofOnly<Goal>) -> Table fails Problem {
+  proved require goal.is_reached_by(effects, @network)
+  claim if succeeds { goal.is_reached(result.network) }
+  claim if fails problem { goal.is_refused_by(problem) }
+
   var network = copy @network
-  for effect in effects {
+  for done, effect in effects {
+    invariant goal.is_reached_by(effects[done..], network) and are_all_valid(network)
+
     _ = match effect.now {
       some(cost) => network.put(Link { from: effect.from, to: effect.to, cost })
       none => network.remove(effect.from, effect.to)
@@ -315,37 +369,69 @@ fn Table.rebuilt(self, effects: [Effect]) -> Table fails Problem {
 }
 
 // Returns a copy of the table that has had these effects.
-fn Table.updated(self, effects: [Effect]) -> Table fails Problem {
+fn Table.updated(self, effects: [Effect], goal: ProofOnly<Goal>) -> Table fails Problem {
+  proved require goal.is_reached_by(effects, @network)
+  claim if succeeds { goal.is_reached(result.network) }
+  claim if fails problem { goal.is_refused_by(problem) }
+
   var after = copy self
-  after.make_each(effects)
+  after.make_each(effects, goal)
   after
 }
 
 // Changes the links one at a time. If they'd end with a negative loop, it stops partway.
-fn Table.make_each(edit self, effects: [Effect]) fails Problem {
+fn Table.make_each(edit self, effects: [Effect], goal: ProofOnly<Goal>) fails Problem {
+  proved require goal.is_reached_by(effects, @network)
+  claim never uses floyd.solve
+  claim if succeeds { goal.is_reached(@network) }
+  claim if fails problem { goal.is_refused_by(problem) }
+  claim goal.is_approached(@network, old @network)
+
   // The plan's own order is kept, since opening a detour and then closing a road is far less work
   // than the reverse. A place's dearest links close first, so that no route moves onto them.
   in_order = effects.sorted_by(effect => (effect.at, -(effect.was else 0)))
 
   // A link that would close a negative loop waits, since a later change may break that loop.
   var waiting = List<Link>()
-  for effect in in_order {
+  for done, effect in in_order {
+    invariant goal.is_approached(@network, old @network) and goal.are_cheaper(waiting, @network)
+    invariant goal.only_lacks(in_order[done..], waiting, @network)
+
     if effect.now is some(cost) {
       link = Link { from: effect.from, to: effect.to, cost }
-      @set_link(link) catch :negative_loop(_) { waiting.push(link) }
+      @set_link(link) catch :negative_loop(found) {
+        proof is_cheaper_if_refused(self, link, found)
+        waiting.push(link)
+      }
     } else {
       _ = @close_link(effect.from, effect.to)
     }
   }
 
   // From here on links only get cheaper, so a negative loop is there to stay.
-  for link in waiting {
+  for done, link in waiting {
+    invariant goal.is_approached(@network, old @network) and goal.are_cheaper(waiting, @network)
+    invariant goal.only_lacks([], waiting[done..], @network)
+
     @set_link(link) catch :negative_loop(found) { fail :negative_loop(repriced(found, waiting)) }
   }
 }
 
 // Returns the same route, at these links' costs where it goes their way.
 fn repriced(found: Route, cheaper: [Link]) -> Route {
+  proved require found.is_negative_loop()
+  proved require every step in found.links {
+    every link in cheaper {
+      if link.joins(step.from, step.to) { link.cost <= step.cost }
+    }
+  }
+
+  claim result.is_negative_loop()
+  claim every step in result.links {
+    cheaper.has(step)
+      or (found.links.has(step) and every link in cheaper { not link.joins(step.from, step.to) })
+  }
+
   links = found.links.map(step => {
     cheaper.first_where(link => link.from == step.from and link.to == step.to) else step
   })
@@ -354,7 +440,12 @@ fn repriced(found: Route, cheaper: [Link]) -> Route {
 }
 
 fn check_plan(places: Size, plan: [Change]) fails Problem {
-  for change in plan {
+  claim succeeds == every change in plan { fault_of(change, places) is none }
+  claim if fails problem { is_first_fault(problem, plan, places) }
+
+  for done, change in plan {
+    invariant every at in 0..done { fault_of(plan[at], places) is none }
+
     match change {
       :set_link(link) => check_link(places, link)
       :close_link(from, to) => check_places(places, from, to)
@@ -388,6 +479,76 @@ pub spec fn Table.costs(self) -> [List<Int?>] { @paths.right_costs(@network) }
 // Whether each of these links is open, at its cost.
 spec fn Table.is_open(self, trip: Trip) -> Bool {
   every link in trip.links { @has_link(link) }
+}
+
+// Why this change would be refused alone, other than for a loop.
+spec fn fault_of(change: Change, places: Int) -> Problem? {
+  (from, to) = match change {
+    :set_link(link) => (link.from, link.to)
+    :close_link(start, end) => (start, end)
+    :close_place(place) => (place, place)
+  }
+
+  if not (0 <= from < places) { return :no_such_place(from) }
+  if not (0 <= to < places) { return :no_such_place(to) }
+  if change is :set_link(link) and not is_valid(link, places) { return :cost_out_of_range(link) }
+  none
+}
+
+spec fn is_first_fault(problem: Problem, plan: [Change], places: Int) -> Bool {
+  any at in 0..plan.size {
+    fault_of(plan[at], places) == problem
+      and every earlier in 0..at { fault_of(plan[earlier], places) is none }
+  }
+}
+
+// Whether this link would be open, at this cost, once each change had been made in turn.
+pub spec fn Table.would_have(self, link: Link, plan: [Change]) -> Bool {
+  cost_after(plan, @network, link.from, link.to) == link.cost
+}
+
+// No change is out of range, and the links that the plan ends with have no negative loop.
+pub spec fn Table.accepts(self, plan: [Change]) -> Bool {
+  (every change in plan { fault_of(change, @place_count()) is none }) and every trip: Trip {
+    not (trip.is_negative_loop() and every link in trip.links { @would_have(link, plan) })
+  }
+}
+
+// It's the first change that's out of range, or if there's none, a loop of the plan's final links.
+pub spec fn Table.is_refusal(self, problem: Problem, plan: [Change]) -> Bool {
+  :negative_loop(found) = problem else return is_first_fault(problem, plan, @place_count())
+  (every change in plan { fault_of(change, @place_count()) is none })
+    and found.is_negative_loop()
+    and every link in found.links { @would_have(link, plan) }
+}
+
+// This table has just the links that a plan would leave another with.
+pub spec fn Table.follows(self, before: Table, plan: [Change]) -> Bool {
+  @place_count() == before.place_count()
+    and every link: Link { @has_link(link) == before.would_have(link, plan) }
+}
+
+pub spec fn Table.has_same_links(self, other: Table) -> Bool {
+  @place_count() == other.place_count()
+    and every link: Link { @has_link(link) == other.has_link(link) }
+}
+
+// Each change sets or closes a link that differs between the tables. They're in order of start and
+// then of end, with no link twice.
+spec fn lists_differences(plan: [Change], a: Table, b: Table) -> Bool {
+  every j in 0..plan.size {
+    ends_of(plan[j]) is some((from, to))
+      and a.network.cost_of(from, to) != b.network.cost_of(from, to)
+      and every i in 0..j { ends_of(plan[i]) is some(earlier) and earlier < (from, to) }
+  }
+}
+
+spec fn ends_of(change: Change) -> (Int, Int)? {
+  match change {
+    :set_link(link) => (link.from, link.to)
+    :close_link(from, to) => (from, to)
+    :close_place(_) => none
+  }
 }
 
 // No table has a negative loop, so no change that would close one is accepted.

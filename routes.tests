@@ -67,7 +67,7 @@ fn expect_right(routes: Table, links: [Link]) {
   expected = plain.all_costs(places, links) else panic("a negative loop was accepted")
   open = Set.of(links)
   for from in 0..places {
-    row = routes.paths.plain_row(from)
+    row = routes.plain_row(from)
     for to in 0..places {
       expect routes.cost(from, to) == expected[from][to]
       found = routes.route(from, to)
@@ -468,9 +468,7 @@ test "it stays right through a long series, and equals a new build" (
   expect_right(routes, links)
   rebuilt = Table(scenario.places, links)
   expect routes.network == rebuilt.network
-  for from in 0..scenario.places {
-    expect routes.paths.plain_row(from) == rebuilt.paths.plain_row(from)
-  }
+  for from in 0..scenario.places { expect routes.plain_row(from) == rebuilt.plain_row(from) }
 }
 
 fn expect_costs(routes: Table, links: [Link]) {

@@ -3,6 +3,7 @@
 
 import parallel
 import ./center { Reach }
+import ./network { Network }
 import ./paths { Paths }
 import ./route { unreachable }
 
@@ -27,12 +28,19 @@ pub fn Rise.amount(self) -> Int { @after - @before }
 // What becomes of one start's pairs.
 type Tally { cheaper: Size, dearer: Size, lost: Size, gained: Size, worst_rise: Rise? }
 
-// The centers are the two tables' most central places.
-pub fn compare(before: Paths, after: Paths, centers: (Reach?, Reach?)) -> Trial {
+pub fn compare(
+  before: Paths,
+  after: Paths,
+  old_links: ProofOnly<Network>,
+  new_links: ProofOnly<Network>,
+) -> Trial {
+  proved require before.is_sound(old_links) and after.is_sound(new_links)
+
+  centers = (before.most_central(old_links), after.most_central(new_links))
   places = before.layout.slots.size
   rows = parallel.filled_by(
     places,
-    from => tally_of(from, before.plain_row(from), after.plain_row(from)),
+    from => tally_of(from, before.plain_row(from, old_links), after.plain_row(from, new_links)),
   )
   Trial {
     cheaper: rows.sum(row => row.cheaper),

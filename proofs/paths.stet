@@ -117,6 +117,7 @@ pub proof fn cost_is_right(paths: Paths, network: Network, from: Int, to: Int) {
     0 <= to < network.place_count()
 
   claim graph.is_calm() and paths.cost(from, to) == paths.right_costs(network)[from][to]
+  claim paths.cost(from, to) != unreachable
 
   (start, end) = (paths.layout.slots[from], paths.layout.slots[to])
   if paths.width is :short(solved) { exact_at(solved.costs, graph, start, end) }

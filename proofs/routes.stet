@@ -1,0 +1,151 @@
+// The terms and lemmas that the proofs of routes.stet use.
+
+part of routes
+
+spec fn are_all_valid(network: Network) -> Bool {
+  every link: Link {
+    if network.has(link) { is_valid(link, network.place_count()) }
+  }
+}
+
+// The links that a plan leaves a network with.
+spec data Goal { network: Network, plan: List<Change> }
+
+spec fn Goal.cost_of(self, from: Int, to: Int) -> Int? { cost_after(@plan, @network, from, to) }
+
+spec fn Goal.has(self, link: Link) -> Bool { @cost_of(link.from, link.to) == link.cost }
+
+spec fn Goal.is_reached(self, network: Network) -> Bool {
+  network.place_count() == @network.place_count()
+    and every link: Link { network.has(link) == @has(link) }
+}
+
+// The network already has the goal's links, apart from those of these effects and waiting links.
+spec fn Goal.only_lacks(self, effects: [Effect], waiting: [Link], network: Network) -> Bool {
+  every link: Link {
+    network.has(link) == @has(link)
+      or (any effect in effects { effect.joins(link.from, link.to) })
+      or any other in waiting { other.joins(link.from, link.to) }
+  }
+}
+
+spec fn Goal.is_reached_by(self, effects: [Effect], network: Network) -> Bool {
+  places = network.place_count()
+  places == @network.place_count()
+    and @only_lacks(effects, [], network)
+    and every effect in effects {
+      effect.now == @cost_of(effect.from, effect.to) and fault_of(effect.change(), places) is none
+    }
+}
+
+// Each link is as it was earlier, or as the goal has it.
+spec fn Goal.is_approached(self, network: Network, earlier: Network) -> Bool {
+  network.place_count() == earlier.place_count() and every link: Link {
+    network.has(link) == earlier.has(link) or network.has(link) == @has(link)
+  }
+}
+
+// These are links of the goal, and the network has none between the same places that costs less.
+spec fn Goal.are_cheaper(self, links: [Link], network: Network) -> Bool {
+  every link in links {
+    @has(link) and is_valid(link, network.place_count()) and is_no_dearer(link, network)
+  }
+}
+
+spec fn is_no_dearer(link: Link, network: Network) -> Bool {
+  every other: Link {
+    if network.has(other) and other.joins(link.from, link.to) { link.cost <= other.cost }
+  }
+}
+
+spec fn Goal.is_refused_by(self, problem: Problem) -> Bool {
+  problem is :negative_loop(found)
+    and found.is_negative_loop()
+    and every link in found.links { @has(link) }
+}
+
+proof fn effects_reach_goal(effects: [Effect], goal: Goal) {
+  require are_effects_of(effects, goal.plan, goal.network), are_all_valid(goal.network)
+  require every change in goal.plan { fault_of(change, goal.network.place_count()) is none }
+  claim goal.is_reached_by(effects, goal.network)
+}
+
+// A table has no negative loop, so a link can only close one by getting cheaper.
+proof fn is_cheaper_if_refused(routes: Table, link: Link, found: Route) {
+  require found.is_negative_loop(),
+    every step in found.links { step == link or routes.has_link(step) }
+  claim is_no_dearer(link, routes.network)
+
+  if at_most(routes.network.cost_of(link.from, link.to), link.cost) {
+    no_loop_is_negative(routes.network, routes.paths.layout, Trip { links: found.links })
+  }
+}
+
+proof fn refusal_is_right(routes: Table, plan: [Change], problem: Problem) {
+  require routes.is_refusal(problem, plan)
+  claim not routes.accepts(plan)
+
+  if problem is :negative_loop(found) {
+    trip = Trip { links: found.links }
+    prove trip.is_negative_loop() and every link in trip.links { routes.would_have(link, plan) }
+  }
+}
+
+proof fn is_accepted(after: Table, before: Table, plan: [Change]) {
+  require after.follows(before, plan),
+    every change in plan { fault_of(change, before.place_count()) is none }
+  claim before.accepts(plan)
+
+  has_no_negative_loop(after)
+}
+
+proof fn undo_is_right(
+  undo: [Change],
+  effects: [Effect],
+  after: Table,
+  before: Table,
+  plan: [Change],
+) {
+  require after.follows(before, plan), are_effects_of(effects, plan, before.network)
+  require undo.size == effects.size,
+    every at, effect in effects { undo[at] == Effect { ..effect, now: effect.was }.change() }
+  claim lists_differences(undo, after, before)
+  claim after.accepts(undo) and before.follows(after, undo)
+
+  prove every effect in effects { after.network.cost_of(effect.from, effect.to) == effect.now } by {
+    if effect.now is some(cost) {
+      prove after.has_link(Link { from: effect.from, to: effect.to, cost })
+    }
+
+    if after.network.cost_of(effect.from, effect.to) is some(cost) {
+      prove before.would_have(Link { from: effect.from, to: effect.to, cost }, plan)
+    }
+  }
+
+  prove every link: Link { after.would_have(link, undo) == before.has_link(link) } by {
+    restores(undo, after.network, before.network, link.from, link.to)
+  }
+
+  is_accepted(before, after, undo)
+}
+
+// If each change gives a link its cost in `earlier`, a link that's named ends with that cost.
+proof fn restores(undo: [Change], network: Network, earlier: Network, from: Int, to: Int) {
+  require every change in undo {
+    match change {
+      :set_link(link) => earlier.cost_of(link.from, link.to) == link.cost
+      :close_link(start, end) => earlier.cost_of(start, end) is none
+      :close_place(_) => false
+    }
+  }
+
+  decreases undo.size
+  claim cost_after(undo, network, from, to)
+    == if any change in undo { ends_of(change) == (from, to) } {
+      earlier.cost_of(from, to)
+    } else {
+      network.cost_of(from, to)
+    }
+
+  if undo.size > 0 { restores(undo[..undo.size - 1], network, earlier, from, to) }
+}
