@@ -16,7 +16,7 @@ import ./heights { are_in_range, fall_of }
 import ./layout { Layout, heights_lower }
 import ./matrix { Line, Matrix, exact_at, is_widened, span }
 import ./network { Bounds, Network }
-import ./route { Route, is_plain_row, unreachable }
+import ./route { Route, costs_in, unreachable }
 import ./search { has_only_gaps, is_among, is_capped_strip }
 import ./short
 import ./tracing
@@ -139,7 +139,7 @@ pub inline fn Paths.cost(self, from: Int, to: Int) -> Int? {
 pub fn Paths.plain_row(self, from: Int, network: ProofOnly<Network>) -> List<Int> {
   require 0 <= from < @layout.slots.size
   proved require @is_sound(network)
-  claim is_plain_row(result, @right_costs(network)[from])
+  claim costs_in(result) == @right_costs(network)[from]
 
   prove every to in 0..@layout.slots.size {
     @cost(from, to) == @right_costs(network)[from][to] and @cost(from, to) != unreachable

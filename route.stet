@@ -10,10 +10,8 @@ import ./network { Link, Network }
 // What a plain row of costs holds where there's no route.
 pub const unreachable = Int.max_value()
 
-pub spec fn is_plain_row(row: [Int], costs: [Int?]) -> Bool {
-  row.size == costs.size and every to, cost in row {
-    costs[to] == if cost == unreachable { none } else { cost }
-  }
+pub spec fn costs_in(row: [Int]) -> [Int?] {
+  row.map(cost => if cost == unreachable { none } else { cost })
 }
 
 // The links are in the order that they're taken. A route from a place to itself needs none.

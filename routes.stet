@@ -327,6 +327,18 @@ pub fn Table.apply_plan(edit self, plan: [Change]) -> List<Change> fails Problem
 
 // Says what applying a plan would do, or fails as that would. It takes room for a second table.
 pub fn Table.try_plan(self, plan: [Change]) -> Trial fails Problem {
+  claim succeeds == @accepts(plan)
+  claim if fails problem { @is_refusal(problem, plan) }
+
+  // It's right for any table that has the plan's links, as this one would after `apply_plan`.
+  claim if succeeds {
+    every after: Table {
+      if after.follows(self, plan) { result.describes(@costs(), after.costs()) }
+    }
+  }
+
+  claim if every change in plan { change is not :set_link(_) } { floyd.solve never called }
+
   check_plan(@place_count(), plan)
   effects = effects_of(plan, @network)
   goal: ProofOnly<Goal> = proof_only(Goal { network: @network, plan })
@@ -335,6 +347,13 @@ pub fn Table.try_plan(self, plan: [Change]) -> Trial fails Problem {
     @rebuilt(effects, goal)
   } else {
     @updated(effects, goal)
+  }
+
+  proof is_accepted(after, self, plan)
+  prove every other: Table {
+    if other.follows(self, plan) { other.costs() == after.costs() }
+  } by {
+    costs_are_equal(other, after)
   }
 
   trial.compare(@paths, after.paths, proof_only(@network), proof_only(after.network))
@@ -556,6 +575,22 @@ pub proof fn has_no_negative_loop(routes: Table) {
   claim every trip: Trip { not (trip.is_negative_loop() and routes.is_open(trip)) } by {
     no_loop_is_negative(routes.network, routes.paths.layout, trip)
   }
+}
+
+// The answers depend on the links alone, however a table came by them. So after a plan they're
+// those of a new table, and after a refusal or an undo they're those from before.
+pub proof fn same_links_give_same_answers(a: Table, b: Table) {
+  require a.has_same_links(b)
+  claim a.costs() == b.costs()
+  claim every first: Reach? {
+    every second: Reach? {
+      if center.is_center(first, a.costs()) and center.is_center(second, b.costs()) {
+        first == second
+      }
+    }
+  }
+
+  costs_are_equal(a, b)
 }
 
 // If most of the places form a town, in which each can reach every other, then a vehicle anywhere

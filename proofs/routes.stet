@@ -149,3 +149,30 @@ proof fn restores(undo: [Change], network: Network, earlier: Network, from: Int,
 
   if undo.size > 0 { restores(undo[..undo.size - 1], network, earlier, from, to) }
 }
+
+proof fn costs_are_equal(a: Table, b: Table) {
+  require a.has_same_links(b)
+  claim a.costs() == b.costs()
+
+  prove every from in 0..a.place_count() {
+    every to in 0..a.place_count() { a.costs()[from][to] == b.costs()[from][to] }
+  } by {
+    costs_no_more(a, b, from, to)
+    costs_no_more(b, a, from, to)
+  }
+
+  prove every from in 0..a.place_count() { a.costs()[from] == b.costs()[from] }
+}
+
+// The trip that's cheapest in one table is open in the other.
+proof fn costs_no_more(a: Table, b: Table, from: Int, to: Int) {
+  require a.has_same_links(b), 0 <= from < a.place_count(), 0 <= to < a.place_count()
+  claim at_most(a.costs()[from][to], b.costs()[from][to])
+
+  if b.costs()[from][to] is not none { one_is_as_cheap(b.network, b.paths.layout, from, to) }
+  prove every trip: Trip {
+    if b.is_open(trip) and trip.leads(from, to) { at_most(a.costs()[from][to], trip.cost()) }
+  } by {
+    none_is_cheaper(a.network, a.paths.layout, trip, from, to)
+  }
+}
