@@ -79,10 +79,11 @@ fn last_words(plan: [Change], network: ProofOnly<Network>) -> LastWords {
   words
 }
 
-// Returns the effects in order of start and then of end.
+// Returns the effects in the order that the network keeps its links, which is by end and then by
+// start. With millions of links, any other order would miss the cache for each one.
 pub fn effects_of(plan: [Change], network: Network) -> List<Effect> {
   proved require every change in plan { change.is_within(network.place_count()) }
-  claim are_effects_of(result, plan, network)
+  claim are_effects_of(result, plan, network) and are_in_order(result)
 
   words = last_words(plan, proof_only(network))
   pairs = touched_pairs(words, network)
@@ -111,10 +112,10 @@ pub fn effects_of(plan: [Change], network: Network) -> List<Effect> {
   effects
 }
 
-// Returns the ends of each link that's named, or that's open at a place that closes, in order.
+// Returns the ends of each link that's named, or that's open at a place that closes, by end.
 fn touched_pairs(words: LastWords, network: Network) -> List<(Int, Int)> {
   claim every j in 0..result.size {
-    every i in 0..j { result[i] < result[j] }
+    every i in 0..j { (result[i].1, result[i].0) < (result[j].1, result[j].0) }
   }
 
   claim every pair in result { words.links.has(pair) or are_places(pair, network) }
@@ -127,7 +128,7 @@ fn touched_pairs(words: LastWords, network: Network) -> List<(Int, Int)> {
 
   var pairs = words.links.keys()
   if not words.places.is_empty() { pairs.append(pairs_at(words.places, network)) }
-  pairs.sort()
+  pairs.sort_by(((from, to)) => (to, from))
   pairs.dedup()
   pairs
 }

@@ -12,8 +12,8 @@ test "a later change overrides an earlier one, and what ends up the same has no 
   ]
 
   expect effects_of(plan, network) == [
-    Effect { from: 0, to: 1, was: 4, now: none, at: 1 },
     Effect { from: 1, to: 0, was: none, now: 7, at: 4 },
+    Effect { from: 0, to: 1, was: 4, now: none, at: 1 },
     Effect { from: 1, to: 1, was: 2, now: none, at: 1 },
   ]
 }
@@ -24,7 +24,10 @@ test "the effects are what's different after making each change in turn" (
 ) {
   (links, plan) = (small_links(small), small_plan(changes))
   after = plain.links_after(links, plan)
-  effects = effects_of(plan, Network(few, links))
+  by_end = effects_of(plan, Network(few, links))
+  expect by_end.map(effect => (effect.to, effect.from)).is_sorted()
+
+  effects = by_end.sorted_by(effect => effect.from)
   expect effects.map(effect => effect.change()) == plain.plan_between(few, links, after)
   expect effects.map(effect => effect.reversed().change()) == plain.plan_between(few, after, links)
 }

@@ -302,11 +302,11 @@ pub fn Table.apply_plan(edit self, plan: [Change]) -> List<Change> fails Problem
   effects = effects_of(plan, @network)
   goal: ProofOnly<Goal> = proof_only(Goal { network: @network, plan })
   proof effects_reach_goal(effects, goal)
-  reversals = effects.map(effect => effect.reversed())
   if calls_for_rebuild(plan, effects) {
     self = @rebuilt(effects, goal)
   } else {
     @make_each(effects, goal) catch problem {
+      reversals = effects.map(effect => effect.reversed())
       @make_each(reversals, proof_only(Goal { network: before.network, plan: [] })) catch _ {
         panic("the links from before have no negative loop")
       }
@@ -316,10 +316,11 @@ pub fn Table.apply_plan(edit self, plan: [Change]) -> List<Change> fails Problem
     }
   }
 
-  undo = reversals.map(reversal => reversal.change())
+  by_start = effects.sorted_by(effect => (effect.from, effect.to))
+  undo = by_start.map(effect => effect.reversed().change())
   proof {
     is_accepted(self, before, plan)
-    undo_is_right(undo, effects, self, before, plan)
+    undo_is_right(undo, by_start, self, before, plan)
   }
 
   undo

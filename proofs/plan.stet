@@ -15,11 +15,11 @@ pub spec fn Effect.is_of(self, plan: [Change], network: Network) -> Bool {
     and @now != @was
 }
 
-// They're in order of start and then of end, with at most one for each link.
+// They're in order of end and then of start, with at most one for each link.
 pub spec fn are_in_order(effects: [Effect]) -> Bool {
   every j in 0..effects.size {
     every i in 0..j {
-      (effects[i].from, effects[i].to) < (effects[j].from, effects[j].to)
+      (effects[i].to, effects[i].from) < (effects[j].to, effects[j].from)
     }
   }
 }
@@ -32,11 +32,9 @@ spec fn is_listed(from: Int, to: Int, effects: [Effect], plan: [Change], network
 
 // These are all the links that a plan leaves different.
 pub spec fn are_effects_of(effects: [Effect], plan: [Change], network: Network) -> Bool {
-  are_in_order(effects)
-    and (every effect in effects { effect.is_of(plan, network) })
-    and every from: Int {
-      every to: Int { is_listed(from, to, effects, plan, network) }
-    }
+  (every effect in effects { effect.is_of(plan, network) }) and every from: Int {
+    every to: Int { is_listed(from, to, effects, plan, network) }
+  }
 }
 
 // The last word on each link is what the plan leaves it at.

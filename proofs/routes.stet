@@ -107,6 +107,12 @@ proof fn undo_is_right(
   plan: [Change],
 ) {
   require after.follows(before, plan), are_effects_of(effects, plan, before.network)
+  require every j in 0..effects.size {
+    every i in 0..j {
+      (effects[i].from, effects[i].to) < (effects[j].from, effects[j].to)
+    }
+  }
+
   require undo.size == effects.size,
     every at, effect in effects { undo[at] == Effect { ..effect, now: effect.was }.change() }
   claim lists_differences(undo, after, before)
