@@ -39,6 +39,8 @@ demo/main.stet is a longer program, with named places. Build and run it with
 | `most_central()` | Returns the most central `place`, with the `count` of places that it reaches and its `farthest` cost, or none if the table is empty. |
 | `set_link(link)` | Adds a link or changes its cost. A cheaper one updates the table directly, and a dearer one is handled like a closure. |
 | `close_link(from, to)` | Removes a link and returns its cost, or none if there wasn't one. It recomputes only the starts that had a cheapest route over it. |
+| `apply_plan(plan)` | Makes all of a list of changes or none, and returns the plan that undoes it. |
+| `try_plan(plan)` | Changes nothing, and returns a `Trial` that says what applying the plan would do. |
 | `link_cost(from, to)`, `place_count()` | Return a direct link's cost, if there is one, and the number of places. |
 
 A call fails with a `Problem` if it's given a place or a number of places that's out of range, or
@@ -49,6 +51,54 @@ that's over 500 trillion.
 Two links between the same places in the same direction are one link, at the cheaper cost, so one
 closure closes both. To keep a road and a ferry apart, give one of them a place of its own to pass
 through.
+
+## Plans
+A plan is a list of changes: `:set_link(link)`, `:close_link(from, to)` and `:close_place(place)`,
+which closes every link into or out of a place. They take effect in order, so a later one overrides
+an earlier one, and closing what isn't open does nothing.
+
+```stet
+import local/routes { Change, Link, Table }
+
+fn main() {
+  // Five places along a street, 10 apart in each direction.
+  var links = List<Link>()
+  for at in 0..4 {
+    links.push(Link { from: at, to: at + 1, cost: 10 })
+    links.push(Link { from: at + 1, to: at, cost: 10 })
+  }
+
+  var town = Table(5, links)
+  roadworks: List<Change> = [:close_place(0), :set_link(Link { from: 2, to: 3, cost: 25 })]
+
+  trial = town.try_plan(roadworks)
+  Console.print("{trial.dearer} dearer, {trial.lost} lost")  // 4 dearer, 8 lost
+  Console.print("stranded: {trial.stranded}")  // stranded: [0]
+  if trial.worst_rise is some(rise) {
+    Console.print("{rise.from} to {rise.to}: {rise.before}, then {rise.after}")  // 1 to 3: 20, then 35
+  }
+
+  undo = town.apply_plan(roadworks)
+  if town.cost(0, 4) is none { Console.print("0 is cut off") }
+
+  _ = town.apply_plan(undo)
+  if town.route(0, 2) is some(route) { Console.print("{route}") }  // 0 -> 1 -> 2, at a cost of 20
+}
+```
+
+A plan is refused for its first change with a place or a cost that's out of range, even if a later
+one overrides it. Otherwise it's refused just if the links that it ends with have a negative loop,
+which is shown at those links' costs. A trial is refused in the same way.
+
+The undo has a change for each link that ended up different, in order of start and then of end. It's
+an ordinary plan, so after other changes it may be refused.
+
+| A `Trial` has | Which is |
+|-|-|
+| `cheaper`, `dearer` | How many pairs of a start and a destination get cheaper and dearer, of those that have a route both before and after. |
+| `lost`, `gained` | How many pairs lose their route, and gain one. |
+| `worst_rise` | The pair whose cost rises most, or none if no pair gets dearer. A tie goes to the lowest start, and then the lowest destination. |
+| `stranded` | The places, in order of number, that are in the most central place's group before the plan, and aren't in the group of whichever place is most central after it. |
 
 ## The most central place
 A place's *group* is the places that it can both reach and be reached from, by open links, counting
@@ -86,15 +136,35 @@ freight network of 3,000.
 - A table takes 2 bytes for each pair (34 MB here) if no cheapest route costs more than 65,534. Otherwise it takes 4, or 8 if the largest costs into each place add up to over 670 million, in either sign.
 - Negative links may need wider cells even if every cost is small, as when they form long chains or keep being added.
 - Running out of memory ends the program, and isn't a `Problem`. It happens far below `max_places`, since 100,000 places need at least 20 GB.
-- A change that needs wider cells copies the table into them, so for a moment there are two. They never get narrower again.
+- A change that needs wider cells copies the table into them, so for a moment there are two. They only get narrower again if a plan rebuilds the table. A plan that's made one link at a time widens them if any step needs it, even if it's then refused.
 - A link takes 16 bytes, and from 14 to 28 more if it's a cheapest route between its own ends.
 - With every pair linked, some costs make a build take 5 s. Refusing one for a negative loop can take three builds, or 8 s.
 - A closure never rebuilds the table. The slowest is of a link that every route takes. It can take about as long as a plain search from every place, which is longer than a new build. For 4,000 places that's 0.7 s with 136,000 links, and from 10 to 75 s and 2 GB with every pair linked.
+
+### The speed of plans
+These are for the city of 5,000 places, which has 16,676 links and takes 35 ms to build.
+test/plans.sh times some plans on your own machine.
+
+| Plan | Apply | Try | Undo |
+|-|-|-|-|
+| A new cost for every link | 45 ms | 80 ms | 45 ms |
+| The same, refused for a negative loop | 5 ms | 4 ms | |
+| New costs for 10 links | 4 ms | 65 ms | 3 ms |
+| Closing a place | 2 ms | 60 ms | 2 ms |
+| Closing 100 links | 65 ms | 0.15 s | 45 ms |
+| Closing 1,000 links | 0.8 s | 0.8 s | 45 ms |
+| Closing every link | 7 s | 7 s | 45 ms |
+
+- A plan rebuilds the table if it has over 64 changes, leaves over 64 links different, and doesn't just close them. For a moment there are then two tables. Any other plan changes the links one at a time, and if it's refused, changes them back.
+- So a plan that only closes links or places takes as long as closing them one at a time, however many there are.
+- A trial makes the plan's changes in a second table, and then reads both in full. In the city that takes 110 MB, where the table alone takes 53.
+- With every pair of 4,096 places linked, closing a place takes 0.4 s, and a new cost for every link takes 12 s and over 3 GB.
 
 ## How it works
 | Files | Job |
 |-|-|
 | routes.stet, network.stet | The calls, their checks and the links |
+| plan.stet, loops.stet, trial.stet | What a plan's changes come to, a quick look for its negative loop, and a trial's report |
 | paths.stet, cell.stet, short.stet, heights.stet | Choosing the narrowest cells, and widening them |
 | matrix.stet, lines.stet, layout.stet | The costs, in strips of 32 columns, and the order of the places |
 | floyd.stet, tile.stet | Blocked Floyd-Warshall |
@@ -110,7 +180,7 @@ code without its proofs, run `stet doc FILE --code`.
 
 ## What's proved
 The claims are on the calls in routes.stet. They hold for every call that returns, after the build
-and after any series of changes, at all three widths of cell. They assume that work on several cores
+and after any series of changes and plans, at all three widths of cell. They assume that work on several cores
 gives the result of a plain loop.
 - **A cost is the least possible.** Some series of open links costs just that much, and none costs less. So no sum that wraps, 16-bit cell that overflows, shift of heights or widening can give a wrong cost. The heights only shift if that makes no cost too high for its cell.
 - **A pair is unreachable just if no series of open links joins it.** There's a route just when there's a cost.
@@ -118,9 +188,14 @@ gives the result of a plain loop.
 - **Every negative loop is refused,** in a build or a change. The loop that's shown is a real one, made of the caller's links, with a total below 0.
 - **The most central place is in a largest group, and no place is more central** by the four steps above. Its `count` and `farthest` are right, and there's none only in an empty table.
 - If more than half of the places all reach each other, each of them has a route to the most central place and back.
-- **A change never runs Floyd-Warshall again.** A closure or a dearer link only passes a start to the search that recomputes costs if it had a cheapest route over that link.
-- A call is refused only for a place, a number of places or a cost that's out of range, or for a negative loop. A change that's refused leaves the table as it was, and no change alters the number of places.
+- **`set_link`, `close_link` and a plan that only closes never run Floyd-Warshall again.** A closure or a dearer link only passes a start to the search that recomputes costs if it had a cheapest route over that link.
+- A call is refused only for a place, a number of places or a cost that's out of range, or for a negative loop. A single change that's refused leaves the table as it was, and no change or plan alters the number of places.
 - The table has the links that it was given, and the cheapest for each pair. Setting or closing one leaves the other links alone, and a closure returns what the link cost.
+- **A plan is applied whole or not at all.** An accepted one leaves just the links that its changes would, made in turn, and a refused one leaves the links from before.
+- **A plan is refused just if a change is out of range, or the links that it ends with have a negative loop.** The failure is that of the first such change, or else shows a real loop at those links' costs.
+- **An undo is accepted straight after its plan, and brings back every link.** It has one change for each link that's different and no others, in order.
+- **Tables with the same links have the same costs and the same most central place.** So after a plan those are as in a new table, and after a refusal or an undo they're as before. That the routes are the same too is only tested.
+- **A trial's counts, worst rise and stranded places are those of the table that applying the plan gives.** It's refused just when applying is, and for the same change or also for a negative loop. That it shows the very same loop is only tested.
 
 ## What's checked at run time
 **No proof says that a call won't panic, or that it ends.** The proofs above rely on these checks, and
@@ -130,6 +205,8 @@ if one failed, the call would panic and not give a wrong answer.
 - That the network's bounds fit in 64-bit cells.
 - That a closure's search, if it has to fall back on Dijkstra's order, settles a destination in each round.
 - That tracing finds a route for a pair that has a cost, and a loop to show when the build has met a negative one.
+- That a loop that's found by the quick look for one has a negative total.
+- That a refused plan's links can all be changed back.
 
 ## What's only tested
 - That none of those checks fails on valid input. Generated networks and series of changes are compared with Bellman-Ford, with costs near the limits of each width.
@@ -138,5 +215,6 @@ if one failed, the call would panic and not give a wrong answer.
 - That a closure does no other recomputing. The tests spoil the costs of the starts that it can't affect, and see that they stay spoiled. It still reads two costs of every start, to find those that it does affect, and copies the whole table if the cells have to widen.
 - That the cells are no wider than is said above. Memory and ordinary speeds are only measured, by bench/.
 - That builds and changes keep pace with a plain search, even when every cost changes. test/pace.sh allows them twice its time, or four times with 64-bit costs.
+- That plans are quick. On three street maps, test/plans.sh allows three builds' time for a new cost on every link, and for a few changes, half as long again as making them one at a time. It allows a trial three builds' time more. It also compares full-size plans, trials and undos with plain ones.
 - That the most central place is quick to find. For ten networks of from one group to 4,000, test/pace.sh allows it a quarter of a build's time, or up to 60% in the two worst cases above.
 - The built code, on real vectors and threads. test/full_size.sh compares it with a plain search, for every pair of 3,000 to 5,000 places in sparse networks, and for a sample of rows in dense ones and in those ten. It also asks for the center, closes a negative loop in each network, and makes the cells widen in each way that they can.
