@@ -13,8 +13,6 @@ pub fn look_for(network: Network) -> Route? {
   places = network.place_count()
   var costs = List.filled(places, 0), last_links = List<Link?>.filled(places, none)
   for _ in 0..heights.max_passes(network) {
-    invariant are_links_into(last_links, network)
-
     if not lower_costs(edit costs, edit last_links, network) { break }
     if place_on_loop(last_links) is some(place) {
       return loop_through(place, last_links, proof_only(network))

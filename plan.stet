@@ -145,20 +145,14 @@ fn pairs_at(places: Map<Int, Int>, network: Network) -> List<(Int, Int)> {
   is_wanted = List.filled_by(network.place_count(), place => places.has(place))
   var pairs = List<(Int, Int)>()
   for to, inlets in network.inlets {
-    invariant every pair in pairs { are_places(pair, network) }
     invariant every end in 0..to {
       every inlet in network.inlets[end] {
         if places.has(inlet.from) or places.has(end) { pairs.has((inlet.from, end)) }
       }
     }
 
-    spec earlier = pairs
-    for done, inlet in inlets {
+    for inlet in inlets {
       invariant every pair in pairs { are_places(pair, network) }
-      invariant every pair in earlier { pairs.has(pair) }
-      invariant every at in 0..done {
-        if places.has(inlets[at].from) or places.has(to) { pairs.has((inlets[at].from, to)) }
-      }
 
       if is_wanted[inlet.from] or is_wanted[to] { pairs.push((inlet.from, to)) }
     }

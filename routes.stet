@@ -463,9 +463,7 @@ fn check_plan(places: Size, plan: [Change]) fails Problem {
   claim succeeds == every change in plan { fault_of(change, places) is none }
   claim if fails problem { is_first_fault(problem, plan, places) }
 
-  for done, change in plan {
-    invariant every at in 0..done { fault_of(plan[at], places) is none }
-
+  for change in plan {
     match change {
       :set_link(link) => check_link(places, link)
       :close_link(from, to) => check_places(places, from, to)
@@ -613,6 +611,8 @@ pub proof fn town_reaches_center(routes: Table, best: Reach, town: Set<Int>) {
   } by {
     prove rows.size == places.size
     prove places.count(other => town.has(other)) <= group_size(rows, place)
+
+    // No group is larger than the center's.
     prove group_size(rows, place) <= group_size(rows, best.place)
 
     // The town and the center's group each have most of the places, so they share one.

@@ -4,7 +4,7 @@
 part proofs/trial
 
 import parallel
-import ./center { Reach, center_is_unique, is_center, leads }
+import ./center { Reach, is_center, leads }
 import ./network { Network }
 import ./paths { Paths, cost_is_right }
 import ./route { costs_in, unreachable }
@@ -46,12 +46,8 @@ pub fn compare(
     from => tally_of(from, before.plain_row(from, old_links), after.plain_row(from, new_links)),
   )
 
-  prove are_tallies(rows, was, now)
   worst_rise = worst_of(rows)
-  proof {
-    counts_add_up(rows, was, now)
-    worst_is_worst(worst_rise, rows, was, now)
-  }
+  proof counts_add_up(rows, was, now)
 
   Trial {
     cheaper: rows.sum(row => row.cheaper),
@@ -134,7 +130,6 @@ fn central_group(paths: Paths, network: ProofOnly<Network>) -> List<Bool> {
   } by {
     cost_is_right(paths, network, best.place, place)
     cost_is_right(paths, network, place, best.place)
-    is_with_center(place, best, rows)
   }
 
   List.filled_by(paths.layout.slots.size, place => {

@@ -391,8 +391,3 @@ proof fn reach_is_within(graph: Graph, start: Int, slot: Int, end: Int) {
     no_detour_helps(graph, start, slot, end - 1)
   }
 }
-
-pub proof fn center_is_unique(a: Reach?, b: Reach?, rows: [List<Int?>]) {
-  require is_center(a, rows), is_center(b, rows)
-  claim a == b
-}

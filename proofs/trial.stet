@@ -36,20 +36,3 @@ proof fn counts_add_up(rows: [Tally], before: [List<Int?>], after: [List<Int?>])
   claim rows.sum(row => row.lost) == pairs_that(:lost, before, after)
   claim rows.sum(row => row.gained) == pairs_that(:gained, before, after)
 }
-
-proof fn worst_is_worst(worst: Rise?, rows: [Tally], before: [List<Int?>], after: [List<Int?>]) {
-  require are_tallies(rows, before, after), is_worst_of(worst, rows)
-  claim is_worst(worst, before, after)
-}
-
-proof fn is_with_center(place: Int, best: Reach, rows: [List<Int?>]) {
-  require is_center(best, rows)
-  claim is_central(place, rows)
-    == (leads(rows, best.place, place) and leads(rows, place, best.place))
-
-  prove every other: Reach {
-    if is_center(other, rows) { other == best }
-  } by {
-    center_is_unique(best, other, rows)
-  }
-}
