@@ -101,6 +101,16 @@ fn with_room_for(places: Size, links: [Link]) -> List<List<Inlet>> {
 
 pub fn Network.place_count(self) -> Size { @inlets.size }
 
+// Returns every link, in order of end and then of start.
+pub fn Network.links(self) -> List<Link> {
+  var links = List<Link>()
+  for to, inlets in @inlets {
+    for inlet in inlets { links.push(Link { from: inlet.from, to, cost: inlet.cost }) }
+  }
+
+  links
+}
+
 pub fn Network.link_cost(self, from: Int, to: Int) -> Int? {
   claim every cost: Int { (result == cost) == @has(Link { from, to, cost }) }
 

@@ -28,11 +28,14 @@ pub type Rise = trial.Rise
 // table takes from 2 to 8 bytes for each pair of places.
 pub const max_places = 1 << 24
 
+pub const max_percentage = 1000
+
 pub type Problem =
   | bad_place_count(Int)
   | no_such_place(Int)
   | cost_out_of_range(Link)
   | negative_loop(Route)  // The route ends where it starts, and visits no other place twice.
+  | bad_percentage(Int)   // It's out of range, or it would take a link's cost out of range.
 
 Problem is Shown {
   fn text(self) -> Text {
@@ -42,6 +45,10 @@ Problem is Shown {
       :cost_out_of_range(link) =>
         "the link from {link.from} to {link.to} costs {link.cost}, which is beyond max_link_cost"
       :negative_loop(found) => "this loop has a negative total: {found}"
+      :bad_percentage(percentage) if 1 <= percentage <= max_percentage =>
+        "scaling by {percentage}% would take a link's cost beyond max_link_cost"
+      :bad_percentage(percentage) =>
+        "a percentage is from 1 to {max_percentage}, and not {percentage}"
     }
   }
 }
@@ -358,6 +365,29 @@ pub fn Table.try_plan(self, plan: [Change]) -> Trial fails Problem {
   }
 
   trial.compare(@paths, after.paths, proof_only(@network), proof_only(after.network))
+}
+
+// Scales every link's cost by a percentage, and returns the plan that undoes it. Each cost is
+// rounded to the nearest whole number, and a half goes away from zero. That can make a loop's total
+// negative, which is refused as it is in a plan.
+pub fn Table.scale_costs(edit self, percentage: Int) -> List<Change> fails Problem {
+  plan = scaling_plan(@network, percentage) else fail :bad_percentage(percentage)
+  @apply_plan(plan)
+}
+
+// Returns a plan that sets each link to its scaled cost, or none if the percentage is a bad one.
+fn scaling_plan(network: Network, percentage: Int) -> List<Change>? {
+  if not (1 <= percentage <= max_percentage) { return none }
+
+  limit = max_link_cost(network.place_count())
+  var plan = List<Change>()
+  for link in network.links() {
+    cost = try link.cost.mul_div(percentage, 100, :half_up)
+    if not (-limit <= cost <= limit) { return none }
+    plan.push(:set_link(Link { ..link, cost }))
+  }
+
+  plan
 }
 
 // On a street map, a build takes about as long as this many changes to busy links.
