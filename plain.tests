@@ -78,3 +78,16 @@ fn direct_costs(places: Size, links: [Link]) -> List<List<Int?>> {
 
   rows
 }
+
+// Returns the links at their scaled costs, or none if any would be beyond `limit` in either sign.
+pub fn scaled_links(links: [Link], percentage: Int, limit: Int) -> List<Link>? {
+  var scaled = List<Link>()
+  for link in links {
+    hundredths = i128(link.cost.abs()) * percentage
+    rounded = hundredths / 100 + if hundredths % 100 >= 50 { 1 } else { 0 }
+    if rounded > limit { return none }
+    scaled.push(Link { ..link, cost: link.cost.sign() * Int(rounded) })
+  }
+
+  scaled
+}
