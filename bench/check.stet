@@ -12,7 +12,7 @@ import ./regions { Region }
 // The links that leave each place, as a cost for each destination.
 type Exits = List<Map<Int, Int>>
 
-// Plans have a script of their own, which passes the argument "plans".
+// Plans and scalings have a script of their own, which passes the argument "plans".
 fn main() {
   if Env.args().any(arg => arg.text() == "plans") { check_plans() } else { check_changes() }
 }
@@ -22,6 +22,11 @@ fn check_plans() {
   try_plans(45 * 45, networks.links_of(:negative, 45))
   try_plans(45 * 45, networks.links_of(:huge, 45))
   Console.print("ok: plans")
+
+  try_scalings(Region.city.places, regions.roads_of(:city).links)
+  try_scalings(45 * 45, networks.links_of(:negative, 45))
+  try_scalings(45 * 45, networks.links_of(:huge, 45))
+  Console.print("ok: scalings")
 }
 
 fn check_changes() {
@@ -198,6 +203,18 @@ fn try_plans(places: Size, links: [Link]) {
 
     _ = paths.apply_plan(undo)
     compare(paths, exits, 9)
+  }
+}
+
+// In the city, the lowest percentage makes many links free, and the highest needs wider cells.
+fn try_scalings(places: Size, links: [Link]) {
+  var paths = Table(places, links)
+  for percentage in [1, 130, 1000] {
+    undo = paths.scale_costs(percentage)
+    compare(paths, exits_of(places, networks.scaled(links, percentage)), 9)
+
+    _ = paths.apply_plan(undo)
+    compare(paths, exits_of(places, links), 9)
   }
 }
 

@@ -42,6 +42,11 @@ pub fn links_of(shape: Shape, side: Size) -> List<Link> {
   }
 }
 
+// Returns the links as a scaling should leave them.
+pub fn scaled(links: [Link], percentage: Int) -> List<Link> {
+  links.map(l => Link { ..l, cost: l.cost.sign() * ((l.cost.abs() * percentage + 50) / 100) })
+}
+
 fn grid(side: Size, edit rng: random.Rng) -> List<Link> {
   var links = List<Link>()
   for place in 0..side * side {

@@ -1,4 +1,5 @@
-// Times plans on street maps of about 4,900 places, and checks that each keeps to its limit.
+// Times plans and scalings on street maps of about 4,900 places, and checks that each keeps to its
+// limit.
 
 import random
 import routes { Change, Link, Problem, Table }
@@ -45,6 +46,28 @@ fn time_map(name: Str, places: Size, links: [Link]) {
   steeper = Change.set_link(Link { ..down, cost: -back - 1 })
   climbs = ways_in.map(link => Change.set_link(Link { ..link, cost: link.cost + 1 }))
   time_plan("a steeper hill", town, links, [steeper] + climbs, climbs + [steeper])
+
+  for percentage in [1, 50, 130, 1000] { time_scaling(town, links, percentage) }
+}
+
+// A scaling is measured against a plan that gives every link the same new cost that it does.
+fn time_scaling(town: Table, links: [Link], percentage: Int) {
+  name = "scaling by {percentage}%"
+  plan = networks.scaled(links, percentage).map(link => Change.set_link(link))
+  var tries = List<(Duration, Duration)>()
+  for _ in 0..20 {
+    apply = time_of(town, (edit it) => { _ = it.apply_plan(plan) })
+    scale = time_of(town, (edit it) => { _ = it.scale_costs(percentage) })
+    if scale <= apply * 5 / 4 {
+      Console.print("  {name.pad_end(30)} scale {scale}, apply {apply}")
+      return
+    }
+
+    tries.push((scale, apply))
+  }
+
+  for (scale, apply) in tries { Log.line("{name}: scale {scale}, apply {apply}") }
+  panic("a scaling is too slow")
 }
 
 // `series` has the same changes, in an order that can be made one at a time. The machine may be

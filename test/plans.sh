@@ -1,5 +1,5 @@
 #!/bin/sh
-# Checks full-size plans against a plain search and times them, in optimized builds.
+# Checks full-size plans and scalings against a plain search and times them, in optimized builds.
 set -e
 
 built=$(mktemp -d)
