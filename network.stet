@@ -103,6 +103,8 @@ pub fn Network.place_count(self) -> Size { @inlets.size }
 
 // Returns every link, in order of end and then of start.
 pub fn Network.links(self) -> List<Link> {
+  claim every link: Link { result.has(link) == @has(link) }
+
   var links = List<Link>()
   for to, inlets in @inlets {
     for inlet in inlets { links.push(Link { from: inlet.from, to, cost: inlet.cost }) }

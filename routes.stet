@@ -371,12 +371,47 @@ pub fn Table.try_plan(self, plan: [Change]) -> Trial fails Problem {
 // rounded to the nearest whole number, and a half goes away from zero. That can make a loop's total
 // negative, which is refused as it is in a plan.
 pub fn Table.scale_costs(edit self, percentage: Int) -> List<Change> fails Problem {
+  spec before = old self
+
+  claim (succeeds or fails :negative_loop(_)) == before.is_good_percentage(percentage)
+  claim if fails and not fails :negative_loop(_) {
+    fails :bad_percentage(told) and told == percentage and identical(self, before)
+  }
+
+  claim if fails :negative_loop(found) {
+    found.is_negative_loop()
+      and (every link in found.links { before.would_scale_to(link, percentage) })
+      and @has_same_links(before)
+  }
+
+  claim @place_count() == before.place_count()
+  claim if succeeds {
+    every link: Link { @has_link(link) == before.would_scale_to(link, percentage) }
+  }
+
+  // The undo has just the links that are different, and applying it now would bring them back.
+  claim if succeeds { lists_differences(result, self, before) }
+  claim if succeeds { @accepts(result) and before.follows(self, result) }
+
+  // No link opens or closes, even one that rounds to 0.
+  claim if succeeds { @links_same_places(before) } by { keeps_links_open(self, before, percentage) }
+
+  // Rounding never makes a negative loop out of links that weren't negative.
+  claim if fails :negative_loop(_) { before.has_negative_link() } by {
+    needs_negative_link(before, percentage)
+  }
+
   plan = scaling_plan(@network, percentage) else fail :bad_percentage(percentage)
+  proof plan_scales(plan, before, percentage)
   @apply_plan(plan)
 }
 
 // Returns a plan that sets each link to its scaled cost, or none if the percentage is a bad one.
 fn scaling_plan(network: Network, percentage: Int) -> List<Change>? {
+  proved require are_all_valid(network)
+  claim (result is not none) == can_scale(network, percentage)
+  claim if result is some(plan) { is_scaling_plan(plan, network, percentage) }
+
   if not (1 <= percentage <= max_percentage) { return none }
 
   limit = max_link_cost(network.place_count())
@@ -579,6 +614,42 @@ pub spec fn Table.follows(self, before: Table, plan: [Change]) -> Bool {
 pub spec fn Table.has_same_links(self, other: Table) -> Bool {
   @place_count() == other.place_count()
     and every link: Link { @has_link(link) == other.has_link(link) }
+}
+
+// The same links are open in both tables, whatever they cost.
+spec fn Table.links_same_places(self, other: Table) -> Bool {
+  every from: Int {
+    every to: Int {
+      (@network.cost_of(from, to) is none) == (other.network.cost_of(from, to) is none)
+    }
+  }
+}
+
+spec fn Table.has_negative_link(self) -> Bool {
+  any link: Link { @has_link(link) and link.cost < 0 }
+}
+
+// `cost * percentage / 100`, to the nearest whole number. A half goes away from zero.
+spec fn scaled(cost: Int, percentage: Int) -> Int {
+  if cost < 0 { -((-cost * percentage + 50) / 100) } else { (cost * percentage + 50) / 100 }
+}
+
+// Whether this link would be open, at this cost, once every cost had been scaled.
+pub spec fn Table.would_scale_to(self, link: Link, percentage: Int) -> Bool {
+  @network.cost_of(link.from, link.to) is some(was) and link.cost == scaled(was, percentage)
+}
+
+pub spec fn Table.is_good_percentage(self, percentage: Int) -> Bool {
+  can_scale(@network, percentage)
+}
+
+// The percentage is in range, and so is each cost that it would give.
+spec fn can_scale(network: Network, percentage: Int) -> Bool {
+  1 <= percentage <= 1000 and every link: Link {
+    if network.has(link) {
+      -(1 << 61) < scaled(link.cost, percentage) * network.place_count() < 1 << 61
+    }
+  }
 }
 
 // Each change sets or closes a link that differs between the tables. They're in order of start and

@@ -151,6 +151,95 @@ proof fn restores(undo: [Change], network: Network, earlier: Network, from: Int,
   if undo.size > 0 { restores(undo[..undo.size - 1], network, earlier, from, to) }
 }
 
+// It sets each open link to its scaled cost, which is in range, and does nothing else.
+spec fn is_scaling_plan(plan: [Change], network: Network, percentage: Int) -> Bool {
+  (every change in plan {
+    change is :set_link(link)
+      and is_valid(link, network.place_count())
+      and network.cost_of(link.from, link.to) is some(was)
+      and link.cost == scaled(was, percentage)
+  })
+    and every link: Link {
+      if network.has(link) {
+        any change in plan { ends_of(change) == (link.from, link.to) }
+      }
+    }
+}
+
+proof fn plan_scales(plan: [Change], routes: Table, percentage: Int) {
+  require is_scaling_plan(plan, routes.network, percentage)
+  claim every link: Link {
+    routes.would_have(link, plan) == routes.would_scale_to(link, percentage)
+  } by {
+    scales_link(plan, routes.network, percentage, link.from, link.to)
+    if routes.network.cost_of(link.from, link.to) is some(cost) {
+      prove routes.has_link(Link { ..link, cost })
+      prove any change in plan { ends_of(change) == (link.from, link.to) }
+    }
+  }
+}
+
+// If each change gives a link its scaled cost, a link that's named ends with that cost.
+proof fn scales_link(plan: [Change], network: Network, percentage: Int, from: Int, to: Int) {
+  require every change in plan {
+    change is :set_link(link)
+      and network.cost_of(link.from, link.to) is some(was)
+      and link.cost == scaled(was, percentage)
+  }
+
+  decreases plan.size
+  claim if any change in plan { ends_of(change) == (from, to) } {
+    network.cost_of(from, to) is some(was)
+      and cost_after(plan, network, from, to) == scaled(was, percentage)
+  } else {
+    cost_after(plan, network, from, to) == network.cost_of(from, to)
+  }
+
+  if plan.size > 0 {
+    scales_link(plan[..plan.size - 1], network, percentage, from, to)
+  }
+}
+
+proof fn keeps_links_open(after: Table, before: Table, percentage: Int) {
+  require before.is_good_percentage(percentage)
+  require every link: Link {
+    after.has_link(link) == before.would_scale_to(link, percentage)
+  }
+
+  claim after.links_same_places(before)
+
+  prove every from: Int {
+    every to: Int {
+      (after.network.cost_of(from, to) is none) == (before.network.cost_of(from, to) is none)
+    }
+  } by {
+    if after.network.cost_of(from, to) is some(cost) {
+      prove after.has_link(Link { from, to, cost })
+    }
+
+    if before.network.cost_of(from, to) is some(cost) {
+      prove before.has_link(Link { from, to, cost })
+      prove after.has_link(Link { from, to, cost: scaled(cost, percentage) })
+    }
+  }
+}
+
+proof fn needs_negative_link(routes: Table, percentage: Int) {
+  require percentage >= 1
+  claim every found: Route {
+    if found.is_negative_loop()
+        and every link in found.links { routes.would_scale_to(link, percentage) } {
+      routes.has_negative_link()
+    }
+  } by {
+    prove any step in found.links { step.cost < 0 }
+    if found.links.first_where(step => step.cost < 0) is some(step)
+        and routes.network.cost_of(step.from, step.to) is some(cost) {
+      prove routes.has_link(Link { ..step, cost }) and cost < 0
+    }
+  }
+}
+
 proof fn costs_are_equal(a: Table, b: Table) {
   require a.has_same_links(b)
   claim a.costs() == b.costs()
