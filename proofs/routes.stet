@@ -174,7 +174,6 @@ proof fn plan_scales(plan: [Change], routes: Table, percentage: Int) {
     scales_link(plan, routes.network, percentage, link.from, link.to)
     if routes.network.cost_of(link.from, link.to) is some(cost) {
       prove routes.has_link(Link { ..link, cost })
-      prove any change in plan { ends_of(change) == (link.from, link.to) }
     }
   }
 }
@@ -232,6 +231,7 @@ proof fn needs_negative_link(routes: Table, percentage: Int) {
       routes.has_negative_link()
     }
   } by {
+    // The loop has a negative link, and scaling only gives those from negative ones.
     prove any step in found.links { step.cost < 0 }
     if found.links.first_where(step => step.cost < 0) is some(step)
         and routes.network.cost_of(step.from, step.to) is some(cost) {
