@@ -323,14 +323,8 @@ pub fn Table.apply_plan(edit self, plan: [Change]) -> List<Change> fails Problem
     }
   }
 
-  by_start = effects.sorted_by(effect => (effect.from, effect.to))
-  undo = by_start.map(effect => effect.reversed().change())
-  proof {
-    is_accepted(self, before, plan)
-    undo_is_right(undo, by_start, self, before, plan)
-  }
-
-  undo
+  proof is_accepted(self, before, plan)
+  @undo_of(effects, proof_only(before), goal)
 }
 
 // Says what applying a plan would do, or fails as that would. It takes room for a second table.
@@ -374,14 +368,14 @@ pub fn Table.scale_costs(edit self, percentage: Int) -> List<Change> fails Probl
   spec before = old self
 
   claim (succeeds or fails :negative_loop(_)) == before.is_good_percentage(percentage)
-  claim if fails and not fails :negative_loop(_) {
-    fails :bad_percentage(told) and told == percentage and identical(self, before)
+  claim if fails problem {
+    problem is :negative_loop(_) or problem == :bad_percentage(percentage)
   }
 
+  claim if fails { identical(self, before) }
   claim if fails :negative_loop(found) {
     found.is_negative_loop()
-      and (every link in found.links { before.would_scale_to(link, percentage) })
-      and @has_same_links(before)
+      and every link in found.links { before.would_scale_to(link, percentage) }
   }
 
   claim @place_count() == before.place_count()
@@ -402,8 +396,17 @@ pub fn Table.scale_costs(edit self, percentage: Int) -> List<Change> fails Probl
   }
 
   plan = scaling_plan(@network, percentage) else fail :bad_percentage(percentage)
-  proof plan_scales(plan, before, percentage)
-  @apply_plan(plan)
+  effects = effects_of(plan, @network)
+  goal: ProofOnly<Goal> = proof_only(Goal { network: @network, plan })
+  proof {
+    plan_scales(plan, before, percentage)
+    effects_reach_goal(effects, goal)
+  }
+
+  // Even a few changes rebuild. They're to the dearest links, such as bridges, and making them one
+  // at a time can take several builds' time.
+  if not effects.is_empty() { self = @rebuilt(effects, goal) }
+  @undo_of(effects, proof_only(before), goal)
 }
 
 // Returns a plan that sets each link to its scaled cost, or none if the percentage is a bad one.
@@ -451,6 +454,24 @@ fn Table.rebuilt(self, effects: [Effect], goal: ProofOnly<Goal>) -> Table fails 
 
   if loops.look_for(network) is some(found) { fail :negative_loop(found) }
   Table.of(network)
+}
+
+// Returns the plan that takes back these effects, which the table has just had.
+fn Table.undo_of(
+  self,
+  effects: [Effect],
+  before: ProofOnly<Table>,
+  goal: ProofOnly<Goal>,
+) -> List<Change> {
+  proved require @follows(before, goal.plan)
+  proved require are_effects_of(effects, goal.plan, before.network) and plan.are_in_order(effects)
+  claim lists_differences(result, self, before)
+  claim @accepts(result) and before.follows(self, result)
+
+  by_start = effects.sorted_by(effect => (effect.from, effect.to))
+  undo = by_start.map(effect => effect.reversed().change())
+  proof undo_is_right(undo, by_start, self, before, goal.plan)
+  undo
 }
 
 // Returns a copy of the table that has had these effects.

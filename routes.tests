@@ -885,9 +885,8 @@ test "a cost that would be out of range is reported before a loop that would be 
 
 // Scales both the table and a plain list of its links, and undoes that on a copy.
 fn scale_both(edit routes: Table, edit links: List<Link>, percentage: Int) {
-  places = routes.place_count()
+  (places, before) = (routes.place_count(), copy routes)
   scaled = plain.scaled_links(links, percentage, max_link_cost(places)) else {
-    before = copy routes
     expect routes.scale_costs(percentage) fails :bad_percentage(percentage)
     expect routes == before
     return
@@ -896,6 +895,7 @@ fn scale_both(edit routes: Table, edit links: List<Link>, percentage: Int) {
   undo = routes.scale_costs(percentage) catch problem {
     expect_negative_loop(problem, scaled)
     expect_made_of(routes, links)
+    expect routes == before
     return
   }
 
@@ -908,15 +908,12 @@ fn scale_both(edit routes: Table, edit links: List<Link>, percentage: Int) {
   links = scaled
 }
 
-test "the table is right after a series of scalings, whether or not they rebuild it" (
-  seed: u32,
-  is_flat: Bool,
-) {
+test "the table is right after a series of scalings" (seed: u32, is_flat: Bool) {
   set_time_limit(120s)
   var hills = Hills(seed, 12, [1, 7000, 1 << 52][seed % 3]), rng = random.new(-1 - Int(seed))
   if is_flat { hills.flatten() }
 
-  // There's at most one link for each pair, and often more than a plan makes one at a time.
+  // There's at most one link for each pair. With many, the undo rebuilds the table too.
   share = [10, 30, 80][rng.below(3)]
   var links = List
     .filled_by(12 * 12, at => hills.link_between(at / 12, at % 12))

@@ -42,6 +42,24 @@ pub fn links_of(shape: Shape, side: Size) -> List<Link> {
   }
 }
 
+// A street grid of 100 by 50 places, whose links cost 1. It's cut into 33 districts in a row, with
+// one dear bridge from each to the next.
+pub fn bridged_districts() -> List<Link> {
+  var links = List<Link>()
+  for from in 0..100 * 50 {
+    (x, y) = (from % 100, from / 100)
+    for to in [from + 1, from + 100] {
+      if to >= 100 * 50 or (to == from + 1 and x == 99) { continue }
+      is_bridge = to == from + 1 and x % 3 == 2 and x < 96
+      if is_bridge and y != 10 { continue }
+      cost = if is_bridge { 200 } else { 1 }
+      links.extend([Link { from, to, cost }, Link { from: to, to: from, cost }])
+    }
+  }
+
+  links
+}
+
 // Returns the links as a scaling should leave them.
 pub fn scaled(links: [Link], percentage: Int) -> List<Link> {
   links.map(l => Link { ..l, cost: l.cost.sign() * ((l.cost.abs() * percentage + 50) / 100) })

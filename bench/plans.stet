@@ -18,6 +18,11 @@ fn main() {
   time_map("city", Region.city.places, regions.roads_of(:city).links)
   time_map("street grid", 70 * 70, networks.links_of(:shuffled, 70))
   time_map("hilly grid", 70 * 70, networks.links_of(:negative, 70))
+
+  // Rounding leaves all but the bridges as they were, and most routes cross many of those.
+  Console.print("bridged districts:")
+  links = networks.bridged_districts()
+  time_scaling(Table(100 * 50, links), links, 130)
 }
 
 fn time_map(name: Str, places: Size, links: [Link]) {
@@ -50,10 +55,12 @@ fn time_map(name: Str, places: Size, links: [Link]) {
   for percentage in [1, 50, 130, 1000] { time_scaling(town, links, percentage) }
 }
 
-// A scaling is measured against a plan that gives every link the same new cost that it does.
+// A scaling is measured against a plan that gives every link a new cost. Those are near the
+// scaled ones, so that both need cells of the same width.
 fn time_scaling(town: Table, links: [Link], percentage: Int) {
   name = "scaling by {percentage}%"
-  plan = networks.scaled(links, percentage).map(link => Change.set_link(link))
+  plan = networks.scaled(links, percentage)
+    .map(link => Change.set_link(Link { ..link, cost: link.cost + 1 }))
   var tries = List<(Duration, Duration)>()
   for _ in 0..20 {
     apply = time_of(town, (edit it) => { _ = it.apply_plan(plan) })
