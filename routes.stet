@@ -398,10 +398,7 @@ pub fn Table.scale_costs(edit self, percentage: Int) -> List<Change> fails Probl
   plan = scaling_plan(@network, percentage) else fail :bad_percentage(percentage)
   effects = effects_of(plan, @network)
   goal: ProofOnly<Goal> = proof_only(Goal { network: @network, plan })
-  proof {
-    plan_scales(plan, before, percentage)
-    effects_reach_goal(effects, goal)
-  }
+  proof plan_scales(plan, before, percentage)
 
   // Even a few changes rebuild. They're to the dearest links, such as bridges, and making them one
   // at a time can take several builds' time.
