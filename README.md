@@ -41,12 +41,13 @@ demo/main.stet is a longer program, with named places. Build and run it with
 | `close_link(from, to)` | Removes a link and returns its cost, or none if there wasn't one. It recomputes only the starts that had a cheapest route over it. |
 | `apply_plan(plan)` | Makes all of a list of changes or none, and returns the plan that undoes it. |
 | `try_plan(plan)` | Changes nothing, and returns a `Trial` that says what applying the plan would do. |
+| `scale_costs(percentage)` | Scales every link's cost by a percentage from 1 to 1,000, and returns the plan that undoes it. |
 | `link_cost(from, to)`, `place_count()` | Return a direct link's cost, if there is one, and the number of places. |
 
-A call fails with a `Problem` if it's given a place or a number of places that's out of range, or
-links that form a loop with a negative total, which the failure shows. It also refuses a cost beyond
-`max_link_cost(places)` in either sign, since totals have to fit in 64 bits. For 4,000 places
-that's over 500 trillion.
+A call fails with a `Problem` if it's given a place, a number of places or a percentage that's out
+of range, or links that form a loop with a negative total, which the failure shows. It also refuses
+a cost beyond `max_link_cost(places)` in either sign, since totals have to fit in 64 bits. For 4,000
+places that's over 500 trillion.
 
 Two links between the same places in the same direction are one link, at the cheaper cost, so one
 closure closes both. To keep a road and a ferry apart, give one of them a place of its own to pass
@@ -100,6 +101,30 @@ an ordinary plan, so after other changes it may be refused.
 | `worst_rise` | The pair whose cost rises most, or none if no pair gets dearer. A tie goes to the lowest start, and then the lowest destination. |
 | `stranded` | The places, in order of number, that are in the most central place's group before the plan, and aren't in the group of whichever place is most central after it. |
 
+## Scaling
+`scale_costs` multiplies each open link's cost by a percentage, so 130 adds 30% and 50 halves it.
+The exact result is rounded to the nearest whole number, and a half goes away from zero. A link that
+rounds to 0 stays open. The table doesn't remember the percentage, and scaling back wouldn't restore
+rounded costs, so the call returns an undo of the same form as a plan's.
+
+```stet
+import local/routes { Link, Table }
+
+fn main() {
+  var town = Table(3, [Link { from: 0, to: 1, cost: 5 }, Link { from: 1, to: 2, cost: 10 }])
+
+  undo = town.scale_costs(130)
+  if town.route(0, 2) is some(route) { Console.print("{route}") }  // 0 -> 1 -> 2, at a cost of 20
+
+  _ = town.apply_plan(undo)
+  if town.route(0, 2) is some(route) { Console.print("{route}") }  // 0 -> 1 -> 2, at a cost of 15
+}
+```
+
+A scaling that's refused changes nothing. It fails with:
+- `:bad_percentage`, if the percentage isn't from 1 to 1,000, or would take a link's rounded cost beyond `max_link_cost(places)` in either sign.
+- Otherwise `:negative_loop`, if **rounding would make a loop negative.** Scaled by 30, a loop of 1, 1 and -2 would be 0, 0 and -1. It's shown at the scaled costs. This can't happen unless some link is negative.
+
 ## The most central place
 A place's *group* is the places that it can both reach and be reached from, by open links, counting
 itself. The most central place is:
@@ -136,7 +161,7 @@ freight network of 3,000.
 - A table takes 2 bytes for each pair (34 MB here) if no cheapest route costs more than 65,534. Otherwise it takes 4, or 8 if the largest costs into each place add up to over 670 million, in either sign.
 - Negative links may need wider cells even if every cost is small, as when they form long chains or keep being added.
 - Running out of memory ends the program, and isn't a `Problem`. It happens far below `max_places`, since 100,000 places need at least 20 GB.
-- A change that needs wider cells copies the table into them, so for a moment there are two. They only get narrower again if a plan rebuilds the table. A plan that's made one link at a time widens them if any step needs it, even if it's then refused.
+- A change that needs wider cells copies the table into them, so for a moment there are two. They only get narrower again if a plan or a scaling rebuilds the table. A plan that's made one link at a time widens them if any step needs it, even if it's then refused.
 - A link takes 16 bytes, and from 14 to 28 more if it's a cheapest route between its own ends.
 - With every pair linked, some costs make a build take 5 s. Refusing one for a negative loop can take three builds, or 8 s.
 - A closure never rebuilds the table. The slowest is of a link that every route takes. It can take about as long as a plain search from every place, which is longer than a new build. For 4,000 places that's 0.7 s with 136,000 links, and from 10 to 75 s and 2 GB with every pair linked.
@@ -158,7 +183,8 @@ test/plans.sh times some plans on your own machine.
 - A plan rebuilds the table if it has over 64 changes, leaves over 64 links different, and doesn't just close them. For a moment there are then two tables. Any other plan changes the links one at a time, and if it's refused, changes them back.
 - So a plan that only closes links or places takes as long as closing them one at a time, however many there are.
 - A trial makes the plan's changes in a second table, and then reads both in full. In the city that takes 110 MB, where the table alone takes 53.
-- With every pair of 4,096 places linked, closing a place takes 0.4 s, and a new cost for every link takes 12 s and over 3 GB.
+- A scaling rebuilds the table unless it changes no cost, and takes about as long as a new cost for every link. Scaling the city by 1,000 needs wider cells, and takes half as long again.
+- With every pair of 4,096 places linked, closing a place takes 0.4 s. A new cost for every link, by a plan or a scaling, takes up to 12 s and over 3 GB.
 
 ## How it works
 | Files | Job |
@@ -180,8 +206,8 @@ code without its proofs, run `stet doc FILE --code`.
 
 ## What's proved
 The claims are on the calls in routes.stet. They hold for every call that returns, after the build
-and after any series of changes and plans, at all three widths of cell. They assume that work on several cores
-gives the result of a plain loop.
+and after any series of changes, plans and scalings, at all three widths of cell. They assume that
+work on several cores gives the result of a plain loop.
 - **A cost is the least possible.** Some series of open links costs just that much, and none costs less. So no sum that wraps, 16-bit cell that overflows, shift of heights or widening can give a wrong cost. The heights only shift if that makes no cost too high for its cell.
 - **A pair is unreachable just if no series of open links joins it.** There's a route just when there's a cost.
 - **A route leads from its start to its end by open links, and they add up to the pair's cost.**
@@ -189,13 +215,15 @@ gives the result of a plain loop.
 - **The most central place is in a largest group, and no place is more central** by the four steps above. Its `count` and `farthest` are right, and there's none only in an empty table.
 - If more than half of the places all reach each other, each of them has a route to the most central place and back.
 - **`set_link`, `close_link` and a plan that only closes never run Floyd-Warshall again.** A closure or a dearer link only passes a start to the search that recomputes costs if it had a cheapest route over that link.
-- A call is refused only for a place, a number of places or a cost that's out of range, or for a negative loop. A single change that's refused leaves the table as it was, and no change or plan alters the number of places.
+- A call is refused only for a place, a number of places or a cost that's out of range, for a bad percentage or for a negative loop. A single change that's refused leaves the table as it was, and no change, plan or scaling alters the number of places.
 - The table has the links that it was given, and the cheapest for each pair. Setting or closing one leaves the other links alone, and a closure returns what the link cost.
 - **A plan is applied whole or not at all.** An accepted one leaves just the links that its changes would, made in turn, and a refused one leaves the links from before.
 - **A plan is refused just if a change is out of range, or the links that it ends with have a negative loop.** The failure is that of the first such change, or else shows a real loop at those links' costs.
 - **An undo is accepted straight after its plan, and brings back every link.** It has one change for each link that's different and no others, in order.
 - **Tables with the same links have the same costs and the same most central place.** So after a plan those are as in a new table, and after a refusal or an undo they're as before. That the routes are the same too is only tested.
 - **A trial's counts, worst rise and stranded places are those of the table that applying the plan gives.** It's refused just when applying is, and for the same change or also for a negative loop. That it shows the very same loop is only tested.
+- **After a scaling, just the same links are open, each at its own scaled and rounded cost.** Its undo is accepted straight afterwards and brings back every link, with one change for each that's different, in order. So the costs and the most central place come back too. That the routes do is only tested.
+- **A scaling is refused as a bad percentage just if that or a scaled cost is out of range.** Otherwise it's refused just if the scaled links have a negative loop, which needs a negative link, and a real one is shown. A refusal leaves the table as it was.
 
 ## What's checked at run time
 **No proof says that a call won't panic, or that it ends.** The proofs above rely on these checks, and
@@ -216,5 +244,6 @@ if one failed, the call would panic and not give a wrong answer.
 - That the cells are no wider than is said above. Memory and ordinary speeds are only measured, by bench/.
 - That builds and changes keep pace with a plain search, even when every cost changes. test/pace.sh allows them twice its time, or four times with 64-bit costs.
 - That plans are quick. On three street maps, test/plans.sh allows three builds' time for a new cost on every link, and for a few changes, half as long again as making them one at a time. It allows a trial three builds' time more. It also compares full-size plans, trials and undos with plain ones.
+- That scalings are quick. On four street maps, test/plans.sh allows a quarter more time than a plan with a new cost for every link. It also compares full-size scalings and their undos with a plain search.
 - That the most central place is quick to find. For ten networks of from one group to 4,000, test/pace.sh allows it a quarter of a build's time, or up to 60% in the two worst cases above.
 - The built code, on real vectors and threads. test/full_size.sh compares it with a plain search, for every pair of 3,000 to 5,000 places in sparse networks, and for a sample of rows in dense ones and in those ten. It also asks for the center, closes a negative loop in each network, and makes the cells widen in each way that they can.
