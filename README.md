@@ -205,25 +205,31 @@ just those, and trip.stet shows that they're the least that any series of links 
 code without its proofs, run `stet doc FILE --code`.
 
 ## What's proved
-The claims are on the calls in routes.stet. They hold for every call that returns, after the build
-and after any series of changes, plans and scalings, at all three widths of cell. They assume that
-work on several cores gives the result of a plain loop.
-- **A cost is the least possible.** Some series of open links costs just that much, and none costs less. So no sum that wraps, 16-bit cell that overflows, shift of heights or widening can give a wrong cost. The heights only shift if that makes no cost too high for its cell.
+These hold for every call that returns, after the build and after any series of changes, plans and
+scalings. None of them says how long a call takes. The proofs assume that work on several cores gives
+the result of a plain loop. Their claims are on the calls in routes.stet.
+
+Costs, routes and the most central place:
+- **A cost is the least possible.** Some series of open links costs just that much, and none costs less. So no overflow can give a wrong cost.
 - **A pair is unreachable just if no series of open links joins it.** There's a route just when there's a cost.
-- **A route leads from its start to its end by open links, and they add up to the pair's cost.**
-- **Every negative loop is refused,** in a build or a change. The loop that's shown is a real one, made of the caller's links, with a total below 0.
+- **A route's links are open, lead from its start to its end, and add up to the pair's cost.**
 - **The most central place is in a largest group, and no place is more central** by the four steps above. Its `count` and `farthest` are right, and there's none only in an empty table.
 - If more than half of the places all reach each other, each of them has a route to the most central place and back.
-- **`set_link`, `close_link` and a plan that only closes never run Floyd-Warshall again.** A closure or a dearer link only passes a start to the search that recomputes costs if it had a cheapest route over that link.
-- A call is refused only for a place, a number of places or a cost that's out of range, for a bad percentage or for a negative loop. A single change that's refused leaves the table as it was, and no change, plan or scaling alters the number of places.
-- The table has the links that it was given, and the cheapest for each pair. Setting or closing one leaves the other links alone, and a closure returns what the link cost.
+- **Tables with the same links have the same costs and the same most central place.** So after a plan or a scaling those are as in a new table, and after a refusal or an undo they're as before. Where routes tie, it's only tested that the same one is chosen.
+
+Builds and changes:
+- **Every negative loop is refused.** The loop that's shown is a real one, made of the caller's links, with a total below 0.
+- A call is refused only for a negative loop, a bad percentage, or a place, a number of places or a cost that's out of range. A single change that's refused leaves the table as it was.
+- The table has the links that it was given, and the cheapest for each pair. Setting or closing one leaves the other links alone, and a closure returns what the link cost. The number of places never changes.
+- **`set_link`, `close_link` and a plan that only closes never rebuild the table.** When a link closes or gets dearer, the search for new costs only covers the starts that had a cheapest route over it. It's only tested that nothing else is recomputed.
+
+Plans and scalings:
 - **A plan is applied whole or not at all.** An accepted one leaves just the links that its changes would, made in turn, and a refused one leaves the links from before.
-- **A plan is refused just if a change is out of range, or the links that it ends with have a negative loop.** The failure is that of the first such change, or else shows a real loop at those links' costs.
-- **An undo is accepted straight after its plan, and brings back every link.** It has one change for each link that's different and no others, in order.
-- **Tables with the same links have the same costs and the same most central place.** So after a plan those are as in a new table, and after a refusal or an undo they're as before. That the routes are the same too is only tested.
-- **A trial's counts, worst rise and stranded places are those of the table that applying the plan gives.** It's refused just when applying is, and for the same change or also for a negative loop. That it shows the very same loop is only tested.
-- **After a scaling, just the same links are open, each at its own scaled and rounded cost.** Its undo is accepted straight afterwards and brings back every link, with one change for each that's different, in order. So the costs and the most central place come back too. That the routes do is only tested.
-- **A scaling is refused as a bad percentage just if that or a scaled cost is out of range.** Otherwise it's refused just if the scaled links have a negative loop, which needs a negative link, and a real one is shown. A refusal leaves the table as it was.
+- **A plan is refused just if a change is out of range, or the links that it ends with have a negative loop.** The failure names the first such change's place or cost, or else shows a real loop at those links' costs.
+- **A trial's counts, worst rise and stranded places are what applying the plan would give.** It's refused just when applying would be, and for the same reason. If that's a negative loop, it's only tested that both show the same one.
+- **After a scaling, just the same links are open, each at its own scaled and rounded cost.**
+- **A scaling is refused as a bad percentage just if the percentage or a scaled cost is out of range.** Otherwise it's refused just if the scaled links have a negative loop, and a real one is shown. That can't happen unless some link is negative. A refusal leaves the table as it was.
+- **An undo is accepted straight after its plan or scaling, and brings back every link.** It has one change for each link that's different and no others, in order of start and then of end.
 
 ## What's checked at run time
 **No proof says that a call won't panic, or that it ends.** The proofs above rely on these checks, and
@@ -239,11 +245,13 @@ if one failed, the call would panic and not give a wrong answer.
 ## What's only tested
 - That none of those checks fails on valid input. Generated networks and series of changes are compared with Bellman-Ford, with costs near the limits of each width.
 - That of the cheapest routes, the one returned has the fewest links, and is the one that route.stet finds, however the links were given or changed.
+- That a route's `places()` and its printed text match its links.
 - That a loop that's shown visits no place twice.
+- Which `Problem` a build, a lookup or a single change gives for something that's out of range.
 - That a closure does no other recomputing. The tests spoil the costs of the starts that it can't affect, and see that they stay spoiled. It still reads two costs of every start, to find those that it does affect, and copies the whole table if the cells have to widen.
 - That the cells are no wider than is said above. Memory and ordinary speeds are only measured, by bench/.
 - That builds and changes keep pace with a plain search, even when every cost changes. test/pace.sh allows them twice its time, or four times with 64-bit costs.
-- That plans are quick. On three street maps, test/plans.sh allows three builds' time for a new cost on every link, and for a few changes, half as long again as making them one at a time. It allows a trial three builds' time more. It also compares full-size plans, trials and undos with plain ones.
+- That plans are quick. On three street maps, test/plans.sh allows three builds' time for a new cost on every link, and for a few changes, half as long again as making them one at a time. It allows a trial three builds' time more, and doesn't time closing a place. It also compares full-size plans, trials and undos with plain ones.
 - That scalings are quick. On four street maps, test/plans.sh allows a quarter more time than a plan with a new cost for every link. It also compares full-size scalings and their undos with a plain search.
 - That the most central place is quick to find. For ten networks of from one group to 4,000, test/pace.sh allows it a quarter of a build's time, or up to 60% in the two worst cases above.
 - The built code, on real vectors and threads. test/full_size.sh compares it with a plain search, for every pair of 3,000 to 5,000 places in sparse networks, and for a sample of rows in dense ones and in those ten. It also asks for the center, closes a negative loop in each network, and makes the cells widen in each way that they can.
