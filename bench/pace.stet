@@ -2,9 +2,9 @@
 // tries each kind of network at each width of cell, with and without negative links. It also
 // checks that finding the most central place takes a small part of a build's time.
 
-import parallel
 import random
 import routes { Link, Problem, Table }
+import ./dijkstra
 import ./groupings { Grouping }
 
 // The towns are in no order of number. In each of these, cheapest routes take many short links,
@@ -45,7 +45,7 @@ fn main() {
     }
 
     start = Clock.monotonic()
-    costs = plain_costs(country.towns + 2, tolls)
+    costs = dijkstra.all_costs(dijkstra.exits_of(country.towns + 2, tolls))
     plain = Plain { costs, time: Clock.monotonic() - start }
 
     for width in Width.all {
@@ -149,27 +149,4 @@ fn keep_pace(name: Str, limit: Duration, edit paths: Table, call: fn(edit Table)
 
   Log.line("{name} took {times}, and the limit is {limit}")
   panic("a call is too slow")
-}
-
-// Runs Dijkstra's search from every place, on all cores. No link may be negative.
-fn plain_costs(places: Size, links: [Link]) -> List<List<Int?>> {
-  var exits = List.filled(places, List<Link>())
-  for link in links { exits[link.from].push(link) }
-
-  parallel.filled_by(places, start => {
-    var costs = List<Int?>.filled(places, none), waiting = Heap<(Int, Int)>()
-    costs[start] = 0
-    waiting.push((0, start), (a, b) => a < b)
-    while waiting.pop((a, b) => a < b) is some((so_far, from)) {
-      if costs[from] != so_far { continue }
-      for link in exits[from] {
-        cost = so_far + link.cost
-        if costs[link.to] is some(known) and known <= cost { continue }
-        costs[link.to] = cost
-        waiting.push((cost, link.to), (a, b) => a < b)
-      }
-    }
-
-    costs
-  })
 }

@@ -7,3 +7,6 @@ trap 'rm -r "$built"' EXIT
 
 stet build bench/waits.stet -o "$built/waits"
 "$built/waits"
+
+stet build bench/limits.stet -o "$built/limits"
+"$built/limits"

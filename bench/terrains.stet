@@ -1,0 +1,81 @@
+// Networks that are hard on a table. Most are dense, and their routes tie or take many short links.
+
+import random
+import routes { Link }
+
+// Each has a toll for going from one stop to another. The stops are in a row, or in rows of 32.
+pub table Terrain | stops: Size {
+  // Every pair is linked, at tolls that are all the same, random, or the distance in blocks.
+  flat_fare       | 768
+  scattered       | 768
+  blocks          | 768
+  // Every pair is linked, at the distance along the row or at its square.
+  line            | 768
+  squares         | 768
+  // A road, with a dearer link between every other pair.
+  road            | 768
+  // The same, but all one way.
+  ladder          | 1024
+  // A one-way road, with a link back from each stop to every earlier one. All of them are free.
+  stairs          | 1024
+  // The second half is a one-way road, and the first has a link to each stop on it.
+  funnel          | 1024
+  // These two are sparse. A coast has about 30 dearer links from each stop of its road.
+  streets         | 2048
+  coast           | 1536
+}
+
+// A network of some terrain. A link costs its toll plus the height that it climbs, so with hills
+// many are negative, though no loop is. `place_at` has the place that each stop is.
+pub data Land { name: Text, tolls: List<Link>, heights: List<Int>, place_at: List<Int>, scale: Int }
+
+// The scale of the tolls decides how wide the cells are.
+pub fn draw(terrain: Terrain, scale: Int, edit rng: random.Rng) -> Land {
+  (hills, is_shuffled) = ([1, 1000][rng.below(2)], rng.below(2) == 0)
+  var place_at = List.filled_by(terrain.stops, stop => stop), tolls = List<Link>()
+  if is_shuffled { rng.shuffle(edit place_at) }
+  for a, from in place_at {
+    for b, to in place_at {
+      if a != b and toll_of(terrain, a, b, edit rng) is some(toll) {
+        tolls.push(Link { from, to, cost: toll * scale })
+      }
+    }
+  }
+
+  Land {
+    name: "{terrain} by {scale}, hills of {hills}{if is_shuffled { ", shuffled" } else { "" }}",
+    heights: List.filled_by(terrain.stops, _ => rng.below(hills) * scale),
+    tolls,
+    place_at,
+    scale,
+  }
+}
+
+fn toll_of(terrain: Terrain, a: Int, b: Int, edit rng: random.Rng) -> Int? {
+  (gap, blocks) = ((a - b).abs(), (a % 32 - b % 32).abs() + (a / 32 - b / 32).abs())
+  match terrain {
+    :flat_fare => 100
+    :scattered => rng.between(3, 30_000)
+    :blocks => 10 * blocks
+    :line => 10 * gap
+    :squares => 3 * gap * gap
+    :road | :coast if gap == 1 => 3
+    :road => 4 * gap + rng.below(gap)
+    :coast if rng.below(terrain.stops) < 30 => 4 * gap + rng.below(gap)
+    :ladder if b > a => if gap == 1 { 3 } else { 6 * gap }
+    :stairs if b <= a + 1 => 0
+    :funnel if b >= terrain.stops / 2 and (a < terrain.stops / 2 or b == a + 1) => 3
+    :streets if blocks == 1 => rng.between(10, 13)
+    else => none
+  }
+}
+
+pub fn Land.place_count(self) -> Size { @heights.size }
+
+pub fn Land.climb(self, from: Int, to: Int) -> Int { @heights[to] - @heights[from] }
+
+pub fn Land.link_of(self, toll: Link) -> Link {
+  Link { ..toll, cost: toll.cost + @climb(toll.from, toll.to) }
+}
+
+pub fn Land.links(self) -> List<Link> { @tolls.map(toll => @link_of(toll)) }
