@@ -61,6 +61,26 @@ test "a route doesn't wander among links that cost nothing" {
   expect routes.route(4, 0)?.places() == [4, 3, 0]
 }
 
+test "ties go the plain way, however many links lead in from places that the start can't reach" (
+  seed: u32,
+) {
+  set_time_limit(120s)
+
+  // The first 12 places are a town with many ties, and each of the others leads to all of those.
+  var hills = Hills(seed, 48, [1, 100_000, 1 << 40][seed % 3]), rng = random.new(-1 - Int(seed))
+  town = List.filled_by(30, _ => hills.link_between(rng.below(12), rng.below(12)))
+  routes =
+    Table(48, town + List.filled_by(36 * 12, at => hills.link_between(12 + at / 12, at % 12)))
+  for from in 0..16 {
+    row = routes.plain_row(from)
+    for to in 0..12 {
+      if routes.route(from, to) is some(way) {
+        expect way == route.trace(routes.network, row, from, to)
+      }
+    }
+  }
+}
+
 // Compares every answer in the table with the plain search of these links.
 fn expect_right(routes: Table, links: [Link]) {
   places = routes.place_count()

@@ -1,15 +1,20 @@
 // Finds the same routes as route.stet, but faster.
 //
 // Most places on a route have just one tight link into them, so there's nothing to search for.
-// Where there are several, the search only lasts until the ways have met again.
+// Where there are several, the search only lasts until the ways have met again. No place is
+// searched twice, so a route never reads many more links than a plain search from its start would.
 
-import ./cell { Cell, is_too_dear }
+import ./cell { Cell, is_too_dear, stands_for }
 import ./layout { Layout }
 import ./matrix { Matrix }
 import ./network { Link, Network }
-import ./quads { visit }
+import ./proofs/graph { Graph }
+import ./quads { Groups, Quads, Way, visit }
 import ./route { Route, is_chain }
 import ./ways { Ways }
+
+// A place with more groups of links than this is searched straight away, so they're only read once.
+const max_quick_groups = 8
 
 // `start` must be able to reach `end`.
 pub fn trace<N: Number + Cell>(
@@ -29,9 +34,38 @@ pub fn trace<N: Number + Cell>(
   claim every link in result.links { network.has(link) }
 
   costs.prefetch_row(start)
+  if walk_back(ways.into, ways.out_of, costs, network, layout, start, end) is some(found) {
+    return found
+  }
+
+  into = tight_links(ways, costs, start, proof_only(layout.graph(network)))
+  walk_back(into, ways.out_of, costs, network, layout, start, end)
+    else panic("the start reaches each of these links")
+}
+
+// Returns none if it finds itself mostly reading links from places that the start can't reach.
+fn walk_back<N: Number + Cell>(
+  into: Quads<N>,
+  out_of: Quads<N>,
+  costs: Matrix<N>,
+  network: Network,
+  layout: Layout,
+  start: u32,
+  end: u32,
+) -> Route? {
+  proved require are_inlets(into, layout.graph(network)) and costs.places == layout.slots.size
+  proved require start < costs.places and end < costs.places
+  proved require costs.at(start, end) != N.unreachable()
+  claim if result is some(found) {
+    found.leads(layout.places[start], layout.places[end])
+      and found.cost
+        == costs.at(start, end).widened() + layout.climb(layout.places[start], layout.places[end])
+      and every link in found.links { network.has(link) }
+  }
+
   if costs.cell(start, start).widened() != 0 { panic("a place costs nothing from itself") }
 
-  var taken = List<u32>(), at = end
+  var taken = List<u32>(), at = end, trail = Trail {}
   taken.reserve(128)
   taken.push(end)
   while at != start {
@@ -45,16 +79,17 @@ pub fn trace<N: Number + Cell>(
 
     spec to = at
     cost = costs.cell(start, at).widened()
+    groups = into.count(at)
     var tight = 0, from = at
-    for group in 0..ways.into.count(at) {
+    for group in 0..if groups <= max_quick_groups { groups } else { 0 } {
       invariant tight >= 0 and (tight == 0 or is_tight(costs, network, layout, start, from, to))
 
-      quad = ways.into.group(at, group)
+      quad = into.group(at, group)
       for k in 0..4 {
         invariant tight >= 0 and (tight == 0 or is_tight(costs, network, layout, start, from, to))
 
         slot = quad.slots[k]
-        proof visit(ways.into, to, group, k)
+        proof visit(into, to, group, k)
         if costs.cell(start, slot).widened() != cost - quad.costs[k].widened() { continue }
         tight += 1
         from = slot
@@ -65,7 +100,7 @@ pub fn trace<N: Number + Cell>(
       at = from
       taken.push(at)
     } else {
-      at = search_back(ways, costs, network, layout, start, at, edit taken)
+      at = try search_back(into, out_of, costs, network, layout, start, at, edit taken, edit trail)
     }
   }
 
@@ -132,52 +167,143 @@ spec fn is_tight<N: Number + Cell>(
       == costs.at(start, to).widened() - costs.at(start, from).widened()
 }
 
+// Each that's listed is a link into its slot, at its cost in this graph.
+spec fn are_inlets<N: Number + Cell>(into: Quads<N>, graph: Graph) -> Bool {
+  into.place_count() == graph.size() and every slot: u32 {
+    every way: Way<N> {
+      if into.holds(slot, way) { way.is_filler(slot) or is_inlet(way, slot, graph) }
+    }
+  }
+}
+
+spec fn is_inlet<N: Number + Cell>(way: Way<N>, slot: Int, graph: Graph) -> Bool {
+  stands_for(way.cost, graph.link(way.slot, slot))
+}
+
+// Returns the tight links into each slot, having only read those that the start reaches.
+fn tight_links<N: Number + Cell>(
+  ways: Ways<N>,
+  costs: Matrix<N>,
+  start: u32,
+  graph: ProofOnly<Graph>,
+) -> Quads<N> {
+  proved require ways.are_in(graph) and costs.places == graph.size()
+  claim are_inlets(result, graph)
+
+  var lists = List.filled(costs.places, List<Way<N>>())
+  for from in 0..costs.places {
+    so_far = costs.cost(start, u32(from)) else continue
+    for way in ways.out_of.at(u32(from)) {
+      invariant lists.size == graph.size() and every to, inlets in lists {
+        every inlet in inlets { is_inlet(inlet, to, graph) }
+      }
+
+      if costs.cost(start, way.slot) == so_far + way.cost.widened() {
+        lists[way.slot].push(Way { slot: u32(from), cost: way.cost })
+      }
+    }
+  }
+
+  Quads.of(List.filled_by(lists.size, to => Groups.new(u32(to), lists[to])))
+}
+
+// What one route's searches have done so far. `visited` has a bit for each slot that they've come
+// to, and for the first `marked` of those that the route takes.
+type Trail {
+  visited: List<u64> = [],
+  marked: Size = 0,
+  groups_read: Int = 0,
+  in_reach: Int? = none,
+}
+
+// Marks a slot as visited, and returns whether it's new.
+inline fn Trail.mark(edit self, slot: u32) -> Bool {
+  bit = u64(1) << (slot % 64)
+  is_new = @visited[slot / 64] & bit == 0
+  @visited[slot / 64] |= bit
+  is_new
+}
+
+fn Trail.catch_up(edit self, taken: [u32], places: Size) {
+  @visited.grow_to(places.ceil_div(64), 0)
+  for slot in taken[@marked..] { _ = @mark(slot) }
+  @marked = taken.size
+}
+
+// Whether more has been read than all the links that the start reaches would fill. Those are only
+// counted once a search has gone on for long.
+inline fn Trail.has_strayed<N: Number + Cell>(
+  edit self,
+  out_of: Quads<N>,
+  costs: Matrix<N>,
+  start: u32,
+) -> Bool {
+  if @groups_read <= costs.places { return false }
+  in_reach = @in_reach else groups_in_reach(out_of, costs, start)
+  @in_reach = in_reach
+  @groups_read > costs.places + in_reach
+}
+
+fn groups_in_reach<N: Number + Cell>(out_of: Quads<N>, costs: Matrix<N>, start: u32) -> Int {
+  var groups = 0
+  for slot in 0..costs.places {
+    if costs.cost(start, u32(slot)) is not none { groups += out_of.count(u32(slot)) }
+  }
+
+  groups
+}
+
 // A tight link leads from this slot to that of the visit numbered `next`.
 type Visit { slot: u32, next: Size }
 
 // Searches breadth first from `end`, until it comes to `start` or to a place that every cheapest
 // route passes through. It returns that place, and adds the slots from there to `taken`, last
-// first.
+// first. It returns none if the trail has strayed.
 fn search_back<N: Number + Cell>(
-  ways: Ways<N>,
+  into: Quads<N>,
+  out_of: Quads<N>,
   costs: Matrix<N>,
   network: Network,
   layout: Layout,
   start: u32,
   end: u32,
   edit taken: List<u32>,
-) -> u32 {
-  proved require ways.are_in(layout.graph(network)) and costs.places == layout.slots.size
+  edit trail: Trail,
+) -> u32? {
+  proved require are_inlets(into, layout.graph(network)) and costs.places == layout.slots.size
   proved require start < costs.places
     and end < costs.places
     and not is_too_dear(costs.at(start, end))
   proved require taken.size > 0 and taken[taken.size - 1] == end
   claim taken.size >= old taken.size and every i in 0..old taken.size { taken[i] == (old taken)[i] }
-  claim taken[taken.size - 1] == result
-    and result < costs.places
-    and not is_too_dear(costs.at(start, result))
+  claim if result is some(slot) {
+    taken[taken.size - 1] == slot and slot < costs.places and not is_too_dear(costs.at(start, slot))
+  }
+
   claim every i in old taken.size..taken.size {
     is_tight(costs, network, layout, start, taken[i], taken[i - 1])
   }
 
-  var visits = List<Visit>()
+  trail.catch_up(taken, costs.places)
+  var visits = List<Visit>(), next = 0
   visits.reserve(32)
   visits.push(Visit { slot: end, next: 0 })
-  var visited = List.filled(Int(costs.places).ceil_div(64), u64(0)), next = 0
-  visited[end / 64] |= u64(1) << (end % 64)
   while next == 0 or (next < visits.size - 1 and visits[visits.size - 1].slot != start) {
     invariant next >= 0 and are_tight(visits, costs, network, layout, start, end)
 
     place = visits[next].slot
+    trail.groups_read += into.count(place)
+    if trail.has_strayed(out_of, costs, start) { return none }
+
     cost = costs.cell(start, place).widened()
     first = visits.size
-    for group in 0..ways.into.count(place) {
+    for group in 0..into.count(place) {
       invariant first <= visits.size
         and visits[next].slot == place
         and are_tight(visits, costs, network, layout, start, end)
       invariant every at in first..visits.size { visits[at].next == next }
 
-      quad = ways.into.group(place, group)
+      quad = into.group(place, group)
       for k in 0..4 {
         invariant first <= visits.size
           and visits[next].slot == place
@@ -185,12 +311,10 @@ fn search_back<N: Number + Cell>(
         invariant every at in first..visits.size { visits[at].next == next }
 
         slot = quad.slots[k]
-        proof visit(ways.into, place, group, k)
+        proof visit(into, place, group, k)
         if costs.cell(start, slot).widened() != cost - quad.costs[k].widened() { continue }
         prove is_tight(costs, network, layout, start, slot, place)
-        bit = u64(1) << (slot % 64)
-        if visited[slot / 64] & bit == 0 { visits.push(Visit { slot, next }) }
-        visited[slot / 64] |= bit
+        if trail.mark(slot) { visits.push(Visit { slot, next }) }
       }
     }
 
