@@ -70,6 +70,41 @@ fn toll_of(terrain: Terrain, a: Int, b: Int, edit rng: random.Rng) -> Int? {
   }
 }
 
+// Adds some hubs after the stops, which are linked to and from each of them. Each hub costs more
+// than the one before, or else they all tie.
+pub fn Land.with_hubs(self, count: Size, step: Int) -> Land {
+  var land = copy self
+  for number in 0..count {
+    (hub, cost) = (land.place_count(), (1 + number * step) * @scale)
+    for stop in @place_at {
+      land.tolls.extend([Link { from: stop, to: hub, cost }, Link { from: hub, to: stop, cost }])
+    }
+
+    land.heights.push(0)
+  }
+
+  Land { ..land, name: "{@name}, {count} hubs" }
+}
+
+// Adds some expresses after the stops, and returns them too. Every stop is linked to their entries
+// and from their exits, so most routes can take any of them.
+pub fn Land.with_expresses(self, count: Size, step: Int) -> (Land, List<Link>) {
+  var land = copy self, expresses = List<Link>()
+  for number in 0..count {
+    (entry, exit) = (land.place_count(), land.place_count() + 1)
+    for stop in @place_at {
+      land.tolls.push(Link { from: stop, to: entry, cost: @scale })
+      land.tolls.push(Link { from: exit, to: stop, cost: @scale })
+    }
+
+    expresses.push(Link { from: entry, to: exit, cost: number * step * @scale })
+    land.heights.extend([0, 0])
+  }
+
+  land.tolls.extend(expresses)
+  (Land { ..land, name: "{@name}, {count} expresses" }, expresses)
+}
+
 pub fn Land.place_count(self) -> Size { @heights.size }
 
 pub fn Land.climb(self, from: Int, to: Int) -> Int { @heights[to] - @heights[from] }
