@@ -7,7 +7,7 @@ part proofs/dearer
 
 import parallel
 import ./cell { Cell, adds_up, is_exactly, stands_for, suits }
-import ./proofs/changes { Edit, after_dearer, stays_calm }
+import ./proofs/changes { Edit, Setback, after_dearer, stays_calm, taking_affects }
 import ./proofs/graph {
   Graph, at_most, has_first_link, link_is_a_route, no_detour_helps, no_link_helps, staying_is_free,
 }
@@ -37,7 +37,7 @@ pub fn update<N: Number + Cell>(
     and graph == layout.graph(network)
   claim ways.are_in(graph)
   claim if result is some(starts) {
-    N.may_overflow() and is_unfinished(costs, starts, change)
+    N.may_overflow() and is_unfinished(costs, starts, change.setback())
   } else {
     costs.is_exact(graph) and ways.are_enough(graph)
   }
@@ -74,34 +74,32 @@ pub fn update<N: Number + Cell>(
   none
 }
 
-// Works out the costs that overflowed in these starts' rows, now that the cells are wider. `fork`
-// is the slot that the changed link leaves.
+// Works out the costs that overflowed in these starts' rows, now that the cells are wider. `floors`
+// is for `search.repair`.
 pub fn finish<N: Number + Cell>(
   edit costs: Matrix<N>,
   ways: Ways<N>,
   starts: [u32],
-  fork: u32,
-  change: ProofOnly<Edit>,
+  floors: [N],
+  change: ProofOnly<Setback>,
 ) {
   proved require not N.may_overflow()
-    and change.is_valid()
     and can_search(ways, change.after)
     and is_unfinished(costs, starts, change)
   claim costs.is_exact(change.after)
 
-  to_fork = List.filled_by(costs.places, slot => costs.cell(u32(slot), fork))
   strips = costs.all_strips()
-  _ = costs.edit_strips(strips, Finishing { ways, starts, to_fork, change })
+  _ = costs.edit_strips(strips, Finishing { ways, starts, floors, change })
   prove every number in 0..costs.strip_count() {
     is_exact_strip(costs.strip_at(strips[number]), number, change.after)
   }
 }
 
-type Finishing<N> { ways: read Ways<N>, starts: [u32], to_fork: [N], change: ProofOnly<Edit> }
+type Finishing<N> { ways: read Ways<N>, starts: [u32], floors: [N], change: ProofOnly<Setback> }
 
 Finishing<N: Number + Cell> is StripJob<N> {
   fn run(self, number: u32, edit strip: [Line<N>]) -> Bool {
-    search.repair(edit strip, @ways, @starts, @to_fork, number, @change)
+    search.repair(edit strip, @ways, @starts, @floors, number, @change)
     false
   }
 
@@ -109,10 +107,10 @@ Finishing<N: Number + Cell> is StripJob<N> {
     opaque
 
     not N.may_overflow()
-      and @change.is_valid()
+      and @change.before.size() == @change.after.size()
       and can_search(@ways, @change.after)
       and has_only_gaps(strip, number, @starts, @change.after)
-      and every slot in @starts { @change.is_taken(slot, @change.to) }
+      and every slot in @starts { @change.affects(slot) }
   }
 
   spec fn has_run(self, number: Int, _before: [Line<N>], after: [Line<N>], _answer: Bool) -> Bool {
@@ -281,7 +279,8 @@ fn recompute_strip<N: Number + Cell>(
   risen = without_ties(was, strip, number, ways, tree, link, change)
   stale = forget(edit strip, number, tree, risen, link, change)
   spec gaps = strip
-  search.repair(edit strip, ways, stale, tree.to_fork, number, change)
+  prove every slot in stale { change.setback().affects(slot) } by { taking_affects(change, slot) }
+  search.repair(edit strip, ways, stale, tree.to_fork, number, proof_only(change.setback()))
   if N.may_overflow() and search.has_overflowed(strip, ways, stale, risen) { return true }
 
   prove every from in 0..graph.size() {

@@ -6,7 +6,8 @@ import ./proofs/bounds { bounds_hold, nothing_is_negative }
 import ./cell { Cell, capped, cost_in, is_exactly, max_i32_cost, max_i64_cost, max_u16_cost, suits }
 import ./center { Reach }
 import ./proofs/changes {
-  Edit, after_cheaper, after_lowering, is_lowered, lowering_stays_calm, stays_calm,
+  Edit, Setback, affects_as_before, after_cheaper, after_lowering, is_lowered, lowering_stays_calm,
+  stays_calm,
 }
 import ./cheaper
 import ./dearer { is_unfinished }
@@ -222,7 +223,7 @@ pub fn Paths.update(edit self, network: Network, change: Change) {
       @widen_before(network, change)
       _ = @apply(network, change)
     }
-    :overflowed(starts) => @finish(network, change, starts)
+    :overflowed(starts) => @finish(network, change.before, starts)
   }
 }
 
@@ -357,7 +358,7 @@ fn Paths.apply(edit self, network: Network, change: Change) -> Outcome {
     :not_begun => (old @width) is :short(_) and @is_behind(network, change)
     :overflowed(starts) => (old @width) is :short(_)
       and @width is :short(solved)
-      and solved.is_unfinished(@layout, network, change, starts)
+      and solved.is_unfinished(@layout, network, change.before, starts)
   }
 
   match edit @width {
@@ -379,7 +380,8 @@ fn Solved.apply<N: Number + Cell>(
   claim match result {
     :done => @is_for(network, layout)
     :not_begun => N.may_overflow() and @is_behind(layout, network, change)
-    :overflowed(starts) => N.may_overflow() and @is_unfinished(layout, network, change, starts)
+    :overflowed(starts) =>
+      N.may_overflow() and @is_unfinished(layout, network, change.before, starts)
   }
 
   (from, to) = (change.from, change.to)
@@ -388,6 +390,7 @@ fn Solved.apply<N: Number + Cell>(
   prove now == network.cost_of(from, to)
   prove edited.was() == layout.counted(change.before, from, to)
     and edited.now() == layout.counted(network, from, to)
+  proof stays_calm(edited)
   if change.was is some(was) and (now is none or (now else was) > was) {
     starts =
       dearer.update(edit @costs, edit @ways, network, layout, layout.hop(from, to, was), edited)
@@ -424,22 +427,33 @@ fn Paths.widen_before(edit self, network: Network, change: Change) {
   proof edit_is_the_same(earlier, @layout, network, change)
 }
 
-// Widens them after a dearer link has made some overflow, and works those costs out again.
-fn Paths.finish(edit self, network: Network, change: Change, starts: [u32]) {
-  proved require change.leads_to(network) and @bounds.is_of(network)
-  proved require @width is :short(solved) and solved.is_unfinished(@layout, network, change, starts)
+// Widens them after dearer links have made some overflow, and works those costs out again.
+fn Paths.finish(edit self, network: Network, before: ProofOnly<Network>, starts: [u32]) {
+  proved require @bounds.is_of(network)
+  proved require @width is :short(solved) and solved.is_unfinished(@layout, network, before, starts)
   claim @is_sound(network)
 
+  // The heights left no link negative, so they still serve the search once they're gone.
+  floors = @layout.heights_by_slot().map(height => -height)
   spec earlier = @layout
-  proof stays_calm(change.seen_in(earlier, network))
   @widen(network, proof_only(network), proof_only(starts))
-  proof edit_is_the_same(earlier, @layout, network, change)
-  edited: ProofOnly<Edit> = proof_only(change.seen_in(@layout, network))
-  fork = @layout.slots[change.from]
+  change: ProofOnly<Setback> = proof_only(setback_in(@layout, before, network))
+  prove every slot in starts { change.affects(slot) } by {
+    heights_lower(earlier, @layout, network)
+    heights_lower(earlier, @layout, before)
+    affects_as_before(
+      setback_in(earlier, before, network),
+      change,
+      @layout.falls_since(earlier),
+      slot,
+    )
+  }
+
   match edit @width {
     :short(_) => panic("the cells were widened")
-    :medium(solved) => dearer.finish(edit solved.costs, solved.ways, starts, fork, edited)
-    :long(solved) => dearer.finish(edit solved.costs, solved.ways, starts, fork, edited)
+    :medium(solved) => dearer.finish(edit solved.costs, solved.ways, starts, floors, change)
+    :long(solved) =>
+      dearer.finish(edit solved.costs, solved.ways, starts, floors.map(floor => Int(floor)), change)
   }
 }
 

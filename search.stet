@@ -9,7 +9,7 @@
 part proofs/search
 
 import ./cell { Cell, capped, cost_in, extended, is_cell, is_exactly, stands_for, suits }
-import ./proofs/changes { Edit }
+import ./proofs/changes { Setback }
 import ./proofs/graph { Graph, at_most, has_first_link, no_link_helps }
 import ./lines { has_tried, is_below, is_lowered_by, lowered, overlap, take_lowest, without }
 import ./matrix { Line, columns_where, has_column, reachable, span }
@@ -64,23 +64,23 @@ pub spec fn is_capped_strip<N: Number + Cell>(strip: [Line<N>], number: Int, gra
   }
 }
 
-// Works out the stale starts' costs, in the strip with this number. `to_fork` is by slot, and has
-// each one's cost to the place that the changed link leaves.
+// Works out the stale starts' costs, in the strip with this number. `floors` is by slot, and no
+// link between two of those starts may cost less than the drop from one's floor to the other's.
+// Their costs to any one place will do.
 pub simd fn repair<N: Number + Cell>(
   edit strip: [Line<N>],
   ways: Ways<N>,
   stale: [u32],
-  to_fork: [N],
+  floors: [N],
   number: u32,
-  change: ProofOnly<Edit>,
+  change: ProofOnly<Setback>,
 ) {
   spec graph = change.after
 
-  // Only a start that had a cheapest route over the changed link is ever recomputed.
-  proved require every slot in stale { change.is_taken(slot, change.to) }
-  proved require can_search(ways, graph)
-    and change.is_valid()
-    and has_only_gaps(strip, number, stale, graph)
+  // Only a start that had a cheapest route over a changed link is ever recomputed.
+  proved require every slot in stale { change.affects(slot) }
+  proved require change.before.size() == graph.size()
+  proved require can_search(ways, graph) and has_only_gaps(strip, number, stale, graph)
   claim is_capped_strip(strip, number, graph)
 
   spec before = strip
@@ -145,7 +145,7 @@ pub simd fn repair<N: Number + Cell>(
       ways,
       round,
       column,
-      to_fork,
+      floors,
       number,
       proof_only(graph),
       proof_only(tried),
@@ -221,7 +221,7 @@ simd fn Search.spread_in_order<N: Number + Cell>(
   ways: Ways<N>,
   round: [u32],
   column: Int,
-  to_fork: [N],
+  floors: [N],
   number: u32,
   graph: ProofOnly<Graph>,
   tried: ProofOnly<List<Line<N>>>,
@@ -235,9 +235,7 @@ simd fn Search.spread_in_order<N: Number + Cell>(
   claim @count == 0 and is_spreading(strip, tried, self, first_states, ways, number, graph)
 
   var queue = Queue(strip.size), settled = List<N?>.filled(strip.size, none)
-  for slot in round {
-    queue.offer(slot, key_of(strip[slot][column], to_fork[slot]))
-  }
+  for slot in round { queue.offer(slot, key_of(strip[slot][column], floors[slot])) }
 
   while queue.pop() is some(next) {
     invariant has_only_stale(queue, first_states, graph)
@@ -254,7 +252,7 @@ simd fn Search.spread_in_order<N: Number + Cell>(
         if @states[from] != waiting { continue }
         cell = strip[from][column]
         match settled[from] {
-          none => queue.offer(from, key_of(cell, to_fork[from]))
+          none => queue.offer(from, key_of(cell, floors[from]))
           some(known) => if cell != known { panic("a start is taken at its least cost") }
         }
       }
@@ -262,10 +260,10 @@ simd fn Search.spread_in_order<N: Number + Cell>(
   }
 }
 
-// Dijkstra's order can't allow for a negative link. So as with heights, a start's cost to the fork
-// is taken off, which no link can beat. A start that has no route yet goes last.
-inline fn key_of<N: Number + Cell>(cell: N, to_fork: N) -> Int {
-  if cell == N.unreachable() { Int.max_value() - 1 } else { cell.widened() - to_fork.widened() }
+// Dijkstra's order can't allow for a negative link. So as with heights, a start's floor is taken
+// off, which no link can beat. A start that has no route yet goes last.
+inline fn key_of<N: Number + Cell>(cell: N, floor: N) -> Int {
+  if cell == N.unreachable() { Int.max_value() - 1 } else { cell.widened() - floor.widened() }
 }
 
 // Offers a start's line to each stale start that has a link to it, and queues those that gain.

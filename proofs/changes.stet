@@ -126,6 +126,53 @@ pub proof fn after_dearer(change: Edit, start: Int, end: Int) {
   if not change.matters(start, end) { keeps_route(change, start, end) }
 }
 
+// The graph before and after any number of links have closed or become dearer.
+pub spec data Setback { before: Graph, after: Graph }
+
+// Whether a cheapest route from this start took one of those links.
+pub spec fn Setback.affects(self, start: Int) -> Bool {
+  opaque
+
+  claim if result { @before.has(start) }
+
+  any from in 0..@before.size() {
+    any to in 0..@before.size() { @is_taken(from, to, start) }
+  }
+}
+
+// Whether this is one of them, and a cheapest route from the start to its far end took it.
+spec fn Setback.is_taken(self, from: Int, to: Int, start: Int) -> Bool {
+  @before.link(from, to) != @after.link(from, to)
+    and @before.cost(start, to) is not none
+    and joined(@before.cost(start, from), @before.link(from, to)) == @before.cost(start, to)
+}
+
+pub spec fn Edit.setback(self) -> Setback { Setback { before: @before, after: @after } }
+
+pub proof fn taking_affects(change: Edit, start: Int) {
+  require change.is_valid(), change.was() != change.now()
+  claim change.setback().affects(start) == change.is_taken(start, change.to)
+
+  staying_is_free(change.before, change.before.size(), change.to)
+  prove change.setback().is_taken(change.from, change.to, start)
+    == change.is_taken(start, change.to)
+}
+
+// A change of heights has no effect on whom a setback affects.
+pub proof fn affects_as_before(was: Setback, now: Setback, falls: [Int], start: Int) {
+  require is_lowered(was.before, now.before, falls), is_lowered(was.after, now.after, falls)
+  claim if was.affects(start) { now.affects(start) }
+
+  prove every from in 0..falls.size {
+    every to in 0..falls.size {
+      if was.is_taken(from, to, start) { now.is_taken(from, to, start) }
+    }
+  } by {
+    after_lowering(was.before, now.before, falls, falls.size, start, from)
+    after_lowering(was.before, now.before, falls, falls.size, start, to)
+  }
+}
+
 // Each place has fallen by some amount, so links into it count for more and those out of it less.
 pub spec fn is_lowered(before: Graph, after: Graph, falls: [Int]) -> Bool {
   before.size() == after.size() == falls.size and every a in 0..falls.size {

@@ -11,9 +11,13 @@ pub spec fn is_dearer(change: Edit, link: Hop) -> Bool {
 }
 
 // The only costs that aren't right yet are missing from the rows of these affected starts.
-pub spec fn is_unfinished<N: Number + Cell>(costs: Matrix<N>, starts: [u32], change: Edit) -> Bool {
-  costs.places == change.after.size()
-    and (every slot in starts { change.is_taken(slot, change.to) })
+pub spec fn is_unfinished<N: Number + Cell>(
+  costs: Matrix<N>,
+  starts: [u32],
+  change: Setback,
+) -> Bool {
+  costs.places == change.before.size() == change.after.size()
+    and (every slot in starts { change.affects(slot) })
     and every number in 0..costs.strip_count() {
       has_only_gaps(costs.strip_at(number), number, starts, change.after)
     }
@@ -286,7 +290,11 @@ proof fn lists_affected<N: Number + Cell>(tree: Tree<N>, starts: [u32], link: Ho
   require is_dearer(change, link),
     tree.is_for(change.before, link),
     starts == tree.starts.map(start => start.slot)
-  claim every slot in starts { change.is_taken(slot, change.to) }
+  claim every slot in starts { change.setback().affects(slot) } by {
+    affected_takes_link(slot, link, change)
+    taking_affects(change, slot)
+  }
+
   claim every slot in 0..change.after.size() {
     if change.is_taken(slot, change.to) { is_among(slot, starts) }
   }

@@ -47,16 +47,13 @@ proof fn stays_above_zero(costs: Matrix<u16>, change: Edit) {
   nothing_is_negative(change.after)
 }
 
-// A change of heights has no effect on whether a change is valid, or on whom it affects.
+// A change of heights has no effect on whether a change is valid.
 proof fn edit_is_the_same(earlier: Layout, layout: Layout, network: Network, change: Change) {
   spec (was, now) = (change.seen_in(earlier, network), change.seen_in(layout, network))
 
   require earlier.places == layout.places, earlier.slots == layout.slots, was.is_valid()
 
   claim now.is_valid()
-  claim every start in 0..layout.places.size {
-    now.is_taken(start, now.to) == was.is_taken(start, was.to)
-  }
 
   falls = layout.falls_since(earlier)
   heights_lower(earlier, layout, network)
@@ -64,12 +61,6 @@ proof fn edit_is_the_same(earlier: Layout, layout: Layout, network: Network, cha
   lowering_stays_calm(was.before, now.before, falls)
   after_lowering(was.before, now.before, falls, falls.size, was.to, was.from)
   after_lowering(was.before, now.before, falls, falls.size, was.to, was.to)
-  prove every start in 0..layout.places.size {
-    now.is_taken(start, now.to) == was.is_taken(start, was.to)
-  } by {
-    after_lowering(was.before, now.before, falls, falls.size, start, was.from)
-    after_lowering(was.before, now.before, falls, falls.size, start, was.to)
-  }
 }
 
 proof fn widening_keeps<N: Number + Cell, Wide: Number + Cell>(
@@ -179,14 +170,17 @@ spec fn Solved.is_unfinished<N: Number + Cell>(
   self,
   layout: Layout,
   network: Network,
-  change: Change,
+  before: Network,
   starts: [u32],
 ) -> Bool {
-  edited = change.seen_in(layout, network)
   layout.slots.size == network.place_count()
     and has_heights_for<N>(layout)
-    and edited.is_valid()
-    and is_unfinished(@costs, starts, edited)
+    and layout.graph(network).is_calm()
+    and is_unfinished(@costs, starts, setback_in(layout, before, network))
+}
+
+spec fn setback_in(layout: Layout, before: Network, after: Network) -> Setback {
+  Setback { before: layout.graph(before), after: layout.graph(after) }
 }
 
 spec fn Solved.knows<N: Number + Cell>(
