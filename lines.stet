@@ -34,6 +34,20 @@ pub spec fn has_tried<N: Number + Cell>(line: Line<N>, onward: Line<N>, cost: N)
   every k in 0..span { line[k] <= extended(onward[k], cost) }
 }
 
+// Returns a line with these columns unreachable.
+pub inline fn cleared<N: Number + Cell>(line: Line<N>, columns: u32) -> Line<N> {
+  claim every k in 0..span {
+    result[k] == if has_column(columns, k) { N.unreachable() } else { line[k] }
+  }
+
+  var now = line
+  for k in 0..span {
+    now[k] = if (columns >> k) & 1 == 1 { N.unreachable() } else { line[k] }
+  }
+
+  now
+}
+
 // Removes the first of some columns, and returns it.
 pub inline fn take_lowest(edit columns: u32) -> Int {
   proved require columns != 0
@@ -53,6 +67,22 @@ pub inline fn without(columns: u32, others: u32) -> u32 {
   }
 
   columns & ~others
+}
+
+pub inline fn both(columns: u32, others: u32) -> u32 {
+  claim every k in 0..span {
+    has_column(result, k) == (has_column(columns, k) and has_column(others, k))
+  }
+
+  columns & others
+}
+
+pub inline fn either(columns: u32, others: u32) -> u32 {
+  claim every k in 0..span {
+    has_column(result, k) == (has_column(columns, k) or has_column(others, k))
+  }
+
+  columns | others
 }
 
 pub inline fn overlap(columns: u32, others: u32) -> Bool {

@@ -154,6 +154,30 @@ pub fn Network.remove(edit self, from: Int, to: Int) -> Int? {
   cost
 }
 
+// Removes the links between these pairs of places, and returns those that were open. It goes from
+// the last, so that if they're in the order that they're kept, few others have to move up.
+pub fn Network.remove_all(edit self, pairs: [(Int, Int)]) -> List<Link> {
+  claim @is_without(result, old self)
+  claim every link: Link {
+    @has(link) == ((old self).has(link) and not pairs.has((link.from, link.to)))
+  }
+
+  var closed = List<Link>()
+  closed.reserve(pairs.size)
+  for (from, to) in reverse pairs {
+    if @remove(from, to) is some(cost) { closed.push(Link { from, to, cost }) }
+  }
+
+  closed
+}
+
+// It's another network, with just these of its links closed.
+pub spec fn Network.is_without(self, closed: [Link], other: Network) -> Bool {
+  @place_count() == other.place_count()
+    and (every link in closed { other.has(link) })
+    and every link: Link { @has(link) == (other.has(link) and not closed.has(link)) }
+}
+
 // Returns the links into `to` that come from the places in `low..high`.
 pub fn Network.inlets_between(self, to: Int, low: Int, high: Int) -> [Inlet] {
   @inlets[to][position(@inlets[to], low)..position(@inlets[to], high)]

@@ -10,13 +10,14 @@ import ./proofs/changes {
   stays_calm,
 }
 import ./cheaper
+import ./closing { are_closed }
 import ./dearer { is_unfinished }
 import ./floyd { LoopThrough }
 import ./proofs/graph { Graph, at_most, joined, link_is_a_route, staying_is_free }
 import ./heights { are_in_range, fall_of }
-import ./layout { Layout, heights_lower }
+import ./layout { Hop, Layout, heights_lower }
 import ./matrix { Line, Matrix, exact_at, is_widened, span }
-import ./network { Bounds, Network }
+import ./network { Bounds, Link, Network }
 import ./route { Route, costs_in, unreachable }
 import ./search { has_only_gaps, is_among, is_capped_strip }
 import ./short
@@ -412,6 +413,66 @@ fn Solved.apply<N: Number + Cell>(
   }
 
   :done
+}
+
+// Catches up with the closure of these links, which the network no longer has.
+pub fn Paths.close_all(edit self, network: Network, closed: [Link], before: ProofOnly<Network>) {
+  proved require @is_sound(before) and network.is_without(closed, before)
+  claim @is_sound(network)
+
+  bounds = (@bounds, network.cost_bounds())
+  @bounds = bounds.1
+  overflowed = match edit @width {
+    :short(solved) => solved.close_all(network, @layout, bounds, closed, before)
+    :medium(solved) => solved.close_all(network, @layout, bounds, closed, before)
+    :long(solved) => solved.close_all(network, @layout, bounds, closed, before)
+  }
+
+  if overflowed is some(starts) { @finish(network, before, starts) }
+}
+
+// `bounds` are those from before and after, and a closure can only narrow them.
+fn Solved.close_all<N: Number + Cell>(
+  edit self,
+  network: Network,
+  layout: Layout,
+  bounds: (Bounds, Bounds),
+  closed: [Link],
+  before: ProofOnly<Network>,
+) -> List<u32>? {
+  require N.may_overflow() or (fits<N>(bounds.0) and fits<N>(bounds.1))
+  proved require @is_for(before, layout) and layout.slots.size == network.place_count()
+  proved require network.is_without(closed, before)
+  proved require bounds.0.is_of(before) and bounds.1.is_of(network)
+  claim if result is some(starts) {
+    N.may_overflow() and @is_unfinished(layout, network, before, starts)
+  } else {
+    @is_for(network, layout)
+  }
+
+  change: ProofOnly<Setback> = proof_only(setback_in(layout, before, network))
+  var taken = List<Hop>()
+  for done, link in closed {
+    invariant are_taken(taken, closed[..done], layout, change.before)
+
+    hop = layout.hop(link.from, link.to, link.cost)
+    prove before.cost_of(link.from, link.to) == link.cost
+      and change.before.link(hop.from, hop.to) == hop.cost
+    proof exact_at(@costs, change.before, hop.from, hop.to)
+    if is_cheapest(hop, @costs) { taken.push(hop) }
+  }
+
+  proof {
+    lists_closed(taken, closed, layout, before, network)
+    if N.may_overflow() {
+      closing_stays_above_zero(@costs, change)
+    } else {
+      bounds_hold(before, layout, bounds.0, N.min_cost(), N.max_cost())
+      bounds_hold(network, layout, bounds.1, N.min_cost(), N.max_cost())
+    }
+  }
+
+  closing.update(edit @costs, edit @ways, network, layout, taken, change)
 }
 
 // Widens the cells before an update has begun.

@@ -227,3 +227,27 @@ test "a closure leaves alone each start that had no cheapest route over the link
   close(edit paths, edit network, from, to)
   for pair in spoiled { expect paths.cost(pair.from, pair.to) == pair.cost }
 }
+
+test "so does closing many links at once" (seed: u32, scale: Scale) {
+  // Every cost is even, so a spoiled one never seems to be on a route from an affected start.
+  places = 40
+  var hills = Hills(seed, places, 2 * scale.factor)
+  links = hills.links(100)
+  costs = plain.all_costs(places, links) else panic("a negative loop")
+  var network = Network(places, links), paths = built(network)
+  before = copy network
+  closed = network.remove_all(links[..3].map(l => (l.from, l.to)))
+
+  var spoiled = List<Link>()
+  for start, row in costs {
+    if closed.any(l => row[l.from] is some(near) and row[l.to] == near + l.cost) { continue }
+    for end, known in row {
+      if end == start { continue }
+      spoiled.push(link(start, end, (known else continue) + 1))
+      spoil(edit paths, start, end)
+    }
+  }
+
+  paths.close_all(network, closed, proof_only(before))
+  for pair in spoiled { expect paths.cost(pair.from, pair.to) == pair.cost }
+}

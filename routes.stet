@@ -311,6 +311,8 @@ pub fn Table.apply_plan(edit self, plan: [Change]) -> List<Change> fails Problem
   proof effects_reach_goal(effects, goal)
   if calls_for_rebuild(plan, effects) {
     self = @rebuilt(effects, goal)
+  } else if is_closure(plan) and effects.size > max_one_at_a_time {
+    @close_all(effects, goal)
   } else {
     @make_each(effects, goal) catch problem {
       reversals = effects.map(effect => effect.reversed())
@@ -348,7 +350,7 @@ pub fn Table.try_plan(self, plan: [Change]) -> Trial fails Problem {
   after = if calls_for_rebuild(plan, effects) {
     @rebuilt(effects, goal)
   } else {
-    @updated(effects, goal)
+    @updated(plan, effects, goal)
   }
 
   proof is_accepted(after, self, plan)
@@ -433,6 +435,8 @@ fn calls_for_rebuild(plan: [Change], effects: [Effect]) -> Bool {
   min(plan.size, effects.size) > max_one_at_a_time and effects.any(effect => effect.now is not none)
 }
 
+fn is_closure(plan: [Change]) -> Bool { plan.all(change => change is not :set_link(_)) }
+
 // Returns a new table of the links as these effects leave them.
 fn Table.rebuilt(self, effects: [Effect], goal: ProofOnly<Goal>) -> Table fails Problem {
   proved require goal.is_reached_by(effects, @network)
@@ -472,13 +476,19 @@ fn Table.undo_of(
 }
 
 // Returns a copy of the table that has had these effects.
-fn Table.updated(self, effects: [Effect], goal: ProofOnly<Goal>) -> Table fails Problem {
-  proved require goal.is_reached_by(effects, @network)
+fn Table.updated(self, plan: [Change], effects: [Effect], goal: ProofOnly<Goal>) -> Table
+    fails Problem {
+  proved require goal.is_reached_by(effects, @network) and are_effects_of(effects, plan, @network)
   claim if succeeds { goal.is_reached(result.network) }
   claim if fails problem { goal.is_refused_by(problem) }
 
   var after = copy self
-  after.make_each(effects, goal)
+  if is_closure(plan) and effects.size > max_one_at_a_time {
+    after.close_all(effects, goal)
+  } else {
+    after.make_each(effects, goal)
+  }
+
   after
 }
 
@@ -518,6 +528,18 @@ fn Table.make_each(edit self, effects: [Effect], goal: ProofOnly<Goal>) fails Pr
 
     @set_link(link) catch :negative_loop(found) { fail :negative_loop(repriced(found, waiting)) }
   }
+}
+
+// Closes the links all at once. Any that are closed already are passed over.
+fn Table.close_all(edit self, effects: [Effect], goal: ProofOnly<Goal>) {
+  proved require goal.is_reached_by(effects, @network)
+  proved require every effect in effects { effect.now is none }
+  claim never uses floyd.solve
+  claim goal.is_reached(@network)
+
+  spec before = @network
+  closed = @network.remove_all(effects.map(effect => (effect.from, effect.to)))
+  @paths.close_all(@network, closed, proof_only(before))
 }
 
 // Returns the same route, at these links' costs where it goes their way.

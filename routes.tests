@@ -748,6 +748,54 @@ test "it's right after long plans too, whether or not they rebuild it" (seed: u3
   }
 }
 
+// Closes a plan's links in one go, however few they are.
+fn close_at_once(edit routes: Table, plan: [Change]) {
+  goal: ProofOnly<Goal> = proof_only(Goal { network: routes.network, plan })
+  routes.close_all(effects_of(plan, routes.network), goal)
+}
+
+test "the table is right after any links close at once, and after later changes" (
+  seed: u32,
+  scenario: Scenario,
+  is_flat: Bool,
+) {
+  set_time_limit(120s)
+  var hills = Hills(seed, scenario.places, scenario.scale), rng = random.new(-1 - Int(seed))
+  if is_flat { hills.flatten() }
+  var links = hills.links(scenario.links)
+  var routes = Table(scenario.places, links)
+  for _ in 0..3 {
+    share = [2, 10, 50, 100][rng.below(4)]
+    plan = links.filter(_ => rng.below(100) < share).map(l => close(l.from, l.to))
+    close_at_once(edit routes, plan)
+    links = plain.links_after(links, plan)
+    expect_costs(routes, links)
+    for _ in 0..3 { set_in_both(edit routes, edit links, hills.any_link()) }
+  }
+
+  expect_made_of(routes, links)
+}
+
+test "closing hubs at once leaves routes of many short links, at their right costs" (seed: u32) {
+  set_time_limit(120s)
+  (towns, hubs) = (100, [100, 101])
+  var tolls = long_road(towns, seed)
+  for hub in hubs {
+    for town in 0..towns { tolls.extend([link(town, hub, 1), link(hub, town, 1)]) }
+  }
+
+  // At the second scale, the closure makes 16-bit cells overflow. The hills make links negative.
+  scale = [1, 5000, 100_000, 1 << 40][seed % 4]
+  var rng = random.new(-1 - Int(seed))
+  heights = List.filled_by(towns + 2, _ => rng.below(8 * scale))
+  links = tolls.map(l => link(l.from, l.to, l.cost * scale + heights[l.to] - heights[l.from]))
+
+  var routes = Table(towns + 2, links)
+  plan = hubs.map(hub => Change.close_place(hub))
+  close_at_once(edit routes, plan)
+  expect_costs(routes, plain.links_after(links, plan))
+}
+
 test "a plan only rebuilds if it's long, changes many links and does more than close them" {
   // Place 4 leads to many dead ends. Only 0 has a route over the link from 0 to 1.
   ends = List.filled_by(max_one_at_a_time, at => link(4, 5 + at, 1))

@@ -1,8 +1,8 @@
 // How the right costs follow a change to the graph, and what bounds them. It's only for the proofs.
 
 import ./graph {
-  Graph, at_most, has_first_link, joined, lesser, no_detour_helps, no_link_helps, settled_is_lowest,
-  staying_is_free,
+  Graph, at_most, has_first_link, joined, lesser, link_is_a_route, no_detour_helps, no_link_helps,
+  settled_is_lowest, staying_is_free,
 }
 
 // The graph before and after a change to the link between two places.
@@ -129,6 +129,12 @@ pub proof fn after_dearer(change: Edit, start: Int, end: Int) {
 // The graph before and after any number of links have closed or become dearer.
 pub spec data Setback { before: Graph, after: Graph }
 
+pub spec fn Setback.is_valid(self) -> Bool {
+  @before.size() == @after.size() and @before.is_calm() and every from in 0..@before.size() {
+    every to in 0..@before.size() { at_most(@before.link(from, to), @after.link(from, to)) }
+  }
+}
+
 // Whether a cheapest route from this start took one of those links.
 pub spec fn Setback.affects(self, start: Int) -> Bool {
   opaque
@@ -145,6 +151,93 @@ spec fn Setback.is_taken(self, from: Int, to: Int, start: Int) -> Bool {
   @before.link(from, to) != @after.link(from, to)
     and @before.cost(start, to) is not none
     and joined(@before.cost(start, from), @before.link(from, to)) == @before.cost(start, to)
+}
+
+// Whether a cheapest route between these places took one of them.
+pub spec fn Setback.touches(self, start: Int, end: Int) -> Bool {
+  opaque
+
+  any from in 0..@before.size() {
+    any to in 0..@before.size() { @is_between(from, to, start, end) }
+  }
+}
+
+spec fn Setback.is_between(self, from: Int, to: Int, start: Int, end: Int) -> Bool {
+  rest = joined(@before.link(from, to), @before.cost(to, end))
+  @before.link(from, to) != @after.link(from, to)
+    and @before.cost(start, end) is not none
+    and joined(@before.cost(start, from), rest) == @before.cost(start, end)
+}
+
+pub proof fn touching_affects(change: Setback, start: Int, end: Int) {
+  require change.before.is_calm()
+  claim if change.touches(start, end) { change.affects(start) }
+
+  prove every from in 0..change.before.size() {
+    every to in 0..change.before.size() {
+      if change.is_between(from, to, start, end) { change.is_taken(from, to, start) }
+    }
+  } by {
+    link_is_a_route(change.before, change.before.size(), from, to)
+    no_detour_helps(change.before, start, from, to)
+    no_detour_helps(change.before, start, to, end)
+  }
+}
+
+// A cheapest route that begins with a changed link, or goes on by a route that took one, took one.
+pub proof fn touches_from(change: Setback, start: Int, next: Int, end: Int) {
+  spec graph = change.before
+
+  require graph.is_calm()
+
+  claim if graph.cost(start, end) is not none
+      and joined(graph.link(start, next), graph.cost(next, end)) == graph.cost(start, end)
+      and (graph.link(start, next) != change.after.link(start, next) or change.touches(next, end)) {
+    change.touches(start, end)
+  }
+
+  if graph.has(start) { staying_is_free(graph, graph.size(), start) }
+  prove if graph.cost(start, end) is not none
+      and joined(graph.link(start, next), graph.cost(next, end)) == graph.cost(start, end) {
+    (graph.link(start, next) == change.after.link(start, next)
+        or change.is_between(start, next, start, end))
+      and every from in 0..graph.size() {
+        every to in 0..graph.size() {
+          if change.is_between(from, to, next, end) { change.is_between(from, to, start, end) }
+        }
+      }
+  } by {
+    prove every from in 0..graph.size() {
+      every to in 0..graph.size() {
+        if change.is_between(from, to, next, end) { change.is_between(from, to, start, end) }
+      }
+    } by {
+      no_link_helps(graph, start, next, from)
+      no_link_helps(graph, from, to, end)
+      no_detour_helps(graph, start, from, end)
+    }
+  }
+}
+
+pub proof fn costs_no_less(change: Setback, stops: Int, from: Int, to: Int) {
+  require change.is_valid(), 0 <= stops
+  decreases stops
+  claim at_most(change.before.via(stops, from, to), change.after.via(stops, from, to))
+
+  if stops > 0 {
+    costs_no_less(change, stops - 1, from, to)
+    costs_no_less(change, stops - 1, from, stops - 1)
+    costs_no_less(change, stops - 1, stops - 1, to)
+  }
+}
+
+pub proof fn keeps_calm(change: Setback) {
+  require change.is_valid()
+  claim change.after.is_calm()
+
+  prove every stop in 0..change.after.size() { at_most(0, change.after.via(stop, stop, stop)) } by {
+    costs_no_less(change, stop, stop, stop)
+  }
 }
 
 pub spec fn Edit.setback(self) -> Setback { Setback { before: @before, after: @after } }

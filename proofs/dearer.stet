@@ -64,7 +64,7 @@ spec fn may_have_risen<N: Number + Cell>(cell: N, end: Int, change: Edit) -> Boo
 }
 
 // The columns that are unreachable in `risen` are right.
-spec fn has_gaps_in<N: Number + Cell>(
+pub spec fn has_gaps_in<N: Number + Cell>(
   strip: [Line<N>],
   number: Int,
   risen: Line<N>,
@@ -255,7 +255,7 @@ proof fn forgets_enough<N: Number + Cell>(
 }
 
 // If some cost were too high, one that's too high would be a link away from one that isn't.
-proof fn nothing_overflowed<N: Number + Cell>(
+pub proof fn nothing_overflowed<N: Number + Cell>(
   strip: [Line<N>],
   gaps: [Line<N>],
   number: Int,

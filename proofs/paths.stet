@@ -47,6 +47,76 @@ proof fn stays_above_zero(costs: Matrix<u16>, change: Edit) {
   nothing_is_negative(change.after)
 }
 
+proof fn closing_stays_above_zero<N: Number + Cell>(costs: Matrix<N>, change: Setback) {
+  require change.is_valid(), costs.is_exact(change.before), N.may_overflow()
+  claim suits<N>(change.before) and suits<N>(change.after)
+
+  prove every from in 0..change.after.size() {
+    every to in 0..change.after.size() {
+      at_most(0, change.before.link(from, to)) and at_most(0, change.after.link(from, to))
+    }
+  } by {
+    exact_at(costs, change.before, from, to)
+    link_is_a_route(change.before, change.before.size(), from, to)
+  }
+
+  nothing_is_negative(change.before)
+  nothing_is_negative(change.after)
+}
+
+// These are some of the closed links, as the matrix sees them, and include each that was needed.
+spec fn are_taken(taken: [Hop], closed: [Link], layout: Layout, graph: Graph) -> Bool {
+  (every hop in taken {
+    any link in closed { is_hop_of(hop, link, layout) }
+  })
+    and every link in closed {
+      0 <= link.from < layout.slots.size
+        and 0 <= link.to < layout.slots.size
+        and if is_needed(graph, layout.slots[link.from], layout.slots[link.to]) {
+          any hop in taken { is_hop_of(hop, link, layout) }
+        }
+    }
+}
+
+proof fn lists_closed(
+  taken: [Hop],
+  closed: [Link],
+  layout: Layout,
+  before: Network,
+  network: Network,
+) {
+  spec change = setback_in(layout, before, network)
+
+  require layout.slots.size == network.place_count(), network.is_without(closed, before)
+  require change.before.is_calm(), are_taken(taken, closed, layout, change.before)
+
+  claim are_closed(taken, change)
+
+  prove every from in 0..layout.slots.size {
+    every to in 0..layout.slots.size {
+      network.cost_of(from, to) == before.cost_of(from, to)
+        or (network.cost_of(from, to) is none and any link in closed { link.joins(from, to) })
+    }
+  } by {
+    if before.cost_of(from, to) is some(cost) { prove before.has(Link { from, to, cost }) }
+    if network.cost_of(from, to) is some(cost) { prove network.has(Link { from, to, cost }) }
+  }
+
+  prove every link in closed {
+    before.cost_of(link.from, link.to) == link.cost and network.cost_of(link.from, link.to) is none
+  } by {
+    prove not network.has(link)
+  }
+}
+
+spec fn is_hop_of(hop: Hop, link: Link, layout: Layout) -> Bool {
+  0 <= link.from < layout.slots.size
+    and 0 <= link.to < layout.slots.size
+    and hop.from == layout.slots[link.from]
+    and hop.to == layout.slots[link.to]
+    and hop.cost == link.cost + layout.heights[link.from] - layout.heights[link.to]
+}
+
 // A change of heights has no effect on whether a change is valid.
 proof fn edit_is_the_same(earlier: Layout, layout: Layout, network: Network, change: Change) {
   spec (was, now) = (change.seen_in(earlier, network), change.seen_in(layout, network))

@@ -34,7 +34,7 @@ pub spec fn is_unbeaten<N: Number + Cell>(
 ) -> Bool {
   from != to
     and graph.link(from, to) is some(cost)
-    and cost <= N.max_cost()
+    and (N.may_overflow() or cost <= N.max_cost())
     and at_most(cost, cost_in(costs.at(from, to)))
 }
 

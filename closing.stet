@@ -1,0 +1,413 @@
+// Updates the costs after many links have closed at once.
+//
+// One at a time, each closure could move routes onto a link that's about to close too, and the same
+// costs would be worked out again and again. Here each cost that had a cheapest route over any of
+// the links is forgotten, and then found by a single search.
+
+part proofs/closing
+
+import parallel
+import ./cell { Cell, adds_up, is_exactly, stands_for, suits }
+import ./proofs/changes { Setback, costs_no_less, keeps_calm, touches_from, touching_affects }
+import ./dearer { has_gaps_in, is_unfinished, nothing_overflowed }
+import ./proofs/graph {
+  Graph, at_most, has_first_link, joined, link_is_a_route, no_detour_helps, no_link_helps,
+  staying_is_free,
+}
+import ./layout { Hop, Layout }
+import ./lines { both, cleared, either, without }
+import ./matrix {
+  Line, Matrix, StripJob, columns_where, exact_at, free_stays, has_column, is_exact_strip, span,
+}
+import ./network { Network }
+import ./quads { Way, next_group, visit, visited_all }
+import ./search { can_search, has_only_gaps, is_among, is_capped_strip }
+import ./ways { Ways, is_cheapest, is_needed, is_unbeaten }
+
+// The network no longer has the closed links, and `ways` still does. If a cost has become too large
+// for these cells, this returns the affected starts, which are to be passed to `dearer.finish`.
+pub fn update<N: Number + Cell>(
+  edit costs: Matrix<N>,
+  edit ways: Ways<N>,
+  network: Network,
+  layout: Layout,
+  closed: [Hop],
+  change: ProofOnly<Setback>,
+) -> List<u32>? {
+  spec graph = change.after
+  proved require costs.is_exact(change.before) and is_set_for(ways, closed, change)
+  proved require graph == layout.graph(network) and suits<N>(graph)
+  claim if result is some(starts) {
+    N.may_overflow() and is_unfinished(costs, starts, change)
+  } else {
+    costs.is_exact(graph) and ways.are_in(graph) and ways.are_enough(graph)
+  }
+
+  proof keeps_calm(change)
+  floors = floors_of(costs)
+  stale = parallel.filled_by(costs.strip_count(), number => {
+    stale_columns(costs.strip(u32(number)), u32(number), ways, closed, change)
+  })
+
+  strips = costs.all_strips()
+  _ = costs.edit_strips(strips, Forgetting<N> { stale, change })
+  prove every number in 0..costs.strip_count() {
+    has_stale_gaps(costs.strip_at(strips[number]), number, stale[number], change)
+  }
+
+  // Nothing is known to beat a link whose ends' cost is forgotten, so this lists all of those too.
+  ways = ways_for(costs, network, layout, stale, change)
+  overflows = costs.edit_strips(strips, Refilling { ways, stale, floors, change })
+  prove every number in 0..costs.strip_count() {
+    has_stale_gaps(costs.strip_at(strips[number]), number, stale[number], change)
+      and (overflows[number] or is_exact_strip(costs.strip_at(strips[number]), number, graph))
+  }
+
+  if overflows.has(true) {
+    starts = stale_starts(stale, costs.places)
+    prove every number in 0..costs.strip_count() {
+      has_only_gaps(costs.strip_at(number), number, starts, graph)
+    }
+
+    return starts
+  }
+
+  ways = ways_for(costs, network, layout, stale, change)
+  none
+}
+
+// Returns each start's lowest cost to anywhere, which no link beats.
+fn floors_of<N: Number + Cell>(costs: Matrix<N>) -> List<N> {
+  zero: N = 0
+  if N.min_cost() == 0 { return List.filled(costs.places, zero) }
+  parallel.filled_by(costs.places, from => lowest_from(costs, u32(from)))
+}
+
+simd fn lowest_from<N: Number + Cell>(costs: Matrix<N>, from: u32) -> N {
+  var lowest = [N.unreachable(); span]
+  for number in 0..costs.strip_count() {
+    line = costs.line(from, u32(number))
+    for k in 0..span { lowest[k] = min(lowest[k], line[k]) }
+  }
+
+  lowest.min() else panic("a line has cells")
+}
+
+// The stale columns of each start's line. Those in `queue` from `next` on have yet to pass theirs
+// back to the starts with a link to them.
+type Marks { stale: List<u32>, is_waiting: List<Bool>, queue: List<u32> = [], next: Size = 0 }
+
+// Returns, for each start, the columns of this strip in which it had a cheapest route over a closed
+// link. It works back from those links, along the links that cheapest routes take.
+simd fn stale_columns<N: Number + Cell>(
+  strip: [Line<N>],
+  number: u32,
+  ways: Ways<N>,
+  closed: [Hop],
+  change: ProofOnly<Setback>,
+) -> List<u32> {
+  proved require is_exact_strip(strip, number, change.before) and is_set_for(ways, closed, change)
+  claim are_stale(result, number, change)
+
+  places = ways.into.place_count()
+  var marks = Marks { stale: List.filled(places, u32(0)), is_waiting: List.filled(places, false) }
+  for done, link in closed {
+    invariant marks.are_sound(number, change) and marks.have_seeds(closed[..done], number, change)
+    invariant every slot, columns in marks.stale { columns == 0 or marks.is_waiting[slot] }
+
+    cost = N.narrowed(link.cost)
+    columns = tight_columns(strip, link.from, link.to, cost, number, change)
+    prove every k in 0..span {
+      if has_column(columns, k) { change.touches(link.from, number * span + k) }
+    } by {
+      touches_from(change, link.from, link.to, number * span + k)
+    }
+
+    marks.add(link.from, columns, number, change)
+  }
+
+  while marks.next < marks.queue.size {
+    invariant marks.are_sound(number, change) and marks.have_seeds(closed, number, change)
+    invariant every slot: u32 {
+      if slot < places {
+        marks.is_waiting[slot] or is_passed_back(marks.stale, slot, ways, number, change)
+      }
+    }
+
+    slot = marks.queue[marks.next]
+    marks.next += 1
+    marks.is_waiting[slot] = false
+    marks.pass_back(slot, strip, number, ways, change)
+  }
+
+  prove every slot in 0..places {
+    every k in 0..span {
+      (not has_column(marks.stale[slot], k) or change.affects(slot))
+        and (has_column(marks.stale[slot], k)
+          or change.after.cost(slot, number * span + k)
+            == change.before.cost(slot, number * span + k))
+    }
+  } by {
+    touching_affects(change, slot, number * span + k)
+    if not has_column(marks.stale[slot], k) {
+      keeps_cost(marks, ways, closed, number, change, slot, k)
+    }
+  }
+
+  marks.stale
+}
+
+// Passes a start's stale columns to each start whose cheapest routes in them may go by way of it.
+inline fn Marks.pass_back<N: Number + Cell>(
+  edit self,
+  slot: u32,
+  strip: [Line<N>],
+  number: u32,
+  ways: Ways<N>,
+  change: ProofOnly<Setback>,
+) {
+  proved require is_exact_strip(strip, number, change.before) and ways.are_in(change.before)
+  proved require change.is_valid() and suits<N>(change.before)
+  proved require @are_sound(number, change) and change.before.has(slot)
+  claim @are_sound(number, change) and @follow(old self)
+  claim @is_waiting[slot] or is_passed_back(@stale, slot, ways, number, change)
+
+  columns = @stale[slot]
+  for group in 0..ways.into.count(slot) {
+    invariant @are_sound(number, change) and @follow(old self)
+    invariant every way: Way<N> {
+      if ways.into.holds_before(slot, group, 0, way) {
+        has_passed(columns, @stale, way.slot, slot, number, change)
+      }
+    }
+
+    quad = ways.into.group(slot, group)
+    for at in 0..4 {
+      invariant @are_sound(number, change) and @follow(old self)
+      invariant every way: Way<N> {
+        if ways.into.holds_before(slot, group, at, way) {
+          has_passed(columns, @stale, way.slot, slot, number, change)
+        }
+      }
+
+      proof visit(ways.into, slot, group, at)
+      from = quad.slots[at]
+      if without(columns, @stale[from]) == 0 { continue }
+
+      passed = both(columns, tight_columns(strip, from, slot, quad.costs[at], number, change))
+      prove every k in 0..span {
+        if has_column(passed, k) { change.touches(from, number * span + k) }
+      } by {
+        touches_from(change, from, slot, number * span + k)
+      }
+
+      @add(from, passed, number, change)
+    }
+
+    proof next_group(ways.into, slot, group)
+  }
+
+  proof visited_all(ways.into, slot)
+}
+
+inline fn Marks.add(edit self, slot: u32, columns: u32, number: u32, change: ProofOnly<Setback>) {
+  proved require @are_sound(number, change) and are_touched(columns, slot, number, change)
+  claim @are_sound(number, change) and @follow(old self)
+  claim slot < @stale.size and is_subset(columns, @stale[slot])
+
+  if without(columns, @stale[slot]) == 0 { return }
+  @stale[slot] = either(@stale[slot], columns)
+  if not @is_waiting[slot] { @queue.push(slot) }
+  @is_waiting[slot] = true
+}
+
+// Returns the columns in which the link between these slots begins a cheapest route.
+inline fn tight_columns<N: Number + Cell>(
+  strip: [Line<N>],
+  from: u32,
+  to: u32,
+  cost: N,
+  number: u32,
+  change: ProofOnly<Setback>,
+) -> u32 {
+  spec graph = change.before
+  proved require is_exact_strip(strip, number, graph) and stands_for(cost, graph.link(from, to))
+  proved require suits<N>(graph)
+  claim every k in 0..span {
+    has_column(result, k) == is_tight(graph, from, to, number * span + k)
+  }
+
+  (line, onward) = (strip[from], strip[to])
+  columns_where(k => (line[k] != N.unreachable()) & adds_up(onward[k], cost, line[k]))
+}
+
+type Forgetting<N> { stale: [List<u32>], change: ProofOnly<Setback> }
+
+Forgetting<N: Number + Cell> is StripJob<N> {
+  fn run(self, number: u32, edit strip: [Line<N>]) -> Bool {
+    forget(edit strip, number, @stale[number], @change)
+    true
+  }
+
+  spec fn can_run(self, number: Int, strip: [Line<N>]) -> Bool {
+    opaque
+
+    0 <= number < @stale.size and can_forget(strip, number, @stale[number], @change)
+  }
+
+  spec fn has_run(self, number: Int, _before: [Line<N>], after: [Line<N>], _answer: Bool) -> Bool {
+    opaque
+
+    0 <= number < @stale.size and has_stale_gaps(after, number, @stale[number], @change)
+  }
+}
+
+simd fn forget<N: Number + Cell>(
+  edit strip: [Line<N>],
+  number: u32,
+  stale: [u32],
+  change: ProofOnly<Setback>,
+) {
+  proved require can_forget(strip, number, stale, change)
+  claim has_stale_gaps(strip, number, stale, change)
+
+  for slot, columns in stale {
+    invariant strip.size == old strip.size and every from in 0..stale.size {
+      every k in 0..span {
+        strip[from][k]
+          == if from < slot and has_column(stale[from], k) {
+            N.unreachable()
+          } else {
+            (old strip)[from][k]
+          }
+      }
+    }
+
+    if columns != 0 { strip[slot] = cleared(strip[slot], columns) }
+  }
+
+  free_stays(edit strip, number, stale.size)
+  proof keeps_calm(change)
+  prove every slot in 0..stale.size { change.after.cost(slot, slot) == 0 } by {
+    staying_is_free(change.after, stale.size, slot)
+  }
+}
+
+// Lists the links that the costs which are known so far don't beat.
+fn ways_for<N: Number + Cell>(
+  costs: Matrix<N>,
+  network: Network,
+  layout: Layout,
+  stale: [List<u32>],
+  change: ProofOnly<Setback>,
+) -> Ways<N> {
+  spec graph = change.after
+  proved require graph == layout.graph(network) and suits<N>(graph) and costs.places == graph.size()
+  proved require stale.size == costs.strip_count() and every number, columns in stale {
+    has_stale_gaps(costs.strip_at(number), number, columns, change)
+  }
+
+  claim result.are_in(graph) and result.are_enough(graph)
+
+  prove every from: u32 {
+    every to: u32 {
+      if is_needed(graph, from, to) { is_unbeaten(graph, costs, from, to) }
+    }
+  } by {
+    prove has_stale_gaps(costs.strip_at(to / span), to / span, stale[to / span], change)
+  }
+
+  Ways.new(network, layout, costs)
+}
+
+type Refilling<N> {
+  ways: read Ways<N>,
+  stale: [List<u32>],
+  floors: [N],
+  change: ProofOnly<Setback>,
+}
+
+Refilling<N: Number + Cell> is StripJob<N> {
+  fn run(self, number: u32, edit strip: [Line<N>]) -> Bool {
+    refill(edit strip, number, @ways, @stale[number], @floors, @change)
+  }
+
+  spec fn can_run(self, number: Int, strip: [Line<N>]) -> Bool {
+    opaque
+
+    0 <= number < @stale.size
+      and can_search(@ways, @change.after)
+      and has_stale_gaps(strip, number, @stale[number], @change)
+  }
+
+  spec fn has_run(
+    self,
+    number: Int,
+    _before: [Line<N>],
+    after: [Line<N>],
+    has_overflowed: Bool,
+  ) -> Bool {
+    opaque
+
+    0 <= number < @stale.size
+      and has_stale_gaps(after, number, @stale[number], @change)
+      and if has_overflowed {
+        N.may_overflow()
+      } else {
+        is_exact_strip(after, number, @change.after)
+      }
+  }
+}
+
+// Returns whether a cost has become too large for the cells.
+fn refill<N: Number + Cell>(
+  edit strip: [Line<N>],
+  number: u32,
+  ways: Ways<N>,
+  stale: [u32],
+  floors: [N],
+  change: ProofOnly<Setback>,
+) -> Bool {
+  spec graph = change.after
+  proved require can_search(ways, graph) and has_stale_gaps(strip, number, stale, change)
+  claim has_stale_gaps(strip, number, stale, change)
+  claim if result { N.may_overflow() } else { is_exact_strip(strip, number, graph) }
+
+  starts = stale_starts([stale], stale.size)
+  spec gaps = strip
+  search.repair(edit strip, ways, starts, floors, number, change)
+  zero: N = 0
+  every_column = [zero; span]
+  if N.may_overflow() and search.has_overflowed(strip, ways, starts, every_column) { return true }
+
+  prove every from in 0..graph.size() {
+    every k in 0..span {
+      is_exactly(strip[from][k], graph.cost(from, number * span + k))
+    }
+  } by {
+    if N.may_overflow() {
+      nothing_overflowed(strip, gaps, number, ways, starts, every_column, graph, from, k)
+    }
+  }
+
+  false
+}
+
+// Returns the slots that have a stale column in any of these strips.
+fn stale_starts(stale: [List<u32>], places: Size) -> List<u32> {
+  proved require every columns in stale { columns.size == places }
+  claim every slot in result {
+    slot < places and any columns in stale { columns[slot] != 0 }
+  }
+
+  claim every columns in stale {
+    every slot in 0..places { columns[slot] == 0 or is_among(slot, result) }
+  }
+
+  var starts = List<u32>()
+  for slot in 0..places {
+    if stale.any(columns => columns[slot] != 0) { starts.push(u32(slot)) }
+  }
+
+  starts
+}
