@@ -22,9 +22,10 @@ const sure: u8 = 0
 const waiting: u8 = 1
 const spread: u8 = 2
 
-// Bellman-Ford's rounds give way once they've read the stale starts' links this many times over.
-// With fewer, ordinary closures in a street grid would be slower.
-const max_quick_passes = 8
+// Bellman-Ford's rounds give way once they've read the stale starts' links, and this many more
+// groups for each start. With fewer, ordinary closures in a street grid would be slower. Where
+// starts have many links, keeping them in order costs little beside reading those.
+const spare_groups = 7
 
 // The first `count` slots of `later` are waiting for the next round.
 type Search { states: List<u8>, later: List<u32>, count: Int }
@@ -108,7 +109,7 @@ pub simd fn repair<N: Number + Cell>(
   spec (tried, first_states) = (strip, states)
   var search = Search { states, later: List.filled(stale.size + 1, u32(0)), count: 0 }
   var round = stale.reversed()
-  var allowance = max_quick_passes * stale.sum(slot => ways.into.count(slot))
+  var allowance = stale.sum(slot => ways.into.count(slot) + spare_groups)
   while allowance > 0 and not round.is_empty() {
     invariant every slot in round { graph.has(slot) and first_states[slot] != sure }
 
@@ -134,7 +135,8 @@ pub simd fn repair<N: Number + Cell>(
     search.count = 0
   }
 
-  for column in 0..span {
+  var unsettled = u32.max_value(), column = 0
+  while unsettled != 0 {
     invariant search.count == 0
       and is_spreading(strip, tried, search, first_states, ways, number, graph)
     invariant every slot, state in search.states { state != waiting or is_among(slot, round) }
@@ -152,6 +154,8 @@ pub simd fn repair<N: Number + Cell>(
       proof_only(first_states),
     )
     round = stale.filter(slot => search.states[slot] == waiting)
+    unsettled &= ~(u32(1) << column)
+    column = farthest_from(column, unsettled, strip, floors, number)
   }
 
   if not round.is_empty() { panic("nothing gains once every column is settled") }
@@ -163,6 +167,26 @@ pub simd fn repair<N: Number + Cell>(
   } by {
     is_found(strip, before, search.states, stale, ways, number, graph, from, k)
   }
+}
+
+// Returns which of these columns has the destination that's farthest from a settled one's. A round
+// also passes on the costs to every destination on its way, so those at the edges settle the most.
+fn farthest_from<N: Number + Cell>(
+  settled: Int,
+  columns: u32,
+  strip: [Line<N>],
+  floors: [N],
+  number: u32,
+) -> Int {
+  var farthest = settled, most = Int.min_value(), left = columns
+  while left != 0 {
+    column = take_lowest(edit left)
+    slot = Int(number) * span + column
+    key = if slot < floors.size { key_of(strip[slot][settled], floors[slot]) } else { most }
+    if farthest == settled or key > most { (farthest, most) = (column, key) }
+  }
+
+  farthest
 }
 
 // Returns a start's line, lowered by each link out of it.

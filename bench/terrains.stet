@@ -12,9 +12,13 @@ pub table Terrain | stops: Size {
   // Every pair is linked, at the distance along the row or at its square.
   line            | 768
   squares         | 768
+  // Every pair is linked, at the square of the distance across the rows.
+  map             | 768
   // A road, with a dearer link between every other pair.
   road            | 768
-  // The same, but all one way.
+  // The same, but with 32 roads that meet in the middle.
+  spokes          | 768
+  // One road that's all one way, with dearer links that skip ahead.
   ladder          | 1024
   // A one-way road, with a link back from each stop to every earlier one. All of them are free.
   stairs          | 1024
@@ -59,6 +63,11 @@ fn toll_of(terrain: Terrain, a: Int, b: Int, edit rng: random.Rng) -> Int? {
     :blocks => 10 * blocks
     :line => 10 * gap
     :squares => 3 * gap * gap
+    :map => 3 * ((a % 32 - b % 32).pow(2) + (a / 32 - b / 32).pow(2))
+    :spokes => {
+      length = if a % 32 == b % 32 { blocks } else { a / 32 + b / 32 + 1 }
+      if length == 1 { 3 } else { 4 * length + rng.below(length) }
+    }
     :road | :coast if gap == 1 => 3
     :road => 4 * gap + rng.below(gap)
     :coast if rng.below(terrain.stops) < 30 => 4 * gap + rng.below(gap)
