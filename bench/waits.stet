@@ -4,7 +4,7 @@
 import random
 import routes { Change, Link, Problem, Rise, Table, Trial }
 
-type Case = hub | flat_fare | distances | depot | refunds | undo
+type Case = hub | flat_fare | distances | depot | refunds | raises | undo
 
 fn main() {
   var chosen = Env.args().filter_map(arg => Case.from_name(arg.text()))
@@ -17,6 +17,7 @@ fn main() {
       :distances => close_in_distances()
       :depot => close_depot()
       :refunds => route_with_refunds()
+      :raises => raise_rungs()
       :undo => undo_streets()
     }
   }
@@ -86,6 +87,25 @@ fn route_with_refunds() {
     })
 
     check(stairs.route(4095, 0)?.links == [Link { from: 4095, to: 0, cost: -4095 * step }])
+  }
+}
+
+fn raise_rungs() {
+  ladder = table_of(4096, (from, to) => match to - from {
+    1 => 1
+    gap if gap > 1 => 2 * gap
+    else => none
+  })
+
+  check(ladder.cost(0, 4095) == 4095)
+  for count in [64, 65] {
+    var paths = copy ladder
+    plan = List.filled_by(count, at => {
+      Change.set_link(Link { from: 62 * at + 62, to: 62 * at + 63, cost: 2 })
+    })
+
+    _ = apply_within("raising {count} costs", 6s, edit paths, plan)
+    check(paths.cost(0, 4095) == 4095 + count)
   }
 }
 
