@@ -1,21 +1,21 @@
-// Draws hard networks at each width of cell, and checks that calls keep to README.md's limits. The
-// argument is a seed, which is 1 without it.
+// Draws hard networks, and checks that calls keep to README.md's limits. The argument is a seed.
+// Each terrain is drawn at one width of cell, and three seeds in a row give it all three.
 
+import parallel
 import random
-import routes { Change, Link, Table }
+import routes { Change, Link, Problem, Table }
 import ./dijkstra
 import ./terrains { Land, Terrain }
 
 fn main() {
-  var rng = random.new(Env.args().first()?.to_int() else 1)
+  seed = Env.args().first()?.to_int() else 1
+  var rng = random.new(seed)
   for terrain in Terrain.all {
-    for scale in [1, 5000, 1 << 30] {
-      land = terrains.draw(terrain, scale, edit rng)
-      paths = Table(land.place_count(), land.links())
-      time_routes(land, paths, edit rng)
-      time_closures(land, edit rng)
-    }
-
+    land = terrains.draw(terrain, [1, 5000, 1 << 30][(seed + Int(terrain)).floor_mod(3)], edit rng)
+    paths = Table(land.place_count(), land.links())
+    time_routes(land, paths, edit rng)
+    time_plans(land, paths, edit rng)
+    time_closures(land, edit rng)
     Console.print("ok: {terrain}")
   }
 }
@@ -63,13 +63,80 @@ fn time_closure(name: Str, land: Land, plan: [Change]) {
   before = Table(land.place_count(), land.links())
   exits = dijkstra.exits_of(land.place_count(), land.tolls)
   keep_to("{land.name}: {name}", () => {
-    var paths = copy before
+    // The search from every place is reckoned from one in seven.
     start = Clock.monotonic()
-    _ = dijkstra.all_costs(exits)
-    searched = Clock.monotonic()
-    _ = paths.apply_plan(plan)
-    Timing { time: Clock.monotonic() - searched, limit: (searched - start) * 2 }
+    _ = parallel.filled_by(exits.size / 7, k => dijkstra.costs_from(exits, 7 * k))
+    limit = (Clock.monotonic() - start) * 7 * 2
+    Timing { time: time_of(before, (edit it) => { _ = it.apply_plan(plan) }), limit }
   })
+}
+
+fn time_plans(land: Land, paths: Table, edit rng: random.Rng) {
+  (places, links) = (land.place_count(), land.links())
+  cheapest = land.tolls.sorted_by(toll => toll.cost)[..places].map(toll => land.link_of(toll))
+  for count in [rng.between(2, 10), 64] {
+    raises = rng.sample(cheapest, count).map(link => Link { ..link, cost: link.cost + land.scale })
+    time_plan("{land.name}: raising {count} costs", paths, links, settings_of(raises))
+  }
+
+  short_cuts = List.filled_by(63, _ => {
+    land.link_of(Link { from: rng.below(places), to: rng.below(places), cost: 0 })
+  })
+
+  typo = Link { from: 0, to: 0, cost: -1 }
+  time_plan("{land.name}: short cuts", paths, links, settings_of(short_cuts))
+  time_plan("{land.name}: short cuts and a typo", paths, links, settings_of(short_cuts + [typo]))
+
+  // Alone, each of these is quick. It's the last to close that moves every route.
+  (served, expresses) = land.with_expresses(rng.between(2, 6), rng.below(2))
+  plan = closures_of(expresses) + settings_of(short_cuts[..1])
+  time_plan(
+    "{served.name}: replacing them",
+    Table(served.place_count(), served.links()),
+    served.links(),
+    plan,
+  )
+
+  // Opening an express is quick, and closing it again once the plan is refused isn't.
+  unopened = served.links().filter(link => not expresses.has(link))
+  opening = settings_of(expresses + [typo])
+  time_plan(
+    "{served.name}: opening them, and a typo",
+    Table(served.place_count(), unopened),
+    unopened,
+    opening,
+  )
+}
+
+fn settings_of(links: [Link]) -> List<Change> { links.map(link => Change.set_link(link)) }
+
+// A plan takes at most five builds' time beyond its slowest change, and a trial three more.
+fn time_plan(name: Str, paths: Table, links: [Link], plan: [Change]) {
+  keep_to(name, () => {
+    build = time_of(paths, (edit it) => { it = Table(paths.place_count(), links) })
+    time = time_of(paths, (edit it) => { _ = it.apply_plan(plan) })
+    var slowest = 0s
+    for change in plan {
+      if time <= build * 5 + slowest { break }
+      slowest = max(slowest, time_of(paths, (edit it) => { _ = it.apply_plan([change]) }))
+    }
+
+    Timing { time, limit: build * 5 + slowest }
+  })
+
+  keep_to("{name}, as a trial", () => {
+    build = time_of(paths, (edit it) => { it = Table(paths.place_count(), links) })
+    limit = time_of(paths, (edit it) => { _ = it.apply_plan(plan) }) + build * 3
+    Timing { time: time_of(paths, (edit it) => { _ = it.try_plan(plan) }), limit }
+  })
+}
+
+// Times a call on a copy of the table. It may be refused for a negative loop.
+fn time_of(before: Table, call: fn(edit Table) fails Problem) -> Duration {
+  var paths = copy before
+  start = Clock.monotonic()
+  call(edit paths) catch :negative_loop(_) {}
+  Clock.monotonic() - start
 }
 
 data Timing { time: Duration, limit: Duration }
