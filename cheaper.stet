@@ -11,10 +11,11 @@ import ./proofs/changes { Edit, after_cheaper, stays_calm }
 import ./proofs/graph { at_most, joined, no_detour_helps, staying_is_free }
 import ./layout { Hop }
 import ./matrix {
-  Line, Matrix, StripJob, are_in_order, columns_where, exact_at, is_exact_strip, span,
+  Line, Matrix, Report, StripJob, are_in_order, columns_where, exact_at, is_exact_strip, span,
 }
 import ./tree { Start, Tree }
 import ./ways { Ways }
+import ./work
 
 // The link mustn't close a negative loop. If a new route would be too dear for these cells, this
 // changes nothing and returns false.
@@ -23,6 +24,7 @@ pub fn update<N: Number + Cell>(
   ways: Ways<N>,
   link: Hop,
   change: ProofOnly<Edit>,
+  edit spent: Int,
 ) -> Bool {
   proved require ways.are_ready(costs, change) and is_cheaper(change, link)
   claim if result { costs.is_exact(change.after) } else { N.may_overflow() and costs == old costs }
@@ -78,7 +80,11 @@ pub fn update<N: Number + Cell>(
   }
 
   (strips, onward) = gaining_strips(costs, link, change)
-  lower_strips(edit costs, strips, onward, tree, link, change)
+  reports = lower_strips(edit costs, strips, onward, tree, link, change)
+  spent += work.of_tree(tree, ways) + work.of_strips<N>(reports)
+
+  // That's the most that `would_overflow` can have read.
+  if N.may_overflow() and is_new { spent += tree.starts.size * strips.size * span }
   true
 }
 
@@ -89,7 +95,7 @@ fn lower_strips<N: Number + Cell>(
   tree: Tree<N>,
   link: Hop,
   change: ProofOnly<Edit>,
-) {
+) -> List<Report> {
   proved require costs.is_exact(change.before)
     and is_set_for(tree, link, change)
     and are_gaining(strips, onward, costs.strip_count(), change)
@@ -103,18 +109,19 @@ fn lower_strips<N: Number + Cell>(
     keeps_strip(costs.strip_at(number), number, change, link)
   }
 
-  _ = costs.edit_strips(strips, Lowering { tree, onward, link, change })
+  reports = costs.edit_strips(strips, Lowering { tree, onward, link, change })
   prove every j in 0..strips.size {
     is_exact_strip(costs.strip_at(strips[j]), strips[j], change.after)
   }
+
+  reports
 }
 
 type Lowering<N> { tree: read Tree<N>, onward: [Line<N>], link: Hop, change: ProofOnly<Edit> }
 
 Lowering<N: Number + Cell> is StripJob<N> {
-  fn run(self, number: u32, edit strip: [Line<N>]) -> Bool {
-    lower(edit strip, number, @tree, @onward[number], @link, @change)
-    true
+  fn run(self, number: u32, edit strip: [Line<N>]) -> Report {
+    Report { lines: lower(edit strip, number, @tree, @onward[number], @link, @change) }
   }
 
   spec fn can_run(self, number: Int, strip: [Line<N>]) -> Bool {
@@ -126,7 +133,13 @@ Lowering<N: Number + Cell> is StripJob<N> {
       and every k in 0..span { is_onward(@onward[number][k], @change, number * span + k) }
   }
 
-  spec fn has_run(self, number: Int, _before: [Line<N>], after: [Line<N>], _answer: Bool) -> Bool {
+  spec fn has_run(
+    self,
+    number: Int,
+    _before: [Line<N>],
+    after: [Line<N>],
+    _report: Report,
+  ) -> Bool {
     opaque
 
     is_exact_strip(after, number, @change.after)
@@ -191,6 +204,7 @@ simd fn gaining_strips<N: Number + Cell>(
   (strips, onward)
 }
 
+// Returns about how many lines it read.
 simd fn lower<N: Number + Cell>(
   edit strip: [Line<N>],
   number: u32,
@@ -198,7 +212,7 @@ simd fn lower<N: Number + Cell>(
   onward: Line<N>,
   link: Hop,
   change: ProofOnly<Edit>,
-) {
+) -> Int {
   spec graph = change.before
   proved require is_set_for(tree, link, change) and is_exact_strip(strip, number, graph)
   proved require every k in 0..span { is_onward(onward[k], change, number * span + k) }
@@ -242,5 +256,6 @@ simd fn lower<N: Number + Cell>(
     no_detour_helps(graph, start, tree.parent(start), number * span + k)
   }
 
-  _ = tree.walk(edit strip, (k, cell, to_fork) => min(cell, extended(onward[k], to_fork)))
+  lowered = tree.walk(edit strip, (k, cell, to_fork) => min(cell, extended(onward[k], to_fork)))
+  8 * lowered.size + tree.starts.size / 8
 }

@@ -15,9 +15,10 @@ import ./proofs/graph {
   staying_is_free,
 }
 import ./layout { Hop, Layout }
-import ./lines { both, cleared, either, without }
+import ./lines { both, cleared, either, tight_columns, without }
 import ./matrix {
-  Line, Matrix, StripJob, columns_where, exact_at, free_stays, has_column, is_exact_strip, span,
+  Line, Matrix, Report, StripJob, columns_where, exact_at, free_stays, has_column, is_exact_strip,
+  span,
 }
 import ./network { Network }
 import ./quads { Way, next_group, visit, visited_all }
@@ -57,13 +58,14 @@ pub fn update<N: Number + Cell>(
 
   // Nothing is known to beat a link whose ends' cost is forgotten, so this lists all of those too.
   ways = ways_for(costs, network, layout, stale, change)
-  overflows = costs.edit_strips(strips, Refilling { ways, stale, floors, change })
+  reports = costs.edit_strips(strips, Refilling { ways, stale, floors, change })
   prove every number in 0..costs.strip_count() {
     has_stale_gaps(costs.strip_at(strips[number]), number, stale[number], change)
-      and (overflows[number] or is_exact_strip(costs.strip_at(strips[number]), number, graph))
+      and (reports[number].has_overflowed
+        or is_exact_strip(costs.strip_at(strips[number]), number, graph))
   }
 
-  if overflows.has(true) {
+  if reports.any(report => report.has_overflowed) {
     starts = stale_starts(stale, costs.places)
     prove every number in 0..costs.strip_count() {
       has_only_gaps(costs.strip_at(number), number, starts, graph)
@@ -116,7 +118,7 @@ simd fn stale_columns<N: Number + Cell>(
     invariant every slot, columns in marks.stale { columns == 0 or marks.is_waiting[slot] }
 
     cost = N.narrowed(link.cost)
-    columns = tight_columns(strip, link.from, link.to, cost, number, change)
+    columns = columns_by(strip, link.from, link.to, cost, number, change)
     prove every k in 0..span {
       if has_column(columns, k) { change.touches(link.from, number * span + k) }
     } by {
@@ -194,7 +196,7 @@ inline fn Marks.pass_back<N: Number + Cell>(
       from = quad.slots[at]
       if without(columns, @stale[from]) == 0 { continue }
 
-      passed = both(columns, tight_columns(strip, from, slot, quad.costs[at], number, change))
+      passed = both(columns, columns_by(strip, from, slot, quad.costs[at], number, change))
       prove every k in 0..span {
         if has_column(passed, k) { change.touches(from, number * span + k) }
       } by {
@@ -222,7 +224,7 @@ inline fn Marks.add(edit self, slot: u32, columns: u32, number: u32, change: Pro
 }
 
 // Returns the columns in which the link between these slots begins a cheapest route.
-inline fn tight_columns<N: Number + Cell>(
+inline fn columns_by<N: Number + Cell>(
   strip: [Line<N>],
   from: u32,
   to: u32,
@@ -237,16 +239,15 @@ inline fn tight_columns<N: Number + Cell>(
     has_column(result, k) == is_tight(graph, from, to, number * span + k)
   }
 
-  (line, onward) = (strip[from], strip[to])
-  columns_where(k => (line[k] != N.unreachable()) & adds_up(onward[k], cost, line[k]))
+  tight_columns(strip[from], strip[to], cost)
 }
 
 type Forgetting<N> { stale: [List<u32>], change: ProofOnly<Setback> }
 
 Forgetting<N: Number + Cell> is StripJob<N> {
-  fn run(self, number: u32, edit strip: [Line<N>]) -> Bool {
+  fn run(self, number: u32, edit strip: [Line<N>]) -> Report {
     forget(edit strip, number, @stale[number], @change)
-    true
+    Report {}
   }
 
   spec fn can_run(self, number: Int, strip: [Line<N>]) -> Bool {
@@ -255,7 +256,13 @@ Forgetting<N: Number + Cell> is StripJob<N> {
     0 <= number < @stale.size and can_forget(strip, number, @stale[number], @change)
   }
 
-  spec fn has_run(self, number: Int, _before: [Line<N>], after: [Line<N>], _answer: Bool) -> Bool {
+  spec fn has_run(
+    self,
+    number: Int,
+    _before: [Line<N>],
+    after: [Line<N>],
+    _report: Report,
+  ) -> Bool {
     opaque
 
     0 <= number < @stale.size and has_stale_gaps(after, number, @stale[number], @change)
@@ -328,8 +335,8 @@ type Refilling<N> {
 }
 
 Refilling<N: Number + Cell> is StripJob<N> {
-  fn run(self, number: u32, edit strip: [Line<N>]) -> Bool {
-    refill(edit strip, number, @ways, @stale[number], @floors, @change)
+  fn run(self, number: u32, edit strip: [Line<N>]) -> Report {
+    Report { has_overflowed: refill(edit strip, number, @ways, @stale[number], @floors, @change) }
   }
 
   spec fn can_run(self, number: Int, strip: [Line<N>]) -> Bool {
@@ -340,18 +347,12 @@ Refilling<N: Number + Cell> is StripJob<N> {
       and has_stale_gaps(strip, number, @stale[number], @change)
   }
 
-  spec fn has_run(
-    self,
-    number: Int,
-    _before: [Line<N>],
-    after: [Line<N>],
-    has_overflowed: Bool,
-  ) -> Bool {
+  spec fn has_run(self, number: Int, _before: [Line<N>], after: [Line<N>], report: Report) -> Bool {
     opaque
 
     0 <= number < @stale.size
       and has_stale_gaps(after, number, @stale[number], @change)
-      and if has_overflowed {
+      and if report.has_overflowed {
         N.may_overflow()
       } else {
         is_exact_strip(after, number, @change.after)
@@ -375,7 +376,7 @@ fn refill<N: Number + Cell>(
 
   starts = stale_starts([stale], stale.size)
   spec gaps = strip
-  search.repair(edit strip, ways, starts, floors, number, change)
+  _ = search.repair(edit strip, ways, starts, floors, number, change)
   zero: N = 0
   every_column = [zero; span]
   if N.may_overflow() and search.has_overflowed(strip, ways, starts, every_column) { return true }

@@ -13,11 +13,13 @@ import ./proofs/graph {
 }
 import ./layout { Hop, Layout }
 import ./matrix {
-  Line, Matrix, StripJob, are_in_order, exact_at, free_stays, is_exact_strip, reachable, span,
+  Line, Matrix, Report, StripJob, are_in_order, exact_at, free_stays, is_exact_strip, reachable,
+  span,
 }
 import ./network { Network }
 import ./search { can_search, has_only_gaps, is_among, is_capped_strip, loses_nothing }
 import ./tree { Tree, is_affected, passes }
+import ./work
 import ./ways { Ways, is_cheapest, is_needed }
 
 // `link` is as it was before the change. The network already has the change, and `ways` no longer
@@ -30,6 +32,7 @@ pub fn update<N: Number + Cell>(
   layout: Layout,
   link: Hop,
   change: ProofOnly<Edit>,
+  edit spent: Int,
 ) -> List<u32>? {
   spec graph = change.after
   proved require ways.are_ready(costs, change)
@@ -50,6 +53,7 @@ pub fn update<N: Number + Cell>(
 
   was = costs_over_link(costs, link, change)
   spares = spare_links(costs, network, layout, tree, was, link, change)
+  spent += work.of_tree(tree, ways) + work.of_spares(spares.size, was, network, layout)
   ways.add(spares, proof_only(graph))
   prove every from: u32 {
     every to: u32 {
@@ -59,7 +63,7 @@ pub fn update<N: Number + Cell>(
     needed_or_spare(change, link, from, to)
   }
 
-  if recompute(edit costs, ways, tree, was, link, change) {
+  if recompute(edit costs, ways, tree, was, link, change, edit spent) {
     starts = tree.starts.map(start => start.slot)
     proof lists_affected(tree, starts, link, change)
     return starts
@@ -98,9 +102,8 @@ pub fn finish<N: Number + Cell>(
 type Finishing<N> { ways: read Ways<N>, starts: [u32], floors: [N], change: ProofOnly<Setback> }
 
 Finishing<N: Number + Cell> is StripJob<N> {
-  fn run(self, number: u32, edit strip: [Line<N>]) -> Bool {
-    search.repair(edit strip, @ways, @starts, @floors, number, @change)
-    false
+  fn run(self, number: u32, edit strip: [Line<N>]) -> Report {
+    Report { lines: search.repair(edit strip, @ways, @starts, @floors, number, @change) }
   }
 
   spec fn can_run(self, number: Int, strip: [Line<N>]) -> Bool {
@@ -113,7 +116,13 @@ Finishing<N: Number + Cell> is StripJob<N> {
       and every slot in @starts { @change.affects(slot) }
   }
 
-  spec fn has_run(self, number: Int, _before: [Line<N>], after: [Line<N>], _answer: Bool) -> Bool {
+  spec fn has_run(
+    self,
+    number: Int,
+    _before: [Line<N>],
+    after: [Line<N>],
+    _report: Report,
+  ) -> Bool {
     opaque
 
     is_exact_strip(after, number, @change.after)
@@ -179,6 +188,7 @@ fn recompute<N: Number + Cell>(
   was: [Line<N>],
   link: Hop,
   change: ProofOnly<Edit>,
+  edit spent: Int,
 ) -> Bool {
   spec graph = change.after
   proved require costs.is_exact(change.before) and is_set_for(ways, tree, link, change)
@@ -206,16 +216,17 @@ fn recompute<N: Number + Cell>(
     if reachable(line) != 0 { strips.push(u32(number)) }
   }
 
-  overflows = costs.edit_strips(strips, Recomputing { ways, tree, was, link, change })
+  reports = costs.edit_strips(strips, Recomputing { ways, tree, was, link, change })
   prove every j, number in strips {
-    if overflows[j] {
+    if reports[j].has_overflowed {
       N.may_overflow() and is_nearly_exact(costs.strip_at(number), number, change)
     } else {
       is_exact_strip(costs.strip_at(number), number, graph)
     }
   }
 
-  overflows.has(true)
+  spent += work.of_strips<N>(reports)
+  reports.any(report => report.has_overflowed)
 }
 
 type Recomputing<N> {
@@ -227,7 +238,7 @@ type Recomputing<N> {
 }
 
 Recomputing<N: Number + Cell> is StripJob<N> {
-  fn run(self, number: u32, edit strip: [Line<N>]) -> Bool {
+  fn run(self, number: u32, edit strip: [Line<N>]) -> Report {
     recompute_strip(edit strip, number, @ways, @tree, @was[number], @link, @change)
   }
 
@@ -240,16 +251,10 @@ Recomputing<N: Number + Cell> is StripJob<N> {
       and is_over_link(@was[number], number, @change)
   }
 
-  spec fn has_run(
-    self,
-    number: Int,
-    _before: [Line<N>],
-    after: [Line<N>],
-    has_overflowed: Bool,
-  ) -> Bool {
+  spec fn has_run(self, number: Int, _before: [Line<N>], after: [Line<N>], report: Report) -> Bool {
     opaque
 
-    if has_overflowed {
+    if report.has_overflowed {
       N.may_overflow() and is_nearly_exact(after, number, @change)
     } else {
       is_exact_strip(after, number, @change.after)
@@ -265,12 +270,12 @@ fn recompute_strip<N: Number + Cell>(
   was: Line<N>,
   link: Hop,
   change: ProofOnly<Edit>,
-) -> Bool {
+) -> Report {
   spec graph = change.after
   proved require is_set_for(ways, tree, link, change)
     and is_exact_strip(strip, number, change.before)
     and is_over_link(was, number, change)
-  claim if result {
+  claim if result.has_overflowed {
     N.may_overflow() and is_nearly_exact(strip, number, change)
   } else {
     is_exact_strip(strip, number, graph)
@@ -280,8 +285,12 @@ fn recompute_strip<N: Number + Cell>(
   stale = forget(edit strip, number, tree, risen, link, change)
   spec gaps = strip
   prove every slot in stale { change.setback().affects(slot) } by { taking_affects(change, slot) }
-  search.repair(edit strip, ways, stale, tree.to_fork, number, proof_only(change.setback()))
-  if N.may_overflow() and search.has_overflowed(strip, ways, stale, risen) { return true }
+  lines = search.repair(edit strip, ways, stale, tree.to_fork, number, proof_only(change.setback()))
+    + 4 * ways.out_of.count(link.from)
+    + tree.starts.size / 8
+  if N.may_overflow() and search.has_overflowed(strip, ways, stale, risen) {
+    return Report { has_overflowed: true, lines }
+  }
 
   prove every from in 0..graph.size() {
     every k in 0..span {
@@ -293,7 +302,7 @@ fn recompute_strip<N: Number + Cell>(
     }
   }
 
-  false
+  Report { lines }
 }
 
 // A destination that costs no more from the link's own start costs no more from anywhere. So those

@@ -11,7 +11,7 @@ import parallel
 import ./cell { Cell, capped, is_exactly }
 import ./proofs/graph { Graph, lesser, via_nothing }
 import ./layout { Layout }
-import ./matrix { Line, Matrix, StripJob, clear, free_stays, span, strip_of, top }
+import ./matrix { Line, Matrix, Report, StripJob, clear, free_stays, span, strip_of, top }
 import ./network { Network }
 import ./proofs/rounds {
   Round, band_serves, can_solve, has_rows, is_block, is_row, keeps_other_rows, row_cell,
@@ -27,7 +27,9 @@ pub data LoopThrough { slot: Int }
 // Returns the largest cost, of either sign, that every link of this many places can have at once.
 pub fn max_link_cost(places: Size) -> Int { ((1 << 61) - 1) / max(places, 1) }
 
-pub fn solve<N: Number + Cell>(network: Network, layout: Layout) -> Matrix<N> fails LoopThrough {
+// Adds to `legs` the number of times that a start tries a stopover of another block.
+pub fn solve<N: Number + Cell>(network: Network, layout: Layout, edit legs: Int) -> Matrix<N>
+    fails LoopThrough {
   spec graph = layout.graph(network)
   proved require layout.slots.size == network.place_count() and can_solve<N>(graph)
   claim if succeeds {
@@ -43,7 +45,7 @@ pub fn solve<N: Number + Cell>(network: Network, layout: Layout) -> Matrix<N> fa
     has_links(costs.strip_at(strips[number]), number, graph)
   }
 
-  solve_block(edit costs, 0, costs.places, proof_only(graph))
+  solve_block(edit costs, 0, costs.places, edit legs, proof_only(graph))
   prove every number in 0..costs.strip_count() {
     every from in 0..costs.places {
       every k in 0..span {
@@ -61,9 +63,9 @@ pub fn solve<N: Number + Cell>(network: Network, layout: Layout) -> Matrix<N> fa
 type Entering<N> { network: read Network, layout: read Layout }
 
 Entering<N: Number + Cell> is StripJob<N> {
-  fn run(self, number: u32, edit strip: [Line<N>]) -> Bool {
+  fn run(self, number: u32, edit strip: [Line<N>]) -> Report {
     enter_links(edit strip, number, @network, @layout)
-    true
+    Report {}
   }
 
   spec fn can_run(self, number: Int, strip: [Line<N>]) -> Bool {
@@ -71,7 +73,13 @@ Entering<N: Number + Cell> is StripJob<N> {
       and can_solve<N>(@layout.graph(@network))
   }
 
-  spec fn has_run(self, number: Int, _before: [Line<N>], after: [Line<N>], _answer: Bool) -> Bool {
+  spec fn has_run(
+    self,
+    number: Int,
+    _before: [Line<N>],
+    after: [Line<N>],
+    _report: Report,
+  ) -> Bool {
     opaque
 
     has_links(after, number, @layout.graph(@network))
@@ -153,6 +161,7 @@ fn solve_block<N: Number + Cell>(
   edit costs: Matrix<N>,
   low: Int,
   high: Int,
+  edit legs: Int,
   graph: ProofOnly<Graph>,
 ) fails LoopThrough {
   proved require can_solve<N>(graph)
@@ -170,10 +179,10 @@ fn solve_block<N: Number + Cell>(
   middle = low + (high - low).ceil_div(span) / 2 * span
 
   // allow(may-not-terminate): each call has about half as many strips, so it goes 20 deep at most
-  solve_block(edit costs, low, middle, graph)
-  try_block(edit costs, (middle, high), (low, middle), graph)
-  solve_block(edit costs, middle, high, graph)
-  try_block(edit costs, (low, middle), (middle, high), graph)
+  solve_block(edit costs, low, middle, edit legs, graph)
+  legs += try_block(edit costs, (middle, high), (low, middle), graph)
+  solve_block(edit costs, middle, high, edit legs, graph)
+  legs += try_block(edit costs, (low, middle), (middle, high), graph)
 }
 
 // Does the same for a block that's within one strip.
@@ -236,13 +245,14 @@ fn legs_within<N: Number + Cell>(
   legs
 }
 
-// Has one range of starts try another as stopovers, which must be a solved block.
+// Has one range of starts try another as stopovers, which must be a solved block. Returns how many
+// legs that takes.
 fn try_block<N: Number + Cell>(
   edit costs: Matrix<N>,
   starts: (Int, Int),
   stops: (Int, Int),
   graph: ProofOnly<Graph>,
-) {
+) -> Int {
   spec planned = Round { graph, low: stops.0, high: stops.1, first: starts.0, end: starts.1 }
   proved require can_choose(costs, planned)
   claim has_rows(costs, starts.0, starts.1, graph, stops.1)
@@ -257,6 +267,7 @@ fn try_block<N: Number + Cell>(
     k => tile.choose_legs(costs, ends[k], ends[k + 1], first_strip, strips, round),
   )
   carry_out(edit costs, plans, round)
+  plans.sum(plan => plan.legs.size)
 }
 
 // Cuts some starts into batches for the cores, and returns where those begin and end.

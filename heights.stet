@@ -9,7 +9,7 @@ import ./cell { Cell, cost_in, is_exactly, max_i32_cost, max_u16_cost }
 import ./proofs/changes { after_lowering, is_lowered, lowering_stays_calm }
 import ./proofs/graph { Graph, joined }
 import ./layout { Hop }
-import ./matrix { Line, Matrix, StripJob, is_exact_strip, span }
+import ./matrix { Line, Matrix, Report, StripJob, is_exact_strip, span }
 import ./network { Network }
 
 // Heights are from 0 down to this, so that any cost in 16-bit cells would fit in 32-bit ones too.
@@ -56,8 +56,7 @@ pub fn for_network(network: Network) -> List<i32>? {
 // Returns how many passes over the links cost a fair part of a build.
 pub fn max_passes(network: Network) -> Int {
   places = network.place_count()
-  links = network.inlets.sum(inlets => inlets.size)
-  4 + places * places / (4 * (links + places) + 1)
+  4 + places * places / (4 * (network.link_count() + places) + 1)
 }
 
 // Returns how far each slot has to fall to bring a negative link's cost up to 0, and leave no route
@@ -119,9 +118,9 @@ pub fn shift(
 type Shifting { falls: [Int] }
 
 Shifting is StripJob<u16> {
-  fn run(self, number: u32, edit strip: [Line<u16>]) -> Bool {
+  fn run(self, number: u32, edit strip: [Line<u16>]) -> Report {
     shift_strip(edit strip, @falls, @falls[Int(number) * span..].first_items(span))
-    true
+    Report {}
   }
 
   spec fn can_run(self, number: Int, strip: [Line<u16>]) -> Bool {
@@ -133,7 +132,7 @@ Shifting is StripJob<u16> {
     number: Int,
     before: [Line<u16>],
     after: [Line<u16>],
-    _answer: Bool,
+    _report: Report,
   ) -> Bool {
     opaque
 

@@ -1,7 +1,7 @@
 // Small steps on a line of cells, or on a set of its columns.
 
-import ./cell { Cell, extended }
-import ./matrix { Line, has_column, span }
+import ./cell { Cell, adds_up, extended }
+import ./matrix { Line, columns_where, has_column, span }
 
 // Returns a start's line, with each cost lowered to that of going on from a place with this line.
 pub inline fn lowered<N: Number + Cell>(line: Line<N>, onward: Line<N>, cost: N) -> Line<N> {
@@ -46,6 +46,11 @@ pub inline fn cleared<N: Number + Cell>(line: Line<N>, columns: u32) -> Line<N> 
   }
 
   now
+}
+
+// Returns the columns in which a link of this cost begins a cheapest route, given its ends' lines.
+pub inline fn tight_columns<N: Number + Cell>(line: Line<N>, onward: Line<N>, cost: N) -> u32 {
+  columns_where(k => (line[k] != N.unreachable()) & adds_up(onward[k], cost, line[k]))
 }
 
 // Removes the first of some columns, and returns it.

@@ -97,14 +97,17 @@ pub inline fn Matrix.prefetch_line(self, from: u32, strip: u32) {
   @lines.prefetch(Int(strip) * Int(@height) + Int(from))
 }
 
+// What a job came to in one strip. `lines` is about how many it read, if it counts them.
+pub data Report { has_overflowed: Bool = false, lines: Int = 0 }
+
 // Work that's done on one strip at a time.
 pub trait StripJob<N> {
-  run(self, number: u32, edit strip: [Line<N>]) -> Bool uses nothing
+  run(self, number: u32, edit strip: [Line<N>]) -> Report uses nothing
     proved require @can_run(number, strip)
     claim @has_run(number, old strip, strip, result)
 
   spec can_run(self, number: Int, strip: [Line<N>]) -> Bool
-  spec has_run(self, number: Int, before: [Line<N>], after: [Line<N>], answer: Bool) -> Bool
+  spec has_run(self, number: Int, before: [Line<N>], after: [Line<N>], report: Report) -> Bool
 }
 
 // Runs a job on each of these strips, on all cores, and returns what it did for each.
@@ -112,7 +115,7 @@ pub fn Matrix.edit_strips<N: Owned, J: StripJob<N>>(
   edit self,
   numbers: [u32],
   job: J,
-) -> List<Bool> {
+) -> List<Report> {
   proved require are_in_order(numbers, @strip_count())
   proved require every number in numbers { job.can_run(number, @strip_at(number)) }
   claim @places == old @places and @height == old @height and result.size == numbers.size
@@ -128,7 +131,7 @@ pub fn Matrix.edit_strips<N: Owned, J: StripJob<N>>(
   height = Int(@height)
   bounds = tops_of(numbers, height, @strip_count())
 
-  answers = run_parts(edit @lines, bounds, height, numbers, job)
+  reports = run_parts(edit @lines, bounds, height, numbers, job)
   prove every number in 0..@strip_count() {
     (any listed in numbers { listed == number })
       or every at in top(number, height)..top(number, height) + height {
@@ -136,7 +139,7 @@ pub fn Matrix.edit_strips<N: Owned, J: StripJob<N>>(
       }
   }
 
-  answers
+  reports
 }
 
 // Returns where each of these strips begins, and then where the last of all ends.
@@ -156,7 +159,7 @@ fn run_parts<N: Owned, J: StripJob<N>>(
   height: Size,
   numbers: [u32],
   job: J,
-) -> List<Bool> {
+) -> List<Report> {
   proved require bounds.size == numbers.size + 1
     and are_apart(bounds, height)
     and bounds[numbers.size] == lines.size
@@ -198,13 +201,13 @@ pub fn Matrix.widened<N: Number + Cell, Wide: Number + Cell>(self, heights: [i32
 type Widening<N, Wide> { narrow: read Matrix<N>, heights: [i32] }
 
 Widening<N: Number + Cell, Wide: Number + Cell> is StripJob<Wide> {
-  fn run(self, number: u32, edit strip: [Line<Wide>]) -> Bool {
+  fn run(self, number: u32, edit strip: [Line<Wide>]) -> Report {
     clear(edit strip)
     for from, line in @narrow.strip(number)[..@narrow.places] {
       strip[from] = widened_line<N, Wide>(line, from, number, @heights)
     }
 
-    true
+    Report {}
   }
 
   spec fn can_run(self, number: Int, _strip: [Line<Wide>]) -> Bool {
@@ -216,7 +219,7 @@ Widening<N: Number + Cell, Wide: Number + Cell> is StripJob<Wide> {
     number: Int,
     _before: [Line<Wide>],
     after: [Line<Wide>],
-    _answer: Bool,
+    _report: Report,
   ) -> Bool {
     opaque
 

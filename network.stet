@@ -101,6 +101,8 @@ fn with_room_for(places: Size, links: [Link]) -> List<List<Inlet>> {
 
 pub fn Network.place_count(self) -> Size { @inlets.size }
 
+pub fn Network.link_count(self) -> Int { @inlets.sum(inlets => inlets.size) }
+
 // Returns every link, in order of end and then of start.
 pub fn Network.links(self) -> List<Link> {
   claim every link: Link { result.has(link) == @has(link) }

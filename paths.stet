@@ -22,10 +22,18 @@ import ./route { Route, costs_in, unreachable }
 import ./search { has_only_gaps, is_among, is_capped_strip }
 import ./short
 import ./tracing
+import ./work
 import ./ways { Ways, is_cheapest, is_needed, is_unbeaten }
 
-// Its methods take places, and what they call works in slots.
-pub type Paths { pub readonly layout: Layout, bounds: Bounds, width: Width }
+// Its methods take places, and what they call works in slots. `legs` is how many stopovers its
+// build tried, and `spent` is the work of its single updates since then (work.stet).
+pub type Paths {
+  pub readonly layout: Layout,
+  bounds: Bounds,
+  width: Width,
+  legs: Int,
+  pub readonly spent: Int,
+}
 
 type Width = short(Solved<u16>) | medium(Solved<i32>) | long(Solved<Int>)
 type Solved<N: Owned> { costs: Matrix<N>, ways: Ways<N> }
@@ -35,22 +43,26 @@ pub fn Paths.new(network: Network, take order: Layout) -> Paths fails LoopThroug
   proved require order.is_flat()
   claim if succeeds { result.is_sound(network) }
 
-  var layout = order
+  var layout = order, legs = 0
   bounds = network.cost_bounds()
-  width: Width = if short_costs(network, edit layout, bounds) is some(costs) {
+  width: Width = if short_costs(network, edit layout, bounds, edit legs) is some(costs) {
     :short(Solved.new(network, layout, costs))
   } else if fits<i32>(bounds) {
-    :medium(Solved.new(network, layout, wide_costs<i32>(network, layout, bounds)))
+    :medium(Solved.new(network, layout, wide_costs<i32>(network, layout, bounds, edit legs)))
   } else {
-    :long(Solved.new(network, layout, wide_costs<Int>(network, layout, bounds)))
+    :long(Solved.new(network, layout, wide_costs<Int>(network, layout, bounds, edit legs)))
   }
 
-  Paths { layout, bounds, width }
+  Paths { layout, bounds, width, legs, spent: 0 }
 }
 
 // Returns the matrix in 16-bit cells and gives the layout its heights, unless the costs don't fit.
-fn short_costs(network: Network, edit layout: Layout, bounds: Bounds) -> Matrix<u16>?
-    fails LoopThrough {
+fn short_costs(
+  network: Network,
+  edit layout: Layout,
+  bounds: Bounds,
+  edit legs: Int,
+) -> Matrix<u16>? fails LoopThrough {
   proved require layout.is_flat()
     and layout.slots.size == network.place_count()
     and bounds.is_of(network)
@@ -73,13 +85,13 @@ fn short_costs(network: Network, edit layout: Layout, bounds: Bounds) -> Matrix<
 
   depth = -Int(layout.heights.min() else 0)
   if bounds.highest <= max_u16_cost - depth {
-    costs = floyd.solve<u16>(network, layout)
+    costs = floyd.solve<u16>(network, layout, edit legs)
     proof nothing_is_too_high(costs, network, flat, layout, bounds, depth)
     return costs
   }
 
   if short.is_worth_trying(network, layout) {
-    costs = floyd.solve<u16>(network, layout)
+    costs = floyd.solve<u16>(network, layout, edit legs)
     if not short.has_overflowed(costs, network, layout) { return costs }
   }
 
@@ -87,8 +99,12 @@ fn short_costs(network: Network, edit layout: Layout, bounds: Bounds) -> Matrix<
   none
 }
 
-fn wide_costs<N: Number + Cell>(network: Network, layout: Layout, bounds: Bounds) -> Matrix<N>
-    fails LoopThrough {
+fn wide_costs<N: Number + Cell>(
+  network: Network,
+  layout: Layout,
+  bounds: Bounds,
+  edit legs: Int,
+) -> Matrix<N> fails LoopThrough {
   require fits<N>(bounds)
   proved require not N.may_overflow()
     and layout.is_flat()
@@ -97,7 +113,7 @@ fn wide_costs<N: Number + Cell>(network: Network, layout: Layout, bounds: Bounds
   claim if succeeds { result.is_exact(layout.graph(network)) }
 
   proof bounds_hold(network, layout, bounds, N.min_cost(), N.max_cost())
-  floyd.solve<N>(network, layout)
+  floyd.solve<N>(network, layout, edit legs)
 }
 
 // Whether these cells can hold every cost within the bounds. `max_link_cost` sees to it that the
@@ -196,6 +212,25 @@ pub fn Paths.most_central(self, network: ProofOnly<Network>) -> Reach? {
   }
 }
 
+// Returns about how much work a new build would be.
+pub fn Paths.build_work(self, network: Network) -> Int {
+  match @width {
+    :short(_) => work.of_build<u16>(network, @legs)
+    :medium(_) => work.of_build<i32>(network, @legs)
+    :long(_) => work.of_build<Int>(network, @legs)
+  }
+}
+
+// Whether closing this open link, or making it dearer, looks like more work than this.
+pub fn Paths.foresees_more(self, limit: Int, network: Network, link: Link) -> Bool {
+  hop = @layout.hop(link.from, link.to, link.cost)
+  match @width {
+    :short(solved) => work.is_more(limit, solved.costs, solved.ways, network, @layout, hop)
+    :medium(solved) => work.is_more(limit, solved.costs, solved.ways, network, @layout, hop)
+    :long(solved) => work.is_more(limit, solved.costs, solved.ways, network, @layout, hop)
+  }
+}
+
 // The link from one place to another used to cost `was`, or to be closed, and then the links into
 // its far end had this share of the network's bounds.
 pub data Change { from: Int, to: Int, was: Int?, share: Bounds, before: ProofOnly<Network> }
@@ -210,6 +245,7 @@ pub fn Paths.update(edit self, network: Network, change: Change) {
   claim @is_sound(network)
 
   proof cost_is_right(self, change.before, change.to, change.from)
+  @spent += work.per_change + 4 * network.inlets[change.to].size
   @drop_way(network, change)
   @bounds.add(change.share, -1)
   @bounds.add(network.bounds_into(change.to), 1)
@@ -250,7 +286,7 @@ fn Paths.make_room(edit self, network: Network, change: Change) -> Bool {
   claim @is_behind(network, change) and @bounds == old @bounds and (not result or @suits(network))
 
   match edit @width {
-    :short(solved) => make_short_room(edit solved, edit @layout, network, change)
+    :short(solved) => make_short_room(edit solved, edit @layout, network, change, edit @spent)
     :medium(_) => {
       proof if fits<i32>(@bounds) {
         bounds_hold(network, @layout, @bounds, -max_i32_cost, max_i32_cost)
@@ -274,6 +310,7 @@ fn make_short_room(
   edit layout: Layout,
   network: Network,
   change: Change,
+  edit spent: Int,
 ) -> Bool {
   proved require solved.is_behind(layout, network, change) and change.leads_to(network)
   claim solved.is_behind(layout, network, change)
@@ -291,6 +328,7 @@ fn make_short_room(
         exact_at(solved.costs, edited.before, link.to, slot)
       }
 
+      spent += work.of_falls(falls, network)
       lower(edit solved, edit layout, network, change, falls)
       proof staying_is_free(edited.before, edited.before.size(), link.to)
     }
@@ -363,9 +401,9 @@ fn Paths.apply(edit self, network: Network, change: Change) -> Outcome {
   }
 
   match edit @width {
-    :short(solved) => solved.apply(network, @layout, change)
-    :medium(solved) => solved.apply(network, @layout, change)
-    :long(solved) => solved.apply(network, @layout, change)
+    :short(solved) => solved.apply(network, @layout, change, edit @spent)
+    :medium(solved) => solved.apply(network, @layout, change, edit @spent)
+    :long(solved) => solved.apply(network, @layout, change, edit @spent)
   }
 }
 
@@ -374,6 +412,7 @@ fn Solved.apply<N: Number + Cell>(
   network: Network,
   layout: Layout,
   change: Change,
+  edit spent: Int,
 ) -> Outcome {
   proved require @is_behind(layout, network, change)
     and change.leads_to(network)
@@ -393,13 +432,20 @@ fn Solved.apply<N: Number + Cell>(
     and edited.now() == layout.counted(network, from, to)
   proof stays_calm(edited)
   if change.was is some(was) and (now is none or (now else was) > was) {
-    starts =
-      dearer.update(edit @costs, edit @ways, network, layout, layout.hop(from, to, was), edited)
+    starts = dearer.update(
+      edit @costs,
+      edit @ways,
+      network,
+      layout,
+      layout.hop(from, to, was),
+      edited,
+      edit spent,
+    )
     return if starts is some(unfinished) { :overflowed(unfinished) } else { :done }
   }
 
   link = layout.hop(from, to, now else panic("a change leaves a link or closes one"))
-  if not cheaper.update(edit @costs, @ways, link, edited) { return :not_begun }
+  if not cheaper.update(edit @costs, @ways, link, edited, edit spent) { return :not_begun }
   proof exact_at(@costs, edited.after, link.from, link.to)
   if is_cheapest(link, @costs) { @ways.add([link], proof_only(edited.after)) }
   prove every start: u32 {

@@ -251,3 +251,25 @@ test "so does closing many links at once" (seed: u32, scale: Scale) {
   paths.close_all(network, closed, proof_only(before))
   for pair in spoiled { expect paths.cost(pair.from, pair.to) == pair.cost }
 }
+
+// Each place leads to the next, and by a dearer link to every later one.
+fn ladder(places: Size) -> Network {
+  pairs = List.filled_by(places * places, at => link(at / places, at % places, 0))
+  Network(places, pairs
+    .filter(l => l.from < l.to)
+    .map(l => Link { ..l, cost: 2 * (l.to - l.from) - 1 }))
+}
+
+test "a closure's work is foreseen to within a few times what it comes to" {
+  var network = ladder(80), paths = built(network)
+  from = each(10, 40, 70)
+  (closed, before, links) = (link(from, from + 1, 1), copy paths, copy network)
+  close(edit paths, edit network, closed.from, closed.to)
+  expect before.foresees_more(paths.spent / 2, links, closed)
+  expect not before.foresees_more(paths.spent * 4, links, closed)
+}
+
+test "no search is foreseen for a link that no route takes" {
+  network = ladder(80)
+  expect not built(network).foresees_more(0, network, link(10, 70, 119))
+}

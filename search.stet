@@ -27,8 +27,9 @@ const spread: u8 = 2
 // starts have many links, keeping them in order costs little beside reading those.
 const spare_groups = 7
 
-// The first `count` slots of `later` are waiting for the next round.
-type Search { states: List<u8>, later: List<u32>, count: Int }
+// The first `count` slots of `later` are waiting for the next round. `lines_read` counts a few
+// more for each start that's taken and each line that gains, which cost about as much.
+type Search { states: List<u8>, later: List<u32>, count: Int, lines_read: Int }
 
 // The ways are all that a search of this graph needs.
 pub spec fn can_search<N: Number + Cell>(ways: Ways<N>, graph: Graph) -> Bool {
@@ -67,7 +68,7 @@ pub spec fn is_capped_strip<N: Number + Cell>(strip: [Line<N>], number: Int, gra
 
 // Works out the stale starts' costs, in the strip with this number. `floors` is by slot, and no
 // link between two of those starts may cost less than the drop from one's floor to the other's.
-// Their costs to any one place will do.
+// Their costs to any one place will do. It returns about how many lines it read.
 pub simd fn repair<N: Number + Cell>(
   edit strip: [Line<N>],
   ways: Ways<N>,
@@ -75,7 +76,7 @@ pub simd fn repair<N: Number + Cell>(
   floors: [N],
   number: u32,
   change: ProofOnly<Setback>,
-) {
+) -> Int {
   spec graph = change.after
 
   // Only a start that had a cheapest route over a changed link is ever recomputed.
@@ -107,7 +108,8 @@ pub simd fn repair<N: Number + Cell>(
   }
 
   spec (tried, first_states) = (strip, states)
-  var search = Search { states, later: List.filled(stale.size + 1, u32(0)), count: 0 }
+  lines_read = 4 * stale.sum(slot => ways.out_of.count(slot))
+  var search = Search { states, later: List.filled(stale.size + 1, u32(0)), count: 0, lines_read }
   var round = stale.reversed()
   var allowance = stale.sum(slot => ways.into.count(slot) + spare_groups)
   while allowance > 0 and not round.is_empty() {
@@ -167,6 +169,8 @@ pub simd fn repair<N: Number + Cell>(
   } by {
     is_found(strip, before, search.states, stale, ways, number, graph, from, k)
   }
+
+  search.lines_read
 }
 
 // Returns which of these columns has the destination that's farthest from a settled one's. A round
@@ -308,6 +312,7 @@ inline fn Search.spread_from<N: Number + Cell>(
   claim is_offered(strip, @states, ways, slot, (old strip)[slot])
 
   onward = copy strip[slot]
+  @lines_read += 4 * ways.into.count(slot) + 4
   for group in 0..ways.into.count(slot) {
     invariant every way: Way<N> {
       if ways.into.holds_before(slot, group, 0, way) { has_taken(strip, @states, way, onward) }
@@ -375,6 +380,7 @@ inline fn Search.offer<N: Number + Cell>(
     @later[@count] = from
     @count += Int(@states[from] != waiting)
     @states[from] = waiting
+    @lines_read += 4
   }
 }
 
