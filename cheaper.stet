@@ -81,7 +81,7 @@ pub fn update<N: Number + Cell>(
 
   (strips, onward) = gaining_strips(costs, link, change)
   reports = lower_strips(edit costs, strips, onward, tree, link, change)
-  spent += work.of_tree(tree, ways) + work.of_strips<N>(reports)
+  spent += work.of_tree(tree, ways, strips.size) + work.of_strips<N>(reports)
 
   // That's the most that `would_overflow` can have read.
   if N.may_overflow() and is_new { spent += tree.starts.size * strips.size * span }
@@ -257,5 +257,5 @@ simd fn lower<N: Number + Cell>(
   }
 
   lowered = tree.walk(edit strip, (k, cell, to_fork) => min(cell, extended(onward[k], to_fork)))
-  8 * lowered.size + tree.starts.size / 8
+  8 * lowered.size
 }

@@ -53,7 +53,7 @@ pub fn update<N: Number + Cell>(
 
   was = costs_over_link(costs, link, change)
   spares = spare_links(costs, network, layout, tree, was, link, change)
-  spent += work.of_tree(tree, ways) + work.of_spares(spares.size, was, network, layout)
+  spent += work.of_spares(spares.size, was, network, layout)
   ways.add(spares, proof_only(graph))
   prove every from: u32 {
     every to: u32 {
@@ -225,7 +225,7 @@ fn recompute<N: Number + Cell>(
     }
   }
 
-  spent += work.of_strips<N>(reports)
+  spent += work.of_tree(tree, ways, strips.size) + work.of_strips<N>(reports)
   reports.any(report => report.has_overflowed)
 }
 
@@ -287,7 +287,7 @@ fn recompute_strip<N: Number + Cell>(
   prove every slot in stale { change.setback().affects(slot) } by { taking_affects(change, slot) }
   lines = search.repair(edit strip, ways, stale, tree.to_fork, number, proof_only(change.setback()))
     + 4 * ways.out_of.count(link.from)
-    + tree.starts.size / 8
+    + 4 * stale.size
   if N.may_overflow() and search.has_overflowed(strip, ways, stale, risen) {
     return Report { has_overflowed: true, lines }
   }

@@ -426,6 +426,7 @@ fn Solved.apply<N: Number + Cell>(
 
   (from, to) = (change.from, change.to)
   edited: ProofOnly<Edit> = proof_only(change.seen_in(layout, network))
+  spent += work.of_relisting(@ways, layout.slots[from], layout.slots[to])
   now = network.link_cost(from, to)
   prove now == network.cost_of(from, to)
   prove edited.was() == layout.counted(change.before, from, to)

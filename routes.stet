@@ -16,6 +16,7 @@ import ./plan { Effect, are_effects_of, cost_after, effects_of }
 import ./route
 import ./trial
 import ./trip { Trip, no_loop_is_negative, none_is_cheaper, one_is_as_cheap }
+import ./work
 
 pub type Link = network.Link
 pub type Route = route.Route
@@ -311,12 +312,13 @@ pub fn Table.apply_plan(edit self, plan: [Change]) -> List<Change> fails Problem
   proof effects_reach_goal(effects, goal)
   if calls_for_rebuild(plan, effects) {
     self = @rebuilt(effects, goal)
-  } else if is_closure(plan) and effects.size > max_one_at_a_time {
-    @close_all(effects, goal)
   } else {
-    @make_each(effects, goal) catch problem {
-      reversals = effects.map(effect => effect.reversed())
-      @make_each(reversals, proof_only(Goal { network: before.network, plan: [] })) catch _ {
+    var allowance = @allowance_for(plan)
+    @make_all(effects, is_closure(plan), edit allowance, goal) catch problem {
+      made = effects.filter(effect => @network.link_cost(effect.from, effect.to) != effect.was)
+      reversals = made.map(effect => effect.reversed())
+      way_back: ProofOnly<Goal> = proof_only(Goal { network: before.network, plan: [] })
+      @make_all(reversals, is_closure: false, edit allowance, way_back) catch _ {
         panic("the links from before have no negative loop")
       }
 
@@ -427,15 +429,32 @@ fn scaling_plan(network: Network, percentage: Int) -> List<Change>? {
   plan
 }
 
-// On a street map, a build takes about as long as this many changes to busy links.
+// On a street map, a build takes about as long as this many changes to busy links. A longer plan
+// isn't worth trying one link at a time.
 const max_one_at_a_time = 64
 
-// A closure never rebuilds, however large it is. Nor do a few changes, whatever links they close.
+// Whether a plan rebuilds straight away. A closure never does, however large it is.
 fn calls_for_rebuild(plan: [Change], effects: [Effect]) -> Bool {
   min(plan.size, effects.size) > max_one_at_a_time and effects.any(effect => effect.now is not none)
 }
 
 fn is_closure(plan: [Change]) -> Bool { plan.all(change => change is not :set_link(_)) }
+
+// Less work than this is instant, however small the table is.
+const min_allowance = 500_000
+
+// Returns how much work a plan may spend on changing links one at a time. A closure has less, since
+// closing the rest at once is usually quicker than a build, and can take as long as a plain search.
+fn Table.allowance_for(self, plan: [Change]) -> Int {
+  build = @paths.build_work(@network)
+  share = if is_closure(plan) {
+    min(build, work.of_plain_searches(@network) / 4)
+  } else {
+    build * 3 / 2
+  }
+
+  max(min_allowance, share)
+}
 
 // Returns a new table of the links as these effects leave them.
 fn Table.rebuilt(self, effects: [Effect], goal: ProofOnly<Goal>) -> Table fails Problem {
@@ -482,23 +501,49 @@ fn Table.updated(self, plan: [Change], effects: [Effect], goal: ProofOnly<Goal>)
   claim if succeeds { goal.is_reached(result.network) }
   claim if fails problem { goal.is_refused_by(problem) }
 
-  var after = copy self
-  if is_closure(plan) and effects.size > max_one_at_a_time {
-    after.close_all(effects, goal)
-  } else {
-    after.make_each(effects, goal)
-  }
-
+  var after = copy self, allowance = @allowance_for(plan)
+  after.make_all(effects, is_closure(plan), edit allowance, goal)
   after
 }
 
-// Changes the links one at a time. If they'd end with a negative loop, it stops partway.
-fn Table.make_each(edit self, effects: [Effect], goal: ProofOnly<Goal>) fails Problem {
+// Changes the links one at a time while the allowance lasts, and then the rest at once. If they'd
+// end with a negative loop, it stops partway.
+fn Table.make_all(
+  edit self,
+  effects: [Effect],
+  is_closure: Bool,
+  edit allowance: Int,
+  goal: ProofOnly<Goal>,
+) fails Problem {
   proved require goal.is_reached_by(effects, @network)
-  claim never uses floyd.solve
+  proved require if is_closure {
+    every effect in effects { effect.now is none }
+  }
+
+  claim if is_closure { succeeds }
+  claim if is_closure { floyd.solve never called }
   claim if succeeds { goal.is_reached(@network) }
   claim if fails problem { goal.is_refused_by(problem) }
   claim goal.is_approached(@network, old @network)
+
+  if @make_each(effects, edit allowance, goal) { return }
+  if is_closure { @close_all(effects, goal) } else { self = @rebuilt(effects, goal) }
+}
+
+// Changes the links one at a time, and takes that work out of the allowance. It stops partway with
+// false if the next change would take more than is left, or fails if they'd end with a negative
+// loop.
+fn Table.make_each(edit self, effects: [Effect], edit allowance: Int, goal: ProofOnly<Goal>) -> Bool
+    fails Problem {
+  proved require goal.is_reached_by(effects, @network)
+  claim never uses floyd.solve
+  claim if every effect in effects { effect.now is none } { succeeds }
+  claim if succeeds and result { goal.is_reached(@network) }
+  claim if fails problem { goal.is_refused_by(problem) }
+  claim goal.is_approached(@network, old @network)
+
+  if effects.is_empty() { return true }
+  if effects.size * work.per_change > allowance { return false }
 
   // The plan's own order is kept, since opening a detour and then closing a road is far less work
   // than the reverse. A place's dearest links close first, so that no route moves onto them.
@@ -509,16 +554,22 @@ fn Table.make_each(edit self, effects: [Effect], goal: ProofOnly<Goal>) fails Pr
   for done, effect in in_order {
     invariant goal.is_approached(@network, old @network) and goal.are_cheaper(waiting, @network)
     invariant goal.only_lacks(in_order[done..], waiting, @network)
+    invariant waiting.is_empty() or any other in effects { other.now is not none }
 
+    if not @can_afford(effect, allowance) { return false }
+    spent = @paths.spent
     if effect.now is some(cost) {
       link = Link { from: effect.from, to: effect.to, cost }
       @set_link(link) catch :negative_loop(found) {
         proof is_cheaper_if_refused(self, link, found)
         waiting.push(link)
+        allowance -= work.of_loop(@network)
       }
     } else {
       _ = @close_link(effect.from, effect.to)
     }
+
+    allowance -= @paths.spent - spent
   }
 
   // From here on links only get cheaper, so a negative loop is there to stay.
@@ -526,8 +577,26 @@ fn Table.make_each(edit self, effects: [Effect], goal: ProofOnly<Goal>) fails Pr
     invariant goal.is_approached(@network, old @network) and goal.are_cheaper(waiting, @network)
     invariant goal.only_lacks([], waiting[done..], @network)
 
+    if allowance <= 0 { return false }
+    spent = @paths.spent
     @set_link(link) catch :negative_loop(found) { fail :negative_loop(repriced(found, waiting)) }
+    allowance -= @paths.spent - spent
   }
+
+  true
+}
+
+// A link that closes or gets dearer can take many builds' time, even if it wouldn't have before the
+// plan's earlier changes. So its work is foreseen, where a cheaper link's is only counted.
+fn Table.can_afford(self, effect: Effect, allowance: Int) -> Bool {
+  if allowance <= 0 { return false }
+  was = effect.was else return true
+  if effect.now is some(now) and now < was { return true }
+  not @paths.foresees_more(allowance, @network, Link {
+    from: effect.from,
+    to: effect.to,
+    cost: was,
+  })
 }
 
 // Closes the links all at once. Any that are closed already are passed over.

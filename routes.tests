@@ -796,7 +796,62 @@ test "closing hubs at once leaves routes of many short links, at their right cos
   expect_costs(routes, plain.links_after(links, plan))
 }
 
-test "a plan only rebuilds if it's long, changes many links and does more than close them" {
+test "a plan is right wherever its allowance runs out, and so is its refusal" (seed: u32) {
+  set_time_limit(120s)
+  var hills = Hills(seed, 12, [1, 7000, 1 << 52][seed % 3]), rng = random.new(-1 - Int(seed))
+  links = hills.links(50)
+  var plan = long_plan(12, 20, edit hills, edit rng)
+  if seed % 2 == 0 { plan.retain(change => change is not :set_link(_)) }
+  if seed % 5 == 0 {
+    plan.push(set(rng.below(12), rng.below(12), -hills.any_link().cost))
+  }
+
+  var routes = Table(12, links), allowance = rng.below(30 * work.per_change)
+  proposed = plain.links_after(links, plan)
+  make_within(edit routes, plan, edit allowance) catch problem {
+    expect plain.all_costs(12, proposed) is none
+    expect_negative_loop(problem, Network(12, proposed).links())
+    return
+  }
+
+  expect_made_of(routes, proposed)
+}
+
+fn make_within(edit routes: Table, plan: [Change], edit allowance: Int) {
+  goal: ProofOnly<Goal> = proof_only(Goal { network: routes.network, plan })
+  routes.make_all(effects_of(plan, routes.network), is_closure(plan), edit allowance, goal)
+}
+
+test "a short plan that's too much work one link at a time is still applied whole or not at all" {
+  set_time_limit(120s)
+
+  // Each place leads to the next, and by a dearer link to every later one.
+  pairs = List.filled_by(60 * 60, at => link(at / 60, at % 60, 0)).filter(l => l.from < l.to)
+  var links = pairs.map(l => Link { ..l, cost: 2 * (l.to - l.from) - 1 })
+  var routes = Table(60, links)
+  raises = List.filled_by(20, at => set(2 * at + 10, 2 * at + 11, 2))
+  closures = List.filled_by(20, at => close(2 * at + 10, 2 * at + 11))
+  plan = each(raises, closures, raises + [set(59, 0, -80)])
+
+  var tried = copy routes, allowance = routes.allowance_for(plan)
+  goal: ProofOnly<Goal> = proof_only(Goal { network: routes.network, plan })
+  expect not tried.make_each(effects_of(plan, routes.network), edit allowance, goal)
+  apply_to_both(edit routes, edit links, plan)
+}
+
+test "a closure that's finished all at once leaves alone a start that it can't affect" {
+  scale = each(1, 100_000, 1 << 40)
+  var routes =
+    Table(4, [link(0, 1, scale), link(0, 2, scale), link(2, 1, scale), link(3, 2, scale)])
+
+  // This goes in behind the table's back, so it's only found by working out 3's costs again.
+  _ = routes.network.put(link(3, 1, 0))
+  var allowance = 0
+  make_within(edit routes, [close(0, 1)], edit allowance)
+  expect routes.cost(0, 1) == 2 * scale and routes.cost(3, 1) == 2 * scale
+}
+
+test "a quick plan only rebuilds if it's long, changes many links and does more than close them" {
   // Place 4 leads to many dead ends. Only 0 has a route over the link from 0 to 1.
   ends = List.filled_by(max_one_at_a_time, at => link(4, 5 + at, 1))
   var routes =

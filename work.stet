@@ -36,9 +36,21 @@ pub fn of_strips<N: Cell>(reports: [Report]) -> Int {
   max(most, reports.sum(report => report.lines) / cores) * per_line<N>()
 }
 
-// The work of finding a change's affected starts.
-pub fn of_tree<N: Number>(tree: Tree<N>, ways: Ways<N>) -> Int {
-  20 * tree.to_fork.size + 6 * tree.starts.sum(start => ways.into.count(start.slot))
+// The work of rewriting the lists of ways at a link's ends, which are long at a hub.
+pub fn of_relisting<N: Number>(ways: Ways<N>, from: u32, to: u32) -> Int {
+  30 * (ways.out_of.count(from) + ways.into.count(to))
+}
+
+// The work of finding a change's affected starts, and of walking their tree in some strips. A walk
+// reads each child of a start that changes, and a hub has many.
+pub fn of_tree<N: Number + Cell>(tree: Tree<N>, ways: Ways<N>, strips: Size) -> Int {
+  var groups = 0, most_children = 0
+  for start in tree.starts {
+    groups += ways.into.count(start.slot)
+    most_children = max(most_children, start.children)
+  }
+
+  25 * tree.to_fork.size + 6 * groups + strips * most_children * per_line<N>() / 2
 }
 
 // The work of finding and listing spare links, which lead to the slots that are reachable in `row`.
@@ -74,6 +86,12 @@ pub fn of_build<N: Cell>(network: Network, legs: Int) -> Int {
   // Links may have closed since then, and a build keeps pace with a plain search.
   stopovers = min(legs * places.ceil_div(span) * (per_line<N>() - 1) / cores, places * links)
   20 * links + places * places * per_line<N>() / 3 + stopovers
+}
+
+// The work of a plain search from every place, if each reaches every link.
+pub fn of_plain_searches(network: Network) -> Int {
+  places = network.place_count()
+  places * (network.link_count() + 40 * places) / cores
 }
 
 // Whether closing a link, or making it dearer, looks like more work than this.

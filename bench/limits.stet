@@ -60,13 +60,21 @@ fn closures_of(links: [Link]) -> List<Change> { links.map(l => Change.close_link
 
 // A closure takes at most twice as long as a plain search from every place did before it.
 fn time_closure(name: Str, land: Land, plan: [Change]) {
-  before = Table(land.place_count(), land.links())
+  links = land.links()
+  before = Table(land.place_count(), links)
   exits = dijkstra.exits_of(land.place_count(), land.tolls)
   keep_to("{land.name}: {name}", () => {
     // The search from every place is reckoned from one in seven.
     start = Clock.monotonic()
     _ = parallel.filled_by(exits.size / 7, k => dijkstra.costs_from(exits, 7 * k))
-    limit = (Clock.monotonic() - start) * 7 * 2
+    var limit = (Clock.monotonic() - start) * 7 * 2
+
+    // In a funnel that's quicker than reading the links, or a long plan, just a few times.
+    if land.terrain is :funnel {
+      limit += time_of(before, (edit it) => { it = Table(exits.size, links) }) * 3
+        + 1us * plan.size / 2
+    }
+
     Timing { time: time_of(before, (edit it) => { _ = it.apply_plan(plan) }), limit }
   })
 }
@@ -87,30 +95,27 @@ fn time_plans(land: Land, paths: Table, edit rng: random.Rng) {
   time_plan("{land.name}: short cuts", paths, links, settings_of(short_cuts))
   time_plan("{land.name}: short cuts and a typo", paths, links, settings_of(short_cuts + [typo]))
 
-  // Alone, each of these is quick. It's the last to close that moves every route.
+  // Alone, each closure is quick. It's the last that moves every route.
   (served, expresses) = land.with_expresses(rng.between(2, 6), rng.below(2))
+  unserved = served.links().filter(link => not expresses.has(link))
+  var town = Table(served.place_count(), served.links())
   plan = closures_of(expresses) + settings_of(short_cuts[..1])
-  time_plan(
-    "{served.name}: replacing them",
-    Table(served.place_count(), served.links()),
-    served.links(),
-    plan,
-  )
+  time_plan("{served.name}: replacing them", town, unserved, plan)
 
   // Opening an express is quick, and closing it again once the plan is refused isn't.
-  unopened = served.links().filter(link => not expresses.has(link))
-  opening = settings_of(expresses + [typo])
+  town = Table(served.place_count(), unserved)
   time_plan(
     "{served.name}: opening them, and a typo",
-    Table(served.place_count(), unopened),
-    unopened,
-    opening,
+    town,
+    unserved,
+    settings_of(expresses + [typo]),
   )
 }
 
 fn settings_of(links: [Link]) -> List<Change> { links.map(link => Change.set_link(link)) }
 
-// A plan takes at most five builds' time beyond its slowest change, and a trial three more.
+// A plan takes at most five builds' time beyond its slowest change, and a trial three more. The
+// builds are of `links`, which are about what it ends with.
 fn time_plan(name: Str, paths: Table, links: [Link], plan: [Change]) {
   keep_to(name, () => {
     build = time_of(paths, (edit it) => { it = Table(paths.place_count(), links) })

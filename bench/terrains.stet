@@ -31,7 +31,14 @@ pub table Terrain | stops: Size {
 
 // A network of some terrain. A link costs its toll plus the height that it climbs, so with hills
 // many are negative, though no loop is. `place_at` has the place that each stop is.
-pub data Land { name: Text, tolls: List<Link>, heights: List<Int>, place_at: List<Int>, scale: Int }
+pub data Land {
+  terrain: Terrain,
+  name: Text,
+  tolls: List<Link>,
+  heights: List<Int>,
+  place_at: List<Int>,
+  scale: Int,
+}
 
 // The scale of the tolls decides how wide the cells are.
 pub fn draw(terrain: Terrain, scale: Int, edit rng: random.Rng) -> Land {
@@ -47,6 +54,7 @@ pub fn draw(terrain: Terrain, scale: Int, edit rng: random.Rng) -> Land {
   }
 
   Land {
+    terrain,
     name: "{terrain} by {scale}, hills of {hills}{if is_shuffled { ", shuffled" } else { "" }}",
     heights: List.filled_by(terrain.stops, _ => rng.below(hills) * scale),
     tolls,
