@@ -216,17 +216,15 @@ type Trail {
   in_reach: Int? = none,
 }
 
-// Marks a slot as visited, and returns whether it's new.
-inline fn Trail.mark(edit self, slot: u32) -> Bool {
-  bit = u64(1) << (slot % 64)
-  is_new = @visited[slot / 64] & bit == 0
-  @visited[slot / 64] |= bit
-  is_new
+inline fn Trail.has_visited(self, slot: u32) -> Bool {
+  (@visited[slot / 64] >> (slot % 64)) & 1 == 1
 }
+
+inline fn Trail.mark(edit self, slot: u32) { @visited[slot / 64] |= u64(1) << (slot % 64) }
 
 fn Trail.catch_up(edit self, taken: [u32], places: Size) {
   @visited.grow_to(places.ceil_div(64), 0)
-  for slot in taken[@marked..] { _ = @mark(slot) }
+  for slot in taken[@marked..] { @mark(slot) }
   @marked = taken.size
 }
 
@@ -312,9 +310,11 @@ fn search_back<N: Number + Cell>(
 
         slot = quad.slots[k]
         proof visit(into, place, group, k)
+        if trail.has_visited(slot) { continue }
         if costs.cell(start, slot).widened() != cost - quad.costs[k].widened() { continue }
         prove is_tight(costs, network, layout, start, slot, place)
-        if trail.mark(slot) { visits.push(Visit { slot, next }) }
+        trail.mark(slot)
+        visits.push(Visit { slot, next })
       }
     }
 
