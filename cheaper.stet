@@ -257,5 +257,5 @@ simd fn lower<N: Number + Cell>(
   }
 
   lowered = tree.walk(edit strip, (k, cell, to_fork) => min(cell, extended(onward[k], to_fork)))
-  8 * lowered.size
+  6 * lowered.size
 }

@@ -328,7 +328,7 @@ fn make_short_room(
         exact_at(solved.costs, edited.before, link.to, slot)
       }
 
-      spent += work.of_falls(falls, network)
+      spent += work.of_falls(falls, solved.ways)
       lower(edit solved, edit layout, network, change, falls)
       proof staying_is_free(edited.before, edited.before.size(), link.to)
     }

@@ -313,7 +313,7 @@ pub fn Table.apply_plan(edit self, plan: [Change]) -> List<Change> fails Problem
   if calls_for_rebuild(plan, effects) {
     self = @rebuilt(effects, goal)
   } else {
-    var allowance = @allowance_for(plan)
+    var allowance = @allowance_for(plan, effects)
     @make_all(effects, is_closure(plan), edit allowance, goal) catch problem {
       made = effects.filter(effect => @network.link_cost(effect.from, effect.to) != effect.was)
       reversals = made.map(effect => effect.reversed())
@@ -443,17 +443,16 @@ fn is_closure(plan: [Change]) -> Bool { plan.all(change => change is not :set_li
 // Less work than this is instant, however small the table is.
 const min_allowance = 500_000
 
-// Returns how much work a plan may spend on changing links one at a time. A closure has less, since
-// closing the rest at once is usually quicker than a build, and can take as long as a plain search.
-fn Table.allowance_for(self, plan: [Change]) -> Int {
-  build = @paths.build_work(@network)
-  share = if is_closure(plan) {
-    min(build, work.of_plain_searches(@network) / 4)
-  } else {
-    build * 3 / 2
-  }
+// Returns how much work a plan may spend on changing links one at a time. What follows is a build,
+// or for a closure as much as a plain search from every place, so a closure's share of that is
+// small.
+fn Table.allowance_for(self, plan: [Change], effects: [Effect]) -> Int {
+  // There's nothing to gain by doing one link all at once.
+  if effects.size == 1 { return Int.max_value() }
 
-  max(min_allowance, share)
+  build = @paths.build_work(@network)
+  if not is_closure(plan) { return max(min_allowance, 2 * build) }
+  max(min_allowance, min(3 * build, work.of_plain_searches(@network) / 4))
 }
 
 // Returns a new table of the links as these effects leave them.
@@ -501,7 +500,7 @@ fn Table.updated(self, plan: [Change], effects: [Effect], goal: ProofOnly<Goal>)
   claim if succeeds { goal.is_reached(result.network) }
   claim if fails problem { goal.is_refused_by(problem) }
 
-  var after = copy self, allowance = @allowance_for(plan)
+  var after = copy self, allowance = @allowance_for(plan, effects)
   after.make_all(effects, is_closure(plan), edit allowance, goal)
   after
 }
@@ -551,12 +550,16 @@ fn Table.make_each(edit self, effects: [Effect], edit allowance: Int, goal: Proo
 
   // A link that would close a negative loop waits, since a later change may break that loop.
   var waiting = List<Link>()
+  at_first = allowance
   for done, effect in in_order {
     invariant goal.is_approached(@network, old @network) and goal.are_cheaper(waiting, @network)
     invariant goal.only_lacks(in_order[done..], waiting, @network)
     invariant waiting.is_empty() or any other in effects { other.now is not none }
 
-    if not @can_afford(effect, allowance) { return false }
+    // At twice the rate that the allowance would last at, it's no use spending the rest.
+    is_hopeless = (at_first - allowance - at_first / 4) / 2 > at_first / in_order.size * done
+    if is_hopeless or not @can_afford(effect, allowance) { return false }
+
     spent = @paths.spent
     if effect.now is some(cost) {
       link = Link { from: effect.from, to: effect.to, cost }

@@ -833,9 +833,10 @@ test "a short plan that's too much work one link at a time is still applied whol
   closures = List.filled_by(20, at => close(2 * at + 10, 2 * at + 11))
   plan = each(raises, closures, raises + [set(59, 0, -80)])
 
-  var tried = copy routes, allowance = routes.allowance_for(plan)
+  effects = effects_of(plan, routes.network)
+  var tried = copy routes, allowance = routes.allowance_for(plan, effects)
   goal: ProofOnly<Goal> = proof_only(Goal { network: routes.network, plan })
-  expect not tried.make_each(effects_of(plan, routes.network), edit allowance, goal)
+  expect not tried.make_each(effects, edit allowance, goal)
   apply_to_both(edit routes, edit links, plan)
 }
 

@@ -72,8 +72,10 @@ pub simd fn of_spares<N: Number + Cell>(
 }
 
 // The work of lowering some places (heights.stet).
-pub fn of_falls(falls: [Int], network: Network) -> Int {
-  3 * falls.size * (falls.count(fall => fall > 0) + falls.size / span) + 2 * network.link_count()
+pub fn of_falls(falls: [Int], ways: Ways<u16>) -> Int {
+  var groups = 0
+  for slot in 0..falls.size { groups += ways.into.count(u32(slot)) }
+  3 * falls.size * (falls.count(fall => fall > 0) + falls.size / span) + 30 * groups
 }
 
 // The most work that it takes to show a negative loop.

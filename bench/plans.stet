@@ -41,6 +41,16 @@ fn time_map(name: Str, places: Size, links: [Link]) {
   closures = busy.map(link => Change.close_link(link.from, link.to))
   time_plan("10 closures", town, links, closures, closures)
 
+  // A junction's closure is measured against closing its links.
+  junction = busy[0].to
+  streets = links.filter(link => link.from == junction or link.to == junction)
+  each_street =
+    streets.sorted_by(link => -link.cost).map(link => Change.close_link(link.from, link.to))
+  time_plan("a junction", town, links, [:close_place(junction)], each_street)
+
+  scattered = rng.sample(links, 64).map(link => Change.close_link(link.from, link.to))
+  time_plan("64 closures", town, links, scattered, scattered)
+
   delays = busy[5..].map(link => Change.set_link(Link { ..link, cost: link.cost + 100 }))
   time_plan("5 closures and 5 delays", town, links, closures[..5] + delays, closures[..5] + delays)
 
