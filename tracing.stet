@@ -207,24 +207,18 @@ fn tight_links<N: Number + Cell>(
   Quads.of(List.filled_by(lists.size, to => Groups.new(u32(to), lists[to])))
 }
 
-// What one route's searches have done so far. `visited` has a bit for each slot that they've come
-// to, and for the first `marked` of those that the route takes.
+// What one route's searches have done so far. They've visited each slot that they've come to, and
+// the first `marked` of those that the route takes.
 type Trail {
-  visited: List<u64> = [],
+  is_visited: List<Bool> = [],
   marked: Size = 0,
   groups_read: Int = 0,
   in_reach: Int? = none,
 }
 
-inline fn Trail.has_visited(self, slot: u32) -> Bool {
-  (@visited[slot / 64] >> (slot % 64)) & 1 == 1
-}
-
-inline fn Trail.mark(edit self, slot: u32) { @visited[slot / 64] |= u64(1) << (slot % 64) }
-
 fn Trail.catch_up(edit self, taken: [u32], places: Size) {
-  @visited.grow_to(places.ceil_div(64), 0)
-  for slot in taken[@marked..] { @mark(slot) }
+  @is_visited.grow_to(places, false)
+  for slot in taken[@marked..] { @is_visited[slot] = true }
   @marked = taken.size
 }
 
@@ -310,10 +304,10 @@ fn search_back<N: Number + Cell>(
 
         slot = quad.slots[k]
         proof visit(into, place, group, k)
-        if trail.has_visited(slot) { continue }
+        if trail.is_visited[slot] { continue }
         if costs.cell(start, slot).widened() != cost - quad.costs[k].widened() { continue }
         prove is_tight(costs, network, layout, start, slot, place)
-        trail.mark(slot)
+        trail.is_visited[slot] = true
         visits.push(Visit { slot, next })
       }
     }
