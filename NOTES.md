@@ -1,7 +1,7 @@
 # Notes
 
 ## Open questions about the spec
-- **What should a scaling do if its rounding makes a loop negative?** A loop of 1, 1 and -2 is allowed, but scaled by 30 it would be 0, 0 and -1. The ticket only refuses a bad percentage, but rule 4 refuses every negative loop, and no route could then be the cheapest. So for now that scaling is refused as a negative loop (rule 16). It can only happen in a table that has a negative link.
+None.
 
 ## Rules that must always hold
 1. Every cost equals what a plain search finds, after the build and after any series of changes.
@@ -19,7 +19,7 @@
 13. What a trial tells me is exactly what applying that plan then does. It's refused just when applying it would be, and for the same reason.
 14. After a scaling, just the same links are open. Each costs what it did, times the percentage and divided by 100, rounded to the nearest whole number with a half going away from zero.
 15. Applying a scaling's undo straight after it is always accepted, and brings back every link and every answer.
-16. A scaling is refused as a bad percentage just if that isn't from 1 to 1,000, or would take a link's cost out of range. Otherwise it's refused just if the scaled links have a negative loop, and I'm shown a real one, at the scaled costs. After either refusal, every link and answer is as before.
+16. A scaling is refused as a bad percentage just if that isn't from 1 to 1,000, or would take a link's cost out of range. Otherwise it's refused just if the scaled links have a negative loop, and I'm shown a real one, at the scaled costs, even if only the rounding made it negative. After either refusal, every link and answer is as before.
 
 ## Other rules that a user would notice
 - A place costs 0 from itself, by a route with no links. A link from a place to itself is kept, and is refused as a loop if it's negative.

@@ -92,7 +92,8 @@ one overrides it. Otherwise it's refused just if the links that it ends with hav
 which is shown at those links' costs. A trial is refused in the same way.
 
 The undo has a change for each link that ended up different, in order of start and then of end. It's
-an ordinary plan, so after other changes it may be refused.
+an ordinary plan, so **it overrides any later change to its links,** and even reopens one that you've
+closed since. After other changes it may also be refused.
 
 | A `Trial` has | Which is |
 |-|-|
@@ -105,7 +106,8 @@ an ordinary plan, so after other changes it may be refused.
 `scale_costs` multiplies each open link's cost by a percentage, so 130 adds 30% and 50 halves it.
 The exact result is rounded to the nearest whole number, and a half goes away from zero. A link that
 rounds to 0 stays open. The table doesn't remember the percentage, and scaling back wouldn't restore
-rounded costs, so the call returns an undo of the same form as a plan's.
+rounded costs, so the call returns an undo of the same form as a plan's. That has every link whose cost
+changed, so it reopens any of those that you've closed in between.
 
 ```stet
 import local/routes { Link, Table }

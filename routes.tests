@@ -933,6 +933,14 @@ test "a second scaling works on the rounded costs, and each undo goes back one s
   expect routes.cost(0, 1) == 5
 }
 
+test "an undo overrides later changes to its links, and so reopens one that has closed" {
+  var routes = Table(3, [link(0, 1, 10), link(1, 2, 10)])
+  undo = routes.scale_costs(130)
+  _ = routes.close_link(0, 1)
+  _ = routes.apply_plan(undo)
+  expect routes.link_cost(0, 1) == 10 and routes.cost(0, 2) == 20
+}
+
 test "a scaling that changes nothing has an empty undo" {
   var routes = Table(5, street()), empty = Table(0, [])
   expect routes.scale_costs(100).is_empty() and empty.scale_costs(150).is_empty()
@@ -994,6 +1002,7 @@ test "a scaling is refused if its rounding would make a loop negative" {
   _ = routes.scale_costs(percentage) catch problem {
     expect_negative_loop(problem, scaled)
     expect_made_of(routes, links)
+    expect problem is :negative_loop(found) and found.cost == -1 and routes.cost(0, 2) == 2
     return
   }
 
