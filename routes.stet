@@ -556,7 +556,8 @@ fn Table.make_each(edit self, effects: [Effect], edit allowance: Int, goal: Proo
     invariant goal.only_lacks(in_order[done..], waiting, @network)
     invariant waiting.is_empty() or any other in effects { other.now is not none }
 
-    // At twice the rate that the allowance would last at, it's no use spending the rest.
+    // After a quarter of the allowance, a plan stops if it's spending twice as fast as it could
+    // afford.
     is_hopeless = (at_first - allowance - at_first / 4) / 2 > at_first / in_order.size * done
     if is_hopeless or not @can_afford(effect, allowance) { return false }
 
@@ -595,11 +596,9 @@ fn Table.can_afford(self, effect: Effect, allowance: Int) -> Bool {
   if allowance <= 0 { return false }
   was = effect.was else return true
   if effect.now is some(now) and now < was { return true }
-  not @paths.foresees_more(allowance, @network, Link {
-    from: effect.from,
-    to: effect.to,
-    cost: was,
-  })
+
+  link = Link { from: effect.from, to: effect.to, cost: was }
+  not @paths.foresees_more(allowance, @network, link)
 }
 
 // Closes the links all at once. Any that are closed already are passed over.

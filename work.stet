@@ -1,5 +1,5 @@
 // Reckons how long updates and builds take, so that a plan can tell when to stop making its changes
-// one at a time. No answer depends on any of this.
+// one at a time. No cost or route depends on any of this.
 //
 // Work is counted and not timed, so that a plan and its trial always go the same way. The weights
 // make it about a nanosecond on four cores.
@@ -23,6 +23,7 @@ const per_spare = 80
 // How often a search is expected to read its starts' links. It's from 2 to about 14.
 const passes = 6
 
+// How many of a link's affected starts are looked at, to foresee its closure.
 const max_sample = 64
 
 // Reading and comparing a line of cells, on one core.
@@ -138,10 +139,8 @@ simd fn of_dearer<N: Number + Cell>(
   for slot, place in layout.places {
     if (over[slot / span] >> (slot % span)) & 1 == 0 { continue }
     pairs += starts.size
-    spare_pairs += (network.inlets[place].size - 4 * ways.into.count(u32(slot))).clamp(
-      0,
-      starts.size,
-    )
+    unlisted = network.inlets[place].size - 4 * ways.into.count(u32(slot))
+    spare_pairs += unlisted.clamp(0, starts.size)
   }
 
   step = starts.size.ceil_div(max_sample)

@@ -187,7 +187,8 @@ fn fits_16_bits(paths: Table) -> Bool {
   }
 }
 
-// Tries, applies and undoes a closure, a few changes, and a new cost for every link.
+// Tries, applies and undoes a closure, a far longer one, a few changes, and a new cost for every
+// link.
 fn try_plans(places: Size, links: [Link]) {
   var rng = random.new(4), paths = Table(places, links)
   (before, exits) = (Table(places, links), exits_of(places, links))
@@ -195,7 +196,8 @@ fn try_plans(places: Size, links: [Link]) {
   closures =
     [Change.close_place(center)] + rng.sample(links, 100).map(l => Change.close_link(l.from, l.to))
   delays = links.map(link => Change.set_link(Link { ..link, cost: link.cost + rng.below(300) }))
-  for plan in [closures, closures[..10] + rng.sample(delays, 10), delays + closures] {
+  floods = rng.sample(links, 3000).map(l => Change.close_link(l.from, l.to))
+  for plan in [closures, floods, closures[..10] + rng.sample(delays, 10), delays + closures] {
     trial = paths.try_plan(plan)
     undo = paths.apply_plan(plan)
     compare(paths, exits_after(copy exits, plan), 9)
