@@ -142,51 +142,80 @@ The rule has a limit. In a network where almost no route has a way back, one sma
 place that reaches more.
 
 ## Speed and memory
-These are for 4,096 places, on four cores with AVX-512. Routes and changes are medians, and the links
-that change are picked from routes, so they're busier than most. To measure your own machine, run
+All times were measured on four cores of an AMD EPYC with AVX-512. Other machines with four cores have
+taken from two to four times as long. To measure your own, run
 `stet build bench/main.stet -o tmp/bench && tmp/bench`.
+
+Whatever the network, these limits hold, roughly:
+
+| Call | At most |
+|-|-|
+| A route | Twice one plain search from its start, or well under 1 ms if that's more |
+| Closing a link, or a plan that only closes links or places | Twice a plain search from every place, in the network as it was |
+| Any other plan | Five builds, beyond what its slowest change takes alone |
+| A trial | Three builds more than applying the plan |
+
+There are two exceptions. Each change of a plan takes about 0.3 µs to read and undo, which counts
+once there are about as many as a dense network has links. And where most places reach few links, a
+search from every place is quicker than a build, but a closure can still take about three builds.
+
+These are for 4,096 places. Routes and changes are medians, and the links that change are picked from
+routes, so they're busier than most.
 
 | Network | Build | Route | Close a link | Reopen it |
 |-|-|-|-|-|
-| Street grid | 30 ms | 2 µs | 0.5 ms | 0.2 ms |
-| The same, numbered at random | 30 ms | 2 µs | 0.5 ms | 0.2 ms |
-| 8 random links from each place | 0.1 s | 2 µs | 1 ms | 0.4 ms |
-| The same, with 64-bit costs | 0.3 s | 3 µs | 2 ms | 0.7 ms |
-| Every pair linked (17 million links) | 0.9 s | 2 µs | 22 ms | 0.6 ms |
+| Street grid | 20 ms | 1 µs | 0.3 ms | 0.1 ms |
+| The same, numbered at random | 20 ms | 1 µs | 0.3 ms | 0.1 ms |
+| 8 random links from each place | 50 ms | 1 µs | 0.5 ms | 0.2 ms |
+| The same, with 64-bit costs | 0.15 s | 2 µs | 1 ms | 0.4 ms |
+| Every pair linked (17 million links), at random costs up to 100,000 | 0.4 s | 1 µs | 12 ms | 0.3 ms |
 
 bench/day.stet times a dispatcher's day of 3 builds, 600 changes, 3 million costs, 120,000 routes
-and 30 centers. That takes 0.9 s and 60 MB in a city of 5,000 places, and 0.6 s and 37 MB on a
+and 30 centers. That takes 0.55 s and 60 MB in a city of 5,000 places, and 0.35 s and 37 MB on a
 freight network of 3,000.
 
 - A cost is one lookup.
-- The most central place usually takes under 1 ms, in one group or thousands, and 10 ms or more with millions of links that tie. The worst cases read every row, which takes 3 ms, or 10 ms with wider cells. That's a quarter of a build for a ring, and up to 40% if there's no loop at all and thousands of places lead to one short road.
+- A route is slowest among many loops that total 0. Along 4,096 steps that each have a refund back to every lower one, it takes 7 ms.
+- The most central place usually takes under 1 ms, in one group or thousands, and 5 ms or more with millions of links that tie. The worst cases read every row, which takes 3 ms, or 10 ms with wider cells. That's a quarter of a build for a ring, and up to 40% if there's no loop at all and thousands of places lead to one short road.
 - A table takes 2 bytes for each pair (34 MB here) if no cheapest route costs more than 65,534. Otherwise it takes 4, or 8 if the largest costs into each place add up to over 670 million, in either sign.
 - Negative links may need wider cells even if every cost is small, as when they form long chains or keep being added.
 - Running out of memory ends the program, and isn't a `Problem`. It happens far below `max_places`, since 100,000 places need at least 20 GB.
-- A change that needs wider cells copies the table into them, so for a moment there are two. They only get narrower again if a plan or a scaling rebuilds the table. A plan that's made one link at a time widens them if any step needs it, even if it's then refused.
+- A change that needs wider cells copies the table into them, so for a moment there are two. They only get narrower again if a plan or a scaling rebuilds the table. A plan's changes that are made one link at a time widen them if any step needs it, even if the plan is then refused.
 - A link takes 16 bytes, and from 14 to 28 more if it's a cheapest route between its own ends.
-- With every pair linked, some costs make a build take 5 s. Refusing one for a negative loop can take three builds, or 8 s.
-- A closure never rebuilds the table. The slowest is of a link that every route takes. It can take about as long as a plain search from every place, which is longer than a new build. For 4,000 places that's 0.7 s with 136,000 links, and from 10 to 75 s and 2 GB with every pair linked.
+- A build is slowest when nearly every link is a cheapest route. With every pair of 4,096 places linked at random costs from 1 million to 2 million, it takes 3.3 s. Refusing those for a link from 4095 to 0 at -2,000,001 takes 6.6 s, and a refusal can take up to three builds. Another machine took 13 s and 24 s.
+- A closure never rebuilds the table. The slowest is of a link that every route takes, if the new routes take many short links, and it can take far longer than a new build. For 4,096 places along a road, with 139,000 links in all, that's 0.2 s. With every pair linked it's from 6 to 22 s and over 2 GB, where a plain search from every place takes 22 s.
 
 ### The speed of plans
-These are for the city of 5,000 places, which has 16,676 links and takes 35 ms to build.
-test/plans.sh times some plans on your own machine.
+These are for the city of 5,000 places, which has 16,676 links and takes 15 ms to build. The links and
+places are picked at random. test/plans.sh and test/waits.sh time some plans on your own machine.
 
 | Plan | Apply | Try | Undo |
 |-|-|-|-|
-| A new cost for every link | 45 ms | 80 ms | 45 ms |
-| The same, refused for a negative loop | 5 ms | 4 ms | |
-| New costs for 10 links | 4 ms | 65 ms | 3 ms |
-| Closing a place | 2 ms | 60 ms | 2 ms |
-| Closing 100 links | 65 ms | 0.15 s | 45 ms |
-| Closing 1,000 links | 0.8 s | 0.8 s | 45 ms |
-| Closing every link | 7 s | 7 s | 45 ms |
+| A new cost for every link | 15 ms | 40 ms | 16 ms |
+| The same, refused for a negative loop | 1 ms | 2 ms | |
+| New costs for 10 links | 1.5 ms | 25 ms | 1 ms |
+| Closing a place | 1 ms | 25 ms | 1 ms |
+| Closing 100 links | 27 ms | 60 ms | 15 ms |
+| Closing 1,000 links | 95 ms | 0.13 s | 18 ms |
+| Closing every link | 26 ms | 46 ms | 18 ms |
 
-- A plan rebuilds the table if it has over 64 changes, leaves over 64 links different, and doesn't just close them. For a moment there are then two tables. Any other plan changes the links one at a time, and if it's refused, changes them back.
-- So a plan that only closes links or places takes as long as closing them one at a time, however many there are.
-- A trial makes the plan's changes in a second table, and then reads both in full. In the city that takes 110 MB, where the table alone takes 53.
+Closing one place depends on the network:
+
+| Network | Build | Close a place |
+|-|-|-|
+| A street grid of 4,900 places, closing a depot that's linked to and from all of them | 25 ms | 70 ms |
+| Every pair of 4,096 places linked, at random costs up to 100,000 | 0.4 s | 60 ms |
+| The same, closing a hub whose links all cost 20 | 0.3 s | 7 s |
+| Every pair linked at a flat fare | 0.9 s | 0.4 s |
+| Every pair linked at its distance in a street grid | 0.3 s | 1.3 s |
+| Every pair linked at its distance along a line, closing a hub | 0.3 s | 2 s |
+
+- A plan changes links one at a time for as long as that's quick, which is for up to two or three builds' work. Then a plan that only closes links or places closes the rest at once, and any other rebuilds the table.
+- It rebuilds straight away if it has over 64 changes, leaves over 64 links different, and doesn't just close them. During a rebuild there are two tables.
+- A plan that's refused partway changes its links back in the same way.
+- A trial makes the plan's changes in a second table, and then reads both in full. In the city that takes 110 MB, where the table alone takes 53. If it turns to a rebuild partway, for a moment there's a third.
 - A scaling rebuilds the table unless it changes no cost, and takes about as long as a new cost for every link. Scaling the city by 1,000 needs wider cells, and takes half as long again.
-- With every pair of 4,096 places linked, closing a place takes 0.4 s. A new cost for every link, by a plan or a scaling, takes up to 12 s and over 3 GB.
+- With every pair of 4,096 places linked at random costs up to 100,000, a new cost for every link, by a plan or a scaling, takes 3 to 4 s and over 3 GB. So does closing every link.
 
 ## How it works
 | Files | Job |
@@ -198,6 +227,7 @@ test/plans.sh times some plans on your own machine.
 | floyd.stet, tile.stet | Blocked Floyd-Warshall |
 | ways.stet, quads.stet | The links that cheapest routes may take |
 | cheaper.stet, dearer.stet, tree.stet, search.stet, queue.stet | Updates, which work outward from the changed link |
+| closing.stet, work.stet | Closing many links at once, and reckoning when a plan should stop going one at a time |
 | tracing.stet, route.stet | Routes, and the plain way to find the same ones |
 | groups.stet, center.stet | The largest groups, and the most central place |
 | trip.stet, proofs/ | The proofs' terms and lemmas, which aren't compiled |
@@ -223,7 +253,7 @@ Builds and changes:
 - **Every negative loop is refused.** The loop that's shown is a real one, made of the caller's links, with a total below 0.
 - A call is refused only for a negative loop, a bad percentage, or a place, a number of places or a cost that's out of range. A single change that's refused leaves the table as it was.
 - The table has the links that it was given, and the cheapest for each pair. Setting or closing one leaves the other links alone, and a closure returns what the link cost. The number of places never changes.
-- **`set_link`, `close_link` and a plan that only closes never rebuild the table.** When a link closes or gets dearer, the search for new costs only covers the starts that had a cheapest route over it. It's only tested that nothing else is recomputed.
+- **`set_link`, `close_link` and a plan that only closes never rebuild the table.** When links close or one gets dearer, the search for new costs only covers the starts that had a cheapest route over one of them, just before that step. It's only tested that nothing else is recomputed.
 
 Plans and scalings:
 - **A plan is applied whole or not at all.** An accepted one leaves just the links that its changes would, made in turn, and a refused one leaves the links from before.
@@ -238,7 +268,7 @@ Plans and scalings:
 if one failed, the call would panic and not give a wrong answer.
 - Indexes, conversions and sums, apart from the wrapping sums of a cell and a cost or a height.
 - That the order chosen for the places has each of them once.
-- That the network's bounds fit in 64-bit cells.
+- That the network's bounds fit in 64-bit cells, and still fit its own cells after many links have closed.
 - That a closure's search, if it has to fall back on Dijkstra's order, settles a destination in each round.
 - That tracing finds a route for a pair that has a cost, and a loop to show when the build has met a negative one.
 - That a loop that's found by the quick look for one has a negative total.
@@ -250,10 +280,11 @@ if one failed, the call would panic and not give a wrong answer.
 - That a route's `places()` and its printed text match its links.
 - That a loop that's shown visits no place twice.
 - Which `Problem` a build, a lookup or a single change gives for something that's out of range.
-- That a closure does no other recomputing. The tests spoil the costs of the starts that it can't affect, and see that they stay spoiled. It still reads two costs of every start, to find those that it does affect, and copies the whole table if the cells have to widen.
+- That a closure does no other recomputing. The tests spoil the costs of the starts that it can't affect, and see that they stay spoiled. It still reads two costs of every start, to find those that it does affect, and copies the whole table if the cells have to widen. Closing many links at once may read every cost, and lists again the links that routes may take.
 - That the cells are no wider than is said above. Memory and ordinary speeds are only measured, by bench/.
 - That builds and changes keep pace with a plain search, even when every cost changes. test/pace.sh allows them twice its time, or four times with 64-bit costs.
-- That plans are quick. On three street maps, test/plans.sh allows three builds' time for a new cost on every link, and for a few changes, half as long again as making them one at a time. It allows a trial three builds' time more, and doesn't time closing a place. It also compares full-size plans, trials and undos with plain ones.
+- That plans are quick. On three street maps, test/plans.sh allows three builds' time for a new cost on every link, and for a few changes, half as long again as making them one at a time. It allows a trial three builds' time more. It also compares full-size plans, trials and undos with plain ones.
+- That routes, closures, plans and trials keep to the limits above. test/waits.sh times them in 13 hard kinds of network of up to 2,048 places, and in seven of up to 4,901. slow/limits.sh draws more of the first sort.
 - That scalings are quick. On four street maps, test/plans.sh allows a quarter more time than a plan with a new cost for every link. It also compares full-size scalings and their undos with a plain search.
 - That the most central place is quick to find. For ten networks of from one group to 4,000, test/pace.sh allows it a quarter of a build's time, or up to 60% in the two worst cases above.
 - The built code, on real vectors and threads. test/full_size.sh compares it with a plain search, for every pair of 3,000 to 5,000 places in sparse networks, and for a sample of rows in dense ones and in those ten. It also asks for the center, closes a negative loop in each network, and makes the cells widen in each way that they can.
