@@ -52,9 +52,6 @@ pub fn update<N: Number + Cell>(
 
   strips = costs.all_strips()
   _ = costs.edit_strips(strips, Forgetting<N> { stale, change })
-  prove every number in 0..costs.strip_count() {
-    has_stale_gaps(costs.strip_at(strips[number]), number, stale[number], change)
-  }
 
   // Nothing is known to beat a link whose ends' cost is forgotten, so this lists all of those too.
   ways = ways_for(costs, network, layout, stale, change)
@@ -67,9 +64,6 @@ pub fn update<N: Number + Cell>(
 
   if reports.any(report => report.has_overflowed) {
     starts = stale_starts(stale, costs.places)
-    prove every number in 0..costs.strip_count() {
-      has_only_gaps(costs.strip_at(number), number, starts, graph)
-    }
 
     return starts
   }
@@ -115,7 +109,6 @@ simd fn stale_columns<N: Number + Cell>(
   var marks = Marks { stale: List.filled(places, u32(0)), is_waiting: List.filled(places, false) }
   for done, link in closed {
     invariant marks.are_sound(number, change) and marks.have_seeds(closed[..done], number, change)
-    invariant every slot, columns in marks.stale { columns == 0 or marks.is_waiting[slot] }
 
     cost = N.narrowed(link.cost)
     columns = columns_by(strip, link.from, link.to, cost, number, change)
@@ -177,15 +170,9 @@ inline fn Marks.pass_back<N: Number + Cell>(
   columns = @stale[slot]
   for group in 0..ways.into.count(slot) {
     invariant @are_sound(number, change) and @follow(old self)
-    invariant every way: Way<N> {
-      if ways.into.holds_before(slot, group, 0, way) {
-        has_passed(columns, @stale, way.slot, slot, number, change)
-      }
-    }
 
     quad = ways.into.group(slot, group)
     for at in 0..4 {
-      invariant @are_sound(number, change) and @follow(old self)
       invariant every way: Way<N> {
         if ways.into.holds_before(slot, group, at, way) {
           has_passed(columns, @stale, way.slot, slot, number, change)
@@ -205,8 +192,6 @@ inline fn Marks.pass_back<N: Number + Cell>(
 
       @add(from, passed, number, change)
     }
-
-    proof next_group(ways.into, slot, group)
   }
 
   proof visited_all(ways.into, slot)
@@ -320,8 +305,6 @@ fn ways_for<N: Number + Cell>(
     every to: u32 {
       if is_needed(graph, from, to) { is_unbeaten(graph, costs, from, to) }
     }
-  } by {
-    prove has_stale_gaps(costs.strip_at(to / span), to / span, stale[to / span], change)
   }
 
   Ways.new(network, layout, costs)

@@ -547,8 +547,6 @@ fn Paths.finish(edit self, network: Network, before: ProofOnly<Network>, starts:
   @widen(network, proof_only(network), proof_only(starts))
   change: ProofOnly<Setback> = proof_only(setback_in(@layout, before, network))
   prove every slot in starts { change.affects(slot) } by {
-    heights_lower(earlier, @layout, network)
-    heights_lower(earlier, @layout, before)
     affects_as_before(
       setback_in(earlier, before, network),
       change,

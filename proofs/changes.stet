@@ -247,8 +247,6 @@ pub proof fn taking_affects(change: Edit, start: Int) {
   claim change.setback().affects(start) == change.is_taken(start, change.to)
 
   staying_is_free(change.before, change.before.size(), change.to)
-  prove change.setback().is_taken(change.from, change.to, start)
-    == change.is_taken(start, change.to)
 }
 
 // A change of heights has no effect on whom a setback affects.

@@ -122,7 +122,6 @@ proof fn keeps_cost<N: Number + Cell>(
 
   claim change.after.cost(from, end) == graph.cost(from, end)
 
-  keeps_calm(change)
   costs_no_less(change, graph.size(), from, end)
   staying_is_free(graph, graph.size(), from)
   staying_is_free(change.after, graph.size(), from)

@@ -298,10 +298,4 @@ proof fn lists_affected<N: Number + Cell>(tree: Tree<N>, starts: [u32], link: Ho
   claim every slot in 0..change.after.size() {
     if change.is_taken(slot, change.to) { is_among(slot, starts) }
   }
-
-  prove every slot in 0..change.after.size() {
-    tree.has(slot) == change.is_taken(slot, change.to)
-  } by {
-    affected_takes_link(slot, link, change)
-  }
 }

@@ -61,7 +61,6 @@ proof fn closing_stays_above_zero<N: Number + Cell>(costs: Matrix<N>, change: Se
   }
 
   nothing_is_negative(change.before)
-  nothing_is_negative(change.after)
 }
 
 // These are some of the closed links, as the matrix sees them, and include each that was needed.
@@ -104,8 +103,6 @@ proof fn lists_closed(
 
   prove every link in closed {
     before.cost_of(link.from, link.to) == link.cost and network.cost_of(link.from, link.to) is none
-  } by {
-    prove not network.has(link)
   }
 }
 
@@ -130,7 +127,6 @@ proof fn edit_is_the_same(earlier: Layout, layout: Layout, network: Network, cha
   heights_lower(earlier, layout, change.before)
   lowering_stays_calm(was.before, now.before, falls)
   after_lowering(was.before, now.before, falls, falls.size, was.to, was.from)
-  after_lowering(was.before, now.before, falls, falls.size, was.to, was.to)
 }
 
 proof fn widening_keeps<N: Number + Cell, Wide: Number + Cell>(
