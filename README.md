@@ -143,7 +143,7 @@ place that reaches more.
 
 ## Speed and memory
 All times were measured on four cores of an AMD EPYC with AVX-512. Other machines with four cores have
-taken from two to four times as long. To measure your own, run
+taken up to four times as long. To measure your own, run
 `stet build bench/main.stet -o tmp/bench && tmp/bench`.
 
 Whatever the network, these limits hold, roughly:
@@ -155,7 +155,8 @@ Whatever the network, these limits hold, roughly:
 | Any other plan | Five builds, beyond what its slowest change takes alone |
 | A trial | Three builds more than applying the plan |
 
-There are two exceptions. Each change of a plan takes about 0.3 µs to read and undo, which counts
+A plan that's refused for a loop that's hard to find can take a build or two more, and there are two
+other exceptions. Each change of a plan takes about 0.3 µs to read and undo, which counts
 once there are about as many as a dense network has links. And where most places reach few links, a
 search from every place is quicker than a build, but a closure can still take about three builds.
 
@@ -203,11 +204,11 @@ Closing one place depends on the network:
 
 | Network | Build | Close a place |
 |-|-|-|
-| A street grid of 4,900 places, closing a depot that's linked to and from all of them | 25 ms | 70 ms |
+| A street grid of 4,900 places, closing a depot that's linked to and from all of them | 60 ms | 35 ms |
 | Every pair of 4,096 places linked, at random costs up to 100,000 | 0.4 s | 60 ms |
 | The same, closing a hub whose links all cost 20 | 0.3 s | 7 s |
 | Every pair linked at a flat fare | 0.9 s | 0.4 s |
-| Every pair linked at its distance in a street grid | 0.3 s | 1.3 s |
+| Every pair linked at its distance in a street grid | 0.3 s | 1.3 to 2 s |
 | Every pair linked at its distance along a line, closing a hub | 0.3 s | 2 s |
 
 - A plan changes links one at a time for as long as that's quick, which is for up to two or three builds' work. Then a plan that only closes links or places closes the rest at once, and any other rebuilds the table.
@@ -253,7 +254,7 @@ Builds and changes:
 - **Every negative loop is refused.** The loop that's shown is a real one, made of the caller's links, with a total below 0.
 - A call is refused only for a negative loop, a bad percentage, or a place, a number of places or a cost that's out of range. A single change that's refused leaves the table as it was.
 - The table has the links that it was given, and the cheapest for each pair. Setting or closing one leaves the other links alone, and a closure returns what the link cost. The number of places never changes.
-- **`set_link`, `close_link` and a plan that only closes never rebuild the table.** When links close or one gets dearer, the search for new costs only covers the starts that had a cheapest route over one of them, just before that step. It's only tested that nothing else is recomputed.
+- **`set_link`, `close_link` and a plan that only closes never rebuild the table.** Each search for new costs only covers the starts that had a cheapest route over a link that has just closed or become dearer. It's only tested that nothing else is recomputed.
 
 Plans and scalings:
 - **A plan is applied whole or not at all.** An accepted one leaves just the links that its changes would, made in turn, and a refused one leaves the links from before.
