@@ -47,6 +47,20 @@ test "a cost is accepted up to the limit, and refused beyond it" {
 
 expect max_link_cost(4000) > 500_000_000_000_000
 
+test "a link is refused for its cost even if a cheaper one would be kept in its place" {
+  bad = link(0, 1, 1_152_921_504_606_846_976)
+  expect Table(2, [link(0, 1, 4), bad]) fails :cost_out_of_range(bad)
+}
+
+test "a refusal names a start before an end, and a place before a cost or a loop" {
+  expect Table(2, [link(0, 0, -1), link(7, 8, 1)]) fails :no_such_place(7)
+  var routes = Table(2, [])
+  expect routes.cost(7, 8) fails :no_such_place(7)
+  expect routes.route(7, 8) fails :no_such_place(7)
+  expect routes.close_link(7, 8) fails :no_such_place(7)
+  expect routes.set_link(link(0, 8, 1_152_921_504_606_846_976)) fails :no_such_place(8)
+}
+
 test "a route lists its links in order" {
   found = sample().route(0, 3) else panic("no route")
   expect found.links == [link(0, 1, 4), link(1, 2, -1), link(2, 3, 2)]
@@ -59,6 +73,16 @@ test "a route doesn't wander among links that cost nothing" {
   free = List.filled_by(16, at => link(at / 4, at % 4, 0))
   routes = Table(5, free + [link(4, 3, 1)])
   expect routes.route(4, 0)?.places() == [4, 3, 0]
+}
+
+test "a tie in cost and in links goes the same way once a closed link has reopened" {
+  pairs = [(0, 1), (0, 2), (1, 4), (2, 3), (3, 5), (4, 5)]
+  var routes = Table(6, pairs.map(((from, to)) => link(from, to, 1)))
+  expect routes.route(0, 5)?.places() == [0, 2, 3, 5]
+  _ = routes.close_link(2, 3)
+  expect routes.route(0, 5)?.places() == [0, 1, 4, 5]
+  routes.set_link(link(2, 3, 1))
+  expect routes.route(0, 5)?.places() == [0, 2, 3, 5]
 }
 
 test "ties go the plain way, however many links lead in from places that the start can't reach" (
@@ -410,6 +434,15 @@ test "a link can be added, made cheaper and made dearer" {
   expect routes.cost(0, 4) == 15 and routes.link_cost(0, 3) == 6
 }
 
+test "a link that's given twice is one link, and its dearer cost is forgotten" {
+  var routes = Table(2, [link(0, 1, 7), link(0, 1, 4)])
+  expect routes.link_cost(0, 1) == 4
+  routes.set_link(link(0, 1, 9))
+  expect routes.cost(0, 1) == 9
+  expect routes.close_link(0, 1) == 9
+  expect routes.route(0, 1) is none
+}
+
 test "a link that would close a negative loop is refused, and changes nothing" {
   var routes = sample()
   links = [link(3, 1, -2), link(1, 2, -1), link(2, 3, 2)]
@@ -560,6 +593,30 @@ test "closing a place closes its links, and the undo brings them back" {
   expect_made_of(routes, street())
 }
 
+test "closing a place closes its link to itself, which changes no answer" {
+  var routes = Table(1, [link(0, 0, 3)])
+  expect routes.try_plan([:close_place(0)]) == told([0, 0, 0, 0])
+  expect routes.apply_plan([:close_place(0)]) == [set(0, 0, 3)]
+  expect routes.link_cost(0, 0) is none and routes.cost(0, 0) == 0
+  expect routes.most_central() == reach(0, 1, 0)
+}
+
+test "closing a hub moves every route and the center onto the road, until it's undone" {
+  road = List.filled_by(99, at => link(at, at + 1, 1000))
+  spokes = List.filled_by(100, at => link(at, 100, 1))
+  var routes = Table(101, both_ways(road + spokes))
+  expect routes.cost(0, 99) == 2 and routes.most_central() == reach(100, 101, 1)
+  expect routes.try_plan([:close_place(100)])
+    == told([0, 9900, 200, 0], rise(0, 99, 2, 99_000), [100])
+
+  undo = routes.apply_plan([:close_place(100)])
+  expect routes.cost(0, 99) == 99_000 and routes.most_central() == reach(49, 100, 50_000)
+  expect undo.size == 200
+
+  _ = routes.apply_plan(undo)
+  expect routes.cost(0, 99) == 2 and routes.most_central() == reach(100, 101, 1)
+}
+
 test "a place that's closed can be linked again in the same plan" {
   var routes = Table(5, street())
   plan = [set(0, 2, 5), set(2, 2, 0), :close_place(2), set(1, 2, 10), set(2, 3, 7), set(2, 3, 12)]
@@ -616,6 +673,16 @@ test "an undo may be refused after other changes" {
   routes.set_link(link(0, 1, 1))
   expect refusal_of(edit routes, [link(0, 1, 1)], undo)
     == :negative_loop(Route { start: 1, links: [link(1, 0, -3), link(0, 1, 1)], cost: -2 })
+}
+
+test "an undo sets the costs from before its own plan, in whatever order it's applied" {
+  var routes = Table(2, [link(0, 1, 5)])
+  first = routes.apply_plan([set(0, 1, 7)])
+  second = routes.apply_plan([set(0, 1, 9)])
+  _ = routes.apply_plan(first)
+  expect routes.cost(0, 1) == 5
+  _ = routes.apply_plan(second)
+  expect routes.cost(0, 1) == 7
 }
 
 test "a plan may be empty, or come to nothing" {
@@ -865,6 +932,7 @@ test "a quick plan only rebuilds if it's long, changes many links and does more 
     (ends.map(l => set(l.from, l.to, 1)), false),
     (ends[1..].map(l => set(l.from, l.to, 2)), false),
     ([Change.close_place(4), set(4, 5, 2)].list(), false),
+    (ends.map(l => close(l.from, l.to)) + [set(0, 2, 1)], false),
     (ends.map(l => set(l.from, l.to, 2)), true),
   )
 
@@ -939,6 +1007,15 @@ test "an undo overrides later changes to its links, and so reopens one that has 
   _ = routes.close_link(0, 1)
   _ = routes.apply_plan(undo)
   expect routes.link_cost(0, 1) == 10 and routes.cost(0, 2) == 20
+}
+
+test "a closure's undo reopens links at their old costs, whatever has been scaled since" {
+  var routes = Table(3, both_ways([link(0, 1, 10), link(1, 2, 10)]))
+  undo = routes.apply_plan([:close_place(2)])
+  _ = routes.scale_costs(150)
+  _ = routes.apply_plan(undo)
+  expect routes.link_cost(0, 1) == 15 and routes.link_cost(1, 2) == 10
+  expect routes.cost(0, 2) == 25 and routes.cost(2, 0) == 25
 }
 
 test "a scaling that changes nothing has an empty undo" {
