@@ -23,64 +23,64 @@ pub fn update<N: Number + Cell>(
   edit costs: Matrix<N>,
   ways: Ways<N>,
   link: Hop,
-  change: ProofOnly<Edit>,
+  edited: ProofOnly<Edit>,
   edit spent: Int,
 ) -> Bool {
-  proved require ways.are_ready(costs, change) and is_cheaper(change, link)
-  claim if result { costs.is_exact(change.after) } else { N.may_overflow() and costs == old costs }
-  claim result or not fits<N>(change)
+  proved require ways.are_ready(costs, edited) and is_cheaper(edited, link)
+  claim if result { costs.is_exact(edited.after) } else { N.may_overflow() and costs == old costs }
+  claim result or not fits<N>(edited)
 
   proof {
-    stays_calm(change)
-    exact_at(costs, change.before, link.from, link.to)
+    stays_calm(edited)
+    exact_at(costs, edited.before, link.from, link.to)
   }
 
   if costs.cost(link.from, link.to) is some(known) and known <= link.cost {
     prove every number in 0..costs.strip_count() {
-      is_exact_strip(costs.strip_at(number), number, change.after)
+      is_exact_strip(costs.strip_at(number), number, edited.after)
     } by {
-      prove every k in 0..span { not gains(change, link.from, number * span + k) } by {
-        needs_link(change, link, link.from, number * span + k)
-        staying_is_free(change.before, change.before.size(), link.from)
+      prove every k in 0..span { not gains(edited, link.from, number * span + k) } by {
+        needs_link(edited, link, link.from, number * span + k)
+        staying_is_free(edited.before, edited.before.size(), link.from)
       }
 
-      keeps_strip(costs.strip_at(number), number, change, link)
+      keeps_strip(costs.strip_at(number), number, edited, link)
     }
 
     return true
   }
 
   // A start gains if it would tie over a link that cost 1 more.
-  tree = Tree.new(costs, ways, Hop { ..link, cost: link.cost + 1 }, change)
+  tree = Tree.new(costs, ways, Hop { ..link, cost: link.cost + 1 }, edited)
   is_new = costs.cost(link.from, link.to) is none
   if N.may_overflow() and is_new and would_overflow(costs, tree, link) {
     prove every end in 0..costs.places {
-      every start in tree.starts { not (overflows(costs, link, start, end) and fits<N>(change)) }
+      every start in tree.starts { not (overflows(costs, link, start, end) and fits<N>(edited)) }
     } by {
-      exact_at(costs, change.before, start.slot, end)
-      exact_at(costs, change.before, link.to, end)
-      after_cheaper(change, start.slot, end)
+      exact_at(costs, edited.before, start.slot, end)
+      exact_at(costs, edited.before, link.to, end)
+      after_cheaper(edited, start.slot, end)
     }
 
     return false
   }
 
-  prove every start in 0..change.before.size() {
-    every end in 0..change.before.size() {
-      at_most(change.after.cost(start, end), N.max_cost()) or change.after.cost(start, end) is none
+  prove every start in 0..edited.before.size() {
+    every end in 0..edited.before.size() {
+      at_most(edited.after.cost(start, end), N.max_cost()) or edited.after.cost(start, end) is none
     }
   } by {
-    exact_at(costs, change.before, start, end)
-    exact_at(costs, change.before, link.to, end)
-    after_cheaper(change, start, end)
-    no_detour_helps(change.before, start, link.from, link.to)
-    no_detour_helps(change.before, start, link.to, end)
-    exact_at(costs, change.before, link.from, end)
-    no_detour_helps(change.before, start, link.from, end)
+    exact_at(costs, edited.before, start, end)
+    exact_at(costs, edited.before, link.to, end)
+    after_cheaper(edited, start, end)
+    no_detour_helps(edited.before, start, link.from, link.to)
+    no_detour_helps(edited.before, start, link.to, end)
+    exact_at(costs, edited.before, link.from, end)
+    no_detour_helps(edited.before, start, link.from, end)
   }
 
-  (strips, onward) = gaining_strips(costs, link, change)
-  reports = lower_strips(edit costs, strips, onward, tree, link, change)
+  (strips, onward) = gaining_strips(costs, link, edited)
+  reports = lower_strips(edit costs, strips, onward, tree, link, edited)
   spent += work.of_tree(tree, ways, strips.size) + work.of_strips<N>(reports)
 
   // That's the most that `would_overflow` can have read.
@@ -94,43 +94,43 @@ fn lower_strips<N: Number + Cell>(
   onward: [Line<N>],
   tree: Tree<N>,
   link: Hop,
-  change: ProofOnly<Edit>,
+  edited: ProofOnly<Edit>,
 ) -> List<Report> {
-  proved require costs.is_exact(change.before)
-    and is_set_for(tree, link, change)
-    and are_gaining(strips, onward, costs.strip_count(), change)
-  claim costs.is_exact(change.after)
+  proved require costs.is_exact(edited.before)
+    and is_set_for(tree, link, edited)
+    and are_gaining(strips, onward, costs.strip_count(), edited)
+  claim costs.is_exact(edited.after)
 
-  proof stays_calm(change)
+  proof stays_calm(edited)
   prove every number in 0..costs.strip_count() {
     (any listed in strips { listed == number })
-      or is_exact_strip(costs.strip_at(number), number, change.after)
+      or is_exact_strip(costs.strip_at(number), number, edited.after)
   } by {
-    keeps_strip(costs.strip_at(number), number, change, link)
+    keeps_strip(costs.strip_at(number), number, edited, link)
   }
 
-  reports = costs.edit_strips(strips, Lowering { tree, onward, link, change })
+  reports = costs.edit_strips(strips, Lowering { tree, onward, link, edited })
   prove every j in 0..strips.size {
-    is_exact_strip(costs.strip_at(strips[j]), strips[j], change.after)
+    is_exact_strip(costs.strip_at(strips[j]), strips[j], edited.after)
   }
 
   reports
 }
 
-type Lowering<N> { tree: read Tree<N>, onward: [Line<N>], link: Hop, change: ProofOnly<Edit> }
+type Lowering<N> { tree: read Tree<N>, onward: [Line<N>], link: Hop, edited: ProofOnly<Edit> }
 
 Lowering<N: Number + Cell> is StripJob<N> {
   fn run(self, number: u32, edit strip: [Line<N>]) -> Report {
-    Report { lines: lower(edit strip, number, @tree, @onward[number], @link, @change) }
+    Report { lines: lower(edit strip, number, @tree, @onward[number], @link, @edited) }
   }
 
   spec fn can_run(self, number: Int, strip: [Line<N>]) -> Bool {
     opaque
 
-    is_set_for(@tree, @link, @change)
-      and is_exact_strip(strip, number, @change.before)
+    is_set_for(@tree, @link, @edited)
+      and is_exact_strip(strip, number, @edited.before)
       and 0 <= number < @onward.size
-      and every k in 0..span { is_onward(@onward[number][k], @change, number * span + k) }
+      and every k in 0..span { is_onward(@onward[number][k], @edited, number * span + k) }
   }
 
   spec fn has_run(
@@ -142,7 +142,7 @@ Lowering<N: Number + Cell> is StripJob<N> {
   ) -> Bool {
     opaque
 
-    is_exact_strip(after, number, @change.after)
+    is_exact_strip(after, number, @edited.after)
   }
 }
 
@@ -177,24 +177,24 @@ fn would_overflow<N: Number + Cell>(costs: Matrix<N>, tree: Tree<N>, link: Hop) 
 simd fn gaining_strips<N: Number + Cell>(
   costs: Matrix<N>,
   link: Hop,
-  change: ProofOnly<Edit>,
+  edited: ProofOnly<Edit>,
 ) -> (List<u32>, List<Line<N>>) {
-  proved require costs.is_exact(change.before) and is_cheaper(change, link) and fits<N>(change)
-  claim are_gaining(result.0, result.1, costs.strip_count(), change)
+  proved require costs.is_exact(edited.before) and is_cheaper(edited, link) and fits<N>(edited)
+  claim are_gaining(result.0, result.1, costs.strip_count(), edited)
 
   var strips = List<u32>(), onward = List<Line<N>>()
   (row, rests) = (costs.row(link.from), costs.row(link.to))
   cost = N.narrowed(link.cost)
   for number, known in row {
-    invariant are_gaining(strips, onward, number, change)
+    invariant are_gaining(strips, onward, number, edited)
 
     var line = copy rests[number]
     for k in 0..span { line[k] = extended(rests[number][k], cost) }
     prove every k in 0..span {
-      is_onward(line[k], change, number * span + k)
-        and if gains(change, link.from, number * span + k) { line[k] < known[k] }
+      is_onward(line[k], edited, number * span + k)
+        and if gains(edited, link.from, number * span + k) { line[k] < known[k] }
     } by {
-      onward_cell(known[k], rests[number][k], cost, link, change, number * span + k)
+      onward_cell(known[k], rests[number][k], cost, link, edited, number * span + k)
     }
 
     if columns_where(k => line[k] < known[k]) != 0 { strips.push(u32(number)) }
@@ -211,12 +211,12 @@ simd fn lower<N: Number + Cell>(
   tree: Tree<N>,
   onward: Line<N>,
   link: Hop,
-  change: ProofOnly<Edit>,
+  edited: ProofOnly<Edit>,
 ) -> Int {
-  spec graph = change.before
-  proved require is_set_for(tree, link, change) and is_exact_strip(strip, number, graph)
-  proved require every k in 0..span { is_onward(onward[k], change, number * span + k) }
-  claim is_exact_strip(strip, number, change.after)
+  spec graph = edited.before
+  proved require is_set_for(tree, link, edited) and is_exact_strip(strip, number, graph)
+  proved require every k in 0..span { is_onward(onward[k], edited, number * span + k) }
+  claim is_exact_strip(strip, number, edited.after)
 
   prove every start in 0..graph.size() {
     every k in 0..span {
@@ -227,19 +227,19 @@ simd fn lower<N: Number + Cell>(
         strip[start][k]
       }
 
-      is_exactly(now, change.after.cost(start, end))
-        and (now != strip[start][k]) == gains(change, start, end)
+      is_exactly(now, edited.after.cost(start, end))
+        and (now != strip[start][k]) == gains(edited, start, end)
     }
   } by {
-    needs_link(change, link, start, number * span + k)
-    after_cheaper(change, start, number * span + k)
+    needs_link(edited, link, start, number * span + k)
+    after_cheaper(edited, start, number * span + k)
     if tree.has(start) {
       lowered_cell(
         strip[start][k],
         onward[k],
         tree.to_fork[start],
         link,
-        change,
+        edited,
         start,
         number * span + k,
       )
@@ -248,8 +248,8 @@ simd fn lower<N: Number + Cell>(
 
   prove every start in 0..graph.size() {
     every k in 0..span {
-      if tree.has(start) and start != link.from and gains(change, start, number * span + k) {
-        gains(change, tree.parent(start), number * span + k)
+      if tree.has(start) and start != link.from and gains(edited, start, number * span + k) {
+        gains(edited, tree.parent(start), number * span + k)
       }
     }
   } by {

@@ -33,31 +33,31 @@ pub fn update<N: Number + Cell>(
   network: Network,
   layout: Layout,
   closed: [Hop],
-  change: ProofOnly<Setback>,
+  setback: ProofOnly<Setback>,
 ) -> List<u32>? {
-  spec graph = change.after
-  proved require costs.is_exact(change.before) and is_set_for(ways, closed, change)
+  spec graph = setback.after
+  proved require costs.is_exact(setback.before) and is_set_for(ways, closed, setback)
   proved require graph == layout.graph(network) and suits<N>(graph)
   claim if result is some(starts) {
-    N.may_overflow() and is_unfinished(costs, starts, change)
+    N.may_overflow() and is_unfinished(costs, starts, setback)
   } else {
     costs.is_exact(graph) and ways.are_in(graph) and ways.are_enough(graph)
   }
 
-  proof keeps_calm(change)
+  proof keeps_calm(setback)
   floors = floors_of(costs)
   stale = parallel.filled_by(costs.strip_count(), number => {
-    stale_columns(costs.strip(u32(number)), u32(number), ways, closed, change)
+    stale_columns(costs.strip(u32(number)), u32(number), ways, closed, setback)
   })
 
   strips = costs.all_strips()
-  _ = costs.edit_strips(strips, Forgetting<N> { stale, change })
+  _ = costs.edit_strips(strips, Forgetting<N> { stale, setback })
 
   // Nothing is known to beat a link whose ends' cost is forgotten, so this lists all of those too.
-  ways = ways_for(costs, network, layout, stale, change)
-  reports = costs.edit_strips(strips, Refilling { ways, stale, floors, change })
+  ways = ways_for(costs, network, layout, stale, setback)
+  reports = costs.edit_strips(strips, Refilling { ways, stale, floors, setback })
   prove every number in 0..costs.strip_count() {
-    has_stale_gaps(costs.strip_at(strips[number]), number, stale[number], change)
+    has_stale_gaps(costs.strip_at(strips[number]), number, stale[number], setback)
       and (reports[number].has_overflowed
         or is_exact_strip(costs.strip_at(strips[number]), number, graph))
   }
@@ -68,7 +68,7 @@ pub fn update<N: Number + Cell>(
     return starts
   }
 
-  ways = ways_for(costs, network, layout, stale, change)
+  ways = ways_for(costs, network, layout, stale, setback)
   none
 }
 
@@ -100,52 +100,52 @@ simd fn stale_columns<N: Number + Cell>(
   number: u32,
   ways: Ways<N>,
   closed: [Hop],
-  change: ProofOnly<Setback>,
+  setback: ProofOnly<Setback>,
 ) -> List<u32> {
-  proved require is_exact_strip(strip, number, change.before) and is_set_for(ways, closed, change)
-  claim are_stale(result, number, change)
+  proved require is_exact_strip(strip, number, setback.before) and is_set_for(ways, closed, setback)
+  claim are_stale(result, number, setback)
 
   places = ways.into.place_count()
   var marks = Marks { stale: List.filled(places, u32(0)), is_waiting: List.filled(places, false) }
   for done, link in closed {
-    invariant marks.are_sound(number, change) and marks.have_seeds(closed[..done], number, change)
+    invariant marks.are_sound(number, setback) and marks.have_seeds(closed[..done], number, setback)
 
     cost = N.narrowed(link.cost)
-    columns = columns_by(strip, link.from, link.to, cost, number, change)
+    columns = columns_by(strip, link.from, link.to, cost, number, setback)
     prove every k in 0..span {
-      if has_column(columns, k) { change.touches(link.from, number * span + k) }
+      if has_column(columns, k) { setback.touches(link.from, number * span + k) }
     } by {
-      touches_from(change, link.from, link.to, number * span + k)
+      touches_from(setback, link.from, link.to, number * span + k)
     }
 
-    marks.add(link.from, columns, number, change)
+    marks.add(link.from, columns, number, setback)
   }
 
   while marks.next < marks.queue.size {
-    invariant marks.are_sound(number, change) and marks.have_seeds(closed, number, change)
+    invariant marks.are_sound(number, setback) and marks.have_seeds(closed, number, setback)
     invariant every slot: u32 {
       if slot < places {
-        marks.is_waiting[slot] or is_passed_back(marks.stale, slot, ways, number, change)
+        marks.is_waiting[slot] or is_passed_back(marks.stale, slot, ways, number, setback)
       }
     }
 
     slot = marks.queue[marks.next]
     marks.next += 1
     marks.is_waiting[slot] = false
-    marks.pass_back(slot, strip, number, ways, change)
+    marks.pass_back(slot, strip, number, ways, setback)
   }
 
   prove every slot in 0..places {
     every k in 0..span {
-      (not has_column(marks.stale[slot], k) or change.affects(slot))
+      (not has_column(marks.stale[slot], k) or setback.affects(slot))
         and (has_column(marks.stale[slot], k)
-          or change.after.cost(slot, number * span + k)
-            == change.before.cost(slot, number * span + k))
+          or setback.after.cost(slot, number * span + k)
+            == setback.before.cost(slot, number * span + k))
     }
   } by {
-    touching_affects(change, slot, number * span + k)
+    touching_affects(setback, slot, number * span + k)
     if not has_column(marks.stale[slot], k) {
-      keeps_cost(marks, ways, closed, number, change, slot, k)
+      keeps_cost(marks, ways, closed, number, setback, slot, k)
     }
   }
 
@@ -159,23 +159,23 @@ inline fn Marks.pass_back<N: Number + Cell>(
   strip: [Line<N>],
   number: u32,
   ways: Ways<N>,
-  change: ProofOnly<Setback>,
+  setback: ProofOnly<Setback>,
 ) {
-  proved require is_exact_strip(strip, number, change.before) and ways.are_in(change.before)
-  proved require change.is_valid() and suits<N>(change.before)
-  proved require @are_sound(number, change) and change.before.has(slot)
-  claim @are_sound(number, change) and @follow(old self)
-  claim @is_waiting[slot] or is_passed_back(@stale, slot, ways, number, change)
+  proved require is_exact_strip(strip, number, setback.before) and ways.are_in(setback.before)
+  proved require setback.is_valid() and suits<N>(setback.before)
+  proved require @are_sound(number, setback) and setback.before.has(slot)
+  claim @are_sound(number, setback) and @follow(old self)
+  claim @is_waiting[slot] or is_passed_back(@stale, slot, ways, number, setback)
 
   columns = @stale[slot]
   for group in 0..ways.into.count(slot) {
-    invariant @are_sound(number, change) and @follow(old self)
+    invariant @are_sound(number, setback) and @follow(old self)
 
     quad = ways.into.group(slot, group)
     for at in 0..4 {
       invariant every way: Way<N> {
         if ways.into.holds_before(slot, group, at, way) {
-          has_passed(columns, @stale, way.slot, slot, number, change)
+          has_passed(columns, @stale, way.slot, slot, number, setback)
         }
       }
 
@@ -183,23 +183,23 @@ inline fn Marks.pass_back<N: Number + Cell>(
       from = quad.slots[at]
       if without(columns, @stale[from]) == 0 { continue }
 
-      passed = both(columns, columns_by(strip, from, slot, quad.costs[at], number, change))
+      passed = both(columns, columns_by(strip, from, slot, quad.costs[at], number, setback))
       prove every k in 0..span {
-        if has_column(passed, k) { change.touches(from, number * span + k) }
+        if has_column(passed, k) { setback.touches(from, number * span + k) }
       } by {
-        touches_from(change, from, slot, number * span + k)
+        touches_from(setback, from, slot, number * span + k)
       }
 
-      @add(from, passed, number, change)
+      @add(from, passed, number, setback)
     }
   }
 
   proof visited_all(ways.into, slot)
 }
 
-inline fn Marks.add(edit self, slot: u32, columns: u32, number: u32, change: ProofOnly<Setback>) {
-  proved require @are_sound(number, change) and are_touched(columns, slot, number, change)
-  claim @are_sound(number, change) and @follow(old self)
+inline fn Marks.add(edit self, slot: u32, columns: u32, number: u32, setback: ProofOnly<Setback>) {
+  proved require @are_sound(number, setback) and are_touched(columns, slot, number, setback)
+  claim @are_sound(number, setback) and @follow(old self)
   claim slot < @stale.size and is_subset(columns, @stale[slot])
 
   if without(columns, @stale[slot]) == 0 { return }
@@ -215,9 +215,9 @@ inline fn columns_by<N: Number + Cell>(
   to: u32,
   cost: N,
   number: u32,
-  change: ProofOnly<Setback>,
+  setback: ProofOnly<Setback>,
 ) -> u32 {
-  spec graph = change.before
+  spec graph = setback.before
   proved require is_exact_strip(strip, number, graph) and stands_for(cost, graph.link(from, to))
   proved require suits<N>(graph)
   claim every k in 0..span {
@@ -227,18 +227,18 @@ inline fn columns_by<N: Number + Cell>(
   tight_columns(strip[from], strip[to], cost)
 }
 
-type Forgetting<N> { stale: [List<u32>], change: ProofOnly<Setback> }
+type Forgetting<N> { stale: [List<u32>], setback: ProofOnly<Setback> }
 
 Forgetting<N: Number + Cell> is StripJob<N> {
   fn run(self, number: u32, edit strip: [Line<N>]) -> Report {
-    forget(edit strip, number, @stale[number], @change)
+    forget(edit strip, number, @stale[number], @setback)
     Report {}
   }
 
   spec fn can_run(self, number: Int, strip: [Line<N>]) -> Bool {
     opaque
 
-    0 <= number < @stale.size and can_forget(strip, number, @stale[number], @change)
+    0 <= number < @stale.size and can_forget(strip, number, @stale[number], @setback)
   }
 
   spec fn has_run(
@@ -250,7 +250,7 @@ Forgetting<N: Number + Cell> is StripJob<N> {
   ) -> Bool {
     opaque
 
-    0 <= number < @stale.size and has_stale_gaps(after, number, @stale[number], @change)
+    0 <= number < @stale.size and has_stale_gaps(after, number, @stale[number], @setback)
   }
 }
 
@@ -258,10 +258,10 @@ simd fn forget<N: Number + Cell>(
   edit strip: [Line<N>],
   number: u32,
   stale: [u32],
-  change: ProofOnly<Setback>,
+  setback: ProofOnly<Setback>,
 ) {
-  proved require can_forget(strip, number, stale, change)
-  claim has_stale_gaps(strip, number, stale, change)
+  proved require can_forget(strip, number, stale, setback)
+  claim has_stale_gaps(strip, number, stale, setback)
 
   for slot, columns in stale {
     invariant strip.size == old strip.size and every from in 0..stale.size {
@@ -279,9 +279,9 @@ simd fn forget<N: Number + Cell>(
   }
 
   free_stays(edit strip, number, stale.size)
-  proof keeps_calm(change)
-  prove every slot in 0..stale.size { change.after.cost(slot, slot) == 0 } by {
-    staying_is_free(change.after, stale.size, slot)
+  proof keeps_calm(setback)
+  prove every slot in 0..stale.size { setback.after.cost(slot, slot) == 0 } by {
+    staying_is_free(setback.after, stale.size, slot)
   }
 }
 
@@ -291,12 +291,12 @@ fn ways_for<N: Number + Cell>(
   network: Network,
   layout: Layout,
   stale: [List<u32>],
-  change: ProofOnly<Setback>,
+  setback: ProofOnly<Setback>,
 ) -> Ways<N> {
-  spec graph = change.after
+  spec graph = setback.after
   proved require graph == layout.graph(network) and suits<N>(graph) and costs.places == graph.size()
   proved require stale.size == costs.strip_count() and every number, columns in stale {
-    has_stale_gaps(costs.strip_at(number), number, columns, change)
+    has_stale_gaps(costs.strip_at(number), number, columns, setback)
   }
 
   claim result.are_in(graph) and result.are_enough(graph)
@@ -314,31 +314,31 @@ type Refilling<N> {
   ways: read Ways<N>,
   stale: [List<u32>],
   floors: [N],
-  change: ProofOnly<Setback>,
+  setback: ProofOnly<Setback>,
 }
 
 Refilling<N: Number + Cell> is StripJob<N> {
   fn run(self, number: u32, edit strip: [Line<N>]) -> Report {
-    Report { has_overflowed: refill(edit strip, number, @ways, @stale[number], @floors, @change) }
+    Report { has_overflowed: refill(edit strip, number, @ways, @stale[number], @floors, @setback) }
   }
 
   spec fn can_run(self, number: Int, strip: [Line<N>]) -> Bool {
     opaque
 
     0 <= number < @stale.size
-      and can_search(@ways, @change.after)
-      and has_stale_gaps(strip, number, @stale[number], @change)
+      and can_search(@ways, @setback.after)
+      and has_stale_gaps(strip, number, @stale[number], @setback)
   }
 
   spec fn has_run(self, number: Int, _before: [Line<N>], after: [Line<N>], report: Report) -> Bool {
     opaque
 
     0 <= number < @stale.size
-      and has_stale_gaps(after, number, @stale[number], @change)
+      and has_stale_gaps(after, number, @stale[number], @setback)
       and if report.has_overflowed {
         N.may_overflow()
       } else {
-        is_exact_strip(after, number, @change.after)
+        is_exact_strip(after, number, @setback.after)
       }
   }
 }
@@ -350,16 +350,16 @@ fn refill<N: Number + Cell>(
   ways: Ways<N>,
   stale: [u32],
   floors: [N],
-  change: ProofOnly<Setback>,
+  setback: ProofOnly<Setback>,
 ) -> Bool {
-  spec graph = change.after
-  proved require can_search(ways, graph) and has_stale_gaps(strip, number, stale, change)
-  claim has_stale_gaps(strip, number, stale, change)
+  spec graph = setback.after
+  proved require can_search(ways, graph) and has_stale_gaps(strip, number, stale, setback)
+  claim has_stale_gaps(strip, number, stale, setback)
   claim if result { N.may_overflow() } else { is_exact_strip(strip, number, graph) }
 
   starts = stale_starts([stale], stale.size)
   spec gaps = strip
-  _ = search.repair(edit strip, ways, starts, floors, number, change)
+  _ = search.repair(edit strip, ways, starts, floors, number, setback)
   zero: N = 0
   every_column = [zero; span]
   if N.may_overflow() and search.has_overflowed(strip, ways, starts, every_column) { return true }

@@ -31,28 +31,28 @@ pub fn update<N: Number + Cell>(
   network: Network,
   layout: Layout,
   link: Hop,
-  change: ProofOnly<Edit>,
+  edited: ProofOnly<Edit>,
   edit spent: Int,
 ) -> List<u32>? {
-  spec graph = change.after
-  proved require ways.are_ready(costs, change)
-    and is_dearer(change, link)
+  spec graph = edited.after
+  proved require ways.are_ready(costs, edited)
+    and is_dearer(edited, link)
     and graph == layout.graph(network)
   claim ways.are_in(graph)
   claim if result is some(starts) {
-    N.may_overflow() and is_unfinished(costs, starts, change.setback())
+    N.may_overflow() and is_unfinished(costs, starts, edited.setback())
   } else {
     costs.is_exact(graph) and ways.are_enough(graph)
   }
 
-  proof stays_calm(change)
-  tree = affected_starts(costs, ways, link, change) else {
-    proof nothing_changes(costs, ways, link, change)
+  proof stays_calm(edited)
+  tree = affected_starts(costs, ways, link, edited) else {
+    proof nothing_changes(costs, ways, link, edited)
     return none
   }
 
-  was = costs_over_link(costs, link, change)
-  spares = spare_links(costs, network, layout, tree, was, link, change)
+  was = costs_over_link(costs, link, edited)
+  spares = spare_links(costs, network, layout, tree, was, link, edited)
   spent += work.of_spares(spares.size, was, network, layout)
   ways.add(spares, proof_only(graph))
   prove every from: u32 {
@@ -60,12 +60,12 @@ pub fn update<N: Number + Cell>(
       if is_needed(graph, from, to) { ways.has(from, to) }
     }
   } by {
-    needed_or_spare(change, link, from, to)
+    needed_or_spare(edited, link, from, to)
   }
 
-  if recompute(edit costs, ways, tree, was, link, change, edit spent) {
+  if recompute(edit costs, ways, tree, was, link, edited, edit spent) {
     starts = tree.starts.map(start => start.slot)
-    proof lists_affected(tree, starts, link, change)
+    proof lists_affected(tree, starts, link, edited)
     return starts
   }
 
@@ -85,35 +85,35 @@ pub fn finish<N: Number + Cell>(
   ways: Ways<N>,
   starts: [u32],
   floors: [N],
-  change: ProofOnly<Setback>,
+  setback: ProofOnly<Setback>,
 ) {
   proved require not N.may_overflow()
-    and can_search(ways, change.after)
-    and is_unfinished(costs, starts, change)
-  claim costs.is_exact(change.after)
+    and can_search(ways, setback.after)
+    and is_unfinished(costs, starts, setback)
+  claim costs.is_exact(setback.after)
 
   strips = costs.all_strips()
-  _ = costs.edit_strips(strips, Finishing { ways, starts, floors, change })
+  _ = costs.edit_strips(strips, Finishing { ways, starts, floors, setback })
   prove every number in 0..costs.strip_count() {
-    is_exact_strip(costs.strip_at(strips[number]), number, change.after)
+    is_exact_strip(costs.strip_at(strips[number]), number, setback.after)
   }
 }
 
-type Finishing<N> { ways: read Ways<N>, starts: [u32], floors: [N], change: ProofOnly<Setback> }
+type Finishing<N> { ways: read Ways<N>, starts: [u32], floors: [N], setback: ProofOnly<Setback> }
 
 Finishing<N: Number + Cell> is StripJob<N> {
   fn run(self, number: u32, edit strip: [Line<N>]) -> Report {
-    Report { lines: search.repair(edit strip, @ways, @starts, @floors, number, @change) }
+    Report { lines: search.repair(edit strip, @ways, @starts, @floors, number, @setback) }
   }
 
   spec fn can_run(self, number: Int, strip: [Line<N>]) -> Bool {
     opaque
 
     not N.may_overflow()
-      and @change.before.size() == @change.after.size()
-      and can_search(@ways, @change.after)
-      and has_only_gaps(strip, number, @starts, @change.after)
-      and every slot in @starts { @change.affects(slot) }
+      and @setback.before.size() == @setback.after.size()
+      and can_search(@ways, @setback.after)
+      and has_only_gaps(strip, number, @starts, @setback.after)
+      and every slot in @starts { @setback.affects(slot) }
   }
 
   spec fn has_run(
@@ -125,7 +125,7 @@ Finishing<N: Number + Cell> is StripJob<N> {
   ) -> Bool {
     opaque
 
-    is_exact_strip(after, number, @change.after)
+    is_exact_strip(after, number, @setback.after)
   }
 }
 
@@ -134,15 +134,15 @@ fn affected_starts<N: Number + Cell>(
   costs: Matrix<N>,
   ways: Ways<N>,
   link: Hop,
-  change: ProofOnly<Edit>,
+  edited: ProofOnly<Edit>,
 ) -> Tree<N>? {
-  proved require ways.are_ready(costs, change) and is_dearer(change, link)
+  proved require ways.are_ready(costs, edited) and is_dearer(edited, link)
   claim (result is none)
-    == (link.from == link.to or change.before.cost(link.from, link.to) != link.cost)
-  claim if result is some(tree) { tree.is_for(change.before, link) }
+    == (link.from == link.to or edited.before.cost(link.from, link.to) != link.cost)
+  claim if result is some(tree) { tree.is_for(edited.before, link) }
 
   if link.from == link.to or costs.cost(link.from, link.to) != link.cost { return none }
-  Tree.new(costs, ways, link, change)
+  Tree.new(costs, ways, link, edited)
 }
 
 // Returns the row of the link's own start, in which the only destinations that are reachable are
@@ -150,29 +150,29 @@ fn affected_starts<N: Number + Cell>(
 simd fn costs_over_link<N: Number + Cell>(
   costs: Matrix<N>,
   link: Hop,
-  change: ProofOnly<Edit>,
+  edited: ProofOnly<Edit>,
 ) -> List<Line<N>> {
-  proved require costs.is_exact(change.before)
-    and is_dearer(change, link)
-    and change.before.cost(link.from, link.to) == link.cost
+  proved require costs.is_exact(edited.before)
+    and is_dearer(edited, link)
+    and edited.before.cost(link.from, link.to) == link.cost
   claim result.size == costs.strip_count()
-    and every number, line in result { is_over_link(line, number, change) }
+    and every number, line in result { is_over_link(line, number, edited) }
 
-  proof exact_at(costs, change.before, link.from, link.to)
-  proof staying_is_free(change.before, change.before.size(), link.from)
+  proof exact_at(costs, edited.before, link.from, link.to)
+  proof staying_is_free(edited.before, edited.before.size(), link.from)
   var lines = List<Line<N>>()
   (row, rests) = (costs.row(link.from), costs.row(link.to))
   cost = N.narrowed(link.cost)
   for number, known in row {
     invariant lines.size == number
-      and every done, line in lines { is_over_link(line, done, change) }
+      and every done, line in lines { is_over_link(line, done, edited) }
 
     var line = copy known
     for k in 0..span {
       line[k] = if adds_up(rests[number][k], cost, known[k]) { known[k] } else { N.unreachable() }
     }
 
-    prove is_exact_strip(costs.strip_at(number), number, change.before)
+    prove is_exact_strip(costs.strip_at(number), number, edited.before)
 
     lines.push(line)
   }
@@ -187,16 +187,16 @@ fn recompute<N: Number + Cell>(
   tree: Tree<N>,
   was: [Line<N>],
   link: Hop,
-  change: ProofOnly<Edit>,
+  edited: ProofOnly<Edit>,
   edit spent: Int,
 ) -> Bool {
-  spec graph = change.after
-  proved require costs.is_exact(change.before) and is_set_for(ways, tree, link, change)
+  spec graph = edited.after
+  proved require costs.is_exact(edited.before) and is_set_for(ways, tree, link, edited)
   proved require was.size == costs.strip_count()
-    and every number, line in was { is_over_link(line, number, change) }
+    and every number, line in was { is_over_link(line, number, edited) }
   claim if result {
     N.may_overflow() and costs.places == graph.size() and every number in 0..costs.strip_count() {
-      is_nearly_exact(costs.strip_at(number), number, change)
+      is_nearly_exact(costs.strip_at(number), number, edited)
     }
   } else {
     costs.is_exact(graph)
@@ -210,16 +210,16 @@ fn recompute<N: Number + Cell>(
     }
 
     proof if reachable(line) == 0 {
-      keeps_strip(costs.strip_at(number), number, line, link, change)
+      keeps_strip(costs.strip_at(number), number, line, link, edited)
     }
 
     if reachable(line) != 0 { strips.push(u32(number)) }
   }
 
-  reports = costs.edit_strips(strips, Recomputing { ways, tree, was, link, change })
+  reports = costs.edit_strips(strips, Recomputing { ways, tree, was, link, edited })
   prove every j, number in strips {
     if reports[j].has_overflowed {
-      N.may_overflow() and is_nearly_exact(costs.strip_at(number), number, change)
+      N.may_overflow() and is_nearly_exact(costs.strip_at(number), number, edited)
     } else {
       is_exact_strip(costs.strip_at(number), number, graph)
     }
@@ -234,30 +234,30 @@ type Recomputing<N> {
   tree: read Tree<N>,
   was: [Line<N>],
   link: Hop,
-  change: ProofOnly<Edit>,
+  edited: ProofOnly<Edit>,
 }
 
 Recomputing<N: Number + Cell> is StripJob<N> {
   fn run(self, number: u32, edit strip: [Line<N>]) -> Report {
-    recompute_strip(edit strip, number, @ways, @tree, @was[number], @link, @change)
+    recompute_strip(edit strip, number, @ways, @tree, @was[number], @link, @edited)
   }
 
   spec fn can_run(self, number: Int, strip: [Line<N>]) -> Bool {
     opaque
 
-    is_set_for(@ways, @tree, @link, @change)
-      and is_exact_strip(strip, number, @change.before)
+    is_set_for(@ways, @tree, @link, @edited)
+      and is_exact_strip(strip, number, @edited.before)
       and 0 <= number < @was.size
-      and is_over_link(@was[number], number, @change)
+      and is_over_link(@was[number], number, @edited)
   }
 
   spec fn has_run(self, number: Int, _before: [Line<N>], after: [Line<N>], report: Report) -> Bool {
     opaque
 
     if report.has_overflowed {
-      N.may_overflow() and is_nearly_exact(after, number, @change)
+      N.may_overflow() and is_nearly_exact(after, number, @edited)
     } else {
-      is_exact_strip(after, number, @change.after)
+      is_exact_strip(after, number, @edited.after)
     }
   }
 }
@@ -269,23 +269,23 @@ fn recompute_strip<N: Number + Cell>(
   tree: Tree<N>,
   was: Line<N>,
   link: Hop,
-  change: ProofOnly<Edit>,
+  edited: ProofOnly<Edit>,
 ) -> Report {
-  spec graph = change.after
-  proved require is_set_for(ways, tree, link, change)
-    and is_exact_strip(strip, number, change.before)
-    and is_over_link(was, number, change)
+  spec graph = edited.after
+  proved require is_set_for(ways, tree, link, edited)
+    and is_exact_strip(strip, number, edited.before)
+    and is_over_link(was, number, edited)
   claim if result.has_overflowed {
-    N.may_overflow() and is_nearly_exact(strip, number, change)
+    N.may_overflow() and is_nearly_exact(strip, number, edited)
   } else {
     is_exact_strip(strip, number, graph)
   }
 
-  risen = without_ties(was, strip, number, ways, tree, link, change)
-  stale = forget(edit strip, number, tree, risen, link, change)
+  risen = without_ties(was, strip, number, ways, tree, link, edited)
+  stale = forget(edit strip, number, tree, risen, link, edited)
   spec gaps = strip
-  prove every slot in stale { change.setback().affects(slot) } by { taking_affects(change, slot) }
-  lines = search.repair(edit strip, ways, stale, tree.to_fork, number, proof_only(change.setback()))
+  prove every slot in stale { edited.setback().affects(slot) } by { taking_affects(edited, slot) }
+  lines = search.repair(edit strip, ways, stale, tree.to_fork, number, proof_only(edited.setback()))
     + 4 * ways.out_of.count(link.from)
     + 4 * stale.size
   if N.may_overflow() and search.has_overflowed(strip, ways, stale, risen) {
@@ -315,29 +315,29 @@ simd fn without_ties<N: Number + Cell>(
   ways: Ways<N>,
   tree: Tree<N>,
   link: Hop,
-  change: ProofOnly<Edit>,
+  edited: ProofOnly<Edit>,
 ) -> Line<N> {
-  proved require is_set_for(ways, tree, link, change)
-    and is_exact_strip(strip, number, change.before)
-    and is_over_link(was, number, change)
-  claim every k in 0..span { may_have_risen(result[k], number * span + k, change) }
+  proved require is_set_for(ways, tree, link, edited)
+    and is_exact_strip(strip, number, edited.before)
+    and is_over_link(was, number, edited)
+  claim every k in 0..span { may_have_risen(result[k], number * span + k, edited) }
 
-  prove every k in 0..span { may_have_risen(was[k], number * span + k, change) } by {
-    after_dearer(change, link.from, number * span + k)
+  prove every k in 0..span { may_have_risen(was[k], number * span + k, edited) } by {
+    after_dearer(edited, link.from, number * span + k)
   }
 
   var kept = was
   for way in ways.out_of.at(link.from) {
     if tree.to_fork[way.slot] != N.unreachable() { continue }
     onward = strip[way.slot]
-    prove stands_for(way.cost, change.after.link(link.from, way.slot))
-      and not is_affected(change.before, link, way.slot)
+    prove stands_for(way.cost, edited.after.link(link.from, way.slot))
+      and not is_affected(edited.before, link, way.slot)
     prove every k in 0..span {
       if adds_up(onward[k], way.cost, was[k]) {
-        may_have_risen(N.unreachable(), number * span + k, change)
+        may_have_risen(N.unreachable(), number * span + k, edited)
       }
     } by {
-      has_detour(onward[k], way.cost, was[k], way.slot, number * span + k, link, change)
+      has_detour(onward[k], way.cost, was[k], way.slot, number * span + k, link, edited)
     }
 
     for k in 0..span {
@@ -356,16 +356,16 @@ simd fn forget<N: Number + Cell>(
   tree: Tree<N>,
   risen: Line<N>,
   link: Hop,
-  change: ProofOnly<Edit>,
+  edited: ProofOnly<Edit>,
 ) -> List<u32> {
-  spec graph = change.before
-  proved require is_dearer(change, link)
+  spec graph = edited.before
+  proved require is_dearer(edited, link)
     and tree.is_for(graph, link)
     and is_exact_strip(strip, number, graph)
-  proved require every k in 0..span { may_have_risen(risen[k], number * span + k, change) }
-  claim has_only_gaps(strip, number, result, change.after)
-    and has_gaps_in(strip, number, risen, change.after)
-  claim every slot in result { change.is_taken(slot, change.to) }
+  proved require every k in 0..span { may_have_risen(risen[k], number * span + k, edited) }
+  claim has_only_gaps(strip, number, result, edited.after)
+    and has_gaps_in(strip, number, risen, edited.after)
+  claim every slot in result { edited.is_taken(slot, edited.to) }
 
   spec before = strip
   prove every start in 0..graph.size() {
@@ -377,7 +377,7 @@ simd fn forget<N: Number + Cell>(
           == (tree.has(start)
             and risen[k] != N.unreachable()
             and passes(graph, start, link.from, end))
-        and (is_lost or change.after.cost(start, end) == graph.cost(start, end))
+        and (is_lost or edited.after.cost(start, end) == graph.cost(start, end))
     }
   } by {
     forgets_enough(
@@ -387,7 +387,7 @@ simd fn forget<N: Number + Cell>(
       start,
       number * span + k,
       link,
-      change,
+      edited,
     )
   }
 
@@ -407,13 +407,13 @@ simd fn forget<N: Number + Cell>(
   stale = tree.walk(edit strip, (k, cell, to_fork) => forgotten(cell, risen[k], to_fork))
 
   free_stays(edit strip, number, tree.to_fork.size)
-  proof stays_calm(change)
-  prove every start in 0..graph.size() { change.after.cost(start, start) == 0 } by {
-    staying_is_free(change.after, graph.size(), start)
+  proof stays_calm(edited)
+  prove every start in 0..graph.size() { edited.after.cost(start, start) == 0 } by {
+    staying_is_free(edited.after, graph.size(), start)
   }
 
-  prove every slot in stale { change.is_taken(slot, change.to) } by {
-    affected_takes_link(slot, link, change)
+  prove every slot in stale { edited.is_taken(slot, edited.to) } by {
+    affected_takes_link(slot, link, edited)
   }
 
   stale
@@ -432,17 +432,17 @@ fn spare_links<N: Number + Cell>(
   tree: Tree<N>,
   was: [Line<N>],
   link: Hop,
-  change: ProofOnly<Edit>,
+  edited: ProofOnly<Edit>,
 ) -> List<Hop> {
-  spec graph = change.after
-  proved require costs.is_exact(change.before)
-    and is_dearer(change, link)
-    and tree.is_for(change.before, link)
+  spec graph = edited.after
+  proved require costs.is_exact(edited.before)
+    and is_dearer(edited, link)
+    and tree.is_for(edited.before, link)
     and graph == layout.graph(network)
   proved require was.size == costs.strip_count()
-    and every number, line in was { is_over_link(line, number, change) }
+    and every number, line in was { is_over_link(line, number, edited) }
   claim every spare in result { graph.link(spare.from, spare.to) == spare.cost }
-  claim every to in 0..graph.size() { has_spares(result, to, change) }
+  claim every to in 0..graph.size() { has_spares(result, to, edited) }
 
   to_fork = layout.slots.map(slot => tree.to_fork[slot])
   found = parallel.filled_by(
@@ -455,11 +455,11 @@ fn spare_links<N: Number + Cell>(
       network,
       layout,
       link,
-      change,
+      edited,
     ),
   )
   prove every to in 0..graph.size() {
-    has_spares(found[to / span], to / span * span + to % span, change)
+    has_spares(found[to / span], to / span * span + to % span, edited)
   }
 
   found.flatten()
@@ -474,28 +474,28 @@ fn spares_of_strip<N: Number + Cell>(
   network: Network,
   layout: Layout,
   link: Hop,
-  change: ProofOnly<Edit>,
+  edited: ProofOnly<Edit>,
 ) -> List<Hop> {
-  spec graph = change.after
-  proved require costs.is_exact(change.before)
-    and is_dearer(change, link)
+  spec graph = edited.after
+  proved require costs.is_exact(edited.before)
+    and is_dearer(edited, link)
     and graph == layout.graph(network)
-  proved require are_by_place(to_fork, layout, link, change) and is_over_link(was, number, change)
+  proved require are_by_place(to_fork, layout, link, edited) and is_over_link(was, number, edited)
   claim every spare in result { graph.link(spare.from, spare.to) == spare.cost }
-  claim every k in 0..span { has_spares(result, number * span + k, change) }
+  claim every k in 0..span { has_spares(result, number * span + k, edited) }
 
   var spares = List<Hop>()
   for k, rest in was {
     if rest == N.unreachable() {
-      prove every from in 0..graph.size() { not change.is_taken(from, number * span + k) } by {
-        taken_by_parts(from, number * span + k, link, change)
+      prove every from in 0..graph.size() { not edited.is_taken(from, number * span + k) } by {
+        taken_by_parts(from, number * span + k, link, edited)
       }
 
       continue
     }
 
     spares.append(
-      spares_into(number * span + u32(k), rest, to_fork, costs, network, layout, link, change)
+      spares_into(number * span + u32(k), rest, to_fork, costs, network, layout, link, edited)
     )
   }
 
@@ -511,16 +511,16 @@ inline fn spares_into<N: Number + Cell>(
   network: Network,
   layout: Layout,
   link: Hop,
-  change: ProofOnly<Edit>,
+  edited: ProofOnly<Edit>,
 ) -> List<Hop> {
-  spec graph = change.after
-  proved require costs.is_exact(change.before)
-    and is_dearer(change, link)
+  spec graph = edited.after
+  proved require costs.is_exact(edited.before)
+    and is_dearer(edited, link)
     and graph == layout.graph(network)
-  proved require are_by_place(to_fork, layout, link, change)
-    and is_exactly(rest, change.before.cost(link.from, slot))
+  proved require are_by_place(to_fork, layout, link, edited)
+    and is_exactly(rest, edited.before.cost(link.from, slot))
   claim every spare in result { graph.link(spare.from, spare.to) == spare.cost }
-  claim has_spares(result, slot, change)
+  claim has_spares(result, slot, edited)
 
   var spares = List<Hop>()
   to = layout.places[slot]
@@ -529,18 +529,18 @@ inline fn spares_into<N: Number + Cell>(
     invariant every spare in spares { graph.link(spare.from, spare.to) == spare.cost }
     invariant every i in 0..done {
       0 <= inlets[i].from < layout.slots.size
-        and if is_spare(layout.slots[inlets[i].from], slot, change) {
+        and if is_spare(layout.slots[inlets[i].from], slot, edited) {
           any spare in spares {
             spare.from == layout.slots[inlets[i].from] and spare.to == slot
           }
         }
     }
 
-    proof taken_by_parts(layout.slots.get(inlet.from) else 0, slot, link, change)
+    proof taken_by_parts(layout.slots.get(inlet.from) else 0, slot, link, edited)
     if to_fork[inlet.from] == N.unreachable() or inlet.from == to { continue }
     other = layout.hop(inlet.from, to, inlet.cost)
     cell = costs.cell(other.from, slot)
-    proof exact_at(costs, change.before, other.from, slot)
+    proof exact_at(costs, edited.before, other.from, slot)
     prove cell == costs.at(other.from, slot)
       and graph.link(other.from, slot) == other.cost
       and other.to == slot

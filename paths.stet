@@ -233,46 +233,46 @@ pub fn Paths.foresees_more(self, limit: Int, network: Network, link: Link) -> Bo
 
 // The link from one place to another used to cost `was`, or to be closed, and then the links into
 // its far end had this share of the network's bounds.
-pub data Change { from: Int, to: Int, was: Int?, share: Bounds, before: ProofOnly<Network> }
+pub data FormerLink { from: Int, to: Int, was: Int?, share: Bounds, before: ProofOnly<Network> }
 
 // Catches up with a change that the network already has, and that closes no negative loop.
-pub fn Paths.update(edit self, network: Network, change: Change) {
-  proved require @is_sound(change.before) and change.leads_to(network)
+pub fn Paths.update(edit self, network: Network, former: FormerLink) {
+  proved require @is_sound(former.before) and former.leads_to(network)
   proved require at_most(
     0,
-    joined(network.cost_of(change.from, change.to), @cost(change.to, change.from)),
+    joined(network.cost_of(former.from, former.to), @cost(former.to, former.from)),
   )
   claim @is_sound(network)
 
-  proof cost_is_right(self, change.before, change.to, change.from)
-  @spent += work.per_change + 4 * network.inlets[change.to].size
-  @drop_way(network, change)
-  @bounds.add(change.share, -1)
-  @bounds.add(network.bounds_into(change.to), 1)
+  proof cost_is_right(self, former.before, former.to, former.from)
+  @spent += work.per_change + 4 * network.inlets[former.to].size
+  @drop_way(network, former)
+  @bounds.add(former.share, -1)
+  @bounds.add(network.bounds_into(former.to), 1)
 
   // Only the far end's share of the bounds has changed.
   prove @bounds.is_of(network)
-  if not @make_room(network, change) { @widen_before(network, change) }
+  if not @make_room(network, former) { @widen_before(network, former) }
 
-  match @apply(network, change) {
+  match @apply(network, former) {
     :done => {}
     :not_begun => {
-      @widen_before(network, change)
-      _ = @apply(network, change)
+      @widen_before(network, former)
+      _ = @apply(network, former)
     }
-    :overflowed(starts) => @finish(network, change.before, starts)
+    :overflowed(starts) => @finish(network, former.before, starts)
   }
 }
 
 // The link is listed again once the costs have caught up with it.
-fn Paths.drop_way(edit self, network: Network, change: Change) {
-  proved require @is_sound(change.before)
-    and change.leads_to(network)
-    and change.seen_in(@layout, network).is_valid()
-  claim @is_behind(network, change) and @bounds == old @bounds
+fn Paths.drop_way(edit self, network: Network, former: FormerLink) {
+  proved require @is_sound(former.before)
+    and former.leads_to(network)
+    and former.seen_in(@layout, network).is_valid()
+  claim @is_behind(network, former) and @bounds == old @bounds
 
-  (start, end) = (@layout.slots[change.from], @layout.slots[change.to])
-  spec (before, after) = (@layout.graph(change.before), @layout.graph(network))
+  (start, end) = (@layout.slots[former.from], @layout.slots[former.to])
+  spec (before, after) = (@layout.graph(former.before), @layout.graph(network))
   match edit @width {
     :short(solved) => solved.ways.remove_one(start, end, proof_only(before), proof_only(after))
     :medium(solved) => solved.ways.remove_one(start, end, proof_only(before), proof_only(after))
@@ -281,12 +281,12 @@ fn Paths.drop_way(edit self, network: Network, change: Change) {
 }
 
 // Returns whether the cells can take this link's new cost, and lowers some places if that helps.
-fn Paths.make_room(edit self, network: Network, change: Change) -> Bool {
-  proved require @is_behind(network, change) and change.leads_to(network) and @bounds.is_of(network)
-  claim @is_behind(network, change) and @bounds == old @bounds and (not result or @suits(network))
+fn Paths.make_room(edit self, network: Network, former: FormerLink) -> Bool {
+  proved require @is_behind(network, former) and former.leads_to(network) and @bounds.is_of(network)
+  claim @is_behind(network, former) and @bounds == old @bounds and (not result or @suits(network))
 
   match edit @width {
-    :short(solved) => make_short_room(edit solved, edit @layout, network, change, edit @spent)
+    :short(solved) => make_short_room(edit solved, edit @layout, network, former, edit @spent)
     :medium(_) => {
       proof if fits<i32>(@bounds) {
         bounds_hold(network, @layout, @bounds, -max_i32_cost, max_i32_cost)
@@ -309,16 +309,16 @@ fn make_short_room(
   edit solved: Solved<u16>,
   edit layout: Layout,
   network: Network,
-  change: Change,
+  former: FormerLink,
   edit spent: Int,
 ) -> Bool {
-  proved require solved.is_behind(layout, network, change) and change.leads_to(network)
-  claim solved.is_behind(layout, network, change)
+  proved require solved.is_behind(layout, network, former) and former.leads_to(network)
+  claim solved.is_behind(layout, network, former)
     and (not result or suits<u16>(layout.graph(network)))
 
-  spec (earlier, edited) = (layout, change.seen_in(layout, network))
-  if network.link_cost(change.from, change.to) is some(cost) {
-    link = layout.hop(change.from, change.to, cost)
+  spec (earlier, edited) = (layout, former.seen_in(layout, network))
+  if network.link_cost(former.from, former.to) is some(cost) {
+    link = layout.hop(former.from, former.to, cost)
     prove edited.now() == link.cost
     if link.cost < 0 {
       falls = heights.falls_for(solved.costs, link, layout.heights_by_slot()) else return false
@@ -329,12 +329,12 @@ fn make_short_room(
       }
 
       spent += work.of_falls(falls, solved.ways)
-      lower(edit solved, edit layout, network, change, falls)
+      lower(edit solved, edit layout, network, former, falls)
       proof staying_is_free(edited.before, edited.before.size(), link.to)
     }
   }
 
-  proof stays_above_zero(solved.costs, change.seen_in(layout, network))
+  proof stays_above_zero(solved.costs, former.seen_in(layout, network))
   true
 }
 
@@ -343,28 +343,28 @@ fn lower(
   edit solved: Solved<u16>,
   edit layout: Layout,
   network: Network,
-  change: Change,
+  former: FormerLink,
   falls: [Int],
 ) {
-  proved require solved.is_behind(layout, network, change)
-    and change.leads_to(network)
+  proved require solved.is_behind(layout, network, former)
+    and former.leads_to(network)
     and falls.size == layout.slots.size
     and heights.has_room(solved.costs, falls)
   proved require every slot, fall in falls {
     0 <= fall <= layout.heights[layout.places[slot]] - heights.lowest
   }
 
-  claim solved.is_behind(layout, network, change) and layout.slots == old layout.slots
+  claim solved.is_behind(layout, network, former) and layout.slots == old layout.slots
   claim is_lowered((old layout).graph(network), layout.graph(network), falls)
 
-  spec (earlier, before, costs) = (layout, change.seen_in(layout, network), solved.costs)
+  spec (earlier, before, costs) = (layout, former.seen_in(layout, network), solved.costs)
   layout.lower(falls)
-  spec after = change.seen_in(layout, network)
+  spec after = former.seen_in(layout, network)
   prove layout.falls_since(earlier) == falls
   proof {
     heights_lower(earlier, layout, network)
-    heights_lower(earlier, layout, change.before)
-    edit_is_the_same(earlier, layout, network, change)
+    heights_lower(earlier, layout, former.before)
+    edit_is_the_same(earlier, layout, network, former)
   }
 
   heights.shift(edit solved.costs, falls, proof_only(before.before), proof_only(after.before))
@@ -387,23 +387,23 @@ fn lower(
 // Only an update of 16-bit cells can be left undone.
 type Outcome = done | not_begun | overflowed(List<u32>)
 
-fn Paths.apply(edit self, network: Network, change: Change) -> Outcome {
-  proved require @is_behind(network, change)
-    and change.leads_to(network)
+fn Paths.apply(edit self, network: Network, former: FormerLink) -> Outcome {
+  proved require @is_behind(network, former)
+    and former.leads_to(network)
     and @suits(network)
     and @bounds.is_of(network)
   claim @bounds == old @bounds and match result {
     :done => @is_sound(network)
-    :not_begun => (old @width) is :short(_) and @is_behind(network, change)
+    :not_begun => (old @width) is :short(_) and @is_behind(network, former)
     :overflowed(starts) => (old @width) is :short(_)
       and @width is :short(solved)
-      and solved.is_unfinished(@layout, network, change.before, starts)
+      and solved.is_unfinished(@layout, network, former.before, starts)
   }
 
   match edit @width {
-    :short(solved) => solved.apply(network, @layout, change, edit @spent)
-    :medium(solved) => solved.apply(network, @layout, change, edit @spent)
-    :long(solved) => solved.apply(network, @layout, change, edit @spent)
+    :short(solved) => solved.apply(network, @layout, former, edit @spent)
+    :medium(solved) => solved.apply(network, @layout, former, edit @spent)
+    :long(solved) => solved.apply(network, @layout, former, edit @spent)
   }
 }
 
@@ -411,28 +411,28 @@ fn Solved.apply<N: Number + Cell>(
   edit self,
   network: Network,
   layout: Layout,
-  change: Change,
+  former: FormerLink,
   edit spent: Int,
 ) -> Outcome {
-  proved require @is_behind(layout, network, change)
-    and change.leads_to(network)
+  proved require @is_behind(layout, network, former)
+    and former.leads_to(network)
     and suits<N>(layout.graph(network))
   claim match result {
     :done => @is_for(network, layout)
-    :not_begun => N.may_overflow() and @is_behind(layout, network, change)
+    :not_begun => N.may_overflow() and @is_behind(layout, network, former)
     :overflowed(starts) =>
-      N.may_overflow() and @is_unfinished(layout, network, change.before, starts)
+      N.may_overflow() and @is_unfinished(layout, network, former.before, starts)
   }
 
-  (from, to) = (change.from, change.to)
-  edited: ProofOnly<Edit> = proof_only(change.seen_in(layout, network))
+  (from, to) = (former.from, former.to)
+  edited: ProofOnly<Edit> = proof_only(former.seen_in(layout, network))
   spent += work.of_relisting(@ways, layout.slots[from], layout.slots[to])
   now = network.link_cost(from, to)
   prove now == network.cost_of(from, to)
-  prove edited.was() == layout.counted(change.before, from, to)
+  prove edited.was() == layout.counted(former.before, from, to)
     and edited.now() == layout.counted(network, from, to)
   proof stays_calm(edited)
-  if change.was is some(was) and (now is none or (now else was) > was) {
+  if former.was is some(was) and (now is none or (now else was) > was) {
     starts = dearer.update(
       edit @costs,
       edit @ways,
@@ -497,42 +497,42 @@ fn Solved.close_all<N: Number + Cell>(
     @is_for(network, layout)
   }
 
-  change: ProofOnly<Setback> = proof_only(setback_in(layout, before, network))
+  setback: ProofOnly<Setback> = proof_only(setback_in(layout, before, network))
   var taken = List<Hop>()
   for done, link in closed {
-    invariant are_taken(taken, closed[..done], layout, change.before)
+    invariant are_taken(taken, closed[..done], layout, setback.before)
 
     hop = layout.hop(link.from, link.to, link.cost)
     prove before.cost_of(link.from, link.to) == link.cost
-      and change.before.link(hop.from, hop.to) == hop.cost
-    proof exact_at(@costs, change.before, hop.from, hop.to)
+      and setback.before.link(hop.from, hop.to) == hop.cost
+    proof exact_at(@costs, setback.before, hop.from, hop.to)
     if is_cheapest(hop, @costs) { taken.push(hop) }
   }
 
   proof {
     lists_closed(taken, closed, layout, before, network)
     if N.may_overflow() {
-      closing_stays_above_zero(@costs, change)
+      closing_stays_above_zero(@costs, setback)
     } else {
       bounds_hold(before, layout, bounds.0, N.min_cost(), N.max_cost())
       bounds_hold(network, layout, bounds.1, N.min_cost(), N.max_cost())
     }
   }
 
-  closing.update(edit @costs, edit @ways, network, layout, taken, change)
+  closing.update(edit @costs, edit @ways, network, layout, taken, setback)
 }
 
 // Widens the cells before an update has begun.
-fn Paths.widen_before(edit self, network: Network, change: Change) {
-  proved require @is_behind(network, change) and change.leads_to(network) and @bounds.is_of(network)
-  claim @is_behind(network, change)
+fn Paths.widen_before(edit self, network: Network, former: FormerLink) {
+  proved require @is_behind(network, former) and former.leads_to(network) and @bounds.is_of(network)
+  claim @is_behind(network, former)
     and @suits(network)
     and @bounds == old @bounds
     and @width is not :short(_)
 
   spec earlier = @layout
-  @widen(network, change.before, proof_only([]))
-  proof edit_is_the_same(earlier, @layout, network, change)
+  @widen(network, former.before, proof_only([]))
+  proof edit_is_the_same(earlier, @layout, network, former)
 }
 
 // Widens them after dearer links have made some overflow, and works those costs out again.
@@ -545,11 +545,11 @@ fn Paths.finish(edit self, network: Network, before: ProofOnly<Network>, starts:
   floors = @layout.heights_by_slot().map(height => -height)
   spec earlier = @layout
   @widen(network, proof_only(network), proof_only(starts))
-  change: ProofOnly<Setback> = proof_only(setback_in(@layout, before, network))
-  prove every slot in starts { change.affects(slot) } by {
+  setback: ProofOnly<Setback> = proof_only(setback_in(@layout, before, network))
+  prove every slot in starts { setback.affects(slot) } by {
     affects_as_before(
       setback_in(earlier, before, network),
-      change,
+      setback,
       @layout.falls_since(earlier),
       slot,
     )
@@ -557,9 +557,14 @@ fn Paths.finish(edit self, network: Network, before: ProofOnly<Network>, starts:
 
   match edit @width {
     :short(_) => panic("the cells were widened")
-    :medium(solved) => dearer.finish(edit solved.costs, solved.ways, starts, floors, change)
-    :long(solved) =>
-      dearer.finish(edit solved.costs, solved.ways, starts, floors.map(floor => Int(floor)), change)
+    :medium(solved) => dearer.finish(edit solved.costs, solved.ways, starts, floors, setback)
+    :long(solved) => dearer.finish(
+      edit solved.costs,
+      solved.ways,
+      starts,
+      floors.map(floor => Int(floor)),
+      setback,
+    )
   }
 }
 

@@ -6,7 +6,7 @@ fn set(edit paths: Paths, edit network: Network, changed: Link) {
   spec before = network
   share = network.bounds_into(changed.to)
   was = network.put(changed)
-  paths.update(network, Change {
+  paths.update(network, FormerLink {
     from: changed.from,
     to: changed.to,
     was,
@@ -36,7 +36,7 @@ fn close(edit paths: Paths, edit network: Network, from: Int, to: Int) {
   spec before = network
   share = network.bounds_into(to)
   was = network.remove(from, to)
-  paths.update(network, Change { from, to, was, share, before: proof_only(before) })
+  paths.update(network, FormerLink { from, to, was, share, before: proof_only(before) })
 }
 
 test "a table has 16-bit cells just if its costs fit" {

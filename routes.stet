@@ -253,7 +253,7 @@ pub fn Table.set_link(edit self, link: Link) fails Problem {
   spec before = @network
   share = @network.bounds_into(link.to)
   was = @network.put(link)
-  @paths.update(@network, paths.Change {
+  @paths.update(@network, paths.FormerLink {
     from: link.from,
     to: link.to,
     was,
@@ -286,7 +286,14 @@ pub fn Table.close_link(edit self, from: Int, to: Int) -> Int? fails Problem {
   spec before = @network
   share = @network.bounds_into(to)
   cost = try @network.remove(from, to)
-  @paths.update(@network, paths.Change { from, to, was: cost, share, before: proof_only(before) })
+  @paths.update(@network, paths.FormerLink {
+    from,
+    to,
+    was: cost,
+    share,
+    before: proof_only(before),
+  })
+
   cost
 }
 

@@ -75,13 +75,13 @@ pub simd fn repair<N: Number + Cell>(
   stale: [u32],
   floors: [N],
   number: u32,
-  change: ProofOnly<Setback>,
+  setback: ProofOnly<Setback>,
 ) -> Int {
-  spec graph = change.after
+  spec graph = setback.after
 
   // Only a start that had a cheapest route over a changed link is ever recomputed.
-  proved require every slot in stale { change.affects(slot) }
-  proved require change.before.size() == graph.size()
+  proved require every slot in stale { setback.affects(slot) }
+  proved require setback.before.size() == graph.size()
   proved require can_search(ways, graph) and has_only_gaps(strip, number, stale, graph)
   claim is_capped_strip(strip, number, graph)
 

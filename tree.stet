@@ -65,14 +65,14 @@ pub fn Tree.new<N: Number + Cell>(
   costs: Matrix<N>,
   ways: Ways<N>,
   link: Hop,
-  change: ProofOnly<Edit>,
+  edited: ProofOnly<Edit>,
 ) -> Tree<N> {
-  proved require ways.are_ready(costs, change) and link.from == change.from and link.to == change.to
-  proved require at_most(link.cost, change.before.cost(link.from, link.to))
-  claim result.is_for(change.before, link)
+  proved require ways.are_ready(costs, edited) and link.from == edited.from and link.to == edited.to
+  proved require at_most(link.cost, edited.before.cost(link.from, link.to))
+  claim result.is_for(edited.before, link)
 
-  proof staying_is_free(change.before, change.before.size(), link.from)
-  grown(costs_to_fork(costs, link, proof_only(change.before)), ways, link, change)
+  proof staying_is_free(edited.before, edited.before.size(), link.from)
+  grown(costs_to_fork(costs, link, proof_only(edited.before)), ways, link, edited)
 }
 
 fn costs_to_fork<N: Number + Cell>(
@@ -106,14 +106,14 @@ fn grown<N: Number + Cell>(
   take to_fork: List<N>,
   ways: Ways<N>,
   link: Hop,
-  change: ProofOnly<Edit>,
+  edited: ProofOnly<Edit>,
 ) -> Tree<N> {
-  spec graph = change.before
-  proved require change.is_valid()
-    and link.from == change.from
-    and link.to == change.to
-    and suits<N>(change.after)
-  proved require ways.are_in(change.after) and ways.are_enough_but(graph, link.from, link.to)
+  spec graph = edited.before
+  proved require edited.is_valid()
+    and link.from == edited.from
+    and link.to == edited.to
+    and suits<N>(edited.after)
+  proved require ways.are_in(edited.after) and ways.are_enough_but(graph, link.from, link.to)
   proved require graph.size() < 1 << 32
   proved require are_costs_to_fork(to_fork, graph, link) and cost_in(to_fork[link.from]) == 0
   claim result.is_for(graph, link)
@@ -159,7 +159,7 @@ fn grown<N: Number + Cell>(
         is_new = (cost != N.unreachable()) & (cost == parent.to_fork.plus(quad.costs[k]))
         proof {
           visit(ways.into, parent.slot, group, k)
-          if is_new { child_passes_parent(quad.way(k), parent, cost, change) }
+          if is_new { child_passes_parent(quad.way(k), parent, cost, edited) }
         }
 
         spec family = if is_new {
@@ -181,7 +181,7 @@ fn grown<N: Number + Cell>(
 
     proof {
       visited_all(ways.into, parent.slot)
-      found_all_children(ways, parent, unseen, to_fork, family, link, change)
+      found_all_children(ways, parent, unseen, to_fork, family, link, edited)
     }
 
     starts[next] = Start {

@@ -41,89 +41,89 @@ pub spec fn Edit.best(self, start: Int, end: Int) -> Int? {
   lesser(@before.cost(start, end), @over(@now(), start, end))
 }
 
-proof fn best_is_settled(change: Edit, a: Int, b: Int, end: Int) {
-  require change.is_valid()
-  claim at_most(change.best(a, end), joined(change.after.link(a, b), change.best(b, end)))
+proof fn best_is_settled(edited: Edit, a: Int, b: Int, end: Int) {
+  require edited.is_valid()
+  claim at_most(edited.best(a, end), joined(edited.after.link(a, b), edited.best(b, end)))
 
-  if a == change.from and b == change.to {
-    staying_is_free(change.before, change.before.size(), a)
+  if a == edited.from and b == edited.to {
+    staying_is_free(edited.before, edited.before.size(), a)
   } else {
-    no_link_helps(change.before, a, b, end)
-    no_link_helps(change.before, a, b, change.from)
+    no_link_helps(edited.before, a, b, end)
+    no_link_helps(edited.before, a, b, edited.from)
   }
 }
 
-proof fn best_is_lowest(change: Edit, stops: Int, start: Int, end: Int) {
-  require change.is_valid(), 0 <= stops
-  claim at_most(change.best(start, end), change.after.via(stops, start, end))
-  claim if start == end { at_most(0, change.after.via(stops, start, end)) }
+proof fn best_is_lowest(edited: Edit, stops: Int, start: Int, end: Int) {
+  require edited.is_valid(), 0 <= stops
+  claim at_most(edited.best(start, end), edited.after.via(stops, start, end))
+  claim if start == end { at_most(0, edited.after.via(stops, start, end)) }
 
-  prove every a in 0..change.after.size() {
-    every b in 0..change.after.size() {
-      at_most(change.best(a, end), joined(change.after.link(a, b), change.best(b, end)))
+  prove every a in 0..edited.after.size() {
+    every b in 0..edited.after.size() {
+      at_most(edited.best(a, end), joined(edited.after.link(a, b), edited.best(b, end)))
     }
   } by {
-    best_is_settled(change, a, b, end)
+    best_is_settled(edited, a, b, end)
   }
 
-  settled_is_lowest(change.after, a => change.best(a, end), stops, start, end)
-  if change.before.has(end) { staying_is_free(change.before, change.before.size(), end) }
+  settled_is_lowest(edited.after, a => edited.best(a, end), stops, start, end)
+  if edited.before.has(end) { staying_is_free(edited.before, edited.before.size(), end) }
 }
 
-pub proof fn stays_calm(change: Edit) {
-  require change.is_valid()
-  claim change.after.is_calm()
+pub proof fn stays_calm(edited: Edit) {
+  require edited.is_valid()
+  claim edited.after.is_calm()
 
-  prove every stop in 0..change.after.size() { at_most(0, change.after.via(stop, stop, stop)) } by {
-    best_is_lowest(change, stop, stop, stop)
+  prove every stop in 0..edited.after.size() { at_most(0, edited.after.via(stop, stop, stop)) } by {
+    best_is_lowest(edited, stop, stop, stop)
   }
 }
 
 // A route gets no dearer, unless the link does and the route relied on it.
-proof fn keeps_route(change: Edit, start: Int, end: Int) {
-  require change.is_valid(), change.after.is_calm()
-  require at_most(change.now(), change.was()) or not change.matters(start, end)
-  decreases change.before.steps(start, end)
-  claim at_most(change.after.cost(start, end), change.before.cost(start, end))
+proof fn keeps_route(edited: Edit, start: Int, end: Int) {
+  require edited.is_valid(), edited.after.is_calm()
+  require at_most(edited.now(), edited.was()) or not edited.matters(start, end)
+  decreases edited.before.steps(start, end)
+  claim at_most(edited.after.cost(start, end), edited.before.cost(start, end))
 
-  if change.before.cost(start, end) is not none {
-    staying_is_free(change.before, change.before.size(), start)
-    staying_is_free(change.after, change.after.size(), start)
+  if edited.before.cost(start, end) is not none {
+    staying_is_free(edited.before, edited.before.size(), start)
+    staying_is_free(edited.after, edited.after.size(), start)
     if start != end {
-      next = change.before.next(start, end)
-      has_first_link(change.before, start, end)
-      no_link_helps(change.before, start, next, change.from)
-      no_link_helps(change.before, change.from, change.to, end)
-      no_detour_helps(change.before, start, change.from, end)
-      keeps_route(change, next, end)
-      no_link_helps(change.after, start, next, end)
+      next = edited.before.next(start, end)
+      has_first_link(edited.before, start, end)
+      no_link_helps(edited.before, start, next, edited.from)
+      no_link_helps(edited.before, edited.from, edited.to, end)
+      no_detour_helps(edited.before, start, edited.from, end)
+      keeps_route(edited, next, end)
+      no_link_helps(edited.after, start, next, end)
     }
   }
 }
 
-pub proof fn after_cheaper(change: Edit, start: Int, end: Int) {
-  require change.is_valid(), at_most(change.now(), change.was())
-  claim change.after.cost(start, end) == change.best(start, end)
+pub proof fn after_cheaper(edited: Edit, start: Int, end: Int) {
+  require edited.is_valid(), at_most(edited.now(), edited.was())
+  claim edited.after.cost(start, end) == edited.best(start, end)
 
-  stays_calm(change)
-  best_is_lowest(change, change.after.size(), start, end)
-  keeps_route(change, start, end)
-  keeps_route(change, start, change.from)
-  no_link_helps(change.after, change.from, change.to, end)
-  no_detour_helps(change.after, start, change.from, end)
+  stays_calm(edited)
+  best_is_lowest(edited, edited.after.size(), start, end)
+  keeps_route(edited, start, end)
+  keeps_route(edited, start, edited.from)
+  no_link_helps(edited.after, edited.from, edited.to, end)
+  no_detour_helps(edited.after, start, edited.from, end)
 }
 
-pub proof fn after_dearer(change: Edit, start: Int, end: Int) {
-  require change.is_valid(), at_most(change.was(), change.now())
-  claim at_most(change.before.cost(start, end), change.after.cost(start, end))
-  claim change.matters(start, end)
-    or change.after.cost(start, end) == change.before.cost(start, end)
+pub proof fn after_dearer(edited: Edit, start: Int, end: Int) {
+  require edited.is_valid(), at_most(edited.was(), edited.now())
+  claim at_most(edited.before.cost(start, end), edited.after.cost(start, end))
+  claim edited.matters(start, end)
+    or edited.after.cost(start, end) == edited.before.cost(start, end)
 
-  stays_calm(change)
-  best_is_lowest(change, change.after.size(), start, end)
-  no_link_helps(change.before, change.from, change.to, end)
-  no_detour_helps(change.before, start, change.from, end)
-  if not change.matters(start, end) { keeps_route(change, start, end) }
+  stays_calm(edited)
+  best_is_lowest(edited, edited.after.size(), start, end)
+  no_link_helps(edited.before, edited.from, edited.to, end)
+  no_detour_helps(edited.before, start, edited.from, end)
+  if not edited.matters(start, end) { keeps_route(edited, start, end) }
 }
 
 // The graph before and after any number of links have closed or become dearer.
@@ -169,47 +169,48 @@ spec fn Setback.is_between(self, from: Int, to: Int, start: Int, end: Int) -> Bo
     and joined(@before.cost(start, from), rest) == @before.cost(start, end)
 }
 
-pub proof fn touching_affects(change: Setback, start: Int, end: Int) {
-  require change.before.is_calm()
-  claim if change.touches(start, end) { change.affects(start) }
+pub proof fn touching_affects(setback: Setback, start: Int, end: Int) {
+  require setback.before.is_calm()
+  claim if setback.touches(start, end) { setback.affects(start) }
 
-  prove every from in 0..change.before.size() {
-    every to in 0..change.before.size() {
-      if change.is_between(from, to, start, end) { change.is_taken(from, to, start) }
+  prove every from in 0..setback.before.size() {
+    every to in 0..setback.before.size() {
+      if setback.is_between(from, to, start, end) { setback.is_taken(from, to, start) }
     }
   } by {
-    link_is_a_route(change.before, change.before.size(), from, to)
-    no_detour_helps(change.before, start, from, to)
-    no_detour_helps(change.before, start, to, end)
+    link_is_a_route(setback.before, setback.before.size(), from, to)
+    no_detour_helps(setback.before, start, from, to)
+    no_detour_helps(setback.before, start, to, end)
   }
 }
 
 // A cheapest route that begins with a changed link, or goes on by a route that took one, took one.
-pub proof fn touches_from(change: Setback, start: Int, next: Int, end: Int) {
-  spec graph = change.before
+pub proof fn touches_from(setback: Setback, start: Int, next: Int, end: Int) {
+  spec graph = setback.before
 
   require graph.is_calm()
 
   claim if graph.cost(start, end) is not none
       and joined(graph.link(start, next), graph.cost(next, end)) == graph.cost(start, end)
-      and (graph.link(start, next) != change.after.link(start, next) or change.touches(next, end)) {
-    change.touches(start, end)
+      and (graph.link(start, next) != setback.after.link(start, next)
+        or setback.touches(next, end)) {
+    setback.touches(start, end)
   }
 
   if graph.has(start) { staying_is_free(graph, graph.size(), start) }
   prove if graph.cost(start, end) is not none
       and joined(graph.link(start, next), graph.cost(next, end)) == graph.cost(start, end) {
-    (graph.link(start, next) == change.after.link(start, next)
-        or change.is_between(start, next, start, end))
+    (graph.link(start, next) == setback.after.link(start, next)
+        or setback.is_between(start, next, start, end))
       and every from in 0..graph.size() {
         every to in 0..graph.size() {
-          if change.is_between(from, to, next, end) { change.is_between(from, to, start, end) }
+          if setback.is_between(from, to, next, end) { setback.is_between(from, to, start, end) }
         }
       }
   } by {
     prove every from in 0..graph.size() {
       every to in 0..graph.size() {
-        if change.is_between(from, to, next, end) { change.is_between(from, to, start, end) }
+        if setback.is_between(from, to, next, end) { setback.is_between(from, to, start, end) }
       }
     } by {
       no_link_helps(graph, start, next, from)
@@ -219,34 +220,36 @@ pub proof fn touches_from(change: Setback, start: Int, next: Int, end: Int) {
   }
 }
 
-pub proof fn costs_no_less(change: Setback, stops: Int, from: Int, to: Int) {
-  require change.is_valid(), 0 <= stops
+pub proof fn costs_no_less(setback: Setback, stops: Int, from: Int, to: Int) {
+  require setback.is_valid(), 0 <= stops
   decreases stops
-  claim at_most(change.before.via(stops, from, to), change.after.via(stops, from, to))
+  claim at_most(setback.before.via(stops, from, to), setback.after.via(stops, from, to))
 
   if stops > 0 {
-    costs_no_less(change, stops - 1, from, to)
-    costs_no_less(change, stops - 1, from, stops - 1)
-    costs_no_less(change, stops - 1, stops - 1, to)
+    costs_no_less(setback, stops - 1, from, to)
+    costs_no_less(setback, stops - 1, from, stops - 1)
+    costs_no_less(setback, stops - 1, stops - 1, to)
   }
 }
 
-pub proof fn keeps_calm(change: Setback) {
-  require change.is_valid()
-  claim change.after.is_calm()
+pub proof fn keeps_calm(setback: Setback) {
+  require setback.is_valid()
+  claim setback.after.is_calm()
 
-  prove every stop in 0..change.after.size() { at_most(0, change.after.via(stop, stop, stop)) } by {
-    costs_no_less(change, stop, stop, stop)
+  prove every stop in 0..setback.after.size() {
+    at_most(0, setback.after.via(stop, stop, stop))
+  } by {
+    costs_no_less(setback, stop, stop, stop)
   }
 }
 
 pub spec fn Edit.setback(self) -> Setback { Setback { before: @before, after: @after } }
 
-pub proof fn taking_affects(change: Edit, start: Int) {
-  require change.is_valid(), change.was() != change.now()
-  claim change.setback().affects(start) == change.is_taken(start, change.to)
+pub proof fn taking_affects(edited: Edit, start: Int) {
+  require edited.is_valid(), edited.was() != edited.now()
+  claim edited.setback().affects(start) == edited.is_taken(start, edited.to)
 
-  staying_is_free(change.before, change.before.size(), change.to)
+  staying_is_free(edited.before, edited.before.size(), edited.to)
 }
 
 // A change of heights has no effect on whom a setback affects.

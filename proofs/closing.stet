@@ -3,27 +3,27 @@
 part of closing
 
 // The only links that differ have closed. Each that a cheapest route took is listed, at its cost.
-pub spec fn are_closed(closed: [Hop], change: Setback) -> Bool {
-  change.is_valid()
+pub spec fn are_closed(closed: [Hop], setback: Setback) -> Bool {
+  setback.is_valid()
     and (every link in closed {
-      change.before.link(link.from, link.to) == link.cost
-        and change.after.link(link.from, link.to) is none
+      setback.before.link(link.from, link.to) == link.cost
+        and setback.after.link(link.from, link.to) is none
     })
     and every from: u32 {
       every to: u32 {
-        change.after.link(from, to) == change.before.link(from, to)
-          or not is_needed(change.before, from, to)
+        setback.after.link(from, to) == setback.before.link(from, to)
+          or not is_needed(setback.before, from, to)
           or any link in closed { link.from == from and link.to == to }
       }
     }
 }
 
-spec fn is_set_for<N: Number + Cell>(ways: Ways<N>, closed: [Hop], change: Setback) -> Bool {
-  are_closed(closed, change)
-    and change.before.size() < 1 << 32
-    and suits<N>(change.before)
-    and ways.are_in(change.before)
-    and ways.are_enough(change.before)
+spec fn is_set_for<N: Number + Cell>(ways: Ways<N>, closed: [Hop], setback: Setback) -> Bool {
+  are_closed(closed, setback)
+    and setback.before.size() < 1 << 32
+    and suits<N>(setback.before)
+    and ways.are_in(setback.before)
+    and ways.are_enough(setback.before)
 }
 
 // The link between these slots begins a cheapest route to `end`.
@@ -37,18 +37,18 @@ spec fn is_subset(columns: u32, others: u32) -> Bool {
 }
 
 // In each of these columns, this start had a cheapest route over a closed link.
-spec fn are_touched(columns: u32, slot: Int, number: Int, change: Setback) -> Bool {
+spec fn are_touched(columns: u32, slot: Int, number: Int, setback: Setback) -> Bool {
   every k in 0..span {
-    not has_column(columns, k) or change.touches(slot, number * span + k)
+    not has_column(columns, k) or setback.touches(slot, number * span + k)
   }
 }
 
-spec fn Marks.are_sound(self, number: Int, change: Setback) -> Bool {
-  @stale.size == @is_waiting.size == change.before.size()
+spec fn Marks.are_sound(self, number: Int, setback: Setback) -> Bool {
+  @stale.size == @is_waiting.size == setback.before.size()
     and @next <= @queue.size
     and (every slot in @queue { slot < @stale.size })
     and every slot, columns in @stale {
-      are_touched(columns, slot, number, change)
+      are_touched(columns, slot, number, setback)
         and (not @is_waiting[slot] or any j in @next..@queue.size { @queue[j] == slot })
     }
 }
@@ -63,9 +63,9 @@ spec fn Marks.follow(self, earlier: Marks) -> Bool {
 }
 
 // Each cheapest route that began with one of these links is stale.
-spec fn Marks.have_seeds(self, closed: [Hop], number: Int, change: Setback) -> Bool {
+spec fn Marks.have_seeds(self, closed: [Hop], number: Int, setback: Setback) -> Bool {
   every link in closed {
-    has_passed(0xffff_ffff, @stale, link.from, link.to, number, change)
+    has_passed(0xffff_ffff, @stale, link.from, link.to, number, setback)
   }
 }
 
@@ -76,10 +76,10 @@ spec fn has_passed(
   from: Int,
   to: Int,
   number: Int,
-  change: Setback,
+  setback: Setback,
 ) -> Bool {
   0 <= from < stale.size and every k in 0..span {
-    if has_column(columns, k) and is_tight(change.before, from, to, number * span + k) {
+    if has_column(columns, k) and is_tight(setback.before, from, to, number * span + k) {
       has_column(stale[from], k)
     }
   }
@@ -90,11 +90,11 @@ spec fn is_passed_back<N: Number + Cell>(
   slot: u32,
   ways: Ways<N>,
   number: Int,
-  change: Setback,
+  setback: Setback,
 ) -> Bool {
   slot < stale.size and every way: Way<N> {
     if ways.into.holds(slot, way) {
-      has_passed(stale[slot], stale, way.slot, slot, number, change)
+      has_passed(stale[slot], stale, way.slot, slot, number, setback)
     }
   }
 }
@@ -105,43 +105,44 @@ proof fn keeps_cost<N: Number + Cell>(
   ways: Ways<N>,
   closed: [Hop],
   number: Int,
-  change: Setback,
+  setback: Setback,
   from: Int,
   k: Int,
 ) {
-  spec (graph, end) = (change.before, number * span + k)
+  spec (graph, end) = (setback.before, number * span + k)
 
-  require is_set_for(ways, closed, change), marks.stale.size == graph.size()
-  require marks.have_seeds(closed, number, change),
+  require is_set_for(ways, closed, setback), marks.stale.size == graph.size()
+  require marks.have_seeds(closed, number, setback),
     every slot: u32 {
-      if slot < graph.size() { is_passed_back(marks.stale, slot, ways, number, change) }
+      if slot < graph.size() { is_passed_back(marks.stale, slot, ways, number, setback) }
     }
 
   require graph.has(from), 0 <= k < span, not has_column(marks.stale[from], k)
   decreases graph.steps(from, end)
 
-  claim change.after.cost(from, end) == graph.cost(from, end)
+  claim setback.after.cost(from, end) == graph.cost(from, end)
 
-  costs_no_less(change, graph.size(), from, end)
+  costs_no_less(setback, graph.size(), from, end)
   staying_is_free(graph, graph.size(), from)
-  staying_is_free(change.after, graph.size(), from)
+  staying_is_free(setback.after, graph.size(), from)
   if from != end and graph.cost(from, end) is not none {
     next = graph.next(from, end)
     has_first_link(graph, from, end)
     prove is_needed(graph, u32(from), u32(next)) and ways.has(u32(from), u32(next))
-    prove is_passed_back(marks.stale, u32(next), ways, number, change)
+    prove is_passed_back(marks.stale, u32(next), ways, number, setback)
     prove has_column(0xffff_ffff, k) by bits
-    keeps_cost(marks, ways, closed, number, change, next, k)
-    no_link_helps(change.after, from, next, end)
+    keeps_cost(marks, ways, closed, number, setback, next, k)
+    no_link_helps(setback.after, from, next, end)
   }
 }
 
 // Only affected starts have stale columns, and the other columns' costs stay as they were.
-spec fn are_stale(stale: [u32], number: Int, change: Setback) -> Bool {
-  stale.size == change.before.size() and every slot, columns in stale {
-    (columns == 0 or change.affects(slot)) and every k in 0..span {
+spec fn are_stale(stale: [u32], number: Int, setback: Setback) -> Bool {
+  stale.size == setback.before.size() and every slot, columns in stale {
+    (columns == 0 or setback.affects(slot)) and every k in 0..span {
       has_column(columns, k)
-        or change.after.cost(slot, number * span + k) == change.before.cost(slot, number * span + k)
+        or setback.after.cost(slot, number * span + k)
+          == setback.before.cost(slot, number * span + k)
     }
   }
 }
@@ -150,11 +151,11 @@ spec fn can_forget<N: Number + Cell>(
   strip: [Line<N>],
   number: Int,
   stale: [u32],
-  change: Setback,
+  setback: Setback,
 ) -> Bool {
-  change.is_valid()
-    and is_exact_strip(strip, number, change.before)
-    and are_stale(stale, number, change)
+  setback.is_valid()
+    and is_exact_strip(strip, number, setback.before)
+    and are_stale(stale, number, setback)
 }
 
 // Each cell has its new cost, or else is unreachable, in an affected row, and not a place's own.
@@ -162,13 +163,13 @@ spec fn has_stale_gaps<N: Number + Cell>(
   strip: [Line<N>],
   number: Int,
   stale: [u32],
-  change: Setback,
+  setback: Setback,
 ) -> Bool {
-  stale.size == change.before.size() == change.after.size()
+  stale.size == setback.before.size() == setback.after.size()
     and stale.size <= strip.size
     and every from, columns in stale {
-      (columns == 0 or change.affects(from)) and every k in 0..span {
-        is_exactly(strip[from][k], change.after.cost(from, number * span + k))
+      (columns == 0 or setback.affects(from)) and every k in 0..span {
+        is_exactly(strip[from][k], setback.after.cost(from, number * span + k))
           or (strip[from][k] == N.unreachable() and from != number * span + k and columns != 0)
       }
     }

@@ -2,34 +2,34 @@
 
 part of dearer
 
-pub spec fn is_dearer(change: Edit, link: Hop) -> Bool {
-  change.is_valid()
-    and link.from == change.from
-    and link.to == change.to
-    and change.was() == link.cost
-    and not at_most(change.now(), link.cost)
+pub spec fn is_dearer(edited: Edit, link: Hop) -> Bool {
+  edited.is_valid()
+    and link.from == edited.from
+    and link.to == edited.to
+    and edited.was() == link.cost
+    and not at_most(edited.now(), link.cost)
 }
 
 // The only costs that aren't right yet are missing from the rows of these affected starts.
 pub spec fn is_unfinished<N: Number + Cell>(
   costs: Matrix<N>,
   starts: [u32],
-  change: Setback,
+  setback: Setback,
 ) -> Bool {
-  costs.places == change.before.size() == change.after.size()
-    and (every slot in starts { change.affects(slot) })
+  costs.places == setback.before.size() == setback.after.size()
+    and (every slot in starts { setback.affects(slot) })
     and every number in 0..costs.strip_count() {
-      has_only_gaps(costs.strip_at(number), number, starts, change.after)
+      has_only_gaps(costs.strip_at(number), number, starts, setback.after)
     }
 }
 
-spec fn is_nearly_exact<N: Number + Cell>(strip: [Line<N>], number: Int, change: Edit) -> Bool {
-  change.after.size() <= strip.size and every from in 0..change.after.size() {
+spec fn is_nearly_exact<N: Number + Cell>(strip: [Line<N>], number: Int, edited: Edit) -> Bool {
+  edited.after.size() <= strip.size and every from in 0..edited.after.size() {
     every k in 0..span {
-      is_exactly(strip[from][k], change.after.cost(from, number * span + k))
+      is_exactly(strip[from][k], edited.after.cost(from, number * span + k))
         or (strip[from][k] == N.unreachable()
           and from != number * span + k
-          and change.is_taken(from, change.to))
+          and edited.is_taken(from, edited.to))
     }
   }
 }
@@ -38,29 +38,29 @@ spec fn is_set_for<N: Number + Cell>(
   ways: Ways<N>,
   tree: Tree<N>,
   link: Hop,
-  change: Edit,
+  edited: Edit,
 ) -> Bool {
-  is_dearer(change, link) and can_search(ways, change.after) and tree.is_for(change.before, link)
+  is_dearer(edited, link) and can_search(ways, edited.after) and tree.is_for(edited.before, link)
 }
 
 // One line of what `costs_over_link` returns.
-spec fn is_over_link<N: Number + Cell>(line: Line<N>, number: Int, change: Edit) -> Bool {
+spec fn is_over_link<N: Number + Cell>(line: Line<N>, number: Int, edited: Edit) -> Bool {
   every k in 0..span {
     end = number * span + k
     is_exactly(
       line[k],
-      if change.is_taken(change.from, end) { change.before.cost(change.from, end) } else { none },
+      if edited.is_taken(edited.from, end) { edited.before.cost(edited.from, end) } else { none },
     )
   }
 }
 
 // The cell has the old cost to `end` from the link's own start, unless that cost stays the same.
-spec fn may_have_risen<N: Number + Cell>(cell: N, end: Int, change: Edit) -> Bool {
+spec fn may_have_risen<N: Number + Cell>(cell: N, end: Int, edited: Edit) -> Bool {
   if cell == N.unreachable() {
-    return change.after.cost(change.from, end) == change.before.cost(change.from, end)
+    return edited.after.cost(edited.from, end) == edited.before.cost(edited.from, end)
   }
 
-  is_exactly(cell, change.before.cost(change.from, end))
+  is_exactly(cell, edited.before.cost(edited.from, end))
 }
 
 // The columns that are unreachable in `risen` are right.
@@ -81,13 +81,13 @@ spec fn are_by_place<N: Number + Cell>(
   to_fork: [N],
   layout: Layout,
   link: Hop,
-  change: Edit,
+  edited: Edit,
 ) -> Bool {
   to_fork.size == layout.slots.size and every place, slot in layout.slots {
     is_exactly(
       to_fork[place],
-      if is_affected(change.before, link, slot) {
-        change.before.cost(slot, link.from)
+      if is_affected(edited.before, link, slot) {
+        edited.before.cost(slot, link.from)
       } else {
         none
       },
@@ -96,76 +96,76 @@ spec fn are_by_place<N: Number + Cell>(
 }
 
 // There's a link between these slots, which was dearer than a route that took the changed one.
-spec fn is_spare(from: Int, to: Int, change: Edit) -> Bool {
+spec fn is_spare(from: Int, to: Int, edited: Edit) -> Bool {
   from != to
-    and change.is_taken(from, to)
-    and change.after.link(from, to) is some(cost)
-    and not at_most(cost, change.before.cost(from, to))
+    and edited.is_taken(from, to)
+    and edited.after.link(from, to) is some(cost)
+    and not at_most(cost, edited.before.cost(from, to))
 }
 
-spec fn has_spares(spares: [Hop], to: Int, change: Edit) -> Bool {
-  every from in 0..change.after.size() {
-    if is_spare(from, to, change) {
+spec fn has_spares(spares: [Hop], to: Int, edited: Edit) -> Bool {
+  every from in 0..edited.after.size() {
+    if is_spare(from, to, edited) {
       any spare in spares { spare.from == from and spare.to == to }
     }
   }
 }
 
 // A route over the link is one to its near end, and then one from there that takes it.
-proof fn taken_by_parts(start: Int, end: Int, link: Hop, change: Edit) {
-  require is_dearer(change, link)
-  claim if change.is_taken(start, end) {
-    is_affected(change.before, link, start)
-      and change.is_taken(link.from, end)
-      and passes(change.before, start, link.from, end)
-      and change.before.cost(link.from, link.to) == link.cost
+proof fn taken_by_parts(start: Int, end: Int, link: Hop, edited: Edit) {
+  require is_dearer(edited, link)
+  claim if edited.is_taken(start, end) {
+    is_affected(edited.before, link, start)
+      and edited.is_taken(link.from, end)
+      and passes(edited.before, start, link.from, end)
+      and edited.before.cost(link.from, link.to) == link.cost
   }
 
-  staying_is_free(change.before, change.before.size(), link.from)
-  link_is_a_route(change.before, change.before.size(), link.from, link.to)
-  no_detour_helps(change.before, link.from, link.to, end)
-  no_detour_helps(change.before, start, link.from, end)
-  no_detour_helps(change.before, start, link.to, end)
+  staying_is_free(edited.before, edited.before.size(), link.from)
+  link_is_a_route(edited.before, edited.before.size(), link.from, link.to)
+  no_detour_helps(edited.before, link.from, link.to, end)
+  no_detour_helps(edited.before, start, link.from, end)
+  no_detour_helps(edited.before, start, link.to, end)
 }
 
-proof fn affected_takes_link(start: Int, link: Hop, change: Edit) {
-  require is_dearer(change, link)
-  claim is_affected(change.before, link, start) == change.is_taken(start, link.to)
+proof fn affected_takes_link(start: Int, link: Hop, edited: Edit) {
+  require is_dearer(edited, link)
+  claim is_affected(edited.before, link, start) == edited.is_taken(start, link.to)
 
-  staying_is_free(change.before, change.before.size(), link.to)
-  link_is_a_route(change.before, change.before.size(), link.from, link.to)
-  no_detour_helps(change.before, start, link.from, link.to)
+  staying_is_free(edited.before, edited.before.size(), link.to)
+  link_is_a_route(edited.before, edited.before.size(), link.from, link.to)
+  no_detour_helps(edited.before, start, link.from, link.to)
 }
 
-proof fn needed_or_spare(change: Edit, link: Hop, from: u32, to: u32) {
-  require is_dearer(change, link)
-  claim if is_needed(change.after, from, to) {
-    is_spare(from, to, change)
-      or (is_needed(change.before, from, to) and not (from == link.from and to == link.to))
+proof fn needed_or_spare(edited: Edit, link: Hop, from: u32, to: u32) {
+  require is_dearer(edited, link)
+  claim if is_needed(edited.after, from, to) {
+    is_spare(from, to, edited)
+      or (is_needed(edited.before, from, to) and not (from == link.from and to == link.to))
   }
 
-  after_dearer(change, from, to)
-  link_is_a_route(change.before, change.before.size(), from, to)
+  after_dearer(edited, from, to)
+  link_is_a_route(edited.before, edited.before.size(), from, to)
 }
 
 proof fn nothing_changes<N: Number + Cell>(
   costs: Matrix<N>,
   ways: Ways<N>,
   link: Hop,
-  change: Edit,
+  edited: Edit,
 ) {
-  require ways.are_ready(costs, change), is_dearer(change, link)
-  require link.from == link.to or change.before.cost(link.from, link.to) != link.cost
-  claim costs.is_exact(change.after) and ways.are_enough(change.after)
+  require ways.are_ready(costs, edited), is_dearer(edited, link)
+  require link.from == link.to or edited.before.cost(link.from, link.to) != link.cost
+  claim costs.is_exact(edited.after) and ways.are_enough(edited.after)
 
-  stays_calm(change)
+  stays_calm(edited)
   prove every start in 0..costs.places {
     every end in 0..costs.strip_count() * span {
-      change.after.cost(start, end) == change.before.cost(start, end)
+      edited.after.cost(start, end) == edited.before.cost(start, end)
     }
   } by {
-    after_dearer(change, start, end)
-    taken_by_parts(start, end, link, change)
+    after_dearer(edited, start, end)
+    taken_by_parts(start, end, link, edited)
   }
 }
 
@@ -174,21 +174,21 @@ proof fn keeps_strip<N: Number + Cell>(
   number: Int,
   was: Line<N>,
   link: Hop,
-  change: Edit,
+  edited: Edit,
 ) {
-  require is_dearer(change, link),
-    is_exact_strip(strip, number, change.before),
-    is_over_link(was, number, change)
+  require is_dearer(edited, link),
+    is_exact_strip(strip, number, edited.before),
+    is_over_link(was, number, edited)
   require every k in 0..span { was[k] == N.unreachable() }
-  claim is_exact_strip(strip, number, change.after)
+  claim is_exact_strip(strip, number, edited.after)
 
-  prove every start in 0..change.after.size() {
+  prove every start in 0..edited.after.size() {
     every k in 0..span {
-      is_exactly(strip[start][k], change.after.cost(start, number * span + k))
+      is_exactly(strip[start][k], edited.after.cost(start, number * span + k))
     }
   } by {
-    taken_by_parts(start, number * span + k, link, change)
-    after_dearer(change, start, number * span + k)
+    taken_by_parts(start, number * span + k, link, edited)
+    after_dearer(edited, start, number * span + k)
   }
 }
 
@@ -199,26 +199,26 @@ proof fn has_detour<N: Number + Cell>(
   next: Int,
   end: Int,
   link: Hop,
-  change: Edit,
+  edited: Edit,
 ) {
-  require is_dearer(change, link),
-    suits<N>(change.after),
-    not is_affected(change.before, link, next)
-  require stands_for(cost, change.after.link(link.from, next)),
-    is_exactly(onward, change.before.cost(next, end))
+  require is_dearer(edited, link),
+    suits<N>(edited.after),
+    not is_affected(edited.before, link, next)
+  require stands_for(cost, edited.after.link(link.from, next)),
+    is_exactly(onward, edited.before.cost(next, end))
   require is_exactly(
     was,
-    if change.is_taken(link.from, end) { change.before.cost(link.from, end) } else { none },
+    if edited.is_taken(link.from, end) { edited.before.cost(link.from, end) } else { none },
   )
   claim if adds_up(onward, cost, was) {
-    change.after.cost(link.from, end) == change.before.cost(link.from, end)
+    edited.after.cost(link.from, end) == edited.before.cost(link.from, end)
   }
 
-  stays_calm(change)
-  after_dearer(change, link.from, end)
-  after_dearer(change, next, end)
-  taken_by_parts(next, end, link, change)
-  no_link_helps(change.after, link.from, next, end)
+  stays_calm(edited)
+  after_dearer(edited, link.from, end)
+  after_dearer(edited, next, end)
+  taken_by_parts(next, end, link, edited)
+  no_link_helps(edited.after, link.from, next, end)
 }
 
 proof fn forgets_enough<N: Number + Cell>(
@@ -228,14 +228,14 @@ proof fn forgets_enough<N: Number + Cell>(
   start: Int,
   end: Int,
   link: Hop,
-  change: Edit,
+  edited: Edit,
 ) {
-  spec graph = change.before
+  spec graph = edited.before
   spec is_lost = to_fork != N.unreachable() and forgotten(cell, risen, to_fork) != cell
 
-  require is_dearer(change, link),
+  require is_dearer(edited, link),
     is_exactly(cell, graph.cost(start, end)),
-    may_have_risen(risen, end, change)
+    may_have_risen(risen, end, edited)
   require is_exactly(
     to_fork,
     if is_affected(graph, link, start) { graph.cost(start, link.from) } else { none },
@@ -245,13 +245,13 @@ proof fn forgets_enough<N: Number + Cell>(
     == (to_fork != N.unreachable()
       and risen != N.unreachable()
       and passes(graph, start, link.from, end))
-  claim is_lost or change.after.cost(start, end) == graph.cost(start, end)
+  claim is_lost or edited.after.cost(start, end) == graph.cost(start, end)
 
-  stays_calm(change)
-  taken_by_parts(start, end, link, change)
-  after_dearer(change, start, end)
-  after_dearer(change, start, link.from)
-  no_detour_helps(change.after, start, link.from, end)
+  stays_calm(edited)
+  taken_by_parts(start, end, link, edited)
+  after_dearer(edited, start, end)
+  after_dearer(edited, start, link.from)
+  no_detour_helps(edited.after, start, link.from, end)
 }
 
 // If some cost were too high, one that's too high would be a link away from one that isn't.
@@ -286,16 +286,16 @@ pub proof fn nothing_overflowed<N: Number + Cell>(
   }
 }
 
-proof fn lists_affected<N: Number + Cell>(tree: Tree<N>, starts: [u32], link: Hop, change: Edit) {
-  require is_dearer(change, link),
-    tree.is_for(change.before, link),
+proof fn lists_affected<N: Number + Cell>(tree: Tree<N>, starts: [u32], link: Hop, edited: Edit) {
+  require is_dearer(edited, link),
+    tree.is_for(edited.before, link),
     starts == tree.starts.map(start => start.slot)
-  claim every slot in starts { change.setback().affects(slot) } by {
-    affected_takes_link(slot, link, change)
-    taking_affects(change, slot)
+  claim every slot in starts { edited.setback().affects(slot) } by {
+    affected_takes_link(slot, link, edited)
+    taking_affects(edited, slot)
   }
 
-  claim every slot in 0..change.after.size() {
-    if change.is_taken(slot, change.to) { is_among(slot, starts) }
+  claim every slot in 0..edited.after.size() {
+    if edited.is_taken(slot, edited.to) { is_among(slot, starts) }
   }
 }

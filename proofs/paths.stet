@@ -33,34 +33,34 @@ proof fn nothing_is_too_high(
   }
 }
 
-proof fn stays_above_zero(costs: Matrix<u16>, change: Edit) {
-  require change.is_valid(), costs.is_exact(change.before), at_most(0, change.now())
-  claim suits<u16>(change.after)
+proof fn stays_above_zero(costs: Matrix<u16>, edited: Edit) {
+  require edited.is_valid(), costs.is_exact(edited.before), at_most(0, edited.now())
+  claim suits<u16>(edited.after)
 
-  prove every from in 0..change.after.size() {
-    every to in 0..change.after.size() { at_most(0, change.after.link(from, to)) }
+  prove every from in 0..edited.after.size() {
+    every to in 0..edited.after.size() { at_most(0, edited.after.link(from, to)) }
   } by {
-    exact_at(costs, change.before, from, to)
-    link_is_a_route(change.before, change.before.size(), from, to)
+    exact_at(costs, edited.before, from, to)
+    link_is_a_route(edited.before, edited.before.size(), from, to)
   }
 
-  nothing_is_negative(change.after)
+  nothing_is_negative(edited.after)
 }
 
-proof fn closing_stays_above_zero<N: Number + Cell>(costs: Matrix<N>, change: Setback) {
-  require change.is_valid(), costs.is_exact(change.before), N.may_overflow()
-  claim suits<N>(change.before) and suits<N>(change.after)
+proof fn closing_stays_above_zero<N: Number + Cell>(costs: Matrix<N>, setback: Setback) {
+  require setback.is_valid(), costs.is_exact(setback.before), N.may_overflow()
+  claim suits<N>(setback.before) and suits<N>(setback.after)
 
-  prove every from in 0..change.after.size() {
-    every to in 0..change.after.size() {
-      at_most(0, change.before.link(from, to)) and at_most(0, change.after.link(from, to))
+  prove every from in 0..setback.after.size() {
+    every to in 0..setback.after.size() {
+      at_most(0, setback.before.link(from, to)) and at_most(0, setback.after.link(from, to))
     }
   } by {
-    exact_at(costs, change.before, from, to)
-    link_is_a_route(change.before, change.before.size(), from, to)
+    exact_at(costs, setback.before, from, to)
+    link_is_a_route(setback.before, setback.before.size(), from, to)
   }
 
-  nothing_is_negative(change.before)
+  nothing_is_negative(setback.before)
 }
 
 // These are some of the closed links, as the matrix sees them, and include each that was needed.
@@ -84,12 +84,12 @@ proof fn lists_closed(
   before: Network,
   network: Network,
 ) {
-  spec change = setback_in(layout, before, network)
+  spec setback = setback_in(layout, before, network)
 
   require layout.slots.size == network.place_count(), network.is_without(closed, before)
-  require change.before.is_calm(), are_taken(taken, closed, layout, change.before)
+  require setback.before.is_calm(), are_taken(taken, closed, layout, setback.before)
 
-  claim are_closed(taken, change)
+  claim are_closed(taken, setback)
 
   prove every from in 0..layout.slots.size {
     every to in 0..layout.slots.size {
@@ -115,8 +115,8 @@ spec fn is_hop_of(hop: Hop, link: Link, layout: Layout) -> Bool {
 }
 
 // A change of heights has no effect on whether a change is valid.
-proof fn edit_is_the_same(earlier: Layout, layout: Layout, network: Network, change: Change) {
-  spec (was, now) = (change.seen_in(earlier, network), change.seen_in(layout, network))
+proof fn edit_is_the_same(earlier: Layout, layout: Layout, network: Network, former: FormerLink) {
+  spec (was, now) = (former.seen_in(earlier, network), former.seen_in(layout, network))
 
   require earlier.places == layout.places, earlier.slots == layout.slots, was.is_valid()
 
@@ -124,7 +124,7 @@ proof fn edit_is_the_same(earlier: Layout, layout: Layout, network: Network, cha
 
   falls = layout.falls_since(earlier)
   heights_lower(earlier, layout, network)
-  heights_lower(earlier, layout, change.before)
+  heights_lower(earlier, layout, former.before)
   lowering_stays_calm(was.before, now.before, falls)
   after_lowering(was.before, now.before, falls, falls.size, was.to, was.from)
 }
@@ -182,16 +182,16 @@ pub proof fn cost_is_right(paths: Paths, network: Network, from: Int, to: Int) {
   if paths.width is :long(solved) { exact_at(solved.costs, graph, start, end) }
 }
 
-// That's the only difference between the network from before and this one.
-pub spec fn Change.leads_to(self, network: Network) -> Bool {
+// This link is the only difference between the network from before and this one.
+pub spec fn FormerLink.leads_to(self, network: Network) -> Bool {
   0 <= @from < network.place_count()
     and network.differs_only_at(@before, @from, @to)
     and @was == @before.cost_of(@from, @to)
     and @share.is_share_of(@before, @to)
 }
 
-// The change, as the matrix sees it.
-spec fn Change.seen_in(self, layout: Layout, network: Network) -> Edit {
+// The change from this link to the network's, as the matrix sees it.
+spec fn FormerLink.seen_in(self, layout: Layout, network: Network) -> Edit {
   Edit {
     before: layout.graph(@before),
     after: layout.graph(network),
@@ -201,11 +201,11 @@ spec fn Change.seen_in(self, layout: Layout, network: Network) -> Edit {
 }
 
 // The ways have caught up with a change, and the costs have yet to.
-spec fn Paths.is_behind(self, network: Network, change: Change) -> Bool {
+spec fn Paths.is_behind(self, network: Network, former: FormerLink) -> Bool {
   match @width {
-    :short(solved) => solved.is_behind(@layout, network, change)
-    :medium(solved) => solved.is_behind(@layout, network, change)
-    :long(solved) => solved.is_behind(@layout, network, change)
+    :short(solved) => solved.is_behind(@layout, network, former)
+    :medium(solved) => solved.is_behind(@layout, network, former)
+    :long(solved) => solved.is_behind(@layout, network, former)
   }
 }
 
@@ -213,9 +213,9 @@ spec fn Solved.is_behind<N: Number + Cell>(
   self,
   layout: Layout,
   network: Network,
-  change: Change,
+  former: FormerLink,
 ) -> Bool {
-  edited = change.seen_in(layout, network)
+  edited = former.seen_in(layout, network)
   layout.slots.size == network.place_count()
     and has_heights_for<N>(layout)
     and edited.is_valid()

@@ -104,22 +104,22 @@ proof fn child_passes_parent<N: Number + Cell>(
   way: Way<N>,
   parent: Start<N>,
   cost: N,
-  change: Edit,
+  edited: Edit,
 ) {
-  spec graph = change.before
+  spec graph = edited.before
 
-  require change.is_valid(), suits<N>(change.after), way.slot != change.from
-  require stands_for(way.cost, change.after.link(way.slot, parent.slot))
-  require is_exactly(parent.to_fork, graph.cost(parent.slot, change.from)),
+  require edited.is_valid(), suits<N>(edited.after), way.slot != edited.from
+  require stands_for(way.cost, edited.after.link(way.slot, parent.slot))
+  require is_exactly(parent.to_fork, graph.cost(parent.slot, edited.from)),
     parent.to_fork != N.unreachable()
-  require is_exactly(cost, graph.cost(way.slot, change.from)),
+  require is_exactly(cost, graph.cost(way.slot, edited.from)),
     cost != N.unreachable(),
     cost == parent.to_fork.plus(way.cost)
 
-  claim passes(graph, way.slot, parent.slot, change.from)
+  claim passes(graph, way.slot, parent.slot, edited.from)
 
   link_is_a_route(graph, graph.size(), way.slot, parent.slot)
-  no_detour_helps(graph, way.slot, parent.slot, change.from)
+  no_detour_helps(graph, way.slot, parent.slot, edited.from)
 }
 
 proof fn found_all_children<N: Number + Cell>(
@@ -129,12 +129,12 @@ proof fn found_all_children<N: Number + Cell>(
   to_fork: [N],
   family: Family,
   link: Hop,
-  change: Edit,
+  edited: Edit,
 ) {
-  spec graph = change.before
+  spec graph = edited.before
 
-  require change.is_valid(), link.from == change.from, link.to == change.to, suits<N>(change.after)
-  require ways.are_in(change.after),
+  require edited.is_valid(), link.from == edited.from, link.to == edited.to, suits<N>(edited.after)
+  require ways.are_in(edited.after),
     ways.are_enough_but(graph, link.from, link.to),
     are_costs_to_fork(to_fork, graph, link)
   require is_exactly(parent.to_fork, graph.cost(parent.slot, link.from)), graph.size() <= 1 << 32

@@ -17,12 +17,12 @@ pub spec fn Ways.are_enough_but<N: Number + Cell>(
 }
 
 // The matrix is right for the graph before a change, and the ways have all that an update needs.
-pub spec fn Ways.are_ready<N: Number + Cell>(self, costs: Matrix<N>, change: Edit) -> Bool {
-  change.is_valid()
-    and costs.is_exact(change.before)
-    and suits<N>(change.after)
-    and @are_in(change.after)
-    and @are_enough_but(change.before, change.from, change.to)
+pub spec fn Ways.are_ready<N: Number + Cell>(self, costs: Matrix<N>, edited: Edit) -> Bool {
+  edited.is_valid()
+    and costs.is_exact(edited.before)
+    and suits<N>(edited.after)
+    and @are_in(edited.after)
+    and @are_enough_but(edited.before, edited.from, edited.to)
 }
 
 // There's a link between these different slots, and the matrix has nothing cheaper.
