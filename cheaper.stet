@@ -7,7 +7,7 @@
 part proofs/cheaper
 
 import ./cell { Cell, capped, cost_in, extended, is_exactly, stands_for, suits }
-import ./proofs/changes { Edit, after_cheaper, stays_calm }
+import ./proofs/changes { Edit, after_cheaper, edit_keeps_calm }
 import ./proofs/graph { at_most, joined, no_detour_helps, staying_is_free }
 import ./layout { Hop }
 import ./matrix {
@@ -31,7 +31,7 @@ pub fn update<N: Number + Cell>(
   claim result or not fits<N>(edited)
 
   proof {
-    stays_calm(edited)
+    edit_keeps_calm(edited)
     exact_at(costs, edited.before, link.from, link.to)
   }
 
@@ -101,7 +101,7 @@ fn lower_strips<N: Number + Cell>(
     and are_gaining(strips, onward, costs.strip_count(), edited)
   claim costs.is_exact(edited.after)
 
-  proof stays_calm(edited)
+  proof edit_keeps_calm(edited)
   prove every number in 0..costs.strip_count() {
     (any listed in strips { listed == number })
       or is_exact_strip(costs.strip_at(number), number, edited.after)

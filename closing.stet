@@ -8,7 +8,9 @@ part proofs/closing
 
 import parallel
 import ./cell { Cell, adds_up, is_exactly, stands_for, suits }
-import ./proofs/changes { Setback, costs_no_less, keeps_calm, touches_from, touching_affects }
+import ./proofs/changes {
+  Setback, costs_no_less, setback_keeps_calm, touches_from, touching_affects,
+}
 import ./dearer { has_gaps_in, is_unfinished, nothing_overflowed }
 import ./proofs/graph {
   Graph, at_most, has_first_link, joined, link_is_a_route, no_detour_helps, no_link_helps,
@@ -44,7 +46,7 @@ pub fn update<N: Number + Cell>(
     costs.is_exact(graph) and ways.are_in(graph) and ways.are_enough(graph)
   }
 
-  proof keeps_calm(setback)
+  proof setback_keeps_calm(setback)
   floors = floors_of(costs)
   stale = parallel.filled_by(costs.strip_count(), number => {
     stale_columns(costs.strip(u32(number)), u32(number), ways, closed, setback)
@@ -279,7 +281,7 @@ simd fn forget<N: Number + Cell>(
   }
 
   free_stays(edit strip, number, stale.size)
-  proof keeps_calm(setback)
+  proof setback_keeps_calm(setback)
   prove every slot in 0..stale.size { setback.after.cost(slot, slot) == 0 } by {
     staying_is_free(setback.after, stale.size, slot)
   }

@@ -7,7 +7,7 @@ part proofs/dearer
 
 import parallel
 import ./cell { Cell, adds_up, is_exactly, stands_for, suits }
-import ./proofs/changes { Edit, Setback, after_dearer, stays_calm, taking_affects }
+import ./proofs/changes { Edit, Setback, after_dearer, edit_keeps_calm, taking_affects }
 import ./proofs/graph {
   Graph, at_most, has_first_link, link_is_a_route, no_detour_helps, no_link_helps, staying_is_free,
 }
@@ -45,7 +45,7 @@ pub fn update<N: Number + Cell>(
     costs.is_exact(graph) and ways.are_enough(graph)
   }
 
-  proof stays_calm(edited)
+  proof edit_keeps_calm(edited)
   tree = affected_starts(costs, ways, link, edited) else {
     proof nothing_changes(costs, ways, link, edited)
     return none
@@ -407,7 +407,7 @@ simd fn forget<N: Number + Cell>(
   stale = tree.walk(edit strip, (k, cell, to_fork) => forgotten(cell, risen[k], to_fork))
 
   free_stays(edit strip, number, tree.to_fork.size)
-  proof stays_calm(edited)
+  proof edit_keeps_calm(edited)
   prove every start in 0..graph.size() { edited.after.cost(start, start) == 0 } by {
     staying_is_free(edited.after, graph.size(), start)
   }

@@ -6,7 +6,7 @@
 part proofs/heights
 
 import ./cell { Cell, cost_in, is_exactly, max_i32_cost, max_u16_cost }
-import ./proofs/changes { after_lowering, is_lowered, lowering_stays_calm }
+import ./proofs/changes { after_lowering, is_lowered, lowering_keeps_calm }
 import ./proofs/graph { Graph, joined }
 import ./layout { Hop }
 import ./matrix { Line, Matrix, Report, StripJob, is_exact_strip, span }
@@ -105,7 +105,7 @@ pub fn shift(
     and has_room(costs, falls)
   claim costs.is_exact(after)
 
-  proof lowering_stays_calm(before, after, falls)
+  proof lowering_keeps_calm(before, after, falls)
   strips = costs.all_strips()
   _ = costs.edit_strips(strips, Shifting { falls })
   prove every number in 0..costs.strip_count() {

@@ -6,8 +6,8 @@ import ./proofs/bounds { bounds_hold, nothing_is_negative }
 import ./cell { Cell, capped, cost_in, is_exactly, max_i32_cost, max_i64_cost, max_u16_cost, suits }
 import ./center { Reach }
 import ./proofs/changes {
-  Edit, Setback, affects_as_before, after_cheaper, after_lowering, is_lowered, lowering_stays_calm,
-  stays_calm,
+  Edit, Setback, affects_as_before, after_cheaper, after_lowering, is_lowered, lowering_keeps_calm,
+  edit_keeps_calm,
 }
 import ./cheaper
 import ./closing { are_closed }
@@ -431,7 +431,7 @@ fn Solved.apply<N: Number + Cell>(
   prove now == network.cost_of(from, to)
   prove edited.was() == layout.counted(former.before, from, to)
     and edited.now() == layout.counted(network, from, to)
-  proof stays_calm(edited)
+  proof edit_keeps_calm(edited)
   if former.was is some(was) and (now is none or (now else was) > was) {
     starts = dearer.update(
       edit @costs,
@@ -627,7 +627,7 @@ fn Solved.widened<N: Number + Cell, Wide: Number + Cell>(
   spec falls = layout.falls_since(earlier)
   proof {
     bounds_hold(network, layout, bounds, Wide.min_cost(), Wide.max_cost())
-    lowering_stays_calm(before, after, falls)
+    lowering_keeps_calm(before, after, falls)
   }
 
   levels = earlier.heights_by_slot()

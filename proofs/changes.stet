@@ -70,7 +70,7 @@ proof fn best_is_lowest(edited: Edit, stops: Int, start: Int, end: Int) {
   if edited.before.has(end) { staying_is_free(edited.before, edited.before.size(), end) }
 }
 
-pub proof fn stays_calm(edited: Edit) {
+pub proof fn edit_keeps_calm(edited: Edit) {
   require edited.is_valid()
   claim edited.after.is_calm()
 
@@ -105,7 +105,7 @@ pub proof fn after_cheaper(edited: Edit, start: Int, end: Int) {
   require edited.is_valid(), at_most(edited.now(), edited.was())
   claim edited.after.cost(start, end) == edited.best(start, end)
 
-  stays_calm(edited)
+  edit_keeps_calm(edited)
   best_is_lowest(edited, edited.after.size(), start, end)
   keeps_route(edited, start, end)
   keeps_route(edited, start, edited.from)
@@ -119,7 +119,7 @@ pub proof fn after_dearer(edited: Edit, start: Int, end: Int) {
   claim edited.matters(start, end)
     or edited.after.cost(start, end) == edited.before.cost(start, end)
 
-  stays_calm(edited)
+  edit_keeps_calm(edited)
   best_is_lowest(edited, edited.after.size(), start, end)
   no_link_helps(edited.before, edited.from, edited.to, end)
   no_detour_helps(edited.before, start, edited.from, end)
@@ -232,7 +232,7 @@ pub proof fn costs_no_less(setback: Setback, stops: Int, from: Int, to: Int) {
   }
 }
 
-pub proof fn keeps_calm(setback: Setback) {
+pub proof fn setback_keeps_calm(setback: Setback) {
   require setback.is_valid()
   claim setback.after.is_calm()
 
@@ -298,7 +298,7 @@ pub proof fn after_lowering(
   }
 }
 
-pub proof fn lowering_stays_calm(before: Graph, after: Graph, falls: [Int]) {
+pub proof fn lowering_keeps_calm(before: Graph, after: Graph, falls: [Int]) {
   require is_lowered(before, after, falls), before.is_calm()
   claim after.is_calm()
 

@@ -112,7 +112,7 @@ proof fn onward_cell<N: Number + Cell>(
   claim is_onward(extended(rest, cost), edited, end)
   claim if gains(edited, link.from, end) { extended(rest, cost) < known }
 
-  stays_calm(edited)
+  edit_keeps_calm(edited)
   staying_is_free(edited.before, edited.before.size(), link.from)
   after_cheaper(edited, link.from, end)
 }
@@ -133,7 +133,7 @@ proof fn lowered_cell<N: Number + Cell>(
   claim is_exactly(min(cell, extended(onward, to_fork)), edited.after.cost(start, end))
   claim (min(cell, extended(onward, to_fork)) != cell) == gains(edited, start, end)
 
-  stays_calm(edited)
+  edit_keeps_calm(edited)
   staying_is_free(edited.before, edited.before.size(), link.from)
   needs_link(edited, link, start, end)
   after_cheaper(edited, start, end)

@@ -158,7 +158,7 @@ proof fn nothing_changes<N: Number + Cell>(
   require link.from == link.to or edited.before.cost(link.from, link.to) != link.cost
   claim costs.is_exact(edited.after) and ways.are_enough(edited.after)
 
-  stays_calm(edited)
+  edit_keeps_calm(edited)
   prove every start in 0..costs.places {
     every end in 0..costs.strip_count() * span {
       edited.after.cost(start, end) == edited.before.cost(start, end)
@@ -214,7 +214,7 @@ proof fn has_detour<N: Number + Cell>(
     edited.after.cost(link.from, end) == edited.before.cost(link.from, end)
   }
 
-  stays_calm(edited)
+  edit_keeps_calm(edited)
   after_dearer(edited, link.from, end)
   after_dearer(edited, next, end)
   taken_by_parts(next, end, link, edited)
@@ -247,7 +247,7 @@ proof fn forgets_enough<N: Number + Cell>(
       and passes(graph, start, link.from, end))
   claim is_lost or edited.after.cost(start, end) == graph.cost(start, end)
 
-  stays_calm(edited)
+  edit_keeps_calm(edited)
   taken_by_parts(start, end, link, edited)
   after_dearer(edited, start, end)
   after_dearer(edited, start, link.from)

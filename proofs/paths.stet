@@ -25,7 +25,7 @@ proof fn nothing_is_too_high(
 
   claim costs.is_exact(graph)
 
-  lowering_stays_calm(graph, flat.graph(network), flat.falls_since(layout))
+  lowering_keeps_calm(graph, flat.graph(network), flat.falls_since(layout))
   prove every from in 0..graph.size() {
     every to in 0..graph.size() { capped<u16>(graph.cost(from, to)) == graph.cost(from, to) }
   } by {
@@ -125,7 +125,7 @@ proof fn edit_is_the_same(earlier: Layout, layout: Layout, network: Network, for
   falls = layout.falls_since(earlier)
   heights_lower(earlier, layout, network)
   heights_lower(earlier, layout, former.before)
-  lowering_stays_calm(was.before, now.before, falls)
+  lowering_keeps_calm(was.before, now.before, falls)
   after_lowering(was.before, now.before, falls, falls.size, was.to, was.from)
 }
 
