@@ -1,7 +1,7 @@
 // Updates the costs after a link has been added or made cheaper, with no search.
 //
 // Any route that's now better goes to the link, over it, and on from its far end, and the table
-// already has both of those legs. A pair can only gain if its start gains on the way to the link's
+// already has both of those parts. A pair can only gain if its start gains on the way to the link's
 // far end, and its destination gains on the way from the near end.
 
 part proofs/cheaper

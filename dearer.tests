@@ -7,8 +7,8 @@ import ./samples { Hills, link }
 fn starts_for(places: Size, links: [Link], chosen: Link) -> List<Int> {
   layout = Layout.by_number(places)
   network = Network(places, links)
-  var legs = 0
-  costs = floyd.solve<i32>(network, layout, edit legs)
+  var stopovers_tried = 0
+  costs = floyd.solve<i32>(network, layout, edit stopovers_tried)
   changed = layout.hop(chosen.from, chosen.to, chosen.cost)
   spec graph = layout.graph(network)
   var ways = Ways.new(network, layout, costs)

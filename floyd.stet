@@ -18,7 +18,7 @@ import ./proofs/rounds {
   turn_begins,
 }
 import ./search { is_capped_strip }
-import ./tile { Leg, Plan, can_choose, strips_at_once }
+import ./tile { Leg, Schedule, can_choose, strips_at_once }
 
 // A negative loop passes through this slot and otherwise only lower ones, and there's no negative
 // loop among the lower ones alone.
@@ -27,9 +27,12 @@ pub data LoopThrough { slot: Int }
 // Returns the largest cost, of either sign, that every link of this many places can have at once.
 pub fn max_link_cost(places: Size) -> Int { ((1 << 61) - 1) / max(places, 1) }
 
-// Adds to `legs` the number of times that a start tries a stopover of another block.
-pub fn solve<N: Number + Cell>(network: Network, layout: Layout, edit legs: Int) -> Matrix<N>
-    fails LoopThrough {
+// Adds to `stopovers_tried` each time that a start tries a stopover of another block.
+pub fn solve<N: Number + Cell>(
+  network: Network,
+  layout: Layout,
+  edit stopovers_tried: Int,
+) -> Matrix<N> fails LoopThrough {
   spec graph = layout.graph(network)
   proved require layout.slots.size == network.place_count() and can_solve<N>(graph)
   claim if succeeds {
@@ -45,7 +48,7 @@ pub fn solve<N: Number + Cell>(network: Network, layout: Layout, edit legs: Int)
     has_links(costs.strip_at(strips[number]), number, graph)
   }
 
-  solve_block(edit costs, 0, costs.places, edit legs, proof_only(graph))
+  solve_block(edit costs, 0, costs.places, edit stopovers_tried, proof_only(graph))
   prove every number in 0..costs.strip_count() {
     every from in 0..costs.places {
       every k in 0..span {
@@ -161,7 +164,7 @@ fn solve_block<N: Number + Cell>(
   edit costs: Matrix<N>,
   low: Int,
   high: Int,
-  edit legs: Int,
+  edit stopovers_tried: Int,
   graph: ProofOnly<Graph>,
 ) fails LoopThrough {
   proved require can_solve<N>(graph)
@@ -179,10 +182,10 @@ fn solve_block<N: Number + Cell>(
   middle = low + (high - low).ceil_div(span) / 2 * span
 
   // allow(may-not-terminate): each call has about half as many strips, so it goes 20 deep at most
-  solve_block(edit costs, low, middle, edit legs, graph)
-  legs += try_block(edit costs, (middle, high), (low, middle), graph)
-  solve_block(edit costs, middle, high, edit legs, graph)
-  legs += try_block(edit costs, (low, middle), (middle, high), graph)
+  solve_block(edit costs, low, middle, edit stopovers_tried, graph)
+  stopovers_tried += try_block(edit costs, (middle, high), (low, middle), graph)
+  solve_block(edit costs, middle, high, edit stopovers_tried, graph)
+  stopovers_tried += try_block(edit costs, (low, middle), (middle, high), graph)
 }
 
 // Does the same for a block that's within one strip.
@@ -205,13 +208,13 @@ fn solve_band<N: Number + Cell>(edit costs: Matrix<N>, low: Int, high: Int, grap
 
   // Those give the routes from the stopovers to everywhere.
   round: ProofOnly<Round> = proof_only(Round { graph, low, high, first: low, end: high })
-  var plan = Plan<N> {}
+  var schedule = Schedule<N> {}
   for from, line in among {
-    plan.add_turn(low + from, legs_within(line, low + from, low, round), round, low)
+    schedule.add_turn(low + from, legs_within(line, low + from, low, round), round, low)
   }
 
-  plans = [plan]
-  carry_out(edit costs, plans, round)
+  schedules = [schedule]
+  carry_out(edit costs, schedules, round)
 }
 
 // Returns a leg to each other place of the band that a start can reach, given its line of the tile.
@@ -253,21 +256,21 @@ fn try_block<N: Number + Cell>(
   stops: (Int, Int),
   graph: ProofOnly<Graph>,
 ) -> Int {
-  spec planned = Round { graph, low: stops.0, high: stops.1, first: starts.0, end: starts.1 }
-  proved require can_choose(costs, planned)
+  spec scheduled = Round { graph, low: stops.0, high: stops.1, first: starts.0, end: starts.1 }
+  proved require can_choose(costs, scheduled)
   claim has_rows(costs, starts.0, starts.1, graph, stops.1)
     and keeps_other_rows(costs, old costs, starts.0, starts.1)
 
   (low, high) = starts
   (first_strip, strips) = (u32(stops.0 / span), u32((stops.1 - stops.0).ceil_div(span)))
-  round: ProofOnly<Round> = proof_only(planned)
+  round: ProofOnly<Round> = proof_only(scheduled)
   ends = batch_ends(low, high)
-  plans = parallel.filled_by(
+  schedules = parallel.filled_by(
     ends.size - 1,
     k => tile.choose_legs(costs, ends[k], ends[k + 1], first_strip, strips, round),
   )
-  carry_out(edit costs, plans, round)
-  plans.sum(plan => plan.legs.size)
+  carry_out(edit costs, schedules, round)
+  schedules.sum(schedule => schedule.legs.size)
 }
 
 // Cuts some starts into batches for the cores, and returns where those begin and end.
@@ -288,17 +291,21 @@ fn batch_ends(low: Int, high: Int) -> List<Int> {
   ends
 }
 
-fn carry_out<N: Number + Cell>(edit costs: Matrix<N>, plans: [Plan<N>], round: ProofOnly<Round>) {
+fn carry_out<N: Number + Cell>(
+  edit costs: Matrix<N>,
+  schedules: [Schedule<N>],
+  round: ProofOnly<Round>,
+) {
   proved require round.is_valid<N>()
-    and is_planned(plans, round)
+    and is_scheduled(schedules, round)
     and has_rows(costs, round.first, round.end, round.graph, round.low)
   proved require has_rows(costs, round.low, round.high, round.graph, round.known())
   claim has_rows(costs, round.first, round.end, round.graph, round.high)
     and keeps_other_rows(costs, old costs, round.first, round.end)
 
   spec before = costs
-  if plans.any(plan => not plan.turns.is_empty()) {
-    relax_all(edit costs.lines, costs.strip_count(), costs.height, plans, round)
+  if schedules.any(schedule => not schedule.turns.is_empty()) {
+    relax_all(edit costs.lines, costs.strip_count(), costs.height, schedules, round)
   }
 
   prove every number in 0..costs.strip_count() {
@@ -306,7 +313,7 @@ fn carry_out<N: Number + Cell>(edit costs: Matrix<N>, plans: [Plan<N>], round: P
       is_row(costs.strip_at(number)[start], start, number, round.graph, round.high)
     }
   } by {
-    has_finished(costs.strip_at(number), before.strip_at(number), plans, number, round, start)
+    has_finished(costs.strip_at(number), before.strip_at(number), schedules, number, round, start)
   }
 }
 
@@ -315,16 +322,16 @@ fn relax_all<N: Number + Cell>(
   edit lines: [Line<N>],
   count: Size,
   height: u32,
-  plans: [Plan<N>],
+  schedules: [Schedule<N>],
   round: ProofOnly<Round>,
 ) {
   proved require height > 0
     and lines.size == count * height
     and round.is_valid<N>()
-    and is_planned(plans, round)
+    and is_scheduled(schedules, round)
   proved require can_follow(lines, height, 0, count, round)
   claim lines.size == old lines.size
-    and have_followed(lines, old lines, height, 0, count, plans, round)
+    and have_followed(lines, old lines, height, 0, count, schedules, round)
 
   firsts = List.filled_by(count.ceil_div(strips_at_once) + 1, j => min(j * strips_at_once, count))
   prove every number in 0..count {
@@ -345,7 +352,7 @@ fn relax_all<N: Number + Cell>(
       height,
       firsts[j],
       firsts[j + 1] - firsts[j],
-      plans,
+      schedules,
       round,
     )
   } by {
@@ -358,7 +365,7 @@ fn relax_all<N: Number + Cell>(
     proof_only(bounds),
     firsts,
     height,
-    plans,
+    schedules,
     round,
   )
   prove every j in 0..bounds.size - 1 {
@@ -366,7 +373,7 @@ fn relax_all<N: Number + Cell>(
       has_followed(
         strip_of(lines, height, number),
         strip_of(old lines, height, number),
-        plans,
+        schedules,
         number,
         round,
       )
@@ -375,7 +382,7 @@ fn relax_all<N: Number + Cell>(
     prove has_followed(
       strip_of(lines[bounds[j]..bounds[j + 1]], height, number - firsts[j]),
       strip_of((old lines)[bounds[j]..bounds[j + 1]], height, number - firsts[j]),
-      plans,
+      schedules,
       firsts[j] + (number - firsts[j]),
       round,
     )
@@ -388,7 +395,7 @@ fn relax_groups<N: Number + Cell>(
   bounds: ProofOnly<List<Int>>,
   firsts: [Int],
   height: u32,
-  plans: [Plan<N>],
+  schedules: [Schedule<N>],
   round: ProofOnly<Round>,
 ) {
   proved require size > 0 and bounds.size == lines.size.ceil_div(size) + 1
@@ -403,7 +410,7 @@ fn relax_groups<N: Number + Cell>(
       height,
       firsts[j],
       firsts[j + 1] - firsts[j],
-      plans,
+      schedules,
       round,
     )
   }
@@ -415,7 +422,7 @@ fn relax_groups<N: Number + Cell>(
       height,
       firsts[j],
       firsts[j + 1] - firsts[j],
-      plans,
+      schedules,
       round,
     )
   }
@@ -426,7 +433,7 @@ fn relax_groups<N: Number + Cell>(
 
     j = at / size
     prove group == (old lines)[bounds[j]..bounds[j + 1]]
-    relax_group(edit group, height, firsts[j], firsts[j + 1] - firsts[j], plans, round)
+    relax_group(edit group, height, firsts[j], firsts[j + 1] - firsts[j], schedules, round)
   })
 }
 
@@ -435,29 +442,29 @@ fn relax_group<N: Number + Cell>(
   height: u32,
   first: Int,
   count: Int,
-  plans: [Plan<N>],
+  schedules: [Schedule<N>],
   round: ProofOnly<Round>,
 ) {
-  proved require can_relax_group(strips, height, first, count, plans, round)
+  proved require can_relax_group(strips, height, first, count, schedules, round)
   claim strips.size == old strips.size
-    and have_followed(strips, old strips, height, first, count, plans, round)
+    and have_followed(strips, old strips, height, first, count, schedules, round)
 
-  for done, plan in plans {
+  for done, schedule in schedules {
     invariant every s in 0..count {
       has_followed(
         strip_of(strips, height, s),
         strip_of(old strips, height, s),
-        plans[..done],
+        schedules[..done],
         first + s,
         round,
       )
     }
 
     match count {
-      1 => tile.relax<N, 1>(edit strips, height, plan, first, round)
-      2 => tile.relax<N, 2>(edit strips, height, plan, first, round)
-      3 => tile.relax<N, 3>(edit strips, height, plan, first, round)
-      else => tile.relax<N, strips_at_once>(edit strips, height, plan, first, round)
+      1 => tile.relax<N, 1>(edit strips, height, schedule, first, round)
+      2 => tile.relax<N, 2>(edit strips, height, schedule, first, round)
+      3 => tile.relax<N, 3>(edit strips, height, schedule, first, round)
+      else => tile.relax<N, strips_at_once>(edit strips, height, schedule, first, round)
     }
   }
 }

@@ -48,10 +48,12 @@ test "every link can have the largest cost, of either sign" {
 
 test "a negative loop across tiles is reported at its highest place" {
   links = [link(3, 129, 1), link(129, 70, 1), link(70, 3, -3), link(135, 135, -1)]
-  var legs = 0
-  expect solve<i32>(Network(140, links), Layout.by_number(140), edit legs) fails LoopThrough {
-    slot: 129,
-  }
+  var stopovers_tried = 0
+  expect solve<i32>(
+    Network(140, links),
+    Layout.by_number(140),
+    edit stopovers_tried,
+  ) fails LoopThrough { slot: 129 }
 }
 
 test "a network full of negative loops is refused before anything overflows" {

@@ -6,8 +6,8 @@ import ./samples { Hills, link }
 
 fn largest_of(places: Size, links: [Link]) -> List<List<Int>> {
   (network, layout) = (Network(places, links), Layout.by_number(places))
-  var legs = 0
-  costs = floyd.solve<i32>(network, layout, edit legs)
+  var stopovers_tried = 0
+  costs = floyd.solve<i32>(network, layout, edit stopovers_tried)
   largest(costs, Ways.new(network, layout, costs), proof_only(layout.graph(network)))
     .map(group => group.map(slot => Int(slot)).sorted())
 }

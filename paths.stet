@@ -25,13 +25,13 @@ import ./tracing
 import ./work
 import ./ways { Ways, is_cheapest, is_needed, is_unbeaten }
 
-// Its methods take places, and what they call works in slots. `legs` is how many stopovers its
-// build tried, and `spent` is the work of its single updates since then (work.stet).
+// Its methods take places, and what they call works in slots. `stopovers_tried` is its build's
+// count of those, and `spent` is the work of its single updates since then (work.stet).
 pub type Paths {
   pub readonly layout: Layout,
   bounds: Bounds,
   width: Width,
-  legs: Int,
+  stopovers_tried: Int,
   pub readonly spent: Int,
 }
 
@@ -43,17 +43,21 @@ pub fn Paths.new(network: Network, take order: Layout) -> Paths fails LoopThroug
   proved require order.is_flat()
   claim if succeeds { result.is_sound(network) }
 
-  var layout = order, legs = 0
+  var layout = order, stopovers_tried = 0
   bounds = network.cost_bounds()
-  width: Width = if short_costs(network, edit layout, bounds, edit legs) is some(costs) {
+  width: Width = if short_costs(network, edit layout, bounds, edit stopovers_tried) is some(costs) {
     :short(Solved.new(network, layout, costs))
   } else if fits<i32>(bounds) {
-    :medium(Solved.new(network, layout, wide_costs<i32>(network, layout, bounds, edit legs)))
+    :medium(
+      Solved.new(network, layout, wide_costs<i32>(network, layout, bounds, edit stopovers_tried))
+    )
   } else {
-    :long(Solved.new(network, layout, wide_costs<Int>(network, layout, bounds, edit legs)))
+    :long(
+      Solved.new(network, layout, wide_costs<Int>(network, layout, bounds, edit stopovers_tried))
+    )
   }
 
-  Paths { layout, bounds, width, legs, spent: 0 }
+  Paths { layout, bounds, width, stopovers_tried, spent: 0 }
 }
 
 // Returns the matrix in 16-bit cells and gives the layout its heights, unless the costs don't fit.
@@ -61,7 +65,7 @@ fn short_costs(
   network: Network,
   edit layout: Layout,
   bounds: Bounds,
-  edit legs: Int,
+  edit stopovers_tried: Int,
 ) -> Matrix<u16>? fails LoopThrough {
   proved require layout.is_flat()
     and layout.slots.size == network.place_count()
@@ -85,13 +89,13 @@ fn short_costs(
 
   depth = -Int(layout.heights.min() else 0)
   if bounds.highest <= max_u16_cost - depth {
-    costs = floyd.solve<u16>(network, layout, edit legs)
+    costs = floyd.solve<u16>(network, layout, edit stopovers_tried)
     proof nothing_is_too_high(costs, network, flat, layout, bounds, depth)
     return costs
   }
 
   if short.is_worth_trying(network, layout) {
-    costs = floyd.solve<u16>(network, layout, edit legs)
+    costs = floyd.solve<u16>(network, layout, edit stopovers_tried)
     if not short.has_overflowed(costs, network, layout) { return costs }
   }
 
@@ -103,7 +107,7 @@ fn wide_costs<N: Number + Cell>(
   network: Network,
   layout: Layout,
   bounds: Bounds,
-  edit legs: Int,
+  edit stopovers_tried: Int,
 ) -> Matrix<N> fails LoopThrough {
   require fits<N>(bounds)
   proved require not N.may_overflow()
@@ -113,7 +117,7 @@ fn wide_costs<N: Number + Cell>(
   claim if succeeds { result.is_exact(layout.graph(network)) }
 
   proof bounds_hold(network, layout, bounds, N.min_cost(), N.max_cost())
-  floyd.solve<N>(network, layout, edit legs)
+  floyd.solve<N>(network, layout, edit stopovers_tried)
 }
 
 // Whether these cells can hold every cost within the bounds. `max_link_cost` sees to it that the
@@ -215,9 +219,9 @@ pub fn Paths.most_central(self, network: ProofOnly<Network>) -> Reach? {
 // Returns about how much work a new build would be.
 pub fn Paths.build_work(self, network: Network) -> Int {
   match @width {
-    :short(_) => work.of_build<u16>(network, @legs)
-    :medium(_) => work.of_build<i32>(network, @legs)
-    :long(_) => work.of_build<Int>(network, @legs)
+    :short(_) => work.of_build<u16>(network, @stopovers_tried)
+    :medium(_) => work.of_build<i32>(network, @stopovers_tried)
+    :long(_) => work.of_build<Int>(network, @stopovers_tried)
   }
 }
 

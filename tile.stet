@@ -24,10 +24,10 @@ pub data Leg<N> { stop: u32, cost: N }
 pub data Turn { start: u32, end: u32 }
 
 // The stopovers that some starts are to try.
-pub data Plan<N> { turns: List<Turn> = [], legs: List<Leg<N>> = [] }
+pub data Schedule<N> { turns: List<Turn> = [], legs: List<Leg<N>> = [] }
 
 // Gives the next start its legs.
-pub inline fn Plan.add_turn<N: Number + Cell>(
+pub inline fn Schedule.add_turn<N: Number + Cell>(
   edit self,
   start: Int,
   legs: [Leg<N>],
@@ -98,7 +98,7 @@ type Open<N> { lines: List<Line<N>>, numbers: List<u32>, count: Int }
 // For each column of a line, these are the least open cost and the strip that it's in.
 type Least<N> { costs: Line<N>, strips: Line<N> }
 
-// Plans for each of the starts in `low..high` to try the stopovers in a block of strips. Those must
+// Schedules each of the starts in `low..high` to try the stopovers in a block of strips. Those must
 // have tried each other already.
 //
 // A stopover isn't worth trying if it's no dearer to reach by way of one that's being tried, since
@@ -111,12 +111,12 @@ pub simd fn choose_legs<N: Number + Cell>(
   first_strip: u32,
   strips: u32,
   round: ProofOnly<Round>,
-) -> Plan<N> {
+) -> Schedule<N> {
   proved require can_choose(costs, round) and round.first <= low and high <= round.end
   proved require first_strip == round.first_strip() and first_strip + strips == round.end_strip()
   claim result.serves(round, low, high)
 
-  var plan = Plan<N> {}, legs = List<Leg<N>>()
+  var schedule = Schedule<N> {}, legs = List<Leg<N>>()
   var open = Open {
     lines: List.filled(strips, [N.unreachable(); span]),
     numbers: List.filled(strips, u32(0)),
@@ -143,10 +143,10 @@ pub simd fn choose_legs<N: Number + Cell>(
     }
 
     proof covering_serves(round, start, legs)
-    plan.add_turn(start, legs, round, low)
+    schedule.add_turn(start, legs, round, low)
   }
 
-  plan
+  schedule
 }
 
 // Opens every stopover that a start can reach.
@@ -416,44 +416,44 @@ fn settle<N: Number + Cell>(line: Line<N>) -> Line<N> {
   now
 }
 
-// Lowers each cost of the plan's starts to that of the cheapest way through one of their stopovers,
-// in `count` whole strips, the first of which has this number.
+// Lowers each cost of the schedule's starts to that of the cheapest way through one of their
+// stopovers, in `count` whole strips, the first of which has this number.
 pub simd fn relax<N: Number + Cell, count>(
   edit strips: [Line<N>],
   height: u32,
-  plan: Plan<N>,
+  schedule: Schedule<N>,
   number: Int,
   round: ProofOnly<Round>,
 ) {
   require count * Int(height) == strips.size
-  proved require round.is_valid<N>() and plan.serves(round, 0, 0)
+  proved require round.is_valid<N>() and schedule.serves(round, 0, 0)
   proved require every s in 0..count { round.can_relax(strip_of(strips, height, s), number + s) }
   claim strips.size == old strips.size
   claim every s in 0..count {
     has_carried_out(
       strip_of(strips, height, s),
       strip_of(old strips, height, s),
-      plan.turns,
+      schedule.turns,
       number + s,
       round,
     )
   }
 
   var first: u32 = 0
-  for at, turn in plan.turns {
+  for at, turn in schedule.turns {
     invariant strips.size == old strips.size
-      and first == if at == 0 { 0 } else { plan.turns[at - 1].end }
+      and first == if at == 0 { 0 } else { schedule.turns[at - 1].end }
     invariant every s in 0..count {
       has_carried_out(
         strip_of(strips, height, s),
         strip_of(old strips, height, s),
-        plan.turns[..at],
+        schedule.turns[..at],
         number + s,
         round,
       )
     }
 
-    legs = plan.legs[first..turn.end]
+    legs = schedule.legs[first..turn.end]
     var best = [[N.unreachable(); span]; count]
     find_best(edit best, strips, height, turn.start, legs, number, round)
     write_lines(edit strips, height, turn.start, best)

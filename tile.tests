@@ -22,10 +22,10 @@ fn any_round() -> ProofOnly<Round> {
 
 fn expect_relaxes<N: Number + Cell, strips>(lowest: Int) {
   var rng = random.new(1)
-  var lines = random_lines<N>(edit rng, strips * 9, lowest), plan = Plan<N> {}
+  var lines = random_lines<N>(edit rng, strips * 9, lowest), schedule = Schedule<N> {}
   var expected = copy lines
   for (start, stop, cost) in [(0, 4, lowest), (0, 8, 7), (0, 6, 300), (2, 8, lowest / 500)] {
-    plan.legs.push(Leg { stop: u32(stop), cost: N.narrowed(cost) })
+    schedule.legs.push(Leg { stop: u32(stop), cost: N.narrowed(cost) })
     for top in 0..lines.size by 9 {
       for k, onward in lines[top + stop] {
         edit cell = expected[top + start][k]
@@ -34,8 +34,8 @@ fn expect_relaxes<N: Number + Cell, strips>(lowest: Int) {
     }
   }
 
-  plan.turns = [Turn { start: 0, end: 3 }, Turn { start: 2, end: 4 }]
-  relax<N, strips>(edit lines, 9, plan, 0, any_round())
+  schedule.turns = [Turn { start: 0, end: 3 }, Turn { start: 2, end: 4 }]
+  relax<N, strips>(edit lines, 9, schedule, 0, any_round())
   expect lines == expected
 }
 
@@ -86,7 +86,7 @@ test "a stopover is passed over just if a chosen one leads to it as cheaply" {
     costs.cell(span + 1, u32(stop)) = cost
   }
 
-  plan = choose_legs(costs, span, span + 2, 0, 1, any_round())
-  expect plan.turns == [Turn { start: span + 1, end: 3 }]
-  expect plan.legs.map(leg => (Int(leg.stop), leg.cost)) == [(31, 9), (3, 10), (6, 12)]
+  schedule = choose_legs(costs, span, span + 2, 0, 1, any_round())
+  expect schedule.turns == [Turn { start: span + 1, end: 3 }]
+  expect schedule.legs.map(leg => (Int(leg.stop), leg.cost)) == [(31, 9), (3, 10), (6, 12)]
 }

@@ -82,13 +82,14 @@ pub fn of_falls(falls: [Int], ways: Ways<u16>) -> Int {
 // The most work that it takes to show a negative loop.
 pub fn of_loop(network: Network) -> Int { network.link_count() + 5 * network.place_count() }
 
-// The work of a new build. `legs` is how many stopovers the last one tried.
-pub fn of_build<N: Cell>(network: Network, legs: Int) -> Int {
+// The work of a new build, given how many stopovers the last one tried.
+pub fn of_build<N: Cell>(network: Network, stopovers_tried: Int) -> Int {
   (places, links) = (network.place_count(), network.link_count())
 
   // Links may have closed since then, and a build keeps pace with a plain search.
-  stopovers = min(legs * places.ceil_div(span) * (per_line<N>() - 1) / cores, places * links)
-  20 * links + places * places * per_line<N>() / 3 + stopovers
+  lines = stopovers_tried * places.ceil_div(span)
+  trying = min(lines * (per_line<N>() - 1) / cores, places * links)
+  20 * links + places * places * per_line<N>() / 3 + trying
 }
 
 // The work of a plain search from every place, if each reaches every link.

@@ -12,13 +12,14 @@ spec fn has_link<N: Number + Cell>(cell: N, from: Int, to: Int, link: Int?) -> B
   is_exactly(cell, capped<N>(if from == to { lesser(0, link) } else { link }))
 }
 
-// Between them, these plans take each start through the round.
-spec fn is_planned<N: Number + Cell>(plans: [Plan<N>], round: Round) -> Bool {
-  (every plan in plans { plan.serves(round, 0, 0) }) and every start in round.first..round.end {
-    round.is_served_by(start, List<Leg<N>>()) or any plan in plans {
-      any turn in plan.turns { turn.start == start }
+// Between them, these schedules take each start through the round.
+spec fn is_scheduled<N: Number + Cell>(schedules: [Schedule<N>], round: Round) -> Bool {
+  (every schedule in schedules { schedule.serves(round, 0, 0) })
+    and every start in round.first..round.end {
+      round.is_served_by(start, List<Leg<N>>()) or any schedule in schedules {
+        any turn in schedule.turns { turn.start == start }
+      }
     }
-  }
 }
 
 spec fn can_follow<N: Number + Cell>(
@@ -36,26 +37,26 @@ spec fn can_relax_group<N: Number + Cell>(
   height: Int,
   first: Int,
   count: Int,
-  plans: [Plan<N>],
+  schedules: [Schedule<N>],
   round: Round,
 ) -> Bool {
   opaque
 
   1 <= count <= strips_at_once
     and round.is_valid<N>()
-    and is_planned(plans, round)
+    and is_scheduled(schedules, round)
     and can_follow(strips, height, first, count, round)
 }
 
 spec fn has_followed<N: Number + Cell>(
   strip: [Line<N>],
   before: [Line<N>],
-  plans: [Plan<N>],
+  schedules: [Schedule<N>],
   number: Int,
   round: Round,
 ) -> Bool {
-  round.has_advanced(strip, before, number) and every plan in plans {
-    every turn in plan.turns {
+  round.has_advanced(strip, before, number) and every schedule in schedules {
+    every turn in schedule.turns {
       turn.start < strip.size
         and is_row(strip[turn.start], turn.start, number, round.graph, round.high)
     }
@@ -68,13 +69,19 @@ spec fn have_followed<N: Number + Cell>(
   height: Int,
   first: Int,
   count: Int,
-  plans: [Plan<N>],
+  schedules: [Schedule<N>],
   round: Round,
 ) -> Bool {
   opaque
 
   every s in 0..count {
-    has_followed(strip_of(strips, height, s), strip_of(before, height, s), plans, first + s, round)
+    has_followed(
+      strip_of(strips, height, s),
+      strip_of(before, height, s),
+      schedules,
+      first + s,
+      round,
+    )
   }
 }
 
@@ -90,14 +97,14 @@ proof fn group_has_strips<T: Exact>(lines: [T], height: Int, first: Int, end: In
 proof fn has_finished<N: Number + Cell>(
   strip: [Line<N>],
   before: [Line<N>],
-  plans: [Plan<N>],
+  schedules: [Schedule<N>],
   number: Int,
   round: Round,
   start: Int,
 ) {
   require round.is_valid<N>(),
-    is_planned(plans, round),
-    has_followed(strip, before, plans, number, round)
+    is_scheduled(schedules, round),
+    has_followed(strip, before, schedules, number, round)
   require round.first <= start < round.end <= before.size,
     is_row(before[start], start, number, round.graph, round.low)
   claim is_row(strip[start], start, number, round.graph, round.high)

@@ -2,7 +2,7 @@
 
 part of tile
 
-pub spec fn Plan.legs_of(self, turn: Int) -> [Leg<N>] {
+pub spec fn Schedule.legs_of(self, turn: Int) -> [Leg<N>] {
   if not (0 <= turn < @turns.size) { return [] }
   (first, end) = (if turn == 0 { 0 } else { @turns[turn - 1].end }, @turns[turn].end)
   if first <= end <= @legs.size { @legs[first..end] } else { [] }
@@ -10,7 +10,7 @@ pub spec fn Plan.legs_of(self, turn: Int) -> [Leg<N>] {
 
 // Each turn takes one of the round's starts through it, and those in `low..high` that have no turn
 // need none.
-pub spec fn Plan.serves<N: Number + Cell>(self, round: Round, low: Int, high: Int) -> Bool {
+pub spec fn Schedule.serves<N: Number + Cell>(self, round: Round, low: Int, high: Int) -> Bool {
   (if @turns.size == 0 { @legs.size == 0 } else { @turns[@turns.size - 1].end == @legs.size })
     and (every at, turn in @turns {
       turn.end <= @legs.size
