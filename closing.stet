@@ -23,7 +23,7 @@ import ./matrix {
   span,
 }
 import ./network { Network }
-import ./quads { Way, next_group, visit, visited_all }
+import ./quads { Way, next_quad, visit, visited_all }
 import ./search { can_search, has_only_gaps, is_among, is_capped_strip }
 import ./ways { Ways, is_cheapest, is_needed, is_unbeaten }
 
@@ -170,18 +170,18 @@ inline fn Marks.pass_back<N: Number + Cell>(
   claim @is_waiting[slot] or is_passed_back(@stale, slot, ways, number, setback)
 
   columns = @stale[slot]
-  for group in 0..ways.into.count(slot) {
+  for nth in 0..ways.into.count(slot) {
     invariant @are_sound(number, setback) and @follow(old self)
 
-    quad = ways.into.group(slot, group)
+    quad = ways.into.quad(slot, nth)
     for at in 0..4 {
       invariant every way: Way<N> {
-        if ways.into.holds_before(slot, group, at, way) {
+        if ways.into.holds_before(slot, nth, at, way) {
           has_passed(columns, @stale, way.slot, slot, number, setback)
         }
       }
 
-      proof visit(ways.into, slot, group, at)
+      proof visit(ways.into, slot, nth, at)
       from = quad.slots[at]
       if without(columns, @stale[from]) == 0 { continue }
 

@@ -317,7 +317,7 @@ fn carry_out<N: Number + Cell>(
   }
 }
 
-// Each core takes `strips_at_once` strips at a time.
+// Each core takes a bundle of `strips_at_once` strips at a time.
 fn relax_all<N: Number + Cell>(
   edit lines: [Line<N>],
   count: Size,
@@ -347,7 +347,7 @@ fn relax_all<N: Number + Cell>(
   }
 
   prove every j in 0..bounds.size - 1 {
-    can_relax_group(
+    can_relax_bundle(
       lines[bounds[j]..bounds[j + 1]],
       height,
       firsts[j],
@@ -356,10 +356,10 @@ fn relax_all<N: Number + Cell>(
       round,
     )
   } by {
-    group_has_strips(lines, height, firsts[j], firsts[j + 1])
+    bundle_has_strips(lines, height, firsts[j], firsts[j + 1])
   }
 
-  relax_groups(
+  relax_bundles(
     edit lines,
     strips_at_once * Int(height),
     proof_only(bounds),
@@ -389,7 +389,7 @@ fn relax_all<N: Number + Cell>(
   }
 }
 
-fn relax_groups<N: Number + Cell>(
+fn relax_bundles<N: Number + Cell>(
   edit lines: [Line<N>],
   size: Int,
   bounds: ProofOnly<List<Int>>,
@@ -405,7 +405,7 @@ fn relax_groups<N: Number + Cell>(
   }
 
   proved require every j in 0..bounds.size - 1 {
-    can_relax_group(
+    can_relax_bundle(
       lines[bounds[j]..bounds[j + 1]],
       height,
       firsts[j],
@@ -427,17 +427,17 @@ fn relax_groups<N: Number + Cell>(
     )
   }
 
-  lines.parallel_chunks(size, (at, edit group) => {
+  lines.parallel_chunks(size, (at, edit bundle) => {
     invariant lines.size == old lines.size
       and every i in at..lines.size { lines[i] == (old lines)[i] }
 
     j = at / size
-    prove group == (old lines)[bounds[j]..bounds[j + 1]]
-    relax_group(edit group, height, firsts[j], firsts[j + 1] - firsts[j], schedules, round)
+    prove bundle == (old lines)[bounds[j]..bounds[j + 1]]
+    relax_bundle(edit bundle, height, firsts[j], firsts[j + 1] - firsts[j], schedules, round)
   })
 }
 
-fn relax_group<N: Number + Cell>(
+fn relax_bundle<N: Number + Cell>(
   edit strips: [Line<N>],
   height: u32,
   first: Int,
@@ -445,7 +445,7 @@ fn relax_group<N: Number + Cell>(
   schedules: [Schedule<N>],
   round: ProofOnly<Round>,
 ) {
-  proved require can_relax_group(strips, height, first, count, schedules, round)
+  proved require can_relax_bundle(strips, height, first, count, schedules, round)
   claim strips.size == old strips.size
     and have_followed(strips, old strips, height, first, count, schedules, round)
 

@@ -65,7 +65,7 @@ fn take_group<N: Number + Cell>(
 
     to = group[done]
     for at in 0..ways.into.count(to) {
-      quad = ways.into.group(to, at)
+      quad = ways.into.quad(to, at)
       for k in 0..4 {
         invariant done < group.size
           and group[done] == to

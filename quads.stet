@@ -1,5 +1,5 @@
-// The links at each place, in groups of four. A street corner has one group, so a loop over its
-// links needs no branch that could be mispredicted.
+// The links at each place, four to a quad. A street corner has one quad, so a loop over its links
+// needs no branch that could be mispredicted.
 
 part proofs/quads
 
@@ -9,16 +9,16 @@ import ./cell { Cell }
 pub data Way<N> { slot: u32, cost: N }
 
 // An unused position has a link from the place to itself that costs 1, which no route would take.
-// `has_more` is only set in a place's first group.
+// `has_more` is only set in a place's first quad.
 pub data Quad<N> { slots: [u32; 4], costs: [N; 4], has_more: Bool }
 
 pub type Quads<N> { firsts: List<Quad<N>>, others: List<List<Quad<N>>> }
   claim @others.size == @firsts.size
 
-// One slot's groups.
-pub type Groups<N> { first: Quad<N>, rest: List<Quad<N>> }
+// One slot's quads.
+pub type SlotQuads<N> { first: Quad<N>, rest: List<Quad<N>> }
 
-pub fn Quads.of<N: Number>(take slots: List<Groups<N>>) -> Quads<N> {
+pub fn Quads.of<N: Number>(take slots: List<SlotQuads<N>>) -> Quads<N> {
   claim result.place_count() == slots.size
   claim every slot: u32 {
     every way: Way<N> {
@@ -27,8 +27,8 @@ pub fn Quads.of<N: Number>(take slots: List<Groups<N>>) -> Quads<N> {
   }
 
   var firsts = List<Quad<N>>(), others = List<List<Quad<N>>>()
-  for groups in take slots {
-    Groups { first, rest } = take groups
+  for at_slot in take slots {
+    SlotQuads { first, rest } = take at_slot
     firsts.push(first)
     others.push(rest)
   }
@@ -36,10 +36,10 @@ pub fn Quads.of<N: Number>(take slots: List<Groups<N>>) -> Quads<N> {
   Quads { firsts, others }
 }
 
-pub spec fn Groups.has<N: Number>(self, way: Way<N>) -> Bool { is_among(way, @first, @rest) }
+pub spec fn SlotQuads.has<N: Number>(self, way: Way<N>) -> Bool { is_among(way, @first, @rest) }
 
 // None of the links may be to the slot itself.
-pub fn Groups.new<N: Number + Cell>(slot: u32, ways: [Way<N>]) -> Groups<N> {
+pub fn SlotQuads.new<N: Number + Cell>(slot: u32, ways: [Way<N>]) -> SlotQuads<N> {
   claim every way: Way<N> {
     if result.has(way) { way.is_filler(slot) or ways.has(way) }
   }
@@ -49,7 +49,7 @@ pub fn Groups.new<N: Number + Cell>(slot: u32, ways: [Way<N>]) -> Groups<N> {
   first = Quad { ..quad_of(slot, ways), has_more: ways.size > 4 }
   rest = List.filled_by(max(ways.size - 1, 0) / 4, at => quad_of(slot, ways[4 * at + 4..]))
   prove every at in 4..ways.size { rest[at / 4 - 1].way(at % 4) == ways[at] }
-  Groups { first, rest }
+  SlotQuads { first, rest }
 }
 
 inline fn quad_of<N: Number + Cell>(slot: u32, ways: [Way<N>]) -> Quad<N> {
@@ -77,12 +77,12 @@ pub fn Quads.has_any<N: Number>(self, slot: u32) -> Bool {
   @firsts[slot].slots[0] != slot
 }
 
-// The number of groups at a slot.
+// The number of quads at a slot.
 pub inline fn Quads.count(self, slot: u32) -> Int {
   if @firsts[slot].has_more { 1 + @others[slot].size } else { 1 }
 }
 
-pub inline fn Quads.group(self, slot: u32, at: Int) -> read Quad<N> {
+pub inline fn Quads.quad(self, slot: u32, at: Int) -> read Quad<N> {
   if at == 0 { @firsts[slot] } else { @others[slot][at - 1] }
 }
 
@@ -95,7 +95,7 @@ pub fn Quads.at<N: Number>(self, slot: u32) -> List<Way<N>> {
   var ways = List<Way<N>>()
   ways.reserve(4 * @others[slot].size + 8)
   for at in 0..@count(slot) {
-    quad = @group(slot, at)
+    quad = @quad(slot, at)
     for k in 0..4 {
       invariant every way: Way<N> {
         if @holds_before(slot, at, k, way) and way.slot != slot { ways.has(way) }
@@ -118,7 +118,7 @@ pub fn Quads.put<N: Number + Cell>(edit self, slot: u32, ways: [Way<N>]) {
     }
   }
 
-  Groups { first, rest } = take Groups.new(slot, ways)
+  SlotQuads { first, rest } = take SlotQuads.new(slot, ways)
   (@firsts[slot], @others[slot]) = (first, rest)
 }
 
@@ -129,7 +129,7 @@ pub spec fn Quads.lists<N: Number + Cell>(self, slot: u32, ways: [Way<N>]) -> Bo
   }
 }
 
-// Whether this is at some position of a slot's groups, which may be an unused one.
+// Whether this is at some position of a slot's quads, which may be an unused one.
 pub spec fn Quads.holds<N: Number>(self, slot: u32, way: Way<N>) -> Bool {
   opaque
 

@@ -23,9 +23,9 @@ const waiting: u8 = 1
 const spread: u8 = 2
 
 // Bellman-Ford's rounds give way once they've read the stale starts' links, and this many more
-// groups for each start. With fewer, ordinary closures in a street grid would be slower. Where
+// quads for each start. With fewer, ordinary closures in a street grid would be slower. Where
 // starts have many links, keeping them in order costs little beside reading those.
-const spare_groups = 7
+const spare_quads = 7
 
 // The first `count` slots of `later` are waiting for the next round. `lines_read` counts a few
 // more for each start that's taken and each line that gains, which cost about as much.
@@ -98,8 +98,8 @@ pub simd fn repair<N: Number + Cell>(
     }
 
     ahead = stale[min(at + 6, stale.size - 1)]
-    for group in 0..ways.out_of.count(ahead) {
-      for k in 0..4 { strip.prefetch(ways.out_of.group(ahead, group).slots[k]) }
+    for nth in 0..ways.out_of.count(ahead) {
+      for k in 0..4 { strip.prefetch(ways.out_of.quad(ahead, nth).slots[k]) }
     }
 
     line = best_line(strip, ways, slot, number, proof_only(graph))
@@ -111,8 +111,8 @@ pub simd fn repair<N: Number + Cell>(
   lines_read = 4 * stale.sum(slot => ways.out_of.count(slot))
   var search = Search { states, later: List.filled(stale.size + 1, u32(0)), count: 0, lines_read }
   var round = stale.reversed()
-  var allowance = stale.sum(slot => ways.into.count(slot) + spare_groups)
-  while allowance > 0 and not round.is_empty() {
+  var quads_left = stale.sum(slot => ways.into.count(slot) + spare_quads)
+  while quads_left > 0 and not round.is_empty() {
     invariant every slot in round { graph.has(slot) and first_states[slot] != sure }
 
     for at, slot in round {
@@ -121,7 +121,7 @@ pub simd fn repair<N: Number + Cell>(
         state != waiting or search.is_queued(other) or any j in at..round.size { round[j] == other }
       }
 
-      allowance -= ways.into.count(slot)
+      quads_left -= ways.into.count(slot)
       search.states[slot] = spread
       spec (lines, marked) = (strip, search)
       search.spread_from(edit strip, ways, slot, number, proof_only(graph))
@@ -212,16 +212,16 @@ inline fn best_line<N: Number + Cell>(
   }
 
   var best = copy strip[slot]
-  for group in 0..ways.out_of.count(slot) {
-    quad = ways.out_of.group(slot, group)
+  for nth in 0..ways.out_of.count(slot) {
+    quad = ways.out_of.quad(slot, nth)
     for k in 0..4 {
       invariant every way: Way<N> {
-        if ways.out_of.holds_before(slot, group, k, way) {
+        if ways.out_of.holds_before(slot, nth, k, way) {
           way.slot < strip.size and has_tried(best, strip[way.slot], way.cost)
         }
       }
 
-      proof visit(ways.out_of, slot, group, k)
+      proof visit(ways.out_of, slot, nth, k)
       spec earlier = best
       best = lowered(best, strip[quad.slots[k]], quad.costs[k])
       proof stays_high_enough(
@@ -275,8 +275,8 @@ simd fn Search.spread_in_order<N: Number + Cell>(
 
     // `later` lacks the starts that were waiting already, and their keys may have fallen too.
     @count = 0
-    for group in 0..ways.into.count(slot) {
-      for from in ways.into.group(slot, group).slots {
+    for nth in 0..ways.into.count(slot) {
+      for from in ways.into.quad(slot, nth).slots {
         if @states[from] != waiting { continue }
         cell = strip[from][column]
         match settled[from] {
@@ -313,14 +313,14 @@ inline fn Search.spread_from<N: Number + Cell>(
 
   onward = copy strip[slot]
   @lines_read += 4 * ways.into.count(slot) + 4
-  for group in 0..ways.into.count(slot) {
+  for nth in 0..ways.into.count(slot) {
     invariant every way: Way<N> {
-      if ways.into.holds_before(slot, group, 0, way) { has_taken(strip, @states, way, onward) }
+      if ways.into.holds_before(slot, nth, 0, way) { has_taken(strip, @states, way, onward) }
     }
 
-    quad = ways.into.group(slot, group)
+    quad = ways.into.quad(slot, nth)
     prove every k in 0..4 { is_link(quad.costs[k], quad.slots[k], slot, graph) } by {
-      visit(ways.into, slot, group, k)
+      visit(ways.into, slot, nth, k)
     }
 
     @offer(edit strip, quad, slot, onward, number, graph)
@@ -329,7 +329,7 @@ inline fn Search.spread_from<N: Number + Cell>(
   proof visited_all(ways.into, slot)
 }
 
-// Does that for one group of links.
+// Does that for one quad of links.
 inline fn Search.offer<N: Number + Cell>(
   edit self,
   edit strip: [Line<N>],
@@ -405,23 +405,23 @@ pub simd fn has_overflowed<N: Number + Cell>(
   for slot in starts {
     lost = without(columns, reachable(strip[slot]))
     if lost == 0 { continue }
-    for group in 0..ways.out_of.count(slot) {
+    for nth in 0..ways.out_of.count(slot) {
       // No neighbor so far reaches a destination that this start has lost.
       invariant every way: Way<N> {
-        if ways.out_of.holds_before(slot, group, 0, way) {
+        if ways.out_of.holds_before(slot, nth, 0, way) {
           offers_nothing(strip, slot, way.slot, wanted)
         }
       }
 
-      quad = ways.out_of.group(slot, group)
+      quad = ways.out_of.quad(slot, nth)
       for k in 0..4 {
         invariant every way: Way<N> {
-          if ways.out_of.holds_before(slot, group, k, way) {
+          if ways.out_of.holds_before(slot, nth, k, way) {
             offers_nothing(strip, slot, way.slot, wanted)
           }
         }
 
-        proof visit(ways.out_of, slot, group, k)
+        proof visit(ways.out_of, slot, nth, k)
         if overlap(reachable(strip[quad.slots[k]]), lost) { return true }
       }
     }

@@ -9,12 +9,12 @@ import ./layout { Layout }
 import ./matrix { Matrix }
 import ./network { Link, Network }
 import ./proofs/graph { Graph }
-import ./quads { Groups, Quads, Way, visit }
+import ./quads { Quads, SlotQuads, Way, visit }
 import ./route { Route, is_chain }
 import ./ways { Ways }
 
-// A place with more groups of links than this is searched straight away, so they're only read once.
-const max_quick_groups = 8
+// A place with more quads of links than this is searched straight away, so they're only read once.
+const max_quick_quads = 8
 
 // `start` must be able to reach `end`.
 pub fn trace<N: Number + Cell>(
@@ -79,17 +79,17 @@ fn walk_back<N: Number + Cell>(
 
     spec to = at
     cost = costs.cell(start, at).widened()
-    groups = into.count(at)
+    quad_count = into.count(at)
     var tight = 0, from = at
-    for group in 0..if groups <= max_quick_groups { groups } else { 0 } {
+    for nth in 0..if quad_count <= max_quick_quads { quad_count } else { 0 } {
       invariant tight >= 0 and (tight == 0 or is_tight(costs, network, layout, start, from, to))
 
-      quad = into.group(at, group)
+      quad = into.quad(at, nth)
       for k in 0..4 {
         invariant tight >= 0 and (tight == 0 or is_tight(costs, network, layout, start, from, to))
 
         slot = quad.slots[k]
-        proof visit(into, to, group, k)
+        proof visit(into, to, nth, k)
         if costs.cell(start, slot).widened() != cost - quad.costs[k].widened() { continue }
         tight += 1
         from = slot
@@ -204,7 +204,7 @@ fn tight_links<N: Number + Cell>(
     }
   }
 
-  Quads.of(List.filled_by(lists.size, to => Groups.new(u32(to), lists[to])))
+  Quads.of(List.filled_by(lists.size, to => SlotQuads.new(u32(to), lists[to])))
 }
 
 // What one route's searches have done so far. They've visited each slot that they've come to, and
@@ -212,7 +212,7 @@ fn tight_links<N: Number + Cell>(
 type Trail {
   is_visited: List<Bool> = [],
   marked: Size = 0,
-  groups_read: Int = 0,
+  quads_read: Int = 0,
   in_reach: Int? = none,
 }
 
@@ -230,19 +230,19 @@ inline fn Trail.has_strayed<N: Number + Cell>(
   costs: Matrix<N>,
   start: u32,
 ) -> Bool {
-  if @groups_read <= costs.places { return false }
-  in_reach = @in_reach else groups_in_reach(out_of, costs, start)
+  if @quads_read <= costs.places { return false }
+  in_reach = @in_reach else quads_in_reach(out_of, costs, start)
   @in_reach = in_reach
-  @groups_read > costs.places + in_reach
+  @quads_read > costs.places + in_reach
 }
 
-fn groups_in_reach<N: Number + Cell>(out_of: Quads<N>, costs: Matrix<N>, start: u32) -> Int {
-  var groups = 0
+fn quads_in_reach<N: Number + Cell>(out_of: Quads<N>, costs: Matrix<N>, start: u32) -> Int {
+  var count = 0
   for slot in 0..costs.places {
-    if costs.cost(start, u32(slot)) is not none { groups += out_of.count(u32(slot)) }
+    if costs.cost(start, u32(slot)) is not none { count += out_of.count(u32(slot)) }
   }
 
-  groups
+  count
 }
 
 // A tight link leads from this slot to that of the visit numbered `next`.
@@ -284,18 +284,18 @@ fn search_back<N: Number + Cell>(
     invariant next >= 0 and are_tight(visits, costs, network, layout, start, end)
 
     place = visits[next].slot
-    trail.groups_read += into.count(place)
+    trail.quads_read += into.count(place)
     if trail.has_strayed(out_of, costs, start) { return none }
 
     cost = costs.cell(start, place).widened()
     first = visits.size
-    for group in 0..into.count(place) {
+    for nth in 0..into.count(place) {
       invariant first <= visits.size
         and visits[next].slot == place
         and are_tight(visits, costs, network, layout, start, end)
       invariant every at in first..visits.size { visits[at].next == next }
 
-      quad = into.group(place, group)
+      quad = into.quad(place, nth)
       for k in 0..4 {
         invariant first <= visits.size
           and visits[next].slot == place
@@ -303,7 +303,7 @@ fn search_back<N: Number + Cell>(
         invariant every at in first..visits.size { visits[at].next == next }
 
         slot = quad.slots[k]
-        proof visit(into, place, group, k)
+        proof visit(into, place, nth, k)
         if trail.is_visited[slot] { continue }
         if costs.cell(start, slot).widened() != cost - quad.costs[k].widened() { continue }
         prove is_tight(costs, network, layout, start, slot, place)

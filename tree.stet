@@ -14,7 +14,7 @@ import ./proofs/graph {
 }
 import ./layout { Hop }
 import ./matrix { Column, Line, Matrix, columns_where, span }
-import ./quads { Way, next_group, visit, visited_all }
+import ./quads { Way, next_quad, visit, visited_all }
 import ./ways { Ways }
 
 // Its children are together in the list of starts.
@@ -132,17 +132,17 @@ fn grown<N: Number + Cell>(
 
     (parent, first_child) = (starts[next], end)
     spec earlier = family
-    for group in 0..ways.into.count(parent.slot) {
+    for nth in 0..ways.into.count(parent.slot) {
       invariant first_child <= end
         and is_growing(starts, end, unseen, to_fork, family, graph, link)
         and starts[next] == parent
       invariant are_adopted(starts, next, first_child, family) and keeps(family, earlier)
       invariant every at in first_child..end { family.parents[starts[at].slot] == parent.slot }
       invariant every way: Way<N> {
-        if ways.into.holds_before(parent.slot, group, 0, way) { not is_child(way, parent, unseen) }
+        if ways.into.holds_before(parent.slot, nth, 0, way) { not is_child(way, parent, unseen) }
       }
 
-      quad = ways.into.group(parent.slot, group)
+      quad = ways.into.quad(parent.slot, nth)
       for k in 0..4 {
         invariant first_child <= end
           and is_growing(starts, end, unseen, to_fork, family, graph, link)
@@ -150,15 +150,13 @@ fn grown<N: Number + Cell>(
         invariant are_adopted(starts, next, first_child, family) and keeps(family, earlier)
         invariant every at in first_child..end { family.parents[starts[at].slot] == parent.slot }
         invariant every way: Way<N> {
-          if ways.into.holds_before(parent.slot, group, k, way) {
-            not is_child(way, parent, unseen)
-          }
+          if ways.into.holds_before(parent.slot, nth, k, way) { not is_child(way, parent, unseen) }
         }
 
         (slot, cost) = (quad.slots[k], unseen[quad.slots[k]])
         is_new = (cost != N.unreachable()) & (cost == parent.to_fork.plus(quad.costs[k]))
         proof {
-          visit(ways.into, parent.slot, group, k)
+          visit(ways.into, parent.slot, nth, k)
           if is_new { child_passes_parent(quad.way(k), parent, cost, edited) }
         }
 
@@ -176,7 +174,7 @@ fn grown<N: Number + Cell>(
         end += Int(is_new)
       }
 
-      proof next_group(ways.into, parent.slot, group)
+      proof next_quad(ways.into, parent.slot, nth)
     }
 
     proof {

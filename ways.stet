@@ -10,7 +10,7 @@ import ./layout { Hop, Layout }
 import ./matrix { Matrix }
 import ./network { Network }
 import ./proofs/changes { Edit, is_lowered }
-import ./quads { Groups, Quads, Way, visited_all }
+import ./quads { Quads, SlotQuads, Way, visited_all }
 
 // These are all open links between different places, at their present costs, and each is listed at
 // both of its ends. They include every link that's a cheapest route between its own ends, and may
@@ -76,7 +76,7 @@ fn cheapest_into<N: Number + Cell>(
   network: Network,
   layout: Layout,
   costs: Matrix<N>,
-) -> Groups<N> {
+) -> SlotQuads<N> {
   spec graph = layout.graph(network)
   proved require costs.places == layout.places.size
   claim every way: Way<N> {
@@ -111,7 +111,7 @@ fn cheapest_into<N: Number + Cell>(
   }
 
   ways.truncate(count)
-  Groups.new(slot, ways)
+  SlotQuads.new(slot, ways)
 }
 
 // The number of parts that the links are sorted in, so that several cores can share the work.
@@ -143,7 +143,7 @@ fn turned_around<N: Number + Cell>(into: Quads<N>) -> Quads<N> {
   Quads.of(parallel.filled_by(places, slot => gathered(sorted, u32(slot))))
 }
 
-fn gathered<N: Number + Cell>(sorted: [List<List<Way<N>>>], slot: u32) -> Groups<N> {
+fn gathered<N: Number + Cell>(sorted: [List<List<Way<N>>>], slot: u32) -> SlotQuads<N> {
   claim every way: Way<N> {
     way.is_filler(slot)
       or result.has(way) == any batch in sorted { slot < batch.size and batch[slot].has(way) }
@@ -159,7 +159,7 @@ fn gathered<N: Number + Cell>(sorted: [List<List<Way<N>>>], slot: u32) -> Groups
     ways.extend(batch[slot])
   }
 
-  Groups.new(slot, ways)
+  SlotQuads.new(slot, ways)
 }
 
 // Returns each slot's links into those in `low..high`.
@@ -384,7 +384,7 @@ fn is_level(quads: Quads<u16>, slot: u32, falls: [Int]) -> Bool {
   }
 
   for at in 0..quads.count(slot) {
-    quad = quads.group(slot, at)
+    quad = quads.quad(slot, at)
     for k in 0..4 {
       if falls[quad.slots[k]] != falls[slot] { return false }
     }

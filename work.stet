@@ -45,13 +45,13 @@ pub fn of_relisting<N: Number>(ways: Ways<N>, from: u32, to: u32) -> Int {
 // The work of finding a change's affected starts, and of walking their tree in some strips. A walk
 // reads each child of a start that changes, and a hub has many.
 pub fn of_tree<N: Number + Cell>(tree: Tree<N>, ways: Ways<N>, strips: Size) -> Int {
-  var groups = 0, most_children = 0
+  var quads = 0, most_children = 0
   for start in tree.starts {
-    groups += ways.into.count(start.slot)
+    quads += ways.into.count(start.slot)
     most_children = max(most_children, start.children)
   }
 
-  25 * tree.to_fork.size + 6 * groups + strips * most_children * per_line<N>() / 2
+  25 * tree.to_fork.size + 6 * quads + strips * most_children * per_line<N>() / 2
 }
 
 // The work of finding and listing spare links, which lead to the slots that are reachable in `row`.
@@ -74,9 +74,9 @@ pub simd fn of_spares<N: Number + Cell>(
 
 // The work of lowering some places (heights.stet).
 pub fn of_falls(falls: [Int], ways: Ways<u16>) -> Int {
-  var groups = 0
-  for slot in 0..falls.size { groups += ways.into.count(u32(slot)) }
-  3 * falls.size * (falls.count(fall => fall > 0) + falls.size / span) + 30 * groups
+  var quads = 0
+  for slot in 0..falls.size { quads += ways.into.count(u32(slot)) }
+  3 * falls.size * (falls.count(fall => fall > 0) + falls.size / span) + 30 * quads
 }
 
 // The most work that it takes to show a negative loop.

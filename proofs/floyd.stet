@@ -32,7 +32,7 @@ spec fn can_follow<N: Number + Cell>(
   every s in 0..count { round.can_relax(strip_of(strips, height, s), first + s) }
 }
 
-spec fn can_relax_group<N: Number + Cell>(
+spec fn can_relax_bundle<N: Number + Cell>(
   strips: [Line<N>],
   height: Int,
   first: Int,
@@ -85,7 +85,7 @@ spec fn have_followed<N: Number + Cell>(
   }
 }
 
-proof fn group_has_strips<T: Exact>(lines: [T], height: Int, first: Int, end: Int) {
+proof fn bundle_has_strips<T: Exact>(lines: [T], height: Int, first: Int, end: Int) {
   require 0 <= height, 0 <= first <= end, 0 <= top(first, height) <= top(end, height) <= lines.size
   claim every s in 0..end - first {
     strip_of(lines[top(first, height)..top(end, height)], height, s)
