@@ -17,7 +17,7 @@ import ./proofs/graph {
   staying_is_free,
 }
 import ./layout { Hop, Layout }
-import ./lines { both, cleared, either, tight_columns, without }
+import ./lines { all_columns, both, cleared, either, tight_columns, without }
 import ./matrix {
   Line, Matrix, Report, StripJob, columns_where, exact_at, free_stays, has_column, is_exact_strip,
   span,
@@ -362,9 +362,7 @@ fn refill<N: Number + Cell>(
   starts = stale_starts([stale], stale.size)
   spec gaps = strip
   _ = search.repair(edit strip, ways, starts, floors, number, setback)
-  zero: N = 0
-  every_column = [zero; span]
-  if N.may_overflow() and search.has_overflowed(strip, ways, starts, every_column) { return true }
+  if N.may_overflow() and search.has_overflowed(strip, ways, starts, all_columns()) { return true }
 
   prove every from in 0..graph.size() {
     every k in 0..span {
@@ -372,7 +370,7 @@ fn refill<N: Number + Cell>(
     }
   } by {
     if N.may_overflow() {
-      nothing_overflowed(strip, gaps, number, ways, starts, every_column, graph, from, k)
+      nothing_overflowed(strip, gaps, number, ways, starts, all_columns(), graph, from, k)
     }
   }
 

@@ -12,8 +12,9 @@ import ./proofs/graph {
   Graph, at_most, has_first_link, link_is_a_route, no_detour_helps, no_link_helps, staying_is_free,
 }
 import ./layout { Hop, Layout }
+import ./lines { all_columns, cleared, tight_columns, without }
 import ./matrix {
-  Line, Matrix, Report, StripJob, are_in_order, exact_at, free_stays, is_exact_strip, reachable,
+  Line, Matrix, Report, StripJob, are_in_order, exact_at, free_stays, has_column, is_exact_strip,
   span,
 }
 import ./network { Network }
@@ -51,9 +52,9 @@ pub fn update<N: Number + Cell>(
     return none
   }
 
-  was = costs_over_link(costs, link, edited)
-  spares = spare_links(costs, network, layout, tree, was, link, edited)
-  spent += work.of_spares(spares.size, was, network, layout)
+  over = columns_over_link(costs, link, edited)
+  spares = spare_links(costs, network, layout, tree, over, link, edited)
+  spent += work.of_spares(spares.size, over, network, layout)
   ways.add(spares, proof_only(graph))
   prove every from: u32 {
     every to: u32 {
@@ -63,7 +64,7 @@ pub fn update<N: Number + Cell>(
     needed_or_spare(edited, link, from, to)
   }
 
-  if recompute(edit costs, ways, tree, was, link, edited, edit spent) {
+  if recompute(edit costs, ways, tree, over, link, edited, edit spent) {
     starts = tree.starts.map(start => start.slot)
     proof lists_affected(tree, starts, link, edited)
     return starts
@@ -145,39 +146,32 @@ fn affected_starts<N: Number + Cell>(
   Tree.new(costs, ways, link, edited)
 }
 
-// Returns the row of the link's own start, in which the only destinations that are reachable are
-// those that have a cheapest route over the link.
-simd fn costs_over_link<N: Number + Cell>(
+// Returns the columns of each strip in which the link's own start has a cheapest route over it.
+simd fn columns_over_link<N: Number + Cell>(
   costs: Matrix<N>,
   link: Hop,
   edited: ProofOnly<Edit>,
-) -> List<Line<N>> {
+) -> List<u32> {
   proved require costs.is_exact(edited.before)
     and is_dearer(edited, link)
     and edited.before.cost(link.from, link.to) == link.cost
   claim result.size == costs.strip_count()
-    and every number, line in result { is_over_link(line, number, edited) }
+    and every number, columns in result { are_over_link(columns, number, edited) }
 
   proof exact_at(costs, edited.before, link.from, link.to)
   proof staying_is_free(edited.before, edited.before.size(), link.from)
-  var lines = List<Line<N>>()
-  (row, rests) = (costs.row(link.from), costs.row(link.to))
+  var over = List<u32>()
+  (row, onward) = (costs.row(link.from), costs.row(link.to))
   cost = N.narrowed(link.cost)
-  for number, known in row {
-    invariant lines.size == number
-      and every done, line in lines { is_over_link(line, done, edited) }
-
-    var line = copy known
-    for k in 0..span {
-      line[k] = if adds_up(rests[number][k], cost, known[k]) { known[k] } else { N.unreachable() }
-    }
+  for number, line in row {
+    invariant over.size == number
+      and every done, columns in over { are_over_link(columns, done, edited) }
 
     prove is_exact_strip(costs.strip_at(number), number, edited.before)
-
-    lines.push(line)
+    over.push(tight_columns(line, onward[number], cost))
   }
 
-  lines
+  over
 }
 
 // Returns whether a cost has become too large for the cells.
@@ -185,15 +179,15 @@ fn recompute<N: Number + Cell>(
   edit costs: Matrix<N>,
   ways: Ways<N>,
   tree: Tree<N>,
-  was: [Line<N>],
+  over: [u32],
   link: Hop,
   edited: ProofOnly<Edit>,
   edit spent: Int,
 ) -> Bool {
   spec graph = edited.after
   proved require costs.is_exact(edited.before) and is_set_for(ways, tree, link, edited)
-  proved require was.size == costs.strip_count()
-    and every number, line in was { is_over_link(line, number, edited) }
+  proved require over.size == costs.strip_count()
+    and every number, columns in over { are_over_link(columns, number, edited) }
   claim if result {
     N.may_overflow() and costs.places == graph.size() and every number in 0..costs.strip_count() {
       is_nearly_exact(costs.strip_at(number), number, edited)
@@ -203,20 +197,17 @@ fn recompute<N: Number + Cell>(
   }
 
   var strips = List<u32>()
-  for number, line in was {
+  for number, columns in over {
     invariant are_in_order(strips, number)
     invariant every done in 0..number {
       is_among(done, strips) or is_exact_strip(costs.strip_at(done), done, graph)
     }
 
-    proof if reachable(line) == 0 {
-      keeps_strip(costs.strip_at(number), number, line, link, edited)
-    }
-
-    if reachable(line) != 0 { strips.push(u32(number)) }
+    proof if columns == 0 { keeps_strip(costs.strip_at(number), number, link, edited) }
+    if columns != 0 { strips.push(u32(number)) }
   }
 
-  reports = costs.edit_strips(strips, Recomputing { ways, tree, was, link, edited })
+  reports = costs.edit_strips(strips, Recomputing { ways, tree, over, link, edited })
   prove every j, number in strips {
     if reports[j].has_overflowed {
       N.may_overflow() and is_nearly_exact(costs.strip_at(number), number, edited)
@@ -232,14 +223,14 @@ fn recompute<N: Number + Cell>(
 type Recomputing<N> {
   ways: read Ways<N>,
   tree: read Tree<N>,
-  was: [Line<N>],
+  over: [u32],
   link: Hop,
   edited: ProofOnly<Edit>,
 }
 
 Recomputing<N: Number + Cell> is StripJob<N> {
   fn run(self, number: u32, edit strip: [Line<N>]) -> Report {
-    recompute_strip(edit strip, number, @ways, @tree, @was[number], @link, @edited)
+    recompute_strip(edit strip, number, @ways, @tree, @over[number], @link, @edited)
   }
 
   spec fn can_run(self, number: Int, strip: [Line<N>]) -> Bool {
@@ -247,8 +238,8 @@ Recomputing<N: Number + Cell> is StripJob<N> {
 
     is_set_for(@ways, @tree, @link, @edited)
       and is_exact_strip(strip, number, @edited.before)
-      and 0 <= number < @was.size
-      and is_over_link(@was[number], number, @edited)
+      and 0 <= number < @over.size
+      and are_over_link(@over[number], number, @edited)
   }
 
   spec fn has_run(self, number: Int, _before: [Line<N>], after: [Line<N>], report: Report) -> Bool {
@@ -267,21 +258,21 @@ fn recompute_strip<N: Number + Cell>(
   number: u32,
   ways: Ways<N>,
   tree: Tree<N>,
-  was: Line<N>,
+  over: u32,
   link: Hop,
   edited: ProofOnly<Edit>,
 ) -> Report {
   spec graph = edited.after
   proved require is_set_for(ways, tree, link, edited)
     and is_exact_strip(strip, number, edited.before)
-    and is_over_link(was, number, edited)
+    and are_over_link(over, number, edited)
   claim if result.has_overflowed {
     N.may_overflow() and is_nearly_exact(strip, number, edited)
   } else {
     is_exact_strip(strip, number, graph)
   }
 
-  risen = without_ties(was, strip, number, ways, tree, link, edited)
+  risen = without_ties(over, strip, number, ways, tree, link, edited)
   stale = forget(edit strip, number, tree, risen, link, edited)
   spec gaps = strip
   prove every slot in stale { edited.setback().affects(slot) } by { taking_affects(edited, slot) }
@@ -309,43 +300,43 @@ fn recompute_strip<N: Number + Cell>(
 // that it reaches as cheaply through an unaffected place are left out, as most are if routes often
 // tie.
 simd fn without_ties<N: Number + Cell>(
-  was: Line<N>,
+  over: u32,
   strip: [Line<N>],
   number: u32,
   ways: Ways<N>,
   tree: Tree<N>,
   link: Hop,
   edited: ProofOnly<Edit>,
-) -> Line<N> {
+) -> u32 {
   proved require is_set_for(ways, tree, link, edited)
     and is_exact_strip(strip, number, edited.before)
-    and is_over_link(was, number, edited)
-  claim every k in 0..span { may_have_risen(result[k], number * span + k, edited) }
+    and are_over_link(over, number, edited)
+  claim have_all_rises(result, number, edited)
 
-  prove every k in 0..span { may_have_risen(was[k], number * span + k, edited) } by {
+  prove every k in 0..span { has_column(over, k) or is_level(number * span + k, edited) } by {
     after_dearer(edited, link.from, number * span + k)
   }
 
-  var kept = was
+  line = strip[link.from]
+  var risen = over
   for way in ways.out_of.at(link.from) {
+    invariant have_all_rises(risen, number, edited)
+
     if tree.to_fork[way.slot] != N.unreachable() { continue }
     onward = strip[way.slot]
     prove stands_for(way.cost, edited.after.link(link.from, way.slot))
       and not is_affected(edited.before, link, way.slot)
+    tied = tight_columns(line, onward, way.cost)
     prove every k in 0..span {
-      if adds_up(onward[k], way.cost, was[k]) {
-        may_have_risen(N.unreachable(), number * span + k, edited)
-      }
+      if has_column(tied, k) { is_level(number * span + k, edited) }
     } by {
-      has_detour(onward[k], way.cost, was[k], way.slot, number * span + k, link, edited)
+      has_detour(onward[k], way.cost, line[k], way.slot, number * span + k, link, edited)
     }
 
-    for k in 0..span {
-      kept[k] = if adds_up(onward[k], way.cost, was[k]) { N.unreachable() } else { kept[k] }
-    }
+    risen = without(risen, tied)
   }
 
-  kept
+  risen
 }
 
 // Makes each cost unreachable that had a cheapest route over the link, and returns those starts'
@@ -354,7 +345,7 @@ simd fn forget<N: Number + Cell>(
   edit strip: [Line<N>],
   number: u32,
   tree: Tree<N>,
-  risen: Line<N>,
+  risen: u32,
   link: Hop,
   edited: ProofOnly<Edit>,
 ) -> List<u32> {
@@ -362,27 +353,33 @@ simd fn forget<N: Number + Cell>(
   proved require is_dearer(edited, link)
     and tree.is_for(graph, link)
     and is_exact_strip(strip, number, graph)
-  proved require every k in 0..span { may_have_risen(risen[k], number * span + k, edited) }
+  proved require have_all_rises(risen, number, edited)
   claim has_only_gaps(strip, number, result, edited.after)
     and has_gaps_in(strip, number, risen, edited.after)
   claim every slot in result { edited.is_taken(slot, edited.to) }
+
+  // With the other columns' costs out of the way, the walk has no bits to test.
+  rests = cleared(strip[link.from], without(all_columns(), risen))
+  prove every k in 0..span { may_have_risen(rests[k], number * span + k, edited) } by {
+    after_dearer(edited, link.from, number * span + k)
+  }
 
   spec before = strip
   prove every start in 0..graph.size() {
     every k in 0..span {
       end = number * span + k
       is_lost = tree.has(start)
-        and forgotten(before[start][k], risen[k], tree.to_fork[start]) != before[start][k]
+        and forgotten(before[start][k], rests[k], tree.to_fork[start]) != before[start][k]
       is_lost
           == (tree.has(start)
-            and risen[k] != N.unreachable()
+            and rests[k] != N.unreachable()
             and passes(graph, start, link.from, end))
         and (is_lost or edited.after.cost(start, end) == graph.cost(start, end))
     }
   } by {
     forgets_enough(
       before[start][k],
-      risen[k],
+      rests[k],
       tree.to_fork[start],
       start,
       number * span + k,
@@ -404,7 +401,7 @@ simd fn forget<N: Number + Cell>(
     no_detour_helps(graph, tree.parent(start), link.from, number * span + k)
   }
 
-  stale = tree.walk(edit strip, (k, cell, to_fork) => forgotten(cell, risen[k], to_fork))
+  stale = tree.walk(edit strip, (k, cell, to_fork) => forgotten(cell, rests[k], to_fork))
 
   free_stays(edit strip, number, tree.to_fork.size)
   proof edit_keeps_calm(edited)
@@ -419,8 +416,8 @@ simd fn forget<N: Number + Cell>(
   stale
 }
 
-inline fn forgotten<N: Number + Cell>(cell: N, risen: N, to_fork: N) -> N {
-  if (risen != N.unreachable()) & adds_up(risen, to_fork, cell) { N.unreachable() } else { cell }
+inline fn forgotten<N: Number + Cell>(cell: N, rest: N, to_fork: N) -> N {
+  if (rest != N.unreachable()) & adds_up(rest, to_fork, cell) { N.unreachable() } else { cell }
 }
 
 // Returns the links that may now be needed, since a cheaper route between their ends took the
@@ -430,7 +427,7 @@ fn spare_links<N: Number + Cell>(
   network: Network,
   layout: Layout,
   tree: Tree<N>,
-  was: [Line<N>],
+  over: [u32],
   link: Hop,
   edited: ProofOnly<Edit>,
 ) -> List<Hop> {
@@ -439,17 +436,17 @@ fn spare_links<N: Number + Cell>(
     and is_dearer(edited, link)
     and tree.is_for(edited.before, link)
     and graph == layout.graph(network)
-  proved require was.size == costs.strip_count()
-    and every number, line in was { is_over_link(line, number, edited) }
+  proved require over.size == costs.strip_count()
+    and every number, columns in over { are_over_link(columns, number, edited) }
   claim every spare in result { graph.link(spare.from, spare.to) == spare.cost }
   claim every to in 0..graph.size() { has_spares(result, to, edited) }
 
   to_fork = layout.slots.map(slot => tree.to_fork[slot])
   found = parallel.filled_by(
-    was.size,
+    over.size,
     number => spares_of_strip(
       u32(number),
-      was[number],
+      over[number],
       to_fork,
       costs,
       network,
@@ -468,7 +465,7 @@ fn spare_links<N: Number + Cell>(
 // Does that for the links into one strip's places. Here `to_fork` is by place.
 fn spares_of_strip<N: Number + Cell>(
   number: u32,
-  was: Line<N>,
+  over: u32,
   to_fork: [N],
   costs: Matrix<N>,
   network: Network,
@@ -480,13 +477,13 @@ fn spares_of_strip<N: Number + Cell>(
   proved require costs.is_exact(edited.before)
     and is_dearer(edited, link)
     and graph == layout.graph(network)
-  proved require are_by_place(to_fork, layout, link, edited) and is_over_link(was, number, edited)
+  proved require are_by_place(to_fork, layout, link, edited) and are_over_link(over, number, edited)
   claim every spare in result { graph.link(spare.from, spare.to) == spare.cost }
   claim every k in 0..span { has_spares(result, number * span + k, edited) }
 
   var spares = List<Hop>()
-  for k, rest in was {
-    if rest == N.unreachable() {
+  for k in 0..span {
+    if (over >> k) & 1 == 0 {
       prove every from in 0..graph.size() { not edited.is_taken(from, number * span + k) } by {
         taken_by_parts(from, number * span + k, link, edited)
       }
@@ -494,9 +491,10 @@ fn spares_of_strip<N: Number + Cell>(
       continue
     }
 
-    spares.append(
-      spares_into(number * span + u32(k), rest, to_fork, costs, network, layout, link, edited)
-    )
+    slot = number * span + u32(k)
+    proof exact_at(costs, edited.before, link.from, slot)
+    rest = costs.cell(link.from, slot)
+    spares.append(spares_into(slot, rest, to_fork, costs, network, layout, link, edited))
   }
 
   spares

@@ -1,7 +1,13 @@
-// Small steps on a line of cells, or on a set of its columns.
+// Small steps on a line of cells, or on a set of its columns. A set is a u32 with a bit for each.
 
 import ./cell { Cell, adds_up, extended }
 import ./matrix { Line, columns_where, has_column, span }
+
+pub inline fn all_columns() -> u32 {
+  claim every k in 0..span { has_column(result, k) }
+
+  u32.max_value()
+}
 
 // Returns a start's line, with each cost lowered to that of going on from a place with this line.
 pub inline fn lowered<N: Number + Cell>(line: Line<N>, onward: Line<N>, cost: N) -> Line<N> {

@@ -390,18 +390,17 @@ inline fn would_gain<N: Number + Cell>(line: Line<N>, onward: Line<N>, cost: N) 
   columns_where(k => extended(onward[k], cost) < line[k]) != 0
 }
 
-// Whether one of these starts seems unable to reach something that its neighbor can, in the
-// columns that are reachable in `wanted`.
+// Whether one of these starts seems unable to reach something in these columns that its neighbor
+// can.
 pub simd fn has_overflowed<N: Number + Cell>(
   strip: [Line<N>],
   ways: Ways<N>,
   starts: [u32],
-  wanted: Line<N>,
+  columns: u32,
 ) -> Bool {
   proved require every slot in starts { slot < ways.out_of.place_count() }
-  claim result or every slot in starts { loses_nothing(strip, ways, slot, wanted) }
+  claim result or every slot in starts { loses_nothing(strip, ways, slot, columns) }
 
-  columns = reachable(wanted)
   for slot in starts {
     lost = without(columns, reachable(strip[slot]))
     if lost == 0 { continue }
@@ -409,7 +408,7 @@ pub simd fn has_overflowed<N: Number + Cell>(
       // No neighbor so far reaches a destination that this start has lost.
       invariant every way: Way<N> {
         if ways.out_of.holds_before(slot, nth, 0, way) {
-          offers_nothing(strip, slot, way.slot, wanted)
+          offers_nothing(strip, slot, way.slot, columns)
         }
       }
 
@@ -417,7 +416,7 @@ pub simd fn has_overflowed<N: Number + Cell>(
       for k in 0..4 {
         invariant every way: Way<N> {
           if ways.out_of.holds_before(slot, nth, k, way) {
-            offers_nothing(strip, slot, way.slot, wanted)
+            offers_nothing(strip, slot, way.slot, columns)
           }
         }
 

@@ -7,7 +7,7 @@
 import ./cell { Cell, adds_up }
 import ./layout { Hop, Layout }
 import ./lines { both, count_of, take_lowest, tight_columns, without }
-import ./matrix { Line, Matrix, Report, reachable, span }
+import ./matrix { Matrix, Report, span }
 import ./network { Network }
 import ./tree { Tree }
 import ./ways { Ways }
@@ -54,16 +54,11 @@ pub fn of_tree<N: Number + Cell>(tree: Tree<N>, ways: Ways<N>, strips: Size) -> 
   25 * tree.to_fork.size + 6 * quads + strips * most_children * per_line<N>() / 2
 }
 
-// The work of finding and listing spare links, which lead to the slots that are reachable in `row`.
-pub simd fn of_spares<N: Number + Cell>(
-  spares: Size,
-  row: [Line<N>],
-  network: Network,
-  layout: Layout,
-) -> Int {
+// The work of finding and listing spare links, which lead to these columns of each strip.
+pub fn of_spares(spares: Size, over: [u32], network: Network, layout: Layout) -> Int {
   var inlets = 0
-  for number, line in row {
-    var columns = reachable(line)
+  for number in 0..over.size {
+    var columns = over[number]
     while columns != 0 {
       inlets += network.inlets[layout.places[number * span + take_lowest(edit columns)]].size
     }

@@ -65,7 +65,7 @@ spec fn Marks.follow(self, earlier: Marks) -> Bool {
 // Each cheapest route that began with one of these links is stale.
 spec fn Marks.have_seeds(self, closed: [Hop], number: Int, setback: Setback) -> Bool {
   every link in closed {
-    has_passed(0xffff_ffff, @stale, link.from, link.to, number, setback)
+    has_passed(all_columns(), @stale, link.from, link.to, number, setback)
   }
 }
 
@@ -130,7 +130,6 @@ proof fn keeps_cost<N: Number + Cell>(
     has_first_link(graph, from, end)
     prove is_needed(graph, u32(from), u32(next)) and ways.has(u32(from), u32(next))
     prove is_passed_back(marks.stale, u32(next), ways, number, setback)
-    prove has_column(0xffff_ffff, k) by bits
     keeps_cost(marks, ways, closed, number, setback, next, k)
     no_link_helps(setback.after, from, next, end)
   }

@@ -43,36 +43,40 @@ spec fn is_set_for<N: Number + Cell>(
   is_dearer(edited, link) and can_search(ways, edited.after) and tree.is_for(edited.before, link)
 }
 
-// One line of what `costs_over_link` returns.
-spec fn is_over_link<N: Number + Cell>(line: Line<N>, number: Int, edited: Edit) -> Bool {
+// These are the columns of a strip in which the link's own start had a cheapest route over it.
+spec fn are_over_link(columns: u32, number: Int, edited: Edit) -> Bool {
   every k in 0..span {
-    end = number * span + k
-    is_exactly(
-      line[k],
-      if edited.is_taken(edited.from, end) { edited.before.cost(edited.from, end) } else { none },
-    )
+    has_column(columns, k) == edited.is_taken(edited.from, number * span + k)
   }
+}
+
+// The costs from the link's own start stay the same outside these columns.
+spec fn have_all_rises(columns: u32, number: Int, edited: Edit) -> Bool {
+  every k in 0..span {
+    has_column(columns, k) or is_level(number * span + k, edited)
+  }
+}
+
+spec fn is_level(end: Int, edited: Edit) -> Bool {
+  edited.after.cost(edited.from, end) == edited.before.cost(edited.from, end)
 }
 
 // The cell has the old cost to `end` from the link's own start, unless that cost stays the same.
 spec fn may_have_risen<N: Number + Cell>(cell: N, end: Int, edited: Edit) -> Bool {
-  if cell == N.unreachable() {
-    return edited.after.cost(edited.from, end) == edited.before.cost(edited.from, end)
-  }
-
+  if cell == N.unreachable() { return is_level(end, edited) }
   is_exactly(cell, edited.before.cost(edited.from, end))
 }
 
-// The columns that are unreachable in `risen` are right.
+// Every cost outside these columns is right.
 pub spec fn has_gaps_in<N: Number + Cell>(
   strip: [Line<N>],
   number: Int,
-  risen: Line<N>,
+  columns: u32,
   graph: Graph,
 ) -> Bool {
   graph.size() <= strip.size and every from in 0..graph.size() {
     every k in 0..span {
-      risen[k] != N.unreachable() or is_exactly(strip[from][k], graph.cost(from, number * span + k))
+      has_column(columns, k) or is_exactly(strip[from][k], graph.cost(from, number * span + k))
     }
   }
 }
@@ -169,17 +173,10 @@ proof fn nothing_changes<N: Number + Cell>(
   }
 }
 
-proof fn keeps_strip<N: Number + Cell>(
-  strip: [Line<N>],
-  number: Int,
-  was: Line<N>,
-  link: Hop,
-  edited: Edit,
-) {
+proof fn keeps_strip<N: Number + Cell>(strip: [Line<N>], number: Int, link: Hop, edited: Edit) {
   require is_dearer(edited, link),
     is_exact_strip(strip, number, edited.before),
-    is_over_link(was, number, edited)
-  require every k in 0..span { was[k] == N.unreachable() }
+    are_over_link(0, number, edited)
   claim is_exact_strip(strip, number, edited.after)
 
   prove every start in 0..edited.after.size() {
@@ -206,13 +203,8 @@ proof fn has_detour<N: Number + Cell>(
     not is_affected(edited.before, link, next)
   require stands_for(cost, edited.after.link(link.from, next)),
     is_exactly(onward, edited.before.cost(next, end))
-  require is_exactly(
-    was,
-    if edited.is_taken(link.from, end) { edited.before.cost(link.from, end) } else { none },
-  )
-  claim if adds_up(onward, cost, was) {
-    edited.after.cost(link.from, end) == edited.before.cost(link.from, end)
-  }
+  require is_exactly(was, edited.before.cost(link.from, end))
+  claim if was != N.unreachable() and adds_up(onward, cost, was) { is_level(end, edited) }
 
   edit_keeps_calm(edited)
   after_dearer(edited, link.from, end)
@@ -223,7 +215,7 @@ proof fn has_detour<N: Number + Cell>(
 
 proof fn forgets_enough<N: Number + Cell>(
   cell: N,
-  risen: N,
+  rest: N,
   to_fork: N,
   start: Int,
   end: Int,
@@ -231,11 +223,11 @@ proof fn forgets_enough<N: Number + Cell>(
   edited: Edit,
 ) {
   spec graph = edited.before
-  spec is_lost = to_fork != N.unreachable() and forgotten(cell, risen, to_fork) != cell
+  spec is_lost = to_fork != N.unreachable() and forgotten(cell, rest, to_fork) != cell
 
   require is_dearer(edited, link),
     is_exactly(cell, graph.cost(start, end)),
-    may_have_risen(risen, end, edited)
+    may_have_risen(rest, end, edited)
   require is_exactly(
     to_fork,
     if is_affected(graph, link, start) { graph.cost(start, link.from) } else { none },
@@ -243,7 +235,7 @@ proof fn forgets_enough<N: Number + Cell>(
 
   claim is_lost
     == (to_fork != N.unreachable()
-      and risen != N.unreachable()
+      and rest != N.unreachable()
       and passes(graph, start, link.from, end))
   claim is_lost or edited.after.cost(start, end) == graph.cost(start, end)
 
@@ -261,7 +253,7 @@ pub proof fn nothing_overflowed<N: Number + Cell>(
   number: Int,
   ways: Ways<N>,
   stale: [u32],
-  risen: Line<N>,
+  columns: u32,
   graph: Graph,
   from: Int,
   k: Int,
@@ -272,8 +264,8 @@ pub proof fn nothing_overflowed<N: Number + Cell>(
     is_capped_strip(strip, number, graph),
     graph.has(from),
     0 <= k < span
-  require has_only_gaps(gaps, number, stale, graph), has_gaps_in(gaps, number, risen, graph)
-  require every slot in stale { loses_nothing(strip, ways, slot, risen) }
+  require has_only_gaps(gaps, number, stale, graph), has_gaps_in(gaps, number, columns, graph)
+  require every slot in stale { loses_nothing(strip, ways, slot, columns) }
   decreases graph.steps(from, to)
 
   claim is_exactly(strip[from][k], graph.cost(from, to))
@@ -281,7 +273,7 @@ pub proof fn nothing_overflowed<N: Number + Cell>(
   if not is_exactly(gaps[from][k], graph.cost(from, to)) {
     next = graph.next(from, to)
     has_first_link(graph, from, to)
-    nothing_overflowed(strip, gaps, number, ways, stale, risen, graph, next, k)
+    nothing_overflowed(strip, gaps, number, ways, stale, columns, graph, next, k)
     prove is_needed(graph, u32(from), u32(next)) and ways.has(u32(from), u32(next))
   }
 }

@@ -6,15 +6,15 @@ pub spec fn is_among(slot: Int, slots: [u32]) -> Bool {
   any other in slots { other == slot }
 }
 
-// In the wanted columns, this start reaches all that each of its neighbors does.
+// In these columns, this start reaches all that each of its neighbors does.
 pub spec fn loses_nothing<N: Number + Cell>(
   strip: [Line<N>],
   ways: Ways<N>,
   slot: u32,
-  wanted: Line<N>,
+  columns: u32,
 ) -> Bool {
   every way: Way<N> {
-    if ways.out_of.holds(slot, way) { offers_nothing(strip, slot, way.slot, wanted) }
+    if ways.out_of.holds(slot, way) { offers_nothing(strip, slot, way.slot, columns) }
   }
 }
 
@@ -22,10 +22,10 @@ pub spec fn offers_nothing<N: Number + Cell>(
   strip: [Line<N>],
   slot: u32,
   next: u32,
-  wanted: Line<N>,
+  columns: u32,
 ) -> Bool {
   slot >= strip.size or next >= strip.size or every k in 0..span {
-    wanted[k] == N.unreachable()
+    not has_column(columns, k)
       or strip[slot][k] != N.unreachable()
       or strip[next][k] == N.unreachable()
   }
