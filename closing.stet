@@ -11,7 +11,7 @@ import ./cell { Cell, adds_up, is_exactly, stands_for, suits }
 import ./proofs/changes {
   Setback, costs_no_less, setback_keeps_calm, touches_from, touching_affects,
 }
-import ./dearer { has_gaps_in, is_unfinished, nothing_overflowed }
+import ./dearer { is_unfinished }
 import ./proofs/graph {
   Graph, at_most, has_first_link, joined, link_is_a_route, no_detour_helps, no_link_helps,
   staying_is_free,
@@ -64,12 +64,10 @@ pub fn update<N: Number + Cell>(
         or is_exact_strip(costs.strip_at(strips[number]), number, graph))
   }
 
-  if reports.any(report => report.has_overflowed) {
-    starts = stale_starts(stale, costs.places)
+  if reports.any(report => report.has_overflowed) { return stale_anywhere(stale, costs.places) }
 
-    return starts
-  }
-
+  // The new costs beat most of those links. Listing them again leaves those out, so that routes and
+  // later updates don't have to read them.
   ways = ways_for(costs, network, layout, stale, setback)
   none
 }
@@ -321,7 +319,8 @@ type Refilling<N> {
 
 Refilling<N: Number + Cell> is StripJob<N> {
   fn run(self, number: u32, edit strip: [Line<N>]) -> Report {
-    Report { has_overflowed: refill(edit strip, number, @ways, @stale[number], @floors, @setback) }
+    starts = stale_starts(@stale[number])
+    search.repair(edit strip, @ways, starts, all_columns(), @floors, number, @setback)
   }
 
   spec fn can_run(self, number: Int, strip: [Line<N>]) -> Bool {
@@ -345,40 +344,21 @@ Refilling<N: Number + Cell> is StripJob<N> {
   }
 }
 
-// Returns whether a cost has become too large for the cells.
-fn refill<N: Number + Cell>(
-  edit strip: [Line<N>],
-  number: u32,
-  ways: Ways<N>,
-  stale: [u32],
-  floors: [N],
-  setback: ProofOnly<Setback>,
-) -> Bool {
-  spec graph = setback.after
-  proved require can_search(ways, graph) and has_stale_gaps(strip, number, stale, setback)
-  claim has_stale_gaps(strip, number, stale, setback)
-  claim if result { N.may_overflow() } else { is_exact_strip(strip, number, graph) }
+// Returns the slots that have a stale column in one strip.
+fn stale_starts(stale: [u32]) -> List<u32> {
+  claim every slot in result { slot < stale.size and stale[slot] != 0 }
+  claim every slot, columns in stale { columns == 0 or is_among(slot, result) }
 
-  starts = stale_starts([stale], stale.size)
-  spec gaps = strip
-  _ = search.repair(edit strip, ways, starts, floors, number, setback)
-  if N.may_overflow() and search.has_overflowed(strip, ways, starts, all_columns()) { return true }
-
-  prove every from in 0..graph.size() {
-    every k in 0..span {
-      is_exactly(strip[from][k], graph.cost(from, number * span + k))
-    }
-  } by {
-    if N.may_overflow() {
-      nothing_overflowed(strip, gaps, number, ways, starts, all_columns(), graph, from, k)
-    }
+  var starts = List<u32>()
+  for slot, columns in stale {
+    if columns != 0 { starts.push(u32(slot)) }
   }
 
-  false
+  starts
 }
 
-// Returns the slots that have a stale column in any of these strips.
-fn stale_starts(stale: [List<u32>], places: Size) -> List<u32> {
+// Returns those that have one in any strip.
+fn stale_anywhere(stale: [List<u32>], places: Size) -> List<u32> {
   proved require every columns in stale { columns.size == places }
   claim every slot in result {
     slot < places and any columns in stale { columns[slot] != 0 }

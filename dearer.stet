@@ -18,7 +18,7 @@ import ./matrix {
   span,
 }
 import ./network { Network }
-import ./search { can_search, has_only_gaps, is_among, is_capped_strip, loses_nothing }
+import ./search { can_search, has_gaps_in, has_only_gaps, is_among }
 import ./tree { Tree, is_affected, passes }
 import ./work
 import ./ways { Ways, is_cheapest, is_needed }
@@ -104,7 +104,7 @@ type Finishing<N> { ways: read Ways<N>, starts: [u32], floors: [N], setback: Pro
 
 Finishing<N: Number + Cell> is StripJob<N> {
   fn run(self, number: u32, edit strip: [Line<N>]) -> Report {
-    Report { lines: search.repair(edit strip, @ways, @starts, @floors, number, @setback) }
+    search.repair(edit strip, @ways, @starts, all_columns(), @floors, number, @setback)
   }
 
   spec fn can_run(self, number: Int, strip: [Line<N>]) -> Bool {
@@ -274,26 +274,11 @@ fn recompute_strip<N: Number + Cell>(
 
   risen = without_ties(over, strip, number, ways, tree, link, edited)
   stale = forget(edit strip, number, tree, risen, link, edited)
-  spec gaps = strip
-  prove every slot in stale { edited.setback().affects(slot) } by { taking_affects(edited, slot) }
-  lines = search.repair(edit strip, ways, stale, tree.to_fork, number, proof_only(edited.setback()))
-    + 4 * ways.out_of.count(link.from)
-    + 4 * stale.size
-  if N.may_overflow() and search.has_overflowed(strip, ways, stale, risen) {
-    return Report { has_overflowed: true, lines }
-  }
-
-  prove every from in 0..graph.size() {
-    every k in 0..span {
-      is_exactly(strip[from][k], graph.cost(from, number * span + k))
-    }
-  } by {
-    if N.may_overflow() {
-      nothing_overflowed(strip, gaps, number, ways, stale, risen, graph, from, k)
-    }
-  }
-
-  Report { lines }
+  setback: ProofOnly<Setback> = proof_only(edited.setback())
+  prove every slot in stale { setback.affects(slot) } by { taking_affects(edited, slot) }
+  var report = search.repair(edit strip, ways, stale, risen, tree.to_fork, number, setback)
+  report.lines += 4 * ways.out_of.count(link.from) + 4 * stale.size
+  report
 }
 
 // A destination that costs no more from the link's own start costs no more from anywhere. So those

@@ -471,30 +471,31 @@ pub fn Paths.close_all(edit self, network: Network, closed: [Link], before: Proo
   proved require @is_sound(before) and network.is_without(closed, before)
   claim @is_sound(network)
 
-  bounds = (@bounds, network.cost_bounds())
-  @bounds = bounds.1
+  old_bounds = replace(edit @bounds, network.cost_bounds())
   overflowed = match edit @width {
-    :short(solved) => solved.close_all(network, @layout, bounds, closed, before)
-    :medium(solved) => solved.close_all(network, @layout, bounds, closed, before)
-    :long(solved) => solved.close_all(network, @layout, bounds, closed, before)
+    :short(solved) => solved.close_all(network, @layout, old_bounds, @bounds, closed, before)
+    :medium(solved) => solved.close_all(network, @layout, old_bounds, @bounds, closed, before)
+    :long(solved) => solved.close_all(network, @layout, old_bounds, @bounds, closed, before)
   }
 
   if overflowed is some(starts) { @finish(network, before, starts) }
 }
 
-// `bounds` are those from before and after, and a closure can only narrow them.
+// Returns the affected starts if a cost has become too large for the cells. A closure can only
+// narrow the bounds, so wide cells that fit the old ones fit the new ones too.
 fn Solved.close_all<N: Number + Cell>(
   edit self,
   network: Network,
   layout: Layout,
-  bounds: (Bounds, Bounds),
+  old_bounds: Bounds,
+  new_bounds: Bounds,
   closed: [Link],
   before: ProofOnly<Network>,
 ) -> List<u32>? {
-  require N.may_overflow() or (fits<N>(bounds.0) and fits<N>(bounds.1))
+  require N.may_overflow() or (fits<N>(old_bounds) and fits<N>(new_bounds))
   proved require @is_for(before, layout) and layout.slots.size == network.place_count()
   proved require network.is_without(closed, before)
-  proved require bounds.0.is_of(before) and bounds.1.is_of(network)
+  proved require old_bounds.is_of(before) and new_bounds.is_of(network)
   claim if result is some(starts) {
     N.may_overflow() and @is_unfinished(layout, network, before, starts)
   } else {
@@ -518,8 +519,8 @@ fn Solved.close_all<N: Number + Cell>(
     if N.may_overflow() {
       closing_stays_above_zero(@costs, setback)
     } else {
-      bounds_hold(before, layout, bounds.0, N.min_cost(), N.max_cost())
-      bounds_hold(network, layout, bounds.1, N.min_cost(), N.max_cost())
+      bounds_hold(before, layout, old_bounds, N.min_cost(), N.max_cost())
+      bounds_hold(network, layout, new_bounds, N.min_cost(), N.max_cost())
     }
   }
 

@@ -12,7 +12,7 @@ import ./cell { Cell, capped, cost_in, extended, is_cell, is_exactly, stands_for
 import ./proofs/changes { Setback }
 import ./proofs/graph { Graph, at_most, has_first_link, no_link_helps }
 import ./lines { has_tried, is_below, is_lowered_by, lowered, overlap, take_lowest, without }
-import ./matrix { Line, columns_where, has_column, reachable, span }
+import ./matrix { Line, Report, columns_where, has_column, is_exact_strip, reachable, span }
 import ./quads { Quad, Way, visit, visited_all }
 import ./queue { Queue }
 import ./ways { Ways, is_needed }
@@ -57,6 +57,20 @@ pub spec fn has_only_gaps<N: Number + Cell>(
   }
 }
 
+// Every cost outside these columns is right.
+pub spec fn has_gaps_in<N: Number + Cell>(
+  strip: [Line<N>],
+  number: Int,
+  columns: u32,
+  graph: Graph,
+) -> Bool {
+  graph.size() <= strip.size and every from in 0..graph.size() {
+    every k in 0..span {
+      has_column(columns, k) or is_exactly(strip[from][k], graph.cost(from, number * span + k))
+    }
+  }
+}
+
 // Each cell has its right cost, unless that's too high for it.
 pub spec fn is_capped_strip<N: Number + Cell>(strip: [Line<N>], number: Int, graph: Graph) -> Bool {
   graph.size() <= strip.size and every from in 0..graph.size() {
@@ -66,24 +80,28 @@ pub spec fn is_capped_strip<N: Number + Cell>(strip: [Line<N>], number: Int, gra
   }
 }
 
-// Works out the stale starts' costs, in the strip with this number. `floors` is by slot, and no
-// link between two of those starts may cost less than the drop from one's floor to the other's.
-// Their costs to any one place will do. It returns about how many lines it read.
+// Works out the stale starts' costs in these columns of the strip with this number, and reports
+// whether one was too large for the cells. `floors` is by slot, and no link between two of those
+// starts may cost less than the drop from one's floor to the other's. Their costs to any one place
+// will do.
 pub simd fn repair<N: Number + Cell>(
   edit strip: [Line<N>],
   ways: Ways<N>,
   stale: [u32],
+  columns: u32,
   floors: [N],
   number: u32,
   setback: ProofOnly<Setback>,
-) -> Int {
+) -> Report {
   spec graph = setback.after
 
   // Only a start that had a cheapest route over a changed link is ever recomputed.
   proved require every slot in stale { setback.affects(slot) }
   proved require setback.before.size() == graph.size()
   proved require can_search(ways, graph) and has_only_gaps(strip, number, stale, graph)
+  proved require has_gaps_in(strip, number, columns, graph)
   claim is_capped_strip(strip, number, graph)
+  claim if result.has_overflowed { N.may_overflow() } else { is_exact_strip(strip, number, graph) }
 
   spec before = strip
   var states = List.filled(strip.size, sure)
@@ -170,7 +188,21 @@ pub simd fn repair<N: Number + Cell>(
     is_found(strip, before, search.states, stale, ways, number, graph, from, k)
   }
 
-  search.lines_read
+  if N.may_overflow() and has_overflowed(strip, ways, stale, columns) {
+    return Report { has_overflowed: true, lines: search.lines_read }
+  }
+
+  prove every from in 0..graph.size() {
+    every k in 0..span {
+      is_exactly(strip[from][k], graph.cost(from, number * span + k))
+    }
+  } by {
+    if N.may_overflow() {
+      nothing_overflowed(strip, before, number, ways, stale, columns, graph, from, k)
+    }
+  }
+
+  Report { lines: search.lines_read }
 }
 
 // Returns which of these columns has the destination that's farthest from a settled one's. A round
@@ -392,7 +424,7 @@ inline fn would_gain<N: Number + Cell>(line: Line<N>, onward: Line<N>, cost: N) 
 
 // Whether one of these starts seems unable to reach something in these columns that its neighbor
 // can.
-pub simd fn has_overflowed<N: Number + Cell>(
+simd fn has_overflowed<N: Number + Cell>(
   strip: [Line<N>],
   ways: Ways<N>,
   starts: [u32],

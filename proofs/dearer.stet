@@ -67,20 +67,6 @@ spec fn may_have_risen<N: Number + Cell>(cell: N, end: Int, edited: Edit) -> Boo
   is_exactly(cell, edited.before.cost(edited.from, end))
 }
 
-// Every cost outside these columns is right.
-pub spec fn has_gaps_in<N: Number + Cell>(
-  strip: [Line<N>],
-  number: Int,
-  columns: u32,
-  graph: Graph,
-) -> Bool {
-  graph.size() <= strip.size and every from in 0..graph.size() {
-    every k in 0..span {
-      has_column(columns, k) or is_exactly(strip[from][k], graph.cost(from, number * span + k))
-    }
-  }
-}
-
 spec fn are_by_place<N: Number + Cell>(
   to_fork: [N],
   layout: Layout,
@@ -244,38 +230,6 @@ proof fn forgets_enough<N: Number + Cell>(
   after_dearer(edited, start, end)
   after_dearer(edited, start, link.from)
   no_detour_helps(edited.after, start, link.from, end)
-}
-
-// If some cost were too high, one that's too high would be a link away from one that isn't.
-pub proof fn nothing_overflowed<N: Number + Cell>(
-  strip: [Line<N>],
-  gaps: [Line<N>],
-  number: Int,
-  ways: Ways<N>,
-  stale: [u32],
-  columns: u32,
-  graph: Graph,
-  from: Int,
-  k: Int,
-) {
-  spec to = number * span + k
-
-  require can_search(ways, graph),
-    is_capped_strip(strip, number, graph),
-    graph.has(from),
-    0 <= k < span
-  require has_only_gaps(gaps, number, stale, graph), has_gaps_in(gaps, number, columns, graph)
-  require every slot in stale { loses_nothing(strip, ways, slot, columns) }
-  decreases graph.steps(from, to)
-
-  claim is_exactly(strip[from][k], graph.cost(from, to))
-
-  if not is_exactly(gaps[from][k], graph.cost(from, to)) {
-    next = graph.next(from, to)
-    has_first_link(graph, from, to)
-    nothing_overflowed(strip, gaps, number, ways, stale, columns, graph, next, k)
-    prove is_needed(graph, u32(from), u32(next)) and ways.has(u32(from), u32(next))
-  }
 }
 
 proof fn lists_affected<N: Number + Cell>(tree: Tree<N>, starts: [u32], link: Hop, edited: Edit) {

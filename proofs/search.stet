@@ -7,7 +7,7 @@ pub spec fn is_among(slot: Int, slots: [u32]) -> Bool {
 }
 
 // In these columns, this start reaches all that each of its neighbors does.
-pub spec fn loses_nothing<N: Number + Cell>(
+spec fn loses_nothing<N: Number + Cell>(
   strip: [Line<N>],
   ways: Ways<N>,
   slot: u32,
@@ -18,7 +18,7 @@ pub spec fn loses_nothing<N: Number + Cell>(
   }
 }
 
-pub spec fn offers_nothing<N: Number + Cell>(
+spec fn offers_nothing<N: Number + Cell>(
   strip: [Line<N>],
   slot: u32,
   next: u32,
@@ -272,5 +272,37 @@ proof fn is_found<N: Number + Cell>(
         is_exactly(extended(strip[next][k], cost), graph.cost(from, to))
       }
     }
+  }
+}
+
+// If some cost were too high, one that's too high would be a link away from one that isn't.
+proof fn nothing_overflowed<N: Number + Cell>(
+  strip: [Line<N>],
+  gaps: [Line<N>],
+  number: Int,
+  ways: Ways<N>,
+  stale: [u32],
+  columns: u32,
+  graph: Graph,
+  from: Int,
+  k: Int,
+) {
+  spec to = number * span + k
+
+  require can_search(ways, graph),
+    is_capped_strip(strip, number, graph),
+    graph.has(from),
+    0 <= k < span
+  require has_only_gaps(gaps, number, stale, graph), has_gaps_in(gaps, number, columns, graph)
+  require every slot in stale { loses_nothing(strip, ways, slot, columns) }
+  decreases graph.steps(from, to)
+
+  claim is_exactly(strip[from][k], graph.cost(from, to))
+
+  if not is_exactly(gaps[from][k], graph.cost(from, to)) {
+    next = graph.next(from, to)
+    has_first_link(graph, from, to)
+    nothing_overflowed(strip, gaps, number, ways, stale, columns, graph, next, k)
+    prove is_needed(graph, u32(from), u32(next)) and ways.has(u32(from), u32(next))
   }
 }
