@@ -11,11 +11,12 @@ import ./proofs/changes { Edit, after_cheaper, edit_keeps_calm }
 import ./proofs/graph { at_most, joined, no_detour_helps, staying_is_free }
 import ./layout { Hop }
 import ./matrix {
-  Line, Matrix, Report, StripJob, are_in_order, columns_where, exact_at, is_exact_strip, span,
+  Effort, Line, Matrix, Report, StripJob, are_in_order, columns_where, exact_at, is_exact_strip,
+  span,
 }
 import ./tree { Start, Tree }
 import ./ways { Ways }
-import ./work
+import ./work { Meter }
 
 // The link mustn't close a negative loop. If a new route would be too dear for these cells, this
 // changes nothing and returns false.
@@ -24,7 +25,7 @@ pub fn update<N: Number + Cell>(
   ways: Ways<N>,
   link: Hop,
   edited: ProofOnly<Edit>,
-  edit spent: Int,
+  edit meter: Meter,
 ) -> Bool {
   proved require ways.are_ready(costs, edited) and is_cheaper(edited, link)
   claim if result { costs.is_exact(edited.after) } else { N.may_overflow() and costs == old costs }
@@ -81,10 +82,8 @@ pub fn update<N: Number + Cell>(
 
   (strips, onward) = gaining_strips(costs, link, edited)
   reports = lower_strips(edit costs, strips, onward, tree, link, edited)
-  spent += work.of_tree(tree, ways, strips.size) + work.of_strips<N>(reports)
-
-  // That's the most that `would_overflow` can have read.
-  if N.may_overflow() and is_new { spent += tree.starts.size * strips.size * span }
+  meter.count_update(tree, ways, reports)
+  if N.may_overflow() and is_new { meter.count_overflow_check(tree.starts.size, strips.size) }
   true
 }
 
@@ -121,7 +120,7 @@ type Lowering<N> { tree: read Tree<N>, onward: [Line<N>], link: Hop, edited: Pro
 
 Lowering<N: Number + Cell> is StripJob<N> {
   fn run(self, number: u32, edit strip: [Line<N>]) -> Report {
-    Report { lines: lower(edit strip, number, @tree, @onward[number], @link, @edited) }
+    lower(edit strip, number, @tree, @onward[number], @link, @edited)
   }
 
   spec fn can_run(self, number: Int, strip: [Line<N>]) -> Bool {
@@ -204,7 +203,6 @@ simd fn gaining_strips<N: Number + Cell>(
   (strips, onward)
 }
 
-// Returns about how many lines it read.
 simd fn lower<N: Number + Cell>(
   edit strip: [Line<N>],
   number: u32,
@@ -212,7 +210,7 @@ simd fn lower<N: Number + Cell>(
   onward: Line<N>,
   link: Hop,
   edited: ProofOnly<Edit>,
-) -> Int {
+) -> Report {
   spec graph = edited.before
   proved require is_set_for(tree, link, edited) and is_exact_strip(strip, number, graph)
   proved require every k in 0..span { is_onward(onward[k], edited, number * span + k) }
@@ -257,5 +255,5 @@ simd fn lower<N: Number + Cell>(
   }
 
   lowered = tree.walk(edit strip, (k, cell, to_fork) => min(cell, extended(onward[k], to_fork)))
-  6 * lowered.size
+  Report { effort: Effort { starts_lowered: lowered.size } }
 }

@@ -20,7 +20,7 @@ import ./matrix {
 import ./network { Network }
 import ./search { can_search, has_gaps_in, has_only_gaps, is_among }
 import ./tree { Tree, is_affected, passes }
-import ./work
+import ./work { Meter }
 import ./ways { Ways, is_cheapest, is_needed }
 
 // `link` is as it was before the change. The network already has the change, and `ways` no longer
@@ -33,7 +33,7 @@ pub fn update<N: Number + Cell>(
   layout: Layout,
   link: Hop,
   edited: ProofOnly<Edit>,
-  edit spent: Int,
+  edit meter: Meter,
 ) -> List<u32>? {
   spec graph = edited.after
   proved require ways.are_ready(costs, edited)
@@ -54,7 +54,7 @@ pub fn update<N: Number + Cell>(
 
   over = columns_over_link(costs, link, edited)
   spares = spare_links(costs, network, layout, tree, over, link, edited)
-  spent += work.of_spares(spares.size, over, network, layout)
+  meter.count_spares(spares.size, over, network, layout)
   ways.add(spares, proof_only(graph))
   prove every from: u32 {
     every to: u32 {
@@ -64,7 +64,7 @@ pub fn update<N: Number + Cell>(
     needed_or_spare(edited, link, from, to)
   }
 
-  if recompute(edit costs, ways, tree, over, link, edited, edit spent) {
+  if recompute(edit costs, ways, tree, over, link, edited, edit meter) {
     starts = tree.starts.map(start => start.slot)
     proof lists_affected(tree, starts, link, edited)
     return starts
@@ -182,7 +182,7 @@ fn recompute<N: Number + Cell>(
   over: [u32],
   link: Hop,
   edited: ProofOnly<Edit>,
-  edit spent: Int,
+  edit meter: Meter,
 ) -> Bool {
   spec graph = edited.after
   proved require costs.is_exact(edited.before) and is_set_for(ways, tree, link, edited)
@@ -216,7 +216,7 @@ fn recompute<N: Number + Cell>(
     }
   }
 
-  spent += work.of_tree(tree, ways, strips.size) + work.of_strips<N>(reports)
+  meter.count_update(tree, ways, reports)
   reports.any(report => report.has_overflowed)
 }
 
@@ -277,7 +277,8 @@ fn recompute_strip<N: Number + Cell>(
   setback: ProofOnly<Setback> = proof_only(edited.setback())
   prove every slot in stale { setback.affects(slot) } by { taking_affects(edited, slot) }
   var report = search.repair(edit strip, ways, stale, risen, tree.to_fork, number, setback)
-  report.lines += 4 * ways.out_of.count(link.from) + 4 * stale.size
+  report.effort.quads_read += ways.out_of.count(link.from)
+  report.effort.starts_forgotten += stale.size
   report
 }
 

@@ -97,8 +97,18 @@ pub inline fn Matrix.prefetch_line(self, from: u32, strip: u32) {
   @lines.prefetch(Int(strip) * Int(@height) + Int(from))
 }
 
-// What a job came to in one strip. `lines` is about how many it read, if it counts them.
-pub data Report { has_overflowed: Bool = false, lines: Int = 0 }
+// What a job came to in one strip.
+pub data Report { has_overflowed: Bool = false, effort: Effort = Effort {} }
+
+// How often an update did each of the things that take it time, in one strip. work.stet weighs
+// them.
+pub data Effort {
+  quads_read: Int = 0,
+  starts_forgotten: Int = 0,
+  starts_spread: Int = 0,
+  offers_taken: Int = 0,
+  starts_lowered: Int = 0,
+}
 
 // Work that's done on one strip at a time.
 pub trait StripJob<N> {

@@ -22,17 +22,17 @@ import ./route { Route, costs_in, unreachable }
 import ./search { has_only_gaps, is_among, is_capped_strip }
 import ./short
 import ./tracing
-import ./work
+import ./work { Meter }
 import ./ways { Ways, is_cheapest, is_needed, is_unbeaten }
 
 // Its methods take places, and what they call works in slots. `stopovers_tried` is its build's
-// count of those, and `spent` is the work of its single updates since then (work.stet).
+// count of those, and `meter` has the work of its single updates since then.
 pub type Paths {
   pub readonly layout: Layout,
   bounds: Bounds,
   width: Width,
   stopovers_tried: Int,
-  pub readonly spent: Int,
+  pub readonly meter: Meter,
 }
 
 type Width = short(Solved<u16>) | medium(Solved<i32>) | long(Solved<Int>)
@@ -57,7 +57,7 @@ pub fn Paths.new(network: Network, take order: Layout) -> Paths fails LoopThroug
     )
   }
 
-  Paths { layout, bounds, width, stopovers_tried, spent: 0 }
+  Paths { layout, bounds, width, stopovers_tried, meter: Meter() }
 }
 
 // Returns the matrix in 16-bit cells and gives the layout its heights, unless the costs don't fit.
@@ -249,7 +249,7 @@ pub fn Paths.update(edit self, network: Network, former: FormerLink) {
   claim @is_sound(network)
 
   proof cost_is_right(self, former.before, former.to, former.from)
-  @spent += work.per_change + 4 * network.inlets[former.to].size
+  @meter.count_change(network.inlets[former.to].size)
   @drop_way(network, former)
   @bounds.add(former.share, -1)
   @bounds.add(network.bounds_into(former.to), 1)
@@ -290,7 +290,7 @@ fn Paths.make_room(edit self, network: Network, former: FormerLink) -> Bool {
   claim @is_behind(network, former) and @bounds == old @bounds and (not result or @suits(network))
 
   match edit @width {
-    :short(solved) => make_short_room(edit solved, edit @layout, network, former, edit @spent)
+    :short(solved) => make_short_room(edit solved, edit @layout, network, former, edit @meter)
     :medium(_) => {
       proof if fits<i32>(@bounds) {
         bounds_hold(network, @layout, @bounds, -max_i32_cost, max_i32_cost)
@@ -314,7 +314,7 @@ fn make_short_room(
   edit layout: Layout,
   network: Network,
   former: FormerLink,
-  edit spent: Int,
+  edit meter: Meter,
 ) -> Bool {
   proved require solved.is_behind(layout, network, former) and former.leads_to(network)
   claim solved.is_behind(layout, network, former)
@@ -332,7 +332,7 @@ fn make_short_room(
         exact_at(solved.costs, edited.before, link.to, slot)
       }
 
-      spent += work.of_falls(falls, solved.ways)
+      meter.count_falls(falls, solved.ways)
       lower(edit solved, edit layout, network, former, falls)
       proof staying_is_free(edited.before, edited.before.size(), link.to)
     }
@@ -405,9 +405,9 @@ fn Paths.apply(edit self, network: Network, former: FormerLink) -> Outcome {
   }
 
   match edit @width {
-    :short(solved) => solved.apply(network, @layout, former, edit @spent)
-    :medium(solved) => solved.apply(network, @layout, former, edit @spent)
-    :long(solved) => solved.apply(network, @layout, former, edit @spent)
+    :short(solved) => solved.apply(network, @layout, former, edit @meter)
+    :medium(solved) => solved.apply(network, @layout, former, edit @meter)
+    :long(solved) => solved.apply(network, @layout, former, edit @meter)
   }
 }
 
@@ -416,7 +416,7 @@ fn Solved.apply<N: Number + Cell>(
   network: Network,
   layout: Layout,
   former: FormerLink,
-  edit spent: Int,
+  edit meter: Meter,
 ) -> Outcome {
   proved require @is_behind(layout, network, former)
     and former.leads_to(network)
@@ -430,7 +430,7 @@ fn Solved.apply<N: Number + Cell>(
 
   (from, to) = (former.from, former.to)
   edited: ProofOnly<Edit> = proof_only(former.seen_in(layout, network))
-  spent += work.of_relisting(@ways, layout.slots[from], layout.slots[to])
+  meter.count_relisting(@ways, layout.slots[from], layout.slots[to])
   now = network.link_cost(from, to)
   prove now == network.cost_of(from, to)
   prove edited.was() == layout.counted(former.before, from, to)
@@ -444,13 +444,13 @@ fn Solved.apply<N: Number + Cell>(
       layout,
       layout.hop(from, to, was),
       edited,
-      edit spent,
+      edit meter,
     )
     return if starts is some(unfinished) { :overflowed(unfinished) } else { :done }
   }
 
   link = layout.hop(from, to, now else panic("a change leaves a link or closes one"))
-  if not cheaper.update(edit @costs, @ways, link, edited, edit spent) { return :not_begun }
+  if not cheaper.update(edit @costs, @ways, link, edited, edit meter) { return :not_begun }
   proof exact_at(@costs, edited.after, link.from, link.to)
   if is_cheapest(link, @costs) { @ways.add([link], proof_only(edited.after)) }
   prove every start: u32 {

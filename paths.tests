@@ -265,8 +265,8 @@ test "a closure's work is foreseen to within a few times what it comes to" {
   from = each(10, 40, 70)
   (closed, before, links) = (link(from, from + 1, 1), copy paths, copy network)
   close(edit paths, edit network, closed.from, closed.to)
-  expect before.foresees_more(paths.spent / 2, links, closed)
-  expect not before.foresees_more(paths.spent * 4, links, closed)
+  expect before.foresees_more(paths.meter.spent / 2, links, closed)
+  expect not before.foresees_more(paths.meter.spent * 4, links, closed)
 }
 
 test "no search is foreseen for a link that no route takes" {

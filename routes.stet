@@ -568,7 +568,7 @@ fn Table.make_each(edit self, effects: [Effect], edit allowance: Int, goal: Proo
     is_hopeless = (at_first - allowance - at_first / 4) / 2 > at_first / in_order.size * done
     if is_hopeless or not @can_afford(effect, allowance) { return false }
 
-    spent = @paths.spent
+    spent = @paths.meter.spent
     if effect.now is some(cost) {
       link = Link { from: effect.from, to: effect.to, cost }
       @set_link(link) catch :negative_loop(found) {
@@ -580,7 +580,7 @@ fn Table.make_each(edit self, effects: [Effect], edit allowance: Int, goal: Proo
       _ = @close_link(effect.from, effect.to)
     }
 
-    allowance -= @paths.spent - spent
+    allowance -= @paths.meter.spent - spent
   }
 
   // From here on links only get cheaper, so a negative loop is there to stay.
@@ -589,9 +589,9 @@ fn Table.make_each(edit self, effects: [Effect], edit allowance: Int, goal: Proo
     invariant goal.only_lacks([], waiting[done..], @network)
 
     if allowance <= 0 { return false }
-    spent = @paths.spent
+    spent = @paths.meter.spent
     @set_link(link) catch :negative_loop(found) { fail :negative_loop(repriced(found, waiting)) }
-    allowance -= @paths.spent - spent
+    allowance -= @paths.meter.spent - spent
   }
 
   true

@@ -12,7 +12,7 @@ import ./cell { Cell, capped, cost_in, extended, is_cell, is_exactly, stands_for
 import ./proofs/changes { Setback }
 import ./proofs/graph { Graph, at_most, has_first_link, no_link_helps }
 import ./lines { has_tried, is_below, is_lowered_by, lowered, overlap, take_lowest, without }
-import ./matrix { Line, Report, columns_where, has_column, is_exact_strip, reachable, span }
+import ./matrix { Effort, Line, Report, columns_where, has_column, is_exact_strip, reachable, span }
 import ./quads { Quad, Way, visit, visited_all }
 import ./queue { Queue }
 import ./ways { Ways, is_needed }
@@ -27,9 +27,8 @@ const spread: u8 = 2
 // starts have many links, keeping them in order costs little beside reading those.
 const spare_quads = 7
 
-// The first `count` slots of `later` are waiting for the next round. `lines_read` counts a few
-// more for each start that's taken and each line that gains, which cost about as much.
-type Search { states: List<u8>, later: List<u32>, count: Int, lines_read: Int }
+// The first `count` slots of `later` are waiting for the next round.
+type Search { states: List<u8>, later: List<u32>, count: Int, effort: Effort }
 
 // The ways are all that a search of this graph needs.
 pub spec fn can_search<N: Number + Cell>(ways: Ways<N>, graph: Graph) -> Bool {
@@ -126,8 +125,8 @@ pub simd fn repair<N: Number + Cell>(
   }
 
   spec (tried, first_states) = (strip, states)
-  lines_read = 4 * stale.sum(slot => ways.out_of.count(slot))
-  var search = Search { states, later: List.filled(stale.size + 1, u32(0)), count: 0, lines_read }
+  effort = Effort { quads_read: stale.sum(slot => ways.out_of.count(slot)) }
+  var search = Search { states, later: List.filled(stale.size + 1, u32(0)), count: 0, effort }
   var round = stale.reversed()
   var quads_left = stale.sum(slot => ways.into.count(slot) + spare_quads)
   while quads_left > 0 and not round.is_empty() {
@@ -189,7 +188,7 @@ pub simd fn repair<N: Number + Cell>(
   }
 
   if N.may_overflow() and has_overflowed(strip, ways, stale, columns) {
-    return Report { has_overflowed: true, lines: search.lines_read }
+    return Report { has_overflowed: true, effort: search.effort }
   }
 
   prove every from in 0..graph.size() {
@@ -202,7 +201,7 @@ pub simd fn repair<N: Number + Cell>(
     }
   }
 
-  Report { lines: search.lines_read }
+  Report { effort: search.effort }
 }
 
 // Returns which of these columns has the destination that's farthest from a settled one's. A round
@@ -344,7 +343,8 @@ inline fn Search.spread_from<N: Number + Cell>(
   claim is_offered(strip, @states, ways, slot, (old strip)[slot])
 
   onward = copy strip[slot]
-  @lines_read += 4 * ways.into.count(slot) + 4
+  @effort.starts_spread += 1
+  @effort.quads_read += ways.into.count(slot)
   for nth in 0..ways.into.count(slot) {
     invariant every way: Way<N> {
       if ways.into.holds_before(slot, nth, 0, way) { has_taken(strip, @states, way, onward) }
@@ -412,7 +412,7 @@ inline fn Search.offer<N: Number + Cell>(
     @later[@count] = from
     @count += Int(@states[from] != waiting)
     @states[from] = waiting
-    @lines_read += 4
+    @effort.offers_taken += 1
   }
 }
 
