@@ -7,7 +7,7 @@ part proofs/routes
 
 import ./center { group_size, leads }
 import ./floyd
-import ./proofs/graph { at_most, joined, no_detour_helps }
+import ./proofs/graph { at_most, no_detour_helps }
 import ./layout { Layout }
 import ./loops
 import ./network { Network }
@@ -109,57 +109,11 @@ fn Table.of(take network: Network) -> Table fails Problem {
   }
 
   paths = Paths(network, Layout.for_speed(network)) catch _ {
-    fail :negative_loop(first_loop(network))
+    fail :negative_loop(loops.first_in(network))
   }
 
   Table { network, paths }
 }
-
-// Floyd-Warshall only says which place completes the first negative loop. Without the links into
-// that place there's no such loop so far, so a table can be built and asked which link closes one.
-fn first_loop(network: Network) -> Route {
-  proved require are_all_valid(network)
-  claim result.is_negative_loop() and every link in result.links { network.has(link) }
-
-  place = place_of_first_loop(network)
-  before = network.before_links_into(place)
-  paths = Paths(before, Layout.for_speed(before)) catch _ {
-    panic("there's an earlier negative loop")
-  }
-
-  partial = Table { network: before, paths }
-  for inlet in network.inlets_between(place, 0, place + 1) {
-    link = Link { from: inlet.from, to: place, cost: inlet.cost }
-    if partial.negative_loop_with(link) is some(found) { return found }
-  }
-
-  panic("no link closes the negative loop")
-}
-
-// The places are tried in order of number, so that which loop is shown doesn't depend on the
-// layout.
-fn place_of_first_loop(network: Network) -> Int {
-  _ = Paths(network, Layout.by_number(network.place_count())) catch e { return e.slot }
-  panic("a negative loop was only found in one layout")
-}
-
-// Returns the loop that takes this link and then the cheapest way back, if its total is negative.
-fn Table.negative_loop_with(self, link: Link) -> Route? {
-  require 0 <= link.from < @place_count(), 0 <= link.to < @place_count()
-  claim result is not none or at_most(0, joined(link.cost, @paths.cost(link.to, link.from)))
-  claim if result is some(found) {
-    found.is_negative_loop() and every step in found.links { step == link or @has_link(step) }
-  }
-
-  cost = link.cost + try @paths.cost(link.to, link.from)
-  if cost >= 0 { return none }
-
-  proof cost_is_right(@paths, @network, link.to, link.from)
-  way_back = route.trace(@network, @plain_row(link.to), link.to, link.from)
-  Route { start: link.from, links: [link] + way_back.links, cost }
-}
-
-fn Table.plain_row(self, from: Int) -> List<Int> { @paths.plain_row(from, proof_only(@network)) }
 
 pub fn Table.place_count(self) -> Size { @network.place_count() }
 
@@ -248,7 +202,7 @@ pub fn Table.set_link(edit self, link: Link) fails Problem {
   }
 
   check_link(@place_count(), link)
-  if @negative_loop_with(link) is some(found) { fail :negative_loop(found) }
+  if loops.closed_by(link, @paths, @network) is some(found) { fail :negative_loop(found) }
 
   spec before = @network
   share = @network.bounds_into(link.to)
@@ -590,7 +544,10 @@ fn Table.make_each(edit self, effects: [Effect], edit allowance: Int, goal: Proo
 
     if allowance <= 0 { return false }
     spent = @paths.meter.spent
-    @set_link(link) catch :negative_loop(found) { fail :negative_loop(repriced(found, waiting)) }
+    @set_link(link) catch :negative_loop(found) {
+      fail :negative_loop(loops.repriced(found, waiting))
+    }
+
     allowance -= @paths.meter.spent - spent
   }
 
@@ -618,28 +575,6 @@ fn Table.close_all(edit self, effects: [Effect], goal: ProofOnly<Goal>) {
   spec before = @network
   closed = @network.remove_all(effects.map(effect => (effect.from, effect.to)))
   @paths.close_all(@network, closed, proof_only(before))
-}
-
-// Returns the same route, at these links' costs where it goes their way.
-fn repriced(found: Route, cheaper: [Link]) -> Route {
-  proved require found.is_negative_loop()
-  proved require every step in found.links {
-    every link in cheaper {
-      if link.joins(step.from, step.to) { link.cost <= step.cost }
-    }
-  }
-
-  claim result.is_negative_loop()
-  claim every step in result.links {
-    cheaper.has(step)
-      or (found.links.has(step) and every link in cheaper { not link.joins(step.from, step.to) })
-  }
-
-  links = found.links.map(step => {
-    cheaper.first_where(link => link.from == step.from and link.to == step.to) else step
-  })
-
-  Route { start: found.start, cost: links.sum(link => link.cost), links }
 }
 
 fn check_plan(places: Size, plan: [Change]) fails Problem {

@@ -7,6 +7,8 @@ fn sample() -> Table {
   Table(5, [link(0, 1, 4), link(1, 2, -1), link(2, 3, 2), link(0, 2, 5), link(0, 3, 9)])
 }
 
+fn Table.plain_row(self, from: Int) -> List<Int> { @paths.plain_row(from, proof_only(@network)) }
+
 test "a cost is that of the cheapest route, and an unreachable pair has none" {
   routes = sample()
   expect routes.cost(0, 3) == 5 and routes.link_cost(0, 3) == 9
