@@ -763,27 +763,6 @@ pub proof fn town_reaches_center(routes: Table, best: Reach, town: Set<Int>) {
       leads(rows, place, best.place) and leads(rows, best.place, place)
     }
   } by {
-    prove rows.size == places.size
-    prove places.count(other => town.has(other)) <= group_size(rows, place)
-
-    // No group is larger than the center's.
-    prove group_size(rows, place) <= group_size(rows, best.place)
-
-    // The town and the center's group each have most of the places, so they share one.
-    counts_overlap(
-      places,
-      other => town.has(other),
-      other => leads(rows, best.place, other) and leads(rows, other, best.place),
-    )
-
-    spec (graph, slots) = (routes.paths.layout.graph(routes.network), routes.paths.layout.slots)
-    prove every other in places {
-      if town.has(other) and leads(rows, best.place, other) and leads(rows, other, best.place) {
-        leads(rows, place, best.place) and leads(rows, best.place, place)
-      }
-    } by {
-      no_detour_helps(graph, slots[place], slots[other], slots[best.place])
-      no_detour_helps(graph, slots[best.place], slots[other], slots[place])
-    }
+    if town.has(place) { shares_center_group(routes, best, town, place) }
   }
 }

@@ -264,3 +264,39 @@ proof fn costs_no_more(a: Table, b: Table, from: Int, to: Int) {
     none_is_cheaper(a.network, a.paths.layout, trip, from, to)
   }
 }
+
+// A place of a town that has most of the places is in the most central place's group.
+proof fn shares_center_group(routes: Table, best: Reach, town: Set<Int>, place: Int) {
+  spec (rows, places) = (routes.costs(), range_list(0, routes.place_count()))
+
+  require center.is_center(best, rows), 2 * places.count(other => town.has(other)) > places.size
+  require 0 <= place < places.size,
+    every other in places {
+      if town.has(other) { leads(rows, place, other) and leads(rows, other, place) }
+    }
+
+  claim leads(rows, place, best.place) and leads(rows, best.place, place)
+
+  prove rows.size == places.size
+  prove places.count(other => town.has(other)) <= group_size(rows, place)
+
+  // No group is larger than the center's.
+  prove group_size(rows, place) <= group_size(rows, best.place)
+
+  // The town and the center's group each have most of the places, so they share one.
+  counts_overlap(
+    places,
+    other => town.has(other),
+    other => leads(rows, best.place, other) and leads(rows, other, best.place),
+  )
+
+  spec (graph, slots) = (routes.paths.layout.graph(routes.network), routes.paths.layout.slots)
+  prove every other in places {
+    if town.has(other) and leads(rows, best.place, other) and leads(rows, other, best.place) {
+      leads(rows, place, best.place) and leads(rows, best.place, place)
+    }
+  } by {
+    no_detour_helps(graph, slots[place], slots[other], slots[best.place])
+    no_detour_helps(graph, slots[best.place], slots[other], slots[place])
+  }
+}
