@@ -10,6 +10,7 @@ import ./floyd
 import ./proofs/graph { at_most, no_detour_helps }
 import ./layout { Layout }
 import ./loops
+import ./method { Allowance, Fallback, Method }
 import ./network { Network }
 import ./paths { Paths, cost_is_right }
 import ./plan { Effect, are_effects_of, cost_after, effects_of }
@@ -267,29 +268,14 @@ pub fn Table.apply_plan(edit self, plan: [Change]) -> List<Change> fails Problem
   // A closure never rebuilds.
   claim if every change in plan { change is not :set_link(_) } { floyd.solve never called }
 
-  check_plan(@place_count(), plan)
-  effects = effects_of(plan, @network)
-  goal: ProofOnly<Goal> = proof_only(Goal { network: @network, plan })
-  proof effects_reach_goal(effects, goal)
-  if calls_for_rebuild(plan, effects) {
-    self = @rebuilt(effects, goal)
-  } else {
-    var allowance = @allowance_for(plan, effects)
-    @make_all(effects, is_closure(plan), edit allowance, goal) catch problem {
-      made = effects.filter(effect => @network.link_cost(effect.from, effect.to) != effect.was)
-      reversals = made.map(effect => effect.reversed())
-      way_back: ProofOnly<Goal> = proof_only(Goal { network: before.network, plan: [] })
-      @make_all(reversals, is_closure: false, edit allowance, way_back) catch _ {
-        panic("the links from before have no negative loop")
-      }
-
-      proof refusal_is_right(before, plan, problem)
-      fail problem
-    }
+  prepared = @prepare(plan)
+  @apply(prepared) catch problem {
+    proof refusal_is_right(before, plan, problem)
+    fail problem
   }
 
   proof is_accepted(self, before, plan)
-  @undo_of(effects, proof_only(before), goal)
+  @undo_of(prepared.effects, proof_only(before), prepared.goal)
 }
 
 // Says what applying a plan would do, or fails as that would. It takes room for a second table.
@@ -306,16 +292,7 @@ pub fn Table.try_plan(self, plan: [Change]) -> Trial fails Problem {
 
   claim if every change in plan { change is not :set_link(_) } { floyd.solve never called }
 
-  check_plan(@place_count(), plan)
-  effects = effects_of(plan, @network)
-  goal: ProofOnly<Goal> = proof_only(Goal { network: @network, plan })
-  proof effects_reach_goal(effects, goal)
-  after = if calls_for_rebuild(plan, effects) {
-    @rebuilt(effects, goal)
-  } else {
-    @updated(plan, effects, goal)
-  }
-
+  after = @applied(@prepare(plan))
   proof is_accepted(after, self, plan)
   prove every other: Table {
     if other.follows(self, plan) { other.costs() == after.costs() }

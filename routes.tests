@@ -1,4 +1,5 @@
 import random
+import ./method { max_one_at_a_time }
 import ./plain
 import ./samples { Hills, SmallChange, SmallLink, SmallPlace, few, link, small_links, small_plan }
 
@@ -819,8 +820,8 @@ test "it's right after long plans too, whether or not they rebuild it" (seed: u3
 
 // Closes a plan's links in one go, however few they are.
 fn close_at_once(edit routes: Table, plan: [Change]) {
-  goal: ProofOnly<Goal> = proof_only(Goal { network: routes.network, plan })
-  routes.close_all(effects_of(plan, routes.network), goal)
+  prepared = routes.prepare(plan)
+  routes.close_all(prepared.effects, prepared.goal)
 }
 
 test "the table is right after any links close at once, and after later changes" (
@@ -875,9 +876,9 @@ test "a plan is right wherever its allowance runs out, and so is its refusal" (s
     plan.push(set(rng.below(12), rng.below(12), -hills.any_link().cost))
   }
 
-  var routes = Table(12, links), allowance = rng.below(30 * work.per_change)
+  var routes = Table(12, links)
   proposed = plain.links_after(links, plan)
-  make_within(edit routes, plan, edit allowance) catch problem {
+  make_within(edit routes, plan, rng.below(30 * work.per_change)) catch problem {
     expect plain.all_costs(12, proposed) is none
     expect_negative_loop(problem, Network(12, proposed).links())
     return
@@ -886,9 +887,12 @@ test "a plan is right wherever its allowance runs out, and so is its refusal" (s
   expect_made_of(routes, proposed)
 }
 
-fn make_within(edit routes: Table, plan: [Change], edit allowance: Int) {
-  goal: ProofOnly<Goal> = proof_only(Goal { network: routes.network, plan })
-  routes.make_all(effects_of(plan, routes.network), is_closure(plan), edit allowance, goal)
+// Makes a plan's changes with this much work allowed for going one link at a time.
+fn make_within(edit routes: Table, plan: [Change], work_allowed: Int) {
+  prepared = routes.prepare(plan)
+  :one_at_a_time(_, fallback) = prepared.method else panic("the plan is short")
+  var allowance = Allowance(work_allowed)
+  routes.make_all(prepared.effects, edit allowance, fallback, prepared.goal)
 }
 
 test "a short plan that's too much work one link at a time is still applied whole or not at all" {
@@ -902,10 +906,10 @@ test "a short plan that's too much work one link at a time is still applied whol
   closures = List.filled_by(20, at => close(2 * at + 10, 2 * at + 11))
   plan = each(raises, closures, raises + [set(59, 0, -80)])
 
-  effects = effects_of(plan, routes.network)
-  var tried = copy routes, allowance = routes.allowance_for(plan, effects)
-  goal: ProofOnly<Goal> = proof_only(Goal { network: routes.network, plan })
-  expect not tried.make_each(effects, edit allowance, goal)
+  prepared = routes.prepare(plan)
+  :one_at_a_time(whole_allowance, _) = prepared.method else panic("the plan is short")
+  var tried = copy routes, allowance = copy whole_allowance
+  expect not tried.make_each(prepared.effects, edit allowance, prepared.goal)
   apply_to_both(edit routes, edit links, plan)
 }
 
@@ -916,8 +920,7 @@ test "a closure that's finished all at once leaves alone a start that it can't a
 
   // This goes in behind the table's back, so it's only found by working out 3's costs again.
   _ = routes.network.put(link(3, 1, 0))
-  var allowance = 0
-  make_within(edit routes, [close(0, 1)], edit allowance)
+  make_within(edit routes, [close(0, 1)], 0)
   expect routes.cost(0, 1) == 2 * scale and routes.cost(3, 1) == 2 * scale
 }
 

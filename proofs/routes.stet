@@ -64,6 +64,19 @@ spec fn Goal.is_refused_by(self, problem: Problem) -> Bool {
     and every link in found.links { @has(link) }
 }
 
+// It has the effects of its goal's plan on this network, and a closure's only close links.
+spec fn Prepared.is_for(self, network: Network) -> Bool {
+  @goal.network == network
+    and @goal.is_reached_by(@effects, network)
+    and are_effects_of(@effects, @goal.plan, network)
+    and plan.are_in_order(@effects)
+    and if @is_closure() {
+      every effect in @effects { effect.now is none }
+    }
+}
+
+spec fn Prepared.is_closure(self) -> Bool { @method is :one_at_a_time(_, :close_rest) }
+
 proof fn effects_reach_goal(effects: [Effect], goal: Goal) {
   require are_effects_of(effects, goal.plan, goal.network), are_all_valid(goal.network)
   require every change in goal.plan { fault_of(change, goal.network.place_count()) is none }
