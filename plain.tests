@@ -1,7 +1,9 @@
-// The plain search that the package is tested against. It calls none of the package's code.
+// The plain models that the package is tested against. They call none of the package's code.
 
+import ./center { Reach }
 import ./network { Link }
 import ./plan { Change }
+import ./trial { Rise, Trial }
 
 // Runs Bellman-Ford from one place. Returns none if a negative loop can be reached from there.
 pub fn costs_from(places: Size, links: [Link], start: Int) -> List<Int?>? {
@@ -34,6 +36,41 @@ pub fn group_of(rows: [List<Int?>], place: Int) -> List<Int> {
   List
     .filled_by(rows.size, other => other)
     .filter(other => rows[place][other] is not none and rows[other][place] is not none)
+}
+
+pub fn most_central(rows: [List<Int?>]) -> Reach? {
+  reaches = List.filled_by(rows.size, place => {
+    costs = rows[place].filter_map(cost => cost)
+    Reach { place, count: costs.size, farthest: costs.max() else panic("a place reaches itself") }
+  })
+
+  reaches.min_by(it => (-group_of(rows, it.place).size, -it.count, it.farthest, it.place))
+}
+
+fn central_group(rows: [List<Int?>]) -> List<Int> {
+  group_of(rows, most_central(rows)?.place else panic("there are places"))
+}
+
+// Returns what a trial should say of a plan that takes the costs from `before` to `after`.
+pub fn trial_between(before: [List<Int?>], after: [List<Int?>]) -> Trial {
+  var cheaper = 0, lost = 0, gained = 0, rises = List<Rise>()
+  for from, row in before {
+    for to, cost in row {
+      match (cost, after[from][to]) {
+        (some(was), some(now)) if now < was => cheaper += 1
+        (some(was), some(now)) if now > was =>
+          rises.push(Rise { from, to, before: was, after: now })
+        (some(_), none) => lost += 1
+        (none, some(_)) => gained += 1
+        else => {}
+      }
+    }
+  }
+
+  worst_rise = rises.min_by(it => (it.before - it.after, it.from, it.to))
+  kept = central_group(after)
+  stranded = central_group(before).filter(place => not kept.has(place))
+  Trial { cheaper, dearer: rises.size, lost, gained, worst_rise, stranded }
 }
 
 // Makes each change in turn, whether or not there's a negative loop.

@@ -126,16 +126,7 @@ fn expect_right(routes: Table, links: [Link]) {
     }
   }
 
-  expect routes.most_central() == plain_center(expected)
-}
-
-fn plain_center(rows: [List<Int?>]) -> Reach? {
-  reaches = List.filled_by(rows.size, place => {
-    costs = rows[place].filter_map(cost => cost)
-    Reach { place, count: costs.size, farthest: costs.max() else panic("a place reaches itself") }
-  })
-
-  reaches.min_by(it => (-plain.group_of(rows, it.place).size, -it.count, it.farthest, it.place))
+  expect routes.most_central() == plain.most_central(expected)
 }
 
 fn expect_walk(way: Route, from: Int, to: Int, open: Set<Link>) {
@@ -322,7 +313,7 @@ test "the center is right among many groups, as changes split and join them" (se
   var routes = Table(places, links)
   for _ in 0..8 {
     rows = plain.all_costs(places, links) else panic("a negative loop")
-    expect routes.most_central() == plain_center(rows)
+    expect routes.most_central() == plain.most_central(rows)
 
     chosen = rng.choice(links) else hills.any_link()
     if rng.below(2) == 0 {
@@ -718,30 +709,6 @@ test "the old center's whole group is stranded if a plan moves the center to ano
   expect routes.try_plan([set(2, 3, 0), set(3, 2, 0)]) == told([2, 0, 0, 0], stranded: [0, 1])
 }
 
-fn plain_trial(before: [List<Int?>], after: [List<Int?>]) -> Trial {
-  var counts: [Size; 4] = [0; 4], rises = List<Rise>()
-  for from, row in before {
-    for to, cost in row {
-      match (cost, after[from][to]) {
-        (some(was), some(now)) if now < was => counts[0] += 1
-        (some(was), some(now)) if now > was => rises.push(rise(from, to, was, now))
-        (some(_), none) => counts[2] += 1
-        (none, some(_)) => counts[3] += 1
-        else => {}
-      }
-    }
-  }
-
-  counts[1] = rises.size
-  worst = rises.min_by(it => (it.before - it.after, it.from, it.to))
-  kept = central_group(after)
-  told(counts, worst, central_group(before).filter(place => not kept.has(place)))
-}
-
-fn central_group(rows: [List<Int?>]) -> List<Int> {
-  plain.group_of(rows, plain_center(rows)?.place else panic("there are places"))
-}
-
 // Tries a plan, applies it to both the table and a plain list of links, and undoes it on a copy.
 fn apply_to_both(edit routes: Table, edit links: List<Link>, plan: [Change]) {
   places = routes.place_count()
@@ -754,7 +721,7 @@ fn apply_to_both(edit routes: Table, edit links: List<Link>, plan: [Change]) {
     return
   }
 
-  expect routes.try_plan(plan) == plain_trial(before, after)
+  expect routes.try_plan(plan) == plain.trial_between(before, after)
   undo = routes.apply_plan(plan)
   expect undo == plain.plan_between(places, proposed, links)
   expect_made_of(routes, proposed)
