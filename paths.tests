@@ -1,8 +1,10 @@
 import ./network { Link }
 import ./plain
-import ./samples { Hills, SmallPlace, few, link }
+import ./samples { Hills, SmallPlace, few, ladder, link }
 
-fn set(edit paths: Paths, edit network: Network, changed: Link) {
+fn built(network: Network) -> Paths { Paths(network, Layout.for_speed(network)) }
+
+fn set_link(edit paths: Paths, edit network: Network, changed: Link) {
   spec before = network
   share = network.bounds_into(changed.to)
   was = network.put(changed)
@@ -15,28 +17,26 @@ fn set(edit paths: Paths, edit network: Network, changed: Link) {
   })
 }
 
+fn close_link(edit paths: Paths, edit network: Network, from: Int, to: Int) {
+  spec before = network
+  share = network.bounds_into(to)
+  was = network.remove(from, to)
+  paths.update(network, FormerLink { from, to, was, share, before: proof_only(before) })
+}
+
 test "the cells widen when a change could take a total beyond them" {
   sign = each(1, -1)
   too_dear_for_16 = link(4, 1, 100_000)
   var network =
     Network(5, [link(0, 1, sign * (max_i32_cost - 9)), link(1, 2, sign * 5), too_dear_for_16])
   var paths = built(network)
-  set(edit paths, edit network, link(1, 2, sign * 9))
+  set_link(edit paths, edit network, link(1, 2, sign * 9))
   expect paths.width is :medium(_) and paths.cost(0, 2) == sign * max_i32_cost
 
-  set(edit paths, edit network, link(2, 3, sign))
+  set_link(edit paths, edit network, link(2, 3, sign))
   expect paths.width is :long(_) and paths.bounds == network.cost_bounds()
   expect paths.cost(0, 3) == sign * (max_i32_cost + 1) and paths.cost(3, 0) is none
   expect paths.route(network, 0, 3).places() == [0, 1, 2, 3]
-}
-
-fn built(network: Network) -> Paths { Paths(network, Layout.for_speed(network)) }
-
-fn close(edit paths: Paths, edit network: Network, from: Int, to: Int) {
-  spec before = network
-  share = network.bounds_into(to)
-  was = network.remove(from, to)
-  paths.update(network, FormerLink { from, to, was, share, before: proof_only(before) })
 }
 
 test "a table has 16-bit cells just if its costs fit" {
@@ -64,7 +64,7 @@ test "a link that's too dear for 16 bits doesn't matter until it's needed" {
   var network = Network(3, [link(0, 1, 1), link(1, 2, 1), link(0, 2, 1 << 20)])
   var paths = built(network)
   expect paths.width is :short(_)
-  close(edit paths, edit network, 0, 1)
+  close_link(edit paths, edit network, 0, 1)
   expect paths.width is :medium(_) and paths.route(network, 0, 2).links == [link(0, 2, 1 << 20)]
 }
 
@@ -74,7 +74,7 @@ test "16-bit cells widen when a dearer link or a new one takes a cost beyond the
   var network = Network(4, [link(0, 1, 30_000), link(2, 3, 30_000)])
   if not is_new { _ = network.put(link(1, 2, 1)) }
   var paths = built(network)
-  set(edit paths, edit network, link(1, 2, total - 60_000))
+  set_link(edit paths, edit network, link(1, 2, total - 60_000))
   expect (paths.width is :short(_)) == (total <= max_u16_cost)
   expect paths.route(network, 0, 3).cost == total and paths.cost(3, 0) is none
 }
@@ -82,8 +82,8 @@ test "16-bit cells widen when a dearer link or a new one takes a cost beyond the
 test "closing and reopening the way into a dead end keeps 16-bit cells" {
   var network = Network(3, [link(0, 1, 40_000), link(1, 0, 40_000), link(1, 2, 1), link(2, 1, 1)])
   var paths = built(network)
-  close(edit paths, edit network, 1, 2)
-  set(edit paths, edit network, link(1, 2, 1))
+  close_link(edit paths, edit network, 1, 2)
+  set_link(edit paths, edit network, link(1, 2, 1))
   expect paths.width is :short(_) and paths.cost(0, 2) == 40_001
 }
 
@@ -116,13 +116,13 @@ test "with no negative links, the cells have 16 bits until some cost is too high
     match step {
       :set(road) => {
         changed = link(road.from, road.to, road.toll.cost)
-        set(edit paths, edit network, changed)
+        set_link(edit paths, edit network, changed)
         links.retain(l => (l.from, l.to) != (road.from, road.to))
         links.push(changed)
       }
       :close(from, to) => {
         if network.link_cost(from, to) is none { continue }
-        close(edit paths, edit network, from, to)
+        close_link(edit paths, edit network, from, to)
         links.retain(l => (l.from, l.to) != (from, to))
       }
     }
@@ -135,7 +135,7 @@ test "with no negative links, the cells have 16 bits until some cost is too high
 test "16-bit cells widen no further than the bounds call for, in either sign" {
   cost = each(1, -1) * (max_i32_cost + each(0, 1))
   var network = Network(2, []), paths = built(network)
-  set(edit paths, edit network, link(0, 1, cost))
+  set_link(edit paths, edit network, link(0, 1, cost))
   expect if cost.abs() <= max_i32_cost {
     paths.width is :medium(_)
   } else {
@@ -152,7 +152,7 @@ test "negative links keep their 16-bit cells for as long as there's room" {
 
   // Place 2 is lowered by 700 more than the link's cost, and 3 to 2 counts for that much more.
   cost = 60_000 + 700 - max_u16_cost - each(0, 1, 1 << 40)
-  set(edit paths, edit network, link(1, 2, cost))
+  set_link(edit paths, edit network, link(1, 2, cost))
   expect (paths.width is :short(_)) == (60_000 + 700 - cost <= max_u16_cost)
   expect paths.route(network, 0, 2).links == [link(0, 1, -700), link(1, 2, cost)]
   expect paths.cost(0, 2) == cost - 700 and paths.cost(3, 2) == 60_000 and paths.cost(2, 0) is none
@@ -164,7 +164,7 @@ test "a place is only lowered if there's room for its dearest cost, from any slo
   var network = Network(4, [link(far, end, max_u16_cost - 5)])
   var paths = Paths(network, Layout.by_number(4))
   fall = each(5, 6)
-  set(edit paths, edit network, link(near, end, -fall))
+  set_link(edit paths, edit network, link(near, end, -fall))
   expect (paths.width is :short(_)) == (fall == 5)
   expect paths.cost(far, end) == max_u16_cost - 5 and paths.cost(near, end) == -fall
 }
@@ -179,9 +179,9 @@ test "the deepest heights still widen into the right costs" {
   depth = max_i32_cost - max_u16_cost + each(-1..=1)
   var network = Network(3, [link(0, 1, -depth), link(1, 2, depth + 9)])
   var paths = built(network)
-  close(edit paths, edit network, 0, 1)
-  set(edit paths, edit network, link(0, 2, 100_000))
-  set(edit paths, edit network, link(1, 2, 3))
+  close_link(edit paths, edit network, 0, 1)
+  set_link(edit paths, edit network, link(0, 2, 100_000))
+  set_link(edit paths, edit network, link(1, 2, 3))
   expect paths.cost(1, 2) == 3 and paths.cost(0, 2) == 100_000 and paths.cost(0, 1) is none
 }
 
@@ -224,7 +224,7 @@ test "a closure leaves alone each start that had no cheapest route over the link
     }
   }
 
-  close(edit paths, edit network, from, to)
+  close_link(edit paths, edit network, from, to)
   for pair in spoiled { expect paths.cost(pair.from, pair.to) == pair.cost }
 }
 
@@ -252,24 +252,16 @@ test "so does closing many links at once" (seed: u32, scale: Scale) {
   for pair in spoiled { expect paths.cost(pair.from, pair.to) == pair.cost }
 }
 
-// Each place leads to the next, and by a dearer link to every later one.
-fn ladder(places: Size) -> Network {
-  pairs = List.filled_by(places * places, at => link(at / places, at % places, 0))
-  Network(places, pairs
-    .filter(l => l.from < l.to)
-    .map(l => Link { ..l, cost: 2 * (l.to - l.from) - 1 }))
-}
-
 test "a closure's work is foreseen to within a few times what it comes to" {
-  var network = ladder(80), paths = built(network)
+  var network = Network(80, ladder(80)), paths = built(network)
   from = each(10, 40, 70)
   (closed, before, links) = (link(from, from + 1, 1), copy paths, copy network)
-  close(edit paths, edit network, closed.from, closed.to)
+  close_link(edit paths, edit network, closed.from, closed.to)
   expect before.foresees_more(paths.meter.spent / 2, links, closed)
   expect not before.foresees_more(paths.meter.spent * 4, links, closed)
 }
 
 test "no search is foreseen for a link that no route takes" {
-  network = ladder(80)
+  network = Network(80, ladder(80))
   expect not built(network).foresees_more(0, network, link(10, 70, 119))
 }

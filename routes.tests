@@ -1,11 +1,24 @@
 import random
 import ./method { max_one_at_a_time }
 import ./plain
-import ./samples { Hills, SmallChange, SmallLink, SmallPlace, few, link, small_links, small_plan }
+import ./samples {
+  Hills, SmallChange, SmallLink, SmallPlace, both_ways, closure, few, hilly_road, ladder, link,
+  ramps, setting, small_links, small_plan, street,
+}
 
 // From 0 to 3 it's cheapest by way of 1 and 2. Nothing leads back, and 4 is cut off.
 fn sample() -> Table {
   Table(5, [link(0, 1, 4), link(1, 2, -1), link(2, 3, 2), link(0, 2, 5), link(0, 3, 9)])
+}
+
+// Returns a table in which only 0 has a route over the link from 0 to 1. A free link from 3 to 1
+// goes in behind its back, so that's only found by working out 3's costs again. Any `others` are
+// among the places from 4 on.
+fn with_hidden_link(places: Size, cost: Int, others: [Link] = []) -> Table {
+  links = [link(0, 1, cost), link(0, 2, cost), link(2, 1, cost), link(3, 2, cost)]
+  var routes = Table(places, others + links)
+  _ = routes.network.put(link(3, 1, 0))
+  routes
 }
 
 fn Table.plain_row(self, from: Int) -> List<Int> { @paths.plain_row(from, proof_only(@network)) }
@@ -211,10 +224,6 @@ test "a loop through every place is accepted at a cost of 0, and shown at -1" {
   panic("the loop was accepted")
 }
 
-fn both_ways(links: [Link]) -> List<Link> {
-  links.flat_map(l => [l, link(l.to, l.from, l.cost)].list())
-}
-
 test "the most central place is the one whose farthest place is nearest" {
   links = both_ways([link(0, 1, 1), link(1, 2, 1), link(2, 3, 1), link(3, 4, 10)])
   expect Table(5, links).most_central() == Reach { place: 3, count: 5, farthest: 10 }
@@ -233,9 +242,6 @@ test "the center of a one-way ring is found, though no place rules out many othe
   expect Table(50, ring).most_central()
     == Reach { place: (dearest + 1) % 50, count: 50, farthest: 490 }
 }
-
-// Five places along a street.
-fn street() -> List<Link> { both_ways(List.filled_by(4, at => link(at, at + 1, 10))) }
 
 fn reach(place: Int, count: Size, farthest: Int) -> Reach { Reach { place, count, farthest } }
 
@@ -344,13 +350,8 @@ test "closing links leads to detours, and then cuts a place off" {
 }
 
 test "a closure or a dearer link doesn't look at the links of a start that it can't affect" {
-  // Only 0 has a route over the link from 0 to 1.
   scale = each(1, 100_000, 1 << 40)
-  var routes =
-    Table(4, [link(0, 1, scale), link(0, 2, scale), link(2, 1, scale), link(3, 2, scale)])
-
-  // This goes in behind the table's back, so it's only found by working out 3's costs again.
-  _ = routes.network.put(link(3, 1, 0))
+  var routes = with_hidden_link(4, scale)
   if each(true, false) {
     _ = routes.close_link(0, 1)
   } else {
@@ -385,35 +386,11 @@ test "the table stays right as every link is closed in turn" (seed: u32) {
   }
 }
 
-// A road through the towns in no order of number, with dearer links that skip up to 11 of them.
-fn long_road(towns: Size, seed: Int) -> List<Link> {
-  var rng = random.new(seed), order = List.filled_by(towns, town => town), links = List<Link>()
-  rng.shuffle(edit order)
-  for a, from in order {
-    for b, to in order {
-      gap = (a - b).abs()
-      if 0 < gap <= 12 {
-        links.push(link(from, to, if gap == 1 { 3 } else { 4 * gap + rng.below(gap) }))
-      }
-    }
-  }
-
-  links
-}
-
 test "closing an express leaves routes of many short links, at their right costs" (seed: u32) {
   set_time_limit(120s)
-  (towns, entry, exit) = (100, 100, 101)
-  var tolls = long_road(towns, seed) + [link(entry, exit, 0)]
-  for town in 0..towns { tolls.extend([link(town, entry, 1), link(exit, town, 1)]) }
-
-  // At the second scale, the closure makes 16-bit cells overflow. The hills make links negative.
-  scale = [1, 5000, 100_000, 1 << 40][seed % 4]
-  var rng = random.new(-1 - Int(seed))
-  heights = List.filled_by(towns + 2, _ => rng.below(8 * scale))
-  links = tolls.map(l => link(l.from, l.to, l.cost * scale + heights[l.to] - heights[l.from]))
-
-  var routes = Table(towns + 2, links)
+  (entry, exit) = (100, 101)
+  links = hilly_road(seed, [link(entry, exit, 0)] + ramps(entry, exit))
+  var routes = Table(102, links)
   _ = routes.close_link(entry, exit)
   expect_costs(routes, without(links, entry, exit))
 }
@@ -534,10 +511,6 @@ test "each refusal says what was wrong" {
     == "scaling by 1000% would take a link's cost beyond max_link_cost"
 }
 
-fn set(from: Int, to: Int, cost: Int) -> Change { :set_link(link(from, to, cost)) }
-
-fn close(from: Int, to: Int) -> Change { :close_link(from, to) }
-
 fn hill() -> List<Link> { [link(0, 1, 5), link(1, 0, -3)] }
 
 // The table has just these links, and every answer is right for them.
@@ -568,10 +541,10 @@ fn rise(from: Int, to: Int, before: Int, after: Int) -> Rise { Rise { from, to, 
 
 test "a plan's undo has just the links that ended up different" {
   var routes = Table(5, street())
-  plan = [set(1, 2, 25), set(0, 4, 15), set(3, 4, 10), close(4, 0)]
+  plan = [setting(1, 2, 25), setting(0, 4, 15), setting(3, 4, 10), closure(4, 0)]
   expect routes.try_plan(plan) == told([3, 3, 0, 0], rise(0, 2, 20, 35))
   expect routes.cost(0, 2) == 20
-  expect routes.apply_plan(plan) == [close(0, 4), set(1, 2, 10)]
+  expect routes.apply_plan(plan) == [closure(0, 4), setting(1, 2, 10)]
   expect routes.cost(0, 2) == 35
   expect routes.cost(0, 3) == 25 and routes.route(0, 3)?.places() == [0, 4, 3]
 }
@@ -581,16 +554,16 @@ test "closing a place closes its links, and the undo brings them back" {
   expect routes.try_plan([:close_place(1)]) == told([0, 0, 14, 0], stranded: [0, 1])
   undo = routes.apply_plan([:close_place(1)])
   expect routes.most_central() == reach(3, 3, 10)
-  expect undo == [set(0, 1, 10), set(1, 0, 10), set(1, 2, 10), set(2, 1, 10)]
+  expect undo == [setting(0, 1, 10), setting(1, 0, 10), setting(1, 2, 10), setting(2, 1, 10)]
   expect routes.try_plan(undo) == told([0, 0, 0, 14])
-  expect routes.apply_plan(undo) == [close(0, 1), close(1, 0), close(1, 2), close(2, 1)]
+  expect routes.apply_plan(undo) == [closure(0, 1), closure(1, 0), closure(1, 2), closure(2, 1)]
   expect_made_of(routes, street())
 }
 
 test "closing a place closes its link to itself, which changes no answer" {
   var routes = Table(1, [link(0, 0, 3)])
   expect routes.try_plan([:close_place(0)]) == told([0, 0, 0, 0])
-  expect routes.apply_plan([:close_place(0)]) == [set(0, 0, 3)]
+  expect routes.apply_plan([:close_place(0)]) == [setting(0, 0, 3)]
   expect routes.link_cost(0, 0) is none and routes.cost(0, 0) == 0
   expect routes.most_central() == reach(0, 1, 0)
 }
@@ -613,25 +586,32 @@ test "closing a hub moves every route and the center onto the road, until it's u
 
 test "a place that's closed can be linked again in the same plan" {
   var routes = Table(5, street())
-  plan = [set(0, 2, 5), set(2, 2, 0), :close_place(2), set(1, 2, 10), set(2, 3, 7), set(2, 3, 12)]
+  plan = [
+    setting(0, 2, 5),
+    setting(2, 2, 0),
+    :close_place(2),
+    setting(1, 2, 10),
+    setting(2, 3, 7),
+    setting(2, 3, 12),
+  ]
   expect routes.try_plan(plan) == told([0, 6, 8, 0], rise(0, 3, 30, 32), [2, 3, 4])
-  expect routes.apply_plan(plan) == [set(2, 1, 10), set(2, 3, 10), set(3, 2, 10)]
+  expect routes.apply_plan(plan) == [setting(2, 1, 10), setting(2, 3, 10), setting(3, 2, 10)]
   elsewhere = street().filter(l => l.from != 2 and l.to != 2)
   expect_made_of(routes, elsewhere + [link(1, 2, 10), link(2, 3, 12)])
 }
 
 test "a plan is accepted though its first change alone would be refused" {
   var routes = Table(2, hill())
-  plan = [set(0, 1, -3), set(1, 0, 5)]
+  plan = [setting(0, 1, -3), setting(1, 0, 5)]
   expect routes.set_link(link(0, 1, -3)) fails :negative_loop(_)
   expect routes.try_plan(plan) == told([1, 1, 0, 0], rise(1, 0, -3, 5))
-  expect routes.apply_plan(plan) == [set(0, 1, 5), set(1, 0, -3)]
+  expect routes.apply_plan(plan) == [setting(0, 1, 5), setting(1, 0, -3)]
   expect_made_of(routes, [link(0, 1, -3), link(1, 0, 5)])
 }
 
 test "a plan that ends with a negative loop is refused whole" {
   var routes = Table(5, street())
-  plan = [close(3, 4), set(0, 2, -15), set(1, 0, 4)]
+  plan = [closure(3, 4), setting(0, 2, -15), setting(1, 0, 4)]
   links = [link(1, 0, 4), link(0, 2, -15), link(2, 1, 10)]
   expect refusal_of(edit routes, street(), plan)
     == :negative_loop(Route { start: 1, links, cost: -1 })
@@ -641,14 +621,14 @@ test "a plan that ends with a negative loop is refused whole" {
 test "a plan's loop is shown at the costs that the plan ends with" {
   // Each change closes the loop by itself, so neither is ever made.
   var routes = Table(2, hill())
-  expect refusal_of(edit routes, hill(), [set(0, 1, 2), set(1, 0, -7)])
+  expect refusal_of(edit routes, hill(), [setting(0, 1, 2), setting(1, 0, -7)])
     == :negative_loop(Route { start: 0, links: [link(0, 1, 2), link(1, 0, -7)], cost: -5 })
 }
 
 test "a plan is refused for its first change that's out of range, even if that's overridden" {
   var routes = Table(5, street())
   bad = link(0, 1, max_link_cost(5) + 1)
-  plan = [set(0, 0, -1), :set_link(bad), close(0, 1), :close_place(5)]
+  plan = [setting(0, 0, -1), :set_link(bad), closure(0, 1), :close_place(5)]
   expect refusal_of(edit routes, street(), plan) == :cost_out_of_range(bad)
   expect refusal_of(edit routes, street(), plan[..1] + plan[2..]) == :no_such_place(5)
 }
@@ -656,14 +636,20 @@ test "a plan is refused for its first change that's out of range, even if that's
 test "each kind of change is refused for an unknown place" {
   var routes = Table(5, street())
   bad = each(-1, 5, Int.min_value(), Int.max_value())
-  change = each(set(bad, 9, 1), set(0, bad, 1), close(bad, 9), close(0, bad), :close_place(bad))
-  expect refusal_of(edit routes, street(), [close(0, 1), change]) == :no_such_place(bad)
+  change = each(
+    setting(bad, 9, 1),
+    setting(0, bad, 1),
+    closure(bad, 9),
+    closure(0, bad),
+    :close_place(bad),
+  )
+  expect refusal_of(edit routes, street(), [closure(0, 1), change]) == :no_such_place(bad)
 }
 
 test "an undo may be refused after other changes" {
   var routes = Table(2, hill())
-  undo = routes.apply_plan([close(1, 0)])
-  expect undo == [set(1, 0, -3)]
+  undo = routes.apply_plan([closure(1, 0)])
+  expect undo == [setting(1, 0, -3)]
   routes.set_link(link(0, 1, 1))
   expect refusal_of(edit routes, [link(0, 1, 1)], undo)
     == :negative_loop(Route { start: 1, links: [link(1, 0, -3), link(0, 1, 1)], cost: -2 })
@@ -671,8 +657,8 @@ test "an undo may be refused after other changes" {
 
 test "an undo sets the costs from before its own plan, in whatever order it's applied" {
   var routes = Table(2, [link(0, 1, 5)])
-  first = routes.apply_plan([set(0, 1, 7)])
-  second = routes.apply_plan([set(0, 1, 9)])
+  first = routes.apply_plan([setting(0, 1, 7)])
+  second = routes.apply_plan([setting(0, 1, 9)])
   _ = routes.apply_plan(first)
   expect routes.cost(0, 1) == 5
   _ = routes.apply_plan(second)
@@ -681,7 +667,7 @@ test "an undo sets the costs from before its own plan, in whatever order it's ap
 
 test "a plan may be empty, or come to nothing" {
   var empty = Table(0, []), routes = Table(5, street())
-  plan = [set(0, 0, -1), close(0, 0)][..each(0, 2)]
+  plan = [setting(0, 0, -1), closure(0, 0)][..each(0, 2)]
   expect empty.try_plan([]) == told([0, 0, 0, 0]) and routes.try_plan(plan) == told([0, 0, 0, 0])
   expect empty.apply_plan([]).is_empty() and routes.apply_plan(plan).is_empty()
   expect_made_of(routes, street())
@@ -700,13 +686,14 @@ test "closing a place doesn't widen the cells for a dear link that's about to cl
 test "the worst rise may go from the lowest cost to the highest" {
   most = max_link_cost(3)
   routes = Table(3, [link(0, 1, -most), link(1, 2, -most)])
-  expect routes.try_plan([set(0, 1, most), set(1, 2, most)])
+  expect routes.try_plan([setting(0, 1, most), setting(1, 2, most)])
     == told([0, 3, 0, 0], rise(0, 2, -2 * most, 2 * most))
 }
 
 test "the old center's whole group is stranded if a plan moves the center to another" {
   routes = Table(5, both_ways([link(0, 1, 1), link(2, 3, 5)]))
-  expect routes.try_plan([set(2, 3, 0), set(3, 2, 0)]) == told([2, 0, 0, 0], stranded: [0, 1])
+  expect routes.try_plan([setting(2, 3, 0), setting(3, 2, 0)])
+    == told([2, 0, 0, 0], stranded: [0, 1])
 }
 
 // Tries a plan, applies it to both the table and a plain list of links, and undoes it on a copy.
@@ -741,7 +728,7 @@ test "the table is right after each of any series of plans" (
   var routes = Table(few, []), links = List<Link>()
   for small in plans {
     plan = small_plan(small).map(change => {
-      if change is :set_link(l) { set(l.from, l.to, l.cost * scale) } else { change }
+      if change is :set_link(l) { setting(l.from, l.to, l.cost * scale) } else { change }
     })
 
     apply_to_both(edit routes, edit links, plan)
@@ -768,8 +755,8 @@ fn long_plan(places: Size, size: Size, edit hills: Hills, edit rng: random.Rng) 
     chosen = hills.any_link()
     match rng.below(100) {
       0 => Change.close_place(rng.below(places))
-      1 => set(chosen.from, chosen.to, -chosen.cost)
-      2..=19 => close(chosen.from, chosen.to)
+      1 => setting(chosen.from, chosen.to, -chosen.cost)
+      2..=19 => closure(chosen.from, chosen.to)
       else => Change.set_link(chosen)
     }
   })
@@ -803,7 +790,7 @@ test "the table is right after any links close at once, and after later changes"
   var routes = Table(scenario.places, links)
   for _ in 0..3 {
     share = [2, 10, 50, 100][rng.below(4)]
-    plan = links.filter(_ => rng.below(100) < share).map(l => close(l.from, l.to))
+    plan = links.filter(_ => rng.below(100) < share).map(l => closure(l.from, l.to))
     close_at_once(edit routes, plan)
     links = plain.links_after(links, plan)
     expect_costs(routes, links)
@@ -815,19 +802,9 @@ test "the table is right after any links close at once, and after later changes"
 
 test "closing hubs at once leaves routes of many short links, at their right costs" (seed: u32) {
   set_time_limit(120s)
-  (towns, hubs) = (100, [100, 101])
-  var tolls = long_road(towns, seed)
-  for hub in hubs {
-    for town in 0..towns { tolls.extend([link(town, hub, 1), link(hub, town, 1)]) }
-  }
-
-  // At the second scale, the closure makes 16-bit cells overflow. The hills make links negative.
-  scale = [1, 5000, 100_000, 1 << 40][seed % 4]
-  var rng = random.new(-1 - Int(seed))
-  heights = List.filled_by(towns + 2, _ => rng.below(8 * scale))
-  links = tolls.map(l => link(l.from, l.to, l.cost * scale + heights[l.to] - heights[l.from]))
-
-  var routes = Table(towns + 2, links)
+  hubs = [100, 101]
+  links = hilly_road(seed, hubs.flat_map(hub => ramps(hub, hub)))
+  var routes = Table(102, links)
   plan = hubs.map(hub => Change.close_place(hub))
   close_at_once(edit routes, plan)
   expect_costs(routes, plain.links_after(links, plan))
@@ -840,7 +817,7 @@ test "a plan is right wherever its allowance runs out, and so is its refusal" (s
   var plan = long_plan(12, 20, edit hills, edit rng)
   if seed % 2 == 0 { plan.retain(change => change is not :set_link(_)) }
   if seed % 5 == 0 {
-    plan.push(set(rng.below(12), rng.below(12), -hills.any_link().cost))
+    plan.push(setting(rng.below(12), rng.below(12), -hills.any_link().cost))
   }
 
   var routes = Table(12, links)
@@ -864,14 +841,11 @@ fn make_within(edit routes: Table, plan: [Change], work_allowed: Int) {
 
 test "a short plan that's too much work one link at a time is still applied whole or not at all" {
   set_time_limit(120s)
-
-  // Each place leads to the next, and by a dearer link to every later one.
-  pairs = List.filled_by(60 * 60, at => link(at / 60, at % 60, 0)).filter(l => l.from < l.to)
-  var links = pairs.map(l => Link { ..l, cost: 2 * (l.to - l.from) - 1 })
+  var links = ladder(60)
   var routes = Table(60, links)
-  raises = List.filled_by(20, at => set(2 * at + 10, 2 * at + 11, 2))
-  closures = List.filled_by(20, at => close(2 * at + 10, 2 * at + 11))
-  plan = each(raises, closures, raises + [set(59, 0, -80)])
+  raises = List.filled_by(20, at => setting(2 * at + 10, 2 * at + 11, 2))
+  closures = List.filled_by(20, at => closure(2 * at + 10, 2 * at + 11))
+  plan = each(raises, closures, raises + [setting(59, 0, -80)])
 
   prepared = routes.prepare(plan)
   :one_at_a_time(whole_allowance, _) = prepared.method else panic("the plan is short")
@@ -882,33 +856,25 @@ test "a short plan that's too much work one link at a time is still applied whol
 
 test "a closure that's finished all at once leaves alone a start that it can't affect" {
   scale = each(1, 100_000, 1 << 40)
-  var routes =
-    Table(4, [link(0, 1, scale), link(0, 2, scale), link(2, 1, scale), link(3, 2, scale)])
-
-  // This goes in behind the table's back, so it's only found by working out 3's costs again.
-  _ = routes.network.put(link(3, 1, 0))
-  make_within(edit routes, [close(0, 1)], 0)
+  var routes = with_hidden_link(4, scale)
+  make_within(edit routes, [closure(0, 1)], 0)
   expect routes.cost(0, 1) == 2 * scale and routes.cost(3, 1) == 2 * scale
 }
 
 test "a quick plan only rebuilds if it's long, changes many links and does more than close them" {
-  // Place 4 leads to many dead ends. Only 0 has a route over the link from 0 to 1.
+  // Place 4 leads to many dead ends.
   ends = List.filled_by(max_one_at_a_time, at => link(4, 5 + at, 1))
-  var routes =
-    Table(5 + ends.size, ends + [link(0, 1, 1), link(0, 2, 1), link(2, 1, 1), link(3, 2, 1)])
-
-  // This goes in behind the table's back, so it's only found by working out 3's costs again.
-  _ = routes.network.put(link(3, 1, 0))
+  var routes = with_hidden_link(5 + ends.size, 1, ends)
   (plan, is_rebuilt) = each(
-    (ends.map(l => close(l.from, l.to)), false),
-    (ends.map(l => set(l.from, l.to, 1)), false),
-    (ends[1..].map(l => set(l.from, l.to, 2)), false),
-    ([Change.close_place(4), set(4, 5, 2)].list(), false),
-    (ends.map(l => close(l.from, l.to)) + [set(0, 2, 1)], false),
-    (ends.map(l => set(l.from, l.to, 2)), true),
+    (ends.map(l => closure(l.from, l.to)), false),
+    (ends.map(l => setting(l.from, l.to, 1)), false),
+    (ends[1..].map(l => setting(l.from, l.to, 2)), false),
+    ([Change.close_place(4), setting(4, 5, 2)].list(), false),
+    (ends.map(l => closure(l.from, l.to)) + [setting(0, 2, 1)], false),
+    (ends.map(l => setting(l.from, l.to, 2)), true),
   )
 
-  _ = routes.apply_plan(plan + [close(0, 1)])
+  _ = routes.apply_plan(plan + [closure(0, 1)])
   expect routes.cost(0, 1) == 2
   expect routes.cost(3, 1) == if is_rebuilt { 0 } else { 2 }
 }
@@ -934,7 +900,7 @@ test "a scaling changes every cost, and its undo is in order of start and then o
   expect routes.most_central() == reach(2, 5, 30)
 
   pairs = [(0, 1), (1, 0), (1, 2), (2, 1), (2, 3), (3, 2), (3, 4), (4, 3)]
-  expect undo == pairs.map(((from, to)) => set(from, to, 10))
+  expect undo == pairs.map(((from, to)) => setting(from, to, 10))
   _ = routes.apply_plan(undo)
   expect routes.cost(0, 4) == 40
 }
@@ -944,7 +910,7 @@ fn fan(costs: [Int]) -> List<Link> { List.filled_by(costs.size, at => link(0, at
 
 test "a scaled cost is rounded, with a half going away from zero, and stays open at 0" {
   var dearer = Table(6, fan([5, -5, 7, 0, 1])), cheaper = Table(6, fan([5, -5, 7, 0, 1]))
-  expect dearer.scale_costs(130) == [set(0, 1, 5), set(0, 2, -5), set(0, 3, 7)]
+  expect dearer.scale_costs(130) == [setting(0, 1, 5), setting(0, 2, -5), setting(0, 3, 7)]
   expect_made_of(dearer, fan([7, -7, 9, 0, 1]))
   _ = cheaper.scale_costs(30)
   expect_made_of(cheaper, fan([2, -2, 2, 0, 0]))
