@@ -57,11 +57,11 @@ fn check_changes() {
 }
 
 fn try_links(places: Size, links: [Link], row_step: Size) {
-  var exits = exits_of(places, links), paths = Table(places, links)
-  compare(paths, exits, row_step)
-  change_at_random(edit paths, edit exits, 90)
-  try_negative_loop(edit paths, exits)
-  compare(paths, exits, row_step)
+  var exits = exits_of(places, links), table = Table(places, links)
+  compare(table, exits, row_step)
+  change_at_random(edit table, edit exits, 90)
+  try_negative_loop(edit table, exits)
+  compare(table, exits, row_step)
 }
 
 fn exits_of(places: Size, links: [Link]) -> Exits {
@@ -70,14 +70,14 @@ fn exits_of(places: Size, links: [Link]) -> Exits {
   exits
 }
 
-fn change_at_random(edit paths: Table, edit exits: Exits, turns: Size) {
+fn change_at_random(edit table: Table, edit exits: Exits, turns: Size) {
   places = exits.size
   var rng = random.new(3)
   for turn in 0..turns {
-    way = paths.route(rng.below(places), rng.below(places)) else continue
+    way = table.route(rng.below(places), rng.below(places)) else continue
     link = rng.choice(way.links) else continue
     if turn % 3 == 0 {
-      _ = paths.close_link(link.from, link.to)
+      _ = table.close_link(link.from, link.to)
       _ = exits[link.from].swap_remove(link.to)
       continue
     }
@@ -89,14 +89,14 @@ fn change_at_random(edit paths: Table, edit exits: Exits, turns: Size) {
       Link { from: way.start, to: way.links[way.links.size - 1].to, cost: way.cost - 1 }
     }
 
-    paths.set_link(changed)
+    table.set_link(changed)
     exits[changed.from][changed.to] = changed.cost
   }
 }
 
 // A link that closes a loop at a total of -1 has to be refused, both as a change and in a build.
-fn try_negative_loop(edit paths: Table, exits: Exits) {
-  from = paths.most_central()?.place else panic("there are places")
+fn try_negative_loop(edit table: Table, exits: Exits) {
+  from = table.most_central()?.place else panic("there are places")
   costs = plain_costs(as_lists(exits), from)
   to = costs.find_max_by(cost => cost else Int.min_value()) else panic("there are places")
   back = Link { from: to, to: from, cost: -1 - (costs[to] else panic("a place reaches itself")) }
@@ -107,7 +107,7 @@ fn try_negative_loop(edit paths: Table, exits: Exits) {
     for end, cost in exit { links.push(Link { from: start, to: end, cost }) }
   }
 
-  check_refusal(proposed, () => paths.set_link(back))
+  check_refusal(proposed, () => table.set_link(back))
   check_refusal(proposed, () => { _ = Table(exits.size, links) })
 }
 
@@ -158,65 +158,65 @@ fn try_widening(series: [Step]) {
     Link { from: port, to: 0, cost: 500 },
   ]
 
-  var exits = exits_of(island + 1, links), paths = Table(island + 1, links)
-  if not fits_16_bits(paths) { panic("the cells were wide to begin with") }
+  var exits = exits_of(island + 1, links), table = Table(island + 1, links)
+  if not fits_16_bits(table) { panic("the cells were wide to begin with") }
   for step in series {
     match step {
       :set(link) => {
-        paths.set_link(link)
+        table.set_link(link)
         exits[link.from][link.to] = link.cost
       }
       :close(from, to) => {
-        _ = paths.close_link(from, to)
+        _ = table.close_link(from, to)
         _ = exits[from].swap_remove(to)
       }
     }
 
-    compare(paths, exits, 9)
+    compare(table, exits, 9)
   }
 
-  if fits_16_bits(paths) { panic("the cells had no need to widen") }
-  change_at_random(edit paths, edit exits, 30)
-  compare(paths, exits, 9)
+  if fits_16_bits(table) { panic("the cells had no need to widen") }
+  change_at_random(edit table, edit exits, 30)
+  compare(table, exits, 9)
 }
 
-fn fits_16_bits(paths: Table) -> Bool {
-  places = paths.place_count()
+fn fits_16_bits(table: Table) -> Bool {
+  places = table.place_count()
   every from in 0..places {
-    every to in 0..places { (paths.cost(from, to) else 0).abs() < 65_535 }
+    every to in 0..places { (table.cost(from, to) else 0).abs() < 65_535 }
   }
 }
 
 // Tries, applies and undoes a closure, a far longer one, a few changes, and a new cost for every
 // link.
 fn try_plans(places: Size, links: [Link]) {
-  var rng = random.new(4), paths = Table(places, links)
+  var rng = random.new(4), table = Table(places, links)
   (before, exits) = (Table(places, links), exits_of(places, links))
-  center = paths.most_central()?.place else panic("there are places")
+  center = table.most_central()?.place else panic("there are places")
   closures =
     [Change.close_place(center)] + rng.sample(links, 100).map(l => Change.close_link(l.from, l.to))
   delays = links.map(link => Change.set_link(Link { ..link, cost: link.cost + rng.below(300) }))
   floods = rng.sample(links, 3000).map(l => Change.close_link(l.from, l.to))
   for plan in [closures, floods, closures[..10] + rng.sample(delays, 10), delays + closures] {
-    trial = paths.try_plan(plan)
-    undo = paths.apply_plan(plan)
-    compare(paths, exits_after(copy exits, plan), 9)
-    if trial != plain_trial(before, paths) { panic("a trial isn't what the plan did") }
+    trial = table.try_plan(plan)
+    undo = table.apply_plan(plan)
+    compare(table, exits_after(copy exits, plan), 9)
+    if trial != plain_trial(before, table) { panic("a trial isn't what the plan did") }
 
-    _ = paths.apply_plan(undo)
-    compare(paths, exits, 9)
+    _ = table.apply_plan(undo)
+    compare(table, exits, 9)
   }
 }
 
 // In the city, the lowest percentage makes many links free, and the highest needs wider cells.
 fn try_scalings(places: Size, links: [Link]) {
-  var paths = Table(places, links)
+  var table = Table(places, links)
   for percentage in [1, 130, 1000] {
-    undo = paths.scale_costs(percentage)
-    compare(paths, exits_of(places, networks.scaled(links, percentage)), 9)
+    undo = table.scale_costs(percentage)
+    compare(table, exits_of(places, networks.scaled(links, percentage)), 9)
 
-    _ = paths.apply_plan(undo)
-    compare(paths, exits_of(places, links), 9)
+    _ = table.apply_plan(undo)
+    compare(table, exits_of(places, links), 9)
   }
 }
 
@@ -261,29 +261,29 @@ fn plain_trial(before: Table, after: Table) -> Trial {
   Trial { ..trial, stranded: central_group(before).filter(place => not kept.has(place)) }
 }
 
-fn central_group(paths: Table) -> List<Int> {
-  center = paths.most_central()?.place else panic("there are places")
+fn central_group(table: Table) -> List<Int> {
+  center = table.most_central()?.place else panic("there are places")
   List
-    .filled_by(paths.place_count(), place => place)
+    .filled_by(table.place_count(), place => place)
     .filter(
-      place => paths.cost(center, place) is not none and paths.cost(place, center) is not none
+      place => table.cost(center, place) is not none and table.cost(place, center) is not none
     )
 }
 
-fn compare(paths: Table, exits: Exits, row_step: Size) {
+fn compare(table: Table, exits: Exits, row_step: Size) {
   lists = as_lists(exits)
   parallel.each_index(exits.size.ceil_div(row_step), k => {
     from = k * row_step
     for to, cost in plain_costs(lists, from) {
-      if paths.cost(from, to) != cost { panic("the cost from {from} to {to} is wrong") }
+      if table.cost(from, to) != cost { panic("the cost from {from} to {to} is wrong") }
       if (from + to) % 500 != 0 { continue }
-      if paths.route(from, to).map(way => walked(way, exits, from, to)) != cost {
+      if table.route(from, to).map(way => walked(way, exits, from, to)) != cost {
         panic("the route from {from} to {to} doesn't add up")
       }
     }
   })
 
-  if paths.most_central() != plain_center(paths) { panic("the most central place is wrong") }
+  if table.most_central() != plain_center(table) { panic("the most central place is wrong") }
 }
 
 fn walked(way: Route, exits: Exits, from: Int, to: Int) -> Int {
@@ -298,13 +298,13 @@ fn walked(way: Route, exits: Exits, from: Int, to: Int) -> Int {
 }
 
 // Reads every cost in the table.
-fn plain_center(paths: Table) -> Reach? {
-  reaches = parallel.filled_by(paths.place_count(), place => {
+fn plain_center(table: Table) -> Reach? {
+  reaches = parallel.filled_by(table.place_count(), place => {
     var group = 0, count = 0, farthest = 0
-    for to in 0..paths.place_count() {
-      farthest = max(farthest, paths.cost(place, to) else continue)
+    for to in 0..table.place_count() {
+      farthest = max(farthest, table.cost(place, to) else continue)
       count += 1
-      if paths.cost(to, place) is not none { group += 1 }
+      if table.cost(to, place) is not none { group += 1 }
     }
 
     (group, Reach { place, count, farthest })

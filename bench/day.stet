@@ -39,30 +39,30 @@ fn main() {
 fn Dispatcher.work(edit self, region: Region, roads: Roads) {
   var start = Clock.monotonic()
   for _ in 0..2 { @note(Table(region.places, roads.links).cost(0, 1) else -1) }
-  var paths = Table(region.places, roads.links)
+  var table = Table(region.places, roads.links)
   @spent[Int(Job.build)] += Clock.monotonic() - start
 
   @just_used.clear()
   for turn in 0..600 {
     job = [Job.dearer, Job.close, Job.cheaper, Job.dearer, Job.cheaper, Job.reopen][turn % 6]
-    link = @pick_link(paths, roads, is_busy: turn / 6 % 2 == 1)
+    link = @pick_link(table, roads, is_busy: turn / 6 % 2 == 1)
     start = Clock.monotonic()
-    @change(edit paths, job, link, region, roads)
+    @change(edit table, job, link, region, roads)
     @spent[Int(job)] += Clock.monotonic() - start
 
     start = Clock.monotonic()
     for _ in 0..5000 {
-      @note(paths.cost(@rng.below(region.places), @rng.below(region.places)) else -1)
+      @note(table.cost(@rng.below(region.places), @rng.below(region.places)) else -1)
     }
 
     @spent[Int(Job.costs)] += Clock.monotonic() - start
     start = Clock.monotonic()
-    @ask_routes(paths)
+    @ask_routes(table)
     @spent[Int(Job.routes)] += Clock.monotonic() - start
 
     if turn % 20 == 19 {
       start = Clock.monotonic()
-      center = paths.most_central() else panic("there are places")
+      center = table.most_central() else panic("there are places")
       @note(center.place + center.count + center.farthest)
       @spent[Int(Job.center)] += Clock.monotonic() - start
     }
@@ -71,28 +71,28 @@ fn Dispatcher.work(edit self, region: Region, roads: Roads) {
 
 fn Dispatcher.note(edit self, answer: Int) { @digest = @digest *% 31 +% answer }
 
-fn Dispatcher.ask_routes(edit self, paths: Table) {
+fn Dispatcher.ask_routes(edit self, table: Table) {
   @just_used.clear()
   for _ in 0..200 {
-    places = paths.place_count()
-    way = paths.route(@rng.below(places), @rng.below(places)) else continue
+    places = table.place_count()
+    way = table.route(@rng.below(places), @rng.below(places)) else continue
     @note(way.cost + way.links.sum(link => link.from))
     if @rng.choice(way.links) is some(link) { @just_used.push(link) }
   }
 }
 
 // Returns an open link, which is on a route that was just asked for if it's to be busy.
-fn Dispatcher.pick_link(edit self, paths: Table, roads: Roads, is_busy: Bool) -> Link {
+fn Dispatcher.pick_link(edit self, table: Table, roads: Roads, is_busy: Bool) -> Link {
   if is_busy and @rng.choice(@just_used) is some(link) { return link }
   loop {
     link = @rng.choice(roads.links) else panic("there are links")
-    if paths.link_cost(link.from, link.to) is some(cost) { return Link { ..link, cost } }
+    if table.link_cost(link.from, link.to) is some(cost) { return Link { ..link, cost } }
   }
 }
 
 fn Dispatcher.change(
   edit self,
-  edit paths: Table,
+  edit table: Table,
   job: Job,
   link: Link,
   region: Region,
@@ -101,17 +101,17 @@ fn Dispatcher.change(
   climb = roads.climb(link.from, link.to)
   toll = link.cost - climb
   match job {
-    :dearer => paths.set_link(Link { ..link, cost: link.cost + @rng.between(1, 2 * toll) })
+    :dearer => table.set_link(Link { ..link, cost: link.cost + @rng.between(1, 2 * toll) })
     :close => {
-      _ = paths.close_link(link.from, link.to)
+      _ = table.close_link(link.from, link.to)
       @closed.push_back(link)
     }
-    :reopen => paths.set_link(@closed.pop_front() else panic("a link was closed"))
+    :reopen => table.set_link(@closed.pop_front() else panic("a link was closed"))
     _ if @rng.below(4) == 0 => {
       to = @rng.below(region.places)
       cost = @rng.between(min_toll, region.max_toll) + roads.climb(link.from, to)
-      paths.set_link(Link { ..link, to, cost })
+      table.set_link(Link { ..link, to, cost })
     }
-    else => paths.set_link(Link { ..link, cost: climb + max(min_toll, toll / 2) })
+    else => table.set_link(Link { ..link, cost: climb + max(min_toll, toll / 2) })
   }
 }

@@ -12,16 +12,16 @@ fn main() {
   var rng = random.new(seed)
   for terrain in Terrain.all {
     land = terrains.draw(terrain, [1, 5000, 1 << 30][(seed + Int(terrain)).floor_mod(3)], edit rng)
-    paths = Table(land.place_count(), land.links())
-    time_routes(land, paths, edit rng)
-    time_plans(land, paths, edit rng)
+    table = Table(land.place_count(), land.links())
+    time_routes(land, table, edit rng)
+    time_plans(land, table, edit rng)
     time_closures(land, edit rng)
     Console.print("ok: {terrain}")
   }
 }
 
 // A route takes at most twice as long as a plain search from its start.
-fn time_routes(land: Land, paths: Table, edit rng: random.Rng) {
+fn time_routes(land: Land, table: Table, edit rng: random.Rng) {
   exits = dijkstra.exits_of(land.place_count(), land.tolls)
   (middle, last) = (land.place_count() / 2, land.place_count() - 1)
   drawn = List.filled_by(5, _ => (rng.between(0, last), rng.between(0, last)))
@@ -31,7 +31,7 @@ fn time_routes(land: Land, paths: Table, edit rng: random.Rng) {
       start = Clock.monotonic()
       expected = dijkstra.costs_from(exits, from)[to].map(toll => toll + land.climb(from, to))
       searched = Clock.monotonic()
-      if paths.route(from, to)?.cost != expected { panic("a route's cost is wrong") }
+      if table.route(from, to)?.cost != expected { panic("a route's cost is wrong") }
       Timing { time: Clock.monotonic() - searched, limit: (searched - start) * 2 }
     })
   }
@@ -79,12 +79,12 @@ fn time_closure(name: Str, land: Land, plan: [Change]) {
   })
 }
 
-fn time_plans(land: Land, paths: Table, edit rng: random.Rng) {
+fn time_plans(land: Land, table: Table, edit rng: random.Rng) {
   (places, links) = (land.place_count(), land.links())
   cheapest = land.tolls.sorted_by(toll => toll.cost)[..places].map(toll => land.link_of(toll))
   for count in [rng.between(2, 10), 64] {
     raises = rng.sample(cheapest, count).map(link => Link { ..link, cost: link.cost + land.scale })
-    time_plan("{land.name}: raising {count} costs", paths, links, settings_of(raises))
+    time_plan("{land.name}: raising {count} costs", table, links, settings_of(raises))
   }
 
   short_cuts = List.filled_by(63, _ => {
@@ -92,8 +92,8 @@ fn time_plans(land: Land, paths: Table, edit rng: random.Rng) {
   })
 
   typo = Link { from: 0, to: 0, cost: -1 }
-  time_plan("{land.name}: short cuts", paths, links, settings_of(short_cuts))
-  time_plan("{land.name}: short cuts and a typo", paths, links, settings_of(short_cuts + [typo]))
+  time_plan("{land.name}: short cuts", table, links, settings_of(short_cuts))
+  time_plan("{land.name}: short cuts and a typo", table, links, settings_of(short_cuts + [typo]))
 
   // Alone, each closure is quick. It's the last that moves every route.
   (served, expresses) = land.with_expresses(rng.between(2, 6), rng.below(2))
@@ -116,31 +116,31 @@ fn settings_of(links: [Link]) -> List<Change> { links.map(link => Change.set_lin
 
 // A plan takes at most five builds' time beyond its slowest change, and a trial three more. The
 // builds are of `links`, which are about what it ends with.
-fn time_plan(name: Str, paths: Table, links: [Link], plan: [Change]) {
+fn time_plan(name: Str, table: Table, links: [Link], plan: [Change]) {
   keep_to(name, () => {
-    build = time_of(paths, (edit it) => { it = Table(paths.place_count(), links) })
-    time = time_of(paths, (edit it) => { _ = it.apply_plan(plan) })
+    build = time_of(table, (edit it) => { it = Table(table.place_count(), links) })
+    time = time_of(table, (edit it) => { _ = it.apply_plan(plan) })
     var slowest = 0s
     for change in plan {
       if time <= build * 5 + slowest { break }
-      slowest = max(slowest, time_of(paths, (edit it) => { _ = it.apply_plan([change]) }))
+      slowest = max(slowest, time_of(table, (edit it) => { _ = it.apply_plan([change]) }))
     }
 
     Timing { time, limit: build * 5 + slowest }
   })
 
   keep_to("{name}, as a trial", () => {
-    build = time_of(paths, (edit it) => { it = Table(paths.place_count(), links) })
-    limit = time_of(paths, (edit it) => { _ = it.apply_plan(plan) }) + build * 3
-    Timing { time: time_of(paths, (edit it) => { _ = it.try_plan(plan) }), limit }
+    build = time_of(table, (edit it) => { it = Table(table.place_count(), links) })
+    limit = time_of(table, (edit it) => { _ = it.apply_plan(plan) }) + build * 3
+    Timing { time: time_of(table, (edit it) => { _ = it.try_plan(plan) }), limit }
   })
 }
 
 // Times a call on a copy of the table. It may be refused for a negative loop.
 fn time_of(before: Table, call: fn(edit Table) fails Problem) -> Duration {
-  var paths = copy before
+  var table = copy before
   start = Clock.monotonic()
-  call(edit paths) catch :negative_loop(_) {}
+  call(edit table) catch :negative_loop(_) {}
   Clock.monotonic() - start
 }
 

@@ -15,18 +15,18 @@ fn measure(shape: Shape) {
   Console.print("{shape.title}: {links.size.with_commas()} links")
 
   var start = Clock.monotonic()
-  var paths = Table(side * side, links)
+  var table = Table(side * side, links)
   Console.print("  build    {Clock.monotonic() - start}")
 
   start = Clock.monotonic()
-  center = paths.most_central()?.place else panic("there are places")
+  center = table.most_central()?.place else panic("there are places")
   Console.print("  center   {Clock.monotonic() - start}, at {center}")
 
   var rng = random.new(2), tracing = List<Duration>(), used = List<Link>()
   for _ in 0..1000 {
     (from, to) = (rng.below(side * side), rng.below(side * side))
     start = Clock.monotonic()
-    found = paths.route(from, to)
+    found = table.route(from, to)
     tracing.push(Clock.monotonic() - start)
     if found is some(way) and rng.choice(way.links) is some(link) { used.push(link) }
   }
@@ -37,11 +37,11 @@ fn measure(shape: Shape) {
   var closing = List<Duration>(), opening = List<Duration>()
   for link in used.first_items(100) {
     start = Clock.monotonic()
-    _ = paths.close_link(link.from, link.to)
+    _ = table.close_link(link.from, link.to)
     closing.push(Clock.monotonic() - start)
 
     start = Clock.monotonic()
-    paths.set_link(link)
+    table.set_link(link)
     opening.push(Clock.monotonic() - start)
   }
 

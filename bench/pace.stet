@@ -70,9 +70,9 @@ fn try_center(grouping: Grouping, cost: Int) {
   var times = List<(Duration, Duration)>()
   for _ in 0..20 {
     start = Clock.monotonic()
-    paths = Table(groupings.places, links)
+    table = Table(groupings.places, links)
     built = Clock.monotonic()
-    if paths.most_central() is none { panic("there are places") }
+    if table.most_central() is none { panic("there are places") }
     (build, center) = (built - start, Clock.monotonic() - built)
     if center * 100 <= build * grouping.max_percent { return }
     times.push((build, center))
@@ -119,29 +119,29 @@ fn try_express(name: Str, tolls: [Link], heights: [Int], width: Width, plain: Pl
   })
 
   limit = plain.time * width.max_ratio
-  var paths = Table(0, [])
-  keep_pace("{name}: the build", limit, edit paths, (edit it) => { it = Table(places, links) })
-  keep_pace("{name}: closing", limit, edit paths, (edit it) => { _ = it.close_link(entry, exit) })
+  var table = Table(0, [])
+  keep_pace("{name}: the build", limit, edit table, (edit it) => { it = Table(places, links) })
+  keep_pace("{name}: closing", limit, edit table, (edit it) => { _ = it.close_link(entry, exit) })
   for from, row in plain.costs {
     for to, cost in row {
       expected = cost.map(total => total * width.scale + heights[to] - heights[from])
-      if paths.cost(from, to) != expected { panic("a cost is wrong") }
+      if table.cost(from, to) != expected { panic("a cost is wrong") }
     }
   }
 
-  keep_pace("{name}: reopening", limit, edit paths, (edit it) => it.set_link(express))
+  keep_pace("{name}: reopening", limit, edit table, (edit it) => it.set_link(express))
   dear = Link { ..express, cost: routes.max_link_cost(places) }
-  keep_pace("{name}: a dearer link", limit, edit paths, (edit it) => it.set_link(dear))
+  keep_pace("{name}: a dearer link", limit, edit table, (edit it) => it.set_link(dear))
 }
 
 // The machine may be busy, so a call that's too slow gets two more tries.
-fn keep_pace(name: Str, limit: Duration, edit paths: Table, call: fn(edit Table) fails Problem) {
-  before = copy paths
+fn keep_pace(name: Str, limit: Duration, edit table: Table, call: fn(edit Table) fails Problem) {
+  before = copy table
   var times = List<Duration>()
   for _ in 0..3 {
-    paths = before
+    table = before
     start = Clock.monotonic()
-    call(edit paths)
+    call(edit table)
     time = Clock.monotonic() - start
     if time <= limit { return }
     times.push(time)

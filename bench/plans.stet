@@ -121,19 +121,19 @@ fn time_plan(
 }
 
 fn time_of(town: Table, call: fn(edit Table) fails Problem, is_refused: Bool = false) -> Duration {
-  var paths = copy town, was_refused = false
+  var table = copy town, was_refused = false
   start = Clock.monotonic()
-  call(edit paths) catch :negative_loop(_) { was_refused = true }
+  call(edit table) catch :negative_loop(_) { was_refused = true }
   time = Clock.monotonic() - start
   if was_refused != is_refused { panic("a plan is refused just if it has a negative loop") }
   time
 }
 
-fn make_each(edit paths: Table, changes: [Change]) {
+fn make_each(edit table: Table, changes: [Change]) {
   for change in changes {
     match change {
-      :set_link(link) => paths.set_link(link)
-      :close_link(from, to) => { _ = paths.close_link(from, to) }
+      :set_link(link) => table.set_link(link)
+      :close_link(from, to) => { _ = table.close_link(from, to) }
       :close_place(_) => panic("only a plan can close a place")
     }
   }

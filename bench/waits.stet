@@ -99,13 +99,13 @@ fn raise_rungs() {
 
   check(ladder.cost(0, 4095) == 4095)
   for count in [64, 65] {
-    var paths = copy ladder
+    var table = copy ladder
     plan = List.filled_by(count, at => {
       Change.set_link(Link { from: 62 * at + 62, to: 62 * at + 63, cost: 2 })
     })
 
-    _ = apply_within("raising {count} costs", 6s, edit paths, plan)
-    check(paths.cost(0, 4095) == 4095 + count)
+    _ = apply_within("raising {count} costs", 6s, edit table, plan)
+    check(table.cost(0, 4095) == 4095 + count)
   }
 }
 
@@ -143,16 +143,16 @@ fn table_of(places: Size, cost_of: fn(Int, Int) -> Int?) -> Table {
 }
 
 // Returns the plan's undo.
-fn apply_within(name: Str, limit: Duration, edit paths: Table, plan: [Change]) -> List<Change> {
+fn apply_within(name: Str, limit: Duration, edit table: Table, plan: [Change]) -> List<Change> {
   var undo = List<Change>()
-  within(name, limit, edit paths, (edit it) => { undo = it.apply_plan(plan) })
+  within(name, limit, edit table, (edit it) => { undo = it.apply_plan(plan) })
   undo
 }
 
 // The machine may be busy, so a call that's too slow gets more tries, unless it's far too slow.
-fn within(name: Str, limit: Duration, edit paths: Table, call: fn(edit Table) fails Problem) {
+fn within(name: Str, limit: Duration, edit table: Table, call: fn(edit Table) fails Problem) {
   for _ in 0..5 {
-    var tried = copy paths
+    var tried = copy table
     start = Clock.monotonic()
     call(edit tried)
     time = Clock.monotonic() - start
@@ -160,7 +160,7 @@ fn within(name: Str, limit: Duration, edit paths: Table, call: fn(edit Table) fa
     if time > limit * 5 { break }
     if time > limit { continue }
 
-    paths = tried
+    table = tried
     return
   }
 
