@@ -3,9 +3,15 @@
 
 import parallel
 import random
-import routes { Change, Link, Problem, Table }
+import routes { Change, Link, Table }
 import ./dijkstra
 import ./terrains { Land, Terrain }
+import ./timing { Timing, Tries, keep_to, time_of, time_on_copy }
+
+const tries = Tries { count: 10 }
+
+// Each limit has this much more, since it isn't meant for what's instant anyway.
+const instant = 100us
 
 fn main() {
   seed = Env.args().first()?.to_int() else 1
@@ -27,12 +33,16 @@ fn time_routes(land: Land, table: Table, edit rng: random.Rng) {
   drawn = List.filled_by(5, _ => (rng.between(0, last), rng.between(0, last)))
   for (a, b) in drawn + [(0, last), (last, 0), (middle, last), (middle, 0)] {
     (from, to) = (land.place_at[a], land.place_at[b])
-    keep_to("{land.name}: the route from {from} to {to}", () => {
-      start = Clock.monotonic()
-      expected = dijkstra.costs_from(exits, from)[to].map(toll => toll + land.climb(from, to))
-      searched = Clock.monotonic()
-      if table.route(from, to)?.cost != expected { panic("a route's cost is wrong") }
-      Timing { time: Clock.monotonic() - searched, limit: (searched - start) * 2 }
+    name = "{land.name}: the route from {from} to {to}"
+    keep_to(tries, () => {
+      var toll: Int? = none, cost: Int? = none
+      search = time_of(() => { toll = dijkstra.costs_from(exits, from)[to] })
+      time = time_of(() => { cost = table.route(from, to)?.cost })
+      if cost != toll.map(total => total + land.climb(from, to)) {
+        panic("a route's cost is wrong")
+      }
+
+      Timing { name, time, limit: search * 2 + instant }
     })
   }
 }
@@ -63,19 +73,22 @@ fn time_closure(name: Str, land: Land, plan: [Change]) {
   links = land.links()
   before = Table(land.place_count(), links)
   exits = dijkstra.exits_of(land.place_count(), land.tolls)
-  keep_to("{land.name}: {name}", () => {
+  keep_to(tries, () => {
     // The search from every place is reckoned from one in seven.
-    start = Clock.monotonic()
-    _ = parallel.filled_by(exits.size / 7, k => dijkstra.costs_from(exits, 7 * k))
-    var limit = (Clock.monotonic() - start) * 7 * 2
+    sample = time_of(() => {
+      _ = parallel.filled_by(exits.size / 7, k => dijkstra.costs_from(exits, 7 * k))
+    })
+
+    var limit = sample * 7 * 2 + instant
 
     // In a funnel that's quicker than reading the links, or a long plan, just a few times.
     if land.terrain is :funnel {
-      limit += time_of(before, (edit it) => { it = Table(exits.size, links) }) * 3
+      limit += time_on_copy(before, (edit it) => { it = Table(exits.size, links) }) * 3
         + 1us * plan.size / 2
     }
 
-    Timing { time: time_of(before, (edit it) => { _ = it.apply_plan(plan) }), limit }
+    time = time_on_copy(before, (edit it) => { _ = it.apply_plan(plan) })
+    Timing { name: "{land.name}: {name}", time, limit }
   })
 }
 
@@ -117,50 +130,22 @@ fn settings_of(links: [Link]) -> List<Change> { links.map(link => Change.set_lin
 // A plan takes at most five builds' time beyond its slowest change, and a trial three more. The
 // builds are of `links`, which are about what it ends with.
 fn time_plan(name: Str, table: Table, links: [Link], plan: [Change]) {
-  keep_to(name, () => {
-    build = time_of(table, (edit it) => { it = Table(table.place_count(), links) })
-    time = time_of(table, (edit it) => { _ = it.apply_plan(plan) })
+  keep_to(tries, () => {
+    build = time_on_copy(table, (edit it) => { it = Table(table.place_count(), links) })
+    time = time_on_copy(table, (edit it) => { _ = it.apply_plan(plan) })
     var slowest = 0s
     for change in plan {
       if time <= build * 5 + slowest { break }
-      slowest = max(slowest, time_of(table, (edit it) => { _ = it.apply_plan([change]) }))
+      slowest = max(slowest, time_on_copy(table, (edit it) => { _ = it.apply_plan([change]) }))
     }
 
-    Timing { time, limit: build * 5 + slowest }
+    Timing { name, time, limit: build * 5 + slowest + instant }
   })
 
-  keep_to("{name}, as a trial", () => {
-    build = time_of(table, (edit it) => { it = Table(table.place_count(), links) })
-    limit = time_of(table, (edit it) => { _ = it.apply_plan(plan) }) + build * 3
-    Timing { time: time_of(table, (edit it) => { _ = it.try_plan(plan) }), limit }
+  keep_to(tries, () => {
+    build = time_on_copy(table, (edit it) => { it = Table(table.place_count(), links) })
+    apply = time_on_copy(table, (edit it) => { _ = it.apply_plan(plan) })
+    time = time_on_copy(table, (edit it) => { _ = it.try_plan(plan) })
+    Timing { name: "{name}, as a trial", time, limit: apply + build * 3 + instant }
   })
-}
-
-// Times a call on a copy of the table. It may be refused for a negative loop.
-fn time_of(before: Table, call: fn(edit Table) fails Problem) -> Duration {
-  var table = copy before
-  start = Clock.monotonic()
-  call(edit table) catch :negative_loop(_) {}
-  Clock.monotonic() - start
-}
-
-data Timing { time: Duration, limit: Duration }
-
-// A limit isn't meant for what's instant anyway.
-const instant = 100us
-
-// The machine may be busy, so there are many tries.
-fn keep_to<E>(name: Str, attempt: fn() -> Timing fails E) fails E {
-  var tries = List<Timing>()
-  for _ in 0..10 {
-    timing = attempt()
-    if timing.time <= timing.limit + instant { return }
-    tries.push(timing)
-  }
-
-  for timing in tries {
-    Log.line("{name} took {timing.time}, and the limit is {timing.limit}")
-  }
-
-  panic("a call is too slow")
 }

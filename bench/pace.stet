@@ -3,9 +3,15 @@
 // checks that finding the most central place takes a small part of a build's time.
 
 import random
-import routes { Link, Problem, Table }
+import routes { Link, Table }
 import ./dijkstra
 import ./groupings { Grouping }
+import ./timing { Timing, Tries, call_within, keep_to, time_of }
+
+const change_tries = Tries { count: 3 }
+
+// Finding the center is so short that a busy machine often upsets it.
+const center_tries = Tries { count: 20 }
 
 // The towns are in no order of number. In each of these, cheapest routes take many short links,
 // though there are long ones that come close.
@@ -44,9 +50,12 @@ fn main() {
       tolls.push(Link { from: country.towns + 1, to: town, cost: 1 })
     }
 
-    start = Clock.monotonic()
-    costs = dijkstra.all_costs(dijkstra.exits_of(country.towns + 2, tolls))
-    plain = Plain { costs, time: Clock.monotonic() - start }
+    var costs = List<List<Int?>>()
+    time = time_of(() => {
+      costs = dijkstra.all_costs(dijkstra.exits_of(country.towns + 2, tolls))
+    })
+
+    plain = Plain { costs, time }
 
     for width in Width.all {
       for hills in [1, 10_000] {
@@ -64,22 +73,15 @@ fn main() {
   }
 }
 
-// These calls are so short that a busy machine often upsets them, so there are many tries.
 fn try_center(grouping: Grouping, cost: Int) {
   links = groupings.links_of(grouping, cost)
-  var times = List<(Duration, Duration)>()
-  for _ in 0..20 {
-    start = Clock.monotonic()
-    table = Table(groupings.places, links)
-    built = Clock.monotonic()
-    if table.most_central() is none { panic("there are places") }
-    (build, center) = (built - start, Clock.monotonic() - built)
-    if center * 100 <= build * grouping.max_percent { return }
-    times.push((build, center))
-  }
-
-  Log.line("{grouping}, with links of {cost}: the builds and centers took {times}")
-  panic("finding the center is too slow")
+  name = "{grouping}, with links of {cost}: finding the center"
+  keep_to(center_tries, () => {
+    var table = Table(0, [])
+    build = time_of(() => { table = Table(groupings.places, links) })
+    time = time_of(() => { _ = table.most_central() else panic("there are places") })
+    Timing { name, time, limit: build * grouping.max_percent / 100 }
+  })
 }
 
 fn roads_of(country: Country, edit rng: random.Rng) -> List<Link> {
@@ -120,8 +122,14 @@ fn try_express(name: Str, tolls: [Link], heights: [Int], width: Width, plain: Pl
 
   limit = plain.time * width.max_ratio
   var table = Table(0, [])
-  keep_pace("{name}: the build", limit, edit table, (edit it) => { it = Table(places, links) })
-  keep_pace("{name}: closing", limit, edit table, (edit it) => { _ = it.close_link(entry, exit) })
+  call_within("{name}: the build", limit, change_tries, edit table, (edit it) => {
+    it = Table(places, links)
+  })
+
+  call_within("{name}: closing", limit, change_tries, edit table, (edit it) => {
+    _ = it.close_link(entry, exit)
+  })
+
   for from, row in plain.costs {
     for to, cost in row {
       expected = cost.map(total => total * width.scale + heights[to] - heights[from])
@@ -129,24 +137,12 @@ fn try_express(name: Str, tolls: [Link], heights: [Int], width: Width, plain: Pl
     }
   }
 
-  keep_pace("{name}: reopening", limit, edit table, (edit it) => it.set_link(express))
+  call_within("{name}: reopening", limit, change_tries, edit table, (edit it) => {
+    it.set_link(express)
+  })
+
   dear = Link { ..express, cost: routes.max_link_cost(places) }
-  keep_pace("{name}: a dearer link", limit, edit table, (edit it) => it.set_link(dear))
-}
-
-// The machine may be busy, so a call that's too slow gets two more tries.
-fn keep_pace(name: Str, limit: Duration, edit table: Table, call: fn(edit Table) fails Problem) {
-  before = copy table
-  var times = List<Duration>()
-  for _ in 0..3 {
-    table = before
-    start = Clock.monotonic()
-    call(edit table)
-    time = Clock.monotonic() - start
-    if time <= limit { return }
-    times.push(time)
-  }
-
-  Log.line("{name} took {times}, and the limit is {limit}")
-  panic("a call is too slow")
+  call_within("{name}: a dearer link", limit, change_tries, edit table, (edit it) => {
+    it.set_link(dear)
+  })
 }

@@ -2,17 +2,12 @@
 // limit.
 
 import random
-import routes { Change, Link, Problem, Table }
+import routes { Change, Link, Table }
 import ./networks { Shape }
 import ./regions { Region }
+import ./timing { Timing, Tries, keep_to, tighter, time_on_copy }
 
-// How long a plan took, and what that's measured against. A long plan isn't made one at a time.
-data Times { build: Duration, apply: Duration, trial: Duration, one_at_a_time: Duration? }
-
-fn Times.are_in_limits(self) -> Bool {
-  limit = @one_at_a_time.map(time => time * 3 / 2) else (@build * 3)
-  @apply <= limit and @trial <= @apply + @build * 3
-}
+const tries = Tries { count: 20 }
 
 fn main() {
   time_map("city", Region.city.places, regions.roads_of(:city).links)
@@ -71,24 +66,18 @@ fn time_scaling(town: Table, links: [Link], percentage: Int) {
   name = "scaling by {percentage}%"
   plan = networks.scaled(links, percentage)
     .map(link => Change.set_link(Link { ..link, cost: link.cost + 1 }))
-  var tries = List<(Duration, Duration)>()
-  for _ in 0..20 {
-    apply = time_of(town, (edit it) => { _ = it.apply_plan(plan) })
-    scale = time_of(town, (edit it) => { _ = it.scale_costs(percentage) })
-    if scale <= apply * 5 / 4 {
-      Console.print("  {name.pad_end(30)} scale {scale}, apply {apply}")
-      return
-    }
+  var apply = 0s, scale = 0s
+  keep_to(tries, () => {
+    apply = time_on_copy(town, (edit it) => { _ = it.apply_plan(plan) }, is_refused: false)
+    scale = time_on_copy(town, (edit it) => { _ = it.scale_costs(percentage) }, is_refused: false)
+    Timing { name, time: scale, limit: apply * 5 / 4 }
+  })
 
-    tries.push((scale, apply))
-  }
-
-  for (scale, apply) in tries { Log.line("{name}: scale {scale}, apply {apply}") }
-  panic("a scaling is too slow")
+  Console.print("  {name.pad_end(30)} scale {scale}, apply {apply}")
 }
 
-// `series` has the same changes, in an order that can be made one at a time. The machine may be
-// busy, so there are many tries.
+// `series` has the same changes, in an order that can be made one at a time, and the plan is
+// measured against that. A long plan has none, and is measured against a build.
 fn time_plan(
   name: Str,
   town: Table,
@@ -97,36 +86,25 @@ fn time_plan(
   series: [Change]? = none,
   is_refused: Bool = false,
 ) {
-  var tries = List<Times>()
-  for _ in 0..20 {
-    times = Times {
-      build: time_of(town, (edit it) => { it = Table(town.place_count(), links) }),
-      apply: time_of(town, (edit it) => { _ = it.apply_plan(plan) }, is_refused),
-      trial: time_of(town, (edit it) => { _ = it.try_plan(plan) }, is_refused),
-      one_at_a_time: series.map(changes => time_of(town, (edit it) => make_each(edit it, changes))),
+  var build = 0s, apply = 0s, trial = 0s
+  keep_to(tries, () => {
+    places = town.place_count()
+    build = time_on_copy(town, (edit it) => { it = Table(places, links) }, is_refused: false)
+    apply = time_on_copy(town, (edit it) => { _ = it.apply_plan(plan) }, is_refused)
+    trial = time_on_copy(town, (edit it) => { _ = it.try_plan(plan) }, is_refused)
+    limit = if series is some(changes) {
+      time_on_copy(town, (edit it) => make_each(edit it, changes), is_refused: false) * 3 / 2
+    } else {
+      build * 3
     }
 
-    if times.are_in_limits() {
-      Console.print(
-        "  {name.pad_end(30)} build {times.build}, apply {times.apply}, try {times.trial}"
-      )
-      return
-    }
+    tighter(
+      Timing { name, time: apply, limit },
+      Timing { name: "{name}, as a trial", time: trial, limit: apply + build * 3 },
+    )
+  })
 
-    tries.push(times)
-  }
-
-  for times in tries { Log.line("{name}: {times}") }
-  panic("a plan is too slow")
-}
-
-fn time_of(town: Table, call: fn(edit Table) fails Problem, is_refused: Bool = false) -> Duration {
-  var table = copy town, was_refused = false
-  start = Clock.monotonic()
-  call(edit table) catch :negative_loop(_) { was_refused = true }
-  time = Clock.monotonic() - start
-  if was_refused != is_refused { panic("a plan is refused just if it has a negative loop") }
-  time
+  Console.print("  {name.pad_end(30)} build {build}, apply {apply}, try {trial}")
 }
 
 fn make_each(edit table: Table, changes: [Change]) {

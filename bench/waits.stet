@@ -2,7 +2,10 @@
 // right answer within its limit. An argument picks one of them, and without any it's all.
 
 import random
-import routes { Change, Link, Problem, Rise, Table, Trial }
+import routes { Change, Link, Rise, Table, Trial }
+import ./timing { Tries, call_within }
+
+const tries = Tries { count: 5, hopeless_ratio: 5, are_printed: true }
 
 type Case = hub | flat_fare | distances | depot | refunds | raises | undo
 
@@ -27,7 +30,7 @@ fn close_hub() {
   var town =
     table_of(1024, (from, to) => if from == 528 or to == 528 { 20 } else { 10 * (from - to).abs() })
   check(town.cost(0, 1023) == 40)
-  within("trying a hub's closure", 3s, edit town, (edit it) => {
+  call_within("trying a hub's closure", 3s, tries, edit town, (edit it) => {
     check(
       it.try_plan([:close_place(528)]) == Trial {
         cheaper: 0,
@@ -81,7 +84,7 @@ fn route_with_refunds() {
   for step in [1, 0] {
     var stairs =
       table_of(4096, (from, to) => if to <= from + 1 { (to - from) * step } else { none })
-    within("a route of steps at {step}", 200ms, edit stairs, (edit it) => {
+    call_within("a route of steps at {step}", 200ms, tries, edit stairs, (edit it) => {
       up = it.route(0, 4095) else panic("there's a way up")
       check(up.places() == List.filled_by(4096, place => place) and up.cost == 4095 * step)
     })
@@ -145,26 +148,8 @@ fn table_of(places: Size, cost_of: fn(Int, Int) -> Int?) -> Table {
 // Returns the plan's undo.
 fn apply_within(name: Str, limit: Duration, edit table: Table, plan: [Change]) -> List<Change> {
   var undo = List<Change>()
-  within(name, limit, edit table, (edit it) => { undo = it.apply_plan(plan) })
+  call_within(name, limit, tries, edit table, (edit it) => { undo = it.apply_plan(plan) })
   undo
-}
-
-// The machine may be busy, so a call that's too slow gets more tries, unless it's far too slow.
-fn within(name: Str, limit: Duration, edit table: Table, call: fn(edit Table) fails Problem) {
-  for _ in 0..5 {
-    var tried = copy table
-    start = Clock.monotonic()
-    call(edit tried)
-    time = Clock.monotonic() - start
-    Console.print("{name.pad_end(40)} {time}, of {limit}")
-    if time > limit * 5 { break }
-    if time > limit { continue }
-
-    table = tried
-    return
-  }
-
-  panic("a call is too slow")
 }
 
 fn check(is_right: Bool) {
