@@ -6,6 +6,7 @@ import random
 import routes { Link, Table }
 import ./dijkstra
 import ./groupings { Grouping }
+import ./terrains { coast_toll, ramps, road_toll, tolls_among }
 import ./timing { Timing, Tries, call_within, keep_to, time_of }
 
 const change_tries = Tries { count: 3 }
@@ -44,11 +45,8 @@ fn main() {
   var rng = random.new(1)
   for country in Country.all {
     // Every town has a cheap link to the entry of an express service, and one from its exit.
-    var tolls = roads_of(country, edit rng)
-    for town in 0..country.towns {
-      tolls.push(Link { from: town, to: country.towns, cost: 1 })
-      tolls.push(Link { from: country.towns + 1, to: town, cost: 1 })
-    }
+    towns = List.filled_by(country.towns, town => town)
+    tolls = roads_of(country, edit rng) + ramps(towns, country.towns, country.towns + 1, 1)
 
     var costs = List<List<Int?>>()
     time = time_of(() => {
@@ -87,27 +85,20 @@ fn try_center(grouping: Grouping, cost: Int) {
 fn roads_of(country: Country, edit rng: random.Rng) -> List<Link> {
   towns = country.towns
   sites = List.filled_by(towns, _ => (rng.below(1000), rng.below(1000)))
-  var order = List.filled_by(towns, town => town), links = List<Link>()
+  var order = List.filled_by(towns, town => town)
   rng.shuffle(edit order)
-  for a, from in order {
-    for b, to in order {
-      if a == b { continue }
-      gap = if country is :ring { (b - a).floor_mod(towns) } else { (b - a).abs() }
-      squared = (sites[a].0 - sites[b].0).pow(2) + (sites[a].1 - sites[b].1).pow(2)
-      cost = match country {
-        :coast | :ring | :all_pairs if gap == 1 => 3
-        :coast | :ring if rng.below(towns) < 30 => 4 * gap + rng.below(gap)
-        :all_pairs => 4 * gap + rng.below(gap)
-        :relays if gap <= 20 => 3 * gap * gap
-        :map if squared < 80 * 80 => 3 + squared
-        else => continue
-      }
-
-      links.push(Link { from, to, cost })
+  tolls_among(order, (a, b) => {
+    gap = (b - a).abs()
+    squared = (sites[a].0 - sites[b].0).pow(2) + (sites[a].1 - sites[b].1).pow(2)
+    match country {
+      :coast => coast_toll(gap, towns, edit rng)
+      :ring => coast_toll((b - a).floor_mod(towns), towns, edit rng)
+      :all_pairs => road_toll(gap, edit rng)
+      :relays if gap <= 20 => 3 * gap * gap
+      :map if squared < 80 * 80 => 3 + squared
+      else => none
     }
-  }
-
-  links
+  })
 }
 
 // Closes the express, which joins the last two places, reopens it and makes it too dear to take. A

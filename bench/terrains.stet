@@ -43,15 +43,10 @@ pub data Land {
 // The scale of the tolls decides how wide the cells are.
 pub fn draw(terrain: Terrain, scale: Int, edit rng: random.Rng) -> Land {
   (hills, is_shuffled) = ([1, 1000][rng.below(2)], rng.below(2) == 0)
-  var place_at = List.filled_by(terrain.stops, stop => stop), tolls = List<Link>()
+  var place_at = List.filled_by(terrain.stops, stop => stop)
   if is_shuffled { rng.shuffle(edit place_at) }
-  for a, from in place_at {
-    for b, to in place_at {
-      if a != b and toll_of(terrain, a, b, edit rng) is some(toll) {
-        tolls.push(Link { from, to, cost: toll * scale })
-      }
-    }
-  }
+  tolls =
+    tolls_among(place_at, (a, b) => toll_of(terrain, a, b, edit rng).map(toll => toll * scale))
 
   Land {
     terrain,
@@ -63,6 +58,19 @@ pub fn draw(terrain: Terrain, scale: Int, edit rng: random.Rng) -> Land {
   }
 }
 
+// Returns a link for each pair of different stops that has a toll. `place_at` has the place that
+// each stop is.
+pub fn tolls_among(place_at: [Int], toll_between: fn(Int, Int) -> Int?) -> List<Link> {
+  var tolls = List<Link>()
+  for a, from in place_at {
+    for b, to in place_at {
+      if a != b and toll_between(a, b) is some(cost) { tolls.push(Link { from, to, cost }) }
+    }
+  }
+
+  tolls
+}
+
 fn toll_of(terrain: Terrain, a: Int, b: Int, edit rng: random.Rng) -> Int? {
   (gap, blocks) = ((a - b).abs(), (a % 32 - b % 32).abs() + (a / 32 - b / 32).abs())
   match terrain {
@@ -72,13 +80,9 @@ fn toll_of(terrain: Terrain, a: Int, b: Int, edit rng: random.Rng) -> Int? {
     :line => 10 * gap
     :squares => 3 * gap * gap
     :map => 3 * ((a % 32 - b % 32).pow(2) + (a / 32 - b / 32).pow(2))
-    :spokes => {
-      length = if a % 32 == b % 32 { blocks } else { a / 32 + b / 32 + 1 }
-      if length == 1 { 3 } else { 4 * length + rng.below(length) }
-    }
-    :road | :coast if gap == 1 => 3
-    :road => 4 * gap + rng.below(gap)
-    :coast if rng.below(terrain.stops) < 30 => 4 * gap + rng.below(gap)
+    :spokes => road_toll(if a % 32 == b % 32 { blocks } else { a / 32 + b / 32 + 1 }, edit rng)
+    :road => road_toll(gap, edit rng)
+    :coast => coast_toll(gap, terrain.stops, edit rng)
     :ladder if b > a => if gap == 1 { 3 } else { 6 * gap }
     :stairs if b <= a + 1 => 0
     :funnel if b >= terrain.stops / 2 and (a < terrain.stops / 2 or b == a + 1) => 3
@@ -87,16 +91,31 @@ fn toll_of(terrain: Terrain, a: Int, b: Int, edit rng: random.Rng) -> Int? {
   }
 }
 
+// The toll for going this many stops along a road at once. Going stop by stop is always cheaper.
+pub fn road_toll(gap: Int, edit rng: random.Rng) -> Int {
+  if gap == 1 { 3 } else { 4 * gap + rng.below(gap) }
+}
+
+// A coast is such a road, but each of its stops has only about 30 of the links that skip others.
+pub fn coast_toll(gap: Int, stops: Size, edit rng: random.Rng) -> Int? {
+  if gap == 1 or rng.below(stops) < 30 { road_toll(gap, edit rng) } else { none }
+}
+
+// Returns a link from each stop to an express's entry, and one to each from its exit. A hub is
+// both.
+pub fn ramps(stops: [Int], entry: Int, exit: Int, cost: Int) -> List<Link> {
+  stops.flat_map(stop => {
+    [Link { from: stop, to: entry, cost }, Link { from: exit, to: stop, cost }].list()
+  })
+}
+
 // Adds some hubs after the stops, which are linked to and from each of them. Each hub costs more
 // than the one before, or else they all tie.
 pub fn Land.with_hubs(self, count: Size, step: Int) -> Land {
   var land = copy self
   for number in 0..count {
-    (hub, cost) = (land.place_count(), (1 + number * step) * @scale)
-    for stop in @place_at {
-      land.tolls.extend([Link { from: stop, to: hub, cost }, Link { from: hub, to: stop, cost }])
-    }
-
+    hub = land.place_count()
+    land.tolls.append(ramps(@place_at, hub, hub, (1 + number * step) * @scale))
     land.heights.push(0)
   }
 
@@ -109,11 +128,7 @@ pub fn Land.with_expresses(self, count: Size, step: Int) -> (Land, List<Link>) {
   var land = copy self, expresses = List<Link>()
   for number in 0..count {
     (entry, exit) = (land.place_count(), land.place_count() + 1)
-    for stop in @place_at {
-      land.tolls.push(Link { from: stop, to: entry, cost: @scale })
-      land.tolls.push(Link { from: exit, to: stop, cost: @scale })
-    }
-
+    land.tolls.append(ramps(@place_at, entry, exit, @scale))
     expresses.push(Link { from: entry, to: exit, cost: number * step * @scale })
     land.heights.extend([0, 0])
   }
