@@ -1,36 +1,64 @@
 # routes
 
-A table of the cheapest routes between all pairs of places, for networks of a few thousand places
-and one-way links. It's built by blocked Floyd-Warshall, with SIMD on all cores, and stays current
-as links are added, changed and closed.
+This package finds the cheapest route between every pair of places in a network, and keeps those
+routes current as links are added, changed and closed. It's meant for a few thousand places, such as
+a city's junctions or a freight network's depots. You build a table once, which usually takes well
+under a second, and then any cost or route is answered at once.
 
-Add it to a Stet project with `stet add PATH/TO/THIS/FOLDER local/routes`, and then:
+Links are one-way, and their costs are whole numbers. A cost may be negative, but a loop whose total
+is negative is refused and shown to you.
+
+It's [proved](#whats-proved) that every cost is the least possible, that every route adds up to its
+cost, and that every negative loop is refused. It's [only tested](#whats-only-tested) that calls are
+quick, that they don't panic, and that the same one is always chosen of routes that tie.
+
+## Getting started
+Add the package to your Stet project with `stet add PATH/TO/THIS/FOLDER local/routes`. Then put this
+program in src/main.stet, and run it with `stet run`.
 
 ```stet
 import local/routes { Link, Table }
 
 fn main() {
+  // Build a table of three places, which are numbered from 0.
   var town = Table(3, [
     Link { from: 0, to: 1, cost: 4 },
     Link { from: 1, to: 2, cost: -1 },
     Link { from: 0, to: 2, cost: 5 },
   ])
 
-  if town.route(0, 2) is some(route) { Console.print("{route}") }  // 0 -> 1 -> 2, at a cost of 3
+  // Ask for a route, or just for its cost. Either is none if there's no way to get there.
+  if town.route(0, 2) is some(route) { Console.print("{route}") }
   if town.cost(2, 0) is none { Console.print("there's no way back") }
 
-  _ = town.close_link(1, 2)
-  if town.route(0, 2) is some(route) { Console.print("{route}") }  // 0 -> 2, at a cost of 5
+  // Change a link's cost, and then close another. The table stays current.
+  town.set_link(Link { from: 0, to: 1, cost: 2 })
+  if town.route(0, 2) is some(route) { Console.print("{route}") }
 
+  _ = town.close_link(1, 2)
+  if town.route(0, 2) is some(route) { Console.print("{route}") }
+
+  // A link that would close a negative loop is refused, and changes nothing.
   town.set_link(Link { from: 2, to: 0, cost: -6 }) catch :negative_loop(found) {
-    Console.print("refused: {found}")  // refused: 2 -> 0 -> 2, at a cost of -1
+    Console.print("refused: {found}")
   }
 }
 ```
 
-demo/main.stet is a longer program, with named places. Build and run it with
+It prints these lines.
+
+```text
+0 -> 1 -> 2, at a cost of 3
+there's no way back
+0 -> 1 -> 2, at a cost of 1
+0 -> 2, at a cost of 5
+refused: 2 -> 0 -> 2, at a cost of -1
+```
+
+demo/main.stet is a longer program, with named places. Build and run it from this folder with
 `stet build demo/main.stet -o tmp/demo && tmp/demo`.
 
+## The calls
 | Call | What it does |
 |-|-|
 | `Table(places, links)` | Builds the table. Places are numbered from 0. Of several links from one place to another, the cheapest is kept. |
@@ -95,12 +123,14 @@ The undo has a change for each link that ended up different, in order of start a
 an ordinary plan, so **it overrides any later change to its links,** and even reopens one that you've
 closed since. After other changes it may also be refused.
 
-| A `Trial` has | Which is |
+A `Trial` has these fields.
+
+| Field | Meaning |
 |-|-|
-| `cheaper`, `dearer` | How many pairs of a start and a destination get cheaper and dearer, of those that have a route both before and after. |
-| `lost`, `gained` | How many pairs lose their route, and gain one. |
-| `worst_rise` | The pair whose cost rises most, or none if no pair gets dearer. A tie goes to the lowest start, and then the lowest destination. |
-| `stranded` | The places, in order of number, that are in the most central place's group before the plan, and aren't in the group of whichever place is most central after it. |
+| `cheaper`, `dearer` | They count the pairs of a start and a destination that get cheaper and dearer, of those that have a route both before and after. |
+| `lost`, `gained` | They count the pairs that lose their route, and those that gain one. |
+| `worst_rise` | It's the pair whose cost rises most, or none if no pair gets dearer. A tie goes to the lowest start, and then the lowest destination. |
+| `stranded` | It lists the places, in order of number, that are in the most central place's group before the plan, and aren't in the group of whichever place is most central after it. |
 
 ## Scaling
 `scale_costs` multiplies each open link's cost by a percentage, so 130 adds 30% and 50 halves it.
@@ -123,9 +153,9 @@ fn main() {
 }
 ```
 
-A scaling that's refused changes nothing. It fails with:
-- `:bad_percentage`, if the percentage isn't from 1 to 1,000, or would take a link's rounded cost beyond `max_link_cost(places)` in either sign.
-- Otherwise `:negative_loop`, if **rounding would make a loop negative.** Scaled by 30, a loop of 1, 1 and -2 would be 0, 0 and -1. It's shown at the scaled costs. This can't happen unless some link is negative.
+A scaling that's refused changes nothing.
+- It fails with `:bad_percentage` if the percentage isn't from 1 to 1,000, or would take a link's rounded cost beyond `max_link_cost(places)` in either sign.
+- Otherwise it fails with `:negative_loop` if **rounding would make a loop negative.** Scaled by 30, a loop of 1, 1 and -2 would be 0, 0 and -1. It's shown at the scaled costs. This can't happen unless some link is negative.
 
 ## The most central place
 A place's *group* is the places that it can both reach and be reached from, by open links, counting
@@ -141,24 +171,64 @@ its group or not.
 The rule has a limit. In a network where almost no route has a way back, one small loop wins over a
 place that reaches more.
 
-## Speed and memory
+## What's proved
+These hold for every call that returns, after the build and after any series of changes, plans and
+scalings. None of them says how long a call takes. The proofs assume that work on several cores gives
+the result of a plain loop. Their claims are in routes.stet.
+
+### Costs, routes and the most central place
+- **A cost is the least possible.** Some series of open links costs just that much, and none costs less. So no overflow can give a wrong cost.
+- **A pair is unreachable just if no series of open links joins it.** There's a route just when there's a cost.
+- **A route's links are open, lead from its start to its end, and add up to the pair's cost.**
+- **The most central place is in a largest group, and no place is more central** by the four steps above. Its `count` and `farthest` are right, and there's none only in an empty table.
+- If more than half of the places all reach each other, each of them has a route to the most central place and back.
+- **Tables with the same links have the same costs and the same most central place.** So after a plan or a scaling those are as in a new table, and after a refusal or an undo they're as before. Where routes tie, it's only tested that the same one is chosen.
+
+### Builds and changes
+- **Every negative loop is refused.** The loop that's shown is a real one, made of the caller's links, with a total below 0.
+- A call is refused only for a negative loop, a bad percentage, or a place, a number of places or a cost that's out of range. A single change that's refused leaves the table as it was.
+- The table has the links that it was given, and the cheapest for each pair. Setting or closing one leaves the other links alone, and a closure returns what the link cost. The number of places never changes.
+- **`set_link`, `close_link` and a plan that only closes never rebuild the table.** Each search for new costs only covers the starts that had a cheapest route over a link that has just closed or become dearer. It's only tested that nothing else is recomputed.
+
+### Plans and scalings
+- **A plan is applied whole or not at all.** An accepted one leaves just the links that its changes would, made in turn, and a refused one leaves the links from before.
+- **A plan is refused just if a change is out of range, or the links that it ends with have a negative loop.** The failure names the first such change's place or cost, or else shows a real loop at those links' costs.
+- **A trial's counts, worst rise and stranded places are what applying the plan would give.** It's refused just when applying would be, and for the same reason. If that's a negative loop, it's only tested that both show the same one.
+- **After a scaling, just the same links are open, each at its own scaled and rounded cost.**
+- **A scaling is refused as a bad percentage just if the percentage or a scaled cost is out of range.** Otherwise it's refused just if the scaled links have a negative loop, and a real one is shown. That can't happen unless some link is negative. A refusal leaves the table as it was.
+- **An undo is accepted straight after its plan or scaling, and brings back every link.** It has one change for each link that's different and no others, in order of start and then of end.
+
+## What's checked at run time
+**No proof says that a call won't panic, or that it ends.** The proofs above rely on checks that are
+made as the code runs. If one failed, the call would panic and not give a wrong answer.
+- Every index, conversion and sum is checked, apart from the wrapping sums in the innermost loops.
+- The order that's chosen for the places is checked to have each of them once.
+- The network's highest and lowest possible totals are checked to fit in 64 bits, and to still fit in the table after many links have closed.
+- If a closure's search has to fall back on Dijkstra's order, it checks that each round settles a destination.
+- Tracing checks that it finds a route for a pair that has a cost, and a loop to show when the build has met a negative one.
+- A loop that's found by the quick look for one is checked to have a negative total.
+- A refused plan checks that its links can all be changed back.
+
+## What's only tested
+Run the tests with `stet test --thorough --scripts`. They find that all of these hold.
+- None of the checks above fails on valid input. Generated networks and series of changes are compared with a plain Bellman-Ford search, with costs near each limit of size.
+- Of the cheapest routes, the one that's returned has the fewest links, and is the one that route.stet finds, however the links were given or changed.
+- A route's `places()` and its printed text match its links.
+- A loop that's shown visits no place twice.
+- A build, a lookup or a single change gives the right `Problem` for something that's out of range.
+- A closure does no other recomputing. The tests spoil the costs of the starts that it can't affect, and see that they stay spoiled. It still reads two costs of every start, to find those that it does affect, and copies the whole table if the costs need more bytes. Closing many links at once may read every cost, and lists again the links that routes may take.
+- Each cost takes no more bytes than is said under [Memory](#memory). Other memory and ordinary speeds are only measured.
+- Routes, closures, plans and trials keep to the [limits on waiting](#limits-on-waiting). test/waits.sh times them in 13 hard kinds of network of up to 2,048 places, and in seven of up to 4,901. slow/limits.sh, which is run by hand, draws more of the first sort.
+- Builds and changes keep pace with a plain search, even when every cost changes. test/pace.sh allows them twice its time, or four times with 64-bit costs.
+- Plans are quick. On three street maps, test/plans.sh allows three builds' time for a new cost on every link, and for a few changes, half as long again as making them one at a time. It allows a trial three builds' time more. It also compares full-size plans, trials and undos with plain ones.
+- Scalings are quick. On four street maps, test/plans.sh allows a quarter more time than a plan with a new cost for every link. It also compares full-size scalings and their undos with a plain search.
+- The most central place is quick to find. For ten networks of from one group to 4,000, test/pace.sh allows it a quarter of a build's time, or up to 60% in the two that make it read every cost.
+- The built code is right on real vectors and threads. test/full_size.sh compares it with a plain search, for every pair of 3,000 to 5,000 places in sparse networks, and for a sample of starts in dense ones and in those ten. It also asks for the center, closes a negative loop in each network, and makes costs need more bytes in each way that they can.
+
+## Speed
 All times were measured on four cores of an AMD EPYC with AVX-512. Other machines with four cores have
-taken up to four times as long. To measure your own, run
-`stet build bench/main.stet -o tmp/bench && tmp/bench`.
-
-Whatever the network, these limits hold, roughly:
-
-| Call | At most |
-|-|-|
-| A route | Twice one plain search from its start, or well under 1 ms if that's more |
-| Closing a link, or a plan that only closes links or places | Twice a plain search from every place, in the network as it was |
-| Any other plan | Five builds, beyond what its slowest change takes alone |
-| A trial | Three builds more than applying the plan |
-
-A plan that's refused for a loop that's hard to find can take a build or two more, and there are two
-other exceptions. Each change of a plan takes about 0.3 µs to read and undo, which counts
-once there are about as many as a dense network has links. And where most places reach few links, a
-search from every place is quicker than a build, but a closure can still take about three builds.
+taken up to four times as long. [bench/README.md](bench/README.md) has finer measurements, and says
+how to make your own.
 
 These are for 4,096 places. Routes and changes are medians, and the links that change are picked from
 routes, so they're busier than most.
@@ -171,121 +241,64 @@ routes, so they're busier than most.
 | The same, with 64-bit costs | 0.15 s | 2 µs | 1 ms | 0.4 ms |
 | Every pair linked (17 million links), at random costs up to 100,000 | 0.4 s | 1 µs | 12 ms | 0.3 ms |
 
-bench/day.stet times a dispatcher's day of 3 builds, 600 changes, 3 million costs, 120,000 routes
-and 30 centers. That takes 0.55 s and 60 MB in a city of 5,000 places, and 0.35 s and 37 MB on a
-freight network of 3,000.
+A cost is one lookup, and the most central place usually takes under 1 ms. In a city of 5,000 places,
+a plan with a new cost for every link takes 15 ms, and so does a scaling. Closing a place there takes
+1 ms, and trying either plan first takes about 25 ms more.
 
-- A cost is one lookup.
-- A route is slowest among many loops that total 0. Along 4,096 steps that each have a refund back to every lower one, it takes 7 ms.
-- The most central place usually takes under 1 ms, in one group or thousands, and 5 ms or more with millions of links that tie. The worst cases read every row, which takes 3 ms, or 10 ms with wider cells. That's a quarter of a build for a ring, and up to 40% if there's no loop at all and thousands of places lead to one short road.
-- A table takes 2 bytes for each pair (34 MB here) if no cheapest route costs more than 65,534. Otherwise it takes 4, or 8 if the largest costs into each place add up to over 670 million, in either sign.
+### Limits on waiting
+Whatever the network, these limits hold, roughly. A plain search is one that uses no table, such as
+Dijkstra's.
+
+| Call | At most |
+|-|-|
+| A route | Twice one plain search from its start, or well under 1 ms if that's more |
+| Closing a link, or a plan that only closes links or places | Twice a plain search from every place, in the network as it was |
+| Any other plan | Five builds, beyond what its slowest change takes alone |
+| A trial | Three builds more than applying the plan |
+
+There are three exceptions.
+- A plan that's refused for a loop that's hard to find can take a build or two more.
+- Each change of a plan takes about 0.3 µs to read and undo. So with every pair of 4,096 places linked, a new cost for every link takes 3 to 4 s and over 3 GB, by a plan or a scaling. So does closing every link.
+- Where most places reach few links, a search from every place is quicker than a build, but a closure can still take about three builds.
+
+### What can be slow
+- **A dense network can take ten times as long to build as the one above,** depending on its costs. With every pair of 4,096 places linked, a build takes 3 to 4 s if nearly every link is a cheapest route, as with random costs from 1 million to 2 million. It takes as long with each link at the square of the difference between its places' numbers, though few of those are cheapest routes. Refusing a build for a negative loop can take up to three builds.
+- **A closure can take far longer than a new build,** since it never rebuilds the table. The slowest is of a link that every route takes, if the new routes take many short links. With every pair of 4,096 places linked, that takes from 6 to 22 s and over 2 GB, where a plain search from every place takes 22 s. Closing a hub there can take 7 s.
+
+## Memory
+The table keeps each pair's cost in a *cell,* which is an integer of 2, 4 or 8 bytes. All of a table's
+cells have the same width, and it chooses the narrowest that it can.
+- A cell takes 2 bytes if no cheapest route costs more than 65,534, which is 34 MB for 4,096 places. Otherwise it takes 4, or 8 if the largest costs into each place add up to over 670 million, in either sign.
 - Negative links may need wider cells even if every cost is small, as when they form long chains or keep being added.
-- Running out of memory ends the program, and isn't a `Problem`. It happens far below `max_places`, since 100,000 places need at least 20 GB.
 - A change that needs wider cells copies the table into them, so for a moment there are two. They only get narrower again if a plan or a scaling rebuilds the table. A plan's changes that are made one link at a time widen them if any step needs it, even if the plan is then refused.
+- A rebuild and a trial each need room for a second table. If a trial turns to a rebuild partway, for a moment there's a third.
 - A link takes 16 bytes, and from 14 to 28 more if it's a cheapest route between its own ends.
-- A build is slowest when nearly every link is a cheapest route. With every pair of 4,096 places linked at random costs from 1 million to 2 million, it takes 3.3 s. Refusing those for a link from 4095 to 0 at -2,000,001 takes 6.6 s, and a refusal can take up to three builds. Another machine took 13 s and 24 s.
-- A closure never rebuilds the table. The slowest is of a link that every route takes, if the new routes take many short links, and it can take far longer than a new build. For 4,096 places along a road, with 139,000 links in all, that's 0.2 s. With every pair linked it's from 6 to 22 s and over 2 GB, where a plain search from every place takes 22 s.
-
-### The speed of plans
-These are for the city of 5,000 places, which has 16,676 links and takes 15 ms to build. The links and
-places are picked at random. test/plans.sh and test/waits.sh time some plans on your own machine.
-
-| Plan | Apply | Try | Undo |
-|-|-|-|-|
-| A new cost for every link | 15 ms | 40 ms | 16 ms |
-| The same, refused for a negative loop | 1 ms | 2 ms | |
-| New costs for 10 links | 1.5 ms | 25 ms | 1 ms |
-| Closing a place | 1 ms | 25 ms | 1 ms |
-| Closing 100 links | 27 ms | 60 ms | 15 ms |
-| Closing 1,000 links | 95 ms | 0.13 s | 18 ms |
-| Closing every link | 26 ms | 46 ms | 18 ms |
-
-Closing one place depends on the network:
-
-| Network | Build | Close a place |
-|-|-|-|
-| A street grid of 4,900 places, closing a depot that's linked to and from all of them | 60 ms | 35 ms |
-| Every pair of 4,096 places linked, at random costs up to 100,000 | 0.4 s | 60 ms |
-| The same, closing a hub whose links all cost 20 | 0.3 s | 7 s |
-| Every pair linked at a flat fare | 0.9 s | 0.4 s |
-| Every pair linked at its distance in a street grid | 0.3 s | 1.3 to 2 s |
-| Every pair linked at its distance along a line, closing a hub | 0.3 s | 2 s |
-
-- A plan changes links one at a time for as long as that's quick, which is for up to two or three builds' work. Then a plan that only closes links or places closes the rest at once, and any other rebuilds the table.
-- It rebuilds straight away if it has over 64 changes, leaves over 64 links different, and doesn't just close them. During a rebuild there are two tables.
-- A plan that's refused partway changes its links back in the same way.
-- A trial makes the plan's changes in a second table, and then reads both in full. In the city that takes 110 MB, where the table alone takes 53. If it turns to a rebuild partway, for a moment there's a third.
-- A scaling rebuilds the table unless it changes no cost, and takes about as long as a new cost for every link. Scaling the city by 1,000 needs wider cells, and takes half as long again.
-- With every pair of 4,096 places linked at random costs up to 100,000, a new cost for every link, by a plan or a scaling, takes 3 to 4 s and over 3 GB. So does closing every link.
+- **Running out of memory ends the program,** and isn't a `Problem`. It happens far below `max_places`, since 100,000 places need at least 20 GB.
 
 ## How it works
+The table is built by blocked Floyd-Warshall, with SIMD on all cores. A change then works outward from
+its link, and only touches the costs that it could affect.
+
 | Files | Job |
 |-|-|
-| routes.stet, network.stet | The calls, their checks and the links |
-| plan.stet, loops.stet, trial.stet | What a plan's changes come to, a quick look for its negative loop, and a trial's report |
+| routes.stet, network.stet | The calls with their claims and checks, and the links |
+| plan.stet, scaling.stet | What a plan's changes come to, and the plan that a scaling is |
+| applying.stet, trial.stet | Carrying out a plan, and a trial's report |
+| method.stet, work.stet | Choosing between one link at a time and all at once, and the weights of work that this goes by |
+| loops.stet | Finding a negative loop to show |
 | paths.stet, cell.stet, short.stet, heights.stet | Choosing the narrowest cells, and widening them |
 | matrix.stet, lines.stet, layout.stet | The costs, in strips of 32 columns, and the order of the places |
 | floyd.stet, tile.stet | Blocked Floyd-Warshall |
 | ways.stet, quads.stet | The links that cheapest routes may take |
-| cheaper.stet, dearer.stet, tree.stet, search.stet, queue.stet | Updates, which work outward from the changed link |
-| closing.stet, work.stet | Closing many links at once, and reckoning when a plan should stop going one at a time |
+| cheaper.stet, dearer.stet, tree.stet | Updates after one link has changed |
+| closing.stet | Closing many links at once |
+| search.stet, queue.stet | The search that both kinds of closure find their new costs by |
 | tracing.stet, route.stet | Routes, and the plain way to find the same ones |
 | groups.stet, center.stet | The largest groups, and the most central place |
 | trip.stet, proofs/ | The proofs' terms and lemmas, which aren't compiled |
+| plain.tests, samples.tests | The slow models that the tests compare with, and the networks that they share |
+| test/, slow/, bench/ | The tests at full size, and the programs that measure speed |
 
 proofs/graph.stet defines the right costs by textbook Floyd-Warshall. Every table is claimed to hold
 just those, and trip.stet shows that they're the least that any series of links costs. To read the
 code without its proofs, run `stet doc FILE --code`.
-
-## What's proved
-These hold for every call that returns, after the build and after any series of changes, plans and
-scalings. None of them says how long a call takes. The proofs assume that work on several cores gives
-the result of a plain loop. Their claims are on the calls in routes.stet.
-
-Costs, routes and the most central place:
-- **A cost is the least possible.** Some series of open links costs just that much, and none costs less. So no overflow can give a wrong cost.
-- **A pair is unreachable just if no series of open links joins it.** There's a route just when there's a cost.
-- **A route's links are open, lead from its start to its end, and add up to the pair's cost.**
-- **The most central place is in a largest group, and no place is more central** by the four steps above. Its `count` and `farthest` are right, and there's none only in an empty table.
-- If more than half of the places all reach each other, each of them has a route to the most central place and back.
-- **Tables with the same links have the same costs and the same most central place.** So after a plan or a scaling those are as in a new table, and after a refusal or an undo they're as before. Where routes tie, it's only tested that the same one is chosen.
-
-Builds and changes:
-- **Every negative loop is refused.** The loop that's shown is a real one, made of the caller's links, with a total below 0.
-- A call is refused only for a negative loop, a bad percentage, or a place, a number of places or a cost that's out of range. A single change that's refused leaves the table as it was.
-- The table has the links that it was given, and the cheapest for each pair. Setting or closing one leaves the other links alone, and a closure returns what the link cost. The number of places never changes.
-- **`set_link`, `close_link` and a plan that only closes never rebuild the table.** Each search for new costs only covers the starts that had a cheapest route over a link that has just closed or become dearer. It's only tested that nothing else is recomputed.
-
-Plans and scalings:
-- **A plan is applied whole or not at all.** An accepted one leaves just the links that its changes would, made in turn, and a refused one leaves the links from before.
-- **A plan is refused just if a change is out of range, or the links that it ends with have a negative loop.** The failure names the first such change's place or cost, or else shows a real loop at those links' costs.
-- **A trial's counts, worst rise and stranded places are what applying the plan would give.** It's refused just when applying would be, and for the same reason. If that's a negative loop, it's only tested that both show the same one.
-- **After a scaling, just the same links are open, each at its own scaled and rounded cost.**
-- **A scaling is refused as a bad percentage just if the percentage or a scaled cost is out of range.** Otherwise it's refused just if the scaled links have a negative loop, and a real one is shown. That can't happen unless some link is negative. A refusal leaves the table as it was.
-- **An undo is accepted straight after its plan or scaling, and brings back every link.** It has one change for each link that's different and no others, in order of start and then of end.
-
-## What's checked at run time
-**No proof says that a call won't panic, or that it ends.** The proofs above rely on these checks, and
-if one failed, the call would panic and not give a wrong answer.
-- Indexes, conversions and sums, apart from the wrapping sums of a cell and a cost or a height.
-- That the order chosen for the places has each of them once.
-- That the network's bounds fit in 64-bit cells, and still fit its own cells after many links have closed.
-- That a closure's search, if it has to fall back on Dijkstra's order, settles a destination in each round.
-- That tracing finds a route for a pair that has a cost, and a loop to show when the build has met a negative one.
-- That a loop that's found by the quick look for one has a negative total.
-- That a refused plan's links can all be changed back.
-
-## What's only tested
-- That none of those checks fails on valid input. Generated networks and series of changes are compared with Bellman-Ford, with costs near the limits of each width.
-- That of the cheapest routes, the one returned has the fewest links, and is the one that route.stet finds, however the links were given or changed.
-- That a route's `places()` and its printed text match its links.
-- That a loop that's shown visits no place twice.
-- Which `Problem` a build, a lookup or a single change gives for something that's out of range.
-- That a closure does no other recomputing. The tests spoil the costs of the starts that it can't affect, and see that they stay spoiled. It still reads two costs of every start, to find those that it does affect, and copies the whole table if the cells have to widen. Closing many links at once may read every cost, and lists again the links that routes may take.
-- That the cells are no wider than is said above. Memory and ordinary speeds are only measured, by bench/.
-- That builds and changes keep pace with a plain search, even when every cost changes. test/pace.sh allows them twice its time, or four times with 64-bit costs.
-- That plans are quick. On three street maps, test/plans.sh allows three builds' time for a new cost on every link, and for a few changes, half as long again as making them one at a time. It allows a trial three builds' time more. It also compares full-size plans, trials and undos with plain ones.
-- That routes, closures, plans and trials keep to the limits above. test/waits.sh times them in 13 hard kinds of network of up to 2,048 places, and in seven of up to 4,901. slow/limits.sh draws more of the first sort.
-- That scalings are quick. On four street maps, test/plans.sh allows a quarter more time than a plan with a new cost for every link. It also compares full-size scalings and their undos with a plain search.
-- That the most central place is quick to find. For ten networks of from one group to 4,000, test/pace.sh allows it a quarter of a build's time, or up to 60% in the two worst cases above.
-- The built code, on real vectors and threads. test/full_size.sh compares it with a plain search, for every pair of 3,000 to 5,000 places in sparse networks, and for a sample of rows in dense ones and in those ten. It also asks for the center, closes a negative loop in each network, and makes the cells widen in each way that they can.

@@ -1,4 +1,6 @@
-// Builds tables of thousands of places, on real vector instructions and threads, which the other
+// A test, which test/full_size.sh and test/plans.sh run.
+//
+// It builds tables of thousands of places, on real vector instructions and threads, which the other
 // tests don't use. It compares them with a plain search, both as built and after many changes, some
 // of which close a negative loop, need wider cells or come in plans.
 

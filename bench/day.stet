@@ -1,5 +1,6 @@
-// Times a dispatcher's working day of builds, changes and lookups. The arguments are the number of
-// days and the regions, and without any it's four days in the city and the freight network.
+// A measurement, which tests nothing. It times a dispatcher's working day of builds, changes and
+// lookups. The arguments are the number of days and the regions, and without any it's four days in
+// the city and the freight network.
 //
 // It prints a digest of every answer, so that two builds can be compared, and logs the times.
 

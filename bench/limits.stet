@@ -1,4 +1,6 @@
-// Draws hard networks, and checks that calls keep to README.md's limits. The argument is a seed.
+// A test, which test/waits.sh and slow/limits.sh run.
+//
+// It draws hard networks, and checks that calls keep to README.md's limits. The argument is a seed.
 // Each terrain is drawn at one width of cell, and three seeds in a row give it all three.
 
 import parallel

@@ -1,4 +1,4 @@
-// Times each operation on networks of 4,096 places.
+// A measurement, which tests nothing. It times each operation on networks of 4,096 places.
 
 import random
 import routes { Link, Table }

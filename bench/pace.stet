@@ -1,5 +1,7 @@
-// Checks that the table keeps pace with a plain search, even when one change alters every cost. It
-// tries each kind of network at each width of cell, with and without negative links. It also
+// A test, which test/pace.sh runs.
+//
+// It checks that the table keeps pace with a plain search, even when one change alters every cost.
+// It tries each kind of network at each width of cell, with and without negative links. It also
 // checks that finding the most central place takes a small part of a build's time.
 
 import random

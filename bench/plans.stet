@@ -1,5 +1,7 @@
-// Times plans and scalings on street maps of about 4,900 places, and checks that each keeps to its
-// limit.
+// A test, which test/plans.sh runs.
+//
+// It times plans and scalings on street maps of about 4,900 places, and checks that each keeps to
+// its limit.
 
 import random
 import routes { Change, Link, Table }

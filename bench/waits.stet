@@ -1,5 +1,7 @@
-// Calls that once took far too long, in the very networks that showed it. Each has to give the
-// right answer within its limit. An argument picks one of them, and without any it's all.
+// A test, which test/waits.sh runs.
+//
+// It makes calls that once took far too long, in the very networks that showed it. Each has to give
+// the right answer within its limit. An argument picks one of them, and without any it's all.
 
 import random
 import routes { Change, Link, Rise, Table, Trial }
