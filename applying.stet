@@ -15,7 +15,6 @@ fn Table.prepare(self, plan: [Change]) -> Prepared fails Problem {
   check_plan(@place_count(), plan)
   effects = effects_of(plan, @network)
   goal: ProofOnly<Goal> = proof_only(Goal { network: @network, plan })
-  proof effects_reach_goal(effects, goal)
   Prepared { method: method.choose(plan, effects, @paths, @network), effects, goal }
 }
 

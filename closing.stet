@@ -23,7 +23,7 @@ import ./matrix {
   span,
 }
 import ./network { Network }
-import ./quads { Way, next_quad, visit, visited_all }
+import ./quads { Way, visit, visited_all }
 import ./search { can_search, has_only_gaps, is_among, is_capped_strip }
 import ./ways { Ways, is_cheapest, is_needed, is_unbeaten }
 

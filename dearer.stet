@@ -8,9 +8,7 @@ part proofs/dearer
 import parallel
 import ./cell { Cell, adds_up, is_exactly, stands_for, suits }
 import ./proofs/changes { Edit, Setback, after_dearer, edit_keeps_calm, taking_affects }
-import ./proofs/graph {
-  Graph, at_most, has_first_link, link_is_a_route, no_detour_helps, no_link_helps, staying_is_free,
-}
+import ./proofs/graph { at_most, link_is_a_route, no_detour_helps, no_link_helps, staying_is_free }
 import ./layout { Hop, Layout }
 import ./lines { all_columns, cleared, tight_columns, without }
 import ./matrix {
@@ -306,8 +304,6 @@ simd fn without_ties<N: Number + Cell>(
   line = strip[link.from]
   var risen = over
   for way in ways.out_of.at(link.from) {
-    invariant have_all_rises(risen, number, edited)
-
     if tree.to_fork[way.slot] != N.unreachable() { continue }
     onward = strip[way.slot]
     prove stands_for(way.cost, edited.after.link(link.from, way.slot))

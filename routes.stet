@@ -269,11 +269,7 @@ pub fn Table.apply_plan(edit self, plan: [Change]) -> List<Change> fails Problem
   claim if every change in plan { change is not :set_link(_) } { floyd.solve never called }
 
   prepared = @prepare(plan)
-  @apply(prepared) catch problem {
-    proof refusal_is_right(before, plan, problem)
-    fail problem
-  }
-
+  @apply(prepared)
   proof is_accepted(self, before, plan)
   @undo_of(prepared.effects, proof_only(before), prepared.goal)
 }

@@ -452,7 +452,6 @@ simd fn has_overflowed<N: Number + Cell>(
           }
         }
 
-        proof visit(ways.out_of, slot, nth, k)
         if overlap(reachable(strip[quad.slots[k]]), lost) { return true }
       }
     }

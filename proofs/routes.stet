@@ -77,12 +77,6 @@ spec fn Prepared.is_for(self, network: Network) -> Bool {
 
 spec fn Prepared.is_closure(self) -> Bool { @method is :one_at_a_time(_, :close_rest) }
 
-proof fn effects_reach_goal(effects: [Effect], goal: Goal) {
-  require are_effects_of(effects, goal.plan, goal.network), are_all_valid(goal.network)
-  require every change in goal.plan { fault_of(change, goal.network.place_count()) is none }
-  claim goal.is_reached_by(effects, goal.network)
-}
-
 // A table has no negative loop, so a link can only close one by getting cheaper.
 proof fn is_cheaper_if_refused(routes: Table, link: Link, found: Route) {
   require found.is_negative_loop(),
@@ -92,11 +86,6 @@ proof fn is_cheaper_if_refused(routes: Table, link: Link, found: Route) {
   if at_most(routes.network.cost_of(link.from, link.to), link.cost) {
     no_loop_is_negative(routes.network, routes.paths.layout, Trip { links: found.links })
   }
-}
-
-proof fn refusal_is_right(routes: Table, plan: [Change], problem: Problem) {
-  require routes.is_refusal(problem, plan)
-  claim not routes.accepts(plan)
 }
 
 proof fn is_accepted(after: Table, before: Table, plan: [Change]) {
@@ -291,6 +280,8 @@ proof fn shares_center_group(routes: Table, best: Reach, town: Set<Int>, place: 
   claim leads(rows, place, best.place) and leads(rows, best.place, place)
 
   prove rows.size == places.size
+
+  // The whole town is in this place's group.
   prove places.count(other => town.has(other)) <= group_size(rows, place)
 
   // No group is larger than the center's.
